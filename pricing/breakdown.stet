@@ -1,0 +1,145 @@
+// Splits one advertised figure into base pay and components.
+
+import ../phrase { Kind, Rate, Treatment }
+import ../refusal { Refusal }
+import ./money { Amount, Dollars, Fraction }
+
+// A part whose size is settled. A fixed amount is for the same period as the figure.
+pub data Charge { kind: Kind, treatment: Treatment, price: Price }
+pub type Price = percent(Rate) | fixed(Amount)
+
+pub data Component { kind: Kind, treatment: Treatment, amount: Amount }
+
+// One end of a pay range.
+pub data Breakdown {
+  // The advertised figure, on the result's basis. It's base pay plus the included components.
+  advertised: Amount,
+  base: Amount,
+  // The included components, and then the added ones.
+  components: List<Component>,
+  // Base pay plus all of the components.
+  package: Amount,
+}
+
+pub spec fn adds_up(pay: Breakdown) -> Bool {
+  pay.base + pay.components.sum(each => each.amount) == pay.package
+}
+
+// The package is more than the advertised figure by just the parts that come on top of it.
+pub spec fn adds_only_what_is_on_top(pay: Breakdown) -> Bool {
+  on_top = pay.components.sum(each => if each.treatment is :added { each.amount } else { 0 })
+  pay.package == pay.advertised + on_top
+}
+
+// Each charge became one component, on the same side of the figure, and there are no others.
+pub spec fn has_each_once(components: [Component], charges: [Charge]) -> Bool {
+  every kind: Kind, treatment: Treatment {
+    components.count(each => each.kind == kind and each.treatment == treatment)
+      == charges.count(each => each.kind == kind and each.treatment == treatment)
+  }
+}
+
+// `leave` is the share of the year on which leave loading is paid.
+pub fn split(advertised: Amount, charges: [Charge], leave: Fraction) -> Breakdown {
+  claim if succeeds { result.advertised == advertised }
+  claim if succeeds { adds_up(result) and adds_only_what_is_on_top(result) }
+  claim if succeeds { has_each_once(result.components, charges) }
+
+  inside = charges.filter(charge => charge.treatment is :included)
+  included = price_included(advertised, inside, leave)
+
+  // Base pay is whatever is left, so it takes up the rounding of the included components.
+  base = Amount.of(advertised - total(included)) else fail Refusal.parts_exceed_figure
+
+  on_top = charges.filter(charge => charge.treatment is :added)
+  loadings = total(included.filter(each => each.kind.is_loading))
+  added = price_all(on_top, base, loadings, leave)
+  proof counts_agree(included, inside)
+  proof counts_agree(added, on_top)
+  Breakdown {
+    advertised,
+    base,
+    components: included + added,
+    package: money.add(advertised, total(added)),
+  }
+}
+
+// Works back from a figure to the charges that it includes. Each one's cost is a straight line in
+// base pay, so two points on that line are enough to solve for it, with no rounded base in between.
+fn price_included(advertised: Amount, inside: [Charge], leave: Fraction) -> List<Component> {
+  claim if succeeds { are_for(result, inside) }
+
+  // Nothing has to be rounded on this base, not even super on leave loading.
+  trial_base = money.scale(whole_rate * whole_rate, leave.denominator, 1)
+  on_trial = price_all(inside, trial_base, 0, leave)
+  var components = price_all(inside, 0, 0, leave)
+
+  fixed = total(components)
+  rest = Amount.of(advertised - fixed) else fail Refusal.parts_exceed_figure
+  trial_rest = trial_base + total(on_trial) - fixed
+  for i in 0..components.size {
+    growth = on_trial[i].amount - components[i].amount
+    share = money.scale(rest.units, growth.units, trial_rest.units)
+    components[i].amount = money.add(components[i].amount, share)
+  }
+
+  components
+}
+
+spec fn are_for(components: [Component], charges: [Charge]) -> Bool {
+  components.size == charges.size and every i in 0..charges.size {
+    components[i].kind == charges[i].kind and components[i].treatment == charges[i].treatment
+  }
+}
+
+proof fn counts_agree(components: [Component], charges: [Charge]) {
+  require are_for(components, charges)
+  claim has_each_once(components, charges)
+
+  last = charges.size - 1
+  if last >= 0 { counts_agree(components[..last], charges[..last]) }
+}
+
+// 100%, in a Rate's units.
+const whole_rate = 10_000
+
+// Super is paid on base pay, `earlier_loadings` and the loadings among these charges. Any other
+// percentage is of base pay alone.
+fn price_all(
+  charges: [Charge],
+  base: Amount,
+  earlier_loadings: Amount,
+  leave: Fraction,
+) -> List<Component> {
+  claim if succeeds { are_for(result, charges) }
+
+  var earnings = money.add(base, earlier_loadings)
+  for charge in charges {
+    if charge.kind.is_loading { earnings = money.add(earnings, cost(charge, base, leave)) }
+  }
+
+  var components = List<Component>()
+  for charge in charges {
+    amount = cost(charge, if charge.kind is :superannuation { earnings } else { base }, leave)
+    components.push(Component { kind: charge.kind, treatment: charge.treatment, amount })
+  }
+
+  components
+}
+
+fn cost(charge: Charge, pay: Amount, leave: Fraction) -> Amount {
+  match charge.price {
+    :fixed(amount) => amount
+    :percent(rate) if charge.kind is :leave_loading =>
+      money.scale(pay.units, rate.units * leave.numerator, whole_rate * leave.denominator)
+    :percent(rate) => money.scale(pay.units, rate.units, whole_rate)
+  }
+}
+
+fn total(components: [Component]) -> Amount {
+  claim if succeeds { result == components.sum(each => each.amount) }
+
+  var sum: Amount = 0
+  for component in components { sum = money.add(sum, component.amount) }
+  sum
+}
