@@ -1,5 +1,11 @@
 // What a pay phrase says.
 
+// Dollars as an advertisement gives them. Hourly rates from awards can have four decimal places.
+pub type QuotedDollars = Decimal(4)
+pub type Sum = QuotedDollars where 0 <= it <= 1_000_000_000_000
+
+pub type Period = hour | day | week | fortnight | month | year
+
 pub type Percent = Decimal(2)
 
 // A percentage, so 12.5 is one eighth.

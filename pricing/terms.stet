@@ -1,0 +1,31 @@
+// The rates and hours that the caller supplies.
+
+import ../phrase { Period, Rate, Sum }
+
+// A number of hours, days or weeks.
+pub type Quantity = Decimal(2)
+pub type HoursPerWeek = Quantity where 0 < it <= 168
+pub type DaysPerWeek = Quantity where 0 < it <= 7
+pub type WeeksPerYear = Quantity where 0 < it <= 53
+
+// What to use where a phrase is silent, and the basis to restate it on.
+pub data Terms {
+  super_rate: Rate,
+  // The rate of a casual loading, or of one that's just called "loading".
+  loading_rate: Rate,
+  // The hours in a full-time week.
+  hours_per_week: HoursPerWeek,
+  // The period that results are given for.
+  basis: Period = :year,
+  days_per_week: DaysPerWeek = 5,
+  weeks_per_year: WeeksPerYear = 52,
+  leave_loading_rate: Rate = 17.5,
+  // The weeks in a year on which leave loading is paid.
+  leave_weeks: WeeksPerYear = 4,
+  // A figure with no period is hourly if it's below this.
+  hourly_below: Sum = 250,
+  // Otherwise it's daily if it's below this.
+  daily_below: Sum = 900,
+  // Otherwise it's yearly if it's at least this. Anything in between is refused.
+  yearly_from: Sum = 20_000,
+}
