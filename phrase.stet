@@ -14,15 +14,52 @@ pub type Rate = Percent where 0 <= it <= 100
 // Whether a part is already inside the advertised figure, or comes on top of it.
 pub type Treatment = included | added
 
-// What can be paid beside base pay.
-pub table Kind   | label: Str      | is_loading: Bool {
-  superannuation | "super"         | false
-  loading        | "loading"       | true
-  leave_loading  | "leave loading" | true
-  shift_loading  | "shift loading" | true
-  bonus          | "bonus"         | false
-  commission     | "commission"    | false
-  car            | "car"           | false
-  allowance      | "allowance"     | false
-  other          | "other benefit" | false
+// What can be paid beside base pay. `loading` is a casual loading, or one with no other name. A job
+// can have several parts of one kind only if that kind can repeat.
+pub table Kind   | label: Str      | is_loading: Bool | can_repeat: Bool {
+  superannuation | "super"         | false            | false
+  loading        | "loading"       | true             | false
+  leave_loading  | "leave loading" | true             | false
+  shift_loading  | "shift loading" | true             | false
+  bonus          | "bonus"         | false            | false
+  commission     | "commission"    | false            | false
+  car            | "car"           | false            | false
+  allowance      | "allowance"     | false            | true
+  other          | "other benefit" | false            | true
+}
+
+// The advertised figure.
+pub type Figure = exactly(Sum) | between(Sum, Sum) | up_to(Sum) | from(Sum)
+
+// How large a phrase says that a part is.
+pub type Worth =
+  | unstated
+  | percent(Rate)
+  // A sum, and its period if the phrase gives one.
+  | sum(Sum, Period?)
+  // A ceiling, a floor or a range, as in "a bonus of up to 20%".
+  | variable
+
+// Super, a loading or an extra.
+pub data Part {
+  kind: Kind,
+  treatment: Treatment,
+  // The phrase doesn't plainly say whether this part is included or added.
+  is_treatment_inferred: Bool = false,
+  worth: Worth = :unstated,
+  // The phrase's own words for this part.
+  words: Text = "",
+}
+
+pub data Phrase {
+  figure: Figure,
+  period: Period? = none,
+  // The figure is called a package, or a total.
+  is_package: Bool = false,
+  parts: List<Part> = [],
+}
+
+// The treatment of a part when nothing but the figure's name suggests one.
+pub fn usual_treatment(is_package: Bool) -> Treatment {
+  if is_package { :included } else { :added }
 }

@@ -1,8 +1,17 @@
 // What a result relies on that its phrase didn't say.
 
+import ../phrase { Kind, Period, Rate, Treatment }
 import ./terms { DaysPerWeek, HoursPerWeek, WeeksPerYear }
 
 pub type Assumption =
+  // The figure's period was inferred from its size.
+  | period(Period)
+  // A part's sum was taken to be for the same period as the figure.
+  | part_period(Kind, Period)
+  // A part was taken to be included, or added.
+  | treatment(Kind, Treatment)
+  // A part was priced at the supplied rate.
+  | rate(Kind, Rate)
   | hours_per_week(HoursPerWeek)
   | days_per_week(DaysPerWeek)
   | weeks_per_year(WeeksPerYear)

@@ -1,0 +1,89 @@
+// Fills in what a phrase leaves unsaid, and notes each guess.
+
+import ../phrase { Figure, Kind, Part, Period, Phrase, Rate, Sum, Treatment, usual_treatment }
+import ../refusal { Refusal }
+import ./assumption { Assumption }
+import ./terms { Terms }
+
+// A part that can be priced.
+pub data Known { kind: Kind, treatment: Treatment, value: Value }
+pub type Value = percent(Rate) | sum(Sum, Period)
+
+pub data Filled {
+  period: Period,
+  known: List<Known> = [],
+  unpriced: List<Part> = [],
+  assumptions: List<Assumption> = [],
+}
+
+pub fn fill(phrase: Phrase, terms: Terms) -> Filled {
+  var filled = Filled { period: phrase.period else infer_period(phrase.figure, terms) }
+  if phrase.period is none { filled.assumptions.push(:period(filled.period)) }
+
+  for part in with_super(phrase) { filled.add(part, terms) }
+  filled
+}
+
+// Both ends of a range have to point to the same period.
+fn infer_period(figure: Figure, terms: Terms) -> Period {
+  (low, high) = match figure {
+    :between(low, high) => (low, high)
+    :exactly(sum) | :up_to(sum) | :from(sum) => (sum, sum)
+  }
+
+  period = period_by_size(low, terms) else fail Refusal.unclear_period
+  if period_by_size(high, terms) != period { fail Refusal.unclear_period }
+  period
+}
+
+// A sum such as $1,500 could be for a day, a week or a fortnight, so it has no period.
+fn period_by_size(sum: Sum, terms: Terms) -> Period? {
+  if sum < terms.hourly_below { return :hour }
+  if sum < terms.daily_below { return :day }
+  if sum >= terms.yearly_from { :year } else { none }
+}
+
+// An employer has to pay super whether or not the advertisement mentions it.
+fn with_super(phrase: Phrase) -> List<Part> {
+  if phrase.parts.any(part => part.kind is :superannuation) { return phrase.parts }
+
+  treatment = usual_treatment(phrase.is_package)
+  phrase.parts + [Part { kind: :superannuation, treatment, is_treatment_inferred: true }]
+}
+
+fn Filled.add(edit self, part: Part, terms: Terms) {
+  value: Value? = match part.worth {
+    :percent(rate) => :percent(rate)
+    :sum(sum, some(period)) => :sum(sum, period)
+    :sum(sum, none) if shares_period(part.kind, @period) => {
+      @assumptions.push(:part_period(part.kind, @period))
+      :sum(sum, @period)
+    }
+    :unstated if supplied_rate(part.kind, terms) is some(rate) => {
+      @assumptions.push(:rate(part.kind, rate))
+      :percent(rate)
+    }
+    :sum(_, none) | :unstated | :variable => none
+  }
+
+  if part.is_treatment_inferred { @assumptions.push(:treatment(part.kind, part.treatment)) }
+  match value {
+    some(known) => @known.push(Known { kind: part.kind, treatment: part.treatment, value: known })
+    none => @unpriced.push(part)
+  }
+}
+
+// In "$45ph + $500 bonus", the bonus could be for any period, and a guess could be out by
+// thousands. Super and loadings are always quoted for the same period as the pay.
+fn shares_period(kind: Kind, period: Period) -> Bool {
+  period is :year or kind is :superannuation or kind.is_loading
+}
+
+fn supplied_rate(kind: Kind, terms: Terms) -> Rate? {
+  match kind {
+    :superannuation => terms.super_rate
+    :loading => terms.loading_rate
+    :leave_loading => terms.leave_loading_rate
+    :shift_loading | :bonus | :commission | :car | :allowance | :other => none
+  }
+}
