@@ -15,3 +15,5 @@ pub type Assumption =
   | hours_per_week(HoursPerWeek)
   | days_per_week(DaysPerWeek)
   | weeks_per_year(WeeksPerYear)
+  // Leave loading was paid on this many weeks of the year.
+  | leave_weeks(WeeksPerYear)
