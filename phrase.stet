@@ -6,6 +6,15 @@ pub type Sum = QuotedDollars where 0 <= it <= 1_000_000_000_000
 
 pub type Period = hour | day | week | fortnight | month | year
 
+// A number of hours, days or weeks.
+pub type Quantity = Decimal(2)
+pub type HoursPerWeek = Quantity where 0 < it <= 168
+pub type DaysPerWeek = Quantity where 0 < it <= 7
+
+// A share of full-time hours, as in "0.6 FTE".
+pub type Fte = Decimal(4)
+pub type Share = Fte where 0 < it <= 1
+
 pub type Percent = Decimal(2)
 
 // A percentage, so 12.5 is one eighth.
@@ -51,12 +60,23 @@ pub data Part {
   words: Text = "",
 }
 
+// How much of the week a job takes.
+pub type Workload =
+  | share(Share)
+  | hours(HoursPerWeek)
+  | days(DaysPerWeek)
+  // It's part-time, by no one amount.
+  | part_time
+
 pub data Phrase {
   figure: Figure,
   period: Period? = none,
   // The figure is called a package, or a total.
   is_package: Bool = false,
   parts: List<Part> = [],
+  workload: Workload? = none,
+  // The phrase says that its figure is for full-time hours.
+  is_pro_rata: Bool = false,
 }
 
 // The treatment of a part when nothing but the figure's name suggests one.

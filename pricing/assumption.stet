@@ -1,7 +1,7 @@
 // What a result relies on that its phrase didn't say.
 
-import ../phrase { Kind, Period, Rate, Treatment }
-import ./terms { DaysPerWeek, HoursPerWeek, WeeksPerYear }
+import ../phrase { DaysPerWeek, HoursPerWeek, Kind, Period, Rate, Treatment }
+import ./terms { WeeksPerYear }
 
 pub type Assumption =
   // The figure's period was inferred from its size.
@@ -12,6 +12,11 @@ pub type Assumption =
   | treatment(Kind, Treatment)
   // A part was priced at the supplied rate.
   | rate(Kind, Rate)
+  // A part-time job's sums were taken to be for full-time hours, though it doesn't say "pro rata".
+  | sums_are_full_time
+  // A part-time job's sums were taken to be for its own hours.
+  | sums_are_part_time
+  // A full-time week was taken to have this many hours.
   | hours_per_week(HoursPerWeek)
   | days_per_week(DaysPerWeek)
   | weeks_per_year(WeeksPerYear)

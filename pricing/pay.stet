@@ -1,11 +1,11 @@
 // Restates a phrase on the caller's basis.
 
-import ../phrase { Part, Period, Phrase, Sum }
+import ../phrase { Figure, Fte, Part, Period, Phrase, Sum }
 import ./assumption { Assumption }
 import ./breakdown { Breakdown, Charge, Price }
 import ./gaps { Filled }
 import ./money { Fraction }
-import ./schedule { Schedule }
+import ./schedule { Hours, Schedule }
 import ./terms { Terms }
 
 // A range has just the bounds that its phrase gave.
@@ -15,6 +15,9 @@ pub type PayRange =
   | up_to(Breakdown)
   | from(Breakdown)
 
+// `share` is the job's share of full-time hours, rounded for display.
+pub data PartTime { share: Fte, pay: PayRange }
+
 pub data Pay {
   // What the advertisement said.
   phrase: Phrase,
@@ -22,6 +25,8 @@ pub data Pay {
   basis: Period,
   // The pay for full-time hours, which is the one to compare between jobs.
   full_time: PayRange,
+  // What a part-time job pays for its own hours, if the phrase gives them.
+  part_time: PartTime?,
   // Parts that have no one value. An added one isn't in the package, and an included one is still
   // inside base pay.
   unpriced: List<Part>,
@@ -30,54 +35,63 @@ pub data Pay {
 
 pub fn restate(phrase: Phrase, terms: Terms) -> Pay {
   filled = gaps.fill(phrase, terms)
-  schedule = Schedule(terms)
+  schedule = Schedule(phrase, filled.period, terms)
+  pricer = Pricer { filled, schedule, terms }
+  part_time = if schedule.rounded_share() is some(share) {
+    some(PartTime { share, pay: pricer.price_range(phrase.figure, :part_time) })
+  } else {
+    none
+  }
+
   Pay {
     phrase,
     basis: terms.basis,
-    full_time: price_range(phrase, filled, schedule, terms),
+    full_time: pricer.price_range(phrase.figure, :full_time),
+    part_time,
     unpriced: filled.unpriced,
-    assumptions: filled.assumptions + terms_used(filled, schedule, terms),
+    assumptions: filled.assumptions + pricer.terms_used(),
   }
 }
 
-fn price_range(phrase: Phrase, filled: Filled, schedule: Schedule, terms: Terms) -> PayRange {
-  match phrase.figure {
-    :exactly(sum) => :exactly(price_end(sum, filled, schedule, terms))
-    :between(low, high) =>
-      :between(price_end(low, filled, schedule, terms), price_end(high, filled, schedule, terms))
-    :up_to(sum) => :up_to(price_end(sum, filled, schedule, terms))
-    :from(sum) => :from(price_end(sum, filled, schedule, terms))
+type Pricer { filled: read Filled, schedule: Schedule, terms: Terms }
+
+fn Pricer.price_range(self, figure: Figure, hours: Hours) -> PayRange {
+  match figure {
+    :exactly(sum) => :exactly(@price_end(sum, hours))
+    :between(low, high) => :between(@price_end(low, hours), @price_end(high, hours))
+    :up_to(sum) => :up_to(@price_end(sum, hours))
+    :from(sum) => :from(@price_end(sum, hours))
   }
 }
 
 // Sums are converted before they're split, so that a cent's rounding in an hourly rate isn't
 // multiplied by a year's hours.
-fn price_end(figure: Sum, filled: Filled, schedule: Schedule, terms: Terms) -> Breakdown {
+fn Pricer.price_end(self, figure: Sum, hours: Hours) -> Breakdown {
   var charges = List<Charge>()
-  for part in filled.known {
+  for part in @filled.known {
     price: Price = match part.value {
       :percent(rate) => :percent(rate)
-      :sum(sum, period) => :fixed(schedule.convert(sum, period, terms.basis))
+      :sum(sum, period) => :fixed(@schedule.convert(sum, period, @terms.basis, hours))
     }
 
     charges.push(Charge { kind: part.kind, treatment: part.treatment, price })
   }
 
-  leave = Fraction { numerator: terms.leave_weeks.units, denominator: terms.weeks_per_year.units }
-  breakdown.split(schedule.convert(figure, filled.period, terms.basis), charges, leave)
+  leave = Fraction { numerator: @terms.leave_weeks.units, denominator: @terms.weeks_per_year.units }
+  breakdown.split(@schedule.convert(figure, @filled.period, @terms.basis, hours), charges, leave)
 }
 
-// Returns the supplied hours, days and weeks that the amounts depend on.
-fn terms_used(filled: Filled, schedule: Schedule, terms: Terms) -> List<Assumption> {
-  var used = schedule.assumptions(filled.period, terms.basis)
-  for part in filled.known {
+// Returns the hours, days and weeks that the amounts depend on.
+fn Pricer.terms_used(self) -> List<Assumption> {
+  var used = @schedule.assumptions(@filled.period, @terms.basis)
+  for part in @filled.known {
     match part.value {
-      :sum(_, period) => for each in schedule.assumptions(period, terms.basis) {
+      :sum(_, period) => for each in @schedule.assumptions(period, @terms.basis) {
         used.push_unique(each)
       }
       :percent(_) => if part.kind is :leave_loading {
-        used.push_unique(:weeks_per_year(terms.weeks_per_year))
-        used.push_unique(:leave_weeks(terms.leave_weeks))
+        used.push_unique(:weeks_per_year(@terms.weeks_per_year))
+        used.push_unique(:leave_weeks(@terms.leave_weeks))
       }
     }
   }

@@ -1,3 +1,5 @@
+import ../phrase { Workload }
+
 const usual = Terms { super_rate: 12, loading_rate: 25, hours_per_week: 38 }
 
 const casual = Phrase {
@@ -41,6 +43,41 @@ test "a part is converted from its own period" {
   expect pay.assumptions.has(:weeks_per_year(52))
 }
 
+// Returns a job's full-time base pay, and then its part-time base pay if it has one.
+fn bases(sum: Sum, period: Period, workload: Workload, basis: Period) -> Text {
+  pay = restate(Phrase { figure: :exactly(sum), period, workload }, Terms { ..usual, basis })
+  :exactly(full) = pay.full_time else panic("the figure is exact")
+  some(PartTime { share, pay: :exactly(part) }) = pay.part_time else return "{full.base}"
+  "{full.base}, and {part.base} at {share}"
+}
+
+test bases {
+  90_000, :year, :share(0.6), :year => "90000.00, and 54000.00 at 0.6000"
+  90_000, :year, :days(4), :year    => "90000.00, and 72000.00 at 0.8000"
+  90_000, :year, :share(1), :year   => "90000.00"
+  90_000, :year, :part_time, :year  => "90000.00"
+  45, :hour, :hours(20), :week      => "1710.00, and 900.00 at 0.5263"
+  45, :hour, :hours(20), :hour      => "45.00, and 45.00 at 0.5263"
+  900, :week, :days(3), :week       => "1500.00, and 900.00 at 0.6000"
+  900, :week, :hours(20), :hour     => "45.00, and 45.00 at 0.5263"
+  90_000, :year, :hours(35), :year  => "90000.00"
+  50, :hour, :hours(40), :year      => "104000.00"
+  400, :day, :days(6), :week        => "2400.00"
+}
+
+test "whether a part-time figure is for full-time hours is listed, unless it says pro rata" {
+  yearly = Phrase { figure: :exactly(90_000), period: :year, workload: :share(0.6) }
+  weekly = Phrase { ..yearly, figure: :exactly(900), period: :week }
+  expect restate(yearly, usual).assumptions.has(:sums_are_full_time)
+  expect restate(Phrase { ..yearly, workload: :part_time }, usual).assumptions
+    .has(:sums_are_full_time)
+  expect restate(weekly, usual).assumptions.has(:sums_are_part_time)
+
+  pay = restate(Phrase { ..weekly, is_pro_rata: true }, usual)
+  expect pay.full_time is :exactly(Breakdown { base: 46_800, .. })
+  expect not pay.assumptions.any(each => each is :sums_are_full_time | :sums_are_part_time)
+}
+
 // Changes each supplied term that the result doesn't list.
 fn change_unlisted(pay: Pay) -> Terms {
   listed = pay.assumptions
@@ -50,7 +87,7 @@ fn change_unlisted(pay: Pay) -> Terms {
   if not listed.has(:rate(:loading, 25)) { terms.loading_rate = 30 }
   if not listed.has(:rate(:leave_loading, 17.5)) { terms.leave_loading_rate = 20 }
   if not listed.has(:hours_per_week(38)) { terms.hours_per_week = 40 }
-  if not listed.has(:days_per_week(5)) { terms.days_per_week = 6 }
+  if not listed.has(:days_per_week(5)) { terms.days_per_week = 4 }
   if not listed.has(:weeks_per_year(52)) { terms.weeks_per_year = 48 }
   if not listed.has(:leave_weeks(4)) { terms.leave_weeks = 5 }
   if not listed.any(each => each is :period(_)) { terms.hourly_below = 1_000_000_000_000 }

@@ -1,15 +1,58 @@
-// Converts sums between periods.
+// Converts sums between periods, and between full-time and part-time hours.
 
-import ../phrase { Period, Sum }
+import ../phrase { DaysPerWeek, Fte, HoursPerWeek, Period, Phrase, Sum, Workload }
 import ./assumption { Assumption }
-import ./money { Amount }
-import ./terms { DaysPerWeek, HoursPerWeek, Terms, WeeksPerYear }
+import ./money { Amount, Fraction }
+import ./terms { Terms, WeeksPerYear }
+
+// Whose hours a sum pays for.
+pub type Hours = full_time | part_time
 
 // How a job's year is made up.
-pub type Schedule { hours: HoursPerWeek, days: DaysPerWeek, weeks: WeeksPerYear }
+pub type Schedule {
+  // These three are for full-time work.
+  hours: HoursPerWeek,
+  days: DaysPerWeek,
+  weeks: WeeksPerYear,
+  workload: Workload?,
+  // The share of full time that's worked, if it's known to be less than the whole.
+  share: Fraction? = none,
+  is_pro_rata: Bool,
+  quoted_for: Hours = :full_time,
+}
 
-pub fn Schedule.new(terms: Terms) -> Schedule {
-  Schedule { hours: terms.hours_per_week, days: terms.days_per_week, weeks: terms.weeks_per_year }
+// `period` is that of the phrase's figure.
+pub fn Schedule.new(phrase: Phrase, period: Period, terms: Terms) -> Schedule {
+  var schedule = Schedule {
+    hours: terms.hours_per_week,
+    days: terms.days_per_week,
+    weeks: terms.weeks_per_year,
+    workload: phrase.workload,
+    is_pro_rata: phrase.is_pro_rata,
+  }
+
+  match phrase.workload {
+    some(:share(share)) => if share < 1 { schedule.share = fraction(share.units, Fte(1).units) }
+    some(:hours(hours)) if hours >= min(terms.hours_per_week, terms.full_time_from) =>
+      schedule.hours = hours
+    some(:hours(hours)) => schedule.share = fraction(hours.units, terms.hours_per_week.units)
+    some(:days(days)) if days >= terms.days_per_week => schedule.days = days
+    some(:days(days)) => schedule.share = fraction(days.units, terms.days_per_week.units)
+    some(:part_time) | none => {}
+  }
+
+  // By custom a part-time job advertises the full-time salary, but its own weekly pay.
+  is_own_pay = period is :week | :fortnight | :month and not phrase.is_pro_rata
+  if schedule.share is not none and is_own_pay { schedule.quoted_for = :part_time }
+  schedule
+}
+
+fn fraction(numerator: Int, denominator: Int) -> Fraction { Fraction { numerator, denominator } }
+
+// Returns the share of full time that a part-time job takes, if the phrase gives its hours.
+pub fn Schedule.rounded_share(self) -> Fte? {
+  share = try @share
+  Fte.from_ratio(share.numerator, share.denominator, :half_up) else panic("a share is at most 1")
 }
 
 // Returns how many of a period there are in a full-time year, in ten-thousandths.
@@ -24,18 +67,41 @@ fn Schedule.in_a_year(self, period: Period) -> Int {
   }
 }
 
+// An hour or a day pays the same however many of them are worked.
+fn is_rate(period: Period) -> Bool { period is :hour | :day }
+
 const quoted_units_per_cent = 100
 
-// This rounds only once, to the nearest cent.
-pub fn Schedule.convert(self, sum: Sum, from: Period, to: Period) -> Amount {
-  money.scale(sum.units, @in_a_year(from), @in_a_year(to) * quoted_units_per_cent)
+// Restates a quoted sum for another period and for `hours`. It's rounded once, to the nearest cent.
+pub fn Schedule.convert(self, sum: Sum, from: Period, to: Period, hours: Hours) -> Amount {
+  share = @share else fraction(1, 1)
+  is_from_part_time = @quoted_for is :part_time and not is_rate(from)
+  is_to_part_time = hours is :part_time and not is_rate(to)
+  (up, down) = match (is_from_part_time, is_to_part_time) {
+    (false, true) => (share.numerator, share.denominator)
+    (true, false) => (share.denominator, share.numerator)
+    else => (1, 1)
+  }
+
+  money.scale(sum.units, @in_a_year(from) * up, @in_a_year(to) * down * quoted_units_per_cent)
 }
 
-// Returns the supplied terms that a conversion depends on.
+// Returns what a conversion depends on, beyond the phrase.
 pub fn Schedule.assumptions(self, from: Period, to: Period) -> List<Assumption> {
   var used = List<Assumption>()
-  if (from is :hour) != (to is :hour) { used.push(:hours_per_week(@hours)) }
-  if (from is :day) != (to is :day) { used.push(:days_per_week(@days)) }
+  is_part_time = @share is not none or @workload is some(:part_time)
+  if is_part_time and not @is_pro_rata and not is_rate(from) {
+    used.push(if @quoted_for is :part_time { :sums_are_part_time } else { :sums_are_full_time })
+  }
+
+  if (from is :hour) != (to is :hour) or @workload is some(:hours(_)) {
+    used.push(:hours_per_week(@hours))
+  }
+
+  if (from is :day) != (to is :day) or @workload is some(:days(_)) {
+    used.push(:days_per_week(@days))
+  }
+
   if (from is :month | :year) != (to is :month | :year) { used.push(:weeks_per_year(@weeks)) }
   used
 }

@@ -1,6 +1,10 @@
 const usual = Terms { super_rate: 12, loading_rate: 25, hours_per_week: 38 }
 
-fn convert(sum: Sum, from: Period, to: Period) -> Amount { Schedule(usual).convert(sum, from, to) }
+fn full_time(terms: Terms) -> Schedule { Schedule(Phrase { figure: :exactly(1) }, :year, terms) }
+
+fn convert(sum: Sum, from: Period, to: Period) -> Amount {
+  full_time(usual).convert(sum, from, to, :full_time)
+}
 
 test convert {
   45, :hour, :year         => 88_920
@@ -26,6 +30,6 @@ test "a term is listed exactly when it changes a conversion" {
     (Terms { ..usual, weeks_per_year: 48 }, Assumption.weeks_per_year(52)),
   )
 
-  is_changed = Schedule(other).convert(90_000, from, to) != convert(90_000, from, to)
-  expect Schedule(usual).assumptions(from, to).has(assumption) == is_changed
+  is_changed = full_time(other).convert(90_000, from, to, :full_time) != convert(90_000, from, to)
+  expect full_time(usual).assumptions(from, to).has(assumption) == is_changed
 }

@@ -1,11 +1,7 @@
 // The rates and hours that the caller supplies.
 
-import ../phrase { Period, Rate, Sum }
+import ../phrase { DaysPerWeek, HoursPerWeek, Period, Quantity, Rate, Sum }
 
-// A number of hours, days or weeks.
-pub type Quantity = Decimal(2)
-pub type HoursPerWeek = Quantity where 0 < it <= 168
-pub type DaysPerWeek = Quantity where 0 < it <= 7
 pub type WeeksPerYear = Quantity where 0 < it <= 53
 
 // What to use where a phrase is silent, and the basis to restate it on.
@@ -19,6 +15,8 @@ pub data Terms {
   basis: Period = :year,
   days_per_week: DaysPerWeek = 5,
   weeks_per_year: WeeksPerYear = 52,
+  // An advertised week of at least this many hours is that job's own full-time week.
+  full_time_from: HoursPerWeek = 35,
   leave_loading_rate: Rate = 17.5,
   // The weeks in a year on which leave loading is paid.
   leave_weeks: WeeksPerYear = 4,
