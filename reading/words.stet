@@ -1,0 +1,216 @@
+// The vocabulary of pay phrases.
+
+import ../phrase { Kind, Percent, Period, Sum, Treatment }
+
+// The value of "$80k" is 80, and its scale is 1,000.
+pub data Number { value: Sum, scale: Int = 1, has_dollar_sign: Bool = false }
+
+pub type Word =
+  | number(Number)
+  | percent(Percent)
+  // A dollar amount that's written wrongly, or is too large.
+  | bad_number
+  | dollar_sign
+  // "per hour"
+  | per(Period)
+  // "hourly"
+  | periodic(Period)
+  // "per", with no period that's known after it.
+  | per_other
+  | up_to
+  // This means "up to" only just before a number, unlike in "under the award".
+  | under
+  | from
+  | or_more
+  | between
+  | to
+  | dash
+  | kind(Kind)
+  | plus_sign
+  // A treatment for the parts after it, such as "including".
+  | leading(Treatment)
+  // A treatment for the parts on either side, such as "incl".
+  | marker(Treatment)
+  | no
+  | package
+  // "OTE", a package that includes commission.
+  | on_target
+  | base
+  | pro_rata
+  | fte
+  | part_time
+  | hours_per(Period)
+  | days_per(Period)
+  // Where the work is done. Days that are spent there aren't the job's whole week.
+  | place
+  // A name for pay, such as "salary".
+  | pay
+  // Money that isn't pay, such as a budget.
+  | business
+  // This makes a figure something other than Australian dollars before tax.
+  | unsupported
+  | conjunction
+  | comma
+  | open
+  | close
+  | stop
+  // A small word that can't end a sentence, such as "of".
+  | link
+  | filler
+  | unknown
+
+// Spellings are separated by "|". A space stands for any number of spaces and hyphens, so "pro
+// rata" also covers "pro-rata" and "prorata". The longest spelling that fits is the one that's
+// used.
+const vocabulary: List<(Word, Text)> = [
+  (:dollar_sign, "$|a$|au$|au $|aud|aud $|$aud|$a|dollars"),
+  (:per(:hour), "p h|p.h|p hr|p.hr|per h"),
+  (:per(:day), "p d|p.d|per diem"),
+  (:per(:week), "p w|p.w"),
+  (:per(:fortnight), "p f|p.f"),
+  (:per(:month), "pcm|per calendar month"),
+  (:per(:year), "p a|p.a|p. a"),
+  (:periodic(:hour), "hourly"),
+  (:periodic(:day), "daily|day rate"),
+  (:periodic(:week), "weekly"),
+  (:periodic(:fortnight), "fortnightly|bi weekly"),
+  (:periodic(:month), "monthly"),
+  (:periodic(:year), "annual|annually|annualised|yearly"),
+  (:per_other, "per|/"),
+  (:up_to, "up to|up until|max|maximum|at most|as much as|as high as|capped at|≤|<="),
+  (:up_to, "no more than|not more than|not exceeding|not to exceed|less than|or less|or under"),
+  (:under, "under|below|<"),
+  (:from, "from|starting|starts|min|minimum|at least|over|above|upwards of|in excess of|>|≥|>="),
+  (:from, "more than|no less than|not less than"),
+  (:or_more, "or more|and above|or above|and up|upwards"),
+  (:between, "between"),
+  (:to, "to|through to|rising to|and up to"),
+  (:dash, "-"),
+  (:kind(:superannuation), "super|superannuation|sg|sgc|super guarantee|superannuation guarantee"),
+  (:kind(:superannuation), "super contribution|super contributions|superannuation contribution"),
+  (:kind(:superannuation), "superannuation contributions|employer super|employer superannuation"),
+  (:kind(:loading), "loading|loadings|casual loading|casual loadings"),
+  (:kind(:leave_loading), "leave loading|annual leave loading|holiday loading"),
+  (:kind(:shift_loading), "shift loading|shift loadings|night loading|weekend loading"),
+  (:kind(:bonus), "bonus|bonuses|annual bonus|performance bonus|sti|incentive|incentives"),
+  (:kind(:commission), "commission|commissions|comms"),
+  (:kind(:car), "car|vehicle|company car|company vehicle|car allowance|vehicle allowance"),
+  (:kind(:allowance), "allowance|allowances"),
+  (:kind(:other), "benefits|perks|penalties|penalty rates|overtime|tips|gst|equity|shares|lti"),
+  (:kind(:other), "salary packaging|packaging|salary sacrifice|accommodation|car park|car parking"),
+  (:kind(:other), "sign on bonus|signing bonus|referral bonus|retention bonus"),
+  (:kind(:other), "relocation|relocation allowance|relocation bonus"),
+  (:plus_sign, "+"),
+  (:leading(:added), "plus|excluding|excludes|exclusive of|on top of|in addition to|without"),
+  (:leading(:added), "not including|not include|doesn' t include|not inclusive of|as well as"),
+  (:leading(:included), "including|includes|include|inclusive of|comprising|made up of|less"),
+  (:marker(:added), "ex|exc|excl|excl.|excluded|exclusive|on top|paid on top|extra|additional"),
+  (:marker(:added), "in addition|not included|isn' t included|not incl|not inc|not inclusive"),
+  (:marker(:included), "inc|inc.|incl|incl.|included|inclusive|all inclusive"),
+  (:no, "no"),
+  (:package, "package|packages|pkg|total|trp|tec|tfr|total employment cost"),
+  (:on_target, "ote|on target earnings"),
+  (:base, "base"),
+  (:pro_rata, "pro rata|pro rated|pro rata' d|full time equivalent"),
+  (:fte, "fte|eft"),
+  (:part_time, "part time|p/t"),
+  (:hours_per(:week), "hpw|hour week|hr week"),
+  (:days_per(:week), "dpw|day week"),
+  (:days_per(:fortnight), "day fortnight"),
+  (:place, "home|wfh|office|on site|remote|remotely|hybrid"),
+  (:pay, "salary|salaries|pay|pays|paying|rate|rates|wage|wages|remuneration|earn"),
+  (:business, "budget|budgets|turnover|revenue|portfolio|funding"),
+  (:unsupported, "£|€|¥|₹|us $|nz $|s$|sg$|hk$|c$|ca$|usd|nzd|gbp|eur|sgd|cad|hkd|inr"),
+  (:unsupported, "net|nett|after tax|take home|in hand"),
+  (:conjunction, "and|&|with"),
+  (:comma, ",|="),
+  (:open, "(|["),
+  (:close, ")|]"),
+  (:stop, ";|!|?|•|·"),
+  (:link, "of|at|@|:|a|an|the|is|are|approx|approximately|circa|around|about|~"),
+  (:filler, `gross|before tax|range|negotiable|neg|doe|depending on experience|full time|*|"|'`),
+  // These only look like pay words.
+  (:unknown, "up to date|up to you|up to speed|.net|annual leave|own car|own vehicle"),
+  (:unknown, "paid weekly|paid fortnightly|paid monthly"),
+]
+
+// Each of these is a period after "per", "a" and so on, and the short ones are after a slash.
+const period_names: List<(Period, Text, Text)> = [
+  (:hour, "hour|hr", "h"),
+  (:day, "day", "d"),
+  (:week, "week|wk", "w"),
+  (:fortnight, "fortnight|fn", "f"),
+  (:month, "month|mth", "m|mo"),
+  (:year, "year|yr|annum", "a|y"),
+]
+
+data Spelling { text: Text, word: Word }
+
+fn all_spellings() -> List<Spelling> {
+  var all = List<Spelling>()
+  for (word, texts) in vocabulary { add_spellings(edit all, word, texts) }
+  for i, text in "one two three four five six seven eight nine ten".words().list() {
+    all.push(Spelling { text, word: :number(Number { value: Sum(i + 1) }) })
+  }
+
+  for (period, names, short_names) in period_names {
+    for name in names.split('|') {
+      add_spellings(edit all, :per(period), "per {name}|a {name}|an {name}|each {name}")
+    }
+
+    for name in "{names}|{short_names}".split('|') {
+      add_spellings(edit all, :per(period), "/ {name}|p/{name}|/ per {name}")
+    }
+  }
+
+  // "hours" and "days" can be followed by any way of saying "per week" or "per fortnight".
+  for each in copy all {
+    :per(period) = each.word else continue
+    if period is not (:week | :fortnight) { continue }
+    per = each.text
+    add_spellings(edit all, :hours_per(period), "hours {per}|hrs {per}|hr {per}|h {per}")
+    add_spellings(edit all, :days_per(period), "days {per}|day {per}")
+  }
+
+  all
+}
+
+fn add_spellings(edit all: List<Spelling>, word: Word, texts: Str) {
+  for text in texts.split('|') { all.push(Spelling { text, word }) }
+}
+
+const by_first_byte: List<List<Spelling>> = index(all_spellings())
+
+fn index(spellings: [Spelling]) -> List<List<Spelling>> {
+  List.filled_by(256, byte => spellings.filter(each => each.text[0] == byte))
+}
+
+// Returns the longest known word that begins at `start` in lower-case text, and where it ends.
+pub fn find(text: [u8], start: Size) -> (Word, Size)? {
+  var best: (Word, Size)? = none
+  for spelling in by_first_byte[try text.get(start)] {
+    end = end_of(spelling.text, text, start) else continue
+    if best is some((_, longest)) and longest >= end { continue }
+    best = (spelling.word, end)
+  }
+
+  best
+}
+
+const gap = ascii_set(" \t\r\n-")
+
+fn end_of(spelling: [u8], text: [u8], start: Size) -> Size? {
+  var at = start
+  for byte in spelling {
+    if byte == ' ' {
+      at = text.skip(at, gap)
+    } else if text.get(at) == byte {
+      at += 1
+    } else {
+      return none
+    }
+  }
+
+  is_inside_word = text[at - 1].is_letter() and text.get(at) is some(next) and next.is_letter()
+  if is_inside_word { none } else { at }
+}
