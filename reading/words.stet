@@ -116,7 +116,6 @@ const vocabulary: List<(Word, Text)> = [
   (:part_time, "part time|p/t"),
   (:hours_per(:week), "hpw|hour week|hr week"),
   (:days_per(:week), "dpw|day week"),
-  (:days_per(:fortnight), "day fortnight"),
   (:place, "home|wfh|office|on site|remote|remotely|hybrid"),
   (:pay, "salary|salaries|pay|pays|paying|rate|rates|wage|wages|remuneration|earn"),
   (:business, "budget|budgets|turnover|revenue|portfolio|funding"),

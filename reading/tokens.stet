@@ -1,0 +1,115 @@
+// Splits text into words, numbers and punctuation.
+
+import ./numbers
+import ./words { Word }
+
+// `start` and `end` count bytes of the original text.
+pub data Token { word: Word, start: Size, end: Size }
+
+const blank = ascii_set(" \t\r")
+
+pub fn split(original: Str) -> List<Token> {
+  text = simplify(original)
+  var tokens = List<Token>(), start = text.skip(0, blank)
+
+  // A full stop or a line break only counts once the words on both sides of it are known.
+  var pause: Token? = none
+  var awaits_ceiling = false
+  while start < text.size {
+    if text[start] is '.' | '\n' and not starts_number(text, start) {
+      if may_end_sentence(original, start, awaits_ceiling) {
+        pause = Token { word: :stop, start, end: start + 1 }
+      }
+
+      start = text.skip(start + 1, blank)
+      continue
+    }
+
+    (word, end) = read_word(text, start)
+    previous = tokens.last()?.word else :stop
+    if pause.take() is some(stop) and not leads_on(previous) and not carries_on(word) {
+      tokens.push(stop)
+    }
+
+    if word is :number(_) | :percent(_) { awaits_ceiling = false }
+    if word is :up_to and previous is not (:number(_) | :per(_)) { awaits_ceiling = true }
+    tokens.push(Token { word, start, end: end_of_character(original, end) })
+    start = text.skip(end, blank)
+  }
+
+  tokens
+}
+
+// Returns lower-case text with plain spaces, dashes and apostrophes, and every byte in its place.
+fn simplify(text: Str) -> List<u8> {
+  var simple = List<u8>()
+  for c in text.chars {
+    plain: Char = match c {
+      '\u{2010}'..='\u{2015}' | '\u{2212}' => '-'
+      '\u{2018}' | '\u{2019}' => '\''
+      '|' => ';'
+      '\u{a0}' | '\u{ad}' | '\u{2000}'..='\u{200d}' | '\u{202f}' | '\u{feff}' => ' '
+      else => c.lower_ascii()
+    }
+
+    simple.extend("{plain}")
+    simple.grow_by(c.utf8_size() - plain.utf8_size(), ' ')
+  }
+
+  simple
+}
+
+// A simplified dash or apostrophe is one byte long, where the original had several.
+fn end_of_character(text: Str, end: Size) -> Size {
+  var at = end
+  while text.get(at) is some(0x80..=0xbf) { at += 1 }
+  at
+}
+
+const alphanumeric = ascii_set_where(c => c is 'a'..='z' | '0'..='9')
+
+fn read_word(text: [u8], start: Size) -> (Word, Size) {
+  if starts_number(text, start) { return numbers.read(text, start, false) }
+
+  if words.find(text, start) is some((word, end)) {
+    if word is not :dollar_sign { return (word, end) }
+    at = text.skip(end, blank)
+    return if starts_number(text, at) { numbers.read(text, at, true) } else { (:filler, end) }
+  }
+
+  if text[start].is_letter() { return (:unknown, text.skip(start, alphanumeric)) }
+  (_, size) = text.decode_char(start) else panic("a word starts at a character")
+  (:unknown, start + size)
+}
+
+// The full stop in "pro rata .6" begins a number, and the one in "incl.12% super" doesn't.
+fn starts_number(text: [u8], at: Size) -> Bool {
+  follows_word = text.get(at - 1) is some(before) and alphanumeric.has(before)
+  text[at..] is ['0'..='9', ..] or (text[at..] is ['.', '0'..='9', ..] and not follows_word)
+}
+
+// Lower case after a full stop or a line break means an abbreviation or a wrapped line. A line that
+// has said "up to" always goes on, so that its figure can't be cut off from those words.
+fn may_end_sentence(text: Str, at: Size, awaits_ceiling: Bool) -> Bool {
+  next = text.bytes.skip(at + 1, blank)
+  if text.get(next) is some('a'..='z') { return false }
+  if text[at] == '\n' { not awaits_ceiling } else { next > at + 1 or text.get(next) == '\n' }
+}
+
+fn leads_on(word: Word) -> Bool {
+  word is :up_to
+    | :under
+    | :from
+    | :between
+    | :to
+    | :dash
+    | :plus_sign
+    | :leading(_)
+    | :conjunction
+    | :comma
+    | :open
+    | :link
+    | :stop
+}
+
+fn carries_on(word: Word) -> Bool { word is :plus_sign | :leading(_) | :per(_) | :open | :close }
