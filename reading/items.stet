@@ -1,0 +1,16 @@
+// The pieces that a phrase is built from, once its numbers have been understood.
+
+import ../phrase { Figure, Period }
+import ./words { Word }
+
+pub data Money {
+  figure: Figure,
+  period: Period? = none,
+  // It's per something that can't be converted, such as a shift.
+  has_other_period: Bool = false,
+}
+
+pub type Meaning = word(Word) | money(Money)
+
+// `start` and `end` count bytes of the original text.
+pub data Item { meaning: Meaning, start: Size, end: Size }

@@ -1,0 +1,178 @@
+// Gathers each number with its range, its bound and its unit, as in "up to $45-50 per hour".
+
+import ../phrase { Period, QuotedDollars, Sum }
+import ../refusal { Refusal }
+import ./items { Item, Meaning, Money }
+import ./tokens { Token }
+import ./words { Number, Word }
+
+pub fn gather(tokens: [Token]) -> List<Item> {
+  has_dollar_sign = tokens.any(token => token.word is :number(Number { has_dollar_sign: true, .. }))
+  var cursor = Cursor { tokens, has_dollar_sign }, items = List<Item>()
+  while cursor.at < tokens.size {
+    first = cursor.at
+    meaning = cursor.read_item()
+    items.push(Item { meaning, start: tokens[first].start, end: tokens[cursor.at - 1].end })
+  }
+
+  items
+}
+
+// `has_dollar_sign` is about the whole phrase.
+type Cursor { tokens: [Token], has_dollar_sign: Bool, at: Size = 0 }
+
+// The word that comes just before a number.
+type Bound = plain | ceiling | floor | between
+
+fn Cursor.word(self, at: Int) -> Word { @tokens.get(at)?.word else :stop }
+
+fn Cursor.touches_previous(self, at: Size) -> Bool {
+  at < @tokens.size and @tokens[at - 1].end == @tokens[at].start
+}
+
+fn Cursor.skip_small_words(self, from: Size) -> Size {
+  var at = from
+  while @word(at) is :link | :filler { at += 1 }
+  at
+}
+
+// Always moves past at least one token.
+fn Cursor.read_item(edit self) -> Meaning {
+  first = @word(@at)
+  bound: Bound = match first {
+    :up_to | :under | :to => :ceiling
+    :from => :floor
+    :between => :between
+    else => :plain
+  }
+
+  at = if bound is :plain { @at } else { @skip_small_words(@at + 1) }
+  if @word(at) is :number(number) {
+    @at = at + 1
+    return @read_money(number, bound)
+  }
+
+  @at += 1
+  :word(first)
+}
+
+// Reads what follows the first number. If that turns out not to be money, it's an unknown word.
+fn Cursor.read_money(edit self, first: Number, bound: Bound) -> Meaning {
+  var money = Money { figure: :exactly(0), period: @read_period() }
+  second = @read_second_end(first, edit money.period, bound)
+  last = second else first
+  if not first.has_dollar_sign and not @is_money(last, money.period) { return :word(:unknown) }
+  if @is_business_sum(last, money.period) { return :word(:unknown) }
+
+  (low, high) = ends(first, last)
+  money.figure = match bound {
+    :ceiling => :up_to(sum(high))
+    _ if low != high => :between(sum(low), sum(high))
+    _ if @read_or_more() or bound is :floor => :from(sum(low))
+    else => :exactly(sum(low))
+  }
+
+  money.has_other_period = money.period is none and @has_other_period()
+  :money(money)
+}
+
+fn Cursor.read_period(edit self) -> Period? {
+  (:per(period) | :periodic(period)) = @word(@at) else return none
+  @at += 1
+  period
+}
+
+// A slash with a space after it is only a separator.
+fn Cursor.has_other_period(self) -> Bool {
+  @word(@at) is :per_other
+    and (@tokens[@at].end - @tokens[@at].start > 1 or @touches_previous(@at + 1))
+}
+
+// Returns where the second end of a range would be, if the words that join two ends come next.
+fn Cursor.find_second_end(self, bound: Bound) -> Size? {
+  var at = @at, is_joined = bound is :between and @word(@at) is :conjunction
+  if @word(at) is :comma | :conjunction { at += 1 }
+  while @word(at) is :dash | :to | :up_to {
+    is_joined = true
+    at = @skip_small_words(at + 1)
+  }
+
+  if is_joined { at } else { none }
+}
+
+// A dash may also just separate two facts, as in "$90k - 12 month contract".
+fn Cursor.read_second_end(edit self, first: Number, edit period: Period?, bound: Bound) -> Number? {
+  var ahead = copy self
+  ahead.at = try @find_second_end(bound)
+  :number(second) = ahead.word(ahead.at) else return none
+  ahead.at += 1
+  second_period = ahead.read_period()
+
+  next = ahead.word(ahead.at)
+  if next is :hours_per(_) | :days_per(_) | :fte { return none }
+  is_counting = next is :unknown and second_period is none and not second.has_dollar_sign
+  if is_counting and second.scale < first.scale { return none }
+  if period is not none and second_period != period {
+    is_something_else = is_counting or next is :kind(_) or second.scale != first.scale
+    if second_period is not none or is_something_else { return none }
+  }
+
+  (low, high) = ends(first, second)
+  if low > high { return none }
+
+  @at = ahead.at
+  period = period else second_period
+  second
+}
+
+// Returns both ends in a Sum's units. One end's "k" serves for both in "$80-90k" and "$80k-90", but
+// not in "$900-1.2k".
+fn ends(first: Number, second: Number) -> (i128, i128) {
+  (low, high) = (i128(first.value.units) * first.scale, i128(second.value.units) * second.scale)
+  if first.scale == 1 and first.value < 1_000 {
+    scale = if second.value >= 10_000 { 1_000 } else { second.scale }
+    if low * scale <= high { return (low * scale, high) }
+  }
+
+  if second.scale == 1 and second.value < 1_000 { return (low, high * first.scale) }
+  (low, high)
+}
+
+fn sum(units: i128) -> Sum {
+  Sum.of(QuotedDollars.units(Int.of(units) else fail Refusal.too_large)) else fail Refusal.too_large
+}
+
+// Says whether the number just read is money. Without a dollar sign it may be a count, a year or a
+// phone number.
+fn Cursor.is_money(self, number: Number, period: Period?) -> Bool {
+  if number.has_dollar_sign or period is not none { return true }
+  if @word(@at) is :unknown { return false }
+  number.scale > 1 or (number.value >= 10_000 and not @has_dollar_sign)
+}
+
+// As in "a $200k budget" or "$50m projects".
+fn Cursor.is_business_sum(self, number: Number, period: Period?) -> Bool {
+  next = @word(if @word(@at) is :plus_sign and @touches_previous(@at) { @at + 1 } else { @at })
+  next is :business or (number.scale >= 1_000_000 and period is none and next is :unknown)
+}
+
+// Reads the words after a number that make it a floor. The sign does in "$80k+", but not in
+// "$80k+ super".
+fn Cursor.read_or_more(edit self) -> Bool {
+  next = @word(@at + 1)
+  is_floor = match @word(@at) {
+    :or_more => true
+    :from => next is not (:unknown | :link | :place | :number(_))
+    :plus_sign => @touches_previous(@at) and not @leads_to_part(@at + 1)
+    else => false
+  }
+
+  if is_floor { @at += 1 }
+  is_floor
+}
+
+fn Cursor.leads_to_part(self, from: Size) -> Bool {
+  var at = from
+  while @word(at) is :unknown | :link | :filler | :periodic(_) | :up_to { at += 1 }
+  @word(at) is :kind(_) | :percent(_) | :number(_)
+}
