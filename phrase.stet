@@ -77,6 +77,8 @@ pub data Phrase {
   workload: Workload? = none,
   // The phrase says that its figure is for full-time hours.
   is_pro_rata: Bool = false,
+  // Each run of words that was passed over.
+  unread: List<Text> = [],
 }
 
 // The treatment of a part when nothing but the figure's name suggests one.

@@ -1,6 +1,16 @@
 // Why a phrase has no result.
 
 pub type Refusal =
+  | no_figure
+  // There's more than one sum that could be the pay.
+  | several_figures
+  | reversed_range
+  // This number could be misread, as "$45,50" could, or it's too long.
+  | bad_number(Text)
+  // These words make the figure something other than Australian dollars before tax.
+  | unsupported(Text)
+  // The figure is per shift, per visit or the like.
+  | other_period
   // The phrase gives no period, and the size of its figure doesn't point to just one.
   | unclear_period
   // The parts that the figure is said to include come to more than the figure.
@@ -11,6 +21,12 @@ pub type Refusal =
 pub Refusal is Shown {
   fn text(self) -> Text {
     match self {
+      :no_figure => "there's no pay figure"
+      :several_figures => "more than one figure could be the pay"
+      :reversed_range => "the range runs backward"
+      :bad_number(number) => "can't read the number '{number}'"
+      :unsupported(words) => "'{words}' isn't Australian dollars before tax"
+      :other_period => "the figure isn't for an hour, a day, a week, a fortnight, a month or a year"
       :unclear_period => "the figure has no period, and its size doesn't settle one"
       :parts_exceed_figure => "the included parts come to more than the figure"
       :too_large => "an amount comes to more than a trillion dollars"

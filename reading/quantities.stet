@@ -118,7 +118,11 @@ fn Cursor.read_second_end(edit self, first: Number, edit period: Period?, bound:
   }
 
   (low, high) = ends(first, second)
-  if low > high { return none }
+  if low > high {
+    is_something_else = next is :unknown | :kind(_) or second.value < 1
+    if is_something_else { return none }
+    fail Refusal.reversed_range
+  }
 
   @at = ahead.at
   period = period else second_period
@@ -131,7 +135,7 @@ fn ends(first: Number, second: Number) -> (i128, i128) {
   (low, high) = (i128(first.value.units) * first.scale, i128(second.value.units) * second.scale)
   if first.scale == 1 and first.value < 1_000 {
     scale = if second.value >= 10_000 { 1_000 } else { second.scale }
-    if low * scale <= high { return (low * scale, high) }
+    if low * scale <= high or second.value >= 10 { return (low * scale, high) }
   }
 
   if second.scale == 1 and second.value < 1_000 { return (low, high * first.scale) }

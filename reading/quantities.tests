@@ -50,7 +50,6 @@ test sums {
   "$30 - 38 hours per week"     => "exactly(30)"
   "$45ph - $90k"                => "exactly(45) per hour; exactly(90000)"
   "$45ph - $500 bonus"          => "exactly(45) per hour; exactly(500)"
-  "$90k - $80k"                 => "exactly(90000); exactly(80000)"
   "$300 per shift"              => "exactly(300) per other"
   "$90k / Sydney"               => "exactly(90000)"
   "$90k, call 0412345678"       => "exactly(90000)"
@@ -60,4 +59,10 @@ test sums {
 
 test "a sum of over a trillion dollars is refused" {
   expect sums(each("$1,001 billion", "$1,000,000,000,000bn")) fails :too_large
+}
+
+test "a range that runs backward is refused" {
+  expect sums(
+    each("$90k - $80k", "$90-80k", "$90 - 80,000", "$90k-80 + super")
+  ) fails :reversed_range
 }

@@ -126,7 +126,7 @@ const vocabulary: List<(Word, Text)> = [
   (:open, "(|["),
   (:close, ")|]"),
   (:stop, ";|!|?|•|·"),
-  (:link, "of|at|@|:|a|an|the|is|are|approx|approximately|circa|around|about|~"),
+  (:link, "of|at|@|:|a|an|the|is|are|approx|approximately|circa|around|about|~|worth"),
   (:filler, `gross|before tax|range|negotiable|neg|doe|depending on experience|full time|*|"|'`),
   // These only look like pay words.
   (:unknown, "up to date|up to you|up to speed|.net|annual leave|own car|own vehicle"),

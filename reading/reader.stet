@@ -1,0 +1,125 @@
+// Reads a pay phrase.
+
+import ../phrase { Figure, Period, Phrase }
+import ../refusal { Refusal }
+import ./items { Item, Meaning, Money }
+import ./quantities
+import ./tokens
+
+pub fn read(text: Str) -> Phrase {
+  all = tokens.split(text)
+  if all.first_where(token => token.word is :unsupported) is some(token) {
+    fail Refusal.unsupported(text[token.start..token.end])
+  }
+
+  if all.first_where(token => token.word is :bad_number) is some(token) {
+    fail Refusal.bad_number(text[token.start..token.end])
+  }
+
+  assemble(text, quantities.gather(all))
+}
+
+fn assemble(text: Str, items: [Item]) -> Phrase {
+  (at, money) = find_money(items)
+  if money.has_other_period { fail Refusal.other_period }
+
+  period = money.period else period_after(items[at + 1..]) else period_before(items[..at])
+  Phrase {
+    figure: apply_ceiling(money.figure, items),
+    period,
+    is_package: is_package(items, at),
+    unread: unread_words(text, items, period),
+  }
+}
+
+// Returns the phrase's one sum of money, and its position.
+fn find_money(items: [Item]) -> (Size, Money) {
+  var found: (Size, Money)? = none
+  for at, item in items {
+    :money(money) = item.meaning else continue
+    if found is not none { fail Refusal.several_figures }
+    found = (at, money)
+  }
+
+  found else fail Refusal.no_figure
+}
+
+// An "up to" that no number has claimed is taken to be about the pay, wherever it stands. If it was
+// about something else, the top of the range is still a true ceiling.
+fn apply_ceiling(figure: Figure, items: [Item]) -> Figure {
+  if not items.any(item => item.meaning is :word(:up_to)) { return figure }
+  match figure {
+    :exactly(high) | :between(_, high) | :up_to(high) | :from(high) => :up_to(high)
+  }
+}
+
+// Words that can stand between a figure and its period or its name.
+fn is_incidental(meaning: Meaning) -> Bool {
+  meaning is :word(:link | :filler | :pay | :up_to | :from | :dash | :open | :close)
+}
+
+// Finds the period in "$90k base per annum", but not in "$90k + 2 RDOs per month" or "$35, weekly
+// pay".
+fn period_after(items: [Item]) -> Period? {
+  for at, item in items {
+    match item.meaning {
+      :word(:per(period)) => return period
+      :word(:periodic(period)) => return if at == items.size - 1 { period } else { none }
+      :word(:base | :package | :on_target | :comma) => {}
+      other => if not is_incidental(other) { return none }
+    }
+  }
+
+  none
+}
+
+// Finds the period in "hourly rate of $45".
+fn period_before(items: [Item]) -> Period? {
+  nearest = try items.last_where(item => {
+    not is_incidental(item.meaning) and item.meaning is not :word(:base | :package | :on_target)
+  })
+
+  if nearest.meaning is :word(:periodic(period)) { period } else { none }
+}
+
+// Only the names beside the figure count, and "base" wins, as in "Package: $90k base".
+fn is_package(items: [Item], at: Size) -> Bool {
+  names = [
+    items[..at].last_where(may_be_name)?.meaning,
+    items[at + 1..].first_where(may_be_name)?.meaning,
+  ]
+  names.any(name => name is some(:word(:package | :on_target))) and not names.has(:word(:base))
+}
+
+fn may_be_name(item: Item) -> Bool {
+  not is_incidental(item.meaning) and item.meaning is not :word(:per(_) | :periodic(_))
+}
+
+// Returns each run of words that had no effect on the reading, apart from small connecting ones.
+fn unread_words(text: Str, items: [Item], period: Period?) -> List<Text> {
+  var runs = List<(Size, Size)>(), is_in_run = false
+  for item in items {
+    if not is_unread(item.meaning, period) {
+      if item.meaning is not :word(:link | :filler | :dash | :conjunction | :pay) {
+        is_in_run = false
+      }
+    } else if is_in_run {
+      runs[runs.size - 1].1 = item.end
+    } else {
+      runs.push((item.start, item.end))
+      is_in_run = true
+    }
+  }
+
+  runs.map(((start, end)) => copy text[start..end])
+}
+
+fn is_unread(meaning: Meaning, period: Period?) -> Bool {
+  match meaning {
+    :word(:per(other) | :periodic(other)) => other != period
+    :word(:link | :filler | :pay | :up_to | :base | :package | :on_target) => false
+    :word(:dash | :conjunction | :comma | :open | :close | :stop) => false
+    :word(_) => true
+    :money(_) => false
+  }
+}

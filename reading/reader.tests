@@ -1,0 +1,50 @@
+fn period_of(text: Str) -> Period? { read(text).period }
+
+test period_of {
+  "$45ph"                     => some(:hour)
+  "$90k base per annum"       => some(:year)
+  "$45+ an hour"              => some(:hour)
+  "$1,500 gross weekly"       => some(:week)
+  "Hourly rate of up to $45"  => some(:hour)
+  "Day rate: $800"            => some(:day)
+  "Weekly pay: $35/hr"        => some(:hour)
+  "$90k"                      => none
+  "$35, weekly pay"           => none
+  "$90k paid fortnightly"     => none
+  "$90k and 2 RDOs per month" => none
+}
+
+test "an 'up to' that stands apart from the figure still makes it a ceiling" {
+  text = each("up to a generous $90k", "$90k (max)", "$80-90k or less", "Up to: Level 5, $90k+")
+  expect read(text).figure == :up_to(90_000)
+}
+
+test "an 'up to' about something else doesn't" {
+  text = each("$90k, up to 6 weeks off", "Keep up to date on $90k", "$90k under the award")
+  expect read(text).figure == :exactly(90_000)
+}
+
+fn calls_it_a_package(text: Str) -> Bool { read(text).is_package }
+
+test calls_it_a_package {
+  "$120k package"                 => true
+  "Total remuneration of $120k"   => true
+  "$120k p.a. (TRP)"              => true
+  "Salary package: $100k base"    => false
+  "$100k and a wellbeing package" => false
+}
+
+test "words that were passed over are listed" {
+  expect read("Salary range: $80k to $90k per annum (negotiable)").unread == []
+  expect read("Head of Sales, $90k pa, 2 RDOs per month").unread
+    == ["Head of Sales", "2 RDOs per month"]
+}
+
+test "a phrase that isn't one sum of Australian dollars is refused" {
+  expect read(each("", "Competitive", "$$$", "Level 5")) fails :no_figure
+  expect read("$35ph weekdays, $45ph weekends") fails :several_figures
+  expect read("$300 per shift") fails :other_period
+  expect read("$45,50 ph") fails :bad_number("$45,50")
+  expect read("NZ$90k") fails :unsupported("NZ$")
+  expect read("$1,200 a week after tax") fails :unsupported("after tax")
+}
