@@ -40,6 +40,12 @@ pub table Kind   | label: Str      | is_loading: Bool | can_repeat: Bool {
 // The advertised figure.
 pub type Figure = exactly(Sum) | between(Sum, Sum) | up_to(Sum) | from(Sum)
 
+pub fn Figure.highest(self) -> Sum {
+  match self {
+    :exactly(sum) | :between(_, sum) | :up_to(sum) | :from(sum) => sum
+  }
+}
+
 // How large a phrase says that a part is.
 pub type Worth =
   | unstated

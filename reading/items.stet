@@ -1,6 +1,6 @@
 // The pieces that a phrase is built from, once its numbers have been understood.
 
-import ../phrase { Figure, Period }
+import ../phrase { Figure, Kind, Period, Worth }
 import ./words { Word }
 
 pub data Money {
@@ -10,7 +10,10 @@ pub data Money {
   has_other_period: Bool = false,
 }
 
-pub type Meaning = word(Word) | money(Money)
+pub type Meaning = word(Word) | money(Money) | percent(Worth) | part(Kind, Worth)
 
 // `start` and `end` count bytes of the original text.
 pub data Item { meaning: Meaning, start: Size, end: Size }
+
+// The end of a phrase reads as the end of a sentence.
+pub fn meaning_at(items: [Item], at: Int) -> Meaning { items.get(at)?.meaning else :word(:stop) }

@@ -1,6 +1,6 @@
 // Gathers each number with its range, its bound and its unit, as in "up to $45-50 per hour".
 
-import ../phrase { Period, QuotedDollars, Sum }
+import ../phrase { Percent, Period, QuotedDollars, Rate, Sum, Worth }
 import ../refusal { Refusal }
 import ./items { Item, Meaning, Money }
 import ./tokens { Token }
@@ -47,13 +47,46 @@ fn Cursor.read_item(edit self) -> Meaning {
   }
 
   at = if bound is :plain { @at } else { @skip_small_words(@at + 1) }
-  if @word(at) is :number(number) {
-    @at = at + 1
-    return @read_money(number, bound)
-  }
+  match @word(at) {
+    :number(number) => {
+      @at = at + 1
+      if @starts_percent_range(number, bound) and @read_last_percent(bound) {
+        return :percent(:variable)
+      }
 
-  @at += 1
-  :word(first)
+      @read_money(number, bound)
+    }
+    :percent(percent) => {
+      @at = at + 1
+      :percent(@read_percent(percent, bound))
+    }
+    else => {
+      @at += 1
+      :word(first)
+    }
+  }
+}
+
+// More than 100%, as in "150% loading", is a multiple that's only paid for some hours.
+fn Cursor.read_percent(edit self, percent: Percent, bound: Bound) -> Worth {
+  if @read_last_percent(bound) or bound is not :plain { return :variable }
+  if Rate.of(percent) is some(rate) { :percent(rate) } else { :variable }
+}
+
+// The number just read does in "10-15%", but not in "Level 5 - 12% super".
+fn Cursor.starts_percent_range(self, number: Number, bound: Bound) -> Bool {
+  is_joined = bound is :between or @word(@at) is :to or @touches_previous(@at)
+  is_joined and number.scale == 1 and number.value < 100 and not number.has_dollar_sign
+}
+
+// Reads the second end of a range of percentages, if it comes next. In "12% super, up to 10% bonus"
+// or "super 12%, up to 10% bonus", the comma keeps them apart.
+fn Cursor.read_last_percent(edit self, bound: Bound) -> Bool {
+  if @word(@at) is :comma { return false }
+  at = @find_second_end(bound) else return false
+  if @word(at) is not :percent(_) { return false }
+  @at = at + 1
+  true
 }
 
 // Reads what follows the first number. If that turns out not to be money, it's an unknown word.
@@ -73,6 +106,7 @@ fn Cursor.read_money(edit self, first: Number, bound: Bound) -> Meaning {
   }
 
   money.has_other_period = money.period is none and @has_other_period()
+  if money.has_other_period { @at += 1 }
   :money(money)
 }
 

@@ -47,10 +47,7 @@ fn find_money(items: [Item]) -> (Size, Money) {
 // An "up to" that no number has claimed is taken to be about the pay, wherever it stands. If it was
 // about something else, the top of the range is still a true ceiling.
 fn apply_ceiling(figure: Figure, items: [Item]) -> Figure {
-  if not items.any(item => item.meaning is :word(:up_to)) { return figure }
-  match figure {
-    :exactly(high) | :between(_, high) | :up_to(high) | :from(high) => :up_to(high)
-  }
+  if items.any(item => item.meaning is :word(:up_to)) { :up_to(figure.highest()) } else { figure }
 }
 
 // Words that can stand between a figure and its period or its name.
@@ -119,7 +116,7 @@ fn is_unread(meaning: Meaning, period: Period?) -> Bool {
     :word(:per(other) | :periodic(other)) => other != period
     :word(:link | :filler | :pay | :up_to | :base | :package | :on_target) => false
     :word(:dash | :conjunction | :comma | :open | :close | :stop) => false
-    :word(_) => true
+    :word(_) | :percent(_) | :part(_, _) => true
     :money(_) => false
   }
 }

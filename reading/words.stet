@@ -92,7 +92,7 @@ const vocabulary: List<(Word, Text)> = [
   (:kind(:loading), "loading|loadings|casual loading|casual loadings"),
   (:kind(:leave_loading), "leave loading|annual leave loading|holiday loading"),
   (:kind(:shift_loading), "shift loading|shift loadings|night loading|weekend loading"),
-  (:kind(:bonus), "bonus|bonuses|annual bonus|performance bonus|sti|incentive|incentives"),
+  (:kind(:bonus), "bonus|bonuses|performance bonus|sti|incentive|incentives"),
   (:kind(:commission), "commission|commissions|comms"),
   (:kind(:car), "car|vehicle|company car|company vehicle|car allowance|vehicle allowance"),
   (:kind(:allowance), "allowance|allowances"),

@@ -1,0 +1,106 @@
+// Joins each mention of super, a loading or an extra to the number that says what it's worth.
+
+import ../phrase { Figure, Kind, Worth }
+import ./items { Item, Meaning, Money, meaning_at }
+
+// Returns the items with a part in place of each mention. The money that's left could be the pay.
+pub fn join(items: [Item]) -> List<Item> {
+  var joiner = Joiner { items }, joined = List<Item>(), at = 0
+  while at < items.size {
+    (meaning, last) = joiner.read_part(at) else (items[at].meaning, at)
+    joined.push(Item { meaning, start: items[at].start, end: items[last].end })
+    at = last + 1
+
+    match meaning {
+      :money(money) => joiner.figure = joiner.figure else money.figure
+      :word(:plus_sign | :leading(_) | :marker(_)) => joiner.has_seen_treatment = true
+      else => {}
+    }
+  }
+
+  joined
+}
+
+// `figure` is the first money that no part has claimed so far.
+type Joiner { items: [Item], figure: Figure? = none, has_seen_treatment: Bool = false }
+
+fn Joiner.meaning(self, at: Int) -> Meaning { meaning_at(@items, at) }
+
+// Returns the part that begins at `at`, and the position of its last item.
+fn Joiner.read_part(self, at: Size) -> (Meaning, Size)? {
+  match @meaning(at) {
+    :word(:no) => {
+      :word(:kind(kind)) = @meaning(at + 1) else return none
+      (if goes_with_pay(kind) { :part(kind, :percent(0)) } else { :word(:unknown) }, at + 1)
+    }
+    :word(:kind(kind)) => {
+      (worth, last) = @worth_after(kind, at) else (Worth.unstated, at)
+      (:part(kind, worth), last)
+    }
+    :percent(worth) => {
+      (kind, last) = try @kind_after(at)
+      (:part(kind, worth), last)
+    }
+    :money(money) => {
+      (kind, last) = try @kind_after(at)
+      if @could_be_worth(kind, money) { (:part(kind, worth_of(money)), last) } else { none }
+    }
+    else => none
+  }
+}
+
+fn goes_with_pay(kind: Kind) -> Bool { kind is :superannuation or kind.is_loading }
+
+// A sum beside super or a loading is usually the pay itself, as in "$90k super included", or a
+// total, as in "$100k + super ($112k)". It's only theirs if it's well below an earlier figure.
+fn Joiner.could_be_worth(self, kind: Kind, money: Money) -> Bool {
+  if not goes_with_pay(kind) { return true }
+  @figure is some(figure) and money.figure.highest() * 2 < figure.highest()
+}
+
+fn worth_of(money: Money) -> Worth {
+  if money.figure is :exactly(sum) and not money.has_other_period {
+    :sum(sum, money.period)
+  } else {
+    :variable
+  }
+}
+
+// Returns where the descriptive words after `at` end. More than a few would be another clause.
+fn Joiner.skip_description(self, at: Size) -> Size {
+  var next = at + 1
+  while next <= at + 3
+      and @meaning(next) is :word(:unknown | :link | :filler | :periodic(_) | :to) {
+    next += 1
+  }
+
+  next
+}
+
+// Finds the kind in "17% employer contribution to super" or "$2k phone allowance".
+fn Joiner.kind_after(self, at: Size) -> (Kind, Size)? {
+  next = @skip_description(at)
+  if @meaning(next) is :word(:kind(kind)) { (kind, next) } else { none }
+}
+
+// Finds the worth in "super (currently 12%)" or "bonus of $10k".
+fn Joiner.worth_after(self, kind: Kind, at: Size) -> (Worth, Size)? {
+  is_bracketed = @meaning(at + 1) is :word(:open)
+  next = @skip_description(if is_bracketed { at + 1 } else { at })
+  after = @meaning(next + 1)
+  if is_bracketed and after is not :word(:close) { return none }
+
+  // The number belongs to what follows it in "+ super 10% bonus" and "+ super 100% remote".
+  if after is :word(:place | :package | :on_target | :base | :fte) { return none }
+  if @kind_after(next) is not none { return none }
+
+  // In "salary including car $120k", the sum is the pay.
+  awaits_figure = @figure is none and @has_seen_treatment
+  worth = match @meaning(next) {
+    :percent(worth) if after is not :word(:unknown) => worth
+    :money(money) if @could_be_worth(kind, money) and not awaits_figure => worth_of(money)
+    else => return none
+  }
+
+  (worth, if is_bracketed { next + 1 } else { next })
+}
