@@ -37,6 +37,9 @@ pub table Kind   | label: Str      | is_loading: Bool | can_repeat: Bool {
   other          | "other benefit" | false            | true
 }
 
+// Super and loadings are paid along with the wage, and are quoted for the same period as it is.
+pub fn Kind.goes_with_pay(self) -> Bool { self is :superannuation or @is_loading }
+
 // The advertised figure.
 pub type Figure = exactly(Sum) | between(Sum, Sum) | up_to(Sum) | from(Sum)
 

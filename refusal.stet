@@ -1,5 +1,7 @@
 // Why a phrase has no result.
 
+import ./phrase { Kind }
+
 pub type Refusal =
   | no_figure
   // There's more than one sum that could be the pay.
@@ -11,6 +13,8 @@ pub type Refusal =
   | unsupported(Text)
   // The figure is per shift, per visit or the like.
   | other_period
+  // This part is said to be both included and added, or is given two values.
+  | contradictory(Kind)
   // The phrase gives no period, and the size of its figure doesn't point to just one.
   | unclear_period
   // The parts that the figure is said to include come to more than the figure.
@@ -27,6 +31,7 @@ pub Refusal is Shown {
       :bad_number(number) => "can't read the number '{number}'"
       :unsupported(words) => "'{words}' isn't Australian dollars before tax"
       :other_period => "the figure isn't for an hour, a day, a week, a fortnight, a month or a year"
+      :contradictory(kind) => "the phrase contradicts itself about {kind.label}"
       :unclear_period => "the figure has no period, and its size doesn't settle one"
       :parts_exceed_figure => "the included parts come to more than the figure"
       :too_large => "an amount comes to more than a trillion dollars"

@@ -53,6 +53,8 @@ fn with_super(phrase: Phrase) -> List<Part> {
 
 fn Filled.add(edit self, part: Part, terms: Terms) {
   value: Value? = match part.worth {
+    // A sign-on bonus or salary packaging isn't regular pay, whatever sum it comes with.
+    _ if part.kind is :other => none
     :percent(rate) => :percent(rate)
     :sum(sum, some(period)) => :sum(sum, period)
     :sum(sum, none) if shares_period(part.kind, @period) => {
@@ -74,10 +76,8 @@ fn Filled.add(edit self, part: Part, terms: Terms) {
 }
 
 // In "$45ph + $500 bonus", the bonus could be for any period, and a guess could be out by
-// thousands. Super and loadings are always quoted for the same period as the pay.
-fn shares_period(kind: Kind, period: Period) -> Bool {
-  period is :year or kind is :superannuation or kind.is_loading
-}
+// thousands.
+fn shares_period(kind: Kind, period: Period) -> Bool { period is :year or kind.goes_with_pay() }
 
 fn supplied_rate(kind: Kind, terms: Terms) -> Rate? {
   match kind {

@@ -49,3 +49,8 @@ test "an extra with no one value is left unpriced" {
   car = Part { kind: :car, treatment: :added, worth: each(:unstated, :variable) }
   expect fill_part(:year, car).unpriced == [car]
 }
+
+test "a benefit that isn't regular pay is left unpriced" {
+  packaging = Part { kind: :other, treatment: :added, worth: :sum(15_900, :year) }
+  expect fill_part(:year, packaging).unpriced == [packaging]
+}

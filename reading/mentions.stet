@@ -31,7 +31,7 @@ fn Joiner.read_part(self, at: Size) -> (Meaning, Size)? {
   match @meaning(at) {
     :word(:no) => {
       :word(:kind(kind)) = @meaning(at + 1) else return none
-      (if goes_with_pay(kind) { :part(kind, :percent(0)) } else { :word(:unknown) }, at + 1)
+      (if kind.goes_with_pay() { :part(kind, :percent(0)) } else { :word(:unknown) }, at + 1)
     }
     :word(:kind(kind)) => {
       (worth, last) = @worth_after(kind, at) else (Worth.unstated, at)
@@ -49,12 +49,10 @@ fn Joiner.read_part(self, at: Size) -> (Meaning, Size)? {
   }
 }
 
-fn goes_with_pay(kind: Kind) -> Bool { kind is :superannuation or kind.is_loading }
-
 // A sum beside super or a loading is usually the pay itself, as in "$90k super included", or a
 // total, as in "$100k + super ($112k)". It's only theirs if it's well below an earlier figure.
 fn Joiner.could_be_worth(self, kind: Kind, money: Money) -> Bool {
-  if not goes_with_pay(kind) { return true }
+  if not kind.goes_with_pay() { return true }
   @figure is some(figure) and money.figure.highest() * 2 < figure.highest()
 }
 

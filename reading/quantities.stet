@@ -201,7 +201,7 @@ fn Cursor.read_or_more(edit self) -> Bool {
   is_floor = match @word(@at) {
     :or_more => true
     :from => next is not (:unknown | :link | :place | :number(_))
-    :plus_sign => @touches_previous(@at) and not @leads_to_part(@at + 1)
+    :plus_sign => next is :stop or (@touches_previous(@at) and not @leads_to_part(@at + 1))
     else => false
   }
 

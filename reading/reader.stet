@@ -1,10 +1,12 @@
 // Reads a pay phrase.
 
-import ../phrase { Figure, Period, Phrase }
+import ../phrase { Figure, Part, Period, Phrase }
 import ../refusal { Refusal }
-import ./items { Item, Meaning, Money }
+import ./items { Item, Meaning, Money, meaning_at }
+import ./mentions
 import ./quantities
 import ./tokens
+import ./treatments
 
 pub fn read(text: Str) -> Phrase {
   all = tokens.split(text)
@@ -16,7 +18,7 @@ pub fn read(text: Str) -> Phrase {
     fail Refusal.bad_number(text[token.start..token.end])
   }
 
-  assemble(text, quantities.gather(all))
+  assemble(text, mentions.join(quantities.gather(all)))
 }
 
 fn assemble(text: Str, items: [Item]) -> Phrase {
@@ -24,10 +26,18 @@ fn assemble(text: Str, items: [Item]) -> Phrase {
   if money.has_other_period { fail Refusal.other_period }
 
   period = money.period else period_after(items[at + 1..]) else period_before(items[..at])
+  name = name_of(items, at)
+  is_package = name is not :plain
+  var parts = treatments.read_parts(text, items, is_package)
+  if name is :on_target and not parts.any(part => part.kind is :commission | :bonus) {
+    parts.push(Part { kind: :commission, treatment: :included, words: "commission" })
+  }
+
   Phrase {
     figure: apply_ceiling(money.figure, items),
     period,
-    is_package: is_package(items, at),
+    is_package,
+    parts,
     unread: unread_words(text, items, period),
   }
 }
@@ -55,14 +65,15 @@ fn is_incidental(meaning: Meaning) -> Bool {
   meaning is :word(:link | :filler | :pay | :up_to | :from | :dash | :open | :close)
 }
 
-// Finds the period in "$90k base per annum", but not in "$90k + 2 RDOs per month" or "$35, weekly
-// pay".
+// Finds the period in "$90k + super per annum", but not in "$90k + 2 RDOs per month" or "$35,
+// weekly pay".
 fn period_after(items: [Item]) -> Period? {
   for at, item in items {
     match item.meaning {
       :word(:per(period)) => return period
       :word(:periodic(period)) => return if at == items.size - 1 { period } else { none }
-      :word(:base | :package | :on_target | :comma) => {}
+      :word(:base | :package | :on_target | :comma | :plus_sign | :leading(_) | :marker(_)) => {}
+      :part(kind, _) if kind.goes_with_pay() => {}
       other => if not is_incidental(other) { return none }
     }
   }
@@ -79,13 +90,21 @@ fn period_before(items: [Item]) -> Period? {
   if nearest.meaning is :word(:periodic(period)) { period } else { none }
 }
 
-// Only the names beside the figure count, and "base" wins, as in "Package: $90k base".
-fn is_package(items: [Item], at: Size) -> Bool {
-  names = [
-    items[..at].last_where(may_be_name)?.meaning,
-    items[at + 1..].first_where(may_be_name)?.meaning,
-  ]
-  names.any(name => name is some(:word(:package | :on_target))) and not names.has(:word(:base))
+// What the figure is called.
+type Name = plain | package | on_target
+
+// Only the words beside the figure count, and "base" wins, as in "Package: $90k base".
+fn name_of(items: [Item], at: Size) -> Name {
+  before = items[..at].find_last_where(may_be_name) else -1
+  after = at + 1 + (items[at + 1..].find_where(may_be_name) else items.size)
+  names = [meaning_at(items, before), meaning_at(items, after)]
+  if names.has(:word(:base)) { return :plain }
+  if names.has(:word(:on_target)) { return :on_target }
+
+  // As in "$90k all inclusive", which doesn't go on to say of what.
+  is_inclusive = names[1] is :word(:marker(:included))
+    and meaning_at(items, after + 1) is :word(:stop | :comma | :close | :plus_sign | :per(_))
+  if is_inclusive or names.has(:word(:package)) { :package } else { :plain }
 }
 
 fn may_be_name(item: Item) -> Bool {
@@ -116,7 +135,8 @@ fn is_unread(meaning: Meaning, period: Period?) -> Bool {
     :word(:per(other) | :periodic(other)) => other != period
     :word(:link | :filler | :pay | :up_to | :base | :package | :on_target) => false
     :word(:dash | :conjunction | :comma | :open | :close | :stop) => false
-    :word(_) | :percent(_) | :part(_, _) => true
-    :money(_) => false
+    :word(:plus_sign | :leading(_) | :marker(_)) => false
+    :word(_) | :percent(_) => true
+    :money(_) | :part(_, _) => false
   }
 }

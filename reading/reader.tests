@@ -3,6 +3,8 @@ fn period_of(text: Str) -> Period? { read(text).period }
 test period_of {
   "$45ph"                     => some(:hour)
   "$90k base per annum"       => some(:year)
+  "$800 incl. super per day"  => some(:day)
+  "$90k + bonus per month"    => none
   "$45+ an hour"              => some(:hour)
   "$1,500 gross weekly"       => some(:week)
   "Hourly rate of up to $45"  => some(:hour)
@@ -30,6 +32,9 @@ test calls_it_a_package {
   "$120k package"                 => true
   "Total remuneration of $120k"   => true
   "$120k p.a. (TRP)"              => true
+  "$120k all inclusive"           => true
+  "$120k incl. car"               => false
+  "$90k + salary packaging"       => false
   "Salary package: $100k base"    => false
   "$100k and a wellbeing package" => false
 }

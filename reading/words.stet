@@ -100,11 +100,14 @@ const vocabulary: List<(Word, Text)> = [
   (:kind(:other), "salary packaging|packaging|salary sacrifice|accommodation|car park|car parking"),
   (:kind(:other), "sign on bonus|signing bonus|referral bonus|retention bonus"),
   (:kind(:other), "relocation|relocation allowance|relocation bonus"),
-  (:plus_sign, "+"),
-  (:leading(:added), "plus|excluding|excludes|exclusive of|on top of|in addition to|without"),
+  (:plus_sign, "+|plus"),
+  (:leading(:added), "excluding|excludes|exclusive of|in addition to|without"),
   (:leading(:added), "not including|not include|doesn' t include|not inclusive of|as well as"),
   (:leading(:included), "including|includes|include|inclusive of|comprising|made up of|less"),
-  (:marker(:added), "ex|exc|excl|excl.|excluded|exclusive|on top|paid on top|extra|additional"),
+  (
+    :marker(:added),
+    "ex|exc|excl|excl.|excluded|exclusive|on top|on top of|paid on top|extra|additional",
+  ),
   (:marker(:added), "in addition|not included|isn' t included|not incl|not inc|not inclusive"),
   (:marker(:included), "inc|inc.|incl|incl.|included|inclusive|all inclusive"),
   (:no, "no"),

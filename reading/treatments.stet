@@ -1,0 +1,137 @@
+// Decides which parts are inside the figure, and which come on top of it.
+
+import ../phrase { Part, Treatment, usual_treatment }
+import ../refusal { Refusal }
+import ./items { Item, meaning_at }
+
+// What the words so far say about the next part.
+type Lead {
+  treatment: Treatment? = none,
+  // The treatment has only been carried over from an earlier clause, or guessed.
+  is_inferred: Bool = true,
+  // No part has come since the word that gave the treatment.
+  is_fresh: Bool = false,
+  // These are the figure's contents, as in "(base + super)", so a plus sign only means "and".
+  is_itemising: Bool = false,
+}
+
+fn stated(treatment: Treatment) -> Lead { Lead { treatment, is_inferred: false, is_fresh: true } }
+
+// Returns the phrase's parts in order, with each kind that can't repeat appearing once.
+pub fn read_parts(text: Str, items: [Item], is_package: Bool) -> List<Part> {
+  var mentions = List<(Part, Lead)>(), lead = Lead {}, outside: Lead? = none
+
+  // The mentions from here on are a list that a trailing word covers, as in "car and super
+  // included".
+  var list_start = 0
+  for at, item in items {
+    is_bracketed = outside is not none
+    match item.meaning {
+      :part(kind, worth) => {
+        if lead.is_fresh { list_start = mentions.size }
+        part = Part {
+          kind,
+          treatment: lead.treatment else usual_treatment(is_package),
+          is_treatment_inferred: lead.is_inferred and worth != :percent(0),
+          worth,
+          words: text[item.start..item.end],
+        }
+
+        mentions.push((part, lead))
+        lead.is_fresh = false
+      }
+      :word(:marker(treatment)) if trails_a_part(items, at, treatment) => {
+        apply_trailing(edit mentions[list_start..], treatment)
+        (lead, list_start) = (Lead {}, mentions.size)
+        if is_bracketed { outside = lead }
+      }
+      :word(:leading(treatment) | :marker(treatment)) => lead = Lead {
+        ..stated(treatment),
+        is_itemising: is_bracketed and treatment is :included,
+      }
+      :word(:plus_sign)
+        if lead.is_itemising and meaning_at(items, at - 1) is not :word(:comma) => lead = Lead {
+          treatment: :included,
+          is_itemising: true,
+        }
+      :word(:plus_sign) => lead = stated(:added)
+      :word(:base)
+        if is_bracketed or is_package or lead.treatment is some(:included) => lead = Lead {
+          ..lead,
+          treatment: :included,
+          is_fresh: false,
+          is_itemising: true,
+        }
+      :word(:comma) => {
+        if lead.treatment is not none { list_start = mentions.size }
+        lead = Lead { ..lead, is_inferred: true, is_fresh: false }
+      }
+      :word(:open) => outside = lead
+      :word(:close) => lead = outside.take() else Lead {}
+      :word(:stop) | :money(_) => (lead, list_start) = (Lead {}, mentions.size)
+      else => {}
+    }
+  }
+
+  merge(mentions.map(((part, _)) => part))
+}
+
+// "incl" trails in "super incl", but leads in "+ super incl generous bonus". "extra" is neither in
+// "super, extra shifts available".
+fn trails_a_part(items: [Item], at: Size, treatment: Treatment) -> Bool {
+  previous =
+    items[..at].last_where(item => item.meaning is not :word(:link | :filler | :open | :dash))
+  if previous?.meaning is not some(:part(_, _)) { return false }
+  if treatment is :added and meaning_at(items, at + 1) is :word(:unknown) { return false }
+
+  next = items[at + 1..].first_where(item => item.meaning is not :word(:link | :filler | :unknown))
+  next?.meaning is not some(:part(_, _))
+}
+
+// A part with a leading word of its own keeps that treatment, as the bonus does in "+ bonus and
+// super included".
+fn apply_trailing(edit list: [(Part, Lead)], treatment: Treatment) {
+  for i in 0..list.size {
+    edit part = list[i].0
+    if not list[i].1.is_fresh {
+      (part.treatment, part.is_treatment_inferred) = (treatment, false)
+    } else if i == list.size - 1 and part.treatment != treatment {
+      fail Refusal.contradictory(part.kind)
+    }
+  }
+}
+
+// A phrase can speak of one part twice, as in "+ super (super is 12%)".
+fn merge(mentions: [Part]) -> List<Part> {
+  var parts = List<Part>()
+  for mention in mentions {
+    if not mention.kind.can_repeat
+        and parts.find_where(part => part.kind == mention.kind) is some(at) {
+      parts[at] = combine(parts[at], mention)
+    } else {
+      parts.push(mention)
+    }
+  }
+
+  parts
+}
+
+// What one mention states wins over what the other only implies. Two guesses that differ settle on
+// included, which can't count the part twice.
+fn combine(first: Part, second: Part) -> Part {
+  are_both_stated = not first.is_treatment_inferred and not second.is_treatment_inferred
+  have_two_worths = first.worth is not :unstated and second.worth is not :unstated
+  if (are_both_stated and first.treatment != second.treatment)
+      or (have_two_worths and first.worth != second.worth) {
+    fail Refusal.contradictory(first.kind)
+  }
+
+  var part = first
+  if first.is_treatment_inferred
+      and (not second.is_treatment_inferred or second.treatment is :included) {
+    (part.treatment, part.is_treatment_inferred) = (second.treatment, second.is_treatment_inferred)
+  }
+
+  if first.worth is :unstated { (part.worth, part.words) = (second.worth, second.words) }
+  part
+}

@@ -1,0 +1,71 @@
+import ./reader
+
+// Writes "+" for an added part and "=" for an included one, and "?" after a guess.
+fn sides(text: Str) -> Text {
+  described = reader.read(text).parts.map(part => {
+    sign = if part.treatment is :added { "+" } else { "=" }
+    "{sign}{part.kind.label}{if part.is_treatment_inferred { "?" } else { "" }}"
+  })
+
+  described.join(" ")
+}
+
+test "super can be said to be included in many ways" {
+  text = each(
+    "$90k incl. super",
+    "$90k (inc super)",
+    "$90k inclusive of 12% super",
+    "$90k, super included",
+    "$90k super-inclusive",
+    "$90k, super is included in the rate",
+    "Including super: $90k",
+    "$90k, super (included)",
+    "$90k incl. super. Super friendly team",
+    "$90k. This includes super",
+  )
+  expect sides(text) == "=super"
+}
+
+test "super can be said to be on top in many ways" {
+  text = each(
+    "$90k+super",
+    "$90k plus super",
+    "$90k excl. super",
+    "$90k, not including super",
+    "$90k, super on top",
+    "$90k (super not included)",
+    "$90k package + super",
+    "Package: $90k base + super",
+    "$90k (base) + super",
+    "$90k + super (super is 12%)",
+    "$90k package, super on top of base",
+  )
+  expect sides(text) == "+super"
+}
+
+test sides {
+  "$45ph incl. loading + super"             => "=loading +super"
+  "$45ph incl. loading and super"           => "=loading =super"
+  "$45ph, loading & super included"         => "=loading =super"
+  "$45ph incl. loading, super on top"       => "=loading +super"
+  "$45ph incl. loading, 12% super"          => "=loading =super?"
+  "$45ph (incl. loading, plus super)"       => "=loading +super"
+  "$45ph (incl. loading + super)"           => "=loading =super?"
+  "$45ph incl. loading (casuals) and super" => "=loading =super"
+  "$90k, 12% super"                         => "+super?"
+  "$90k, super, bonus and car included"     => "=super =bonus =car"
+  "$90k + bonus and super included"         => "+bonus =super"
+  "$90k (incl. super) and bonus"            => "=super +bonus?"
+  "$90k + super incl. generous bonus"       => "+super =bonus"
+  "$120k package (base + super + car)"      => "=super? =car?"
+  "$120k incl. base plus super"             => "=super?"
+  "$120k package (base + super) + car"      => "=super? +car"
+  "$120k OTE + super"                       => "+super =commission"
+  "$800 a day, no super"                    => "+super"
+}
+
+test "a part that's both included and added, or has two rates, is refused" {
+  text =
+    each("$90k incl. super + super", "$90k + super included", "$90k + 12% super (super is 17%)")
+  expect sides(text) fails :contradictory(:superannuation)
+}
