@@ -77,6 +77,9 @@ pub type Workload =
   // It's part-time, by no one amount.
   | part_time
 
+// Whose hours a sum pays for.
+pub type Hours = full_time | part_time
+
 pub data Phrase {
   figure: Figure,
   period: Period? = none,
@@ -84,8 +87,8 @@ pub data Phrase {
   is_package: Bool = false,
   parts: List<Part> = [],
   workload: Workload? = none,
-  // The phrase says that its figure is for full-time hours.
-  is_pro_rata: Bool = false,
+  // Whose hours the figure is for, if the phrase says. "Pro rata" means full-time hours.
+  quoted_for: Hours? = none,
   // Each run of words that was passed over.
   unread: List<Text> = [],
 }

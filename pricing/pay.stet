@@ -1,11 +1,11 @@
 // Restates a phrase on the caller's basis.
 
-import ../phrase { Figure, Fte, Part, Period, Phrase, Sum }
+import ../phrase { Figure, Fte, Hours, Part, Period, Phrase, Sum }
 import ./assumption { Assumption }
 import ./breakdown { Breakdown, Charge, Price }
 import ./gaps { Filled }
 import ./money { Fraction }
-import ./schedule { Hours, Schedule }
+import ./schedule { Schedule }
 import ./terms { Terms }
 
 // A range has just the bounds that its phrase gave.

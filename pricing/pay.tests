@@ -73,7 +73,7 @@ test "whether a part-time figure is for full-time hours is listed, unless it say
     .has(:sums_are_full_time)
   expect restate(weekly, usual).assumptions.has(:sums_are_part_time)
 
-  pay = restate(Phrase { ..weekly, is_pro_rata: true }, usual)
+  pay = restate(Phrase { ..weekly, quoted_for: :full_time }, usual)
   expect pay.full_time is :exactly(Breakdown { base: 46_800, .. })
   expect not pay.assumptions.any(each => each is :sums_are_full_time | :sums_are_part_time)
 }

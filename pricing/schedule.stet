@@ -1,12 +1,9 @@
 // Converts sums between periods, and between full-time and part-time hours.
 
-import ../phrase { DaysPerWeek, Fte, HoursPerWeek, Period, Phrase, Sum, Workload }
+import ../phrase { DaysPerWeek, Fte, Hours, HoursPerWeek, Period, Phrase, Sum, Workload }
 import ./assumption { Assumption }
 import ./money { Amount, Fraction }
 import ./terms { Terms, WeeksPerYear }
-
-// Whose hours a sum pays for.
-pub type Hours = full_time | part_time
 
 // How a job's year is made up.
 pub type Schedule {
@@ -17,8 +14,8 @@ pub type Schedule {
   workload: Workload?,
   // The share of full time that's worked, if it's known to be less than the whole.
   share: Fraction? = none,
-  is_pro_rata: Bool,
-  quoted_for: Hours = :full_time,
+  quoted_for: Hours,
+  is_quoted_for_stated: Bool,
 }
 
 // `period` is that of the phrase's figure.
@@ -28,7 +25,8 @@ pub fn Schedule.new(phrase: Phrase, period: Period, terms: Terms) -> Schedule {
     days: terms.days_per_week,
     weeks: terms.weeks_per_year,
     workload: phrase.workload,
-    is_pro_rata: phrase.is_pro_rata,
+    quoted_for: phrase.quoted_for else :full_time,
+    is_quoted_for_stated: phrase.quoted_for is not none,
   }
 
   match phrase.workload {
@@ -42,7 +40,7 @@ pub fn Schedule.new(phrase: Phrase, period: Period, terms: Terms) -> Schedule {
   }
 
   // By custom a part-time job advertises the full-time salary, but its own weekly pay.
-  is_own_pay = period is :week | :fortnight | :month and not phrase.is_pro_rata
+  is_own_pay = period is :week | :fortnight | :month and phrase.quoted_for is none
   if schedule.share is not none and is_own_pay { schedule.quoted_for = :part_time }
   schedule
 }
@@ -90,7 +88,7 @@ pub fn Schedule.convert(self, sum: Sum, from: Period, to: Period, hours: Hours) 
 pub fn Schedule.assumptions(self, from: Period, to: Period) -> List<Assumption> {
   var used = List<Assumption>()
   is_part_time = @share is not none or @workload is some(:part_time)
-  if is_part_time and not @is_pro_rata and not is_rate(from) {
+  if is_part_time and not @is_quoted_for_stated and not is_rate(from) {
     used.push(if @quoted_for is :part_time { :sums_are_part_time } else { :sums_are_full_time })
   }
 

@@ -1,6 +1,6 @@
 // The pieces that a phrase is built from, once its numbers have been understood.
 
-import ../phrase { Figure, Kind, Period, Worth }
+import ../phrase { Figure, Kind, Period, Sum, Workload, Worth }
 import ./words { Word }
 
 pub data Money {
@@ -10,7 +10,18 @@ pub data Money {
   has_other_period: Bool = false,
 }
 
-pub type Meaning = word(Word) | money(Money) | percent(Worth) | part(Kind, Worth)
+pub type Meaning =
+  | word(Word)
+  | money(Money)
+  | percent(Worth)
+  // A plain number.
+  | count(Sum)
+  // A range of plain numbers, or one with a bound.
+  | counts
+  | part(Kind, Worth)
+  | workload(Workload)
+  // As in "20-30 hours a week".
+  | vague_workload
 
 // `start` and `end` count bytes of the original text.
 pub data Item { meaning: Meaning, start: Size, end: Size }

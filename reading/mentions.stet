@@ -68,7 +68,7 @@ fn worth_of(money: Money) -> Worth {
 fn Joiner.skip_description(self, at: Size) -> Size {
   var next = at + 1
   while next <= at + 3
-      and @meaning(next) is :word(:unknown | :link | :filler | :periodic(_) | :to) {
+      and @meaning(next) is :word(:unknown | :link | :filler | :periodic(_) | :to | :for_hours) {
     next += 1
   }
 

@@ -89,12 +89,16 @@ fn Cursor.read_last_percent(edit self, bound: Bound) -> Bool {
   true
 }
 
-// Reads what follows the first number. If that turns out not to be money, it's an unknown word.
+// Reads what follows the first number., which may turn out not to be money.
 fn Cursor.read_money(edit self, first: Number, bound: Bound) -> Meaning {
   var money = Money { figure: :exactly(0), period: @read_period() }
   second = @read_second_end(first, edit money.period, bound)
   last = second else first
-  if not first.has_dollar_sign and not @is_money(last, money.period) { return :word(:unknown) }
+  if not first.has_dollar_sign and not @is_money(last, money.period) {
+    is_single = second is none and bound is :plain and first.scale == 1
+    return if is_single { :count(first.value) } else { :counts }
+  }
+
   if @is_business_sum(last, money.period) { return :word(:unknown) }
 
   (low, high) = ends(first, last)
@@ -143,7 +147,15 @@ fn Cursor.read_second_end(edit self, first: Number, edit period: Period?, bound:
   second_period = ahead.read_period()
 
   next = ahead.word(ahead.at)
-  if next is :hours_per(_) | :days_per(_) | :fte { return none }
+  (low, high) = ends(first, second)
+  if is_plain(first, period) {
+    // The first number is only a label in "Level 5 - $90k" and "Grade 3 up to 90k".
+    is_label = second.has_dollar_sign or (high > low * 3 and not is_plain(second, second_period))
+    if is_label or low > high { return none }
+  } else if next is :hours_per(_) | :days_per(_) | :fte {
+    return none
+  }
+
   is_counting = next is :unknown and second_period is none and not second.has_dollar_sign
   if is_counting and second.scale < first.scale { return none }
   if period is not none and second_period != period {
@@ -151,7 +163,6 @@ fn Cursor.read_second_end(edit self, first: Number, edit period: Period?, bound:
     if second_period is not none or is_something_else { return none }
   }
 
-  (low, high) = ends(first, second)
   if low > high {
     is_something_else = next is :unknown | :kind(_) or second.value < 1
     if is_something_else { return none }
@@ -161,6 +172,11 @@ fn Cursor.read_second_end(edit self, first: Number, edit period: Period?, bound:
   @at = ahead.at
   period = period else second_period
   second
+}
+
+// Nothing about such a number suggests that it's money.
+fn is_plain(number: Number, period: Period?) -> Bool {
+  not number.has_dollar_sign and number.scale == 1 and number.value < 10_000 and period is none
 }
 
 // Returns both ends in a Sum's units. One end's "k" serves for both in "$80-90k" and "$80k-90", but

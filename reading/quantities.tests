@@ -48,6 +48,8 @@ test sums {
   "$80k - 120 staff"            => "exactly(80000)"
   "$90k - 12 month contract"    => "exactly(90000)"
   "$30 - 38 hours per week"     => "exactly(30)"
+  "Level 5 - $90k"              => "exactly(90000)"
+  "Grade 3 up to 90k"           => "up_to(90000)"
   "$45ph - $90k"                => "exactly(45) per hour; exactly(90000)"
   "$45ph - $500 bonus"          => "exactly(45) per hour; exactly(500)"
   "$300 per shift"              => "exactly(300) per other"

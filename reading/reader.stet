@@ -7,6 +7,8 @@ import ./mentions
 import ./quantities
 import ./tokens
 import ./treatments
+import ./unread
+import ./workloads
 
 pub fn read(text: Str) -> Phrase {
   all = tokens.split(text)
@@ -18,7 +20,7 @@ pub fn read(text: Str) -> Phrase {
     fail Refusal.bad_number(text[token.start..token.end])
   }
 
-  assemble(text, mentions.join(quantities.gather(all)))
+  assemble(text, workloads.join(mentions.join(quantities.gather(all))))
 }
 
 fn assemble(text: Str, items: [Item]) -> Phrase {
@@ -33,13 +35,17 @@ fn assemble(text: Str, items: [Item]) -> Phrase {
     parts.push(Part { kind: :commission, treatment: :included, words: "commission" })
   }
 
-  Phrase {
+  var phrase = Phrase {
     figure: apply_ceiling(money.figure, items),
     period,
     is_package,
     parts,
-    unread: unread_words(text, items, period),
+    workload: workloads.find(items),
+    quoted_for: workloads.quoted_for(items, at),
   }
+
+  phrase.unread = unread.find(text, items, phrase)
+  phrase
 }
 
 // Returns the phrase's one sum of money, and its position.
@@ -109,34 +115,4 @@ fn name_of(items: [Item], at: Size) -> Name {
 
 fn may_be_name(item: Item) -> Bool {
   not is_incidental(item.meaning) and item.meaning is not :word(:per(_) | :periodic(_))
-}
-
-// Returns each run of words that had no effect on the reading, apart from small connecting ones.
-fn unread_words(text: Str, items: [Item], period: Period?) -> List<Text> {
-  var runs = List<(Size, Size)>(), is_in_run = false
-  for item in items {
-    if not is_unread(item.meaning, period) {
-      if item.meaning is not :word(:link | :filler | :dash | :conjunction | :pay) {
-        is_in_run = false
-      }
-    } else if is_in_run {
-      runs[runs.size - 1].1 = item.end
-    } else {
-      runs.push((item.start, item.end))
-      is_in_run = true
-    }
-  }
-
-  runs.map(((start, end)) => copy text[start..end])
-}
-
-fn is_unread(meaning: Meaning, period: Period?) -> Bool {
-  match meaning {
-    :word(:per(other) | :periodic(other)) => other != period
-    :word(:link | :filler | :pay | :up_to | :base | :package | :on_target) => false
-    :word(:dash | :conjunction | :comma | :open | :close | :stop) => false
-    :word(:plus_sign | :leading(_) | :marker(_)) => false
-    :word(_) | :percent(_) => true
-    :money(_) | :part(_, _) => false
-  }
 }

@@ -39,6 +39,9 @@ pub type Word =
   | pro_rata
   | fte
   | part_time
+  // As in "$54k for 3 days a week".
+  | for_hours
+  | actual
   | hours_per(Period)
   | days_per(Period)
   // Where the work is done. Days that are spent there aren't the job's whole week.
@@ -117,8 +120,10 @@ const vocabulary: List<(Word, Text)> = [
   (:pro_rata, "pro rata|pro rated|pro rata' d|full time equivalent"),
   (:fte, "fte|eft"),
   (:part_time, "part time|p/t"),
-  (:hours_per(:week), "hpw|hour week|hr week"),
-  (:days_per(:week), "dpw|day week"),
+  (:for_hours, "for"),
+  (:actual, "actual"),
+  (:hours_per(:week), "hpw|hour week|hr week|-hour week|-hr week"),
+  (:days_per(:week), "dpw|day week|-day week"),
   (:place, "home|wfh|office|on site|remote|remotely|hybrid"),
   (:pay, "salary|salaries|pay|pays|paying|rate|rates|wage|wages|remuneration|earn"),
   (:business, "budget|budgets|turnover|revenue|portfolio|funding"),

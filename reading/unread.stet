@@ -1,0 +1,39 @@
+// Finds the words that had no effect on a reading.
+
+import ../phrase { Phrase }
+import ./items { Item, Meaning }
+
+// Returns each run of such words. Small connecting words only count inside a run.
+pub fn find(text: Str, items: [Item], phrase: Phrase) -> List<Text> {
+  var runs = List<(Size, Size)>(), is_in_run = false
+  for item in items {
+    if was_read(item.meaning, phrase) {
+      if not is_connecting(item.meaning) { is_in_run = false }
+    } else if is_in_run {
+      runs[runs.size - 1].1 = item.end
+    } else {
+      runs.push((item.start, item.end))
+      is_in_run = true
+    }
+  }
+
+  runs.map(((start, end)) => copy text[start..end])
+}
+
+fn is_connecting(meaning: Meaning) -> Bool {
+  meaning is :word(:link | :filler | :dash | :conjunction | :pay | :for_hours)
+}
+
+fn was_read(meaning: Meaning, phrase: Phrase) -> Bool {
+  match meaning {
+    :money(_) | :part(_, _) => true
+    :percent(_) | :count(_) | :counts | :vague_workload => false
+    :workload(workload) => phrase.workload == workload
+    :word(:per(period) | :periodic(period)) => phrase.period == period
+    :word(:package | :on_target) => phrase.is_package
+    :word(:fte | :actual) => phrase.quoted_for is not none
+    :word(:up_to | :base | :plus_sign | :leading(_) | :marker(_) | :pro_rata | :part_time) => true
+    :word(:comma | :open | :close | :stop) => true
+    :word(_) => is_connecting(meaning)
+  }
+}

@@ -1,0 +1,91 @@
+// Reads how much of the week a job takes.
+
+import ../phrase { DaysPerWeek, Fte, Hours, HoursPerWeek, Period, Quantity, Share, Sum, Workload }
+import ./items { Item, Meaning, meaning_at }
+
+// Returns the items with a workload in place of each number that gives one.
+pub fn join(items: [Item]) -> List<Item> {
+  speaks_of_share = items.any(item => names_share(item.meaning))
+  var joined = List<Item>(), at = 0
+  while at < items.size {
+    (meaning, last) = read_workload(items, at, speaks_of_share) else (items[at].meaning, at)
+    joined.push(Item { meaning, start: items[at].start, end: items[last].end })
+    at = last + 1
+  }
+
+  joined
+}
+
+fn names_share(meaning: Meaning) -> Bool { meaning is :word(:pro_rata | :fte | :part_time) }
+
+// Returns the workload that begins at `at`, and the position of its last item.
+fn read_workload(items: [Item], at: Size, speaks_of_share: Bool) -> (Meaning, Size)? {
+  next = meaning_at(items, at + 1)
+  match (items[at].meaning, next) {
+    (:word(:fte), :count(count)) => (:workload(try share(count)), at + 1)
+    (:count(count), :word(:fte)) => (:workload(try share(count)), at + 1)
+    (:count(count), :word(:hours_per(period))) if not is_at_a_place(items, at) =>
+      (:workload(:hours(try HoursPerWeek.of(per_week(count, period)))), at + 1)
+    (:count(count), :word(:days_per(period))) if not is_at_a_place(items, at) =>
+      (:workload(:days(try DaysPerWeek.of(per_week(count, period)))), at + 1)
+    (:counts, :word(:fte | :hours_per(_) | :days_per(_))) if not is_at_a_place(items, at) =>
+      (:vague_workload, at + 1)
+    (:count(count), _) if count < 1 and speaks_of_share => (:workload(try share(count)), at)
+    (:percent(:percent(rate)), _) if is_beside_share_word(items, at) => (
+      :workload(:share(try Share.of(Fte.units(rate.units)))),
+      if next is :word(:fte) { at + 1 } else { at },
+    )
+    else => none
+  }
+}
+
+fn share(count: Sum) -> Workload? { :share(try Share.of(Fte.units(count.units))) }
+
+fn per_week(count: Sum, period: Period) -> Quantity {
+  weeks = if period is :fortnight { 2 } else { 1 }
+  Quantity.from_decimal(count.div(weeks, :half_up), :half_up) else panic("a Sum fits in a Quantity")
+}
+
+// As in "60% FTE" or "pro rata (60%)", but not "part-time, 100% remote".
+fn is_beside_share_word(items: [Item], at: Size) -> Bool {
+  next = meaning_at(items, at + 1)
+  previous = items[..at].last_where(item => item.meaning is not :word(:link | :open | :dash))
+  names_share(next)
+    or (previous is some(item)
+      and names_share(item.meaning)
+      and next is not :word(:place | :unknown))
+}
+
+// "2 days a week from home" and "hybrid (3 days a week)" say where the work is, and not how much.
+fn is_at_a_place(items: [Item], at: Size) -> Bool {
+  before = items[..at].last_where(item => not is_small(item.meaning))
+  after =
+    items[at + 2..].first_where(item => not is_small(item.meaning) or item.meaning is :word(:open))
+  before?.meaning is some(:word(:place)) or after?.meaning is some(:word(:place))
+}
+
+fn is_small(meaning: Meaning) -> Bool {
+  meaning is :word(:unknown | :link | :filler | :from | :for_hours | :open | :conjunction)
+}
+
+// Returns the first workload that's given. Later ones usually say the same in other units.
+pub fn find(items: [Item]) -> Workload? {
+  for item in items {
+    if item.meaning is :workload(workload) { return workload }
+  }
+
+  is_part_time = items.any(item => item.meaning is :word(:part_time | :pro_rata) | :vague_workload)
+  if is_part_time { :part_time } else { none }
+}
+
+// Returns whose hours the figure is for, if the phrase says. `at` is the figure's position.
+pub fn quoted_for(items: [Item], at: Size) -> Hours? {
+  if items.any(item => item.meaning is :word(:pro_rata)) { return :full_time }
+
+  match (meaning_at(items, at + 1), meaning_at(items, at + 2)) {
+    (:word(:fte), _) | (:word(:open), :word(:fte)) => :full_time
+    (:word(:actual), _) | (:word(:open), :word(:actual)) | (:word(:for_hours), :workload(_)) =>
+      :part_time
+    else => none
+  }
+}
