@@ -1,15 +1,23 @@
 // Reads the pay in Australian job advertisements, and restates it on a comparable basis.
 
+import ./description
 import ./phrase { Phrase }
 import ./pricing/pay { Pay }
 import ./pricing/terms { Terms }
 import ./reading/reader
 import ./refusal { Refusal }
 
+pub data Standardised {
+  pay: Pay,
+  // The pay on one line, with everything that was assumed or passed over.
+  description: Text,
+}
+
 // Returns what a pay phrase says, with no rates or hours applied.
 export fn read(text: Str) -> Phrase fails Refusal { reader.read(text) }
 
 // Reads a pay phrase, and restates it on the basis that `terms` gives.
-export fn standardise(text: Str, terms: Terms) -> Pay fails Refusal {
-  pay.restate(reader.read(text), terms)
+export fn standardise(text: Str, terms: Terms) -> Standardised fails Refusal {
+  restated = pay.restate(reader.read(text), terms)
+  Standardised { pay: restated, description: description.write(restated) }
 }

@@ -1,0 +1,71 @@
+// Writes the standard description of a job's pay.
+
+import ./phrase { Part, Period, Treatment }
+import ./pricing/assumption { Assumption }
+import ./pricing/money { Amount }
+import ./pricing/pay { Pay, PayRange }
+
+// Returns one line. Its sentences always come in this order, and an empty one is left out.
+pub fn write(pay: Pay) -> Text {
+  var sentences: List<Text> = ["Full-time: {summary(pay.full_time, pay.basis)}."]
+  if pay.part_time is some(job) {
+    sentences.push("At {plain(job.share.text())} FTE: {summary(job.pay, pay.basis)}.")
+  }
+
+  add_list(edit sentences, "Inside base pay, not priced", unpriced(pay.unpriced, :included))
+  add_list(edit sentences, "On top, not priced", unpriced(pay.unpriced, :added))
+  add_list(edit sentences, "Assumed", pay.assumptions.map(explain))
+  add_list(edit sentences, "Not read", pay.phrase.unread.map(words => "\"{one_line(words)}\""))
+  sentences.join(" ")
+}
+
+fn add_list(edit sentences: List<Text>, title: Str, entries: [Text]) {
+  if not entries.is_empty() { sentences.push("{title}: {entries.join("; ")}.") }
+}
+
+// Every amount carries its range's "up to" or "from", so none can be quoted alone as a promise.
+fn summary(range: PayRange, basis: Period) -> Text {
+  (bound, low, high) = match range {
+    :exactly(end) => ("", end, end)
+    :between(low, high) => ("", low, high)
+    :up_to(end) => ("up to ", end, end)
+    :from(end) => ("from ", end, end)
+  }
+
+  var text = "base {bound}{span(low.base, high.base)}"
+  for i, component in low.components {
+    text.add(" + {component.kind.label} {bound}{span(component.amount, high.components[i].amount)}")
+  }
+
+  "{text} = package {bound}{span(low.package, high.package)} per {basis}"
+}
+
+fn span(low: Amount, high: Amount) -> Text {
+  if low == high { dollars(low) } else { "{dollars(low)} to {dollars(high)}" }
+}
+
+fn dollars(amount: Amount) -> Text { "${amount.text().with_commas()}" }
+
+fn plain(number: Str) -> Text { number.without_trailing_zeros() }
+
+fn one_line(words: Str) -> Text { words.words().list().join(" ") }
+
+fn unpriced(parts: [Part], treatment: Treatment) -> List<Text> {
+  parts.filter(part => part.treatment == treatment).map(part => one_line(part.words))
+}
+
+fn explain(assumption: Assumption) -> Text {
+  match assumption {
+    :period(period) => "the figure is per {period}"
+    :part_period(kind, period) => "{kind.label} is per {period}"
+    :treatment(kind, :included) => "{kind.label} is included"
+    :treatment(kind, :added) => "{kind.label} is on top"
+    :rate(kind, rate) => "{kind.label} at {plain(rate.text())}%"
+    :sums_are_full_time => "the advertised sums are for full-time hours"
+    :sums_are_part_time => "the advertised sums are for the job's own hours"
+    :hours_per_week(hours) => "{plain(hours.text())} hours in a full-time week"
+    :days_per_week(days) => "{plain(days.text())} days in a full-time week"
+    :weeks_per_year(weeks) => "{plain(weeks.text())} weeks in a year"
+    :leave_weeks(weeks) => "{plain(weeks.text())} weeks of leave"
+  }
+}
