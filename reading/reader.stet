@@ -2,10 +2,11 @@
 
 import ../phrase { Figure, Part, Period, Phrase }
 import ../refusal { Refusal }
+import ./asides
 import ./items { Item, Meaning, Money, meaning_at }
 import ./mentions
 import ./quantities
-import ./tokens
+import ./tokens { Token }
 import ./treatments
 import ./unread
 import ./workloads
@@ -20,8 +21,11 @@ pub fn read(text: Str) -> Phrase {
     fail Refusal.bad_number(text[token.start..token.end])
   }
 
-  assemble(text, workloads.join(mentions.join(quantities.gather(all))))
+  assemble(text, asides.set_aside(group(all)))
 }
+
+// Gives each number its meaning.
+pub fn group(all: [Token]) -> List<Item> { workloads.join(mentions.join(quantities.gather(all))) }
 
 fn assemble(text: Str, items: [Item]) -> Phrase {
   (at, money) = find_money(items)
