@@ -1,5 +1,6 @@
 // Reads the pay in Australian job advertisements, and restates it on a comparable basis.
 
+import ./advertisement
 import ./description
 import ./phrase { Phrase }
 import ./pricing/pay { Pay }
@@ -11,6 +12,11 @@ pub data Standardised {
   pay: Pay,
   // The pay on one line, with everything that was assumed or passed over.
   description: Text,
+}
+
+// Returns the pay phrases in the plain text of an advertisement, each ready for `standardise`.
+export fn find_phrases(text: Str, terms: Terms) -> List<Text> {
+  advertisement.find_phrases(text, terms)
 }
 
 // Returns what a pay phrase says, with no rates or hours applied.

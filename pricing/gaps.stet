@@ -37,7 +37,7 @@ fn infer_period(figure: Figure, terms: Terms) -> Period {
 }
 
 // A sum such as $1,500 could be for a day, a week or a fortnight, so it has no period.
-fn period_by_size(sum: Sum, terms: Terms) -> Period? {
+pub fn period_by_size(sum: Sum, terms: Terms) -> Period? {
   if sum < terms.hourly_below { return :hour }
   if sum < terms.daily_below { return :day }
   if sum >= terms.yearly_from { :year } else { none }

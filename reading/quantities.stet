@@ -7,7 +7,7 @@ import ./tokens { Token }
 import ./words { Number, Word }
 
 pub fn gather(tokens: [Token]) -> List<Item> {
-  has_dollar_sign = tokens.any(token => token.word is :number(Number { has_dollar_sign: true, .. }))
+  has_dollar_sign = tokens.any(token => token.word.has_dollar_sign())
   var cursor = Cursor { tokens, has_dollar_sign }, items = List<Item>()
   while cursor.at < tokens.size {
     first = cursor.at

@@ -25,13 +25,17 @@ pub fn split(original: Str) -> List<Token> {
       continue
     }
 
-    (word, end) = read_word(text, start)
+    var (word, end) = read_word(text, start)
     previous = tokens.last()?.word else :stop
     if pause.take() is some(stop) and not leads_on(previous) and not carries_on(word) {
       tokens.push(stop)
+      awaits_ceiling = false
     }
 
-    if word is :number(_) | :percent(_) { awaits_ceiling = false }
+    // A bullet doesn't end "Earn up to:" either.
+    if word is :stop and awaits_ceiling and leads_on(previous) { word = :link }
+
+    if word is :number(_) | :percent(_) | :stop { awaits_ceiling = false }
     if word is :up_to and previous is not (:number(_) | :per(_)) { awaits_ceiling = true }
     tokens.push(Token { word, start, end: end_of_character(original, end) })
     start = text.skip(end, blank)

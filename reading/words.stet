@@ -62,6 +62,8 @@ pub type Word =
   | filler
   | unknown
 
+pub fn Word.has_dollar_sign(self) -> Bool { self is :number(number) and number.has_dollar_sign }
+
 // Spellings are separated by "|". A space stands for any number of spaces and hyphens, so "pro
 // rata" also covers "pro-rata" and "prorata". The longest spelling that fits is the one that's
 // used.
@@ -138,6 +140,7 @@ const vocabulary: List<(Word, Text)> = [
   (:filler, `gross|before tax|range|negotiable|neg|doe|depending on experience|full time|*|"|'`),
   // These only look like pay words.
   (:unknown, "up to date|up to you|up to speed|.net|annual leave|own car|own vehicle"),
+  (:unknown, "super friendly|super fun|super busy|super supportive|super flexible|super exciting"),
   (:unknown, "paid weekly|paid fortnightly|paid monthly"),
 ]
 

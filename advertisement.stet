@@ -1,0 +1,84 @@
+// Finds the pay phrases in a whole advertisement.
+
+import ./pricing/gaps
+import ./pricing/terms { Terms }
+import ./reading/items { Item, Money, meaning_at }
+import ./reading/reader
+import ./reading/tokens { Token }
+
+// Each phrase is a sentence that gives a pay figure, followed by any sentences that qualify it,
+// such as "Super is included". Those go with the figure before them, or else with the first.
+pub fn find_phrases(advertisement: Str, terms: Terms) -> List<Text> {
+  var phrases = List<Text>(), early_qualifiers = ""
+  all = tokens.split(advertisement)
+  for sentence in all.split_where(token => token.word is :stop) {
+    if sentence.is_empty() { continue }
+    text = advertisement[sentence[0].start..sentence[sentence.size - 1].end]
+    match role_of(sentence, terms) {
+      :figure => phrases.push("{text}{replace(edit early_qualifiers, "")}")
+      :qualifier if phrases.is_empty() => early_qualifiers.add("; {text}")
+      :qualifier => phrases[phrases.size - 1].add("; {text}")
+      :other => {}
+    }
+  }
+
+  phrases
+}
+
+type Role = figure | qualifier | other
+
+// A sentence about pay is kept even if its figure can't be read, so that it's refused and not lost.
+fn role_of(sentence: [Token], terms: Terms) -> Role {
+  is_about_pay = sentence.any(token => match token.word {
+    :kind(kind) => kind.goes_with_pay()
+    other => other is :pay | :base | :package | :on_target | :pro_rata
+  })
+
+  has_dollars = sentence.any(token => token.word.has_dollar_sign())
+  items = reader.group(sentence) catch _ {
+    return if is_about_pay { :figure } else { :other }
+  }
+
+  if is_about_pay and sentence.any(token => token.word is :bad_number) { return :figure }
+
+  for at, item in items {
+    :money(money) = item.meaning else continue
+    if is_about_pay { return :figure }
+    if has_dollars and (stands_alone(items, at) or suits_its_period(money, terms)) {
+      return :figure
+    }
+  }
+
+  has_money = items.any(item => item.meaning is :money(_))
+  if not has_money and is_qualifier(items) { :qualifier } else { :other }
+}
+
+// As in "Project Manager - $120k", but not "deals worth $50k".
+fn stands_alone(items: [Item], at: Size) -> Bool {
+  before =
+    items[..at].find_last_where(item => item.meaning is not :word(:link | :filler | :up_to)) else -1
+  meaning_at(items, before) is :word(:stop | :dash | :comma | :open)
+    and meaning_at(items, at + 1) is not :word(:unknown | :link | :for_hours)
+}
+
+// As in "Forklift driver $35ph", but not "gym pass worth $500 a year" or "parking is $10 a day".
+fn suits_its_period(money: Money, terms: Terms) -> Bool {
+  period = money.period else return false
+  match gaps.period_by_size(money.figure.highest(), terms) {
+    some(:day) => period is :day | :week
+    some(likely) => period == likely
+    none => period is not (:hour | :year)
+  }
+}
+
+// Hours and days need "part-time" or "FTE" beside them, since they're often about something else.
+fn is_qualifier(items: [Item]) -> Bool {
+  has_treatment = items.any(item => item.meaning is :word(:plus_sign | :leading(_) | :marker(_)))
+  says_part_time = items.any(item => item.meaning is :word(:part_time))
+  items.any(item => match item.meaning {
+    :part(kind, :unstated) => has_treatment and kind.goes_with_pay()
+    :part(_, _) | :word(:pro_rata) | :workload(:share(_)) => true
+    :workload(_) | :vague_workload => says_part_time
+    else => false
+  })
+}

@@ -1,0 +1,50 @@
+const usual = Terms { super_rate: 12, loading_rate: 25, hours_per_week: 38 }
+
+fn phrases(text: Str) -> List<Text> { find_phrases(text, usual) }
+
+test "the pay is picked out from the other numbers in an advertisement" {
+  advertisement = """
+    Payroll Officer, part-time (0.6 FTE)
+    We're a $50m business with 12,000 staff, and a super friendly team. Ph: 0412345678
+    • Work from home 2 days per week
+    • Salary: $80-90k p.a.
+    • Gym pass worth $500 a year, and parking is $10 a day
+    • Super is included
+    • $2k phone allowance
+    You'll approve invoices of $50k. Apply by 1.2.2027!
+    """
+  expect phrases(advertisement) == [
+    "Salary: $80-90k p.a; Payroll Officer, part-time (0.6 FTE); Super is included; $2k phone allowance",
+  ]
+}
+
+test "each figure gets a phrase of its own" {
+  expect phrases("Permanent: $90k\n+ super\nCasuals get $45ph. Loading is included.")
+    == ["Permanent: $90k\n+ super", "Casuals get $45ph; Loading is included"]
+}
+
+test "a figure needs no pay word if it stands alone, or suits its period" {
+  text = each("Project Manager - $120k", "Forklift driver $35ph", "Java developer $1,100 per day")
+  expect phrases(text) == [text]
+}
+
+test "an advertisement with no figure has no phrases" {
+  expect phrases(each("", "Competitive salary + super. Apply now!", "Car allowance of $20k")) == []
+}
+
+test "a figure that can't be read is still found" {
+  text = each("Salary $90-80k", "Pay: $45,50 ph", "NZ$90k + super")
+  expect phrases(text) == [text]
+}
+
+test "a figure is never cut off from its 'up to'" {
+  text = each(
+    "Earn up to\n$90k",
+    "Earn up to:\n• $90k",
+    "Up to a tidy\n$90k pa",
+    "Up to... $90k",
+    "Up to approx. $90k",
+  )
+  [phrase] = phrases(text) else panic("there's one figure")
+  expect reader.read(phrase).figure == :up_to(90_000)
+}
