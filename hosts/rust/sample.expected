@@ -1,0 +1,8 @@
+1: Full-time: base $80,000.00 to $90,000.00 + super $9,600.00 to $10,800.00 = package $89,600.00 to $100,800.00 per year. At 0.6 FTE: base $48,000.00 to $54,000.00 + super $5,760.00 to $6,480.00 = package $53,760.00 to $60,480.00 per year. Assumed: the figure is per year; super at 12%.
+2: Full-time: base $71,136.00 + loading $17,784.00 + super $10,670.40 = package $99,590.40 per year. Assumed: loading at 25%; super at 12%; super is on top; 38 hours in a full-time week; 52 weeks in a year. Not read: "We".
+3: Full-time: base up to $125,000.00 + super up to $15,000.00 = package up to $140,000.00 per year. On top, not priced: commission. Assumed: the figure is per year; super at 12%.
+4: No pay found.
+5: Refused "Pay is $300 per shift": the figure isn't for an hour, a day, a week, a fortnight, a month or a year.
+Advertisements: 5, of which 1 gave no pay.
+Phrases: 2 bounded, 1 open-ended, 1 refused.
+Median full-time package of the bounded ones: $97395.20 per year.

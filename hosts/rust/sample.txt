@@ -1,0 +1,14 @@
+Payroll Officer
+$80-90k + super, pro rata 0.6
+---
+Casual Storeperson
+Join a busy warehouse with 120 staff. We pay $45ph incl. loading.
+---
+Account Manager
+Salary up to $140k + commission. Super is included.
+---
+Barista
+Competitive rates for the right person.
+---
+Support Worker
+Pay is $300 per shift.

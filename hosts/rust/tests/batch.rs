@@ -1,0 +1,39 @@
+use std::io::Write;
+use std::process::{Command, Stdio};
+
+fn run(input: &[u8]) -> String {
+    let mut child = Command::new(env!("CARGO_BIN_EXE_batch"))
+        .stdin(Stdio::piped())
+        .stdout(Stdio::piped())
+        .spawn()
+        .unwrap();
+    child.stdin.take().unwrap().write_all(input).unwrap();
+    let output = child.wait_with_output().unwrap();
+    assert!(output.status.success());
+    String::from_utf8(output.stdout).unwrap()
+}
+
+const SAMPLE: &str = include_str!("../sample.txt");
+
+#[test]
+fn the_sample_is_described() {
+    assert_eq!(run(SAMPLE.as_bytes()), include_str!("../sample.expected"));
+}
+
+#[test]
+fn empty_or_badly_encoded_input_does_not_stop_the_batch() {
+    assert!(run(b"").ends_with("0 bounded, 0 open-ended, 0 refused.\n"));
+    assert!(run(b"\xff\xfe\n---\n$100k + super").ends_with("$112000.00 per year.\n"));
+}
+
+#[test]
+fn a_large_batch_is_counted() {
+    let output = run(format!("{SAMPLE}---\n").repeat(10_000).as_bytes());
+    assert!(output.contains("Phrases: 20000 bounded, 10000 open-ended, 10000 refused."));
+}
+
+#[test]
+fn a_megabyte_in_one_phrase_is_read() {
+    let output = run(format!("$100k pa{}", " + $1 allowance, and more".repeat(40_000)).as_bytes());
+    assert!(output.ends_with("$152000.00 per year.\n"));
+}

@@ -1,0 +1,47 @@
+use stet_payphrase::*;
+
+fn terms() -> Terms {
+    Terms::with_defaults("12".parse().unwrap(), "25".parse().unwrap(), "38".parse().unwrap())
+}
+
+#[test]
+fn an_included_loading_is_separated_from_base_pay() {
+    let hourly = Terms { basis: Period::Hour, ..terms() };
+    let pay = standardise("$45ph incl. loading", &hourly).unwrap().pay;
+    let PayRange::Exactly(end) = pay.full_time else { panic!("the figure is exact") };
+    let components: Vec<_> = end.components.iter().map(|c| (c.kind, c.amount.units())).collect();
+
+    assert_eq!((end.base.units(), end.package.units()), (3600, 5040));
+    assert_eq!(components, [(Kind::Loading, 900), (Kind::Superannuation, 540)]);
+    assert!(pay.assumptions.contains(&Assumption::Rate(Kind::Loading, hourly.loading_rate)));
+}
+
+#[test]
+fn a_phrase_can_be_read_without_terms() {
+    let phrase = read("Up to $90k").unwrap();
+    assert_eq!((phrase.figure, phrase.period), (Figure::UpTo("90000".parse().unwrap()), None));
+}
+
+#[test]
+fn a_refusal_says_why() {
+    let error = standardise("$90k incl. super + super", &terms()).unwrap_err();
+    assert!(matches!(error, stet::Error::Failed(Refusal::Contradictory(Kind::Superannuation))));
+    assert_eq!(error.to_string(), "the phrase contradicts itself about super");
+}
+
+#[test]
+fn impossible_terms_are_rejected() {
+    let no_hours = Terms { hours_per_week: "0".parse().unwrap(), ..terms() };
+    assert!(matches!(standardise("$45ph", &no_hours), Err(stet::Error::Call(_))));
+}
+
+#[test]
+fn threads_can_share_the_library() {
+    let describe = |n: u32| standardise(&format!("${n}k + super"), &terms()).unwrap().description;
+    let expected: Vec<_> = (50..250).map(describe).collect();
+    std::thread::scope(|scope| {
+        for _ in 0..4 {
+            scope.spawn(|| assert_eq!((50..250).map(describe).collect::<Vec<_>>(), expected));
+        }
+    });
+}
