@@ -24,7 +24,12 @@ test "each figure gets a phrase of its own" {
 }
 
 test "a figure needs no pay word if it stands alone, or suits its period" {
-  text = each("Project Manager - $120k", "Forklift driver $35ph", "Java developer $1,100 per day")
+  text = each(
+    "Project Manager - $120k",
+    "Forklift driver $35ph",
+    "Java developer $1,100 per day",
+    "$72k for 0.8 FTE",
+  )
   expect phrases(text) == [text]
 }
 

@@ -108,7 +108,11 @@ fn name_of(items: [Item], at: Size) -> Name {
   before = items[..at].find_last_where(may_be_name) else -1
   after = at + 1 + (items[at + 1..].find_where(may_be_name) else items.size)
   names = [meaning_at(items, before), meaning_at(items, after)]
-  if names.has(:word(:base)) { return :plain }
+
+  // In "package $120k - base + super", that word begins a list of the figure's contents.
+  is_itemised = meaning_at(items, after - 1) is :word(:dash | :open)
+    and meaning_at(items, after + 1) is :word(:plus_sign)
+  if names[0] is :word(:base) or (names[1] is :word(:base) and not is_itemised) { return :plain }
   if names.has(:word(:on_target)) { return :on_target }
 
   // As in "$90k all inclusive", which doesn't go on to say of what.

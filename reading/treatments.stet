@@ -15,6 +15,8 @@ type Lead {
   is_itemising: Bool = false,
 }
 
+const itemised = Lead { treatment: :included, is_itemising: true }
+
 fn stated(treatment: Treatment) -> Lead { Lead { treatment, is_inferred: false, is_fresh: true } }
 
 // Returns the phrase's parts in order, with each kind that can't repeat appearing once.
@@ -26,6 +28,7 @@ pub fn read_parts(text: Str, items: [Item], is_package: Bool) -> List<Part> {
   var list_start = 0
   for at, item in items {
     is_bracketed = outside is not none
+    is_before_part = meaning_at(items, at + 1) is :part(_, _)
     match item.meaning {
       :part(kind, worth) => {
         if lead.is_fresh { list_start = mentions.size }
@@ -45,30 +48,29 @@ pub fn read_parts(text: Str, items: [Item], is_package: Bool) -> List<Part> {
         (lead, list_start) = (Lead {}, mentions.size)
         if is_bracketed { outside = lead }
       }
-      :word(:leading(treatment) | :marker(treatment)) => lead = Lead {
-        ..stated(treatment),
-        is_itemising: is_bracketed and treatment is :included,
+      :word(:leading(treatment) | :marker(treatment)) => {
+        lead = stated(treatment)
+        lead.is_itemising = is_bracketed and treatment is :included
       }
-      :word(:plus_sign)
-        if lead.is_itemising and meaning_at(items, at - 1) is not :word(:comma) => lead = Lead {
-          treatment: :included,
-          is_itemising: true,
-        }
-      :word(:plus_sign) => lead = stated(:added)
-      :word(:base)
-        if is_bracketed or is_package or lead.treatment is some(:included) => lead = Lead {
-          ..lead,
-          treatment: :included,
-          is_fresh: false,
-          is_itemising: true,
-        }
+      :word(:but_not) if is_before_part => lead = stated(:added)
+      :word(:less) if is_before_part => lead = stated(:included)
+      :word(:plus_sign) => {
+        means_and = lead.is_itemising and meaning_at(items, at - 1) is not :word(:comma)
+        lead = if means_and { itemised } else { stated(:added) }
+      }
+      :word(:base) => if is_bracketed or is_package or lead.treatment is some(:included) {
+        lead = Lead { ..itemised, is_inferred: lead.is_inferred }
+      }
       :word(:comma) => {
         if lead.treatment is not none { list_start = mentions.size }
         lead = Lead { ..lead, is_inferred: true, is_fresh: false }
       }
       :word(:open) => outside = lead
       :word(:close) => lead = outside.take() else Lead {}
-      :word(:stop) | :money(_) => (lead, list_start) = (Lead {}, mentions.size)
+      :word(:stop) | :money(_) => {
+        (lead, list_start) = (Lead {}, mentions.size)
+        if is_bracketed { outside = lead }
+      }
       else => {}
     }
   }
@@ -79,8 +81,9 @@ pub fn read_parts(text: Str, items: [Item], is_package: Bool) -> List<Part> {
 // "incl" trails in "super incl", but leads in "+ super incl generous bonus". "extra" is neither in
 // "super, extra shifts available".
 fn trails_a_part(items: [Item], at: Size, treatment: Treatment) -> Bool {
-  previous =
-    items[..at].last_where(item => item.meaning is not :word(:link | :filler | :open | :dash))
+  previous = items[..at].last_where(
+    item => item.meaning is not :word(:link | :filler | :open | :dash | :unknown)
+  )
   if previous?.meaning is not some(:part(_, _)) { return false }
   if treatment is :added and meaning_at(items, at + 1) is :word(:unknown) { return false }
 

@@ -17,6 +17,8 @@ test "super can be said to be included in many ways" {
     "$90k inclusive of 12% super",
     "$90k, super included",
     "$90k super-inclusive",
+    "$90k less super",
+    "$90k, super is already included",
     "$90k, super is included in the rate",
     "Including super: $90k",
     "$90k, super (included)",
@@ -44,24 +46,29 @@ test "super can be said to be on top in many ways" {
 }
 
 test sides {
-  "$45ph incl. loading + super"             => "=loading +super"
-  "$45ph incl. loading and super"           => "=loading =super"
-  "$45ph, loading & super included"         => "=loading =super"
-  "$45ph incl. loading, super on top"       => "=loading +super"
-  "$45ph incl. loading, 12% super"          => "=loading =super?"
-  "$45ph (incl. loading, plus super)"       => "=loading +super"
-  "$45ph (incl. loading + super)"           => "=loading =super?"
-  "$45ph incl. loading (casuals) and super" => "=loading =super"
-  "$90k, 12% super"                         => "+super?"
-  "$90k, super, bonus and car included"     => "=super =bonus =car"
-  "$90k + bonus and super included"         => "+bonus =super"
-  "$90k (incl. super) and bonus"            => "=super +bonus?"
-  "$90k + super incl. generous bonus"       => "+super =bonus"
-  "$120k package (base + super + car)"      => "=super? =car?"
-  "$120k incl. base plus super"             => "=super?"
-  "$120k package (base + super) + car"      => "=super? +car"
-  "$120k OTE + super"                       => "+super =commission"
-  "$800 a day, no super"                    => "+super"
+  "$45ph incl. loading + super"                => "=loading +super"
+  "$45ph incl. loading and super"              => "=loading =super"
+  "$45ph, loading & super included"            => "=loading =super"
+  "$45ph incl. loading, super on top"          => "=loading +super"
+  "$45ph incl. loading, 12% super"             => "=loading =super?"
+  "$45ph (incl. loading, plus super)"          => "=loading +super"
+  "$45ph (incl. loading + super)"              => "=loading =super?"
+  "$45ph incl. loading (casuals) and super"    => "=loading =super"
+  "$90k, 12% super"                            => "+super?"
+  "$90k, super, bonus and car included"        => "=super =bonus =car"
+  "$90k + bonus and super included"            => "+bonus =super"
+  "$90k (incl. super) and bonus"               => "=super +bonus?"
+  "$90k + super incl. generous bonus"          => "+super =bonus"
+  "$120k package (base + super + car)"         => "=super? =car?"
+  "$120k incl. base plus super"                => "=super?"
+  "$120k package (base + super) + car"         => "=super? +car"
+  "$45ph includes loading but not super"       => "=loading +super"
+  "$90k with less travel and 12% super"        => "+super?"
+  "Package up to $120k - base + super + car"   => "=super? =car?"
+  "Package includes salary ($110k), and super" => "+super?"
+  "$30ph + 25% loading + 50% Sunday loading"   => "+loading +other benefit"
+  "$120k OTE + super"                          => "+super =commission"
+  "$800 a day, no super"                       => "+super"
 }
 
 test "a part that's both included and added, or has two rates, is refused" {

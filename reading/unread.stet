@@ -1,13 +1,15 @@
 // Finds the words that had no effect on a reading.
 
 import ../phrase { Phrase }
-import ./items { Item, Meaning }
+import ./items { Item, Meaning, meaning_at }
 
 // Returns each run of such words. Small connecting words only count inside a run.
 pub fn find(text: Str, items: [Item], phrase: Phrase) -> List<Text> {
   var runs = List<(Size, Size)>(), is_in_run = false
-  for item in items {
-    if was_read(item.meaning, phrase) {
+  for at, item in items {
+    gives_treatment =
+      item.meaning is :word(:but_not | :less) and meaning_at(items, at + 1) is :part(_, _)
+    if gives_treatment or was_read(item.meaning, phrase) {
       if not is_connecting(item.meaning) { is_in_run = false }
     } else if is_in_run {
       runs[runs.size - 1].1 = item.end

@@ -32,6 +32,9 @@ pub type Word =
   // A treatment for the parts on either side, such as "incl".
   | marker(Treatment)
   | no
+  // These two only give a treatment to a part that comes straight after them.
+  | but_not
+  | less
   | package
   // "OTE", a package that includes commission.
   | on_target
@@ -96,7 +99,8 @@ const vocabulary: List<(Word, Text)> = [
   (:kind(:superannuation), "superannuation contributions|employer super|employer superannuation"),
   (:kind(:loading), "loading|loadings|casual loading|casual loadings"),
   (:kind(:leave_loading), "leave loading|annual leave loading|holiday loading"),
-  (:kind(:shift_loading), "shift loading|shift loadings|night loading|weekend loading"),
+  (:kind(:shift_loading), "shift loading|shift loadings|night loading|evening loading"),
+  (:kind(:shift_loading), "afternoon loading"),
   (:kind(:bonus), "bonus|bonuses|performance bonus|sti|incentive|incentives"),
   (:kind(:commission), "commission|commissions|comms"),
   (:kind(:car), "car|vehicle|company car|company vehicle|car allowance|vehicle allowance"),
@@ -104,18 +108,22 @@ const vocabulary: List<(Word, Text)> = [
   (:kind(:other), "benefits|perks|penalties|penalty rates|overtime|tips|gst|equity|shares|lti"),
   (:kind(:other), "salary packaging|packaging|salary sacrifice|accommodation|car park|car parking"),
   (:kind(:other), "sign on bonus|signing bonus|referral bonus|retention bonus"),
+  (:kind(:other), "weekend loading|saturday loading|sunday loading|public holiday loading"),
   (:kind(:other), "relocation|relocation allowance|relocation bonus"),
   (:plus_sign, "+|plus"),
   (:leading(:added), "excluding|excludes|exclusive of|in addition to|without"),
   (:leading(:added), "not including|not include|doesn' t include|not inclusive of|as well as"),
-  (:leading(:included), "including|includes|include|inclusive of|comprising|made up of|less"),
+  (:leading(:included), "including|includes|include|inclusive of|comprising|made up of"),
   (
     :marker(:added),
     "ex|exc|excl|excl.|excluded|exclusive|on top|on top of|paid on top|extra|additional",
   ),
   (:marker(:added), "in addition|not included|isn' t included|not incl|not inc|not inclusive"),
+  (:marker(:added), "isn' t inclusive|non inclusive"),
   (:marker(:included), "inc|inc.|incl|incl.|included|inclusive|all inclusive"),
   (:no, "no"),
+  (:but_not, "not|but not|except"),
+  (:less, "less|minus"),
   (:package, "package|packages|pkg|total|trp|tec|tfr|total employment cost"),
   (:on_target, "ote|on target earnings"),
   (:base, "base"),
