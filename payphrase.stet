@@ -7,6 +7,7 @@ import ./pricing/pay { Pay }
 import ./pricing/terms { Terms }
 import ./reading/reader
 import ./refusal { Refusal }
+import ./rules
 
 pub data Standardised {
   pay: Pay,
@@ -24,6 +25,8 @@ export fn read(text: Str) -> Phrase fails Refusal { reader.read(text) }
 
 // Reads a pay phrase, and restates it on the basis that `terms` gives.
 export fn standardise(text: Str, terms: Terms) -> Standardised fails Refusal {
+  claim if succeeds { rules.are_kept_by(result.pay) }
+
   restated = pay.restate(reader.read(text), terms)
   Standardised { pay: restated, description: description.write(restated) }
 }

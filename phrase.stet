@@ -69,6 +69,12 @@ pub data Part {
   words: Text = "",
 }
 
+pub spec fn has_each_kind_once(parts: [Part]) -> Bool {
+  every kind: Kind {
+    kind.can_repeat or parts.count(part => part.kind == kind) <= 1
+  }
+}
+
 // How much of the week a job takes.
 pub type Workload =
   | share(Share)

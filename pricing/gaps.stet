@@ -2,6 +2,7 @@
 
 import ../phrase { Figure, Kind, Part, Period, Phrase, Rate, Sum, Treatment, usual_treatment }
 import ../refusal { Refusal }
+import ../rules
 import ./assumption { Assumption }
 import ./terms { Terms }
 
@@ -16,11 +17,52 @@ pub data Filled {
   assumptions: List<Assumption> = [],
 }
 
+// Each known part is one of the phrase's own, apart from super that it doesn't mention, and has its
+// value from the phrase or from a listed rate.
+pub spec fn follows_from(filled: Filled, phrase: Phrase) -> Bool {
+  filled.known.all(each => rules.has_source(each.kind, phrase, filled.assumptions))
+    and every kind: Kind, treatment: Treatment {
+      is_implied = kind is :superannuation
+        and phrase.parts.all(part => part.kind != kind)
+        and (treatment is :included) == phrase.is_package
+      count_known(filled.known, kind, treatment)
+        <= phrase.parts.count(part => part.kind == kind and part.treatment == treatment)
+          + Int(is_implied)
+    }
+}
+
+pub spec fn count_known(known: [Known], kind: Kind, treatment: Treatment) -> Int {
+  known.count(each => each.kind == kind and each.treatment == treatment)
+}
+
+spec fn has_period_noted(part: Part, filled: Filled) -> Bool {
+  if part.worth is :sum(_, none) {
+    filled.unpriced.has(part) or filled.assumptions.has(:part_period(part.kind, filled.period))
+  }
+}
+
 pub fn fill(phrase: Phrase, terms: Terms) -> Filled {
+  claim if succeeds { follows_from(result, phrase) }
+  claim if succeeds and phrase.period is none { result.assumptions.has(:period(result.period)) }
+  claim if succeeds {
+    every part in phrase.parts { has_period_noted(part, result) }
+  }
+
   var filled = Filled { period: phrase.period else infer_period(phrase.figure, terms) }
   if phrase.period is none { filled.assumptions.push(:period(filled.period)) }
 
-  for part in with_super(phrase) { filled.add(part, terms) }
+  parts = with_super(phrase)
+  for at, part in parts {
+    invariant every kind: Kind, treatment: Treatment {
+      count_known(filled.known, kind, treatment)
+        <= parts[..at].count(each => each.kind == kind and each.treatment == treatment)
+    }
+
+    invariant every each in parts[..at] { has_period_noted(each, filled) }
+
+    filled.add(part, terms)
+  }
+
   filled
 }
 

@@ -1,11 +1,15 @@
 // Restates a phrase on the caller's basis.
 
-import ../phrase { Figure, Fte, Hours, Part, Period, Phrase, Sum }
+import ../phrase {
+  Figure, Fte, Hours, Kind, Part, Period, Phrase, Sum, Treatment, has_each_kind_once,
+}
+import ../rules
 import ./assumption { Assumption }
 import ./breakdown { Breakdown, Charge, Price }
 import ./gaps { Filled }
 import ./money { Fraction }
 import ./schedule { Schedule }
+import ./soundness
 import ./terms { Terms }
 
 // A range has just the bounds that its phrase gave.
@@ -34,6 +38,9 @@ pub data Pay {
 }
 
 pub fn restate(phrase: Phrase, terms: Terms) -> Pay {
+  claim if succeeds { result.phrase == phrase }
+  claim if succeeds and has_each_kind_once(phrase.parts) { rules.are_kept_by(result) }
+
   filled = gaps.fill(phrase, terms)
   schedule = Schedule(phrase, filled.period, terms)
   pricer = Pricer { filled, schedule, terms }
@@ -43,19 +50,28 @@ pub fn restate(phrase: Phrase, terms: Terms) -> Pay {
     none
   }
 
+  full_time = pricer.price_range(phrase.figure, :full_time)
+  terms_used = pricer.terms_used()
+  proof soundness.range_is_sound(full_time, phrase, filled, terms_used)
+  if part_time is some(job) {
+    proof soundness.range_is_sound(job.pay, phrase, filled, terms_used)
+  }
+
   Pay {
     phrase,
     basis: terms.basis,
-    full_time: pricer.price_range(phrase.figure, :full_time),
+    full_time,
     part_time,
     unpriced: filled.unpriced,
-    assumptions: filled.assumptions + pricer.terms_used(),
+    assumptions: filled.assumptions + terms_used,
   }
 }
 
 type Pricer { filled: read Filled, schedule: Schedule, terms: Terms }
 
 fn Pricer.price_range(self, figure: Figure, hours: Hours) -> PayRange {
+  claim if succeeds { soundness.is_range_from(result, figure, @filled) }
+
   match figure {
     :exactly(sum) => :exactly(@price_end(sum, hours))
     :between(low, high) => :between(@price_end(low, hours), @price_end(high, hours))
@@ -67,6 +83,8 @@ fn Pricer.price_range(self, figure: Figure, hours: Hours) -> PayRange {
 // Sums are converted before they're split, so that a cent's rounding in an hourly rate isn't
 // multiplied by a year's hours.
 fn Pricer.price_end(self, figure: Sum, hours: Hours) -> Breakdown {
+  claim if succeeds { soundness.is_priced_from(result, @filled) }
+
   var charges = List<Charge>()
   for part in @filled.known {
     price: Price = match part.value {

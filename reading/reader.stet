@@ -1,6 +1,6 @@
 // Reads a pay phrase.
 
-import ../phrase { Figure, Part, Period, Phrase }
+import ../phrase { Figure, Part, Period, Phrase, has_each_kind_once }
 import ../refusal { Refusal }
 import ./asides
 import ./items { Item, Meaning, Money, meaning_at }
@@ -12,6 +12,8 @@ import ./unread
 import ./workloads
 
 pub fn read(text: Str) -> Phrase {
+  claim if succeeds { has_each_kind_once(result.parts) }
+
   all = tokens.split(text)
   if all.first_where(token => token.word is :unsupported) is some(token) {
     fail Refusal.unsupported(text[token.start..token.end])
@@ -28,6 +30,9 @@ pub fn read(text: Str) -> Phrase {
 pub fn group(all: [Token]) -> List<Item> { workloads.join(mentions.join(quantities.gather(all))) }
 
 fn assemble(text: Str, items: [Item]) -> Phrase {
+  claim if succeeds { has_each_kind_once(result.parts) }
+  claim if succeeds and items.any(item => says_up_to(item.meaning)) { result.figure is :up_to(_) }
+
   (at, money) = find_money(items)
   if money.has_other_period { fail Refusal.other_period }
 
@@ -52,16 +57,25 @@ fn assemble(text: Str, items: [Item]) -> Phrase {
   phrase
 }
 
+spec fn says_up_to(meaning: Meaning) -> Bool {
+  meaning is :word(:up_to) | :money(Money { figure: :up_to(_), .. })
+}
+
 // Returns the phrase's one sum of money, and its position.
 fn find_money(items: [Item]) -> (Size, Money) {
-  var found: (Size, Money)? = none
-  for at, item in items {
-    :money(money) = item.meaning else continue
-    if found is not none { fail Refusal.several_figures }
-    found = (at, money)
+  claim if succeeds {
+    every item in items {
+      if item.meaning is :money(money) { money == result.1 }
+    }
   }
 
-  found else fail Refusal.no_figure
+  for at, item in items {
+    :money(money) = item.meaning else continue
+    if items[at + 1..].any(later => later.meaning is :money(_)) { fail Refusal.several_figures }
+    return (at, money)
+  }
+
+  fail Refusal.no_figure
 }
 
 // An "up to" that no number has claimed is taken to be about the pay, wherever it stands. If it was

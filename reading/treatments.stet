@@ -1,6 +1,6 @@
 // Decides which parts are inside the figure, and which come on top of it.
 
-import ../phrase { Part, Treatment, usual_treatment }
+import ../phrase { Part, Treatment, has_each_kind_once, usual_treatment }
 import ../refusal { Refusal }
 import ./items { Item, meaning_at }
 
@@ -21,6 +21,8 @@ fn stated(treatment: Treatment) -> Lead { Lead { treatment, is_inferred: false, 
 
 // Returns the phrase's parts in order, with each kind that can't repeat appearing once.
 pub fn read_parts(text: Str, items: [Item], is_package: Bool) -> List<Part> {
+  claim if succeeds { has_each_kind_once(result) }
+
   var mentions = List<(Part, Lead)>(), lead = Lead {}, outside: Lead? = none
 
   // The mentions from here on are a list that a trailing word covers, as in "car and super
@@ -106,6 +108,8 @@ fn apply_trailing(edit list: [(Part, Lead)], treatment: Treatment) {
 
 // A phrase can speak of one part twice, as in "+ super (super is 12%)".
 fn merge(mentions: [Part]) -> List<Part> {
+  claim if succeeds { has_each_kind_once(result) }
+
   var parts = List<Part>()
   for mention in mentions {
     if not mention.kind.can_repeat

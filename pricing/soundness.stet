@@ -1,0 +1,75 @@
+// Proves that a range keeps the rules, if it was priced from a phrase whose gaps were filled.
+
+import ../phrase { Figure, Kind, Part, Phrase, Treatment, has_each_kind_once }
+import ../rules
+import ./assumption { Assumption }
+import ./breakdown { Breakdown }
+import ./gaps { Filled }
+import ./pay { PayRange }
+
+pub spec fn is_priced_from(end: Breakdown, filled: Filled) -> Bool {
+  breakdown.adds_up(end)
+    and breakdown.adds_only_what_is_on_top(end)
+    and every kind: Kind, treatment: Treatment {
+      end.components.count(each => each.kind == kind and each.treatment == treatment)
+        == gaps.count_known(filled.known, kind, treatment)
+    }
+}
+
+pub spec fn is_range_from(range: PayRange, figure: Figure, filled: Filled) -> Bool {
+  match range {
+    :exactly(end) => figure is :exactly(_) and is_priced_from(end, filled)
+    :up_to(end) => figure is :up_to(_) and is_priced_from(end, filled)
+    :from(end) => figure is :from(_) and is_priced_from(end, filled)
+    :between(low, high) =>
+      figure is :between(_, _) and is_priced_from(low, filled) and is_priced_from(high, filled)
+  }
+}
+
+proof fn end_is_sound(end: Breakdown, phrase: Phrase, filled: Filled, more: [Assumption]) {
+  require has_each_kind_once(phrase.parts), gaps.follows_from(filled, phrase)
+  require is_priced_from(end, filled)
+  claim rules.is_sound(end, phrase, filled.assumptions + more)
+
+  prove every kind: Kind { rules.counts_once(end, phrase, kind) } by {
+    kind_counts_once(end, phrase, filled, kind)
+  }
+
+  prove every component in end.components {
+    rules.has_source(component.kind, phrase, filled.assumptions + more)
+  } by {
+    prove gaps.count_known(filled.known, component.kind, component.treatment) > 0
+    prove rules.has_source(component.kind, phrase, filled.assumptions)
+  }
+}
+
+proof fn kind_counts_once(end: Breakdown, phrase: Phrase, filled: Filled, kind: Kind) {
+  require has_each_kind_once(phrase.parts), gaps.follows_from(filled, phrase)
+  require is_priced_from(end, filled)
+  claim rules.counts_once(end, phrase, kind)
+
+  treatments_add_up(phrase.parts, kind)
+}
+
+proof fn treatments_add_up(parts: [Part], kind: Kind) {
+  claim parts.count(part => part.kind == kind)
+    == parts.count(part => part.kind == kind and part.treatment == :included)
+      + parts.count(part => part.kind == kind and part.treatment == :added)
+}
+
+pub proof fn range_is_sound(range: PayRange, phrase: Phrase, filled: Filled, more: [Assumption]) {
+  require gaps.follows_from(filled, phrase), is_range_from(range, phrase.figure, filled)
+  claim if has_each_kind_once(phrase.parts) {
+    rules.is_sound_range(range, phrase, filled.assumptions + more)
+  }
+
+  if has_each_kind_once(phrase.parts) {
+    match range {
+      :exactly(end) | :up_to(end) | :from(end) => end_is_sound(end, phrase, filled, more)
+      :between(low, high) => {
+        end_is_sound(low, phrase, filled, more)
+        end_is_sound(high, phrase, filled, more)
+      }
+    }
+  }
+}
