@@ -1,6 +1,6 @@
 // Joins each mention of super, a loading or an extra to the number that says what it's worth.
 
-import ../phrase { Figure, Kind, Worth }
+import ../phrase { Figure, Kind, Sum, Worth }
 import ./items { Item, Meaning, Money, meaning_at }
 
 // Returns the items with a part in place of each mention. The money that's left could be the pay.
@@ -49,10 +49,16 @@ fn Joiner.read_part(self, at: Size) -> (Meaning, Size)? {
   }
 }
 
+// A first sum of this size is the pay, even beside an extra, as in "$90k car included".
+const surely_pay: Sum = 50_000
+
 // A sum beside super or a loading is usually the pay itself, as in "$90k super included", or a
 // total, as in "$100k + super ($112k)". It's only theirs if it's well below an earlier figure.
 fn Joiner.could_be_worth(self, kind: Kind, money: Money) -> Bool {
-  if not kind.goes_with_pay() { return true }
+  if not kind.goes_with_pay() {
+    return @figure is not none or money.figure.highest() < surely_pay
+  }
+
   @figure is some(figure) and money.figure.highest() * 2 < figure.highest()
 }
 

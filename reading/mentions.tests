@@ -39,16 +39,17 @@ test "a ceiling or a range makes a part variable" {
 }
 
 test found {
-  "$90k + $2k phone allowance"  => "$; allowance sum(2000, none)"
-  "$90k + car of $300 a week"   => "$; car sum(300, some(week))"
-  "$5k sign-on bonus, $90k"     => "other benefit sum(5000, none); $"
-  "$36ph + $9 loading"          => "$; loading sum(9, none)"
-  "$90k super included"         => "$; super unstated"
-  "$100k + super ($112k)"       => "$; super unstated; $"
-  "$100k + car ($120k package)" => "$; car unstated; $"
-  "salary including car $120k"  => "car unstated; $"
-  "+ super 10% bonus"           => "super unstated; bonus percent(10.00)"
-  "super 12%, up to 10% bonus"  => "super percent(12.00); bonus variable"
-  "+ super 100% remote"         => "super unstated"
-  "no super, no overtime"       => "super percent(0.00)"
+  "$90k + $2k phone allowance"     => "$; allowance sum(2000, none)"
+  "$90k + car of $300 a week"      => "$; car sum(300, some(week))"
+  "$5k sign-on bonus, $90k"        => "other benefit sum(5000, none); $"
+  "$36ph + $9 loading"             => "$; loading sum(9, none)"
+  "up to $90k uncapped commission" => "$; commission unstated"
+  "$90k super included"            => "$; super unstated"
+  "$100k + super ($112k)"          => "$; super unstated; $"
+  "$100k + car ($120k package)"    => "$; car unstated; $"
+  "salary including car $120k"     => "car unstated; $"
+  "+ super 10% bonus"              => "super unstated; bonus percent(10.00)"
+  "super 12%, up to 10% bonus"     => "super percent(12.00); bonus variable"
+  "+ super 100% remote"            => "super unstated"
+  "no super, no overtime"          => "super percent(0.00)"
 }

@@ -148,9 +148,9 @@ fn Cursor.read_second_end(edit self, first: Number, edit period: Period?, bound:
 
   next = ahead.word(ahead.at)
   (low, high) = ends(first, second)
-  if is_plain(first, period) {
+  if @is_plain(first, period) {
     // The first number is only a label in "Level 5 - $90k" and "Grade 3 up to 90k".
-    is_label = second.has_dollar_sign or (high > low * 3 and not is_plain(second, second_period))
+    is_label = second.has_dollar_sign or (high > low * 3 and not @is_plain(second, second_period))
     if is_label or low > high { return none }
   } else if next is :hours_per(_) | :days_per(_) | :fte {
     return none
@@ -174,9 +174,13 @@ fn Cursor.read_second_end(edit self, first: Number, edit period: Period?, bound:
   second
 }
 
-// Nothing about such a number suggests that it's money.
-fn is_plain(number: Number, period: Period?) -> Bool {
-  not number.has_dollar_sign and number.scale == 1 and number.value < 10_000 and period is none
+// Nothing about such a number suggests that it's money. A period only does in a phrase that has no
+// dollar signs at all.
+fn Cursor.is_plain(self, number: Number, period: Period?) -> Bool {
+  not number.has_dollar_sign
+    and number.scale == 1
+    and number.value < 10_000
+    and (period is none or @has_dollar_sign)
 }
 
 // Returns both ends in a Sum's units. One end's "k" serves for both in "$80-90k" and "$80k-90", but
@@ -199,9 +203,10 @@ fn sum(units: i128) -> Sum {
 // Says whether the number just read is money. Without a dollar sign it may be a count, a year or a
 // phone number.
 fn Cursor.is_money(self, number: Number, period: Period?) -> Bool {
+  if @is_plain(number, period) { return false }
   if number.has_dollar_sign or period is not none { return true }
   if @word(@at) is :unknown { return false }
-  number.scale > 1 or (number.value >= 10_000 and not @has_dollar_sign)
+  number.scale > 1 or not @has_dollar_sign
 }
 
 // As in "a $200k budget" or "$50m projects".

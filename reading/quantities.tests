@@ -54,6 +54,8 @@ test sums {
   "$45ph - $500 bonus"          => "exactly(45) per hour; exactly(500)"
   "$300 per shift"              => "exactly(300) per other"
   "$90k / Sydney"               => "exactly(90000)"
+  "$90k, RDOs 2 per month"      => "exactly(90000)"
+  "0.6 ph up to $45ph"          => "up_to(45) per hour"
   "$90k, call 0412345678"       => "exactly(90000)"
   "12,000 staff, 10k users"     => ""
   "$50m projects, $200k budget" => ""

@@ -21,6 +21,10 @@ test "an 'up to' that stands apart from the figure still makes it a ceiling" {
   expect read(text).figure == :up_to(90_000)
 }
 
+test "a stray number doesn't take the place of a ceiling" {
+  expect read("up to $90k car 0.6 pa").figure == :up_to(90_000)
+}
+
 test "an 'up to' about something else doesn't" {
   text = each("$90k, up to 6 weeks off", "Keep up to date on $90k", "$90k under the award")
   expect read(text).figure == :exactly(90_000)

@@ -1,0 +1,119 @@
+// Tries the rules on text, which is the part that the proofs don't reach.
+
+import ../payphrase { find_phrases, read, standardise }
+import ../phrase { Kind, Period, Treatment }
+import ../pricing/breakdown { Breakdown }
+import ../pricing/pay { PayRange }
+import ../pricing/terms { Terms }
+
+const usual = Terms { super_rate: 12, loading_rate: 25, hours_per_week: 38 }
+
+fn pick(choices: Str, choice: u8) -> Text {
+  all = choices.split('|').list()
+  all[choice % all.size]
+}
+
+// What an advertiser means. The other fields choose among ways to write it.
+data Offer {
+  dollars_an_hour: Int where 25 <= it <= 200,
+  is_ceiling: Bool,
+  loading: Treatment?,
+  superannuation: Treatment,
+  tenths_of_fte: Int where 1 <= it <= 10,
+  style: [u8; 6],
+}
+
+fn write_part(treatment: Treatment, name: Str, style: u8) -> Text {
+  patterns = match treatment {
+    :included => "incl. X|(inc X)|inclusive of X|including X|(X included)|. This includes X"
+    :added => "+ X|plus X|(excl. X)|(X on top)|not including X|\nPlus X"
+  }
+
+  pick(patterns, style).replace("X", name)
+}
+
+fn write(offer: Offer) -> Text {
+  var text = if offer.is_ceiling {
+    pick("up to |Up to |UPTO|Pay: up-to |max |to ", offer.style[0])
+  } else {
+    ""
+  }
+
+  text.add(
+    "${offer.dollars_an_hour}{pick("ph| p/h|/hr| per hour|.00 an hour| p.h.", offer.style[1])}"
+  )
+  if offer.loading is some(treatment) {
+    text.add(
+      " {write_part(treatment, pick("loading|25% casual loading", offer.style[2]), offer.style[3])}"
+    )
+  }
+
+  text.add(
+    " {write_part(offer.superannuation, pick("super|12% superannuation", offer.style[2]), offer.style[4])}"
+  )
+  share = "{offer.tenths_of_fte / 10}.{offer.tenths_of_fte % 10}"
+  text + pick(", pro rata X| (X FTE)", offer.style[5]).replace("X", share)
+}
+
+// Says whether base pay and the package are within two cents of what the offer comes to in a year.
+fn agrees(range: PayRange, offer: Offer, share: F64) -> Bool {
+  end = match range {
+    :up_to(end) if offer.is_ceiling => end
+    :exactly(end) if not offer.is_ceiling => end
+    else => return false
+  }
+
+  figure = F64(offer.dollars_an_hour * 38 * 52) * share
+  wage = if offer.superannuation is :included { figure / 1.12 } else { figure }
+  base = if offer.loading is some(:included) { wage / 1.25 } else { wage }
+  loading_on_top = if offer.loading is some(:added) { base * 0.25 } else { 0.0 }
+  super_on_top = if offer.superannuation is :added { (figure + loading_on_top) * 0.12 } else { 0.0 }
+  (F64(end.base) - base).abs() <= 0.02
+    and (F64(end.package) - (figure + loading_on_top + super_on_top)).abs() <= 0.02
+}
+
+test "an offer comes to the same amounts however it's written" (offer: Offer) {
+  text = write(offer)
+  pay = standardise(text, usual).pay
+  expect agrees(pay.full_time, offer, 1.0)
+  expect (pay.part_time is none) == (offer.tenths_of_fte == 10)
+  if pay.part_time is some(job) {
+    expect agrees(job.pay, offer, F64(offer.tenths_of_fte) / 10.0)
+  }
+
+  [found] = find_phrases("Join our team of 40.\n{text}\nApply today.", usual)
+    else panic("there's one figure")
+  expect standardise(found, usual).pay.full_time == pay.full_time
+}
+
+const fragments_without_money = "+|plus|incl.|included|on top|super|loading|bonus|car|package|base"
+  + "|OTE|(|)|,|-|–|.|\n|•|and|of|for|from|or more|to|between|no|not|pro rata|FTE|part-time|per|pa|ph"
+  + "|weekly|hours a week|days a week|salary|Level|café|0.6|3|12%|150%"
+
+const fragments = fragments_without_money + "|up to|$45|$90k|80|$1,000,000,000,000|$0|$0.0001|$1.2m"
+
+fn jumble(choices: Str, picks: [u8]) -> Text {
+  picks.map(choice => pick(choices, choice)).join(" ")
+}
+
+test "no words around a ceiling give it a lower bound" (
+  before: List<u8>,
+  after: List<u8>,
+  is_hourly: Bool,
+) {
+  figure = if is_hourly { "$45ph" } else { "$90k" }
+  text = "{jumble(fragments_without_money, before)} up to {figure} {jumble(fragments_without_money, after)}"
+  for phrase in find_phrases(text, usual) + [text] {
+    if not phrase.contains(figure) { continue }
+    result = standardise(phrase, usual) catch _ { continue }
+    expect result.pay.full_time is :up_to(_)
+  }
+}
+
+test "any jumble of pay words gets a one-line result or a refusal" (picks: List<u8>, terms: Terms) {
+  text = jumble(fragments, picks)
+  for phrase in find_phrases(text, terms) + [text] {
+    line = standardise(phrase, terms).description catch refusal { "{refusal}" }
+    expect not line.is_empty() and not line.contains("\n")
+  }
+}
