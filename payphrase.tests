@@ -41,3 +41,18 @@ test "the other assumptions are put in words" {
   )
   expect described("$900 pw, 0.6 FTE").contains("the advertised sums are for the job's own hours")
 }
+
+test "pay for an unknown number of hours has no full-time equivalent, unless it's a rate" {
+  expect described("$54k for 3-4 days a week") fails :unclear_hours
+  expect described("$45ph for 3-4 days a week") succeeds
+}
+
+fn reason(text: Str) -> Text {
+  _ = read(text) catch refusal { return "{refusal}" }
+  "not refused"
+}
+
+test reason {
+  "$45,50 ph" => "can't read the number '$45,50'"
+  "USD 90k"   => "'USD' isn't Australian dollars before tax"
+}

@@ -17,6 +17,8 @@ pub type Refusal =
   | contradictory(Kind)
   // The phrase gives no period, and the size of its figure doesn't point to just one.
   | unclear_period
+  // The figure is for part-time hours, and the phrase doesn't say just how many.
+  | unclear_hours
   // The parts that the figure is said to include come to more than the figure.
   | parts_exceed_figure
   // An amount came to more than a trillion dollars.
@@ -33,6 +35,7 @@ pub Refusal is Shown {
       :other_period => "the figure isn't for an hour, a day, a week, a fortnight, a month or a year"
       :contradictory(kind) => "the phrase contradicts itself about {kind.label}"
       :unclear_period => "the figure has no period, and its size doesn't settle one"
+      :unclear_hours => "the figure is for part-time hours that aren't given exactly"
       :parts_exceed_figure => "the included parts come to more than the figure"
       :too_large => "an amount comes to more than a trillion dollars"
     }

@@ -1,6 +1,7 @@
 // Converts sums between periods, and between full-time and part-time hours.
 
 import ../phrase { DaysPerWeek, Fte, Hours, HoursPerWeek, Period, Phrase, Sum, Workload }
+import ../refusal { Refusal }
 import ./assumption { Assumption }
 import ./money { Amount, Fraction }
 import ./terms { Terms, WeeksPerYear }
@@ -20,6 +21,10 @@ pub type Schedule {
 
 // `period` is that of the phrase's figure.
 pub fn Schedule.new(phrase: Phrase, period: Period, terms: Terms) -> Schedule {
+  is_for_unknown_hours =
+    phrase.workload is some(:part_time) and phrase.quoted_for is some(:part_time)
+  if is_for_unknown_hours and not is_rate(period) { fail Refusal.unclear_hours }
+
   var schedule = Schedule {
     hours: terms.hours_per_week,
     days: terms.days_per_week,

@@ -82,10 +82,14 @@ pub fn find(items: [Item]) -> Workload? {
 pub fn quoted_for(items: [Item], at: Size) -> Hours? {
   if items.any(item => item.meaning is :word(:pro_rata)) { return :full_time }
 
-  match (meaning_at(items, at + 1), meaning_at(items, at + 2)) {
-    (:word(:fte), _) | (:word(:open), :word(:fte)) => :full_time
-    (:word(:actual), _) | (:word(:open), :word(:actual)) | (:word(:for_hours), :workload(_)) =>
-      :part_time
-    else => none
+  next = meaning_at(items, if meaning_at(items, at + 1) is :word(:open) { at + 2 } else { at + 1 })
+  if next is :word(:fte) { return :full_time }
+  if next is :word(:actual) { return :part_time }
+
+  for later in at + 1..items.size {
+    is_workload = items[later].meaning is :workload(_) | :vague_workload
+    if is_workload and items[later - 1].meaning is :word(:for_hours) { return :part_time }
   }
+
+  none
 }

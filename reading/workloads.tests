@@ -37,11 +37,12 @@ test workload_in {
 fn hours_quoted(text: Str) -> Hours? { reader.read(text).quoted_for }
 
 test hours_quoted {
-  "$90k pro rata, 0.6"      => some(:full_time)
-  "$90k FTE, 3 days a week" => some(:full_time)
-  "$54k for 3 days a week"  => some(:part_time)
-  "$54k (actual), 0.6 FTE"  => some(:part_time)
-  "$90k, 0.6 FTE"           => none
+  "$90k pro rata, 0.6"               => some(:full_time)
+  "$90k FTE, 3 days a week"          => some(:full_time)
+  "$54k for 3 days a week"           => some(:part_time)
+  "$54k + super for 3-4 days a week" => some(:part_time)
+  "$54k (actual), 0.6 FTE"           => some(:part_time)
+  "$90k, 0.6 FTE"                    => none
 }
 
 test "a workload that isn't used is listed as unread" {
