@@ -67,7 +67,9 @@ pub proof fn range_is_sound(range: PayRange, phrase: Phrase, filled: Filled, mor
     match range {
       :exactly(end) | :up_to(end) | :from(end) => end_is_sound(end, phrase, filled, more)
       :between(low, high) => {
+        // The lower end keeps the rules.
         end_is_sound(low, phrase, filled, more)
+        // So does the upper end, by the same argument.
         end_is_sound(high, phrase, filled, more)
       }
     }
