@@ -2,9 +2,14 @@
 
 ## Open questions about the spec
 - **Is super on top when a phrase doesn't mention it?** It's taken to be, unless the figure is
-  called a package. Either way the result lists it as an assumption.
+  called a package, a total or OTE. Either way the result lists it as an assumption.
 - **Does "$80k up to $90k" keep its $80k?** It does. The rule on "up to" is read as forbidding a
-  lower bound that the advertiser didn't give.
+  lower bound that the advertiser didn't give for the pay. So "$80k + up to 10% bonus" keeps its
+  $80k too, while "up to $80-90k" is just up to $90k.
+- **Is "$90k, 0.6 FTE" a full-time salary?** Without "pro rata", a yearly figure is taken to be for
+  full-time hours, and a weekly, fortnightly or monthly one for the job's own. That's listed too.
+- **What is super paid on?** Base pay and loadings, with no yearly cap. It isn't paid on bonuses,
+  commission or allowances here, though the law often requires that.
 
 ## Rules that must always hold
 1. A component that the figure includes is never added a second time.
@@ -13,3 +18,32 @@
 4. Every inferred period and every assumed rate is listed with the result.
 5. A phrase that can't be understood is refused with a reason, and words that were passed over are
    listed. No advertisement stops the batch.
+
+## Reading
+- A missing period is inferred from the figure's size: hourly below $250, daily below $900, and
+  yearly from $20,000, unless the terms change those. Other sizes are refused.
+- An "up to" or "max" that belongs to no other number makes the figure a ceiling, wherever it stands.
+- "$80k+" is a floor, but "$80k+ super" isn't.
+- "incl." and "+" carry on along a list. Past a comma, that's listed as an assumption.
+- In "(base + super)" and "(incl. loading + super)", the plus sign is assumed to mean "and".
+- "Casual" by itself implies no loading. A bare "loading" is a casual loading.
+- A second figure is passed over if it only restates the first, in brackets or as a package or OTE.
+  Otherwise the phrase is refused.
+- Other currencies, pay after tax, pay per shift or the like, backward ranges, a part that's both
+  included and added, and amounts over a trillion dollars are refused.
+- Small connecting words, and ones such as "circa" and "negotiable", aren't listed as unread.
+- In an advertisement, a sentence such as "Super is included" goes with the one figure before it,
+  or with the first figure if there's none before it.
+
+## Pricing
+- Sums are converted to the basis and then split. Half a cent rounds up, and base pay takes up the
+  rounding of included components.
+- Percentages other than super are of base pay. Leave loading is paid only on the weeks of leave.
+- Included super isn't paid again on a loading that's on top.
+- A part isn't priced if it's a ceiling, a range, over 100%, or has no number and no supplied rate.
+  Nor are one-off or occasional benefits, salary packaging, or GST.
+- An extra's sum with no period is yearly beside a yearly figure, and otherwise isn't priced.
+- A part-time job's extras are scaled with its pay. An hourly or daily rate isn't scaled.
+- A stated week of 35 hours or more, or of the supplied days or more, is that job's full-time week.
+- The first exact workload is used. A range such as "20-30 hours a week" gives no part-time pay, and
+  a weekly or longer figure that's said to be "for" such hours is refused.
