@@ -69,6 +69,7 @@ pub proof fn range_is_sound(range: PayRange, phrase: Phrase, filled: Filled, mor
       :between(low, high) => {
         // The lower end keeps the rules.
         end_is_sound(low, phrase, filled, more)
+
         // So does the upper end, by the same argument.
         end_is_sound(high, phrase, filled, more)
       }
