@@ -1,16 +1,5 @@
 # Notes
 
-## Open questions about the spec
-- **Is super on top when a phrase doesn't mention it?** It's taken to be, unless the figure is
-  called a package, a total or OTE. Either way the result lists it as an assumption.
-- **Does "$80k up to $90k" keep its $80k?** It does. The rule on "up to" is read as forbidding a
-  lower bound that the advertiser didn't give for the pay. So "$80k + up to 10% bonus" keeps its
-  $80k too, while "up to $80-90k" is just up to $90k.
-- **Is "$90k, 0.6 FTE" a full-time salary?** Without "pro rata", a yearly figure is taken to be for
-  full-time hours, and a weekly, fortnightly or monthly one for the job's own. That's listed too.
-- **What is super paid on?** Base pay and loadings, with no yearly cap. It isn't paid on bonuses,
-  commission or allowances here, though the law often requires that.
-
 ## Rules that must always hold
 1. A component that the figure includes is never added a second time.
 2. Base pay plus the components equals the package, to the cent.
@@ -23,7 +12,11 @@
 - A missing period is inferred from the figure's size: hourly below $250, daily below $900, and
   yearly from $20,000, unless the terms change those. Other sizes are refused.
 - An "up to" or "max" that belongs to no other number makes the figure a ceiling, wherever it stands.
+- "$80k up to $90k" keeps its $80k, since rule 3 only forbids a lower bound that the advertiser
+  didn't give for the pay. So does "$80k + up to 10% bonus", while "up to $80-90k" is just up to $90k.
 - "$80k+" is a floor, but "$80k+ super" isn't.
+- Super that isn't mentioned is on top, unless the figure is called a package, a total or OTE.
+  Either way the result lists it as an assumption.
 - "incl." and "+" carry on along a list. Past a comma, that's listed as an assumption.
 - In "(base + super)" and "(incl. loading + super)", the plus sign is assumed to mean "and".
 - "Casual" by itself implies no loading. A bare "loading" is a casual loading.
@@ -38,11 +31,15 @@
 ## Pricing
 - Sums are converted to the basis and then split. Half a cent rounds up, and base pay takes up the
   rounding of included components.
+- Super is paid on base pay and loadings, with no yearly cap. It isn't paid on bonuses, commission
+  or allowances here, though the law often requires that.
 - Percentages other than super are of base pay. Leave loading is paid only on the weeks of leave.
 - Included super isn't paid again on a loading that's on top.
 - A part isn't priced if it's a ceiling, a range, over 100%, or has no number and no supplied rate.
   Nor are one-off or occasional benefits, salary packaging, or GST.
 - An extra's sum with no period is yearly beside a yearly figure, and otherwise isn't priced.
+- Without "pro rata", a part-time job's yearly figure is taken to be for full-time hours, and a
+  weekly, fortnightly or monthly one for the job's own. That's listed as an assumption.
 - A part-time job's extras are scaled with its pay. An hourly or daily rate isn't scaled.
 - A stated week of 35 hours or more, or of the supplied days or more, is that job's full-time week.
 - The first exact workload is used. A range such as "20-30 hours a week" gives no part-time pay, and
