@@ -56,3 +56,28 @@ test reason {
   "$45,50 ph" => "can't read the number '$45,50'"
   "USD 90k"   => "'USD' isn't Australian dollars before tax"
 }
+
+// Returns the full-time amounts of the description.
+fn amounts(text: Str) -> Text {
+  described(text).cut_text(" per year.").0.trim_prefix("Full-time: ")
+}
+
+test "salary in a list of the figure's contents is base pay" {
+  text = each("$100k package (salary + super)", "$100k package inclusive of salary plus super")
+  expect amounts(text) == "base $89,285.71 + super $10,714.29 = package $100,000.00"
+}
+
+test "salary as the figure's name leaves super on top" {
+  text = each("$100k salary + super", "$100k salary package + super")
+  expect amounts(text) == "base $100,000.00 + super $12,000.00 = package $112,000.00"
+}
+
+test "a part after 'of which' is inside the figure" {
+  expect amounts("$100k of which $10,714 is super")
+    == "base $89,286.00 + super $10,714.00 = package $100,000.00"
+}
+
+test "a part that's built in is inside the figure" {
+  expect amounts("$45ph, 25% loading already built in")
+    == "base $71,136.00 + loading $17,784.00 + super $10,670.40 = package $99,590.40"
+}
