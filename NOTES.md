@@ -19,6 +19,10 @@
   Either way the result lists it as an assumption.
 - "incl." and "+" carry on along a list. Past a comma, that's listed as an assumption.
 - In "(base + super)" and "(incl. loading + super)", the plus sign is assumed to mean "and".
+- In a list of the figure's contents, "salary", "wage" and "pay" mean "base". Beside the figure they
+  only name it, so "$100k salary + super" has super on top.
+- "Of which" includes the part that comes straight after it, unless another part has come since the
+  figure. "Built in", "factored in", "rolled in" and "baked in" mean "included" beside a part.
 - "Casual" by itself implies no loading. A bare "loading" is a casual loading.
 - A second figure is passed over if it only restates the first, in brackets or as a package or OTE.
   Otherwise the phrase is refused.

@@ -31,7 +31,7 @@ type Role = figure | qualifier | other
 fn role_of(sentence: [Token], terms: Terms) -> Role {
   is_about_pay = sentence.any(token => match token.word {
     :kind(kind) => kind.goes_with_pay()
-    other => other is :pay | :base | :package | :on_target | :pro_rata | :fte
+    other => other is :pay(_) | :base | :package | :on_target | :pro_rata | :fte
   })
 
   has_dollars = sentence.any(token => token.word.has_dollar_sign())

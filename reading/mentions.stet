@@ -8,6 +8,7 @@ pub fn join(items: [Item]) -> List<Item> {
   var joiner = Joiner { items }, joined = List<Item>(), at = 0
   while at < items.size {
     (meaning, last) = joiner.read_part(at) else (items[at].meaning, at)
+    if idiom_inside(items[at..=last]) is some(idiom) { joined.push(idiom) }
     joined.push(Item { meaning, start: items[at].start, end: items[last].end })
     at = last + 1
 
@@ -19,6 +20,14 @@ pub fn join(items: [Item]) -> List<Item> {
   }
 
   joined
+}
+
+// These words give a treatment from inside a part, as in "$10k of which is super" and "25% built-in
+// loading", so they're repeated before it.
+fn idiom_inside(part: [Item]) -> Item? {
+  starts_with_worth = part[0].meaning is :money(_) | :percent(_)
+  if starts_with_worth and meaning_at(part, 1) is :word(:of_which) { return part[1] }
+  part[1..].first_where(item => item.meaning is :word(:built_in))
 }
 
 // `figure` is the first money that no part has claimed so far.
@@ -73,12 +82,13 @@ fn worth_of(money: Money) -> Worth {
 // Returns where the descriptive words after `at` end. More than a few would be another clause.
 fn Joiner.skip_description(self, at: Size) -> Size {
   var next = at + 1
-  while next <= at + 3
-      and @meaning(next) is :word(:unknown | :link | :filler | :periodic(_) | :to | :for_hours) {
-    next += 1
-  }
-
+  while next <= at + 3 and is_descriptive(@meaning(next)) { next += 1 }
   next
+}
+
+fn is_descriptive(meaning: Meaning) -> Bool {
+  meaning is :word(:unknown | :link | :filler | :periodic(_) | :to | :for_hours)
+    or meaning is :word(:of_which | :built_in)
 }
 
 // Finds the kind in "17% employer contribution to super" or "$2k phone allowance".

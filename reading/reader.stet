@@ -3,6 +3,7 @@
 import ../phrase { Figure, Part, Period, Phrase, has_each_kind_once }
 import ../refusal { Refusal }
 import ./asides
+import ./idioms
 import ./items { Item, Meaning, Money, meaning_at }
 import ./mentions
 import ./quantities
@@ -27,7 +28,9 @@ pub fn read(text: Str) -> Phrase {
 }
 
 // Gives each number its meaning.
-pub fn group(all: [Token]) -> List<Item> { workloads.join(mentions.join(quantities.gather(all))) }
+pub fn group(all: [Token]) -> List<Item> {
+  workloads.join(idioms.resolve(mentions.join(quantities.gather(all))))
+}
 
 fn assemble(text: Str, items: [Item]) -> Phrase {
   claim if succeeds { has_each_kind_once(result.parts) }
@@ -86,7 +89,7 @@ fn apply_ceiling(figure: Figure, items: [Item]) -> Figure {
 
 // Words that can stand between a figure and its period or its name.
 fn is_incidental(meaning: Meaning) -> Bool {
-  meaning is :word(:link | :filler | :pay | :up_to | :from | :dash | :open | :close)
+  meaning is :word(:link | :filler | :pay(_) | :up_to | :from | :dash | :open | :close)
 }
 
 // Finds the period in "$90k + super per annum", but not in "$90k + 2 RDOs per month" or "$35,

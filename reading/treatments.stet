@@ -2,7 +2,7 @@
 
 import ../phrase { Part, Treatment, has_each_kind_once, usual_treatment }
 import ../refusal { Refusal }
-import ./items { Item, meaning_at }
+import ./items { Item, Meaning, meaning_at }
 
 // What the words so far say about the next part.
 type Lead {
@@ -31,7 +31,8 @@ pub fn read_parts(text: Str, items: [Item], is_package: Bool) -> List<Part> {
   for at, item in items {
     is_bracketed = outside is not none
     is_before_part = meaning_at(items, at + 1) is :part(_, _)
-    match item.meaning {
+    is_base = stands_for_base(items, at, lead, is_bracketed, is_package)
+    match if is_base { Meaning.word(:base) } else { item.meaning } {
       :part(kind, worth) => {
         if lead.is_fresh { list_start = mentions.size }
         part = Part {
@@ -80,10 +81,42 @@ pub fn read_parts(text: Str, items: [Item], is_package: Bool) -> List<Part> {
   merge(mentions.map(((part, _)) => part))
 }
 
+// "Salary", "wage" and "pay" mean "base" as an entry in a list, as in "(salary + super)". They
+// don't as the figure's name, as in "$100k salary + super", or in "incl. holiday pay + super".
+fn stands_for_base(
+  items: [Item],
+  at: Size,
+  lead: Lead,
+  is_bracketed: Bool,
+  is_package: Bool,
+) -> Bool {
+  :word(:pay(name)) = items[at].meaning else return false
+  next = meaning_at(items, at + 1)
+  if name is :other or next is :word(:package) { return false }
+
+  // Where a package's contents are plainly being listed, it may be described in any way.
+  is_included = lead.treatment is some(:included)
+  if is_package and (is_included or (is_bracketed and lead.treatment is none)) { return true }
+
+  before = items[..at].find_last_where(item => match item.meaning {
+    :word(:filler | :periodic(:hour | :day | :year)) => false
+    :word(:unknown) => not (is_included and name is :salary)
+    else => true
+  })
+
+  starts_entry = meaning_at(items, before else -1) is :word(
+    :open | :dash | :link | :comma | :stop | :plus_sign | :conjunction | :leading(_) | :marker(_)
+  )
+  starts_entry and next is :word(:plus_sign | :conjunction | :comma)
+}
+
 // "incl" trails in "super incl", but leads in "+ super incl generous bonus". "extra" is neither in
 // "super, extra shifts available".
 fn trails_a_part(items: [Item], at: Size, treatment: Treatment) -> Bool {
-  previous = items[..at].last_where(
+  // Base pay may end the list, as in "super and salary included".
+  ends_with_base = meaning_at(items, at - 1) is :word(:base | :pay(:salary | :pay))
+    and meaning_at(items, at - 2) is :word(:conjunction)
+  previous = items[..if ends_with_base { at - 2 } else { at }].last_where(
     item => item.meaning is not :word(:link | :filler | :open | :dash | :unknown)
   )
   if previous?.meaning is not some(:part(_, _)) { return false }

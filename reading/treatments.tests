@@ -68,6 +68,14 @@ test sides {
   "Package includes salary ($110k), and super" => "+super?"
   "$30ph + 25% loading + 50% Sunday loading"   => "+loading +other benefit"
   "$120k OTE + super"                          => "+super =commission"
+  "$120k package: salary + super + car"        => "=super? =car?"
+  "$120k package (cash salary + super) + car"  => "=super? +car"
+  "$120k including your salary plus super"     => "=super?"
+  "$45ph with 25% built-in loading + super"    => "=loading +super"
+  "$45ph, loading built in, super on top"      => "=loading +super"
+  "$90k + car built in 2024"                   => "+car"
+  "$90k + bonus, of which $5k is commission"   => "+bonus +commission?"
+  "$90k + super of which 12% is guaranteed"    => "+super"
   "$800 a day, no super"                       => "+super"
 }
 

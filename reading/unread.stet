@@ -23,7 +23,7 @@ pub fn find(text: Str, items: [Item], phrase: Phrase) -> List<Text> {
 }
 
 fn is_connecting(meaning: Meaning) -> Bool {
-  meaning is :word(:link | :filler | :dash | :conjunction | :pay | :for_hours)
+  meaning is :word(:link | :filler | :dash | :conjunction | :pay(_) | :for_hours)
 }
 
 fn was_read(meaning: Meaning, phrase: Phrase) -> Bool {

@@ -5,6 +5,9 @@ import ../phrase { Kind, Percent, Period, Sum, Treatment }
 // The value of "$80k" is 80, and its scale is 1,000.
 pub data Number { value: Sum, scale: Int = 1, has_dollar_sign: Bool = false }
 
+// "Salary", "wage" and "pay" can stand for base pay, unlike "rate" and the other names.
+pub type PayName = salary | pay | other
+
 pub type Word =
   | number(Number)
   | percent(Percent)
@@ -35,6 +38,9 @@ pub type Word =
   // These two only give a treatment to a part that comes straight after them.
   | but_not
   | less
+  // These two only give a treatment when they're about a part.
+  | of_which
+  | built_in
   | package
   // "OTE", a package that includes commission.
   | on_target
@@ -50,7 +56,7 @@ pub type Word =
   // Where the work is done. Days that are spent there aren't the job's whole week.
   | place
   // A name for pay, such as "salary".
-  | pay
+  | pay(PayName)
   // Money that isn't pay, such as a budget.
   | business
   // This makes a figure something other than Australian dollars before tax.
@@ -122,8 +128,11 @@ const vocabulary: List<(Word, Text)> = [
   (:marker(:added), "isn' t inclusive|non inclusive"),
   (:marker(:included), "inc|inc.|incl|incl.|included|inclusive|all inclusive"),
   (:no, "no"),
-  (:but_not, "not|but not|except"),
+  (:but_not, "not|but not|except|isn' t|aren' t"),
   (:less, "less|minus"),
+  (:of_which, "of which"),
+  (:built_in, "built in|built in to|factored in|factored in to"),
+  (:built_in, "rolled in|rolled in to|baked in|baked in to"),
   (:package, "package|packages|pkg|total|trp|tec|tfr|total employment cost"),
   (:on_target, "ote|on target earnings"),
   (:base, "base"),
@@ -135,7 +144,9 @@ const vocabulary: List<(Word, Text)> = [
   (:hours_per(:week), "hpw|hour week|hr week|-hour week|-hr week"),
   (:days_per(:week), "dpw|day week|-day week"),
   (:place, "home|wfh|office|on site|remote|remotely|hybrid"),
-  (:pay, "salary|salaries|pay|pays|paying|rate|rates|wage|wages|remuneration|earn"),
+  (:pay(:salary), "salary|salaries|wage|wages"),
+  (:pay(:pay), "pay"),
+  (:pay(:other), "pays|paying|rate|rates|remuneration|earn"),
   (:business, "budget|budgets|turnover|revenue|portfolio|funding"),
   (:unsupported, "£|€|¥|₹|us $|nz $|s$|sg$|hk$|c$|ca$|usd|nzd|gbp|eur|sgd|cad|hkd|inr"),
   (:unsupported, "net|nett|after tax|take home|in hand"),
