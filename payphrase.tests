@@ -81,3 +81,43 @@ test "a part that's built in is inside the figure" {
   expect amounts("$45ph, 25% loading already built in")
     == "base $71,136.00 + loading $17,784.00 + super $10,670.40 = package $99,590.40"
 }
+
+fn advertised(first_line: Str, second_line: Str) -> Text {
+  [phrase] = find_phrases("{first_line}\n{second_line}", usual) else panic("there's one figure")
+  phrase
+}
+
+test "benefits that include super give its rate, and not its side" {
+  benefits = "Our benefits include 17% superannuation."
+  phrase = advertised("Salary $70,000", benefits)
+  expect amounts(phrase) == "base $70,000.00 + super $11,900.00 = package $81,900.00"
+  expect standardise(phrase, usual).pay.assumptions.has(:treatment(:superannuation, :added))
+  expect amounts(advertised("$70,000 incl. super", benefits))
+    == "base $59,829.06 + super $10,170.94 = package $70,000.00"
+}
+
+test "duties that include super have no effect on the pay" {
+  duties = "Duties include processing superannuation, payroll tax and leave loading."
+  expect described(advertised("$85,000", duties))
+    == "Full-time: base $85,000.00 + super $10,200.00 = package $95,200.00 per year."
+      + " Assumed: the figure is per year; super at 12%; super is on top."
+}
+
+test "leave that includes super doesn't contradict the pay" {
+  first_line = "$120,000 - $130,000 + super"
+  phrase = advertised(first_line, "Paid parental leave including super")
+  expect described(phrase) == described(first_line)
+  expect amounts(phrase)
+    == "base $120,000.00 to $130,000.00 + super $14,400.00 to $15,600.00"
+      + " = package $134,400.00 to $145,600.00"
+}
+
+test "a later sentence can still put super inside the figure" {
+  sentence = each(
+    "Please note that the amount shown is inclusive of super.",
+    "Super is included.",
+    "This includes super.",
+  )
+  expect amounts(advertised("Salary $112,000", sentence))
+    == "base $100,000.00 + super $12,000.00 = package $112,000.00"
+}
