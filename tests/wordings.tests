@@ -72,3 +72,79 @@ test "the same words leave super on top when they aren't about the figure's cont
   :exactly(end) = read_either_way(text).pay.full_time else panic("it's one figure")
   expect end.base == 100_000 and end.package == 112_000
 }
+
+// Each of these first lines settles super's side in a different way, or ends in a different way.
+fn first_line() -> Text {
+  each(
+    "Salary $85,000",
+    "$80-90k + super",
+    "$85,000 incl. super",
+    "$85,000 package",
+    "$85,000 (base + super)",
+    "$85,000 package + car, super",
+    "$85k max",
+  )
+}
+
+// Says that the subject includes the parts.
+fn sentence(subject: Str, parts: Str) -> Text {
+  each(
+    "SUBJECT includes PARTS.",
+    "SUBJECT will also include PARTS",
+    "SUBJECT, including PARTS",
+    "SUBJECT (incl. PARTS)",
+    "SUBJECT is inclusive of PARTS.",
+    "SUBJECT includes:\nPARTS",
+    "SUBJECT with PARTS included",
+    "SUBJECT has PARTS built in",
+    "Note that PARTS is included in SUBJECT.",
+  )
+    .replace("SUBJECT", subject)
+    .replace("PARTS", parts)
+}
+
+test "what the pay includes is inside the figure, whatever the pay is called" {
+  subject = each(
+    "This",
+    "The salary",
+    "Our hourly rate",
+    "Your total remuneration package",
+    "The advertised figure",
+    "The amount shown above",
+    "The salary for these duties",
+    "As well as generous leave, the salary",
+  )
+  expect read_either_way("$112,000\n{sentence(subject, "super")}").pay.full_time
+    == standardise("$112,000 incl. super", usual).pay.full_time
+}
+
+test "what the benefits include is priced at its rate, on the side that the rest gives it" {
+  line = first_line()
+  subject = each("Our benefits", "Perks", "The benefits package", "Great staff benefits")
+  parts = each("17% super", "free parking plus 17% super", "extra leave as well as 17% super")
+  pay = read_either_way("{line}\n{sentence(subject, parts)}").pay
+
+  alone = standardise(line, Terms { ..usual, super_rate: 17 }).pay
+  expect pay.full_time == alone.full_time
+  expect pay.assumptions.filter(each => each is :treatment(:superannuation, _))
+    == alone.assumptions.filter(each => each is :treatment(:superannuation, _))
+}
+
+test "what anything else includes has no effect on the pay" {
+  line = first_line()
+  subject = each(
+    "Duties",
+    "This role",
+    "Paid parental leave",
+    "Parental leave at full pay",
+    "The weekly pay run",
+    "Processing wages",
+    "Our software",
+  )
+  parts = each("super", "17% super", "payroll tax, super and leave loading")
+  pay = read_either_way("{line}\n{sentence(subject, parts)}").pay
+
+  alone = standardise(line, usual).pay
+  expect pay.full_time == alone.full_time
+  expect pay.assumptions == alone.assumptions and pay.unpriced == alone.unpriced
+}
