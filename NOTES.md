@@ -7,6 +7,7 @@
 4. Every inferred period and every assumed rate is listed with the result.
 5. A phrase that can't be understood is refused with a reason, and words that were passed over are
    listed. No advertisement stops the batch.
+6. A sentence about duties, leave or benefits never lowers base pay by saying "include".
 
 ## Reading
 - A missing period is inferred from the figure's size: hourly below $250, daily below $900, and
@@ -31,6 +32,19 @@
 - Small connecting words, and ones such as "circa" and "negotiable", aren't listed as unread.
 - In an advertisement, a sentence such as "Super is included" goes with the one figure before it,
   or with the first figure if there's none before it.
+
+## What does the including
+README.md gives the rule. These are its details, for a sentence with no pay figure.
+- Duties or leave outrank a name for pay beside them, as in "parental leave at full pay", and so
+  do benefits. "Pay run" and the like don't name the pay.
+- "Super is included in X" and "X with super included" both go by X. "Includes super" on a line of
+  its own names nothing, unless the line above names duties, leave or benefits.
+- In a list of benefits, "plus" only means "and". "On top" after a part still gives its side.
+- If the benefits are only extras with no number, the phrase has just their names.
+- If a sentence says "includes" twice, each goes by its own subject. But "including" inside a list
+  of duties or benefits goes by that list, unless a benefit is the pay itself.
+- `find_phrases` leaves out a sentence that has no effect. If it's given to `standardise`, it's
+  listed as unread, apart from any "up to", which still makes a ceiling (rule 3).
 
 ## Pricing
 - Sums are converted to the basis and then split. Half a cent rounds up, and base pay takes up the

@@ -4,6 +4,7 @@ import ./pricing/gaps
 import ./pricing/terms { Terms }
 import ./reading/items { Item, Money, meaning_at }
 import ./reading/reader
+import ./reading/sentences
 import ./reading/tokens { Token }
 
 // Each phrase is a sentence that gives a pay figure, followed by any sentences that qualify it,
@@ -14,21 +15,36 @@ pub fn find_phrases(advertisement: Str, terms: Terms) -> List<Text> {
   for sentence in all.split_where(token => token.word is :stop) {
     if sentence.is_empty() { continue }
     text = advertisement[sentence[0].start..sentence[sentence.size - 1].end]
-    match role_of(sentence, terms) {
-      :figure => phrases.push("{text}{replace(edit early_qualifiers, "")}")
-      :qualifier if phrases.is_empty() => early_qualifiers.add("; {text}")
-      :qualifier => phrases[phrases.size - 1].add("; {text}")
-      :other => {}
+    qualifier = match role_of(advertisement, sentence, terms) {
+      :figure => {
+        phrases.push("{text}{replace(edit early_qualifiers, "")}")
+        continue
+      }
+      :qualifier => "; {text}"
+      :benefits(names) => "; Benefits include {names.join(", ")}"
+      :other => continue
+    }
+
+    if edit phrases.last() is some(phrase) {
+      phrase.add(qualifier)
+    } else {
+      early_qualifiers.add(qualifier)
     }
   }
 
   phrases
 }
 
-type Role = figure | qualifier | other
+type Role =
+  | figure
+  | qualifier
+  // It only names some extras. The rest of it is left out, since an "up to" or a number of days in
+  // a list of perks is seldom about the pay.
+  | benefits(List<Text>)
+  | other
 
 // A sentence about pay is kept even if its figure can't be read, so that it's refused and not lost.
-fn role_of(sentence: [Token], terms: Terms) -> Role {
+fn role_of(text: Str, sentence: [Token], terms: Terms) -> Role {
   is_about_pay = sentence.any(token => match token.word {
     :kind(kind) => kind.goes_with_pay()
     other => other is :pay(_) | :base | :package | :on_target | :pro_rata | :fte
@@ -49,8 +65,17 @@ fn role_of(sentence: [Token], terms: Terms) -> Role {
     }
   }
 
-  has_money = items.any(item => item.meaning is :money(_))
-  if not has_money and is_qualifier(items) { :qualifier } else { :other }
+  if items.any(item => item.meaning is :money(_)) { return :other }
+  about_pay = sentences.apply_subjects(text, items)
+  if is_qualifier(about_pay) { return :qualifier }
+
+  first = about_pay.find_where(item => item.meaning is :word(:benefits_include)) else return :other
+  parts = about_pay[first..].filter(item => item.meaning is :part(_, _))
+  if parts.is_empty() {
+    :other
+  } else {
+    :benefits(parts.map(part => copy text[part.start..part.end]))
+  }
 }
 
 // As in "Project Manager - $120k", but not "deals worth $50k".
@@ -73,7 +98,9 @@ fn suits_its_period(money: Money, terms: Terms) -> Bool {
 
 // Hours and days need "part-time" or "FTE" beside them, since they're often about something else.
 fn is_qualifier(items: [Item]) -> Bool {
-  has_treatment = items.any(item => item.meaning is :word(:plus_sign | :leading(_) | :marker(_)))
+  has_treatment = items.any(
+    item => item.meaning is :word(:plus_sign | :leading(_) | :marker(_) | :benefits_include)
+  )
   says_part_time = items.any(item => item.meaning is :word(:part_time))
   items.any(item => match item.meaning {
     :part(kind, :unstated) => has_treatment and kind.goes_with_pay()

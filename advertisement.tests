@@ -53,3 +53,14 @@ test "a figure is never cut off from its 'up to'" {
   [phrase] = phrases(text) else panic("there's one figure")
   expect reader.read(phrase).figure == :up_to(90_000)
 }
+
+test "a sentence that includes a part in something else is left out" {
+  expect phrases("Duties include super up to month end.\nApply now.\n$80-90k\nLeave includes super")
+    == ["$80-90k"]
+}
+
+test "extras with no number are taken from a list of benefits by name" {
+  expect phrases(
+    "$80-90k\nPerks include a company car, up to a week off and bonuses.\nPerks include tea"
+  ) == ["$80-90k; Benefits include company car, bonuses"]
+}

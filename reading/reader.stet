@@ -7,6 +7,7 @@ import ./idioms
 import ./items { Item, Meaning, Money, meaning_at }
 import ./mentions
 import ./quantities
+import ./sentences
 import ./tokens { Token }
 import ./treatments
 import ./unread
@@ -24,7 +25,7 @@ pub fn read(text: Str) -> Phrase {
     fail Refusal.bad_number(text[token.start..token.end])
   }
 
-  assemble(text, asides.set_aside(group(all)))
+  assemble(text, sentences.apply_subjects(text, asides.set_aside(group(all))))
 }
 
 // Gives each number its meaning.

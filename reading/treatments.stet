@@ -13,6 +13,8 @@ type Lead {
   is_fresh: Bool = false,
   // These are the figure's contents, as in "(base + super)", so a plus sign only means "and".
   is_itemising: Bool = false,
+  // These are the job's benefits, which may be on either side.
+  is_benefit: Bool = false,
 }
 
 const itemised = Lead { treatment: :included, is_itemising: true }
@@ -65,9 +67,10 @@ pub fn read_parts(text: Str, items: [Item], is_package: Bool) -> List<Part> {
         lead = Lead { ..itemised, is_inferred: lead.is_inferred }
       }
       :word(:comma) => {
-        if lead.treatment is not none { list_start = mentions.size }
+        if lead.treatment is not none or lead.is_benefit { list_start = mentions.size }
         lead = Lead { ..lead, is_inferred: true, is_fresh: false }
       }
+      :word(:benefits_include) => (lead, list_start) = (Lead { is_benefit: true }, mentions.size)
       :word(:open) => outside = lead
       :word(:close) => lead = outside.take() else Lead {}
       :word(:stop) | :money(_) => {
@@ -78,7 +81,7 @@ pub fn read_parts(text: Str, items: [Item], is_package: Bool) -> List<Part> {
     }
   }
 
-  merge(mentions.map(((part, _)) => part))
+  merge(mentions)
 }
 
 // "Salary", "wage" and "pay" mean "base" as an entry in a list, as in "(salary + super)". They
@@ -112,7 +115,7 @@ fn stands_for_base(
 
 // "incl" trails in "super incl", but leads in "+ super incl generous bonus". "extra" is neither in
 // "super, extra shifts available".
-fn trails_a_part(items: [Item], at: Size, treatment: Treatment) -> Bool {
+pub fn trails_a_part(items: [Item], at: Size, treatment: Treatment) -> Bool {
   // Base pay may end the list, as in "super and salary included".
   ends_with_base = meaning_at(items, at - 1) is :word(:base | :pay(:salary | :pay))
     and meaning_at(items, at - 2) is :word(:conjunction)
@@ -140,20 +143,38 @@ fn apply_trailing(edit list: [(Part, Lead)], treatment: Treatment) {
 }
 
 // A phrase can speak of one part twice, as in "+ super (super is 12%)".
-fn merge(mentions: [Part]) -> List<Part> {
+// A mention among the benefits takes its side from any other, so those come last.
+fn merge(mentions: [(Part, Lead)]) -> List<Part> {
   claim if succeeds { has_each_kind_once(result) }
 
   var parts = List<Part>()
-  for mention in mentions {
-    if not mention.kind.can_repeat
-        and parts.find_where(part => part.kind == mention.kind) is some(at) {
-      parts[at] = combine(parts[at], mention)
+  for (mention, lead) in mentions.sorted_by(((_, lead)) => lead.is_benefit) {
+    has_no_side = lead.is_benefit and mention.is_treatment_inferred
+    earlier = if not mention.kind.can_repeat {
+      parts.find_where(part => part.kind == mention.kind)
+    } else if has_no_side {
+      parts.find_where(part => is_repeated_by(part, mention))
+    } else {
+      none
+    }
+
+    if earlier is some(at) {
+      treatment = if has_no_side { parts[at].treatment } else { mention.treatment }
+      parts[at] = combine(parts[at], Part { ..mention, treatment })
     } else {
       parts.push(mention)
     }
   }
 
   parts
+}
+
+// A job can have several allowances, but its benefits may list one that the figure includes.
+fn is_repeated_by(part: Part, benefit: Part) -> Bool {
+  has_same_words = part.words.equals_no_case_ascii(benefit.words)
+  part.kind == benefit.kind
+    and part.worth == benefit.worth
+    and (has_same_words or (part.treatment is :included and part.worth is not :unstated))
 }
 
 // What one mention states wins over what the other only implies. Two guesses that differ settle on

@@ -41,6 +41,8 @@ pub type Word =
   // These two only give a treatment when they're about a part.
   | of_which
   | built_in
+  // No spelling gives this. It's put before what the benefits are said to include.
+  | benefits_include
   | package
   // "OTE", a package that includes commission.
   | on_target

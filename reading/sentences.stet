@@ -1,0 +1,180 @@
+// When a sentence with no pay figure says that something includes a part, goes by what does the
+// including.
+
+import ./items { Item, Meaning, meaning_at }
+import ./subjects { Subject }
+import ./treatments
+
+// Returns the items with only the pay still including anything. What the benefits include has no
+// side, and a sentence about anything else becomes unknown words.
+pub fn apply_subjects(text: Str, items: [Item]) -> List<Item> {
+  var kept = List<Item>()
+  for sentence in items.chunks_by(item => item.meaning is :word(:stop)) {
+    is_about_figure = has_figure(sentence)
+    for (start, end) in passages(text, sentence) {
+      passage = sentence[start..end]
+      if has_figure(passage) {
+        kept.extend(passage)
+        continue
+      }
+
+      // A line that only carries on the figure's sentence has to name its subject to count.
+      stands_alone =
+        not is_about_figure or (end == sentence.size and starts_afresh(text, passage[0]))
+      kept.append(rewrite(text, passage, stands_alone))
+    }
+  }
+
+  kept
+}
+
+fn has_figure(items: [Item]) -> Bool { items.any(item => item.meaning is :money(_)) }
+
+fn starts_afresh(text: Str, item: Item) -> Bool {
+  text[item.start] is 'A'..='Z' and item.meaning is not :word(:plus_sign)
+}
+
+fn starts_line(text: Str, items: [Item], at: Size) -> Bool {
+  if at == 0 { return false }
+  gap = text.slice(items[at - 1].end, items[at].start) else return false
+  gap.has('\n') or (gap.has('.') and text[items[at].start] is 'A'..='Z')
+}
+
+// Words such as "max" and "plus" join lines into one sentence. This parts them again beside the
+// figure's own line, and before a line that adds something.
+fn passages(text: Str, sentence: [Item]) -> List<(Size, Size)> {
+  var bounds = List<(Size, Size)>(), start = 0, follows_figure = false
+  for end in 1..=sentence.size {
+    if end < sentence.size and not starts_line(text, sentence, end) { continue }
+    is_figure = has_figure(sentence[start..end])
+    if start == 0 or is_figure or follows_figure or sentence[start].meaning is :word(:plus_sign) {
+      bounds.push((start, end))
+    } else {
+      bounds[bounds.size - 1].1 = end
+    }
+
+    (start, follows_figure) = (end, is_figure)
+  }
+
+  bounds
+}
+
+// One word such as "includes", at `verb`, with the words that belong to it.
+type Statement { start: Size, verb: Size, end: Size, subject: Subject }
+
+fn says_included(meaning: Meaning) -> Bool {
+  meaning is :word(:leading(:included) | :marker(:included))
+}
+
+// The statements cover the whole passage, unless it has none.
+fn statements(text: Str, passage: [Item]) -> List<Statement> {
+  var found = List<Statement>()
+  for verb, item in passage {
+    if not says_included(item.meaning) { continue }
+    from = (found.last()?.verb else -1) + 1
+    var subject = subjects.find(text, passage[from..], verb - from) else :pay
+    var start = 0
+
+    // "Includes super" on a line of its own isn't about whatever the line above mentions.
+    first = if meaning_at(passage, verb - 1) is :word(:open) { verb - 1 } else { verb }
+    if subject is :other and starts_line(text, passage, first) { subject = :pay }
+
+    if edit found.last() is some(earlier) {
+      separator = passage[from..verb].find_last_where(
+        each => each.meaning is :word(:comma | :conjunction | :dash)
+      )
+      start = if separator is some(at) { from + at + 1 } else { verb }
+      earlier.end = start
+      if not subjects.is_main_verb(text, passage, verb) {
+        subject = nested(earlier.subject, subject)
+      }
+    }
+
+    found.push(Statement { start, verb, end: passage.size, subject })
+  }
+
+  found
+}
+
+// Says what the second word goes by in "Duties include wages, including super".
+table nested(outer: Subject, inner: Subject) -> Subject {
+  :duties or :leave | _      => outer
+  :benefits         | :pay   => :pay
+  :benefits         | _      => :benefits
+  :pay              | :other => :pay
+  _                 | _      => inner
+}
+
+fn rewrite(text: Str, passage: [Item], stands_alone: Bool) -> List<Item> {
+  all = statements(text, passage)
+  if all.is_empty() { return passage.list() }
+
+  var rewritten = List<Item>()
+  for statement in all {
+    items = passage[statement.start..statement.end]
+    rewritten.append(match statement.subject {
+      :pay => items.list()
+      :benefits => without_sides(text, passage, statement)
+      :other if not stands_alone => items.list()
+      _ if includes_a_part(text, passage, statement) => items.map(pass_over)
+      else => items.list()
+    })
+  }
+
+  rewritten
+}
+
+// "Leave (including study leave) and 17% super" doesn't, and nor does "... plus 17% super". But in
+// a list of duties, "plus" only means "and".
+fn includes_a_part(text: Str, passage: [Item], statement: Statement) -> Bool {
+  if subjects.is_after_its_parts(text, passage, statement.verb) { return true }
+
+  var depth = 0
+  for item in passage[statement.verb..statement.end] {
+    match item.meaning {
+      :part(_, _) => return true
+      :word(:open) => depth += 1
+      :word(:close) => if depth == 0 { return false } else { depth -= 1 }
+      :word(:plus_sign) if statement.subject is not :duties => return false
+      else => {}
+    }
+  }
+
+  false
+}
+
+// An "up to" is kept, so that a figure on the next line can't lose it.
+fn pass_over(item: Item) -> Item {
+  if item.meaning is :word(:up_to | :open | :close) { return item }
+  Item { ..item, meaning: :word(:unknown) }
+}
+
+// Among the benefits, only a word that follows its part gives a side, as in "17% super on top".
+fn without_sides(text: Str, passage: [Item], statement: Statement) -> List<Item> {
+  is_list_first = subjects.is_after_its_parts(text, passage, statement.verb)
+  list_start = if is_list_first { statement.start } else { statement.verb }
+
+  var kept = List<Item>()
+  for at in statement.start..statement.end {
+    item = passage[at]
+    if at == list_start {
+      kept.push(Item { meaning: :word(:benefits_include), start: item.start, end: item.start })
+    }
+
+    is_dropped = match item.meaning {
+      :part(_, _) => subjects.is_name_for_benefits(text, item)
+      // "The benefits package" isn't a name for the figure.
+      :word(:package) => true
+      _ if at < list_start => false
+      :word(:marker(:added)) => not treatments.trails_a_part(passage, at, :added)
+      :word(:leading(_) | :marker(_) | :plus_sign | :base | :pay(_)) => true
+      // This comma would part the two in "17% super, which is included in your salary".
+      :word(:comma) => subjects.spelling(text, passage, at + 1) == "which"
+      else => false
+    }
+
+    kept.push(if is_dropped { Item { ..item, meaning: :word(:filler) } } else { item })
+  }
+
+  kept
+}
