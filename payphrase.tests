@@ -121,3 +121,11 @@ test "a later sentence can still put super inside the figure" {
   expect amounts(advertised("Salary $112,000", sentence))
     == "base $100,000.00 + super $12,000.00 = package $112,000.00"
 }
+
+test "a maximum term contract keeps the bounds that its pay has" {
+  expect amounts("$80,000 - $90,000 + super, 12 month maximum term contract")
+    == "base $80,000.00 to $90,000.00 + super $9,600.00 to $10,800.00"
+      + " = package $89,600.00 to $100,800.00"
+  expect amounts("Up to $90k + super, 12 month max-term contract")
+    == "base up to $90,000.00 + super up to $10,800.00 = package up to $100,800.00"
+}
