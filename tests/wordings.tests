@@ -148,3 +148,34 @@ test "what anything else includes has no effect on the pay" {
   expect pay.full_time == alone.full_time
   expect pay.assumptions == alone.assumptions and pay.unpriced == alone.unpriced
 }
+
+test "the kind of contract makes no difference to the pay" {
+  pay = each("$80,000 - $90,000", "$85k", "From $80k", "Up to $90k", "$90k max", "$40-45ph")
+  layout = each(
+    "PAY + super, 12 month KIND contract",
+    "PAY KIND contract",
+    "PAY (KIND)",
+    "KIND: PAY",
+    "KIND contract\nPAY\nApply now",
+    "PAY\nKIND contract",
+  )
+  kind = each("maximum term", "Maximum Term", "max term", "max-term", "MAXIMUM\u{2011}TERM")
+  text = layout.replace("PAY", pay).replace("KIND", kind)
+  expect read_either_way(text).pay.full_time == standardise(pay, usual).pay.full_time
+}
+
+test "a 'max' that's apart from the word 'term' is still a ceiling" {
+  text = each("$90k", "$80-90k", "$90k + super")
+    + each(" max", " maximum")
+    + each(
+      "\nTerm: 12 months",
+      "\r\n\r\nTerm contract",
+      "\nterm: 1 year",
+      ". Term 1 start",
+      " - term contract",
+      "—term time",
+      ", term time",
+      " terms apply",
+    )
+  expect read_either_way(text).pay.full_time is :up_to(_)
+}
