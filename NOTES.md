@@ -13,6 +13,9 @@
 - A missing period is inferred from the figure's size: hourly below $250, daily below $900, and
   yearly from $20,000, unless the terms change those. Other sizes are refused.
 - An "up to" or "max" that belongs to no other number makes the figure a ceiling, wherever it stands.
+- "Maximum term" and "max term", with or without a hyphen, name a kind of contract and say nothing
+  about pay. A spaced dash between the words parts them, and so does a line break or a full stop,
+  unless the sentence plainly goes on, as in "a 12 month max. term contract".
 - "$80k up to $90k" keeps its $80k, since rule 3 only forbids a lower bound that the advertiser
   didn't give for the pay. So does "$80k + up to 10% bonus", while "up to $80-90k" is just up to $90k.
 - "$80k+" is a floor, but "$80k+ super" isn't.

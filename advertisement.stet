@@ -80,8 +80,9 @@ fn role_of(text: Str, sentence: [Token], terms: Terms) -> Role {
 
 // As in "Project Manager - $120k", but not "deals worth $50k".
 fn stands_alone(items: [Item], at: Size) -> Bool {
-  before =
-    items[..at].find_last_where(item => item.meaning is not :word(:link | :filler | :up_to)) else -1
+  before = items[..at].find_last_where(
+    item => item.meaning is not :word(:link | :filler | :up_to | :maximum_term)
+  ) else -1
   meaning_at(items, before) is :word(:stop | :dash | :comma | :open)
     and meaning_at(items, at + 1) is not :word(:unknown | :link | :for_hours)
 }

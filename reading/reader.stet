@@ -90,7 +90,8 @@ fn apply_ceiling(figure: Figure, items: [Item]) -> Figure {
 
 // Words that can stand between a figure and its period or its name.
 fn is_incidental(meaning: Meaning) -> Bool {
-  meaning is :word(:link | :filler | :pay(_) | :up_to | :from | :dash | :open | :close)
+  meaning
+    is :word(:link | :filler | :pay(_) | :up_to | :maximum_term | :from | :dash | :open | :close)
 }
 
 // Finds the period in "$90k + super per annum", but not in "$90k + 2 RDOs per month" or "$35,

@@ -30,6 +30,12 @@ test "an 'up to' about something else doesn't" {
   expect read(text).figure == :exactly(90_000)
 }
 
+test "'maximum term' is listed as unread, even if it's wrapped or shortened" {
+  contract = each("12 month maximum term", "12 month maximum\nterm", "12 month max. term")
+  phrase = read("$80-90k, {contract}")
+  expect phrase.figure == :between(80_000, 90_000) and phrase.unread == [contract]
+}
+
 fn calls_it_a_package(text: Str) -> Bool { read(text).is_package }
 
 test calls_it_a_package {

@@ -27,6 +27,10 @@ pub fn split(original: Str) -> List<Token> {
 
     var (word, end) = read_word(text, start)
     previous = tokens.last()?.word else :stop
+    if word is :maximum_term and not is_one_name(original[start..end], previous) {
+      (word, end) = (:up_to, text.skip(start, alphanumeric))
+    }
+
     if pause.take() is some(stop) and not leads_on(previous) and not carries_on(word) {
       tokens.push(stop)
       awaits_ceiling = false
@@ -70,6 +74,7 @@ fn end_of_character(text: Str, end: Size) -> Size {
   at
 }
 
+const letters = ascii_set_where(c => c is 'a'..='z' | 'A'..='Z')
 const alphanumeric = ascii_set_where(c => c is 'a'..='z' | '0'..='9')
 
 fn read_word(text: [u8], start: Size) -> (Word, Size) {
@@ -84,6 +89,15 @@ fn read_word(text: [u8], start: Size) -> (Word, Size) {
   if text[start].is_letter() { return (:unknown, text.skip(start, alphanumeric)) }
   (_, size) = text.decode_char(start) else panic("a word starts at a character")
   (:unknown, start + size)
+}
+
+// "Max" is still a ceiling in "$90k max - term contract", or with "Term: 1 year" on the next line.
+// But "a 12 month maximum" may be wrapped before "term", or shortened with a full stop.
+fn is_one_name(words: Str, previous: Word) -> Bool {
+  gap = words[..words.size - "term".size].trim_chars(letters)
+  gap is "-" | "\u{2010}" | "\u{2011}" | "\u{2013}"
+    or gap.chars.all(c => c is ' ' | '\t' | '\u{a0}')
+    or (previous is :unknown | :link and words.ends_with("term") and gap.trim() is "" | ".")
 }
 
 // The full stop in "pro rata .6" begins a number, and the one in "incl.12% super" doesn't.

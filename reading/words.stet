@@ -21,6 +21,8 @@ pub type Word =
   // "per", with no period that's known after it.
   | per_other
   | up_to
+  // A kind of contract, which says nothing about pay.
+  | maximum_term
   // This means "up to" only just before a number, unlike in "under the award".
   | under
   | from
@@ -95,6 +97,7 @@ const vocabulary: List<(Word, Text)> = [
   (:per_other, "per|/"),
   (:up_to, "up to|up until|max|maximum|at most|as much as|as high as|capped at|≤|<="),
   (:up_to, "no more than|not more than|not exceeding|not to exceed|less than|or less|or under"),
+  (:maximum_term, "max term|max. term|maximum term"),
   (:under, "under|below|<"),
   (:from, "from|starting|starts|min|minimum|at least|over|above|upwards of|in excess of|>|≥|>="),
   (:from, "more than|no less than|not less than"),
