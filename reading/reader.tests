@@ -21,6 +21,10 @@ test "an 'up to' that stands apart from the figure still makes it a ceiling" {
   expect read(text).figure == :up_to(90_000)
 }
 
+test "'built in' doesn't take the 'to' of a ceiling" {
+  expect read("Loading built in - to $45ph").figure == :up_to(45)
+}
+
 test "a stray number doesn't take the place of a ceiling" {
   expect read("up to $90k car 0.6 pa").figure == :up_to(90_000)
 }

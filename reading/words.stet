@@ -136,8 +136,8 @@ const vocabulary: List<(Word, Text)> = [
   (:but_not, "not|but not|except|isn' t|aren' t"),
   (:less, "less|minus"),
   (:of_which, "of which"),
-  (:built_in, "built in|built in to|factored in|factored in to"),
-  (:built_in, "rolled in|rolled in to|baked in|baked in to"),
+  (:built_in, "built in|built into|factored in|factored into"),
+  (:built_in, "rolled in|rolled into|baked in|baked into"),
   (:package, "package|packages|pkg|total|trp|tec|tfr|total employment cost"),
   (:on_target, "ote|on target earnings"),
   (:base, "base"),
