@@ -64,3 +64,9 @@ test "extras with no number are taken from a list of benefits by name" {
     "$80-90k\nPerks include a company car, up to a week off and bonuses.\nPerks include tea"
   ) == ["$80-90k; Benefits include company car, bonuses"]
 }
+
+test "a sentence that calls the figure a maximum isn't left out" {
+  [phrase] = phrases("$90k\nThis is the maximum for the role, including super")
+    else panic("there's one figure")
+  expect reader.read(phrase).figure == :up_to(90_000)
+}

@@ -55,6 +55,8 @@ fn sense_of(text: Str, items: [Item], at: Size) -> Sense {
   listed: Sense? = senses.get(words.cut_last(' ').1 else words)
   match items[at].meaning {
     :word(:pay(_) | :base | :package | :on_target) => :names(:pay)
+    // As in "this is the maximum for the role".
+    :word(:up_to) if spelling(text, items, at - 1) is "the" | "a" => :names(:pay)
     :word(:comma | :open | :close) => :clause_break
     :word(:dash) if not is_hyphen(items, at) => :clause_break
     :word(:conjunction) if words != "with" => :conjunction
