@@ -72,12 +72,12 @@ fn statements(text: Str, passage: [Item]) -> List<Statement> {
   for verb, item in passage {
     if not says_included(item.meaning) { continue }
     from = (found.last()?.verb else -1) + 1
-    var subject = subjects.find(text, passage[from..], verb - from) else :pay
+    var subject = subjects.find(text, passage[from..], verb - from)
     var start = 0
 
     // "Includes super" on a line of its own isn't about whatever the line above mentions.
     first = if meaning_at(passage, verb - 1) is :word(:open) { verb - 1 } else { verb }
-    if subject is :other and starts_line(text, passage, first) { subject = :pay }
+    if subject is some(:other) and starts_line(text, passage, first) { subject = none }
 
     if edit found.last() is some(earlier) {
       separator = passage[from..verb].find_last_where(
@@ -86,11 +86,11 @@ fn statements(text: Str, passage: [Item]) -> List<Statement> {
       start = if separator is some(at) { from + at + 1 } else { verb }
       earlier.end = start
       if not subjects.is_main_verb(text, passage, verb) {
-        subject = nested(earlier.subject, subject)
+        subject = nested(earlier.subject, subject else earlier.subject)
       }
     }
 
-    found.push(Statement { start, verb, end: passage.size, subject })
+    found.push(Statement { start, verb, end: passage.size, subject: subject else :pay })
   }
 
   found

@@ -26,6 +26,9 @@ test "the pay is found among other words" {
     "Included in the salary is super",
     "Note that super is included for all staff",
     "Note that super is included in line with legislation",
+    "Note that super has been included",
+    "Note that super is included plus 5 weeks leave",
+    "Generous leave plus a salary including super",
     "Annual leave and super are included in the rate",
     "Salary includes super and paid parental leave",
     "Salary includes training (including first aid) and super",
@@ -42,6 +45,7 @@ test "the benefits are found among other words" {
     "Benefits\nIncluding 17% super",
     "Plus benefits including 17% super",
     "Benefits: gym, 17% super included",
+    "Benefits include a gym, 17% super included",
     "Included in our benefits is 17% super",
     "Benefits include flexible hours including Fridays off, and 17% super",
   )

@@ -59,7 +59,7 @@ fn sense_of(text: Str, items: [Item], at: Size) -> Sense {
     :word(:up_to) if spelling(text, items, at - 1) is "the" | "a" => :names(:pay)
     :word(:comma | :open | :close) => :clause_break
     :word(:dash) if not is_hyphen(items, at) => :clause_break
-    :word(:conjunction) if words != "with" => :conjunction
+    :word(:conjunction | :plus_sign) if words != "with" => :conjunction
     :word(:link) if words == ":" => :clause_break
     :part(_, _) => if listed is some(:names(:benefits)) { :names(:benefits) } else { :part }
     // As in "a large amount of admin".
@@ -128,13 +128,13 @@ pub fn find(text: Str, items: [Item], at: Size) -> Subject? {
   }
 
   // "X with super included" names X. In "X and super included", X is only one of the contents.
-  for i in reverse 0..at {
+  last_part = before.find_last(:part) else 0
+  for i in reverse 0..last_part {
     if spelling(text, items, i) is "with" | "has" | "have" {
       return subject_before(before[..i], false)
     }
   }
 
-  last_part = before.find_last(:part) else 0
   if before.get(last_part - 1) == :conjunction and before.get(last_part - 2) == :names(:benefits) {
     return none
   }
