@@ -8,6 +8,7 @@
 5. A phrase that can't be understood is refused with a reason, and words that were passed over are
    listed. No advertisement stops the batch.
 6. A sentence about duties, leave or benefits never lowers base pay by saying "include".
+   README.md gives the limit on telling such a sentence apart.
 
 ## Reading
 - A missing period is inferred from the figure's size: hourly below $250, daily below $900, and
