@@ -129,3 +129,36 @@ test "a maximum term contract keeps the bounds that its pay has" {
   expect amounts("Up to $90k + super, 12 month max-term contract")
     == "base up to $90,000.00 + super up to $10,800.00 = package up to $100,800.00"
 }
+
+test "what benefits on top of the figure include is on top too" {
+  text = each(
+    "$70k + benefits including 17% super",
+    "$70k plus benefits, including 17% super",
+    "$70k + perks (incl. 17% super)",
+  )
+  expect amounts(text) == "base $70,000.00 + super $11,900.00 = package $81,900.00"
+  expect amounts("Up to {text}")
+    == "base up to $70,000.00 + super up to $11,900.00 = package up to $81,900.00"
+}
+
+test "benefits that include a loading leave base pay whole" {
+  expect amounts("$90,000 + super, plus benefits including 17.5% leave loading")
+    == "base $90,000.00 + super $10,945.38 + leave loading $1,211.54 = package $102,156.92"
+  expect amounts("$45ph incl. loading + benefits including 12% super")
+    == "base $71,136.00 + loading $17,784.00 + super $10,670.40 = package $99,590.40"
+}
+
+test "extras and incentives are groups, as benefits are" {
+  expect amounts("$90k + super + extras incl. $15k car allowance")
+    == "base $90,000.00 + super $10,800.00 + car $15,000.00 = package $115,800.00"
+  expect amounts("$90k + super + incentives including 10% bonus")
+    == "base $90,000.00 + super $10,800.00 + bonus $9,000.00 = package $109,800.00"
+}
+
+test "after anything but a group's name, the figure does the including" {
+  expect amounts("$45ph + super incl. loading")
+    == "base $71,136.00 + loading $17,784.00 + super $10,670.40 = package $99,590.40"
+
+  text = each("$112k + benefits (salary includes super)", "$112k including benefits and super")
+  expect amounts(text) == "base $100,000.00 + super $12,000.00 = package $112,000.00"
+}
