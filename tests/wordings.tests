@@ -179,3 +179,83 @@ test "a 'max' that's apart from the word 'term' is still a ceiling" {
     )
   expect read_either_way(text).pay.full_time is :up_to(_)
 }
+
+// Returns base pay, the package, and the sides that are assumed for what's priced.
+fn priced(result: Standardised) -> Text {
+  (:exactly(end) | :up_to(end)) = result.pay.full_time else panic("it's one figure")
+  sides = end.components.map(part => {
+    is_assumed = result.pay.assumptions.has(:treatment(part.kind, part.treatment))
+    "{part.kind} {part.amount} {part.treatment}{if is_assumed { "?" } else { "" }}"
+  })
+
+  bound = if result.pay.full_time is :up_to(_) { "up to " } else { "" }
+  "{bound}{end.base}, {sides.sorted().join(", ")}, {end.package}"
+}
+
+test "what a group includes is priced as if it stood in the group's place" {
+  place = each(
+    "$100k + X",
+    "Up to $100k plus great X",
+    "$100k package + X",
+    "$100k incl. X",
+    "$100k package including X",
+    "$100k incl. loading, X",
+    "$100k + commission, X",
+    "$100k with X",
+    "$100k package with X",
+    "$100k (plus X)",
+    "X and a salary of $100k",
+  )
+  group =
+    each("benefits", "Perks", "extras", "entitlements", "incentives", "allowances", "penalties")
+  wording = each(" including PART", ", inclusive of PART", " (incl. PART)", " inc PART")
+  part = each("17% super", "$15k car allowance", "gym and 10% bonus")
+
+  text = place.replace("X", group + wording.replace("PART", part))
+  expect priced(read_either_way(text)) == priced(standardise(place.replace("X", part), usual))
+}
+
+test "a group that's on top takes nothing out of base pay, however it's laid out" {
+  text = each("$100k", "$100k package + super")
+    + each(
+      " + GROUP (incl. PART + 5% commission)",
+      " + GROUP, including gym, PART and leave loading",
+      " + GROUP (including 5% commission on base and PART)",
+      " + GROUP\nincluding PART",
+      " + GROUP\nIncluding PART",
+      " + GROUP\n(incl. PART)",
+      " +\ngreat GROUP including PART",
+      "\nPlus GROUP including PART",
+      ", GROUP including PART on top",
+      ", GROUP (including PART and gym) on top",
+      ", GROUP, including PART, are on top",
+    )
+      .replace("GROUP", each("benefits", "extras"))
+      .replace("PART", each("$15k car allowance", "10% bonus"))
+
+  :exactly(end) = read_either_way(text).pay.full_time else panic("it's one figure")
+  expect end.base == 100_000
+  expect end.components.any(part => part.kind is :car | :bonus)
+}
+
+test "what the figure includes isn't added again because a group is near" {
+  text = each(
+    "$112k + GROUP (salary includes super)",
+    "$112k + GROUP, rate incl. super",
+    "$112k + GROUP, super included",
+    "$112k + GROUP, built-in super",
+    "$112k + GROUP, included in the salary is super",
+    "$112k + GROUP. Includes super.",
+    "$112k + GROUP\nIncludes super",
+    "$112k + GROUP (incl. gym), including super",
+    "$112k incl. super + GROUP including gym",
+    "$112k (incl. super) with GROUP including 12% super",
+    "$112k including\nall GROUP, including super",
+    "$112k including GROUP (incl. gym + super)",
+    "$112k, all GROUP (including super) are included",
+    "$112k, GROUP and super included as standard",
+  ).replace("GROUP", each("benefits", "extras", "allowances"))
+
+  :exactly(end) = read_either_way(text).pay.full_time else panic("it's one figure")
+  expect end.base == 100_000 and end.package == 112_000
+}
