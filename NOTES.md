@@ -7,7 +7,8 @@
 4. Every inferred period and every assumed rate is listed with the result.
 5. A phrase that can't be understood is refused with a reason, and words that were passed over are
    listed. No advertisement stops the batch.
-6. A sentence about duties, leave or benefits never lowers base pay by saying "include".
+6. Base pay is never lowered by the contents of benefits that are on top of it.
+7. A sentence about duties, leave or benefits never lowers base pay by saying "include".
    README.md gives the limit on telling such a sentence apart.
 
 ## Reading
@@ -49,6 +50,17 @@ README.md gives the rule. These are its details, for a sentence with no pay figu
   of duties or benefits goes by that list, unless a benefit is the pay itself.
 - `find_phrases` leaves out a sentence that has no effect. If it's given to `standardise`, it's
   listed as unread, apart from any "up to", which still makes a ceiling (rule 3).
+
+## Groups of extras
+README.md gives the rule, for the figure's own sentence. These are its details.
+- A side that follows the contents counts, as in "benefits (including a car) on top".
+- A plus sign ends the group's list and puts the next part on top. In brackets it only means "and".
+- "Extras" and "entitlements" are listed as unpriced if they include something, and else as unread.
+- "Built in" and "included in" aren't words for "including".
+- A line that starts with a capital starts a new sentence, unless its first word is "Plus" or
+  "Including". If benefits or perks are named on another line than the figure, their side is assumed.
+- "$70k incl. super + benefits including 17% super" is refused, since it has super on both sides. If
+  the group's side is only assumed, what the figure is said to include stays inside.
 
 ## Pricing
 - Sums are converted to the basis and then split. Half a cent rounds up, and base pay takes up the

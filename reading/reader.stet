@@ -3,6 +3,7 @@
 import ../phrase { Figure, Part, Period, Phrase, has_each_kind_once }
 import ../refusal { Refusal }
 import ./asides
+import ./groups
 import ./idioms
 import ./items { Item, Meaning, Money, meaning_at }
 import ./mentions
@@ -25,7 +26,8 @@ pub fn read(text: Str) -> Phrase {
     fail Refusal.bad_number(text[token.start..token.end])
   }
 
-  assemble(text, sentences.apply_subjects(text, asides.set_aside(group(all))))
+  items = sentences.apply_subjects(text, asides.set_aside(group(all)))
+  assemble(text, groups.resolve(text, items))
 }
 
 // Gives each number its meaning.

@@ -40,6 +40,25 @@ fn starts_line(text: Str, items: [Item], at: Size) -> Bool {
   gap.has('\n') or (gap.has('.') and text[items[at].start] is 'A'..='Z')
 }
 
+// The figure's own sentence, and the figure's position.
+pub data Sentence { start: Size, figure: Size, end: Size }
+
+pub fn around_figure(text: Str, items: [Item]) -> Sentence? {
+  figure = try items.find_where(item => item.meaning is :money(_))
+  var start = figure, end = figure + 1
+  while start > 0 and not starts_sentence(text, items, start) { start -= 1 }
+  while end < items.size and not starts_sentence(text, items, end) { end += 1 }
+  Sentence { start, figure, end }
+}
+
+// "Including" carries on from the line above, unlike "Includes".
+fn starts_sentence(text: Str, items: [Item], at: Size) -> Bool {
+  items[at].meaning is :word(:stop)
+    or (starts_line(text, items, at)
+      and starts_afresh(text, items[at])
+      and subjects.spelling(text, items, at) != "including")
+}
+
 // Words such as "max" and "plus" join lines into one sentence. This parts them again beside the
 // figure's own line, and before a line that adds something.
 fn passages(text: Str, sentence: [Item]) -> List<(Size, Size)> {

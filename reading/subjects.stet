@@ -155,7 +155,7 @@ pub fn is_after_its_parts(text: Str, items: [Item], at: Size) -> Bool {
 }
 
 // "Included in X" and "built into X" name X, but "included in full" doesn't name anything.
-fn is_before_container(text: Str, items: [Item], at: Size) -> Bool {
+pub fn is_before_container(text: Str, items: [Item], at: Size) -> Bool {
   spelling(text, items, at).ends_with("to")
     or (spelling(text, items, at + 1) is "in" | "within"
       and spelling(text, items, at + 2) is not ("full" | "line" | "accordance"))

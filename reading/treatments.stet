@@ -21,6 +21,17 @@ const itemised = Lead { treatment: :included, is_itemising: true }
 
 fn stated(treatment: Treatment) -> Lead { Lead { treatment, is_inferred: false, is_fresh: true } }
 
+// What a group of extras includes is on the group's side, and is as sure as that is.
+fn contents_of(group: Lead, is_bracketed: Bool, is_package: Bool) -> Lead {
+  is_inside = (group.treatment else usual_treatment(is_package)) is :included
+  Lead {
+    ..group,
+    is_fresh: not group.is_inferred,
+    is_itemising: is_inside and (is_bracketed or group.is_itemising),
+    is_benefit: not is_inside,
+  }
+}
+
 // Returns the phrase's parts in order, with each kind that can't repeat appearing once.
 pub fn read_parts(text: Str, items: [Item], is_package: Bool) -> List<Part> {
   claim if succeeds { has_each_kind_once(result) }
@@ -34,6 +45,9 @@ pub fn read_parts(text: Str, items: [Item], is_package: Bool) -> List<Part> {
     is_bracketed = outside is not none
     is_before_part = meaning_at(items, at + 1) is :part(_, _)
     is_base = stands_for_base(items, at, lead, is_bracketed, is_package)
+
+    // A bracket that opens partway through the benefits may be about the figure again.
+    is_among_benefits = lead.is_benefit and outside?.is_benefit != true
     match if is_base { Meaning.word(:base) } else { item.meaning } {
       :part(kind, worth) => {
         if lead.is_fresh { list_start = mentions.size }
@@ -60,9 +74,11 @@ pub fn read_parts(text: Str, items: [Item], is_package: Bool) -> List<Part> {
       :word(:but_not) if is_before_part => lead = stated(:added)
       :word(:less) if is_before_part => lead = stated(:included)
       :word(:plus_sign) => {
-        means_and = lead.is_itemising and meaning_at(items, at - 1) is not :word(:comma)
-        lead = if means_and { itemised } else { stated(:added) }
+        is_list = lead.is_itemising or (is_among_benefits and is_bracketed)
+        means_and = is_list and meaning_at(items, at - 1) is not :word(:comma)
+        if not means_and { lead = stated(:added) } else if lead.is_itemising { lead = itemised }
       }
+      :word(:base) if is_among_benefits => {}
       :word(:base) => if is_bracketed or is_package or lead.treatment is some(:included) {
         lead = Lead { ..itemised, is_inferred: lead.is_inferred }
       }
@@ -71,6 +87,7 @@ pub fn read_parts(text: Str, items: [Item], is_package: Bool) -> List<Part> {
         lead = Lead { ..lead, is_inferred: true, is_fresh: false }
       }
       :word(:benefits_include) => (lead, list_start) = (Lead { is_benefit: true }, mentions.size)
+      :word(:group_includes) => lead = contents_of(lead, is_bracketed, is_package)
       :word(:open) => outside = lead
       :word(:close) => lead = outside.take() else Lead {}
       :word(:stop) | :money(_) => {
@@ -122,7 +139,11 @@ pub fn trails_a_part(items: [Item], at: Size, treatment: Treatment) -> Bool {
   previous = items[..if ends_with_base { at - 2 } else { at }].last_where(
     item => item.meaning is not :word(:link | :filler | :open | :dash | :unknown)
   )
-  if previous?.meaning is not some(:part(_, _)) { return false }
+  previous?.meaning is some(:part(_, _)) and can_trail(items, at, treatment)
+}
+
+// Says whether what comes after the word lets it be about what came before.
+pub fn can_trail(items: [Item], at: Size, treatment: Treatment) -> Bool {
   if treatment is :added and meaning_at(items, at + 1) is :word(:unknown) { return false }
 
   next = items[at + 1..].first_where(item => item.meaning is not :word(:link | :filler | :unknown))

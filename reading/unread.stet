@@ -35,7 +35,7 @@ fn was_read(meaning: Meaning, phrase: Phrase) -> Bool {
     :word(:package | :on_target) => phrase.is_package
     :word(:fte | :actual) => phrase.quoted_for is not none
     :word(:up_to | :base | :plus_sign | :leading(_) | :marker(_) | :pro_rata | :part_time) => true
-    :word(:comma | :open | :close | :stop | :benefits_include) => true
+    :word(:comma | :open | :close | :stop | :benefits_include | :group_includes) => true
     :word(_) => is_connecting(meaning)
   }
 }

@@ -45,6 +45,8 @@ pub type Word =
   | built_in
   // No spelling gives this. It's put before what the benefits are said to include.
   | benefits_include
+  // Nor this. It takes the place of "including" after a group of extras, beside the figure.
+  | group_includes
   | package
   // "OTE", a package that includes commission.
   | on_target

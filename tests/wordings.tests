@@ -248,6 +248,7 @@ test "what the figure includes isn't added again because a group is near" {
     "$112k + GROUP. Includes super.",
     "$112k + GROUP\nIncludes super",
     "$112k + GROUP (incl. gym), including super",
+    "$112k with GROUP including gym (base + super)",
     "$112k incl. super + GROUP including gym",
     "$112k (incl. super) with GROUP including 12% super",
     "$112k including\nall GROUP, including super",
