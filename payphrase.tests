@@ -162,3 +162,36 @@ test "after anything but a group's name, the figure does the including" {
   text = each("$112k + benefits (salary includes super)", "$112k including benefits and super")
   expect amounts(text) == "base $100,000.00 + super $12,000.00 = package $112,000.00"
 }
+
+test "what a package includes doesn't cut a base salary" {
+  phrase = advertised(
+    "$80,000 base + super",
+    "Attractive salary package including $20,000 car allowance and 10% bonus",
+  )
+  expect amounts(phrase)
+    == "base $80,000.00 + super $9,600.00 + car $20,000.00 + bonus $8,000.00 = package $117,600.00"
+  expect standardise(phrase, usual).pay.assumptions.filter(each => each is :treatment(_, _))
+    == [:treatment(:car, :added), :treatment(:bonus, :added)]
+}
+
+test "the package is larger than a figure that's called base, or has super on top" {
+  phrase = each(
+    advertised("Base salary $80,000", "The package includes super and a 10% bonus."),
+    "$80k base + super, package includes 10% bonus",
+    advertised("$80,000 + super", "The package includes a 10% bonus."),
+  )
+  expect amounts(phrase)
+    == "base $80,000.00 + super $9,600.00 + bonus $8,000.00 = package $97,600.00"
+}
+
+test "the package is the figure otherwise, and 'this' always is" {
+  expect amounts(advertised("Salary $112,000", "The package includes super."))
+    == "base $100,000.00 + super $12,000.00 = package $112,000.00"
+
+  phrase = each(
+    advertised("$110,000 package + super", "The package includes a 10% bonus."),
+    advertised("$110,000 + super", "This includes a 10% bonus."),
+  )
+  expect amounts(phrase)
+    == "base $100,000.00 + bonus $10,000.00 + super $12,000.00 = package $122,000.00"
+}
