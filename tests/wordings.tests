@@ -260,3 +260,75 @@ test "what the figure includes isn't added again because a group is near" {
   :exactly(end) = read_either_way(text).pay.full_time else panic("it's one figure")
   expect end.base == 100_000 and end.package == 112_000
 }
+
+test "what a larger package includes is read as what the benefits include is" {
+  line = each(
+    "Base salary $80,000",
+    "The base salary for this role is $80,000",
+    "Up to $80k (base)",
+    "$80-90k + super",
+    "$80k base incl. super",
+    "$80k\nSuper is paid on top",
+  )
+  subject = each("The package", "An attractive salary package", "Your total annual remuneration")
+  parts = each("super and a 10% bonus", "$20k car allowance plus 17% super", "a company car")
+  later = sentence("SUBJECT", parts)
+
+  is_advertisement = each(false, true)
+  [pay, expected] = [subject, "Our benefits"].map(name => {
+    text = "{line}\n{later.replace("SUBJECT", name)}"
+    if is_advertisement { from_advertisement(text).pay } else { standardise(text, usual).pay }
+  }) else panic("there are two")
+
+  expect pay.full_time == expected.full_time
+  expect pay.assumptions == expected.assumptions and pay.unpriced == expected.unpriced
+}
+
+test "a larger package takes nothing out of base pay in the figure's own sentence" {
+  text = each(
+    "FIGURE, PACKAGE includes PARTS",
+    "FIGURE - the PACKAGE also includes PARTS",
+    "FIGURE (PACKAGE incl. PARTS)",
+    "FIGURE with an attractive PACKAGE including PARTS",
+    "FIGURE + benefits PACKAGE, including PARTS",
+    "FIGURE, PACKAGE\nincludes PARTS",
+    "FIGURE, PACKAGE with PARTS included",
+    "FIGURE, PARTS included in the PACKAGE",
+    "The PACKAGE includes PARTS and FIGURE",
+    "Great PACKAGE including PARTS, and FIGURE",
+  )
+    .replace("FIGURE", each("$80k base", "$80k + super", "a base salary of $80k plus super"))
+    .replace("PACKAGE", each("package", "salary package", "total remuneration"))
+    .replace("PARTS", each("10% bonus", "super and 10% bonus", "gym plus 10% bonus"))
+
+  pay = read_either_way(text).pay
+  :exactly(end) = pay.full_time else panic("it's one figure")
+  expect end.base == 80_000 and end.package == 97_600
+  expect pay.assumptions.has(:treatment(:bonus, :added))
+}
+
+test "what the figure includes isn't added again because a package is near" {
+  text = each(
+    "$110k package + super\nThe package includes PART",
+    "$110k OTE + super\nThe package includes PART",
+    "Total remuneration of $110k + super\nThe package includes PART",
+    "The package for this role is $110k + super\nThe package includes PART",
+    "The package, including PART, is $110k + super",
+    "$110k base salary package including PART",
+    "$110k\nThe package includes PART plus super",
+    "$110k, 12% super\nThe package includes PART",
+    "$110k, no super\nThe package includes PART",
+    "$110k base incl. PART\nThe package includes PART",
+    "Salary package: $110k base incl. PART",
+    "$110k base (package includes gym) incl. PART",
+    "$110k base, the salary in this package includes PART",
+    "$110k base\nThe package includes a salary inclusive of PART",
+    "$110k base\nThe base package includes PART",
+    "$110k base\nGreat package. This includes PART",
+    "$110k + super\nThe salary includes PART",
+    "$110k + super\nThe total rate includes PART",
+  ).replace("PART", each("10% bonus", "$10k car allowance"))
+
+  :exactly(end) = read_either_way(text).pay.full_time else panic("it's one figure")
+  expect end.base == 100_000
+}
