@@ -28,3 +28,9 @@ pub data Item { meaning: Meaning, start: Size, end: Size }
 
 // The end of a phrase reads as the end of a sentence.
 pub fn meaning_at(items: [Item], at: Int) -> Meaning { items.get(at)?.meaning else :word(:stop) }
+
+// Words that can stand between a figure and its period or its name.
+pub fn is_incidental(meaning: Meaning) -> Bool {
+  meaning
+    is :word(:link | :filler | :pay(_) | :up_to | :maximum_term | :from | :dash | :open | :close)
+}

@@ -5,8 +5,9 @@ import ../refusal { Refusal }
 import ./asides
 import ./groups
 import ./idioms
-import ./items { Item, Meaning, Money, meaning_at }
+import ./items { Item, Meaning, Money, is_incidental }
 import ./mentions
+import ./names
 import ./quantities
 import ./sentences
 import ./tokens { Token }
@@ -43,7 +44,7 @@ fn assemble(text: Str, items: [Item]) -> Phrase {
   if money.has_other_period { fail Refusal.other_period }
 
   period = money.period else period_after(items[at + 1..]) else period_before(items[..at])
-  name = name_of(items, at)
+  name = names.beside(items, at)
   is_package = name is not :plain
   var parts = treatments.read_parts(text, items, is_package)
   if name is :on_target and not parts.any(part => part.kind is :commission | :bonus) {
@@ -90,12 +91,6 @@ fn apply_ceiling(figure: Figure, items: [Item]) -> Figure {
   if items.any(item => item.meaning is :word(:up_to)) { :up_to(figure.highest()) } else { figure }
 }
 
-// Words that can stand between a figure and its period or its name.
-fn is_incidental(meaning: Meaning) -> Bool {
-  meaning
-    is :word(:link | :filler | :pay(_) | :up_to | :maximum_term | :from | :dash | :open | :close)
-}
-
 // Finds the period in "$90k + super per annum", but not in "$90k + 2 RDOs per month" or "$35,
 // weekly pay".
 fn period_after(items: [Item]) -> Period? {
@@ -119,29 +114,4 @@ fn period_before(items: [Item]) -> Period? {
   })
 
   if nearest.meaning is :word(:periodic(period)) { period } else { none }
-}
-
-// What the figure is called.
-type Name = plain | package | on_target
-
-// Only the words beside the figure count, and "base" wins, as in "Package: $90k base".
-fn name_of(items: [Item], at: Size) -> Name {
-  before = items[..at].find_last_where(may_be_name) else -1
-  after = at + 1 + (items[at + 1..].find_where(may_be_name) else items.size)
-  names = [meaning_at(items, before), meaning_at(items, after)]
-
-  // In "package $120k - base + super", that word begins a list of the figure's contents.
-  is_itemised = meaning_at(items, after - 1) is :word(:dash | :open)
-    and meaning_at(items, after + 1) is :word(:plus_sign)
-  if names[0] is :word(:base) or (names[1] is :word(:base) and not is_itemised) { return :plain }
-  if names.has(:word(:on_target)) { return :on_target }
-
-  // As in "$90k all inclusive", which doesn't go on to say of what.
-  is_inclusive = names[1] is :word(:marker(:included))
-    and meaning_at(items, after + 1) is :word(:stop | :comma | :close | :plus_sign | :per(_))
-  if is_inclusive or names.has(:word(:package)) { :package } else { :plain }
-}
-
-fn may_be_name(item: Item) -> Bool {
-  not is_incidental(item.meaning) and item.meaning is not :word(:per(_) | :periodic(_))
 }
