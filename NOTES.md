@@ -7,7 +7,8 @@
 4. Every inferred period and every assumed rate is listed with the result.
 5. A phrase that can't be understood is refused with a reason, and words that were passed over are
    listed. No advertisement stops the batch.
-6. Base pay is never lowered by the contents of benefits that are on top of it.
+6. Base pay is never lowered by the contents of benefits that are on top of it, or of a package that
+   is larger than the figure. README.md gives the limits on recognising those.
 7. A sentence about duties, leave or benefits never lowers base pay by saying "include".
    README.md gives the limit on telling such a sentence apart.
 
@@ -61,6 +62,19 @@ README.md gives the rule, for the figure's own sentence. These are its details.
   "Including". If benefits or perks are named on another line than the figure, their side is assumed.
 - "$70k incl. super + benefits including 17% super" is refused, since it has super on both sides. If
   the group's side is only assumed, what the figure is said to include stays inside.
+
+## A package that's larger than the figure
+README.md gives the rule. These are its details.
+- "TRP", "TEC", "TFR" and any kind of package, such as a "benefits package", count as the package.
+  A "base package" doesn't.
+- The figure is also called by the last name for pay before it in its sentence, as in "The base
+  salary for this role is $80k" and "The package, including a car, is $110k + super".
+- "Package: $80k base" is called base, but "$80k base package" is called a package.
+- Super isn't said to be on top if that's only assumed, if there's "no super", or if the plus sign is
+  in the package's own list.
+- "Super is included in the package" and "Package (base + super)" give the package's contents too.
+- In the figure's own sentence, the package's list runs to the figure, the end of its bracket or the
+  end of the sentence.
 
 ## Pricing
 - Sums are converted to the basis and then split. Half a cent rounds up, and base pay takes up the

@@ -11,6 +11,9 @@ import ./reading/tokens { Token }
 // such as "Super is included". Those go with the figure before them, or else with the first.
 pub fn find_phrases(advertisement: Str, terms: Terms) -> List<Text> {
   var phrases = List<Text>(), early_qualifiers = ""
+
+  // The extras that each phrase's package is said to include, by the phrase's position.
+  var packages = Map<Int, List<Text>>()
   all = tokens.split(advertisement)
   for sentence in all.split_where(token => token.word is :stop) {
     if sentence.is_empty() { continue }
@@ -21,7 +24,11 @@ pub fn find_phrases(advertisement: Str, terms: Terms) -> List<Text> {
         continue
       }
       :qualifier => "; {text}"
-      :benefits(names) => "; Benefits include {names.join(", ")}"
+      :extras(benefits, in_package) => {
+        packages.get_or_insert(max(phrases.size - 1, 0), []).extend(in_package)
+        if benefits.is_empty() { continue }
+        "; Benefits include {benefits.join(", ")}"
+      }
       :other => continue
     }
 
@@ -32,6 +39,14 @@ pub fn find_phrases(advertisement: Str, terms: Terms) -> List<Text> {
     }
   }
 
+  // Only the whole phrase can say whether its package is larger than its figure.
+  for at, names in packages {
+    edit phrase = phrases.get(at) else continue
+    if not names.is_empty() and reader.has_larger_package(phrase) {
+      phrase.add("; The package includes {names.join(", ")}")
+    }
+  }
+
   phrases
 }
 
@@ -39,8 +54,9 @@ type Role =
   | figure
   | qualifier
   // It only names some extras. The rest of it is left out, since an "up to" or a number of days in
-  // a list of perks is seldom about the pay.
-  | benefits(List<Text>)
+  // a list of perks is seldom about the pay. The second list is for a package that's larger than
+  // the figure.
+  | extras(List<Text>, List<Text>)
   | other
 
 // A sentence about pay is kept even if its figure can't be read, so that it's refused and not lost.
@@ -69,13 +85,20 @@ fn role_of(text: Str, sentence: [Token], terms: Terms) -> Role {
   about_pay = sentences.apply_subjects(text, items)
   if is_qualifier(about_pay) { return :qualifier }
 
-  first = about_pay.find_where(item => item.meaning is :word(:benefits_include)) else return :other
-  parts = about_pay[first..].filter(item => item.meaning is :part(_, _))
-  if parts.is_empty() {
-    :other
-  } else {
-    :benefits(parts.map(part => copy text[part.start..part.end]))
+  benefits = names_of_benefits(text, about_pay)
+  if items.any(item => item.meaning is :word(:package)) {
+    all = names_of_benefits(text, sentences.apply_subjects(text, items, is_package_larger: true))
+    if all != benefits { return :extras(benefits, all) }
   }
+
+  if benefits.is_empty() { :other } else { :extras(benefits, []) }
+}
+
+fn names_of_benefits(text: Str, items: [Item]) -> List<Text> {
+  first = items.find_where(item => item.meaning is :word(:benefits_include)) else return []
+  items[first..]
+    .filter(item => item.meaning is :part(_, _))
+    .map(part => copy text[part.start..part.end])
 }
 
 // As in "Project Manager - $120k", but not "deals worth $50k".

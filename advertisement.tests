@@ -65,6 +65,12 @@ test "extras with no number are taken from a list of benefits by name" {
   ) == ["$80-90k; Benefits include company car, bonuses"]
 }
 
+test "so are a package's, but only if it's larger than its own figure" {
+  expect phrases(
+    "The package includes a car.\nSalary $90k\nSuper is on top.\nSalary $70k\nThe package includes shares."
+  ) == ["Salary $90k; Super is on top; The package includes car", "Salary $70k"]
+}
+
 test "a sentence that calls the figure a maximum isn't left out" {
   [phrase] = phrases("$90k\nThis is the maximum for the role, including super")
     else panic("there's one figure")

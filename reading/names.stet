@@ -1,8 +1,9 @@
 // Finds what the figure is called.
 
 import ./items { Item, is_incidental, meaning_at }
+import ./sentences { Sentence }
 
-pub type Name = plain | package | on_target
+pub type Name = plain | base | package | on_target
 
 // Only the words beside the figure count, and "base" wins, as in "Package: $90k base".
 pub fn beside(items: [Item], at: Size) -> Name {
@@ -13,7 +14,7 @@ pub fn beside(items: [Item], at: Size) -> Name {
   // In "package $120k - base + super", that word begins a list of the figure's contents.
   is_itemised = meaning_at(items, after - 1) is :word(:dash | :open)
     and meaning_at(items, after + 1) is :word(:plus_sign)
-  if words[0] is :word(:base) or (words[1] is :word(:base) and not is_itemised) { return :plain }
+  if words[0] is :word(:base) or (words[1] is :word(:base) and not is_itemised) { return :base }
   if words.has(:word(:on_target)) { return :on_target }
 
   // As in "$90k all inclusive", which doesn't go on to say of what.
@@ -24,4 +25,45 @@ pub fn beside(items: [Item], at: Size) -> Name {
 
 fn may_be_name(item: Item) -> Bool {
   not is_incidental(item.meaning) and item.meaning is not :word(:per(_) | :periodic(_))
+}
+
+// Also counts a name that's further from the figure, as in "The base salary for this role is $80k".
+// A "base package" is a package here, since it's then the package that has that figure.
+pub fn in_sentence(text: Str, items: [Item], own: Sentence) -> Name {
+  end = end_of_figure(items, own)
+  if meaning_at(items, end) is :word(:package | :on_target)
+      and not sentences.starts_line(text, items, end) {
+    return :package
+  }
+
+  name = beside(items, own.figure)
+  if name is :plain { further_back(items[own.start..own.figure]) } else { name }
+}
+
+// Goes by the last name for pay in the words before the figure.
+fn further_back(items: [Item]) -> Name {
+  at = items.find_last_where(item => item.meaning is :word(:pay(_) | :base | :package | :on_target))
+    else return :plain
+  qualifier = items[..at].last_where(item => item.meaning is not :word(:periodic(_)))?.meaning
+  if qualifier is some(:word(:base)) and items[at].meaning is :word(:pay(_)) {
+    return if items[at..].any(item => item.meaning is :part(_, _)) { :plain } else { :base }
+  }
+
+  // The figure is only one of the contents in "The package includes a car and $80k".
+  is_listed = items.last_where(may_be_name)?.meaning
+    is some(:word(:conjunction | :plus_sign | :leading(_) | :marker(_)))
+  is_package =
+    items[at].meaning is :word(:package | :on_target) or qualifier is some(:word(:package))
+  if is_package and not is_listed { :package } else { :plain }
+}
+
+// Returns the position after the figure and its name, as in "$80k annual base salary".
+pub fn end_of_figure(items: [Item], own: Sentence) -> Size {
+  var end = own.figure + 1
+  while end < own.end
+      and items[end].meaning is :word(:base | :pay(_) | :per(_) | :periodic(_) | :filler) {
+    end += 1
+  }
+
+  end
 }

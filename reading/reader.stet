@@ -8,6 +8,7 @@ import ./idioms
 import ./items { Item, Meaning, Money, is_incidental }
 import ./mentions
 import ./names
+import ./packages
 import ./quantities
 import ./sentences
 import ./tokens { Token }
@@ -27,8 +28,17 @@ pub fn read(text: Str) -> Phrase {
     fail Refusal.bad_number(text[token.start..token.end])
   }
 
-  items = sentences.apply_subjects(text, asides.set_aside(group(all)))
-  assemble(text, groups.resolve(text, items))
+  grouped = asides.set_aside(group(all))
+  items = groups.resolve(text, sentences.apply_subjects(text, grouped))
+  names_package = grouped.any(item => item.meaning is :word(:package))
+  larger = if names_package { packages.read_as_larger(text, grouped) } else { none }
+  if larger is some(sided) { assemble(text, items, sided) } else { assemble(text, items, items) }
+}
+
+// Says whether "the package" would be something larger than the phrase's figure.
+pub fn has_larger_package(text: Str) -> Bool {
+  items = group(tokens.split(text)) catch _ { return false }
+  packages.read_as_larger(text, asides.set_aside(items)) is not none
 }
 
 // Gives each number its meaning.
@@ -36,7 +46,9 @@ pub fn group(all: [Token]) -> List<Item> {
   workloads.join(idioms.resolve(mentions.join(quantities.gather(all))))
 }
 
-fn assemble(text: Str, items: [Item]) -> Phrase {
+// The parts are read from `sided`, which differs from `items` if the package is larger than the
+// figure. That never changes the figure, its period or its name.
+fn assemble(text: Str, items: [Item], sided: [Item]) -> Phrase {
   claim if succeeds { has_each_kind_once(result.parts) }
   claim if succeeds and items.any(item => says_up_to(item.meaning)) { result.figure is :up_to(_) }
 
@@ -45,8 +57,8 @@ fn assemble(text: Str, items: [Item]) -> Phrase {
 
   period = money.period else period_after(items[at + 1..]) else period_before(items[..at])
   name = names.beside(items, at)
-  is_package = name is not :plain
-  var parts = treatments.read_parts(text, items, is_package)
+  is_package = name is :package | :on_target
+  var parts = treatments.read_parts(text, sided, is_package)
   if name is :on_target and not parts.any(part => part.kind is :commission | :bonus) {
     parts.push(Part { kind: :commission, treatment: :included, words: "commission" })
   }
@@ -60,7 +72,7 @@ fn assemble(text: Str, items: [Item]) -> Phrase {
     quoted_for: workloads.quoted_for(items, at),
   }
 
-  phrase.unread = unread.find(text, items, phrase)
+  phrase.unread = unread.find(text, sided, phrase)
   phrase
 }
 

@@ -6,8 +6,9 @@ import ./subjects { Subject }
 import ./treatments
 
 // Returns the items with only the pay still including anything. What the benefits include has no
-// side, and a sentence about anything else becomes unknown words.
-pub fn apply_subjects(text: Str, items: [Item]) -> List<Item> {
+// side, and a sentence about anything else becomes unknown words. The package counts as the pay, or
+// as the benefits if it's larger than the figure.
+pub fn apply_subjects(text: Str, items: [Item], is_package_larger: Bool = false) -> List<Item> {
   var kept = List<Item>()
   for sentence in items.chunks_by(item => item.meaning is :word(:stop)) {
     is_about_figure = has_figure(sentence)
@@ -21,7 +22,7 @@ pub fn apply_subjects(text: Str, items: [Item]) -> List<Item> {
       // A line that only carries on the figure's sentence has to name its subject to count.
       stands_alone =
         not is_about_figure or (end == sentence.size and starts_afresh(text, passage[0]))
-      kept.append(rewrite(text, passage, stands_alone))
+      kept.append(rewrite(text, passage, stands_alone, is_package_larger))
     }
   }
 
@@ -34,7 +35,7 @@ fn starts_afresh(text: Str, item: Item) -> Bool {
   text[item.start] is 'A'..='Z' and item.meaning is not :word(:plus_sign)
 }
 
-fn starts_line(text: Str, items: [Item], at: Size) -> Bool {
+pub fn starts_line(text: Str, items: [Item], at: Size) -> Bool {
   if at == 0 { return false }
   gap = text.slice(items[at - 1].end, items[at].start) else return false
   gap.has('\n') or (gap.has('.') and text[items[at].start] is 'A'..='Z')
@@ -81,17 +82,21 @@ fn passages(text: Str, sentence: [Item]) -> List<(Size, Size)> {
 // One word such as "includes", at `verb`, with the words that belong to it.
 type Statement { start: Size, verb: Size, end: Size, subject: Subject }
 
-fn says_included(meaning: Meaning) -> Bool {
+pub fn says_included(meaning: Meaning) -> Bool {
   meaning is :word(:leading(:included) | :marker(:included))
 }
 
 // The statements cover the whole passage, unless it has none.
-fn statements(text: Str, passage: [Item]) -> List<Statement> {
+fn statements(text: Str, passage: [Item], is_package_larger: Bool) -> List<Statement> {
   var found = List<Statement>()
   for verb, item in passage {
     if not says_included(item.meaning) { continue }
     from = (found.last()?.verb else -1) + 1
     var subject = subjects.find(text, passage[from..], verb - from)
+    if subject is some(:package) {
+      subject = if is_package_larger { :benefits } else { :pay }
+    }
+
     var start = 0
 
     // "Includes super" on a line of its own isn't about whatever the line above mentions.
@@ -124,8 +129,13 @@ table nested(outer: Subject, inner: Subject) -> Subject {
   _                 | _      => inner
 }
 
-fn rewrite(text: Str, passage: [Item], stands_alone: Bool) -> List<Item> {
-  all = statements(text, passage)
+pub fn rewrite(
+  text: Str,
+  passage: [Item],
+  stands_alone: Bool,
+  is_package_larger: Bool,
+) -> List<Item> {
+  all = statements(text, passage, is_package_larger)
   if all.is_empty() { return passage.list() }
 
   var rewritten = List<Item>()

@@ -4,8 +4,8 @@ import ./items { Item, meaning_at }
 import ./treatments
 
 // Duties and leave have no more effect than anything else, but they outrank a name for pay, as in
-// "parental leave at full pay".
-pub type Subject = pay | benefits | duties | leave | other
+// "parental leave at full pay". The package is a name for pay that may be larger than the figure.
+pub type Subject = pay | package | benefits | duties | leave | other
 
 // What a word does in a subject.
 type Sense =
@@ -54,7 +54,7 @@ fn sense_of(text: Str, items: [Item], at: Size) -> Sense {
   // A few items have several words, as "annual leave" does.
   listed: Sense? = senses.get(words.cut_last(' ').1 else words)
   match items[at].meaning {
-    :word(:pay(_) | :base | :package | :on_target) => :names(:pay)
+    :word(:pay(_) | :base | :package | :on_target) => name_for_pay(text, items, at)
     // As in "this is the maximum for the role".
     :word(:up_to) if spelling(text, items, at - 1) is "the" | "a" => :names(:pay)
     :word(:comma | :open | :close) => :clause_break
@@ -64,6 +64,7 @@ fn sense_of(text: Str, items: [Item], at: Size) -> Sense {
     :part(_, _) => if listed is some(:names(:benefits)) { :names(:benefits) } else { :part }
     // As in "a large amount of admin".
     _ if listed is some(:names(:pay)) and spelling(text, items, at + 1) == "of" => :small
+    _ if listed is some(:names(:pay)) => name_for_pay(text, items, at)
     // As in "the salary we advertise".
     _ if words == "we" and at > 0 => :small
     :word(:unknown | :place | :business) => {
@@ -72,6 +73,32 @@ fn sense_of(text: Str, items: [Item], at: Size) -> Sense {
     }
     else => senses.get(words) else :small
   }
+}
+
+// Each word of "salary package" or "total annual remuneration" names the package. None does in
+// "base package" or "total rate".
+fn name_for_pay(text: Str, items: [Item], at: Size) -> Sense {
+  var start = at, end = at + 1
+  while start > at - 3 and is_in_name(text, items, start - 1) { start -= 1 }
+  while end <= at + 3 and is_in_name(text, items, end) { end += 1 }
+
+  var has_package = false, has_total = false, has_remuneration = false
+  for i in start..end {
+    match (items[i].meaning, spelling(text, items, i)) {
+      (:word(:base), _) => return :names(:pay)
+      (_, "total") => has_total = true
+      (_, "remuneration") => has_remuneration = true
+      (:word(:package), _) => has_package = true
+      else => {}
+    }
+  }
+
+  :names(if has_package or (has_total and has_remuneration) { :package } else { :pay })
+}
+
+fn is_in_name(text: Str, items: [Item], at: Int) -> Bool {
+  meaning_at(items, at) is :word(:pay(_) | :base | :package | :periodic(_))
+    or spelling(text, items, at) == "fixed"
 }
 
 fn is_hyphen(items: [Item], at: Size) -> Bool {
@@ -99,6 +126,10 @@ pub fn is_name_for_benefits(text: Str, item: Item) -> Bool {
   senses.get(text[item.start..item.end].lower_ascii()) is some(:names(:benefits))
 }
 
+pub fn is_name_for_package(text: Str, items: [Item], at: Size) -> Bool {
+  sense_of(text, items, at) is :names(:package)
+}
+
 // Returns what does the including for the word at `at`, or none if nothing is named. The items run
 // from after any earlier such word to the end of the sentence.
 pub fn find(text: Str, items: [Item], at: Size) -> Subject? {
@@ -111,11 +142,20 @@ pub fn find(text: Str, items: [Item], at: Size) -> Subject? {
   if not is_after_its_parts(text, items, at) {
     subject = subject_before(before, is_main_verb(text, items, at))
 
+    // As in "A great salary with a package including a car".
+    if subject is some(:pay)
+        and List.filled_by(at, i => spelling(text, items, i)).find_last("with") is some(with_at)
+        and subject_before(before[with_at..], false) is some(:package) {
+      return :package
+    }
+
     // As in "We include super in the rate", or "Included in our benefits is super".
     next = if meaning_at(items, at + 1) is :part(_, _) { at + 2 } else { at + 1 }
     if subject is none | some(:other) and spelling(text, items, next) == "in" {
       container = subject_after(text, items, next)
-      if container is some(:pay | :benefits) or next == at + 1 { return container else subject }
+      if container is some(:pay | :package | :benefits) or next == at + 1 {
+        return container else subject
+      }
     }
 
     return subject
@@ -179,7 +219,7 @@ fn subject_before(words: [Sense], is_main: Bool) -> Subject? {
     if subject is :other and looks_further and i < clauses.size - 1 { continue }
 
     // The pay is only a detail in "Parental leave: 14 weeks at full pay, including super".
-    if subject is :pay and not is_main and clause[0] is not :article {
+    if subject is :pay | :package and not is_main and clause[0] is not :article {
       heading = clauses[..i].filter_map(subject_of).first_where(each => each is :duties | :leave)
       return heading else subject
     }
@@ -210,7 +250,7 @@ fn subject_of(clause: [Sense]) -> Subject? {
   if clause[..pay_at else clause.size].has(:names(:duties)) { return :duties }
   if clause.has(:names(:leave)) { return :leave }
   if clause.has(:names(:benefits)) { return :benefits }
-  if pay_at is not none { return :pay }
+  if pay_at is some(at) and clause[at] is :names(subject) { return subject }
   if clause.any(sense => sense is :names(_) | :part) { :other } else { none }
 }
 
@@ -218,7 +258,7 @@ fn subject_of(clause: [Sense]) -> Subject? {
 fn find_pay(clause: [Sense]) -> Size? {
   for at, sense in clause {
     is_compound = clause.get(at + 1) is some(:names(_) | :part) or clause.get(at - 1) is some(:part)
-    if sense is :names(:pay) and not is_compound { return at }
+    if sense is :names(:pay | :package) and not is_compound { return at }
   }
 
   none

@@ -90,6 +90,7 @@ const fragments_without_money = "+|plus|incl.|included|on top|super|loading|bonu
   + "|OTE|(|)|,|-|–|.|\n|•|and|of|for|from|or more|to|between|no|not|pro rata|FTE|part-time|per|pa|ph"
   + "|weekly|hours a week|days a week|salary|Level|café|0.6|3|12%|150%"
   + "|includes|benefits|Duties|leave|This|in|with|:|of which|built in|max term"
+  + "|including|extras|incentives|total|remuneration"
 
 const fragments = fragments_without_money + "|up to|$45|$90k|80|$1,000,000,000,000|$0|$0.0001|$1.2m"
 
