@@ -57,7 +57,7 @@ README.md gives the rule, for the figure's own sentence. These are its details.
 - A side that follows the contents counts, as in "benefits (including a car) on top".
 - A plus sign ends the group's list and puts the next part on top. In brackets it only means "and".
 - "Extras" and "entitlements" are listed as unpriced if they include something, and else as unread.
-- "Built in" and "included in" aren't words for "including".
+- "Built in" and "included in" aren't words for "including". A full stop parts one from the group.
 - A line that starts with a capital starts a new sentence, unless its first word is "Plus" or
   "Including". If benefits or perks are named on another line than the figure, their side is assumed.
 - "$70k incl. super + benefits including 17% super" is refused, since it has super on both sides. If

@@ -38,7 +38,11 @@ fn find_verb(text: Str, items: [Item], at: Size) -> Size? {
   var verb = at + 1
   if meaning_at(items, verb) is :word(:comma) { verb += 1 }
   if meaning_at(items, verb) is :word(:open) { verb += 1 }
-  if says_including(text, items, verb) and names_group(text, items, at, verb) { verb } else { none }
+  if not says_including(text, items, verb) or not names_group(text, items, at, verb) { return none }
+
+  // A full stop parts them, though it doesn't end a sentence before "includes".
+  has_full_stop = text.slice(items[at].end, items[verb].start) is some(gap) and gap.has('.')
+  if has_full_stop { none } else { verb }
 }
 
 const names: List<Text> = [

@@ -246,6 +246,8 @@ test "what the figure includes isn't added again because a group is near" {
     "$112k + GROUP, built-in super",
     "$112k + GROUP, included in the salary is super",
     "$112k + GROUP. Includes super.",
+    "$112k + GROUP. includes super.",
+    "$112k + GROUP. Including super.",
     "$112k + GROUP\nIncludes super",
     "$112k + GROUP (incl. gym), including super",
     "$112k with GROUP including gym (base + super)",
