@@ -65,8 +65,8 @@ README.md gives the rule, for the figure's own sentence. These are its details.
 
 ## A package that's larger than the figure
 README.md gives the rule. These are its details.
-- "TRP", "TEC", "TFR" and any kind of package, such as a "benefits package", count as the package.
-  A "base package" doesn't.
+- "TRP", "TEC" and "TFR" count as the package, and so does a "benefits package" or the like in the
+  figure's own sentence. A "base package" doesn't.
 - The figure is also called by the last name for pay before it in its sentence, as in "The base
   salary for this role is $80k" and "The package, including a car, is $110k + super".
 - "Package: $80k base" is called base, but "$80k base package" is called a package.

@@ -40,21 +40,25 @@ pub fn in_sentence(text: Str, items: [Item], own: Sentence) -> Name {
   if name is :plain { further_back(items[own.start..own.figure]) } else { name }
 }
 
-// Goes by the last name for pay in the words before the figure.
+// Goes by the last name for pay in the words before the figure. One that has a part after it is
+// only an entry in a list, as "base salary" is in "Package including base salary and car: $110k".
 fn further_back(items: [Item]) -> Name {
-  at = items.find_last_where(item => item.meaning is :word(:pay(_) | :base | :package | :on_target))
-    else return :plain
-  qualifier = items[..at].last_where(item => item.meaning is not :word(:periodic(_)))?.meaning
-  if qualifier is some(:word(:base)) and items[at].meaning is :word(:pay(_)) {
-    return if items[at..].any(item => item.meaning is :part(_, _)) { :plain } else { :base }
+  from = items.find_last_where(item => item.meaning is :part(_, _)) else 0
+  nearest = items[from..].find_last_where(item => item.meaning is :word(:pay(_) | :base))
+  last_package = items.find_last_where(item => item.meaning is :word(:package | :on_target))
+  if nearest is some(offset) and from + offset > (last_package else -1) {
+    before = items[..from + offset].last_where(item => item.meaning is not :word(:periodic(_)))
+    match before?.meaning {
+      some(:word(:base)) => return :base
+      some(:word(:package)) => {}
+      else => return :plain
+    }
   }
 
   // The figure is only one of the contents in "The package includes a car and $80k".
   is_listed = items.last_where(may_be_name)?.meaning
     is some(:word(:conjunction | :plus_sign | :leading(_) | :marker(_)))
-  is_package =
-    items[at].meaning is :word(:package | :on_target) or qualifier is some(:word(:package))
-  if is_package and not is_listed { :package } else { :plain }
+  if last_package is not none and not is_listed { :package } else { :plain }
 }
 
 // Returns the position after the figure and its name, as in "$80k annual base salary".

@@ -46,7 +46,9 @@ pub data Sentence { start: Size, figure: Size, end: Size }
 
 pub fn around_figure(text: Str, items: [Item]) -> Sentence? {
   figure = try items.find_where(item => item.meaning is :money(_))
-  var start = figure, end = figure + 1
+
+  // The figure doesn't start a sentence by its own capital, as in "Up to $90k".
+  var start = max(figure - 1, 0), end = figure + 1
   while start > 0 and not starts_sentence(text, items, start) { start -= 1 }
   while end < items.size and not starts_sentence(text, items, end) { end += 1 }
   Sentence { start, figure, end }

@@ -316,6 +316,9 @@ test "what the figure includes isn't added again because a package is near" {
     "Total remuneration of $110k + super\nThe package includes PART",
     "The package for this role is $110k + super\nThe package includes PART",
     "The package, including PART, is $110k + super",
+    "Total package including base salary and PART is $110k + super",
+    "Package (base + PART): $110k + super",
+    "Package including PART:\nAUD 110k + super",
     "$110k base salary package including PART",
     "$110k\nThe package includes PART plus super",
     "$110k, 12% super\nThe package includes PART",
