@@ -43,3 +43,10 @@ test "a larger package doesn't take an 'up to' away" {
   )
   expect reader.read(text).figure == :up_to(90_000)
 }
+
+test "a package's list may be in a line that's passed over" {
+  phrase =
+    reader.read("Parental leave package (base pay including super)\nincl. salary $80k + super")
+  expect phrase.figure == :exactly(80_000)
+  expect phrase.parts.map(part => (part.kind, part.treatment)) == [(:superannuation, :added)]
+}

@@ -177,7 +177,9 @@ fn includes_a_part(text: Str, passage: [Item], statement: Statement) -> Bool {
 // An "up to" is kept, so that a figure on the next line can't lose it.
 fn pass_over(item: Item) -> Item {
   if item.meaning is :word(:up_to | :open | :close) { return item }
-  Item { ..item, meaning: :word(:unknown) }
+
+  // The mark before a list has no text, so it can't be an unknown word.
+  Item { ..item, meaning: :word(if item.start == item.end { :filler } else { :unknown }) }
 }
 
 // Among the benefits, only a word that follows its part gives a side, as in "17% super on top".
