@@ -30,6 +30,11 @@
   only name it, so "$100k salary + super" has super on top.
 - "Of which" includes the part that comes straight after it, unless another part has come since the
   figure. "Built in", "factored in", "rolled in" and "baked in" mean "included" beside a part.
+- An allowance is named by the word before "allowance". Two mentions with one name are one part
+  unless their sums differ, and "the allowance" or "this allowance" means an earlier one.
+- An allowance that's only assumed to be on top is the same as an included allowance, or car, of the
+  same sum, unless their names differ.
+- A part's sum may be given twice, once with its period and once without.
 - "Casual" by itself implies no loading. A bare "loading" is a casual loading.
 - A second figure is passed over if it only restates the first, in brackets or as a package or OTE.
   Otherwise the phrase is refused.

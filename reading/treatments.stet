@@ -3,6 +3,7 @@
 import ../phrase { Part, Treatment, has_each_kind_once, usual_treatment }
 import ../refusal { Refusal }
 import ./items { Item, Meaning, meaning_at }
+import ./repeats { Mention, Name }
 
 // What the words so far say about the next part.
 type Lead {
@@ -36,7 +37,7 @@ fn contents_of(group: Lead, is_bracketed: Bool, is_package: Bool) -> Lead {
 pub fn read_parts(text: Str, items: [Item], is_package: Bool) -> List<Part> {
   claim if succeeds { has_each_kind_once(result) }
 
-  var mentions = List<(Part, Lead)>(), lead = Lead {}, outside: Lead? = none
+  var mentions = List<(Mention, Lead)>(), lead = Lead {}, outside: Lead? = none
 
   // The mentions from here on are a list that a trailing word covers, as in "car and super
   // included".
@@ -59,7 +60,8 @@ pub fn read_parts(text: Str, items: [Item], is_package: Bool) -> List<Part> {
           words: text[item.start..item.end],
         }
 
-        mentions.push((part, lead))
+        name = if kind is :allowance { name_at(text, items, at) } else { Name.unnamed }
+        mentions.push((Mention { part, is_benefit: lead.is_benefit, name }, lead))
         lead.is_fresh = false
       }
       :word(:marker(treatment)) if trails_a_part(items, at, treatment) => {
@@ -98,7 +100,12 @@ pub fn read_parts(text: Str, items: [Item], is_package: Bool) -> List<Part> {
     }
   }
 
-  merge(mentions)
+  repeats.merge(mentions.map(((mention, _)) => mention))
+}
+
+fn name_at(text: Str, items: [Item], at: Size) -> Name {
+  start = min(items[max(at - 1, 0)].start, items[at].start)
+  repeats.name_of_allowance(text[start..items[at].end])
 }
 
 // "Salary", "wage" and "pay" mean "base" as an entry in a list, as in "(salary + super)". They
@@ -152,68 +159,13 @@ pub fn can_trail(items: [Item], at: Size, treatment: Treatment) -> Bool {
 
 // A part with a leading word of its own keeps that treatment, as the bonus does in "+ bonus and
 // super included".
-fn apply_trailing(edit list: [(Part, Lead)], treatment: Treatment) {
+fn apply_trailing(edit list: [(Mention, Lead)], treatment: Treatment) {
   for i in 0..list.size {
-    edit part = list[i].0
+    edit part = list[i].0.part
     if not list[i].1.is_fresh {
       (part.treatment, part.is_treatment_inferred) = (treatment, false)
     } else if i == list.size - 1 and part.treatment != treatment {
       fail Refusal.contradictory(part.kind)
     }
   }
-}
-
-// A phrase can speak of one part twice, as in "+ super (super is 12%)".
-// A mention among the benefits takes its side from any other, so those come last.
-fn merge(mentions: [(Part, Lead)]) -> List<Part> {
-  claim if succeeds { has_each_kind_once(result) }
-
-  var parts = List<Part>()
-  for (mention, lead) in mentions.sorted_by(((_, lead)) => lead.is_benefit) {
-    has_no_side = lead.is_benefit and mention.is_treatment_inferred
-    earlier = if not mention.kind.can_repeat {
-      parts.find_where(part => part.kind == mention.kind)
-    } else if has_no_side {
-      parts.find_where(part => is_repeated_by(part, mention))
-    } else {
-      none
-    }
-
-    if earlier is some(at) {
-      treatment = if has_no_side { parts[at].treatment } else { mention.treatment }
-      parts[at] = combine(parts[at], Part { ..mention, treatment })
-    } else {
-      parts.push(mention)
-    }
-  }
-
-  parts
-}
-
-// A job can have several allowances, but its benefits may list one that the figure includes.
-fn is_repeated_by(part: Part, benefit: Part) -> Bool {
-  has_same_words = part.words.equals_no_case_ascii(benefit.words)
-  part.kind == benefit.kind
-    and part.worth == benefit.worth
-    and (has_same_words or (part.treatment is :included and part.worth is not :unstated))
-}
-
-// What one mention states wins over what the other only implies. Two guesses that differ settle on
-// included, which can't count the part twice.
-fn combine(first: Part, second: Part) -> Part {
-  are_both_stated = not first.is_treatment_inferred and not second.is_treatment_inferred
-  have_two_worths = first.worth is not :unstated and second.worth is not :unstated
-  if (are_both_stated and first.treatment != second.treatment)
-      or (have_two_worths and first.worth != second.worth) {
-    fail Refusal.contradictory(first.kind)
-  }
-
-  var part = first
-  if first.is_treatment_inferred
-      and (not second.is_treatment_inferred or second.treatment is :included) {
-    (part.treatment, part.is_treatment_inferred) = (second.treatment, second.is_treatment_inferred)
-  }
-
-  if first.worth is :unstated { (part.worth, part.words) = (second.worth, second.words) }
-  part
 }

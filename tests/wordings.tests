@@ -337,3 +337,21 @@ test "what the figure includes isn't added again because a package is near" {
   :exactly(end) = read_either_way(text).pay.full_time else panic("it's one figure")
   expect end.base == 100_000
 }
+
+test "an included allowance isn't counted again when it's mentioned again" {
+  text = each(
+    "$100k including $5k tool allowance. The $5k tool allowance is paid quarterly.",
+    "$100k including $5k tool allowance\nThe $5,000 pa Tool Allowance is included",
+    "$100k including $5k tool allowance\nA $5k allowance applies",
+    "$100k including $5k allowance\nA $5k tool allowance applies",
+    "$100k including a tool allowance of $5k\nYou get $5k a year in allowances",
+    "$100k including tool allowance\nThe tool allowance is $5k",
+    "$100k including tool allowance\nThis allowance is $5k",
+    "$100k including tool allowance\nOur benefits include a $5k tool allowance",
+    "$100k including $5k car allowance\nThe $5k allowance is paid quarterly",
+    "A $5k allowance applies. Salary $100k including $5k tool allowance",
+  )
+
+  :exactly(end) = read_either_way(text).pay.full_time else panic("it's one figure")
+  expect end.base == 95_000 and end.package == 111_400
+}

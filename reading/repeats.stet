@@ -1,0 +1,137 @@
+// Makes one part of what a phrase speaks of twice, as in "+ super (super is 12%)".
+
+import ../phrase { Part, Worth, has_each_kind_once }
+import ../refusal { Refusal }
+import ./tokens
+
+pub data Mention {
+  part: Part,
+  // It's in a list of the job's benefits, which may be on either side.
+  is_benefit: Bool,
+  name: Name,
+}
+
+// What tells one allowance from another.
+pub type Name =
+  | unnamed
+  // As in "tool allowance".
+  | named(Text)
+  // As in "the allowance".
+  | as_before
+
+// Goes by the word before "allowance". `words` runs from the item before the part to its end.
+pub fn name_of_allowance(words: Str) -> Name {
+  all = tokens.split(words)
+  at = all.find_last_where(token => token.word is :kind(:allowance)) else return :unnamed
+  before = all.get(at - 1) else return :unnamed
+  name = words[before.start..before.end].lower_ascii()
+  if name is "the" | "this" { return :as_before }
+  if name is "in" | "as" | "our" | "your" { return :unnamed }
+  if before.word is :unknown and name[0].is_letter() { :named(name) } else { :unnamed }
+}
+
+// A mention among the benefits takes its side from any other, so those come last.
+pub fn merge(mentions: [Mention]) -> List<Part> {
+  claim if succeeds { has_each_kind_once(result) }
+
+  var parts = List<Part>(), names = List<Name>()
+  for mention in mentions.sorted_by(each => each.is_benefit) {
+    if find_earlier(parts, names, mention) is some(at) {
+      treatment = if has_no_side(mention) { parts[at].treatment } else { mention.part.treatment }
+      parts[at] = combine(parts[at], Part { ..mention.part, treatment })
+    } else {
+      parts.push(mention.part)
+      names.push(mention.name)
+    }
+  }
+
+  parts
+}
+
+fn has_no_side(mention: Mention) -> Bool {
+  mention.is_benefit and mention.part.is_treatment_inferred
+}
+
+// Returns the position of the part that's being mentioned again. Each part has one of `names`.
+fn find_earlier(parts: [Part], names: [Name], mention: Mention) -> Size? {
+  kind = mention.part.kind
+  if not kind.can_repeat { return parts.find_where(part => part.kind == kind) }
+
+  if has_no_side(mention)
+      and parts.find_where(part => is_repeated_by(part, mention.part)) is some(at) {
+    return at
+  }
+
+  // With no name, one that's said to be on top is always a new one, and needs no search.
+  is_said_on_top = mention.part.treatment is :added and not mention.part.is_treatment_inferred
+  if kind is not :allowance or (is_said_on_top and mention.name is :unnamed) { return none }
+
+  for at, part in parts {
+    if is_same_allowance(part, names[at], mention) { return at }
+  }
+
+  none
+}
+
+// A job can have several allowances, but its benefits may list one that the figure includes.
+fn is_repeated_by(part: Part, benefit: Part) -> Bool {
+  has_same_words = part.words.equals_no_case_ascii(benefit.words)
+  part.kind == benefit.kind
+    and part.worth == benefit.worth
+    and (has_same_words or (part.treatment is :included and part.worth is not :unstated))
+}
+
+fn is_same_allowance(part: Part, name: Name, mention: Mention) -> Bool {
+  later = mention.part
+  if part.kind is :car {
+    return mention.name is not :named(_) and would_be_added_again(part, later)
+  }
+
+  part.kind is :allowance and match (name, mention.name) {
+    (:named(first), :named(second)) => can_agree(part.worth, later.worth) and first == second
+    (_, :as_before) => can_agree(part.worth, later.worth)
+    else => would_be_added_again(part, later) or would_be_added_again(later, part)
+  }
+}
+
+// With no name to tell them apart, a sum that's included isn't also assumed to be on top.
+fn would_be_added_again(included: Part, other: Part) -> Bool {
+  included.treatment is :included
+    and other.treatment is :added
+    and other.is_treatment_inferred
+    and included.worth is :percent(_) | :sum(_, _)
+    and other.worth is not :unstated
+    and can_agree(included.worth, other.worth)
+}
+
+// One may leave out the number, or the period of a sum.
+fn can_agree(first: Worth, second: Worth) -> Bool {
+  match (first, second) {
+    (:unstated, _) | (_, :unstated) => true
+    (:sum(a, none), :sum(b, _)) | (:sum(a, _), :sum(b, none)) => a == b
+    else => first == second
+  }
+}
+
+// What one mention states wins over what the other only implies. Two guesses that differ settle on
+// included, which can't count the part twice.
+fn combine(first: Part, second: Part) -> Part {
+  are_both_stated = not first.is_treatment_inferred and not second.is_treatment_inferred
+  if (are_both_stated and first.treatment != second.treatment)
+      or not can_agree(first.worth, second.worth) {
+    fail Refusal.contradictory(first.kind)
+  }
+
+  var part = first
+  if first.is_treatment_inferred
+      and (not second.is_treatment_inferred or second.treatment is :included) {
+    (part.treatment, part.is_treatment_inferred) = (second.treatment, second.is_treatment_inferred)
+  }
+
+  gives_period = first.worth is :sum(_, none) and second.worth is :sum(_, some(_))
+  if first.worth is :unstated or gives_period {
+    (part.worth, part.words) = (second.worth, second.words)
+  }
+
+  part
+}

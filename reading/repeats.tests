@@ -1,0 +1,29 @@
+import ./reader
+
+// Writes "+" for an added part and "=" for an included one, and "?" after a guess.
+fn sides(text: Str) -> Text {
+  described = reader.read(text).parts.map(part => {
+    sign = if part.treatment is :added { "+" } else { "=" }
+    "{sign}{part.words}{if part.is_treatment_inferred { "?" } else { "" }}"
+  })
+
+  described.join(", ")
+}
+
+test sides {
+  "$90k + $5k tool allowance. The $5k tool allowance"  => "+$5k tool allowance"
+  "$90k incl. $5k tool allowance + $5k meal allowance" => "=$5k tool allowance, +$5k meal allowance"
+  "$90k incl. $5k tool allowance. $5k meal allowance"  => "=$5k tool allowance, +$5k meal allowance?"
+  "$90k incl. $5k tool allowance. $2k tool allowance"  => "=$5k tool allowance, +$2k tool allowance?"
+  "$90k incl. $5k car. $5k meal allowance"             => "=$5k car, +$5k meal allowance?"
+  "$90k incl. $50 pw allowance. $50 pd allowance"      => "=$50 pw allowance, +$50 pd allowance?"
+  "$90k incl. $5k allowance + $5k allowance"           => "=$5k allowance, +$5k allowance"
+  "$90k + $5k allowance. $5k allowance"                => "+$5k allowance, +$5k allowance?"
+  "$90k incl. allowances. $5k meal allowance"          => "=allowances, +$5k meal allowance?"
+}
+
+test "one allowance that's said to be on both sides is refused" {
+  expect sides("$90k incl. $5k tool allowance + $5k tool allowance") fails :contradictory(
+    :allowance
+  )
+}
