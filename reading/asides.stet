@@ -10,6 +10,8 @@ pub fn set_aside(items: [Item]) -> List<Item> {
   for (start, end) in clauses(items) {
     clause = items[start..end]
     if said.has_figure and is_aside(clause, said) {
+      // The figure keeps its ceiling in "$100k (max, $112k package)".
+      kept.append(clause.filter(item => item.meaning is :word(:up_to)))
       first = if clause[0].meaning is :word(:open) { clause[0] } else { clause[1] }
       kept.push(Item { meaning: :word(:unknown), start: first.start, end: items[end - 1].end })
     } else {

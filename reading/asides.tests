@@ -23,3 +23,8 @@ test "a second figure that changes what the first means is refused" {
   )
   expect reader.read(text) fails :several_figures
 }
+
+test "a 'max' that no number claims isn't set aside with the second figure" {
+  text = each("$100k (max, $112k package)", "$100k + super ($112k package max)")
+  expect reader.read(text).figure == :up_to(100_000)
+}
