@@ -43,6 +43,8 @@
 - Small connecting words, and ones such as "circa" and "negotiable", aren't listed as unread.
 - In an advertisement, a sentence such as "Super is included" goes with the one figure before it,
   or with the first figure if there's none before it.
+- So does a later sentence whose sum is plainly a part's, as in "This includes $12,000 super" or
+  "Super of $12,000 is included". For super or a loading, the sum has to be under half the figure.
 
 ## What does the including
 README.md gives the rule. These are its details, for a sentence with no pay figure.

@@ -1,16 +1,18 @@
 // Finds the pay phrases in a whole advertisement.
 
+import ./phrase { Figure }
 import ./pricing/gaps
 import ./pricing/terms { Terms }
 import ./reading/items { Item, Money, meaning_at }
 import ./reading/reader
 import ./reading/sentences
+import ./reading/subjects
 import ./reading/tokens { Token }
 
 // Each phrase is a sentence that gives a pay figure, followed by any sentences that qualify it,
 // such as "Super is included". Those go with the figure before them, or else with the first.
 pub fn find_phrases(advertisement: Str, terms: Terms) -> List<Text> {
-  var phrases = List<Text>(), early_qualifiers = ""
+  var phrases = List<Text>(), early_qualifiers = "", figure: Figure? = none
 
   // The extras that each phrase's package is said to include, by the phrase's position.
   var packages = Map<Int, List<Text>>()
@@ -18,8 +20,9 @@ pub fn find_phrases(advertisement: Str, terms: Terms) -> List<Text> {
   for sentence in all.split_where(token => token.word is :stop) {
     if sentence.is_empty() { continue }
     text = advertisement[sentence[0].start..sentence[sentence.size - 1].end]
-    qualifier = match role_of(advertisement, sentence, terms) {
-      :figure => {
+    qualifier = match role_of(advertisement, sentence, figure, terms) {
+      :figure(found) => {
+        figure = found
         phrases.push("{text}{replace(edit early_qualifiers, "")}")
         continue
       }
@@ -51,7 +54,8 @@ pub fn find_phrases(advertisement: Str, terms: Terms) -> List<Text> {
 }
 
 type Role =
-  | figure
+  // The figure is none if it can't be read.
+  | figure(Figure?)
   | qualifier
   // It only names some extras. The rest of it is left out, since an "up to" or a number of days in
   // a list of perks is seldom about the pay. The second list is for a package that's larger than
@@ -60,24 +64,24 @@ type Role =
   | other
 
 // A sentence about pay is kept even if its figure can't be read, so that it's refused and not lost.
-fn role_of(text: Str, sentence: [Token], terms: Terms) -> Role {
+fn role_of(text: Str, sentence: [Token], earlier: Figure?, terms: Terms) -> Role {
   is_about_pay = sentence.any(token => match token.word {
     :kind(kind) => kind.goes_with_pay()
     other => other is :pay(_) | :base | :package | :on_target | :pro_rata | :fte
   })
 
   has_dollars = sentence.any(token => token.word.has_dollar_sign())
-  items = reader.group(sentence) catch _ {
-    return if is_about_pay { :figure } else { :other }
+  items = group_after(text, sentence, earlier) catch _ {
+    return if is_about_pay { :figure(none) } else { :other }
   }
 
-  if is_about_pay and sentence.any(token => token.word is :bad_number) { return :figure }
+  if is_about_pay and sentence.any(token => token.word is :bad_number) { return :figure(none) }
 
   for at, item in items {
     :money(money) = item.meaning else continue
-    if is_about_pay { return :figure }
+    if is_about_pay { return :figure(money.figure) }
     if has_dollars and (stands_alone(items, at) or suits_its_period(money, terms)) {
-      return :figure
+      return :figure(money.figure)
     }
   }
 
@@ -92,6 +96,29 @@ fn role_of(text: Str, sentence: [Token], terms: Terms) -> Role {
   }
 
   if benefits.is_empty() { :other } else { :extras(benefits, []) }
+}
+
+// The sum in "This includes $12,000 super" belongs to a part of the earlier figure, though by
+// itself it would be read as the pay.
+fn group_after(text: Str, sentence: [Token], earlier: Figure?) -> List<Item> {
+  alone = reader.group(sentence)
+  if earlier is none { return alone }
+  sum = alone.find_where(item => item.meaning is :money(_)) else return alone
+
+  items = reader.group(sentence, earlier)
+  if items.any(item => item.meaning is :money(_)) { return alone }
+  at = items.find_where(item => item.end >= alone[sum].end) else panic("the sum is in a part")
+  before = items[..at].last_where(item => item.meaning is not :word(:link | :filler))
+  is_part = match before?.meaning {
+    // Not so in "Salary including super $55k".
+    some(:word(:plus_sign | :leading(_) | :marker(_))) =>
+      items[at].start == alone[sum].start or subjects.spelling(text, alone, sum - 1) == "of"
+    // Nor in "$45ph super included".
+    none => subjects.spelling(text, items, at + 1) is "is" | "are"
+    else => false
+  }
+
+  if is_part { items } else { alone }
 }
 
 fn names_of_benefits(text: Str, items: [Item]) -> List<Text> {

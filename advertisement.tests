@@ -76,3 +76,26 @@ test "a sentence that calls the figure a maximum isn't left out" {
     else panic("there's one figure")
   expect reader.read(phrase).figure == :up_to(90_000)
 }
+
+test "a sentence that gives a part's sum goes with the figure before it" {
+  sentence = each(
+    "This includes $12,000 super",
+    "This includes super of $12,000 and a $5k bonus",
+    "The $12,000 super is included",
+    "Super of $12,000 is included",
+    "The salary includes a $50k bonus",
+    "This excludes $2 an hour shift loading",
+  )
+  expect find_phrases("Salary $112,000. {sentence}.", usual) == ["Salary $112,000; {sentence}"]
+}
+
+test "a smaller figure that's beside a part is still a figure of its own" {
+  sentence = each(
+    "$45ph super included",
+    "Juniors $55k super is included",
+    "Junior salary including super $55k",
+    "Rate incl. super: $55k",
+    "Senior salary $150k car included",
+  )
+  expect find_phrases("Salary $112,000. {sentence}.", usual) == ["Salary $112,000", sentence]
+}

@@ -4,8 +4,9 @@ import ../phrase { Figure, Kind, Sum, Worth }
 import ./items { Item, Meaning, Money, meaning_at }
 
 // Returns the items with a part in place of each mention. The money that's left could be the pay.
-pub fn join(items: [Item]) -> List<Item> {
-  var joiner = Joiner { items }, joined = List<Item>(), at = 0
+// `figure` is the pay, if an earlier sentence has given it.
+pub fn join(items: [Item], figure: Figure? = none) -> List<Item> {
+  var joiner = Joiner { items, figure }, joined = List<Item>(), at = 0
   while at < items.size {
     (meaning, last) = joiner.read_part(at) else (items[at].meaning, at)
     if idiom_inside(items[at..=last]) is some(idiom) { joined.push(idiom) }

@@ -41,9 +41,9 @@ pub fn has_larger_package(text: Str) -> Bool {
   packages.read_as_larger(text, asides.set_aside(items)) is not none
 }
 
-// Gives each number its meaning.
-pub fn group(all: [Token]) -> List<Item> {
-  workloads.join(idioms.resolve(mentions.join(quantities.gather(all))))
+// Gives each number its meaning. `figure` is the pay, if an earlier sentence has given it.
+pub fn group(all: [Token], figure: Figure? = none) -> List<Item> {
+  workloads.join(idioms.resolve(mentions.join(quantities.gather(all), figure)))
 }
 
 // The parts are read from `sided`, which differs from `items` if the package is larger than the
