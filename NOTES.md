@@ -45,6 +45,8 @@
   or with the first figure if there's none before it.
 - So does a later sentence whose sum is plainly a part's, as in "This includes $12,000 super" or
   "Super of $12,000 is included". For super or a loading, the sum has to be under half the figure.
+- A sentence that only says the pay includes an extra with no number, as in "This includes a car",
+  is kept only if that extra has a number elsewhere and would otherwise be assumed to be on top.
 
 ## What does the including
 README.md gives the rule. These are its details, for a sentence with no pay figure.

@@ -1,6 +1,6 @@
 // Finds the pay phrases in a whole advertisement.
 
-import ./phrase { Figure }
+import ./phrase { Figure, Kind }
 import ./pricing/gaps
 import ./pricing/terms { Terms }
 import ./reading/items { Item, Money, meaning_at }
@@ -16,6 +16,9 @@ pub fn find_phrases(advertisement: Str, terms: Terms) -> List<Text> {
 
   // The extras that each phrase's package is said to include, by the phrase's position.
   var packages = Map<Int, List<Text>>()
+
+  // The sentences that put an extra inside each phrase's figure, with that extra's kind.
+  var contents = Map<Int, List<(Kind, Text)>>()
   all = tokens.split(advertisement)
   for sentence in all.split_where(token => token.word is :stop) {
     if sentence.is_empty() { continue }
@@ -27,8 +30,10 @@ pub fn find_phrases(advertisement: Str, terms: Terms) -> List<Text> {
         continue
       }
       :qualifier => "; {text}"
-      :extras(benefits, in_package) => {
-        packages.get_or_insert(max(phrases.size - 1, 0), []).extend(in_package)
+      :extras(benefits, in_package, inside) => {
+        at = max(phrases.size - 1, 0)
+        packages.get_or_insert(at, []).extend(in_package)
+        for kind in inside { contents.get_or_insert(at, []).push((kind, text)) }
         if benefits.is_empty() { continue }
         "; Benefits include {benefits.join(", ")}"
       }
@@ -50,7 +55,30 @@ pub fn find_phrases(advertisement: Str, terms: Terms) -> List<Text> {
     }
   }
 
+  for at, said in contents {
+    if edit phrases.get(at) is some(phrase) { add_contents(edit phrase, said) }
+  }
+
   phrases
+}
+
+// Without "This includes a car", the car in "The car is worth $15k" would be added a second time.
+fn add_contents(edit phrase: Text, contents: [(Kind, Text)]) {
+  parts = reader.read(phrase).parts catch _ { return }
+  assumed_on_top = Set.of(
+    parts
+      .filter(part => part.treatment is :added and part.is_treatment_inferred)
+      .filter(part => part.worth is :percent(_) | :sum(_, _))
+      .map(part => part.kind)
+  )
+
+  var added = Set<Text>()
+  for (kind, sentence) in contents {
+    if assumed_on_top.has(kind) and not added.has(sentence) {
+      added.add(sentence)
+      phrase.add("; {sentence}")
+    }
+  }
 }
 
 type Role =
@@ -59,8 +87,8 @@ type Role =
   | qualifier
   // It only names some extras. The rest of it is left out, since an "up to" or a number of days in
   // a list of perks is seldom about the pay. The second list is for a package that's larger than
-  // the figure.
-  | extras(List<Text>, List<Text>)
+  // the figure, and the third has the kinds that the pay may be said to include.
+  | extras(List<Text>, List<Text>, List<Kind>)
   | other
 
 // A sentence about pay is kept even if its figure can't be read, so that it's refused and not lost.
@@ -90,12 +118,18 @@ fn role_of(text: Str, sentence: [Token], earlier: Figure?, terms: Terms) -> Role
   if is_qualifier(about_pay) { return :qualifier }
 
   benefits = names_of_benefits(text, about_pay)
+  inside = kinds_included(about_pay)
   if items.any(item => item.meaning is :word(:package)) {
     all = names_of_benefits(text, sentences.apply_subjects(text, items, is_package_larger: true))
-    if all != benefits { return :extras(benefits, all) }
+    if all != benefits { return :extras(benefits, all, inside) }
   }
 
-  if benefits.is_empty() { :other } else { :extras(benefits, []) }
+  if benefits.is_empty() and inside.is_empty() { :other } else { :extras(benefits, [], inside) }
+}
+
+fn kinds_included(items: [Item]) -> List<Kind> {
+  if not items.any(item => sentences.says_included(item.meaning)) { return [] }
+  Kind.all.filter(kind => items.any(item => item.meaning == :part(kind, :unstated)))
 }
 
 // The sum in "This includes $12,000 super" belongs to a part of the earlier figure, though by

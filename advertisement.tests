@@ -99,3 +99,18 @@ test "a smaller figure that's beside a part is still a figure of its own" {
   )
   expect find_phrases("Salary $112,000. {sentence}.", usual) == ["Salary $112,000", sentence]
 }
+
+test "a sentence that puts an extra inside is kept if the extra would be assumed on top" {
+  (inside, worth) = each(
+    ("This includes a car", "The car is worth $15k"),
+    ("The package includes a bonus", "Benefits include a 10% bonus"),
+    ("A tool allowance is included", "The allowance is $2k"),
+  )
+  [phrase] = phrases("Salary $100k\n{inside}\n{worth}") else panic("there's one figure")
+  expect phrase == "Salary $100k; {worth}; {inside}"
+  expect reader.read(phrase).parts.map(part => part.treatment) == [:included]
+}
+
+test "but not if the extra is said to be on top" {
+  expect phrases("$80k + $15k car\nCompany car included") == ["$80k + $15k car"]
+}

@@ -89,7 +89,7 @@ fn is_same_allowance(part: Part, name: Name, mention: Mention) -> Bool {
 
   part.kind is :allowance and match (name, mention.name) {
     (:named(first), :named(second)) => can_agree(part.worth, later.worth) and first == second
-    (_, :as_before) => can_agree(part.worth, later.worth)
+    (_, :as_before) | (:as_before, _) => can_agree(part.worth, later.worth)
     else => would_be_added_again(part, later) or would_be_added_again(later, part)
   }
 }

@@ -1,7 +1,7 @@
 // Writes out generated offers of every shape, and compares each result with a plain calculation.
 // That starts from what the advertiser meant, and shares no code with the library.
 
-import ../payphrase { standardise }
+import ../payphrase { find_phrases, standardise }
 import ../phrase { Kind, Percent, Period, Quantity, Treatment }
 import ../pricing/assumption { Assumption }
 import ../pricing/breakdown { Breakdown }
@@ -344,3 +344,15 @@ fn Job.check(self) {
 }
 
 test "any offer comes to what was meant, on any terms" (job: Job) { job.check() }
+
+// A sentence that only names an extra may be left out, so the unpriced parts aren't compared.
+test "an offer has the same amounts when it's found in an advertisement" (job: Job) {
+  (text, terms) = (job.offer.write(), job.supplied.terms())
+  alone = standardise(text, terms).pay catch :unclear_period { return }
+
+  [phrase] = find_phrases("Join our team of 40.\nSalary {text}\nApply today.", terms)
+    else panic("there's one figure")
+  found = standardise(phrase, terms).pay
+  expect found.full_time == alone.full_time and found.part_time == alone.part_time
+  expect found.assumptions == alone.assumptions
+}
