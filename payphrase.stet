@@ -26,6 +26,9 @@ export fn read(text: Str) -> Phrase fails Refusal { reader.read(text) }
 // Reads a pay phrase, and restates it on the basis that `terms` gives.
 export fn standardise(text: Str, terms: Terms) -> Standardised fails Refusal {
   claim if succeeds { rules.are_kept_by(result.pay) }
+  claim if succeeds { rules.accounts_for_each_part(result.pay) }
+  claim if succeeds { rules.prices_all_it_can(result.pay, terms) }
+  claim if succeeds { rules.lists_its_guesses(result.pay, terms) }
 
   restated = pay.restate(reader.read(text), terms)
   Standardised { pay: restated, description: description.write(restated) }

@@ -1,9 +1,11 @@
 // The rules that every result keeps, in the terms that a caller sees.
 
-import ./phrase { Figure, Kind, Phrase, Treatment }
+import ./phrase { Figure, Kind, Part, Phrase, Treatment }
 import ./pricing/assumption { Assumption }
 import ./pricing/breakdown { Breakdown }
 import ./pricing/pay { Pay, PayRange }
+import ./pricing/terms { Terms }
+import ./rules/parts
 
 pub spec fn are_kept_by(pay: Pay) -> Bool {
   lists_inferred_periods(pay)
@@ -67,4 +69,40 @@ spec fn lists_inferred_periods(pay: Pay) -> Bool {
           or pay.assumptions.any(each => each is :part_period(kind, _) and kind == part.kind)
       }
     }
+}
+
+// Each of the job's parts is either priced or listed as unpriced, once, and on its own side of the
+// figure. So an included allowance is never added too, however many allowances there are.
+pub spec fn accounts_for_each_part(pay: Pay) -> Bool {
+  every end in ends_of(pay) { accounts_at(end, pay.unpriced, parts.of_job(pay.phrase)) }
+}
+
+pub spec fn accounts_at(end: Breakdown, unpriced: [Part], all: [Part]) -> Bool {
+  every kind: Kind, treatment: Treatment {
+    times_counted(end, kind, treatment)
+        + unpriced.count(part => part.kind == kind and part.treatment == treatment)
+      == all.count(part => part.kind == kind and part.treatment == treatment)
+  }
+}
+
+spec fn ends_of(pay: Pay) -> [Breakdown] {
+  if pay.part_time is some(job) { ends(pay.full_time) + ends(job.pay) } else { ends(pay.full_time) }
+}
+
+pub spec fn ends(range: PayRange) -> [Breakdown] {
+  match range {
+    :exactly(end) | :up_to(end) | :from(end) => [end]
+    :between(low, high) => [low, high]
+  }
+}
+
+// A part is left unpriced only if it has no one value.
+pub spec fn prices_all_it_can(pay: Pay, terms: Terms) -> Bool {
+  period = parts.period_of(pay.phrase, terms)
+  pay.unpriced == parts.of_job(pay.phrase).filter(part => not parts.is_priced(part, period))
+}
+
+// The list begins with each period, rate and side that was guessed.
+pub spec fn lists_its_guesses(pay: Pay, terms: Terms) -> Bool {
+  parts.guesses(pay.phrase, terms).is_prefix_of(pay.assumptions)
 }

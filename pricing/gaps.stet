@@ -3,6 +3,7 @@
 import ../phrase { Figure, Kind, Part, Period, Phrase, Rate, Sum, Treatment, usual_treatment }
 import ../refusal { Refusal }
 import ../rules
+import ../rules/parts as job
 import ./assumption { Assumption }
 import ./terms { Terms }
 
@@ -41,7 +42,31 @@ spec fn has_period_noted(part: Part, filled: Filled) -> Bool {
   }
 }
 
+pub spec fn known_for(part: Part, period: Period, terms: Terms) -> Known {
+  value: Value = match part.worth {
+    :percent(rate) => :percent(rate)
+    :sum(sum, own) => :sum(sum, own else period)
+    :unstated | :variable => :percent(job.supplied_rate(part.kind, terms) else 0)
+  }
+
+  Known { kind: part.kind, treatment: part.treatment, value }
+}
+
+// Each of `parts` is either known or unpriced.
+spec fn is_sorted_into(parts: [Part], filled: Filled, terms: Terms) -> Bool {
+  priced = parts.filter(part => job.is_priced(part, filled.period))
+  filled.known == priced.map(part => known_for(part, filled.period, terms))
+    and filled.unpriced == parts.filter(part => not job.is_priced(part, filled.period))
+}
+
+pub spec fn is_filled_from(filled: Filled, phrase: Phrase, terms: Terms) -> Bool {
+  filled.period == job.period_of(phrase, terms)
+    and is_sorted_into(job.of_job(phrase), filled, terms)
+    and filled.assumptions == job.guesses(phrase, terms)
+}
+
 pub fn fill(phrase: Phrase, terms: Terms) -> Filled {
+  claim if succeeds { is_filled_from(result, phrase, terms) }
   claim if succeeds { follows_from(result, phrase) }
   claim if succeeds and phrase.period is none { result.assumptions.has(:period(result.period)) }
   claim if succeeds {
@@ -51,8 +76,13 @@ pub fn fill(phrase: Phrase, terms: Terms) -> Filled {
   var filled = Filled { period: phrase.period else infer_period(phrase.figure, terms) }
   if phrase.period is none { filled.assumptions.push(:period(filled.period)) }
 
+  spec before = filled
   parts = with_super(phrase)
   for at, part in parts {
+    invariant filled.period == before.period and is_sorted_into(parts[..at], filled, terms)
+    invariant filled.assumptions
+      == before.assumptions
+        + parts[..at].flat_map(each => job.guesses_about(each, before.period, terms))
     invariant every kind: Kind, treatment: Treatment {
       count_known(filled.known, kind, treatment)
         <= parts[..at].count(each => each.kind == kind and each.treatment == treatment)
@@ -94,6 +124,13 @@ fn with_super(phrase: Phrase) -> List<Part> {
 }
 
 fn Filled.add(edit self, part: Part, terms: Terms) {
+  spec is_priced = job.is_priced(part, old @period)
+  claim @period == old @period
+  claim @known
+    == if is_priced { old @known + [known_for(part, @period, terms)] } else { old @known }
+  claim @unpriced == if is_priced { old @unpriced } else { old @unpriced + [part] }
+  claim @assumptions == old @assumptions + job.guesses_about(part, @period, terms)
+
   value: Value? = match part.worth {
     // A sign-on bonus or salary packaging isn't regular pay, whatever sum it comes with.
     _ if part.kind is :other => none

@@ -40,6 +40,9 @@ pub data Pay {
 pub fn restate(phrase: Phrase, terms: Terms) -> Pay {
   claim if succeeds { result.phrase == phrase }
   claim if succeeds and has_each_kind_once(phrase.parts) { rules.are_kept_by(result) }
+  claim if succeeds { rules.accounts_for_each_part(result) }
+  claim if succeeds { rules.prices_all_it_can(result, terms) }
+  claim if succeeds { rules.lists_its_guesses(result, terms) }
 
   filled = gaps.fill(phrase, terms)
   schedule = Schedule(phrase, filled.period, terms)
@@ -52,6 +55,7 @@ pub fn restate(phrase: Phrase, terms: Terms) -> Pay {
 
   full_time = pricer.price_range(phrase.figure, :full_time)
   terms_used = pricer.terms_used()
+  proof soundness.parts_are_accounted_for(phrase, terms, filled)
   proof soundness.range_is_sound(full_time, phrase, filled, terms_used)
   if part_time is some(job) {
     proof soundness.range_is_sound(job.pay, phrase, filled, terms_used)

@@ -1,11 +1,13 @@
 // Proves that a range keeps the rules, if it was priced from a phrase whose gaps were filled.
 
-import ../phrase { Figure, Kind, Part, Phrase, Treatment, has_each_kind_once }
+import ../phrase { Figure, Kind, Part, Period, Phrase, Treatment, has_each_kind_once }
 import ../rules
+import ../rules/parts as job
 import ./assumption { Assumption }
 import ./breakdown { Breakdown }
 import ./gaps { Filled }
 import ./pay { PayRange }
+import ./terms { Terms }
 
 pub spec fn is_priced_from(end: Breakdown, filled: Filled) -> Bool {
   breakdown.adds_up(end)
@@ -75,4 +77,31 @@ pub proof fn range_is_sound(range: PayRange, phrase: Phrase, filled: Filled, mor
       }
     }
   }
+}
+
+pub proof fn parts_are_accounted_for(phrase: Phrase, terms: Terms, filled: Filled) {
+  require gaps.is_filled_from(filled, phrase, terms)
+  claim every kind: Kind, treatment: Treatment {
+    gaps.count_known(filled.known, kind, treatment)
+        + filled.unpriced.count(part => part.kind == kind and part.treatment == treatment)
+      == job.of_job(phrase).count(part => part.kind == kind and part.treatment == treatment)
+  } by {
+    each_is_priced_or_not(job.of_job(phrase), filled.period, terms, kind, treatment)
+  }
+}
+
+proof fn each_is_priced_or_not(
+  parts: [Part],
+  period: Period,
+  terms: Terms,
+  kind: Kind,
+  treatment: Treatment,
+) {
+  spec known = parts
+    .filter(part => job.is_priced(part, period))
+    .map(part => gaps.known_for(part, period, terms))
+  spec unpriced = parts.filter(part => not job.is_priced(part, period))
+  claim gaps.count_known(known, kind, treatment)
+      + unpriced.count(part => part.kind == kind and part.treatment == treatment)
+    == parts.count(part => part.kind == kind and part.treatment == treatment)
 }

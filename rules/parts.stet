@@ -1,0 +1,64 @@
+// Which parts a job has, which of them have a price, and what has to be guessed about them.
+// This is written from NOTES.md, and must not call the code that it's checked against.
+
+import ../phrase { Kind, Part, Period, Phrase, Rate, Treatment }
+import ../pricing/assumption { Assumption }
+import ../pricing/terms { Terms }
+
+// The phrase's own parts, and then super if it isn't one of them.
+pub spec fn of_job(phrase: Phrase) -> [Part] {
+  if phrase.parts.any(part => part.kind is :superannuation) { return phrase.parts }
+
+  treatment: Treatment = if phrase.is_package { :included } else { :added }
+  phrase.parts + [Part { kind: :superannuation, treatment, is_treatment_inferred: true }]
+}
+
+// The period that the phrase gives its figure, or else the one that the figure's size points to.
+pub spec fn period_of(phrase: Phrase, terms: Terms) -> Period {
+  if phrase.period is some(period) { return period }
+
+  size = match phrase.figure {
+    :exactly(sum) | :between(_, sum) | :up_to(sum) | :from(sum) => sum
+  }
+
+  if size < terms.hourly_below { :hour } else if size < terms.daily_below { :day } else { :year }
+}
+
+pub spec fn is_loading(kind: Kind) -> Bool { kind is :loading | :leave_loading | :shift_loading }
+
+pub spec fn supplied_rate(kind: Kind, terms: Terms) -> Rate? {
+  match kind {
+    :superannuation => terms.super_rate
+    :loading => terms.loading_rate
+    :leave_loading => terms.leave_loading_rate
+    else => none
+  }
+}
+
+// `period` is the figure's.
+pub spec fn is_priced(part: Part, period: Period) -> Bool {
+  part.kind is not :other and match part.worth {
+    :percent(_) | :sum(_, some(_)) => true
+    :sum(_, none) => period is :year or part.kind is :superannuation or is_loading(part.kind)
+    :unstated => part.kind is :superannuation | :loading | :leave_loading
+    :variable => false
+  }
+}
+
+// What's guessed about a part: its rate or its period if it's priced by one, and then its side.
+pub spec fn guesses_about(part: Part, period: Period, terms: Terms) -> [Assumption] {
+  value: [Assumption] = match part.worth {
+    :unstated if supplied_rate(part.kind, terms) is some(rate) => [:rate(part.kind, rate)]
+    :sum(_, none) if is_priced(part, period) => [:part_period(part.kind, period)]
+    else => []
+  }
+
+  if part.is_treatment_inferred { value + [:treatment(part.kind, part.treatment)] } else { value }
+}
+
+// The periods, rates and sides that a result has to list, in order.
+pub spec fn guesses(phrase: Phrase, terms: Terms) -> [Assumption] {
+  period = period_of(phrase, terms)
+  about_parts = of_job(phrase).flat_map(part => guesses_about(part, period, terms))
+  if phrase.period is none { [Assumption.period(period)] + about_parts } else { about_parts }
+}
