@@ -1,6 +1,7 @@
 // Exact sums of money.
 
 import ../refusal { Refusal }
+import ../rules/rounding
 
 pub type Dollars = Decimal(2)
 
@@ -22,7 +23,11 @@ pub fn add(a: Amount, b: Amount) -> Amount {
 // Returns `cents * numerator / denominator` to the nearest cent. Half a cent rounds up.
 pub fn scale(cents: Int, numerator: Int, denominator: Int) -> Amount {
   require denominator >= 1
+  claim if succeeds and cents * numerator >= 0 {
+    result.units == rounding.nearest(cents * numerator, denominator)
+  }
 
   scaled = cents.mul_div(numerator, denominator, :half_up) else fail Refusal.too_large
+  proof rounding.nearest_is(scaled, cents * numerator, denominator)
   Amount.of(Dollars.units(scaled)) else fail Refusal.too_large
 }

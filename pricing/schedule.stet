@@ -2,6 +2,9 @@
 
 import ../phrase { DaysPerWeek, Fte, Hours, HoursPerWeek, Period, Phrase, Sum, Workload }
 import ../refusal { Refusal }
+import ../rules/conversion { Calendar }
+import ../rules/parts
+import ../rules/rounding { Ratio }
 import ./assumption { Assumption }
 import ./money { Amount, Fraction }
 import ./terms { Terms, WeeksPerYear }
@@ -18,9 +21,24 @@ pub type Schedule {
   quoted_for: Hours,
   is_quoted_for_stated: Bool,
 }
+  claim if @share is some(share) { 1 <= share.numerator < share.denominator }
+
+pub spec fn Schedule.calendar(self) -> Calendar {
+  Calendar {
+    hours: @hours.units,
+    days: @days.units,
+    weeks: @weeks.units,
+    share: Ratio { top: @share?.numerator else 1, bottom: @share?.denominator else 1 },
+    quotes_own_pay: @quoted_for is :part_time,
+  }
+}
 
 // `period` is that of the phrase's figure.
 pub fn Schedule.new(phrase: Phrase, period: Period, terms: Terms) -> Schedule {
+  claim if succeeds and period == parts.period_of(phrase, terms) {
+    result.calendar() == conversion.calendar_of(phrase, terms)
+  }
+
   is_for_unknown_hours =
     phrase.workload is some(:part_time) and phrase.quoted_for is some(:part_time)
   if is_for_unknown_hours and not is_rate(period) { fail Refusal.unclear_hours }
@@ -77,6 +95,10 @@ const quoted_units_per_cent = 100
 
 // Restates a quoted sum for another period and for `hours`. It's rounded once, to the nearest cent.
 pub fn Schedule.convert(self, sum: Sum, from: Period, to: Period, hours: Hours) -> Amount {
+  claim if succeeds {
+    result.units == conversion.converted(sum, from, to, hours, @calendar())
+  }
+
   share = @share else fraction(1, 1)
   is_from_part_time = @quoted_for is :part_time and not is_rate(from)
   is_to_part_time = hours is :part_time and not is_rate(to)
@@ -86,6 +108,11 @@ pub fn Schedule.convert(self, sum: Sum, from: Period, to: Period, hours: Hours) 
     else => (1, 1)
   }
 
+  proof rounding.common_factor_cancels(
+    sum.units * @in_a_year(from),
+    100 * @in_a_year(to),
+    share.numerator * share.denominator,
+  )
   money.scale(sum.units, @in_a_year(from) * up, @in_a_year(to) * down * quoted_units_per_cent)
 }
 

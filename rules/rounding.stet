@@ -1,0 +1,38 @@
+// Exact fractions, and how they're rounded.
+
+pub spec data Ratio { top: Int, bottom: Int }
+
+// The whole number that's nearest to `top / bottom`. A half rounds up.
+pub spec fn nearest(top: Int, bottom: Int) -> Int {
+  opaque
+  if bottom <= 0 { 0 } else { (2 * top + bottom).floor_div(2 * bottom) }
+}
+
+// It's the one number that's within a half of the fraction.
+pub proof fn nearest_is(n: Int, top: Int, bottom: Int) {
+  require bottom >= 1
+  claim (nearest(top, bottom) == n) == (-bottom <= 2 * (top - n * bottom) < bottom)
+}
+
+pub proof fn nearest_of_whole(n: Int, bottom: Int) {
+  require bottom >= 1
+  claim nearest(n * bottom, bottom) == n
+
+  nearest_is(n, n * bottom, bottom)
+}
+
+pub proof fn nearest_plus_whole(n: Int, top: Int, bottom: Int) {
+  require bottom >= 1
+  claim nearest(n * bottom + top, bottom) == n + nearest(top, bottom)
+
+  nearest_is(nearest(top, bottom), top, bottom)
+  nearest_is(n + nearest(top, bottom), n * bottom + top, bottom)
+}
+
+pub proof fn common_factor_cancels(top: Int, bottom: Int, factor: Int) {
+  require bottom >= 1, factor >= 1
+  claim nearest(top * factor, bottom * factor) == nearest(top, bottom)
+
+  nearest_is(nearest(top, bottom), top, bottom)
+  nearest_is(nearest(top, bottom), top * factor, bottom * factor)
+}
