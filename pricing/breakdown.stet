@@ -1,7 +1,12 @@
 // Splits one advertised figure into base pay and components.
 
+part proofs/breakdown
+
 import ../phrase { Kind, Rate, Treatment }
 import ../refusal { Refusal }
+import ../rules/parts
+import ../rules/rounding { Ratio }
+import ../rules/splitting { Cost }
 import ./money { Amount, Dollars, Fraction }
 
 // A part whose size is settled. A fixed amount is for the same period as the figure.
@@ -39,11 +44,29 @@ pub spec fn has_each_once(components: [Component], charges: [Charge]) -> Bool {
   }
 }
 
+pub spec fn cost_of(charge: Charge) -> Cost {
+  (rate, cents) = match charge.price {
+    :percent(rate) => (rate.units, 0)
+    :fixed(amount) => (0, amount.units)
+  }
+
+  Cost { kind: charge.kind, treatment: charge.treatment, rate, cents }
+}
+
+pub spec fn costs_of(charges: [Charge]) -> [Cost] { charges.map(charge => cost_of(charge)) }
+
+pub spec fn ratio_of(fraction: Fraction) -> Ratio {
+  Ratio { top: fraction.numerator, bottom: fraction.denominator }
+}
+
 // `leave` is the share of the year on which leave loading is paid.
 pub fn split(advertised: Amount, charges: [Charge], leave: Fraction) -> Breakdown {
   claim if succeeds { result.advertised == advertised }
   claim if succeeds { adds_up(result) and adds_only_what_is_on_top(result) }
   claim if succeeds { has_each_once(result.components, charges) }
+  claim if succeeds {
+    splitting.is_split(result, advertised.units, costs_of(charges), ratio_of(leave))
+  }
 
   inside = charges.filter(charge => charge.treatment is :included)
   included = price_included(advertised, inside, leave)
@@ -54,6 +77,7 @@ pub fn split(advertised: Amount, charges: [Charge], leave: Fraction) -> Breakdow
   on_top = charges.filter(charge => charge.treatment is :added)
   loadings = total(included.filter(each => each.kind.is_loading))
   added = price_all(on_top, base, loadings, leave)
+  proof sides_make_a_split(advertised, base, included, added, charges, leave)
   proof counts_agree(included, inside)
   proof counts_agree(added, on_top)
   Breakdown {
@@ -68,16 +92,39 @@ pub fn split(advertised: Amount, charges: [Charge], leave: Fraction) -> Breakdow
 // base pay, so two points on that line are enough to solve for it, with no rounded base in between.
 fn price_included(advertised: Amount, inside: [Charge], leave: Fraction) -> List<Component> {
   claim if succeeds { are_for(result, inside) }
+  claim if succeeds {
+    splitting.are_taken_out(result, costs_of(inside), advertised.units, ratio_of(leave))
+  }
 
   // Nothing has to be rounded on this base, not even super on leave loading.
   trial_base = money.scale(whole_rate * whole_rate, leave.denominator, 1)
+  proof rounding.nearest_of_whole(whole_rate * whole_rate * leave.denominator, 1)
   on_trial = price_all(inside, trial_base, 0, leave)
   var components = price_all(inside, 0, 0, leave)
 
   fixed = total(components)
   rest = Amount.of(advertised - fixed) else fail Refusal.parts_exceed_figure
   trial_rest = trial_base + total(on_trial) - fixed
+  spec at_zero = components
+  spec costs = costs_of(inside)
+  spec share_of_leave = ratio_of(leave)
+  proof zero_gives_fixed_sums(at_zero, costs, share_of_leave)
+  proof trial_gives_weights(on_trial, costs, share_of_leave)
+  prove rest.units == advertised.units - costs.sum(each => splitting.fixed_cents(each, costs))
+  prove trial_rest.units
+    == splitting.weight_of_base(share_of_leave)
+      + costs.sum(each => splitting.weight(each, costs, share_of_leave))
   for i in 0..components.size {
+    invariant components.size == at_zero.size
+    invariant every j in i..components.size { components[j] == at_zero[j] }
+    invariant every j in 0..i {
+      splitting.is_for(
+        components[j],
+        costs[j],
+        splitting.taken_out(advertised.units, costs[j], costs, share_of_leave),
+      )
+    }
+
     growth = on_trial[i].amount - components[i].amount
     share = money.scale(rest.units, growth.units, trial_rest.units)
     components[i].amount = money.add(components[i].amount, share)
@@ -112,14 +159,30 @@ fn price_all(
   leave: Fraction,
 ) -> List<Component> {
   claim if succeeds { are_for(result, charges) }
+  claim if succeeds {
+    all_loadings = earlier_loadings.units + splitting.loadings(result)
+    splitting.are_paid_on(result, costs_of(charges), base.units, all_loadings, ratio_of(leave))
+  }
 
   var earnings = money.add(base, earlier_loadings)
-  for charge in charges {
+  for at, charge in charges {
+    invariant earnings.units
+      == base.units + earlier_loadings.units + loadings_on(base, charges[..at], leave)
+
     if charge.kind.is_loading { earnings = money.add(earnings, cost(charge, base, leave)) }
   }
 
   var components = List<Component>()
-  for charge in charges {
+  for at, charge in charges {
+    invariant splitting.loadings(components) == loadings_on(base, charges[..at], leave)
+    invariant splitting.are_paid_on(
+      components,
+      costs_of(charges[..at]),
+      base.units,
+      earnings.units - base.units,
+      ratio_of(leave),
+    )
+
     amount = cost(charge, if charge.kind is :superannuation { earnings } else { base }, leave)
     components.push(Component { kind: charge.kind, treatment: charge.treatment, amount })
   }
@@ -128,6 +191,12 @@ fn price_all(
 }
 
 fn cost(charge: Charge, pay: Amount, leave: Fraction) -> Amount {
+  claim if succeeds {
+    result.units == splitting.paid_on(pay.units, cost_of(charge), ratio_of(leave))
+  }
+
+  proof rounding.nearest_of_whole(0, whole_rate)
+  proof rounding.nearest_of_whole(0, whole_rate * leave.denominator)
   match charge.price {
     :fixed(amount) => amount
     :percent(rate) if charge.kind is :leave_loading =>
