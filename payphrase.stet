@@ -8,6 +8,7 @@ import ./pricing/terms { Terms }
 import ./reading/reader
 import ./refusal { Refusal }
 import ./rules
+import ./rules/amounts
 
 pub data Standardised {
   pay: Pay,
@@ -25,10 +26,12 @@ export fn read(text: Str) -> Phrase fails Refusal { reader.read(text) }
 
 // Reads a pay phrase, and restates it on the basis that `terms` gives.
 export fn standardise(text: Str, terms: Terms) -> Standardised fails Refusal {
+  claim if succeeds and reader.read(text) returns phrase { result.pay.phrase == phrase }
   claim if succeeds { rules.are_kept_by(result.pay) }
   claim if succeeds { rules.accounts_for_each_part(result.pay) }
   claim if succeeds { rules.prices_all_it_can(result.pay, terms) }
   claim if succeeds { rules.lists_its_guesses(result.pay, terms) }
+  claim if succeeds { amounts.are_right(result.pay, terms) }
 
   restated = pay.restate(reader.read(text), terms)
   Standardised { pay: restated, description: description.write(restated) }

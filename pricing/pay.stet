@@ -1,12 +1,17 @@
 // Restates a phrase on the caller's basis.
 
+part proofs/pay
+
 import ../phrase {
   Figure, Fte, Hours, Kind, Part, Period, Phrase, Sum, Treatment, has_each_kind_once,
 }
 import ../rules
+import ../rules/amounts
+import ../rules/conversion
+import ../rules/splitting { Cost }
 import ./assumption { Assumption }
 import ./breakdown { Breakdown, Charge, Price }
-import ./gaps { Filled }
+import ./gaps { Filled, Known }
 import ./money { Fraction }
 import ./schedule { Schedule }
 import ./soundness
@@ -43,10 +48,12 @@ pub fn restate(phrase: Phrase, terms: Terms) -> Pay {
   claim if succeeds { rules.accounts_for_each_part(result) }
   claim if succeeds { rules.prices_all_it_can(result, terms) }
   claim if succeeds { rules.lists_its_guesses(result, terms) }
+  claim if succeeds { amounts.are_right(result, terms) }
 
   filled = gaps.fill(phrase, terms)
   schedule = Schedule(phrase, filled.period, terms)
   pricer = Pricer { filled, schedule, terms }
+  prove pricer.is_for(phrase)
   part_time = if schedule.rounded_share() is some(share) {
     some(PartTime { share, pay: pricer.price_range(phrase.figure, :part_time) })
   } else {
@@ -75,6 +82,13 @@ type Pricer { filled: read Filled, schedule: Schedule, terms: Terms }
 
 fn Pricer.price_range(self, figure: Figure, hours: Hours) -> PayRange {
   claim if succeeds { soundness.is_range_from(result, figure, @filled) }
+  claim if succeeds {
+    every phrase: Phrase {
+      if @is_for(phrase) and phrase.figure == figure {
+        amounts.is_right_range(result, hours, phrase, @terms)
+      }
+    }
+  }
 
   match figure {
     :exactly(sum) => :exactly(@price_end(sum, hours))
@@ -88,9 +102,17 @@ fn Pricer.price_range(self, figure: Figure, hours: Hours) -> PayRange {
 // multiplied by a year's hours.
 fn Pricer.price_end(self, figure: Sum, hours: Hours) -> Breakdown {
   claim if succeeds { soundness.is_priced_from(result, @filled) }
+  claim if succeeds {
+    every phrase: Phrase {
+      if @is_for(phrase) { amounts.is_right_end(result, figure, hours, phrase, @terms) }
+    }
+  }
 
+  proof costs_are_the_phrases(self, hours)
   var charges = List<Charge>()
-  for part in @filled.known {
+  for at, part in @filled.known {
+    invariant breakdown.costs_of(charges) == @filled.known[..at].map(each => @cost_of(each, hours))
+
     price: Price = match part.value {
       :percent(rate) => :percent(rate)
       :sum(sum, period) => :fixed(@schedule.convert(sum, period, @terms.basis, hours))

@@ -72,6 +72,14 @@ fn fraction(numerator: Int, denominator: Int) -> Fraction { Fraction { numerator
 
 // Returns the share of full time that a part-time job takes, if the phrase gives its hours.
 pub fn Schedule.rounded_share(self) -> Fte? {
+  spec exact = @calendar().share
+  claim (result is none) == (exact.top == exact.bottom)
+  claim if result is some(share) {
+    share.units == rounding.nearest(10_000 * exact.top, exact.bottom)
+  } by {
+    rounding.nearest_is(result?.units else 0, 10_000 * exact.top, exact.bottom)
+  }
+
   share = try @share
   Fte.from_ratio(share.numerator, share.denominator, :half_up) else panic("a share is at most 1")
 }

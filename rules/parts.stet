@@ -45,6 +45,10 @@ pub spec fn is_priced(part: Part, period: Period) -> Bool {
   }
 }
 
+pub spec fn priced(phrase: Phrase, terms: Terms) -> [Part] {
+  of_job(phrase).filter(part => is_priced(part, period_of(phrase, terms)))
+}
+
 // What's guessed about a part: its rate or its period if it's priced by one, and then its side.
 pub spec fn guesses_about(part: Part, period: Period, terms: Terms) -> [Assumption] {
   value: [Assumption] = match part.worth {
