@@ -9,6 +9,7 @@ import ./reading/reader
 import ./refusal { Refusal }
 import ./rules
 import ./rules/amounts
+import ./rules/listing
 
 pub data Standardised {
   pay: Pay,
@@ -32,6 +33,8 @@ export fn standardise(text: Str, terms: Terms) -> Standardised fails Refusal {
   claim if succeeds { rules.prices_all_it_can(result.pay, terms) }
   claim if succeeds { rules.lists_its_guesses(result.pay, terms) }
   claim if succeeds { amounts.are_right(result.pay, terms) }
+  claim if succeeds { listing.is_all_true(result.pay, terms) }
+  claim if succeeds { listing.has_the_calendar(result.pay, terms) }
 
   restated = pay.restate(reader.read(text), terms)
   Standardised { pay: restated, description: description.write(restated) }

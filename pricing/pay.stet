@@ -8,6 +8,7 @@ import ../phrase {
 import ../rules
 import ../rules/amounts
 import ../rules/conversion
+import ../rules/listing
 import ../rules/splitting { Cost }
 import ./assumption { Assumption }
 import ./breakdown { Breakdown, Charge, Price }
@@ -49,6 +50,9 @@ pub fn restate(phrase: Phrase, terms: Terms) -> Pay {
   claim if succeeds { rules.prices_all_it_can(result, terms) }
   claim if succeeds { rules.lists_its_guesses(result, terms) }
   claim if succeeds { amounts.are_right(result, terms) }
+  claim if succeeds {
+    listing.is_all_true(result, terms) and listing.has_the_calendar(result, terms)
+  }
 
   filled = gaps.fill(phrase, terms)
   schedule = Schedule(phrase, filled.period, terms)
@@ -127,18 +131,35 @@ fn Pricer.price_end(self, figure: Sum, hours: Hours) -> Breakdown {
 
 // Returns the hours, days and weeks that the amounts depend on.
 fn Pricer.terms_used(self) -> List<Assumption> {
+  claim every phrase: Phrase {
+    if @is_for(phrase) { @is_covered(result, @filled.known, phrase) }
+  }
+
   var used = @schedule.assumptions(@filled.period, @terms.basis)
-  for part in @filled.known {
-    match part.value {
-      :sum(_, period) => for each in @schedule.assumptions(period, @terms.basis) {
-        used.push_unique(each)
-      }
-      :percent(_) => if part.kind is :leave_loading {
-        used.push_unique(:weeks_per_year(@terms.weeks_per_year))
-        used.push_unique(:leave_weeks(@terms.leave_weeks))
-      }
+  for at, part in @filled.known {
+    invariant every phrase: Phrase {
+      if @is_for(phrase) { @is_covered(used, @filled.known[..at], phrase) }
     }
+
+    more: List<Assumption> = match part.value {
+      :sum(_, period) => @schedule.assumptions(period, @terms.basis)
+      :percent(_) if part.kind is :leave_loading => [
+        :weeks_per_year(@terms.weeks_per_year),
+        :leave_weeks(@terms.leave_weeks),
+      ]
+      :percent(_) => continue
+    }
+
+    add_missing(edit used, more)
   }
 
   used
+}
+
+fn add_missing(edit listed: List<Assumption>, more: [Assumption]) {
+  claim every each: Assumption {
+    listed.has(each) == ((old listed).has(each) or more.has(each))
+  }
+
+  for each in more { listed.push_unique(each) }
 }

@@ -3,6 +3,7 @@
 import ../phrase { DaysPerWeek, Fte, Hours, HoursPerWeek, Period, Phrase, Sum, Workload }
 import ../refusal { Refusal }
 import ../rules/conversion { Calendar }
+import ../rules/listing
 import ../rules/parts
 import ../rules/rounding { Ratio }
 import ./assumption { Assumption }
@@ -33,11 +34,15 @@ pub spec fn Schedule.calendar(self) -> Calendar {
   }
 }
 
+pub spec fn Schedule.is_for(self, phrase: Phrase, terms: Terms) -> Bool {
+  @calendar() == conversion.calendar_of(phrase, terms)
+    and @workload == phrase.workload
+    and @is_quoted_for_stated == (phrase.quoted_for is not none)
+}
+
 // `period` is that of the phrase's figure.
 pub fn Schedule.new(phrase: Phrase, period: Period, terms: Terms) -> Schedule {
-  claim if succeeds and period == parts.period_of(phrase, terms) {
-    result.calendar() == conversion.calendar_of(phrase, terms)
-  }
+  claim if succeeds and period == parts.period_of(phrase, terms) { result.is_for(phrase, terms) }
 
   is_for_unknown_hours =
     phrase.workload is some(:part_time) and phrase.quoted_for is some(:part_time)
@@ -126,6 +131,13 @@ pub fn Schedule.convert(self, sum: Sum, from: Period, to: Period, hours: Hours) 
 
 // Returns what a conversion depends on, beyond the phrase.
 pub fn Schedule.assumptions(self, from: Period, to: Period) -> List<Assumption> {
+  claim every phrase: Phrase, terms: Terms {
+    if @is_for(phrase, terms) and terms.basis == to {
+      listing.covers_sum(result, from, phrase, terms)
+        and every each in result { listing.is_true(each, phrase, terms) }
+    }
+  }
+
   var used = List<Assumption>()
   is_part_time = @share is not none or @workload is some(:part_time)
   if is_part_time and not @is_quoted_for_stated and not is_rate(from) {

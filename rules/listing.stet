@@ -1,0 +1,62 @@
+// What a result has to list among its assumptions, and that it lists nothing false.
+
+import ../phrase { Period, Phrase }
+import ../pricing/assumption { Assumption }
+import ../pricing/pay { Pay }
+import ../pricing/terms { Terms }
+import ./conversion
+import ./parts
+
+// Each entry has the value that the amounts are worked out with.
+pub spec fn is_all_true(pay: Pay, terms: Terms) -> Bool {
+  every each in pay.assumptions { is_true(each, pay.phrase, terms) }
+}
+
+pub spec fn is_true(assumption: Assumption, phrase: Phrase, terms: Terms) -> Bool {
+  match assumption {
+    :period(_) | :part_period(_, _) | :treatment(_, _) | :rate(_, _) =>
+      parts.guesses(phrase, terms).has(assumption)
+    :sums_are_full_time => not conversion.quotes_own_pay(phrase, terms)
+    :sums_are_part_time => conversion.quotes_own_pay(phrase, terms)
+    :hours_per_week(hours) => hours == conversion.full_time_hours(phrase, terms)
+    :days_per_week(days) => days == conversion.full_time_days(phrase, terms)
+    :weeks_per_year(weeks) => weeks == terms.weeks_per_year
+    :leave_weeks(weeks) => weeks == terms.leave_weeks
+  }
+}
+
+// The hours, days and weeks are listed for the figure, and for each priced part.
+pub spec fn has_the_calendar(pay: Pay, terms: Terms) -> Bool {
+  period = parts.period_of(pay.phrase, terms)
+  covers_sum(pay.assumptions, period, pay.phrase, terms)
+    and every part in parts.priced(pay.phrase, terms) {
+      if part.worth is :sum(_, own) {
+        covers_sum(pay.assumptions, own else period, pay.phrase, terms)
+      } else if part.kind is :leave_loading {
+        covers_leave(pay.assumptions, terms)
+      }
+    }
+}
+
+pub spec fn covers_leave(listed: [Assumption], terms: Terms) -> Bool {
+  listed.has(:weeks_per_year(terms.weeks_per_year)) and listed.has(:leave_weeks(terms.leave_weeks))
+}
+
+pub spec fn covers_sum(listed: [Assumption], from: Period, phrase: Phrase, terms: Terms) -> Bool {
+  to = terms.basis
+  needs_hours = (from is :hour) != (to is :hour) or phrase.workload is some(:hours(_))
+  needs_days = (from is :day) != (to is :day) or phrase.workload is some(:days(_))
+  needs_weeks = (from is :month | :year) != (to is :month | :year)
+  is_part_time = conversion.has_smaller_share(phrase, terms) or phrase.workload is some(:part_time)
+  needs_whose_hours = is_part_time and phrase.quoted_for is none and from is not (:hour | :day)
+  whose: Assumption = if conversion.quotes_own_pay(phrase, terms) {
+    :sums_are_part_time
+  } else {
+    :sums_are_full_time
+  }
+
+  (not needs_hours or listed.has(:hours_per_week(conversion.full_time_hours(phrase, terms))))
+    and (not needs_days or listed.has(:days_per_week(conversion.full_time_days(phrase, terms))))
+    and (not needs_weeks or listed.has(:weeks_per_year(terms.weeks_per_year)))
+    and (not needs_whose_hours or listed.has(whose))
+}
