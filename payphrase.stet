@@ -10,6 +10,7 @@ import ./refusal { Refusal }
 import ./rules
 import ./rules/amounts
 import ./rules/listing
+import ./rules/unlisted
 
 pub data Standardised {
   pay: Pay,
@@ -38,4 +39,20 @@ export fn standardise(text: Str, terms: Terms) -> Standardised fails Refusal {
 
   restated = pay.restate(reader.read(text), terms)
   Standardised { pay: restated, description: description.write(restated) }
+}
+
+// No amount depends on a term that isn't listed with it.
+pub proof fn only_listed_terms_matter(text: Str, first: Terms, second: Terms) {
+  require first.basis == second.basis
+  claim if standardise(text, first) returns a
+      and standardise(text, second) returns b
+      and a.pay.assumptions == b.pay.assumptions {
+    a.pay.full_time == b.pay.full_time and a.pay.part_time == b.pay.part_time
+  }
+
+  if standardise(text, first) returns a
+      and standardise(text, second) returns b
+      and a.pay.assumptions == b.pay.assumptions {
+    unlisted.same_list_same_amounts(a.pay, b.pay, first, second)
+  }
 }

@@ -1,6 +1,6 @@
 // What a result has to list among its assumptions, and that it lists nothing false.
 
-import ../phrase { Period, Phrase }
+import ../phrase { Part, Period, Phrase }
 import ../pricing/assumption { Assumption }
 import ../pricing/pay { Pay }
 import ../pricing/terms { Terms }
@@ -27,15 +27,18 @@ pub spec fn is_true(assumption: Assumption, phrase: Phrase, terms: Terms) -> Boo
 
 // The hours, days and weeks are listed for the figure, and for each priced part.
 pub spec fn has_the_calendar(pay: Pay, terms: Terms) -> Bool {
-  period = parts.period_of(pay.phrase, terms)
-  covers_sum(pay.assumptions, period, pay.phrase, terms)
+  covers_sum(pay.assumptions, parts.period_of(pay.phrase, terms), pay.phrase, terms)
     and every part in parts.priced(pay.phrase, terms) {
-      if part.worth is :sum(_, own) {
-        covers_sum(pay.assumptions, own else period, pay.phrase, terms)
-      } else if part.kind is :leave_loading {
-        covers_leave(pay.assumptions, terms)
-      }
+      covers_part(pay.assumptions, part, pay.phrase, terms)
     }
+}
+
+pub spec fn covers_part(listed: [Assumption], part: Part, phrase: Phrase, terms: Terms) -> Bool {
+  if part.worth is :sum(_, own) {
+    covers_sum(listed, own else parts.period_of(phrase, terms), phrase, terms)
+  } else {
+    part.kind is not :leave_loading or covers_leave(listed, terms)
+  }
 }
 
 pub spec fn covers_leave(listed: [Assumption], terms: Terms) -> Bool {

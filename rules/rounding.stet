@@ -30,9 +30,19 @@ pub proof fn nearest_plus_whole(n: Int, top: Int, bottom: Int) {
 }
 
 pub proof fn common_factor_cancels(top: Int, bottom: Int, factor: Int) {
-  require bottom >= 1, factor >= 1
+  require factor >= 1
   claim nearest(top * factor, bottom * factor) == nearest(top, bottom)
 
-  nearest_is(nearest(top, bottom), top, bottom)
-  nearest_is(nearest(top, bottom), top * factor, bottom * factor)
+  if bottom >= 1 {
+    nearest_is(nearest(top, bottom), top, bottom)
+    nearest_is(nearest(top, bottom), top * factor, bottom * factor)
+  }
+}
+
+pub proof fn equal_fractions(top: Int, bottom: Int, a: Ratio, b: Ratio) {
+  require a.bottom >= 1, b.bottom >= 1, a.top * b.bottom == b.top * a.bottom
+  claim nearest(top * a.top, bottom * a.bottom) == nearest(top * b.top, bottom * b.bottom)
+
+  common_factor_cancels(top * a.top, bottom * a.bottom, b.bottom)
+  common_factor_cancels(top * b.top, bottom * b.bottom, a.bottom)
 }

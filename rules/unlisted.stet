@@ -1,0 +1,310 @@
+// Shows that the list of assumptions is enough: a term that isn't on it changes no amount. This is
+// the check on rules/listing.stet, which only says what to list.
+
+import ../phrase { Hours, Part, Period, Phrase, Sum }
+import ../pricing/assumption { Assumption }
+import ../pricing/breakdown { Breakdown }
+import ../pricing/pay { Pay, PayRange }
+import ../pricing/terms { Terms }
+import ../rules
+import ./amounts
+import ./conversion { Calendar, calendar_of, converted, in_a_year }
+import ./listing
+import ./parts
+import ./rounding { Ratio, nearest }
+import ./splitting { Cost }
+
+spec fn is_result_for(pay: Pay, terms: Terms) -> Bool {
+  amounts.are_right(pay, terms)
+    and rules.lists_its_guesses(pay, terms)
+    and listing.is_all_true(pay, terms)
+    and listing.has_the_calendar(pay, terms)
+}
+
+pub proof fn same_list_same_amounts(a: Pay, b: Pay, first: Terms, second: Terms) {
+  require is_result_for(a, first), is_result_for(b, second)
+  require a.phrase == b.phrase, a.basis == b.basis, a.assumptions == b.assumptions
+  claim a.full_time == b.full_time and a.part_time == b.part_time
+
+  terms_agree(a, b, first, second)
+  same_range(a.full_time, b.full_time, :full_time, a.phrase, first, second)
+  if a.part_time is some(job) and b.part_time is some(other) {
+    same_range(job.pay, other.pay, :part_time, a.phrase, first, second)
+  }
+}
+
+// The two sets of terms agree on all that this phrase's amounts depend on.
+spec fn agree(phrase: Phrase, first: Terms, second: Terms) -> Bool {
+  period = parts.period_of(phrase, first)
+  period == parts.period_of(phrase, second)
+    and first.basis == second.basis
+    and agree_on_sum(period, first.basis, calendar_of(phrase, first), calendar_of(phrase, second))
+    and every part in parts.priced(phrase, first) { agree_on_part(part, phrase, first, second) }
+}
+
+spec fn agree_on_part(part: Part, phrase: Phrase, first: Terms, second: Terms) -> Bool {
+  if part.worth is :sum(_, own) {
+    period = own else parts.period_of(phrase, first)
+    return agree_on_sum(
+      period,
+      first.basis,
+      calendar_of(phrase, first),
+      calendar_of(phrase, second),
+    )
+  }
+
+  (part.worth is :percent(_)
+      or parts.supplied_rate(part.kind, first) == parts.supplied_rate(part.kind, second))
+    and (part.kind is not :leave_loading or amounts.leave(first) == amounts.leave(second))
+}
+
+spec fn agree_on_sum(from: Period, to: Period, a: Calendar, b: Calendar) -> Bool {
+  a.share == b.share
+    and a.quotes_own_pay == b.quotes_own_pay
+    and ((from is :hour) == (to is :hour) or a.hours == b.hours)
+    and ((from is :day) == (to is :day) or a.days == b.days)
+    and ((from is :month | :year) == (to is :month | :year) or a.weeks == b.weeks)
+}
+
+proof fn terms_agree(a: Pay, b: Pay, first: Terms, second: Terms) {
+  require is_result_for(a, first), is_result_for(b, second)
+  require a.phrase == b.phrase, a.basis == b.basis, a.assumptions == b.assumptions
+  claim agree(a.phrase, first, second)
+
+  phrase = a.phrase
+  period = parts.period_of(phrase, first)
+  if phrase.period is none { prove a.assumptions[0] == :period(period) }
+  prove period == parts.period_of(phrase, second)
+  sums_agree(a.assumptions, period, phrase, first, second)
+  prove every part in parts.priced(phrase, first) {
+    agree_on_part(part, phrase, first, second)
+  } by {
+    parts_agree(a.assumptions, part, phrase, first, second)
+  }
+}
+
+proof fn parts_agree(
+  listed: [Assumption],
+  part: Part,
+  phrase: Phrase,
+  first: Terms,
+  second: Terms,
+) {
+  require first.basis == second.basis,
+    parts.period_of(phrase, first) == parts.period_of(phrase, second)
+  require every each in listed { listing.is_true(each, phrase, second) }
+  require parts.guesses(phrase, first).is_prefix_of(listed), parts.priced(phrase, first).has(part)
+  require listing.covers_part(listed, part, phrase, first)
+  claim agree_on_part(part, phrase, first, second)
+
+  if part.worth is :sum(_, own) {
+    sums_agree(listed, own else parts.period_of(phrase, first), phrase, first, second)
+  } else if part.worth is :unstated and parts.supplied_rate(part.kind, first) is some(rate) {
+    prove parts.guesses_about(part, parts.period_of(phrase, first), first)[0]
+      == :rate(part.kind, rate)
+    prove parts.guesses(phrase, first).has(:rate(part.kind, rate))
+    prove listed.has(:rate(part.kind, rate))
+    prove parts.guesses(phrase, second).has(:rate(part.kind, rate))
+  }
+}
+
+proof fn sums_agree(
+  listed: [Assumption],
+  from: Period,
+  phrase: Phrase,
+  first: Terms,
+  second: Terms,
+) {
+  require parts.period_of(phrase, first) == parts.period_of(phrase, second)
+  require every each in listed { listing.is_true(each, phrase, second) }
+  require listing.covers_sum(listed, from, phrase, first)
+  claim agree_on_sum(from, first.basis, calendar_of(phrase, first), calendar_of(phrase, second))
+}
+
+proof fn same_range(
+  a: PayRange,
+  b: PayRange,
+  hours: Hours,
+  phrase: Phrase,
+  first: Terms,
+  second: Terms,
+) {
+  require agree(phrase, first, second)
+  require amounts.is_right_range(a, hours, phrase, first),
+    amounts.is_right_range(b, hours, phrase, second)
+  claim a == b
+
+  (low, high) = match phrase.figure {
+    :between(low, high) => (low, high)
+    :exactly(sum) | :up_to(sum) | :from(sum) => (sum, sum)
+  }
+
+  (ends, others) = (rules.ends(a), rules.ends(b))
+  same_end(ends[0], others[0], low, hours, phrase, first, second)
+  same_end(ends[ends.size - 1], others[others.size - 1], high, hours, phrase, first, second)
+}
+
+proof fn same_end(
+  a: Breakdown,
+  b: Breakdown,
+  sum: Sum,
+  hours: Hours,
+  phrase: Phrase,
+  first: Terms,
+  second: Terms,
+) {
+  require agree(phrase, first, second)
+  require amounts.is_right_end(a, sum, hours, phrase, first),
+    amounts.is_right_end(b, sum, hours, phrase, second)
+  claim a == b
+
+  period = parts.period_of(phrase, first)
+  same_sum(sum, period, first.basis, hours, calendar_of(phrase, first), calendar_of(phrase, second))
+  same_costs(hours, phrase, first, second)
+  figure = converted(sum, period, first.basis, hours, calendar_of(phrase, first))
+  same_split(
+    a,
+    b,
+    figure,
+    amounts.costs(hours, phrase, first),
+    amounts.leave(first),
+    amounts.leave(second),
+  )
+}
+
+proof fn same_costs(hours: Hours, phrase: Phrase, first: Terms, second: Terms) {
+  require agree(phrase, first, second)
+  claim amounts.costs(hours, phrase, first) == amounts.costs(hours, phrase, second)
+  claim amounts.leave(first) == amounts.leave(second)
+    or has_no_leave_rate(amounts.costs(hours, phrase, first))
+
+  prove parts.priced(phrase, first) == parts.priced(phrase, second)
+  prove every part in parts.priced(phrase, first) {
+    amounts.cost_of(part, hours, phrase, first) == amounts.cost_of(part, hours, phrase, second)
+  } by {
+    if part.worth is :sum(sum, own) {
+      period = own else parts.period_of(phrase, first)
+      same_sum(
+        sum,
+        period,
+        first.basis,
+        hours,
+        calendar_of(phrase, first),
+        calendar_of(phrase, second),
+      )
+    }
+  }
+}
+
+spec fn is_positive(calendar: Calendar) -> Bool {
+  min(min(calendar.hours, calendar.days), calendar.weeks) >= 1
+    and calendar.share.top >= 1
+    and calendar.share.bottom >= 1
+}
+
+// What isn't listed cancels out, as the weeks in a year do between an hour and a day.
+proof fn same_sum(sum: Sum, from: Period, to: Period, hours: Hours, a: Calendar, b: Calendar) {
+  require is_positive(a), is_positive(b), agree_on_sum(from, to, a, b)
+  claim converted(sum, from, to, hours, a) == converted(sum, from, to, hours, b)
+
+  quoted = conversion.earned(from, a.quotes_own_pay, a)
+  wanted = conversion.earned(to, hours is :part_time, a)
+  prove in_a_year(from, a) * in_a_year(to, b) == in_a_year(from, b) * in_a_year(to, a) by {
+    cases from
+    cases to
+  }
+
+  prove in_a_year(to, a) >= 1 and in_a_year(to, b) >= 1
+  rounding.equal_fractions(
+    sum.units * quoted.bottom * wanted.top,
+    100 * quoted.top * wanted.bottom,
+    Ratio { top: in_a_year(from, a), bottom: in_a_year(to, a) },
+    Ratio { top: in_a_year(from, b), bottom: in_a_year(to, b) },
+  )
+}
+
+spec fn has_no_leave_rate(costs: [Cost]) -> Bool {
+  every cost in costs { cost.kind is not :leave_loading or cost.rate == 0 }
+}
+
+proof fn same_split(
+  a: Breakdown,
+  b: Breakdown,
+  figure: Int,
+  costs: [Cost],
+  leave: Ratio,
+  other: Ratio,
+) {
+  require leave.bottom >= 1, other.bottom >= 1, leave == other or has_no_leave_rate(costs)
+  require splitting.is_split(a, figure, costs, leave), splitting.is_split(b, figure, costs, other)
+  require breakdown.adds_up(a), breakdown.adds_only_what_is_on_top(a)
+  require breakdown.adds_up(b), breakdown.adds_only_what_is_on_top(b)
+  claim a == b
+
+  inside = costs.filter(cost => cost.treatment is :included)
+  on_top = costs.filter(cost => cost.treatment is :added)
+  prove every cost in inside {
+    splitting.taken_out(figure, cost, inside, leave)
+      == splitting.taken_out(figure, cost, inside, other)
+  } by {
+    if leave != other {
+      leave_is_ignored(figure, cost, inside, leave)
+      leave_is_ignored(figure, cost, inside, other)
+    }
+  }
+
+  prove a.components[..inside.size] == b.components[..inside.size]
+  base_is_the_rest(a, inside.size)
+  base_is_the_rest(b, inside.size)
+  prove a.base == b.base
+  rounding.nearest_of_whole(0, 10_000 * leave.bottom)
+  rounding.nearest_of_whole(0, 10_000 * other.bottom)
+  prove every i in 0..a.components.size {
+    a.components[i].kind == b.components[i].kind
+      and (a.components[i].kind is :superannuation or a.components[i] == b.components[i])
+  }
+
+  prove splitting.loadings(a.components) == splitting.loadings(b.components)
+  prove a.components == b.components
+}
+
+proof fn base_is_the_rest(end: Breakdown, included: Int) {
+  require breakdown.adds_up(end),
+    breakdown.adds_only_what_is_on_top(end),
+    0 <= included <= end.components.size
+  require every i, each in end.components { (each.treatment is :included) == (i < included) }
+  claim end.base + end.components[..included].sum(each => each.amount) == end.advertised
+}
+
+proof fn leave_is_ignored(figure: Int, cost: Cost, inside: [Cost], leave: Ratio) {
+  spec whole = Ratio { top: 1, bottom: 1 }
+
+  require leave.bottom >= 1, has_no_leave_rate(inside), inside.has(cost)
+
+  claim splitting.taken_out(figure, cost, inside, leave)
+    == splitting.taken_out(figure, cost, inside, whole)
+
+  sum_scaled(
+    inside,
+    leave.bottom,
+    each => if parts.is_loading(each.kind) { splitting.yearly_rate(each, whole) } else { 0 },
+    each => if parts.is_loading(each.kind) { splitting.yearly_rate(each, leave) } else { 0 },
+  )
+  prove every each in inside {
+    splitting.weight(each, inside, leave) == leave.bottom * splitting.weight(each, inside, whole)
+  }
+
+  weights = inside.sum(each => splitting.weight(each, inside, whole))
+  sum_scaled(
+    inside,
+    leave.bottom,
+    each => splitting.weight(each, inside, whole),
+    each => splitting.weight(each, inside, leave),
+  )
+  rest = figure - inside.sum(each => splitting.fixed_cents(each, inside))
+  rounding.common_factor_cancels(
+    rest * splitting.weight(cost, inside, whole),
+    splitting.weight_of_base(whole) + weights,
+    leave.bottom,
+  )
+}
