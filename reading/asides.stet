@@ -2,12 +2,17 @@
 // "$100k + super ($112k package)".
 
 import ../phrase { Kind, Worth }
-import ./items { Item, Meaning }
+import ./items { Item, Meaning, are_in_a_row, end_of_first, keeps_bounds }
 
 // Returns the items with each such clause as one unknown word, which is then listed as unread.
 pub fn set_aside(items: [Item]) -> List<Item> {
+  claim keeps_bounds(items, result)
+
   var kept = List<Item>(), said = Said {}
-  for (start, end) in clauses(items) {
+  all = clauses(items)
+  for at, (start, end) in all {
+    invariant keeps_bounds(items[..end_of_first(all, at)], kept)
+
     clause = items[start..end]
     if said.has_figure and is_aside(clause, said) {
       // The figure keeps its ceiling in "$100k (max, $112k package)".
@@ -25,8 +30,12 @@ pub fn set_aside(items: [Item]) -> List<Item> {
 
 // A clause is a bracket, or else runs from one separator to just before the next.
 fn clauses(items: [Item]) -> List<(Size, Size)> {
+  claim are_in_a_row(result, items.size)
+
   var bounds = List<(Size, Size)>(), start = 0, is_bracketed = false
   for at, item in items {
+    invariant 0 <= start <= at and are_in_a_row(bounds, start)
+
     :word(word) = item.meaning else continue
     end = match word {
       :close if is_bracketed => at + 1

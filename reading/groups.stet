@@ -1,16 +1,25 @@
 // Finds where a group of extras does the including in the figure's own sentence, as it does in
 // "$70k + benefits including 17% super".
 
-import ./items { Item, meaning_at }
+import ./items { Item, keeps_bounds, meaning_at }
 import ./sentences
 import ./subjects
 import ./treatments
 
 // Returns the items with `group_includes` in place of each such word for "including".
 pub fn resolve(text: Str, items: [Item]) -> List<Item> {
+  claim keeps_bounds(items, result)
+
   own = sentences.around_figure(text, items) else return items.list()
   var pending = items.list(), resolved = List<Item>()
   for at, item in items {
+    invariant keeps_bounds(items[..at], resolved) and pending.size == items.size
+    invariant every i in at..items.size {
+      if items[i].meaning is :word(:up_to) or pending[i].meaning is :money(_) {
+        pending[i].meaning == items[i].meaning
+      }
+    }
+
     if own.start <= at < own.end and find_verb(text, items[..own.end], at) is some(verb) {
       if side_after(items[..own.end], at, verb) is some(side) { resolved.push(side) }
 
@@ -35,6 +44,13 @@ pub fn resolve(text: Str, items: [Item]) -> List<Item> {
 
 // If a group's name is at `at`, returns where the word for "including" comes straight after it.
 fn find_verb(text: Str, items: [Item], at: Size) -> Size? {
+  claim if result is some(verb) {
+    at < verb < items.size
+      and items[verb].meaning is :word(:leading(_) | :marker(_) | :benefits_include)
+      and (items[verb].meaning is not :word(:benefits_include)
+        or items[at].meaning is :word(:filler))
+  }
+
   var verb = at + 1
   if meaning_at(items, verb) is :word(:comma) { verb += 1 }
   if meaning_at(items, verb) is :word(:open) { verb += 1 }
@@ -76,6 +92,8 @@ fn says_including(text: Str, items: [Item], at: Size) -> Bool {
 // In "benefits (including a car) on top", the group's side comes after its contents. Returns a word
 // that gives the same side from before the group, unless the group has one already.
 fn side_after(items: [Item], group: Size, verb: Size) -> Item? {
+  claim if result is some(side) { side.meaning is :word(:leading(_)) }
+
   before = items[..group].last_where(item => item.meaning is not :word(:link | :filler | :unknown))
   if before?.meaning is some(:word(:plus_sign | :leading(_) | :marker(_))) { return none }
 

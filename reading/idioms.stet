@@ -1,9 +1,11 @@
 // Reads "of which" and "built in", which only give a treatment when they're about a part.
 
-import ./items { Item, meaning_at }
+import ./items { Item, keeps_bounds, meaning_at }
 
 // Returns the items with a treatment or an unknown word in place of each of those.
 pub fn resolve(items: [Item]) -> List<Item> {
+  claim keeps_bounds(items, result)
+
   var resolved = items.list(), is_about_figure = true
   for at, item in items {
     match item.meaning {

@@ -34,3 +34,35 @@ pub fn is_incidental(meaning: Meaning) -> Bool {
   meaning
     is :word(:link | :filler | :pay(_) | :up_to | :maximum_term | :from | :dash | :open | :close)
 }
+
+// There's an "up to" that no number has claimed.
+pub spec fn has_up_to(items: [Item]) -> Bool { items.any(item => item.meaning is :word(:up_to)) }
+
+pub spec fn has_money_from(after: [Item], before: [Item]) -> Bool {
+  every item in after {
+    if item.meaning is :money(_) { before.any(each => each.meaning == item.meaning) }
+  }
+}
+
+// Each step of reading keeps this: it loses no "up to", and it changes no sum's bounds.
+pub spec fn keeps_bounds(before: [Item], after: [Item]) -> Bool {
+  (not has_up_to(before) or has_up_to(after)) and has_money_from(after, before)
+}
+
+// The items from `first` to `last` can be replaced by one with this meaning, and keep that.
+pub spec fn joins_no_bound(items: [Item], first: Int, last: Int, meaning: Meaning) -> Bool {
+  0 <= first <= last < items.size
+    and meaning is not :money(_)
+    and every at in first..=last { items[at].meaning is not :word(:up_to) }
+}
+
+// The pieces follow one another from 0 to `size`, with no gaps.
+pub spec fn are_in_a_row(pieces: [(Size, Size)], size: Int) -> Bool {
+  end_of_first(pieces, pieces.size) == size and every i, piece in pieces {
+    piece.0 == end_of_first(pieces, i) and piece.0 <= piece.1 <= size
+  }
+}
+
+pub spec fn end_of_first(pieces: [(Size, Size)], count: Int) -> Int {
+  if 1 <= count <= pieces.size { pieces[count - 1].1 } else { 0 }
+}

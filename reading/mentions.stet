@@ -1,13 +1,17 @@
 // Joins each mention of super, a loading or an extra to the number that says what it's worth.
 
 import ../phrase { Figure, Kind, Sum, Worth }
-import ./items { Item, Meaning, Money, meaning_at }
+import ./items { Item, Meaning, Money, joins_no_bound, keeps_bounds, meaning_at }
 
 // Returns the items with a part in place of each mention. The money that's left could be the pay.
 // `figure` is the pay, if an earlier sentence has given it.
 pub fn join(items: [Item], figure: Figure? = none) -> List<Item> {
+  claim keeps_bounds(items, result)
+
   var joiner = Joiner { items, figure }, joined = List<Item>(), at = 0
   while at < items.size {
+    invariant joiner.items == items and 0 <= at <= items.size and keeps_bounds(items[..at], joined)
+
     (meaning, last) = joiner.read_part(at) else (items[at].meaning, at)
     if idiom_inside(items[at..=last]) is some(idiom) { joined.push(idiom) }
     joined.push(Item { meaning, start: items[at].start, end: items[last].end })
@@ -38,6 +42,8 @@ fn Joiner.meaning(self, at: Int) -> Meaning { meaning_at(@items, at) }
 
 // Returns the part that begins at `at`, and the position of its last item.
 fn Joiner.read_part(self, at: Size) -> (Meaning, Size)? {
+  claim if result is some((meaning, last)) { joins_no_bound(@items, at, last, meaning) }
+
   match @meaning(at) {
     :word(:no) => {
       :word(:kind(kind)) = @meaning(at + 1) else return none
@@ -82,6 +88,8 @@ fn worth_of(money: Money) -> Worth {
 
 // Returns where the descriptive words after `at` end. More than a few would be another clause.
 fn Joiner.skip_description(self, at: Size) -> Size {
+  claim result > at and every i in at + 1..result { is_descriptive(@meaning(i)) }
+
   var next = at + 1
   while next <= at + 3 and is_descriptive(@meaning(next)) { next += 1 }
   next

@@ -5,7 +5,7 @@ import ../refusal { Refusal }
 import ./asides
 import ./groups
 import ./idioms
-import ./items { Item, Meaning, Money, is_incidental }
+import ./items { Item, Meaning, Money, has_up_to, is_incidental, keeps_bounds }
 import ./mentions
 import ./names
 import ./packages
@@ -18,6 +18,9 @@ import ./workloads
 
 pub fn read(text: Str) -> Phrase {
   claim if succeeds { has_each_kind_once(result.parts) }
+  claim if succeeds and quantities.gather(tokens.split(text)) returns items {
+    is_figure_from(result.figure, items)
+  }
 
   all = tokens.split(text)
   if all.first_where(token => token.word is :unsupported) is some(token) {
@@ -43,6 +46,8 @@ pub fn has_larger_package(text: Str) -> Bool {
 
 // Gives each number its meaning. `figure` is the pay, if an earlier sentence has given it.
 pub fn group(all: [Token], figure: Figure? = none) -> List<Item> {
+  claim if succeeds and quantities.gather(all) returns items { keeps_bounds(items, result) }
+
   workloads.join(idioms.resolve(mentions.join(quantities.gather(all), figure)))
 }
 
@@ -51,6 +56,7 @@ pub fn group(all: [Token], figure: Figure? = none) -> List<Item> {
 fn assemble(text: Str, items: [Item], sided: [Item]) -> Phrase {
   claim if succeeds { has_each_kind_once(result.parts) }
   claim if succeeds and items.any(item => says_up_to(item.meaning)) { result.figure is :up_to(_) }
+  claim if succeeds { is_figure_from(result.figure, items) }
 
   (at, money) = find_money(items)
   if money.has_other_period { fail Refusal.other_period }
@@ -78,6 +84,13 @@ fn assemble(text: Str, items: [Item], sided: [Item]) -> Phrase {
 
 spec fn says_up_to(meaning: Meaning) -> Bool {
   meaning is :word(:up_to) | :money(Money { figure: :up_to(_), .. })
+}
+
+// A figure with a lower bound is one of the items' own, and no "up to" was left over.
+spec fn is_figure_from(figure: Figure, items: [Item]) -> Bool {
+  figure is :up_to(_)
+    or (not has_up_to(items)
+      and items.any(item => item.meaning is :money(money) and money.figure == figure))
 }
 
 // Returns the phrase's one sum of money, and its position.

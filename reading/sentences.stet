@@ -1,7 +1,7 @@
 // When a sentence with no pay figure says that something includes a part, goes by what does the
 // including.
 
-import ./items { Item, Meaning, meaning_at }
+import ./items { Item, Meaning, are_in_a_row, end_of_first, keeps_bounds, meaning_at }
 import ./subjects { Subject }
 import ./treatments
 
@@ -9,10 +9,19 @@ import ./treatments
 // side, and a sentence about anything else becomes unknown words. The package counts as the pay, or
 // as the benefits if it's larger than the figure.
 pub fn apply_subjects(text: Str, items: [Item], is_package_larger: Bool = false) -> List<Item> {
+  claim keeps_bounds(items, result)
+
   var kept = List<Item>()
-  for sentence in items.chunks_by(item => item.meaning is :word(:stop)) {
+  all = items.chunks_by(item => item.meaning is :word(:stop))
+  for done, sentence in all {
+    invariant keeps_bounds(all[..done].flat_map(each => each), kept)
+
+    spec earlier = all[..done].flat_map(each => each)
     is_about_figure = has_figure(sentence)
-    for (start, end) in passages(text, sentence) {
+    pieces = passages(text, sentence)
+    for at, (start, end) in pieces {
+      invariant keeps_bounds(earlier + sentence[..end_of_first(pieces, at)], kept)
+
       passage = sentence[start..end]
       if has_figure(passage) {
         kept.extend(passage)
@@ -65,8 +74,14 @@ fn starts_sentence(text: Str, items: [Item], at: Size) -> Bool {
 // Words such as "max" and "plus" join lines into one sentence. This parts them again beside the
 // figure's own line, and before a line that adds something.
 fn passages(text: Str, sentence: [Item]) -> List<(Size, Size)> {
+  claim are_in_a_row(result, sentence.size)
+
   var bounds = List<(Size, Size)>(), start = 0, follows_figure = false
-  for end in 1..=sentence.size {
+  for end in 1..sentence.size + 1 {
+    invariant 0 <= start < end
+      and are_in_a_row(bounds, start)
+      and (end <= sentence.size or start == sentence.size)
+
     if end < sentence.size and not starts_line(text, sentence, end) { continue }
     is_figure = has_figure(sentence[start..end])
     if start == 0 or is_figure or follows_figure or sentence[start].meaning is :word(:plus_sign) {
@@ -88,10 +103,24 @@ pub fn says_included(meaning: Meaning) -> Bool {
   meaning is :word(:leading(:included) | :marker(:included))
 }
 
+spec fn covers(all: [Statement], size: Int) -> Bool {
+  (all.is_empty() or start_of(all, all.size) == size) and every i, each in all {
+    each.start == start_of(all, i) and each.start <= each.verb < each.end <= size
+  }
+}
+
+spec fn start_of(all: [Statement], at: Int) -> Int {
+  if 1 <= at <= all.size { all[at - 1].end } else { 0 }
+}
+
 // The statements cover the whole passage, unless it has none.
 fn statements(text: Str, passage: [Item], is_package_larger: Bool) -> List<Statement> {
+  claim covers(result, passage.size)
+
   var found = List<Statement>()
   for verb, item in passage {
+    invariant covers(found, passage.size) and every each in found { each.verb < verb }
+
     if not says_included(item.meaning) { continue }
     from = (found.last()?.verb else -1) + 1
     var subject = subjects.find(text, passage[from..], verb - from)
@@ -137,11 +166,15 @@ pub fn rewrite(
   stands_alone: Bool,
   is_package_larger: Bool,
 ) -> List<Item> {
+  claim keeps_bounds(passage, result)
+
   all = statements(text, passage, is_package_larger)
   if all.is_empty() { return passage.list() }
 
   var rewritten = List<Item>()
-  for statement in all {
+  for at, statement in all {
+    invariant keeps_bounds(passage[..start_of(all, at)], rewritten)
+
     items = passage[statement.start..statement.end]
     rewritten.append(match statement.subject {
       :pay => items.list()
@@ -184,11 +217,19 @@ fn pass_over(item: Item) -> Item {
 
 // Among the benefits, only a word that follows its part gives a side, as in "17% super on top".
 fn without_sides(text: Str, passage: [Item], statement: Statement) -> List<Item> {
+  claim if statement.start <= statement.end <= passage.size {
+    keeps_bounds(passage[statement.start..statement.end], result)
+  }
+
   is_list_first = subjects.is_after_its_parts(text, passage, statement.verb)
   list_start = if is_list_first { statement.start } else { statement.verb }
 
   var kept = List<Item>()
   for at in statement.start..statement.end {
+    invariant if statement.start <= statement.end <= passage.size {
+      keeps_bounds(passage[statement.start..at], kept)
+    }
+
     item = passage[at]
     if at == list_start {
       kept.push(Item { meaning: :word(:benefits_include), start: item.start, end: item.start })

@@ -1,13 +1,17 @@
 // Reads how much of the week a job takes.
 
 import ../phrase { DaysPerWeek, Fte, Hours, HoursPerWeek, Period, Quantity, Share, Sum, Workload }
-import ./items { Item, Meaning, meaning_at }
+import ./items { Item, Meaning, joins_no_bound, keeps_bounds, meaning_at }
 
 // Returns the items with a workload in place of each number that gives one.
 pub fn join(items: [Item]) -> List<Item> {
+  claim keeps_bounds(items, result)
+
   speaks_of_share = items.any(item => names_share(item.meaning))
   var joined = List<Item>(), at = 0
   while at < items.size {
+    invariant 0 <= at <= items.size and keeps_bounds(items[..at], joined)
+
     (meaning, last) = read_workload(items, at, speaks_of_share) else (items[at].meaning, at)
     joined.push(Item { meaning, start: items[at].start, end: items[last].end })
     at = last + 1
@@ -20,6 +24,8 @@ fn names_share(meaning: Meaning) -> Bool { meaning is :word(:pro_rata | :fte | :
 
 // Returns the workload that begins at `at`, and the position of its last item.
 fn read_workload(items: [Item], at: Size, speaks_of_share: Bool) -> (Meaning, Size)? {
+  claim if result is some((meaning, last)) { joins_no_bound(items, at, last, meaning) }
+
   next = meaning_at(items, at + 1)
   match (items[at].meaning, next) {
     (:word(:fte), :count(count)) => (:workload(try share(count)), at + 1)
