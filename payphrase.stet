@@ -6,9 +6,11 @@ import ./phrase { Phrase }
 import ./pricing/pay { Pay }
 import ./pricing/terms { Terms }
 import ./reading/reader
+import ./reading/tokens
 import ./refusal { Refusal }
 import ./rules
 import ./rules/amounts
+import ./rules/ceilings
 import ./rules/listing
 import ./rules/unlisted
 
@@ -29,6 +31,10 @@ export fn read(text: Str) -> Phrase fails Refusal { reader.read(text) }
 // Reads a pay phrase, and restates it on the basis that `terms` gives.
 export fn standardise(text: Str, terms: Terms) -> Standardised fails Refusal {
   claim if succeeds and reader.read(text) returns phrase { result.pay.phrase == phrase }
+  claim if succeeds and tokens.split(text) returns all {
+    ceilings.are_kept_by(result.pay.phrase.figure, all)
+  }
+
   claim if succeeds { rules.are_kept_by(result.pay) }
   claim if succeeds { rules.accounts_for_each_part(result.pay) }
   claim if succeeds { rules.prices_all_it_can(result.pay, terms) }

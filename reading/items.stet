@@ -1,6 +1,8 @@
 // The pieces that a phrase is built from, once its numbers have been understood.
 
 import ../phrase { Figure, Kind, Period, Sum, Workload, Worth }
+import ../rules/ceilings
+import ./tokens { Token }
 import ./words { Word }
 
 pub data Money {
@@ -65,4 +67,15 @@ pub spec fn are_in_a_row(pieces: [(Size, Size)], size: Int) -> Bool {
 
 pub spec fn end_of_first(pieces: [(Size, Size)], count: Int) -> Int {
   if 1 <= count <= pieces.size { pieces[count - 1].1 } else { 0 }
+}
+
+// Whichever sum is taken for the figure, it keeps the ceilings that the tokens give.
+pub spec fn have_ceilings_of(items: [Item], all: [Token]) -> Bool {
+  has_up_to(items) or (ceilings.all_lead_to_numbers(all) and have_written_bounds(items, all))
+}
+
+pub spec fn have_written_bounds(items: [Item], all: [Token]) -> Bool {
+  every item in items {
+    if item.meaning is :money(money) { ceilings.has_written_bound(money.figure, all) }
+  }
 }

@@ -1,7 +1,7 @@
 // Reads numbers such as "80,000", "90k" and "17.5%".
 
 import ../phrase { Percent, QuotedDollars, Sum }
-import ./words { Number, Word }
+import ./words { Number, Scale, Word }
 
 // Reads the number that begins at `start` in lower-case text, and returns it with where it ends.
 pub fn read(text: [u8], start: Size, has_dollar_sign: Bool) -> (Word, Size) {
@@ -27,7 +27,7 @@ pub fn read(text: [u8], start: Size, has_dollar_sign: Bool) -> (Word, Size) {
   (:number(Number { value, has_dollar_sign }), end)
 }
 
-const scales: List<(Int, Text)> = [
+const scales: List<(Scale, Text)> = [
   (1_000, "k|thousand|grand"),
   (1_000_000, "m|mil|million"),
   (1_000_000_000, "b|bn|billion"),

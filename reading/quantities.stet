@@ -1,17 +1,27 @@
 // Gathers each number with its range, its bound and its unit, as in "up to $45-50 per hour".
 
-import ../phrase { Percent, Period, QuotedDollars, Rate, Sum, Worth }
+part proofs/quantities
+
+import ../phrase { Figure, Percent, Period, QuotedDollars, Rate, Sum, Worth }
 import ../refusal { Refusal }
-import ./items { Item, Meaning, Money }
+import ../rules/ceilings
+import ./items { Item, Meaning, Money, has_up_to, have_ceilings_of, have_written_bounds }
 import ./tokens { Token }
 import ./words { Number, Word }
 
 pub fn gather(tokens: [Token]) -> List<Item> {
+  claim if succeeds { have_ceilings_of(result, tokens) }
+
   has_dollar_sign = tokens.any(token => token.word.has_dollar_sign())
   var cursor = Cursor { tokens, has_dollar_sign }, items = List<Item>()
   while cursor.at < tokens.size {
+    invariant cursor.tokens == tokens and cursor.at <= tokens.size
+    invariant has_up_to(items)
+      or (is_clear(tokens, cursor.at) and have_written_bounds(items, tokens))
+
     first = cursor.at
     meaning = cursor.read_item()
+    proof item_keeps_ceilings(tokens, first, cursor.at, meaning)
     items.push(Item { meaning, start: tokens[first].start, end: tokens[cursor.at - 1].end })
   }
 
@@ -31,6 +41,8 @@ fn Cursor.touches_previous(self, at: Size) -> Bool {
 }
 
 fn Cursor.skip_small_words(self, from: Size) -> Size {
+  claim result >= from and @are_small(from, result)
+
   var at = from
   while @word(at) is :link | :filler { at += 1 }
   at
@@ -38,6 +50,9 @@ fn Cursor.skip_small_words(self, from: Size) -> Size {
 
 // Always moves past at least one token.
 fn Cursor.read_item(edit self) -> Meaning {
+  claim @tokens == old @tokens
+  claim if succeeds and old @at < @tokens.size { is_item(@tokens, old @at, @at, result) }
+
   first = @word(@at)
   bound: Bound = match first {
     :up_to | :under | :to => :ceiling
@@ -69,6 +84,8 @@ fn Cursor.read_item(edit self) -> Meaning {
 
 // More than 100%, as in "150% loading", is a multiple that's only paid for some hours.
 fn Cursor.read_percent(edit self, percent: Percent, bound: Bound) -> Worth {
+  claim @went_on_from(old self)
+
   if @read_last_percent(bound) or bound is not :plain { return :variable }
   if Rate.of(percent) is some(rate) { :percent(rate) } else { :variable }
 }
@@ -82,6 +99,8 @@ fn Cursor.starts_percent_range(self, number: Number, bound: Bound) -> Bool {
 // Reads the second end of a range of percentages, if it comes next. In "12% super, up to 10% bonus"
 // or "super 12%, up to 10% bonus", the comma keeps them apart.
 fn Cursor.read_last_percent(edit self, bound: Bound) -> Bool {
+  claim @went_on_from(old self)
+
   if @word(@at) is :comma { return false }
   at = @find_second_end(bound) else return false
   if @word(at) is not :percent(_) { return false }
@@ -91,6 +110,18 @@ fn Cursor.read_last_percent(edit self, bound: Bound) -> Bool {
 
 // Reads what follows the first number., which may turn out not to be money.
 fn Cursor.read_money(edit self, first: Number, bound: Bound) -> Meaning {
+  claim @tokens == old @tokens
+  claim if succeeds { @went_on_from(old self) }
+  claim if succeeds and result is :money(money) {
+    if bound is :ceiling {
+      money.figure is :up_to(_)
+    } else {
+      starts_at(money.figure, :number(first))
+    }
+  }
+
+  claim if succeeds { result is not :word(:up_to) }
+
   var money = Money { figure: :exactly(0), period: @read_period() }
   second = @read_second_end(first, edit money.period, bound)
   last = second else first
@@ -128,9 +159,13 @@ fn Cursor.has_other_period(self) -> Bool {
 
 // Returns where the second end of a range would be, if the words that join two ends come next.
 fn Cursor.find_second_end(self, bound: Bound) -> Size? {
+  claim if result is some(end) { end >= @at and @lead_on_to(@at, end) }
+
   var at = @at, is_joined = bound is :between and @word(@at) is :conjunction
   if @word(at) is :comma | :conjunction { at += 1 }
   while @word(at) is :dash | :to | :up_to {
+    invariant at >= @at and @lead_on_to(@at, at)
+
     is_joined = true
     at = @skip_small_words(at + 1)
   }
@@ -140,6 +175,8 @@ fn Cursor.find_second_end(self, bound: Bound) -> Size? {
 
 // A dash may also just separate two facts, as in "$90k - 12 month contract".
 fn Cursor.read_second_end(edit self, first: Number, edit period: Period?, bound: Bound) -> Number? {
+  claim @went_on_from(old self)
+
   var ahead = copy self
   ahead.at = try @find_second_end(bound)
   :number(second) = ahead.word(ahead.at) else return none
@@ -186,6 +223,8 @@ fn Cursor.is_plain(self, number: Number, period: Period?) -> Bool {
 // Returns both ends in a Sum's units. One end's "k" serves for both in "$80-90k" and "$80k-90", but
 // not in "$900-1.2k".
 fn ends(first: Number, second: Number) -> (i128, i128) {
+  claim any scale in [1, 1_000, 1_000_000, 1_000_000_000] { result.0 == first.value.units * scale }
+
   (low, high) = (i128(first.value.units) * first.scale, i128(second.value.units) * second.scale)
   if first.scale == 1 and first.value < 1_000 {
     scale = if second.value >= 10_000 { 1_000 } else { second.scale }

@@ -2,10 +2,11 @@
 
 import ../phrase { Figure, Part, Period, Phrase, has_each_kind_once }
 import ../refusal { Refusal }
+import ../rules/ceilings
 import ./asides
 import ./groups
 import ./idioms
-import ./items { Item, Meaning, Money, has_up_to, is_incidental, keeps_bounds }
+import ./items { Item, Meaning, Money, has_up_to, have_ceilings_of, is_incidental }
 import ./mentions
 import ./names
 import ./packages
@@ -18,9 +19,7 @@ import ./workloads
 
 pub fn read(text: Str) -> Phrase {
   claim if succeeds { has_each_kind_once(result.parts) }
-  claim if succeeds and quantities.gather(tokens.split(text)) returns items {
-    is_figure_from(result.figure, items)
-  }
+  claim if succeeds and tokens.split(text) returns all { ceilings.are_kept_by(result.figure, all) }
 
   all = tokens.split(text)
   if all.first_where(token => token.word is :unsupported) is some(token) {
@@ -46,7 +45,7 @@ pub fn has_larger_package(text: Str) -> Bool {
 
 // Gives each number its meaning. `figure` is the pay, if an earlier sentence has given it.
 pub fn group(all: [Token], figure: Figure? = none) -> List<Item> {
-  claim if succeeds and quantities.gather(all) returns items { keeps_bounds(items, result) }
+  claim if succeeds { have_ceilings_of(result, all) }
 
   workloads.join(idioms.resolve(mentions.join(quantities.gather(all), figure)))
 }

@@ -2,8 +2,10 @@
 
 import ../phrase { Kind, Percent, Period, Sum, Treatment }
 
+pub type Scale = Int where it is 1 | 1_000 | 1_000_000 | 1_000_000_000
+
 // The value of "$80k" is 80, and its scale is 1,000.
-pub data Number { value: Sum, scale: Int = 1, has_dollar_sign: Bool = false }
+pub data Number { value: Sum, scale: Scale = 1, has_dollar_sign: Bool = false }
 
 // "Salary", "wage" and "pay" can stand for base pay, unlike "rate" and the other names.
 pub type PayName = salary | pay | other
