@@ -56,6 +56,7 @@ fn assemble(text: Str, items: [Item], sided: [Item]) -> Phrase {
   claim if succeeds { has_each_kind_once(result.parts) }
   claim if succeeds and items.any(item => says_up_to(item.meaning)) { result.figure is :up_to(_) }
   claim if succeeds { is_figure_from(result.figure, items) }
+  claim if succeeds { treatments.keeps_given_sides(sided, result.parts) }
 
   (at, money) = find_money(items)
   if money.has_other_period { fail Refusal.other_period }

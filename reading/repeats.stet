@@ -1,6 +1,6 @@
 // Makes one part of what a phrase speaks of twice, as in "+ super (super is 12%)".
 
-import ../phrase { Part, Worth, has_each_kind_once }
+import ../phrase { Kind, Part, Treatment, Worth, has_each_kind_once }
 import ../refusal { Refusal }
 import ./tokens
 
@@ -30,12 +30,27 @@ pub fn name_of_allowance(words: Str) -> Name {
   if before.word is :unknown and name[0].is_letter() { :named(name) } else { :unnamed }
 }
 
+pub spec fn is_stated(part: Part, kind: Kind, treatment: Treatment) -> Bool {
+  part.kind == kind and part.treatment == treatment and not part.is_treatment_inferred
+}
+
+// A mention whose side is stated has a part of its kind on that side.
+spec fn keeps_side(parts: [Part], said: Part) -> Bool {
+  said.is_treatment_inferred or parts.any(part => is_stated(part, said.kind, said.treatment))
+}
+
 // A mention among the benefits takes its side from any other, so those come last.
 pub fn merge(mentions: [Mention]) -> List<Part> {
   claim if succeeds { has_each_kind_once(result) }
+  claim if succeeds {
+    every mention in mentions { keeps_side(result, mention.part) }
+  }
 
   var parts = List<Part>(), names = List<Name>()
-  for mention in mentions.sorted_by(each => each.is_benefit) {
+  in_order = mentions.sorted_by(each => each.is_benefit)
+  for done, mention in in_order {
+    invariant every each in in_order[..done] { keeps_side(parts, each.part) }
+
     if find_earlier(parts, names, mention) is some(at) {
       treatment = if has_no_side(mention) { parts[at].treatment } else { mention.part.treatment }
       parts[at] = combine(parts[at], Part { ..mention.part, treatment })

@@ -1,9 +1,9 @@
 // Decides which parts are inside the figure, and which come on top of it.
 
-import ../phrase { Part, Treatment, has_each_kind_once, usual_treatment }
+import ../phrase { Kind, Part, Treatment, has_each_kind_once, usual_treatment }
 import ../refusal { Refusal }
 import ./items { Item, Meaning, meaning_at }
-import ./repeats { Mention, Name }
+import ./repeats { Mention, Name, is_stated }
 
 // What the words so far say about the next part.
 type Lead {
@@ -33,9 +33,27 @@ fn contents_of(group: Lead, is_bracketed: Bool, is_package: Bool) -> Lead {
   }
 }
 
+// Gives the kind and the side of a part that comes straight after a word such as "incl.".
+spec fn side_given(items: [Item], at: Int) -> (Kind, Treatment)? {
+  if at < 1 or at >= items.size { return none }
+  match (items[at - 1].meaning, items[at].meaning) {
+    (:word(:leading(side) | :marker(side)), :part(kind, _)) => (kind, side)
+    else => none
+  }
+}
+
+pub spec fn keeps_given_sides(items: [Item], parts: [Part]) -> Bool {
+  every at in 0..items.size {
+    if side_given(items, at) is some((kind, side)) {
+      parts.any(part => is_stated(part, kind, side))
+    }
+  }
+}
+
 // Returns the phrase's parts in order, with each kind that can't repeat appearing once.
 pub fn read_parts(text: Str, items: [Item], is_package: Bool) -> List<Part> {
   claim if succeeds { has_each_kind_once(result) }
+  claim if succeeds { keeps_given_sides(items, result) }
 
   var mentions = List<(Mention, Lead)>(), lead = Lead {}, outside: Lead? = none
 
@@ -43,6 +61,16 @@ pub fn read_parts(text: Str, items: [Item], is_package: Bool) -> List<Part> {
   // included".
   var list_start = 0
   for at, item in items {
+    invariant if side_given(items, at) is some((_, side)) {
+      lead.treatment == side and lead.is_fresh and not lead.is_inferred
+    }
+
+    invariant every done in 0..at {
+      if side_given(items, done) is some((kind, side)) {
+        mentions.any(each => each.1.is_fresh and is_stated(each.0.part, kind, side))
+      }
+    }
+
     is_bracketed = outside is not none
     is_before_part = meaning_at(items, at + 1) is :part(_, _)
     is_base = stands_for_base(items, at, lead, is_bracketed, is_package)
@@ -160,6 +188,10 @@ pub fn can_trail(items: [Item], at: Size, treatment: Treatment) -> Bool {
 // A part with a leading word of its own keeps that treatment, as the bonus does in "+ bonus and
 // super included".
 fn apply_trailing(edit list: [(Mention, Lead)], treatment: Treatment) {
+  claim every i, before in old list {
+    if before.1.is_fresh { list[i] == before }
+  }
+
   for i in 0..list.size {
     edit part = list[i].0.part
     if not list[i].1.is_fresh {
