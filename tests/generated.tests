@@ -119,3 +119,56 @@ test "any jumble of pay words gets a one-line result or a refusal" (picks: List<
     expect not line.is_empty() and not line.contains("\n")
   }
 }
+
+// These are written out, so that a spelling can't leave the vocabulary unnoticed.
+test "each way to say 'up to' gives a ceiling" {
+  text = each(
+    each(
+      "up to",
+      "Up-To",
+      "upto",
+      "up until",
+      "max",
+      "Max.",
+      "maximum of",
+      "at most",
+      "to",
+      "under",
+    ) + " FIGURE",
+    each("as much as", "as high as", "capped at", "≤", "<=", "<", "below", "less than") + " FIGURE",
+    each("no more than", "not more than", "not exceeding", "not to exceed") + " FIGURE",
+    "FIGURE " + each("max", "(maximum)", "or less", "or under", "at most"),
+  ).replace("FIGURE", each("$90k", "$80-90k", "$90,000 p.a. + super"))
+  expect read(text).figure == :up_to(90_000)
+}
+
+const ways_to_include = "incl.|incl|inc|inc.|INCL|including|includes|inclusive of|inclusive"
+  + "|comprising|made up of|(incl.|, including|less"
+
+const repeats = "|allowance|$5k tool allowance|the allowance|$5k allowance|17% super|25% loading"
+
+test "no words around an included part add it again" (before: List<u8>, after: List<u8>, way: u8) {
+  (words, kind) = each(
+    ("super", Kind.superannuation),
+    ("loading", Kind.loading),
+    ("10% bonus", Kind.bonus),
+    ("$15k car allowance", Kind.car),
+  )
+  said = "$90k {pick(ways_to_include, way)} {words}"
+  around = fragments_without_money + repeats
+  text = "{jumble(around, before)} {said} {jumble(around, after)}"
+  expect read(said).parts.map(part => (part.kind, part.treatment)) == [(kind, :included)]
+
+  for phrase in find_phrases(text, usual) + [text] {
+    if not phrase.contains("$90k") { continue }
+    parts = read(phrase).parts catch _ { continue }
+    expect parts.filter(part => part.kind == kind).map(part => part.treatment) == [:included]
+  }
+}
+
+// The comma keeps the word from describing a part, as it would in "17% zebra super".
+test "a word that isn't understood is always listed" (before: List<u8>, after: List<u8>) {
+  text = "{jumble(fragments, before)} zebra, {jumble(fragments, after)}"
+  result = standardise(each(text, "$90k {text}", "{text} $90k"), usual) catch _ { return }
+  expect result.description.cut_text(" Not read: ").1 is some(listed) and listed.contains("zebra")
+}
