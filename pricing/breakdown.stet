@@ -91,6 +91,7 @@ pub fn split(advertised: Amount, charges: [Charge], leave: Fraction) -> Breakdow
 // Works back from a figure to the charges that it includes. Each one's cost is a straight line in
 // base pay, so two points on that line are enough to solve for it, with no rounded base in between.
 fn price_included(advertised: Amount, inside: [Charge], leave: Fraction) -> List<Component> {
+  claim never panics
   claim if succeeds { are_for(result, inside) }
   claim if succeeds {
     splitting.are_taken_out(result, costs_of(inside), advertised.units, ratio_of(leave))
@@ -114,6 +115,7 @@ fn price_included(advertised: Amount, inside: [Charge], leave: Fraction) -> List
   prove trial_rest.units
     == splitting.weight_of_base(share_of_leave)
       + costs.sum(each => splitting.weight(each, costs, share_of_leave))
+  proof weights_are_not_negative(inside, leave)
   for i in 0..components.size {
     invariant components.size == at_zero.size
     invariant every j in i..components.size { components[j] == at_zero[j] }
@@ -127,6 +129,12 @@ fn price_included(advertised: Amount, inside: [Charge], leave: Fraction) -> List
 
     growth = on_trial[i].amount - components[i].amount
     share = money.scale(rest.units, growth.units, trial_rest.units)
+    prove share.units + at_zero[i].amount.units
+        == splitting.taken_out(advertised.units, costs[i], costs, share_of_leave) by {
+      prove growth.units == splitting.weight(costs[i], costs, share_of_leave)
+      unfold splitting.taken_out(advertised.units, costs[i], costs, share_of_leave)
+    }
+
     components[i].amount = money.add(components[i].amount, share)
   }
 

@@ -66,6 +66,7 @@ pub spec fn is_filled_from(filled: Filled, phrase: Phrase, terms: Terms) -> Bool
 }
 
 pub fn fill(phrase: Phrase, terms: Terms) -> Filled {
+  claim if job.has_clear_period(phrase, terms) { succeeds } else { fails :unclear_period }
   claim if succeeds { is_filled_from(result, phrase, terms) }
   claim if succeeds { follows_from(result, phrase) }
   claim if succeeds and phrase.period is none { result.assumptions.has(:period(result.period)) }

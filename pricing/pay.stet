@@ -44,6 +44,7 @@ pub data Pay {
 }
 
 pub fn restate(phrase: Phrase, terms: Terms) -> Pay {
+  claim never panics
   claim if succeeds { result.phrase == phrase }
   claim if succeeds and has_each_kind_once(phrase.parts) { rules.are_kept_by(result) }
   claim if succeeds { rules.accounts_for_each_part(result) }

@@ -24,6 +24,20 @@ pub spec fn period_of(phrase: Phrase, terms: Terms) -> Period {
   if size < terms.hourly_below { :hour } else if size < terms.daily_below { :day } else { :year }
 }
 
+// With no stated period, both ends of the figure have to be of a size that points to the same one.
+pub spec fn has_clear_period(phrase: Phrase, terms: Terms) -> Bool {
+  (low, high) = match phrase.figure {
+    :between(low, high) => (low, high)
+    :exactly(sum) | :up_to(sum) | :from(sum) => (sum, sum)
+  }
+
+  (least, most) = (min(low, high), max(low, high))
+  phrase.period is not none
+    or most < terms.hourly_below
+    or (terms.hourly_below <= least and most < terms.daily_below)
+    or least >= max(terms.yearly_from, max(terms.hourly_below, terms.daily_below))
+}
+
 pub spec fn is_loading(kind: Kind) -> Bool { kind is :loading | :leave_loading | :shift_loading }
 
 pub spec fn supplied_rate(kind: Kind, terms: Terms) -> Rate? {

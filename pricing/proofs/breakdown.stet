@@ -118,3 +118,11 @@ proof fn rate_is_exact(cost: Cost, leave: Ratio) {
   rounding.nearest_of_whole(10_000 * cost.rate * leave.top, 10_000 * leave.bottom)
   rounding.nearest_of_whole(10_000 * cost.rate * leave.bottom, 10_000)
 }
+
+proof fn weights_are_not_negative(charges: [Charge], leave: Fraction) {
+  spec costs = costs_of(charges)
+  claim costs.sum(each => splitting.weight(each, costs, ratio_of(leave))) >= 0
+
+  prove splitting.loading_rates(costs, ratio_of(leave)) >= 0
+  prove every each in costs { splitting.weight(each, costs, ratio_of(leave)) >= 0 }
+}
