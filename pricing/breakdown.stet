@@ -203,8 +203,6 @@ fn cost(charge: Charge, pay: Amount, leave: Fraction) -> Amount {
     result.units == splitting.paid_on(pay.units, cost_of(charge), ratio_of(leave))
   }
 
-  proof rounding.nearest_of_whole(0, whole_rate)
-  proof rounding.nearest_of_whole(0, whole_rate * leave.denominator)
   match charge.price {
     :fixed(amount) => amount
     :percent(rate) if charge.kind is :leave_loading =>

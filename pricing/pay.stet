@@ -115,9 +115,7 @@ fn Pricer.price_end(self, figure: Sum, hours: Hours) -> Breakdown {
 
   proof costs_are_the_phrases(self, hours)
   var charges = List<Charge>()
-  for at, part in @filled.known {
-    invariant breakdown.costs_of(charges) == @filled.known[..at].map(each => @cost_of(each, hours))
-
+  for part in @filled.known {
     price: Price = match part.value {
       :percent(rate) => :percent(rate)
       :sum(sum, period) => :fixed(@schedule.convert(sum, period, @terms.basis, hours))

@@ -13,7 +13,6 @@ pub fn resolve(text: Str, items: [Item]) -> List<Item> {
   own = sentences.around_figure(text, items) else return items.list()
   var pending = items.list(), resolved = List<Item>()
   for at, item in items {
-    invariant keeps_bounds(items[..at], resolved) and pending.size == items.size
     invariant every i in at..items.size {
       if items[i].meaning is :word(:up_to) or pending[i].meaning is :money(_) {
         pending[i].meaning == items[i].meaning

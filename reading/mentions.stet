@@ -10,8 +10,6 @@ pub fn join(items: [Item], figure: Figure? = none) -> List<Item> {
 
   var joiner = Joiner { items, figure }, joined = List<Item>(), at = 0
   while at < items.size {
-    invariant joiner.items == items and 0 <= at <= items.size and keeps_bounds(items[..at], joined)
-
     (meaning, last) = joiner.read_part(at) else (items[at].meaning, at)
     if idiom_inside(items[at..=last]) is some(idiom) { joined.push(idiom) }
     joined.push(Item { meaning, start: items[at].start, end: items[last].end })

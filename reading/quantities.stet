@@ -15,7 +15,6 @@ pub fn gather(tokens: [Token]) -> List<Item> {
   has_dollar_sign = tokens.any(token => token.word.has_dollar_sign())
   var cursor = Cursor { tokens, has_dollar_sign }, items = List<Item>()
   while cursor.at < tokens.size {
-    invariant cursor.tokens == tokens and cursor.at <= tokens.size
     invariant has_up_to(items)
       or (is_clear(tokens, cursor.at) and have_written_bounds(items, tokens))
 
@@ -164,8 +163,6 @@ fn Cursor.find_second_end(self, bound: Bound) -> Size? {
   var at = @at, is_joined = bound is :between and @word(@at) is :conjunction
   if @word(at) is :comma | :conjunction { at += 1 }
   while @word(at) is :dash | :to | :up_to {
-    invariant at >= @at and @lead_on_to(@at, at)
-
     is_joined = true
     at = @skip_small_words(at + 1)
   }

@@ -14,8 +14,6 @@ pub fn apply_subjects(text: Str, items: [Item], is_package_larger: Bool = false)
   var kept = List<Item>()
   all = items.chunks_by(item => item.meaning is :word(:stop))
   for done, sentence in all {
-    invariant keeps_bounds(all[..done].flat_map(each => each), kept)
-
     spec earlier = all[..done].flat_map(each => each)
     is_about_figure = has_figure(sentence)
     pieces = passages(text, sentence)

@@ -10,8 +10,6 @@ pub fn join(items: [Item]) -> List<Item> {
   speaks_of_share = items.any(item => names_share(item.meaning))
   var joined = List<Item>(), at = 0
   while at < items.size {
-    invariant 0 <= at <= items.size and keeps_bounds(items[..at], joined)
-
     (meaning, last) = read_workload(items, at, speaks_of_share) else (items[at].meaning, at)
     joined.push(Item { meaning, start: items[at].start, end: items[last].end })
     at = last + 1

@@ -17,26 +17,13 @@ pub proof fn nearest_is(n: Int, top: Int, bottom: Int) {
 pub proof fn nearest_of_whole(n: Int, bottom: Int) {
   require bottom >= 1
   claim nearest(n * bottom, bottom) == n
-
-  nearest_is(n, n * bottom, bottom)
-}
-
-pub proof fn nearest_plus_whole(n: Int, top: Int, bottom: Int) {
-  require bottom >= 1
-  claim nearest(n * bottom + top, bottom) == n + nearest(top, bottom)
-
-  nearest_is(nearest(top, bottom), top, bottom)
-  nearest_is(n + nearest(top, bottom), n * bottom + top, bottom)
 }
 
 pub proof fn common_factor_cancels(top: Int, bottom: Int, factor: Int) {
   require factor >= 1
   claim nearest(top * factor, bottom * factor) == nearest(top, bottom)
 
-  if bottom >= 1 {
-    nearest_is(nearest(top, bottom), top, bottom)
-    nearest_is(nearest(top, bottom), top * factor, bottom * factor)
-  }
+  if bottom >= 1 { nearest_is(nearest(top, bottom), top, bottom) }
 }
 
 pub proof fn equal_fractions(top: Int, bottom: Int, a: Ratio, b: Ratio) {

@@ -73,8 +73,6 @@ proof fn terms_agree(a: Pay, b: Pay, first: Terms, second: Terms) {
 
   phrase = a.phrase
   period = parts.period_of(phrase, first)
-  if phrase.period is none { prove a.assumptions[0] == :period(period) }
-  prove period == parts.period_of(phrase, second)
   sums_agree(a.assumptions, period, phrase, first, second)
   prove every part in parts.priced(phrase, first) {
     agree_on_part(part, phrase, first, second)
@@ -209,12 +207,8 @@ proof fn same_sum(sum: Sum, from: Period, to: Period, hours: Hours, a: Calendar,
 
   quoted = conversion.earned(from, a.quotes_own_pay, a)
   wanted = conversion.earned(to, hours is :part_time, a)
-  prove in_a_year(from, a) * in_a_year(to, b) == in_a_year(from, b) * in_a_year(to, a) by {
-    cases from
-    cases to
-  }
+  prove in_a_year(from, a) * in_a_year(to, b) == in_a_year(from, b) * in_a_year(to, a)
 
-  prove in_a_year(to, a) >= 1 and in_a_year(to, b) >= 1
   rounding.equal_fractions(
     sum.units * quoted.bottom * wanted.top,
     100 * quoted.top * wanted.bottom,
@@ -248,7 +242,10 @@ proof fn same_split(
       == splitting.taken_out(figure, cost, inside, other)
   } by {
     if leave != other {
+      // This side equals what it would be if the whole year were leave.
       leave_is_ignored(figure, cost, inside, leave)
+
+      // So does the other, by the same argument.
       leave_is_ignored(figure, cost, inside, other)
     }
   }
@@ -265,7 +262,6 @@ proof fn same_split(
   }
 
   prove splitting.loadings(a.components) == splitting.loadings(b.components)
-  prove a.components == b.components
 }
 
 proof fn base_is_the_rest(end: Breakdown, included: Int) {
@@ -290,9 +286,6 @@ proof fn leave_is_ignored(figure: Int, cost: Cost, inside: [Cost], leave: Ratio)
     each => if parts.is_loading(each.kind) { splitting.yearly_rate(each, whole) } else { 0 },
     each => if parts.is_loading(each.kind) { splitting.yearly_rate(each, leave) } else { 0 },
   )
-  prove every each in inside {
-    splitting.weight(each, inside, leave) == leave.bottom * splitting.weight(each, inside, whole)
-  }
 
   weights = inside.sum(each => splitting.weight(each, inside, whole))
   sum_scaled(

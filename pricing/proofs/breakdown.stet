@@ -41,9 +41,6 @@ proof fn sides_make_a_split(
 
   sides_agree(charges)
   loadings_are_found(included)
-  prove (included + added)[..included.size] == included
-    and (included + added)[included.size..] == added
-  prove splitting.loadings(included + added) == earlier + splitting.loadings(added)
 }
 
 proof fn sides_agree(charges: [Charge]) {
@@ -69,7 +66,6 @@ proof fn zero_gives_fixed_sums(components: [Component], costs: [Cost], leave: Ra
   claim components.sum(each => each.amount).units
     == costs.sum(each => splitting.fixed_cents(each, costs))
 
-  rounding.nearest_of_whole(0, 10_000)
   rounding.nearest_of_whole(0, 10_000 * leave.bottom)
   prove splitting.loadings(components) == splitting.fixed_loadings(costs)
 }
@@ -92,37 +88,13 @@ proof fn trial_gives_weights(components: [Component], costs: [Cost], leave: Rati
 
   prove every cost in costs {
     splitting.paid_on(base, cost, leave) == cost.cents + 10_000 * splitting.yearly_rate(cost, leave)
-  } by {
-    rate_is_exact(cost, leave)
   }
 
   prove splitting.loadings(components)
     == splitting.fixed_loadings(costs) + 10_000 * splitting.loading_rates(costs, leave)
-  prove every i, cost in costs {
-    components[i].amount.units
-      == splitting.fixed_cents(cost, costs) + splitting.weight(cost, costs, leave)
-  } by {
-    rounding.nearest_plus_whole(
-      splitting.weight(cost, costs, leave),
-      splitting.fixed_loadings(costs) * cost.rate,
-      10_000,
-    )
-  }
-}
-
-proof fn rate_is_exact(cost: Cost, leave: Ratio) {
-  require leave.bottom >= 1
-  claim splitting.paid_on(splitting.weight_of_base(leave), cost, leave)
-    == cost.cents + 10_000 * splitting.yearly_rate(cost, leave)
-
-  rounding.nearest_of_whole(10_000 * cost.rate * leave.top, 10_000 * leave.bottom)
-  rounding.nearest_of_whole(10_000 * cost.rate * leave.bottom, 10_000)
 }
 
 proof fn weights_are_not_negative(charges: [Charge], leave: Fraction) {
   spec costs = costs_of(charges)
   claim costs.sum(each => splitting.weight(each, costs, ratio_of(leave))) >= 0
-
-  prove splitting.loading_rates(costs, ratio_of(leave)) >= 0
-  prove every each in costs { splitting.weight(each, costs, ratio_of(leave)) >= 0 }
 }

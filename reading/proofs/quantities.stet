@@ -67,25 +67,4 @@ proof fn item_keeps_ceilings(all: [Token], from: Int, to: Int, meaning: Meaning)
     is_clear(all, to)
       and if meaning is :money(money) { ceilings.has_written_bound(money.figure, all) }
   }
-
-  prove every at in from..to {
-    if is_clear(all, from) and has_no_up_to(all, from, at) { not ceilings.follows_up_to(all, at) }
-  } by {
-    stays_clear(all, from, at)
-  }
-
-  prove every at in from + 1..=to {
-    if ceilings.follows_up_to(all, at) { ceilings.leads_on(word_at(all, at - 1)) }
-  }
-}
-
-proof fn stays_clear(all: [Token], from: Int, to: Int) {
-  require from <= to
-  claim if not ceilings.follows_up_to(all, from) and has_no_up_to(all, from, to) {
-    not ceilings.follows_up_to(all, to)
-  }
-
-  decreases to - from
-
-  if from < to { stays_clear(all, from, to - 1) }
 }
