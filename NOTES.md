@@ -1,5 +1,9 @@
 # Notes
 
+## Open questions
+- Is "max" beside a second figure, as in "$100k + commission ($150k OTE max)", about the first figure
+  too? It's taken to be, since that can't break rule 3.
+
 ## Rules that must always hold
 1. A component that the figure includes is never added a second time.
 2. Base pay plus the components equals the package, to the cent.
