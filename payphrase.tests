@@ -1,3 +1,5 @@
+import ./pricing/assumption { Assumption }
+
 const usual = Terms { super_rate: 12, loading_rate: 25, hours_per_week: 38 }
 
 fn described(text: Str) -> Text { standardise(text, usual).description }
@@ -194,4 +196,64 @@ test "the package is the figure otherwise, and 'this' always is" {
   )
   expect amounts(phrase)
     == "base $100,000.00 + bonus $10,000.00 + super $12,000.00 = package $122,000.00"
+}
+
+// Returns the periods that were assumed, for the figure and for its parts.
+fn assumed_periods(text: Str) -> List<Assumption> {
+  standardise(text, usual).pay.assumptions.filter(each => each is :period(_) | :part_period(_, _))
+}
+
+test "a part's sum takes the period that's beside its name" {
+  phrase = each(
+    "$90k + $1,000 car allowance per month",
+    "$90k + monthly car allowance of $1,000",
+    advertised("Salary $90,000 + super", "$1,000 car allowance per month"),
+  )
+  :exactly(end) = standardise(phrase, usual).pay.full_time else panic("it's one figure")
+  expect end.base == 90_000 and end.package == 112_800
+  expect end.components.map(part => "{part.kind.label} {part.amount}").sorted()
+    == ["car 12000.00", "super 10800.00"]
+  expect assumed_periods(phrase) == [:period(:year)] and read(phrase).unread == []
+}
+
+test "it does so inside the figure, and beside a ceiling" {
+  expect amounts("$90k incl. $1,000 car allowance per month")
+    == "base $78,000.00 + car $12,000.00 + super $9,360.00 = package $99,360.00"
+  expect amounts("Up to $90k + $250 car allowance pw")
+    == "base up to $90,000.00 + car up to $13,000.00 + super up to $10,800.00"
+      + " = package up to $113,800.00"
+}
+
+test "it does so beside an hourly rate" {
+  text = each("$45ph + $50 travel allowance per day", "$45ph + daily travel allowance of $50")
+  expect amounts(text)
+    == "base $88,920.00 + allowance $13,000.00 + super $10,670.40 = package $112,590.40"
+  expect standardise(text, usual).pay.assumptions.has(:days_per_week(5))
+  expect amounts("$45ph + annual bonus of $5,000")
+    == "base $88,920.00 + bonus $5,000.00 + super $10,670.40 = package $104,590.40"
+}
+
+test "a yearly figure doesn't share the period of its super" {
+  expect amounts(each("$90,000 + $900 super per month", "$90,000 pa + $900 super per month"))
+    == "base $90,000.00 + super $10,800.00 = package $100,800.00"
+  expect assumed_periods("$90,000 + $900 super per month") == [:period(:year)]
+}
+
+test "a smaller figure does" {
+  expect amounts("$1,500 + $180 super per week")
+    == "base $78,000.00 + super $9,360.00 = package $87,360.00"
+}
+
+test "when the money arrives isn't a part's period" {
+  text = each(
+    "$90k + $12,000 car allowance paid fortnightly",
+    "$90k + $12,000 car allowance, weekly pay",
+  )
+  expect amounts(text)
+    == "base $90,000.00 + car $12,000.00 + super $10,800.00 = package $112,800.00"
+}
+
+test "a period beside the sum wins over one beside the name" {
+  expect amounts("$90k + annual bonus of $500 per month")
+    == "base $90,000.00 + bonus $6,000.00 + super $10,800.00 = package $106,800.00"
 }
