@@ -16,6 +16,9 @@ type WeeklyHours = Int where 5 <= it <= 45
 type WeeklyDays = Int where 1 <= it <= 6
 type Workload = share(Tenths) | hours(WeeklyHours) | days(WeeklyDays)
 
+// Where a sum's period is written.
+type Place = after_sum | after_name | between_name_and_sum | before_name
+
 table Extra      | kind: Kind      | words: Str {
   loading        | :loading        | "casual loading"
   superannuation | :superannuation | "super"
@@ -33,6 +36,7 @@ data Offered {
   extra: Extra,
   treatment: Treatment,
   worth: Worth,
+  place: Place = :after_sum,
   has_own_sentence: Bool = false,
   style: u8 = 0,
 }
@@ -134,17 +138,40 @@ fn Offer.write_figure(self) -> Text {
   "{sums}{period}{if @is_package { " package" } else { "" }}"
 }
 
-fn Offer.write_part(self, part: Offered) -> Text {
-  worth = match part.worth {
-    :unstated => ""
-    :variable => "up to 20% "
-    :percent(percent) => "{percent}% "
-    :sum(tenths, period) => {
-      (dollars, own) = @sum_of(tenths, period)
-      "${dollars.to_fixed(2)}{if period is none { "" } else { pick(period_words(own), part.style) }} "
-    }
+table adjective(period: Period) -> Str {
+  :hour      => "hourly"
+  :day       => "daily"
+  :week      => "weekly"
+  :fortnight => "fortnightly"
+  :month     => "monthly"
+  :year      => "yearly"
+}
+
+fn Offer.write_worth_and_name(self, part: Offered) -> Text {
+  name = part.extra.words
+  (dollars, period) = match part.worth {
+    :unstated => return name
+    :variable => return "up to 20% {name}"
+    :percent(percent) => return "{percent}% {name}"
+    :sum(tenths, none) => return "${@sum_of(tenths, none).0.to_fixed(2)} {name}"
+    :sum(tenths, period) => @sum_of(tenths, period)
   }
 
+  sum = "${dollars.to_fixed(2)}"
+  per = pick(period_words(period), part.style).trim()
+
+  // A figure would share a period that follows its super or loading. periods.tests tries those.
+  goes_with_pay = part.extra is :superannuation or is_loading(part.extra)
+  may_be_shared = goes_with_pay and not @states_period
+  match part.place {
+    :after_name if not may_be_shared => "{sum} {name} {per}"
+    :between_name_and_sum => "{name} {per} of {sum}"
+    :before_name => "{adjective(period)} {name} of {sum}"
+    else => "{sum}{pick(period_words(period), part.style)} {name}"
+  }
+}
+
+fn Offer.write_part(self, part: Offered) -> Text {
   patterns = match (part.treatment, part.has_own_sentence) {
     (:included, false) => " incl. X| (inc X)| inclusive of X|, including X| (X included)"
     (:added, false) => " + X| plus X| (excl. X)| (X on top)|, not including X"
@@ -152,7 +179,7 @@ fn Offer.write_part(self, part: Offered) -> Text {
     (:added, true) => "; X is paid on top|. This excludes X"
   }
 
-  pick(patterns, part.style).replace("X", worth + part.extra.words)
+  pick(patterns, part.style).replace("X", @write_worth_and_name(part))
 }
 
 fn Offer.write(self) -> Text {

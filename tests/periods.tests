@@ -1,0 +1,145 @@
+// Writes a part's period in each place that it can stand, and checks the pay against what was
+// meant.
+
+import ../payphrase { find_phrases, standardise }
+import ../phrase { Period, QuotedDollars }
+import ../pricing/breakdown { Breakdown }
+import ../pricing/pay { Pay }
+import ../pricing/terms { Terms }
+
+const usual = Terms { super_rate: 12, loading_rate: 25, hours_per_week: 38 }
+
+// The text has to come to the same pay whether it's given as a phrase or as an advertisement.
+fn read_either_way(text: Str, terms: Terms = usual) -> Pay {
+  if each(true, false) { return standardise(text, terms).pay }
+
+  [phrase] = find_phrases(text, terms) else panic("there's one figure")
+  standardise(phrase, terms).pay
+}
+
+fn only_end(pay: Pay) -> Breakdown {
+  :exactly(end) = pay.full_time else panic("it's one figure")
+  end
+}
+
+fn assumed_periods(pay: Pay) -> List<Text> {
+  pay.assumptions.filter(each => each is :period(_) | :part_period(_, _)).map(each => "{each}")
+}
+
+// PER is a period such as "per month", and OFTEN is one such as "monthly".
+fn any_wording(name: Str, per: Str, often: Str) -> Text {
+  each(
+    "$10 NAME PER",
+    "$10 NAME OFTEN",
+    "$10 OFTEN NAME",
+    "$10 guaranteed OFTEN NAME",
+    "OFTEN $10 NAME",
+    "OFTEN NAME of $10",
+    "OFTEN NAME ($10)",
+    "NAME PER of $10",
+    "NAME OFTEN: $10",
+    "NAME of $10 PER",
+    "OFTEN NAME of $10 PER",
+  )
+    .replace("NAME", name)
+    .replace("PER", per)
+    .replace("OFTEN", often)
+}
+
+test "a part is priced for its stated period, which isn't listed as assumed or unread" {
+  (per, often, times) = each(
+    ("p/h", "hourly", 1_976),
+    ("a day", "daily", 260),
+    ("pw", "weekly", 52),
+    ("each fortnight", "fortnightly", 26),
+    ("/ month", "monthly", 12),
+    ("p.a.", "annual", 1),
+  )
+  (name, kind) = each(
+    ("super", "super"),
+    ("shift loading", "shift loading"),
+    ("commission", "commission"),
+    ("car allowance", "car"),
+    ("travel allowance", "allowance"),
+  )
+  (figure, yearly) = each(("$90k pa", 90_000), ("$45ph", 88_920))
+  (lead, side) = each(("+", "added"), ("incl. a", "included"))
+  pay = read_either_way("Salary {figure} {lead} {any_wording(name, per, often)}")
+
+  end = only_end(pay)
+  expect end.advertised.units == yearly * 100
+  expect end.components
+      .filter(part => part.kind.label == kind)
+      .map(part => "{part.treatment} {part.amount}")
+    == ["{side} {10 * times}.00"]
+  expect assumed_periods(pay) == [] and pay.unpriced == []
+  expect pay.phrase.unread.all(words => words == "travel")
+}
+
+test "a part's period is kept in a sentence of its own" {
+  (sentence, name) = each(
+    ("This includes a PART.", "super"),
+    ("This includes a PART.", "car allowance"),
+    ("The PART is included.", "super"),
+    ("PART included", "car allowance"),
+  )
+  part = any_wording(name, "per week", "weekly")
+  pay = read_either_way("Salary $90k pa; {sentence.replace("PART", part)}")
+  expect only_end(pay).components[0].amount == 520
+  expect only_end(pay).components[0].treatment is :included and assumed_periods(pay) == []
+}
+
+type Dollars = Int where 900 <= it <= 40_000
+
+test "a figure shares the period after its super or loading, unless it's large enough to be yearly" (
+  dollars: Dollars,
+  yearly_from: Dollars,
+  period: Period,
+) {
+  terms = Terms { ..usual, yearly_from: QuotedDollars(yearly_from) }
+  name = each("super", "loading")
+  figure = each("${dollars}", "Up to ${dollars}", "${dollars} - ${dollars + 500}")
+  pay = read_either_way("{figure} + $1 {name} per {period}", terms)
+
+  is_yearly = dollars >= yearly_from
+  meant = if is_yearly { Period.year } else { period }
+  expect pay.full_time
+    == standardise("{figure} per {meant} + $1 per {period} {name}", terms).pay.full_time
+  expect assumed_periods(pay) == if meant == period { [] } else { ["period(year)"] }
+  expect pay.phrase.unread == []
+}
+
+test "a period that's beside the figure stays the figure's" {
+  text = each(
+    "$78,000 annual bonus $500",
+    "$1,500 gross per week + $10 super per day",
+    "Weekly wage $1,500 + $10 super per day",
+    "$500 bonus weekly wage $1,500",
+    "$500 bonus weekly $1,500",
+  )
+  expect only_end(standardise(text, usual).pay).advertised == 78_000
+}
+
+test "a period that's about something else isn't the part's" {
+  part = each(
+    "$12,000 car allowance " + each(
+      "paid monthly",
+      "paid daily",
+      "payable weekly",
+      "(paid monthly)",
+      "weekly pay",
+      "fortnightly payments",
+      "monthly commission",
+      "and weekly lunches",
+    ),
+    "$12,000 car allowance" + each(", per month", " + monthly RDO", "; Weekly lunches"),
+    "$12,000 car allowance"
+      + each("\nA day off each year", ". A week of leave", "\nweekly lunches"),
+    each("pay weekly,", "monthly RDO and", "weekly pay", "payable daily")
+      + " car allowance of $12,000",
+    "car allowance paid daily $12,000",
+  )
+  pay = standardise("$90k + {part}", usual).pay
+  expect only_end(pay).package == 112_800
+  expect assumed_periods(pay) == ["period(year)", "part_period(car, year)"]
+}
