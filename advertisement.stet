@@ -135,24 +135,30 @@ fn kinds_included(items: [Item]) -> List<Kind> {
 // The sum in "This includes $12,000 super" belongs to a part of the earlier figure, though by
 // itself it would be read as the pay.
 fn group_after(text: Str, sentence: [Token], earlier: Figure?) -> List<Item> {
-  alone = reader.group(sentence)
+  alone = reader.group(text, sentence)
   if earlier is none { return alone }
   sum = alone.find_where(item => item.meaning is :money(_)) else return alone
 
-  items = reader.group(sentence, earlier)
+  items = reader.group(text, sentence, earlier)
   if items.any(item => item.meaning is :money(_)) { return alone }
   at = items.find_where(item => item.end >= alone[sum].end) else panic("the sum is in a part")
   before = items[..at].last_where(item => item.meaning is not :word(:link | :filler))
   is_part = match before?.meaning {
     // Not so in "Salary including super $55k".
     some(:word(:plus_sign | :leading(_) | :marker(_))) =>
-      items[at].start == alone[sum].start or subjects.spelling(text, alone, sum - 1) == "of"
+      starts_with_sum(items[at], alone, sum) or subjects.spelling(text, alone, sum - 1) == "of"
     // Nor in "$45ph super included".
     none => subjects.spelling(text, items, at + 1) is "is" | "are"
     else => false
   }
 
   if is_part { items } else { alone }
+}
+
+// The sum may have its period before it, as in "a monthly $900 super contribution".
+fn starts_with_sum(part: Item, alone: [Item], sum: Size) -> Bool {
+  first = if meaning_at(alone, sum - 1) is :word(:periodic(_)) { sum - 1 } else { sum }
+  part.start >= alone[first].start
 }
 
 fn names_of_benefits(text: Str, items: [Item]) -> List<Text> {

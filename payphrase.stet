@@ -39,6 +39,7 @@ export fn standardise(text: Str, terms: Terms) -> Standardised fails Refusal {
   claim if succeeds { rules.accounts_for_each_part(result.pay) }
   claim if succeeds { rules.prices_all_it_can(result.pay, terms) }
   claim if succeeds { rules.lists_its_guesses(result.pay, terms) }
+  claim if succeeds { rules.keeps_salary_yearly(result.pay, terms) }
   claim if succeeds { amounts.are_right(result.pay, terms) }
   claim if succeeds { listing.is_all_true(result.pay, terms) }
   claim if succeeds { listing.has_the_calendar(result.pay, terms) }

@@ -89,6 +89,9 @@ pub type Hours = full_time | part_time
 pub data Phrase {
   figure: Figure,
   period: Period? = none,
+  // The figure has no period, and this one follows a sum of super or loading. The figure shares it,
+  // unless it's large enough to be inferred as yearly.
+  shared_period: Period? = none,
   // The figure is called a package, or a total.
   is_package: Bool = false,
   parts: List<Part> = [],

@@ -62,7 +62,9 @@ spec fn lists_assumed_rates(end: Breakdown, phrase: Phrase, listed: [Assumption]
 }
 
 spec fn lists_inferred_periods(pay: Pay) -> Bool {
-  (pay.phrase.period is not none or pay.assumptions.any(each => each is :period(_)))
+  (pay.phrase.period is not none
+      or pay.phrase.shared_period is not none
+      or pay.assumptions.any(each => each is :period(_)))
     and every part in pay.phrase.parts {
       if part.worth is :sum(_, none) {
         pay.unpriced.has(part)
@@ -100,6 +102,15 @@ pub spec fn ends(range: PayRange) -> [Breakdown] {
 pub spec fn prices_all_it_can(pay: Pay, terms: Terms) -> Bool {
   period = parts.period_of(pay.phrase, terms)
   pay.unpriced == parts.of_job(pay.phrase).filter(part => not parts.is_priced(part, period))
+}
+
+// A part's period never multiplies a salary: a figure of yearly size with no period of its own is
+// priced as yearly, and that's listed unless the phrase's super or loading is yearly too.
+pub spec fn keeps_salary_yearly(pay: Pay, terms: Terms) -> Bool {
+  if pay.phrase.period is none and parts.has_yearly_size(pay.phrase.figure, terms) {
+    parts.period_of(pay.phrase, terms) is :year
+      and (pay.phrase.shared_period is some(:year) or pay.assumptions.has(:period(:year)))
+  }
 }
 
 // The list begins with each period, rate and side that was guessed.

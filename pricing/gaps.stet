@@ -69,13 +69,17 @@ pub fn fill(phrase: Phrase, terms: Terms) -> Filled {
   claim if job.has_clear_period(phrase, terms) { succeeds } else { fails :unclear_period }
   claim if succeeds { is_filled_from(result, phrase, terms) }
   claim if succeeds { follows_from(result, phrase) }
-  claim if succeeds and phrase.period is none { result.assumptions.has(:period(result.period)) }
+  claim if succeeds and not job.is_period_given(phrase, result.period) {
+    result.assumptions.has(:period(result.period))
+  }
+
   claim if succeeds {
     every part in phrase.parts { has_period_noted(part, result) }
   }
 
-  var filled = Filled { period: phrase.period else infer_period(phrase.figure, terms) }
-  if phrase.period is none { filled.assumptions.push(:period(filled.period)) }
+  given = phrase.period else phrase.shared_period
+  var filled = Filled { period: phrase.period else settle_period(phrase, terms) }
+  if given != filled.period { filled.assumptions.push(:period(filled.period)) }
 
   spec before = filled
   parts = with_super(phrase)
@@ -97,16 +101,22 @@ pub fn fill(phrase: Phrase, terms: Terms) -> Filled {
   filled
 }
 
+// Settles the period of a figure that has none of its own.
+fn settle_period(phrase: Phrase, terms: Terms) -> Period {
+  inferred = infer_period(phrase.figure, terms)
+  if inferred is some(:year) { return :year }
+  phrase.shared_period else inferred else fail Refusal.unclear_period
+}
+
 // Both ends of a range have to point to the same period.
-fn infer_period(figure: Figure, terms: Terms) -> Period {
+fn infer_period(figure: Figure, terms: Terms) -> Period? {
   (low, high) = match figure {
     :between(low, high) => (low, high)
     :exactly(sum) | :up_to(sum) | :from(sum) => (sum, sum)
   }
 
-  period = period_by_size(low, terms) else fail Refusal.unclear_period
-  if period_by_size(high, terms) != period { fail Refusal.unclear_period }
-  period
+  period = period_by_size(low, terms)
+  if period_by_size(high, terms) == period { period } else { none }
 }
 
 // A sum such as $1,500 could be for a day, a week or a fortnight, so it has no period.

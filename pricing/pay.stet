@@ -50,6 +50,7 @@ pub fn restate(phrase: Phrase, terms: Terms) -> Pay {
   claim if succeeds { rules.accounts_for_each_part(result) }
   claim if succeeds { rules.prices_all_it_can(result, terms) }
   claim if succeeds { rules.lists_its_guesses(result, terms) }
+  claim if succeeds { rules.keeps_salary_yearly(result, terms) }
   claim if succeeds { amounts.are_right(result, terms) }
   claim if succeeds {
     listing.is_all_true(result, terms) and listing.has_the_calendar(result, terms)

@@ -26,7 +26,10 @@ pub type Meaning =
   | vague_workload
 
 // `start` and `end` count bytes of the original text.
-pub data Item { meaning: Meaning, start: Size, end: Size }
+pub data Item { meaning: Meaning, start: Size, end: Size, suffix: Suffix? = none }
+
+// A period that follows a part, as in "$180 super per week". The words before it end at `after`.
+pub data Suffix { period: Period, after: Size }
 
 // The end of a phrase reads as the end of a sentence.
 pub fn meaning_at(items: [Item], at: Int) -> Meaning { items.get(at)?.meaning else :word(:stop) }
@@ -53,8 +56,11 @@ pub spec fn keeps_bounds(before: [Item], after: [Item]) -> Bool {
 
 // The items from `first` to `last` can be replaced by one with this meaning, and keep that.
 pub spec fn joins_no_bound(items: [Item], first: Int, last: Int, meaning: Meaning) -> Bool {
+  meaning is not :money(_) and has_no_ceiling(items, first, last)
+}
+
+pub spec fn has_no_ceiling(items: [Item], first: Int, last: Int) -> Bool {
   0 <= first <= last < items.size
-    and meaning is not :money(_)
     and every at in first..=last { items[at].meaning is not :word(:up_to) }
 }
 

@@ -1,23 +1,27 @@
 // Joins each mention of super, a loading or an extra to the number that says what it's worth.
 
 import ../phrase { Figure, Kind, Sum, Worth }
-import ./items { Item, Meaning, Money, joins_no_bound, keeps_bounds, meaning_at }
+import ./items {
+  Item, Meaning, Money, Suffix, has_no_ceiling, joins_no_bound, keeps_bounds, meaning_at,
+}
+import ./periods
 
 // Returns the items with a part in place of each mention. The money that's left could be the pay.
 // `figure` is the pay, if an earlier sentence has given it.
-pub fn join(items: [Item], figure: Figure? = none) -> List<Item> {
+pub fn join(text: Str, items: [Item], figure: Figure? = none) -> List<Item> {
   claim keeps_bounds(items, result)
 
-  var joiner = Joiner { items, figure }, joined = List<Item>(), at = 0
+  var joiner = Joiner { text, items, figure }, joined = List<Item>(), at = 0
   while at < items.size {
-    (meaning, last) = joiner.read_part(at) else (items[at].meaning, at)
+    (meaning, last, suffix) = joiner.read_item(at)
     if idiom_inside(items[at..=last]) is some(idiom) { joined.push(idiom) }
-    joined.push(Item { meaning, start: items[at].start, end: items[last].end })
+    joined.push(Item { meaning, start: items[at].start, end: items[last].end, suffix })
     at = last + 1
 
     match meaning {
       :money(money) => joiner.figure = joiner.figure else money.figure
       :word(:plus_sign | :leading(_) | :marker(_)) => joiner.has_seen_treatment = true
+      :word(:pay(_) | :base | :package) => joiner.has_seen_pay = true
       else => {}
     }
   }
@@ -34,11 +38,88 @@ fn idiom_inside(part: [Item]) -> Item? {
 }
 
 // `figure` is the first money that no part has claimed so far.
-type Joiner { items: [Item], figure: Figure? = none, has_seen_treatment: Bool = false }
+type Joiner {
+  text: Str,
+  items: [Item],
+  figure: Figure? = none,
+  has_seen_treatment: Bool = false,
+  has_seen_pay: Bool = false,
+}
 
 fn Joiner.meaning(self, at: Int) -> Meaning { meaning_at(@items, at) }
 
-// Returns the part that begins at `at`, and the position of its last item.
+// Returns what begins at `at`, the position of its last item, and any period that follows it.
+fn Joiner.read_item(self, at: Size) -> (Meaning, Size, Suffix?) {
+  if @read_part_with_sum(at) is some(found) { return found }
+  (meaning, last) = @read_part(at) else (@items[at].meaning, at)
+  (meaning, last, none)
+}
+
+// A part that has a sum. The numbers are positions.
+data Quoted { kind: Kind, money: Money, sum: Size, name: Size, last: Size }
+
+// The period that's nearest to the sum wins. One that disagrees with it is left out of the part.
+fn Joiner.read_part_with_sum(self, at: Size) -> (Meaning, Size, Suffix?)? {
+  claim if result is some((meaning, last, _)) { joins_no_bound(@items, at, last, meaning) }
+
+  leading = periods.leading(@text, @items, at)
+  quoted = try @find_quoted(if leading is some(stated) { stated.last + 1 } else { at })
+  trailing = periods.trailing(@text, @items, quoted.last + 1, @figure is none)
+
+  var money = copy quoted.money
+  if money.period is none and not money.has_other_period {
+    money.period = (@period_inside(quoted) else trailing else leading)?.period
+  }
+
+  if leading is some(stated) and stated.period != money.period { return none }
+  part = Meaning.part(quoted.kind, worth_of(money))
+  after = trailing else return (part, quoted.last, none)
+  last = if after.period == money.period { after.last } else { quoted.last }
+  (part, last, Suffix { period: after.period, after: @items[quoted.last].end })
+}
+
+// Finds the period in "$500 guaranteed monthly bonus" or "bonus per month of $500".
+fn Joiner.period_inside(self, quoted: Quoted) -> periods.Stated? {
+  (first, last) = (min(quoted.sum, quoted.name), max(quoted.sum, quoted.name))
+  if periods.read(@text, @items, first + 1) is some(stated) { return stated }
+
+  for at in first + 1..last {
+    if periods.leading(@text, @items, at) is some(stated) { return stated }
+  }
+
+  none
+}
+
+fn Joiner.find_quoted(self, at: Size) -> Quoted? {
+  claim if result is some(quoted) { has_no_ceiling(@items, at, quoted.last) }
+
+  match @meaning(at) {
+    :money(money) => {
+      (kind, name) = try @kind_after(at)
+      if not @could_be_worth(kind, money) { return none }
+      Quoted { kind, money, sum: at, name, last: name }
+    }
+    :word(:kind(kind)) => {
+      (sum, last) = try @number_after(@end_of_period(at))
+      :money(money) = @meaning(sum) else return none
+
+      // In "salary including car $120k", the sum is the pay.
+      awaits_figure = @figure is none and @has_seen_treatment
+      if awaits_figure or not @could_be_worth(kind, money) { return none }
+      Quoted { kind, money, sum, name: at, last }
+    }
+    else => none
+  }
+}
+
+// Goes past the period in "car per month: $900". But in "salary with car per annum: $45k", the
+// period and the sum are the pay's.
+fn Joiner.end_of_period(self, name: Size) -> Size {
+  is_skipped = @meaning(name + 1) is :word(:per(_)) and (@figure is not none or not @has_seen_pay)
+  if is_skipped { periods.read(@text, @items, name + 1)?.last else name } else { name }
+}
+
+// Returns a part with no sum that begins at `at`, and the position of its last item.
 fn Joiner.read_part(self, at: Size) -> (Meaning, Size)? {
   claim if result is some((meaning, last)) { joins_no_bound(@items, at, last, meaning) }
 
@@ -48,16 +129,17 @@ fn Joiner.read_part(self, at: Size) -> (Meaning, Size)? {
       (if kind.goes_with_pay() { :part(kind, :percent(0)) } else { :word(:unknown) }, at + 1)
     }
     :word(:kind(kind)) => {
-      (worth, last) = @worth_after(kind, at) else (Worth.unstated, at)
-      (:part(kind, worth), last)
+      if @number_after(at) is some((number, last))
+          and @meaning(number) is :percent(worth)
+          and @meaning(number + 1) is not :word(:unknown) {
+        return (:part(kind, worth), last)
+      }
+
+      (:part(kind, :unstated), at)
     }
     :percent(worth) => {
       (kind, last) = try @kind_after(at)
       (:part(kind, worth), last)
-    }
-    :money(money) => {
-      (kind, last) = try @kind_after(at)
-      if @could_be_worth(kind, money) { (:part(kind, worth_of(money)), last) } else { none }
     }
     else => none
   }
@@ -104,8 +186,9 @@ fn Joiner.kind_after(self, at: Size) -> (Kind, Size)? {
   if @meaning(next) is :word(:kind(kind)) { (kind, next) } else { none }
 }
 
-// Finds the worth in "super (currently 12%)" or "bonus of $10k".
-fn Joiner.worth_after(self, kind: Kind, at: Size) -> (Worth, Size)? {
+// Returns where the number would be in "super (currently 12%)" or "bonus of $10k", and where the
+// part would end.
+fn Joiner.number_after(self, at: Size) -> (Size, Size)? {
   is_bracketed = @meaning(at + 1) is :word(:open)
   next = @skip_description(if is_bracketed { at + 1 } else { at })
   after = @meaning(next + 1)
@@ -114,14 +197,5 @@ fn Joiner.worth_after(self, kind: Kind, at: Size) -> (Worth, Size)? {
   // The number belongs to what follows it in "+ super 10% bonus" and "+ super 100% remote".
   if after is :word(:place | :package | :on_target | :base | :fte) { return none }
   if @kind_after(next) is not none { return none }
-
-  // In "salary including car $120k", the sum is the pay.
-  awaits_figure = @figure is none and @has_seen_treatment
-  worth = match @meaning(next) {
-    :percent(worth) if after is not :word(:unknown) => worth
-    :money(money) if @could_be_worth(kind, money) and not awaits_figure => worth_of(money)
-    else => return none
-  }
-
-  (worth, if is_bracketed { next + 1 } else { next })
+  (next, if is_bracketed { next + 1 } else { next })
 }

@@ -3,11 +3,12 @@ import ./tokens
 
 // Describes each part in the text, and writes "$" for money that no part claimed.
 fn found(text: Str) -> Text {
-  described = join(quantities.gather(tokens.split(text))).filter_map(item => match item.meaning {
-    :part(kind, worth) => some("{kind.label} {worth}".replace(".0000", ""))
-    :money(_) => some("$")
-    else => none
-  })
+  described = join(text, quantities.gather(tokens.split(text)))
+    .filter_map(item => match item.meaning {
+      :part(kind, worth) => some("{kind.label} {worth}".replace(".0000", ""))
+      :money(_) => some("$")
+      else => none
+    })
 
   described.join("; ")
 }

@@ -30,7 +30,7 @@ pub fn read(text: Str) -> Phrase {
     fail Refusal.bad_number(text[token.start..token.end])
   }
 
-  grouped = asides.set_aside(group(all))
+  grouped = asides.set_aside(group(text, all))
   items = groups.resolve(text, sentences.apply_subjects(text, grouped))
   names_package = grouped.any(item => item.meaning is :word(:package))
   larger = if names_package { packages.read_as_larger(text, grouped) } else { none }
@@ -39,15 +39,15 @@ pub fn read(text: Str) -> Phrase {
 
 // Says whether "the package" would be something larger than the phrase's figure.
 pub fn has_larger_package(text: Str) -> Bool {
-  items = group(tokens.split(text)) catch _ { return false }
+  items = group(text, tokens.split(text)) catch _ { return false }
   packages.read_as_larger(text, asides.set_aside(items)) is not none
 }
 
 // Gives each number its meaning. `figure` is the pay, if an earlier sentence has given it.
-pub fn group(all: [Token], figure: Figure? = none) -> List<Item> {
+pub fn group(text: Str, all: [Token], figure: Figure? = none) -> List<Item> {
   claim if succeeds { have_ceilings_of(result, all) }
 
-  workloads.join(idioms.resolve(mentions.join(quantities.gather(all), figure)))
+  workloads.join(idioms.resolve(mentions.join(text, quantities.gather(all), figure)))
 }
 
 // The parts are read from `sided`, which differs from `items` if the package is larger than the
@@ -61,7 +61,8 @@ fn assemble(text: Str, items: [Item], sided: [Item]) -> Phrase {
   (at, money) = find_money(items)
   if money.has_other_period { fail Refusal.other_period }
 
-  period = money.period else period_after(items[at + 1..]) else period_before(items[..at])
+  (following, shared) = periods_after(items[at + 1..])
+  period = money.period else following else period_before(items[..at])
   name = names.beside(items, at)
   is_package = name is :package | :on_target
   var parts = treatments.read_parts(text, sided, is_package)
@@ -72,6 +73,7 @@ fn assemble(text: Str, items: [Item], sided: [Item]) -> Phrase {
   var phrase = Phrase {
     figure: apply_ceiling(money.figure, items),
     period,
+    shared_period: if period is none { shared } else { none },
     is_package,
     parts,
     workload: workloads.find(items),
@@ -117,19 +119,21 @@ fn apply_ceiling(figure: Figure, items: [Item]) -> Figure {
 }
 
 // Finds the period in "$90k + super per annum", but not in "$90k + 2 RDOs per month" or "$35,
-// weekly pay".
-fn period_after(items: [Item]) -> Period? {
+// weekly pay". A period that follows a sum of super or loading is returned second.
+fn periods_after(items: [Item]) -> (Period?, Period?) {
   for at, item in items {
     match item.meaning {
-      :word(:per(period)) => return period
-      :word(:periodic(period)) => return if at == items.size - 1 { period } else { none }
+      :word(:per(period)) => return (period, none)
+      :word(:periodic(period)) if at == items.size - 1 => return (period, none)
       :word(:base | :package | :on_target | :comma | :plus_sign | :leading(_) | :marker(_)) => {}
-      :part(kind, _) if kind.goes_with_pay() => {}
-      other => if not is_incidental(other) { return none }
+      :part(kind, _) if kind.goes_with_pay() => if item.suffix is some(suffix) {
+        return (none, suffix.period)
+      }
+      other => if not is_incidental(other) { break }
     }
   }
 
-  none
+  (none, none)
 }
 
 // Finds the period in "hourly rate of $45".

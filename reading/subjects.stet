@@ -43,9 +43,10 @@ const senses: Map<Text, Sense> = Map.of_pairs(
   vocabulary.flat_map(((sense, words)) => words.words().map(word => (copy word, sense)))
 )
 
+// A part's spelling leaves out a period that follows it, so "$2k in perks a year" ends in "perks".
 pub fn spelling(text: Str, items: [Item], at: Int) -> Text {
   item = items.get(at) else return ""
-  text[item.start..item.end].lower_ascii()
+  text[item.start..item.suffix?.after else item.end].lower_ascii()
 }
 
 fn sense_of(text: Str, items: [Item], at: Size) -> Sense {
@@ -101,7 +102,7 @@ fn is_in_name(text: Str, items: [Item], at: Int) -> Bool {
     or spelling(text, items, at) == "fixed"
 }
 
-fn is_hyphen(items: [Item], at: Size) -> Bool {
+pub fn is_hyphen(items: [Item], at: Size) -> Bool {
   items.get(at - 1)?.end == items[at].start and items.get(at + 1)?.start == items[at].end
 }
 

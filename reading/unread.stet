@@ -31,7 +31,7 @@ fn was_read(meaning: Meaning, phrase: Phrase) -> Bool {
     :money(_) | :part(_, _) => true
     :percent(_) | :count(_) | :counts | :vague_workload => false
     :workload(workload) => phrase.workload == workload
-    :word(:per(period) | :periodic(period)) => phrase.period == period
+    :word(:per(period) | :periodic(period)) => (phrase.period else phrase.shared_period) == period
     :word(:package | :on_target) => phrase.is_package
     :word(:fte | :actual) => phrase.quoted_for is not none
     :word(:up_to | :base | :plus_sign | :leading(_) | :marker(_) | :pro_rata | :part_time) => true

@@ -11,7 +11,7 @@ pub fn join(items: [Item]) -> List<Item> {
   var joined = List<Item>(), at = 0
   while at < items.size {
     (meaning, last) = read_workload(items, at, speaks_of_share) else (items[at].meaning, at)
-    joined.push(Item { meaning, start: items[at].start, end: items[last].end })
+    joined.push(Item { ..items[at], meaning, end: items[last].end })
     at = last + 1
   }
 

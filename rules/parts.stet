@@ -1,7 +1,7 @@
 // Which parts a job has, which of them have a price, and what has to be guessed about them.
 // This is written from NOTES.md, and must not call the code that it's checked against.
 
-import ../phrase { Kind, Part, Period, Phrase, Rate, Treatment }
+import ../phrase { Figure, Kind, Part, Period, Phrase, Rate, Sum, Treatment }
 import ../pricing/assumption { Assumption }
 import ../pricing/terms { Terms }
 
@@ -13,9 +13,13 @@ pub spec fn of_job(phrase: Phrase) -> [Part] {
   phrase.parts + [Part { kind: :superannuation, treatment, is_treatment_inferred: true }]
 }
 
-// The period that the phrase gives its figure, or else the one that the figure's size points to.
+// The period that the phrase gives its figure, or that it shares, or else the one that the figure's
+// size points to.
 pub spec fn period_of(phrase: Phrase, terms: Terms) -> Period {
   if phrase.period is some(period) { return period }
+  if phrase.shared_period is some(period) and not has_yearly_size(phrase.figure, terms) {
+    return period
+  }
 
   size = match phrase.figure {
     :exactly(sum) | :between(_, sum) | :up_to(sum) | :from(sum) => sum
@@ -24,18 +28,31 @@ pub spec fn period_of(phrase: Phrase, terms: Terms) -> Period {
   if size < terms.hourly_below { :hour } else if size < terms.daily_below { :day } else { :year }
 }
 
-// With no stated period, both ends of the figure have to be of a size that points to the same one.
+// With no period in the phrase, both ends of the figure have to be of a size that points to the
+// same one.
 pub spec fn has_clear_period(phrase: Phrase, terms: Terms) -> Bool {
-  (low, high) = match phrase.figure {
-    :between(low, high) => (low, high)
-    :exactly(sum) | :up_to(sum) | :from(sum) => (sum, sum)
-  }
-
-  (least, most) = (min(low, high), max(low, high))
+  (least, most) = extent(phrase.figure)
   phrase.period is not none
+    or phrase.shared_period is not none
     or most < terms.hourly_below
     or (terms.hourly_below <= least and most < terms.daily_below)
-    or least >= max(terms.yearly_from, max(terms.hourly_below, terms.daily_below))
+    or has_yearly_size(phrase.figure, terms)
+}
+
+pub spec fn has_yearly_size(figure: Figure, terms: Terms) -> Bool {
+  extent(figure).0 >= max(terms.yearly_from, max(terms.hourly_below, terms.daily_below))
+}
+
+spec fn extent(figure: Figure) -> (Sum, Sum) {
+  match figure {
+    :between(low, high) => (min(low, high), max(low, high))
+    :exactly(sum) | :up_to(sum) | :from(sum) => (sum, sum)
+  }
+}
+
+// The phrase gives the figure this period, so it isn't a guess.
+pub spec fn is_period_given(phrase: Phrase, period: Period) -> Bool {
+  if phrase.period is none { phrase.shared_period == period } else { phrase.period == period }
 }
 
 pub spec fn is_loading(kind: Kind) -> Bool { kind is :loading | :leave_loading | :shift_loading }
@@ -78,5 +95,9 @@ pub spec fn guesses_about(part: Part, period: Period, terms: Terms) -> [Assumpti
 pub spec fn guesses(phrase: Phrase, terms: Terms) -> [Assumption] {
   period = period_of(phrase, terms)
   about_parts = of_job(phrase).flat_map(part => guesses_about(part, period, terms))
-  if phrase.period is none { [Assumption.period(period)] + about_parts } else { about_parts }
+  if is_period_given(phrase, period) {
+    about_parts
+  } else {
+    [Assumption.period(period)] + about_parts
+  }
 }
