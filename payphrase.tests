@@ -257,3 +257,11 @@ test "a period beside the sum wins over one beside the name" {
   expect amounts("$90k + annual bonus of $500 per month")
     == "base $90,000.00 + bonus $6,000.00 + super $10,800.00 = package $106,800.00"
 }
+
+test "a part that's per quarter, shift or sale isn't priced" {
+  part = each("$500 commission per deal", "$100 meal allowance per shift", "$5k quarterly bonus")
+  expect described("$80k + {part}")
+    == "Full-time: base $80,000.00 + super $9,600.00 = package $89,600.00 per year."
+      + " On top, not priced: {part}."
+      + " Assumed: the figure is per year; super at 12%; super is on top."
+}
