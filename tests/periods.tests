@@ -51,6 +51,7 @@ test "a part is priced for its stated period, which isn't listed as assumed or u
     ("p/h", "hourly", 1_976),
     ("a day", "daily", 260),
     ("pw", "weekly", 52),
+    ("every week", "weekly", 52),
     ("each fortnight", "fortnightly", 26),
     ("/ month", "monthly", 12),
     ("p.a.", "annual", 1),
@@ -74,6 +75,35 @@ test "a part is priced for its stated period, which isn't listed as assumed or u
     == ["{side} {10 * times}.00"]
   expect assumed_periods(pay) == [] and pay.unpriced == []
   expect pay.phrase.unread.all(words => words == "travel")
+}
+
+test "a part that's for any other period is listed as unpriced, and changes no amount" {
+  (per, often) = each(
+    ("per quarter", "quarterly"),
+    ("a night", "nightly"),
+    ("each shift", "half-yearly"),
+    ("every sale", "bi-monthly"),
+    ("/km", "6 monthly"),
+    ("per deal", "six-monthly"),
+    ("per night shift", "biannual"),
+    ("per 2 weeks", "twice weekly"),
+    ("per widget", "semi-annual"),
+  )
+  name = each("loading", "bonus", "car allowance", "meal allowance")
+  figure = each("Salary $90k", "Salary $45ph")
+  (lead, side) = each(("+", "added"), ("incl. a", "included"))
+  pay = read_either_way("{figure} {lead} {any_wording(name, per, often)}")
+
+  plain = standardise(figure, usual).pay
+  expect pay.full_time == plain.full_time and pay.assumptions == plain.assumptions
+  expect pay.unpriced.map(part => "{part.treatment}") == [side]
+  expect pay.phrase.unread.all(words => words == "meal")
+}
+
+test "those words say no more about the figure than they did" {
+  text = each("$90k quarterly", "$90k a shift", "$90k, reviewed quarterly", "Quarterly $90k")
+  pay = standardise(text, usual).pay
+  expect only_end(pay).advertised == 90_000 and pay.phrase.unread.size == 1
 }
 
 test "a part's period is kept in a sentence of its own" {
@@ -129,6 +159,11 @@ test "a period that's about something else isn't the part's" {
     "$12,000 car allowance " + each(
       "paid monthly",
       "paid daily",
+      "paid quarterly",
+      "quarterly commission",
+      "/ fuel card",
+      "per the award",
+      "per company policy",
       "payable weekly",
       "(paid monthly)",
       "weekly pay",
@@ -142,6 +177,7 @@ test "a period that's about something else isn't the part's" {
     each("pay weekly,", "monthly RDO and", "weekly pay", "payable daily")
       + " car allowance of $12,000",
     "car allowance paid daily $12,000",
+    "$12,000 car allowance/fuel card",
   )
   pay = standardise("$90k + {part}", usual).pay
   expect only_end(pay).package == 112_800
