@@ -29,7 +29,8 @@ pub type Meaning =
 pub data Item { meaning: Meaning, start: Size, end: Size, suffix: Suffix? = none }
 
 // A period that follows a part, as in "$180 super per week". The words before it end at `after`.
-pub data Suffix { period: Period, after: Size }
+// The period is none if it can't be converted.
+pub data Suffix { period: Period?, after: Size }
 
 // The end of a phrase reads as the end of a sentence.
 pub fn meaning_at(items: [Item], at: Int) -> Meaning { items.get(at)?.meaning else :word(:stop) }

@@ -68,7 +68,9 @@ fn Joiner.read_part_with_sum(self, at: Size) -> (Meaning, Size, Suffix?)? {
 
   var money = copy quoted.money
   if money.period is none and not money.has_other_period {
-    money.period = (@period_inside(quoted) else trailing else leading)?.period
+    if (@period_inside(quoted) else trailing else leading) is some(stated) {
+      (money.period, money.has_other_period) = (stated.period, stated.period is none)
+    }
   }
 
   if leading is some(stated) and stated.period != money.period { return none }
@@ -95,12 +97,12 @@ fn Joiner.find_quoted(self, at: Size) -> Quoted? {
 
   match @meaning(at) {
     :money(money) => {
-      (kind, name) = try @kind_after(at)
+      (kind, name) = try (@kind_after(at) else @kind_after_period(at, money))
       if not @could_be_worth(kind, money) { return none }
       Quoted { kind, money, sum: at, name, last: name }
     }
     :word(:kind(kind)) => {
-      (sum, last) = try @number_after(@end_of_period(at))
+      (sum, last) = try (@sum_after_period(at) else @number_after(at))
       :money(money) = @meaning(sum) else return none
 
       // In "salary including car $120k", the sum is the pay.
@@ -112,11 +114,30 @@ fn Joiner.find_quoted(self, at: Size) -> Quoted? {
   }
 }
 
-// Goes past the period in "car per month: $900". But in "salary with car per annum: $45k", the
-// period and the sum are the pay's.
-fn Joiner.end_of_period(self, name: Size) -> Size {
-  is_skipped = @meaning(name + 1) is :word(:per(_)) and (@figure is not none or not @has_seen_pay)
-  if is_skipped { periods.read(@text, @items, name + 1)?.last else name } else { name }
+// Finds the kind in "$5k half-yearly bonus" or "$50 tax free daily travel allowance".
+fn Joiner.kind_after_period(self, sum: Size, money: Money) -> (Kind, Size)? {
+  claim if result is some((_, name)) { sum < name and has_no_ceiling(@items, sum + 1, name) }
+
+  if money.period is not none { return none }
+  for at in sum + 1..=@skip_description(sum) {
+    stated = periods.leading(@text, @items, at) else continue
+    if @meaning(stated.last + 1) is :word(:kind(kind)) { return (kind, stated.last + 1) }
+  }
+
+  none
+}
+
+// Finds the sum in "car per month: $900", and where the part ends. It's the pay in "salary with car
+// per annum: $45k", and a total in "+ bonus per annum ($120k)".
+fn Joiner.sum_after_period(self, name: Size) -> (Size, Size)? {
+  claim if result is some((_, last)) { has_no_ceiling(@items, name + 1, last) }
+
+  if @figure is none and @has_seen_pay { return none }
+  stated = try periods.read(@text, @items, name + 1)
+  (sum, last) = try @number_after(stated.last)
+  :money(money) = @meaning(sum) else return none
+  is_next = @items[stated.last + 1..sum].all(item => item.meaning is :word(:link | :filler | :open))
+  if is_next and money.figure.highest() < surely_pay { (sum, last) } else { none }
 }
 
 // Returns a part with no sum that begins at `at`, and the position of its last item.

@@ -4,18 +4,80 @@ import ../phrase { Period }
 import ./items { Item, Meaning, has_no_ceiling, meaning_at }
 import ./sentences
 import ./subjects
+import ./words
 
-// `last` is the position of its last item.
-pub data Stated { period: Period, last: Size }
+// The period is none if it can't be converted, as a quarter or a shift can't. `last` is the
+// position of its last item.
+pub data Stated { period: Period?, last: Size }
 
 pub spec fn starts_at(stated: Stated?, items: [Item], at: Int) -> Bool {
   if stated is some(found) { has_no_ceiling(items, at, found.last) }
 }
 
-// Reads a word such as "monthly".
-fn adjective(items: [Item], at: Size) -> Stated? {
-  :word(:periodic(period)) = meaning_at(items, at) else return none
-  Stated { period, last: at }
+// These words only count beside a part, so they aren't in the vocabulary of words.stet.
+const other_adjectives =
+  "quarterly nightly termly bimonthly biannual biannually semiannual semiannually"
+
+// As in "half-yearly".
+const multipliers = "half semi bi twice"
+
+// These are periods after "a", "each", "every" or a slash. Almost any word is one after "per".
+const units = "quarter qtr term semester season shift night weekend sale deal lead placement "
+  + "referral visit session lesson trip delivery job meal km kilometre weeks months years"
+
+// As in "per company policy".
+const sources = "award agreement ea eba company policy our your"
+
+fn is_one_of(text: Str, items: [Item], at: Size, list: Str) -> Bool {
+  if meaning_at(items, at) is not :word(:unknown) { return false }
+  spelling = text[items[at].start..items[at].end]
+  list.words().any(word => word.equals_no_case_ascii(spelling))
+}
+
+// Reads a word such as "monthly", "quarterly" or "six-monthly".
+fn adjective(text: Str, items: [Item], at: Size) -> Stated? {
+  claim starts_at(result, items, at)
+
+  first = meaning_at(items, at)
+  if first is :word(:periodic(period)) { return Stated { period, last: at } }
+
+  // A plain number takes the next word with it, as in "6 monthly".
+  is_count = first is :count(_)
+  if is_one_of(text, items, at, other_adjectives)
+      or (is_count and subjects.spelling(text, items, at).ends_with("ly")) {
+    return Stated { period: none, last: at }
+  }
+
+  has_hyphen = meaning_at(items, at + 1) is :word(:dash) and subjects.is_hyphen(items, at + 1)
+  last = at + 1 + Int(has_hyphen)
+  is_multiple = meaning_at(items, last) is :word(:periodic(_))
+    and (is_count or is_one_of(text, items, at, multipliers))
+  if is_multiple { Stated { period: none, last } } else { none }
+}
+
+// Reads "per deal", "a night", "per 2 weeks" or "every month".
+fn with_unit(text: Str, items: [Item], at: Size) -> Stated? {
+  claim starts_at(result, items, at)
+
+  if meaning_at(items, at) is not :word(:per_other | :link | :unknown) { return none }
+  first = subjects.spelling(text, items, at)
+  unit = meaning_at(items, at + 1)
+  if first is not ("per" | "a" | "each" | "every" | "/")
+      or unit is not (:word(:unknown | :kind(:car) | :pay(_) | :place | :package)
+        | :count(_)
+        | :counts) {
+    return none
+  }
+
+  if first == "every"
+      and words.find("per {subjects.spelling(text, items, at + 1)}", 0) is some((:per(period), _)) {
+    return Stated { period, last: at + 1 }
+  }
+
+  is_period = is_one_of(text, items, at + 1, units)
+    or (first == "per" and not is_one_of(text, items, at + 1, sources))
+  if not is_period { return none }
+  Stated { period: none, last: at + 1 + Int(is_one_of(text, items, at + 2, units)) }
 }
 
 // Reads a period that's in the same sentence as the item before it.
@@ -24,7 +86,7 @@ pub fn read(text: Str, items: [Item], at: Size) -> Stated? {
 
   stated = match meaning_at(items, at) {
     :word(:per(period)) => Stated { period, last: at }
-    else => try adjective(items, at)
+    else => try (adjective(text, items, at) else with_unit(text, items, at))
   }
 
   if opens_sentence(text, items, at, stated.last) { none } else { stated }
@@ -36,7 +98,7 @@ fn opens_sentence(text: Str, items: [Item], at: Size, last: Size) -> Bool {
   if not sentences.starts_line(text, items, at) { return false }
   if subjects.spelling(text, items, at).starts_with("per") { return false }
   text[items[at].start] is 'A'..='Z'
-    or (adjective(items, at) is not none and meaning_at(items, last + 1) is :word(:unknown))
+    or (adjective(text, items, at) is not none and meaning_at(items, last + 1) is :word(:unknown))
 }
 
 // Reads a period that follows a part, unless it describes what comes next, as in "weekly pay".
@@ -44,7 +106,7 @@ pub fn trailing(text: Str, items: [Item], at: Size, awaits_figure: Bool) -> Stat
   claim starts_at(result, items, at)
 
   stated = try read(text, items, at)
-  if adjective(items, at) is none { return stated }
+  if adjective(text, items, at) is none { return stated }
   if meaning_at(items, stated.last + 1) is :word(:kind(_)) { return none }
 
   var next = stated.last + 1
@@ -68,7 +130,7 @@ fn names_payments(text: Str, items: [Item], at: Size) -> Bool {
 pub fn leading(text: Str, items: [Item], at: Size) -> Stated? {
   claim starts_at(result, items, at)
 
-  stated = try adjective(items, at)
+  stated = try adjective(text, items, at)
   if subjects.spelling(text, items, at - 1) is "paid" | "payable" { return none }
 
   // Before a sum, it could as well be about the words before it.

@@ -92,12 +92,16 @@ test "a part that's for any other period is listed as unpriced, and changes no a
   name = each("loading", "bonus", "car allowance", "meal allowance")
   figure = each("Salary $90k", "Salary $45ph")
   (lead, side) = each(("+", "added"), ("incl. a", "included"))
-  pay = read_either_way("{figure} {lead} {any_wording(name, per, often)}")
+  wording = any_wording(name, per, often)
+  pay = read_either_way("{figure} {lead} {wording}")
 
   plain = standardise(figure, usual).pay
   expect pay.full_time == plain.full_time and pay.assumptions == plain.assumptions
   expect pay.unpriced.map(part => "{part.treatment}") == [side]
-  expect pay.phrase.unread.all(words => words == "meal")
+
+  // In "bonus of $10 per deal", the sum takes only the "per".
+  is_left = wording.ends_with("$10 {per}") and (per.starts_with("per") or per.starts_with("/"))
+  expect pay.phrase.unread.all(words => words == "meal" or (is_left and per.ends_with(words)))
 }
 
 test "those words say no more about the figure than they did" {
@@ -152,6 +156,12 @@ test "a period that's beside the figure stays the figure's" {
     "$500 bonus weekly $1,500",
   )
   expect only_end(standardise(text, usual).pay).advertised == 78_000
+}
+
+test "a later sum isn't a part's just because a period comes between them" {
+  expect only_end(standardise("Salary with car per annum $45,000", usual).pay).base == 45_000
+  expect only_end(standardise("$100k + bonus per annum ($125k)", usual).pay).package == 112_000
+  expect standardise("$90k + super per annum or $45 per hour", usual) fails :several_figures
 }
 
 test "a period that's about something else isn't the part's" {
