@@ -265,3 +265,10 @@ test "a part that's per quarter, shift or sale isn't priced" {
       + " On top, not priced: {part}."
       + " Assumed: the figure is per year; super at 12%; super is on top."
 }
+
+test "an included allowance isn't added again when only one mention has its period" {
+  expect amounts("$90k incl. $100 meal allowance per shift. The meal allowance is $100")
+    == "base $90,000.00 + super $10,800.00 = package $100,800.00"
+  expect amounts("$90k incl. a travel allowance. The monthly allowance is $1,000")
+    == "base $78,000.00 + allowance $12,000.00 + super $9,360.00 = package $99,360.00"
+}
