@@ -22,6 +22,11 @@ test sides {
   "$90k incl. allowances. $5k meal allowance"          => "=allowances, +$5k meal allowance?"
 }
 
+test "another part with the same sum keeps its price" {
+  parts = reader.read("$90k + $100 meal allowance per shift. " + each("$100 tool allowance", "$100 bonus")).parts
+  expect parts.map(part => part.worth) == [:variable, :sum(100, none)]
+}
+
 test "one allowance that's said to be on both sides is refused" {
   expect sides("$90k incl. $5k tool allowance + $5k tool allowance") fails :contradictory(
     :allowance

@@ -127,6 +127,23 @@ test "a part's period is kept in a sentence of its own" {
   expect only_end(pay).components[0].treatment is :included and assumed_periods(pay) == []
 }
 
+test "a part that's mentioned again is still one part, for its stated period" {
+  (per, often) = each(("per month", "monthly"), ("per shift", "quarterly"))
+  (name, again) = each(
+    ("bonus", "bonus"),
+    ("car allowance", each("car", "allowance")),
+    ("meal allowance", each("meal allowance", "allowance")),
+  )
+  first = "$90k {each("incl.", "+")} {any_wording(name, per, often)}"
+
+  // "The allowance" only stands for a car that's inside the figure.
+  if name == "car allowance" and again == "allowance" and first.contains("+") { return }
+
+  second = each("The {again} is $10", "The {often} {again} is $10", "The {again} is $10 {per}")
+  expect standardise("{first}. {second}", usual).pay.full_time
+    == standardise(first, usual).pay.full_time
+}
+
 type Dollars = Int where 900 <= it <= 40_000
 
 test "a figure shares the period after its super or loading, unless it's large enough to be yearly" (
