@@ -15,7 +15,7 @@ pub spec fn starts_at(stated: Stated?, items: [Item], at: Int) -> Bool {
 }
 
 // These words only count beside a part, so they aren't in the vocabulary of words.stet.
-const other_adjectives =
+pub const other_adjectives =
   "quarterly nightly termly bimonthly biannual biannually semiannual semiannually"
 
 // As in "half-yearly".

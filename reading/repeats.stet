@@ -2,6 +2,8 @@
 
 import ../phrase { Kind, Part, Treatment, Worth, has_each_kind_once }
 import ../refusal { Refusal }
+import ./periods
+import ./quantities
 import ./tokens
 
 pub data Mention {
@@ -26,6 +28,13 @@ pub fn name_of_allowance(words: Str) -> Name {
   before = all.get(at - 1) else return :unnamed
   name = words[before.start..before.end].lower_ascii()
   if name is "the" | "this" { return :as_before }
+
+  // As in "the monthly allowance".
+  is_period = before.word is :periodic(_) or periods.other_adjectives.words().has(name)
+  if is_period and at == 2 and words[..all[0].end].lower_ascii() is "the" | "this" {
+    return :as_before
+  }
+
   if name is "in" | "as" | "our" | "your" { return :unnamed }
   if before.word is :unknown and name[0].is_letter() { :named(name) } else { :unnamed }
 }
@@ -47,7 +56,7 @@ pub fn merge(mentions: [Mention]) -> List<Part> {
   }
 
   var parts = List<Part>(), names = List<Name>()
-  in_order = mentions.sorted_by(each => each.is_benefit)
+  in_order = spread_other_periods(mentions).sorted_by(each => each.is_benefit)
   for done, mention in in_order {
     invariant every each in in_order[..done] { keeps_side(parts, each.part) }
 
@@ -61,6 +70,39 @@ pub fn merge(mentions: [Mention]) -> List<Part> {
   }
 
   parts
+}
+
+// The second $100 is per shift too in "$100 meal allowance per shift. The allowance is $100".
+fn spread_other_periods(mentions: [Mention]) -> List<Mention> {
+  if not mentions.any(each => each.part.worth is :sum(_, none)) { return mentions.list() }
+
+  per_other = mentions.filter_map(without_other_period)
+  mentions.map(mention => {
+    is_per_other = per_other.any(each => is_same_sum(each, mention))
+    worth = if is_per_other { Worth.variable } else { mention.part.worth }
+    Mention { ..mention, part: Part { ..mention.part, worth } }
+  })
+}
+
+// A part with one exact sum is only variable because of its period. Returns it with just that sum.
+fn without_other_period(mention: Mention) -> Mention? {
+  if mention.part.worth is not :variable { return none }
+  items = quantities.gather(tokens.split(mention.part.words)) catch _ { return none }
+  for item in items {
+    if item.meaning is :money(money) and money.figure is :exactly(sum) {
+      return Mention { ..mention, part: Part { ..mention.part, worth: :sum(sum, none) } }
+    }
+  }
+
+  none
+}
+
+fn is_same_sum(first: Mention, second: Mention) -> Bool {
+  first.part.worth == second.part.worth and match (first.part.kind, second.part.kind) {
+    (_, :allowance) => is_same_allowance(first.part, first.name, second)
+    (:allowance, :car) => is_same_allowance(second.part, second.name, first)
+    (kind, _) => kind == second.part.kind and not kind.can_repeat
+  }
 }
 
 fn has_no_side(mention: Mention) -> Bool {

@@ -23,7 +23,9 @@ test sides {
 }
 
 test "another part with the same sum keeps its price" {
-  parts = reader.read("$90k + $100 meal allowance per shift. " + each("$100 tool allowance", "$100 bonus")).parts
+  parts = reader.read(
+    "$90k + $100 meal allowance per shift. " + each("$100 tool allowance", "$100 bonus")
+  ).parts
   expect parts.map(part => part.worth) == [:variable, :sum(100, none)]
 }
 
