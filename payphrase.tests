@@ -272,3 +272,9 @@ test "an included allowance isn't added again when only one mention has its peri
   expect amounts("$90k incl. a travel allowance. The monthly allowance is $1,000")
     == "base $78,000.00 + allowance $12,000.00 + super $9,360.00 = package $99,360.00"
 }
+
+test "'sup' means super" {
+  expect amounts(each("$112k inc sup", "$112k incl. sup."))
+    == "base $100,000.00 + super $12,000.00 = package $112,000.00"
+  expect amounts("$100k + 17% sup") == "base $100,000.00 + super $17,000.00 = package $117,000.00"
+}
