@@ -355,3 +355,36 @@ test "an included allowance isn't counted again when it's mentioned again" {
   :exactly(end) = read_either_way(text).pay.full_time else panic("it's one figure")
   expect end.base == 95_000 and end.package == 111_400
 }
+
+test "super comes to the same pay by any of its names" {
+  wording = each(
+    "$112k inc NAME",
+    "$112k (incl. 17% NAME)",
+    "$112k NAME included",
+    "$112k NAME Incl.",
+    "$112k, NAME 17% Included",
+    "$100k+NAME",
+    "$100k + NAME 17%",
+    "$100k + NAME of $900 a month + 10% bonus",
+    "$100k + $900 NAME per month",
+    "$45ph inc NAME & loading",
+    "Salary $112k\nThis includes NAME\nApply now",
+    "Salary $100k\nDuties include processing NAME",
+  )
+  name = each("superannuation", "SG", "sup", "sup.", "Sup.", "SUP", "sup. contribution")
+  found = read_either_way(wording.replace("NAME", name)).pay
+  meant = standardise(wording.replace("NAME", "super"), usual).pay
+  expect found.full_time == meant.full_time and found.assumptions == meant.assumptions
+}
+
+test "the full stop after 'sup' can still end a sentence" {
+  text = "$100k + NAME. " + each(
+    "Duties include leave loading",
+    "Inclusive workplace",
+    "20% of your time is travel",
+    "Casuals get $45ph",
+    "$45ph for casuals",
+  )
+  expect find_phrases(text.replace("NAME", "sup"), usual)
+    == find_phrases(text.replace("NAME", "super"), usual).map(each => each.replace("super", "sup"))
+}
