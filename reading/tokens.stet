@@ -31,7 +31,10 @@ pub fn split(original: Str) -> List<Token> {
       (word, end) = (:up_to, text.skip(start, alphanumeric))
     }
 
-    if pause.take() is some(stop) and not leads_on(previous) and not carries_on(word) {
+    if pause.take() is some(stop)
+        and not leads_on(previous)
+        and not carries_on(word)
+        and not only_shortens(text, stop.start, Token { word, start, end }) {
       tokens.push(stop)
       awaits_ceiling = false
     }
@@ -112,6 +115,23 @@ fn may_end_sentence(text: Str, at: Size, awaits_ceiling: Bool) -> Bool {
   next = text.bytes.skip(at + 1, blank)
   if text.get(next) is some('a'..='z') { return false }
   if text[at] == '\n' { not awaits_ceiling } else { next > at + 1 or text.get(next) == '\n' }
+}
+
+// The full stop at `at` does in "Sup. 17%", "Sup. Incl." and "sup. & loading". It ends the sentence
+// too before "20% travel" or "Inclusive, friendly team".
+fn only_shortens(text: [u8], at: Size, next: Token) -> Bool {
+  if not text[..=at].ends_with("sup.") { return false }
+
+  spelling = text[next.start..next.end]
+  if spelling is "&" | "and" | "," | "@" { return true }
+  if next.word is not (:percent(_) | :marker(_)) { return false }
+
+  after = text.skip(next.end, blank)
+  match text.get(after) {
+    some('a'..='z') => words.find(text, after) is some((:marker(_), _))
+    some(',' | '&') => spelling is not "inclusive"
+    else => true
+  }
 }
 
 fn leads_on(word: Word) -> Bool {

@@ -112,6 +112,8 @@ const vocabulary: List<(Word, Text)> = [
   (:kind(:superannuation), "super|superannuation|sg|sgc|super guarantee|superannuation guarantee"),
   (:kind(:superannuation), "super contribution|super contributions|superannuation contribution"),
   (:kind(:superannuation), "superannuation contributions|employer super|employer superannuation"),
+  (:kind(:superannuation), "sup|employer sup|sup guarantee|sup. guarantee|sup contribution"),
+  (:kind(:superannuation), "sup. contribution|sup contributions|sup. contributions"),
   (:kind(:loading), "loading|loadings|casual loading|casual loadings"),
   (:kind(:leave_loading), "leave loading|annual leave loading|holiday loading"),
   (:kind(:shift_loading), "shift loading|shift loadings|night loading|evening loading"),

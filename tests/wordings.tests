@@ -381,6 +381,7 @@ test "the full stop after 'sup' can still end a sentence" {
   text = "$100k + NAME. " + each(
     "Duties include leave loading",
     "Inclusive workplace",
+    "Inclusive, friendly team",
     "20% of your time is travel",
     "Casuals get $45ph",
     "$45ph for casuals",
