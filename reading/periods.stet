@@ -89,7 +89,14 @@ pub fn read(text: Str, items: [Item], at: Size) -> Stated? {
     else => try (adjective(text, items, at) else with_unit(text, items, at))
   }
 
-  if opens_sentence(text, items, at, stated.last) { none } else { stated }
+  says_when_paid =
+    adjective(text, items, at) is not none and says_paid(text, items, stated.last + 1)
+  if says_when_paid or opens_sentence(text, items, at, stated.last) { none } else { stated }
+}
+
+// "Paid quarterly" and "weekly paid" only say when the money arrives.
+fn says_paid(text: Str, items: [Item], at: Int) -> Bool {
+  subjects.spelling(text, items, at) is "paid" | "payable"
 }
 
 // A line that's only wrapped goes on in lower case, or with "Per". Others may begin "A day off" or
@@ -131,7 +138,7 @@ pub fn leading(text: Str, items: [Item], at: Size) -> Stated? {
   claim starts_at(result, items, at)
 
   stated = try adjective(text, items, at)
-  if subjects.spelling(text, items, at - 1) is "paid" | "payable" { return none }
+  if says_paid(text, items, at - 1) or says_paid(text, items, stated.last + 1) { return none }
 
   // Before a sum, it could as well be about the words before it.
   if meaning_at(items, stated.last + 1) is :money(_) {

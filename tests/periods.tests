@@ -204,6 +204,8 @@ test "a period that's about something else isn't the part's" {
     each("pay weekly,", "monthly RDO and", "weekly pay", "payable daily")
       + " car allowance of $12,000",
     "car allowance paid daily $12,000",
+    "fortnightly paid car allowance of $12,000",
+    "$12,000 car allowance weekly paid",
     "$12,000 car allowance/fuel card",
   )
   pay = standardise("$90k + {part}", usual).pay
