@@ -9,6 +9,7 @@ import ./periods
 // Returns the items with a part in place of each mention. The money that's left could be the pay.
 // `figure` is the pay, if an earlier sentence has given it.
 pub fn join(text: Str, items: [Item], figure: Figure? = none) -> List<Item> {
+  require items.all(item => text.slice(item.start, item.end) is not none)
   claim keeps_bounds(items, result)
 
   var joiner = Joiner { text, items, figure }, joined = List<Item>(), at = 0

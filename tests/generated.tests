@@ -91,6 +91,7 @@ const fragments_without_money = "+|plus|incl.|included|on top|super|loading|bonu
   + "|weekly|hours a week|days a week|salary|Level|café|0.6|3|12%|150%"
   + "|includes|benefits|Duties|leave|This|in|with|:|of which|built in|max term"
   + "|including|extras|incentives|total|remuneration"
+  + "|per month|quarterly|half-yearly|a|every|shift|/|paid|sup.|allowance"
 
 const fragments = fragments_without_money + "|up to|$45|$90k|80|$1,000,000,000,000|$0|$0.0001|$1.2m"
 
@@ -146,6 +147,7 @@ const ways_to_include = "incl.|incl|inc|inc.|INCL|including|includes|inclusive o
   + "|comprising|made up of|(incl.|, including|less"
 
 const repeats = "|allowance|$5k tool allowance|the allowance|$5k allowance|17% super|25% loading"
+  + "|$15k car per shift|$15k car monthly"
 
 test "no words around an included part add it again" (before: List<u8>, after: List<u8>, way: u8) {
   (words, kind) = each(
@@ -170,5 +172,11 @@ test "no words around an included part add it again" (before: List<u8>, after: L
 test "a word that isn't understood is always listed" (before: List<u8>, after: List<u8>) {
   text = "{jumble(fragments, before)} zebra, {jumble(fragments, after)}"
   result = standardise(each(text, "$90k {text}", "{text} $90k"), usual) catch _ { return }
+
+  // In "$45 bonus per zebra" it's the part's period, and is listed with the part.
+  if result.pay.unpriced.any(part => part.words.contains("per") and part.words.ends_with("zebra")) {
+    return
+  }
+
   expect result.description.cut_text(" Not read: ").1 is some(listed) and listed.contains("zebra")
 }
