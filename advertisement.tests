@@ -85,6 +85,8 @@ test "a sentence that gives a part's sum goes with the figure before it" {
     "Super of $12,000 is included",
     "The salary includes a $50k bonus",
     "This excludes $2 an hour shift loading",
+    "This excludes a meal allowance per day of $20",
+    "The salary includes a travel allowance of $5,000",
   )
   expect find_phrases("Salary $112,000. {sentence}.", usual) == ["Salary $112,000; {sentence}"]
 }
