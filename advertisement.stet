@@ -142,13 +142,16 @@ fn group_after(text: Str, sentence: [Token], earlier: Figure?) -> List<Item> {
   items = reader.group(text, sentence, earlier)
   if items.any(item => item.meaning is :money(_)) { return alone }
   at = items.find_where(item => item.end >= alone[sum].end) else panic("the sum is in a part")
-  before = items[..at].last_where(item => item.meaning is not :word(:link | :filler))
+  is_described =
+    items[at].meaning is :part(:allowance, _) and meaning_at(items, at - 1) is :word(:unknown)
+  before =
+    items[..at - Int(is_described)].last_where(item => item.meaning is not :word(:link | :filler))
   is_part = match before?.meaning {
     // Not so in "Salary including super $55k".
     some(:word(:plus_sign | :leading(_) | :marker(_))) =>
       starts_with_sum(items[at], alone, sum) or subjects.spelling(text, alone, sum - 1) == "of"
     // Nor in "$45ph super included".
-    none => subjects.spelling(text, items, at + 1) is "is" | "are"
+    none if not is_described => subjects.spelling(text, items, at + 1) is "is" | "are"
     else => false
   }
 
