@@ -37,3 +37,10 @@ fn a_megabyte_in_one_phrase_is_read() {
     let output = run(format!("$100k pa{}", " + $1 allowance, and more".repeat(40_000)).as_bytes());
     assert!(output.ends_with("$152000.00 per year.\n"));
 }
+
+#[test]
+fn a_megabyte_of_parts_keeps_their_periods() {
+    let parts = " + $1 allowance per month + quarterly allowance of $1";
+    let output = run(format!("$100k pa{}", parts.repeat(20_000)).as_bytes());
+    assert!(output.ends_with("$352000.00 per year.\n"));
+}
