@@ -1,8 +1,11 @@
 # Notes
 
 ## Open questions
-- Is "max" beside a second figure, as in "$100k + commission ($150k OTE max)", about the first figure
-  too? It's taken to be, since that can't break rule 3.
+- Should a period in brackets count, as in "$1,000 car allowance (per month)"? It isn't straight
+  after the name, so it doesn't. It's listed as unread, and the assumed period is listed too.
+- In an advertisement, should the sum in "This includes super ($12,000)" or "$900 super per month" be
+  the earlier figure's super? Each is read as a second figure, as "Rate incl. super: $55k" has to
+  be, so the first figure has its super assumed.
 
 ## Rules that must always hold
 1. A component that the figure includes is never added a second time.
@@ -15,11 +18,16 @@
    is larger than the figure. README.md gives the limits on recognising those.
 7. A sentence about duties, leave or benefits never lowers base pay by saying "include".
    README.md gives the limit on telling such a sentence apart.
+8. A part whose period is stated beside its name or its sum is never priced for a different period.
+   README.md gives the limits on recognising that period.
 
 ## Reading
 - A missing period is inferred from the figure's size: hourly below $250, daily below $900, and
   yearly from $20,000, unless the terms change those. Other sizes are refused.
 - An "up to" or "max" that belongs to no other number makes the figure a ceiling, wherever it stands.
+  So does one beside a second figure, as in "$100k + commission ($150k OTE max)".
+- "Sup" means super. Its full stop ends a sentence as any other does, unless a rate, a side or "and"
+  plainly goes on from it, as in "Sup. 17%" and "Sup. Incl.".
 - "Maximum term" and "max term", with or without a hyphen, name a kind of contract and say nothing
   about pay. A spaced dash between the words parts them, and so does a line break or a full stop,
   unless the sentence plainly goes on, as in "a 12 month max. term contract".
@@ -35,10 +43,12 @@
 - "Of which" includes the part that comes straight after it, unless another part has come since the
   figure. "Built in", "factored in", "rolled in" and "baked in" mean "included" beside a part.
 - An allowance is named by the word before "allowance". Two mentions with one name are one part
-  unless their sums differ, and "the allowance" or "this allowance" means an earlier one.
+  unless their sums differ, and "the allowance" or "this allowance" means an earlier one. So does
+  "the monthly allowance".
 - An allowance that's only assumed to be on top is the same as an included allowance, or car, of the
   same sum, unless their names differ.
-- A part's sum may be given twice, once with its period and once without.
+- A part's sum may be given twice, once with its period and once without, even if that's a shift or
+  the like.
 - "Casual" by itself implies no loading. A bare "loading" is a casual loading.
 - A second figure is passed over if it only restates the first, in brackets or as a package or OTE.
   Otherwise the phrase is refused.
@@ -51,6 +61,17 @@
   "Super of $12,000 is included". For super or a loading, the sum has to be under half the figure.
 - A sentence that only says the pay includes an extra with no number, as in "This includes a car",
   is kept only if that extra has a number elsewhere and would otherwise be assumed to be on top.
+
+## A part's period
+README.md gives the rule. These are its details.
+- Of two periods that aren't straight after the sum, one that follows the name wins. The other is
+  listed as unread, unless it's the same.
+- A word such as "weekly" after a part isn't the part's if a name for pay, the figure or another
+  part's name comes next. Nor is a period that starts a new line or sentence, as in "A day off".
+- Any word after "per" makes a period that can't be converted, except in "per the award", "per
+  company policy" and the like. So do "half-yearly", "bi-monthly" and "6 monthly".
+- A figure doesn't share a period that can't be converted, or one that comes before the name of its
+  super. A period that it does share isn't listed as assumed.
 
 ## What does the including
 README.md gives the rule. These are its details, for a sentence with no pay figure.
@@ -98,7 +119,8 @@ README.md gives the rule. These are its details.
 - Included super isn't paid again on a loading that's on top.
 - A part isn't priced if it's a ceiling, a range, over 100%, or has no number and no supplied rate.
   Nor are one-off or occasional benefits, salary packaging, or GST.
-- An extra's sum with no period is yearly beside a yearly figure, and otherwise isn't priced.
+- An extra's sum with no period, beside it or its name, is yearly beside a yearly figure, and
+  otherwise isn't priced.
 - Without "pro rata", a part-time job's yearly figure is taken to be for full-time hours, and a
   weekly, fortnightly or monthly one for the job's own. That's listed as an assumption.
 - A part-time job's extras are scaled with its pay. An hourly or daily rate isn't scaled.
