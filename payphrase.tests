@@ -278,3 +278,13 @@ test "'sup' means super" {
     == "base $100,000.00 + super $12,000.00 = package $112,000.00"
   expect amounts("$100k + 17% sup") == "base $100,000.00 + super $17,000.00 = package $117,000.00"
 }
+
+test "a day off, a phone number or a PD allowance doesn't give the pay a period" {
+  text = each(
+    "$90k + super + a day off on your birthday",
+    advertised("Salary $90k + super", "Ph: 03 5550 1234"),
+  )
+  expect amounts(text) == "base $90,000.00 + super $10,800.00 = package $100,800.00"
+  expect amounts("$90k + super + $2k PD allowance")
+    == "base $90,000.00 + super $10,800.00 + allowance $2,000.00 = package $102,800.00"
+}
