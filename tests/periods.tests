@@ -212,3 +212,35 @@ test "a period that's about something else isn't the part's" {
   expect only_end(pay).package == 112_800
   expect assumed_periods(pay) == ["period(year)", "part_period(car, year)"]
 }
+
+test "words after the pay that only look like a period change no amount or assumption" {
+  figure = each("Salary $90k", "Salary $80-90k + super", "Pay $35 incl. loading", "Pay $1,500 pw")
+  separator = each(", ", " + ", " and ", " - ", " (", "\n", ". ", "\n• ", " + up to ")
+  other = each(
+    "A day off on your birthday",
+    "a week of study leave",
+    "A week's leave at Christmas",
+    "an hour from Sydney",
+    "Each day is different",
+    "a day for volunteering",
+    "Ph: 03 5550 1234",
+    "Ph. 5550 1234",
+    "Ph.D required",
+    "PD available on request",
+    "PA to the CEO",
+    "PH rates apply",
+  )
+  pay = read_either_way("{figure}{separator}{other}")
+
+  // An "up to" that belongs to no number makes a ceiling.
+  alone = standardise(if separator.contains("up to") { "{figure} max" } else { figure }, usual).pay
+  expect pay.full_time == alone.full_time and pay.assumptions == alone.assumptions
+}
+
+test "a period that stands apart is still the figure's if it describes nothing else" {
+  text = "Pay $1,500"
+    + each("\n", ", ", " + super, ", " - ")
+    + each("a week", "pw", "each week", "per week")
+    + each("", " + super", ", Sydney", " plus super", ". Apply now", "\nApply now")
+  expect only_end(read_either_way(text)).advertised == 78_000
+}
