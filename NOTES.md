@@ -24,6 +24,9 @@
 ## Reading
 - A missing period is inferred from the figure's size: hourly below $250, daily below $900, and
   yearly from $20,000, unless the terms change those. Other sizes are refused.
+- "A day", "each week", "PA" and the like aren't periods if they start a line or an entry in a list
+  and go on to other words, as in "+ a day off". Nor is "Ph" before a phone number, or "PD" in
+  capitals before "allowance".
 - An "up to" or "max" that belongs to no other number makes the figure a ceiling, wherever it stands.
   So does one beside a second figure, as in "$100k + commission ($150k OTE max)".
 - "Sup" means super. Its full stop ends a sentence as any other does, unless a rate, a side or "and"

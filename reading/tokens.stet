@@ -1,5 +1,6 @@
 // Splits text into words, numbers and punctuation.
 
+import ./lookalikes
 import ./numbers
 import ./words { Word }
 
@@ -29,6 +30,11 @@ pub fn split(original: Str) -> List<Token> {
     previous = tokens.last()?.word else :stop
     if word is :maximum_term and not is_one_name(original[start..end], previous) {
       (word, end) = (:up_to, text.skip(start, alphanumeric))
+    }
+
+    if word is :per(_)
+        and lookalikes.is_false_period(original, text, tokens.last(), Token { word, start, end }) {
+      word = :unknown
     }
 
     if pause.take() is some(stop)
@@ -117,9 +123,10 @@ fn may_end_sentence(text: Str, at: Size, awaits_ceiling: Bool) -> Bool {
   if text[at] == '\n' { not awaits_ceiling } else { next > at + 1 or text.get(next) == '\n' }
 }
 
-// The full stop at `at` does in "Sup. 17%", "Sup. Incl." and "sup. & loading". It ends the sentence
-// too before "20% travel" or "Inclusive, friendly team".
+// The full stop at `at` does in "Ph. 5550 1234", "Sup. 17%", "Sup. Incl." and "sup. & loading". It
+// ends the sentence too before "20% travel" or "Inclusive, friendly team".
 fn only_shortens(text: [u8], at: Size, next: Token) -> Bool {
+  if lookalikes.labels_phone_number(text, at) { return true }
   if not text[..=at].ends_with("sup.") { return false }
 
   spelling = text[next.start..next.end]

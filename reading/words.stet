@@ -169,7 +169,7 @@ const vocabulary: List<(Word, Text)> = [
   (:link, "of|at|@|:|a|an|the|is|are|approx|approximately|circa|around|about|~|worth"),
   (:filler, `gross|before tax|range|negotiable|neg|doe|depending on experience|full time|*|"|'`),
   // These only look like pay words.
-  (:unknown, "up to date|up to you|up to speed|.net|annual leave|own car|own vehicle"),
+  (:unknown, "up to date|up to you|up to speed|.net|ph.d|annual leave|own car|own vehicle"),
   (:unknown, "super friendly|super fun|super busy|super supportive|super flexible|super exciting"),
   (:unknown, "paid weekly|paid fortnightly|paid monthly"),
 ]

@@ -1,0 +1,50 @@
+// Tells a period from words that are only spelled like one, as in "a day off" and "Ph: 03".
+
+import ./tokens { Token }
+import ./words { Word }
+
+const blank = ascii_set(" \t\r")
+
+// `text` is the lower-case form of `original`, and `token` has been read as a period.
+pub fn is_false_period(original: Str, text: [u8], previous: Token?, token: Token) -> Bool {
+  spelling = text[token.start..token.end]
+  if spelling.starts_with("per") or spelling.has('/') { return false }
+  if labels_phone_number(text, token.end) { return true }
+
+  next = word_after(text, token.end)
+
+  // That's for professional development.
+  if original.slice(token.start, token.end) == "PD" and next is :kind(:allowance) { return true }
+
+  starts_entry(text, previous, token) and not may_follow_period(next)
+}
+
+// Says whether the word that ends at `end` is "Ph", on its own and before such a number.
+pub fn labels_phone_number(text: [u8], end: Size) -> Bool {
+  is_ph = text[..end] is ['p', 'h'] | [.., ' ' | '\n' | '(', 'p', 'h']
+  is_ph
+    and text[text.skip(end, ascii_set(" .:("))..] is ['0', '0'..='9', ..]
+      | ['0'..='9', '0'..='9', '0'..='9', '0'..='9', ..]
+}
+
+// The end of a line counts as the end of a sentence, and "'s" as a word that isn't known.
+fn word_after(text: [u8], end: Size) -> Word {
+  at = text.skip(end, blank)
+  if text[at..] is [] | ['.' | '\n', ..] { return :stop }
+  if text[at] == '\'' { :unknown } else { words.find(text, at)?.0 else :unknown }
+}
+
+// Nothing ties such a word to what's before it. The plus sign in "$45+ an hour" is the number's.
+fn starts_entry(text: [u8], previous: Token?, token: Token) -> Bool {
+  before = previous else return true
+  gap = text[before.end..token.start]
+  gap.has('\n') or gap.has('.') or match before.word {
+    :plus_sign => text.get(before.start - 1) is not some('0'..='9' | 'k')
+    other => other is :comma | :dash | :open | :stop | :conjunction | :up_to
+  }
+}
+
+fn may_follow_period(word: Word) -> Bool {
+  word is :stop | :comma | :dash | :open | :close | :conjunction | :filler
+    or word is :plus_sign | :leading(_) | :marker(_) | :base | :package | :pro_rata | :fte
+}
