@@ -288,3 +288,13 @@ test "a day off, a phone number or a PD allowance doesn't give the pay a period"
   expect amounts("$90k + super + $2k PD allowance")
     == "base $90,000.00 + super $10,800.00 + allowance $2,000.00 = package $102,800.00"
 }
+
+test "the figure takes a period that follows its name" {
+  expect amounts(each("Pay per week: $850", "$850 gross weekly + super"))
+    == "base $44,200.00 + super $5,304.00 = package $49,504.00"
+}
+
+test "pay per shift is refused wherever that's said" {
+  text = each("Pay per shift: $300", "$300 + super per shift", "$200 a night")
+  expect described(text) fails :other_period
+}
