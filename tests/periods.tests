@@ -244,3 +244,47 @@ test "a period that stands apart is still the figure's if it describes nothing e
     + each("", " + super", ", Sydney", " plus super", ". Apply now", "\nApply now")
   expect only_end(read_either_way(text)).advertised == 78_000
 }
+
+// PER is a period such as "per week". With none, this figure would be taken for a daily rate.
+fn any_figure(per: Str) -> Text {
+  each(
+    "Pay $850 PER",
+    "Pay $850 gross PER",
+    "Pay $850 (PER)",
+    "Pay $850 + super PER",
+    "Pay PER: $850",
+    "Base salary (PER): $850",
+    "The rate PER is $850",
+  ).replace("PER", per)
+}
+
+test "a figure is priced for its stated period, wherever that stands" {
+  (per, often, times) = each(
+    ("per hour", "hourly", 1_976),
+    ("per week", "weekly", 52),
+    ("p/f", "fortnightly", 26),
+    ("per month", "monthly", 12),
+  )
+  text = each(any_figure(per), each("Pay $850 gross {often}", "$850 base {often}"))
+  pay = read_either_way(text + each("", " + bonus", ", Sydney"))
+  expect only_end(pay).advertised.units == 850 * times * 100 and assumed_periods(pay) == []
+}
+
+test "a figure that's for any other period is refused, wherever that stands" {
+  unit = each("shift", "night", "visit", "quarter")
+  text = each(any_figure("per {unit}"), "Pay $850 {each("a", "each", "every")} {unit}")
+  expect read_either_way(text) fails :other_period
+}
+
+test "a period that belongs to something else isn't the figure's" {
+  text = each(
+    "2 RDOs per month - $90k",
+    "One break per shift, salary $90k",
+    "Salary $90k + super per legislation",
+    "Salary $90k + a meal",
+    "Salary $90k + $10 loading per shift",
+    "Salary $90k\nA job that you'll love",
+    "Salary $90k base monthly RDO",
+  )
+  expect only_end(read_either_way(text)).advertised == 90_000
+}
