@@ -295,6 +295,6 @@ test "the figure takes a period that follows its name" {
 }
 
 test "pay per shift is refused wherever that's said" {
-  text = each("Pay per shift: $300", "$300 + super per shift", "$200 a night")
+  text = each("Pay per shift: $300", "$300 + super per shift", "$200 a night", "$90k a shift")
   expect described(text) fails :other_period
 }

@@ -34,6 +34,12 @@ fn is_one_of(text: Str, items: [Item], at: Size, list: Str) -> Bool {
   list.words().any(word => word.equals_no_case_ascii(spelling))
 }
 
+// Says whether "per shift", "a night" or the like begins at `at`.
+pub fn is_other_unit(text: Str, items: [Item], at: Size) -> Bool {
+  subjects.spelling(text, items, at) is "per" | "a" | "each" | "every"
+    and is_one_of(text, items, at + 1, units)
+}
+
 // Reads a word such as "monthly", "quarterly" or "six-monthly".
 fn adjective(text: Str, items: [Item], at: Size) -> Stated? {
   claim starts_at(result, items, at)

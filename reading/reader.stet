@@ -4,6 +4,7 @@ import ../phrase { Figure, Part, Period, Phrase, has_each_kind_once }
 import ../refusal { Refusal }
 import ../rules/ceilings
 import ./asides
+import ./figure_periods
 import ./groups
 import ./idioms
 import ./items { Item, Meaning, Money, has_up_to, have_ceilings_of, is_incidental }
@@ -59,10 +60,7 @@ fn assemble(text: Str, items: [Item], sided: [Item]) -> Phrase {
   claim if succeeds { treatments.keeps_given_sides(sided, result.parts) }
 
   (at, money) = find_money(items)
-  if money.has_other_period { fail Refusal.other_period }
-
-  (following, shared) = periods_after(items[at + 1..])
-  period = money.period else following else period_before(items[..at])
+  (period, shared_period) = figure_periods.find(text, items, at, money)
   name = names.beside(items, at)
   is_package = name is :package | :on_target
   var parts = treatments.read_parts(text, sided, is_package)
@@ -73,7 +71,7 @@ fn assemble(text: Str, items: [Item], sided: [Item]) -> Phrase {
   var phrase = Phrase {
     figure: apply_ceiling(money.figure, items),
     period,
-    shared_period: if period is none { shared } else { none },
+    shared_period,
     is_package,
     parts,
     workload: workloads.find(items),
@@ -116,31 +114,4 @@ fn find_money(items: [Item]) -> (Size, Money) {
 // about something else, the top of the range is still a true ceiling.
 fn apply_ceiling(figure: Figure, items: [Item]) -> Figure {
   if items.any(item => item.meaning is :word(:up_to)) { :up_to(figure.highest()) } else { figure }
-}
-
-// Finds the period in "$90k + super per annum", but not in "$90k + 2 RDOs per month" or "$35,
-// weekly pay". A period that follows a sum of super or loading is returned second.
-fn periods_after(items: [Item]) -> (Period?, Period?) {
-  for at, item in items {
-    match item.meaning {
-      :word(:per(period)) => return (period, none)
-      :word(:periodic(period)) if at == items.size - 1 => return (period, none)
-      :word(:base | :package | :on_target | :comma | :plus_sign | :leading(_) | :marker(_)) => {}
-      :part(kind, _) if kind.goes_with_pay() => if item.suffix is some(suffix) {
-        return (none, suffix.period)
-      }
-      other => if not is_incidental(other) { break }
-    }
-  }
-
-  (none, none)
-}
-
-// Finds the period in "hourly rate of $45".
-fn period_before(items: [Item]) -> Period? {
-  nearest = try items.last_where(item => {
-    not is_incidental(item.meaning) and item.meaning is not :word(:base | :package | :on_target)
-  })
-
-  if nearest.meaning is :word(:periodic(period)) { period } else { none }
 }

@@ -104,8 +104,8 @@ test "a part that's for any other period is listed as unpriced, and changes no a
   expect pay.phrase.unread.all(words => words == "meal" or (is_left and per.ends_with(words)))
 }
 
-test "those words say no more about the figure than they did" {
-  text = each("$90k quarterly", "$90k a shift", "$90k, reviewed quarterly", "Quarterly $90k")
+test "a word such as 'quarterly' says nothing about the figure" {
+  text = each("$90k quarterly", "$90k, reviewed quarterly", "Quarterly $90k")
   pay = standardise(text, usual).pay
   expect only_end(pay).advertised == 90_000 and pay.phrase.unread.size == 1
 }
