@@ -298,3 +298,15 @@ test "pay per shift is refused wherever that's said" {
   text = each("Pay per shift: $300", "$300 + super per shift", "$200 a night", "$90k a shift")
   expect described(text) fails :other_period
 }
+
+test "'extra' and 'additional' don't undo an 'including'" {
+  expect amounts("$112k including extra leave and super")
+    == "base $100,000.00 + super $12,000.00 = package $112,000.00"
+  expect amounts("$105k including an additional $5k car allowance")
+    == "base $100,000.00 + car $5,000.00 + super $12,000.00 = package $117,000.00"
+}
+
+test "an inclusive team doesn't put super inside the figure" {
+  expect amounts("Salary $100k in an inclusive team with 17% super")
+    == "base $100,000.00 + super $17,000.00 = package $117,000.00"
+}
