@@ -389,3 +389,40 @@ test "the full stop after 'sup' can still end a sentence" {
   expect find_phrases(text.replace("NAME", "sup"), usual)
     == find_phrases(text.replace("NAME", "super"), usual).map(each => each.replace("super", "sup"))
 }
+
+test "a word that describes something else gives no part its side" {
+  wording = each(
+    "$112k including ADJECTIVE leave and 17% super",
+    "$112k + ADJECTIVE leave and 17% super",
+    "$112k package with ADJECTIVE study leave and super",
+    "$112k, ADJECTIVE culture, 17% super",
+    "Salary $112k in an ADJECTIVE team with 17% super",
+    "Salary $112k\nThis includes ADJECTIVE leave, a gym and super",
+    "Join our ADJECTIVE team with 17% super and a salary of $112k",
+  )
+  adjective = each("extra", "Additional", "inclusive", "exclusive")
+  found = read_either_way(wording.replace("ADJECTIVE", adjective)).pay
+  meant = standardise(wording.replace("ADJECTIVE", "great"), usual).pay
+  expect found.full_time == meant.full_time and found.assumptions == meant.assumptions
+}
+
+test "an extra part is on the side that the word before 'extra' gives it" {
+  wording =
+    "$112k{each(" including", " incl.", " +", "\nThis includes")} {each("", "an ")}ADJECTIVE"
+      + each("5% super", "$5k car allowance", "leave loading")
+  found = read_either_way(wording.replace("ADJECTIVE", each("extra ", "additional "))).pay
+  expect found.full_time == standardise(wording.replace("ADJECTIVE", ""), usual).pay.full_time
+}
+
+test "those words still give a side to a part that they're about" {
+  (text, side) = each(
+    ("$112k package, additional employer super", "added"),
+    ("$112k package, super extra", "added"),
+    ("$112k incl. loading and an additional 12% super", "added"),
+    ("$112k, loading included\nAdditional 12% super", "added"),
+    ("$112k inclusive employer contribution to super", "included"),
+    ("$112k super inclusive depending on skills", "included"),
+  )
+  parts = read_either_way(text).pay.phrase.parts.filter(part => part.kind is :superannuation)
+  expect parts.map(part => ("{part.treatment}", part.is_treatment_inferred)) == [(side, false)]
+}
