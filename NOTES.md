@@ -42,6 +42,8 @@
 - Super that isn't mentioned is on top, unless the figure is called a package, a total or OTE.
   Either way the result lists it as an assumption.
 - "incl." and "+" carry on along a list. Past a comma, that's listed as an assumption.
+- "Extra", "additional", "inclusive" and "exclusive" give no side where they describe something that
+  isn't a part, as in "extra leave". The first two give none straight after "including" either.
 - In "(base + super)" and "(incl. loading + super)", the plus sign is assumed to mean "and".
 - In a list of the figure's contents, "salary", "wage" and "pay" mean "base". Beside the figure they
   only name it, so "$100k salary + super" has super on top.

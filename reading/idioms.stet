@@ -1,9 +1,12 @@
-// Reads "of which" and "built in", which only give a treatment when they're about a part.
+// Reads "of which", "built in" and "extra", which only give a treatment in some places.
 
 import ./items { Item, keeps_bounds, meaning_at }
+import ./sentences
+import ./subjects
+import ./treatments
 
-// Returns the items with a treatment or an unknown word in place of each of those.
-pub fn resolve(items: [Item]) -> List<Item> {
+// Returns the items with a treatment, or a word that gives none, in place of each of those.
+pub fn resolve(text: Str, items: [Item]) -> List<Item> {
   claim keeps_bounds(items, result)
 
   var resolved = items.list(), is_about_figure = true
@@ -18,11 +21,21 @@ pub fn resolve(items: [Item]) -> List<Item> {
       }
       :word(:built_in) => resolved[at].meaning =
         :word(if is_part_built_in(items, at) { :marker(:included) } else { :unknown })
+      :word(:marker(:added)) if is_included_extra(text, items, at) =>
+        resolved[at].meaning = :word(:filler)
       else => {}
     }
   }
 
   resolved
+}
+
+// As in "including an additional $5k car allowance".
+fn is_included_extra(text: Str, items: [Item], at: Size) -> Bool {
+  previous = if meaning_at(items, at - 1) is :word(:link) { at - 2 } else { at - 1 }
+  sentences.says_included(meaning_at(items, previous))
+    and subjects.spelling(text, items, at) is "extra" | "additional"
+    and not treatments.describes_other(text, items, at)
 }
 
 fn is_before_part(items: [Item], at: Size) -> Bool {

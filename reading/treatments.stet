@@ -4,6 +4,7 @@ import ../phrase { Kind, Part, Treatment, has_each_kind_once, usual_treatment }
 import ../refusal { Refusal }
 import ./items { Item, Meaning, meaning_at }
 import ./repeats { Mention, Name, is_stated }
+import ./subjects
 
 // What the words so far say about the next part.
 type Lead {
@@ -97,6 +98,7 @@ pub fn read_parts(text: Str, items: [Item], is_package: Bool) -> List<Part> {
         (lead, list_start) = (Lead {}, mentions.size)
         if is_bracketed { outside = lead }
       }
+      :word(:marker(_)) if not is_before_part and describes_other(text, items, at) => {}
       :word(:leading(treatment) | :marker(treatment)) => {
         lead = stated(treatment)
         lead.is_itemising = is_bracketed and treatment is :included
@@ -129,6 +131,17 @@ pub fn read_parts(text: Str, items: [Item], is_package: Bool) -> List<Part> {
   }
 
   repeats.merge(mentions.map(((mention, _)) => mention))
+}
+
+// The word at `at` does in "extra leave" and "an inclusive team", but not in "additional employer
+// super".
+pub fn describes_other(text: Str, items: [Item], at: Size) -> Bool {
+  if meaning_at(items, at + 1) is not :word(:unknown) { return false }
+
+  next =
+    items[at + 1..].first_where(item => item.meaning is not :word(:unknown | :link | :filler | :to))
+  subjects.spelling(text, items, at) is "extra" | "additional" | "inclusive" | "exclusive"
+    and next?.meaning is not some(:part(_, _))
 }
 
 fn name_at(text: Str, items: [Item], at: Size) -> Name {
