@@ -310,3 +310,13 @@ test "an inclusive team doesn't put super inside the figure" {
   expect amounts("Salary $100k in an inclusive team with 17% super")
     == "base $100,000.00 + super $17,000.00 = package $117,000.00"
 }
+
+test "'not' turns a side around" {
+  expect amounts(each("$112,000, super is not on top", "$100,000, super won't be included"))
+    == "base $100,000.00 + super $12,000.00 = package $112,000.00"
+}
+
+test "'not' turns a bound around" {
+  expect read("Not over $90k").figure == :up_to(90_000)
+  expect read("Not below $90k").figure == :from(90_000)
+}
