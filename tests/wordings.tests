@@ -426,3 +426,51 @@ test "those words still give a side to a part that they're about" {
   parts = read_either_way(text).pay.phrase.parts.filter(part => part.kind is :superannuation)
   expect parts.map(part => ("{part.treatment}", part.is_treatment_inferred)) == [(side, false)]
 }
+
+test "a side that's denied is the other side" {
+  figure = each("$112k", "$112k package")
+  (text, meant) = each(
+    (
+      each("super is not", "super isn't", "super isnt", "super won\u{2019}t be", "super is never")
+        + each(" included", " incl.", " inclusive"),
+      "+ super",
+    ),
+    (
+      each("this does not", "rates don't", "doesnt", "it will not", "does not yet")
+        + " include super",
+      "+ super",
+    ),
+    ("super and loading aren't included", "+ super + loading"),
+    ("super has not been included", "+ super"),
+    (
+      each("super is not", "super isn't", "super won't be")
+        + each(" on top", " paid on top", " extra", " additional", " excluded"),
+      "incl. super",
+    ),
+  )
+  found = read_either_way("{figure}{each(", ", "\nNote: ")}{text}").pay
+  plain = standardise("{figure} {meant}", usual).pay
+  expect found.full_time == plain.full_time and found.assumptions == plain.assumptions
+}
+
+test "a bound that's denied is the other bound" {
+  denial = each("not", "never", "won't be", "isn't")
+  (bound, meant) = each(
+    (each("over", "above", "more than", "higher than", "greater than", "in excess of"), "Up to"),
+    (each("under", "below", "lower than"), "From"),
+  )
+  expect read_either_way("Salary {denial} {bound} $90k").pay.full_time
+    == standardise("{meant} $90k", usual).pay.full_time
+}
+
+test "a denial that's about something else changes nothing" {
+  text = each(
+    "$80-90k incl. super, not over the phone",
+    "$80-90k incl. super, not under the award",
+    "$80-90k, not negotiable, incl. super",
+    "$80-90k, why not\nIncludes super",
+    "$80-90k incl. loading at 0%, not extra hours, and super",
+  )
+  :between(_, high) = read_either_way(text).pay.full_time else panic("it's a range")
+  expect high.package == 90_000
+}
