@@ -38,6 +38,8 @@
   unless the sentence plainly goes on, as in "a 12 month max. term contract".
 - "$80k up to $90k" keeps its $80k, since rule 3 only forbids a lower bound that the advertiser
   didn't give for the pay. So does "$80k + up to 10% bonus", while "up to $80-90k" is just up to $90k.
+- "Not", "never", "won't be" and the like turn a side or a bound around, as in "super is not on top"
+  and "not over $90k". They never turn an "up to" into a floor.
 - "$80k+" is a floor, but "$80k+ super" isn't.
 - Super that isn't mentioned is on top, unless the figure is called a package, a total or OTE.
   Either way the result lists it as an assumption.

@@ -34,7 +34,16 @@ test "a ceiling has no lower end" {
 }
 
 test "a floor has no upper end" {
-  text = each("from $80k", "$80k+", "$80k+ + super", "$80k or more", "$80k minimum", "$80k+ DOE")
+  text = each(
+    "from $80k",
+    "$80k+",
+    "$80k+ + super",
+    "$80k or more",
+    "$80k or higher",
+    "no lower than $80k",
+    "$80k minimum",
+    "$80k+ DOE",
+  )
   expect sums(text) == "from(80000)"
 }
 

@@ -1,5 +1,6 @@
 // Splits text into words, numbers and punctuation.
 
+import ./denials
 import ./lookalikes
 import ./numbers
 import ./words { Word }
@@ -89,7 +90,12 @@ const alphanumeric = ascii_set_where(c => c is 'a'..='z' | '0'..='9')
 fn read_word(text: [u8], start: Size) -> (Word, Size) {
   if starts_number(text, start) { return numbers.read(text, start, false) }
 
-  if words.find(text, start) is some((word, end)) {
+  known = words.find(text, start)
+  if denials.read(text, start) is some((word, end)) and end > (known?.1 else start) {
+    return (word, end)
+  }
+
+  if known is some((word, end)) {
     if word is not :dollar_sign { return (word, end) }
     at = text.skip(end, blank)
     return if starts_number(text, at) { numbers.read(text, at, true) } else { (:filler, end) }

@@ -140,7 +140,8 @@ pub fn describes_other(text: Str, items: [Item], at: Size) -> Bool {
 
   next =
     items[at + 1..].first_where(item => item.meaning is not :word(:unknown | :link | :filler | :to))
-  subjects.spelling(text, items, at) is "extra" | "additional" | "inclusive" | "exclusive"
+  last_word = subjects.spelling(text, items, at).trim_prefix("not ")
+  last_word is "extra" | "additional" | "inclusive" | "exclusive"
     and next?.meaning is not some(:part(_, _))
 }
 

@@ -101,11 +101,12 @@ const vocabulary: List<(Word, Text)> = [
   (:per_other, "per|/"),
   (:up_to, "up to|up until|max|maximum|at most|as much as|as high as|capped at|≤|<="),
   (:up_to, "no more than|not more than|not exceeding|not to exceed|less than|or less|or under"),
+  (:up_to, "no higher than|no greater than|or below|or lower"),
   (:maximum_term, "max term|max. term|maximum term"),
-  (:under, "under|below|<"),
+  (:under, "under|below|lower than|<"),
   (:from, "from|starting|starts|min|minimum|at least|over|above|upwards of|in excess of|>|≥|>="),
-  (:from, "more than|no less than|not less than"),
-  (:or_more, "or more|and above|or above|and up|upwards"),
+  (:from, "more than|higher than|greater than|exceed|no less than|not less than|no lower than"),
+  (:or_more, "or more|or higher|and above|or above|and up|upwards"),
   (:between, "between"),
   (:to, "to|through to|rising to|and up to"),
   (:dash, "-"),
@@ -128,15 +129,13 @@ const vocabulary: List<(Word, Text)> = [
   (:kind(:other), "weekend loading|saturday loading|sunday loading|public holiday loading"),
   (:kind(:other), "relocation|relocation allowance|relocation bonus"),
   (:plus_sign, "+|plus"),
-  (:leading(:added), "excluding|excludes|exclusive of|in addition to|without"),
-  (:leading(:added), "not including|not include|doesn' t include|not inclusive of|as well as"),
+  (:leading(:added), "excluding|excludes|exclusive of|in addition to|without|as well as"),
   (:leading(:included), "including|includes|include|inclusive of|comprising|made up of"),
   (
     :marker(:added),
     "ex|exc|excl|excl.|excluded|exclusive|on top|on top of|paid on top|extra|additional",
   ),
-  (:marker(:added), "in addition|not included|isn' t included|not incl|not inc|not inclusive"),
-  (:marker(:added), "isn' t inclusive|non inclusive"),
+  (:marker(:added), "in addition|non inclusive"),
   (:marker(:included), "inc|inc.|incl|incl.|included|inclusive|all inclusive"),
   (:no, "no"),
   (:but_not, "not|but not|except|isn' t|aren' t"),
@@ -237,9 +236,10 @@ pub fn find(text: [u8], start: Size) -> (Word, Size)? {
   best
 }
 
-const gap = ascii_set(" \t\r\n-")
+pub const gap = ascii_set(" \t\r\n-")
 
-fn end_of(spelling: [u8], text: [u8], start: Size) -> Size? {
+// Returns where the spelling ends, if it begins at `start`.
+pub fn end_of(spelling: [u8], text: [u8], start: Size) -> Size? {
   var at = start
   for byte in spelling {
     if byte == ' ' {
