@@ -320,3 +320,12 @@ test "'not' turns a bound around" {
   expect read("Not over $90k").figure == :up_to(90_000)
   expect read("Not below $90k").figure == :from(90_000)
 }
+
+test "a bulleted list can say what the figure includes" {
+  phrase = each(
+    advertised("Salary $117,000 including:", "• $5k car allowance\n• 12% super"),
+    advertised("Salary $117,000", "This includes:\n- 12% super\n- $5k car allowance"),
+  )
+  expect amounts(phrase).starts_with("base $100,000.00")
+  expect amounts(phrase).ends_with("= package $117,000.00")
+}
