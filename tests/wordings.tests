@@ -474,3 +474,36 @@ test "a denial that's about something else changes nothing" {
   :between(_, high) = read_either_way(text).pay.full_time else panic("it's a range")
   expect high.package == 90_000
 }
+
+test "a list comes to the same pay with bullets as it does on one line" {
+  heading = each(
+    "Salary $120,000 including",
+    "Up to $120k p.a., inclusive of",
+    "Salary $120,000\nThis includes",
+    "Salary $120,000\nThe package includes",
+    "Base salary $120,000\nThe package includes",
+    "Salary $120,000\nOur benefits include",
+  )
+  entries: List<Text> = each(
+    ["17% super"],
+    ["$5k car allowance", "17% super", "A bonus of 10%"],
+    ["Base salary", "17% superannuation", "$100 tool allowance per week"],
+  )
+  bullet = each("\n• ", "\n- ", "\r\n  * ", "\n\n·", "\n\u{2013} ")
+  found = read_either_way("{heading}:{bullet}{entries.join(each("", ".") + bullet)}\nApply now")
+  expect priced(found).replace("?", "")
+    == priced(standardise("{heading} {entries.join(" and ")}", usual)).replace("?", "")
+}
+
+test "other bullets aren't inside the figure" {
+  text = each(
+    "• Salary $100k including loading at 0%\n• 17% super",
+    "• Salary $100k, car included\n• 17% super",
+    "Salary $100k including:\n• A car\nWe also offer:\n• 17% super",
+    "Salary $100k including:\n• A car\n• Flexible hours\n• 17% super",
+    "Salary $100k\nOur offer includes:\n• 17% super",
+    "Salary $100k\nThis role includes:\n• 17% super",
+  )
+  :exactly(end) = read_either_way(text).pay.full_time else panic("it's one figure")
+  expect end.base == 100_000 and end.package == 117_000
+}
