@@ -44,6 +44,8 @@
 - Super that isn't mentioned is on top, unless the figure is called a package, a total or OTE.
   Either way the result lists it as an assumption.
 - "incl." and "+" carry on along a list. Past a comma, that's listed as an assumption.
+- "Including" carries on down a bulleted list, if the figure, a name for pay or "this" comes just
+  before it. The list ends at the first entry that isn't a part or base pay.
 - "Extra", "additional", "inclusive" and "exclusive" give no side where they describe something that
   isn't a part, as in "extra leave". The first two give none straight after "including" either.
 - In "(base + super)" and "(incl. loading + super)", the plus sign is assumed to mean "and".

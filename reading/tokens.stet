@@ -1,5 +1,6 @@
 // Splits text into words, numbers and punctuation.
 
+import ./bullets
 import ./denials
 import ./lookalikes
 import ./numbers
@@ -55,7 +56,7 @@ pub fn split(original: Str) -> List<Token> {
     start = text.skip(end, blank)
   }
 
-  tokens
+  bullets.join(text, tokens)
 }
 
 // Returns lower-case text with plain spaces, dashes and apostrophes, and every byte in its place.
