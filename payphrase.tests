@@ -329,3 +329,10 @@ test "a bulleted list can say what the figure includes" {
   expect amounts(phrase).starts_with("base $100,000.00")
   expect amounts(phrase).ends_with("= package $117,000.00")
 }
+
+test "a sum of super in a later sentence isn't a second figure" {
+  expect amounts(advertised("Salary $112,000.", "This includes super ($12,000)."))
+    == "base $100,000.00 + super $12,000.00 = package $112,000.00"
+  expect amounts(advertised("Salary $90,000", "$900 super per month"))
+    == "base $90,000.00 + super $10,800.00 = package $100,800.00"
+}
