@@ -118,11 +118,7 @@ test "a part's period is kept in a sentence of its own" {
     ("PART included", "car allowance"),
   )
   part = any_wording(name, "per week", "weekly")
-  text = "Salary $90k pa; {sentence.replace("PART", part)}"
-
-  // In an advertisement, the sum in "includes super: $10" isn't the part's, whatever its period.
-  is_sum_apart = text.contains("includes") and (part.contains(": $") or part.contains("($"))
-  pay = if is_sum_apart { standardise(text, usual).pay } else { read_either_way(text) }
+  pay = read_either_way("Salary $90k pa; {sentence.replace("PART", part)}")
   expect only_end(pay).components[0].amount == 520
   expect only_end(pay).components[0].treatment is :included and assumed_periods(pay) == []
 }

@@ -507,3 +507,19 @@ test "other bullets aren't inside the figure" {
   :exactly(end) = read_either_way(text).pay.full_time else panic("it's one figure")
   expect end.base == 100_000 and end.package == 117_000
 }
+
+test "a part's sum in a later sentence means the same in an advertisement as in a phrase" {
+  sentence = each(
+    "PART",
+    "- PART",
+    "This includes PART.",
+    "Includes PART",
+    "The salary is inclusive of PART",
+    "This excludes PART",
+  )
+  part = each("NAME (SUM)", "NAME: SUM", "NAME SUM", "NAME of SUM", "SUM NAME")
+    .replace("NAME", each("super", "leave loading", "car allowance"))
+    .replace("SUM", each("$12,000", "$900 per month"))
+  text = "Salary $112,000.\n{sentence.replace("PART", part)}"
+  expect priced(from_advertisement(text)) == priced(standardise(text, usual))
+}
