@@ -3,9 +3,6 @@
 ## Open questions
 - Should a period in brackets count, as in "$1,000 car allowance (per month)"? It isn't straight
   after the name, so it doesn't. It's listed as unread, and the assumed period is listed too.
-- In an advertisement, should the sum in "This includes super ($12,000)" or "$900 super per month" be
-  the earlier figure's super? Each is read as a second figure, as "Rate incl. super: $55k" has to
-  be, so the first figure has its super assumed.
 
 ## Rules that must always hold
 1. A component that the figure includes is never added a second time.
@@ -70,6 +67,8 @@
   or with the first figure if there's none before it.
 - So does a later sentence whose sum is plainly a part's, as in "This includes $12,000 super" or
   "Super of $12,000 is included". For super or a loading, the sum has to be under half the figure.
+  So has any sum in "This includes super ($12,000)", or on a line such as "Super: $12,000". "Rate
+  incl. super: $55k" is a figure of its own.
 - A sentence that only says the pay includes an extra with no number, as in "This includes a car",
   is kept only if that extra has a number elsewhere and would otherwise be assumed to be on top.
 

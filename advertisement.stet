@@ -3,7 +3,7 @@
 import ./phrase { Figure, Kind }
 import ./pricing/gaps
 import ./pricing/terms { Terms }
-import ./reading/items { Item, Money, meaning_at }
+import ./reading/items { Item, Meaning, Money, meaning_at }
 import ./reading/reader
 import ./reading/sentences
 import ./reading/subjects
@@ -136,7 +136,7 @@ fn kinds_included(items: [Item]) -> List<Kind> {
 // itself it would be read as the pay.
 fn group_after(text: Str, sentence: [Token], earlier: Figure?) -> List<Item> {
   alone = reader.group(text, sentence)
-  if earlier is none { return alone }
+  figure = earlier else return alone
   sum = alone.find_where(item => item.meaning is :money(_)) else return alone
 
   items = reader.group(text, sentence, earlier)
@@ -155,7 +155,32 @@ fn group_after(text: Str, sentence: [Token], earlier: Figure?) -> List<Item> {
     else => false
   }
 
-  if is_part { items } else { alone }
+  if is_part or only_prices_part(text, alone, sum, figure) { items } else { alone }
+}
+
+// A sentence does in "Super: $12,000" and "This includes super ($12,000)", if the sum is under half
+// the figure. It doesn't in "Rate incl. super: $55k" or "Junior rate includes super: $35ph".
+fn only_prices_part(text: Str, alone: [Item], sum: Size, figure: Figure) -> Bool {
+  :money(money) = alone[sum].meaning else panic("it's the sum")
+  if money.figure.highest() * 2 >= figure.highest() { return false }
+
+  verb = alone.find_where(item => item.meaning is :word(:leading(_) | :marker(_)))
+    else return alone.all(item => is_in_part(item.meaning))
+
+  is_statement =
+    subjects.is_main_verb(text, alone, verb) or subjects.spelling(text, alone, verb) == "excludes"
+  is_plain_subject = List.filled_by(verb, at => at).all(at => {
+    alone[at].meaning is :word(:link | :dash | :filler | :pay(_) | :package)
+      or subjects.spelling(text, alone, at) is "this" | "it"
+  })
+
+  verb < sum and is_statement and is_plain_subject
+}
+
+fn is_in_part(meaning: Meaning) -> Bool {
+  meaning is :money(_)
+    | :part(_, _)
+    | :word(:per(_) | :periodic(_) | :link | :filler | :dash | :open | :close)
 }
 
 // The sum may have its period before it, as in "a monthly $900 super contribution".

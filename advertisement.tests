@@ -97,6 +97,8 @@ test "a smaller figure that's beside a part is still a figure of its own" {
     "Juniors $55k super is included",
     "Junior salary including super $55k",
     "Rate incl. super: $55k",
+    "Junior rate includes super: $35ph",
+    "The salary includes a car: $150k",
     "Senior salary $150k car included",
   )
   expect find_phrases("Salary $112,000. {sentence}.", usual) == ["Salary $112,000", sentence]
