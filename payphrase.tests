@@ -336,3 +336,8 @@ test "a sum of super in a later sentence isn't a second figure" {
   expect amounts(advertised("Salary $90,000", "$900 super per month"))
     == "base $90,000.00 + super $10,800.00 = package $100,800.00"
 }
+
+test "a later sentence can call the figure a maximum" {
+  expect amounts(advertised("Salary $80-90k.", "This is the maximum."))
+    == "base up to $90,000.00 + super up to $10,800.00 = package up to $100,800.00"
+}
