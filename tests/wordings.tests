@@ -523,3 +523,22 @@ test "a part's sum in a later sentence means the same in an advertisement as in 
   text = "Salary $112,000.\n{sentence.replace("PART", part)}"
   expect priced(from_advertisement(text)) == priced(standardise(text, usual))
 }
+
+test "a figure that's called a maximum has no lower bound, in whichever sentence" {
+  sentence = each("This", "That", "The salary shown", "The package", "Please note, this figure")
+    + each(" is the maximum", " is a maximum", " is the max for the role", " is the maximum salary")
+  text = each("Salary $90k", "$80-90k + super") + each(". ", "\n") + sentence
+  expect read_either_way(text + each("", ".", ".\nApply now")).pay.full_time is :up_to(_)
+}
+
+test "an advertisement's other maximums aren't the pay's" {
+  sentence = each(
+    "A year is the maximum",
+    "Our class size is the maximum for the state",
+    "This is the maximum security wing",
+    "This is a maximum term contract",
+    "Call Max",
+  )
+  expect from_advertisement("Salary $80-90k.\nApply now.\n{sentence}").pay.full_time
+    is :between(_, _)
+}
