@@ -64,7 +64,7 @@
   included and added, and amounts over a trillion dollars are refused.
 - Small connecting words, and ones such as "circa" and "negotiable", aren't listed as unread.
 - In an advertisement, a sentence such as "Super is included" goes with the one figure before it,
-  or with the first figure if there's none before it.
+  or with the first figure if there's none before it. "This is the maximum" is such a sentence.
 - So does a later sentence whose sum is plainly a part's, as in "This includes $12,000 super" or
   "Super of $12,000 is included". For super or a loading, the sum has to be under half the figure.
   So has any sum in "This includes super ($12,000)", or on a line such as "Super: $12,000". "Rate

@@ -115,7 +115,7 @@ fn role_of(text: Str, sentence: [Token], earlier: Figure?, terms: Terms) -> Role
 
   if items.any(item => item.meaning is :money(_)) { return :other }
   about_pay = sentences.apply_subjects(text, items)
-  if is_qualifier(about_pay) { return :qualifier }
+  if is_qualifier(about_pay) or calls_pay_a_maximum(text, items) { return :qualifier }
 
   benefits = names_of_benefits(text, about_pay)
   inside = kinds_included(about_pay)
@@ -227,4 +227,15 @@ fn is_qualifier(items: [Item]) -> Bool {
     :workload(_) | :vague_workload => says_part_time
     else => false
   })
+}
+
+// As in "This is the maximum for the role", but not "This is the maximum security wing".
+fn calls_pay_a_maximum(text: Str, items: [Item]) -> Bool {
+  at = items.find_where(item => item.meaning is :word(:up_to)) else return false
+  describes_next =
+    meaning_at(items, at + 1) is :word(:unknown) and not sentences.starts_line(text, items, at + 1)
+  if at < 3 or describes_next or subjects.spelling(text, items, at - 2) != "is" { return false }
+
+  subjects.find(text, items, at - 2) is some(:pay | :package)
+    or subjects.spelling(text, items, at - 3) is "this" | "that"
 }
