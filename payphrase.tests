@@ -341,3 +341,10 @@ test "a later sentence can call the figure a maximum" {
   expect amounts(advertised("Salary $80-90k.", "This is the maximum."))
     == "base up to $90,000.00 + super up to $10,800.00 = package up to $100,800.00"
 }
+
+test "a heading on the line above names the figure" {
+  expect amounts(advertised("Salary package", "$112,000"))
+    == "base $100,000.00 + super $12,000.00 = package $112,000.00"
+  expect amounts(advertised("Weekly salary", "$850"))
+    == "base $44,200.00 + super $5,304.00 = package $49,504.00"
+}
