@@ -542,3 +542,18 @@ test "an advertisement's other maximums aren't the pay's" {
   expect from_advertisement("Salary $80-90k.\nApply now.\n{sentence}").pay.full_time
     is :between(_, _)
 }
+
+test "a heading means the same with a colon as without one" {
+  heading = each("Salary package", "TOTAL REMUNERATION", "OTE", "Weekly wage", "Pay (per month)")
+  figure = each("$850", "Up to $850 + super", "From $800", "$800-850")
+  line_break = each("\n", "\r\n\r\n")
+  found = read_either_way("{each("", "Join us!\n")}{heading}{line_break}{figure}").pay
+  meant = standardise("{heading}: {figure}", usual).pay
+  expect found.full_time == meant.full_time and found.assumptions == meant.assumptions
+}
+
+test "a line above the figure that says something else isn't its heading" {
+  line = each("Weekly pay", "Great relocation package", "Salary reviewed monthly", "Total package.")
+  expect read_either_way("{line}\n$35 + super").pay.full_time
+    == standardise("$35ph + super", usual).pay.full_time
+}
