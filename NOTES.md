@@ -23,6 +23,8 @@
   yearly from $20,000, unless the terms change those. Other sizes are refused.
 - The figure's period may also follow a name for pay, as in "Pay per week: $850". The figure is for a
   shift or the like in "$300 a shift", "$300 + super per shift" and "Pay per shift: $300".
+- A line that only names the pay, such as "Salary package" or "Daily rate", goes with a figure that
+  starts the next line. "Weekly pay" doesn't, since it may only say when the money arrives.
 - "A day", "each week", "PA" and the like aren't periods if they start a line or an entry in a list
   and go on to other words, as in "+ a day off". Nor is "Ph" before a phone number, or "PD" in
   capitals before "allowance".

@@ -1,6 +1,6 @@
 // Splits text into words, numbers and punctuation.
 
-import ./bullets
+import ./layout
 import ./denials
 import ./lookalikes
 import ./numbers
@@ -56,7 +56,7 @@ pub fn split(original: Str) -> List<Token> {
     start = text.skip(end, blank)
   }
 
-  bullets.join(text, tokens)
+  layout.join(text, tokens)
 }
 
 // Returns lower-case text with plain spaces, dashes and apostrophes, and every byte in its place.

@@ -1,13 +1,14 @@
-// Joins a bulleted list of the pay's contents to its heading, such as "$112,000 including:".
+// Joins lines that are laid out under a heading, such as "Salary package" or "$112,000 including:".
 
 import ./tokens { Token }
+import ./words { Word }
 
-// Returns the tokens with such a list as one sentence, and commas between its entries. `text` is in
-// lower case.
+// Returns the tokens with each heading and what's under it as one sentence. A bulleted list of the
+// pay's contents gets commas between its entries. `text` is in lower case.
 pub fn join(text: [u8], all: [Token]) -> List<Token> {
   var joined = List<Token>(), is_in_list = false, at = 0
   while at < all.size {
-    is_first = ends_with_heading(text, joined)
+    is_first = ends_with_including(text, joined)
     if (is_first or is_in_list) and find_bullet(text, all, at) is some(bullet) {
       is_in_list = names_content(text, all[bullet + 1..])
       if is_in_list {
@@ -18,15 +19,33 @@ pub fn join(text: [u8], all: [Token]) -> List<Token> {
     }
 
     if all[at].word is :stop { is_in_list = false }
-    joined.push(all[at])
+    if not parts_figure_from_name(text, all, at) { joined.push(all[at]) }
     at += 1
   }
 
   joined
 }
 
+// The token at `at` is a line break between a figure and a line that only names it. "Weekly pay"
+// says when the money arrives.
+fn parts_figure_from_name(text: [u8], all: [Token], at: Size) -> Bool {
+  if at == 0 or all[at].word is not :stop or text[all[at].start] != '\n' { return false }
+  next = all.get(at + 1)?.word else return false
+  if next is not (:number(_) | :up_to | :from | :between) { return false }
+
+  line = all[(all[..at].find_last_where(token => token.word is :stop) else -1) + 1..at]
+  line.all(token => is_in_name(token.word))
+    and line is not [Token { word: :periodic(_), .. }, Token { word: :pay(:pay), .. }]
+    and not text[all[at - 1].end..all[at].start].has('.')
+}
+
+fn is_in_name(word: Word) -> Bool {
+  word is :pay(_) | :base | :package | :on_target | :per(_) | :periodic(_)
+    or word is :filler | :open | :close
+}
+
 // The figure, a name for pay or "this" has to come just before the word for "including".
-fn ends_with_heading(text: [u8], all: [Token]) -> Bool {
+fn ends_with_including(text: [u8], all: [Token]) -> Bool {
   last = all.last() else return false
   has_colon = text[last.start..last.end] == ":"
   [.., verb] = all[..all.size - Int(has_colon)] else return false
