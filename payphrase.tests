@@ -348,3 +348,13 @@ test "a heading on the line above names the figure" {
   expect amounts(advertised("Weekly salary", "$850"))
     == "base $44,200.00 + super $5,304.00 = package $49,504.00"
 }
+
+test "an extra's sum or a reference number isn't the pay" {
+  text = each(
+    "Competitive base + $60k commission",
+    "Competitive salary + $500 gym voucher",
+    "Salary negotiable, Job ID 123456",
+  )
+  expect read(text) fails :no_figure
+  expect find_phrases(text, usual) == []
+}
