@@ -557,3 +557,30 @@ test "a line above the figure that says something else isn't its heading" {
   expect read_either_way("{line}\n$35 + super").pay.full_time
     == standardise("$35ph + super", usual).pay.full_time
 }
+
+test "a sum that's added to the pay is never the pay" {
+  extra = each("$500", "a $60k", "up to $100k", "$2,000 a year")
+    + each(" bonus", " commission", " car allowance", " gym voucher", " in staff discounts")
+  text = each("Competitive salary", "Attractive base", "Great pay + super") + each(" + ", " plus ")
+  expect standardise(text + extra, usual) fails :no_figure
+  expect find_phrases(text + extra, usual) == []
+
+  :exactly(end) =
+    from_advertisement("{text}{extra}. Salary $90k").pay.full_time else panic("it's one figure")
+  expect end.base == 90_000
+}
+
+test "a number that identifies something is never the pay" {
+  number = each(
+    each("Job ID ", "ref ", "Ref: ", "reference #", "position no ", "call ")
+      + each("58231", "1300555123"),
+    "contact Sam on 0412345678",
+  )
+  expect standardise("Competitive salary, {number}", usual) fails :no_figure
+  expect read_either_way("Salary 90000, {number}").pay.phrase.figure == :exactly(90_000)
+}
+
+test "the pay can still follow a plus sign" {
+  text = each("Weekly pay + $35ph casual rate", "Great team + $35 an hour", "Pay: super + $35")
+  expect read_either_way(text).pay.phrase.figure == :exactly(35)
+}
