@@ -60,6 +60,8 @@
 - A part's sum may be given twice, once with its period and once without, even if that's a shift or
   the like.
 - "Casual" by itself implies no loading. A bare "loading" is a casual loading.
+- A sum that's added to pay with no figure isn't the figure, as in "Competitive salary + $60k bonus",
+  unless it's hourly. Nor is a number after "ID", "ref", "call" or the like, or a phone number.
 - A second figure is passed over if it only restates the first, in brackets or as a package or OTE.
   Otherwise the phrase is refused.
 - Other currencies, pay after tax, pay per shift or the like, backward ranges, a part that's both

@@ -1,12 +1,20 @@
-// Tells a period from words that are only spelled like one, as in "a day off" and "Ph: 03".
+// Finds what only looks like a period or a sum, as in "a day off", "Ph: 03" and "Job ID 58231".
 
 import ./tokens { Token }
 import ./words { Word }
 
 const blank = ascii_set(" \t\r")
 
-// `text` is the lower-case form of `original`, and `token` has been read as a period.
-pub fn is_false_period(original: Str, text: [u8], previous: Token?, token: Token) -> Bool {
+// `text` is the lower-case form of `original`.
+pub fn is_one(original: Str, text: [u8], previous: Token?, token: Token) -> Bool {
+  match token.word {
+    :per(_) => is_false_period(original, text, previous, token)
+    :number(_) => is_reference(text, token)
+    else => false
+  }
+}
+
+fn is_false_period(original: Str, text: [u8], previous: Token?, token: Token) -> Bool {
   spelling = text[token.start..token.end]
   if spelling.starts_with("per") or spelling.has('/') { return false }
   if labels_phone_number(text, token.end) { return true }
@@ -47,4 +55,16 @@ fn starts_entry(text: [u8], previous: Token?, token: Token) -> Bool {
 fn may_follow_period(word: Word) -> Bool {
   word is :stop | :comma | :dash | :open | :close | :conjunction | :filler
     or word is :plus_sign | :leading(_) | :marker(_) | :base | :package | :pro_rata | :fte
+}
+
+const digits = ascii_set("0123456789")
+
+// A long run of digits is a reference or a phone number if it has a label, or starts with a zero.
+fn is_reference(text: [u8], token: Token) -> Bool {
+  if token.end - token.start < 5 or text.skip(token.start, digits) < token.end { return false }
+  if text[token.start] == '0' { return true }
+
+  before = text[..token.start].trim_end_chars(ascii_set(" .:#"))
+  label = before[(before.find_last_where(byte => not byte.is_letter()) else -1) + 1..]
+  label is "id" | "ref" | "reference" | "no" | "number" | "code" | "call" | "phone" | "abn"
 }

@@ -25,6 +25,8 @@ pub fn join(text: Str, items: [Item], figure: Figure? = none) -> List<Item> {
       :word(:pay(_) | :base | :package) => joiner.has_seen_pay = true
       else => {}
     }
+
+    joiner.sentence = joiner.sentence.after(meaning)
   }
 
   joined
@@ -45,6 +47,19 @@ type Joiner {
   figure: Figure? = none,
   has_seen_treatment: Bool = false,
   has_seen_pay: Bool = false,
+  sentence: Said = :nothing,
+}
+
+// What the sentence has said about the pay so far.
+type Said = nothing | name | figure
+
+fn Said.after(self, meaning: Meaning) -> Said {
+  match meaning {
+    :word(:stop) => :nothing
+    :money(_) => :figure
+    :word(:pay(_) | :base | :package) if self is :nothing => :name
+    else => self
+  }
 }
 
 fn Joiner.meaning(self, at: Int) -> Meaning { meaning_at(@items, at) }
@@ -99,7 +114,7 @@ fn Joiner.find_quoted(self, at: Size) -> Quoted? {
   match @meaning(at) {
     :money(money) => {
       (kind, name) = try (@kind_after(at) else @kind_after_period(at, money))
-      if not @could_be_worth(kind, money) { return none }
+      if not @could_be_worth(kind, money) and not @is_added_to_pay(at) { return none }
       Quoted { kind, money, sum: at, name, last: name }
     }
     :word(:kind(kind)) => {
@@ -163,8 +178,19 @@ fn Joiner.read_part(self, at: Size) -> (Meaning, Size)? {
       (kind, last) = try @kind_after(at)
       (:part(kind, worth), last)
     }
+    :money(_) if @is_added_to_pay(at) and @meaning(at + 1) is :word(:unknown) =>
+      (:word(:unknown), at)
     else => none
   }
+}
+
+// The sum at `at` comes on top of pay that has no figure, as in "competitive salary + $60k bonus".
+// An hourly rate doesn't, as in "weekly pay + $35ph".
+fn Joiner.is_added_to_pay(self, at: Size) -> Bool {
+  sign = if @meaning(at - 1) is :word(:link) { at - 2 } else { at - 1 }
+  @sentence is :name
+    and @meaning(sign) is :word(:plus_sign)
+    and @meaning(at) is not :money(Money { period: some(:hour), .. })
 }
 
 // A first sum of this size is the pay, even beside an extra, as in "$90k car included".

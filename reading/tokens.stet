@@ -34,8 +34,7 @@ pub fn split(original: Str) -> List<Token> {
       (word, end) = (:up_to, text.skip(start, alphanumeric))
     }
 
-    if word is :per(_)
-        and lookalikes.is_false_period(original, text, tokens.last(), Token { word, start, end }) {
+    if lookalikes.is_one(original, text, tokens.last(), Token { word, start, end }) {
       word = :unknown
     }
 
