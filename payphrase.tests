@@ -358,3 +358,8 @@ test "an extra's sum or a reference number isn't the pay" {
   expect read(text) fails :no_figure
   expect find_phrases(text, usual) == []
 }
+
+test "overtime hours aren't the job's week" {
+  expect described("$1,500 pw + super + 5 hours per week overtime")
+    .starts_with("Full-time: base $78,000.00 + super $9,360.00 = package $87,360.00 per year. On")
+}
