@@ -584,3 +584,36 @@ test "the pay can still follow a plus sign" {
   text = each("Weekly pay + $35ph casual rate", "Great team + $35 an hour", "Pay: super + $35")
   expect read_either_way(text).pay.phrase.figure == :exactly(35)
 }
+
+test "time that's for something else isn't the job's week" {
+  figure = each("$1,500 pw", "$400 a day", "$90k, 0.6 FTE")
+  time = each("5 hours per week", "1 day a fortnight", "7 days a week")
+  other = each(
+    "TIME overtime",
+    "TIME of paid overtime",
+    "overtime of TIME",
+    "TIME study leave",
+    "TIME of annual leave",
+    "TIME off",
+    "TIME RDO",
+    "TIME for training",
+    "open TIME",
+    "we operate TIME",
+  ).replace("TIME", time)
+  found = standardise(each("{figure}, {other}", "{other}, {figure}"), usual).pay
+  alone = standardise(figure, usual).pay
+  expect found.full_time == alone.full_time and found.part_time == alone.part_time
+}
+
+test "the job's week is still read beside those words" {
+  text = each(
+    "3 days a week + overtime",
+    "3 days a week plus study leave",
+    "3 days a week with overtime",
+    "overtime, 3 days a week",
+    "3 days a week\nOvertime available",
+    "3 days a week ongoing",
+    "training and support 3 days a week",
+  )
+  expect standardise("$90k, {text}", usual).pay.part_time?.share == 0.6
+}
