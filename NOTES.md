@@ -139,5 +139,6 @@ README.md gives the rule. These are its details.
   weekly, fortnightly or monthly one for the job's own. That's listed as an assumption.
 - A part-time job's extras are scaled with its pay. An hourly or daily rate isn't scaled.
 - A stated week of 35 hours or more, or of the supplied days or more, is that job's full-time week.
+- Hours or days of overtime, leave or training, or on which a business is open, aren't the job's week.
 - The first exact workload is used. A range such as "20-30 hours a week" gives no part-time pay, and
   a weekly or longer figure that's said to be "for" such hours is refused.

@@ -48,7 +48,7 @@ pub fn has_larger_package(text: Str) -> Bool {
 pub fn group(text: Str, all: [Token], figure: Figure? = none) -> List<Item> {
   claim if succeeds { have_ceilings_of(result, all) }
 
-  workloads.join(idioms.resolve(text, mentions.join(text, quantities.gather(all), figure)))
+  workloads.join(text, idioms.resolve(text, mentions.join(text, quantities.gather(all), figure)))
 }
 
 // The parts are read from `sided`, which differs from `items` if the package is larger than the

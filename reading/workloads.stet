@@ -2,15 +2,17 @@
 
 import ../phrase { DaysPerWeek, Fte, Hours, HoursPerWeek, Period, Quantity, Share, Sum, Workload }
 import ./items { Item, Meaning, joins_no_bound, keeps_bounds, meaning_at }
+import ./sentences
+import ./subjects
 
 // Returns the items with a workload in place of each number that gives one.
-pub fn join(items: [Item]) -> List<Item> {
+pub fn join(text: Str, items: [Item]) -> List<Item> {
   claim keeps_bounds(items, result)
 
   speaks_of_share = items.any(item => names_share(item.meaning))
   var joined = List<Item>(), at = 0
   while at < items.size {
-    (meaning, last) = read_workload(items, at, speaks_of_share) else (items[at].meaning, at)
+    (meaning, last) = read_workload(text, items, at, speaks_of_share) else (items[at].meaning, at)
     joined.push(Item { ..items[at], meaning, end: items[last].end })
     at = last + 1
   }
@@ -21,18 +23,18 @@ pub fn join(items: [Item]) -> List<Item> {
 fn names_share(meaning: Meaning) -> Bool { meaning is :word(:pro_rata | :fte | :part_time) }
 
 // Returns the workload that begins at `at`, and the position of its last item.
-fn read_workload(items: [Item], at: Size, speaks_of_share: Bool) -> (Meaning, Size)? {
+fn read_workload(text: Str, items: [Item], at: Size, speaks_of_share: Bool) -> (Meaning, Size)? {
   claim if result is some((meaning, last)) { joins_no_bound(items, at, last, meaning) }
 
   next = meaning_at(items, at + 1)
   match (items[at].meaning, next) {
     (:word(:fte), :count(count)) => (:workload(try share(count)), at + 1)
     (:count(count), :word(:fte)) => (:workload(try share(count)), at + 1)
-    (:count(count), :word(:hours_per(period))) if not is_at_a_place(items, at) =>
+    (:count(count), :word(:hours_per(period))) if is_the_jobs(text, items, at) =>
       (:workload(:hours(try HoursPerWeek.of(per_week(count, period)))), at + 1)
-    (:count(count), :word(:days_per(period))) if not is_at_a_place(items, at) =>
+    (:count(count), :word(:days_per(period))) if is_the_jobs(text, items, at) =>
       (:workload(:days(try DaysPerWeek.of(per_week(count, period)))), at + 1)
-    (:counts, :word(:fte | :hours_per(_) | :days_per(_))) if not is_at_a_place(items, at) =>
+    (:counts, :word(:fte | :hours_per(_) | :days_per(_))) if is_the_jobs(text, items, at) =>
       (:vague_workload, at + 1)
     (:count(count), _) if count < 1 and speaks_of_share => (:workload(try share(count)), at)
     (:percent(:percent(rate)), _) if is_beside_share_word(items, at) => (
@@ -58,6 +60,36 @@ fn is_beside_share_word(items: [Item], at: Size) -> Bool {
     or (previous is some(item)
       and names_share(item.meaning)
       and next is not :word(:place | :unknown))
+}
+
+// Says whether the hours or days at `at` are the job's whole week.
+fn is_the_jobs(text: Str, items: [Item], at: Size) -> Bool {
+  not is_at_a_place(items, at) and not is_for_something_else(text, items, at)
+}
+
+// As in "5 hours a week of paid overtime" and "open 7 days a week".
+fn is_for_something_else(text: Str, items: [Item], at: Size) -> Bool {
+  before = if meaning_at(items, at - 1) is :word(:link) { at - 2 } else { at - 1 }
+  if subjects.spelling(text, items, before) is "overtime" | "open" | "operate" | "operates" {
+    return true
+  }
+
+  // More than a few words would be another clause.
+  for next in at + 2..min(at + 5, items.size) {
+    if sentences.starts_line(text, items, next) { break }
+    is_other = match subjects.spelling(text, items, next) {
+      "overtime" | "rdo" => true
+      "off" => next == at + 2
+      // Not so in "3 days a week parental leave cover".
+      "leave" | "annual leave" | "training" => meaning_at(items, next + 1) is not :word(:unknown)
+      else => false
+    }
+
+    if is_other { return true }
+    if items[next].meaning is not :word(:unknown | :link | :for_hours) { break }
+  }
+
+  false
 }
 
 // "2 days a week from home" and "hybrid (3 days a week)" say where the work is, and not how much.

@@ -613,6 +613,8 @@ test "the job's week is still read beside those words" {
     "overtime, 3 days a week",
     "3 days a week\nOvertime available",
     "3 days a week ongoing",
+    "3 days a week parental leave cover",
+    "3 days a week Fridays off",
     "training and support 3 days a week",
   )
   expect standardise("$90k, {text}", usual).pay.part_time?.share == 0.6
