@@ -363,3 +363,9 @@ test "overtime hours aren't the job's week" {
   expect described("$1,500 pw + super + 5 hours per week overtime")
     .starts_with("Full-time: base $78,000.00 + super $9,360.00 = package $87,360.00 per year. On")
 }
+
+test "a one-off bonus, a weekend loading or a discount isn't priced" {
+  part = each("$5k welcome bonus", "50% loading on weekends", "20% discount on a vehicle")
+  expect amounts("$90k + super + {part}")
+    == "base $90,000.00 + super $10,800.00 = package $100,800.00"
+}
