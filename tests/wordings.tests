@@ -619,3 +619,17 @@ test "the job's week is still read beside those words" {
   )
   expect standardise("$90k, {text}", usual).pay.part_time?.share == 0.6
 }
+
+test "what isn't regular pay changes no amount, and is listed" {
+  once = each("one-off", "once off", "one time", "welcome", "joining", "sign-up", "completion")
+  days = each("weekend", "Saturday", "Sunday", "public holiday")
+  part = each(
+    each("$5k {once} bonus", "{once} bonus of 10%"),
+    "50% " + each("{days} shift loading", "loading on {days}s", "shift loading for {days}s"),
+    "20% " + each("discount on a vehicle", "off car", "staff discount on car"),
+  )
+  figure = each("$90k + super", "$45ph incl. loading")
+  result = read_either_way("{figure} + {part}")
+  expect result.pay.full_time == standardise(figure, usual).pay.full_time
+  expect result.description.contains(part.words().first() else "")
+}
