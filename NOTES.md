@@ -132,7 +132,7 @@ README.md gives the rule. These are its details.
 - Percentages other than super are of base pay. Leave loading is paid only on the weeks of leave.
 - Included super isn't paid again on a loading that's on top.
 - A part isn't priced if it's a ceiling, a range, over 100%, or has no number and no supplied rate.
-  Nor are one-off or occasional benefits, salary packaging, or GST.
+  Nor are one-off or occasional benefits, discounts, salary packaging, or GST.
 - An extra's sum with no period, beside it or its name, is yearly beside a yearly figure, and
   otherwise isn't priced.
 - Without "pro rata", a part-time job's yearly figure is taken to be for full-time hours, and a

@@ -5,6 +5,7 @@ import ./items {
   Item, Meaning, Money, Suffix, has_no_ceiling, joins_no_bound, keeps_bounds, meaning_at,
 }
 import ./periods
+import ./subjects
 
 // Returns the items with a part in place of each mention. The money that's left could be the pay.
 // `figure` is the pay, if an earlier sentence has given it.
@@ -219,8 +220,13 @@ fn Joiner.skip_description(self, at: Size) -> Size {
   claim result > at and every i in at + 1..result { is_descriptive(@meaning(i)) }
 
   var next = at + 1
-  while next <= at + 3 and is_descriptive(@meaning(next)) { next += 1 }
+  while next <= at + 3 and is_descriptive(@meaning(next)) and not @is_discount(next) { next += 1 }
   next
+}
+
+// The number in "20% discount on a car" isn't what the car is worth.
+fn Joiner.is_discount(self, at: Size) -> Bool {
+  subjects.spelling(@text, @items, at) is "discount" | "discounts" | "off"
 }
 
 fn is_descriptive(meaning: Meaning) -> Bool {

@@ -125,8 +125,9 @@ const vocabulary: List<(Word, Text)> = [
   (:kind(:allowance), "allowance|allowances"),
   (:kind(:other), "benefits|perks|penalties|penalty rates|overtime|tips|gst|equity|shares|lti"),
   (:kind(:other), "salary packaging|packaging|salary sacrifice|accommodation|car park|car parking"),
-  (:kind(:other), "sign on bonus|signing bonus|referral bonus|retention bonus"),
-  (:kind(:other), "weekend loading|saturday loading|sunday loading|public holiday loading"),
+  (:kind(:other), "sign on bonus|signing bonus|referral bonus|retention bonus|welcome bonus"),
+  (:kind(:other), "sign up bonus|joining bonus|completion bonus"),
+  (:kind(:other), "one off bonus|once off bonus|one time bonus"),
   (:kind(:other), "relocation|relocation allowance|relocation bonus"),
   (:plus_sign, "+|plus"),
   (:leading(:added), "excluding|excludes|exclusive of|in addition to|without|as well as"),
@@ -183,6 +184,9 @@ const period_names: List<(Period, Text, Text)> = [
   (:year, "year|yr|annum", "a|y"),
 ]
 
+// A loading for one of these is only paid now and then.
+const occasional_days = "weekend|saturday|sunday|public holiday"
+
 data Spelling { text: Text, word: Word }
 
 fn all_spellings() -> List<Spelling> {
@@ -199,6 +203,12 @@ fn all_spellings() -> List<Spelling> {
 
     for name in "{names}|{short_names}".split('|') {
       add_spellings(edit all, :per(period), "/ {name}|p/{name}|/ per {name}")
+    }
+  }
+
+  for day in occasional_days.split('|') {
+    for name in ["loading", "shift loading"] {
+      add_spellings(edit all, :kind(:other), "{day} {name}|{name} on {day}s|{name} for {day}s")
     }
   }
 
