@@ -369,3 +369,8 @@ test "a one-off bonus, a weekend loading or a discount isn't priced" {
   expect amounts("$90k + super + {part}")
     == "base $90,000.00 + super $10,800.00 = package $100,800.00"
 }
+
+test "a rate after its part isn't given to the next part" {
+  expect amounts("$100k + super 17% bonus 10%")
+    == "base $100,000.00 + super $17,000.00 + bonus $10,000.00 = package $127,000.00"
+}
