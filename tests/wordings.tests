@@ -633,3 +633,17 @@ test "what isn't regular pay changes no amount, and is listed" {
   expect result.pay.full_time == standardise(figure, usual).pay.full_time
   expect result.description.contains(part.words().first() else "")
 }
+
+test "each part in a list with no commas keeps its own rate" {
+  parts = [
+    ("super", "17%"),
+    ("bonus", "10%"),
+    ("leave loading", "20%"),
+    ("commission", "5%"),
+  ].first_items(each(2..=4))
+  is_rate_first = each(false, true)
+  entries =
+    parts.map(((name, rate)) => if is_rate_first { "{rate} {name}" } else { "{name} {rate}" })
+  expect read_either_way("$100k + {entries.join(each(" ", "\n"))}").pay.full_time
+    == standardise("$100k + {entries.join(" + ")}", usual).pay.full_time
+}
