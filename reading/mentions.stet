@@ -250,6 +250,19 @@ fn Joiner.number_after(self, at: Size) -> (Size, Size)? {
 
   // The number belongs to what follows it in "+ super 10% bonus" and "+ super 100% remote".
   if after is :word(:place | :package | :on_target | :base | :fte) { return none }
-  if @kind_after(next) is not none { return none }
+  if @kind_after(next) is not none and not @has_rates_last(at) { return none }
   (next, if is_bracketed { next + 1 } else { next })
+}
+
+// The name at `at` is in a run such as "super 17% bonus 10%", which ends in a rate. A rate just
+// before the name has gone to an earlier part, so the run has been followed to its end already.
+fn Joiner.has_rates_last(self, at: Size) -> Bool {
+  if @meaning(at + 1) is not :percent(_) { return false }
+  if @meaning(at - 1) is :percent(_) and @meaning(at - 2) is :word(:kind(_)) {
+    return @meaning(at + 2) is :word(:kind(_))
+  }
+
+  var next = at
+  while @meaning(next) is :word(:kind(_)) and @meaning(next + 1) is :percent(_) { next += 2 }
+  next > at + 2 and @kind_after(next - 1) is none
 }
