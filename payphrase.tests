@@ -374,3 +374,8 @@ test "a rate after its part isn't given to the next part" {
   expect amounts("$100k + super 17% bonus 10%")
     == "base $100,000.00 + super $17,000.00 + bonus $10,000.00 = package $127,000.00"
 }
+
+test "an included allowance isn't added again when it's quoted for another period" {
+  expect amounts("$90k incl. $5,200 tool allowance. The tool allowance is $100 per week")
+    == "base $84,800.00 + allowance $5,200.00 + super $10,176.00 = package $100,176.00"
+}
