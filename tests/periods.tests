@@ -284,3 +284,17 @@ test "a period that belongs to something else isn't the figure's" {
   )
   expect only_end(read_either_way(text)).advertised == 90_000
 }
+
+test "one part that's quoted for two periods is counted once" {
+  quotes = ["$15,600", "$15,600 pa", "$1,300 a month", "$600 a fortnight", "$300 pw", "$60 a day"]
+  name = each("tool allowance", "car allowance", "bonus")
+  first = "$90k {each("incl.", "+")} {quotes[each(0..6)]} {name}"
+  expect read_either_way("Salary {first}. The {name} is {quotes[each(0..6)]}").full_time
+    == standardise(first, usual).pay.full_time
+}
+
+test "a sum that comes to something else in a year is another allowance" {
+  second = each("$50 per week", "$1,000 a month", "$5,000", "$5,000 pa")
+  pay = read_either_way("Salary $90k incl. $5,200 tool allowance. A tool allowance of {second}")
+  expect only_end(pay).components.count(part => part.kind is :allowance) == 2
+}
