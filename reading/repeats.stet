@@ -1,6 +1,6 @@
 // Makes one part of what a phrase speaks of twice, as in "+ super (super is 12%)".
 
-import ../phrase { Kind, Part, Treatment, Worth, has_each_kind_once }
+import ../phrase { Kind, Part, Period, Treatment, Worth, has_each_kind_once }
 import ../refusal { Refusal }
 import ./periods
 import ./quantities
@@ -161,14 +161,29 @@ fn would_be_added_again(included: Part, other: Part) -> Bool {
     and can_agree(included.worth, other.worth)
 }
 
-// One may leave out the number, or the period of a sum.
+// One may leave out the number or the period of a sum, or quote the sum for another period.
 fn can_agree(first: Worth, second: Worth) -> Bool {
   match (first, second) {
     (:unstated, _) | (_, :unstated) => true
-    (:sum(a, none), :sum(b, _)) | (:sum(a, _), :sum(b, none)) => a == b
+    (:sum(a, of_a), :sum(b, of_b)) if a == b and (of_a is none or of_b is none) => true
+    (:sum(a, of_a), :sum(b, of_b)) if (of_a else :year) != (of_b else :year) =>
+      are_close(a.units * times_a_year(of_a), b.units * times_a_year(of_b))
     else => first == second
   }
 }
+
+// These only tell whether two quotes are for one part, so they needn't be the caller's own terms.
+table times_a_year(period: Period?) -> i128 {
+  some(:hour)         => 1_976
+  some(:day)          => 260
+  some(:week)         => 52
+  some(:fortnight)    => 26
+  some(:month)        => 12
+  some(:year) or none => 1
+}
+
+// An advertiser may round a quote, as in "$5,000, or $100 a week".
+fn are_close(a: i128, b: i128) -> Bool { min(a, b) * 100 >= max(a, b) * 95 }
 
 // What one mention states wins over what the other only implies. Two guesses that differ settle on
 // included, which can't count the part twice.
@@ -185,7 +200,7 @@ fn combine(first: Part, second: Part) -> Part {
     (part.treatment, part.is_treatment_inferred) = (second.treatment, second.is_treatment_inferred)
   }
 
-  gives_period = first.worth is :sum(_, none) and second.worth is :sum(_, some(_))
+  gives_period = first.worth is :sum(a, none) and second.worth is :sum(b, some(_)) and a == b
   if first.worth is :unstated or gives_period {
     (part.worth, part.words) = (second.worth, second.words)
   }
