@@ -379,3 +379,8 @@ test "an included allowance isn't added again when it's quoted for another perio
   expect amounts("$90k incl. $5,200 tool allowance. The tool allowance is $100 per week")
     == "base $84,800.00 + allowance $5,200.00 + super $10,176.00 = package $100,176.00"
 }
+
+test "words about the work aren't read as words about the pay" {
+  text = each("$100k + super, loading and unloading trucks", ".NET developer, $100k + super")
+  expect amounts(text) == "base $100,000.00 + super $12,000.00 = package $112,000.00"
+}
