@@ -647,3 +647,21 @@ test "each part in a list with no commas keeps its own rate" {
   expect read_either_way("$100k + {entries.join(each(" ", "\n"))}").pay.full_time
     == standardise("$100k + {entries.join(" + ")}", usual).pay.full_time
 }
+
+test "what the work is makes no difference to the pay" {
+  work = each(
+    each("Loading dock hand", "loading bay", "loading and unloading", "loading/unloading"),
+    each("Loading & unloading", "unloading and loading", "truck loading", "loading containers"),
+    each(".NET developer", "ASP.NET", "C#/.Net", "net zero projects", "safety net"),
+    each("CAD Drafter", "CAD experience", "take home vehicle", "take-home car", "take home ute"),
+  )
+  pay = each("Salary $90k + super", "Pay $35ph", "Pay $45ph incl. loading")
+  found = read_either_way(each("{work} - {pay}", "{pay}, {work}", "{pay} + {work}")).pay
+  expect found.full_time == standardise(pay, usual).pay.full_time
+}
+
+test "those words are still about the pay where they're meant to be" {
+  text =
+    each("$900 pw net", "$900 pw. Net", "$900 p.w.net", "CAD 90k", "$90k CAD", "$900 take home")
+  expect standardise(text, usual) fails :unsupported(_)
+}
