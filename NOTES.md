@@ -60,7 +60,8 @@
 - A part's sum may be given twice, once with its period and once without, even if that's a shift or
   the like. It may also be given for two periods, if they come to within 5% of each other in a
   year of 52 five-day, 38-hour weeks. The first is then the one that's priced.
-- "Casual" by itself implies no loading. A bare "loading" is a casual loading.
+- "Casual" by itself implies no loading. A bare "loading" is a casual loading, except in
+  "loading dock", "loading and unloading" and the like.
 - A sum that's added to pay with no figure isn't the figure, as in "Competitive salary + $60k bonus",
   unless it's hourly. Nor is a number after "ID", "ref", "call" or the like, or a phone number.
 - A second figure is passed over if it only restates the first, in brackets or as a package or OTE.

@@ -1,4 +1,5 @@
-// Finds what only looks like a period or a sum, as in "a day off", "Ph: 03" and "Job ID 58231".
+// Finds what only looks like a period, a sum or a currency, as in "a day off", "Job ID 58231" and
+// "CAD drafter".
 
 import ./tokens { Token }
 import ./words { Word }
@@ -10,8 +11,23 @@ pub fn is_one(original: Str, text: [u8], previous: Token?, token: Token) -> Bool
   match token.word {
     :per(_) => is_false_period(original, text, previous, token)
     :number(_) => is_reference(text, token)
+    :unsupported => is_software(text, previous, token)
     else => false
   }
+}
+
+// "CAD" is in "CAD drafter", but not in "$90k CAD approved" or "CAD 90k".
+fn is_software(text: [u8], previous: Token?, token: Token) -> Bool {
+  text[token.start..token.end] == "cad"
+    and previous?.word is not some(:number(_) | :per(_) | :periodic(_))
+    and word_after(text, token.end) is :unknown
+    and text[text.skip(token.end, blank)].is_letter()
+}
+
+// The full stop at `at` begins a word in ".NET developer", but not in "$900 p.w.net".
+pub fn starts_dot_net(text: [u8], previous: Token?, at: Size) -> Bool {
+  ends_figure = previous is some(token) and token.end == at and token.word is :number(_) | :per(_)
+  words.end_of(".net", text, at) is not none and not ends_figure
 }
 
 fn is_false_period(original: Str, text: [u8], previous: Token?, token: Token) -> Bool {

@@ -19,7 +19,9 @@ pub fn split(original: Str) -> List<Token> {
   var pause: Token? = none
   var awaits_ceiling = false
   while start < text.size {
-    if text[start] is '.' | '\n' and not starts_number(text, start) {
+    if text[start] is '.' | '\n'
+        and not starts_number(text, start)
+        and not lookalikes.starts_dot_net(text, tokens.last(), start) {
       if may_end_sentence(original, start, awaits_ceiling) {
         pause = Token { word: :stop, start, end: start + 1 }
       }

@@ -122,6 +122,7 @@ const vocabulary: List<(Word, Text)> = [
   (:kind(:bonus), "bonus|bonuses|performance bonus|sti|incentive|incentives"),
   (:kind(:commission), "commission|commissions|comms"),
   (:kind(:car), "car|vehicle|company car|company vehicle|car allowance|vehicle allowance"),
+  (:kind(:car), "take home car|take home vehicle"),
   (:kind(:allowance), "allowance|allowances"),
   (:kind(:other), "benefits|perks|penalties|penalty rates|overtime|tips|gst|equity|shares|lti"),
   (:kind(:other), "salary packaging|packaging|salary sacrifice|accommodation|car park|car parking"),
@@ -171,6 +172,10 @@ const vocabulary: List<(Word, Text)> = [
   // These only look like pay words.
   (:unknown, "up to date|up to you|up to speed|.net|ph.d|annual leave|own car|own vehicle"),
   (:unknown, "super friendly|super fun|super busy|super supportive|super flexible|super exciting"),
+  (:unknown, "loading dock|loading bay|loading trucks|loading containers|truck loading"),
+  (:unknown, "container loading|loading and unloading|loading & unloading|loading / unloading"),
+  (:unknown, "loading + unloading|unloading and loading|unloading & loading|unloading / loading"),
+  (:unknown, "net zero|safety net|dot net|take home ute|take home van"),
   (:unknown, "paid weekly|paid fortnightly|paid monthly"),
 ]
 
