@@ -384,3 +384,7 @@ test "words about the work aren't read as words about the pay" {
   text = each("$100k + super, loading and unloading trucks", ".NET developer, $100k + super")
   expect amounts(text) == "base $100,000.00 + super $12,000.00 = package $112,000.00"
 }
+
+test "a share with three decimal places is read" {
+  expect read("$90k pro rata 0.750").workload == :share(0.75)
+}
