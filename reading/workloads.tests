@@ -50,3 +50,9 @@ test "a workload that isn't used is listed as unread" {
   expect reader.read("$90k, 0.6 FTE (4 days a week)").unread == ["4 days a week"]
   expect reader.read("$45ph, 20-30 hours per week").unread == ["20-30 hours per week"]
 }
+
+test "any share is read, however many zeros follow it" {
+  thousandths = each(1..=999)
+  text = "{each("0", "")}.{thousandths.zero_pad(3)}{each("", "0")} FTE"
+  expect workload_in(text) == :share(Fte.units(thousandths * 10))
+}
