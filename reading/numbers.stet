@@ -21,9 +21,9 @@ pub fn read(text: [u8], start: Size, has_dollar_sign: Bool) -> (Word, Size) {
     }
   }
 
-  // "$90.000" may be ninety thousand, as it's written in Europe.
+  // "$90.000" may be ninety thousand, as it's written in Europe, but "0.750" is only a fraction.
   digits = text[start..end]
-  if digits.cut('.').1 is some([_, _, '0']) { return (unreadable, end) }
+  if value >= 1 and digits.cut('.').1 is some([_, _, '0']) { return (unreadable, end) }
   (:number(Number { value, has_dollar_sign }), end)
 }
 
