@@ -388,3 +388,7 @@ test "words about the work aren't read as words about the pay" {
 test "a share with three decimal places is read" {
   expect read("$90k pro rata 0.750").workload == :share(0.75)
 }
+
+test "'equivalent to' doesn't make a ceiling" {
+  expect read("Salary equivalent to $90k").figure == :exactly(90_000)
+}
