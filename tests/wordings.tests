@@ -665,3 +665,11 @@ test "those words are still about the pay where they're meant to be" {
     each("$900 pw net", "$900 pw. Net", "$900 p.w.net", "CAD 90k", "$90k CAD", "$900 take home")
   expect standardise(text, usual) fails :unsupported(_)
 }
+
+test "words that only say what the pay comes to leave its bounds alone" {
+  words =
+    each("equivalent to", "is equal to", "equates to", "equating to", "amounts to", "comes to")
+  figure = each("$90k", "$80-90k + super", "up to $90k", "$45ph")
+  expect read_either_way("The salary {words} {figure}").pay.full_time
+    == standardise(figure, usual).pay.full_time
+}
