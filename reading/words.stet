@@ -168,6 +168,7 @@ const vocabulary: List<(Word, Text)> = [
   (:close, ")|]"),
   (:stop, ";|!|?|•|·"),
   (:link, "of|at|@|:|a|an|the|is|are|approx|approximately|circa|around|about|~|worth"),
+  (:link, "equivalent to|equal to|equates to|equating to|amounts to|comes to"),
   (:filler, `gross|before tax|range|negotiable|neg|doe|depending on experience|full time|*|"|'`),
   // These only look like pay words.
   (:unknown, "up to date|up to you|up to speed|.net|ph.d|annual leave|own car|own vehicle"),
