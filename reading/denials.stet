@@ -4,7 +4,7 @@ import ./words { Word }
 
 const denials: List<Text> = [
   "not", "but not", "never", "isn' t", "aren' t", "won' t", "don' t", "doesn' t", "hasn' t", "isnt",
-  "arent", "wont", "dont", "doesnt", "hasnt",
+  "arent", "wont", "dont", "doesnt", "hasnt", "cannot", "can' t", "cant",
 ]
 
 // These may come between a denial and what it denies, in this order.

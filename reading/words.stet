@@ -101,11 +101,11 @@ const vocabulary: List<(Word, Text)> = [
   (:per_other, "per|/"),
   (:up_to, "up to|up until|max|maximum|at most|as much as|as high as|capped at|≤|<="),
   (:up_to, "no more than|not more than|not exceeding|not to exceed|less than|or less|or under"),
-  (:up_to, "no higher than|no greater than|or below|or lower"),
+  (:up_to, "no higher than|no greater than|not exceed|cannot exceed|or below|or lower"),
   (:maximum_term, "max term|max. term|maximum term"),
   (:under, "under|below|lower than|<"),
   (:from, "from|starting|starts|min|minimum|at least|over|above|upwards of|in excess of|>|≥|>="),
-  (:from, "more than|higher than|greater than|exceed|no less than|not less than|no lower than"),
+  (:from, "more than|higher than|greater than|no less than|not less than|no lower than"),
   (:or_more, "or more|or higher|and above|or above|and up|upwards"),
   (:between, "between"),
   (:to, "to|through to|rising to|and up to"),

@@ -138,7 +138,8 @@ test "each way to say 'up to' gives a ceiling" {
     ) + " FIGURE",
     each("as much as", "as high as", "capped at", "≤", "<=", "<", "below", "less than") + " FIGURE",
     each("no more than", "not more than", "not exceeding", "not to exceed") + " FIGURE",
-    each("no higher than", "no greater than", "will not exceed", "lower than") + " FIGURE",
+    each("no higher than", "no greater than", "will not exceed", "cannot exceed", "lower than")
+      + " FIGURE",
     "FIGURE " + each("max", "(maximum)", "or less", "or under", "or below", "or lower", "at most"),
   ).replace("FIGURE", each("$90k", "$80-90k", "$90,000 p.a. + super"))
   expect read(text).figure == :up_to(90_000)

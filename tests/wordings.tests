@@ -454,7 +454,7 @@ test "a side that's denied is the other side" {
 }
 
 test "a bound that's denied is the other bound" {
-  denial = each("not", "never", "won't be", "isn't")
+  denial = each("not", "never", "won't be", "isn't", "can't be", "cannot be")
   (bound, meant) = each(
     (each("over", "above", "more than", "higher than", "greater than", "in excess of"), "Up to"),
     (each("under", "below", "lower than"), "From"),
