@@ -21,10 +21,9 @@ pub fn find(text: Str, items: [Item], at: Size, money: Money) -> (Period?, Perio
 // weekly pay". The figure is the first item.
 fn after(text: Str, items: [Item]) -> (Period?, Period?) {
   for at in 1..items.size {
-    // "A meal" may be a perk, so it has to come straight after the figure.
-    is_tied = items[at].meaning is :word(:per_other)
-      or (at == 1 and not sentences.starts_line(text, items, at))
-    if is_tied and periods.is_other_unit(text, items, at) { fail Refusal.other_period }
+    if periods.is_other_unit(text, items, at) and is_about_figure(text, items, at) {
+      fail Refusal.other_period
+    }
 
     match items[at].meaning {
       :word(:per(period)) => return (period, none)
@@ -39,6 +38,17 @@ fn after(text: Str, items: [Item]) -> (Period?, Period?) {
   }
 
   (none, none)
+}
+
+// A period at `at` isn't in "+ 25% loading per shift", "+ a meal" or "$90k a term contract".
+fn is_about_figure(text: Str, items: [Item], at: Size) -> Bool {
+  if items[at].meaning is :word(:per_other) {
+    return meaning_at(items, at - 1) is not :part(_, :percent(_) | :variable)
+  }
+
+  at == 1
+    and not sentences.starts_line(text, items, at)
+    and meaning_at(items, at + 2) is not :word(:unknown)
 }
 
 // The word at `at` does in "$850 gross weekly + super", but not in "$90k base monthly RDO".

@@ -5,6 +5,7 @@ import ./tokens { Token }
 import ./words { Word }
 
 const blank = ascii_set(" \t\r")
+const digits = ascii_set("0123456789")
 
 // `text` is the lower-case form of `original`.
 pub fn is_one(original: Str, text: [u8], previous: Token?, token: Token) -> Bool {
@@ -33,7 +34,10 @@ pub fn starts_dot_net(text: [u8], previous: Token?, at: Size) -> Bool {
 fn is_false_period(original: Str, text: [u8], previous: Token?, token: Token) -> Bool {
   spelling = text[token.start..token.end]
   if spelling.starts_with("per") or spelling.has('/') { return false }
-  if labels_phone_number(text, token.end) { return true }
+  if labels_phone_number(original, token.end) { return true }
+
+  // In lower case, "pd" and the like stand for nothing else.
+  if original[token.start] == 'p' { return false }
 
   next = word_after(text, token.end)
 
@@ -43,12 +47,15 @@ fn is_false_period(original: Str, text: [u8], previous: Token?, token: Token) ->
   starts_entry(text, previous, token) and not may_follow_period(next)
 }
 
-// Says whether the word that ends at `end` is "Ph", on its own and before such a number.
-pub fn labels_phone_number(text: [u8], end: Size) -> Bool {
-  is_ph = text[..end] is ['p', 'h'] | [.., ' ' | '\n' | '(', 'p', 'h']
-  is_ph
-    and text[text.skip(end, ascii_set(" .:("))..] is ['0', '0'..='9', ..]
-      | ['0'..='9', '0'..='9', '0'..='9', '0'..='9', ..]
+// Says whether the word that ends at `end` is "Ph", on its own and before such a number. In lower
+// case the number has to start with a zero, unlike in "$35 ph. 2027 start".
+pub fn labels_phone_number(original: [u8], end: Size) -> Bool {
+  is_ph = original[..end] is ['P' | 'p', 'H' | 'h'] | [.., ' ' | '\n' | '(', 'P' | 'p', 'H' | 'h']
+  if not is_ph { return false }
+
+  start = original.skip(end, ascii_set(" .:("))
+  size = original.skip(start, digits) - start
+  (size >= 2 and original[start] == '0') or (size >= 4 and original[end - 2] == 'P')
 }
 
 // The end of a line counts as the end of a sentence, and "'s" as a word that isn't known.
@@ -72,8 +79,6 @@ fn may_follow_period(word: Word) -> Bool {
   word is :stop | :comma | :dash | :open | :close | :conjunction | :filler
     or word is :plus_sign | :leading(_) | :marker(_) | :base | :package | :pro_rata | :fte
 }
-
-const digits = ascii_set("0123456789")
 
 // A long run of digits is a reference or a phone number if it has a label, or starts with a zero.
 fn is_reference(text: [u8], token: Token) -> Bool {

@@ -43,6 +43,7 @@ pub fn split(original: Str) -> List<Token> {
     if pause.take() is some(stop)
         and not leads_on(previous)
         and not carries_on(word)
+        and not lookalikes.labels_phone_number(original, stop.start)
         and not only_shortens(text, stop.start, Token { word, start, end }) {
       tokens.push(stop)
       awaits_ceiling = false
@@ -131,10 +132,9 @@ fn may_end_sentence(text: Str, at: Size, awaits_ceiling: Bool) -> Bool {
   if text[at] == '\n' { not awaits_ceiling } else { next > at + 1 or text.get(next) == '\n' }
 }
 
-// The full stop at `at` does in "Ph. 5550 1234", "Sup. 17%", "Sup. Incl." and "sup. & loading". It
-// ends the sentence too before "20% travel" or "Inclusive, friendly team".
+// The full stop at `at` does in "Sup. 17%", "Sup. Incl." and "sup. & loading". It ends the sentence
+// too before "20% travel" or "Inclusive, friendly team".
 fn only_shortens(text: [u8], at: Size, next: Token) -> Bool {
-  if lookalikes.labels_phone_number(text, at) { return true }
   if not text[..=at].ends_with("sup.") { return false }
 
   spelling = text[next.start..next.end]

@@ -254,6 +254,11 @@ fn any_figure(per: Str) -> Text {
   ).replace("PER", per)
 }
 
+test "a period in lower-case initials is the figure's, whatever follows it" {
+  text = each("Pay $1,500 + super, pw depending on shifts", "Pay $300 ph. 2027 start")
+  expect assumed_periods(read_either_way(text)) == []
+}
+
 test "a figure is priced for its stated period, wherever that stands" {
   (per, often, times) = each(
     ("per hour", "hourly", 1_976),
@@ -281,6 +286,8 @@ test "a period that belongs to something else isn't the figure's" {
     "Salary $90k + $10 loading per shift",
     "Salary $90k\nA job that you'll love",
     "Salary $90k base monthly RDO",
+    "Salary $90k + 25% loading per shift",
+    "Salary $90k a term contract",
   )
   expect only_end(read_either_way(text)).advertised == 90_000
 }
