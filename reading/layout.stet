@@ -34,7 +34,8 @@ fn parts_figure_from_name(text: [u8], all: [Token], at: Size) -> Bool {
   if next is not (:number(_) | :up_to | :from | :between) { return false }
 
   line = all[(all[..at].find_last_where(token => token.word is :stop) else -1) + 1..at]
-  line.all(token => is_in_name(token.word))
+  line.any(token => token.word is :pay(_) | :base | :package | :on_target)
+    and line.all(token => is_in_name(token.word))
     and line is not [Token { word: :periodic(_), .. }, Token { word: :pay(:pay), .. }]
     and not text[all[at - 1].end..all[at].start].has('.')
 }

@@ -553,7 +553,13 @@ test "a heading means the same with a colon as without one" {
 }
 
 test "a line above the figure that says something else isn't its heading" {
-  line = each("Weekly pay", "Great relocation package", "Salary reviewed monthly", "Total package.")
+  line = each(
+    "Weekly pay",
+    "Monthly",
+    "Great relocation package",
+    "Salary reviewed monthly",
+    "Total package.",
+  )
   expect read_either_way("{line}\n$35 + super").pay.full_time
     == standardise("$35ph + super", usual).pay.full_time
 }
