@@ -134,9 +134,10 @@ pub fn read_parts(text: Str, items: [Item], is_package: Bool) -> List<Part> {
 }
 
 // The word at `at` does in "extra leave" and "an inclusive team", but not in "additional employer
-// super".
+// super" or straight after the figure.
 pub fn describes_other(text: Str, items: [Item], at: Size) -> Bool {
-  if meaning_at(items, at + 1) is not :word(:unknown) { return false }
+  follows_figure = meaning_at(items, at - 1) is :money(_) | :word(:package | :base)
+  if follows_figure or meaning_at(items, at + 1) is not :word(:unknown) { return false }
 
   next =
     items[at + 1..].first_where(item => item.meaning is not :word(:unknown | :link | :filler | :to))

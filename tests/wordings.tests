@@ -421,6 +421,8 @@ test "those words still give a side to a part that they're about" {
     ("$112k incl. loading and an additional 12% super", "added"),
     ("$112k, loading included\nAdditional 12% super", "added"),
     ("$112k inclusive employer contribution to super", "included"),
+    ("$112k inclusive statutory entitlements and super", "included"),
+    ("$112k package exclusive statutory entitlements and super", "added"),
     ("$112k super inclusive depending on skills", "included"),
   )
   parts = read_either_way(text).pay.phrase.parts.filter(part => part.kind is :superannuation)
