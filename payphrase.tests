@@ -392,3 +392,8 @@ test "a share with three decimal places is read" {
 test "'equivalent to' doesn't make a ceiling" {
   expect read("Salary equivalent to $90k").figure == :exactly(90_000)
 }
+
+test "what adds up to the figure is inside it" {
+  expect amounts("Base + super = $112k")
+    == "base $100,000.00 + super $12,000.00 = package $112,000.00"
+}
