@@ -681,3 +681,24 @@ test "words that only say what the pay comes to leave its bounds alone" {
   expect read_either_way("The salary {words} {figure}").pay.full_time
     == standardise(figure, usual).pay.full_time
 }
+
+test "parts that add up to the figure are priced as if it were said to include them" {
+  parts = each("super", "17% super + $15k car", "$10k super plus 10% commission")
+  figure = each("$130k", "$130k package", "up to $130k", "a total of $120-130k")
+  found = read_either_way("{each("Base", "Salary")} + {parts} = {figure}").pay
+  meant =
+    standardise("{figure} including {parts.replace("+", "and").replace("plus", "and")}", usual)
+  expect found.full_time == meant.pay.full_time
+}
+
+test "a plus sign that isn't in that sum still adds" {
+  text = each(
+    "Base + 0% bonus = $100k + super",
+    "Salary = $100k + super",
+    "$100k + super = $112k total",
+    "Plus super. Salary = $100k",
+    "Plus super, salary = $100k",
+  )
+  :exactly(end) = read_either_way(text).pay.full_time else panic("it's one figure")
+  expect end.base == 100_000 and end.package == 112_000
+}
