@@ -48,6 +48,7 @@
 - "Extra", "additional", "inclusive" and "exclusive" give no side where they describe something that
   isn't a part, as in "extra leave". The first two give none straight after "including" either.
 - In "(base + super)" and "(incl. loading + super)", the plus sign is assumed to mean "and".
+- The parts that add up to the figure are inside it, as in "Base + super = $112k".
 - In a list of the figure's contents, "salary", "wage" and "pay" mean "base". Beside the figure they
   only name it, so "$100k salary + super" has super on top.
 - "Of which" includes the part that comes straight after it, unless another part has come since the

@@ -1,4 +1,4 @@
-// Reads "of which", "built in" and "extra", which only give a treatment in some places.
+// Reads "of which", "built in", "extra" and "+", whose treatment depends on where they stand.
 
 import ./items { Item, keeps_bounds, meaning_at }
 import ./sentences
@@ -10,6 +10,7 @@ pub fn resolve(text: Str, items: [Item]) -> List<Item> {
   claim keeps_bounds(items, result)
 
   var resolved = items.list(), is_about_figure = true
+  (sum_start, sum_end) = find_sum(text, items) else (0, 0)
   for at, item in items {
     match item.meaning {
       :money(_) => is_about_figure = true
@@ -23,11 +24,24 @@ pub fn resolve(text: Str, items: [Item]) -> List<Item> {
         :word(if is_part_built_in(items, at) { :marker(:included) } else { :unknown })
       :word(:marker(:added)) if is_included_extra(text, items, at) =>
         resolved[at].meaning = :word(:filler)
+      :word(:plus_sign) if sum_start <= at < sum_end =>
+        resolved[at].meaning = :word(:leading(:included))
       else => {}
     }
   }
 
   resolved
+}
+
+// Returns where the left side starts and ends in "base + super = $112k".
+fn find_sum(text: Str, items: [Item]) -> (Size, Size)? {
+  figure = try items.find_where(item => item.meaning is :money(_))
+  sign = try items[..figure].find_last_where(
+    item => item.meaning is not :word(:link | :filler | :package | :on_target)
+  )
+
+  if subjects.spelling(text, items, sign) != "=" { return none }
+  ((items[..sign].find_last_where(item => item.meaning is :word(:stop | :comma)) else -1) + 1, sign)
 }
 
 // As in "including an additional $5k car allowance".
