@@ -3,6 +3,23 @@
 ## Open questions
 - Should a period in brackets count, as in "$1,000 car allowance (per month)"? It isn't straight
   after the name, so it doesn't. It's listed as unread, and the assumed period is listed too.
+- Should a period give way when the figure's size makes it absurd? It doesn't, so "$90k + super per
+  month" and "$90k + $900 super, per month" are $1,080,000 a year, and "Weekly pay - $35" is $1,820.
+  Nothing is listed. They could be refused, or have their period inferred.
+- Should "which include" and "that include" count as "including" after a group of extras? And should
+  "the total" and "the OTE" be larger than a base salary, as "the package" is? They don't, so "$70k +
+  benefits which include 17% super" has base pay of $59,829.06, and nothing is listed.
+- Should "Super is included" or "All salaries include super" reach every figure of an advertisement?
+  It reaches only the last, even if that isn't pay, as in "We pay a $500 referral fee". The others
+  have super assumed on top.
+- Should "doesn't include" go by its subject, as "includes" does? It doesn't, so "This role doesn't
+  include loading" adds a loading on top.
+- Should two allowances of one sum be one, whatever their names? They aren't, so "incl. $15k car
+  allowance. The $15k motor allowance is paid monthly" counts it twice, with the second assumed on top.
+- Should the words between a part's number and its name be listed as unread? They aren't, so "$1,000
+  p.m. car allowance" only lists that the car is assumed to be yearly.
+- Should "up to 17% super" be priced at the supplied rate? It's unpriced, so the package has no super.
+  And should "10% commission on sales" be unpriced? It's 10% of base pay.
 
 ## Rules that must always hold
 1. A component that the figure includes is never added a second time.
