@@ -1,7 +1,7 @@
 // Splits text into words, numbers and punctuation.
 
-import ./layout
 import ./denials
+import ./layout
 import ./lookalikes
 import ./numbers
 import ./words { Word }
