@@ -397,3 +397,27 @@ test "what adds up to the figure is inside it" {
   expect amounts("Base + super = $112k")
     == "base $100,000.00 + super $12,000.00 = package $112,000.00"
 }
+
+test "a salary isn't multiplied by a period that stands apart from it, or by 'weekly pay'" {
+  text = each(
+    "$90k + super per month",
+    "$90,000 + super fortnightly",
+    "Salary $90,000 weekly pay",
+    "$90k + $900 super, per month",
+  )
+  expect amounts(text) == "base $90,000.00 + super $10,800.00 = package $100,800.00"
+  expect assumed_periods(text) == [:period(:year)]
+}
+
+test "'weekly pay' doesn't make an hourly rate weekly" {
+  expect described("Weekly pay - $35") fails :unclear_period
+}
+
+test "a period beside a large figure, or apart from a smaller one, is the figure's" {
+  (text, base) = each(
+    (each("$25,000 per month", "Monthly salary $25,000"), "$300,000.00"),
+    ("$750 + super per day", "$195,000.00"),
+    ("Weekly pay - $1,500", "$78,000.00"),
+  )
+  expect amounts(text).starts_with("base {base} ") and assumed_periods(text) == []
+}
