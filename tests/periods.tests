@@ -305,3 +305,86 @@ test "a sum that comes to something else in a year is another allowance" {
   pay = read_either_way("Salary $90k incl. $5,200 tool allowance. A tool allowance of {second}")
   expect only_end(pay).components.count(part => part.kind is :allowance) == 2
 }
+
+// Returns a wording that has a period near the figure, but not as the figure's own, with that
+// period and the words that give it.
+fn with_loose_period(figure: Str) -> (Text, Period, Text) {
+  (period, per, often) = each(
+    (Period.day, "a day", "daily"),
+    (Period.week, "pw", "weekly"),
+    (Period.fortnight, "per fortnight", "fortnightly"),
+    (Period.month, "per month", "monthly"),
+  )
+  gap = each(" + super ", " incl. 25% loading ", " base + super, ", " - ")
+  if each(true, false) {
+    words = each(per, often)
+    return ("Salary {figure}{gap}{words}", period, words)
+  }
+
+  if period is not (:week | :fortnight) { return ("Reviewed {often} - {figure}", period, often) }
+  text = each("Salary FIGURE PAY", "PAY: FIGURE", "PAY - salary FIGURE", "FIGURE PAY + super")
+  (text.replace("FIGURE", figure).replace("PAY", "{often} pay"), period, often)
+}
+
+test "only a figure that's too small to be yearly takes a period from further off" (
+  dollars: Dollars,
+  yearly_from: Dollars,
+) {
+  terms = Terms { ..usual, yearly_from: QuotedDollars(yearly_from) }
+  (text, period, words) = with_loose_period("${dollars}")
+  pay = standardise(text, terms).pay
+
+  is_yearly = dollars >= yearly_from
+  meant = if is_yearly { Period.year } else { period }
+  expect only_end(pay).advertised
+    == only_end(standardise("${dollars} per {meant}", terms).pay).advertised
+  expect assumed_periods(pay) == if is_yearly { ["period(year)"] } else { [] }
+  expect pay.phrase.unread.any(run => run.contains(words)) == is_yearly
+}
+
+test "a salary keeps its bounds when it turns a period down" {
+  figure = each("$90k", "$80-90k", "up to $90k", "from $80k")
+  pay = read_either_way(with_loose_period(figure).0)
+  expect pay.phrase.figure == standardise(figure, usual).pay.phrase.figure
+  expect assumed_periods(pay) == ["period(year)"]
+}
+
+test "a large figure takes a period from beside itself or its name, whatever else is near" {
+  text = each(
+    "$25,000 " + each("monthly", "gross per month", "base monthly", "(per month)", "salary pcm"),
+    each("Monthly: ", "Monthly - ", "Monthly salary: ", "Monthly gross pay - ") + "$25,000",
+    each("Salary per month: ", "Package (per month) ", "Monthly pay\nof ") + "$25,000",
+  )
+  other = each("", " + super per month", " + super fortnightly", ", weekly pay")
+  expect only_end(standardise(text + other, usual).pay).advertised == 300_000
+}
+
+test "a period that a salary turns down goes to the sum of super or loading before it" {
+  figure = each("$90k", "Annual salary $90k", "Up to $90k")
+  part = each("+ ", "incl. ") + each("$900 super", "super of $900", "$900 shift loading")
+  period = each("per month", "fortnightly")
+  pay = read_either_way("{figure} {part}{each(", ", " - ")}{period}")
+  expect pay.full_time == standardise("{figure} pa {part} {period}", usual).pay.full_time
+  expect assumed_periods(pay) == ["period(year)"] and pay.phrase.unread == []
+}
+
+test "but not to a sum that has a period already" {
+  pay = read_either_way("$90k + $200 pw super, per month")
+  expect only_end(pay).package == 100_400 and pay.phrase.unread == ["per month"]
+}
+
+test "an hourly rate is never taken for a week's pay because the pay is weekly" {
+  text = each("PAY - FIGURE", "PAY: FIGURE + super", "FIGURE PAY", "PAY rate of FIGURE")
+    .replace("PAY", each("Weekly pay", "fortnightly pay"))
+  expect read_either_way(
+    text.replace("FIGURE", each("$35", "$30-40", "up to $249"))
+  ) fails :unclear_period
+
+  stated = each(
+    text.replace("FIGURE", "$35ph"),
+    "Hourly rate $35 weekly pay",
+    "$35 weekly pay + super per hour",
+    "Weekly pay: $35 + super per hour",
+  )
+  expect only_end(read_either_way(stated)).advertised == 69_160
+}
