@@ -3,9 +3,6 @@
 ## Open questions
 - Should a period in brackets count, as in "$1,000 car allowance (per month)"? It isn't straight
   after the name, so it doesn't. It's listed as unread, and the assumed period is listed too.
-- Should a period give way when the figure's size makes it absurd? It doesn't, so "$90k + super per
-  month" and "$90k + $900 super, per month" are $1,080,000 a year, and "Weekly pay - $35" is $1,820.
-  Nothing is listed. They could be refused, or have their period inferred.
 - Should "which include" and "that include" count as "including" after a group of extras? And should
   "the total" and "the OTE" be larger than a base salary, as "the package" is? They don't, so "$70k +
   benefits which include 17% super" has base pay of $59,829.06, and nothing is listed.
@@ -38,6 +35,9 @@
 ## Reading
 - A missing period is inferred from the figure's size: hourly below $250, daily below $900, and
   yearly from $20,000, unless the terms change those. Other sizes are refused.
+- A salary that turns a period down takes one that's beside its name, as in "Monthly salary $25,000 +
+  super fortnightly". That's listed as assumed, since the figure's size chose between the two.
+- An hourly or daily period outranks "weekly pay" after the figure, as in "Day rate $400 weekly pay".
 - The figure's period may also follow a name for pay, as in "Pay per week: $850". The figure is for a
   shift or the like in "$300 a shift", "$300 + super per shift" and "Pay per shift: $300".
 - A line that only names the pay, such as "Salary package" or "Daily rate", goes with a figure that

@@ -13,6 +13,7 @@ import ./rules/amounts
 import ./rules/ceilings
 import ./rules/listing
 import ./rules/unlisted
+import ./salaries
 
 pub data Standardised {
   pay: Pay,
@@ -30,7 +31,10 @@ export fn read(text: Str) -> Phrase fails Refusal { reader.read(text) }
 
 // Reads a pay phrase, and restates it on the basis that `terms` gives.
 export fn standardise(text: Str, terms: Terms) -> Standardised fails Refusal {
-  claim if succeeds and reader.read(text) returns phrase { result.pay.phrase == phrase }
+  claim if succeeds and reader.read(text) returns phrase {
+    rules.is_settled_from(result.pay.phrase, phrase, terms)
+  }
+
   claim if succeeds and tokens.split(text) returns all {
     ceilings.are_kept_by(result.pay.phrase.figure, all)
   }
@@ -44,7 +48,7 @@ export fn standardise(text: Str, terms: Terms) -> Standardised fails Refusal {
   claim if succeeds { listing.is_all_true(result.pay, terms) }
   claim if succeeds { listing.has_the_calendar(result.pay, terms) }
 
-  restated = pay.restate(reader.read(text), terms)
+  restated = pay.restate(salaries.settle(reader.read_in_full(text), terms), terms)
   Standardised { pay: restated, description: description.write(restated) }
 }
 

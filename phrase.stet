@@ -89,9 +89,11 @@ pub type Hours = full_time | part_time
 pub data Phrase {
   figure: Figure,
   period: Period? = none,
-  // The figure has no period, and this one follows a sum of super or loading. The figure shares it,
-  // unless it's large enough to be inferred as yearly.
+  // A period that isn't plainly the figure's, as in "+ super per month" and "weekly pay". The
+  // figure takes it, even over `period`, unless it's large enough to be inferred as yearly.
   shared_period: Period? = none,
+  // The only period is in "weekly pay" or "fortnightly pay", so a figure of hourly size is refused.
+  has_only_payday: Bool = false,
   // The figure is called a package, or a total.
   is_package: Bool = false,
   parts: List<Part> = [],

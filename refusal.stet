@@ -15,7 +15,8 @@ pub type Refusal =
   | other_period
   // This part is said to be both included and added, or is given two values.
   | contradictory(Kind)
-  // The phrase gives no period, and the size of its figure doesn't point to just one.
+  // The phrase gives no period, and the size of its figure doesn't point to just one. Or it only
+  // says "weekly pay" or "fortnightly pay", beside a figure of hourly size.
   | unclear_period
   // The figure is for part-time hours, and the phrase doesn't say just how many.
   | unclear_hours

@@ -104,8 +104,9 @@ pub spec fn prices_all_it_can(pay: Pay, terms: Terms) -> Bool {
   pay.unpriced == parts.of_job(pay.phrase).filter(part => not parts.is_priced(part, period))
 }
 
-// A part's period never multiplies a salary: a figure of yearly size with no period of its own is
-// priced as yearly, and that's listed unless the phrase's super or loading is yearly too.
+// A period from further off never multiplies a salary: a figure of yearly size with no period of
+// its own is priced as yearly, and that's listed unless the phrase's super or loading is yearly
+// too.
 pub spec fn keeps_salary_yearly(pay: Pay, terms: Terms) -> Bool {
   if pay.phrase.period is none and parts.has_yearly_size(pay.phrase.figure, terms) {
     parts.period_of(pay.phrase, terms) is :year
@@ -116,4 +117,18 @@ pub spec fn keeps_salary_yearly(pay: Pay, terms: Terms) -> Bool {
 // The list begins with each period, rate and side that was guessed.
 pub spec fn lists_its_guesses(pay: Pay, terms: Terms) -> Bool {
   parts.guesses(pay.phrase, terms).is_prefix_of(pay.assumptions)
+}
+
+// The phrase that's priced is the one that was read, unless its figure turns a period down. Then
+// the unread words may differ, and a sum that had no period may have that one.
+pub spec fn is_settled_from(priced: Phrase, said: Phrase, terms: Terms) -> Bool {
+  if not parts.turns_period_down(said, terms) { return priced == said }
+
+  priced == Phrase { ..said, parts: priced.parts, unread: priced.unread }
+    and priced.parts.size == said.parts.size
+    and every i, part in said.parts {
+      priced.parts[i] == part
+        or (part.worth is :sum(sum, none)
+          and priced.parts[i] == Part { ..part, worth: :sum(sum, said.shared_period) })
+    }
 }

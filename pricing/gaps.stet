@@ -77,8 +77,8 @@ pub fn fill(phrase: Phrase, terms: Terms) -> Filled {
     every part in phrase.parts { has_period_noted(part, result) }
   }
 
-  given = phrase.period else phrase.shared_period
-  var filled = Filled { period: phrase.period else settle_period(phrase, terms) }
+  given = phrase.shared_period else phrase.period
+  var filled = Filled { period: settle_period(phrase, terms) }
   if given != filled.period { filled.assumptions.push(:period(filled.period)) }
 
   spec before = filled
@@ -101,15 +101,15 @@ pub fn fill(phrase: Phrase, terms: Terms) -> Filled {
   filled
 }
 
-// Settles the period of a figure that has none of its own.
 fn settle_period(phrase: Phrase, terms: Terms) -> Period {
   inferred = infer_period(phrase.figure, terms)
-  if inferred is some(:year) { return :year }
-  phrase.shared_period else inferred else fail Refusal.unclear_period
+  if inferred is some(:year) { return phrase.period else :year }
+  if inferred is some(:hour) and phrase.has_only_payday { fail Refusal.unclear_period }
+  phrase.shared_period else phrase.period else inferred else fail Refusal.unclear_period
 }
 
 // Both ends of a range have to point to the same period.
-fn infer_period(figure: Figure, terms: Terms) -> Period? {
+pub fn infer_period(figure: Figure, terms: Terms) -> Period? {
   (low, high) = match figure {
     :between(low, high) => (low, high)
     :exactly(sum) | :up_to(sum) | :from(sum) => (sum, sum)

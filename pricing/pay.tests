@@ -90,7 +90,11 @@ fn change_unlisted(pay: Pay) -> Terms {
   if not listed.has(:days_per_week(5)) { terms.days_per_week = 4 }
   if not listed.has(:weeks_per_year(52)) { terms.weeks_per_year = 48 }
   if not listed.has(:leave_weeks(4)) { terms.leave_weeks = 5 }
-  if not listed.any(each => each is :period(_)) { terms.hourly_below = 1_000_000_000_000 }
+  if not listed.any(each => each is :period(_)) {
+    // Raising this would have "weekly pay" refused, as it is beside any figure of hourly size.
+    terms.hourly_below = if pay.phrase.has_only_payday { 0 } else { 1_000_000_000_000 }
+  }
+
   terms
 }
 

@@ -31,7 +31,7 @@ test sides {
 }
 
 test "a larger package doesn't take the figure's period away" {
-  expect reader.read("$1,500 + super package including loading per week").period == :week
+  expect reader.read("$1,500 + super package including loading per week").shared_period == :week
 }
 
 test "a larger package doesn't take an 'up to' away" {

@@ -1,6 +1,6 @@
 // Reads a pay phrase.
 
-import ../phrase { Figure, Part, Period, Phrase, has_each_kind_once }
+import ../phrase { Figure, Kind, Part, Phrase, has_each_kind_once }
 import ../refusal { Refusal }
 import ../rules/ceilings
 import ./asides
@@ -18,9 +18,19 @@ import ./treatments
 import ./unread
 import ./workloads
 
-pub fn read(text: Str) -> Phrase {
-  claim if succeeds { has_each_kind_once(result.parts) }
-  claim if succeeds and tokens.split(text) returns all { ceilings.are_kept_by(result.figure, all) }
+// A phrase, and what becomes of a period that no part has if the figure turns it down.
+pub data Reading { phrase: Phrase, if_turned_down: TurnedDown? = none }
+
+// `taker` is the super or loading whose sum gets the period. `unread` replaces the phrase's list.
+pub data TurnedDown { taker: Kind?, unread: List<Text> }
+
+pub fn read(text: Str) -> Phrase { read_in_full(text).phrase }
+
+pub fn read_in_full(text: Str) -> Reading {
+  claim if succeeds { has_each_kind_once(result.phrase.parts) }
+  claim if succeeds and tokens.split(text) returns all {
+    ceilings.are_kept_by(result.phrase.figure, all)
+  }
 
   all = tokens.split(text)
   if all.first_where(token => token.word is :unsupported) is some(token) {
@@ -53,14 +63,17 @@ pub fn group(text: Str, all: [Token], figure: Figure? = none) -> List<Item> {
 
 // The parts are read from `sided`, which differs from `items` if the package is larger than the
 // figure. That never changes the figure, its period or its name.
-fn assemble(text: Str, items: [Item], sided: [Item]) -> Phrase {
-  claim if succeeds { has_each_kind_once(result.parts) }
-  claim if succeeds and items.any(item => says_up_to(item.meaning)) { result.figure is :up_to(_) }
-  claim if succeeds { is_figure_from(result.figure, items) }
-  claim if succeeds { treatments.keeps_given_sides(sided, result.parts) }
+fn assemble(text: Str, items: [Item], sided: [Item]) -> Reading {
+  claim if succeeds { has_each_kind_once(result.phrase.parts) }
+  claim if succeeds and items.any(item => says_up_to(item.meaning)) {
+    result.phrase.figure is :up_to(_)
+  }
+
+  claim if succeeds { is_figure_from(result.phrase.figure, items) }
+  claim if succeeds { treatments.keeps_given_sides(sided, result.phrase.parts) }
 
   (at, money) = find_money(items)
-  (period, shared_period) = figure_periods.find(text, items, at, money)
+  periods = figure_periods.find(text, items, at)
   name = names.beside(items, at)
   is_package = name is :package | :on_target
   var parts = treatments.read_parts(text, sided, is_package)
@@ -70,16 +83,22 @@ fn assemble(text: Str, items: [Item], sided: [Item]) -> Phrase {
 
   var phrase = Phrase {
     figure: apply_ceiling(money.figure, items),
-    period,
-    shared_period,
+    period: periods.own,
+    shared_period: periods.shared,
+    has_only_payday: periods.has_only_payday,
     is_package,
     parts,
     workload: workloads.find(items),
     quoted_for: workloads.quoted_for(items, at),
   }
 
-  phrase.unread = unread.find(text, sided, phrase)
-  phrase
+  words = figure_periods.split_payday(text, sided)
+  phrase.unread = unread.find(text, words, phrase, [periods.shared else periods.own])
+  if not periods.is_loose { return Reading { phrase } }
+
+  used = [periods.own, if periods.taker is none { none } else { periods.shared }]
+  turned_down = TurnedDown { taker: periods.taker, unread: unread.find(text, words, phrase, used) }
+  Reading { phrase, if_turned_down: turned_down }
 }
 
 spec fn says_up_to(meaning: Meaning) -> Bool {

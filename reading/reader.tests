@@ -1,9 +1,10 @@
+import ../phrase { Period }
+
 fn period_of(text: Str) -> Period? { read(text).period }
 
 test period_of {
   "$45ph"                     => some(:hour)
   "$90k base per annum"       => some(:year)
-  "$800 incl. super per day"  => some(:day)
   "$90k + bonus per month"    => none
   "$45+ an hour"              => some(:hour)
   "$1,500 gross weekly"       => some(:week)
@@ -14,6 +15,11 @@ test period_of {
   "$35, weekly pay"           => none
   "$90k paid fortnightly"     => none
   "$90k and 2 RDOs per month" => none
+}
+
+test "a shorter period that stands apart is left for the terms to decide on" {
+  (text, period) = each(("$800 incl. super per day", Period.day), ("$900 weekly pay", Period.week))
+  expect read(text).period is none and read(text).shared_period == period
 }
 
 test "an 'up to' that stands apart from the figure still makes it a ceiling" {

@@ -13,13 +13,14 @@ pub spec fn of_job(phrase: Phrase) -> [Part] {
   phrase.parts + [Part { kind: :superannuation, treatment, is_treatment_inferred: true }]
 }
 
-// The period that the phrase gives its figure, or that it shares, or else the one that the figure's
+// The period that the figure shares, or the one that the phrase gives it, or else the one that its
 // size points to.
 pub spec fn period_of(phrase: Phrase, terms: Terms) -> Period {
-  if phrase.period is some(period) { return period }
   if phrase.shared_period is some(period) and not has_yearly_size(phrase.figure, terms) {
     return period
   }
+
+  if phrase.period is some(period) { return period }
 
   size = match phrase.figure {
     :exactly(sum) | :between(_, sum) | :up_to(sum) | :from(sum) => sum
@@ -29,9 +30,11 @@ pub spec fn period_of(phrase: Phrase, terms: Terms) -> Period {
 }
 
 // With no period in the phrase, both ends of the figure have to be of a size that points to the
-// same one.
+// same one. "Weekly pay" leaves a figure of hourly size in doubt.
 pub spec fn has_clear_period(phrase: Phrase, terms: Terms) -> Bool {
   (least, most) = extent(phrase.figure)
+  if phrase.has_only_payday and most < terms.hourly_below { return false }
+
   phrase.period is not none
     or phrase.shared_period is not none
     or most < terms.hourly_below
@@ -52,7 +55,17 @@ spec fn extent(figure: Figure) -> (Sum, Sum) {
 
 // The phrase gives the figure this period, so it isn't a guess.
 pub spec fn is_period_given(phrase: Phrase, period: Period) -> Bool {
-  if phrase.period is none { phrase.shared_period == period } else { phrase.period == period }
+  if phrase.shared_period is none {
+    phrase.period == period
+  } else {
+    phrase.shared_period == period
+  }
+}
+
+pub spec fn turns_period_down(phrase: Phrase, terms: Terms) -> Bool {
+  phrase.shared_period is some(period)
+    and period is not :year
+    and has_yearly_size(phrase.figure, terms)
 }
 
 pub spec fn is_loading(kind: Kind) -> Bool { kind is :loading | :leave_loading | :shift_loading }
