@@ -421,3 +421,8 @@ test "a period beside a large figure, or apart from a smaller one, is the figure
   )
   expect amounts(text).starts_with("base {base} ") and assumed_periods(text) == []
 }
+
+test "'which include' after a group means 'including'" {
+  expect amounts("$70k + benefits which include 17% super")
+    == "base $70,000.00 + super $11,900.00 = package $81,900.00"
+}
