@@ -702,3 +702,30 @@ test "a plus sign that isn't in that sum still adds" {
   :exactly(end) = read_either_way(text).pay.full_time else panic("it's one figure")
   expect end.base == 100_000 and end.package == 112_000
 }
+
+test "a group comes to the same with 'which include' or 'that include' as with 'including'" {
+  text = each(
+    "$100k + GROUP VERB PART",
+    "Up to $100k plus great GROUP, VERB PART",
+    "$100k package + GROUP (VERB PART)",
+    "$100k + $5k in GROUP VERB PART",
+    "$100k incl. GROUP VERB PART",
+    "$100k with GROUP VERB an additional PART",
+    "$100k package, GROUP (VERB PART) on top",
+    "$100k + GROUP\nVERB PART",
+    "$100k\nPlus GROUP VERB PART",
+  )
+    .replace("GROUP", each("benefits", "Perks", "extras", "incentives", "allowances"))
+    .replace("PART", each("17% super", "$15k car allowance and 10% bonus"))
+  verb = each("which include", "that include")
+  expect read_either_way(text.replace("VERB", verb)).pay.full_time
+    == standardise(text.replace("VERB", "including"), usual).pay.full_time
+  expect standardise(text.replace("VERB", verb), usual).description
+    == standardise(text.replace("VERB", "including"), usual).description
+}
+
+test "the figure still does the including where 'which' may mean the figure" {
+  text = each("$112k, which includes super", "$112k + benefits, which includes super")
+  :exactly(end) = read_either_way(text).pay.full_time else panic("it's one figure")
+  expect end.base == 100_000 and end.package == 112_000
+}
