@@ -64,12 +64,28 @@ const names: List<Text> = [
   "benefits", "perks", "extras", "entitlements", "incentives", "allowances", "penalties",
 ]
 
-// The name may end a longer part, as in "$2k in allowances". The benefits' name is a filler if
-// their list has been marked already.
-fn names_group(text: Str, items: [Item], at: Size, verb: Size) -> Bool {
+// The name may end a longer part, as in "$2k in allowances".
+fn is_name(text: Str, items: [Item], at: Int) -> Bool {
   words = subjects.spelling(text, items, at)
-  name = if items[at].meaning is :part(_, _) { words.words().last() else words } else { words }
-  names.has(name)
+  is_part = meaning_at(items, at) is :part(_, _)
+  names.has(if is_part { words.words().last() else words } else { words })
+}
+
+// Says whether "which include" or "that include" begins at `at`, straight after a group's name.
+pub fn has_which_include(text: Str, items: [Item], at: Int) -> Bool {
+  if meaning_at(items, at + 1) is not :word(:leading(:included)) { return false }
+
+  var name = at - 1
+  if meaning_at(items, name) is :word(:open) { name -= 1 }
+  if meaning_at(items, name) is :word(:comma) { name -= 1 }
+  subjects.spelling(text, items, at) is "which" | "that"
+    and subjects.spelling(text, items, at + 1) == "include"
+    and is_name(text, items, name)
+}
+
+// The benefits' name is a filler if their list has been marked already.
+fn names_group(text: Str, items: [Item], at: Size, verb: Size) -> Bool {
+  is_name(text, items, at)
     and (items[at].meaning is :word(:filler)) == (items[verb].meaning is :word(:benefits_include))
 }
 

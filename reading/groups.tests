@@ -25,7 +25,7 @@ test sides {
   "$90k, super and perks incl."                     => "=super, =perks"
   "$90k, super and perks incl. in the rate"         => "=super, =perks"
   "$90k + penalty rates including loading"          => "+penalty rates, =loading"
-  "$90k + benefits which include super"             => "+benefits, =super"
+  "$90k + benefits which include super"             => "+benefits, +super"
 }
 
 test "a part that's in the figure and in a group on top of it is refused" {

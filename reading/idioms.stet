@@ -1,5 +1,7 @@
-// Reads "of which", "built in", "extra" and "+", whose treatment depends on where they stand.
+// Reads "of which", "built in", "which include", "extra" and "+", whose treatment depends on where
+// they stand.
 
+import ./groups
 import ./items { Item, keeps_bounds, meaning_at }
 import ./sentences
 import ./subjects
@@ -22,6 +24,10 @@ pub fn resolve(text: Str, items: [Item]) -> List<Item> {
       }
       :word(:built_in) => resolved[at].meaning =
         :word(if is_part_built_in(items, at) { :marker(:included) } else { :unknown })
+      :word(:unknown) if groups.has_which_include(text, items, at) =>
+        resolved[at].meaning = :word(:leading(:included))
+      :word(:leading(_)) if groups.has_which_include(text, items, at - 1) =>
+        resolved[at].meaning = :word(:filler)
       :word(:marker(:added)) if is_included_extra(text, items, at) =>
         resolved[at].meaning = :word(:filler)
       :word(:plus_sign) if sum_start <= at < sum_end =>

@@ -708,7 +708,7 @@ test "a group comes to the same with 'which include' or 'that include' as with '
     "$100k + GROUP VERB PART",
     "Up to $100k plus great GROUP, VERB PART",
     "$100k package + GROUP (VERB PART)",
-    "$100k + $5k in GROUP VERB PART",
+    "$100k + $5k in allowances VERB PART",
     "$100k incl. GROUP VERB PART",
     "$100k with GROUP VERB an additional PART",
     "$100k package, GROUP (VERB PART) on top",
