@@ -426,3 +426,19 @@ test "'which include' after a group means 'including'" {
   expect amounts("$70k + benefits which include 17% super")
     == "base $70,000.00 + super $11,900.00 = package $81,900.00"
 }
+
+test "the OTE and the remuneration are larger than a base salary, as the package is" {
+  expect amounts(advertised("Base salary $90,000 + super", "The OTE includes $30,000 commission"))
+    == "base $90,000.00 + super $10,800.00 + commission $30,000.00 = package $130,800.00"
+
+  phrase = advertised("Base salary $80,000", "The remuneration includes super and a 10% bonus")
+  expect amounts(phrase)
+    == "base $80,000.00 + super $9,600.00 + bonus $8,000.00 = package $97,600.00"
+  expect standardise(phrase, usual).pay.assumptions.filter(each => each is :treatment(_, _))
+    == [:treatment(:superannuation, :added), :treatment(:bonus, :added)]
+}
+
+test "the total is the figure if the package would be" {
+  expect amounts(advertised("Salary $112,000", "The total includes super"))
+    == "base $100,000.00 + super $12,000.00 = package $112,000.00"
+}
