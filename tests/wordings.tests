@@ -729,3 +729,45 @@ test "the figure still does the including where 'which' may mean the figure" {
   :exactly(end) = read_either_way(text).pay.full_time else panic("it's one figure")
   expect end.base == 100_000 and end.package == 112_000
 }
+
+test "the OTE, the total and the remuneration include what the package would" {
+  line = each(
+    "Base salary $80,000",
+    "Up to $80k + super",
+    "Salary $112,000",
+    "$110k package + super",
+    "$110k OTE + super",
+  )
+  parts = each("super and a 10% bonus", "$30,000 commission", "a company car", "a car ($9,000)")
+  text = each(
+    "{line}\n{sentence("The NAME", parts)}",
+    "{line}, NAME includes {parts}",
+    "{line} (NAME incl. {parts})",
+  )
+
+  is_advertisement = each(false, true)
+  [pay, expected] = [each("OTE", "total", "remuneration"), "package"].map(name => {
+    named = text.replace("NAME", name)
+    if is_advertisement { from_advertisement(named).pay } else { standardise(named, usual).pay }
+  }) else panic("there are two")
+
+  expect pay.full_time == expected.full_time
+  expect pay.assumptions.filter(each => each is :treatment(_, _))
+    == expected.assumptions.filter(each => each is :treatment(_, _))
+  expect pay.unpriced == expected.unpriced
+}
+
+test "a figure that's itself called by one of those names holds what that includes" {
+  text = each(
+    "NAME: $110k + super\nThe NAME includes PART",
+    "The NAME for this role is $110k + super\nThe NAME includes PART",
+    "The NAME, including PART, is $110k + super",
+    "NAME (base + PART): $110k + super",
+    "$110k NAME + super\nPART is included in the NAME",
+  )
+    .replace("NAME", each("OTE", "total", "remuneration"))
+    .replace("PART", each("10% bonus", "$10k car allowance"))
+
+  :exactly(end) = read_either_way(text).pay.full_time else panic("it's one figure")
+  expect end.base == 100_000
+}
