@@ -3,7 +3,6 @@
 ## Open questions
 - Should a period in brackets count, as in "$1,000 car allowance (per month)"? It isn't straight
   after the name, so it doesn't. It's listed as unread, and the assumed period is listed too.
-- Should "the total" and "the OTE" be larger than a base salary, as "the package" is? They aren't.
 - Should "Super is included" or "All salaries include super" reach every figure of an advertisement?
   It reaches only the last, even if that isn't pay, as in "We pay a $500 referral fee". The others
   have super assumed on top.

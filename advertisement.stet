@@ -3,7 +3,7 @@
 import ./phrase { Figure, Kind }
 import ./pricing/gaps
 import ./pricing/terms { Terms }
-import ./reading/items { Item, Meaning, Money, meaning_at }
+import ./reading/items { Item, Meaning, Money, may_name_package, meaning_at }
 import ./reading/reader
 import ./reading/sentences
 import ./reading/subjects
@@ -14,8 +14,9 @@ import ./reading/tokens { Token }
 pub fn find_phrases(advertisement: Str, terms: Terms) -> List<Text> {
   var phrases = List<Text>(), early_qualifiers = "", figure: Figure? = none
 
-  // The extras that each phrase's package is said to include, by the phrase's position.
-  var packages = Map<Int, List<Text>>()
+  // The extras that each phrase's package is said to include, by the phrase's position and the
+  // package's name.
+  var packages = Map<(Int, Text), List<Text>>()
 
   // The sentences that put an extra inside each phrase's figure, with that extra's kind.
   var contents = Map<Int, List<(Kind, Text)>>()
@@ -32,7 +33,7 @@ pub fn find_phrases(advertisement: Str, terms: Terms) -> List<Text> {
       :qualifier => "; {text}"
       :extras(benefits, in_package, inside) => {
         at = max(phrases.size - 1, 0)
-        packages.get_or_insert(at, []).extend(in_package)
+        packages.get_or_insert((at, name_of_package(sentence)), []).extend(in_package)
         for kind in inside { contents.get_or_insert(at, []).push((kind, text)) }
         if benefits.is_empty() { continue }
         "; Benefits include {benefits.join(", ")}"
@@ -48,10 +49,10 @@ pub fn find_phrases(advertisement: Str, terms: Terms) -> List<Text> {
   }
 
   // Only the whole phrase can say whether its package is larger than its figure.
-  for at, names in packages {
+  for (at, package), names in packages {
     edit phrase = phrases.get(at) else continue
     if not names.is_empty() and reader.has_larger_package(phrase) {
-      phrase.add("; The package includes {names.join(", ")}")
+      phrase.add("; The {package} includes {names.join(", ")}")
     }
   }
 
@@ -60,6 +61,12 @@ pub fn find_phrases(advertisement: Str, terms: Terms) -> List<Text> {
   }
 
   phrases
+}
+
+// "The remuneration" may be the figure where "the package" is larger, so it keeps its name.
+fn name_of_package(sentence: [Token]) -> Text {
+  has_other_name = sentence.any(token => token.word is :package | :on_target)
+  if has_other_name { "package" } else { "remuneration" }
 }
 
 // Without "This includes a car", the car in "The car is worth $15k" would be added a second time.
@@ -119,7 +126,7 @@ fn role_of(text: Str, sentence: [Token], earlier: Figure?, terms: Terms) -> Role
 
   benefits = names_of_benefits(text, about_pay)
   inside = kinds_included(about_pay)
-  if items.any(item => item.meaning is :word(:package)) {
+  if items.any(item => may_name_package(item.meaning)) {
     all = names_of_benefits(text, sentences.apply_subjects(text, items, is_package_larger: true))
     if all != benefits { return :extras(benefits, all, inside) }
   }
@@ -170,7 +177,7 @@ fn only_prices_part(text: Str, alone: [Item], sum: Size, figure: Figure) -> Bool
   is_statement =
     subjects.is_main_verb(text, alone, verb) or subjects.spelling(text, alone, verb) == "excludes"
   is_plain_subject = List.filled_by(verb, at => at).all(at => {
-    alone[at].meaning is :word(:link | :dash | :filler | :pay(_) | :package)
+    alone[at].meaning is :word(:link | :dash | :filler | :pay(_) | :package | :on_target)
       or subjects.spelling(text, alone, at) is "this" | "it"
   })
 

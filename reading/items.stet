@@ -41,6 +41,11 @@ pub fn is_incidental(meaning: Meaning) -> Bool {
     is :word(:link | :filler | :pay(_) | :up_to | :maximum_term | :from | :dash | :open | :close)
 }
 
+// Words that can name something larger than the figure.
+pub fn may_name_package(meaning: Meaning) -> Bool {
+  meaning is :word(:package | :on_target | :pay(:remuneration))
+}
+
 // There's an "up to" that no number has claimed.
 pub spec fn has_up_to(items: [Item]) -> Bool { items.any(item => item.meaning is :word(:up_to)) }
 

@@ -2,21 +2,38 @@
 // "$80k base + super, package includes 10% bonus".
 
 import ./groups
-import ./items { Item }
+import ./items { Item, may_name_package }
 import ./names
 import ./sentences
 import ./subjects
 import ./treatments
+import ./words { Word }
 
 // If the package is larger than the figure, returns the items that the parts are read from.
 pub fn read_as_larger(text: Str, items: [Item]) -> List<Item>? {
   as_figure = sentences.apply_subjects(text, items)
-  name = names.in_sentence(text, as_figure, try sentences.around_figure(text, as_figure))
+  own = try sentences.around_figure(text, as_figure)
+  name = names.in_sentence(text, as_figure, own)
   if name is :package | :on_target { return none }
 
-  as_larger = sentences.apply_subjects(text, mark_lists(text, items), is_package_larger: true)
+  // "The remuneration" isn't larger than a figure that's called that, though "the package" is.
+  is_remuneration =
+    names.in_sentence(text, with_remuneration_as(:package, as_figure), own) is :package
+  named = with_remuneration_as(:pay(if is_remuneration { :other } else { :remuneration }), items)
+
+  as_larger = sentences.apply_subjects(text, mark_lists(text, named), is_package_larger: true)
   resolved = rewrite_beside_figure(text, groups.resolve(text, as_larger))
   if name is :base or has_super_on_top(text, resolved) { resolved } else { none }
+}
+
+fn with_remuneration_as(word: Word, items: [Item]) -> List<Item> {
+  items.map(item => {
+    if item.meaning is :word(:pay(:remuneration)) {
+      Item { ..item, meaning: :word(word) }
+    } else {
+      item
+    }
+  })
 }
 
 // It has to be said, and outside the package's own list. "No super" is read as 0% on top.
@@ -83,7 +100,7 @@ fn find_clause(text: Str, items: [Item], verb: Size) -> Size? {
   if subject is some(:pay) { return none }
 
   // Any kind of package will do, as in "benefits package including super".
-  if items[..verb].find_last_where(item => item.meaning is :word(:package)) is some(at)
+  if items[..verb].find_last_where(item => may_name_package(item.meaning)) is some(at)
       and subjects.find(text, items[at..], verb - at) is some(:package) {
     return at
   }

@@ -17,8 +17,10 @@ test sides {
   "$80k base. Salary package: gym, car included"             => "+car?"
   "$80k base. A great salary with a package including a car" => "+car?"
   "$80k base. Package (base + super + car)"                  => "+super?, +car?"
-  "$80k base. The total includes a car"                      => "=car"
-  "$80k base. The OTE includes a car"                        => "=car"
+  "$80k base. The total includes a car"                      => "+car?"
+  "$80k base. The OTE includes a car"                        => "+car?"
+  "$80k base. The total amount includes a car"               => "=car"
+  "Remuneration $80k + super. The package includes a car"    => "+super, +car?"
   "$80k. Package (base + super + car)"                       => "=super?, =car?"
   "$80k + benefits including super. Package includes a car"  => "+benefits, +super, +car?"
   "$80k + super and car included in the package"             => "+super, +car?"

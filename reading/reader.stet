@@ -7,7 +7,7 @@ import ./asides
 import ./figure_periods
 import ./groups
 import ./idioms
-import ./items { Item, Meaning, Money, has_up_to, have_ceilings_of, is_incidental }
+import ./items { Item, Meaning, Money, has_up_to, have_ceilings_of, may_name_package }
 import ./mentions
 import ./names
 import ./packages
@@ -43,7 +43,7 @@ pub fn read_in_full(text: Str) -> Reading {
 
   grouped = asides.set_aside(group(text, all))
   items = groups.resolve(text, sentences.apply_subjects(text, grouped))
-  names_package = grouped.any(item => item.meaning is :word(:package))
+  names_package = grouped.any(item => may_name_package(item.meaning))
   larger = if names_package { packages.read_as_larger(text, grouped) } else { none }
   if larger is some(sided) { assemble(text, items, sided) } else { assemble(text, items, items) }
 }

@@ -237,6 +237,7 @@ fn without_sides(text: Str, passage: [Item], statement: Statement) -> List<Item>
       :part(_, _) => subjects.is_name_for_benefits(text, item)
       // "The benefits package" isn't a name for the figure.
       :word(:package) => true
+      :word(:on_target) => at < list_start or is_list_first
       _ if at < list_start => false
       :word(:marker(:added)) => not treatments.trails_a_part(passage, at, :added)
       :word(:leading(_) | :marker(_) | :plus_sign | :base | :pay(_)) => true

@@ -1,6 +1,6 @@
 // Finds what does the including in a sentence such as "Duties include processing super".
 
-import ./items { Item, meaning_at }
+import ./items { Item, may_name_package, meaning_at }
 import ./treatments
 
 // Duties and leave have no more effect than anything else, but they outrank a name for pay, as in
@@ -76,29 +76,32 @@ fn sense_of(text: Str, items: [Item], at: Size) -> Sense {
   }
 }
 
-// Each word of "salary package" or "total annual remuneration" names the package. None does in
-// "base package" or "total rate".
+// Each word of "salary package" or "total annual remuneration" names the package, and so does
+// "OTE", "total" or "remuneration" by itself. None does in "base package" or "total rate".
 fn name_for_pay(text: Str, items: [Item], at: Size) -> Sense {
   var start = at, end = at + 1
   while start > at - 3 and is_in_name(text, items, start - 1) { start -= 1 }
   while end <= at + 3 and is_in_name(text, items, end) { end += 1 }
 
   var has_package = false, has_total = false, has_remuneration = false
+  var has_other = not may_name_package(items[at].meaning)
   for i in start..end {
     match (items[i].meaning, spelling(text, items, i)) {
       (:word(:base), _) => return :names(:pay)
       (_, "total") => has_total = true
       (_, "remuneration") => has_remuneration = true
-      (:word(:package), _) => has_package = true
+      (:word(:package | :on_target), _) => has_package = true
+      (:word(:pay(_)), _) => has_other = true
       else => {}
     }
   }
 
-  :names(if has_package or (has_total and has_remuneration) { :package } else { :pay })
+  is_package = has_package or (has_total and has_remuneration) or not has_other
+  :names(if is_package { :package } else { :pay })
 }
 
 fn is_in_name(text: Str, items: [Item], at: Int) -> Bool {
-  meaning_at(items, at) is :word(:pay(_) | :base | :package | :periodic(_))
+  meaning_at(items, at) is :word(:pay(_) | :base | :package | :on_target | :periodic(_))
     or spelling(text, items, at) == "fixed"
 }
 

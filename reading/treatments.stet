@@ -162,7 +162,7 @@ fn stands_for_base(
 ) -> Bool {
   :word(:pay(name)) = items[at].meaning else return false
   next = meaning_at(items, at + 1)
-  if name is :other or next is :word(:package) { return false }
+  if name is :remuneration | :other or next is :word(:package) { return false }
 
   // Where a package's contents are plainly being listed, it may be described in any way.
   is_included = lead.treatment is some(:included)

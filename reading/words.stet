@@ -8,7 +8,8 @@ pub type Scale = Int where it is 1 | 1_000 | 1_000_000 | 1_000_000_000
 pub data Number { value: Sum, scale: Scale = 1, has_dollar_sign: Bool = false }
 
 // "Salary", "wage" and "pay" can stand for base pay, unlike "rate" and the other names.
-pub type PayName = salary | pay | other
+// "Remuneration" can stand for the package.
+pub type PayName = salary | pay | remuneration | other
 
 pub type Word =
   | number(Number)
@@ -158,7 +159,8 @@ const vocabulary: List<(Word, Text)> = [
   (:place, "home|wfh|office|on site|remote|remotely|hybrid"),
   (:pay(:salary), "salary|salaries|wage|wages"),
   (:pay(:pay), "pay"),
-  (:pay(:other), "pays|paying|rate|rates|remuneration|earn"),
+  (:pay(:remuneration), "remuneration"),
+  (:pay(:other), "pays|paying|rate|rates|earn"),
   (:business, "budget|budgets|turnover|revenue|portfolio|funding"),
   (:unsupported, "£|€|¥|₹|us $|nz $|s$|sg$|hk$|c$|ca$|usd|nzd|gbp|eur|sgd|cad|hkd|inr"),
   (:unsupported, "net|nett|after tax|take home|in hand"),

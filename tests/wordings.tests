@@ -738,11 +738,15 @@ test "the OTE, the total and the remuneration include what the package would" {
     "$110k package + super",
     "$110k OTE + super",
   )
-  parts = each("super and a 10% bonus", "$30,000 commission", "a company car", "a car ($9,000)")
+
+  // A package that has super on top would be refused if it included super too.
+  bonus = if line.starts_with("$110k") { "a 10% bonus" } else { "super and a 10% bonus" }
+  parts = each(bonus, "$30,000 commission", "a company car")
   text = each(
     "{line}\n{sentence("The NAME", parts)}",
+    "{line}\nThe NAME includes a car ($9,000)",
     "{line}, NAME includes {parts}",
-    "{line} (NAME incl. {parts})",
+    "{line}, great NAME (incl. {parts})",
   )
 
   is_advertisement = each(false, true)
