@@ -442,3 +442,13 @@ test "the total is the figure if the package would be" {
   expect amounts(advertised("Salary $112,000", "The total includes super"))
     == "base $100,000.00 + super $12,000.00 = package $112,000.00"
 }
+
+test "a role that doesn't include a loading isn't given one" {
+  expect amounts(advertised("Salary $90,000 + super", "This role doesn't include loading"))
+    == "base $90,000.00 + super $10,800.00 = package $100,800.00"
+}
+
+test "a rate that doesn't include a loading has it on top" {
+  expect amounts("$45ph. This rate doesn't include loading")
+    == "base $88,920.00 + loading $22,230.00 + super $13,338.00 = package $124,488.00"
+}
