@@ -775,3 +775,58 @@ test "a figure that's itself called by one of those names holds what that includ
   :exactly(end) = read_either_way(text).pay.full_time else panic("it's one figure")
   expect end.base == 100_000
 }
+
+fn excludes() -> Text {
+  each("doesn't include", "does not include", "won't include", "excludes")
+}
+
+test "what anything but the pay leaves out has no effect on the pay" {
+  line = first_line()
+  subject = each(
+    "This role",
+    "The position, which is permanent,",
+    "Paid parental leave",
+    "Our benefits package",
+    "The weekly pay run",
+    "This role includes travel but",
+  )
+  parts = each("loading", "17% super", "a 10% bonus, a $15k car allowance or leave loading")
+  pay = read_either_way("{line}\n{subject} {excludes()} {parts}").pay
+
+  alone = standardise(line, usual).pay
+  expect pay.full_time == alone.full_time
+  expect pay.assumptions == alone.assumptions and pay.unpriced == alone.unpriced
+}
+
+test "what the pay leaves out is on top of it" {
+  line = each("$45ph", "$45ph base", "$45ph package")
+  subject = each(
+    "This",
+    "Note:",
+    "Great team\n",
+    "The hourly rate",
+    "The package",
+    "The OTE",
+    "The rate, under the award,",
+    "This is negotiable but",
+    "This role is casual, and the rate",
+    "The rate includes tea and parental leave but",
+  )
+  verb = excludes()
+  starts_line = subject.ends_with("\n")
+  said = if starts_line { verb[..1].upper_ascii() + verb[1..] } else { " {verb}" }
+  expect priced(read_either_way("{line}\n{subject}{said} loading"))
+    == priced(standardise("{line} + loading", usual))
+}
+
+test "the rest of a sentence about what's left out still counts" {
+  (rest, meant) = each(
+    (", but 17% super is paid on top", "+ 17% super"),
+    (" and super is included", "incl. super"),
+    (", plus 17% super", "+ 17% super"),
+    (", and the salary excludes 17% super", "+ 17% super"),
+    (", but the salary includes super", "incl. super"),
+  )
+  found = read_either_way("Salary $112,000\nThis role {excludes()} loading{rest}")
+  expect priced(found) == priced(standardise("$112,000 {meant}", usual))
+}
