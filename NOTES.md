@@ -6,8 +6,6 @@
 - Should "Super is included" or "All salaries include super" reach every figure of an advertisement?
   It reaches only the last, even if that isn't pay, as in "We pay a $500 referral fee". The others
   have super assumed on top.
-- Should "doesn't include" go by its subject, as "includes" does? It doesn't, so "This role doesn't
-  include loading" adds a loading on top.
 - Should two allowances of one sum be one, whatever their names? They aren't, so "incl. $15k car
   allowance. The $15k motor allowance is paid monthly" counts it twice, with the second assumed on top.
 - Should the words between a part's number and its name be listed as unread? They aren't, so "$1,000
@@ -114,6 +112,8 @@ README.md gives the rule. These are its details, for a sentence with no pay figu
 - If the benefits are only extras with no number, the phrase has just their names.
 - If a sentence says "includes" twice, each goes by its own subject. But "including" inside a list
   of duties or benefits goes by that list, unless a benefit is the pay itself.
+- A later "excludes" or "doesn't include" that names no subject has the earlier one, as in "The rate
+  includes super but excludes loading".
 - `find_phrases` leaves out a sentence that has no effect. If it's given to `standardise`, it's
   listed as unread, apart from any "up to", which still makes a ceiling (rule 3).
 

@@ -1,6 +1,7 @@
 // When a sentence with no pay figure says that something includes a part, goes by what does the
 // including.
 
+import ./exclusions
 import ./items { Item, Meaning, are_in_a_row, end_of_first, keeps_bounds, meaning_at }
 import ./subjects { Subject }
 import ./treatments
@@ -29,7 +30,8 @@ pub fn apply_subjects(text: Str, items: [Item], is_package_larger: Bool = false)
       // A line that only carries on the figure's sentence has to name its subject to count.
       stands_alone =
         not is_about_figure or (end == sentence.size and starts_afresh(text, passage[0]))
-      kept.append(rewrite(text, passage, stands_alone, is_package_larger))
+      said = exclusions.apply(text, passage, stands_alone)
+      kept.append(rewrite(text, said, stands_alone, is_package_larger))
     }
   }
 
@@ -121,17 +123,12 @@ fn statements(text: Str, passage: [Item], is_package_larger: Bool) -> List<State
 
     if not says_included(item.meaning) { continue }
     from = (found.last()?.verb else -1) + 1
-    var subject = subjects.find(text, passage[from..], verb - from)
+    var subject = subject_of(text, passage[from..], verb - from)
     if subject is some(:package) {
       subject = if is_package_larger { :benefits } else { :pay }
     }
 
     var start = 0
-
-    // "Includes super" on a line of its own isn't about whatever the line above mentions.
-    first = if meaning_at(passage, verb - 1) is :word(:open) { verb - 1 } else { verb }
-    if subject is some(:other) and starts_line(text, passage, first) { subject = none }
-
     if edit found.last() is some(earlier) {
       separator = passage[from..verb].find_last_where(
         each => each.meaning is :word(:comma | :conjunction | :dash)
@@ -147,6 +144,13 @@ fn statements(text: Str, passage: [Item], is_package_larger: Bool) -> List<State
   }
 
   found
+}
+
+// "Includes super" on a line of its own isn't about whatever the line above mentions.
+pub fn subject_of(text: Str, items: [Item], verb: Size) -> Subject? {
+  subject = try subjects.find(text, items, verb)
+  first = if meaning_at(items, verb - 1) is :word(:open) { verb - 1 } else { verb }
+  if subject is :other and starts_line(text, items, first) { none } else { subject }
 }
 
 // Says what the second word goes by in "Duties include wages, including super".

@@ -76,6 +76,7 @@ test sides {
   "Benefits include a salary inclusive of super"                => "=super"
   "Benefits include 17% super on top of salary"                 => "+17% super"
   "Benefits include 17% super, which is included in the salary" => "=17% super"
+  "Includes super excludes loading"                             => "=super, +loading"
   "Duties include processing super.\nPlus 17% super"            => "+17% super"
   "Plus super, and benefits including a car"                    => "+super, +car?"
   "Leave including study leave, plus 17% super"                 => "+17% super"

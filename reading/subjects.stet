@@ -144,7 +144,11 @@ pub fn find(text: Str, items: [Item], at: Size) -> Subject? {
 
   before = senses_before(text, items, at)
   if not is_after_its_parts(text, items, at) {
-    subject = subject_before(before, is_main_verb(text, items, at))
+    subject = if says_excludes(text, items[at]) {
+      subject_before(before[..start_of_verb(text, items, at)], true)
+    } else {
+      subject_before(before, is_main_verb(text, items, at))
+    }
 
     // As in "A great salary with a package including a car".
     if subject is some(:pay)
@@ -209,6 +213,21 @@ pub fn is_before_container(text: Str, items: [Item], at: Size) -> Bool {
 pub fn is_main_verb(text: Str, items: [Item], at: Size) -> Bool {
   spelling(text, items, at) is "includes" | "include"
     or spelling(text, items, at - 1) is "is" | "are"
+}
+
+// "Excludes" and "doesn't include" do, unlike "excluding" and "without".
+pub fn says_excludes(text: Str, item: Item) -> Bool {
+  if item.meaning is not :word(:leading(:added)) { return false }
+  words = text[item.start..item.end].lower_ascii()
+  words.ends_with("include") or words is "excludes" | "exclude"
+}
+
+// Returns where the verb's words start in "but does not include".
+fn start_of_verb(text: Str, items: [Item], verb: Size) -> Size {
+  var start = verb
+  if spelling(text, items, start - 1) is "does" | "do" | "will" { start -= 1 }
+  if spelling(text, items, start - 1) == "but" { start -= 1 }
+  start
 }
 
 // Goes by the nearest clause that names anything.
