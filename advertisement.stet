@@ -12,55 +12,61 @@ import ./reading/tokens { Token }
 // Each phrase is a sentence that gives a pay figure, followed by any sentences that qualify it,
 // such as "Super is included". Those go with the figure before them, or else with the first.
 pub fn find_phrases(advertisement: Str, terms: Terms) -> List<Text> {
-  var phrases = List<Text>(), early_qualifiers = "", figure: Figure? = none
-
-  // The extras that each phrase's package is said to include, by the phrase's position and the
-  // package's name.
-  var packages = Map<(Int, Text), List<Text>>()
-
-  // The sentences that put an extra inside each phrase's figure, with that extra's kind.
-  var contents = Map<Int, List<(Kind, Text)>>()
+  var drafts = List<Draft>(), early = Draft {}, figure: Figure? = none
   all = tokens.split(advertisement)
   for sentence in all.split_where(token => token.word is :stop) {
     if sentence.is_empty() { continue }
     text = advertisement[sentence[0].start..sentence[sentence.size - 1].end]
-    qualifier = match role_of(advertisement, sentence, figure, terms) {
+    match role_of(advertisement, sentence, figure, terms) {
       :figure(found) => {
         figure = found
-        phrases.push("{text}{replace(edit early_qualifiers, "")}")
-        continue
+        drafts.push(replace(edit early, Draft {}))
+        drafts[drafts.size - 1].text.insert(0, text)
       }
-      :qualifier => "; {text}"
-      :extras(benefits, in_package, inside) => {
-        at = max(phrases.size - 1, 0)
-        packages.get_or_insert((at, name_of_package(sentence)), []).extend(in_package)
-        for kind in inside { contents.get_or_insert(at, []).push((kind, text)) }
-        if benefits.is_empty() { continue }
-        "; Benefits include {benefits.join(", ")}"
+      :note(note) => if edit drafts.last() is some(draft) {
+        draft.add(note, text)
+      } else {
+        early.add(note, text)
       }
-      :other => continue
-    }
-
-    if edit phrases.last() is some(phrase) {
-      phrase.add(qualifier)
-    } else {
-      early_qualifiers.add(qualifier)
+      :other => {}
     }
   }
 
+  drafts.map(draft => draft.finish())
+}
+
+// A phrase that more sentences may be added to.
+type Draft {
+  text: Text = "",
+  // The extras that its package is said to include, by the package's name.
+  packages: Map<Text, List<Text>> = Map(),
+  // The sentences that put an extra inside its figure, with that extra's kind.
+  contents: List<(Kind, Text)> = [],
+}
+
+fn Draft.add(edit self, note: Note, sentence: Str) {
+  :extras(extras) = note else {
+    @text.add("; {sentence}")
+    return
+  }
+
+  if not extras.benefits.is_empty() { @text.add("; Benefits include {extras.benefits.join(", ")}") }
+  @packages.get_or_insert(extras.package, []).extend(extras.in_package)
+  for kind in extras.inside { @contents.push((kind, sentence)) }
+}
+
+fn Draft.finish(self) -> Text {
+  var phrase = copy @text
+
   // Only the whole phrase can say whether its package is larger than its figure.
-  for (at, package), names in packages {
-    edit phrase = phrases.get(at) else continue
+  for package, names in @packages {
     if not names.is_empty() and reader.has_larger_package(phrase) {
       phrase.add("; The {package} includes {names.join(", ")}")
     }
   }
 
-  for at, said in contents {
-    if edit phrases.get(at) is some(phrase) { add_contents(edit phrase, said) }
-  }
-
-  phrases
+  if not @contents.is_empty() { add_contents(edit phrase, @contents) }
+  phrase
 }
 
 // "The remuneration" may be the figure where "the package" is larger, so it keeps its name.
@@ -88,15 +94,21 @@ fn add_contents(edit phrase: Text, contents: [(Kind, Text)]) {
   }
 }
 
-type Role =
-  // The figure is none if it can't be read.
-  | figure(Figure?)
-  | qualifier
-  // It only names some extras. The rest of it is left out, since an "up to" or a number of days in
-  // a list of perks is seldom about the pay. The second list is for a package that's larger than
-  // the figure, and the third has the kinds that the pay may be said to include.
-  | extras(List<Text>, List<Text>, List<Kind>)
-  | other
+// The figure is none if it can't be read.
+type Role = figure(Figure?) | note(Note) | other
+
+// A qualifier is kept whole. Any other sentence only names some extras. The rest of it is left out,
+// since an "up to" or a number of days in a list of perks is seldom about the pay.
+type Note = qualifier | extras(Extras)
+
+type Extras {
+  benefits: List<Text>,
+  // What the package is called, and what it includes if it's larger than the figure.
+  package: Text,
+  in_package: List<Text> = [],
+  // The kinds that the pay may be said to include.
+  inside: List<Kind>,
+}
 
 // A sentence about pay is kept even if its figure can't be read, so that it's refused and not lost.
 fn role_of(text: Str, sentence: [Token], earlier: Figure?, terms: Terms) -> Role {
@@ -122,16 +134,21 @@ fn role_of(text: Str, sentence: [Token], earlier: Figure?, terms: Terms) -> Role
 
   if items.any(item => item.meaning is :money(_)) { return :other }
   about_pay = sentences.apply_subjects(text, items)
-  if is_qualifier(about_pay) or calls_pay_a_maximum(text, items) { return :qualifier }
+  if is_qualifier(about_pay) or calls_pay_a_maximum(text, items) { return :note(:qualifier) }
 
   benefits = names_of_benefits(text, about_pay)
-  inside = kinds_included(about_pay)
-  if items.any(item => may_name_package(item.meaning)) {
-    all = names_of_benefits(text, sentences.apply_subjects(text, items, is_package_larger: true))
-    if all != benefits { return :extras(benefits, all, inside) }
+  extras = Extras {
+    benefits,
+    package: name_of_package(sentence),
+    inside: kinds_included(about_pay),
   }
 
-  if benefits.is_empty() and inside.is_empty() { :other } else { :extras(benefits, [], inside) }
+  if items.any(item => may_name_package(item.meaning)) {
+    all = names_of_benefits(text, sentences.apply_subjects(text, items, is_package_larger: true))
+    if all != benefits { return :note(:extras(Extras { ..extras, in_package: all })) }
+  }
+
+  if benefits.is_empty() and extras.inside.is_empty() { :other } else { :note(:extras(extras)) }
 }
 
 fn kinds_included(items: [Item]) -> List<Kind> {
