@@ -1,0 +1,116 @@
+// Puts a sentence about all the salaries among several figures, and checks each against what was
+// meant for it.
+
+import ../payphrase { find_phrases, standardise }
+import ../pricing/terms { Terms }
+
+const usual = Terms { super_rate: 12, loading_rate: 25, hours_per_week: 38 }
+
+// Returns base pay, the package, and the components with a "?" after each side that's assumed.
+fn priced(phrase: Str) -> Text {
+  pay = standardise(phrase, usual).pay
+  (:exactly(end) | :up_to(end)) = pay.full_time else panic("it's one figure")
+  parts = end.components.map(part => {
+    is_assumed = pay.assumptions.has(:treatment(part.kind, part.treatment))
+    "{part.kind} {part.amount} {part.treatment}{if is_assumed { "?" } else { "" }}"
+  })
+
+  "{end.base}, {parts.sorted().join(", ")}, {end.package}"
+}
+
+fn each_priced(lines: [Text]) -> List<Text> { find_phrases(lines.join("\n"), usual).map(priced) }
+
+const figures: List<Text> = ["Level 1 salary: $89,600", "Package up to $112k", "Casuals $55ph"]
+
+fn anywhere_among(lines: [Text], sentence: Str) -> List<Text> {
+  var all = lines.list()
+  all.insert(each(0..=lines.size), sentence)
+  all
+}
+
+test "a side for all the salaries reaches every figure, wherever it stands" {
+  names = each(
+    "all salaries",
+    "both rates",
+    "these figures",
+    "all of the advertised pay rates",
+    "all salary ranges",
+  )
+  (wording, lead) = each(
+    (
+      each("NAMES include PART", "NAMES are inclusive of PART.", "PART is included in NAMES"),
+      "incl.",
+    ),
+    (each("NAMES are plus PART", "NAMES exclude PART", "NAMES do not include PART"), "+"),
+    ("PART is paid on top of NAMES.", "+"),
+  )
+  part = each("super", "17% super", "loading", "$5 per hour shift loading")
+  sentence = "Note: " + wording.replace("NAMES", names).replace("PART", part)
+  expect each_priced(anywhere_among(figures, sentence))
+    == figures.map(figure => priced("{figure} {lead} {part}"))
+}
+
+test "it does so from a heading, a bracket or a clause beside one of them" {
+  lines: List<Text> = each(
+    ["All salaries include super:", "Level 1 salary: $89,600", "Level 2 salary: $112,000"],
+    ["Level 1 salary: $89,600", "Level 2 salary: $112,000", "(All salaries include super)"],
+    ["Level 1 salary: $89,600 (both salaries include super)", "Level 2 salary: $112,000"],
+    ["Level 1 salary: $89,600", "Level 2 salary: $112,000, all salaries include super"],
+  )
+  expect each_priced(lines) == ["$89,600 incl. super", "$112,000 incl. super"].map(priced)
+}
+
+test "a figure keeps its own side, and takes the rest of the sentence" {
+  (own, sentence, meant) = each(
+    (" + super", "include super", "+ super"),
+    ("\nSuper is on top.", "include super", "+ super"),
+    (" incl. super", "are plus super", "incl. super"),
+    (", no super", "include super", "+ 0% super"),
+    (" + super", "include 17% super", "+ 17% super"),
+    (" incl. super", "include 17% super", "incl. 17% super"),
+    (" incl. 15% super", "include 17% super", "incl. 15% super"),
+    (" + super", "include loading and super", "incl. loading + super"),
+    (" + loading", "include loading plus 17% super", "+ loading + 17% super"),
+  )
+  lines: List<Text> = ["Weekdays $35ph{own}", "Saturday $45ph"]
+  expect each_priced(anywhere_among(lines, "All rates {sentence}."))
+    == [priced("$35ph {meant}"), priced("$45ph. All rates {sentence}")]
+}
+
+test "what all the packages include doesn't cut a base salary" {
+  lines: List<Text> = ["Base salary $80k + 15% super", "Senior package $127k"]
+  expect each_priced(anywhere_among(lines, "All packages include 17% super and a 10% bonus."))
+    == ["$80k + 15% super; 10% bonus", "$127k incl. 17% super and 10% bonus"].map(priced)
+}
+
+test "an extra that all the salaries include isn't added to any of them again" {
+  lines: List<Text> = [
+    "Salary $90k",
+    "The car is worth $15k.",
+    "Salary $70k",
+    "The car is worth $9k.",
+  ]
+  expect each_priced(anywhere_among(lines, "All salaries include a car."))
+    == ["$90k incl. $15k car", "$70k incl. $9k car"].map(priced)
+}
+
+test "a figure that two such sentences disagree about is refused" {
+  text = "Salary $90k\nThese salaries include super.\nSalary $70k\nThese salaries exclude super."
+  expect standardise(find_phrases(text, usual)[each(0, 1)], usual) fails :contradictory(_)
+}
+
+test "any other sentence leaves an earlier figure alone" {
+  sentence = each(
+    "The rate includes loading",
+    "Loading is included for all staff",
+    "All casual rates include loading",
+    "These include loading",
+    "This includes both salary and loading",
+    "Both salary and loading are included",
+    "This includes loading, and all rates are negotiable",
+    "All duties include loading",
+    "All rates attract a 25% loading",
+  )
+  expect each_priced(["Permanent salary $90,000", "Casual rate $55ph", sentence])[0]
+    == priced("$90,000")
+}
