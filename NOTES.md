@@ -3,9 +3,6 @@
 ## Open questions
 - Should a period in brackets count, as in "$1,000 car allowance (per month)"? It isn't straight
   after the name, so it doesn't. It's listed as unread, and the assumed period is listed too.
-- Should "Super is included" or "All salaries include super" reach every figure of an advertisement?
-  It reaches only the last, even if that isn't pay, as in "We pay a $500 referral fee". The others
-  have super assumed on top.
 - Should two allowances of one sum be one, whatever their names? They aren't, so "incl. $15k car
   allowance. The $15k motor allowance is paid monthly" counts it twice, with the second assumed on top.
 - Should the words between a part's number and its name be listed as unread? They aren't, so "$1,000
@@ -84,10 +81,12 @@
 - Small connecting words, and ones such as "circa" and "negotiable", aren't listed as unread.
 - In an advertisement, a sentence such as "Super is included" goes with the one figure before it,
   or with the first figure if there's none before it. "This is the maximum" is such a sentence.
-- So does a later sentence whose sum is plainly a part's, as in "This includes $12,000 super" or
-  "Super of $12,000 is included". For super or a loading, the sum has to be under half the figure.
-  So has any sum in "This includes super ($12,000)", or on a line such as "Super: $12,000". "Rate
-  incl. super: $55k" is a figure of its own.
+- "All salaries include super" and the like also reach the other figures from a heading, a bracket or
+  a clause in one figure's sentence.
+- A later sentence also goes with the figure before it if its sum is plainly a part's, as in "This
+  includes $12,000 super" or "Super of $12,000 is included". For super or a loading, the sum has to be
+  under half the figure. So has any sum in "This includes super ($12,000)", or on a line such as
+  "Super: $12,000". "Rate incl. super: $55k" is a figure of its own.
 - A sentence that only says the pay includes an extra with no number, as in "This includes a car",
   is kept only if that extra has a number elsewhere and would otherwise be assumed to be on top.
 

@@ -1,27 +1,40 @@
 // Finds the pay phrases in a whole advertisement.
 
-import ./phrase { Figure, Kind }
+import ./phrase { Figure, Kind, Part }
 import ./pricing/gaps
 import ./pricing/terms { Terms }
+import ./reading/blankets
 import ./reading/items { Item, Meaning, Money, may_name_package, meaning_at }
 import ./reading/reader
 import ./reading/sentences
 import ./reading/subjects
 import ./reading/tokens { Token }
+import ./reading/treatments
 
 // Each phrase is a sentence that gives a pay figure, followed by any sentences that qualify it,
-// such as "Super is included". Those go with the figure before them, or else with the first.
+// such as "Super is included". Those go with the figure before them, or else with the first. One
+// such as "All salaries include super" goes with every figure.
 pub fn find_phrases(advertisement: Str, terms: Terms) -> List<Text> {
   var drafts = List<Draft>(), early = Draft {}, figure: Figure? = none
+  var for_all = Map<Text, Blanket>()
   all = tokens.split(advertisement)
   for sentence in all.split_where(token => token.word is :stop) {
     if sentence.is_empty() { continue }
-    text = advertisement[sentence[0].start..sentence[sentence.size - 1].end]
+    text = text_of(advertisement, sentence)
+    if blanket_of(advertisement, sentence, figure, terms) is some(blanket) {
+      for_all[text] = blanket
+      continue
+    }
+
     match role_of(advertisement, sentence, figure, terms) {
       :figure(found) => {
         figure = found
         drafts.push(replace(edit early, Draft {}))
         drafts[drafts.size - 1].text.insert(0, text)
+        for clause in clauses(advertisement, sentence) {
+          blanket = blanket_of(advertisement, clause, figure, terms) else continue
+          for_all[text_of(advertisement, clause)] = blanket
+        }
       }
       :note(note) => if edit drafts.last() is some(draft) {
         draft.add(note, text)
@@ -32,7 +45,15 @@ pub fn find_phrases(advertisement: Str, terms: Terms) -> List<Text> {
     }
   }
 
+  if not for_all.is_empty() {
+    for edit draft in drafts { draft.add_blankets(for_all) }
+  }
+
   drafts.map(draft => draft.finish())
+}
+
+fn text_of(advertisement: Str, words: [Token]) -> Str {
+  advertisement[words[0].start..words[words.size - 1].end]
 }
 
 // A phrase that more sentences may be added to.
@@ -53,6 +74,43 @@ fn Draft.add(edit self, note: Note, sentence: Str) {
   if not extras.benefits.is_empty() { @text.add("; Benefits include {extras.benefits.join(", ")}") }
   @packages.get_or_insert(extras.package, []).extend(extras.in_package)
   for kind in extras.inside { @contents.push((kind, sentence)) }
+}
+
+// Where a sentence contradicts the figure, its parts are taken one at a time.
+fn Draft.add_blankets(edit self, for_all: Map<Text, Blanket>) {
+  own = copy @text
+  for sentence, blanket in for_all {
+    if own.contains(sentence) { continue }
+    if blanket.note is :extras(_) or not contradicts(own, sentence) {
+      @add(blanket.note, sentence)
+      continue
+    }
+
+    for part in blanket.parts {
+      if restate_for(own, part, blanket.subject) is some(said) { @add(:qualifier, said) }
+    }
+  }
+}
+
+// A figure that states its own side for the part keeps it, and takes just a rate or a sum that it
+// lacks.
+fn restate_for(phrase: Str, part: Part, subject: Str) -> Text? {
+  verb = if part.treatment is :included { "includes" } else { "excludes" }
+  in_full = "The {subject} {verb} {part.words}"
+  if not contradicts(phrase, in_full) or not states_side(phrase, part.kind) { return in_full }
+
+  without_side = "Benefits include {part.words}"
+  if part.worth is :unstated or contradicts(phrase, without_side) { none } else { without_side }
+}
+
+fn contradicts(phrase: Str, sentence: Str) -> Bool {
+  _ = reader.read("{phrase}; {sentence}") catch refusal { return refusal is :contradictory(_) }
+  false
+}
+
+fn states_side(phrase: Str, kind: Kind) -> Bool {
+  parts = reader.read(phrase).parts catch _ { return false }
+  parts.any(part => part.kind == kind and not part.is_treatment_inferred)
 }
 
 fn Draft.finish(self) -> Text {
@@ -108,6 +166,46 @@ type Extras {
   in_package: List<Text> = [],
   // The kinds that the pay may be said to include.
   inside: List<Kind>,
+}
+
+// A sentence that gives sides for every figure. `subject` says whether it's about their pay or
+// their package.
+type Blanket { note: Note, parts: List<Part>, subject: Text }
+
+// Before the first figure, any sum that's plainly a part's is small enough to be one.
+const largest_figure: Figure = :exactly(1_000_000_000_000)
+
+fn blanket_of(text: Str, sentence: [Token], earlier: Figure?, terms: Terms) -> Blanket? {
+  if not sentence.any(token => blankets.is_quantifier(text[token.start..token.end])) { return none }
+
+  figure = earlier else largest_figure
+  :note(note) = role_of(text, sentence, figure, terms) else return none
+  items = group_after(text, sentence, figure) catch _ { panic("its role came from these items") }
+  about_pay = sentences.apply_subjects(text, items)
+  if not blankets.speaks_for_all(text, about_pay) { return none }
+
+  parts = treatments.read_parts(text, about_pay, false) catch _ { return none }
+  names_package = items.any(item => may_name_package(item.meaning))
+  Blanket { note, parts, subject: if names_package { name_of_package(sentence) } else { "pay" } }
+}
+
+// Parts a figure's sentence at its line breaks, brackets, colons and dashes, and before ", all".
+fn clauses(text: Str, sentence: [Token]) -> List<[Token]> {
+  var found = List<[Token]>(), start = 0
+  for at, token in sentence {
+    next = sentence.get(at + 1)
+    is_before_all = next is some(word) and blankets.is_quantifier(text[word.start..word.end])
+    is_separator = token.word is :open | :close | :dash
+      or text[token.start..token.end] == ":"
+      or (token.word is :comma and is_before_all)
+    ends_line = next is none or text.slice(token.end, next?.start else 0)?.has('\n') == true
+    if not is_separator and not ends_line { continue }
+
+    found.push(sentence[start..at + Int(not is_separator)])
+    start = at + 1
+  }
+
+  found
 }
 
 // A sentence about pay is kept even if its figure can't be read, so that it's refused and not lost.

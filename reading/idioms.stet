@@ -1,6 +1,7 @@
 // Reads "of which", "built in", "which include", "extra" and "+", whose treatment depends on where
 // they stand.
 
+import ./blankets
 import ./groups
 import ./items { Item, keeps_bounds, meaning_at }
 import ./sentences
@@ -28,6 +29,10 @@ pub fn resolve(text: Str, items: [Item]) -> List<Item> {
         resolved[at].meaning = :word(:leading(:included))
       :word(:leading(_)) if groups.has_which_include(text, items, at - 1) =>
         resolved[at].meaning = :word(:filler)
+      // "On top of" is about the part before it in "super is on top of all rates".
+      :word(:unknown)
+        if meaning_at(items, at - 1) is :word(:marker(:added))
+          and blankets.names_all(text, items, at) => resolved[at].meaning = :word(:link)
       :word(:marker(:added)) if is_included_extra(text, items, at) =>
         resolved[at].meaning = :word(:filler)
       :word(:plus_sign) if sum_start <= at < sum_end =>

@@ -66,6 +66,8 @@ fn sense_of(text: Str, items: [Item], at: Size) -> Sense {
     // As in "a large amount of admin".
     _ if listed is some(:names(:pay)) and spelling(text, items, at + 1) == "of" => :small
     _ if listed is some(:names(:pay)) => name_for_pay(text, items, at)
+    _ if words is "ranges" | "bands" | "scales" and meaning_at(items, at - 1) is :word(:pay(_)) =>
+      name_for_pay(text, items, at)
     // As in "the salary we advertise".
     _ if words == "we" and at > 0 => :small
     :word(:unknown | :place | :business) => {
@@ -128,6 +130,10 @@ fn senses_before(text: Str, items: [Item], end: Size) -> List<Sense> {
 // Says whether the item is just the word "benefits" or "perks".
 pub fn is_name_for_benefits(text: Str, item: Item) -> Bool {
   senses.get(text[item.start..item.end].lower_ascii()) is some(:names(:benefits))
+}
+
+pub fn is_name_for_pay(text: Str, items: [Item], at: Size) -> Bool {
+  sense_of(text, items, at) is :names(:pay | :package)
 }
 
 pub fn is_name_for_package(text: Str, items: [Item], at: Size) -> Bool {

@@ -132,7 +132,7 @@ const vocabulary: List<(Word, Text)> = [
   (:kind(:other), "one off bonus|once off bonus|one time bonus"),
   (:kind(:other), "relocation|relocation allowance|relocation bonus"),
   (:plus_sign, "+|plus"),
-  (:leading(:added), "excluding|excludes|exclusive of|in addition to|without|as well as"),
+  (:leading(:added), "excluding|excludes|exclude|exclusive of|in addition to|without|as well as"),
   (:leading(:included), "including|includes|include|inclusive of|comprising|made up of"),
   (
     :marker(:added),

@@ -45,7 +45,8 @@ test "a side for all the salaries reaches every figure, wherever it stands" {
     ("PART is paid on top of NAMES.", "+"),
   )
   part = each("super", "17% super", "loading", "$5 per hour shift loading")
-  sentence = "Note: " + wording.replace("NAMES", names).replace("PART", part)
+  words = wording.replace("NAMES", names).replace("PART", part)
+  sentence = words[..1].upper_ascii() + words[1..]
   expect each_priced(anywhere_among(figures, sentence))
     == figures.map(figure => priced("{figure} {lead} {part}"))
 }
