@@ -1,6 +1,7 @@
 // Finds the pay phrases in a whole advertisement.
 
-import ./phrase { Figure, Kind, Part }
+import ./drafts { Blanket, Draft, Extras, Note }
+import ./phrase { Figure, Kind }
 import ./pricing/gaps
 import ./pricing/terms { Terms }
 import ./reading/blankets
@@ -15,7 +16,7 @@ import ./reading/treatments
 // such as "Super is included". Those go with the figure before them, or else with the first. One
 // such as "All salaries include super" goes with every figure.
 pub fn find_phrases(advertisement: Str, terms: Terms) -> List<Text> {
-  var drafts = List<Draft>(), early = Draft {}, figure: Figure? = none
+  var phrases = List<Draft>(), early = Draft {}, figure: Figure? = none
   var for_all = Map<Text, Blanket>()
   all = tokens.split(advertisement)
   for sentence in all.split_where(token => token.word is :stop) {
@@ -29,14 +30,14 @@ pub fn find_phrases(advertisement: Str, terms: Terms) -> List<Text> {
     match role_of(advertisement, sentence, figure, terms) {
       :figure(found) => {
         figure = found
-        drafts.push(replace(edit early, Draft {}))
-        drafts[drafts.size - 1].text.insert(0, text)
+        phrases.push(replace(edit early, Draft {}))
+        phrases[phrases.size - 1].text.insert(0, text)
         for clause in clauses(advertisement, sentence) {
           blanket = blanket_of(advertisement, clause, figure, terms) else continue
           for_all[text_of(advertisement, clause)] = blanket
         }
       }
-      :note(note) => if edit drafts.last() is some(draft) {
+      :note(note) => if edit phrases.last() is some(draft) {
         draft.add(note, text)
       } else {
         early.add(note, text)
@@ -46,85 +47,14 @@ pub fn find_phrases(advertisement: Str, terms: Terms) -> List<Text> {
   }
 
   if not for_all.is_empty() {
-    for edit draft in drafts { draft.add_blankets(for_all) }
+    for edit draft in phrases { draft.add_blankets(for_all) }
   }
 
-  drafts.map(draft => draft.finish())
+  phrases.map(draft => draft.finish())
 }
 
 fn text_of(advertisement: Str, words: [Token]) -> Str {
   advertisement[words[0].start..words[words.size - 1].end]
-}
-
-// A phrase that more sentences may be added to.
-type Draft {
-  text: Text = "",
-  // The extras that its package is said to include, by the package's name.
-  packages: Map<Text, List<Text>> = Map(),
-  // The sentences that put an extra inside its figure, with that extra's kind.
-  contents: List<(Kind, Text)> = [],
-}
-
-fn Draft.add(edit self, note: Note, sentence: Str) {
-  :extras(extras) = note else {
-    @text.add("; {sentence}")
-    return
-  }
-
-  if not extras.benefits.is_empty() { @text.add("; Benefits include {extras.benefits.join(", ")}") }
-  @packages.get_or_insert(extras.package, []).extend(extras.in_package)
-  for kind in extras.inside { @contents.push((kind, sentence)) }
-}
-
-// Where a sentence contradicts the figure, its parts are taken one at a time.
-fn Draft.add_blankets(edit self, for_all: Map<Text, Blanket>) {
-  own = copy @text
-  for sentence, blanket in for_all {
-    if own.contains(sentence) { continue }
-    if blanket.note is :extras(_) or not contradicts(own, sentence) {
-      @add(blanket.note, sentence)
-      continue
-    }
-
-    for part in blanket.parts {
-      if restate_for(own, part, blanket.subject) is some(said) { @add(:qualifier, said) }
-    }
-  }
-}
-
-// A figure that states its own side for the part keeps it, and takes just a rate or a sum that it
-// lacks.
-fn restate_for(phrase: Str, part: Part, subject: Str) -> Text? {
-  verb = if part.treatment is :included { "includes" } else { "excludes" }
-  in_full = "The {subject} {verb} {part.words}"
-  if not contradicts(phrase, in_full) or not states_side(phrase, part.kind) { return in_full }
-
-  without_side = "Benefits include {part.words}"
-  if part.worth is :unstated or contradicts(phrase, without_side) { none } else { without_side }
-}
-
-fn contradicts(phrase: Str, sentence: Str) -> Bool {
-  _ = reader.read("{phrase}; {sentence}") catch refusal { return refusal is :contradictory(_) }
-  false
-}
-
-fn states_side(phrase: Str, kind: Kind) -> Bool {
-  parts = reader.read(phrase).parts catch _ { return false }
-  parts.any(part => part.kind == kind and not part.is_treatment_inferred)
-}
-
-fn Draft.finish(self) -> Text {
-  var phrase = copy @text
-
-  // Only the whole phrase can say whether its package is larger than its figure.
-  for package, names in @packages {
-    if not names.is_empty() and reader.has_larger_package(phrase) {
-      phrase.add("; The {package} includes {names.join(", ")}")
-    }
-  }
-
-  if not @contents.is_empty() { add_contents(edit phrase, @contents) }
-  phrase
 }
 
 // "The remuneration" may be the figure where "the package" is larger, so it keeps its name.
@@ -133,44 +63,8 @@ fn name_of_package(sentence: [Token]) -> Text {
   if has_other_name { "package" } else { "remuneration" }
 }
 
-// Without "This includes a car", the car in "The car is worth $15k" would be added a second time.
-fn add_contents(edit phrase: Text, contents: [(Kind, Text)]) {
-  parts = reader.read(phrase).parts catch _ { return }
-  assumed_on_top = Set.of(
-    parts
-      .filter(part => part.treatment is :added and part.is_treatment_inferred)
-      .filter(part => part.worth is :percent(_) | :sum(_, _))
-      .map(part => part.kind)
-  )
-
-  var added = Set<Text>()
-  for (kind, sentence) in contents {
-    if assumed_on_top.has(kind) and not added.has(sentence) {
-      added.add(sentence)
-      phrase.add("; {sentence}")
-    }
-  }
-}
-
 // The figure is none if it can't be read.
 type Role = figure(Figure?) | note(Note) | other
-
-// A qualifier is kept whole. Any other sentence only names some extras. The rest of it is left out,
-// since an "up to" or a number of days in a list of perks is seldom about the pay.
-type Note = qualifier | extras(Extras)
-
-type Extras {
-  benefits: List<Text>,
-  // What the package is called, and what it includes if it's larger than the figure.
-  package: Text,
-  in_package: List<Text> = [],
-  // The kinds that the pay may be said to include.
-  inside: List<Kind>,
-}
-
-// A sentence that gives sides for every figure. `subject` says whether it's about their pay or
-// their package.
-type Blanket { note: Note, parts: List<Part>, subject: Text }
 
 // Before the first figure, any sum that's plainly a part's is small enough to be one.
 const largest_figure: Figure = :exactly(1_000_000_000_000)
