@@ -476,3 +476,23 @@ test "what 'this' includes is inside one figure" {
   lines = ["Permanent salary $90,000", "Casual rate $55ph", "This includes loading"]
   expect amounts_of_each(lines)[0] == "base $90,000.00 + super $10,800.00 = package $100,800.00"
 }
+
+test "super that's a ceiling or a range is priced at the nearest rate to the supplied one" {
+  (text, expected, rate) = each(
+    ("$90k + up to 17% super", "base $90,000.00 + super $10,800.00 = package $100,800.00", 12),
+    (
+      "$112k incl. up to 17% super",
+      "base $100,000.00 + super $12,000.00 = package $112,000.00",
+      12,
+    ),
+    ("$100k + 14-17% super", "base $100,000.00 + super $14,000.00 = package $114,000.00", 14),
+    ("$90k + up to 10% super", "base $90,000.00 + super $9,000.00 = package $99,000.00", 10),
+  )
+  expect amounts(text) == expected
+  expect described(text).ends_with("Assumed: the figure is per year; super at {rate}%.")
+}
+
+test "that rate is no lower bound on the pay" {
+  expect amounts("Up to $100k + up to 17% super")
+    == "base up to $100,000.00 + super up to $12,000.00 = package up to $112,000.00"
+}
