@@ -259,6 +259,7 @@ fn is_loading(extra: Extra) -> Bool { extra is :loading | :leave_loading | :shif
 fn Job.cost(self, part: Offered, base: F64, share: F64) -> F64? {
   if part.extra is :relocation { return none }
   percent = match part.worth {
+    :variable if part.extra is :superannuation => min(@supplied.rates[0], 20)
     :variable => return none
     :unstated => try @supplied_rate(part.extra)
     :percent(percent) => percent
@@ -336,6 +337,8 @@ fn Job.guesses(self) -> List<Assumption> {
   for part in @parts() {
     if part.worth is :unstated and @supplied_rate(part.extra) is some(rate) {
       guesses.push(:rate(part.extra.kind, Percent(rate)))
+    } else if part.worth is :variable and part.extra is :superannuation {
+      guesses.push(:rate(:superannuation, Percent(min(@supplied.rates[0], 20))))
     } else if part.worth is :sum(_, none) and @cost(part, 0.0, 1.0) is not none {
       guesses.push(:part_period(part.extra.kind, @offer.period))
     }

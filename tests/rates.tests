@@ -1,0 +1,60 @@
+// Checks the pay where a part's percentage isn't simply a share of base pay.
+
+import ../payphrase { find_phrases, standardise }
+import ../phrase { Percent }
+import ../pricing/pay { Pay }
+import ../pricing/terms { Terms }
+
+const usual = Terms { super_rate: 12, loading_rate: 25, hours_per_week: 38 }
+
+// The text has to come to the same pay whether it's given as a phrase or as an advertisement.
+fn read_either_way(text: Str, terms: Terms = usual) -> Pay {
+  if each(true, false) { return standardise(text, terms).pay }
+
+  [phrase] = find_phrases(text, terms) else panic("there's one figure")
+  standardise(phrase, terms).pay
+}
+
+type Percentage = Int where 1 <= it <= 30
+
+test "super is priced at the allowed rate that's nearest to the supplied one, which is listed" (
+  low: Percentage,
+  width: Percentage,
+  supplied: Percentage,
+) {
+  high = low + width
+  (rates, least) = each(
+    (each("up to HIGH%", "max HIGH%", "up to LOW-HIGH%"), 0),
+    (each("LOW-HIGH%", "LOW% to HIGH%", "between LOW and HIGH%"), low),
+  )
+  figure = each("Salary $90k +", "Up to $45ph incl.", "$80-90k\nOur benefits include")
+  part = each("{rates} super", "super ({rates})").replace("LOW", "{low}").replace("HIGH", "{high}")
+  terms = Terms { ..usual, super_rate: Percent(supplied) }
+  pay = read_either_way("{figure} {part}", terms)
+
+  allowed = List.filled_by(high - least + 1, i => least + i)
+  nearest = allowed.min_by(rate => (rate - supplied).abs()) else panic("a rate is allowed")
+  expect pay.full_time == standardise("{figure} {nearest}% super", terms).pay.full_time
+  expect pay.assumptions.filter(each => each is :rate(_, _))
+    == [:rate(:superannuation, Percent(nearest))]
+  expect pay.unpriced == []
+}
+
+test "two mentions of super allow the rates that both do" {
+  (first, second, rate) = each(
+    ("up to 17% super", "Super is 14-20%", 14),
+    ("super", "Super is up to 10%", 10),
+    ("up to 10% super", "Super is up to $9,000", 10),
+    ("up to $9,000 super", "Super is up to 10%", 10),
+  )
+  expect standardise("$90k + {first}. {second}", usual).pay.full_time
+    == standardise("$90k + {rate}% super", usual).pay.full_time
+}
+
+test "any other part that's a ceiling or a range has no price, and nor has a floor for super" {
+  part = each(
+    each("up to 20%", "10-30%") + each(" loading", " leave loading", " bonus"),
+    each("up to $9,000 super", "at least 15% super"),
+  )
+  expect read_either_way("$90k + {part}").unpriced.map(each => each.words) == [part]
+}
