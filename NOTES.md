@@ -7,8 +7,7 @@
   allowance. The $15k motor allowance is paid monthly" counts it twice, with the second assumed on top.
 - Should the words between a part's number and its name be listed as unread? They aren't, so "$1,000
   p.m. car allowance" only lists that the car is assumed to be yearly.
-- Should "up to 17% super" be priced at the supplied rate? It's unpriced, so the package has no super.
-  And should "10% commission on sales" be unpriced? It's 10% of base pay.
+- Should "10% commission on sales" be unpriced? It's 10% of base pay.
 
 ## Rules that must always hold
 1. A component that the figure includes is never added a second time.
@@ -148,7 +147,8 @@ README.md gives the rule. These are its details.
 - Percentages other than super are of base pay. Leave loading is paid only on the weeks of leave.
 - Included super isn't paid again on a loading that's on top.
 - A part isn't priced if it's a ceiling, a range, over 100%, or has no number and no supplied rate.
-  Nor are one-off or occasional benefits, discounts, salary packaging, or GST.
+  Nor are one-off or occasional benefits, discounts, salary packaging, or GST. README.md gives the
+  exception for super's percentage. Two ceilings or ranges for that allow the rates that both do.
 - An extra's sum with no period, beside it or its name, is yearly beside a yearly figure, and
   otherwise isn't priced.
 - Without "pro rata", a part-time job's yearly figure is taken to be for full-time hours, and a

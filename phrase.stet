@@ -55,8 +55,10 @@ pub type Worth =
   | percent(Rate)
   // A sum, and its period if the phrase gives one.
   | sum(Sum, Period?)
-  // A ceiling, a floor or a range, as in "a bonus of up to 20%".
+  // It has no one value, as in "a bonus of up to 20%".
   | variable
+  // The least and the most that super's percentage may be. The least is 0 in "up to 17% super".
+  | percent_between(Rate, Rate)
 
 // Super, a loading or an extra.
 pub data Part {

@@ -10,7 +10,7 @@ pub type Assumption =
   | part_period(Kind, Period)
   // A part was taken to be included, or added.
   | treatment(Kind, Treatment)
-  // A part was priced at the supplied rate.
+  // A part was priced at the supplied rate, or at the nearest one that the phrase allows.
   | rate(Kind, Rate)
   // A part-time job's sums were taken to be for full-time hours, though it doesn't say "pro rata".
   | sums_are_full_time

@@ -46,7 +46,7 @@ pub spec fn known_for(part: Part, period: Period, terms: Terms) -> Known {
   value: Value = match part.worth {
     :percent(rate) => :percent(rate)
     :sum(sum, own) => :sum(sum, own else period)
-    :unstated | :variable => :percent(job.supplied_rate(part.kind, terms) else 0)
+    :unstated | :variable | :percent_between(_, _) => :percent(job.assumed_rate(part, terms) else 0)
   }
 
   Known { kind: part.kind, treatment: part.treatment, value }
@@ -151,11 +151,11 @@ fn Filled.add(edit self, part: Part, terms: Terms) {
       @assumptions.push(:part_period(part.kind, @period))
       :sum(sum, @period)
     }
-    :unstated if supplied_rate(part.kind, terms) is some(rate) => {
+    _ if rate_to_assume(part, terms) is some(rate) => {
       @assumptions.push(:rate(part.kind, rate))
       :percent(rate)
     }
-    :sum(_, none) | :unstated | :variable => none
+    :sum(_, none) | :unstated | :variable | :percent_between(_, _) => none
   }
 
   if part.is_treatment_inferred { @assumptions.push(:treatment(part.kind, part.treatment)) }
@@ -168,6 +168,15 @@ fn Filled.add(edit self, part: Part, terms: Terms) {
 // In "$45ph + $500 bonus", the bonus could be for any period, and a guess could be out by
 // thousands.
 fn shares_period(kind: Kind, period: Period) -> Bool { period is :year or kind.goes_with_pay() }
+
+fn rate_to_assume(part: Part, terms: Terms) -> Rate? {
+  match part.worth {
+    :unstated => supplied_rate(part.kind, terms)
+    :percent_between(least, most) if part.kind is :superannuation =>
+      max(least, min(terms.super_rate, most))
+    else => none
+  }
+}
 
 fn supplied_rate(kind: Kind, terms: Terms) -> Rate? {
   match kind {

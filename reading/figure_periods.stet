@@ -121,7 +121,8 @@ fn after(text: Str, items: [Item], figure: Size, skip: Size) -> (Found?, Period?
 // A period at `at` isn't in "+ 25% loading per shift", "+ a meal" or "$90k a term contract".
 fn is_about_figure(text: Str, items: [Item], at: Size) -> Bool {
   if items[at].meaning is :word(:per_other) {
-    return meaning_at(items, at - 1) is not :part(_, :percent(_) | :variable)
+    return meaning_at(items, at - 1)
+      is not :part(_, :percent(_) | :percent_between(_, _) | :variable)
   }
 
   at == 1

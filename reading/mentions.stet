@@ -170,19 +170,25 @@ fn Joiner.read_part(self, at: Size) -> (Meaning, Size)? {
       if @number_after(at) is some((number, last))
           and @meaning(number) is :percent(worth)
           and @meaning(number + 1) is not :word(:unknown) {
-        return (:part(kind, worth), last)
+        return (with_percent(kind, worth), last)
       }
 
       (:part(kind, :unstated), at)
     }
     :percent(worth) => {
       (kind, last) = try @kind_after(at)
-      (:part(kind, worth), last)
+      (with_percent(kind, worth), last)
     }
     :money(_) if @is_added_to_pay(at) and @meaning(at + 1) is :word(:unknown) =>
       (:word(:unknown), at)
     else => none
   }
+}
+
+// Only super has to be paid at some rate, so any other ceiling or range has no one value.
+fn with_percent(kind: Kind, worth: Worth) -> Meaning {
+  is_variable = worth is :percent_between(_, _) and kind is not :superannuation
+  :part(kind, if is_variable { :variable } else { worth })
 }
 
 // The sum at `at` comes on top of pay that has no figure, as in "competitive salary + $60k bonus".

@@ -64,8 +64,9 @@ fn Cursor.read_item(edit self) -> Meaning {
   match @word(at) {
     :number(number) => {
       @at = at + 1
-      if @starts_percent_range(number, bound) and @read_last_percent(bound) {
-        return :percent(:variable)
+      if @starts_percent_range(number, bound) and @read_last_percent(bound) is some(last) {
+        least = Percent.from_decimal(number.value, :up) else panic("it's below 100")
+        return :percent(percent_range(least, last, bound))
       }
 
       @read_money(number, bound)
@@ -85,8 +86,16 @@ fn Cursor.read_item(edit self) -> Meaning {
 fn Cursor.read_percent(edit self, percent: Percent, bound: Bound) -> Worth {
   claim @went_on_from(old self)
 
-  if @read_last_percent(bound) or bound is not :plain { return :variable }
-  if Rate.of(percent) is some(rate) { :percent(rate) } else { :variable }
+  if @read_last_percent(bound) is some(last) { return percent_range(percent, last, bound) }
+  if bound is :ceiling { return percent_range(0, percent, bound) }
+  if bound is :plain and Rate.of(percent) is some(rate) { :percent(rate) } else { :variable }
+}
+
+// "Up to 14-17%" is just up to 17%.
+fn percent_range(first: Percent, last: Percent, bound: Bound) -> Worth {
+  least = Rate.of(if bound is :ceiling { 0 } else { first }) else return :variable
+  most = Rate.of(last) else return :variable
+  if first <= last { :percent_between(least, most) } else { :variable }
 }
 
 // The number just read does in "10-15%", but not in "Level 5 - 12% super".
@@ -97,14 +106,14 @@ fn Cursor.starts_percent_range(self, number: Number, bound: Bound) -> Bool {
 
 // Reads the second end of a range of percentages, if it comes next. In "12% super, up to 10% bonus"
 // or "super 12%, up to 10% bonus", the comma keeps them apart.
-fn Cursor.read_last_percent(edit self, bound: Bound) -> Bool {
+fn Cursor.read_last_percent(edit self, bound: Bound) -> Percent? {
   claim @went_on_from(old self)
 
-  if @word(@at) is :comma { return false }
-  at = @find_second_end(bound) else return false
-  if @word(at) is not :percent(_) { return false }
+  if @word(@at) is :comma { return none }
+  at = try @find_second_end(bound)
+  :percent(last) = @word(at) else return none
   @at = at + 1
-  true
+  last
 }
 
 // Reads what follows the first number., which may turn out not to be money.

@@ -165,6 +165,8 @@ fn would_be_added_again(included: Part, other: Part) -> Bool {
 fn can_agree(first: Worth, second: Worth) -> Bool {
   match (first, second) {
     (:unstated, _) | (_, :unstated) => true
+    (:percent_between(_, _), :variable) | (:variable, :percent_between(_, _)) => true
+    (:percent_between(a, b), :percent_between(c, d)) => max(a, c) <= min(b, d)
     (:sum(a, of_a), :sum(b, of_b)) if a == b and (of_a is none or of_b is none) => true
     (:sum(a, of_a), :sum(b, of_b)) if (of_a else :year) != (of_b else :year) =>
       are_close(a.units * times_a_year(of_a), b.units * times_a_year(of_b))
@@ -201,8 +203,11 @@ fn combine(first: Part, second: Part) -> Part {
   }
 
   gives_period = first.worth is :sum(a, none) and second.worth is :sum(b, some(_)) and a == b
-  if first.worth is :unstated or gives_period {
+  gives_rates = first.worth is :variable and second.worth is :percent_between(_, _)
+  if first.worth is :unstated or gives_period or gives_rates {
     (part.worth, part.words) = (second.worth, second.words)
+  } else if (first.worth, second.worth) is (:percent_between(a, b), :percent_between(c, d)) {
+    part.worth = :percent_between(max(a, c), min(b, d))
   }
 
   part

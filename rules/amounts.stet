@@ -59,7 +59,8 @@ pub spec fn costs(hours: Hours, phrase: Phrase, terms: Terms) -> [Cost] {
 pub spec fn cost_of(part: Part, hours: Hours, phrase: Phrase, terms: Terms) -> Cost {
   (rate, cents) = match part.worth {
     :percent(rate) => (rate.units, 0)
-    :unstated | :variable => (parts.supplied_rate(part.kind, terms)?.units else 0, 0)
+    :unstated | :variable | :percent_between(_, _) =>
+      (parts.assumed_rate(part, terms)?.units else 0, 0)
     :sum(sum, own) => {
       period = own else parts.period_of(phrase, terms)
       (0, converted(sum, period, terms.basis, hours, calendar_of(phrase, terms)))

@@ -79,12 +79,23 @@ pub spec fn supplied_rate(kind: Kind, terms: Terms) -> Rate? {
   }
 }
 
+// The supplied rate, or for super the nearest one that the phrase allows.
+pub spec fn assumed_rate(part: Part, terms: Terms) -> Rate? {
+  if part.worth is :unstated { return supplied_rate(part.kind, terms) }
+  :percent_between(least, most) = part.worth else return none
+  if part.kind is not :superannuation { return none }
+
+  rate = terms.super_rate
+  if rate < least or most < least { least } else if rate > most { most } else { rate }
+}
+
 // `period` is the figure's.
 pub spec fn is_priced(part: Part, period: Period) -> Bool {
   part.kind is not :other and match part.worth {
     :percent(_) | :sum(_, some(_)) => true
     :sum(_, none) => period is :year or part.kind is :superannuation or is_loading(part.kind)
     :unstated => part.kind is :superannuation | :loading | :leave_loading
+    :percent_between(_, _) => part.kind is :superannuation
     :variable => false
   }
 }
@@ -96,7 +107,7 @@ pub spec fn priced(phrase: Phrase, terms: Terms) -> [Part] {
 // What's guessed about a part: its rate or its period if it's priced by one, and then its side.
 pub spec fn guesses_about(part: Part, period: Period, terms: Terms) -> [Assumption] {
   value: [Assumption] = match part.worth {
-    :unstated if supplied_rate(part.kind, terms) is some(rate) => [:rate(part.kind, rate)]
+    _ if assumed_rate(part, terms) is some(rate) => [:rate(part.kind, rate)]
     :sum(_, none) if is_priced(part, period) => [:part_period(part.kind, period)]
     else => []
   }

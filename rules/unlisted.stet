@@ -53,8 +53,7 @@ spec fn agree_on_part(part: Part, phrase: Phrase, first: Terms, second: Terms) -
     )
   }
 
-  (part.worth is :percent(_)
-      or parts.supplied_rate(part.kind, first) == parts.supplied_rate(part.kind, second))
+  parts.assumed_rate(part, first) == parts.assumed_rate(part, second)
     and (part.kind is not :leave_loading or amounts.leave(first) == amounts.leave(second))
 }
 
@@ -97,7 +96,7 @@ proof fn parts_agree(
 
   if part.worth is :sum(_, own) {
     sums_agree(listed, own else parts.period_of(phrase, first), phrase, first, second)
-  } else if part.worth is :unstated and parts.supplied_rate(part.kind, first) is some(rate) {
+  } else if parts.assumed_rate(part, first) is some(rate) {
     prove parts.guesses_about(part, parts.period_of(phrase, first), first)[0]
       == :rate(part.kind, rate)
     prove parts.guesses(phrase, first).has(:rate(part.kind, rate))
