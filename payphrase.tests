@@ -496,3 +496,16 @@ test "that rate is no lower bound on the pay" {
   expect amounts("Up to $100k + up to 17% super")
     == "base up to $100,000.00 + super up to $12,000.00 = package up to $112,000.00"
 }
+
+test "a percentage of sales or profits isn't priced" {
+  part = each("2% commission on all sales", "10% bonus on profits")
+  expect described("$80k + {part}").starts_with(
+    "Full-time: base $80,000.00 + super $9,600.00 = package $89,600.00 per year."
+      + " On top, not priced: {part}."
+  )
+}
+
+test "any other percentage of commission or bonus is of base pay" {
+  expect amounts(each("$80k + 10% commission", "$80k + 10% bonus on base salary"))
+    .ends_with("= package $97,600.00")
+}
