@@ -58,3 +58,47 @@ test "any other part that's a ceiling or a range has no price, and nor has a flo
   )
   expect read_either_way("$90k + {part}").unpriced.map(each => each.words) == [part]
 }
+
+test "a percentage of what the business takes in is listed as unpriced, and changes no amount" {
+  takings = each("sales", "all new revenue", "net profit", "your billings", "the gross margin")
+  part = each(
+    "2% NAME on TAKINGS",
+    "2% uncapped NAME paid on TAKINGS",
+    "2% NAME, based on TAKINGS",
+    "2% NAME (on TAKINGS)",
+    "NAME of 2% of TAKINGS",
+    "NAME (2%) on TAKINGS",
+    "2% of sales NAME",
+    "NAME on sales of 2%",
+    "2% NAME per sale",
+  )
+    .replace("NAME", each("commission", "bonus"))
+    .replace("TAKINGS", takings)
+  (lead, side) = each(("+", "added"), ("incl.", "included"))
+  figure = each("Salary $80k", "Up to $45ph")
+  pay = read_either_way("{figure} {lead} {part}")
+
+  expect pay.full_time == standardise(figure, usual).pay.full_time
+  expect pay.unpriced.map(each => "{each.treatment}") == [side]
+}
+
+test "such a part is still one unpriced part when only one mention says what it's of" {
+  text = each(
+    "$80k + 2% commission on sales. The commission is 2%",
+    "$80k + 2% commission. The 2% commission is paid on all sales",
+  )
+  pay = read_either_way(text)
+  expect pay.full_time == standardise("$80k", usual).pay.full_time and pay.unpriced.size == 1
+}
+
+test "a percentage is still of base pay when sales are only near it" {
+  part = each(
+    "10% sales bonus",
+    "10% bonus"
+      + each(" on base salary", " on base and sales training", " on top of sales training"),
+    "10% bonus" + each(" on achieving sales", " based on sales targets", " on sales performance"),
+    "10% bonus" + each(", Head of Sales", " - on the sales team", "\nOn Sales Street"),
+  )
+  expect read_either_way("Salary $80k + {part}").full_time
+    == standardise("$80k + 10% bonus", usual).pay.full_time
+}
