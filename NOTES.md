@@ -7,7 +7,6 @@
   allowance. The $15k motor allowance is paid monthly" counts it twice, with the second assumed on top.
 - Should the words between a part's number and its name be listed as unread? They aren't, so "$1,000
   p.m. car allowance" only lists that the car is assumed to be yearly.
-- Should "10% commission on sales" be unpriced? It's 10% of base pay.
 
 ## Rules that must always hold
 1. A component that the figure includes is never added a second time.
@@ -144,7 +143,8 @@ README.md gives the rule. These are its details.
   rounding of included components.
 - Super is paid on base pay and loadings, with no yearly cap. It isn't paid on bonuses, commission
   or allowances here, though the law often requires that.
-- Percentages other than super are of base pay. Leave loading is paid only on the weeks of leave.
+- Percentages other than super are of base pay, unless they're of sales or the like. Leave loading is
+  paid only on the weeks of leave.
 - Included super isn't paid again on a loading that's on top.
 - A part isn't priced if it's a ceiling, a range, over 100%, or has no number and no supplied rate.
   Nor are one-off or occasional benefits, discounts, salary packaging, or GST. README.md gives the

@@ -1,10 +1,12 @@
 // Finds what only looks like a period, a sum or a currency, as in "a day off", "Job ID 58231" and
 // "CAD drafter".
 
+import ./takings
 import ./tokens { Token }
 import ./words { Word }
 
 const blank = ascii_set(" \t\r")
+const letters = ascii_set_where(c => c is 'a'..='z')
 const digits = ascii_set("0123456789")
 
 // `text` is the lower-case form of `original`.
@@ -12,7 +14,7 @@ pub fn is_one(original: Str, text: [u8], previous: Token?, token: Token) -> Bool
   match token.word {
     :per(_) => is_false_period(original, text, previous, token)
     :number(_) => is_reference(text, token)
-    :unsupported => is_software(text, previous, token)
+    :unsupported => is_software(text, previous, token) or is_net_takings(text, previous, token)
     else => false
   }
 }
@@ -23,6 +25,14 @@ fn is_software(text: [u8], previous: Token?, token: Token) -> Bool {
     and previous?.word is not some(:number(_) | :per(_) | :periodic(_))
     and word_after(text, token.end) is :unknown
     and text[text.skip(token.end, blank)].is_letter()
+}
+
+// "Net" isn't about the pay in "10% bonus on net profit".
+fn is_net_takings(text: [u8], previous: Token?, token: Token) -> Bool {
+  start = text.skip(token.end, blank)
+  text[token.start..token.end] == "net"
+    and previous?.word is not some(:number(_) | :per(_) | :periodic(_))
+    and takings.is_name(text[start..text.skip(start, letters)])
 }
 
 // The full stop at `at` begins a word in ".NET developer", but not in "$900 p.w.net".

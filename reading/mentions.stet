@@ -6,6 +6,7 @@ import ./items {
 }
 import ./periods
 import ./subjects
+import ./takings
 
 // Returns the items with a part in place of each mention. The money that's left could be the pay.
 // `figure` is the pay, if an earlier sentence has given it.
@@ -170,14 +171,14 @@ fn Joiner.read_part(self, at: Size) -> (Meaning, Size)? {
       if @number_after(at) is some((number, last))
           and @meaning(number) is :percent(worth)
           and @meaning(number + 1) is not :word(:unknown) {
-        return (with_percent(kind, worth), last)
+        return @with_percent(kind, worth, at, last)
       }
 
       (:part(kind, :unstated), at)
     }
     :percent(worth) => {
       (kind, last) = try @kind_after(at)
-      (with_percent(kind, worth), last)
+      @with_percent(kind, worth, at, last)
     }
     :money(_) if @is_added_to_pay(at) and @meaning(at + 1) is :word(:unknown) =>
       (:word(:unknown), at)
@@ -185,10 +186,21 @@ fn Joiner.read_part(self, at: Size) -> (Meaning, Size)? {
   }
 }
 
-// Only super has to be paid at some rate, so any other ceiling or range has no one value.
-fn with_percent(kind: Kind, worth: Worth) -> Meaning {
+// Returns the part that runs from `first` to `last`, and where it ends with any "on sales".
+fn Joiner.with_percent(self, kind: Kind, worth: Worth, first: Size, last: Size) -> (Meaning, Size) {
+  claim if has_no_ceiling(@items, first, last) { joins_no_bound(@items, first, result.1, result.0) }
+
+  if kind is :commission | :bonus and worth is :percent(_) {
+    for at in first + 1..=last + 1 {
+      if takings.read(@text, @items, at) is some(end) {
+        return (:part(kind, :variable), max(last, end))
+      }
+    }
+  }
+
+  // Only super has to be paid at some rate, so any other ceiling or range has no one value.
   is_variable = worth is :percent_between(_, _) and kind is not :superannuation
-  :part(kind, if is_variable { :variable } else { worth })
+  (:part(kind, if is_variable { :variable } else { worth }), last)
 }
 
 // The sum at `at` comes on top of pay that has no figure, as in "competitive salary + $60k bonus".

@@ -2,6 +2,7 @@
 
 import ../phrase { Kind, Part, Period, Treatment, Worth, has_each_kind_once }
 import ../refusal { Refusal }
+import ./items { Money }
 import ./periods
 import ./quantities
 import ./tokens
@@ -56,7 +57,7 @@ pub fn merge(mentions: [Mention]) -> List<Part> {
   }
 
   var parts = List<Part>(), names = List<Name>()
-  in_order = spread_other_periods(mentions).sorted_by(each => each.is_benefit)
+  in_order = spread_conditions(mentions).sorted_by(each => each.is_benefit)
   for done, mention in in_order {
     invariant every each in in_order[..done] { keeps_side(parts, each.part) }
 
@@ -72,32 +73,40 @@ pub fn merge(mentions: [Mention]) -> List<Part> {
   parts
 }
 
-// The second $100 is per shift too in "$100 meal allowance per shift. The allowance is $100".
-fn spread_other_periods(mentions: [Mention]) -> List<Mention> {
-  if not mentions.any(each => each.part.worth is :sum(_, none)) { return mentions.list() }
+// The second $100 is per shift too in "$100 meal allowance per shift. The allowance is $100". So is
+// the second 2% on sales in "2% commission on sales. The commission is 2%".
+fn spread_conditions(mentions: [Mention]) -> List<Mention> {
+  if not mentions.any(each => each.part.worth is :sum(_, none) | :percent(_)) {
+    return mentions.list()
+  }
 
-  per_other = mentions.filter_map(without_other_period)
+  conditional = mentions.filter_map(without_condition)
   mentions.map(mention => {
-    is_per_other = per_other.any(each => is_same_sum(each, mention))
-    worth = if is_per_other { Worth.variable } else { mention.part.worth }
+    is_conditional = conditional.any(each => is_same_worth(each, mention))
+    worth = if is_conditional { Worth.variable } else { mention.part.worth }
     Mention { ..mention, part: Part { ..mention.part, worth } }
   })
 }
 
-// A part with one exact sum is only variable because of its period. Returns it with just that sum.
-fn without_other_period(mention: Mention) -> Mention? {
+// A part with one exact sum or percentage is only variable because of what that's for. Returns it
+// with just that number.
+fn without_condition(mention: Mention) -> Mention? {
   if mention.part.worth is not :variable { return none }
   items = quantities.gather(tokens.split(mention.part.words)) catch _ { return none }
   for item in items {
-    if item.meaning is :money(money) and money.figure is :exactly(sum) {
-      return Mention { ..mention, part: Part { ..mention.part, worth: :sum(sum, none) } }
+    worth: Worth = match item.meaning {
+      :money(Money { figure: :exactly(sum), .. }) => :sum(sum, none)
+      :percent(:percent(rate)) => :percent(rate)
+      else => continue
     }
+
+    return Mention { ..mention, part: Part { ..mention.part, worth } }
   }
 
   none
 }
 
-fn is_same_sum(first: Mention, second: Mention) -> Bool {
+fn is_same_worth(first: Mention, second: Mention) -> Bool {
   first.part.worth == second.part.worth and match (first.part.kind, second.part.kind) {
     (_, :allowance) => is_same_allowance(first.part, first.name, second)
     (:allowance, :car) => is_same_allowance(second.part, second.name, first)
