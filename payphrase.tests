@@ -509,3 +509,12 @@ test "any other percentage of commission or bonus is of base pay" {
   expect amounts(each("$80k + 10% commission", "$80k + 10% bonus on base salary"))
     .ends_with("= package $97,600.00")
 }
+
+test "a part's period may be in brackets" {
+  text = each("$90k + $1,000 car allowance (per month)", "$90k + $1,000 (per month) car allowance")
+  expect amounts(text)
+    == "base $90,000.00 + car $12,000.00 + super $10,800.00 = package $112,800.00"
+  expect assumed_periods(text) == [:period(:year)]
+  expect described("$80k + $500 commission (per deal)")
+    .contains("package $89,600.00 per year. On top, not priced: $500 commission (per deal).")
+}
