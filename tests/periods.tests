@@ -388,3 +388,44 @@ test "an hourly rate is never taken for a week's pay because the pay is weekly" 
   )
   expect only_end(read_either_way(stated)).advertised == 69_160
 }
+
+test "brackets around a part's period make no difference" {
+  text = each(
+    "Salary $90k + PART",
+    "Pay $1,500 incl. PART",
+    "$45ph\nPART",
+    "$90k. This includes PART",
+  )
+    .replace(
+      "PART",
+      each("$10 NAME PER", "$10 PER NAME", "NAME of $10 PER", "NAME PER: $10", "NAME ($10) PER"),
+    )
+    .replace(
+      "NAME",
+      each("super", "shift loading", "commission", "car allowance", "meal allowance"),
+    )
+  per = each("per month", "pw", "p.a.", "a day", "/hr", "per deal", "a night", "per new client")
+  is_advertisement = each(false, true)
+  [found, meant] = ["({per})", per].map(words => {
+    written = text.replace("PER", words)
+    phrases = if is_advertisement { find_phrases(written, usual) } else { [written] }
+    phrases.map(phrase => {
+      pay = standardise(phrase, usual).pay catch refusal { return "{refusal}" }
+      "{pay.full_time} {pay.assumptions} {pay.unpriced.map(part => part.kind)}"
+    })
+  }) else panic("there are two")
+
+  expect found == meant
+}
+
+test "other brackets give a part no period" {
+  aside = each("(monthly)", "(Quarterly)", "(paid monthly)", "(per the award)", "(a day off too)")
+  pay = read_either_way("$90k + $12,000 car allowance {aside}")
+  expect only_end(pay).package == 112_800
+  expect assumed_periods(pay) == ["period(year)", "part_period(car, year)"]
+}
+
+test "a period in brackets doesn't cost a phrase its figure" {
+  text = each("Pay $45 (per hour) car provided", "$45 + 25% loading (per shift)")
+  expect only_end(read_either_way(text)).advertised == 88_920
+}
