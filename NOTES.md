@@ -1,8 +1,6 @@
 # Notes
 
 ## Open questions
-- Should a period in brackets count, as in "$1,000 car allowance (per month)"? It isn't straight
-  after the name, so it doesn't. It's listed as unread, and the assumed period is listed too.
 - Should two allowances of one sum be one, whatever their names? They aren't, so "incl. $15k car
   allowance. The $15k motor allowance is paid monthly" counts it twice, with the second assumed on top.
 - Should the words between a part's number and its name be listed as unread? They aren't, so "$1,000

@@ -121,11 +121,11 @@ fn after(text: Str, items: [Item], figure: Size, skip: Size) -> (Found?, Period?
 // A period at `at` isn't in "+ 25% loading per shift", "+ a meal" or "$90k a term contract".
 fn is_about_figure(text: Str, items: [Item], at: Size) -> Bool {
   if items[at].meaning is :word(:per_other) {
-    return meaning_at(items, at - 1)
-      is not :part(_, :percent(_) | :percent_between(_, _) | :variable)
+    part = if meaning_at(items, at - 1) is :word(:open) { at - 2 } else { at - 1 }
+    return meaning_at(items, part) is not :part(_, :percent(_) | :percent_between(_, _) | :variable)
   }
 
-  at == 1
+  (at == 1 or (at == 2 and periods.in_brackets(text, items, 1) is not none))
     and not sentences.starts_line(text, items, at)
     and meaning_at(items, at + 2) is not :word(:unknown)
 }

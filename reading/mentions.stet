@@ -95,6 +95,9 @@ fn Joiner.read_part_with_sum(self, at: Size) -> (Meaning, Size, Suffix?)? {
   part = Meaning.part(quoted.kind, worth_of(money))
   after = trailing else return (part, quoted.last, none)
   last = if after.period == money.period { after.last } else { quoted.last }
+
+  // As in "super of $180 (per week)", where the period is the sum's alone.
+  if last == @end_of_number(quoted.sum) and last > quoted.sum { return (part, last, none) }
   (part, last, Suffix { period: after.period, after: @items[quoted.last].end })
 }
 
@@ -254,8 +257,17 @@ fn is_descriptive(meaning: Meaning) -> Bool {
 
 // Finds the kind in "17% employer contribution to super" or "$2k phone allowance".
 fn Joiner.kind_after(self, at: Size) -> (Kind, Size)? {
-  next = @skip_description(at)
+  next = @skip_description(@end_of_number(at))
   if @meaning(next) is :word(:kind(kind)) { (kind, next) } else { none }
+}
+
+// A sum takes in "(per month)", unless it's the pay, as in "Rate $45 (per hour) car provided".
+fn Joiner.end_of_number(self, at: Size) -> Size {
+  claim result == at or has_no_ceiling(@items, at + 1, result)
+
+  is_pay = @figure is none and @sentence is :name and not @is_added_to_pay(at)
+  if is_pay or @meaning(at) is not :money(Money { period: none, .. }) { return at }
+  periods.in_brackets(@text, @items, at + 1)?.last else at
 }
 
 // Returns where the number would be in "super (currently 12%)" or "bonus of $10k", and where the

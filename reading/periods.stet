@@ -86,12 +86,30 @@ fn with_unit(text: Str, items: [Item], at: Size) -> Stated? {
   Stated { period: none, last: at + 1 + Int(is_one_of(text, items, at + 2, units)) }
 }
 
+// Reads "(per month)" or "(per new client)", but not "(monthly)", which may only say when the money
+// arrives.
+pub fn in_brackets(text: Str, items: [Item], at: Size) -> Stated? {
+  claim starts_at(result, items, at)
+
+  if meaning_at(items, at) is not :word(:open) { return none }
+  stated = match meaning_at(items, at + 1) {
+    :word(:per(period)) => Stated { period, last: at + 1 }
+    else => try with_unit(text, items, at + 1)
+  }
+
+  has_more = items[at + 1].meaning is :word(:per_other)
+    and meaning_at(items, stated.last + 1) is :word(:unknown)
+  close = stated.last + 1 + Int(has_more)
+  if meaning_at(items, close) is :word(:close) { Stated { ..stated, last: close } } else { none }
+}
+
 // Reads a period that's in the same sentence as the item before it.
 pub fn read(text: Str, items: [Item], at: Size) -> Stated? {
   claim starts_at(result, items, at)
 
   stated = match meaning_at(items, at) {
     :word(:per(period)) => Stated { period, last: at }
+    :word(:open) => return in_brackets(text, items, at)
     else => try (adjective(text, items, at) else with_unit(text, items, at))
   }
 

@@ -273,7 +273,11 @@ test "a figure is priced for its stated period, wherever that stands" {
 
 test "a figure that's for any other period is refused, wherever that stands" {
   unit = each("shift", "night", "visit", "quarter")
-  text = each(any_figure("per {unit}"), "Pay $850 {each("a", "each", "every")} {unit}")
+  text = each(
+    any_figure("per {unit}"),
+    "Pay $850 {each("a", "each", "every")} {unit}",
+    "Pay $850 (a {unit})",
+  )
   expect read_either_way(text) fails :other_period
 }
 
@@ -393,7 +397,7 @@ test "brackets around a part's period make no difference" {
   text = each(
     "Salary $90k + PART",
     "Pay $1,500 incl. PART",
-    "$45ph\nPART",
+    "Pay $45ph\n• PART",
     "$90k. This includes PART",
   )
     .replace(
@@ -404,7 +408,7 @@ test "brackets around a part's period make no difference" {
       "NAME",
       each("super", "shift loading", "commission", "car allowance", "meal allowance"),
     )
-  per = each("per month", "pw", "p.a.", "a day", "/hr", "per deal", "a night", "per new client")
+  per = each("per month", "pw", "p.a.", "a day", "/hr", "per deal", "a night")
   is_advertisement = each(false, true)
   [found, meant] = ["({per})", per].map(words => {
     written = text.replace("PER", words)
@@ -416,6 +420,11 @@ test "brackets around a part's period make no difference" {
   }) else panic("there are two")
 
   expect found == meant
+}
+
+test "a period in brackets may have a describing word" {
+  part = each("$500 commission (per new client)", "commission (per new client): $500")
+  expect read_either_way("$80k + {part}").unpriced.map(each => each.words) == [part]
 }
 
 test "other brackets give a part no period" {
