@@ -518,3 +518,7 @@ test "a part's period may be in brackets" {
   expect described("$80k + $500 commission (per deal)")
     .contains("package $89,600.00 per year. On top, not priced: $500 commission (per deal).")
 }
+
+test "'every week' is the figure's period" {
+  expect amounts("$850 every week") == "base $44,200.00 + super $5,304.00 = package $49,504.00"
+}
