@@ -438,3 +438,18 @@ test "a period in brackets doesn't cost a phrase its figure" {
   text = each("Pay $45 (per hour) car provided", "$45 + 25% loading (per shift)")
   expect only_end(read_either_way(text)).advertised == 88_920
 }
+
+test "'every' is read as 'each' is, beside a figure or a part" {
+  text = each(
+    any_figure("PER"),
+    "Pay $90k + super PER",
+    "Pay $90k + $10 PER car allowance",
+    "Pay $90k + car allowance of $10 PER",
+    "Pay $90k + a lunch PER",
+    "Pay $90k\nPER is different",
+  )
+  unit = each("hour", "day", "week", "fortnight", "month", "year")
+  found = read_either_way(text.replace("PER", "Every {unit}"))
+  meant = standardise(text.replace("PER", "Each {unit}"), usual).pay
+  expect found.full_time == meant.full_time and found.assumptions == meant.assumptions
+}
