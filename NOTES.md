@@ -30,6 +30,7 @@
   shift or the like in "$300 a shift", "$300 + super per shift" and "Pay per shift: $300".
 - A line that only names the pay, such as "Salary package" or "Daily rate", goes with a figure that
   starts the next line. "Weekly pay" doesn't, since it may only say when the money arrives.
+- "Every week" and the like are read as "each week" is, except that they give no hours or days of work.
 - "A day", "each week", "PA" in capitals and the like aren't periods if they start a line or an entry in a list
   and go on to other words, as in "+ a day off". Nor is "Ph" before a phone number, or "PD" in
   capitals before "allowance".

@@ -4,7 +4,6 @@ import ../phrase { Period }
 import ./items { Item, Meaning, has_no_ceiling, meaning_at }
 import ./sentences
 import ./subjects
-import ./words
 
 // The period is none if it can't be converted, as a quarter or a shift can't. `last` is the
 // position of its last item.
@@ -61,7 +60,7 @@ fn adjective(text: Str, items: [Item], at: Size) -> Stated? {
   if is_multiple { Stated { period: none, last } } else { none }
 }
 
-// Reads "per deal", "a night", "per 2 weeks" or "every month".
+// Reads "per deal", "a night", "per 2 weeks" or "every sale".
 fn with_unit(text: Str, items: [Item], at: Size) -> Stated? {
   claim starts_at(result, items, at)
 
@@ -73,11 +72,6 @@ fn with_unit(text: Str, items: [Item], at: Size) -> Stated? {
         | :count(_)
         | :counts) {
     return none
-  }
-
-  if first == "every"
-      and words.find("per {subjects.spelling(text, items, at + 1)}", 0) is some((:per(period), _)) {
-    return Stated { period, last: at + 1 }
   }
 
   is_period = is_one_of(text, items, at + 1, units)

@@ -229,6 +229,11 @@ fn all_spellings() -> List<Spelling> {
     add_spellings(edit all, :days_per(period), "days {per}|day {per}")
   }
 
+  // These come last, since "1 day every fortnight" is seldom the job's whole week.
+  for (period, names, _) in period_names {
+    for name in names.split('|') { add_spellings(edit all, :per(period), "every {name}") }
+  }
+
   all
 }
 
