@@ -522,3 +522,9 @@ test "a part's period may be in brackets" {
 test "'every week' is the figure's period" {
   expect amounts("$850 every week") == "base $44,200.00 + super $5,304.00 = package $49,504.00"
 }
+
+test "an unknown word inside a part is listed as unread" {
+  text = "$90k + $1,000 p.m. car allowance"
+  expect assumed_periods(text) == [:period(:year), :part_period(:car, :year)]
+  expect described(text).ends_with("Not read: \"p.m\".")
+}
