@@ -3,8 +3,6 @@
 ## Open questions
 - Should two allowances of one sum be one, whatever their names? They aren't, so "incl. $15k car
   allowance. The $15k motor allowance is paid monthly" counts it twice, with the second assumed on top.
-- Should the words between a part's number and its name be listed as unread? They aren't, so "$1,000
-  p.m. car allowance" only lists that the car is assumed to be yearly.
 
 ## Rules that must always hold
 1. A component that the figure includes is never added a second time.

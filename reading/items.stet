@@ -26,7 +26,14 @@ pub type Meaning =
   | vague_workload
 
 // `start` and `end` count bytes of the original text.
-pub data Item { meaning: Meaning, start: Size, end: Size, suffix: Suffix? = none }
+pub data Item {
+  meaning: Meaning,
+  start: Size,
+  end: Size,
+  suffix: Suffix? = none,
+  // Where the unknown words between a part's number and its name start and end.
+  skipped: (Size, Size)? = none,
+}
 
 // A period that follows a part, as in "$180 super per week". The words before it end at `after`.
 // The period is none if it can't be converted.

@@ -7,6 +7,7 @@ import ./items {
 import ./periods
 import ./subjects
 import ./takings
+import ./unread
 
 // Returns the items with a part in place of each mention. The money that's left could be the pay.
 // `figure` is the pay, if an earlier sentence has given it.
@@ -18,7 +19,8 @@ pub fn join(text: Str, items: [Item], figure: Figure? = none) -> List<Item> {
   while at < items.size {
     (meaning, last, suffix) = joiner.read_item(at)
     if idiom_inside(items[at..=last]) is some(idiom) { joined.push(idiom) }
-    joined.push(Item { meaning, start: items[at].start, end: items[last].end, suffix })
+    skipped = unread.inside_part(text, items[at..=last], meaning)
+    joined.push(Item { meaning, start: items[at].start, end: items[last].end, suffix, skipped })
     at = last + 1
 
     match meaning {

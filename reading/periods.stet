@@ -33,10 +33,12 @@ fn is_one_of(text: Str, items: [Item], at: Size, list: Str) -> Bool {
   list.words().any(word => word.equals_no_case_ascii(spelling))
 }
 
+pub fn is_unit(text: Str, items: [Item], at: Size) -> Bool { is_one_of(text, items, at, units) }
+
 // Says whether "per shift", "a night" or the like begins at `at`.
 pub fn is_other_unit(text: Str, items: [Item], at: Size) -> Bool {
   subjects.spelling(text, items, at) is "per" | "a" | "each" | "every"
-    and is_one_of(text, items, at + 1, units)
+    and is_unit(text, items, at + 1)
 }
 
 // Reads a word such as "monthly", "quarterly" or "six-monthly".
@@ -74,10 +76,10 @@ fn with_unit(text: Str, items: [Item], at: Size) -> Stated? {
     return none
   }
 
-  is_period = is_one_of(text, items, at + 1, units)
-    or (first == "per" and not is_one_of(text, items, at + 1, sources))
+  is_period =
+    is_unit(text, items, at + 1) or (first == "per" and not is_one_of(text, items, at + 1, sources))
   if not is_period { return none }
-  Stated { period: none, last: at + 1 + Int(is_one_of(text, items, at + 2, units)) }
+  Stated { period: none, last: at + 1 + Int(is_unit(text, items, at + 2)) }
 }
 
 // Reads "(per month)" or "(per new client)", but not "(monthly)", which may only say when the money

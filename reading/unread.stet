@@ -2,12 +2,17 @@
 
 import ../phrase { Period, Phrase }
 import ./items { Item, Meaning, meaning_at }
+import ./periods
+import ./subjects
+import ./takings
 
 // Returns each run of such words. Small connecting words only count inside a run. `used` has the
 // periods that stand by themselves and had an effect.
 pub fn find(text: Str, items: [Item], phrase: Phrase, used: [Period?]) -> List<Text> {
   var runs = List<(Size, Size)>(), is_in_run = false
   for at, item in items {
+    if item.meaning is :part(_, _) and item.skipped is some(run) { runs.push(run) }
+
     gives_treatment =
       item.meaning is :word(:but_not | :less) and meaning_at(items, at + 1) is :part(_, _)
     if gives_treatment or was_read(item.meaning, phrase, used) {
@@ -21,6 +26,43 @@ pub fn find(text: Str, items: [Item], phrase: Phrase, used: [Period?]) -> List<T
   }
 
   runs.map(((start, end)) => copy text[start..end])
+}
+
+// Returns where the unknown words start and end between the number and the name in `items`, which
+// were joined into `part`.
+pub fn inside_part(text: Str, items: [Item], part: Meaning) -> (Size, Size)? {
+  :part(kind, worth) = part else return none
+  number = try items.find_where(item => item.meaning is :money(_) | :percent(_))
+  name = try items.find_where(item => item.meaning is :word(:kind(_)))
+
+  var run: (Size, Size)? = none, at = min(number, name) + 1
+  while at < max(number, name) {
+    if worth is :variable and end_of_condition(text, items, number, at) is some(last) {
+      at = last + 1
+      continue
+    }
+
+    is_allowances_name = kind is :allowance and at + 1 == name and text[items[at].start - 1] != '.'
+    is_small = subjects.spelling(text, items, at) is "in" | "as"
+    if items[at].meaning is :word(:unknown) and not is_allowances_name and not is_small {
+      run = (run?.0 else items[at].start, items[at].end)
+    }
+
+    at += 1
+  }
+
+  run
+}
+
+// If words that leave the part unpriced begin at `at`, as "quarterly" and "of sales" do, returns
+// the position of the last. A sum has taken the "per" of "per night shift" already.
+fn end_of_condition(text: Str, items: [Item], number: Size, at: Size) -> Size? {
+  match items[number].meaning {
+    :money(money) if money.has_other_period and at == number + 1 =>
+      at + Int(periods.is_unit(text, items, at + 1))
+    :money(_) => periods.read(text, items, at)?.last
+    else => takings.read(text, items, at)
+  }
 }
 
 fn is_connecting(meaning: Meaning) -> Bool {

@@ -179,9 +179,12 @@ test "a word that isn't understood is always listed" (before: List<u8>, after: L
   result = standardise(each(text, "$90k {text}", "{text} $90k"), usual) catch _ { return }
 
   // In "$45 bonus per zebra" it's the part's period, and is listed with the part.
-  if result.pay.unpriced.any(part => part.words.contains("per") and part.words.ends_with("zebra")) {
-    return
-  }
+  is_period = result.pay.unpriced.any(part => {
+    part.words.contains("per zebra")
+      or (part.words.contains("per") and part.words.ends_with("zebra"))
+  })
+
+  if is_period { return }
 
   expect result.description.cut_text(" Not read: ").1 is some(listed) and listed.contains("zebra")
 }

@@ -74,7 +74,7 @@ test "a part is priced for its stated period, which isn't listed as assumed or u
       .map(part => "{part.treatment} {part.amount}")
     == ["{side} {10 * times}.00"]
   expect assumed_periods(pay) == [] and pay.unpriced == []
-  expect pay.phrase.unread.all(words => words == "travel")
+  expect pay.phrase.unread.all(words => words is "travel" | "guaranteed")
 }
 
 test "a part that's for any other period is listed as unpriced, and changes no amount" {
@@ -101,7 +101,9 @@ test "a part that's for any other period is listed as unpriced, and changes no a
 
   // In "bonus of $10 per deal", the sum takes only the "per".
   is_left = wording.ends_with("$10 {per}") and (per.starts_with("per") or per.starts_with("/"))
-  expect pay.phrase.unread.all(words => words == "meal" or (is_left and per.ends_with(words)))
+  expect pay.phrase.unread.all(
+    words => words is "meal" | "guaranteed" or (is_left and per.ends_with(words))
+  )
 }
 
 test "a word such as 'quarterly' says nothing about the figure" {
