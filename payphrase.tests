@@ -528,3 +528,9 @@ test "an unknown word inside a part is listed as unread" {
   expect assumed_periods(text) == [:period(:year), :part_period(:car, :year)]
   expect described(text).ends_with("Not read: \"p.m\".")
 }
+
+test "a job that's named after a car keeps its hourly rate" {
+  text = "Car detailer $30ph"
+  expect find_phrases(text, usual) == [text]
+  expect amounts(text) == "base $59,280.00 + super $7,113.60 = package $66,393.60"
+}
