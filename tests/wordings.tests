@@ -830,3 +830,18 @@ test "the rest of a sentence about what's left out still counts" {
   found = read_either_way("Salary $112,000\nThis role {excludes()} loading{rest}")
   expect priced(found) == priced(standardise("$112,000 {meant}", usual))
 }
+
+test "a job's title doesn't take its hourly rate" {
+  title = each("Car detailer", "Casual vehicle inspector", "CAR WASH ATTENDANT", "Car groomer:")
+  pay = each("$30ph", "$30-35 per hour + super", "up to $40/hr incl. loading")
+  found = read_either_way("{title} {pay}").pay
+  meant = standardise(pay, usual).pay
+  expect found.full_time == meant.full_time and found.assumptions == meant.assumptions
+  expect found.unpriced == []
+}
+
+test "a car still has an hourly sum that's plainly its own" {
+  text =
+    each("$30ph + car worth roughly $2ph", "$30ph\nCar allowance paid at $2ph", "$30ph\nCar: $2ph")
+  expect read_either_way(text).pay.full_time == standardise("$30ph + $2ph car", usual).pay.full_time
+}
