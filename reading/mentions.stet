@@ -70,9 +70,20 @@ fn Joiner.meaning(self, at: Int) -> Meaning { meaning_at(@items, at) }
 
 // Returns what begins at `at`, the position of its last item, and any period that follows it.
 fn Joiner.read_item(self, at: Size) -> (Meaning, Size, Suffix?) {
+  if @starts_job_title(at) { return (:word(:unknown), at, none) }
   if @read_part_with_sum(at) is some(found) { return found }
   (meaning, last) = @read_part(at) else (@items[at].meaning, at)
   (meaning, last, none)
+}
+
+// As in "Car detailer $30ph", where the first sum is hourly and the car has no side.
+fn Joiner.starts_job_title(self, at: Size) -> Bool {
+  @meaning(at) is :word(:kind(:car))
+    and @figure is none
+    and not @has_seen_treatment
+    and subjects.spelling(@text, @items, at) is "car" | "vehicle"
+    and @meaning(at + 1) is :word(:unknown)
+    and @meaning(@skip_description(at)) is :money(Money { period: some(:hour), .. })
 }
 
 // A part that has a sum. The numbers are positions.
