@@ -534,3 +534,8 @@ test "a job that's named after a car keeps its hourly rate" {
   expect find_phrases(text, usual) == [text]
   expect amounts(text) == "base $59,280.00 + super $7,113.60 = package $66,393.60"
 }
+
+test "'up to 6 figures' is a ceiling on the figure after it" {
+  expect amounts("Up to 6 figures $100k")
+    == "base up to $100,000.00 + super up to $12,000.00 = package up to $112,000.00"
+}
