@@ -209,3 +209,20 @@ test "a part's period, an allowance's name and small words aren't listed" {
 test "an allowance's name is just one whole word" {
   expect read("$90k + $50 p.m. {each("", "travel ")}allowance").unread == ["p.m"]
 }
+
+test "a count of figures doesn't take a ceiling from the sum that it describes" {
+  count = each("6 figures", "six figures", "a 6-figure salary of", "Six Figures:", "7 figures -")
+  sum = each(" $100k", " $80-100k + super", "\n$100,000", " ($100k)")
+  text = "{each("Salary up to", "Pay: max")} {count}{sum}"
+  expect read(each(text, find_phrases(text, usual)[0])).figure == :up_to(100_000)
+}
+
+test "a count of figures makes no other sum a ceiling" {
+  text = each(
+    "$70k base, up to 6 figures with commission",
+    "$70k + commission, up to six figures ($120k OTE)",
+    "Earn up to 6 figures with commission. Base $70k",
+    "6 figures $70k",
+  )
+  expect read(text).figure == :exactly(70_000)
+}
