@@ -9,11 +9,12 @@ const blank = ascii_set(" \t\r")
 const letters = ascii_set_where(c => c is 'a'..='z')
 const digits = ascii_set("0123456789")
 
-// `text` is the lower-case form of `original`.
-pub fn is_one(original: Str, text: [u8], previous: Token?, token: Token) -> Bool {
+// `text` is the lower-case form of `original`, and `earlier` has the tokens before this one.
+pub fn is_one(original: Str, text: [u8], earlier: [Token], token: Token) -> Bool {
+  previous: Token? = earlier.last()
   match token.word {
     :per(_) => is_false_period(original, text, previous, token)
-    :number(_) => is_reference(text, token)
+    :number(_) => is_reference(text, token) or counts_figures(text, earlier, token)
     :unsupported => is_software(text, previous, token) or is_net_takings(text, previous, token)
     else => false
   }
@@ -98,4 +99,22 @@ fn is_reference(text: [u8], token: Token) -> Bool {
   before = text[..token.start].trim_end_chars(ascii_set(" .:#"))
   label = before[(before.find_last_where(byte => not byte.is_letter()) else -1) + 1..]
   label is "id" | "ref" | "reference" | "no" | "number" | "code" | "call" | "phone" | "abn"
+}
+
+// The number in "up to 6 figures $100k" only describes the sentence's first sum, so it mustn't take
+// that sum's "up to".
+fn counts_figures(text: [u8], earlier: [Token], token: Token) -> Bool {
+  var at = words.end_of(" figures", text, token.end)
+    else words.end_of(" figure", text, token.end)
+    else return false
+
+  loop {
+    (word, end) = words.find(text, text.skip(at, words.gap)) else return false
+    if word is :dollar_sign { break }
+    if word is not (:link | :filler | :open | :pay(_) | :package) { return false }
+    at = end
+  }
+
+  previous = earlier.last_where(each => each.word is :stop or each.word.has_dollar_sign())
+  not token.word.has_dollar_sign() and previous?.word is none | some(:stop)
 }

@@ -36,9 +36,7 @@ pub fn split(original: Str) -> List<Token> {
       (word, end) = (:up_to, text.skip(start, alphanumeric))
     }
 
-    if lookalikes.is_one(original, text, tokens.last(), Token { word, start, end }) {
-      word = :unknown
-    }
+    if lookalikes.is_one(original, text, tokens, Token { word, start, end }) { word = :unknown }
 
     if pause.take() is some(stop)
         and not leads_on(previous)
