@@ -2,7 +2,7 @@
 
 import ./advertisement
 import ./description
-import ./phrase { Phrase }
+import ./phrase { Phrase, has_each_kind_once }
 import ./pricing/pay { Pay }
 import ./pricing/terms { Terms }
 import ./reading/reader
@@ -39,6 +39,7 @@ export fn standardise(text: Str, terms: Terms) -> Standardised fails Refusal {
     ceilings.are_kept_by(result.pay.phrase.figure, all)
   }
 
+  claim if succeeds { has_each_kind_once(result.pay.phrase.parts) }
   claim if succeeds { rules.are_kept_by(result.pay) }
   claim if succeeds { rules.accounts_for_each_part(result.pay) }
   claim if succeeds { rules.prices_all_it_can(result.pay, terms) }
@@ -63,7 +64,10 @@ pub proof fn only_listed_terms_matter(text: Str, first: Terms, second: Terms) {
 
   if standardise(text, first) returns a
       and standardise(text, second) returns b
-      and a.pay.assumptions == b.pay.assumptions {
+      and a.pay.assumptions == b.pay.assumptions
+      and reader.read(text) returns said {
+    unlisted.both_turn_down(a.pay, b.pay, said, first, second)
+    unlisted.both_turn_down(b.pay, a.pay, said, second, first)
     unlisted.same_list_same_amounts(a.pay, b.pay, first, second)
   }
 }

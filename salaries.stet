@@ -13,7 +13,8 @@ pub fn settle(reading: Reading, terms: Terms) -> Phrase {
   phrase = reading.phrase
   turned_down = reading.if_turned_down else return phrase
   period = phrase.shared_period else return phrase
-  if period is :year or gaps.infer_period(phrase.figure, terms) is not some(:year) { return phrase }
+  is_yearly = gaps.infer_period(phrase.figure, terms) is some(:year)
+  if not is_yearly or period is :year or phrase.period == period { return phrase }
 
   parts = phrase.parts.map(part => with_period(part, turned_down.taker, period))
   Phrase { ..phrase, parts, unread: turned_down.unread }

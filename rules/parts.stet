@@ -65,6 +65,7 @@ pub spec fn is_period_given(phrase: Phrase, period: Period) -> Bool {
 pub spec fn turns_period_down(phrase: Phrase, terms: Terms) -> Bool {
   phrase.shared_period is some(period)
     and period is not :year
+    and phrase.period != period
     and has_yearly_size(phrase.figure, terms)
 }
 

@@ -1,7 +1,7 @@
 // Shows that the list of assumptions is enough: a term that isn't on it changes no amount. This is
 // the check on rules/listing.stet, which only says what to list.
 
-import ../phrase { Hours, Part, Period, Phrase, Sum }
+import ../phrase { Hours, Part, Period, Phrase, Sum, has_each_kind_once }
 import ../pricing/assumption { Assumption }
 import ../pricing/breakdown { Breakdown }
 import ../pricing/pay { Pay, PayRange }
@@ -15,7 +15,8 @@ import ./rounding { Ratio, nearest }
 import ./splitting { Cost }
 
 spec fn is_result_for(pay: Pay, terms: Terms) -> Bool {
-  amounts.are_right(pay, terms)
+  has_each_kind_once(pay.phrase.parts)
+    and amounts.are_right(pay, terms)
     and rules.lists_its_guesses(pay, terms)
     and listing.is_all_true(pay, terms)
     and listing.has_the_calendar(pay, terms)
@@ -30,6 +31,21 @@ pub proof fn same_list_same_amounts(a: Pay, b: Pay, first: Terms, second: Terms)
   same_range(a.full_time, b.full_time, :full_time, a.phrase, first, second)
   if a.part_time is some(job) and b.part_time is some(other) {
     same_range(job.pay, other.pay, :part_time, a.phrase, first, second)
+  }
+}
+
+// A figure that turns a period down has its own period listed, so the lists show whether it did.
+pub proof fn both_turn_down(a: Pay, b: Pay, said: Phrase, first: Terms, second: Terms) {
+  require is_result_for(a, first), is_result_for(b, second), a.assumptions == b.assumptions
+  require rules.is_settled_from(a.phrase, said, first),
+    rules.is_settled_from(b.phrase, said, second)
+  claim if parts.turns_period_down(said, first) { parts.turns_period_down(said, second) }
+
+  if parts.turns_period_down(said, first) {
+    listed = Assumption.period(parts.period_of(a.phrase, first))
+    prove parts.guesses(a.phrase, first)[0] == listed
+    prove b.assumptions.has(listed)
+    prove parts.guesses(b.phrase, second).has(listed)
   }
 }
 
@@ -91,7 +107,7 @@ proof fn parts_agree(
     parts.period_of(phrase, first) == parts.period_of(phrase, second)
   require every each in listed { listing.is_true(each, phrase, second) }
   require parts.guesses(phrase, first).is_prefix_of(listed), parts.priced(phrase, first).has(part)
-  require listing.covers_part(listed, part, phrase, first)
+  require listing.covers_part(listed, part, phrase, first), has_each_kind_once(phrase.parts)
   claim agree_on_part(part, phrase, first, second)
 
   if part.worth is :sum(_, own) {
@@ -102,6 +118,22 @@ proof fn parts_agree(
     prove parts.guesses(phrase, first).has(:rate(part.kind, rate))
     prove listed.has(:rate(part.kind, rate))
     prove parts.guesses(phrase, second).has(:rate(part.kind, rate))
+
+    // No other part has this kind, so that rate is this part's on the second terms too.
+    prove every other in parts.of_job(phrase) {
+      if other.kind == part.kind { other == part }
+    } by {
+      if phrase.parts.has(part) and phrase.parts.has(other) {
+        is_only_one(phrase.parts, part, other)
+      }
+    }
+  }
+}
+
+proof fn is_only_one(all: [Part], part: Part, other: Part) {
+  require all.has(part), all.has(other)
+  claim if other.kind == part.kind and other != part {
+    all.count(each => each.kind == part.kind) >= 2
   }
 }
 
