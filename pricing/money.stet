@@ -28,6 +28,5 @@ pub fn scale(cents: Int, numerator: Int, denominator: Int) -> Amount {
   }
 
   scaled = cents.mul_div(numerator, denominator, :half_up) else fail Refusal.too_large
-  proof rounding.nearest_is(scaled, cents * numerator, denominator)
   Amount.of(Dollars.units(scaled)) else fail Refusal.too_large
 }

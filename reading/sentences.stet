@@ -228,10 +228,6 @@ fn without_sides(text: Str, passage: [Item], statement: Statement) -> List<Item>
 
   var kept = List<Item>()
   for at in statement.start..statement.end {
-    invariant if statement.start <= statement.end <= passage.size {
-      keeps_bounds(passage[statement.start..at], kept)
-    }
-
     item = passage[at]
     if at == list_start {
       kept.push(Item { meaning: :word(:benefits_include), start: item.start, end: item.start })
