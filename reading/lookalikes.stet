@@ -15,7 +15,7 @@ pub fn is_one(original: Str, text: [u8], earlier: [Token], token: Token) -> Bool
   match token.word {
     :per(_) => is_false_period(original, text, previous, token)
     :number(_) => is_reference(text, token) or counts_figures(text, earlier, token)
-    :unsupported => is_software(text, previous, token) or is_net_takings(text, previous, token)
+    :unsupported => is_software(text, previous, token) or is_net_takings(text, earlier, token)
     else => false
   }
 }
@@ -29,10 +29,10 @@ fn is_software(text: [u8], previous: Token?, token: Token) -> Bool {
 }
 
 // "Net" isn't about the pay in "10% bonus on net profit".
-fn is_net_takings(text: [u8], previous: Token?, token: Token) -> Bool {
+fn is_net_takings(text: [u8], earlier: [Token], token: Token) -> Bool {
   start = text.skip(token.end, blank)
   text[token.start..token.end] == "net"
-    and previous?.word is not some(:number(_) | :per(_) | :periodic(_))
+    and earlier.last_items(6).any(each => each.word is :percent(_) | :kind(:commission | :bonus))
     and takings.is_name(text[start..text.skip(start, letters)])
 }
 

@@ -671,7 +671,7 @@ test "what the work is makes no difference to the pay" {
 test "those words are still about the pay where they're meant to be" {
   text =
     each("$900 pw net", "$900 pw. Net", "$900 p.w.net", "CAD 90k", "$90k CAD", "$900 take home")
-  expect standardise(text, usual) fails :unsupported(_)
+  expect standardise(each(text, "Net sales $45k"), usual) fails :unsupported(_)
 }
 
 test "words that only say what the pay comes to leave its bounds alone" {
