@@ -70,6 +70,7 @@ type Role = figure(Figure?) | note(Note) | other
 const largest_figure: Figure = :exactly(1_000_000_000_000)
 
 fn blanket_of(text: Str, sentence: [Token], earlier: Figure?, terms: Terms) -> Blanket? {
+  if not sentence.any(token => token.word is :kind(_)) { return none }
   if not sentence.any(token => blankets.is_quantifier(text[token.start..token.end])) { return none }
 
   figure = earlier else largest_figure
