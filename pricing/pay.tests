@@ -83,7 +83,7 @@ fn change_unlisted(pay: Pay) -> Terms {
   listed = pay.assumptions
   var terms = usual
   terms.basis = pay.basis
-  if not listed.has(:rate(:superannuation, 12)) { terms.super_rate = 9 }
+  if not listed.any(each => each is :rate(:superannuation, _)) { terms.super_rate = 9 }
   if not listed.has(:rate(:loading, 25)) { terms.loading_rate = 30 }
   if not listed.has(:rate(:leave_loading, 17.5)) { terms.leave_loading_rate = 20 }
   if not listed.has(:hours_per_week(38)) { terms.hours_per_week = 40 }
