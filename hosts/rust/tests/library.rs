@@ -23,6 +23,18 @@ fn a_phrase_can_be_read_without_terms() {
 }
 
 #[test]
+fn only_the_terms_turn_a_period_down() {
+    let text = "$90k + up to 17% super per month";
+    let phrase = read(text).unwrap();
+    assert_eq!((phrase.period, phrase.shared_period), (None, Some(Period::Month)));
+    assert!(matches!(phrase.parts[0].worth, Worth::PercentBetween(_, _)));
+
+    let pay = standardise(text, &terms()).unwrap().pay;
+    assert!(pay.assumptions.contains(&Assumption::Period(Period::Year)));
+    assert_eq!(pay.phrase.unread, ["per month"]);
+}
+
+#[test]
 fn a_refusal_says_why() {
     let error = standardise("$90k incl. super + super", &terms()).unwrap_err();
     assert!(matches!(error, stet::Error::Failed(Refusal::Contradictory(Kind::Superannuation))));
