@@ -1,8 +1,11 @@
 # Notes
 
 ## Open questions
-- Should two allowances of one sum be one, whatever their names? They aren't, so "incl. $15k car
-  allowance. The $15k motor allowance is paid monthly" counts it twice, with the second assumed on top.
+- Should "the remuneration" be larger than a figure that's itself called the remuneration, as in
+  "Remuneration: $110k + super. The remuneration includes a 10% bonus"? It isn't, since the bonus
+  would then be added to a figure that's said to include it (rule 1).
+- Should super whose percentage is a floor be priced, as a ceiling or a range is? It isn't, so
+  "$90k + at least 15% super" lists its super as unpriced, and has a package of $90,000.
 
 ## Rules that must always hold
 1. A component that the figure includes is never added a second time.
@@ -11,8 +14,8 @@
 4. Every inferred period and every assumed rate is listed with the result.
 5. A phrase that can't be understood is refused with a reason, and words that were passed over are
    listed. No advertisement stops the batch.
-6. Base pay is never lowered by the contents of benefits that are on top of it, or of a package that
-   is larger than the figure. README.md gives the limits on recognising those.
+6. Base pay is never lowered by what something on top of it, or larger than it, includes. README.md
+   gives the limits on recognising those.
 7. A sentence about duties, leave or benefits never lowers base pay by saying "include".
    README.md gives the limit on telling such a sentence apart.
 8. A part whose period is stated beside its name or its sum is never priced for a different period.
@@ -24,14 +27,15 @@
 - A salary that turns a period down takes one that's beside its name, as in "Monthly salary $25,000 +
   super fortnightly". That's listed as assumed, since the figure's size chose between the two.
 - An hourly or daily period outranks "weekly pay" after the figure, as in "Day rate $400 weekly pay".
-- The figure's period may also follow a name for pay, as in "Pay per week: $850". The figure is for a
-  shift or the like in "$300 a shift", "$300 + super per shift" and "Pay per shift: $300".
+- The figure's period may also follow a name for pay, as in "Pay per week: $850". The figure is for
+  a shift or the like in "$300 a shift", "$300 (a shift)", "$300 + super per shift" and "Pay per
+  shift: $300".
 - A line that only names the pay, such as "Salary package" or "Daily rate", goes with a figure that
   starts the next line. "Weekly pay" doesn't, since it may only say when the money arrives.
 - "Every week" and the like are read as "each week" is, except that they give no hours or days of work.
-- "A day", "each week", "PA" in capitals and the like aren't periods if they start a line or an entry in a list
-  and go on to other words, as in "+ a day off". Nor is "Ph" before a phone number, or "PD" in
-  capitals before "allowance".
+- "A day", "each week", "PA" in capitals and the like aren't periods if they start a line or an
+  entry in a list and go on to other words, as in "+ a day off". Nor is "Ph" before a phone number,
+  or "PD" in capitals before "allowance".
 - An "up to" or "max" that belongs to no other number makes the figure a ceiling, wherever it stands.
   So does one beside a second figure, as in "$100k + commission ($150k OTE max)".
 - "Sup" means super. Its full stop ends a sentence as any other does, unless a rate, a side or "and"
@@ -71,6 +75,7 @@
   unless it's hourly. Nor is a number after "ID", "ref", "call" or the like, or a phone number.
 - A second figure is passed over if it only restates the first, in brackets or as a package or OTE.
   Otherwise the phrase is refused.
+- "Net" isn't pay after tax in "10% bonus on net profit" and the like.
 - Other currencies, pay after tax, pay per shift or the like, backward ranges, a part that's both
   included and added, and amounts over a trillion dollars are refused.
 - Small connecting words, and ones such as "circa" and "negotiable", aren't listed as unread.
