@@ -1,11 +1,10 @@
 # Notes
 
 ## Open questions
-- Should "the remuneration" be larger than a figure that's itself called the remuneration, as in
-  "Remuneration: $110k + super. The remuneration includes a 10% bonus"? It isn't, since the bonus
-  would then be added to a figure that's said to include it (rule 1).
-- Should super whose percentage is a floor be priced, as a ceiling or a range is? It isn't, so
-  "$90k + at least 15% super" lists its super as unpriced, and has a package of $90,000.
+- Should a figure in brackets be restated even if it's plainly another job's, as in "Junior ($80k),
+  Senior ($100k)"? It is, as the rule says, so the senior's excess is listed as unexplained.
+- Should "Super is included" be believed over the figure just before it, if that says "+ super"? Among
+  several used figures, that one keeps its own side. If it's the only one, the advertisement is refused.
 
 ## Rules that must always hold
 1. A component that the figure includes is never added a second time.
@@ -20,6 +19,9 @@
    README.md gives the limit on telling such a sentence apart.
 8. A part whose period is stated beside its name or its sum is never priced for a different period.
    README.md gives the limits on recognising that period.
+9. An advertisement has at most one pay. Each end of it is the whole breakdown of a used figure, and
+   no figure that was found goes unlisted. Rules 1, 2 and 4 hold for that pay too.
+10. If a used figure or its repeat says "up to", the advertisement's pay has no lower bound.
 
 ## Reading
 - A missing period is inferred from the figure's size: hourly below $250, daily below $900, and
@@ -73,8 +75,8 @@
   "loading dock", "loading and unloading" and the like.
 - A sum that's added to pay with no figure isn't the figure, as in "Competitive salary + $60k bonus",
   unless it's hourly. Nor is a number after "ID", "ref", "call" or the like, or a phone number.
-- A second figure is passed over if it only restates the first, in brackets or as a package or OTE.
-  Otherwise the phrase is refused.
+- In a single phrase, a second figure is passed over if it only restates the first, in brackets or as
+  a package or OTE. Otherwise the phrase is refused.
 - "Net" isn't pay after tax in "10% bonus on net profit" and the like.
 - Other currencies, pay after tax, pay per shift or the like, backward ranges, a part that's both
   included and added, and amounts over a trillion dollars are refused.
@@ -140,6 +142,28 @@ README.md gives the rule. These are its details.
 - In the figure's own sentence, the package's list runs to the figure, the end of its bracket or the
   end of the sentence.
 
+## One pay for an advertisement
+`standardise_advertisement` finds figures as `find_phrases` does, and also after "Level 1:" or the
+like. A sentence may hold several, each with its own words. These rules give the roles, in order.
+1. **Not pay.** A sum for referring someone, or that's called a balance, portfolio, turnover or
+   revenue, is neither pay nor a part. Other sentences pass over it.
+2. **Unreadable.** A figure that can't be priced is set aside with its reason. If that leaves none,
+   the advertisement is refused for the first reason.
+3. **Penalty.** A figure for Saturdays, Sundays, weekends, public holidays, afternoons, evenings or
+   nights is set aside. If only those remain, the lowest is used, and that's listed as assumed.
+4. **Repeated.** Figures with the same sums and period are one, which has the parts, hours, "up to",
+   floor and name that any of them states, each once. A contradiction has the advertisement refused.
+5. **Restated.** A package, total or OTE is set aside if another figure remains that isn't one. Then so
+   is one in brackets or after "=" that follows a remaining figure in its sentence. Its "up to" is its
+   own, and what it includes as a package is read as a larger package's contents are. If its highest
+   package exceeds the pay's by over 1%, the excess is listed as unexplained, and never added.
+6. **Used.** The rest give one range, from the lowest full-time package to the highest. Ties go to the
+   earlier figure, and equal ends give an exact pay. An "up to" leaves no lower bound and a floor no
+   upper one, and both have the advertisement refused. Only a lone one gives a part-time range.
+
+A sentence with no figure that gives super's side reaches every used figure that states none, unless
+it follows a restated figure. The batch job counts each advertisement once.
+
 ## Pricing
 - Sums are converted to the basis and then split. Half a cent rounds up, and base pay takes up the
   rounding of included components.
@@ -150,7 +174,9 @@ README.md gives the rule. These are its details.
 - Included super isn't paid again on a loading that's on top.
 - A part isn't priced if it's a ceiling, a range, over 100%, or has no number and no supplied rate.
   Nor are one-off or occasional benefits, discounts, salary packaging, or GST. README.md gives the
-  exception for super's percentage. Two ceilings or ranges for that allow the rates that both do.
+  exception for super's percentage. Two bounds or ranges for that allow the rates that both do.
+- Super whose percentage is a floor is priced at that floor or the supplied rate, whichever is higher,
+  and that rate is listed as assumed.
 - An extra's sum with no period, beside it or its name, is yearly beside a yearly figure, and
   otherwise isn't priced.
 - Without "pro rata", a part-time job's yearly figure is taken to be for full-time hours, and a
