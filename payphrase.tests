@@ -539,3 +539,16 @@ test "'up to 6 figures' is a ceiling on the figure after it" {
   expect amounts("Up to 6 figures $100k")
     == "base up to $100,000.00 + super up to $12,000.00 = package up to $112,000.00"
 }
+
+test "super whose percentage is a floor is priced, and its rate is listed" {
+  (text, meant, rate) = each(
+    ("$90k + at least 15% super", "base $90,000.00 + super $13,500.00 = package $103,500.00", 15),
+    ("$90k + minimum 10% super", "base $90,000.00 + super $10,800.00 = package $100,800.00", 12),
+    (
+      "$115k incl. at least 15% super",
+      "base $100,000.00 + super $15,000.00 = package $115,000.00",
+      15,
+    ),
+  )
+  expect amounts(text) == meant and described(text).contains("super at {rate}%")
+}

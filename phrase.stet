@@ -57,7 +57,8 @@ pub type Worth =
   | sum(Sum, Period?)
   // It has no one value, as in "a bonus of up to 20%".
   | variable
-  // The least and the most that super's percentage may be. The least is 0 in "up to 17% super".
+  // The least and the most that super's percentage may be. The least is 0 in "up to 17% super",
+  // and the most is 100 in "at least 15% super".
   | percent_between(Rate, Rate)
 
 // Super, a loading or an extra.

@@ -214,7 +214,7 @@ fn Joiner.with_percent(self, kind: Kind, worth: Worth, first: Size, last: Size) 
     }
   }
 
-  // Only super has to be paid at some rate, so any other ceiling or range has no one value.
+  // Only super has to be paid at some rate, so any other bound or range has no one value.
   is_variable = worth is :percent_between(_, _) and kind is not :superannuation
   (:part(kind, if is_variable { :variable } else { worth }), last)
 }

@@ -88,6 +88,7 @@ fn Cursor.read_percent(edit self, percent: Percent, bound: Bound) -> Worth {
 
   if @read_last_percent(bound) is some(last) { return percent_range(percent, last, bound) }
   if bound is :ceiling { return percent_range(0, percent, bound) }
+  if bound is :floor { return percent_range(percent, 100, bound) }
   if bound is :plain and Rate.of(percent) is some(rate) { :percent(rate) } else { :variable }
 }
 

@@ -5,6 +5,7 @@ import ../refusal { Refusal }
 import ../rules/ceilings
 import ./asides
 import ./figure_periods
+import ./floors
 import ./groups
 import ./idioms
 import ./items { Item, Meaning, Money, has_up_to, have_ceilings_of, may_name_package }
@@ -58,7 +59,8 @@ pub fn has_larger_package(text: Str) -> Bool {
 pub fn group(text: Str, all: [Token], figure: Figure? = none) -> List<Item> {
   claim if succeeds { have_ceilings_of(result, all) }
 
-  workloads.join(text, idioms.resolve(text, mentions.join(text, quantities.gather(all), figure)))
+  gathered = floors.resolve(text, quantities.gather(all))
+  workloads.join(text, idioms.resolve(text, mentions.join(text, gathered, figure)))
 }
 
 // The parts are read from `sided`, which differs from `items` if the package is larger than the

@@ -51,10 +51,42 @@ test "two mentions of super allow the rates that both do" {
     == standardise("$90k + {rate}% super", usual).pay.full_time
 }
 
-test "any other part that's a ceiling or a range has no price, and nor has a floor for super" {
+test "a floor for super is priced at that or the supplied rate, whichever is higher" (
+  floor: Percentage,
+  supplied: Percentage,
+) {
   part = each(
-    each("up to 20%", "10-30%") + each(" loading", " leave loading", " bonus"),
-    each("up to $9,000 super", "at least 15% super"),
+    each("at least N%", "minimum N%", "a minimum of N%", "N% or more", "N% minimum", "N%+")
+      + " super",
+    "super " + each("of at least N%", "from N%", "(min N%)", "(N% minimum)", "of N% or more"),
+    each("minimum super of N%", "N% super minimum", "N% super (or higher)"),
+  )
+  figure = each("Salary $90k +", "Up to $45ph incl.")
+  terms = Terms { ..usual, super_rate: Percent(supplied) }
+  pay = read_either_way("{figure} {part.replace("N", "{floor}")}", terms)
+
+  rate = max(floor, supplied)
+  expect pay.full_time == standardise("{figure} {rate}% super", terms).pay.full_time
+  expect pay.assumptions.filter(each => each is :rate(_, _))
+    == [:rate(:superannuation, Percent(rate))]
+  expect pay.unpriced == [] and pay.phrase.unread == []
+}
+
+test "a floor that's only near super's percentage leaves it exact" {
+  (text, meant) = each(
+    ("10% super " + each("from day one", "minimum age applies", "\nMinimum"), "10% super"),
+    ("10% super, minimum 2 years' experience", "10% super"),
+    ("10% super + bonus of 5% or more", "10% super + 5% bonus"),
+    ("bonus 15%+ super", "15% bonus + super"),
+  )
+  expect read_either_way("$90k + {text}").full_time
+    == standardise("$90k + {meant}", usual).pay.full_time
+}
+
+test "any other part that's a bound or a range has no price" {
+  part = each(
+    each("up to 20%", "10-30%", "at least 15%") + each(" loading", " leave loading", " bonus"),
+    each("up to $9,000 super", "at least $9,000 super"),
   )
   expect read_either_way("$90k + {part}").unpriced.map(each => each.words) == [part]
 }
