@@ -53,7 +53,7 @@ pub fn find_phrases(advertisement: Str, terms: Terms) -> List<Text> {
   phrases.map(draft => draft.finish())
 }
 
-fn text_of(advertisement: Str, words: [Token]) -> Str {
+pub fn text_of(advertisement: Str, words: [Token]) -> Str {
   advertisement[words[0].start..words[words.size - 1].end]
 }
 
@@ -64,12 +64,12 @@ fn name_of_package(sentence: [Token]) -> Text {
 }
 
 // The figure is none if it can't be read.
-type Role = figure(Figure?) | note(Note) | other
+pub type Role = figure(Figure?) | note(Note) | other
 
 // Before the first figure, any sum that's plainly a part's is small enough to be one.
 const largest_figure: Figure = :exactly(1_000_000_000_000)
 
-fn blanket_of(text: Str, sentence: [Token], earlier: Figure?, terms: Terms) -> Blanket? {
+pub fn blanket_of(text: Str, sentence: [Token], earlier: Figure?, terms: Terms) -> Blanket? {
   if not sentence.any(token => token.word is :kind(_)) { return none }
   if not sentence.any(token => blankets.is_quantifier(text[token.start..token.end])) { return none }
 
@@ -85,7 +85,7 @@ fn blanket_of(text: Str, sentence: [Token], earlier: Figure?, terms: Terms) -> B
 }
 
 // Parts a figure's sentence at its line breaks, brackets, colons and dashes, and before ", all".
-fn clauses(text: Str, sentence: [Token]) -> List<[Token]> {
+pub fn clauses(text: Str, sentence: [Token]) -> List<[Token]> {
   var found = List<[Token]>(), start = 0
   for at, token in sentence {
     next = sentence.get(at + 1)
@@ -104,7 +104,7 @@ fn clauses(text: Str, sentence: [Token]) -> List<[Token]> {
 }
 
 // A sentence about pay is kept even if its figure can't be read, so that it's refused and not lost.
-fn role_of(text: Str, sentence: [Token], earlier: Figure?, terms: Terms) -> Role {
+pub fn role_of(text: Str, sentence: [Token], earlier: Figure?, terms: Terms) -> Role {
   is_about_pay = sentence.any(token => match token.word {
     :kind(kind) => kind.goes_with_pay()
     other => other is :pay(_) | :base | :package | :on_target | :pro_rata | :fte

@@ -1,22 +1,44 @@
 // Writes the standard description of a job's pay.
 
-import ./phrase { Part, Period, Treatment }
+import ./jobs/job_pay { JobPay }
+import ./phrase { Kind, Part, Period, Treatment }
 import ./pricing/assumption { Assumption }
+import ./pricing/breakdown { Breakdown }
 import ./pricing/money { Amount }
-import ./pricing/pay { Pay, PayRange }
+import ./pricing/pay { PartTime, Pay, PayRange }
 
 // Returns one line. Its sentences always come in this order, and an empty one is left out.
 pub fn write(pay: Pay) -> Text {
-  var sentences: List<Text> = ["Full-time: {summary(pay.full_time, pay.basis)}."]
-  if pay.part_time is some(job) {
-    sentences.push("At {plain(job.share.text())} FTE: {summary(job.pay, pay.basis)}.")
+  (
+    ranges(pay.full_time, pay.part_time, pay.basis)
+      + lists(pay.unpriced, pay.assumptions, pay.phrase.unread)
+  ).join(" ")
+}
+
+// Does the same for a whole advertisement's pay.
+pub fn write_job(pay: JobPay) -> Text {
+  (
+    ranges(pay.full_time, pay.part_time, pay.basis)
+      + lists(pay.unpriced, pay.assumptions, pay.unread)
+  ).join(" ")
+}
+
+fn ranges(full_time: PayRange, part_time: PartTime?, basis: Period) -> List<Text> {
+  var sentences: List<Text> = ["Full-time: {summary(full_time)} per {basis}."]
+  if part_time is some(job) {
+    sentences.push("At {plain(job.share.text())} FTE: {summary(job.pay)} per {basis}.")
   }
 
-  add_list(edit sentences, "Inside base pay, not priced", unpriced(pay.unpriced, :included))
-  add_list(edit sentences, "On top, not priced", unpriced(pay.unpriced, :added))
-  add_list(edit sentences, "Assumed", pay.assumptions.map(explain))
-  add_list(edit sentences, "Not read", pay.phrase.unread.map(words => "\"{one_line(words)}\""))
-  sentences.join(" ")
+  sentences
+}
+
+fn lists(parts: [Part], assumptions: [Assumption], unread: [Text]) -> List<Text> {
+  var sentences = List<Text>()
+  add_list(edit sentences, "Inside base pay, not priced", unpriced(parts, :included))
+  add_list(edit sentences, "On top, not priced", unpriced(parts, :added))
+  add_list(edit sentences, "Assumed", assumptions.map(explain))
+  add_list(edit sentences, "Not read", unread.map(words => "\"{one_line(words)}\""))
+  sentences
 }
 
 fn add_list(edit sentences: List<Text>, title: Str, entries: [Text]) {
@@ -24,20 +46,26 @@ fn add_list(edit sentences: List<Text>, title: Str, entries: [Text]) {
 }
 
 // Every amount carries its range's "up to" or "from", so none can be quoted alone as a promise.
-fn summary(range: PayRange, basis: Period) -> Text {
-  (bound, low, high) = match range {
-    :exactly(end) => ("", end, end)
-    :between(low, high) => ("", low, high)
-    :up_to(end) => ("up to ", end, end)
-    :from(end) => ("from ", end, end)
+fn summary(range: PayRange) -> Text {
+  match range {
+    :exactly(end) => addition("", end, end)
+    :up_to(end) => addition("up to ", end, end)
+    :from(end) => addition("from ", end, end)
+    :between(low, high) if kinds(low) == kinds(high) => addition("", low, high)
+    // The ends come from two figures with different components.
+    :between(low, high) => "{addition("", low, low)} to {addition("", high, high)}"
   }
+}
 
+fn kinds(end: Breakdown) -> List<Kind> { end.components.map(component => component.kind) }
+
+fn addition(bound: Str, low: Breakdown, high: Breakdown) -> Text {
   var text = "base {bound}{span(low.base, high.base)}"
   for i, component in low.components {
     text.add(" + {component.kind.label} {bound}{span(component.amount, high.components[i].amount)}")
   }
 
-  "{text} = package {bound}{span(low.package, high.package)} per {basis}"
+  "{text} = package {bound}{span(low.package, high.package)}"
 }
 
 fn span(low: Amount, high: Amount) -> Text {

@@ -2,6 +2,9 @@
 
 import ./advertisement
 import ./description
+import ./jobs/figures
+import ./jobs/job_pay { JobPay }
+import ./jobs/roles { Role }
 import ./phrase { Phrase, has_each_kind_once }
 import ./pricing/pay { Pay }
 import ./pricing/terms { Terms }
@@ -19,6 +22,36 @@ pub data Standardised {
   pay: Pay,
   // The pay on one line, with everything that was assumed or passed over.
   description: Text,
+}
+
+// A figure that was found in an advertisement.
+pub data Listed { words: Text, role: Role }
+
+pub data Advertised {
+  // It's none if the advertisement has no figure for pay.
+  pay: JobPay?,
+  // The pay on one line, with everything that was assumed or passed over.
+  description: Text,
+  // Every figure that was found, in order.
+  figures: List<Listed>,
+}
+
+// Gives the plain text of an advertisement one pay, on the basis that `terms` gives.
+export fn standardise_advertisement(text: Str, terms: Terms) -> Advertised fails Refusal {
+  found = figures.find(text, terms)
+  outcome = roles.assign(found, terms)
+  Advertised {
+    pay: outcome.pay,
+    description: if outcome.pay is some(job) {
+      description.write_job(job)
+    } else {
+      "No pay found."
+    },
+    figures: List.filled_by(found.size, at => Listed {
+      words: found[at].words,
+      role: outcome.roles[at],
+    }),
+  }
 }
 
 // Returns the pay phrases in the plain text of an advertisement, each ready for `standardise`.

@@ -24,6 +24,8 @@ pub type Refusal =
   | parts_exceed_figure
   // An amount came to more than a trillion dollars.
   | too_large
+  // One of an advertisement's figures says "up to", and another has no upper bound.
+  | ceiling_and_floor
 
 pub Refusal is Shown {
   fn text(self) -> Text {
@@ -39,6 +41,7 @@ pub Refusal is Shown {
       :unclear_hours => "the figure is for part-time hours that aren't given exactly"
       :parts_exceed_figure => "the included parts come to more than the figure"
       :too_large => "an amount comes to more than a trillion dollars"
+      :ceiling_and_floor => "one figure is a ceiling and another is a floor, so there's no bound"
     }
   }
 }

@@ -1,0 +1,68 @@
+// Finds each figure in an advertisement, with the sentences that go with it.
+
+import ../advertisement { blanket_of, clauses, role_of, text_of }
+import ../drafts { Blanket, Draft }
+import ../phrase { Figure }
+import ../pricing/terms { Terms }
+import ../reading/tokens { Token }
+
+pub data Found {
+  // The figure's own words.
+  words: Text,
+  // Those words, and the sentences that go with them.
+  draft: Draft,
+}
+
+pub fn find(text: Str, terms: Terms) -> List<Found> {
+  var finder = Finder { terms }
+  all = tokens.split(text)
+  for sentence in all.split_where(token => token.word is :stop) { finder.read(text, sentence) }
+
+  if not finder.for_all.is_empty() {
+    for edit figure in finder.found { figure.draft.add_blankets(finder.for_all) }
+  }
+
+  finder.found
+}
+
+type Finder {
+  terms: Terms,
+  found: List<Found> = [],
+  // The position of the figure that the next sentence would go with, and its sums.
+  latest: Size? = none,
+  sums: Figure? = none,
+  // The sentences that come before the first figure.
+  early: Draft = Draft {},
+  for_all: Map<Text, Blanket> = Map(),
+}
+
+fn Finder.read(edit self, text: Str, sentence: [Token]) {
+  if sentence.is_empty() { return }
+  words = text_of(text, sentence)
+  if blanket_of(text, sentence, @sums, @terms) is some(blanket) {
+    @for_all[words] = blanket
+    return
+  }
+
+  match role_of(text, sentence, @sums, @terms) {
+    :figure(sums) => @add_figure(text, sentence, sums)
+    :note(note) => match @latest {
+      some(at) => @found[at].draft.add(note, words)
+      none => @early.add(note, words)
+    }
+    :other => {}
+  }
+}
+
+fn Finder.add_figure(edit self, text: Str, sentence: [Token], sums: Figure?) {
+  words = text_of(text, sentence)
+  var draft = replace(edit @early, Draft {})
+  draft.text.insert(0, words)
+  (@latest, @sums) = (@found.size, sums)
+  @found.push(Found { words, draft })
+
+  for clause in clauses(text, sentence) {
+    blanket = blanket_of(text, clause, @sums, @terms) else continue
+    @for_all[text_of(text, clause)] = blanket
+  }
+}

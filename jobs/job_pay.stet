@@ -1,0 +1,81 @@
+// Makes one pay from the figures of an advertisement that are used.
+
+import ../phrase { Part, Period }
+import ../pricing/assumption { Assumption }
+import ../pricing/breakdown { Breakdown }
+import ../pricing/pay { PartTime, Pay, PayRange }
+import ../refusal { Refusal }
+
+pub data JobPay {
+  // What each used figure comes to, in order.
+  used: List<Pay>,
+  // The period that each amount below is for.
+  basis: Period,
+  // From the lowest full-time package to the highest. Each end has its own figure's components.
+  full_time: PayRange,
+  // What a part-time job pays for its own hours, if just one figure is used.
+  part_time: PartTime?,
+  // These three have the entries of every used figure.
+  unpriced: List<Part>,
+  assumptions: List<Assumption>,
+  unread: List<Text>,
+}
+
+pub fn combine(used: [Pay]) -> JobPay {
+  require not used.is_empty()
+
+  JobPay {
+    used,
+    basis: used[0].basis,
+    full_time: span(used),
+    part_time: if used.size == 1 { used[0].part_time } else { none },
+    unpriced: union(used.map(pay => pay.unpriced)),
+    assumptions: union(used.map(pay => pay.assumptions)),
+    unread: union(used.map(pay => pay.phrase.unread)),
+  }
+}
+
+fn span(used: [Pay]) -> PayRange {
+  require not used.is_empty()
+
+  (low, high) = (lowest(used), highest(used))
+  has_ceiling = used.any(pay => pay.full_time is :up_to(_))
+  has_floor = used.any(pay => pay.full_time is :from(_))
+  match (has_ceiling, has_floor) {
+    (true, true) => fail Refusal.ceiling_and_floor
+    (true, false) => :up_to(high)
+    (false, true) => :from(low)
+    (false, false) => if low.package == high.package { :exactly(low) } else { :between(low, high) }
+  }
+}
+
+fn ends(pay: Pay) -> List<Breakdown> {
+  match pay.full_time {
+    :exactly(end) | :up_to(end) | :from(end) => [end]
+    :between(low, high) => [low, high]
+  }
+}
+
+// In these two, a tie goes to the earlier figure.
+pub fn lowest(all: [Pay]) -> Breakdown {
+  require not all.is_empty()
+
+  all.flat_map(ends).min_by(end => end.package.units) else panic("each pay has an end")
+}
+
+pub fn highest(all: [Pay]) -> Breakdown {
+  require not all.is_empty()
+
+  all.flat_map(ends).min_by(end => -end.package.units) else panic("each pay has an end")
+}
+
+// Leaves out what an earlier list has. One list may have an entry twice, as for two allowances.
+pub fn union<T: Key + Copy + Owned>(lists: [List<T>]) -> List<T> {
+  var all = List<T>(), seen = Set<T>()
+  for list in lists {
+    all.append(list.filter(entry => not seen.has(entry)))
+    seen.extend(list)
+  }
+
+  all
+}

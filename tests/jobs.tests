@@ -1,0 +1,101 @@
+// Checks the one pay that a whole advertisement is given, and the role of each of its figures.
+
+import ../jobs/job_pay { JobPay }
+import ../payphrase { standardise, standardise_advertisement }
+import ../pricing/terms { Terms }
+
+const usual = Terms { super_rate: 12, loading_rate: 25, hours_per_week: 38 }
+
+// A bar stands for a line break.
+fn described(lines: Str) -> Text {
+  standardise_advertisement(lines.replace(" | ", "\n"), usual).description
+}
+
+fn pay(lines: Str) -> JobPay {
+  standardise_advertisement(lines.replace(" | ", "\n"), usual).pay else panic("it has pay")
+}
+
+// Returns each figure's words and role.
+fn listed(lines: Str) -> List<(Text, Text)> {
+  figures = standardise_advertisement(lines.replace(" | ", "\n"), usual).figures
+  figures.map(figure => (figure.words, copy "{figure.role}".cut('(').0))
+}
+
+fn roles(lines: Str) -> Text { listed(lines).map(figure => figure.1).join(", ") }
+
+fn full_time(description: Str) -> Text {
+  description.cut_text(" per year.").0.trim_prefix("Full-time: ")
+}
+
+fn amounts(lines: Str) -> Text { full_time(described(lines)) }
+
+fn package(lines: Str) -> Text { amounts(lines).cut_text("= package ").1 else "" }
+
+// Returns the amounts of a single phrase.
+fn as_phrase(text: Str) -> Text { full_time(standardise(text, usual).description) }
+
+test "a lone figure is described as its phrase is" {
+  text = each("$80-90k + super, pro rata 0.6", "We pay up to $45ph incl. loading + car")
+  expect described(text) == standardise(text, usual).description
+  expect listed("Join our team | {text} | Apply today") == [(text, "used")]
+}
+
+test "an advertisement with no figure has no pay" {
+  result = standardise_advertisement(each("Competitive salary", ""), usual)
+  expect result.pay is none and result.figures == [] and result.description == "No pay found."
+}
+
+test "a figure that can't be priced is set aside with its reason" {
+  text = "Salary $90,000 + super | On-call pay is $300 per shift"
+  expect package(text) == "$100,800.00" and roles(text) == "used, unreadable"
+  expect standardise_advertisement(text.replace(" | ", "\n"), usual).figures[1].role
+    == :unreadable(:other_period)
+}
+
+test "if that leaves none, the advertisement is refused for the first reason" {
+  expect pay("Pay is $300 per shift" + each("", " | Salary $90-80k")) fails :other_period
+  expect pay("Salary $90-80k | Pay is $300 per shift") fails :reversed_range
+}
+
+test "each end of the range keeps its own figure's components" {
+  text = "Casual rate $55ph incl. loading | Permanent salary $90,000 + super"
+  expect described(text)
+    == "Full-time: base $90,000.00 + super $10,800.00 = package $100,800.00"
+      + " to base $86,944.00 + loading $21,736.00 + super $13,041.60 = package $121,721.60 per year."
+      + " Assumed: loading at 25%; super at 12%; super is on top; 38 hours in a full-time week;"
+      + " 52 weeks in a year; the figure is per year. Not read: \"Casual\"; \"Permanent\"."
+}
+
+test "the range runs over the ends of every figure" {
+  expect amounts("Salary $85k | Salary $80-90k | Salary $88-100k") == as_phrase("$80-100k")
+}
+
+test "equal ends give an exact pay, and a tie goes to the earlier figure" {
+  equal = "$98,800 per year + super | $50 per hour + super"
+  expect pay(equal).full_time is :exactly(_) and package(equal) == "$110,656.00"
+
+  (first, second) =
+    each(("$98,800 pa", "$50ph incl. loading"), ("$50ph incl. loading", "$98,800 pa"))
+  expect amounts("{first} | {second}") == as_phrase(first)
+  expect amounts("{first} | {second} | Salary up to $50k") == as_phrase("up to {first}")
+  expect amounts("{first} | {second} | Salary from $150k") == as_phrase("from {first}")
+}
+
+test "any ceiling leaves no lower bound, and any floor no upper one" {
+  (ceiling, floor) = ("Junior salary up to $80,000 + super", "Senior salary from $100,000 + super")
+  expect package("{ceiling} | Senior salary $100,000 + super") == "up to $112,000.00"
+  expect package("Junior salary $80,000 + super | {floor}") == "from $89,600.00"
+  expect pay("{ceiling} | {floor}") fails :ceiling_and_floor
+}
+
+test "a figure between the ends has its assumptions, unpriced parts and unread words listed" {
+  result =
+    pay("Salary $70k + car | Salary $80k + leave loading + shares, zebra | Salary $99k + car")
+  expect result.assumptions.has(:rate(:leave_loading, 17.5))
+  expect result.unpriced.map(part => part.words) == ["car", "shares"] and result.unread == ["zebra"]
+}
+
+test "there's a part-time range only when one figure is used" {
+  expect pay("Salary $80k, pro rata 0.6 | Pay is $300 per shift").part_time is not none
+  expect pay("Salary $80k, pro rata 0.6 | Salary $90k, pro rata 0.6").part_time is none
+}
