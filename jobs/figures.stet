@@ -4,7 +4,9 @@ import ../advertisement { blanket_of, clauses, role_of, text_of }
 import ../drafts { Blanket, Draft }
 import ../phrase { Figure }
 import ../pricing/terms { Terms }
+import ../reading/reader
 import ../reading/tokens { Token }
+import ./levels
 
 pub data Found {
   // The figure's own words.
@@ -50,8 +52,20 @@ fn Finder.read(edit self, text: Str, sentence: [Token]) {
       some(at) => @found[at].draft.add(note, words)
       none => @early.add(note, words)
     }
-    :other => {}
+    :other => if sums_after_level(text, sentence) is some(sums) {
+      @add_figure(text, sentence, sums)
+    }
   }
+}
+
+fn sums_after_level(text: Str, sentence: [Token]) -> Figure? {
+  if not sentence.any(token => token.word.has_dollar_sign()) { return none }
+  items = reader.group(text, sentence) catch _ { return none }
+  for at, item in items {
+    if item.meaning is :money(money) and levels.has_label(text, items, at) { return money.figure }
+  }
+
+  none
 }
 
 fn Finder.add_figure(edit self, text: Str, sentence: [Token], sums: Figure?) {

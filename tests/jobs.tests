@@ -1,7 +1,7 @@
 // Checks the one pay that a whole advertisement is given, and the role of each of its figures.
 
 import ../jobs/job_pay { JobPay }
-import ../payphrase { standardise, standardise_advertisement }
+import ../payphrase { find_phrases, standardise, standardise_advertisement }
 import ../pricing/terms { Terms }
 
 const usual = Terms { super_rate: 12, loading_rate: 25, hours_per_week: 38 }
@@ -98,4 +98,22 @@ test "a figure between the ends has its assumptions, unpriced parts and unread w
 test "there's a part-time range only when one figure is used" {
   expect pay("Salary $80k, pro rata 0.6 | Pay is $300 per shift").part_time is not none
   expect pay("Salary $80k, pro rata 0.6 | Salary $90k, pro rata 0.6").part_time is none
+}
+
+test "a figure is found after a level, a grade or the like" {
+  label = each("Level N:", "Grade N:", "Band N.5:", "APSN:", "Step N", "Year N apprentice:")
+  text = "{label.replace("N", "1")} $80,000 | {label.replace("N", "2")} $90,000"
+  expect amounts(text)
+    == "base $80,000.00 to $90,000.00 + super $9,600.00 to $10,800.00"
+      + " = package $89,600.00 to $100,800.00"
+  expect roles(text) == "used, used"
+}
+
+test "a level may have a letter or a Roman numeral" {
+  expect roles(each("Band A: $80,000", "Grade III: up to $80,000", "Level 2a: $35")) == "used"
+}
+
+test "no other label makes a figure, and find_phrases goes by none" {
+  expect roles(each("Prize 1: $500", "Level of cover: $50,000", "Level 1 staff approve $500")) == ""
+  expect find_phrases("Level 1: $80,000", usual) == []
 }
