@@ -95,5 +95,6 @@ fn explain(assumption: Assumption) -> Text {
     :days_per_week(days) => "{plain(days.text())} days in a full-time week"
     :weeks_per_year(weeks) => "{plain(weeks.text())} weeks in a year"
     :leave_weeks(weeks) => "{plain(weeks.text())} weeks of leave"
+    :penalty_rate => "a penalty rate was taken for the pay"
   }
 }

@@ -7,28 +7,49 @@ import ../refusal { Refusal }
 import ../salaries
 import ./figures { Found }
 import ./job_pay { JobPay }
+import ./penalties
 
 pub type Role =
   // It can't be priced, for this reason.
   | unreadable(Refusal)
+  // It's for weekends, public holidays, afternoons, evenings or nights.
+  | penalty
   | used
 
 // There's one role for each figure.
 pub data Outcome { roles: List<Role>, pay: JobPay? }
 
+// A figure that can be priced. `at` is its position among those that were found.
+type Candidate { at: Size, pay: Pay }
+
 pub fn assign(found: [Found], terms: Terms) -> Outcome {
-  var roles = List<Role>(), used = List<Pay>()
-  for figure in found {
+  var roles = List<Role>(), ordinary = List<Candidate>(), penalty_rates = List<Candidate>()
+  for at, figure in found {
     pay = price(figure.draft.finish(), terms) catch reason {
       roles.push(:unreadable(reason))
       continue
     }
 
-    roles.push(:used)
-    used.push(pay)
+    if penalties.is_labelled(figure.words) {
+      roles.push(:penalty)
+      penalty_rates.push(Candidate { at, pay })
+    } else {
+      roles.push(:used)
+      ordinary.push(Candidate { at, pay })
+    }
   }
 
-  if not used.is_empty() { return Outcome { roles, pay: job_pay.combine(used) } }
+  if not ordinary.is_empty() {
+    return Outcome { roles, pay: job_pay.combine(ordinary.map(each => each.pay)) }
+  }
+
+  if penalty_rates.min_by(each => job_pay.lowest([each.pay]).package.units) is some(lowest) {
+    roles[lowest.at] = :used
+    var job = job_pay.combine([lowest.pay])
+    job.assumptions.push(:penalty_rate)
+    return Outcome { roles, pay: job }
+  }
+
   for role in roles {
     if role is :unreadable(reason) { fail reason }
   }

@@ -22,3 +22,5 @@ pub type Assumption =
   | weeks_per_year(WeeksPerYear)
   // Leave loading was paid on this many weeks of the year.
   | leave_weeks(WeeksPerYear)
+  // An advertisement has only penalty rates, so the lowest was taken for its pay.
+  | penalty_rate

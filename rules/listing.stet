@@ -22,6 +22,7 @@ pub spec fn is_true(assumption: Assumption, phrase: Phrase, terms: Terms) -> Boo
     :days_per_week(days) => days == conversion.full_time_days(phrase, terms)
     :weeks_per_year(weeks) => weeks == terms.weeks_per_year
     :leave_weeks(weeks) => weeks == terms.leave_weeks
+    :penalty_rate => false
   }
 }
 

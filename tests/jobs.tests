@@ -117,3 +117,37 @@ test "no other label makes a figure, and find_phrases goes by none" {
   expect roles(each("Prize 1: $500", "Level of cover: $50,000", "Level 1 staff approve $500")) == ""
   expect find_phrases("Level 1: $80,000", usual) == []
 }
+
+test "a figure for weekends, public holidays or late hours is set aside" {
+  time = each(
+    each("Saturday", "Sundays", "Sat/Sun", "weekend", "Public Holidays", "Saturdays and Sundays"),
+    each("afternoon shift", "evenings", "Night", "Friday nights", "weekday evenings"),
+  )
+  line = each(
+    each("TIME $63ph", "TIME rate: $63ph", "TIME - $63ph", "TIME:\n$63ph", "TIME = $63ph"),
+    each("$63ph TIME", "$63ph on TIME", "$63ph (TIME)", "$63ph incl. loading + super for TIME"),
+    "TIME rate (incl. loading) $63ph",
+  ).replace("TIME", time)
+  expect roles("{line} | Weekdays $35ph") == "penalty, used"
+  expect amounts("{line} | Weekdays $35ph") == as_phrase("$35ph")
+}
+
+test "a figure that's only near such a word isn't" {
+  line = each(
+    "$35ph " + each("Mon-Sat", "Monday to Sunday", "weekends and weekdays", "day or night shifts"),
+    "$35ph" + each(" + weekend penalties", " + night shift allowance", " + loading for nights"),
+    "$35ph" + each(", no weekends", " (no nights)", " with weekend work", " weekends off"),
+    each("No weekends - $35ph", "Enjoy your weekends and earn $35ph", "Holiday park host $35ph"),
+  )
+  expect roles("{line} | Senior $40ph") == "used, used"
+}
+
+test "if only penalty rates remain, the lowest is used, and that's listed" {
+  text = "Sunday $63ph | Saturday $49ph"
+  expect amounts(text) == "base $96,824.00 + super $11,618.88 = package $108,442.88"
+  expect roles(text) == "penalty, used"
+  expect described(text).contains("a penalty rate was taken for the pay")
+  expect roles("Pay is $300 per shift | Sunday $49ph | Saturday $49ph")
+    == "unreadable, used, penalty"
+  expect not pay("{text} | Weekdays $35ph").assumptions.has(:penalty_rate)
+}
