@@ -7,6 +7,7 @@ import ../pricing/terms { Terms }
 import ../reading/reader
 import ../reading/tokens { Token }
 import ./levels
+import ./pieces { Piece }
 
 pub data Found {
   // The figure's own words.
@@ -47,13 +48,13 @@ fn Finder.read(edit self, text: Str, sentence: [Token]) {
   }
 
   match role_of(text, sentence, @sums, @terms) {
-    :figure(sums) => @add_figure(text, sentence, sums)
+    :figure(sums) => @add_figures(text, sentence, sums)
     :note(note) => match @latest {
       some(at) => @found[at].draft.add(note, words)
       none => @early.add(note, words)
     }
     :other => if sums_after_level(text, sentence) is some(sums) {
-      @add_figure(text, sentence, sums)
+      @add_figures(text, sentence, sums)
     }
   }
 }
@@ -68,12 +69,13 @@ fn sums_after_level(text: Str, sentence: [Token]) -> Figure? {
   none
 }
 
-fn Finder.add_figure(edit self, text: Str, sentence: [Token], sums: Figure?) {
-  words = text_of(text, sentence)
-  var draft = replace(edit @early, Draft {})
-  draft.text.insert(0, words)
-  (@latest, @sums) = (@found.size, sums)
-  @found.push(Found { words, draft })
+fn Finder.add_figures(edit self, text: Str, sentence: [Token], sums: Figure?) {
+  for piece in pieces.split(text, sentence) else [Piece { words: text_of(text, sentence), sums }] {
+    var draft = replace(edit @early, Draft {})
+    draft.text.insert(0, piece.words)
+    (@latest, @sums) = (@found.size, piece.sums)
+    @found.push(Found { words: piece.words, draft })
+  }
 
   for clause in clauses(text, sentence) {
     blanket = blanket_of(text, clause, @sums, @terms) else continue

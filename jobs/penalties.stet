@@ -33,6 +33,10 @@ fn time_at(text: Str, items: [Item], at: Int) -> Time? {
   times.get(word)
 }
 
+pub fn names_time(text: Str, items: [Item], at: Int) -> Bool {
+  time_at(text, items, at) is not none
+}
+
 // `words` are one figure's own. "Mon-Sat" and "day and night" cover ordinary hours too.
 pub fn is_labelled(words: Str) -> Bool {
   items = reader.group(words, tokens.split(words)) catch _ { return false }

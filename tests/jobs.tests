@@ -151,3 +151,58 @@ test "if only penalty rates remain, the lowest is used, and that's listed" {
     == "unreadable, used, penalty"
   expect not pay("{text} | Weekdays $35ph").assumptions.has(:penalty_rate)
 }
+
+fn words(lines: Str) -> List<Text> { listed(lines).map(figure => figure.0) }
+
+test "a sentence may hold several figures, which a single phrase may not" {
+  line = "$35 p/h Mon-Fri, $49 Sat, $63 Sun"
+  text = "{line} | All rates include loading"
+  expect amounts(text)
+    == "base $55,328.00 + loading $13,832.00 + super $8,299.20 = package $77,459.20"
+  expect listed(text)
+    == [("$35 p/h Mon-Fri", "used"), ("$49 Sat", "penalty"), ("$63 Sun", "penalty")]
+  expect standardise(line, usual) fails :several_figures
+}
+
+test "each has its own words, whatever joins them" {
+  (first, second) = each(
+    ("Weekdays $35ph", "Saturdays and Sundays $49ph"),
+    ("$49ph Sat/Sun", "$35ph Mon-Fri"),
+    ("Level 1: $80,000 + super and a car", "Level 2: up to $90,000 incl. super"),
+    ("Junior salary $80k, plus super, pro rata 0.6", "senior salary $90k (Sydney, CBD)"),
+    ("Permanent $90k + super", "Casual $45ph incl. loading"),
+    ("Junior salary $80k max", "Senior salary $90k"),
+  )
+  expect words(first + each(", ", " or ", ", or ", " / ", "\n") + second) == [first, second]
+}
+
+test "a weaker separator will do, or none" {
+  (first, second) = each(
+    ("Weekdays $35ph", "Sat - $49ph"),
+    ("$35ph weekdays", "$49 Sat"),
+    ("Level 1: $80,000 + super", "Level 2: $90,000 + super"),
+    ("$80k base", "$90k base"),
+  )
+  expect words(first + each(" and ", " ") + second) == [first, second]
+}
+
+test words {
+  "$35ph, Mon-Fri, $49 Sat and Sun"                => ["$35ph, Mon-Fri", "$49 Sat and Sun"]
+  "Weekdays $35ph, Sat, Sun $49ph"                 => ["Weekdays $35ph", "Sat, Sun $49ph"]
+  "Weekdays = $35ph, Sat = $49ph"                  => ["Weekdays = $35ph", "Sat = $49ph"]
+  "Weekdays ($35ph), Sunday ($63ph)"               => ["Weekdays ($35ph)", "Sunday ($63ph)"]
+  "Weekdays ($35ph) Sunday ($63ph)"                => ["Weekdays ($35ph)", "Sunday ($63ph)"]
+  "$35ph ($49 Sat, $63 Sun) incl. loading"         => ["$35ph incl. loading", "$49 Sat", "$63 Sun"]
+  "$112k, negotiable ($56/hr) incl. super"         => ["$112k, negotiable incl. super", "$56/hr"]
+  "$100k (max, $112k package)"                     => ["$100k (max )", "$112k package"]
+  "$45ph or $90k + $10,800 super"                  => ["$45ph", "$90k + $10,800 super"]
+  "$100k base salary in a package of $112k"        => ["$100k base salary", "in a package of $112k"]
+  "Package $112k incl. super and base $100k"       => ["Package $112k incl. super", "base $100k"]
+  "Salary $90k, package with car and super: $120k" => ["Salary $90k", "package with car and super: $120k"]
+}
+
+test "one figure of a sentence may be unreadable, and a later sentence goes with the last" {
+  expect roles("Salary $90k + super, or " + each("$300 per shift", "US$60k")) == "used, unreadable"
+  expect amounts("Permanent salary $90k, casual $55ph | Loading is included")
+    == amounts("Salary $90k | Casual $55ph incl. loading")
+}

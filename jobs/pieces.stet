@@ -1,0 +1,244 @@
+// Parts a sentence that has several figures, so that each has its own words.
+
+import ../phrase { Figure }
+import ../reading/items { Item, Meaning, meaning_at }
+import ../reading/reader
+import ../reading/sentences
+import ../reading/subjects { is_hyphen, spelling }
+import ../reading/tokens { Token }
+import ../reading/treatments
+import ./penalties
+
+pub data Piece { words: Text, sums: Figure? }
+
+// Returns a piece for each figure, or none if there aren't several.
+pub fn split(text: Str, sentence: [Token]) -> List<Piece>? {
+  all = with_or_as_comma(text, sentence)
+  items = reader.group(text, all) catch _ { return none }
+  sums = find_sums(text, all, items)
+  if sums.size < 2 { return none }
+
+  cutter = Cutter {
+    text,
+    items,
+    is_first_bracketed: open_brackets(items[..sums[0]]) > 0,
+    labels_trail: is_label(text, items, sums[sums.size - 1] + 1),
+  }
+
+  cutter.share_out(sums)
+}
+
+// Otherwise the second sum would be the super's in "$90k + super or $45ph".
+fn with_or_as_comma(text: Str, sentence: [Token]) -> List<Token> {
+  var all = sentence.list()
+  for at in 1..all.size {
+    if all[at - 1].word is :kind(kind)
+        and kind.goes_with_pay()
+        and text[all[at].start..all[at].end].equals_no_case_ascii("or") {
+      all[at].word = :comma
+    }
+  }
+
+  all
+}
+
+// Returns the position of each figure. A sum may be a part of a later figure, though it's too large
+// for the first, as it is in "$45ph or $90k + $10,800 super".
+fn find_sums(text: Str, all: [Token], items: [Item]) -> List<Size> {
+  monies = List.filled_by(items.size, at => at).filter(at => items[at].meaning is :money(_))
+  var sums = List<Size>()
+  for i, at in monies {
+    if sums.size >= 2 {
+      start = all.partition_point(token => token.start < items[monies[i - 1]].end)
+      end = if monies.get(i + 1) is some(next) {
+        all.partition_point(token => token.start < items[next].start)
+      } else {
+        all.size
+      }
+
+      figure = figure_at(items, sums[sums.size - 1])
+      around = reader.group(text, all[start..end], figure) catch _ { items[at..=at].list() }
+      if not around.any(item => item.meaning is :money(_)) { continue }
+    }
+
+    sums.push(at)
+  }
+
+  sums
+}
+
+fn figure_at(items: [Item], at: Size) -> Figure {
+  :money(money) = items[at].meaning else panic("it's a sum")
+  money.figure
+}
+
+fn open_brackets(items: [Item]) -> Int {
+  items.count(item => item.meaning is :word(:open))
+    - items.count(item => item.meaning is :word(:close))
+}
+
+fn is_name(meaning: Meaning) -> Bool { meaning is :word(:pay(_) | :base | :package | :on_target) }
+
+fn is_label(text: Str, items: [Item], at: Int) -> Bool {
+  is_name(meaning_at(items, at)) or penalties.names_time(text, items, at)
+}
+
+fn is_small(meaning: Meaning) -> Bool { meaning is :word(:link | :filler) }
+
+// These go with the figure before them, unless they're in the next one's clause.
+fn is_detail(meaning: Meaning) -> Bool {
+  meaning is :part(_, _) | :workload(_) | :vague_workload
+    or meaning is :word(:pro_rata | :fte | :part_time | :up_to | :marker(_) | :per(_))
+}
+
+// `labels_trail` is true of "$35 weekdays $49 Sat", and false of "Weekdays $35 Sat $49".
+type Cutter { text: Str, items: [Item], is_first_bracketed: Bool, labels_trail: Bool }
+
+// What follows a bracket goes back to the figure that came before it.
+fn Cutter.share_out(self, sums: [Size]) -> List<Piece> {
+  var runs = List.filled(sums.size, List<(Size, Size)>()), cuts = List<Size>()
+  for i in 1..sums.size { cuts.push(@find_cut(sums[i - 1], sums[i])) }
+
+  // Each open bracket has the figure that it opened in, and whether it was left out of the words.
+  var brackets = List<(Size, Bool)>(), count = 0, owner = 0, previous: Size? = none
+  var is_starting = false
+  for at, item in @items {
+    is_cut = cuts.get(count) == at
+    var is_left_out = (is_cut or is_starting) and @is_joining(at)
+    if item.meaning is :word(:open) {
+      is_left_out = is_cut
+      brackets.push((owner, is_cut))
+    }
+
+    if is_cut { (count, owner) = (count + 1, count + 1) }
+    if item.meaning is :word(:close) and brackets.pop() is some(opened) {
+      (owner, is_left_out) = opened
+    }
+
+    is_starting = is_left_out and (is_cut or is_starting)
+    if is_left_out {
+      previous = none
+    } else if previous == owner and edit runs[owner].last() is some(run) {
+      run = (min(run.0, item.start), max(run.1, item.end))
+    } else {
+      runs[owner].push((item.start, item.end))
+      previous = owner
+    }
+  }
+
+  List.filled_by(sums.size, i => {
+    words = runs[i].map(((start, end)) => copy @text[start..end].trim_end_chars(ascii_set(", ")))
+    Piece {
+      words: words.filter(each => not each.is_empty()).join(" "),
+      sums: figure_at(@items, sums[i]),
+    }
+  })
+}
+
+// Returns the position at which the words of the sum at `next` start.
+fn Cutter.find_cut(self, last: Size, next: Size) -> Size {
+  var strong = List<Size>(), weak = List<Size>(), open: Size? = none, depth = 0, from = last + 1
+
+  // A bracket that's closed again holds no cut, and nor does the rest of the last figure's.
+  for at in reverse last + 1..next + 1 {
+    if @items[at].meaning is :word(:close) {
+      if depth == 0 { from = at + 1 }
+      depth += 1
+    } else if @items[at].meaning is :word(:open) and depth > 0 {
+      depth -= 1
+      if depth == 0 { from = last + 1 }
+      continue
+    } else if @items[at].meaning is :word(:open) and strong.is_empty() {
+      open = at
+    }
+
+    if depth > 0 { continue }
+    if @is_strong(at) { strong.push(at) } else if @is_joining(at) { weak.push(at) }
+  }
+
+  if from > last + 1 { weak.push(from) }
+  separators = (if strong.is_empty() { weak } else { strong }).reversed()
+  if open is some(at) {
+    has_label =
+      @is_first_bracketed or is_label(@text, @items, at - 1) or @items[at - 1].meaning is :count(_)
+    if not has_label or not separators.any(each => each < at) { return at }
+  }
+
+  if separators.is_empty() { @cut_by_labels(from, next) } else { @choose(separators, from, next) }
+}
+
+// The words between two separators go with the later figure, unless they're details of the earlier
+// one, or the later starts with its sum, as in "$35, Mon-Fri, $49 Sat".
+fn Cutter.choose(self, separators: [Size], from: Size, next: Size) -> Size {
+  final = separators[separators.size - 1]
+  may_end_label = @items[final].meaning is :word(:dash) or spelling(@text, @items, final) == "="
+  starts_with_sum =
+    @items[min(final + Int(@is_joining(final)), next)..next].all(item => is_small(item.meaning))
+  if starts_with_sum and (@labels_trail or not may_end_label) { return final }
+
+  end = @end_of_details(from, final)
+  separators.first_where(at => at >= end) else panic("the details end by the last separator")
+}
+
+fn Cutter.end_of_details(self, from: Size, end: Size) -> Size {
+  from + (@items[from..end].find_last_where(item => is_detail(item.meaning)) else -1) + 1
+}
+
+// With no separator, the figures are taken to have their labels all on the same side.
+fn Cutter.cut_by_labels(self, from: Size, next: Size) -> Size {
+  if @labels_trail {
+    return from
+      + (@items[from..next].find_last_where(item => not is_small(item.meaning)) else -1)
+      + 1
+  }
+
+  // The first name is still the earlier figure's in "$100k base salary in a package of $112k".
+  start = @end_of_details(from, next)
+  end = start + (@items[start..next].find_where(item => not is_name(item.meaning)) else 0)
+  if @items[end..next].all(item => is_small(item.meaning)) { start } else { end }
+}
+
+fn Cutter.is_strong(self, at: Size) -> Bool {
+  if sentences.starts_line(@text, @items, at) {
+    return not is_small(@items[at - 1].meaning) and not @leads_to_part(at)
+  }
+
+  @is_joining(at) and @items[at].meaning is :word(:comma | :unknown | :per_other)
+}
+
+// Such a word only joins two figures, and is left out of the words of both.
+fn Cutter.is_joining(self, at: Size) -> Bool {
+  joins = match @items[at].meaning {
+    :word(:comma | :conjunction | :plus_sign | :leading(:included)) => true
+    :word(:marker(:included)) => not treatments.trails_a_part(@items, at, :included)
+    :word(:dash) => not is_hyphen(@items, at) and not @ends_label(at)
+    // Not so in "Sat/Sun".
+    :word(:per_other) => spelling(@text, @items, at) == "/"
+      and (not is_hyphen(@items, at)
+        or meaning_at(@items, at - 1) is :money(_)
+        or meaning_at(@items, at + 1) is :money(_))
+    :word(:unknown) => spelling(@text, @items, at) is "or" | "vs" | "but"
+    else => false
+  }
+
+  joins and not @leads_to_part(at)
+}
+
+// The dash at `at` does in "Sat - $49".
+fn Cutter.ends_label(self, at: Size) -> Bool {
+  not @labels_trail
+    and meaning_at(@items, at + 1) is :money(_)
+    and penalties.names_time(@text, @items, at - 1)
+}
+
+// The words at `at` carry on the earlier figure's list, as ", plus super" does.
+fn Cutter.leads_to_part(self, at: Size) -> Bool {
+  // More than a few words would be another clause.
+  next = @items[at..].first_items(5).first_where(item => {
+    not is_small(item.meaning)
+      and item.meaning
+        is not :word(:comma | :conjunction | :dash | :plus_sign | :leading(_) | :marker(_))
+  })
+
+  next?.meaning is some(:part(_, _))
+}
