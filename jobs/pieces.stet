@@ -9,7 +9,8 @@ import ../reading/tokens { Token }
 import ../reading/treatments
 import ./penalties
 
-pub data Piece { words: Text, sums: Figure? }
+// `start` is where its sum is in the text.
+pub data Piece { words: Text, sums: Figure?, start: Size }
 
 // Returns a piece for each figure, or none if there aren't several.
 pub fn split(text: Str, sentence: [Token]) -> List<Piece>? {
@@ -131,6 +132,7 @@ fn Cutter.share_out(self, sums: [Size]) -> List<Piece> {
     Piece {
       words: words.filter(each => not each.is_empty()).join(" "),
       sums: figure_at(@items, sums[i]),
+      start: @items[sums[i]].start,
     }
   })
 }

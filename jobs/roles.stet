@@ -10,6 +10,8 @@ import ./job_pay { JobPay }
 import ./penalties
 
 pub type Role =
+  // It's for referring someone, or is a balance, a portfolio, turnover or revenue.
+  | not_pay
   // It can't be priced, for this reason.
   | unreadable(Refusal)
   // It's for weekends, public holidays, afternoons, evenings or nights.
@@ -25,6 +27,11 @@ type Candidate { at: Size, pay: Pay }
 pub fn assign(found: [Found], terms: Terms) -> Outcome {
   var roles = List<Role>(), ordinary = List<Candidate>(), penalty_rates = List<Candidate>()
   for at, figure in found {
+    if figure.role is some(role) {
+      roles.push(role)
+      continue
+    }
+
     pay = price(figure.draft.finish(), terms) catch reason {
       roles.push(:unreadable(reason))
       continue

@@ -206,3 +206,59 @@ test "one figure of a sentence may be unreadable, and a later sentence goes with
   expect amounts("Permanent salary $90k, casual $55ph | Loading is included")
     == amounts("Salary $90k | Casual $55ph incl. loading")
 }
+
+test "a referral fee or a balance isn't pay, and other sentences pass over it" {
+  text = "Salary $112,000 | We pay a $500 referral fee. | Super is included."
+  expect amounts(text) == "base $100,000.00 + super $12,000.00 = package $112,000.00"
+  expect listed(text) == [("Salary $112,000", "used"), ("We pay a $500 referral fee", "not_pay")]
+
+  advice = "Advise clients on super balances over $500,000"
+  result = standardise_advertisement("Financial adviser\n{advice}", usual)
+  expect result.pay is none and listed("Financial adviser | {advice}") == [(advice, "not_pay")]
+}
+
+test "nor is it a part, in the figure's sentence or in another" {
+  sum = each(
+    each("Refer a friend and earn a $500 bonus", "Refer a mate, earn up to $500"),
+    each("$500 referral bonus", "Referral bonus of $500", "Earn a $500 refer-a-friend bonus"),
+    "Earn $500 " + each("per referral", "for referring a friend", "when you refer someone"),
+    "A bonus of $500 for " + each("each successful referral", "every friend you refer"),
+    each("Advise on $500,000 super balances", "Portfolio ($500,000)", "Annual turnover - $5m"),
+    "Pay depends on $200k in annual revenue",
+  )
+  figure = "Salary $90,000 + super"
+  text = each("{figure} | {sum}", "{figure}, {sum}", "{figure} + {sum}", "{figure} ({sum})")
+  expect described(text) == described(figure)
+  expect listed(text).map(each => each.1) == ["used", "not_pay"] and words(text)[1] == sum
+  expect described("{sum}. {figure}") == described(figure)
+}
+
+test "the rest of its sentence still counts" {
+  (text, meant) = each(
+    ("$90k + $500 referral bonus", "$90k"),
+    ("$112k incl. a $500 referral bonus and super", "$112k incl. super"),
+    ("Salary $90k | Benefits include a $500 referral bonus and 17% super", "$90k + 17% super"),
+    ("Salary $112k | Super is included, and we pay a $500 referral fee", "$112k incl. super"),
+    ("Salary $90k max managing a portfolio of $5m", "up to $90k"),
+    ("Manage a portfolio of $5m for a salary of $90k", "$90k"),
+    ("Salary $90k + 2% commission on revenue over $1m", "$90k"),
+    ("Earn a $500 referral fee on deals of $50k | Salary $90k", "$90k"),
+  )
+  expect amounts(text) == as_phrase(meant)
+}
+
+test "sums that aren't pay are listed in order among the figures" {
+  expect roles("$500 referral fee, salary $80k or $90k, portfolio of $5m")
+    == "not_pay, used, used, not_pay"
+}
+
+test "a salary that's only near such a word is pay" {
+  text = each(
+    each("Portfolio Manager", "Head of Revenue", "Referral Coordinator", "Work-life balance")
+      + " - $90k",
+    each("Revenue: $90k + super", "Refer a friend, salary $90k", "Refer to the award - $90k"),
+    "Earn $90k " + each("managing portfolios", "with a portfolio", "and a referral bonus"),
+    "Earn $90k " + each("(refer to the award)", "referring clients", "for triaging referrals"),
+  )
+  expect roles(text) == "used"
+}

@@ -1,0 +1,197 @@
+// Finds the sums that are neither pay nor a part, such as a referral fee or a client's balance.
+
+import ../reading/items { Item, Meaning, Money, meaning_at }
+import ../reading/quantities
+import ../reading/sentences { starts_line }
+import ../reading/subjects { is_hyphen, spelling }
+import ../reading/tokens { Token }
+
+// A sum's words run from `start` to `end`. A word that only joins them to the pay is at `lead`.
+pub data Span { lead: Size, start: Size, end: Size }
+
+const holdings = "balance balances portfolio portfolios turnover turnovers revenue revenues"
+
+// These may come between a name and its sum, as in "a portfolio valued at $5m".
+const measures = "exceeding totalling totaling total valued value size target targets averaging"
+
+const rewards = "fee fees bonus bonuses reward rewards payment payments incentive incentives "
+  + "program programme scheme earn earns pay pays paying get receive"
+
+// With one of these, the name is part of a job's title, as in "Head of Revenue".
+const titles = "head director manager analyst accountant officer coordinator specialist lead role"
+
+// "Refer" is about a person if one of these follows, unlike in "refer to the award".
+const people = "a an - your us them someone somebody friends mates colleagues candidates and &"
+
+fn is_one_of(text: Str, items: [Item], at: Int, list: Str) -> Bool {
+  list.words().has(spelling(text, items, at))
+}
+
+fn may_be_cue(word: Str) -> Bool {
+  word.first_bytes(5).equals_no_case_ascii("refer")
+    or holdings.words().any(each => each.equals_no_case_ascii(word))
+}
+
+// Returns the spans in order, and none overlap.
+pub fn find(text: Str, sentence: [Token]) -> List<Span> {
+  var spans = List<Span>(), done = 0
+  if not sentence.any(token => may_be_cue(text[token.start..token.end])) { return spans }
+
+  all = quantities.gather(sentence) catch _ { return spans }
+  for at, item in all {
+    if item.meaning is not :money(_) { continue }
+    items = all[done..]
+    sum = at - done
+    cue = find_cue(text, items, sum) else {
+      done = at + 1
+      continue
+    }
+
+    (first, last) = extent(text, items, sum, cue)
+
+    // The plus sign would make a floor of the pay in "$90k + $500 referral bonus".
+    has_lead = meaning_at(items, first - 1) is :word(:plus_sign | :conjunction)
+      and meaning_at(items, last + 1) is not :word(:conjunction)
+    lead = items[first - Int(has_lead)].start
+    spans.push(Span { lead, start: items[first].start, end: items[last].end })
+    done += last + 1
+  }
+
+  spans
+}
+
+// Returns the position of the word that says that the sum isn't pay.
+fn find_cue(text: Str, items: [Item], sum: Size) -> Size? {
+  if is_plainly_pay(text, items, sum) { return none }
+  cue_before(text, items, sum) else cue_after(text, items, sum)
+}
+
+// As in "Revenue: $90k + super" and "Refer a friend, salary $90k".
+fn is_plainly_pay(text: Str, items: [Item], sum: Size) -> Bool {
+  before = items[..sum].find_last_where(item => not is_small(item.meaning)) else -1
+  is_named = [before, sum + 1].any(at => {
+    meaning_at(items, at) is :word(:pay(:salary | :remuneration) | :base | :package | :on_target)
+      and spelling(text, items, at) != "total"
+  })
+
+  has_super = meaning_at(items, sum + 1) is :word(:plus_sign | :leading(_) | :marker(_))
+    and items[sum + 2..].first_where(item => item.meaning is not :percent(_))?.meaning
+      is some(:word(:kind(:superannuation | :loading)))
+  is_named or has_super or items[sum].meaning is :money(Money { period: some(:hour), .. })
+}
+
+fn is_small(meaning: Meaning) -> Bool { meaning is :word(:link | :filler | :dash | :open) }
+
+fn names_holding(text: Str, items: [Item], at: Size) -> Bool {
+  is_one_of(text, items, at, holdings)
+    and not [at - 1, at - 2].any(each => spelling(text, items, each) == "life")
+    and not is_in_title(text, items, at)
+}
+
+fn names_referral(text: Str, items: [Item], at: Size) -> Bool {
+  spelling(text, items, at).starts_with("referral") and not is_in_title(text, items, at)
+}
+
+fn is_in_title(text: Str, items: [Item], at: Size) -> Bool {
+  is_one_of(text, items, at + 1, titles)
+    or (spelling(text, items, at - 1) is "of" | "," | "-"
+      and is_one_of(text, items, at - 2, titles))
+}
+
+// Finds the word in "balances over $500,000", "referral fee: $500" or "Refer a friend and earn
+// $500".
+fn cue_before(text: Str, items: [Item], sum: Size) -> Size? {
+  var has_reward = false, is_beside = true
+  for at in reverse 0..sum {
+    if starts_line(text, items, at + 1) and not is_small(items[at].meaning) { break }
+    if spelling(text, items, at) is "refer" | "referring"
+        and is_one_of(text, items, at + 1, people) {
+      return at
+    }
+
+    if not is_beside { continue }
+    if names_referral(text, items, at) or (names_holding(text, items, at) and not has_reward) {
+      return at
+    }
+
+    has_reward = has_reward or is_one_of(text, items, at, rewards)
+    is_beside = is_small(items[at].meaning)
+      or is_one_of(text, items, at, rewards)
+      or is_one_of(text, items, at, measures)
+  }
+
+  none
+}
+
+// Finds the word in "$2m in annual revenue", "$500 referral fee" or "$500 for each friend you
+// refer".
+fn cue_after(text: Str, items: [Item], sum: Size) -> Size? {
+  var has_condition = items[sum].meaning is :money(Money { has_other_period: true, .. })
+
+  // More than a few words would be another clause.
+  for at in sum + 1..min(sum + 10, items.size) {
+    if starts_line(text, items, at) { break }
+    word = spelling(text, items, at)
+    is_near = at <= sum + 3
+    if is_near and not has_condition and names_holding(text, items, at) { return at }
+    if (is_near or has_condition) and names_referral(text, items, at) { return at }
+    if word is "refer" | "referring" | "referred"
+        and spelling(text, items, at + 1) != "to"
+        and (has_condition or at == sum + 1 and word == "refer") {
+      return at
+    }
+
+    // The sum is for the work in "$90k managing portfolios" and "$90k with a portfolio".
+    has_condition = has_condition or word is "for" | "per" | "when" | "if" | "by" | "each" | "every"
+    describes = match items[at].meaning {
+      :word(:unknown) => not word.ends_with("ing")
+      :word(:kind(_) | :periodic(_) | :for_hours | :per_other) => true
+      :word(:link) => has_condition or word == "of"
+      else => false
+    }
+
+    if not describes { break }
+  }
+
+  none
+}
+
+// Returns the first and last of the sum's words. They take in the plain words on each side, unless
+// those run into another number.
+fn extent(text: Str, items: [Item], sum: Size, cue: Size) -> (Size, Size) {
+  is_referral = not names_holding(text, items, cue)
+  var first = min(sum, cue), last = max(sum, cue)
+  if not is_referral and meaning_at(items, first - 1) is :word(:kind(:superannuation)) {
+    first -= 1
+  }
+
+  is_bracketed =
+    meaning_at(items, sum - 1) is :word(:open) and meaning_at(items, sum + 1) is :word(:close)
+  if is_bracketed { last = sum + 1 }
+
+  var start = first, end = last
+  while not starts_line(text, items, start) and is_plain(items, start - 1, is_referral) {
+    start -= 1
+  }
+
+  while is_plain(items, end + 1, is_referral) and not starts_line(text, items, end + 1) { end += 1 }
+  if meaning_at(items, end + 1) is :word(_) { last = end }
+
+  match meaning_at(items, start - 1) {
+    // The commission has to keep its "on revenue" in "2% commission on revenue over $1m".
+    :percent(_) | :word(:kind(:commission | :bonus)) if not is_referral and cue < sum => (sum, last)
+    :word(_) => (start, last)
+    else => (first, last)
+  }
+}
+
+// A bonus or the like may be the referral's own name.
+fn is_plain(items: [Item], at: Int, is_referral: Bool) -> Bool {
+  match meaning_at(items, at) {
+    :word(:unknown | :link | :filler | :for_hours | :to | :pay(_) | :periodic(_)) => true
+    :word(:business | :per_other | :place) => true
+    :word(:dash) => is_hyphen(items, at)
+    :word(:kind(:bonus | :commission | :other)) => is_referral
+    else => false
+  }
+}
