@@ -26,6 +26,8 @@ pub type Refusal =
   | too_large
   // One of an advertisement's figures says "up to", and another has no upper bound.
   | ceiling_and_floor
+  // A figure and its repeat give the job different hours.
+  | contradictory_hours
 
 pub Refusal is Shown {
   fn text(self) -> Text {
@@ -42,6 +44,7 @@ pub Refusal is Shown {
       :parts_exceed_figure => "the included parts come to more than the figure"
       :too_large => "an amount comes to more than a trillion dollars"
       :ceiling_and_floor => "one figure is a ceiling and another is a floor, so there's no bound"
+      :contradictory_hours => "the advertisement contradicts itself about hours"
     }
   }
 }

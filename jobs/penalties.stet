@@ -2,10 +2,8 @@
 // nights.
 
 import ../reading/items { Item, meaning_at }
-import ../reading/reader
 import ../reading/sentences
 import ../reading/subjects { spelling }
-import ../reading/tokens
 
 type Time = weekday | day_off | daytime | late
 
@@ -37,11 +35,9 @@ pub fn names_time(text: Str, items: [Item], at: Int) -> Bool {
   time_at(text, items, at) is not none
 }
 
-// `words` are one figure's own. "Mon-Sat" and "day and night" cover ordinary hours too.
-pub fn is_labelled(words: Str) -> Bool {
-  items = reader.group(words, tokens.split(words)) catch _ { return false }
-  sum = items.find_where(item => item.meaning is :money(_)) else return false
-  all = times_beside(words, items, sum, -1) + times_beside(words, items, sum, 1)
+// The items are one figure's own. "Mon-Sat" and "day and night" cover ordinary hours too.
+pub fn is_labelled(text: Str, items: [Item], sum: Size) -> Bool {
+  all = times_beside(text, items, sum, -1) + times_beside(text, items, sum, 1)
   (all.has(:day_off) and not all.has(:weekday)) or (all.has(:late) and not all.has(:daytime))
 }
 

@@ -1,13 +1,12 @@
 // Gives each of an advertisement's figures a role, and prices those that are used.
 
-import ../pricing/pay { Pay }
+import ../pricing/pay
 import ../pricing/terms { Terms }
-import ../reading/reader
 import ../refusal { Refusal }
-import ../salaries
 import ./figures { Found }
+import ./groups { Group, Member }
 import ./job_pay { JobPay }
-import ./penalties
+import ./labels
 
 pub type Role =
   // It's for referring someone, or is a balance, a portfolio, turnover or revenue.
@@ -16,54 +15,50 @@ pub type Role =
   | unreadable(Refusal)
   // It's for weekends, public holidays, afternoons, evenings or nights.
   | penalty
+  // An earlier figure has the same sums and period.
+  | repeated
   | used
 
 // There's one role for each figure.
 pub data Outcome { roles: List<Role>, pay: JobPay? }
 
-// A figure that can be priced. `at` is its position among those that were found.
-type Candidate { at: Size, pay: Pay }
-
 pub fn assign(found: [Found], terms: Terms) -> Outcome {
-  var roles = List<Role>(), ordinary = List<Candidate>(), penalty_rates = List<Candidate>()
+  var roles = List<Role>(), readable = List<Member>()
   for at, figure in found {
     if figure.role is some(role) {
       roles.push(role)
       continue
     }
 
-    pay = price(figure.draft.finish(), terms) catch reason {
+    alone = groups.price(figure.draft, terms) catch reason {
       roles.push(:unreadable(reason))
       continue
     }
 
-    if penalties.is_labelled(figure.words) {
-      roles.push(:penalty)
-      penalty_rates.push(Candidate { at, pay })
-    } else {
-      roles.push(:used)
-      ordinary.push(Candidate { at, pay })
+    label = labels.read(figure.words)
+    roles.push(if label.is_penalty { :penalty } else { :repeated })
+    readable.push(Member { at, label, draft: figure.draft, pay: alone })
+  }
+
+  if readable.is_empty() {
+    for role in roles {
+      if role is :unreadable(reason) { fail reason }
     }
+
+    return Outcome { roles, pay: none }
   }
 
-  if not ordinary.is_empty() {
-    return Outcome { roles, pay: job_pay.combine(ordinary.map(each => each.pay)) }
-  }
+  ordinary = readable.filter(member => not member.label.is_penalty)
+  used = if ordinary.is_empty() { [lowest(readable)] } else { groups.gather(ordinary, terms) }
+  for group in used { roles[group.members[0].at] = :used }
 
-  if penalty_rates.min_by(each => job_pay.lowest([each.pay]).package.units) is some(lowest) {
-    roles[lowest.at] = :used
-    var job = job_pay.combine([lowest.pay])
-    job.assumptions.push(:penalty_rate)
-    return Outcome { roles, pay: job }
-  }
-
-  for role in roles {
-    if role is :unreadable(reason) { fail reason }
-  }
-
-  Outcome { roles, pay: none }
+  var job = job_pay.combine(used.map(group => pay.restate(group.phrase(terms), terms)))
+  if ordinary.is_empty() { job.assumptions.push(:penalty_rate) }
+  Outcome { roles, pay: job }
 }
 
-fn price(text: Str, terms: Terms) -> Pay {
-  pay.restate(salaries.settle(reader.read_in_full(text), terms), terms)
+fn lowest(penalty_rates: [Member]) -> Group {
+  member = penalty_rates.min_by(each => job_pay.lowest([each.pay]).package.units)
+    else panic("there's a penalty rate")
+  Group { members: [member] }
 }

@@ -101,7 +101,7 @@ pub fn fill(phrase: Phrase, terms: Terms) -> Filled {
   filled
 }
 
-fn settle_period(phrase: Phrase, terms: Terms) -> Period {
+pub fn settle_period(phrase: Phrase, terms: Terms) -> Period {
   inferred = infer_period(phrase.figure, terms)
   if inferred is some(:year) { return phrase.period else :year }
   if inferred is some(:hour) and phrase.has_only_payday { fail Refusal.unclear_period }

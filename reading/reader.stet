@@ -27,7 +27,8 @@ pub data TurnedDown { taker: Kind?, unread: List<Text> }
 
 pub fn read(text: Str) -> Phrase { read_in_full(text).phrase }
 
-pub fn read_in_full(text: Str) -> Reading {
+// With `is_called_package`, other words than these have called the figure a package.
+pub fn read_in_full(text: Str, is_called_package: Bool = false) -> Reading {
   claim if succeeds { has_each_kind_once(result.phrase.parts) }
   claim if succeeds and tokens.split(text) returns all {
     ceilings.are_kept_by(result.phrase.figure, all)
@@ -44,9 +45,13 @@ pub fn read_in_full(text: Str) -> Reading {
 
   grouped = asides.set_aside(group(text, all))
   items = groups.resolve(text, sentences.apply_subjects(text, grouped))
-  names_package = grouped.any(item => may_name_package(item.meaning))
+  names_package = not is_called_package and grouped.any(item => may_name_package(item.meaning))
   larger = if names_package { packages.read_as_larger(text, grouped) } else { none }
-  if larger is some(sided) { assemble(text, items, sided) } else { assemble(text, items, items) }
+  if larger is some(sided) {
+    assemble(text, items, sided, is_called_package)
+  } else {
+    assemble(text, items, items, is_called_package)
+  }
 }
 
 // Says whether "the package" would be something larger than the phrase's figure.
@@ -65,7 +70,7 @@ pub fn group(text: Str, all: [Token], figure: Figure? = none) -> List<Item> {
 
 // The parts are read from `sided`, which differs from `items` if the package is larger than the
 // figure. That never changes the figure, its period or its name.
-fn assemble(text: Str, items: [Item], sided: [Item]) -> Reading {
+fn assemble(text: Str, items: [Item], sided: [Item], is_called_package: Bool) -> Reading {
   claim if succeeds { has_each_kind_once(result.phrase.parts) }
   claim if succeeds and items.any(item => says_up_to(item.meaning)) {
     result.phrase.figure is :up_to(_)
@@ -77,7 +82,7 @@ fn assemble(text: Str, items: [Item], sided: [Item]) -> Reading {
   (at, money) = find_money(items)
   periods = figure_periods.find(text, items, at)
   name = names.beside(items, at)
-  is_package = name is :package | :on_target
+  is_package = is_called_package or name is :package | :on_target
   var parts = treatments.read_parts(text, sided, is_package)
   if name is :on_target and not parts.any(part => part.kind is :commission | :bonus) {
     parts.push(Part { kind: :commission, treatment: :included, words: "commission" })

@@ -221,3 +221,66 @@ fn combine(first: Part, second: Part) -> Part {
 
   part
 }
+
+// Puts each allowance's name among its words, which lack it in "tool allowance of $2k". The parts
+// were read from `text`.
+pub fn name_allowances(text: Str, edit parts: List<Part>) {
+  var done = 0
+  for edit part in parts {
+    if part.kind is not :allowance { continue }
+    start = done + (text[done..].find_bytes(part.words) else continue)
+    before = text[..start].trim_end().last_bytes(40).words().last() else ""
+    done = start + part.words.size
+    if name_of_allowance(part.words) is :unnamed
+        and name_of_allowance("{before} {part.words}") is :named(name) {
+      part.words = "{name} {part.words}"
+    }
+  }
+}
+
+// Returns the parts of two phrases for one job, with those that both have just once.
+pub fn join(earlier: [Part], later: [Part]) -> List<Part> {
+  var parts = earlier.list()
+
+  // Each of these may be the same as one later part at most.
+  var unmatched: List<(Size, Text?)> =
+    List.filled_by(earlier.size, at => (at, name_of(earlier[at])))
+  for part in later {
+    same = if part.kind.can_repeat {
+      find_match(earlier, unmatched, part).map(i => unmatched.remove(i).0)
+    } else {
+      parts.find_where(each => each.kind == part.kind)
+    }
+
+    if same is some(at) { parts[at] = combine(parts[at], part) } else { parts.push(part) }
+  }
+
+  parts
+}
+
+// Other benefits have no price, so their words will do for a name.
+fn name_of(part: Part) -> Text? {
+  if part.kind is :other { return part.words.lower_ascii() }
+  if part.kind is :allowance and name_of_allowance(part.words) is :named(name) {
+    name
+  } else {
+    none
+  }
+}
+
+// Returns a position in `unmatched`. Two parts with one name are the same even if they disagree.
+fn find_match(earlier: [Part], unmatched: [(Size, Text?)], part: Part) -> Size? {
+  name = name_of(part)
+  agreeing = unmatched.find_where(((at, other)) => {
+    earlier[at].kind == part.kind and other == name and can_agree(earlier[at].worth, part.worth)
+  })
+
+  agreeing else unmatched.find_where(((at, other)) => {
+    earlier[at].kind == part.kind
+      and if name is none or other is none {
+        can_agree(earlier[at].worth, part.worth)
+      } else {
+        other == name
+      }
+  })
+}

@@ -1,0 +1,74 @@
+// Gathers each figure with its repeats, and prices them as one.
+
+import ../drafts { Draft }
+import ../phrase { Period, Phrase, Sum }
+import ../pricing/gaps
+import ../pricing/pay { Pay }
+import ../pricing/terms { Terms }
+import ../reading/reader
+import ../reading/repeats
+import ../refusal { Refusal }
+import ../salaries
+import ./labels { Label }
+import ./merging
+
+// A figure that can be priced. `at` is its position among those that were found, and `pay` is what
+// it comes to by itself.
+pub data Member { at: Size, label: Label, draft: Draft, pay: Pay }
+
+// A figure, and then its repeats.
+pub data Group { members: List<Member> } where not members.is_empty()
+
+pub fn price(draft: Draft, terms: Terms) -> Pay {
+  pay.restate(salaries.settle(reader.read_in_full(draft.finish()), terms), terms)
+}
+
+// Returns the phrase, ready to have its parts matched with another's.
+fn Member.reread(self, terms: Terms, is_called_package: Bool) -> Phrase {
+  text = @draft.finish()
+  var phrase = salaries.settle(reader.read_in_full(text, is_called_package), terms)
+  repeats.name_allowances(text, edit phrase.parts)
+  phrase
+}
+
+pub fn gather(members: [Member], terms: Terms) -> List<Group> {
+  var groups = Map<((Sum, Sum), Period), Group>()
+  for member in members {
+    phrase = member.pay.phrase
+    key = (member.label.sums(phrase.figure), gaps.settle_period(phrase, terms))
+    if edit groups.get(key) is some(group) {
+      group.members.push(member)
+    } else {
+      groups[key] = Group { members: [member] }
+    }
+  }
+
+  groups.values()
+}
+
+fn Group.is_base(self) -> Bool { @members.any(member => member.label.name is :base) }
+
+// "Base" wins, as it does in "Package: $80k base".
+pub fn Group.is_package(self) -> Bool {
+  @members.any(member => member.label.is_package()) and not @is_base()
+}
+
+// Returns all that the figure and its repeats say.
+pub fn Group.phrase(self, terms: Terms) -> Phrase {
+  if @members.size == 1 { return @members[0].pay.phrase }
+
+  is_package = @is_package()
+  var merged = @members[0].reread(terms, is_package)
+  for repeat in @members[1..] {
+    merged = merging.merge(merged, repeat.reread(terms, is_package), terms)
+  }
+
+  // The two names put super on different sides, unless its side is stated.
+  has_both_names = @is_base() and @members.any(member => member.label.is_package())
+  if has_both_names and not states_super(merged) { fail Refusal.contradictory(:superannuation) }
+  merged
+}
+
+pub fn states_super(phrase: Phrase) -> Bool {
+  phrase.parts.any(part => part.kind is :superannuation and not part.is_treatment_inferred)
+}

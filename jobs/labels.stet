@@ -1,0 +1,59 @@
+// What a figure's own words say about its role.
+
+import ../phrase { Figure, Sum }
+import ../reading/items { Item }
+import ../reading/names { Name }
+import ../reading/quantities
+import ../reading/reader
+import ../reading/sentences
+import ../reading/tokens
+import ./penalties
+
+pub data Label {
+  name: Name = :plain,
+  is_penalty: Bool = false,
+  // The figure as it's written, but for any "up to" before it, which would hide its lower sum.
+  written: Figure? = none,
+}
+
+pub fn Label.is_package(self) -> Bool { @name is :package | :on_target }
+
+pub fn read(words: Str) -> Label {
+  items = reader.group(words, tokens.split(words)) catch _ { return Label {} }
+  own = sentences.around_figure(words, items) else return Label {}
+
+  // "All inclusive" makes a package of a phrase's figure, but doesn't call it one.
+  has_name = items.any(item => item.meaning is :word(:package | :on_target))
+  name: Name = match names.beside(items, own.figure) {
+    :base => :base
+    _ => match names.in_sentence(words, items, own) {
+      :package | :on_target if not has_name => :plain
+      other => other
+    }
+  }
+
+  Label {
+    name,
+    is_penalty: penalties.is_labelled(words, items, own.figure),
+    written: without_ceiling(words, items[own.figure]),
+  }
+}
+
+fn without_ceiling(words: Str, item: Item) -> Figure? {
+  :money(money) = item.meaning else panic("it's the figure")
+  if money.figure is not :up_to(_) { return money.figure }
+
+  all = tokens.split(words[item.start..item.end])
+  first = try all.find_where(token => token.word is :number(_))
+  items = quantities.gather(all[first..]) catch _ { return none }
+  if items[0].meaning is :money(written) { written.figure } else { none }
+}
+
+// Returns the sums by which a figure is told from another. `figure` is as it was read.
+pub fn Label.sums(self, figure: Figure) -> (Sum, Sum) {
+  match (figure, @written) {
+    (:between(low, high), _) => (low, high)
+    (:up_to(sum), some(:between(low, high))) if high == sum => (low, high)
+    else => (figure.highest(), figure.highest())
+  }
+}
