@@ -17,10 +17,10 @@ pub fn write(pay: Pay) -> Text {
 
 // Does the same for a whole advertisement's pay.
 pub fn write_job(pay: JobPay) -> Text {
-  (
-    ranges(pay.full_time, pay.part_time, pay.basis)
-      + lists(pay.unpriced, pay.assumptions, pay.unread)
-  ).join(" ")
+  var sentences = ranges(pay.full_time, pay.part_time, pay.basis)
+  excesses = pay.unexplained.map(each => "{dollars(each.amount)} of \"{one_line(each.words)}\"")
+  add_list(edit sentences, "Unexplained", excesses)
+  (sentences + lists(pay.unpriced, pay.assumptions, pay.unread)).join(" ")
 }
 
 fn ranges(full_time: PayRange, part_time: PartTime?, basis: Period) -> List<Text> {

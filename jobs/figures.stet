@@ -6,6 +6,7 @@ import ../phrase { Figure }
 import ../pricing/terms { Terms }
 import ../reading/reader
 import ../reading/tokens { Token }
+import ./labels { Label }
 import ./levels
 import ./not_pay
 import ./pieces { Piece }
@@ -18,7 +19,12 @@ pub data Found {
   draft: Draft = Draft {},
   // It's set if the words alone settle it. No other sentence goes with such a figure.
   role: Role? = none,
+  label: Label = Label {},
+  place: Place = Place {},
 }
+
+// These only tell one sentence from another, and one bracket or "=" from another in a sentence.
+pub data Place { sentence: Size = 0, bracket: Size? = none }
 
 pub fn find(text: Str, terms: Terms) -> List<Found> {
   var finder = Finder { terms }
@@ -40,6 +46,8 @@ type Finder {
   // The position of the figure that the next sentence would go with, and its sums.
   latest: Size? = none,
   sums: Figure? = none,
+  // One that says what's included goes with a package, if the last figure's sentence has one.
+  package: Size? = none,
   // The sentences that come before the first figure.
   early: Draft = Draft {},
   for_all: Map<Text, Blanket> = Map(),
@@ -83,12 +91,17 @@ fn Finder.read_rest(edit self, text: Str, sentence: [Token]) {
 
   match @role_of(text, sentence) {
     :figure(sums) => @add_figures(text, sentence, sums)
-    :note(note) => match @latest {
+    :note(note) => match @reached_by(sentence) {
       some(at) => @found[at].draft.add(note, words)
       none => @early.add(note, words)
     }
     :other => {}
   }
+}
+
+fn Finder.reached_by(self, sentence: [Token]) -> Size? {
+  includes = sentence.any(token => token.word is :leading(:included) | :marker(:included))
+  if includes { @package else @latest } else { @latest }
 }
 
 fn Finder.role_of(self, text: Str, sentence: [Token]) -> advertisement.Role {
@@ -113,16 +126,43 @@ fn sums_after_level(text: Str, sentence: [Token]) -> Figure? {
 fn Finder.add_figures(edit self, text: Str, sentence: [Token], sums: Figure?) {
   start = (sentence.first_where(token => token.word.has_dollar_sign()) else sentence[0]).start
   whole = Piece { words: text_of(text, sentence), sums, start }
+  var all = List<(Size, Figure?)>()
+  number = @found.size
   for piece in pieces.split(text, sentence) else [whole] {
     @list_not_pay(before: piece.start)
-    var draft = replace(edit @early, Draft {})
-    draft.text.insert(0, piece.words)
-    (@latest, @sums) = (@found.size, piece.sums)
-    @found.push(Found { words: piece.words, draft })
+    all.push((@found.size, piece.sums))
+    @found.push(Found {
+      words: piece.words,
+      draft: Draft { text: piece.words },
+      label: labels.read(piece.words),
+      place: Place { sentence: number, bracket: piece.bracket },
+    })
   }
+
+  if @latest is none {
+    first = all.first_where(((at, _)) => not @found[at].label.is_package()) else all[0]
+    @early.text.insert(0, @found[first.0].words)
+    @found[first.0].draft = replace(edit @early, Draft {})
+  }
+
+  (@latest, @sums) = main_figure(@found, all)
+  @package = all.last_where(((at, _)) => @found[at].label.is_package())?.0
 
   for clause in clauses(text, sentence) {
     blanket = blanket_of(text, clause, @sums, @terms) else continue
     @for_all[text_of(text, clause)] = blanket
   }
+}
+
+// Returns the one of a sentence's figures that later sentences go with. That's the last, but not a
+// bracket that would only restate it, as in "$100k ($50ph)".
+fn main_figure(found: [Found], all: [(Size, Figure?)]) -> (Size, Figure?) {
+  var main = all[0]
+  for each in all[1..] {
+    (earlier, later) = (found[main.0], found[each.0])
+    is_aside = later.place.bracket is not none and later.place.bracket != earlier.place.bracket
+    if not is_aside or (earlier.label.is_package() and not later.label.is_package()) { main = each }
+  }
+
+  main
 }

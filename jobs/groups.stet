@@ -9,12 +9,12 @@ import ../reading/reader
 import ../reading/repeats
 import ../refusal { Refusal }
 import ../salaries
-import ./labels { Label }
+import ./figures { Found }
 import ./merging
 
 // A figure that can be priced. `at` is its position among those that were found, and `pay` is what
 // it comes to by itself.
-pub data Member { at: Size, label: Label, draft: Draft, pay: Pay }
+pub data Member { at: Size, found: Found, pay: Pay }
 
 // A figure, and then its repeats.
 pub data Group { members: List<Member> } where not members.is_empty()
@@ -25,7 +25,7 @@ pub fn price(draft: Draft, terms: Terms) -> Pay {
 
 // Returns the phrase, ready to have its parts matched with another's.
 fn Member.reread(self, terms: Terms, is_called_package: Bool) -> Phrase {
-  text = @draft.finish()
+  text = @found.draft.finish()
   var phrase = salaries.settle(reader.read_in_full(text, is_called_package), terms)
   repeats.name_allowances(text, edit phrase.parts)
   phrase
@@ -35,7 +35,7 @@ pub fn gather(members: [Member], terms: Terms) -> List<Group> {
   var groups = Map<((Sum, Sum), Period), Group>()
   for member in members {
     phrase = member.pay.phrase
-    key = (member.label.sums(phrase.figure), gaps.settle_period(phrase, terms))
+    key = (member.found.label.sums(phrase.figure), gaps.settle_period(phrase, terms))
     if edit groups.get(key) is some(group) {
       group.members.push(member)
     } else {
@@ -46,25 +46,24 @@ pub fn gather(members: [Member], terms: Terms) -> List<Group> {
   groups.values()
 }
 
-fn Group.is_base(self) -> Bool { @members.any(member => member.label.name is :base) }
+pub fn Group.is_base(self) -> Bool { @members.any(member => member.found.label.name is :base) }
 
 // "Base" wins, as it does in "Package: $80k base".
 pub fn Group.is_package(self) -> Bool {
-  @members.any(member => member.label.is_package()) and not @is_base()
+  @members.any(member => member.found.label.is_package()) and not @is_base()
 }
 
-// Returns all that the figure and its repeats say.
-pub fn Group.phrase(self, terms: Terms) -> Phrase {
-  if @members.size == 1 { return @members[0].pay.phrase }
-
-  is_package = @is_package()
+// Returns all that the figure and its repeats say. A used figure with no repeat is called a package
+// only by the words beside it, as a single phrase's is.
+pub fn Group.phrase(self, terms: Terms, is_restated: Bool = false) -> Phrase {
+  is_package = @is_package() and (is_restated or @members.size > 1)
   var merged = @members[0].reread(terms, is_package)
   for repeat in @members[1..] {
     merged = merging.merge(merged, repeat.reread(terms, is_package), terms)
   }
 
   // The two names put super on different sides, unless its side is stated.
-  has_both_names = @is_base() and @members.any(member => member.label.is_package())
+  has_both_names = @is_base() and @members.any(member => member.found.label.is_package())
   if has_both_names and not states_super(merged) { fail Refusal.contradictory(:superannuation) }
   merged
 }

@@ -3,6 +3,7 @@
 import ../phrase { Part, Period }
 import ../pricing/assumption { Assumption }
 import ../pricing/breakdown { Breakdown }
+import ../pricing/money { Amount }
 import ../pricing/pay { PartTime, Pay, PayRange }
 import ../refusal { Refusal }
 
@@ -19,7 +20,12 @@ pub data JobPay {
   unpriced: List<Part>,
   assumptions: List<Assumption>,
   unread: List<Text>,
+  // None of these is in the amounts above.
+  unexplained: List<Unexplained> = [],
 }
+
+// What a restated figure's highest package has beyond the pay's, with that figure's words.
+pub data Unexplained { words: Text, amount: Amount }
 
 pub fn combine(used: [Pay]) -> JobPay {
   require not used.is_empty()

@@ -1,11 +1,11 @@
 // What a figure's own words say about its role.
 
 import ../phrase { Figure, Sum }
-import ../reading/items { Item }
+import ../reading/items { Item, meaning_at }
 import ../reading/names { Name }
 import ../reading/quantities
 import ../reading/reader
-import ../reading/sentences
+import ../reading/sentences { Sentence }
 import ../reading/tokens
 import ./penalties
 
@@ -22,21 +22,23 @@ pub fn read(words: Str) -> Label {
   items = reader.group(words, tokens.split(words)) catch _ { return Label {} }
   own = sentences.around_figure(words, items) else return Label {}
 
-  // "All inclusive" makes a package of a phrase's figure, but doesn't call it one.
-  has_name = items.any(item => item.meaning is :word(:package | :on_target))
-  name: Name = match names.beside(items, own.figure) {
-    :base => :base
-    _ => match names.in_sentence(words, items, own) {
-      :package | :on_target if not has_name => :plain
-      other => other
-    }
-  }
-
   Label {
-    name,
+    name: name_of(words, items, own),
     is_penalty: penalties.is_labelled(words, items, own.figure),
     written: without_ceiling(words, items[own.figure]),
   }
+}
+
+fn name_of(words: Str, items: [Item], own: Sentence) -> Name {
+  beside = names.beside(items, own.figure)
+  if beside is :base { return :base }
+
+  // "All inclusive" makes a package of a phrase's figure, but doesn't call it one. Nor does a word
+  // that's further back in "Great package on offer - $90k".
+  name = names.in_sentence(words, items, own)
+  has_word = items.any(item => item.meaning is :word(:package | :on_target))
+  is_parted = beside is :plain and meaning_at(items, own.figure - 1) is :word(:comma | :dash)
+  if is_parted or (name is :package and not has_word) { :plain } else { name }
 }
 
 fn without_ceiling(words: Str, item: Item) -> Figure? {

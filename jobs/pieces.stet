@@ -9,8 +9,14 @@ import ../reading/tokens { Token }
 import ../reading/treatments
 import ./penalties
 
-// `start` is where its sum is in the text.
-pub data Piece { words: Text, sums: Figure?, start: Size }
+pub data Piece {
+  words: Text,
+  sums: Figure?,
+  // Where its sum is in the text.
+  start: Size,
+  // The position of the bracket that it's in, or of the "=" that it follows.
+  bracket: Size? = none,
+}
 
 // Returns a piece for each figure, or none if there aren't several.
 pub fn split(text: Str, sentence: [Token]) -> List<Piece>? {
@@ -100,20 +106,27 @@ fn Cutter.share_out(self, sums: [Size]) -> List<Piece> {
   var runs = List.filled(sums.size, List<(Size, Size)>()), cuts = List<Size>()
   for i in 1..sums.size { cuts.push(@find_cut(sums[i - 1], sums[i])) }
 
-  // Each open bracket has the figure that it opened in, and whether it was left out of the words.
-  var brackets = List<(Size, Bool)>(), count = 0, owner = 0, previous: Size? = none
+  // Each open bracket has the figure that it opened in, and its position.
+  var brackets = List<(Size, Size)>(), count = 0, owner = 0, previous: Size? = none
+  var around = List<Size?>(), equals: Size? = none
   var is_starting = false
   for at, item in @items {
     is_cut = cuts.get(count) == at
     var is_left_out = (is_cut or is_starting) and @is_joining(at)
     if item.meaning is :word(:open) {
       is_left_out = is_cut
-      brackets.push((owner, is_cut))
+      brackets.push((owner, at))
     }
 
     if is_cut { (count, owner) = (count + 1, count + 1) }
-    if item.meaning is :word(:close) and brackets.pop() is some(opened) {
-      (owner, is_left_out) = opened
+    if item.meaning is :word(:close) and brackets.pop() is some((outer, open)) {
+      (owner, is_left_out) = (outer, cuts.get(cuts.partition_point(cut => cut < open)) == open)
+    }
+
+    if spelling(@text, @items, at) == "=" { equals = at }
+    if sums.get(around.size) == at {
+      is_after_equals = equals is some(sign) and count > 0 and sign >= cuts[count - 1]
+      around.push(if is_after_equals { equals } else { brackets.last()?.1 })
     }
 
     is_starting = is_left_out and (is_cut or is_starting)
@@ -133,6 +146,7 @@ fn Cutter.share_out(self, sums: [Size]) -> List<Piece> {
       words: words.filter(each => not each.is_empty()).join(" "),
       sums: figure_at(@items, sums[i]),
       start: @items[sums[i]].start,
+      bracket: around[i],
     }
   })
 }

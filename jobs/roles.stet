@@ -1,12 +1,14 @@
 // Gives each of an advertisement's figures a role, and prices those that are used.
 
-import ../pricing/pay
+import ../phrase { Phrase }
+import ../pricing/pay { Pay }
 import ../pricing/terms { Terms }
+import ../reading/repeats
 import ../refusal { Refusal }
 import ./figures { Found }
 import ./groups { Group, Member }
-import ./job_pay { JobPay }
-import ./labels
+import ./job_pay { JobPay, Unexplained }
+import ./restating { Restatement }
 
 pub type Role =
   // It's for referring someone, or is a balance, a portfolio, turnover or revenue.
@@ -17,6 +19,8 @@ pub type Role =
   | penalty
   // An earlier figure has the same sums and period.
   | repeated
+  // It's a package, or is in brackets or after "=", and says the pay in another way.
+  | restated
   | used
 
 // There's one role for each figure.
@@ -35,9 +39,8 @@ pub fn assign(found: [Found], terms: Terms) -> Outcome {
       continue
     }
 
-    label = labels.read(figure.words)
-    roles.push(if label.is_penalty { :penalty } else { :repeated })
-    readable.push(Member { at, label, draft: figure.draft, pay: alone })
+    roles.push(if figure.label.is_penalty { :penalty } else { :repeated })
+    readable.push(Member { at, found: figure, pay: alone })
   }
 
   if readable.is_empty() {
@@ -48,13 +51,44 @@ pub fn assign(found: [Found], terms: Terms) -> Outcome {
     return Outcome { roles, pay: none }
   }
 
-  ordinary = readable.filter(member => not member.label.is_penalty)
-  used = if ordinary.is_empty() { [lowest(readable)] } else { groups.gather(ordinary, terms) }
-  for group in used { roles[group.members[0].at] = :used }
+  ordinary = readable.filter(member => not member.found.label.is_penalty)
+  all = if ordinary.is_empty() { [lowest(readable)] } else { groups.gather(ordinary, terms) }
+  restatements = restating.find(all)
+  for group in all { roles[group.members[0].at] = :used }
+  for each in restatements { roles[all[each.group].members[0].at] = :restated }
 
-  var job = job_pay.combine(used.map(group => pay.restate(group.phrase(terms), terms)))
+  var job = price(all, restatements, terms)
   if ordinary.is_empty() { job.assumptions.push(:penalty_rate) }
   Outcome { roles, pay: job }
+}
+
+fn price(all: [Group], restatements: [Restatement], terms: Terms) -> JobPay {
+  var phrases: List<Phrase?> = all.map(group => some(group.phrase(terms)))
+  var restated = List<(Text, Pay)>()
+  for each in restatements {
+    group = all[each.group]
+    own = pay.restate(group.phrase(terms, is_restated: true), terms)
+    edit phrase = phrases[each.of] else panic("it's about a used figure")
+    if each.is_bracketed {
+      inside = restating.itemised(group, own, all[each.of].members[0].pay, terms)
+      phrase.parts = repeats.join(phrase.parts, inside)
+    }
+
+    if group.is_package() {
+      phrase.parts = repeats.join(phrase.parts, restating.contents(group, own, phrase, terms))
+    }
+
+    phrases[each.group] = none
+    restated.push((group.members[0].found.words, own))
+  }
+
+  used = phrases.filter_map(phrase => phrase).map(phrase => pay.restate(phrase, terms))
+  package = job_pay.highest(used).package
+  unexplained = restated.filter_map(((words, own)) => {
+    Unexplained { words, amount: try restating.excess(own, package) }
+  })
+
+  JobPay { ..job_pay.combine(used), unexplained }
 }
 
 fn lowest(penalty_rates: [Member]) -> Group {
