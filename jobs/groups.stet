@@ -56,7 +56,9 @@ pub fn Group.is_package(self) -> Bool {
 // Returns all that the figure and its repeats say. A used figure with no repeat is called a package
 // only by the words beside it, as a single phrase's is.
 pub fn Group.phrase(self, terms: Terms, is_restated: Bool = false) -> Phrase {
-  is_package = @is_package() and (is_restated or @members.size > 1)
+  if @members.size == 1 and not is_restated { return @members[0].pay.phrase }
+
+  is_package = @is_package()
   var merged = @members[0].reread(terms, is_package)
   for repeat in @members[1..] {
     merged = merging.merge(merged, repeat.reread(terms, is_package), terms)

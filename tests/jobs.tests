@@ -35,7 +35,11 @@ fn package(lines: Str) -> Text { amounts(lines).cut_text("= package ").1 else ""
 fn as_phrase(text: Str) -> Text { full_time(standardise(text, usual).description) }
 
 test "a lone figure is described as its phrase is" {
-  text = each("$80-90k + super, pro rata 0.6", "We pay up to $45ph incl. loading + car")
+  text = each(
+    "$80-90k + super, pro rata 0.6",
+    "We pay up to $45ph incl. loading + car",
+    "The package for this role is $90k + tool allowance",
+  )
   expect described(text) == standardise(text, usual).description
   expect listed("Join our team | {text} | Apply today") == [(text, "used")]
 }
