@@ -73,15 +73,24 @@ pub fn blanket_of(text: Str, sentence: [Token], earlier: Figure?, terms: Terms) 
   if not sentence.any(token => token.word is :kind(_)) { return none }
   if not sentence.any(token => blankets.is_quantifier(text[token.start..token.end])) { return none }
 
-  figure = earlier else largest_figure
-  :note(note) = role_of(text, sentence, figure, terms) else return none
-  items = group_after(text, sentence, figure) catch _ { panic("its role came from these items") }
-  about_pay = sentences.apply_subjects(text, items)
-  if not blankets.speaks_for_all(text, about_pay) { return none }
+  (blanket, speaks_for_all) = try read_sides(text, sentence, earlier else largest_figure, terms)
+  if speaks_for_all { blanket } else { none }
+}
 
+// Reads a sentence that has no figure, and says whether it's about "all salaries" or the like.
+pub fn read_sides(
+  text: Str,
+  sentence: [Token],
+  earlier: Figure?,
+  terms: Terms,
+) -> (Blanket, Bool)? {
+  :note(note) = role_of(text, sentence, earlier, terms) else return none
+  items = group_after(text, sentence, earlier) catch _ { panic("its role came from these items") }
+  about_pay = sentences.apply_subjects(text, items)
   parts = treatments.read_parts(text, about_pay, false) catch _ { return none }
   names_package = items.any(item => may_name_package(item.meaning))
-  Blanket { note, parts, subject: if names_package { name_of_package(sentence) } else { "pay" } }
+  subject = if names_package { name_of_package(sentence) } else { "pay" }
+  (Blanket { note, parts, subject }, blankets.speaks_for_all(text, about_pay))
 }
 
 // Parts a figure's sentence at its line breaks, brackets, colons and dashes, and before ", all".

@@ -72,7 +72,7 @@ fn contradicts(phrase: Str, sentence: Str) -> Bool {
   false
 }
 
-fn states_side(phrase: Str, kind: Kind) -> Bool {
+pub fn states_side(phrase: Str, kind: Kind) -> Bool {
   parts = reader.read(phrase).parts catch _ { return false }
   parts.any(part => part.kind == kind and not part.is_treatment_inferred)
 }

@@ -38,8 +38,9 @@ pub data Advertised {
 
 // Gives the plain text of an advertisement one pay, on the basis that `terms` gives.
 export fn standardise_advertisement(text: Str, terms: Terms) -> Advertised fails Refusal {
-  found = figures.find(text, terms)
-  outcome = roles.assign(found, terms)
+  findings = figures.find(text, terms)
+  found = findings.figures
+  outcome = roles.assign(findings, terms)
   Advertised {
     pay: outcome.pay,
     description: if outcome.pay is some(job) {

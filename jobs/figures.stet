@@ -1,7 +1,7 @@
 // Finds each figure in an advertisement, with the sentences that go with it.
 
 import ../advertisement { blanket_of, clauses, role_of, text_of }
-import ../drafts { Blanket, Draft }
+import ../drafts { Blanket, Draft, Note }
 import ../phrase { Figure }
 import ../pricing/terms { Terms }
 import ../reading/reader
@@ -11,6 +11,7 @@ import ./levels
 import ./not_pay
 import ./pieces { Piece }
 import ./roles { Role }
+import ./sides { Side }
 
 pub data Found {
   // The figure's own words.
@@ -21,23 +22,44 @@ pub data Found {
   role: Role? = none,
   label: Label = Label {},
   place: Place = Place {},
+  // It states one side for super, and a sentence that goes with it gives the other.
+  overrules_side: Bool = false,
 }
 
 // These only tell one sentence from another, and one bracket or "=" from another in a sentence.
 pub data Place { sentence: Size = 0, bracket: Size? = none }
 
-pub fn find(text: Str, terms: Terms) -> List<Found> {
+// `sides` has the sentences that give super's side, whichever figures they go with.
+pub data Findings { figures: List<Found>, sides: List<Side> }
+
+pub fn find(text: Str, terms: Terms) -> Findings {
   var finder = Finder { terms }
   all = tokens.split(text)
   for sentence in all.split_where(token => token.word is :stop) { finder.read(text, sentence) }
 
-  if not finder.for_all.is_empty() {
-    for edit figure in finder.found {
-      if figure.role is none { figure.draft.add_blankets(finder.for_all) }
-    }
+  for at in 0..finder.found.size {
+    edit figure = finder.found[at]
+    if figure.role is not none { continue }
+    figure.add_notes(finder.notes.get(at) else [])
+    if not finder.for_all.is_empty() { figure.draft.add_blankets(finder.for_all) }
   }
 
-  finder.found
+  Findings { figures: finder.found, sides: finder.sides }
+}
+
+// A sentence that goes with one figure. `side` is set if it gives super's side.
+data Said { note: Note, words: Text, side: Blanket? }
+
+fn Found.add_notes(edit self, notes: [Said]) {
+  own_sides = Map.of_pairs(notes.filter_map(said => (said.words, try said.side)))
+  @overrules_side = own_sides.any((sentence, _) => sides.is_overruled(@words, sentence))
+
+  @draft = Draft { text: @words }
+  for said in notes {
+    if said.side is none or not @overrules_side { @draft.add(said.note, said.words) }
+  }
+
+  if @overrules_side { @draft.add_blankets(own_sides) }
 }
 
 type Finder {
@@ -48,8 +70,10 @@ type Finder {
   sums: Figure? = none,
   // One that says what's included goes with a package, if the last figure's sentence has one.
   package: Size? = none,
-  // The sentences that come before the first figure.
-  early: Draft = Draft {},
+  // The sentences that go with each figure, by its position, and those before the first.
+  notes: Map<Size, List<Said>> = Map(),
+  early: List<Said> = [],
+  sides: List<Side> = [],
   for_all: Map<Text, Blanket> = Map(),
   // The sums in this sentence that aren't pay and aren't listed yet, with where they start.
   unlisted: Deque<(Size, Text)> = Deque(),
@@ -91,12 +115,21 @@ fn Finder.read_rest(edit self, text: Str, sentence: [Token]) {
 
   match @role_of(text, sentence) {
     :figure(sums) => @add_figures(text, sentence, sums)
-    :note(note) => match @reached_by(sentence) {
-      some(at) => @found[at].draft.add(note, words)
-      none => @early.add(note, words)
+    :note(note) => {
+      said = Said { note, words, side: @note_side(text, sentence) }
+      match @reached_by(sentence) {
+        some(at) => @notes.get_or_insert(at, []).push(said)
+        none => @early.push(said)
+      }
     }
     :other => {}
   }
+}
+
+fn Finder.note_side(edit self, text: Str, sentence: [Token]) -> Blanket? {
+  blanket = try sides.read(text, sentence, @sums, @terms)
+  @sides.push(Side { words: text_of(text, sentence), blanket, follows: @reached_by(sentence) })
+  blanket
 }
 
 fn Finder.reached_by(self, sentence: [Token]) -> Size? {
@@ -133,7 +166,6 @@ fn Finder.add_figures(edit self, text: Str, sentence: [Token], sums: Figure?) {
     all.push((@found.size, piece.sums))
     @found.push(Found {
       words: piece.words,
-      draft: Draft { text: piece.words },
       label: labels.read(piece.words),
       place: Place { sentence: number, bracket: piece.bracket },
     })
@@ -141,13 +173,13 @@ fn Finder.add_figures(edit self, text: Str, sentence: [Token], sums: Figure?) {
 
   if @latest is none {
     first = all.first_where(((at, _)) => not @found[at].label.is_package()) else all[0]
-    @early.text.insert(0, @found[first.0].words)
-    @found[first.0].draft = replace(edit @early, Draft {})
+    @notes[first.0] = replace(edit @early, [])
   }
 
   (@latest, @sums) = main_figure(@found, all)
   @package = all.last_where(((at, _)) => @found[at].label.is_package())?.0
 
+  if sides.last_lines(text, sentence) is some(lines) { _ = @note_side(text, lines) }
   for clause in clauses(text, sentence) {
     blanket = blanket_of(text, clause, @sums, @terms) else continue
     @for_all[text_of(text, clause)] = blanket

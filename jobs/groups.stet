@@ -1,6 +1,6 @@
 // Gathers each figure with its repeats, and prices them as one.
 
-import ../drafts { Draft }
+import ../drafts { Blanket, Draft }
 import ../phrase { Period, Phrase, Sum }
 import ../pricing/gaps
 import ../pricing/pay { Pay }
@@ -53,6 +53,15 @@ pub fn Group.is_package(self) -> Bool {
   @members.any(member => member.found.label.is_package()) and not @is_base()
 }
 
+// Adds the sentences that give super's side, unless the figure or a repeat states one.
+pub fn Group.give_side(edit self, sentences: Map<Text, Blanket>, terms: Terms) {
+  if sentences.is_empty() or @members.any(member => states_super(member.pay.phrase)) { return }
+
+  edit first = @members[0]
+  first.found.draft.add_blankets(sentences)
+  first.pay = price(first.found.draft, terms)
+}
+
 // Returns all that the figure and its repeats say. A used figure with no repeat is called a package
 // only by the words beside it, as a single phrase's is.
 pub fn Group.phrase(self, terms: Terms, is_restated: Bool = false) -> Phrase {
@@ -70,6 +79,6 @@ pub fn Group.phrase(self, terms: Terms, is_restated: Bool = false) -> Phrase {
   merged
 }
 
-pub fn states_super(phrase: Phrase) -> Bool {
+fn states_super(phrase: Phrase) -> Bool {
   phrase.parts.any(part => part.kind is :superannuation and not part.is_treatment_inferred)
 }

@@ -5,10 +5,11 @@ import ../pricing/pay { Pay }
 import ../pricing/terms { Terms }
 import ../reading/repeats
 import ../refusal { Refusal }
-import ./figures { Found }
+import ./figures { Findings }
 import ./groups { Group, Member }
 import ./job_pay { JobPay, Unexplained }
 import ./restating { Restatement }
+import ./sides { Side }
 
 pub type Role =
   // It's for referring someone, or is a balance, a portfolio, turnover or revenue.
@@ -26,9 +27,9 @@ pub type Role =
 // There's one role for each figure.
 pub data Outcome { roles: List<Role>, pay: JobPay? }
 
-pub fn assign(found: [Found], terms: Terms) -> Outcome {
+pub fn assign(findings: Findings, terms: Terms) -> Outcome {
   var roles = List<Role>(), readable = List<Member>()
-  for at, figure in found {
+  for at, figure in findings.figures {
     if figure.role is some(role) {
       roles.push(role)
       continue
@@ -52,10 +53,29 @@ pub fn assign(found: [Found], terms: Terms) -> Outcome {
   }
 
   ordinary = readable.filter(member => not member.found.label.is_penalty)
-  all = if ordinary.is_empty() { [lowest(readable)] } else { groups.gather(ordinary, terms) }
+  var all = if ordinary.is_empty() {
+    [lowest(readable, findings.sides, terms)]
+  } else {
+    groups.gather(ordinary, terms)
+  }
+
   restatements = restating.find(all)
   for group in all { roles[group.members[0].at] = :used }
   for each in restatements { roles[all[each.group].members[0].at] = :restated }
+
+  restated = Set.of(restatements.flat_map(each => all[each.group].members.map(member => member.at)))
+  for_used = sides.for_used(findings.sides, restated)
+  is_one_used = all.size == restatements.size + 1
+  for edit group in all {
+    if restated.has(group.members[0].at) { continue }
+
+    // The sentence could be about no other figure.
+    if is_one_used and group.members.any(member => member.found.overrules_side) {
+      fail Refusal.contradictory(:superannuation)
+    }
+
+    group.give_side(for_used, terms)
+  }
 
   var job = price(all, restatements, terms)
   if ordinary.is_empty() { job.assumptions.push(:penalty_rate) }
@@ -91,8 +111,11 @@ fn price(all: [Group], restatements: [Restatement], terms: Terms) -> JobPay {
   JobPay { ..job_pay.combine(used), unexplained }
 }
 
-fn lowest(penalty_rates: [Member]) -> Group {
-  member = penalty_rates.min_by(each => job_pay.lowest([each.pay]).package.units)
+// Each is compared as it would be priced if it were used.
+fn lowest(penalty_rates: [Member], all_sides: [Side], terms: Terms) -> Group {
+  for_used = sides.for_used(all_sides, Set())
+  var all = penalty_rates.map(member => Group { members: [member] })
+  for edit group in all { group.give_side(for_used, terms) }
+  all.min_by(group => job_pay.lowest([group.members[0].pay]).package.units)
     else panic("there's a penalty rate")
-  Group { members: [member] }
 }

@@ -455,3 +455,50 @@ test "a restated figure leaves the pay its part-time range" {
   expect described(text)
     .contains("At 0.6 FTE: base $60,000.00 + super $7,200.00 = package $67,200.00")
 }
+
+test "a sentence that gives super's side reaches every used figure that states none" {
+  expect amounts("Weekdays $56ph | Sunday $84ph | Super is included")
+    == "base $98,800.00 + super $11,856.00 = package $110,656.00"
+
+  var lines: List<Text> = ["Level 1: $89,600", "Level 2: $112,000", "Pay is $300 per shift"]
+  lines.insert(each(0..=3), each("Super is included", "The salary is inclusive of 12% super."))
+  expect amounts(lines.join(" | ")).starts_with("base $80,000.00 to $100,000.00 + super")
+}
+
+test "it does from a line that carries on the last figure's, and gives the others no sum" {
+  sentence = each("Includes super", "Inclusive of super", "This includes $12,000 super")
+  expect amounts("Level 1: $89,600 | $50ph | Level 2: $112,000 | {sentence}")
+    == as_phrase("$89,600 - $112,000 incl. super")
+}
+
+test "a figure that states a side keeps it" {
+  lines: List<Text> = ["Level 1: $80,000 + super", "Level 2: $112,000"]
+  text = each(lines, lines.reversed()).join(" | ") + " | Super is included"
+  expect amounts(text) == as_phrase("$80-100k + super") and roles(text) == "used, used"
+  expect amounts("Level 1: $80,000 | Super is on top | Level 2: $112,000 | Super is included")
+    == as_phrase("$80-100k + super")
+}
+
+test "unless it's the only one that's used, or two such sentences disagree" {
+  text = each(
+    "Salary $90k + super | Super is included",
+    "Sunday $63ph | Salary $90k + super | Super is included",
+    "Level 1: $70k | Level 2: $80k | Super is on top | Level 3: $112k | Super is included",
+  )
+  expect pay(text) fails :contradictory(:superannuation)
+}
+
+test "it reaches none if it follows a restated figure" {
+  text = "Package $112k | Salary $80k | Salary $100k | " + each("OTE $140k", "Package $112k")
+  expect amounts("{text} | Super is included") == as_phrase("$80-100k + super")
+}
+
+test "a sentence that gives no side for super reaches one figure" {
+  sentence = each("Our benefits include 17% super", "Loading is included", "No super")
+  expect pay("Salary $80k | Salary $100k | {sentence}").used[0]
+    == standardise("Salary $80k", usual).pay
+}
+
+test "penalty rates are compared with super on the same side" {
+  expect roles("Saturday $49ph | Sunday $52ph | Super is included") == "used, penalty"
+}
