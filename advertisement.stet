@@ -223,7 +223,7 @@ fn names_of_benefits(text: Str, items: [Item]) -> List<Text> {
 }
 
 // As in "Project Manager - $120k", but not "deals worth $50k".
-fn stands_alone(items: [Item], at: Size) -> Bool {
+pub fn stands_alone(items: [Item], at: Size) -> Bool {
   before = items[..at].find_last_where(
     item => item.meaning is not :word(:link | :filler | :up_to | :maximum_term)
   ) else -1
@@ -232,7 +232,7 @@ fn stands_alone(items: [Item], at: Size) -> Bool {
 }
 
 // As in "Forklift driver $35ph", but not "gym pass worth $500 a year" or "parking is $10 a day".
-fn suits_its_period(money: Money, terms: Terms) -> Bool {
+pub fn suits_its_period(money: Money, terms: Terms) -> Bool {
   period = money.period else return false
   match gaps.period_by_size(money.figure.highest(), terms) {
     some(:day) => period is :day | :week

@@ -28,6 +28,8 @@ pub type Refusal =
   | ceiling_and_floor
   // A figure and its repeat give the job different hours.
   | contradictory_hours
+  // The sum is in a figure's sentence, and seems to be neither pay nor a part that's known.
+  | stray_sum
 
 pub Refusal is Shown {
   fn text(self) -> Text {
@@ -45,6 +47,7 @@ pub Refusal is Shown {
       :too_large => "an amount comes to more than a trillion dollars"
       :ceiling_and_floor => "one figure is a ceiling and another is a floor, so there's no bound"
       :contradictory_hours => "the advertisement contradicts itself about hours"
+      :stray_sum => "the sum seems to be neither pay nor a part that's known"
     }
   }
 }

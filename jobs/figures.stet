@@ -6,6 +6,8 @@ import ../phrase { Figure }
 import ../pricing/terms { Terms }
 import ../reading/reader
 import ../reading/tokens { Token }
+import ../refusal { Refusal }
+import ./groups
 import ./labels { Label }
 import ./levels
 import ./not_pay
@@ -161,8 +163,13 @@ fn Finder.add_figures(edit self, text: Str, sentence: [Token], sums: Figure?) {
   whole = Piece { words: text_of(text, sentence), sums, start }
   var all = List<(Size, Figure?)>()
   number = @found.size
-  for piece in pieces.split(text, sentence) else [whole] {
+  for piece in pieces.split(text, sentence, @terms) else [whole] {
     @list_not_pay(before: piece.start)
+    if piece.is_stray {
+      @found.push(Found { words: piece.words, role: :unreadable(why_stray(piece.words, @terms)) })
+      continue
+    }
+
     all.push((@found.size, piece.sums))
     @found.push(Found {
       words: piece.words,
@@ -197,4 +204,9 @@ fn main_figure(found: [Found], all: [(Size, Figure?)]) -> (Size, Figure?) {
   }
 
   main
+}
+
+fn why_stray(words: Str, terms: Terms) -> Refusal {
+  _ = groups.price(Draft { text: words }, terms) catch reason { return reason }
+  :stray_sum
 }

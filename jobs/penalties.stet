@@ -51,6 +51,7 @@ fn times_beside(text: Str, items: [Item], sum: Size, step: Int) -> List<Time> {
       :word(:conjunction) => if found.is_empty() { break }
       :word(:comma) => if spelling(text, items, at) != "=" { break }
       :word(:plus_sign | :leading(_) | :marker(_)) => if not is_side_of_pay(items, at) { break }
+      :money(_) => break
       :part(:superannuation | :loading, _) => {}
       // The times are the part's in "$35ph weekend penalties".
       :part(_, _) => return if step > 0 { [] } else { found }

@@ -1,6 +1,7 @@
 // Parts a sentence that has several figures, so that each has its own words.
 
 import ../phrase { Figure }
+import ../pricing/terms { Terms }
 import ../reading/items { Item, Meaning, meaning_at }
 import ../reading/reader
 import ../reading/sentences
@@ -8,6 +9,7 @@ import ../reading/subjects { is_hyphen, spelling }
 import ../reading/tokens { Token }
 import ../reading/treatments
 import ./penalties
+import ./strays
 
 pub data Piece {
   words: Text,
@@ -16,10 +18,11 @@ pub data Piece {
   start: Size,
   // The position of the bracket that it's in, or of the "=" that it follows.
   bracket: Size? = none,
+  is_stray: Bool = false,
 }
 
 // Returns a piece for each figure, or none if there aren't several.
-pub fn split(text: Str, sentence: [Token]) -> List<Piece>? {
+pub fn split(text: Str, sentence: [Token], terms: Terms) -> List<Piece>? {
   all = with_or_as_comma(text, sentence)
   items = reader.group(text, all) catch _ { return none }
   sums = find_sums(text, all, items)
@@ -32,7 +35,7 @@ pub fn split(text: Str, sentence: [Token]) -> List<Piece>? {
     labels_trail: is_label(text, items, sums[sums.size - 1] + 1),
   }
 
-  cutter.share_out(sums)
+  cutter.share_out(sums, strays.find(text, items, sums, terms))
 }
 
 // Otherwise the second sum would be the super's in "$90k + super or $45ph".
@@ -92,6 +95,10 @@ fn is_label(text: Str, items: [Item], at: Int) -> Bool {
 
 fn is_small(meaning: Meaning) -> Bool { meaning is :word(:link | :filler) }
 
+fn describes(meaning: Meaning) -> Bool {
+  is_small(meaning) or meaning is :word(:unknown | :for_hours | :per_other)
+}
+
 // These go with the figure before them, unless they're in the next one's clause.
 fn is_detail(meaning: Meaning) -> Bool {
   meaning is :part(_, _) | :workload(_) | :vague_workload
@@ -101,15 +108,16 @@ fn is_detail(meaning: Meaning) -> Bool {
 // `labels_trail` is true of "$35 weekdays $49 Sat", and false of "Weekdays $35 Sat $49".
 type Cutter { text: Str, items: [Item], is_first_bracketed: Bool, labels_trail: Bool }
 
-// What follows a bracket goes back to the figure that came before it.
-fn Cutter.share_out(self, sums: [Size]) -> List<Piece> {
+// What follows a bracket goes back to the figure that came before it, and so do the parts
+// after a stray sum.
+fn Cutter.share_out(self, sums: [Size], are_strays: [Bool]) -> List<Piece> {
   var runs = List.filled(sums.size, List<(Size, Size)>()), cuts = List<Size>()
   for i in 1..sums.size { cuts.push(@find_cut(sums[i - 1], sums[i])) }
 
   // Each open bracket has the figure that it opened in, and its position.
   var brackets = List<(Size, Size)>(), count = 0, owner = 0, previous: Size? = none
   var around = List<Size?>(), equals: Size? = none
-  var is_starting = false
+  var is_starting = false, host: Size? = none
   for at, item in @items {
     is_cut = cuts.get(count) == at
     var is_left_out = (is_cut or is_starting) and @is_joining(at)
@@ -121,6 +129,12 @@ fn Cutter.share_out(self, sums: [Size]) -> List<Piece> {
     if is_cut { (count, owner) = (count + 1, count + 1) }
     if item.meaning is :word(:close) and brackets.pop() is some((outer, open)) {
       (owner, is_left_out) = (outer, cuts.get(cuts.partition_point(cut => cut < open)) == open)
+    }
+
+    if not are_strays[owner] {
+      host = owner
+    } else if at > sums[owner] and not describes(item.meaning) {
+      owner = host else owner
     }
 
     if spelling(@text, @items, at) == "=" { equals = at }
@@ -147,6 +161,7 @@ fn Cutter.share_out(self, sums: [Size]) -> List<Piece> {
       sums: figure_at(@items, sums[i]),
       start: @items[sums[i]].start,
       bracket: around[i],
+      is_stray: are_strays[i],
     }
   })
 }

@@ -502,3 +502,26 @@ test "a sentence that gives no side for super reaches one figure" {
 test "penalty rates are compared with super on the same side" {
   expect roles("Saturday $49ph | Sunday $52ph | Super is included") == "used, penalty"
 }
+
+test "a sum that's only in a figure's sentence is set aside, and the figure keeps its parts" {
+  sum = each(" + $500 gym pass", " + $10k", " and a $20 meal voucher", ", gym pass worth $500")
+  text = "Salary $112k{sum}" + each(", super included", " | Super is included")
+  expect amounts(text) == as_phrase("$112k incl. super") and roles(text) == "used, unreadable"
+  expect standardise_advertisement("$35ph + $20 per day travel", usual).figures[1].role
+    == :unreadable(:stray_sum)
+}
+
+test "a sum that could be pay is still a figure" {
+  text = each(
+    "Permanent $90k, casual $45ph",
+    "Salary $90k, casual $45",
+    "$35ph junior or $45 senior",
+    "Salary $90k or $1,800 per week",
+  )
+  expect roles(text) == "used, used"
+  expect roles("$35ph + $49 Sat") == "used, penalty"
+}
+
+test "a level that reads as billions isn't the pay" {
+  expect amounts("Level 2b: $35ph") == as_phrase("$35ph")
+}
