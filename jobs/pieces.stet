@@ -3,11 +3,11 @@
 import ../phrase { Figure }
 import ../pricing/terms { Terms }
 import ../reading/items { Item, Meaning, meaning_at }
-import ../reading/reader
 import ../reading/sentences
 import ../reading/subjects { is_hyphen, spelling }
 import ../reading/tokens { Token }
 import ../reading/treatments
+import ./figure_sums
 import ./penalties
 import ./strays
 
@@ -23,9 +23,7 @@ pub data Piece {
 
 // Returns a piece for each figure, or none if there aren't several.
 pub fn split(text: Str, sentence: [Token], terms: Terms) -> List<Piece>? {
-  all = with_or_as_comma(text, sentence)
-  items = reader.group(text, all) catch _ { return none }
-  sums = find_sums(text, all, items)
+  (items, sums) = figure_sums.find(text, sentence, terms) catch _ { return none }
   if sums.size < 2 { return none }
 
   cutter = Cutter {
@@ -36,50 +34,6 @@ pub fn split(text: Str, sentence: [Token], terms: Terms) -> List<Piece>? {
   }
 
   cutter.share_out(sums, strays.find(text, items, sums, terms))
-}
-
-// Otherwise the second sum would be the super's in "$90k + super or $45ph".
-fn with_or_as_comma(text: Str, sentence: [Token]) -> List<Token> {
-  var all = sentence.list()
-  for at in 1..all.size {
-    if all[at - 1].word is :kind(kind)
-        and kind.goes_with_pay()
-        and text[all[at].start..all[at].end].equals_no_case_ascii("or") {
-      all[at].word = :comma
-    }
-  }
-
-  all
-}
-
-// Returns the position of each figure. A sum may be a part of a later figure, though it's too large
-// for the first, as it is in "$45ph or $90k + $10,800 super".
-fn find_sums(text: Str, all: [Token], items: [Item]) -> List<Size> {
-  monies = List.filled_by(items.size, at => at).filter(at => items[at].meaning is :money(_))
-  var sums = List<Size>()
-  for i, at in monies {
-    if sums.size >= 2 {
-      start = all.partition_point(token => token.start < items[monies[i - 1]].end)
-      end = if monies.get(i + 1) is some(next) {
-        all.partition_point(token => token.start < items[next].start)
-      } else {
-        all.size
-      }
-
-      figure = figure_at(items, sums[sums.size - 1])
-      around = reader.group(text, all[start..end], figure) catch _ { items[at..=at].list() }
-      if not around.any(item => item.meaning is :money(_)) { continue }
-    }
-
-    sums.push(at)
-  }
-
-  sums
-}
-
-fn figure_at(items: [Item], at: Size) -> Figure {
-  :money(money) = items[at].meaning else panic("it's a sum")
-  money.figure
 }
 
 fn open_brackets(items: [Item]) -> Int {
@@ -158,7 +112,7 @@ fn Cutter.share_out(self, sums: [Size], are_strays: [Bool]) -> List<Piece> {
     words = runs[i].map(((start, end)) => copy @text[start..end].trim_end_chars(ascii_set(", ")))
     Piece {
       words: words.filter(each => not each.is_empty()).join(" "),
-      sums: figure_at(@items, sums[i]),
+      sums: figure_sums.money_at(@items, sums[i]).figure,
       start: @items[sums[i]].start,
       bracket: around[i],
       is_stray: are_strays[i],

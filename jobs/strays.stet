@@ -4,8 +4,9 @@
 import ../advertisement { stands_alone, suits_its_period }
 import ../pricing/gaps
 import ../pricing/terms { Terms }
-import ../reading/items { Item, Money, meaning_at }
+import ../reading/items { Item, meaning_at }
 import ../reading/subjects { spelling }
+import ./figure_sums { money_at }
 import ./penalties
 
 // Says which of the sums at these positions are strays. They never all are.
@@ -42,9 +43,4 @@ fn is_stray(text: Str, items: [Item], sums: [Size], i: Size, terms: Terms) -> Bo
   if gaps.period_by_size(size, terms) is some(:year) { return size >= 1_000_000 }
   meaning_at(items, at + 1) is :word(:unknown | :for_hours)
     or spelling(text, items, at - 1) == "worth"
-}
-
-fn money_at(items: [Item], at: Size) -> Money {
-  :money(money) = items[at].meaning else panic("it's a sum")
-  money
 }

@@ -184,7 +184,7 @@ fn can_agree(first: Worth, second: Worth) -> Bool {
 }
 
 // These only tell whether two quotes are for one part, so they needn't be the caller's own terms.
-table times_a_year(period: Period?) -> i128 {
+pub table times_a_year(period: Period?) -> i128 {
   some(:hour)         => 1_976
   some(:day)          => 260
   some(:week)         => 52

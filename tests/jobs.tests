@@ -205,6 +205,13 @@ test words {
   "Salary $90k, package with car and super: $120k" => ["Salary $90k", "package with car and super: $120k"]
 }
 
+test "a sum that's too large to be super or a loading is a figure, though it's beside one" {
+  second = each(" ($50ph)", " (Sun $400 a day)", " casual $50ph", ", casual $50ph super included")
+  expect pay("Salary $100k + super{second}").used[0].full_time == pay("Salary $100k").full_time
+  expect words("$45ph, $100k + super ($50ph)") == ["$45ph", "$100k + super", "$50ph"]
+  expect roles("Salary $100k + super " + each("($6ph)", "($1,000 a month)", "($12k)")) == "used"
+}
+
 test "one figure of a sentence may be unreadable, and a later sentence goes with the last" {
   expect roles("Salary $90k + super, or " + each("$300 per shift", "US$60k")) == "used, unreadable"
   expect amounts("Permanent salary $90k, casual $55ph | Loading is included")
