@@ -12,3 +12,8 @@ Competitive rates for the right person.
 ---
 Support Worker
 Pay is $300 per shift.
+---
+Cleaner
+$35 p/h Mon-Fri, $49 Sat, $63 Sun
+All rates include loading.
+We pay a $500 referral fee.

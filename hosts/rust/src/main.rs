@@ -1,10 +1,10 @@
 //! A small batch job. It reads advertisements from standard input, with a line of `---` between
-//! them, describes the pay in each, and ends with statistics.
+//! them, describes the one pay of each, and ends with statistics.
 
 use std::error::Error;
 use std::io::{self, BufWriter, Read, Write};
 
-use stet_payphrase::{find_phrases, standardise, stet, Dollars, PayRange, Terms};
+use stet_payphrase::{standardise_advertisement, stet, Dollars, PayRange, Role, Terms};
 
 #[derive(Default)]
 struct Statistics {
@@ -36,6 +36,18 @@ impl Statistics {
     }
 }
 
+/// Says why a figure isn't in the pay, unless it's used.
+fn why_set_aside(role: &Role) -> Option<String> {
+    Some(match role {
+        Role::NotPay => "not pay".into(),
+        Role::Unreadable(reason) => format!("unreadable, as {reason}"),
+        Role::Penalty => "a penalty rate".into(),
+        Role::Repeated => "repeated".into(),
+        Role::Restated => "restated".into(),
+        Role::Used => return None,
+    })
+}
+
 fn main() -> Result<(), Box<dyn Error>> {
     // The super rate, the loading rate, and the hours in a full-time week.
     let terms = Terms::with_defaults("12".parse()?, "25".parse()?, "38".parse()?);
@@ -51,23 +63,25 @@ fn main() -> Result<(), Box<dyn Error>> {
     for advertisement in lines.split(|line| *line == "---").filter(|lines| !lines.is_empty()) {
         statistics.advertisements += 1;
         let number = statistics.advertisements;
-        let phrases = find_phrases(&advertisement.join("\n"), &terms)?;
-        if phrases.is_empty() {
-            statistics.without_pay += 1;
-            writeln!(out, "{number}: No pay found.")?;
+        let result = match standardise_advertisement(&advertisement.join("\n"), &terms) {
+            Ok(result) => result,
+            Err(stet::Error::Failed(refusal)) => {
+                statistics.refused += 1;
+                writeln!(out, "{number}: Refused: {refusal}.")?;
+                continue;
+            }
+            Err(error) => return Err(error.into()),
+        };
+
+        match &result.pay {
+            Some(pay) => statistics.add(&pay.full_time),
+            None => statistics.without_pay += 1,
         }
 
-        for phrase in phrases {
-            match standardise(&phrase, &terms) {
-                Ok(result) => {
-                    statistics.add(&result.pay.full_time);
-                    writeln!(out, "{number}: {}", result.description)?;
-                }
-                Err(stet::Error::Failed(refusal)) => {
-                    statistics.refused += 1;
-                    writeln!(out, "{number}: Refused {phrase:?}: {refusal}.")?;
-                }
-                Err(error) => return Err(error.into()),
+        writeln!(out, "{number}: {}", result.description)?;
+        for figure in &result.figures {
+            if let Some(reason) = why_set_aside(&figure.role) {
+                writeln!(out, "   Set aside {:?}: {reason}.", figure.words)?;
             }
         }
     }
@@ -75,7 +89,7 @@ fn main() -> Result<(), Box<dyn Error>> {
     let Statistics { advertisements, without_pay, refused, open_ended, .. } = statistics;
     let bounded = statistics.midpoints.len();
     writeln!(out, "Advertisements: {advertisements}, of which {without_pay} gave no pay.")?;
-    writeln!(out, "Phrases: {bounded} bounded, {open_ended} open-ended, {refused} refused.")?;
+    writeln!(out, "Pays: {bounded} bounded, {open_ended} open-ended, {refused} refused.")?;
     if let Some(median) = statistics.median() {
         writeln!(out, "Median full-time package of the bounded ones: ${median} per year.")?;
     }

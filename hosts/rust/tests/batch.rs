@@ -21,6 +21,15 @@ fn the_sample_is_described() {
 }
 
 #[test]
+fn each_advertisement_is_counted_once() {
+    let output = run(b"$35 p/h Mon-Fri, $49 Sat, $63 Sun\nAll rates include loading\n---\n\
+        Developer - $112,000\nSalary $112,000 including super\n---\n\
+        Level 1: $80,000\nLevel 2: $90,000");
+    assert!(output.contains("Pays: 3 bounded, 0 open-ended, 0 refused."));
+    assert!(output.ends_with("$95200.00 per year.\n"));
+}
+
+#[test]
 fn empty_or_badly_encoded_input_does_not_stop_the_batch() {
     assert!(run(b"").ends_with("0 bounded, 0 open-ended, 0 refused.\n"));
     assert!(run(b"\xff\xfe\n---\n$100k + super").ends_with("$112000.00 per year.\n"));
@@ -29,7 +38,7 @@ fn empty_or_badly_encoded_input_does_not_stop_the_batch() {
 #[test]
 fn a_large_batch_is_counted() {
     let output = run(format!("{SAMPLE}---\n").repeat(10_000).as_bytes());
-    assert!(output.contains("Phrases: 20000 bounded, 10000 open-ended, 10000 refused."));
+    assert!(output.contains("Pays: 30000 bounded, 10000 open-ended, 10000 refused."));
 }
 
 #[test]
@@ -43,4 +52,15 @@ fn a_megabyte_of_parts_keeps_their_periods() {
     let parts = " + $1 allowance per month + quarterly allowance of $1";
     let output = run(format!("$100k pa{}", parts.repeat(20_000)).as_bytes());
     assert!(output.ends_with("$352000.00 per year.\n"));
+}
+
+#[test]
+fn a_megabyte_of_figures_has_one_pay() {
+    for separator in [", ", "\n"] {
+        let figures: Vec<_> = (0..20_000)
+            .map(|n| format!("Salary ${0} + super (Sun $63ph){separator}Salary ${0}", 80_000 + n))
+            .collect();
+        let output = run(figures.join(separator).as_bytes());
+        assert!(output.ends_with("$100799.44 per year.\n"));
+    }
 }

@@ -35,6 +35,18 @@ fn only_the_terms_turn_a_period_down() {
 }
 
 #[test]
+fn an_advertisement_has_one_pay_and_a_role_for_each_figure() {
+    let text = "Base salary $80k + super\nOTE $140k\nOn-call pay is $300 per shift";
+    let result = standardise_advertisement(text, &terms()).unwrap();
+    let roles: Vec<_> = result.figures.into_iter().map(|figure| figure.role).collect();
+    assert_eq!(roles, [Role::Used, Role::Restated, Role::Unreadable(Refusal::OtherPeriod)]);
+
+    let pay = result.pay.unwrap();
+    assert!(matches!(pay.full_time, PayRange::Exactly(end) if end.package.units() == 8_960_000));
+    assert_eq!(pay.unexplained[0].amount.units(), 5_040_000);
+}
+
+#[test]
 fn a_refusal_says_why() {
     let error = standardise("$90k incl. super + super", &terms()).unwrap_err();
     assert!(matches!(error, stet::Error::Failed(Refusal::Contradictory(Kind::Superannuation))));
