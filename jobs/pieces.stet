@@ -26,11 +26,12 @@ pub fn split(text: Str, sentence: [Token], terms: Terms) -> List<Piece>? {
   (items, sums) = figure_sums.find(text, sentence, terms) catch _ { return none }
   if sums.size < 2 { return none }
 
+  after = sums[sums.size - 1] + 1
   cutter = Cutter {
     text,
     items,
     is_first_bracketed: open_brackets(items[..sums[0]]) > 0,
-    labels_trail: is_label(text, items, sums[sums.size - 1] + 1),
+    labels_trail: is_label(text, items, after + Int(spelling(text, items, after) is "on" | "for")),
   }
 
   cutter.share_out(sums, strays.find(text, items, sums, terms))
@@ -188,6 +189,8 @@ fn Cutter.is_strong(self, at: Size) -> Bool {
     return not is_small(@items[at - 1].meaning) and not @leads_to_part(at)
   }
 
+  // "And up to" is read with its number.
+  if @items[at].meaning is :money(_) { return spelling(@text, @items, at).starts_with("and ") }
   @is_joining(at) and @items[at].meaning is :word(:comma | :unknown | :per_other)
 }
 

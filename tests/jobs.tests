@@ -191,6 +191,8 @@ test "a weaker separator will do, or none" {
 }
 
 test words {
+  "$35ph on weekdays and up to $63ph on Sundays"   => ["$35ph on weekdays", "and up to $63ph on Sundays"]
+  "$35ph on weekdays $63ph on Sundays"             => ["$35ph on weekdays", "$63ph on Sundays"]
   "$35ph, Mon-Fri, $49 Sat and Sun"                => ["$35ph, Mon-Fri", "$49 Sat and Sun"]
   "Weekdays $35ph, Sat, Sun $49ph"                 => ["Weekdays $35ph", "Sat, Sun $49ph"]
   "Weekdays = $35ph, Sat = $49ph"                  => ["Weekdays = $35ph", "Sat = $49ph"]
