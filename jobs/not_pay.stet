@@ -12,7 +12,8 @@ pub data Span { lead: Size, start: Size, end: Size }
 const holdings = "balance balances portfolio portfolios turnover turnovers revenue revenues"
 
 // These may come between a name and its sum, as in "a portfolio valued at $5m".
-const measures = "exceeding totalling totaling total valued value size target targets averaging"
+const measures =
+  "exceed exceeds exceeding totalling totaling total valued value size target targets averaging"
 
 const rewards = "fee fees bonus bonuses reward rewards payment payments incentive incentives "
   + "program programme scheme earn earns pay pays paying get receive"
@@ -102,6 +103,9 @@ fn is_in_title(text: Str, items: [Item], at: Size) -> Bool {
 // $500".
 fn cue_before(text: Str, items: [Item], sum: Size) -> Size? {
   var has_reward = false, is_beside = true
+
+  // A few other words may come between them in "revenue last year of $20m".
+  reach = if spelling(text, items, sum - 1) is "of" | "worth" { sum - 4 } else { sum }
   for at in reverse 0..sum {
     if starts_line(text, items, at + 1) and not is_small(items[at].meaning) { break }
     if spelling(text, items, at) is "refer" | "referring"
@@ -118,6 +122,7 @@ fn cue_before(text: Str, items: [Item], sum: Size) -> Size? {
     is_beside = is_small(items[at].meaning)
       or is_one_of(text, items, at, rewards)
       or is_one_of(text, items, at, measures)
+      or (at >= reach and items[at].meaning is :word(:unknown))
   }
 
   none
@@ -135,17 +140,18 @@ fn cue_after(text: Str, items: [Item], sum: Size) -> Size? {
     is_near = at <= sum + 3
     if is_near and not has_condition and names_holding(text, items, at) { return at }
     if (is_near or has_condition) and names_referral(text, items, at) { return at }
-    if word is "refer" | "referring" | "referred"
+    if word is "refer" | "refers" | "referring" | "referred"
         and spelling(text, items, at + 1) != "to"
         and (has_condition or at == sum + 1 and word == "refer") {
       return at
     }
 
     // The sum is for the work in "$90k managing portfolios" and "$90k with a portfolio".
-    has_condition = has_condition or word is "for" | "per" | "when" | "if" | "by" | "each" | "every"
+    has_condition =
+      has_condition or word is "for" | "per" | "to" | "when" | "if" | "by" | "each" | "every"
     describes = match items[at].meaning {
       :word(:unknown) => not word.ends_with("ing")
-      :word(:kind(_) | :periodic(_) | :for_hours | :per_other) => true
+      :word(:kind(_) | :periodic(_) | :for_hours | :to | :per_other) => true
       :word(:link) => has_condition or word == "of"
       else => false
     }

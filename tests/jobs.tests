@@ -237,7 +237,8 @@ test "nor is it a part, in the figure's sentence or in another" {
     "Earn $500 " + each("per referral", "for referring a friend", "when you refer someone"),
     "A bonus of $500 for " + each("each successful referral", "every friend you refer"),
     each("Advise on $500,000 super balances", "Portfolio ($500,000)", "Annual turnover - $5m"),
-    "Pay depends on $200k in annual revenue",
+    each("Pay depends on $200k in annual revenue", "We pay $500 to anyone who refers a friend"),
+    each("Our super balances exceed $500,000", "Pay reflects revenue last year of $20m"),
   )
   figure = "Salary $90,000 + super"
   text = each("{figure} | {sum}", "{figure}, {sum}", "{figure} + {sum}", "{figure} ({sum})")
