@@ -14,6 +14,7 @@ import ./refusal { Refusal }
 import ./rules
 import ./rules/amounts
 import ./rules/ceilings
+import ./rules/jobs
 import ./rules/listing
 import ./rules/unlisted
 import ./salaries
@@ -38,6 +39,13 @@ pub data Advertised {
 
 // Gives the plain text of an advertisement one pay, on the basis that `terms` gives.
 export fn standardise_advertisement(text: Str, terms: Terms) -> Advertised fails Refusal {
+  claim if succeeds and result.pay is some(job) { jobs.are_kept_by(job, terms) }
+  claim if succeeds and result.pay is some(job) { jobs.does_no_harm(job) }
+  claim if succeeds and figures.find(text, terms) returns all {
+    result.figures.size == all.figures.size
+      and every at, figure in all.figures { result.figures[at].words == figure.words }
+  }
+
   findings = figures.find(text, terms)
   found = findings.figures
   outcome = roles.assign(findings, terms)

@@ -1,7 +1,7 @@
 // Gathers each figure with its repeats, and prices them as one.
 
 import ../drafts { Blanket, Draft }
-import ../phrase { Period, Phrase, Sum }
+import ../phrase { Period, Phrase, Sum, has_each_kind_once }
 import ../pricing/gaps
 import ../pricing/pay { Pay }
 import ../pricing/terms { Terms }
@@ -14,17 +14,26 @@ import ./merging
 
 // A figure that can be priced. `at` is its position among those that were found, and `pay` is what
 // it comes to by itself.
-pub data Member { at: Size, found: Found, pay: Pay }
+pub type Member { pub readonly at: Size, pub readonly found: Found, pub readonly pay: Pay }
+  claim has_each_kind_once(@pay.phrase.parts)
+
+pub fn Member.new(at: Size, found: Found, terms: Terms) -> Member {
+  Member { at, found, pay: price(found.draft, terms) }
+}
 
 // A figure, and then its repeats.
 pub data Group { members: List<Member> } where not members.is_empty()
 
 pub fn price(draft: Draft, terms: Terms) -> Pay {
+  claim if succeeds { has_each_kind_once(result.phrase.parts) }
+
   pay.restate(salaries.settle(reader.read_in_full(draft.finish()), terms), terms)
 }
 
 // Returns the phrase, ready to have its parts matched with another's.
 fn Member.reread(self, terms: Terms, is_called_package: Bool) -> Phrase {
+  claim if succeeds { has_each_kind_once(result.parts) }
+
   text = @found.draft.finish()
   var phrase = salaries.settle(reader.read_in_full(text, is_called_package), terms)
   repeats.name_allowances(text, edit phrase.parts)
@@ -57,14 +66,16 @@ pub fn Group.is_package(self) -> Bool {
 pub fn Group.give_side(edit self, sentences: Map<Text, Blanket>, terms: Terms) {
   if sentences.is_empty() or @members.any(member => states_super(member.pay.phrase)) { return }
 
-  edit first = @members[0]
-  first.found.draft.add_blankets(sentences)
-  first.pay = price(first.found.draft, terms)
+  var found = copy @members[0].found
+  found.draft.add_blankets(sentences)
+  @members[0] = Member(@members[0].at, found, terms)
 }
 
 // Returns all that the figure and its repeats say. A used figure with no repeat is called a package
 // only by the words beside it, as a single phrase's is.
 pub fn Group.phrase(self, terms: Terms, is_restated: Bool = false) -> Phrase {
+  claim if succeeds { has_each_kind_once(result.parts) }
+
   if @members.size == 1 and not is_restated { return @members[0].pay.phrase }
 
   is_package = @is_package()

@@ -6,6 +6,8 @@ import ../pricing/breakdown { Breakdown }
 import ../pricing/money { Amount }
 import ../pricing/pay { PartTime, Pay, PayRange }
 import ../refusal { Refusal }
+import ../rules
+import ../rules/jobs
 
 pub data JobPay {
   // What each used figure comes to, in order.
@@ -29,6 +31,9 @@ pub data Unexplained { words: Text, amount: Amount }
 
 pub fn combine(used: [Pay]) -> JobPay {
   require not used.is_empty()
+  claim fails
+    == (used.any(pay => pay.full_time is :up_to(_)) and used.any(pay => pay.full_time is :from(_)))
+  claim if succeeds { result.used == used and jobs.is_made_of_its_figures(result) }
 
   JobPay {
     used,
@@ -43,6 +48,7 @@ pub fn combine(used: [Pay]) -> JobPay {
 
 fn span(used: [Pay]) -> PayRange {
   require not used.is_empty()
+  claim if succeeds { jobs.spans(result, used) }
 
   (low, high) = (lowest(used), highest(used))
   has_ceiling = used.any(pay => pay.full_time is :up_to(_))
@@ -56,6 +62,8 @@ fn span(used: [Pay]) -> PayRange {
 }
 
 fn ends(pay: Pay) -> List<Breakdown> {
+  claim result == rules.ends(pay.full_time)
+
   match pay.full_time {
     :exactly(end) | :up_to(end) | :from(end) => [end]
     :between(low, high) => [low, high]
@@ -65,18 +73,24 @@ fn ends(pay: Pay) -> List<Breakdown> {
 // In these two, a tie goes to the earlier figure.
 pub fn lowest(all: [Pay]) -> Breakdown {
   require not all.is_empty()
+  claim jobs.is_lowest(result, all)
 
   all.flat_map(ends).min_by(end => end.package.units) else panic("each pay has an end")
 }
 
 pub fn highest(all: [Pay]) -> Breakdown {
   require not all.is_empty()
+  claim jobs.is_highest(result, all)
 
   all.flat_map(ends).min_by(end => -end.package.units) else panic("each pay has an end")
 }
 
 // Leaves out what an earlier list has. One list may have an entry twice, as for two allowances.
 pub fn union<T: Key + Copy + Owned>(lists: [List<T>]) -> List<T> {
+  claim every list in lists {
+    every entry in list { result.has(entry) }
+  }
+
   var all = List<T>(), seen = Set<T>()
   for list in lists {
     all.append(list.filter(entry => not seen.has(entry)))

@@ -1,6 +1,6 @@
 // Makes one phrase of a figure and its repeat.
 
-import ../phrase { Figure, Hours, Kind, Phrase, Workload }
+import ../phrase { Figure, Hours, Kind, Phrase, Workload, has_each_kind_once }
 import ../pricing/gaps
 import ../pricing/schedule { Schedule }
 import ../pricing/terms { Terms }
@@ -10,6 +10,16 @@ import ./job_pay
 
 // The two have the same sums and period, stated or inferred.
 pub fn merge(first: Phrase, repeat: Phrase, terms: Terms) -> Phrase {
+  claim if succeeds and has_each_kind_once(first.parts) { has_each_kind_once(result.parts) }
+  claim if succeeds and (first.figure is :up_to(_) or repeat.figure is :up_to(_)) {
+    result.figure is :up_to(_)
+  }
+
+  claim if succeeds {
+    repeats.keeps_sides(result.parts, first.parts)
+      and repeats.keeps_sides(result.parts, repeat.parts)
+  }
+
   var merged = Phrase {
     ..first,
     figure: merge_bounds(first.figure, repeat.figure),

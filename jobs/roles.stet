@@ -1,10 +1,11 @@
 // Gives each of an advertisement's figures a role, and prices those that are used.
 
-import ../phrase { Phrase }
+import ../phrase { Phrase, has_each_kind_once }
 import ../pricing/pay { Pay }
 import ../pricing/terms { Terms }
 import ../reading/repeats
 import ../refusal { Refusal }
+import ../rules/jobs
 import ./figures { Findings }
 import ./groups { Group, Member }
 import ./job_pay { JobPay, Unexplained }
@@ -28,6 +29,8 @@ pub type Role =
 pub data Outcome { roles: List<Role>, pay: JobPay? }
 
 pub fn assign(findings: Findings, terms: Terms) -> Outcome {
+  claim if succeeds and result.pay is some(job) { jobs.are_kept_by(job, terms) }
+
   var roles = List<Role>(), readable = List<Member>()
   for at, figure in findings.figures {
     if figure.role is some(role) {
@@ -35,13 +38,13 @@ pub fn assign(findings: Findings, terms: Terms) -> Outcome {
       continue
     }
 
-    alone = groups.price(figure.draft, terms) catch reason {
+    member = Member(at, figure, terms) catch reason {
       roles.push(:unreadable(reason))
       continue
     }
 
     roles.push(if figure.label.is_penalty { :penalty } else { :repeated })
-    readable.push(Member { at, found: figure, pay: alone })
+    readable.push(member)
   }
 
   if readable.is_empty() {
@@ -83,9 +86,15 @@ pub fn assign(findings: Findings, terms: Terms) -> Outcome {
 }
 
 fn price(all: [Group], restatements: [Restatement], terms: Terms) -> JobPay {
+  claim if succeeds { jobs.are_kept_by(result, terms) }
+
   var phrases: List<Phrase?> = all.map(group => some(group.phrase(terms)))
   var restated = List<(Text, Pay)>()
   for each in restatements {
+    invariant every each in phrases {
+      if each is some(phrase) { has_each_kind_once(phrase.parts) }
+    }
+
     group = all[each.group]
     own = pay.restate(group.phrase(terms, is_restated: true), terms)
     edit phrase = phrases[each.of] else panic("it's about a used figure")

@@ -225,6 +225,8 @@ fn combine(first: Part, second: Part) -> Part {
 // Puts each allowance's name among its words, which lack it in "tool allowance of $2k". The parts
 // were read from `text`.
 pub fn name_allowances(text: Str, edit parts: List<Part>) {
+  claim if has_each_kind_once(old parts) { has_each_kind_once(parts) }
+
   var done = 0
   for edit part in parts {
     if part.kind is not :allowance { continue }
@@ -238,16 +240,25 @@ pub fn name_allowances(text: Str, edit parts: List<Part>) {
   }
 }
 
+pub spec fn keeps_sides(parts: [Part], said: [Part]) -> Bool {
+  every part in said { keeps_side(parts, part) }
+}
+
 // Returns the parts of two phrases for one job, with those that both have just once.
 pub fn join(earlier: [Part], later: [Part]) -> List<Part> {
+  claim if succeeds and has_each_kind_once(earlier) { has_each_kind_once(result) }
+  claim if succeeds { keeps_sides(result, earlier) and keeps_sides(result, later) }
+
   var parts = earlier.list()
 
   // Each of these may be the same as one later part at most.
   var unmatched: List<(Size, Text?)> =
     List.filled_by(earlier.size, at => (at, name_of(earlier[at])))
-  for part in later {
+  for done, part in later {
+    invariant keeps_sides(parts, earlier) and keeps_sides(parts, later[..done])
+
     same = if part.kind.can_repeat {
-      find_match(earlier, unmatched, part).map(i => unmatched.remove(i).0)
+      take_match(parts, edit unmatched, part)
     } else {
       parts.find_where(each => each.kind == part.kind)
     }
@@ -268,19 +279,21 @@ fn name_of(part: Part) -> Text? {
   }
 }
 
-// Returns a position in `unmatched`. Two parts with one name are the same even if they disagree.
-fn find_match(earlier: [Part], unmatched: [(Size, Text?)], part: Part) -> Size? {
+// Returns the position of the same part, and takes it from `unmatched`. Two parts with one name are
+// the same even if they disagree.
+fn take_match(parts: [Part], edit unmatched: List<(Size, Text?)>, part: Part) -> Size? {
+  claim if result is some(at) { at < parts.size and parts[at].kind == part.kind }
+
   name = name_of(part)
   agreeing = unmatched.find_where(((at, other)) => {
-    earlier[at].kind == part.kind and other == name and can_agree(earlier[at].worth, part.worth)
+    parts[at].kind == part.kind and other == name and can_agree(parts[at].worth, part.worth)
   })
 
-  agreeing else unmatched.find_where(((at, other)) => {
-    earlier[at].kind == part.kind
-      and if name is none or other is none {
-        can_agree(earlier[at].worth, part.worth)
-      } else {
-        other == name
-      }
+  found = agreeing else unmatched.find_where(((at, other)) => {
+    has_both_names = name is not none and other is not none
+    parts[at].kind == part.kind
+      and if has_both_names { other == name } else { can_agree(parts[at].worth, part.worth) }
   })
+
+  unmatched.remove(try found).0
 }
