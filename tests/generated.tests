@@ -1,6 +1,6 @@
 // Tries the rules on text, which is the part that the proofs don't reach.
 
-import ../payphrase { find_phrases, read, standardise }
+import ../payphrase { find_phrases, read, standardise, standardise_advertisement }
 import ../phrase { Kind, Period, Treatment }
 import ../pricing/breakdown { Breakdown }
 import ../pricing/pay { PayRange }
@@ -225,4 +225,54 @@ test "a count of figures makes no other sum a ceiling" {
     "6 figures $70k",
   )
   expect read(text).figure == :exactly(70_000)
+}
+
+type Picks = List<u8> where it.size <= 40
+
+const job_fragments = fragments
+  + "|Sunday|nights|weekdays|Level 1:|or|=|refer a friend|referral|balance|portfolio|$112k|$63ph"
+  + "|$500|Super is included|All rates include super|at least|minimum|\n|\n|,"
+
+test "any jumble of an advertisement's words gets a one-line result or a refusal" (
+  picks: Picks,
+  terms: Terms,
+) {
+  result = standardise_advertisement(jumble(job_fragments, picks), each(terms, usual)) catch _ {
+    return
+  }
+
+  expect not result.description.contains("\n")
+  expect result.figures.count(figure => figure.role is :used) == (result.pay?.used.size else 0)
+  expect result.figures.all(figure => not figure.words.is_blank())
+}
+
+test "a lone figure among any words has the amounts that its phrase does" (
+  before: Picks,
+  after: Picks,
+) {
+  around = fragments_without_money + "|up to|Sunday|Super is included|All rates include super"
+  text = "{jumble(around, before)} {each("$90k", "$45ph")} {jumble(around, after)}"
+  [phrase] = find_phrases(text, usual) else return
+  alone = standardise(phrase, usual).pay catch _ {
+    expect standardise_advertisement(text, usual) fails _
+    return
+  }
+
+  job = standardise_advertisement(text, usual).pay else panic("it has the phrase's pay")
+  expect (job.full_time, job.part_time) == (alone.full_time, alone.part_time)
+}
+
+test "no words around a used ceiling or its repeat give the pay a lower bound" (
+  before: Picks,
+  after: Picks,
+) {
+  // Straight after another sum, it would be the top of a range, as in "$45 up to $77k". With no
+  // comma after it, it could be something else's, as in "up to $77k allowance".
+  ceiling = "salary up to $77k"
+  first = each("", "Salary $77k\n")
+  text = "{first}{jumble(job_fragments, before)} {ceiling}, {jumble(job_fragments, after)}"
+  result = standardise_advertisement(text, usual) catch _ { return }
+  figure = result.figures.first_where(each => each.words.contains(ceiling)) else return
+  is_repeat = figure.role is :repeated and not first.is_empty() and result.figures[0].role is :used
+  if figure.role is :used or is_repeat { expect result.pay?.full_time is some(:up_to(_)) }
 }

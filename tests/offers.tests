@@ -1,7 +1,7 @@
 // Writes out generated offers of every shape, and compares each result with a plain calculation.
 // That starts from what the advertiser meant, and shares no code with the library.
 
-import ../payphrase { find_phrases, standardise }
+import ../payphrase { find_phrases, standardise, standardise_advertisement }
 import ../phrase { Kind, Percent, Period, Quantity, Treatment }
 import ../pricing/assumption { Assumption }
 import ../pricing/breakdown { Breakdown }
@@ -385,4 +385,16 @@ test "an offer has the same amounts when it's found in an advertisement" (job: J
   found = standardise(phrase, terms).pay
   expect found.full_time == alone.full_time and found.part_time == alone.part_time
   expect found.assumptions == alone.assumptions
+}
+
+test "an offer is its advertisement's one pay, however often it's repeated" (job: Job) {
+  (text, terms) = ("Salary {job.offer.write()}", job.supplied.terms())
+  [phrase] = find_phrases(text, terms) else panic("there's one figure")
+  alone = standardise(phrase, terms).pay catch :unclear_period { return }
+
+  times = each(1, 2)
+  result = standardise_advertisement("{text}\n".repeat(times), terms)
+  found = result.pay else panic("it has pay")
+  expect found.full_time == alone.full_time and found.part_time == alone.part_time
+  expect Set.of(found.assumptions) == Set.of(alone.assumptions) and result.figures.size == times
 }
