@@ -54,7 +54,7 @@ data Said { note: Note, words: Text, side: Blanket? }
 
 fn Found.add_notes(edit self, notes: [Said]) {
   own_sides = Map.of_pairs(notes.filter_map(said => (said.words, try said.side)))
-  @overrules_side = own_sides.any((sentence, _) => sides.is_overruled(@words, sentence))
+  @overrules_side = sides.overrules(@words, own_sides)
 
   @draft = Draft { text: @words }
   for said in notes {

@@ -10,6 +10,7 @@ import ../reading/repeats
 import ../refusal { Refusal }
 import ../salaries
 import ./figures { Found }
+import ./job_pay
 import ./merging
 
 // A figure that can be priced. `at` is its position among those that were found, and `pay` is what
@@ -79,10 +80,10 @@ pub fn Group.phrase(self, terms: Terms, is_restated: Bool = false) -> Phrase {
   if @members.size == 1 and not is_restated { return @members[0].pay.phrase }
 
   is_package = @is_package()
-  var merged = @members[0].reread(terms, is_package)
-  for repeat in @members[1..] {
-    merged = merging.merge(merged, repeat.reread(terms, is_package), terms)
-  }
+  all = @members.map(member => member.reread(terms, is_package))
+  var merged = Phrase { ..all[0], unread: [] }
+  for repeat in all[1..] { merged = merging.merge(merged, repeat, terms) }
+  merged.unread = job_pay.union(all.map(each => each.unread))
 
   // The two names put super on different sides, unless its side is stated.
   has_both_names = @is_base() and @members.any(member => member.found.label.is_package())

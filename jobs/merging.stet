@@ -6,10 +6,9 @@ import ../pricing/schedule { Schedule }
 import ../pricing/terms { Terms }
 import ../reading/repeats
 import ../refusal { Refusal }
-import ./job_pay
 
-// The two have the same sums and period, stated or inferred.
-pub fn merge(first: Phrase, repeat: Phrase, terms: Terms) -> Phrase {
+// The two have the same sums and period, stated or inferred. The caller lists the unread words.
+pub fn merge(take first: Phrase, repeat: Phrase, terms: Terms) -> Phrase {
   claim if succeeds and has_each_kind_once(first.parts) { has_each_kind_once(result.parts) }
   claim if succeeds and (first.figure is :up_to(_) or repeat.figure is :up_to(_)) {
     result.figure is :up_to(_)
@@ -27,7 +26,6 @@ pub fn merge(first: Phrase, repeat: Phrase, terms: Terms) -> Phrase {
     parts: repeats.join(first.parts, repeat.parts),
     workload: merge_workloads(first, repeat, terms),
     quoted_for: merge_quoted_for(first.quoted_for, repeat.quoted_for),
-    unread: job_pay.union([first.unread, repeat.unread]),
   }
 
   period = gaps.settle_period(first, terms)

@@ -38,9 +38,13 @@ pub fn last_lines(text: Str, sentence: [Token]) -> [Token]? {
   sentence[sentence.partition_point(token => token.start < first.start)..]
 }
 
-pub fn is_overruled(words: Str, sentence: Str) -> Bool {
-  _ = reader.read("{words}; {sentence}") catch reason {
-    return reason is :contradictory(:superannuation) and drafts.states_side(words, :superannuation)
+// Says whether a figure's words state one side for super, and a sentence contradicts them.
+pub fn overrules(words: Str, all: Map<Text, Blanket>) -> Bool {
+  if all.is_empty() or not drafts.states_side(words, :superannuation) { return false }
+  for sentence, _ in all {
+    _ = reader.read("{words}; {sentence}") catch reason {
+      if reason is :contradictory(:superannuation) { return true }
+    }
   }
 
   false

@@ -252,8 +252,7 @@ pub fn join(earlier: [Part], later: [Part]) -> List<Part> {
   var parts = earlier.list()
 
   // Each of these may be the same as one later part at most.
-  var unmatched: List<(Size, Text?)> =
-    List.filled_by(earlier.size, at => (at, name_of(earlier[at])))
+  var unmatched: List<Size> = List.filled_by(earlier.size, at => at)
   for done, part in later {
     invariant keeps_sides(parts, earlier) and keeps_sides(parts, later[..done])
 
@@ -281,19 +280,24 @@ fn name_of(part: Part) -> Text? {
 
 // Returns the position of the same part, and takes it from `unmatched`. Two parts with one name are
 // the same even if they disagree.
-fn take_match(parts: [Part], edit unmatched: List<(Size, Text?)>, part: Part) -> Size? {
+fn take_match(parts: [Part], edit unmatched: List<Size>, part: Part) -> Size? {
   claim if result is some(at) { at < parts.size and parts[at].kind == part.kind }
 
   name = name_of(part)
-  agreeing = unmatched.find_where(((at, other)) => {
-    parts[at].kind == part.kind and other == name and can_agree(parts[at].worth, part.worth)
-  })
-
-  found = agreeing else unmatched.find_where(((at, other)) => {
-    has_both_names = name is not none and other is not none
+  agreeing = unmatched.find_where(at => {
     parts[at].kind == part.kind
-      and if has_both_names { other == name } else { can_agree(parts[at].worth, part.worth) }
+      and can_agree(parts[at].worth, part.worth)
+      and name_of(parts[at]) == name
   })
 
-  unmatched.remove(try found).0
+  found = agreeing else unmatched.find_where(at => {
+    parts[at].kind == part.kind
+      and if name is some(own) and name_of(parts[at]) is some(other) {
+        own == other
+      } else {
+        can_agree(parts[at].worth, part.worth)
+      }
+  })
+
+  unmatched.remove(try found)
 }
