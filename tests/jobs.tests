@@ -535,3 +535,23 @@ test "a sum that could be pay is still a figure" {
 test "a level that reads as billions isn't the pay" {
   expect amounts("Level 2b: $35ph") == as_phrase("$35ph")
 }
+
+test "the ticket's levels take the side from their last line" {
+  expect amounts("Level 1: $89,600 | Level 2: $112,000 | Super is included")
+    .starts_with("base $80,000.00 to $100,000.00 + super")
+}
+
+test "super whose percentage is a floor is priced as it is in a phrase" {
+  text =
+    each("$90k + at least 15% super", "$90k + minimum 10% super", "$115k incl. at least 15% super")
+  expect described(text) == standardise(text, usual).description
+}
+
+test "the description lists an excess, and what every used figure left unpriced or unread" {
+  expect described(
+    "Salary $80k pa + 12% super + car | Salary $90k pa + 12% super, zebra | OTE $120k"
+  )
+    == "Full-time: base $80,000.00 to $90,000.00 + super $9,600.00 to $10,800.00"
+      + " = package $89,600.00 to $100,800.00 per year. Unexplained: $19,200.00 of \"OTE $120k\"."
+      + " On top, not priced: car. Not read: \"zebra\"."
+}
