@@ -5,6 +5,8 @@
   Senior ($100k)"? It is, as the rule says, so the senior's excess is listed as unexplained.
 - Should "Super is included" be believed over the figure just before it, if that says "+ super"? Among
   several used figures, that one keeps its own side. If it's the only one, the advertisement is refused.
+- Should a sum such as the gym pass in "$90k + $500 gym pass" be used? The roles would have it so, as
+  $500 a day. It's listed as unreadable instead, since the range would be one that was never offered.
 
 ## Rules that must always hold
 1. A component that the figure includes is never added a second time.
@@ -163,6 +165,24 @@ like. A sentence may hold several, each with its own words. These rules give the
 
 A sentence with no figure that gives super's side reaches every used figure that states none, unless
 it follows a restated figure. The batch job counts each advertisement once.
+
+README.md gives the limits of the labels. These are the other details.
+- After a sentence with several figures, a sentence goes with the last, but not with a bracket that
+  would restate it. One that says "includes" goes with that sentence's package, if it has one.
+- A figure that states no side for super, and is reached by two sentences that disagree, has the
+  advertisement refused. "No super" reaches one figure.
+- Penalty rates are compared after those sentences have reached them. A tie goes to the earlier.
+- "Up to $80-90k" repeats "$80-90k". A period that one repeat states isn't listed as assumed.
+- A figure that's called both base and a package is base if its super has a stated side, and is
+  otherwise a contradiction. Hours in two units agree if they're within 5% of each other.
+- In two repeats, allowances with one name are one, and contradict each other if their sums differ. One
+  with no name is the same as one of the same sum.
+- A restated package's contents go to the used figure before it, unless only a later one is in its
+  sentence or there's none before it. Contents that contradict that figure have the advertisement refused.
+- A bracket may show what's inside the figure before it, as in "$112k ($100k + super)". It does if it's
+  called base, or adds up to within 1% of that figure. Those parts are then assumed to be included (rule 1).
+- An excess is measured from the highest used package, even if the pay has no upper bound. There's
+  none for a figure within 1% of that whose super is only assumed on top, as in "$100k + super = $112k".
 
 ## Pricing
 - Sums are converted to the basis and then split. Half a cent rounds up, and base pay takes up the
