@@ -77,12 +77,13 @@ pub fn states_side(phrase: Str, kind: Kind) -> Bool {
   parts.any(part => part.kind == kind and not part.is_treatment_inferred)
 }
 
-pub fn Draft.finish(self) -> Text {
+// `is_larger` says that the figure is itself the larger package, as a restated one is.
+pub fn Draft.finish(self, is_larger: Bool = false) -> Text {
   var phrase = copy @text
 
   // Only the whole phrase can say whether its package is larger than its figure.
   for package, names in @packages {
-    if not names.is_empty() and reader.has_larger_package(phrase) {
+    if not names.is_empty() and (is_larger or reader.has_larger_package(phrase)) {
       phrase.add("; The {package} includes {names.join(", ")}")
     }
   }

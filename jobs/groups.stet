@@ -32,10 +32,10 @@ pub fn price(draft: Draft, terms: Terms) -> Pay {
 }
 
 // Returns the phrase, ready to have its parts matched with another's.
-fn Member.reread(self, terms: Terms, is_called_package: Bool) -> Phrase {
+fn Member.reread(self, terms: Terms, is_called_package: Bool, is_restated: Bool) -> Phrase {
   claim if succeeds { has_each_kind_once(result.parts) }
 
-  text = @found.draft.finish()
+  text = @found.draft.finish(is_larger: is_called_package and is_restated)
   var phrase = salaries.settle(reader.read_in_full(text, is_called_package), terms)
   repeats.name_allowances(text, edit phrase.parts)
   phrase
@@ -80,7 +80,7 @@ pub fn Group.phrase(self, terms: Terms, is_restated: Bool = false) -> Phrase {
   if @members.size == 1 and not is_restated { return @members[0].pay.phrase }
 
   is_package = @is_package()
-  all = @members.map(member => member.reread(terms, is_package))
+  all = @members.map(member => member.reread(terms, is_package, is_restated))
   var merged = Phrase { ..all[0], unread: [] }
   for repeat in all[1..] { merged = merging.merge(merged, repeat, terms) }
   merged.unread = job_pay.union(all.map(each => each.unread))

@@ -401,6 +401,7 @@ test "what a restated package includes is read as a larger package's contents ar
       "includes a car",
       "includes super and a car",
     ),
+    "{figure} | Package $120k | The package includes {contents}",
     "Package $120k including {contents} | {figure}",
     "{figure} ($120k package including {contents})",
   )
