@@ -11,6 +11,7 @@ import ./groups
 import ./labels { Label }
 import ./levels
 import ./not_pay
+import ./penalties
 import ./pieces { Piece }
 import ./roles { Role }
 import ./sides { Side }
@@ -37,7 +38,19 @@ pub data Findings { figures: List<Found>, sides: List<Side> }
 pub fn find(text: Str, terms: Terms) -> Findings {
   var finder = Finder { terms }
   all = tokens.split(text)
-  for sentence in all.split_where(token => token.word is :stop) { finder.read(text, sentence) }
+  sentences = all.split_where(token => token.word is :stop).filter(each => not each.is_empty())
+  for at, sentence in sentences {
+    count = finder.found.size
+    finder.read(text, sentence)
+
+    // A label goes with a figure that starts the next sentence.
+    if at > 0
+        and finder.found.size > count
+        and sentence[0].word is :number(_) | :up_to | :from
+        and penalties.ends_in_label(text, sentences[at - 1]) {
+      finder.found[count].label.is_penalty = true
+    }
+  }
 
   for at in 0..finder.found.size {
     edit figure = finder.found[at]

@@ -4,6 +4,7 @@
 import ../reading/items { Item, meaning_at }
 import ../reading/sentences
 import ../reading/subjects { spelling }
+import ../reading/tokens { Token }
 
 type Time = weekday | day_off | daytime | late
 
@@ -35,9 +36,32 @@ pub fn names_time(text: Str, items: [Item], at: Int) -> Bool {
   time_at(text, items, at) is not none
 }
 
-// The items are one figure's own. "Mon-Sat" and "day and night" cover ordinary hours too.
 pub fn is_labelled(text: Str, items: [Item], sum: Size) -> Bool {
-  all = times_beside(text, items, sum, -1) + times_beside(text, items, sum, 1)
+  are_penalty_times(times_beside(text, items, sum, -1) + times_beside(text, items, sum, 1))
+}
+
+// Says whether a sentence ends in a clause that's only such a label, as "Sunday" on a line of its
+// own does, or "Sat" before its full stop.
+pub fn ends_in_label(text: Str, sentence: [Token]) -> Bool {
+  start = (sentence.find_last_where(token => token.word is :comma) else -1) + 1
+  items = sentence[start..].map(token => Item {
+    meaning: :word(token.word),
+    start: token.start,
+    end: token.end,
+  })
+
+  all = List.filled_by(items.size, at => time_at(text, items, at))
+  for at, item in items {
+    is_small = item.meaning is :word(:pay(_) | :conjunction | :per_other | :dash)
+      or spelling(text, items, at) is "public" | "shift" | "shifts"
+    if all[at] is none and not is_small { return false }
+  }
+
+  are_penalty_times(all.filter_map(time => time))
+}
+
+// "Mon-Sat" and "day and night" cover ordinary hours too.
+fn are_penalty_times(all: [Time]) -> Bool {
   (all.has(:day_off) and not all.has(:weekday)) or (all.has(:late) and not all.has(:daytime))
 }
 

@@ -556,3 +556,12 @@ test "the description lists an excess, and what every used figure left unpriced 
       + " = package $89,600.00 to $100,800.00 per year. Unexplained: $19,200.00 of \"OTE $120k\"."
       + " On top, not priced: car. Not read: \"zebra\"."
 }
+
+test "a label may be on the line above its figure, or have a full stop" {
+  text = "Weekdays $35ph"
+    + each(" | Sunday | ", " | Public holiday rate | ", " | Sat. ", ", Sat. ")
+    + "$63ph"
+  expect roles(text) == "used, penalty"
+  expect roles("$35ph | " + each("Mon-Sat", "No weekends", "Weekend work required") + " | $40ph")
+    == "used, used"
+}
