@@ -50,6 +50,9 @@ pub fn ends_in_label(text: Str, sentence: [Token]) -> Bool {
     end: token.end,
   })
 
+  // In "$49ph, Saturdays", the label is the earlier figure's.
+  if start > 0 and spelling(text, items, items.size - 1) is not ("sat" | "sun") { return false }
+
   all = List.filled_by(items.size, at => time_at(text, items, at))
   for at, item in items {
     is_small = item.meaning is :word(:pay(_) | :conjunction | :per_other | :dash)

@@ -562,6 +562,7 @@ test "a label may be on the line above its figure, or have a full stop" {
     + each(" | Sunday | ", " | Public holiday rate | ", " | Sat. ", ", Sat. ")
     + "$63ph"
   expect roles(text) == "used, penalty"
+  expect roles("$49ph, Saturdays | $35ph") == "used, used"
   expect roles("$35ph | " + each("Mon-Sat", "No weekends", "Weekend work required") + " | $40ph")
     == "used, used"
 }
