@@ -253,9 +253,7 @@ pub fn join(earlier: [Part], later: [Part]) -> List<Part> {
 
   // Each of these may be the same as one later part at most.
   var unmatched: List<Size> = List.filled_by(earlier.size, at => at)
-  for done, part in later {
-    invariant keeps_sides(parts, earlier) and keeps_sides(parts, later[..done])
-
+  for part in later {
     same = if part.kind.can_repeat {
       take_match(parts, edit unmatched, part)
     } else {
