@@ -41,7 +41,7 @@
   entry in a list and go on to other words, as in "+ a day off". Nor is "Ph" before a phone number,
   or "PD" in capitals before "allowance".
 - An "up to" or "max" that belongs to no other number makes the figure a ceiling, wherever it stands.
-  So does one beside a second figure, as in "$100k + commission ($150k OTE max)".
+  In a single phrase, so does one beside a second figure, as in "$100k + commission ($150k OTE max)".
 - "Sup" means super. Its full stop ends a sentence as any other does, unless a rate, a side or "and"
   plainly goes on from it, as in "Sup. 17%" and "Sup. Incl.".
 - "Maximum term" and "max term", with or without a hyphen, name a kind of contract and say nothing
@@ -83,7 +83,7 @@
 - Other currencies, pay after tax, pay per shift or the like, backward ranges, a part that's both
   included and added, and amounts over a trillion dollars are refused.
 - Small connecting words, and ones such as "circa" and "negotiable", aren't listed as unread.
-- In an advertisement, a sentence such as "Super is included" goes with the one figure before it,
+- In `find_phrases`, a sentence such as "Super is included" goes with the one figure before it,
   or with the first figure if there's none before it. "This is the maximum" is such a sentence.
 - "All salaries include super" and the like also reach the other figures from a heading, a bracket or
   a clause in one figure's sentence.
