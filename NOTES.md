@@ -1,12 +1,7 @@
 # Notes
 
 ## Open questions
-- Should a figure in brackets be restated even if it's plainly another job's, as in "Junior ($80k),
-  Senior ($100k)"? It is, as the rule says, so the senior's excess is listed as unexplained.
-- Should "Super is included" be believed over the figure just before it, if that says "+ super"? Among
-  several used figures, that one keeps its own side. If it's the only one, the advertisement is refused.
-- Should a sum such as the gym pass in "$90k + $500 gym pass" be used? The roles would have it so, as
-  $500 a day. It's listed as unreadable instead, since the range would be one that was never offered.
+None.
 
 ## Rules that must always hold
 1. A component that the figure includes is never added a second time.
@@ -171,6 +166,8 @@ README.md gives the limits of the labels. These are the other details.
   would restate it. One that says "includes" goes with that sentence's package, if it has one.
 - A figure that states no side for super, and is reached by two sentences that disagree, has the
   advertisement refused. "No super" reaches one figure.
+- A figure that says "+ super" keeps that side before "Super is included", if other figures are used.
+  If it's the only one, the advertisement is refused.
 - Penalty rates are compared after those sentences have reached them. A tie goes to the earlier.
 - "Up to $80-90k" repeats "$80-90k". A period that one repeat states isn't listed as assumed.
 - A figure that's called both base and a package is base if its super has a stated side, and is
