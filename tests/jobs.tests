@@ -566,3 +566,26 @@ test "a label may be on the line above its figure, or have a full stop" {
   expect roles("$35ph | " + each("Mon-Sat", "No weekends", "Weekend work required") + " | $40ph")
     == "used, used"
 }
+
+test "a business's sum isn't the salary" {
+  text = "Salary $160,000 + super | We are a super fund with $80 billion under management"
+  expect package(text) == "$179,200.00" and roles(text) == "used, not_pay"
+
+  line = each(
+    "Sales target of $1.2m per year",
+    "Commercial projects ($5m - $20m)",
+    "Projects - up to $20m",
+  )
+  expect package("Salary $90,000 + super | {line}") == "$100,800.00"
+
+  budget = "Manage a budget of $2m per annum"
+  expect amounts("Salary $112,000 | {budget} | Super is included")
+    == "base $100,000.00 + super $12,000.00 = package $112,000.00"
+  expect described("Competitive salary | {budget}") == "No pay found."
+  expect listed("Competitive salary | {budget}") == [(budget, "not_pay")]
+}
+
+test "a salary of a million dollars or more is still pay" {
+  expect package(each("Chief Executive - $1.2m + super", "Salary $1,200,000")) == "$1,344,000.00"
+  expect package("Earn $800k - $1.2m per year") == "$896,000.00 to $1,344,000.00"
+}
