@@ -15,6 +15,7 @@ table Sort   | label: Str            | suffix: Str {
   penalty    | "Sunday rate"         | ""
   unreadable | "On-call pay is"      | " per shift"
   referral   | "Our referral bonus:" | ""
+  business   | "Our sales are"       | " per year"
 }
 
 // Each is a whole number of dollars with super taken out or put on.
@@ -33,6 +34,7 @@ data Advertisement { figures: List<Said>, is_one_sentence: Bool, ends_with_inclu
 
 fn Said.write(self) -> Text {
   if @sort is :unreadable | :referral { return "{@sort.label} $300{@sort.suffix}" }
+  if @sort is :business { return "{@sort.label} $3m{@sort.suffix}" }
   bound = match @bound {
     :ceiling => "up to "
     :floor => "from "
@@ -62,7 +64,7 @@ data Meant { roles: List<Text>, range: (Int?, Int?)?, unexplained: List<Int> = [
 // Returns none if the advertisement is refused.
 fn meant(figures: [Said], ends_with_included: Bool) -> Meant? {
   var roles = figures.map(each => match each.sort {
-    :referral => copy "not_pay"
+    :referral | :business => copy "not_pay"
     :unreadable | :penalty => copy each.sort.name
     else => copy "used"
   })
@@ -139,7 +141,7 @@ test "any advertisement's roles and range are what the rules give" (offered: Adv
 
   // The last sentence has its own tests where it contradicts the figure before it, and where it
   // follows a sentence with several figures.
-  last = figures.find_last_where(each => each.sort is not :referral)
+  last = figures.find_last_where(each => each.sort is not (:referral | :business))
   ends_with_included = offered.ends_with_included and not offered.is_one_sentence
   if ends_with_included and last is some(at) { figures[at].side = :included }
 

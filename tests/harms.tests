@@ -1,0 +1,69 @@
+// Puts things that aren't pay beside generated offers, and checks that the pay stays the offer's.
+
+import ../jobs/roles { Role }
+import ../payphrase { standardise, standardise_advertisement }
+import ../pricing/pay { PayRange }
+import ../pricing/terms { Terms }
+
+const usual = Terms { super_rate: 12, loading_rate: 25, hours_per_week: 38 }
+
+fn pick(choices: Str, choice: u8) -> Text {
+  all = choices.split('|').list()
+  all[choice % all.size]
+}
+
+// A job's pay. `style` chooses among its bounds and parts.
+data Offer { dollars_an_hour: Int where 25 <= it <= 120, is_hourly: Bool, style: [u8; 2] }
+
+fn Offer.sum(self) -> Text {
+  if @is_hourly { "${@dollars_an_hour}ph" } else { "${@dollars_an_hour * 2},000" }
+}
+
+fn Offer.parts(self) -> Text {
+  pick(
+    "| + super| including super| + 17% super| incl. loading + super| + super + 10% bonus",
+    @style[1],
+  )
+}
+
+fn Offer.write(self) -> Text {
+  "Salary {pick("|||up to |from ", @style[0])}{@sum()}{@parts()}"
+}
+
+fn range_of_phrase(text: Str) -> PayRange { standardise(text, usual).pay.full_time }
+
+fn range_of(text: Str) -> PayRange? { standardise_advertisement(text, usual).pay?.full_time }
+
+fn roles_of(text: Str) -> List<Role> {
+  standardise_advertisement(text, usual).figures.map(figure => figure.role)
+}
+
+// Returns each way to lay the other words out beside the offer.
+fn layouts(offer: Offer, other: Str) -> List<Text> {
+  pay = offer.write()
+  ["{pay}\n{other}", "{other}\n{pay}", "{pay}. {other}.", "{pay}, {other}", "{pay} ({other})"]
+}
+
+type Millions = Int where 1 <= it <= 900
+
+test "no sum of a business moves an end of the pay or takes one away" (
+  offer: Offer,
+  millions: Millions,
+  style: [u8; 3],
+) {
+  sum = pick("$Nm|$N million|$N,000,000|$Nbn|$N.5 trillion|$Nm - $950m|$Nm+|US$N billion", style[0])
+  bounded = pick("X|X|up to X|over X|X max|X per year|X per month", style[1])
+  wording = pick(
+    "Projects - X|Sales target of X|Total contract value: X|Maximum deal size X|Net sales of X"
+      + "|Our zebras are worth X|Our super fund has X under management|We pay out X"
+      + "|Process wages of X including tax and super",
+    style[2],
+  )
+  other = wording.replace("X", bounded.replace("X", sum.replace("N", "{millions}")))
+  for text in layouts(offer, other) {
+    expect range_of(text) == range_of_phrase(offer.write())
+    expect roles_of(text).filter(role => role is not :not_pay) == [:used]
+  }
+
+  expect range_of("Competitive salary\n{other}") is none
+}
