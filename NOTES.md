@@ -1,7 +1,8 @@
 # Notes
 
 ## Open questions
-None.
+- Should "Salary package $1.2m", "Package $1.2m" and "$1.2m base + super" be pay? They aren't, since the
+  rule for a million dollars or more makes an exception only straight beside "salary" and the like.
 
 ## Rules that must always hold
 1. A component that the figure includes is never added a second time.
@@ -19,6 +20,8 @@ None.
 9. An advertisement has at most one pay. Each end of it is the whole breakdown of a used figure, and
    no figure that was found goes unlisted. Rules 1, 2 and 4 hold for that pay too.
 10. If a used figure or its repeat says "up to", the advertisement's pay has no lower bound.
+11. A sum that's not pay never moves an end of the pay or takes one away. README.md gives the limits on
+    recognising one.
 
 ## Reading
 - A missing period is inferred from the figure's size: hourly below $250, daily below $900, and
@@ -143,7 +146,9 @@ README.md gives the rule. These are its details.
 `standardise_advertisement` finds figures as `find_phrases` does, and also after "Level 1:" or the
 like. A sentence may hold several, each with its own words. These rules give the roles, in order.
 1. **Not pay.** A sum for referring someone, or that's called a balance, portfolio, turnover or
-   revenue, is neither pay nor a part. Other sentences pass over it.
+   revenue, is neither pay nor a part. Other sentences pass over it. So it is with a figure whose sums
+   are all $1 million or more, unless it's straight beside "salary", "remuneration" or "OTE", or has
+   super's side straight after it.
 2. **Unreadable.** A figure that can't be priced is set aside with its reason. If that leaves none,
    the advertisement is refused for the first reason.
 3. **Penalty.** A figure for Saturdays, Sundays, weekends, public holidays, afternoons, evenings or

@@ -160,7 +160,7 @@ fn kinds_included(items: [Item]) -> List<Kind> {
 
 // The sum in "This includes $12,000 super" belongs to a part of the earlier figure, though by
 // itself it would be read as the pay.
-fn group_after(text: Str, sentence: [Token], earlier: Figure?) -> List<Item> {
+pub fn group_after(text: Str, sentence: [Token], earlier: Figure?) -> List<Item> {
   alone = reader.group(text, sentence)
   figure = earlier else return alone
   sum = alone.find_where(item => item.meaning is :money(_)) else return alone

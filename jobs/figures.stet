@@ -96,7 +96,7 @@ type Finder {
 
 // A sum that isn't pay is blanked out, and the rest of its sentence is read without it.
 fn Finder.read(edit self, text: Str, sentence: [Token]) {
-  spans = not_pay.find(text, sentence)
+  spans = not_pay.find(text, sentence, @sums)
   if spans.is_empty() { return @read_rest(text, sentence) }
   if @role_of(text, sentence) is :other { return }
 

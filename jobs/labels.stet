@@ -41,7 +41,8 @@ fn name_of(words: Str, items: [Item], own: Sentence) -> Name {
   if is_parted or (name is :package and not has_word) { :plain } else { name }
 }
 
-fn without_ceiling(words: Str, item: Item) -> Figure? {
+// Returns the sum as it's written, but for any "up to" before it.
+pub fn without_ceiling(words: Str, item: Item) -> Figure? {
   :money(money) = item.meaning else panic("it's the figure")
   if money.figure is not :up_to(_) { return money.figure }
 

@@ -1,10 +1,13 @@
-// Finds the sums that are neither pay nor a part, such as a referral fee or a client's balance.
+// Finds the sums that are neither pay nor a part, such as a referral fee or a business's budget.
 
+import ../advertisement
+import ../phrase { Figure }
 import ../reading/items { Item, Meaning, Money, meaning_at }
 import ../reading/quantities
-import ../reading/sentences { starts_line }
+import ../reading/sentences { says_included, starts_line }
 import ../reading/subjects { is_hyphen, spelling }
 import ../reading/tokens { Token }
+import ./millions
 
 // A sum's words run from `start` to `end`. A word that only joins them to the pay is at `lead`.
 pub data Span { lead: Size, start: Size, end: Size }
@@ -33,32 +36,49 @@ fn may_be_cue(word: Str) -> Bool {
     or holdings.words().any(each => each.equals_no_case_ascii(word))
 }
 
-// Returns the spans in order, and none overlap.
-pub fn find(text: Str, sentence: [Token]) -> List<Span> {
-  var spans = List<Span>(), done = 0
-  if not sentence.any(token => may_be_cue(text[token.start..token.end])) { return spans }
+// Returns the spans in order, and none overlap. `earlier` is the figure before the sentence.
+pub fn find(text: Str, sentence: [Token], earlier: Figure?) -> List<Span> {
+  var spans = List<Span>(), done = 0, follows_pay = false
+  has_millions = millions.may_be_in(text, sentence)
+  if not has_millions and not sentence.any(token => may_be_cue(text[token.start..token.end])) {
+    return spans
+  }
 
   all = quantities.gather(sentence) catch _ { return spans }
+  figures = if has_millions { starts_of_figures(text, sentence, earlier) } else { Set<Size>() }
   for at, item in all {
     if item.meaning is not :money(_) { continue }
     items = all[done..]
     sum = at - done
-    cue = find_cue(text, items, sum) else {
-      done = at + 1
+    cue = find_cue(text, items, sum)
+    if cue is none and not millions.is_not_pay(text, all, at, figures.has(item.start)) {
+      (done, follows_pay) = (at + 1, true)
       continue
     }
 
-    (first, last) = extent(text, items, sum, cue)
+    own = extent(text, items, sum, cue)
+    (start, end) = with_clause(text, all, (done + own.0, done + own.1))
+    first = max(start, done)
+    last = if cue is none { end_of_contents(text, all, first, end, follows_pay) } else { end }
 
     // The plus sign would make a floor of the pay in "$90k + $500 referral bonus".
-    has_lead = meaning_at(items, first - 1) is :word(:plus_sign | :conjunction)
-      and meaning_at(items, last + 1) is not :word(:conjunction)
-    lead = items[first - Int(has_lead)].start
-    spans.push(Span { lead, start: items[first].start, end: items[last].end })
-    done += last + 1
+    has_lead = first > done
+      and all[first - 1].meaning is :word(:plus_sign | :conjunction)
+      and meaning_at(all, last + 1) is not :word(:conjunction)
+    lead = all[first - Int(has_lead)].start
+    spans.push(Span { lead, start: all[first].start, end: all[last].end })
+    done = last + 1
   }
 
   spans
+}
+
+fn starts_of_figures(text: Str, sentence: [Token], earlier: Figure?) -> Set<Size> {
+  items = advertisement.group_after(text, sentence, earlier) catch _ {
+    panic("its numbers were gathered")
+  }
+
+  Set.of(items.filter(item => item.meaning is :money(_)).map(item => item.start))
 }
 
 // Returns the position of the word that says that the sum isn't pay.
@@ -163,17 +183,25 @@ fn cue_after(text: Str, items: [Item], sum: Size) -> Size? {
 }
 
 // Returns the first and last of the sum's words. They take in the plain words on each side, unless
-// those run into another number.
-fn extent(text: Str, items: [Item], sum: Size, cue: Size) -> (Size, Size) {
-  is_referral = not names_holding(text, items, cue)
-  var first = min(sum, cue), last = max(sum, cue)
-  if not is_referral and meaning_at(items, first - 1) is :word(:kind(:superannuation)) {
-    first -= 1
-  }
+// those run into another number. A sum that's only too large has no cue.
+fn extent(text: Str, items: [Item], sum: Size, cue: Size?) -> (Size, Size) {
+  is_holding = cue is some(at) and names_holding(text, items, at)
+  is_referral = cue is not none and not is_holding
+  var first = min(sum, cue else sum), last = max(sum, cue else sum)
+  if is_holding and meaning_at(items, first - 1) is :word(:kind(:superannuation)) { first -= 1 }
 
   is_bracketed =
     meaning_at(items, sum - 1) is :word(:open) and meaning_at(items, sum + 1) is :word(:close)
   if is_bracketed { last = sum + 1 }
+
+  // As in "an $80bn super fund".
+  is_fund = meaning_at(items, sum + 1) is :word(:kind(:superannuation))
+    and meaning_at(items, sum + 2) is :word(:unknown)
+  if is_fund and cue is none { last = sum + 1 }
+
+  // The words before a bracket or a dash are the sum's label.
+  own = sum - Int(is_bracketed or meaning_at(items, sum - 1) is :word(:dash))
+  first = min(first, own)
 
   var start = first, end = last
   while not starts_line(text, items, start) and is_plain(items, start - 1, is_referral) {
@@ -184,20 +212,88 @@ fn extent(text: Str, items: [Item], sum: Size, cue: Size) -> (Size, Size) {
   if meaning_at(items, end + 1) is :word(_) { last = end }
 
   match meaning_at(items, start - 1) {
-    // The commission has to keep its "on revenue" in "2% commission on revenue over $1m".
-    :percent(_) | :word(:kind(:commission | :bonus)) if not is_referral and cue < sum => (sum, last)
+    before if is_share(before) and not is_referral and (cue else sum) <= sum => (own, last)
     :word(_) => (start, last)
     else => (first, last)
   }
+}
+
+// The commission has to keep its "on revenue" in "2% commission on revenue over $1m".
+fn is_share(meaning: Meaning) -> Bool {
+  meaning is :percent(_) | :word(:kind(:commission | :bonus))
 }
 
 // A bonus or the like may be the referral's own name.
 fn is_plain(items: [Item], at: Int, is_referral: Bool) -> Bool {
   match meaning_at(items, at) {
     :word(:unknown | :link | :filler | :for_hours | :to | :pay(_) | :periodic(_)) => true
-    :word(:business | :per_other | :place) => true
+    :word(:business | :per_other | :place | :under) => true
     :word(:dash) => is_hyphen(items, at)
     :word(:kind(:bonus | :commission | :other)) => is_referral
     else => false
   }
+}
+
+// Takes in the sum's own bounds, names and currency, as in "maximum total value US$5m". Left
+// behind, they'd be read as the pay's. They stay if the clause goes on to something else.
+fn with_clause(text: Str, items: [Item], own: (Size, Size)) -> (Size, Size) {
+  var (start, end) = own
+  while is_in_clause(text, items, end + 1) and not starts_line(text, items, end + 1) { end += 1 }
+  if items[end + 1..].first_items(3).map(item => item.meaning)
+      is [:word(:open), :word(:up_to | :unsupported), :word(:close)] {
+    end += 3
+  }
+
+  if not ends_clause(text, items, end + 1, end + 1) { return own }
+  while is_in_clause(text, items, start - 1) and not starts_line(text, items, start) { start -= 1 }
+  if ends_clause(text, items, start - 1, start) { return (start, end) }
+  if is_share(meaning_at(items, start - 1)) { return (own.0, end) }
+
+  // The first words may still be the figure's, as in "$90k max managing US$5m".
+  unknown = items[start..own.0].find_where(item => item.meaning is :word(:unknown))
+  (start + (unknown else own.0 - start), end)
+}
+
+fn is_in_clause(text: Str, items: [Item], at: Int) -> Bool {
+  match meaning_at(items, at) {
+    :word(:up_to) =>
+      meaning_at(items, at + 1) is not :word(:pay(_)) or starts_line(text, items, at + 1)
+    :word(:from | :or_more | :package | :base | :on_target | :unsupported | :per(_)) => true
+    // As in "$5m - $20m+".
+    :word(:plus_sign) =>
+      meaning_at(items, at - 1) is :money(_) and items[at - 1].end == items[at].start
+    else => is_plain(items, at, false)
+  }
+}
+
+// Says whether there's a separator at `at`, or a line starts at `line`.
+fn ends_clause(text: Str, items: [Item], at: Int, line: Size) -> Bool {
+  meaning_at(items, at) is :word(
+    :stop | :comma | :open | :close | :dash | :conjunction | :plus_sign | :leading(_) | :marker(_)
+  ) or starts_line(text, items, line)
+}
+
+// What a business's sum includes isn't in the pay, as in "a payroll of $5m including tax and
+// super". Returns where that list ends, or else `last`.
+fn end_of_contents(text: Str, items: [Item], first: Size, last: Size, follows_pay: Bool) -> Size {
+  has_comma = meaning_at(items, last + 1) is :word(:comma)
+  is_bracketed = meaning_at(items, last + 1) is :word(:open)
+  if not says_included(meaning_at(items, last + 1 + Int(has_comma or is_bracketed))) { return last }
+
+  // A figure before the sum keeps the list, unless that's inside the sum's own clause.
+  is_in_own_clause = meaning_at(items, first - 1) is :word(:comma | :open)
+    and items[last].meaning is not :word(:close)
+    and not has_comma
+  if follows_pay and not is_in_own_clause { return last }
+
+  for at in last + 1..items.size {
+    if starts_line(text, items, at) { return at - 1 }
+    match items[at].meaning {
+      :money(_) => return last
+      :word(:close) => return at - Int(not is_bracketed)
+      else => {}
+    }
+  }
+
+  items.size - 1
 }

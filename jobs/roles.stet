@@ -13,7 +13,8 @@ import ./restating { Restatement }
 import ./sides { Side }
 
 pub type Role =
-  // It's for referring someone, or is a balance, a portfolio, turnover or revenue.
+  // It's for referring someone, is a balance, a portfolio, turnover or revenue, or is a business's
+  // sum of a million dollars or more.
   | not_pay
   // It can't be priced, for this reason.
   | unreadable(Refusal)

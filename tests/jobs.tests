@@ -589,3 +589,46 @@ test "a salary of a million dollars or more is still pay" {
   expect package(each("Chief Executive - $1.2m + super", "Salary $1,200,000")) == "$1,344,000.00"
   expect package("Earn $800k - $1.2m per year") == "$896,000.00 to $1,344,000.00"
 }
+
+test "a million is pay only beside its name, or before super's side" {
+  text = each(
+    each("Salary: X", "Remuneration of up to X", "OTE - X", "Salary (X)", "Salary | X"),
+    each("X salary", "X per year OTE", "X (salary)", "Base salary from X"),
+    "CEO - X " + each("+ 17% super", "pa including super", "(incl. super)", "super included"),
+    "CEO - X " + each("(per annum) plus super", "+ $30k super", "excl. superannuation"),
+  ).replace("X", "$1.2m")
+  expect amounts(text) == as_phrase(text.replace(" | ", "\n")) and roles(text) == "used"
+}
+
+test "any other million isn't, even if it was meant as pay" {
+  text = each(
+    each("CEO - X", "Earn X", "Package X", "Base X", "Wages of X", "Salary package X"),
+    "CEO - X" + each(" + bonus", " base + super", ", plus super", " super fund"),
+  ).replace("X", each("$1m", "$1,000,000", "$1,000k", "$1-2m"))
+  expect roles(text) == "not_pay"
+}
+
+test "a lower end under a million, or a part's sum, doesn't go by size" {
+  text = each("Earn $999,999", "Earn up to $800k - $1.2m", "Salary $2m + super + $1m bonus")
+  expect amounts(text) == as_phrase(text) and roles(text) == "used"
+  expect amounts("Salary $3m | This includes $1m super") == as_phrase("$3m incl. $1m super")
+}
+
+test "a business's sum takes its own words, and leaves the figure's" {
+  (text, meant) = each(
+    ("Salary $90k" + each(" (total revenue $5m)", ", referral fee $500 max"), "$90k"),
+    ("Salary $90k, " + each("projects of $5m (max)", "maximum project value ($5m)"), "$90k"),
+    ("Salary $90k managing projects of $5m-$20m" + each("+", " or more"), "$90k"),
+    (each("$90k salary ($5m per year territory)", "Projects $5m salary $90k"), "$90k"),
+    ("Salary $90k | Our $80bn super fund is an inclusive workplace", "$90k"),
+    ("Salary $90k | Our super fund has $1.5 trillion under management", "$90k"),
+    ("Salary $90k + 5% commission on sales over $1m", "$90k"),
+    ("Salary $90k max managing projects of $5m", "up to $90k"),
+    ("Maximum salary for projects of $5m - Sydney, $90k", "up to $90k"),
+    (
+      "Salary $112k" + each(", projects $5m,", " for projects ($5m)") + " incl. super",
+      "$112k incl. super",
+    ),
+  )
+  expect amounts(text) == as_phrase(meant) and unexplained(text) == []
+}
