@@ -632,3 +632,23 @@ test "a business's sum takes its own words, and leaves the figure's" {
   )
   expect amounts(text) == as_phrase(meant) and unexplained(text) == []
 }
+
+test "overtime isn't the top of the range" {
+  ordinary = "base $69,160.00 + super $8,299.20 = package $77,459.20"
+  text = each(
+    "$35 per hour | " + each("Overtime rate $52.50/hr", "Overtime rates up to $70 per hour"),
+    "$35ph, OT $57ph",
+  )
+  expect amounts(text) == ordinary and roles(text) == "used, penalty"
+
+  three = "$35/hr normal time, $49/hr time and a half, $66/hr double time"
+  expect amounts(three) == ordinary and roles(three) == "used, penalty, penalty"
+}
+
+test "an occupational therapist's salary, or a rate with overtime on offer, is ordinary pay" {
+  expect package("Junior OT $80,000 + super | Senior OT $90,000 + super")
+    == "$89,600.00 to $100,800.00"
+
+  text = each("$35ph + overtime", "$35ph with plenty of overtime")
+  expect package(text) == "$77,459.20" and not pay(text).assumptions.has(:penalty_rate)
+}
