@@ -67,3 +67,35 @@ test "no sum of a business moves an end of the pay or takes one away" (
 
   expect range_of("Competitive salary\n{other}") is none
 }
+
+test "no penalty rate beside an ordinary one moves an end of the pay or takes one away" (
+  offer: Offer,
+  style: [u8; 3],
+) {
+  label = pick(
+    "Sunday|Night shift|Overtime|overtime|Time and a half|time-and-a-half|Double time",
+    style[0],
+  )
+  rate = pick("X|up to X|from X|X max|X + super", style[1])
+    .replace("X", "${offer.dollars_an_hour * 2}ph")
+  other = pick(
+    "LABEL rate RATE|LABEL rates of RATE|LABEL - RATE|LABEL rate: RATE|Casual RATE (LABEL)"
+      + "|LABEL is paid at the rate of RATE|LABEL rate (after 38 hours): RATE",
+    style[2],
+  )
+    .replace("LABEL", label)
+    .replace("RATE", rate)
+
+  for text in layouts(offer, other) {
+    expect range_of(text) == range_of_phrase(offer.write())
+    expect roles_of(text).filter(role => role is not :penalty) == [:used]
+  }
+}
+
+test "nor does one that could be read as the top of its range" (offer: Offer, style: [u8; 2]) {
+  ordinary = "${offer.dollars_an_hour}ph"
+  joint = pick(", up to| and up to| up to|, rising to", style[0])
+  label = pick("on Sundays|double time|(overtime)|OT", style[1])
+  text = "{ordinary}{joint} ${offer.dollars_an_hour * 2}ph {label}"
+  expect range_of(text) == range_of_phrase(ordinary) and roles_of(text) == [:used, :penalty]
+}

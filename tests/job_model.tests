@@ -13,6 +13,7 @@ table Sort   | label: Str            | suffix: Str {
   level      | "Level 2:"            | ""
   package    | "Total package"       | ""
   penalty    | "Sunday rate"         | ""
+  overtime   | "Overtime rate"       | ""
   unreadable | "On-call pay is"      | " per shift"
   referral   | "Our referral bonus:" | ""
   business   | "Our sales are"       | " per year"
@@ -65,7 +66,8 @@ data Meant { roles: List<Text>, range: (Int?, Int?)?, unexplained: List<Int> = [
 fn meant(figures: [Said], ends_with_included: Bool) -> Meant? {
   var roles = figures.map(each => match each.sort {
     :referral | :business => copy "not_pay"
-    :unreadable | :penalty => copy each.sort.name
+    :unreadable => copy "unreadable"
+    :penalty | :overtime => copy "penalty"
     else => copy "used"
   })
 
