@@ -3,6 +3,8 @@
 ## Open questions
 - Should "Salary package $1.2m", "Package $1.2m" and "$1.2m base + super" be pay? They aren't, since the
   rule for a million dollars or more makes an exception only straight beside "salary" and the like.
+- Should the senior in "Junior OT $45ph", "Senior OT $55ph" be a penalty rate? It is, as the rule says,
+  since it's hourly and comes after a lower hourly figure.
 
 ## Rules that must always hold
 1. A component that the figure includes is never added a second time.
@@ -20,8 +22,8 @@
 9. An advertisement has at most one pay. Each end of it is the whole breakdown of a used figure, and
    no figure that was found goes unlisted. Rules 1, 2 and 4 hold for that pay too.
 10. If a used figure or its repeat says "up to", the advertisement's pay has no lower bound.
-11. A sum that's not pay never moves an end of the pay or takes one away. README.md gives the limits on
-    recognising one.
+11. A sum that's not pay, or a penalty rate beside an ordinary one, never moves an end of the pay or
+    takes one away. README.md gives the limits on recognising those.
 
 ## Reading
 - A missing period is inferred from the figure's size: hourly below $250, daily below $900, and
@@ -152,7 +154,8 @@ like. A sentence may hold several, each with its own words. These rules give the
 2. **Unreadable.** A figure that can't be priced is set aside with its reason. If that leaves none,
    the advertisement is refused for the first reason.
 3. **Penalty.** A figure for Saturdays, Sundays, weekends, public holidays, afternoons, evenings or
-   nights is set aside. If only those remain, the lowest is used, and that's listed as assumed.
+   nights is set aside. So is one for "overtime", "time and a half" or "double time", and an hourly one
+   for "OT" after a lower hourly one. If only those remain, the lowest is used, and that's listed as assumed.
 4. **Repeated.** Figures with the same sums and period are one, which has the parts, hours, "up to",
    floor and name that any of them states, each once. A contradiction has the advertisement refused.
 5. **Restated.** A package, total or OTE is set aside if another figure remains that isn't one. Then so

@@ -44,11 +44,10 @@ pub fn find(text: Str, terms: Terms) -> Findings {
     finder.read(text, sentence)
 
     // A label goes with a figure that starts the next sentence.
-    if at > 0
-        and finder.found.size > count
-        and sentence[0].word is :number(_) | :up_to | :from
-        and penalties.ends_in_label(text, sentences[at - 1]) {
-      finder.found[count].label.is_penalty = true
+    if at > 0 and finder.found.size > count and sentence[0].word is :number(_) | :up_to | :from {
+      above = penalties.read_last_clause(text, sentences[at - 1])
+      edit label = finder.found[count].label
+      if above is :yes or label.penalty is :no { label.penalty = above }
     }
   }
 
@@ -183,10 +182,13 @@ fn Finder.add_figures(edit self, text: Str, sentence: [Token], sums: Figure?) {
       continue
     }
 
+    var label = labels.read(piece.words)
+    if all.last() is some((at, _)) { label.carry_on_from(@found[at].label, piece.words) }
+
     all.push((@found.size, piece.sums))
     @found.push(Found {
       words: piece.words,
-      label: labels.read(piece.words),
+      label,
       place: Place { sentence: number, bracket: piece.bracket },
     })
   }

@@ -7,11 +7,12 @@ import ../reading/quantities
 import ../reading/reader
 import ../reading/sentences { Sentence }
 import ../reading/tokens
-import ./penalties
+import ./overtime
+import ./penalties { Penalty }
 
 pub data Label {
   name: Name = :plain,
-  is_penalty: Bool = false,
+  penalty: Penalty = :no,
   // The figure as it's written, but for any "up to" before it, which would hide its lower sum.
   written: Figure? = none,
 }
@@ -19,13 +20,25 @@ pub data Label {
 pub fn Label.is_package(self) -> Bool { @name is :package | :on_target }
 
 pub fn read(words: Str) -> Label {
-  items = reader.group(words, tokens.split(words)) catch _ { return Label {} }
+  grouped = reader.group(words, tokens.split(words)) catch _ { return Label {} }
+  items = overtime.join_names(words, grouped)
   own = sentences.around_figure(words, items) else return Label {}
 
   Label {
     name: name_of(words, items, own),
-    is_penalty: penalties.is_labelled(words, items, own.figure),
+    penalty: penalties.read(words, items, own.figure),
     written: without_ceiling(words, items[own.figure]),
+  }
+}
+
+// The second figure is for overtime too in "Overtime rate $52 for 2 hours, then $70".
+pub fn Label.carry_on_from(edit self, earlier: Label, words: Str) {
+  is_higher =
+    @written is some(own) and earlier.written is some(other) and own.highest() > other.highest()
+  if earlier.penalty is :yes
+      and is_higher
+      and words.lower_ascii().words().any(word => word is "then" | "thereafter") {
+    @penalty = :yes
   }
 }
 

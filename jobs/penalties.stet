@@ -1,10 +1,14 @@
-// Recognises a figure that's labelled for weekends, public holidays, afternoons, evenings or
-// nights.
+// Recognises a figure that's labelled for weekends, public holidays, afternoons, evenings,
+// nights or overtime.
 
 import ../reading/items { Item, meaning_at }
 import ../reading/sentences
 import ../reading/subjects { spelling }
 import ../reading/tokens { Token }
+import ./overtime
+
+// A figure that's only labelled "OT" is a penalty rate `if_higher` than an hourly one before it.
+pub type Penalty = no | if_higher | yes
 
 type Time = weekday | day_off | daytime | late
 
@@ -22,6 +26,8 @@ const times: Map<Text, Time> =
 // With one of these, the times aren't what the figure is for, as in "no weekends".
 const hedges = "no not never off free except occasional some optional available"
 
+pub fn is_hedge(word: Str) -> Bool { hedges.words().has(word) }
+
 fn time_at(text: Str, items: [Item], at: Int) -> Time? {
   if meaning_at(items, at) is not :word(:unknown) { return none }
   word = spelling(text, items, at).trim_suffix("s")
@@ -36,31 +42,46 @@ pub fn names_time(text: Str, items: [Item], at: Int) -> Bool {
   time_at(text, items, at) is not none
 }
 
-pub fn is_labelled(text: Str, items: [Item], sum: Size) -> Bool {
-  are_penalty_times(times_beside(text, items, sum, -1) + times_beside(text, items, sum, 1))
+// The items' names for overtime have been joined.
+pub fn read(text: Str, items: [Item], sum: Size) -> Penalty {
+  times_named = times_beside(text, items, sum, -1) + times_beside(text, items, sum, 1)
+  penalty_for(times_named, overtime.label_of(text, items, sum))
 }
 
-// Says whether a sentence ends in a clause that's only such a label, as "Sunday" on a line of its
-// own does, or "Sat" before its full stop.
-pub fn ends_in_label(text: Str, sentence: [Token]) -> Bool {
+fn penalty_for(all: [Time], name: overtime.Name?) -> Penalty {
+  if are_penalty_times(all) or name is some(:in_full) { return :yes }
+  if name is some(:initials) { :if_higher } else { :no }
+}
+
+// Reads a sentence's last clause if that's only a label, as "Sunday" on a line of its own is, or
+// "Sat" before its full stop.
+pub fn read_last_clause(text: Str, sentence: [Token]) -> Penalty {
   start = (sentence.find_last_where(token => token.word is :comma) else -1) + 1
-  items = sentence[start..].map(token => Item {
+  items = overtime.join_names(text, sentence[start..].map(token => Item {
     meaning: :word(token.word),
     start: token.start,
     end: token.end,
-  })
+  }))
 
   // In "$49ph, Saturdays", the label is the earlier figure's.
-  if start > 0 and spelling(text, items, items.size - 1) is not ("sat" | "sun") { return false }
+  if start > 0 and spelling(text, items, items.size - 1) is not ("sat" | "sun") { return :no }
 
-  all = List.filled_by(items.size, at => time_at(text, items, at))
+  var all = List<Time>(), name: overtime.Name? = none
   for at, item in items {
     is_small = item.meaning is :word(:pay(_) | :conjunction | :per_other | :dash)
       or spelling(text, items, at) is "public" | "shift" | "shifts"
-    if all[at] is none and not is_small { return false }
+    if time_at(text, items, at) is some(time) {
+      all.push(time)
+    } else if overtime.name_at(text, items, at) is some(found) {
+      name = found
+    } else if not is_small {
+      return :no
+    }
   }
 
-  are_penalty_times(all.filter_map(time => time))
+  // There's only overtime on offer in "Weekdays and overtime".
+  has_list = items.any(item => item.meaning is :word(:conjunction))
+  penalty_for(all, if has_list { none } else { name })
 }
 
 // "Mon-Sat" and "day and night" cover ordinary hours too.
@@ -72,7 +93,7 @@ fn are_penalty_times(all: [Time]) -> Bool {
 fn times_beside(text: Str, items: [Item], sum: Size, step: Int) -> List<Time> {
   var found = List<Time>(), at = sum + step
   while 0 <= at < items.size and not is_on_another_line(text, items, at, step) {
-    if hedges.words().has(spelling(text, items, at)) { return [] }
+    if is_hedge(spelling(text, items, at)) { return [] }
     if time_at(text, items, at) is some(time) { found.push(time) }
     match items[at].meaning {
       :word(:conjunction) => if found.is_empty() { break }
@@ -92,14 +113,14 @@ fn times_beside(text: Str, items: [Item], sum: Size, step: Int) -> List<Time> {
 }
 
 // A label may end with a colon, on the line above.
-fn is_on_another_line(text: Str, items: [Item], at: Size, step: Int) -> Bool {
+pub fn is_on_another_line(text: Str, items: [Item], at: Size, step: Int) -> Bool {
   later = if step > 0 { at } else { at + 1 }
   sentences.starts_line(text, items, later) and (step > 0 or spelling(text, items, at) != ":")
 }
 
 // The label may lie beyond "+ super" or "incl. loading", but not "+ loading", which may be what
 // it's about.
-fn is_side_of_pay(items: [Item], at: Size) -> Bool {
+pub fn is_side_of_pay(items: [Item], at: Size) -> Bool {
   meaning_at(items, at + 1) is :part(:superannuation, _)
     or (meaning_at(items, at + 1) is :part(:loading, _)
       and sentences.says_included(items[at].meaning))

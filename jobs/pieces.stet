@@ -8,6 +8,7 @@ import ../reading/subjects { is_hyphen, spelling }
 import ../reading/tokens { Token }
 import ../reading/treatments
 import ./figure_sums
+import ./overtime
 import ./penalties
 import ./strays
 
@@ -26,14 +27,15 @@ pub fn split(text: Str, sentence: [Token], terms: Terms) -> List<Piece>? {
   (items, sums) = figure_sums.find(text, sentence, terms) catch _ { return none }
   if sums.size < 2 { return none }
 
-  after = sums[sums.size - 1] + 1
-  cutter = Cutter {
+  var cutter = Cutter {
     text,
     items,
     is_first_bracketed: open_brackets(items[..sums[0]]) > 0,
-    labels_trail: is_label(text, items, after + Int(spelling(text, items, after) is "on" | "for")),
+    is_hourly: figure_sums.money_at(items, sums[0]).period is some(:hour),
   }
 
+  after = sums[sums.size - 1] + 1
+  cutter.labels_trail = cutter.is_label(after + Int(spelling(text, items, after) is "on" | "for"))
   cutter.share_out(sums, strays.find(text, items, sums, terms))
 }
 
@@ -43,10 +45,6 @@ fn open_brackets(items: [Item]) -> Int {
 }
 
 fn is_name(meaning: Meaning) -> Bool { meaning is :word(:pay(_) | :base | :package | :on_target) }
-
-fn is_label(text: Str, items: [Item], at: Int) -> Bool {
-  is_name(meaning_at(items, at)) or penalties.names_time(text, items, at)
-}
 
 fn is_small(meaning: Meaning) -> Bool { meaning is :word(:link | :filler) }
 
@@ -61,7 +59,24 @@ fn is_detail(meaning: Meaning) -> Bool {
 }
 
 // `labels_trail` is true of "$35 weekdays $49 Sat", and false of "Weekdays $35 Sat $49".
-type Cutter { text: Str, items: [Item], is_first_bracketed: Bool, labels_trail: Bool }
+type Cutter {
+  text: Str,
+  items: [Item],
+  is_first_bracketed: Bool,
+  is_hourly: Bool,
+  labels_trail: Bool = false,
+}
+
+fn Cutter.is_label(self, at: Int) -> Bool { is_name(meaning_at(@items, at)) or @names_time(at) }
+
+// Overtime that labels no sum is still a part.
+fn Cutter.names_time(self, at: Int) -> Bool {
+  match overtime.name_at(@text, @items, at) {
+    some(:in_full) => @items[at].meaning is :word(_)
+    some(:initials) => @is_hourly
+    none => penalties.names_time(@text, @items, at)
+  }
+}
 
 // What follows a bracket goes back to the figure that came before it, and so do the parts
 // after a stray sum.
@@ -145,8 +160,7 @@ fn Cutter.find_cut(self, last: Size, next: Size) -> Size {
   if from > last + 1 { weak.push(from) }
   separators = (if strong.is_empty() { weak } else { strong }).reversed()
   if open is some(at) {
-    has_label =
-      @is_first_bracketed or is_label(@text, @items, at - 1) or @items[at - 1].meaning is :count(_)
+    has_label = @is_first_bracketed or @is_label(at - 1) or @items[at - 1].meaning is :count(_)
     if not has_label or not separators.any(each => each < at) { return at }
   }
 
@@ -214,9 +228,7 @@ fn Cutter.is_joining(self, at: Size) -> Bool {
 
 // The dash at `at` does in "Sat - $49".
 fn Cutter.ends_label(self, at: Size) -> Bool {
-  not @labels_trail
-    and meaning_at(@items, at + 1) is :money(_)
-    and penalties.names_time(@text, @items, at - 1)
+  not @labels_trail and meaning_at(@items, at + 1) is :money(_) and @names_time(at - 1)
 }
 
 // The words at `at` carry on the earlier figure's list, as ", plus super" does.

@@ -1,6 +1,7 @@
 // Gives each of an advertisement's figures a role, and prices those that are used.
 
-import ../phrase { Phrase, has_each_kind_once }
+import ../phrase { Phrase, Sum, has_each_kind_once }
+import ../pricing/gaps
 import ../pricing/pay { Pay }
 import ../pricing/terms { Terms }
 import ../reading/repeats
@@ -18,7 +19,7 @@ pub type Role =
   | not_pay
   // It can't be priced, for this reason.
   | unreadable(Refusal)
-  // It's for weekends, public holidays, afternoons, evenings or nights.
+  // It's for weekends, public holidays, afternoons, evenings, nights or overtime.
   | penalty
   // An earlier figure has the same sums and period.
   | repeated
@@ -32,7 +33,7 @@ pub data Outcome { roles: List<Role>, pay: JobPay? }
 pub fn assign(findings: Findings, terms: Terms) -> Outcome {
   claim if succeeds and result.pay is some(job) { jobs.are_kept_by(job, terms) }
 
-  var roles = List<Role>(), readable = List<Member>()
+  var roles = List<Role>(), readable = List<Member>(), lowest_hourly: Sum? = none
   for at, figure in findings.figures {
     if figure.role is some(role) {
       roles.push(role)
@@ -44,7 +45,12 @@ pub fn assign(findings: Findings, terms: Terms) -> Outcome {
       continue
     }
 
-    roles.push(if figure.label.is_penalty { :penalty } else { :repeated })
+    hourly = hourly_sum(member.pay.phrase, terms)
+    is_higher = hourly is some(sum) and sum > (lowest_hourly else sum)
+    if not is_higher { lowest_hourly = hourly else lowest_hourly }
+
+    is_penalty = figure.label.penalty is :yes or (figure.label.penalty is :if_higher and is_higher)
+    roles.push(if is_penalty { :penalty } else { :repeated })
     readable.push(member)
   }
 
@@ -56,7 +62,7 @@ pub fn assign(findings: Findings, terms: Terms) -> Outcome {
     return Outcome { roles, pay: none }
   }
 
-  ordinary = readable.filter(member => not member.found.label.is_penalty)
+  ordinary = readable.filter(member => roles[member.at] is not :penalty)
   var all = if ordinary.is_empty() {
     [lowest(readable, findings.sides, terms)]
   } else {
@@ -84,6 +90,11 @@ pub fn assign(findings: Findings, terms: Terms) -> Outcome {
   var job = price(all, restatements, terms)
   if ordinary.is_empty() { job.assumptions.push(:penalty_rate) }
   Outcome { roles, pay: job }
+}
+
+fn hourly_sum(phrase: Phrase, terms: Terms) -> Sum? {
+  period = gaps.settle_period(phrase, terms) catch _ { panic("it has been priced") }
+  if period is :hour { phrase.figure.highest() } else { none }
 }
 
 fn price(all: [Group], restatements: [Restatement], terms: Terms) -> JobPay {

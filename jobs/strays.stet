@@ -4,7 +4,7 @@
 import ../advertisement { stands_alone, suits_its_period }
 import ../pricing/gaps
 import ../pricing/terms { Terms }
-import ../reading/items { Item, meaning_at }
+import ../reading/items { Item, Money, meaning_at }
 import ../reading/subjects { spelling }
 import ./figure_sums { money_at }
 import ./penalties
@@ -22,7 +22,13 @@ fn is_stray(text: Str, items: [Item], sums: [Size], i: Size, terms: Terms) -> Bo
     meaning_at(items, each) is :word(:pay(_) | :base | :package | :on_target)
   })
 
-  if is_named or penalties.is_labelled(text, items, at) { return false }
+  is_penalty = match penalties.read(text, items, at) {
+    :yes => true
+    :if_higher => i > 0 and is_higher_rate(money_at(items, sums[i - 1]), money_at(items, at))
+    :no => false
+  }
+
+  if is_named or is_penalty { return false }
   if i > 0 and meaning_at(items, before) is :word(:plus_sign) { return true }
 
   money = money_at(items, at)
@@ -43,4 +49,9 @@ fn is_stray(text: Str, items: [Item], sums: [Size], i: Size, terms: Terms) -> Bo
   if gaps.period_by_size(size, terms) is some(:year) { return size >= 1_000_000 }
   meaning_at(items, at + 1) is :word(:unknown | :for_hours)
     or spelling(text, items, at - 1) == "worth"
+}
+
+fn is_higher_rate(earlier: Money, later: Money) -> Bool {
+  [earlier, later].all(each => each.period is some(:hour))
+    and earlier.figure.highest() < later.figure.highest()
 }

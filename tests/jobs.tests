@@ -652,3 +652,60 @@ test "an occupational therapist's salary, or a rate with overtime on offer, is o
   text = each("$35ph + overtime", "$35ph with plenty of overtime")
   expect package(text) == "$77,459.20" and not pay(text).assumptions.has(:penalty_rate)
 }
+
+test "a figure may have its label for overtime on either side, or on the line above" {
+  name =
+    each("time and a half", "Time & a half", "double-time", "Double time and a half", "OT", "O/T")
+  line =
+    each("NAME $63ph", "$63ph NAME", "NAME ($63ph)", "NAME - $63ph", "$63ph (NAME)", "NAME | $63ph")
+  joint = if line.contains("|") { "; " } else { each("; ", ", ") }
+  text = "$35ph" + joint + line.replace("NAME", name)
+  expect amounts(text) == as_phrase("$35ph") and roles(text) == "used, penalty"
+}
+
+test "overtime's rate may be joined to the ordinary one, or come in steps" {
+  text = "$35ph" + each(
+    each(" + overtime rate $63ph", " with overtime rates of up to $63ph", " + $63ph OT"),
+    each(
+      " overtime rate $63ph",
+      ". overtime - $63ph",
+      " | overtime is paid at a rate of up to $63ph",
+    ),
+    each(" and time and a half $63ph", " | Overtime rate | $63ph", " | $63ph - overtime"),
+    " | Overtime rate $52ph for the first 2 hours, " + each("then $70ph", "$70ph thereafter"),
+  )
+  expect amounts(text) == as_phrase("$35ph") and roles(text).starts_with("used, penalty")
+  expect pay("Overtime rate $52.50/hr").assumptions.has(:penalty_rate)
+}
+
+test "overtime that's only on offer isn't a label" {
+  line = each(
+    "$40ph " + each("+ NAME", "with plenty of NAME", "(NAME available)", "including NAME"),
+    "$40ph " + each("(NAME and penalties apply)", "(NAME after 10 hours)", "+ super NAME"),
+    each("Plenty of NAME", "NAME available", "No NAME", "Paid NAME", "Driver + NAME") + " - $40ph",
+    "NAME - base $40ph",
+  ).replace("NAME", each("overtime", "OT", "double time"))
+  expect roles("$35ph; {line}") == "used, used"
+}
+
+test "OT is a label only on an hourly figure after a lower hourly one" {
+  text = each(
+    each("OT $57ph | $35ph", "$60ph | OT $57ph", "Salary $90k | OT $57ph"),
+    each("$35ph | OT $500 per day", "$35ph, OT $90k"),
+  )
+  expect roles(text) == "used, used"
+  expect not pay("OT $57ph").assumptions.has(:penalty_rate)
+}
+
+test "a sum that's read as overtime's own stays unpriced" {
+  sum = each("Overtime $52.50/hr", "Overtime paid at $52.50/hr", "$52.50/hr overtime")
+  text = "$35ph" + each(" | ", " + ") + sum
+  expect roles(text) == "used" and pay(text).unpriced.map(part => part.words) == [sum]
+}
+
+test "a range with one label isn't parted" {
+  text =
+    each("$60-70ph on Sundays", "$60 to $70ph on Sundays", "Sunday $60ph, up to $70ph at night")
+  expect roles("{text} | $35ph") == "penalty, used"
+  expect amounts("$35ph, up to $40ph Sunday $63ph") == as_phrase("$35-40ph")
+}
