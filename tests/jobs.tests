@@ -709,3 +709,33 @@ test "a range with one label isn't parted" {
   expect roles("{text} | $35ph") == "penalty, used"
   expect amounts("$35ph, up to $40ph Sunday $63ph") == as_phrase("$35-40ph")
 }
+
+test "a tax perk doesn't spoil the salary" {
+  (line, perk) = each(
+    (
+      "Increase your take-home pay with salary packaging of up to $15,900",
+      "salary packaging of up to $15,900",
+    ),
+    (
+      "Salary packaging of up to $15,900 to boost your after-tax income",
+      "Salary packaging of up to $15,900",
+    ),
+    ("Salary sacrifice up to $30,000 into super", "Salary sacrifice up to $30,000 into super"),
+  )
+  text = "Salary $90,000 + super | {line}"
+  expect amounts(text) == "base $90,000.00 + super $10,800.00 = package $100,800.00"
+  expect pay(text).unpriced.map(part => part.words) == [perk] and roles(text) == "used"
+}
+
+test "nor does it in the salary's own sentence" {
+  text = "Salary $90,000 + super + salary packaging to increase your take-home pay"
+  expect as_phrase(text) == "base $90,000.00 + super $10,800.00 = package $100,800.00"
+  expect described(text) == standardise(text, usual).description
+  expect pay(text).unpriced.map(part => part.words) == ["salary packaging"]
+}
+
+test "pay after tax is still refused" {
+  text = each("Take-home pay of $70,000 with salary packaging", "$1,200 per week take-home")
+  expect pay(text) fails :unsupported(_)
+  expect as_phrase(text) fails :unsupported(_)
+}
