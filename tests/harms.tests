@@ -1,7 +1,7 @@
 // Puts things that aren't pay beside generated offers, and checks that the pay stays the offer's.
 
 import ../jobs/roles { Role }
-import ../payphrase { standardise, standardise_advertisement }
+import ../payphrase { find_phrases, standardise, standardise_advertisement }
 import ../pricing/pay { PayRange }
 import ../pricing/terms { Terms }
 
@@ -98,4 +98,47 @@ test "nor does one that could be read as the top of its range" (offer: Offer, st
   label = pick("on Sundays|double time|(overtime)|OT", style[1])
   text = "{ordinary}{joint} ${offer.dollars_an_hour * 2}ph {label}"
   expect range_of(text) == range_of_phrase(ordinary) and roles_of(text) == [:used, :penalty]
+}
+
+const perks = "Increase your take-home pay with salary packaging of SUM"
+  + "|Salary packaging of SUM to boost your after-tax income"
+  + "|Salary sacrifice options for a higher net salary"
+  + "|Salary packaging can lift your take-home pay by SUM"
+  + "|Get an extra SUM in your take-home pay through salary packaging"
+  + "|Salary sacrifice SUM into super|Salary-sacrifice SUM to your superannuation fund"
+  + "|Salary sacrifice into super of SUM|Option to salary sacrifice (SUM into super)"
+  + "|You can sacrifice SUM of your salary into super|Put SUM into super via salary sacrifice"
+  + "|Salary sacrifice 5% into super|Salary sacrifice into super"
+
+type Thousands = Int where 1 <= it <= 45
+
+test "no tax perk changes the pay, in any call" (
+  offer: Offer,
+  thousands: Thousands,
+  style: [u8; 2],
+) {
+  sum = pick("$N,000|up to $N,000|$Nk per year|up to $Nk pa|$N0 per week", style[0])
+  perk = pick(perks, style[1]).replace("SUM", sum.replace("N", "{thousands}"))
+  meant = range_of_phrase(offer.write())
+  for text in layouts(offer, perk) + ["{offer.write()} + {perk}"] {
+    expect range_of(text) == meant and roles_of(text) == [:used]
+    expect range_of_phrase(text) == meant
+    expect find_phrases(text, usual).map(range_of_phrase) == [meant]
+  }
+}
+
+test "no tax perk has pay after tax taken for pay before it" (offer: Offer, style: [u8; 3]) {
+  figure = pick(
+    "TAX pay of SUM|TAX annual salary: up to SUM|Salary TAX is SUM|Pay SUM TAX|Pay SUM (TAX)"
+      + "|SUM TAX pay|SUM salary, TAX|Your TAX pay in this role is SUM",
+    style[0],
+  )
+    .replace("SUM", offer.sum())
+    .replace("TAX", pick("take-home|after tax|net|in hand", style[1]))
+  text = pick(
+    "X with salary packaging|With salary sacrifice, X|X + salary packaging of $9k",
+    style[2],
+  ).replace("X", figure)
+  expect range_of(text) fails :unsupported(_)
+  expect range_of_phrase(text) fails :unsupported(_)
 }
