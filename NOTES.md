@@ -80,6 +80,10 @@
 - In a single phrase, a second figure is passed over if it only restates the first, in brackets or as
   a package or OTE. Otherwise the phrase is refused.
 - "Net" isn't pay after tax in "10% bonus on net profit" and the like.
+- In a sentence that names salary packaging or salary sacrifice, "take-home", "net" or the like makes a
+  figure pay after tax only from beside it or its name for pay. Elsewhere there it's listed as unread.
+- A sum or a percentage that's sacrificed into super is that unpriced benefit's. It's neither a figure nor
+  the employer's super, and "salary sacrifice into super" with no number gives super no side.
 - Other currencies, pay after tax, pay per shift or the like, backward ranges, a part that's both
   included and added, and amounts over a trillion dollars are refused.
 - Small connecting words, and ones such as "circa" and "negotiable", aren't listed as unread.

@@ -240,7 +240,7 @@ fn with_clause(text: Str, items: [Item], own: (Size, Size)) -> (Size, Size) {
   var (start, end) = own
   while is_in_clause(text, items, end + 1) and not starts_line(text, items, end + 1) { end += 1 }
   if items[end + 1..].first_items(3).map(item => item.meaning)
-      is [:word(:open), :word(:up_to | :unsupported), :word(:close)] {
+      is [:word(:open), :word(:up_to | :currency | :after_tax), :word(:close)] {
     end += 3
   }
 
@@ -258,7 +258,8 @@ fn is_in_clause(text: Str, items: [Item], at: Int) -> Bool {
   match meaning_at(items, at) {
     :word(:up_to) =>
       meaning_at(items, at + 1) is not :word(:pay(_)) or starts_line(text, items, at + 1)
-    :word(:from | :or_more | :package | :base | :on_target | :unsupported | :per(_)) => true
+    :word(:from | :or_more | :package | :base | :on_target | :currency | :after_tax | :per(_)) =>
+      true
     // As in "$5m - $20m+".
     :word(:plus_sign) =>
       meaning_at(items, at - 1) is :money(_) and items[at - 1].end == items[at].start

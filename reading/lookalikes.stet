@@ -15,7 +15,8 @@ pub fn is_one(original: Str, text: [u8], earlier: [Token], token: Token) -> Bool
   match token.word {
     :per(_) => is_false_period(original, text, previous, token)
     :number(_) => is_reference(text, token) or counts_figures(text, earlier, token)
-    :unsupported => is_software(text, previous, token) or is_net_takings(text, earlier, token)
+    :currency => is_software(text, previous, token)
+    :after_tax => is_net_takings(text, earlier, token)
     else => false
   }
 }

@@ -229,7 +229,7 @@ fn Joiner.is_added_to_pay(self, at: Size) -> Bool {
 }
 
 // A first sum of this size is the pay, even beside an extra, as in "$90k car included".
-const surely_pay: Sum = 50_000
+pub const surely_pay: Sum = 50_000
 
 // A sum beside super or a loading is usually the pay itself, as in "$90k super included", or a
 // total, as in "$100k + super ($112k)". It's only theirs if it's well below an earlier figure.
@@ -241,7 +241,7 @@ fn Joiner.could_be_worth(self, kind: Kind, money: Money) -> Bool {
   @figure is some(figure) and money.figure.highest() * 2 < figure.highest()
 }
 
-fn worth_of(money: Money) -> Worth {
+pub fn worth_of(money: Money) -> Worth {
   if money.figure is :exactly(sum) and not money.has_other_period {
     :sum(sum, money.period)
   } else {

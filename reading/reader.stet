@@ -12,8 +12,10 @@ import ./items { Item, Meaning, Money, has_up_to, have_ceilings_of, may_name_pac
 import ./mentions
 import ./names
 import ./packages
+import ./perks
 import ./quantities
 import ./sentences
+import ./taxes
 import ./tokens { Token }
 import ./treatments
 import ./unread
@@ -35,9 +37,7 @@ pub fn read_in_full(text: Str, is_called_package: Bool = false) -> Reading {
   }
 
   all = tokens.split(text)
-  if all.first_where(token => token.word is :unsupported) is some(token) {
-    fail Refusal.unsupported(text[token.start..token.end])
-  }
+  if find_unsupported(text, all) is some(words) { fail Refusal.unsupported(words) }
 
   if all.first_where(token => token.word is :bad_number) is some(token) {
     fail Refusal.bad_number(text[token.start..token.end])
@@ -54,6 +54,20 @@ pub fn read_in_full(text: Str, is_called_package: Bool = false) -> Reading {
   }
 }
 
+// Returns the first words that make the figure something other than Australian dollars before tax.
+fn find_unsupported(text: Str, all: [Token]) -> Text? {
+  first = try all.first_where(token => token.word is :currency | :after_tax)
+  items = group(text, all) catch _ { List<Item>() }
+  if not items.any(item => item.meaning is :money(_)) { return text[first.start..first.end] }
+
+  found = [
+    items.first_where(item => item.meaning is :word(:currency)),
+    taxes.find_refused(text, items),
+  ]
+  item = try found.filter_map(each => each).min_by(each => each.start)
+  text[item.start..item.end]
+}
+
 // Says whether "the package" would be something larger than the phrase's figure.
 pub fn has_larger_package(text: Str) -> Bool {
   items = group(text, tokens.split(text)) catch _ { return false }
@@ -64,8 +78,9 @@ pub fn has_larger_package(text: Str) -> Bool {
 pub fn group(text: Str, all: [Token], figure: Figure? = none) -> List<Item> {
   claim if succeeds { have_ceilings_of(result, all) }
 
-  gathered = floors.resolve(text, quantities.gather(all))
-  workloads.join(text, idioms.resolve(text, mentions.join(text, gathered, figure)))
+  gathered = floors.resolve(text, perks.join_sacrifices(text, quantities.gather(all)))
+  joined = taxes.claim_gains(text, mentions.join(text, gathered, figure))
+  workloads.join(text, idioms.resolve(text, joined))
 }
 
 // The parts are read from `sided`, which differs from `items` if the package is larger than the

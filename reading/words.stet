@@ -68,8 +68,9 @@ pub type Word =
   | pay(PayName)
   // Money that isn't pay, such as a budget.
   | business
-  // This makes a figure something other than Australian dollars before tax.
-  | unsupported
+  // These two make a figure something other than Australian dollars before tax.
+  | currency
+  | after_tax
   | conjunction
   | comma
   | open
@@ -162,8 +163,8 @@ const vocabulary: List<(Word, Text)> = [
   (:pay(:remuneration), "remuneration"),
   (:pay(:other), "pays|paying|rate|rates|earn"),
   (:business, "budget|budgets|turnover|revenue|portfolio|funding"),
-  (:unsupported, "£|€|¥|₹|us $|nz $|s$|sg$|hk$|c$|ca$|usd|nzd|gbp|eur|sgd|cad|hkd|inr"),
-  (:unsupported, "net|nett|after tax|take home|in hand"),
+  (:currency, "£|€|¥|₹|us $|nz $|s$|sg$|hk$|c$|ca$|usd|nzd|gbp|eur|sgd|cad|hkd|inr"),
+  (:after_tax, "net|nett|after tax|take home|in hand"),
   (:conjunction, "and|&|with"),
   (:comma, ",|="),
   (:open, "(|["),

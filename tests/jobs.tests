@@ -739,3 +739,59 @@ test "pay after tax is still refused" {
   expect pay(text) fails :unsupported(_)
   expect as_phrase(text) fails :unsupported(_)
 }
+
+test "a word for after tax has a figure refused from beside it or its name, or with no perk named" {
+  text = each(
+    each("After-tax income of $70,000", "$70,000 (net of tax)", "$70k pa, after tax,")
+      + " + salary packaging",
+    "Take-home pay "
+      + each("with salary packaging is $70,000", "of $1,200 pw after salary sacrifice"),
+    "Salary $70,000. This salary is after tax, with salary packaging",
+    "Salary $70,000 + salary packaging. Boost your take-home pay",
+    "Salary $70,000 + "
+      + each("packaging", "no sacrifice", "perks")
+      + " to boost your take-home pay",
+    "Salary US$70,000 + salary packaging to boost your take-home pay",
+  )
+  expect as_phrase(text) fails :unsupported(_)
+}
+
+test "from anywhere else in the perk's sentence, it's only listed as unread" {
+  text = each(
+    "Salary $90,000"
+      + each(", take home more", " - take-home pay is higher")
+      + " with salary packaging",
+    "Increase your take-home pay with salary packaging on a $90,000 salary",
+    "Salary packaging on top of $90,000 to boost take-home pay",
+    "Salary $90,000 + salary packaging of $15,900 pa plus $2,650 pa for meals, to boost take-home pay",
+    "Salary $90,000 + salary sacrificing to boost your take-home pay",
+  )
+  expect as_phrase(text) == as_phrase("$90,000") and amounts(text) == as_phrase(text)
+  expect pay(text).unread.any(words => words.contains("home"))
+}
+
+test "a sum is sacrificed into super in any order of words" {
+  perk = each(
+    each("Salary sacrifice super up to $30,000", "$30,000 salary sacrifice into super"),
+    each(
+      "Up to $30,000 can be salary sacrificed into super",
+      "Salary packaging $60,000 into super",
+    ),
+    each("Put $30,000 into super", "Boost your super by $30,000") + " with salary sacrifice",
+  )
+  text = "Salary $112,000 including super | {perk}"
+  expect amounts(text) == as_phrase("$112,000 including super") and roles(text) == "used"
+  expect pay(text).unpriced.map(part => (part.kind, part.words.contains("0,000")))
+    == [(:other, true)]
+}
+
+test "the employer's super is still its own beside such a perk" {
+  (text, meant) = each(
+    ("$90k + salary sacrifice " + each("+", "and") + " $15,300 into super", "$90k + $15,300 super"),
+    ("$90k + $15,300 into super with salary sacrifice available", "$90k + $15,300 super"),
+    ("$90k + salary packaging " + each("- 17% paid into super", "17% super"), "$90k + 17% super"),
+    ("$90k + salary sacrifice 17% employer contribution to super", "$90k + 17% super"),
+    ("Salary sacrifice into super - $90k + 17% super", "$90k + 17% super"),
+  )
+  expect as_phrase(text) == as_phrase(meant)
+}
