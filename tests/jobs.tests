@@ -795,3 +795,17 @@ test "the employer's super is still its own beside such a perk" {
   )
   expect as_phrase(text) == as_phrase(meant)
 }
+
+test "a pay rise keeps the starting pay" {
+  text = "$89,600 including super, rising to $112,000 after a year"
+  expect amounts(text)
+    == "base $80,000.00 to $100,000.00 + super $9,600.00 to $12,000.00"
+      + " = package $89,600.00 to $112,000.00"
+  expect roles(text) == "used, used"
+  expect package("$32 per hour increasing to $34 after probation") == "$70,819.84 to $75,246.08"
+}
+
+test "a rise from a ceiling, or from no figure, has no lower bound" {
+  expect package("Up to $80,000 + super, rising to $90,000") == "up to $100,800.00"
+  expect package("Salary rising to $95,000") == "up to $106,400.00"
+}
