@@ -142,3 +142,29 @@ test "no tax perk has pay after tax taken for pay before it" (offer: Offer, styl
   expect range_of(text) fails :unsupported(_)
   expect range_of_phrase(text) fails :unsupported(_)
 }
+
+fn lowest_and_highest(low: PayRange, high: PayRange) -> PayRange {
+  (:exactly(start), :exactly(end)) = (low, high) else panic("neither has a bound")
+  :between(start, end)
+}
+
+test "a rise runs from the starting pay to the same offer with the later sum" (
+  offer: Offer,
+  style: [u8; 3],
+) {
+  (period, factor) = each(("", 2_000), (" per hour", 1), (" per day", 8), (" per week", 38))
+  terms = period + offer.parts() + pick("| + $2k pa tool allowance| incl. a $500 pa car", style[0])
+  name = pick("Salary|Package|Base salary", style[1])
+  (start, end) = (offer.dollars_an_hour * factor, (offer.dollars_an_hour + 5) * factor)
+  rise = pick(
+    ", rising to X| increasing to X after probation| (rising to X)| and increasing to X| - rising to X",
+    style[2],
+  ).replace("X", "${end}")
+
+  // Without "in the first year", the later sum could be read as the last part's.
+  text = "{name} ${start}{terms} in the first year{rise}"
+  expect range_of(text) == lowest_and_highest(
+    range_of_phrase("{name} ${start}{terms}"),
+    range_of_phrase("{name} ${end}{terms}"),
+  )
+}
