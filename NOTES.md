@@ -5,6 +5,8 @@
   rule for a million dollars or more makes an exception only straight beside "salary" and the like.
 - Should the senior in "Junior OT $45ph", "Senior OT $55ph" be a penalty rate? It is, as the rule says,
   since it's hourly and comes after a lower hourly figure.
+- Should a sum of super grow with a rise? It doesn't, since the later figure has the earlier's parts. So
+  "$80k + $9,600 super, rising to $90k" has $9,600 at both ends.
 
 ## Rules that must always hold
 1. A component that the figure includes is never added a second time.
@@ -170,6 +172,9 @@ like. A sentence may hold several, each with its own words. These rules give the
    earlier figure, and equal ends give an exact pay. An "up to" leaves no lower bound and a floor no
    upper one, and both have the advertisement refused. Only a lone one gives a part-time range.
 
+After a lower figure in its sentence, "rising to" or "increasing to" makes no ceiling, and neither figure
+restates the other. The later has the earlier's period, parts, name and hours, where it states none.
+
 A sentence with no figure that gives super's side reaches every used figure that states none, unless
 it follows a restated figure. The batch job counts each advertisement once.
 
@@ -181,6 +186,11 @@ README.md gives the limits of the labels. These are the other details.
 - A figure that says "+ super" keeps that side before "Super is included", if other figures are used.
   If it's the only one, the advertisement is refused.
 - Penalty rates are compared after those sentences have reached them. A tie goes to the earlier.
+- A rise starts from the nearest figure that comes to less in a year, but not from a bracket that restates
+  another. It's a penalty rate if that is. With no such figure, it's unreadable if the one before it is per
+  shift, after tax or in another currency.
+- If only one end of a rise is a package, the parts that carry over are assumed to be inside that end and
+  on top of the other.
 - "Up to $80-90k" repeats "$80-90k". A period that one repeat states isn't listed as assumed.
 - A figure that's called both base and a package is base if its super has a stated side, and is
   otherwise a contradiction. Hours in two units agree if they're within 5% of each other.

@@ -13,6 +13,7 @@ import ./levels
 import ./not_pay
 import ./penalties
 import ./pieces { Piece }
+import ./rises { Start }
 import ./roles { Role }
 import ./sides { Side }
 
@@ -27,6 +28,8 @@ pub data Found {
   place: Place = Place {},
   // It states one side for super, and a sentence that goes with it gives the other.
   overrules_side: Bool = false,
+  // It's set once the figure is known to be a rise.
+  start: Start? = none,
 }
 
 // These only tell one sentence from another, and one bracket or "=" from another in a sentence.

@@ -12,6 +12,7 @@ import ../salaries
 import ./figures { Found }
 import ./job_pay
 import ./merging
+import ./rises { Start }
 
 // A figure that can be priced. `at` is its position among those that were found, and `pay` is what
 // it comes to by itself.
@@ -19,16 +20,28 @@ pub type Member { pub readonly at: Size, pub readonly found: Found, pub readonly
   claim has_each_kind_once(@pay.phrase.parts)
 
 pub fn Member.new(at: Size, found: Found, terms: Terms) -> Member {
-  Member { at, found, pay: price(found.draft, terms) }
+  Member { at, found, pay: price(found.draft, terms, found.start) }
+}
+
+// What it's priced for, whether that's stated or inferred.
+pub fn Member.period(self, terms: Terms) -> Period {
+  gaps.settle_period(@pay.phrase, terms) catch _ { panic("it has been priced") }
 }
 
 // A figure, and then its repeats.
 pub data Group { members: List<Member> } where not members.is_empty()
 
-pub fn price(draft: Draft, terms: Terms) -> Pay {
+pub fn price(draft: Draft, terms: Terms, start: Start? = none) -> Pay {
   claim if succeeds { has_each_kind_once(result.phrase.parts) }
 
-  pay.restate(salaries.settle(reader.read_in_full(draft.finish()), terms), terms)
+  pay.restate(read(draft.finish(), terms, start, is_called_package: false), terms)
+}
+
+fn read(text: Str, terms: Terms, start: Start?, is_called_package: Bool) -> Phrase {
+  claim if succeeds { has_each_kind_once(result.parts) }
+
+  phrase = salaries.settle(reader.read_in_full(text, is_called_package), terms)
+  if start is some(earlier) { rises.carry_over(phrase, earlier, terms) } else { phrase }
 }
 
 // Returns the phrase, ready to have its parts matched with another's.
@@ -36,7 +49,7 @@ fn Member.reread(self, terms: Terms, is_called_package: Bool, is_restated: Bool)
   claim if succeeds { has_each_kind_once(result.parts) }
 
   text = @found.draft.finish(is_larger: is_called_package and is_restated)
-  var phrase = salaries.settle(reader.read_in_full(text, is_called_package), terms)
+  var phrase = read(text, terms, @found.start, is_called_package)
   repeats.name_allowances(text, edit phrase.parts)
   phrase
 }
@@ -44,8 +57,7 @@ fn Member.reread(self, terms: Terms, is_called_package: Bool, is_restated: Bool)
 pub fn gather(members: [Member], terms: Terms) -> List<Group> {
   var groups = Map<((Sum, Sum), Period), Group>()
   for member in members {
-    phrase = member.pay.phrase
-    key = (member.found.label.sums(phrase.figure), gaps.settle_period(phrase, terms))
+    key = (member.found.label.sums(member.pay.phrase.figure), member.period(terms))
     if edit groups.get(key) is some(group) {
       group.members.push(member)
     } else {

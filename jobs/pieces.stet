@@ -10,6 +10,7 @@ import ../reading/treatments
 import ./figure_sums
 import ./overtime
 import ./penalties
+import ./rises
 import ./strays
 
 pub data Piece {
@@ -186,6 +187,7 @@ fn Cutter.end_of_details(self, from: Size, end: Size) -> Size {
 
 // With no separator, the figures are taken to have their labels all on the same side.
 fn Cutter.cut_by_labels(self, from: Size, next: Size) -> Size {
+  if rises.find_start(@text, @items, next) is some(at) and at >= from { return at }
   if @labels_trail {
     return from
       + (@items[from..next].find_last_where(item => not is_small(item.meaning)) else -1)

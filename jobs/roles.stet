@@ -1,7 +1,6 @@
 // Gives each of an advertisement's figures a role, and prices those that are used.
 
 import ../phrase { Phrase, Sum, has_each_kind_once }
-import ../pricing/gaps
 import ../pricing/pay { Pay }
 import ../pricing/terms { Terms }
 import ../reading/repeats
@@ -11,6 +10,7 @@ import ./figures { Findings }
 import ./groups { Group, Member }
 import ./job_pay { JobPay, Unexplained }
 import ./restating { Restatement }
+import ./rises { Start }
 import ./sides { Side }
 
 pub type Role =
@@ -40,16 +40,29 @@ pub fn assign(findings: Findings, terms: Terms) -> Outcome {
       continue
     }
 
-    member = Member(at, figure, terms) catch reason {
+    rise = rises.find(figure, readable, terms)
+    if rise is none and rises.shared_refusal(findings.figures, roles, at) is some(reason) {
       roles.push(:unreadable(reason))
       continue
     }
 
-    hourly = hourly_sum(member.pay.phrase, terms)
+    member = Member(at, rise else figure, terms) catch reason {
+      roles.push(:unreadable(reason))
+      continue
+    }
+
+    hourly = if member.period(terms) is :hour {
+      some(member.pay.phrase.figure.highest())
+    } else {
+      none
+    }
+
     is_higher = hourly is some(sum) and sum > (lowest_hourly else sum)
     if not is_higher { lowest_hourly = hourly else lowest_hourly }
 
-    is_penalty = figure.label.penalty is :yes or (figure.label.penalty is :if_higher and is_higher)
+    is_penalty = figure.label.penalty is :yes
+      or (figure.label.penalty is :if_higher and is_higher)
+      or (member.found.start is some(start) and roles[start.at] is :penalty)
     roles.push(if is_penalty { :penalty } else { :repeated })
     readable.push(member)
   }
@@ -92,9 +105,28 @@ pub fn assign(findings: Findings, terms: Terms) -> Outcome {
   Outcome { roles, pay: job }
 }
 
-fn hourly_sum(phrase: Phrase, terms: Terms) -> Sum? {
-  period = gaps.settle_period(phrase, terms) catch _ { panic("it has been priced") }
-  if period is :hour { phrase.figure.highest() } else { none }
+// The figure that a rise starts from may have gained parts from its repeats, or from a bracket.
+fn carry_into_rises(all: [Group], edit phrases: List<Phrase?>, terms: Terms) {
+  claim if have_each_kind_once(old phrases) { have_each_kind_once(phrases) }
+
+  group_of = Map.of_pairs(
+    List
+      .filled_by(all.size, at => at)
+      .flat_map(at => all[at].members.map(member => (member.at, at)))
+  )
+  for at, group in all {
+    for start in group.members.filter_map(member => member.found.start) {
+      earlier = phrases[group_of.get(start.at) else continue] else continue
+      later = phrases[at].take() else continue
+      phrases[at] = rises.carry_over(later, Start { ..start, phrase: earlier }, terms)
+    }
+  }
+}
+
+spec fn have_each_kind_once(phrases: [Phrase?]) -> Bool {
+  every each in phrases {
+    if each is some(phrase) { has_each_kind_once(phrase.parts) }
+  }
 }
 
 fn price(all: [Group], restatements: [Restatement], terms: Terms) -> JobPay {
@@ -103,9 +135,7 @@ fn price(all: [Group], restatements: [Restatement], terms: Terms) -> JobPay {
   var phrases: List<Phrase?> = all.map(group => some(group.phrase(terms)))
   var restated = List<(Text, Pay)>()
   for each in restatements {
-    invariant every each in phrases {
-      if each is some(phrase) { has_each_kind_once(phrase.parts) }
-    }
+    invariant have_each_kind_once(phrases)
 
     group = all[each.group]
     own = pay.restate(group.phrase(terms, is_restated: true), terms)
@@ -123,6 +153,7 @@ fn price(all: [Group], restatements: [Restatement], terms: Terms) -> JobPay {
     restated.push((group.members[0].found.words, own))
   }
 
+  carry_into_rises(all, edit phrases, terms)
   used = phrases.filter_map(phrase => phrase).map(phrase => pay.restate(phrase, terms))
   package = job_pay.highest(used).package
   unexplained = restated.filter_map(((words, own)) => {
