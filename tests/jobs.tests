@@ -861,3 +861,18 @@ test "a rise is set aside with the figure that it starts from" {
   expect pay("Pay is $300 per shift + super, rising to $350") fails :other_period
   expect pay("Salary $70,000 net, increasing to $80,000") fails :unsupported("net")
 }
+
+test "a line about super reaches every level" {
+  levels = "Level 1: $89,600 | Level 2: $112,000"
+  expect amounts("{levels} | " + each("Including super", "(super included)"))
+    .starts_with("base $80,000.00 to $100,000.00 + super")
+  expect amounts(
+    "Level B: $118,000 - $139,000 | Level C: $144,000 - $166,000 | Plus 17% superannuation"
+  ).ends_with("+ super $20,060.00 to $28,220.00 = package $138,060.00 to $194,220.00")
+}
+
+test "words on a figure's own line stay that figure's" {
+  expect package(
+    "Level 1: $89,600 | Level 2: $112,000" + each(" including super", ". Including super")
+  ) == "$100,352.00 to $112,000.00"
+}
