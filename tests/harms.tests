@@ -168,3 +168,40 @@ test "a rise runs from the starting pay to the same offer with the later sum" (
     range_of_phrase("{name} ${end}{terms}"),
   )
 }
+
+fn outcome(text: Str) -> (PayRange?, List<Role>)? {
+  result = standardise_advertisement(text, usual) catch _ { return none }
+  (result.pay?.full_time, result.figures.map(figure => figure.role))
+}
+
+data Level { offer: Offer, name: u8, joint: u8 }
+
+test "a line with only super's side does what the same sentence does, wherever it stands" (
+  levels: List<Level>,
+  place: u8,
+  style: [u8; 2],
+) {
+  rate = pick("|17% ", style[0])
+  (line, sentence) = each(
+    (
+      "Including RATEsuper|including RATEsuper|(RATEsuper included)|(incl. RATEsuper)",
+      "is included",
+    ),
+    ("Plus RATEsuper|+ RATEsuperannuation|Excluding RATEsuper|(RATEsuper on top)", "is on top"),
+  )
+
+  var before = "", after = ""
+  count = min(levels.size, 4)
+  for at, level in levels.first_items(count) {
+    name = pick("Level 1:|Salary|Salary|Sunday rate|Total package", level.name)
+    words = "{name} {level.offer.sum()}{level.offer.parts()}"
+    if at <= place % 4 {
+      before += if at == 0 { words } else { pick("\n|\n|, ", level.joint) + words }
+    } else {
+      after += "\n{words}"
+    }
+  }
+
+  expect outcome("{before}\n{pick(line, style[1]).replace("RATE", rate)}{after}")
+    == outcome("{before}\nOur {rate}super {sentence}{after}")
+}
