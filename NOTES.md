@@ -176,7 +176,8 @@ After a lower figure in its sentence, "rising to" or "increasing to" makes no ce
 restates the other. The later has the earlier's period, parts, name and hours, where it states none.
 
 A sentence with no figure that gives super's side reaches every used figure that states none, unless
-it follows a restated figure. The batch job counts each advertisement once.
+it follows a restated figure. So does a line that holds only that side, with or without a rate or
+brackets. The batch job counts each advertisement once.
 
 README.md gives the limits of the labels. These are the other details.
 - After a sentence with several figures, a sentence goes with the last, but not with a bracket that

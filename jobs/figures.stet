@@ -131,7 +131,7 @@ fn Finder.read_rest(edit self, text: Str, sentence: [Token]) {
   }
 
   match @role_of(text, sentence) {
-    :figure(sums) => @add_figures(text, sentence, sums)
+    :figure(sums) => @read_figures(text, sentence, sums)
     :note(note) => {
       said = Said { note, words, side: @note_side(text, sentence) }
       match @reached_by(sentence) {
@@ -171,6 +171,21 @@ fn sums_after_level(text: Str, sentence: [Token]) -> Figure? {
   }
 
   none
+}
+
+// A line that holds only super's side reaches other figures too. It stays among a lone figure's
+// words, unless it contradicts them. Otherwise a last line is read as a sentence of its own.
+fn Finder.read_figures(edit self, text: Str, sentence: [Token], sums: Figure?) {
+  var lines = sides.own_lines(text, sentence)
+  end = sentence.size - (lines.last()?.size else 0)
+  is_apart = lines.last() is some(last)
+    and last[0] == sentence[end]
+    and (pieces.split(text, sentence, @terms) is not none
+      or sides.is_contradictory(text_of(text, sentence)))
+
+  @add_figures(text, if is_apart { sentence[..end] } else { sentence }, sums)
+  if is_apart and lines.pop() is some(last) { @read_rest(text, last) }
+  for line in lines { _ = @note_side(text, line) }
 }
 
 fn Finder.add_figures(edit self, text: Str, sentence: [Token], sums: Figure?) {

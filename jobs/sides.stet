@@ -5,8 +5,12 @@ import ../advertisement
 import ../drafts { Blanket }
 import ../phrase { Figure, Part }
 import ../pricing/terms { Terms }
+import ../reading/groups
+import ../reading/items { Item, meaning_at }
+import ../reading/packages
 import ../reading/reader
 import ../reading/sentences
+import ../reading/subjects { spelling }
 import ../reading/tokens { Token }
 
 // `follows` is the position of the figure before it.
@@ -38,16 +42,81 @@ pub fn last_lines(text: Str, sentence: [Token]) -> [Token]? {
   sentence[sentence.partition_point(token => token.start < first.start)..]
 }
 
+// Returns the lines of a figure's sentence that hold only super's side, as "Plus 17% super" does.
+pub fn own_lines(text: Str, sentence: [Token]) -> List<[Token]> {
+  var found = List<[Token]>(), start = 0
+  if not names_super(sentence) or not advertisement.text_of(text, sentence).has('\n') {
+    return found
+  }
+
+  items = reader.group(text, sentence) catch _ { return found }
+  for end in 1..=items.size {
+    ends_line =
+      end == items.size or text.slice(items[end - 1].end, items[end].start)?.has('\n') == true
+    if not ends_line { continue }
+
+    if holds_only_side(text, items[start..end]) and is_about_pay(text, items[..end], start) {
+      first = sentence.partition_point(token => token.start < items[start].start)
+      found.push(
+        sentence[first..sentence.partition_point(token => token.start < items[end - 1].end)]
+      )
+    }
+
+    start = end
+  }
+
+  found
+}
+
+// These say nothing more about super.
+const describing_words = "employer contribution contributions generous statutory compulsory"
+
+fn holds_only_side(text: Str, line: [Item]) -> Bool {
+  for at, item in line {
+    is_allowed = match item.meaning {
+      :part(:superannuation, worth) => worth is not (:sum(_, _) | :variable)
+      :word(:plus_sign | :leading(_) | :marker(_)) => true
+      :word(:open | :close | :link | :filler | :dash | :comma) => true
+      else => describing_words.words().has(spelling(text, line, at))
+    }
+
+    if not is_allowed { return false }
+  }
+
+  has_side(line)
+}
+
+fn has_side(line: [Item]) -> Bool {
+  line.any(item => item.meaning is :part(:superannuation, _))
+    and line.any(item => item.meaning is :word(:plus_sign | :leading(_) | :marker(_)))
+}
+
+// The last line starts at `start`. It isn't about the pay if it ends a list from the line above, or
+// says what the benefits, a larger package or the like there include.
+fn is_about_pay(text: Str, items: [Item], start: Size) -> Bool {
+  if meaning_at(items, start - 1) is :word(:conjunction | :plus_sign | :leading(_)) { return false }
+
+  // It goes by the last figure's words, and more than this many would be about something else.
+  from = max(start - 40, 0)
+  figure = items[from..start].find_last_where(item => item.meaning is :money(_)) else 0
+  earlier = items[from..from + figure].find_last_where(item => item.meaning is :money(_)) else -1
+  words = items[from + earlier + 1..]
+
+  sided = packages.read_as_larger(text, words)
+    else groups.resolve(text, sentences.apply_subjects(text, words))
+  has_side(sided.filter(item => item.start >= items[start].start))
+}
+
+// Says whether the words can't be read because they put super on both sides, or give it two rates.
+pub fn is_contradictory(words: Str) -> Bool {
+  _ = reader.read(words) catch reason { return reason is :contradictory(:superannuation) }
+  false
+}
+
 // Says whether a figure's words state one side for super, and a sentence contradicts them.
 pub fn overrules(words: Str, all: Map<Text, Blanket>) -> Bool {
   if all.is_empty() or not drafts.states_side(words, :superannuation) { return false }
-  for sentence, _ in all {
-    _ = reader.read("{words}; {sentence}") catch reason {
-      if reason is :contradictory(:superannuation) { return true }
-    }
-  }
-
-  false
+  all.any((sentence, _) => is_contradictory("{words}; {sentence}"))
 }
 
 // Returns the sentences that reach every used figure. A sum of super is just one figure's, so it's

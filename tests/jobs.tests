@@ -876,3 +876,40 @@ test "words on a figure's own line stay that figure's" {
     "Level 1: $89,600 | Level 2: $112,000" + each(" including super", ". Including super")
   ) == "$100,352.00 to $112,000.00"
 }
+
+test "such a line may stand among others, and have a few words that describe super" {
+  (lines, meant) = each(
+    (
+      each("Including super | Plus car", "Plus car | including super", "super included"),
+      "incl. super",
+    ),
+    (
+      each("Plus generous 17% super", "Plus 17% employer superannuation contribution"),
+      "+ 17% super",
+    ),
+    (each("Plus super (17%)", "(plus at least 17% super)"), "+ 17% super"),
+  )
+  expect amounts("Level 1: $89,600 | Level 2: $112,000 | {lines}")
+    == as_phrase("$89,600 - $112,000 {meant}")
+}
+
+test "a figure that states the other side keeps it" {
+  expect amounts("Level 1: $89,600 | Level 2: $100,000 + super | Including super")
+    == as_phrase("$80-100k + super")
+  expect pay("Salary $100,000 + super | Including super") fails :contradictory(:superannuation)
+}
+
+test "a line that says more, or carries on the line above, reaches no other figure" {
+  ending = each(
+    " | " + each("Including super and a car", "Including $12,000 super"),
+    each(" + benefits", " | plus paid parental leave", " base, and a great package")
+      + " | Including 17% super",
+    " including | super",
+  )
+  expect pay("Salary $89,600 | Salary $112,000{ending}").used[0]
+    == standardise("Salary $89,600", usual).pay
+}
+
+test "a figure that's only found by such a line is still found" {
+  expect amounts("Developer $90k | Plus 17% super") == as_phrase("$90k + 17% super")
+}
