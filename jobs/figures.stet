@@ -181,7 +181,7 @@ fn Finder.read_figures(edit self, text: Str, sentence: [Token], sums: Figure?) {
   is_apart = lines.last() is some(last)
     and last[0] == sentence[end]
     and (pieces.split(text, sentence, @terms) is not none
-      or sides.is_contradictory(text_of(text, sentence)))
+      or sides.ends_in_other_side(text, sentence, end))
 
   @add_figures(text, if is_apart { sentence[..end] } else { sentence }, sums)
   if is_apart and lines.pop() is some(last) { @read_rest(text, last) }

@@ -107,8 +107,17 @@ fn is_about_pay(text: Str, items: [Item], start: Size) -> Bool {
   has_side(sided.filter(item => item.start >= items[start].start))
 }
 
+// Says whether a figure's words state a side for super, and their last line, from `start`,
+// contradicts them.
+pub fn ends_in_other_side(text: Str, sentence: [Token], start: Size) -> Bool {
+  words = advertisement.text_of(text, sentence[..start])
+  is_contradictory(advertisement.text_of(text, sentence))
+    and drafts.states_side(words, :superannuation)
+    and is_contradictory("{words}; {advertisement.text_of(text, sentence[start..])}")
+}
+
 // Says whether the words can't be read because they put super on both sides, or give it two rates.
-pub fn is_contradictory(words: Str) -> Bool {
+fn is_contradictory(words: Str) -> Bool {
   _ = reader.read(words) catch reason { return reason is :contradictory(:superannuation) }
   false
 }

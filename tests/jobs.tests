@@ -913,3 +913,8 @@ test "a line that says more, or carries on the line above, reaches no other figu
 test "a figure that's only found by such a line is still found" {
   expect amounts("Developer $90k | Plus 17% super") == as_phrase("$90k + 17% super")
 }
+
+test "a line that only contradicts a side with no part is refused, as its phrase is" {
+  figure = each("$90k + up to on top", "$90k super built in up to on top")
+  expect pay("{figure} | Super is included") fails :contradictory(:superannuation)
+}
