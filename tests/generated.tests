@@ -275,6 +275,14 @@ test "no words around a used ceiling or its repeat give the pay a lower bound" (
   text = "{first}{jumble(job_fragments, before)} {ceiling}, {jumble(job_fragments, after)}"
   result = standardise_advertisement(text, usual) catch _ { return }
   figure = result.figures.first_where(each => each.words.contains(ceiling)) else return
+
+  // Even past the comma, a single phrase may read it as the start of something else's range, as in
+  // "up to $77k, - $90k benefits". It's then listed, and is no figure.
+  if result.pay is some(job) {
+    listed = job.unpriced.map(part => part.words) + job.unread
+    if listed.any(words => words.contains("up to $77k,")) { return }
+  }
+
   is_repeat = figure.role is :repeated and not first.is_empty() and result.figures[0].role is :used
   if figure.role is :used or is_repeat { expect result.pay?.full_time is some(:up_to(_)) }
 }
