@@ -45,7 +45,7 @@ pub fn find(text: Str, sentence: [Token], earlier: Figure?) -> List<Span> {
   }
 
   all = quantities.gather(sentence) catch _ { return spans }
-  figures = if has_millions { starts_of_figures(text, sentence, earlier) } else { Set<Size>() }
+  figures = if has_millions { starts_of_figures(text, sentence, all, earlier) } else { Set<Size>() }
   for at, item in all {
     if item.meaning is not :money(_) { continue }
     items = all[done..]
@@ -73,12 +73,23 @@ pub fn find(text: Str, sentence: [Token], earlier: Figure?) -> List<Span> {
   spans
 }
 
-fn starts_of_figures(text: Str, sentence: [Token], earlier: Figure?) -> Set<Size> {
+// A sum counts as one if other words part it from an extra's name, as in "bonus on sales of $2m".
+fn starts_of_figures(text: Str, sentence: [Token], all: [Item], earlier: Figure?) -> Set<Size> {
   items = advertisement.group_after(text, sentence, earlier) catch _ {
     panic("its numbers were gathered")
   }
 
-  Set.of(items.filter(item => item.meaning is :money(_)).map(item => item.start))
+  Set.of(items.filter_map(item => match item.meaning {
+    :money(_) => some(item.start)
+    :part(_, :sum(_, _)) => {
+      (_, end) = try item.skipped
+      sum = try all[all.partition_point(each => each.start < end)..].first_where(
+        each => each.meaning is :money(_)
+      )
+      if sum.start < item.end { some(sum.start) } else { none }
+    }
+    else => none
+  }))
 }
 
 // Returns the position of the word that says that the sum isn't pay.

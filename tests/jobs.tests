@@ -918,3 +918,11 @@ test "a line that only contradicts a side with no part is refused, as its phrase
   figure = each("$90k + up to on top", "$90k super built in up to on top")
   expect pay("{figure} | Super is included") fails :contradictory(:superannuation)
 }
+
+test "a business's sum isn't taken for the extra that it's the target of" {
+  extra =
+    each("commission (sales target $1.2m)", "bonus on sales of $1.2m", "car for projects of $5m")
+  text = "Salary $90k + super + {extra}"
+  expect amounts(text) == as_phrase("$90k") and roles(text) == "used, not_pay"
+  expect pay(text).unpriced.size == 1
+}
