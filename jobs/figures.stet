@@ -100,7 +100,7 @@ type Finder {
 fn Finder.read(edit self, text: Str, sentence: [Token]) {
   spans = not_pay.find(text, sentence, @sums)
   if spans.is_empty() { return @read_rest(text, sentence) }
-  if @role_of(text, sentence) is :other { return }
+  if not spans.any(span => span.hides_pay) and @role_of(text, sentence) is :other { return }
 
   var rest = "", done = sentence[0].start
   for span in spans {

@@ -9,14 +9,16 @@ import ./labels
 
 const million: Sum = 1_000_000
 
+// A smaller number may share the other end's scale, as in "$5-20m".
+const least_salary: Sum = 1_000
+
 // The reader has no such scale, and would take "$3 trillion" for $3 an hour.
 fn says_trillion(word: Str) -> Bool { word.equals_no_case_ascii("trillion") }
 
 // It's false of nearly every sentence, which saves reading them again.
 pub fn may_be_in(text: Str, sentence: [Token]) -> Bool {
   sentence.any(token => match token.word {
-    :number(number) =>
-      number.scale >= 1_000_000 or number.value.units >= million.units / number.scale
+    :number(_) => units_of(token) >= million.units
     else => says_trillion(text[token.start..token.end])
   })
 }
@@ -29,6 +31,35 @@ pub fn is_not_pay(text: Str, items: [Item], sum: Size, is_figure: Bool) -> Bool 
     and not follows_name(text, items, sum)
     and not precedes_name(text, items, sum)
     and not precedes_super(text, items, sum)
+}
+
+// A single phrase passes over all of the range in "Salary $150k - $20m projects". If the item at
+// `at` is such a range, returns where the salary ends and where the business's sum starts.
+pub fn part_from_salary(sentence: [Token], items: [Item], at: Size) -> (Size, Size)? {
+  item = items[at]
+  if item.meaning is not :word(:unknown) { return none }
+
+  is_named = meaning_at(
+    items,
+    items[..at].find_last_where(each => not is_small(each.meaning)) else -1,
+  ) is :word(:pay(:salary | :remuneration) | :base | :package | :on_target)
+  if not is_named { return none }
+
+  from = sentence.partition_point(token => token.start < item.start)
+  range = sentence[from..sentence.partition_point(token => token.start < item.end)]
+  first = try range.find_where(token => token.word is :number(_))
+  last = try range.find_last_where(token => token.word is :number(_))
+  (low, high) = (units_of(range[first]), units_of(range[last]))
+
+  // Sums that are closer in size are more likely one range, as in "$900k - $1.2m depending".
+  if not (least_salary.units <= low < million.units <= high) or high < 5 * low { return none }
+  end = first + Int(range[first + 1].word is :per(_) | :periodic(_))
+  (range[end].end, range[last].start)
+}
+
+fn units_of(token: Token) -> i128 {
+  :number(number) = token.word else panic("it's a number")
+  i128(number.value.units) * number.scale
 }
 
 // It goes by the lower end, even in "up to $800k - $1.2m".

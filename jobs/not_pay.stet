@@ -10,7 +10,8 @@ import ../reading/tokens { Token }
 import ./millions
 
 // A sum's words run from `start` to `end`. A word that only joins them to the pay is at `lead`.
-pub data Span { lead: Size, start: Size, end: Size }
+// With `hides_pay`, the sentence has no figure until they're left out.
+pub data Span { lead: Size, start: Size, end: Size, hides_pay: Bool = false }
 
 const holdings = "balance balances portfolio portfolios turnover turnovers revenue revenues"
 
@@ -47,6 +48,12 @@ pub fn find(text: Str, sentence: [Token], earlier: Figure?) -> List<Span> {
   all = quantities.gather(sentence) catch _ { return spans }
   figures = if has_millions { starts_of_figures(text, sentence, all, earlier) } else { Set<Size>() }
   for at, item in all {
+    if at >= done and millions.part_from_salary(sentence, all, at) is some((lead, start)) {
+      last = with_clause(text, all, (at, at)).1
+      spans.push(Span { lead, start, end: all[last].end, hides_pay: true })
+      (done, follows_pay) = (last + 1, true)
+    }
+
     if item.meaning is not :money(_) { continue }
     items = all[done..]
     sum = at - done

@@ -926,3 +926,11 @@ test "a business's sum isn't taken for the extra that it's the target of" {
   expect amounts(text) == as_phrase("$90k") and roles(text) == "used, not_pay"
   expect pay(text).unpriced.size == 1
 }
+
+test "a business's sum doesn't take the salary with it as the top of a range" {
+  figure = each("Salary $150k", "Package: $150,000", "Salary up to $150k")
+  text = figure
+    + each(" - $20m projects", ", up to $20m projects", " - $2m budget", ", - $80 billion fund")
+  expect amounts(text) == as_phrase(figure) and roles(text) == "used, not_pay"
+  expect roles(each("Projects: $500k - $20m builds", "Salary $5-20m projects")) == ""
+}
