@@ -84,8 +84,8 @@
 - "Net" isn't pay after tax in "10% bonus on net profit" and the like.
 - In a sentence that names salary packaging or salary sacrifice, "take-home", "net" or the like makes a
   figure pay after tax only from beside it or its name for pay. Elsewhere there it's listed as unread.
-- A sum or a percentage that's sacrificed into super is that unpriced benefit's. It's neither a figure nor
-  the employer's super, and "salary sacrifice into super" with no number gives super no side.
+- A sum or a percentage that's sacrificed into super is that unpriced benefit's. It's neither a figure
+  nor the employer's super, and "salary sacrifice into super" with no number gives super no side.
 - Other currencies, pay after tax, pay per shift or the like, backward ranges, a part that's both
   included and added, and amounts over a trillion dollars are refused.
 - Small connecting words, and ones such as "circa" and "negotiable", aren't listed as unread.
@@ -160,8 +160,9 @@ like. A sentence may hold several, each with its own words. These rules give the
 2. **Unreadable.** A figure that can't be priced is set aside with its reason. If that leaves none,
    the advertisement is refused for the first reason.
 3. **Penalty.** A figure for Saturdays, Sundays, weekends, public holidays, afternoons, evenings or
-   nights is set aside. So is one for "overtime", "time and a half" or "double time", and an hourly one
-   for "OT" after a lower hourly one. If only those remain, the lowest is used, and that's listed as assumed.
+   nights is set aside. So is one for "overtime", "time and a half" or "double time", and an hourly
+   one for "OT" after a lower hourly one. If only those remain, the lowest is used, and that's listed
+   as assumed.
 4. **Repeated.** Figures with the same sums and period are one, which has the parts, hours, "up to",
    floor and name that any of them states, each once. A contradiction has the advertisement refused.
 5. **Restated.** A package, total or OTE is set aside if another figure remains that isn't one. Then so
@@ -172,8 +173,9 @@ like. A sentence may hold several, each with its own words. These rules give the
    earlier figure, and equal ends give an exact pay. An "up to" leaves no lower bound and a floor no
    upper one, and both have the advertisement refused. Only a lone one gives a part-time range.
 
-After a lower figure in its sentence, "rising to" or "increasing to" makes no ceiling, and neither figure
-restates the other. The later has the earlier's period, parts, name and hours, where it states none.
+After a lower figure in its sentence, "rising to" or "increasing to" makes no ceiling, and neither
+figure restates the other. The later has the earlier's period, parts, name and hours, where it states
+none.
 
 A sentence with no figure that gives super's side reaches every used figure that states none, unless
 it follows a restated figure. So does a line that holds only that side, with or without a rate or
@@ -187,11 +189,11 @@ README.md gives the limits of the labels. These are the other details.
 - A figure that says "+ super" keeps that side before "Super is included", if other figures are used.
   If it's the only one, the advertisement is refused.
 - Penalty rates are compared after those sentences have reached them. A tie goes to the earlier.
-- A rise starts from the nearest figure that comes to less in a year, but not from a bracket that restates
-  another. It's a penalty rate if that is. With no such figure, it's unreadable if the one before it is per
-  shift, after tax or in another currency.
-- If only one end of a rise is a package, the parts that carry over are assumed to be inside that end and
-  on top of the other.
+- A rise starts from the nearest figure that comes to less in a year, but not from a bracket that
+  restates another. It's a penalty rate if that is. With no such figure, it's unreadable if the one
+  before it is per shift, after tax or in another currency.
+- If only one end of a rise is a package, the parts that carry over are assumed to be inside that end
+  and on top of the other.
 - "Up to $80-90k" repeats "$80-90k". A period that one repeat states isn't listed as assumed.
 - A figure that's called both base and a package is base if its super has a stated side, and is
   otherwise a contradiction. Hours in two units agree if they're within 5% of each other.
