@@ -1,12 +1,8 @@
 # Notes
 
 ## Open questions
-- Should "Salary package $1.2m", "Package $1.2m" and "$1.2m base + super" be pay? They aren't, since the
-  rule for a million dollars or more makes an exception only straight beside "salary" and the like.
-- Should the senior in "Junior OT $45ph", "Senior OT $55ph" be a penalty rate? It is, as the rule says,
-  since it's hourly and comes after a lower hourly figure.
-- Should a sum of super grow with a rise? It doesn't, since the later figure has the earlier's parts. So
-  "$80k + $9,600 super, rising to $90k" has $9,600 at both ends.
+- Does "$392k ($350k + super)" give super a number? It's taken not to, since the $42,000 is only
+  implied. So with a cap of $30,000 the package stays $392,000, and base pay is $362,000.
 
 ## Rules that must always hold
 1. A component that the figure includes is never added a second time.
@@ -26,6 +22,8 @@
 10. If a used figure or its repeat says "up to", the advertisement's pay has no lower bound.
 11. A sum that's not pay, or a penalty rate beside an ordinary one, never moves an end of the pay or
     takes one away. README.md gives the limits on recognising those.
+12. Super that the advertiser gave no number for never exceeds the cap, if one is supplied.
+13. With no cap, or one that lowers nothing, every amount is what the rates alone give.
 
 ## Reading
 - A missing period is inferred from the figure's size: hourly below $250, daily below $900, and
@@ -175,7 +173,7 @@ like. A sentence may hold several, each with its own words. These rules give the
 
 After a lower figure in its sentence, "rising to" or "increasing to" makes no ceiling, and neither
 figure restates the other. The later has the earlier's period, parts, name and hours, where it states
-none.
+none. A sum of super doesn't grow, so "$80k + $9,600 super, rising to $90k" has $9,600 at both ends.
 
 A sentence with no figure that gives super's side reaches every used figure that states none, unless
 it follows a restated figure. So does a line that holds only that side, with or without a rate or
@@ -209,8 +207,8 @@ README.md gives the limits of the labels. These are the other details.
 ## Pricing
 - Sums are converted to the basis and then split. Half a cent rounds up, and base pay takes up the
   rounding of included components.
-- Super is paid on base pay and loadings, with no yearly cap. It isn't paid on bonuses, commission
-  or allowances here, though the law often requires that.
+- Super is paid on base pay and loadings. It isn't paid on bonuses, commission or allowances here,
+  though the law often requires that.
 - Percentages other than super are of base pay, unless they're of sales or the like. Leave loading is
   paid only on the weeks of leave.
 - Included super isn't paid again on a loading that's on top.
@@ -228,3 +226,21 @@ README.md gives the limits of the labels. These are the other details.
 - Hours or days of overtime, leave or training, or on which a business is open, aren't the job's week.
 - The first exact workload is used. A range such as "20-30 hours a week" gives no part-time pay, and
   a weekly or longer figure that's said to be "for" such hours is refused.
+
+## The cap on super
+README.md gives the rule. These are its details.
+- Included super is capped too. The figure stays as it is, and is split as if it included a sum of
+  super that's equal to the cap. So base pay rises, and so does any percentage of it.
+- Super is compared with the cap on the result's basis, once both are rounded to the cent. If it's
+  lowered, the hours, days and weeks that converted the cap are listed too.
+- On an hourly or daily basis, a part-time job's whole cap is spread over its own hours or days. A
+  job that doesn't give them exactly has only its full-time pay, which is capped as any other is.
+- It goes by each figure's own super, once its repeats and other sentences have reached it. A number
+  that's passed over, or that only another figure has, doesn't lift the cap.
+- A figure that's refused with no cap, as too large or as less than its parts, is refused with one.
+- Penalty rates are compared, and an excess is measured, by the capped packages.
+- An advertiser may have added up with the cap or without it, so either counts for a bracket's
+  contents. Super is inside both "$380k ($350k + super)" and "$392k ($350k + super)". Likewise the
+  last figure in "$350k + super = $392k" is still the package, and its excess is $12,000.
+- The cap is listed if it lowers any used figure's super, even between the ends of the pay. For a
+  restated figure, it's listed only if that changes an excess or what a bracket shows to be inside.
