@@ -4,7 +4,7 @@ import ./jobs/job_pay { JobPay }
 import ./phrase { Kind, Part, Period, Treatment }
 import ./pricing/assumption { Assumption }
 import ./pricing/breakdown { Breakdown }
-import ./pricing/money { Amount }
+import ./pricing/money { Amount, Dollars }
 import ./pricing/pay { PartTime, Pay, PayRange }
 
 // Returns one line. Its sentences always come in this order, and an empty one is left out.
@@ -72,7 +72,7 @@ fn span(low: Amount, high: Amount) -> Text {
   if low == high { dollars(low) } else { "{dollars(low)} to {dollars(high)}" }
 }
 
-fn dollars(amount: Amount) -> Text { "${amount.text().with_commas()}" }
+fn dollars(amount: Dollars) -> Text { "${amount.text().with_commas()}" }
 
 fn plain(number: Str) -> Text { number.without_trailing_zeros() }
 
@@ -96,5 +96,6 @@ fn explain(assumption: Assumption) -> Text {
     :weeks_per_year(weeks) => "{plain(weeks.text())} weeks in a year"
     :leave_weeks(weeks) => "{plain(weeks.text())} weeks of leave"
     :penalty_rate => "a penalty rate was taken for the pay"
+    :super_cap(cap) => "super capped at {dollars(cap)} a year"
   }
 }

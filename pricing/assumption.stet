@@ -1,7 +1,7 @@
 // What a result relies on that its phrase didn't say.
 
 import ../phrase { DaysPerWeek, HoursPerWeek, Kind, Period, Rate, Treatment }
-import ./terms { WeeksPerYear }
+import ./terms { SuperCap, WeeksPerYear }
 
 pub type Assumption =
   // The figure's period was inferred from its size.
@@ -24,3 +24,5 @@ pub type Assumption =
   | leave_weeks(WeeksPerYear)
   // An advertisement has only penalty rates, so the lowest was taken for its pay.
   | penalty_rate
+  // Super that has no number of its own was lowered to this much a year.
+  | super_cap(SuperCap)

@@ -88,6 +88,27 @@ pub fn split(advertised: Amount, charges: [Charge], leave: Fraction) -> Breakdow
   }
 }
 
+// Does the same, but super that would come to more than `cap` is a fixed sum of that much. Also
+// says whether it was lowered.
+pub fn split_capped(
+  advertised: Amount,
+  charges: [Charge],
+  leave: Fraction,
+  cap: Amount?,
+) -> (Breakdown, Bool) {
+  at_rate = split(advertised, charges, leave)
+  most = cap else return (at_rate, false)
+  is_over = at_rate.components.any(each => each.kind is :superannuation and each.amount > most)
+  if not is_over { return (at_rate, false) }
+
+  // It's split again, since what included super gives up is shared by base pay and its percentages.
+  capped = charges.map(charge => {
+    if charge.kind is :superannuation { Charge { ..charge, price: :fixed(most) } } else { charge }
+  })
+
+  (split(advertised, capped, leave), true)
+}
+
 // Works back from a figure to the charges that it includes. Each one's cost is a straight line in
 // base pay, so two points on that line are enough to solve for it, with no rounded base in between.
 fn price_included(advertised: Amount, inside: [Charge], leave: Fraction) -> List<Component> {

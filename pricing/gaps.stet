@@ -5,7 +5,7 @@ import ../refusal { Refusal }
 import ../rules
 import ../rules/parts as job
 import ./assumption { Assumption }
-import ./terms { Terms }
+import ./terms { SuperCap, Terms }
 
 // A part that can be priced.
 pub data Known { kind: Kind, treatment: Treatment, value: Value }
@@ -13,6 +13,8 @@ pub type Value = percent(Rate) | sum(Sum, Period)
 
 pub data Filled {
   period: Period,
+  // The supplied cap, unless the phrase gives super a number of its own.
+  super_cap: SuperCap?,
   known: List<Known> = [],
   unpriced: List<Part> = [],
   assumptions: List<Assumption> = [],
@@ -78,7 +80,7 @@ pub fn fill(phrase: Phrase, terms: Terms) -> Filled {
   }
 
   given = phrase.shared_period else phrase.period
-  var filled = Filled { period: settle_period(phrase, terms) }
+  var filled = Filled { period: settle_period(phrase, terms), super_cap: cap_for(phrase, terms) }
   if given != filled.period { filled.assumptions.push(:period(filled.period)) }
 
   spec before = filled
@@ -124,6 +126,14 @@ pub fn period_by_size(sum: Sum, terms: Terms) -> Period? {
   if sum < terms.hourly_below { return :hour }
   if sum < terms.daily_below { return :day }
   if sum >= terms.yearly_from { :year } else { none }
+}
+
+// Even a ceiling, a floor or a range is the advertiser's own number.
+fn cap_for(phrase: Phrase, terms: Terms) -> SuperCap? {
+  cap = try terms.super_cap
+  has_number =
+    phrase.parts.any(part => part.kind is :superannuation and part.worth is not :unstated)
+  if has_number { none } else { cap }
 }
 
 // An employer has to pay super whether or not the advertisement mentions it.

@@ -60,14 +60,20 @@ pub fn restate(phrase: Phrase, terms: Terms) -> Pay {
   schedule = Schedule(phrase, filled.period, terms)
   pricer = Pricer { filled, schedule, terms }
   prove pricer.is_for(phrase)
+  var is_capped = false
   part_time = if schedule.rounded_share() is some(share) {
-    some(PartTime { share, pay: pricer.price_range(phrase.figure, :part_time) })
+    some(PartTime { share, pay: pricer.price_range(phrase.figure, :part_time, edit is_capped) })
   } else {
     none
   }
 
-  full_time = pricer.price_range(phrase.figure, :full_time)
-  terms_used = pricer.terms_used()
+  full_time = pricer.price_range(phrase.figure, :full_time, edit is_capped)
+  var terms_used = pricer.terms_used()
+  if is_capped and filled.super_cap is some(cap) {
+    add_missing(edit terms_used, schedule.calendar_used(:year, terms.basis))
+    terms_used.push(:super_cap(cap))
+  }
+
   proof soundness.parts_are_accounted_for(phrase, terms, filled)
   proof soundness.range_is_sound(full_time, phrase, filled, terms_used)
   if part_time is some(job) {
@@ -86,7 +92,8 @@ pub fn restate(phrase: Phrase, terms: Terms) -> Pay {
 
 type Pricer { filled: read Filled, schedule: Schedule, terms: Terms }
 
-fn Pricer.price_range(self, figure: Figure, hours: Hours) -> PayRange {
+// Sets `is_capped` if the cap lowers the super at either end.
+fn Pricer.price_range(self, figure: Figure, hours: Hours, edit is_capped: Bool) -> PayRange {
   claim if succeeds { soundness.is_range_from(result, figure, @filled) }
   claim if succeeds {
     every phrase: Phrase {
@@ -97,16 +104,17 @@ fn Pricer.price_range(self, figure: Figure, hours: Hours) -> PayRange {
   }
 
   match figure {
-    :exactly(sum) => :exactly(@price_end(sum, hours))
-    :between(low, high) => :between(@price_end(low, hours), @price_end(high, hours))
-    :up_to(sum) => :up_to(@price_end(sum, hours))
-    :from(sum) => :from(@price_end(sum, hours))
+    :exactly(sum) => :exactly(@price_end(sum, hours, edit is_capped))
+    :between(low, high) =>
+      :between(@price_end(low, hours, edit is_capped), @price_end(high, hours, edit is_capped))
+    :up_to(sum) => :up_to(@price_end(sum, hours, edit is_capped))
+    :from(sum) => :from(@price_end(sum, hours, edit is_capped))
   }
 }
 
 // Sums are converted before they're split, so that a cent's rounding in an hourly rate isn't
 // multiplied by a year's hours.
-fn Pricer.price_end(self, figure: Sum, hours: Hours) -> Breakdown {
+fn Pricer.price_end(self, figure: Sum, hours: Hours, edit is_capped: Bool) -> Breakdown {
   claim if succeeds { soundness.is_priced_from(result, @filled) }
   claim if succeeds {
     every phrase: Phrase {
@@ -126,7 +134,16 @@ fn Pricer.price_end(self, figure: Sum, hours: Hours) -> Breakdown {
   }
 
   leave = Fraction { numerator: @terms.leave_weeks.units, denominator: @terms.weeks_per_year.units }
-  breakdown.split(@schedule.convert(figure, @filled.period, @terms.basis, hours), charges, leave)
+  advertised = @schedule.convert(figure, @filled.period, @terms.basis, hours)
+  cap = if @filled.super_cap is some(yearly) {
+    @schedule.convert_cap(yearly, @terms.basis, hours)
+  } else {
+    none
+  }
+
+  (end, is_lowered) = breakdown.split_capped(advertised, charges, leave, cap)
+  if is_lowered { is_capped = true }
+  end
 }
 
 // Returns the hours, days and weeks that the amounts depend on.

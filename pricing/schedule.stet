@@ -8,7 +8,7 @@ import ../rules/parts
 import ../rules/rounding { Ratio }
 import ./assumption { Assumption }
 import ./money { Amount, Fraction }
-import ./terms { Terms, WeeksPerYear }
+import ./terms { SuperCap, Terms, WeeksPerYear }
 
 // How a job's year is made up.
 pub type Schedule {
@@ -129,6 +129,15 @@ pub fn Schedule.convert(self, sum: Sum, from: Period, to: Period, hours: Hours) 
   money.scale(sum.units, @in_a_year(from) * up, @in_a_year(to) * down * quoted_units_per_cent)
 }
 
+// Restates a yearly cap for another period, to the nearest cent. A part-time job has the whole of
+// it, over fewer hours or days. Returns none if it's too large for any amount to reach.
+pub fn Schedule.convert_cap(self, cap: SuperCap, to: Period, hours: Hours) -> Amount? {
+  whole = fraction(1, 1)
+  worked = if hours is :part_time and is_rate(to) { @share else whole } else { whole }
+  (up, down) = (@in_a_year(:year) * worked.denominator, @in_a_year(to) * worked.numerator)
+  money.scale(cap.units, up, down) catch _ { return none }
+}
+
 // Returns what a conversion depends on, beyond the phrase.
 pub fn Schedule.assumptions(self, from: Period, to: Period) -> List<Assumption> {
   claim every phrase: Phrase, terms: Terms {
@@ -144,6 +153,12 @@ pub fn Schedule.assumptions(self, from: Period, to: Period) -> List<Assumption> 
     used.push(if @quoted_for is :part_time { :sums_are_part_time } else { :sums_are_full_time })
   }
 
+  used + @calendar_used(from, to)
+}
+
+// Returns the hours, days and weeks among those.
+pub fn Schedule.calendar_used(self, from: Period, to: Period) -> List<Assumption> {
+  var used = List<Assumption>()
   if (from is :hour) != (to is :hour) or @workload is some(:hours(_)) {
     used.push(:hours_per_week(@hours))
   }

@@ -1,8 +1,10 @@
 // The rates and hours that the caller supplies.
 
 import ../phrase { DaysPerWeek, HoursPerWeek, Period, Quantity, Rate, Sum }
+import ./money { Dollars }
 
 pub type WeeksPerYear = Quantity where 0 < it <= 53
+pub type SuperCap = Dollars where it > 0
 
 // What to use where a phrase is silent, and the basis to restate it on.
 pub data Terms {
@@ -26,4 +28,6 @@ pub data Terms {
   daily_below: Sum = 900,
   // Otherwise it's yearly if it's at least this. Anything in between is refused.
   yearly_from: Sum = 20_000,
+  // The most super for a year, where an advertisement gives super no number of its own.
+  super_cap: SuperCap? = none,
 }

@@ -23,6 +23,7 @@ pub spec fn is_true(assumption: Assumption, phrase: Phrase, terms: Terms) -> Boo
     :weeks_per_year(weeks) => weeks == terms.weeks_per_year
     :leave_weeks(weeks) => weeks == terms.leave_weeks
     :penalty_rate => false
+    :super_cap(cap) => terms.super_cap == cap
   }
 }
 

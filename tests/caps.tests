@@ -1,0 +1,108 @@
+// Checks the cap on super that's assumed.
+
+import ../payphrase { standardise }
+import ../phrase { Period }
+import ../pricing/terms { Terms }
+
+const uncapped = Terms { super_rate: 12, loading_rate: 25, hours_per_week: 38 }
+const usual = Terms { ..uncapped, super_cap: 30_000 }
+
+const cap_words = "super capped at $30,000.00 a year"
+
+fn described(text: Str, basis: Period = :year) -> Text {
+  standardise(text, Terms { ..usual, basis }).description
+}
+
+// Returns a description's ranges, and ", capped" for each time that it lists the cap.
+fn in_short(description: Str) -> Text {
+  ranges = description.cut_text(". Assumed: ").0.trim_prefix("Full-time: ").replace(" per year", "")
+  ranges + ", capped".repeat(description.count(cap_words))
+}
+
+fn amounts(text: Str, basis: Period = :year) -> Text { in_short(described(text, basis)) }
+
+fn package(text: Str) -> Text { amounts(text).cut_text("= package ").1 else "" }
+
+fn is_unchanged(text: Str) -> Bool { standardise(text, usual) == standardise(text, uncapped) }
+
+test "super with no number is capped, and the cap is listed with the rate" {
+  text = each("$350,000 + super", "Salary $350,000")
+  expect amounts(text) == "base $350,000.00 + super $30,000.00 = package $380,000.00, capped"
+  expect standardise(text, usual).pay.assumptions.has(:rate(:superannuation, 12))
+  expect standardise(text, usual).pay.assumptions.has(:super_cap(30_000))
+  expect in_short(standardise(text, uncapped).description)
+    == "base $350,000.00 + super $42,000.00 = package $392,000.00"
+}
+
+test "super that just equals the cap hasn't been lowered" {
+  expect amounts("$250,000 + super") == "base $250,000.00 + super $30,000.00 = package $280,000.00"
+  expect amounts("$250,001 + super")
+    == "base $250,001.00 + super $30,000.00 = package $280,001.00, capped"
+  expect is_unchanged(each("$250,000 + super", "$280,000 incl. super", "$90k + super"))
+}
+
+test "each end of a range is capped separately, and the cap is listed once" {
+  expect amounts("$200-300k + super")
+    == "base $200,000.00 to $300,000.00 + super $24,000.00 to $30,000.00"
+      + " = package $224,000.00 to $330,000.00, capped"
+  expect package("$300-400k + super") == "$330,000.00 to $430,000.00, capped"
+  expect package("Up to $400k + super") == "up to $430,000.00, capped"
+  expect package("From $400k + super") == "from $430,000.00, capped"
+}
+
+test "super with any number of its own isn't capped" {
+  expect package("$350,000 + {each("12%", "$42,000", "up to 17%")} super") == "$392,000.00"
+  expect package("$350,000 + at least 15% super") == "$402,500.00"
+
+  number = each("12%", "$42,000", "up to 17%", "at least 10%", "14-17%", "up to $42,000", "$35-45k")
+  expect is_unchanged("$350,000 {each("+", "incl.")} {number} super")
+}
+
+test "a rate's super is capped, with that on its loading" {
+  expect amounts("$1,500 per day + super")
+    == "base $390,000.00 + super $30,000.00 = package $420,000.00, capped"
+  expect amounts("$120ph + loading + super")
+    == "base $237,120.00 + loading $59,280.00 + super $30,000.00 = package $326,400.00, capped"
+}
+
+test "what included super gives up goes to base pay and its percentages" {
+  expect amounts(each("$392,000 incl. super", "$392,000 package"))
+    == "base $362,000.00 + super $30,000.00 = package $392,000.00, capped"
+  expect amounts("$405,000 incl. loading and super")
+    == "base $300,000.00 + loading $75,000.00 + super $30,000.00 = package $405,000.00, capped"
+  expect amounts("$430,000 incl. super + 10% bonus")
+    == "base $400,000.00 + super $30,000.00 + bonus $40,000.00 = package $470,000.00, capped"
+}
+
+test "a part-time job has the whole cap" {
+  full_time = "base $400,000.00 + super $30,000.00 = package $430,000.00."
+  expect amounts("$400k + super, pro rata 0.5")
+    == "{full_time} At 0.5 FTE: base $200,000.00 + super $24,000.00 = package $224,000.00, capped"
+  expect amounts("$400k + super, pro rata 0.8")
+    == "{full_time} At 0.8 FTE: base $320,000.00 + super $30,000.00 = package $350,000.00, capped"
+}
+
+test "on a daily basis, that's spread over the job's own days" {
+  expect amounts("$1,500 per day + super, 4 days a week", :day)
+    == "base $1,500.00 + super $115.38 = package $1,615.38 per day."
+      + " At 0.8 FTE: base $1,500.00 + super $144.23 = package $1,644.23 per day, capped"
+}
+
+test "on another basis the cap is converted, and is listed by its yearly amount" {
+  expect described("$360,000 + super", :month)
+    == "Full-time: base $30,000.00 + super $2,500.00 = package $32,500.00 per month."
+      + " Assumed: the figure is per year; super at 12%; {cap_words}."
+}
+
+test "the hours and weeks that converted the cap are listed only if it lowers something" {
+  expect described("$200ph + super", :hour)
+    == "Full-time: base $200.00 + super $15.18 = package $215.18 per hour."
+      + " Assumed: super at 12%; 38 hours in a full-time week; 52 weeks in a year; {cap_words}."
+  expect described("$100ph + super", :hour).ends_with("Assumed: super at 12%.")
+}
+
+test "a cap that's larger than any amount refuses nothing" {
+  terms = Terms { ..uncapped, weeks_per_year: 0.01, basis: each(Period.all) }
+  expect standardise("$45ph", Terms { ..terms, super_cap: 90_000_000_000_000_000 })
+    == standardise("$45ph", terms)
+}
