@@ -79,10 +79,9 @@ test "whether a part-time figure is for full-time hours is listed, unless it say
 }
 
 // Changes each supplied term that the result doesn't list.
-fn change_unlisted(pay: Pay) -> Terms {
+fn change_unlisted(pay: Pay, supplied: Terms) -> Terms {
   listed = pay.assumptions
-  var terms = usual
-  terms.basis = pay.basis
+  var terms = supplied
   if not listed.any(each => each is :rate(:superannuation, _)) { terms.super_rate = 9 }
   if not listed.has(:rate(:loading, 25)) { terms.loading_rate = 30 }
   if not listed.has(:rate(:leave_loading, 17.5)) { terms.leave_loading_rate = 20 }
@@ -90,6 +89,7 @@ fn change_unlisted(pay: Pay) -> Terms {
   if not listed.has(:days_per_week(5)) { terms.days_per_week = 4 }
   if not listed.has(:weeks_per_year(52)) { terms.weeks_per_year = 48 }
   if not listed.has(:leave_weeks(4)) { terms.leave_weeks = 5 }
+  if not listed.has(:super_cap(30_000)) { terms.super_cap = none }
   if not listed.any(each => each is :period(_)) {
     // Raising this would have "weekly pay" refused, as it is beside any figure of hourly size.
     terms.hourly_below = if pay.phrase.has_only_payday { 0 } else { 1_000_000_000_000 }
@@ -99,6 +99,7 @@ fn change_unlisted(pay: Pay) -> Terms {
 }
 
 test "no amount depends on a term that isn't listed" (phrase: Phrase, basis: Period) {
-  pay = restate(phrase, Terms { ..usual, basis }) catch _ { return }
-  expect restate(phrase, change_unlisted(pay)) == pay
+  terms = each(Terms { ..usual, basis }, Terms { ..usual, basis, super_cap: 30_000 })
+  pay = restate(phrase, terms) catch _ { return }
+  expect restate(phrase, change_unlisted(pay, terms)) == pay
 }

@@ -5,7 +5,8 @@ import ../payphrase { find_phrases, standardise, standardise_advertisement }
 import ../phrase { Kind, Percent, Period, Quantity, Treatment }
 import ../pricing/assumption { Assumption }
 import ../pricing/breakdown { Breakdown }
-import ../pricing/pay { PayRange }
+import ../pricing/money { Dollars }
+import ../pricing/pay { Pay, PayRange }
 import ../pricing/terms { Terms }
 
 type Shape = exact | range | ceiling | floor
@@ -62,7 +63,11 @@ data Supplied {
   weeks: Int where 44 <= it <= 53,
   leave_weeks: Int where 1 <= it <= 6,
   basis: Period,
+  cap: Thousands?,
 }
+
+// An offer's super is on either side of a cap of this size.
+type Thousands = Int where 1 <= it <= 30
 
 fn Supplied.terms(self) -> Terms {
   Terms {
@@ -74,6 +79,7 @@ fn Supplied.terms(self) -> Terms {
     weeks_per_year: Quantity(@weeks),
     leave_weeks: Quantity(@leave_weeks),
     basis: @basis,
+    super_cap: if @cap is some(thousands) { Dollars(thousands * 1_000) } else { none },
   }
 }
 
@@ -255,6 +261,12 @@ fn Job.supplied_rate(self, extra: Extra) -> Percentage? {
 
 fn is_loading(extra: Extra) -> Bool { extra is :loading | :leave_loading | :shift_loading }
 
+// The whole cap is shared among the times that the job is paid in a year.
+fn Job.cap_on(self, part: Offered, share: F64) -> F64? {
+  if part.extra is not :superannuation or part.worth is not :unstated { return none }
+  F64((try @supplied.cap) * 1_000) / @times_paid(@supplied.basis, share)
+}
+
 // Returns what a part comes to on this base pay, or none if it has no price.
 fn Job.cost(self, part: Offered, base: F64, share: F64) -> F64? {
   if part.extra is :relocation { return none }
@@ -281,7 +293,8 @@ fn Job.cost(self, part: Offered, base: F64, share: F64) -> F64? {
     }
   }
 
-  paid_on * F64(percent) / 100.0
+  at_rate = paid_on * F64(percent) / 100.0
+  min(at_rate, @cap_on(part, share) else at_rate)
 }
 
 // Searches for the base pay that makes up the figure with its included parts.
@@ -374,6 +387,32 @@ fn Job.check(self) {
 }
 
 test "any offer comes to what was meant, on any terms" (job: Job) { job.check() }
+
+fn ends(range: PayRange) -> List<Breakdown> {
+  match range {
+    :exactly(end) | :up_to(end) | :from(end) => [end]
+    :between(low, high) => [low, high]
+  }
+}
+
+fn supers(pay: Pay) -> List<Dollars> {
+  all = ends(pay.full_time) + (pay.part_time.map(job => ends(job.pay)) else [])
+  all
+    .flat_map(end => end.components.filter(each => each.kind is :superannuation))
+    .map(each => each.amount)
+}
+
+test "the cap is listed once if it lowers any super, and otherwise changes nothing" (job: Job) {
+  (text, terms) = (job.offer.write(), job.supplied.terms())
+  cap = terms.super_cap else return
+  before = standardise(text, Terms { ..terms, super_cap: none }) catch :unclear_period { return }
+  after = standardise(text, terms)
+
+  (was, now) = (supers(before.pay), supers(after.pay))
+  for at, amount in now { expect amount <= was[at] }
+  expect after.pay.assumptions.count(each => each == :super_cap(cap)) == Int(now != was)
+  if now == was { expect after == before }
+}
 
 // A sentence that only names an extra may be left out, so the unpriced parts aren't compared.
 test "an offer has the same amounts when it's found in an advertisement" (job: Job) {
