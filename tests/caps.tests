@@ -1,6 +1,6 @@
 // Checks the cap on super that's assumed.
 
-import ../payphrase { standardise }
+import ../payphrase { standardise, standardise_advertisement }
 import ../phrase { Period }
 import ../pricing/terms { Terms }
 
@@ -105,4 +105,42 @@ test "a cap that's larger than any amount refuses nothing" {
   terms = Terms { ..uncapped, weeks_per_year: 0.01, basis: each(Period.all) }
   expect standardise("$45ph", Terms { ..terms, super_cap: 90_000_000_000_000_000 })
     == standardise("$45ph", terms)
+}
+
+// A bar stands for a line break.
+fn advertised(lines: Str, terms: Terms = usual) -> Text {
+  standardise_advertisement(lines.replace(" | ", "\n"), terms).description
+}
+
+fn one_pay(lines: Str) -> Text { in_short(advertised(lines)) }
+
+test "an advertisement's levels are capped separately, and the cap is listed once" {
+  expect one_pay("Level 1: $240,000 | Level 2: $320,000 | Plus super")
+    .ends_with("package $268,800.00 to $350,000.00, capped")
+  expect one_pay("Level 1: $300,000 | Level 2: $320,000 | Plus super")
+    .ends_with("package $330,000.00 to $350,000.00, capped")
+}
+
+test "its pay is chosen from the capped packages" {
+  expect one_pay("Manager: $300,000 + 12% super | Director: $304,000 + super")
+    == "base $304,000.00 to $300,000.00 + super $30,000.00 to $36,000.00"
+      + " = package $334,000.00 to $336,000.00, capped"
+  expect one_pay("Sunday rate $150ph + 12% super | Saturday rate $151ph + super")
+    == "base $298,376.00 + super $30,000.00 = package $328,376.00, capped"
+}
+
+test "the cap is listed for a figure between the ends" {
+  expect one_pay("Level 1: $200,000 | Level 2: $300,000 | Level 3: $400,000 + 12% super")
+    .ends_with("package $224,000.00 to $448,000.00, capped")
+}
+
+test "a number for super lifts the cap from any sentence that reaches the figure" {
+  text = each(
+    "Salary $350,000 | Plus 12% super",
+    "Salary $350,000 + super | Our benefits include 12% super",
+    "Director - $350,000 | Salary $350,000 + 12% super",
+    "Salary $350,000 + super | All salaries exclude 12% super",
+    "Salary $300,000 + 12% super, rising to $350,000",
+  )
+  expect advertised(text) == advertised(text, uncapped)
 }

@@ -3,6 +3,7 @@
 
 import ../payphrase { standardise_advertisement }
 import ../phrase { Treatment }
+import ../pricing/money { Dollars }
 import ../pricing/pay { PayRange }
 import ../pricing/terms { Terms }
 
@@ -33,6 +34,9 @@ data Said { sort: Sort, size: Level, bound: Bound, side: Treatment? }
 
 data Advertisement { figures: List<Said>, is_one_sentence: Bool, ends_with_included: Bool }
 
+// It's just what's inside the middle level, and more than the low level's super on either side.
+const cap = 12_000
+
 fn Said.write(self) -> Text {
   if @sort is :unreadable | :referral { return "{@sort.label} $300{@sort.suffix}" }
   if @sort is :business { return "{@sort.label} $3m{@sort.suffix}" }
@@ -52,18 +56,20 @@ fn Said.write(self) -> Text {
 }
 
 // Returns the package in cents.
-fn package_of(same: [Said], given: Treatment?) -> Int {
+fn package_of(same: [Said], given: Treatment?, has_cap: Bool) -> Int {
   is_package = same.any(each => each.sort is :package)
   side = same.filter_map(each => each.side).first() else given
   is_included = side is some(:included) or (side is none and is_package)
-  same[0].size.yearly * if is_included { 100 } else { 112 }
+  yearly = same[0].size.yearly
+  on_top = if has_cap { min(yearly * 12, cap * 100) } else { yearly * 12 }
+  yearly * 100 + if is_included { 0 } else { on_top }
 }
 
 // The range is its lower and upper package, in cents.
 data Meant { roles: List<Text>, range: (Int?, Int?)?, unexplained: List<Int> = [] }
 
 // Returns none if the advertisement is refused.
-fn meant(figures: [Said], ends_with_included: Bool) -> Meant? {
+fn meant(figures: [Said], ends_with_included: Bool, has_cap: Bool) -> Meant? {
   var roles = figures.map(each => match each.sort {
     :referral | :business => copy "not_pay"
     :unreadable => copy "unreadable"
@@ -76,7 +82,7 @@ fn meant(figures: [Said], ends_with_included: Bool) -> Meant? {
   var given: Treatment? = if ends_with_included { :included } else { none }
   if not roles.has("used") {
     rates = all.filter(at => roles[at] == "penalty")
-    lowest = rates.min_by(at => package_of([figures[at]], given)) else {
+    lowest = rates.min_by(at => package_of([figures[at]], given, has_cap)) else {
       return if roles.has("unreadable") { none } else { Meant { roles, range: none } }
     }
 
@@ -102,7 +108,7 @@ fn meant(figures: [Said], ends_with_included: Bool) -> Meant? {
 
   said = used.flat_map(group => group.map(at => figures[at]))
   if has_both_bounds(said) { return none }
-  packages = used.map(group => package_of(group.map(at => figures[at]), given))
+  packages = used.map(group => package_of(group.map(at => figures[at]), given, has_cap))
   (low, high) = (try packages.min(), try packages.max())
   Meant {
     roles,
@@ -111,7 +117,7 @@ fn meant(figures: [Said], ends_with_included: Bool) -> Meant? {
       if said.any(each => each.bound is :floor) { none } else { some(high) },
     ),
     unexplained: restated
-      .map(group => package_of(group.map(at => figures[at]), none) - high)
+      .map(group => package_of(group.map(at => figures[at]), none, has_cap) - high)
       .filter(excess => excess * 100 > high),
   }
 }
@@ -129,8 +135,9 @@ fn packages(range: PayRange) -> (Int?, Int?) {
   }
 }
 
-fn found(text: Str) -> Meant? {
-  result = standardise_advertisement(text, usual) catch _ { return none }
+fn found(text: Str, has_cap: Bool) -> Meant? {
+  terms = if has_cap { Terms { ..usual, super_cap: Dollars(cap) } } else { usual }
+  result = standardise_advertisement(text, terms) catch _ { return none }
   Meant {
     roles: result.figures.map(figure => copy "{figure.role}".cut('(').0),
     range: result.pay.map(job => packages(job.full_time)),
@@ -149,5 +156,7 @@ test "any advertisement's roles and range are what the rules give" (offered: Adv
 
   text = figures.map(each => each.write()).join(if offered.is_one_sentence { ", " } else { "\n" })
   ending = if ends_with_included { "\nSuper is included" } else { "" }
-  expect found(text + ending) == meant(figures, ends_with_included)
+  for has_cap in [false, true] {
+    expect found(text + ending, has_cap) == meant(figures, ends_with_included, has_cap)
+  }
 }
