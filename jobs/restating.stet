@@ -121,16 +121,24 @@ fn as_guesses(
 // By over 1%.
 fn exceeds(amount: Amount, other: Amount) -> Bool { amount.units * 100 > other.units * 101 }
 
-// `package` is the pay's highest. Nothing is unexplained in "$100k + super = $112k", though super
-// would be assumed to be on top of the second figure if it stood alone.
-pub fn excess(restated: Pay, package: Amount) -> Amount? {
+fn is_near(amount: Amount, other: Amount) -> Bool {
+  not exceeds(amount, other) and not exceeds(other, amount)
+}
+
+// Returns what a figure comes to with no cap, or none if the cap doesn't lower its super. That may
+// be how the advertiser added it up.
+pub fn without_cap(priced: Pay, terms: Terms) -> Pay? {
+  if not priced.assumptions.any(each => each is :super_cap(_)) { return none }
+  pay.restate(priced.phrase, Terms { ..terms, super_cap: none })
+}
+
+// `package` is the pay's highest, and `uncapped` is its highest with no cap. Nothing is unexplained
+// in "$100k + super = $112k", though super would be assumed to be on top of the second figure if it
+// stood alone.
+pub fn excess(restated: Pay, package: Amount, uncapped: Amount) -> Amount? {
   end = job_pay.highest([restated])
   is_the_package = restated.assumptions.has(:treatment(:superannuation, :added))
-    and not exceeds(end.advertised, package)
-    and not exceeds(package, end.advertised)
-  if is_the_package or not exceeds(end.package, package) {
-    none
-  } else {
-    Amount.of(end.package - package)
-  }
+    and (is_near(end.advertised, package) or is_near(end.advertised, uncapped))
+  own = if is_the_package { end.advertised } else { end.package }
+  if exceeds(own, package) { Amount.of(own - package) } else { none }
 }

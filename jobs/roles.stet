@@ -141,8 +141,12 @@ fn price(all: [Group], restatements: [Restatement], terms: Terms) -> JobPay {
     own = pay.restate(group.phrase(terms, is_restated: true), terms)
     edit phrase = phrases[each.of] else panic("it's about a used figure")
     if each.is_bracketed {
-      inside = restating.itemised(group, own, all[each.of].members[0].pay, terms)
-      phrase.parts = repeats.join(phrase.parts, inside)
+      outer = all[each.of].members[0].pay
+      if restating.without_cap(own, terms) is some(at_rate) {
+        phrase.parts = repeats.join(phrase.parts, restating.itemised(group, at_rate, outer, terms))
+      }
+
+      phrase.parts = repeats.join(phrase.parts, restating.itemised(group, own, outer, terms))
     }
 
     if group.is_package() {
@@ -155,12 +159,18 @@ fn price(all: [Group], restatements: [Restatement], terms: Terms) -> JobPay {
 
   carry_into_rises(all, edit phrases, terms)
   used = phrases.filter_map(phrase => phrase).map(phrase => pay.restate(phrase, terms))
-  package = job_pay.highest(used).package
-  unexplained = restated.filter_map(((words, own)) => {
-    Unexplained { words, amount: try restating.excess(own, package) }
-  })
+  JobPay { ..job_pay.combine(used), unexplained: excesses(restated, used, terms) }
+}
 
-  JobPay { ..job_pay.combine(used), unexplained }
+// Each restated figure comes with its words.
+fn excesses(restated: [(Text, Pay)], used: [Pay], terms: Terms) -> List<Unexplained> {
+  if restated.is_empty() { return [] }
+
+  package = job_pay.highest(used).package
+  uncapped = job_pay.highest(used.map(each => restating.without_cap(each, terms) else each)).package
+  restated.filter_map(((words, own)) => {
+    Unexplained { words, amount: try restating.excess(own, package, uncapped) }
+  })
 }
 
 // Each is compared as it would be priced if it were used.

@@ -144,3 +144,25 @@ test "a number for super lifts the cap from any sentence that reaches the figure
   )
   expect advertised(text) == advertised(text, uncapped)
 }
+
+test "a bracket shows that super is inside, whether it adds up with the cap or without" {
+  bracket = "({each("", "base ")}$350k + super)"
+  expect one_pay("$380k {bracket}")
+    == "base $350,000.00 + super $30,000.00 = package $380,000.00, capped"
+  expect one_pay("$392k {bracket}")
+    == "base $362,000.00 + super $30,000.00 = package $392,000.00, capped"
+}
+
+test "its other parts are inside once, however it adds up" {
+  bracket = "($350k + super + $10k car + $500 allowance)"
+  expect one_pay("$390,500 {bracket}").ends_with("package $390,500.00, capped")
+  expect one_pay("$402,500 {bracket}").ends_with("package $402,500.00, capped")
+  expect one_pay("{each("$390,500", "$402,500")} {bracket}")
+    .contains("+ super $30,000.00 + car $10,000.00 + allowance $500.00 =")
+}
+
+test "super isn't added again to a total that the advertiser added up" {
+  expect one_pay("$350k + super = $380k").ends_with("package $380,000.00, capped")
+  expect advertised("$350k + super {each("= $392k", "($392k)", "| Package $392k")}")
+    .contains("package $380,000.00 per year. Unexplained: $12,000.00 of ")
+}
