@@ -133,7 +133,7 @@ fn price(all: [Group], restatements: [Restatement], terms: Terms) -> JobPay {
   claim if succeeds { jobs.are_kept_by(result, terms) }
 
   var phrases: List<Phrase?> = all.map(group => some(group.phrase(terms)))
-  var restated = List<(Text, Pay)>()
+  var restated = List<(Text, Pay)>(), is_cap_used = false
   for each in restatements {
     invariant have_each_kind_once(phrases)
 
@@ -142,11 +142,13 @@ fn price(all: [Group], restatements: [Restatement], terms: Terms) -> JobPay {
     edit phrase = phrases[each.of] else panic("it's about a used figure")
     if each.is_bracketed {
       outer = all[each.of].members[0].pay
+      inside = restating.itemised(group, own, outer, terms)
       if restating.without_cap(own, terms) is some(at_rate) {
         phrase.parts = repeats.join(phrase.parts, restating.itemised(group, at_rate, outer, terms))
+        if repeats.join(phrase.parts, inside) != phrase.parts { is_cap_used = true }
       }
 
-      phrase.parts = repeats.join(phrase.parts, restating.itemised(group, own, outer, terms))
+      phrase.parts = repeats.join(phrase.parts, inside)
     }
 
     if group.is_package() {
@@ -159,7 +161,17 @@ fn price(all: [Group], restatements: [Restatement], terms: Terms) -> JobPay {
 
   carry_into_rises(all, edit phrases, terms)
   used = phrases.filter_map(phrase => phrase).map(phrase => pay.restate(phrase, terms))
-  JobPay { ..job_pay.combine(used), unexplained: excesses(restated, used, terms) }
+  var job = JobPay { ..job_pay.combine(used), unexplained: excesses(restated, used, terms) }
+
+  // A restated figure's assumptions aren't the pay's, but the cap is listed wherever it shows.
+  if terms.super_cap is some(cap) and not job.assumptions.has(:super_cap(cap)) {
+    at_rate = restated.map(((words, own)) => (words, restating.without_cap(own, terms) else own))
+    if is_cap_used or excesses(at_rate, used, terms) != job.unexplained {
+      job.assumptions.push(:super_cap(cap))
+    }
+  }
+
+  job
 }
 
 // Each restated figure comes with its words.

@@ -166,3 +166,50 @@ test "super isn't added again to a total that the advertiser added up" {
   expect advertised("$350k + super {each("= $392k", "($392k)", "| Package $392k")}")
     .contains("package $380,000.00 per year. Unexplained: $12,000.00 of ")
 }
+
+test "the cap is listed if it changes what a restated figure gives" {
+  expect one_pay("Base $200k + super | OTE $400k + super")
+    .ends_with(`$224,000.00. Unexplained: $206,000.00 of "OTE $400k + super", capped`)
+  expect one_pay("Salary $350k + 12% super | OTE $360k + super").ends_with("$392,000.00, capped")
+  expect one_pay("Salary $380k, super is 12% ($350k + super)").ends_with("$380,000.00, capped")
+}
+
+test "it isn't listed for a figure that's set aside and leaves no trace" {
+  text = "Base $200k + super | {each("OTE $400k", "Package $400k incl. super", "Sundays $200ph")}"
+  expect advertised(text) == advertised(text, uncapped)
+}
+
+// The sums are one another's packages, with the cap or without it.
+table Level | words: Str {
+  under     | "$200,000"
+  equal     | "$250,000"
+  base      | "$350,000"
+  capped    | "$380,000"
+  at_rate   | "$392,000"
+  daily     | "$1,500 per day"
+}
+
+data Said { level: Level, style: [u8; 3] }
+type Figures = List<Said> where 1 <= it.size <= 4
+
+fn pick(choices: Str, choice: u8) -> Text {
+  all = choices.split('|').list()
+  all[choice % all.size]
+}
+
+fn Said.write(self) -> Text {
+  name = pick("Salary|Salary|Base|Package|OTE", @style[0])
+  parts = pick("| + super| + super| incl. super| + 12% super| incl. super + 10% bonus", @style[1])
+  pick("\nX|\nX| (X)| = X|, rising to X", @style[2]).replace("X", "{name} {@level.words}{parts}")
+}
+
+test "an advertisement lists the cap once, or else has the result that it has with none" (
+  figures: Figures,
+  basis: Period,
+) {
+  text = figures.map(each => each.write()).join("")
+  before = standardise_advertisement(text, Terms { ..uncapped, basis }) catch _ { return }
+  after = standardise_advertisement(text, Terms { ..usual, basis })
+  expect after.figures == before.figures
+  expect after == before or after.description.count(cap_words) == 1
+}
