@@ -50,7 +50,8 @@ fn why_set_aside(role: &Role) -> Option<String> {
 
 fn main() -> Result<(), Box<dyn Error>> {
     // The super rate, the loading rate, and the hours in a full-time week.
-    let terms = Terms::with_defaults("12".parse()?, "25".parse()?, "38".parse()?);
+    let mut terms = Terms::with_defaults("12".parse()?, "25".parse()?, "38".parse()?);
+    terms.super_cap = Some("30000".parse()?);
 
     // One badly encoded advertisement shouldn't stop the others.
     let mut input = Vec::new();

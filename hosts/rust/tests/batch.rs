@@ -30,6 +30,13 @@ fn each_advertisement_is_counted_once() {
 }
 
 #[test]
+fn assumed_super_is_capped() {
+    let output = run(b"$350,000 + super");
+    assert!(output.contains("super at 12%; super capped at $30,000.00 a year."));
+    assert!(output.ends_with("$380000.00 per year.\n"));
+}
+
+#[test]
 fn empty_or_badly_encoded_input_does_not_stop_the_batch() {
     assert!(run(b"").ends_with("0 bounded, 0 open-ended, 0 refused.\n"));
     assert!(run(b"\xff\xfe\n---\n$100k + super").ends_with("$112000.00 per year.\n"));
@@ -63,4 +70,14 @@ fn a_megabyte_of_figures_has_one_pay() {
         let output = run(figures.join(separator).as_bytes());
         assert!(output.ends_with("$100799.44 per year.\n"));
     }
+}
+
+#[test]
+fn a_megabyte_of_capped_figures_has_one_pay() {
+    let figures: Vec<_> = (0..25_000)
+        .map(|n| format!("Salary ${} (${} + super)", 392_000 + n, 350_000 + n))
+        .collect();
+    let output = run(figures.join("\n").as_bytes());
+    assert_eq!(output.matches("super capped").count(), 1);
+    assert!(output.ends_with("$404499.50 per year.\n"));
 }

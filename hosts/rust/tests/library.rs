@@ -60,6 +60,22 @@ fn impossible_terms_are_rejected() {
 }
 
 #[test]
+fn a_cap_is_optional_and_above_zero() {
+    let capped = |cap: &str| Terms { super_cap: Some(cap.parse().unwrap()), ..terms() };
+    let text = "$350,000 + super";
+    assert!(standardise(text, &terms()).unwrap().description.contains("package $392,000.00"));
+
+    let pay = standardise(text, &capped("30000")).unwrap().pay;
+    assert!(matches!(pay.full_time, PayRange::Exactly(end) if end.package.units() == 38_000_000));
+    assert!(pay.assumptions.contains(&Assumption::SuperCap("30000".parse().unwrap())));
+
+    for terms in [capped("0"), capped("-1")] {
+        assert!(matches!(standardise(text, &terms), Err(stet::Error::Call(_))));
+        assert!(matches!(standardise_advertisement(text, &terms), Err(stet::Error::Call(_))));
+    }
+}
+
+#[test]
 fn threads_can_share_the_library() {
     let describe = |n: u32| standardise(&format!("${n}k + super"), &terms()).unwrap().description;
     let expected: Vec<_> = (50..250).map(describe).collect();
