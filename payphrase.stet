@@ -16,6 +16,7 @@ import ./rules/amounts
 import ./rules/ceilings
 import ./rules/jobs
 import ./rules/listing
+import ./rules/rounding
 import ./rules/unlisted
 import ./salaries
 
@@ -90,6 +91,8 @@ export fn standardise(text: Str, terms: Terms) -> Standardised fails Refusal {
   claim if succeeds { amounts.are_right(result.pay, terms) }
   claim if succeeds { listing.is_all_true(result.pay, terms) }
   claim if succeeds { listing.has_the_calendar(result.pay, terms) }
+  claim if succeeds { listing.has_the_cap(result.pay, terms) }
+  claim if succeeds { rules.keeps_within_the_cap(result.pay, terms) }
 
   restated = pay.restate(salaries.settle(reader.read_in_full(text), terms), terms)
   Standardised { pay: restated, description: description.write(restated) }
@@ -112,4 +115,37 @@ pub proof fn only_listed_terms_matter(text: Str, first: Terms, second: Terms) {
     unlisted.both_turn_down(b.pay, a.pay, said, second, first)
     unlisted.same_list_same_amounts(a.pay, b.pay, first, second)
   }
+}
+
+// A cap that isn't listed has changed no amount.
+pub proof fn only_a_listed_cap_matters(text: Str, terms: Terms) {
+  spec uncapped = Terms { ..terms, super_cap: none }
+
+  claim if standardise(text, terms) returns a
+      and standardise(text, uncapped) returns b
+      and a.pay.assumptions.all(each => each is not :super_cap(_)) {
+    a.pay.full_time == b.pay.full_time and a.pay.part_time == b.pay.part_time
+  }
+
+  if standardise(text, terms) returns a
+      and standardise(text, uncapped) returns b
+      and a.pay.assumptions.all(each => each is not :super_cap(_)) {
+    unlisted.no_cap_same_amounts(a.pay, b.pay, terms)
+  }
+}
+
+// A year's super is never more than the cap itself, whatever the job's period and hours.
+pub proof fn yearly_super_is_within_the_cap(text: Str, terms: Terms) {
+  require terms.basis is :year
+  claim if terms.super_cap is some(cap)
+      and standardise(text, terms) returns a
+      and not a.pay.phrase.parts.any(
+        part => part.kind is :superannuation and part.worth is not :unstated
+      ) {
+    every end in rules.ends_of(a.pay) {
+      every each in end.components { each.kind is not :superannuation or each.amount <= cap }
+    }
+  }
+
+  if terms.super_cap is some(cap) { rounding.nearest_of_whole(cap.units, 10_000) }
 }

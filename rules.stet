@@ -1,10 +1,11 @@
 // The rules that every result keeps, in the terms that a caller sees.
 
-import ./phrase { Figure, Kind, Part, Phrase, Treatment }
+import ./phrase { Figure, Hours, Kind, Part, Phrase, Treatment }
 import ./pricing/assumption { Assumption }
 import ./pricing/breakdown { Breakdown }
 import ./pricing/pay { Pay, PayRange }
 import ./pricing/terms { Terms }
+import ./rules/amounts
 import ./rules/parts
 
 pub spec fn are_kept_by(pay: Pay) -> Bool {
@@ -87,7 +88,7 @@ pub spec fn accounts_at(end: Breakdown, unpriced: [Part], all: [Part]) -> Bool {
   }
 }
 
-spec fn ends_of(pay: Pay) -> [Breakdown] {
+pub spec fn ends_of(pay: Pay) -> [Breakdown] {
   if pay.part_time is some(job) { ends(pay.full_time) + ends(job.pay) } else { ends(pay.full_time) }
 }
 
@@ -111,6 +112,18 @@ pub spec fn keeps_salary_yearly(pay: Pay, terms: Terms) -> Bool {
   if pay.phrase.period is none and parts.has_yearly_size(pay.phrase.figure, terms) {
     parts.period_of(pay.phrase, terms) is :year
       and (pay.phrase.shared_period is some(:year) or pay.assumptions.has(:period(:year)))
+  }
+}
+
+// Super that the advertiser gave no number for never exceeds the cap, on either side of the figure.
+pub spec fn keeps_within_the_cap(pay: Pay, terms: Terms) -> Bool {
+  is_within_the_cap(pay.full_time, :full_time, pay.phrase, terms)
+    and if pay.part_time is some(job) { is_within_the_cap(job.pay, :part_time, pay.phrase, terms) }
+}
+
+pub spec fn is_within_the_cap(range: PayRange, hours: Hours, phrase: Phrase, terms: Terms) -> Bool {
+  if amounts.cap(hours, phrase, terms) is some(cents) {
+    every end in ends(range) { breakdown.has_super_within(end, cents) }
   }
 }
 

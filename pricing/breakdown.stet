@@ -36,6 +36,10 @@ pub spec fn adds_only_what_is_on_top(pay: Breakdown) -> Bool {
   pay.package == pay.advertised + on_top
 }
 
+pub spec fn has_super_within(pay: Breakdown, cents: Int) -> Bool {
+  pay.components.all(each => each.kind is not :superannuation or each.amount.units <= cents)
+}
+
 // Each charge became one component, on the same side of the figure, and there are no others.
 pub spec fn has_each_once(components: [Component], charges: [Charge]) -> Bool {
   every kind: Kind, treatment: Treatment {
@@ -96,17 +100,36 @@ pub fn split_capped(
   leave: Fraction,
   cap: Amount?,
 ) -> (Breakdown, Bool) {
+  spec costs = costs_of(charges)
+  spec uncapped = splitting.super_of(advertised.units, costs, ratio_of(leave))
+
+  claim if succeeds { adds_up(result.0) and adds_only_what_is_on_top(result.0) }
+  claim if succeeds { has_each_once(result.0.components, charges) }
+  claim if succeeds { uncapped <= money.most_cents }
+  claim if succeeds { result.1 == (cap is some(most) and uncapped > most.units) }
+  claim if succeeds {
+    all = splitting.capped(advertised.units, costs, ratio_of(leave), cap?.units)
+    splitting.is_split(result.0, advertised.units, all, ratio_of(leave))
+  }
+
+  claim if succeeds and cap is some(most) { has_super_within(result.0, most.units) }
+
   at_rate = split(advertised, charges, leave)
+  proof super_is_found(at_rate, costs, ratio_of(leave))
   most = cap else return (at_rate, false)
-  is_over = at_rate.components.any(each => each.kind is :superannuation and each.amount > most)
-  if not is_over { return (at_rate, false) }
+  if total(at_rate.components.filter(each => each.kind is :superannuation)) <= most {
+    return (at_rate, false)
+  }
 
   // It's split again, since what included super gives up is shared by base pay and its percentages.
   capped = charges.map(charge => {
     if charge.kind is :superannuation { Charge { ..charge, price: :fixed(most) } } else { charge }
   })
 
-  (split(advertised, capped, leave), true)
+  end = split(advertised, capped, leave)
+  prove costs_of(capped) == splitting.with_super_of(most.units, costs)
+  proof fixed_super_is_kept(end, costs, ratio_of(leave), most.units)
+  (end, true)
 }
 
 // Works back from a figure to the charges that it includes. Each one's cost is a straight line in

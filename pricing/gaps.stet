@@ -63,6 +63,7 @@ spec fn is_sorted_into(parts: [Part], filled: Filled, terms: Terms) -> Bool {
 
 pub spec fn is_filled_from(filled: Filled, phrase: Phrase, terms: Terms) -> Bool {
   filled.period == job.period_of(phrase, terms)
+    and filled.super_cap == job.super_cap(phrase, terms)
     and is_sorted_into(job.of_job(phrase), filled, terms)
     and filled.assumptions == job.guesses(phrase, terms)
 }
@@ -87,6 +88,7 @@ pub fn fill(phrase: Phrase, terms: Terms) -> Filled {
   parts = with_super(phrase)
   for at, part in parts {
     invariant filled.period == before.period and is_sorted_into(parts[..at], filled, terms)
+    invariant filled.super_cap == before.super_cap
     invariant filled.assumptions
       == before.assumptions
         + parts[..at].flat_map(each => job.guesses_about(each, before.period, terms))
@@ -146,7 +148,7 @@ fn with_super(phrase: Phrase) -> List<Part> {
 
 fn Filled.add(edit self, part: Part, terms: Terms) {
   spec is_priced = job.is_priced(part, old @period)
-  claim @period == old @period
+  claim @period == old @period and @super_cap == old @super_cap
   claim @known
     == if is_priced { old @known + [known_for(part, @period, terms)] } else { old @known }
   claim @unpriced == if is_priced { old @unpriced } else { old @unpriced + [part] }

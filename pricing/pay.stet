@@ -56,6 +56,9 @@ pub fn restate(phrase: Phrase, terms: Terms) -> Pay {
     listing.is_all_true(result, terms) and listing.has_the_calendar(result, terms)
   }
 
+  claim if succeeds { listing.has_the_cap(result, terms) }
+  claim if succeeds { rules.keeps_within_the_cap(result, terms) }
+
   filled = gaps.fill(phrase, terms)
   schedule = Schedule(phrase, filled.period, terms)
   pricer = Pricer { filled, schedule, terms }
@@ -99,6 +102,8 @@ fn Pricer.price_range(self, figure: Figure, hours: Hours, edit is_capped: Bool) 
     every phrase: Phrase {
       if @is_for(phrase) and phrase.figure == figure {
         amounts.is_right_range(result, hours, phrase, @terms)
+          and rules.is_within_the_cap(result, hours, phrase, @terms)
+          and is_capped == (old is_capped or amounts.is_capped_range(hours, phrase, @terms))
       }
     }
   }
@@ -118,7 +123,13 @@ fn Pricer.price_end(self, figure: Sum, hours: Hours, edit is_capped: Bool) -> Br
   claim if succeeds { soundness.is_priced_from(result, @filled) }
   claim if succeeds {
     every phrase: Phrase {
-      if @is_for(phrase) { amounts.is_right_end(result, figure, hours, phrase, @terms) }
+      if @is_for(phrase) {
+        amounts.is_right_end(result, figure, hours, phrase, @terms)
+          and is_capped == (old is_capped or amounts.is_capped_end(figure, hours, phrase, @terms))
+          and if amounts.cap(hours, phrase, @terms) is some(cents) {
+            breakdown.has_super_within(result, cents)
+          }
+      }
     }
   }
 

@@ -132,6 +132,9 @@ pub fn Schedule.convert(self, sum: Sum, from: Period, to: Period, hours: Hours) 
 // Restates a yearly cap for another period, to the nearest cent. A part-time job has the whole of
 // it, over fewer hours or days. Returns none if it's too large for any amount to reach.
 pub fn Schedule.convert_cap(self, cap: SuperCap, to: Period, hours: Hours) -> Amount? {
+  spec cents = conversion.converted_cap(cap, to, hours, @calendar())
+  claim if result is some(most) { most.units == cents } else { cents > money.most_cents }
+
   whole = fraction(1, 1)
   worked = if hours is :part_time and is_rate(to) { @share else whole } else { whole }
   (up, down) = (@in_a_year(:year) * worked.denominator, @in_a_year(to) * worked.numerator)
@@ -158,6 +161,13 @@ pub fn Schedule.assumptions(self, from: Period, to: Period) -> List<Assumption> 
 
 // Returns the hours, days and weeks among those.
 pub fn Schedule.calendar_used(self, from: Period, to: Period) -> List<Assumption> {
+  claim every phrase: Phrase, terms: Terms {
+    if @is_for(phrase, terms) and terms.basis == to {
+      listing.covers_calendar(result, from, phrase, terms)
+        and every each in result { listing.is_true(each, phrase, terms) }
+    }
+  }
+
   var used = List<Assumption>()
   if (from is :hour) != (to is :hour) or @workload is some(:hours(_)) {
     used.push(:hours_per_week(@hours))

@@ -40,11 +40,46 @@ pub spec fn is_right_end(
   phrase: Phrase,
   terms: Terms,
 ) -> Bool {
-  figure =
-    converted(sum, parts.period_of(phrase, terms), terms.basis, hours, calendar_of(phrase, terms))
+  figure = figure_of(sum, hours, phrase, terms)
+  all = splitting.capped(
+    figure,
+    costs(hours, phrase, terms),
+    leave(terms),
+    cap(hours, phrase, terms),
+  )
   breakdown.adds_up(end)
     and breakdown.adds_only_what_is_on_top(end)
-    and splitting.is_split(end, figure, costs(hours, phrase, terms), leave(terms))
+    and splitting.is_split(end, figure, all, leave(terms))
+}
+
+pub spec fn figure_of(sum: Sum, hours: Hours, phrase: Phrase, terms: Terms) -> Int {
+  converted(sum, parts.period_of(phrase, terms), terms.basis, hours, calendar_of(phrase, terms))
+}
+
+// The most that this phrase's super may come to, in cents.
+pub spec fn cap(hours: Hours, phrase: Phrase, terms: Terms) -> Int? {
+  yearly = parts.super_cap(phrase, terms) else return none
+  conversion.converted_cap(yearly, terms.basis, hours, calendar_of(phrase, terms))
+}
+
+// The cap lowers the super at an end of the full-time range, or of the part-time one.
+pub spec fn is_capped(phrase: Phrase, terms: Terms) -> Bool {
+  is_capped_range(:full_time, phrase, terms)
+    or (conversion.has_smaller_share(phrase, terms) and is_capped_range(:part_time, phrase, terms))
+}
+
+pub spec fn is_capped_range(hours: Hours, phrase: Phrase, terms: Terms) -> Bool {
+  match phrase.figure {
+    :exactly(sum) | :up_to(sum) | :from(sum) => is_capped_end(sum, hours, phrase, terms)
+    :between(low, high) =>
+      is_capped_end(low, hours, phrase, terms) or is_capped_end(high, hours, phrase, terms)
+  }
+}
+
+pub spec fn is_capped_end(sum: Sum, hours: Hours, phrase: Phrase, terms: Terms) -> Bool {
+  figure = figure_of(sum, hours, phrase, terms)
+  cap(hours, phrase, terms) is some(cents)
+    and splitting.super_of(figure, costs(hours, phrase, terms), leave(terms)) > cents
 }
 
 pub spec fn leave(terms: Terms) -> Ratio {

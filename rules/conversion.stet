@@ -2,7 +2,7 @@
 // This is written from NOTES.md, and must not call the code that it's checked against.
 
 import ../phrase { DaysPerWeek, Hours, HoursPerWeek, Period, Phrase, Sum }
-import ../pricing/terms { Terms }
+import ../pricing/terms { SuperCap, Terms }
 import ./parts
 import ./rounding { Ratio, nearest }
 
@@ -88,4 +88,12 @@ pub spec fn converted(sum: Sum, from: Period, to: Period, hours: Hours, calendar
     sum.units * in_a_year(from, calendar) * quoted.bottom * wanted.top,
     100 * in_a_year(to, calendar) * quoted.top * wanted.bottom,
   )
+}
+
+// The cap in cents, for the period `to` and for `hours`. The whole of it is shared among those
+// periods of a year, and a part-time job has fewer hours and days.
+pub spec fn converted_cap(cap: SuperCap, to: Period, hours: Hours, calendar: Calendar) -> Int {
+  has_fewer = hours is :part_time and to is :hour | :day
+  worked = if has_fewer { calendar.share } else { Ratio { top: 1, bottom: 1 } }
+  nearest(cap.units * 10_000 * worked.bottom, in_a_year(to, calendar) * worked.top)
 }

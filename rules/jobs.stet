@@ -17,6 +17,8 @@ pub spec fn is_priced_as_a_phrase(pay: Pay, terms: Terms) -> Bool {
     and rules.lists_its_guesses(pay, terms)
     and amounts.are_right(pay, terms)
     and listing.has_the_calendar(pay, terms)
+    and listing.has_the_cap(pay, terms)
+    and rules.keeps_within_the_cap(pay, terms)
 }
 
 pub spec fn is_an_end(end: Breakdown, used: [Pay]) -> Bool {

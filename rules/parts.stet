@@ -3,7 +3,7 @@
 
 import ../phrase { Figure, Kind, Part, Period, Phrase, Rate, Sum, Treatment }
 import ../pricing/assumption { Assumption }
-import ../pricing/terms { Terms }
+import ../pricing/terms { SuperCap, Terms }
 
 // The phrase's own parts, and then super if it isn't one of them.
 pub spec fn of_job(phrase: Phrase) -> [Part] {
@@ -88,6 +88,13 @@ pub spec fn assumed_rate(part: Part, terms: Terms) -> Rate? {
 
   rate = terms.super_rate
   if rate < least or most < least { least } else if rate > most { most } else { rate }
+}
+
+// The supplied cap, unless the phrase gives super a number of any kind.
+pub spec fn super_cap(phrase: Phrase, terms: Terms) -> SuperCap? {
+  has_no_number =
+    phrase.parts.all(part => part.kind is not :superannuation or part.worth is :unstated)
+  if has_no_number { terms.super_cap } else { none }
 }
 
 // `period` is the figure's.

@@ -27,6 +27,53 @@ pub spec fn is_split(end: Breakdown, figure: Int, costs: [Cost], leave: Ratio) -
     )
 }
 
+// What super comes to in that split.
+pub spec fn super_of(figure: Int, costs: [Cost], leave: Ratio) -> Int {
+  opaque
+  inside = costs.filter(cost => cost.treatment is :included)
+  on_top = costs.filter(cost => cost.treatment is :added)
+  taken = shares_in(figure, inside, leave)
+  base = figure - taken.sum(each => each.cents)
+  earnings = base + loadings_in(taken) + loadings_in(shares_on(base, on_top, leave))
+  super_in(taken) + super_in(shares_on(earnings, on_top, leave))
+}
+
+// What one cost comes to.
+pub spec data Share { kind: Kind, cents: Int }
+
+pub spec fn shares_in(figure: Int, inside: [Cost], leave: Ratio) -> [Share] {
+  inside.map(cost => Share { kind: cost.kind, cents: taken_out(figure, cost, inside, leave) })
+}
+
+pub spec fn shares_on(pay: Int, costs: [Cost], leave: Ratio) -> [Share] {
+  costs.map(cost => Share { kind: cost.kind, cents: paid_on(pay, cost, leave) })
+}
+
+pub spec fn loadings_in(shares: [Share]) -> Int {
+  shares.sum(each => if is_loading(each.kind) { each.cents } else { 0 })
+}
+
+pub spec fn super_in(shares: [Share]) -> Int {
+  shares.sum(each => if each.kind is :superannuation { each.cents } else { 0 })
+}
+
+// Super that would come to more than the cap is a fixed sum of that much.
+pub spec fn capped(figure: Int, costs: [Cost], leave: Ratio, cap: Int?) -> [Cost] {
+  if cap is some(cents) and super_of(figure, costs, leave) > cents {
+    with_super_of(cents, costs)
+  } else {
+    costs
+  }
+}
+
+pub spec fn with_super_of(cents: Int, costs: [Cost]) -> [Cost] {
+  costs.map(cost => if cost.kind is :superannuation {
+    Cost { ..cost, rate: 0, cents }
+  } else {
+    cost
+  })
+}
+
 pub spec fn is_for(component: Component, cost: Cost, cents: Int) -> Bool {
   component.kind == cost.kind
     and component.treatment == cost.treatment

@@ -20,6 +20,7 @@ spec fn is_result_for(pay: Pay, terms: Terms) -> Bool {
     and rules.lists_its_guesses(pay, terms)
     and listing.is_all_true(pay, terms)
     and listing.has_the_calendar(pay, terms)
+    and listing.has_the_cap(pay, terms)
 }
 
 pub proof fn same_list_same_amounts(a: Pay, b: Pay, first: Terms, second: Terms) {
@@ -28,6 +29,26 @@ pub proof fn same_list_same_amounts(a: Pay, b: Pay, first: Terms, second: Terms)
   claim a.full_time == b.full_time and a.part_time == b.part_time
 
   terms_agree(a, b, first, second)
+  caps_agree(a, b, first, second)
+  same_amounts(a, b, first, second)
+}
+
+pub proof fn no_cap_same_amounts(a: Pay, b: Pay, terms: Terms) {
+  spec uncapped = Terms { ..terms, super_cap: none }
+
+  require is_result_for(a, terms), is_result_for(b, uncapped), a.phrase == b.phrase
+  require a.assumptions.all(each => each is not :super_cap(_))
+
+  claim a.full_time == b.full_time and a.part_time == b.part_time
+
+  same_amounts(a, b, terms, uncapped)
+}
+
+proof fn same_amounts(a: Pay, b: Pay, first: Terms, second: Terms) {
+  require amounts.are_right(a, first), amounts.are_right(b, second), a.phrase == b.phrase
+  require agree(a.phrase, first, second), agree_on_cap(a.phrase, first, second)
+  claim a.full_time == b.full_time and a.part_time == b.part_time
+
   same_range(a.full_time, b.full_time, :full_time, a.phrase, first, second)
   if a.part_time is some(job) and b.part_time is some(other) {
     same_range(job.pay, other.pay, :part_time, a.phrase, first, second)
@@ -73,6 +94,13 @@ spec fn agree_on_part(part: Part, phrase: Phrase, first: Terms, second: Terms) -
     and (part.kind is not :leave_loading or amounts.leave(first) == amounts.leave(second))
 }
 
+// Neither cap lowers anything, or they're one cap and are converted alike.
+spec fn agree_on_cap(phrase: Phrase, first: Terms, second: Terms) -> Bool {
+  (not amounts.is_capped(phrase, first) and not amounts.is_capped(phrase, second))
+    or (first.super_cap == second.super_cap
+      and agree_on_sum(:year, first.basis, calendar_of(phrase, first), calendar_of(phrase, second)))
+}
+
 spec fn agree_on_sum(from: Period, to: Period, a: Calendar, b: Calendar) -> Bool {
   a.share == b.share
     and a.quotes_own_pay == b.quotes_own_pay
@@ -88,12 +116,45 @@ proof fn terms_agree(a: Pay, b: Pay, first: Terms, second: Terms) {
 
   phrase = a.phrase
   period = parts.period_of(phrase, first)
+  same_period(a, b, first, second)
   sums_agree(a.assumptions, period, phrase, first, second)
   prove every part in parts.priced(phrase, first) {
     agree_on_part(part, phrase, first, second)
   } by {
     parts_agree(a.assumptions, part, phrase, first, second)
   }
+}
+
+proof fn same_period(a: Pay, b: Pay, first: Terms, second: Terms) {
+  require rules.lists_its_guesses(a, first), rules.lists_its_guesses(b, second)
+  require listing.is_all_true(a, first), listing.is_all_true(b, second)
+  require a.phrase == b.phrase, a.assumptions == b.assumptions
+  claim parts.period_of(a.phrase, first) == parts.period_of(a.phrase, second)
+
+  period_is_listed(a.assumptions, a.phrase, first, second)
+  period_is_listed(a.assumptions, a.phrase, second, first)
+}
+
+proof fn period_is_listed(listed: [Assumption], phrase: Phrase, first: Terms, second: Terms) {
+  spec period = parts.period_of(phrase, first)
+
+  require parts.guesses(phrase, first).is_prefix_of(listed)
+  require every each in listed { listing.is_true(each, phrase, second) }
+
+  claim parts.is_period_given(phrase, period) or period == parts.period_of(phrase, second)
+
+  if not parts.is_period_given(phrase, period) {
+    prove parts.guesses(phrase, first)[0] == :period(period)
+    prove listed.has(:period(period))
+    prove parts.guesses(phrase, second).has(:period(period))
+  }
+}
+
+proof fn caps_agree(a: Pay, b: Pay, first: Terms, second: Terms) {
+  require listing.is_all_true(a, first), listing.is_all_true(b, second)
+  require listing.has_the_cap(a, first), listing.has_the_cap(b, second)
+  require a.phrase == b.phrase, a.assumptions == b.assumptions, agree(a.phrase, first, second)
+  claim agree_on_cap(a.phrase, first, second)
 }
 
 proof fn parts_agree(
@@ -158,7 +219,8 @@ proof fn same_range(
   first: Terms,
   second: Terms,
 ) {
-  require agree(phrase, first, second)
+  require agree(phrase, first, second), agree_on_cap(phrase, first, second)
+  require hours is :full_time or conversion.has_smaller_share(phrase, first)
   require amounts.is_right_range(a, hours, phrase, first),
     amounts.is_right_range(b, hours, phrase, second)
   claim a == b
@@ -183,6 +245,9 @@ proof fn same_end(
   second: Terms,
 ) {
   require agree(phrase, first, second)
+  require amounts.cap(hours, phrase, first) == amounts.cap(hours, phrase, second)
+    or not (amounts.is_capped_end(sum, hours, phrase, first)
+      or amounts.is_capped_end(sum, hours, phrase, second))
   require amounts.is_right_end(a, sum, hours, phrase, first),
     amounts.is_right_end(b, sum, hours, phrase, second)
   claim a == b
@@ -191,14 +256,43 @@ proof fn same_end(
   same_sum(sum, period, first.basis, hours, calendar_of(phrase, first), calendar_of(phrase, second))
   same_costs(hours, phrase, first, second)
   figure = converted(sum, period, first.basis, hours, calendar_of(phrase, first))
-  same_split(
-    a,
-    b,
-    figure,
-    amounts.costs(hours, phrase, first),
-    amounts.leave(first),
-    amounts.leave(second),
-  )
+  costs = amounts.costs(hours, phrase, first)
+  (leave, other) = (amounts.leave(first), amounts.leave(second))
+  same_super(figure, costs, leave, other)
+  capped = splitting.capped(figure, costs, leave, amounts.cap(hours, phrase, first))
+  same_split(a, b, figure, capped, leave, other)
+}
+
+proof fn same_super(figure: Int, costs: [Cost], leave: Ratio, other: Ratio) {
+  require leave.bottom >= 1, other.bottom >= 1, leave == other or has_no_leave_rate(costs)
+  claim splitting.super_of(figure, costs, leave) == splitting.super_of(figure, costs, other)
+
+  if leave != other {
+    inside = costs.filter(cost => cost.treatment is :included)
+    prove every cost in inside {
+      splitting.taken_out(figure, cost, inside, leave)
+        == splitting.taken_out(figure, cost, inside, other)
+    } by {
+      leave_is_ignored(figure, cost, inside, leave)
+      leave_is_ignored(figure, cost, inside, other)
+    }
+
+    prove splitting.shares_in(figure, inside, leave) == splitting.shares_in(figure, inside, other)
+    on_top = costs.filter(cost => cost.treatment is :added)
+    taken = splitting.shares_in(figure, inside, leave)
+    base = figure - taken.sum(each => each.cents)
+    loadings_on_top = splitting.loadings_in(splitting.shares_on(base, on_top, leave))
+    same_shares(base, on_top, leave, other)
+    same_shares(base + splitting.loadings_in(taken) + loadings_on_top, on_top, leave, other)
+  }
+}
+
+proof fn same_shares(pay: Int, costs: [Cost], leave: Ratio, other: Ratio) {
+  require leave.bottom >= 1, other.bottom >= 1, has_no_leave_rate(costs)
+  claim splitting.shares_on(pay, costs, leave) == splitting.shares_on(pay, costs, other)
+
+  rounding.nearest_of_whole(0, 10_000 * leave.bottom)
+  rounding.nearest_of_whole(0, 10_000 * other.bottom)
 }
 
 proof fn same_costs(hours: Hours, phrase: Phrase, first: Terms, second: Terms) {
