@@ -132,6 +132,8 @@ proof fn same_period(a: Pay, b: Pay, first: Terms, second: Terms) {
   claim parts.period_of(a.phrase, first) == parts.period_of(a.phrase, second)
 
   period_is_listed(a.assumptions, a.phrase, first, second)
+
+  // Either set of terms may be the one that guessed it.
   period_is_listed(a.assumptions, a.phrase, second, first)
 }
 
@@ -144,8 +146,6 @@ proof fn period_is_listed(listed: [Assumption], phrase: Phrase, first: Terms, se
   claim parts.is_period_given(phrase, period) or period == parts.period_of(phrase, second)
 
   if not parts.is_period_given(phrase, period) {
-    prove parts.guesses(phrase, first)[0] == :period(period)
-    prove listed.has(:period(period))
     prove parts.guesses(phrase, second).has(:period(period))
   }
 }
@@ -274,10 +274,11 @@ proof fn same_super(figure: Int, costs: [Cost], leave: Ratio, other: Ratio) {
         == splitting.taken_out(figure, cost, inside, other)
     } by {
       leave_is_ignored(figure, cost, inside, leave)
+
+      // Both sides equal what they would be if the whole year were leave.
       leave_is_ignored(figure, cost, inside, other)
     }
 
-    prove splitting.shares_in(figure, inside, leave) == splitting.shares_in(figure, inside, other)
     on_top = costs.filter(cost => cost.treatment is :added)
     taken = splitting.shares_in(figure, inside, leave)
     base = figure - taken.sum(each => each.cents)
@@ -292,6 +293,8 @@ proof fn same_shares(pay: Int, costs: [Cost], leave: Ratio, other: Ratio) {
   claim splitting.shares_on(pay, costs, leave) == splitting.shares_on(pay, costs, other)
 
   rounding.nearest_of_whole(0, 10_000 * leave.bottom)
+
+  // Leave loading at no rate comes to nothing on the other side too.
   rounding.nearest_of_whole(0, 10_000 * other.bottom)
 }
 

@@ -99,6 +99,7 @@ proof fn weights_are_not_negative(charges: [Charge], leave: Fraction) {
   claim costs.sum(each => splitting.weight(each, costs, ratio_of(leave))) >= 0
 }
 
+// The super among the components is the one that the rules work out from the figure.
 proof fn super_is_found(end: Breakdown, costs: [Cost], leave: Ratio) {
   spec figure = end.advertised.units
   spec found = end.components.filter(each => each.kind is :superannuation).sum(each => each.amount)
@@ -183,20 +184,14 @@ proof fn fixed_super_is_kept(end: Breakdown, costs: [Cost], leave: Ratio, cents:
   all = splitting.with_super_of(cents, costs)
   inside = all.filter(cost => cost.treatment is :included)
   on_top = all.filter(cost => cost.treatment is :added)
-  prove every cost in all {
-    cost.kind is not :superannuation or (cost.rate == 0 and cost.cents == cents)
-  }
 
-  rounding.nearest_of_whole(0, 10_000)
   prove every cost in inside {
     cost.kind is not :superannuation or splitting.taken_out(figure, cost, inside, leave) == cents
   } by {
     if cost.kind is :superannuation { fixed_super_is_taken_out(figure, cost, inside, leave) }
   }
 
-  (included, added) = (end.components[..inside.size], end.components[inside.size..])
-  prove end.components == included + added
-  prove splitting.are_taken_out(included, inside, figure, leave)
+  added = end.components[inside.size..]
   prove splitting.are_paid_on(
     added,
     on_top,
@@ -204,9 +199,6 @@ proof fn fixed_super_is_kept(end: Breakdown, costs: [Cost], leave: Ratio, cents:
     splitting.loadings(end.components),
     leave,
   )
-  prove every each in included {
-    each.kind is not :superannuation or each.amount.units == cents
-  }
 
   prove every each in added {
     each.kind is not :superannuation or each.amount.units == cents
@@ -216,8 +208,4 @@ proof fn fixed_super_is_kept(end: Breakdown, costs: [Cost], leave: Ratio, cents:
 proof fn fixed_super_is_taken_out(figure: Int, cost: Cost, inside: [Cost], leave: Ratio) {
   require cost.kind is :superannuation, cost.rate == 0
   claim splitting.taken_out(figure, cost, inside, leave) == cost.cents
-
-  prove every bottom: Int { rounding.nearest(0, bottom) == 0 } by {
-    unfold rounding.nearest(0, bottom)
-  }
 }
