@@ -243,4 +243,5 @@ README.md gives the rule. These are its details.
   contents. Super is inside both "$380k ($350k + super)" and "$392k ($350k + super)". Likewise the
   last figure in "$350k + super = $392k" is still the package, and its excess is $12,000.
 - The cap is listed if it lowers any used figure's super, even between the ends of the pay. For a
-  restated figure, it's listed only if that changes an excess or what a bracket shows to be inside.
+  figure that's set aside, it's listed only if that changes an excess, what a bracket shows to be
+  inside, or which penalty rate is the lowest.

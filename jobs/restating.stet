@@ -125,10 +125,12 @@ fn is_near(amount: Amount, other: Amount) -> Bool {
   not exceeds(amount, other) and not exceeds(other, amount)
 }
 
+pub fn is_capped(priced: Pay) -> Bool { priced.assumptions.any(each => each is :super_cap(_)) }
+
 // Returns what a figure comes to with no cap, or none if the cap doesn't lower its super. That may
 // be how the advertiser added it up.
 pub fn without_cap(priced: Pay, terms: Terms) -> Pay? {
-  if not priced.assumptions.any(each => each is :super_cap(_)) { return none }
+  if not is_capped(priced) { return none }
   pay.restate(priced.phrase, Terms { ..terms, super_cap: none })
 }
 

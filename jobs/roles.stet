@@ -76,8 +76,9 @@ pub fn assign(findings: Findings, terms: Terms) -> Outcome {
   }
 
   ordinary = readable.filter(member => roles[member.at] is not :penalty)
+  var is_cap_used = false
   var all = if ordinary.is_empty() {
-    [lowest(readable, findings.sides, terms)]
+    [lowest(readable, findings.sides, terms, edit is_cap_used)]
   } else {
     groups.gather(ordinary, terms)
   }
@@ -100,7 +101,8 @@ pub fn assign(findings: Findings, terms: Terms) -> Outcome {
     group.give_side(for_used, terms)
   }
 
-  var job = price(all, restatements, terms)
+  var job = price(all, restatements, terms, edit is_cap_used)
+  if is_cap_used and terms.super_cap is some(cap) { job.assumptions.push_unique(:super_cap(cap)) }
   if ordinary.is_empty() { job.assumptions.push(:penalty_rate) }
   Outcome { roles, pay: job }
 }
@@ -129,11 +131,17 @@ spec fn have_each_kind_once(phrases: [Phrase?]) -> Bool {
   }
 }
 
-fn price(all: [Group], restatements: [Restatement], terms: Terms) -> JobPay {
+// Sets `is_cap_used` if the cap changes what a restated figure gives.
+fn price(
+  all: [Group],
+  restatements: [Restatement],
+  terms: Terms,
+  edit is_cap_used: Bool,
+) -> JobPay {
   claim if succeeds { jobs.are_kept_by(result, terms) }
 
   var phrases: List<Phrase?> = all.map(group => some(group.phrase(terms)))
-  var restated = List<(Text, Pay)>(), is_cap_used = false
+  var restated = List<(Text, Pay)>()
   for each in restatements {
     invariant have_each_kind_once(phrases)
 
@@ -161,17 +169,13 @@ fn price(all: [Group], restatements: [Restatement], terms: Terms) -> JobPay {
 
   carry_into_rises(all, edit phrases, terms)
   used = phrases.filter_map(phrase => phrase).map(phrase => pay.restate(phrase, terms))
-  var job = JobPay { ..job_pay.combine(used), unexplained: excesses(restated, used, terms) }
-
-  // A restated figure's assumptions aren't the pay's, but the cap is listed wherever it shows.
-  if terms.super_cap is some(cap) and not job.assumptions.has(:super_cap(cap)) {
+  unexplained = excesses(restated, used, terms)
+  if restated.any(((_, own)) => restating.is_capped(own)) {
     at_rate = restated.map(((words, own)) => (words, restating.without_cap(own, terms) else own))
-    if is_cap_used or excesses(at_rate, used, terms) != job.unexplained {
-      job.assumptions.push(:super_cap(cap))
-    }
+    if excesses(at_rate, used, terms) != unexplained { is_cap_used = true }
   }
 
-  job
+  JobPay { ..job_pay.combine(used), unexplained }
 }
 
 // Each restated figure comes with its words.
@@ -185,11 +189,25 @@ fn excesses(restated: [(Text, Pay)], used: [Pay], terms: Terms) -> List<Unexplai
   })
 }
 
-// Each is compared as it would be priced if it were used.
-fn lowest(penalty_rates: [Member], all_sides: [Side], terms: Terms) -> Group {
+// Each is compared as it would be priced if it were used. Sets `is_cap_used` if the cap changes
+// which is the lowest.
+fn lowest(
+  penalty_rates: [Member],
+  all_sides: [Side],
+  terms: Terms,
+  edit is_cap_used: Bool,
+) -> Group {
   for_used = sides.for_used(all_sides, Set())
   var all = penalty_rates.map(member => Group { members: [member] })
   for edit group in all { group.give_side(for_used, terms) }
-  all.min_by(group => job_pay.lowest([group.members[0].pay]).package.units)
+  pays = all.map(group => group.members[0].pay)
+  at = position_of_lowest(pays)
+  at_rate = pays.map(each => restating.without_cap(each, terms) else each)
+  if position_of_lowest(at_rate) != at { is_cap_used = true }
+  all[at]
+}
+
+fn position_of_lowest(pays: [Pay]) -> Size {
+  pays.find_min_by(each => job_pay.lowest([each]).package.units)
     else panic("there's a penalty rate")
 }

@@ -174,6 +174,13 @@ test "the cap is listed if it changes what a restated figure gives" {
   expect one_pay("Salary $380k, super is 12% ($350k + super)").ends_with("$380,000.00, capped")
 }
 
+// With less super inside it, the first has more base pay for its loading to be paid on.
+test "the cap is listed if it changes which penalty rate is the lowest" {
+  text = "Sunday rate $150ph incl. super + loading | Saturday rate $164ph + 12% super"
+  expect in_short(advertised(text, uncapped)).ends_with("package $362,560.72")
+  expect one_pay(text).ends_with("package $362,951.68, capped")
+}
+
 test "it isn't listed for a figure that's set aside and leaves no trace" {
   text = "Base $200k + super | {each("OTE $400k", "Package $400k incl. super", "Sundays $200ph")}"
   expect advertised(text) == advertised(text, uncapped)
