@@ -97,3 +97,109 @@ README.md or NOTES.md allows each of these. I saw each one.
 | "$500 per day + super, shifts available 7 days a week" | Base pay is $182,000, for a seven-day week. |
 | "Salary: $90,000 min - $110,000 max" | It's refused, as a ceiling and a floor. |
 | "Salary package $1.2m", "$35ph overtime available" | No pay is found. |
+
+## 2027-01-09, a second look (aa464db)
+**What I tried.** I looked where the review above didn't: hours and days, loadings, names for a package,
+extras in later sentences, headings, other terms, `find_phrases`, and the batch job's own input. That
+was about 900 hand-written inputs. I also rewrote 1,136 texts from the tests and README.md in 18 ways,
+such as with CRLF, in capitals and twice over, and compared the amounts. CRLF, blank lines, doubled
+spaces and en dashes changed no pay. Nothing panicked, and I found no fault in the arithmetic or the cap.
+
+Of 23 shapes of large input, 22 took under 1.5 s at sizes of up to 500 KB. The other has a different "All
+salaries include super in…" sentence for each figure, and took 2.4 s for 400 figures and 37 s for 1,600.
+I don't count that, since no real advertisement is like it.
+
+Results are the batch job's, as above. The bugs are numbered on from that review's.
+
+### Bugs, worst first
+15. **Base pay in brackets has super taken out of it.** "Senior Analyst ($100k base + super)" should be
+    base $100,000 and a package of $112,000, since it says "base" and "+". So it is without the word
+    "base", or without the brackets. It gives base $89,285.71 and a package of $100,000, assuming that
+    super is included. "Salary ($100,000 base + $12,000 super)" gives base $88,000.
+16. **A package has super added again if a word comes between its name and its sum** (rule 1). NOTES.md
+    has super inside a figure that's called a package or a total.
+    - "Total fixed remuneration $112,000", "Total package value $112,000" and "The package for this role
+      is $112,000" should each be a package of $112,000, as "TFR $112,000" is. Each gives $125,440.
+    - "Package ranging from $89,600 to $112,000" gives $100,352 to $125,440.
+    - "$100,000 base + super" / "Total fixed remuneration $112,000" should be exactly $112,000. It gives
+      $112,000 to $125,440.
+17. **A large commission or bonus in a later sentence is used as base pay, or lost.**
+    - "Base salary $70,000 + super" / "Commission of $50,000 per year" should be a package of $128,400.
+      With $49,000 it's rightly $127,400. It gives base pay of $50,000 to $70,000, and $56,000 to $78,400.
+    - "Salary $120k + super" / "Earn a bonus of up to $50,000" should have base pay of exactly $120,000,
+      as it does with $20,000. It gives "up to $120,000", so the job drops out of the median.
+    - "Base salary $70,000 + super" / "Commission: $50,000" gives $78,400, and lists the commission nowhere
+      (rule 5). With $49,000 it's priced.
+18. **Days or hours of something else are taken for the job's week, which multiplies weekly pay.** Each of
+    these should have full-time base pay of $93,600, as it does with "2 days a week WFH".
+    - "$1,800 per week + super, travel 1 day per week" and "$1,800 per week + super, on call 1 day a week"
+      give $468,000.
+    - "$1,800 per week + super, 2 hours per week of paid study time" gives $1,778,400.
+19. **Leave loading is paid on the whole year unless it's spelt "leave loading".** NOTES.md pays it only
+    on the weeks of leave. Each of these should have $1,211.54 of it, and a package of $102,156.92.
+    - "$90k + super + 17.5% loading on annual leave" gives $15,750, and $118,440. So does "Salary $90k +
+      super" / "4 weeks annual leave plus 17.5% loading".
+    - "$90k + super + 5 weeks annual leave plus loading" gives a casual loading of $22,500, and $126,000.
+20. **An occasional loading is paid on every hour.** NOTES.md leaves those unpriced, so each of these
+    should be $99,590.40, as the first is with "on Sundays".
+    - "$45ph + super + 100% loading on Sunday" gives $199,180.80.
+    - "$45ph + super + 50% loading for weekend work" gives $149,385.60.
+    - "$45ph + super + 50% overtime loading" gives $124,488, with a casual loading of 25%.
+21. **"Up to" gains a lower bound after an abbreviation** (rule 3). "Salary up to c. $90,000 + super"
+    should be up to $90,000, as `standardise` has it. The batch job gives exactly $90,000, lists nothing
+    as unread, and counts it in the median. So it is with "ca." and "est.". `find_phrases` drops the
+    "up to" too.
+22. **A heading with a colon puts super inside only the first level** (rule 1). "Salaries including
+    super:" / "Level 1: $89,600" / "Level 2: $112,000" should be a package of $89,600 to $112,000, as it
+    is without the first colon. It gives $89,600 to $125,440.
+23. **A weekly wage is priced as daily, though it says that it's weekly.** The daily period is listed as
+    assumed, but the pay is five times too high.
+    - "Pay rate: $800 (weekly)" and "Pay $800 week + super" should have base pay of $41,600, as "Pay $800
+      (per week)" does. Each gives $208,000.
+    - "Pay $850 for a 38 hour week" should be $44,200. It gives $221,000, with nothing unread.
+24. **A number after a dash becomes the top of the pay.**
+    - "$35ph - 45+ hrs" should have base pay of exactly $69,160. It gives $69,160 to $88,920.
+    - "$35 per hour - 50 - 60 hours per week" should be exactly $69,160, since a range isn't the job's
+      week. It gives $109,200 to $156,000.
+    - "Rate $35ph - 0412 345 678" runs up to $814,112, though NOTES.md passes over phone numbers.
+    - "Rate $55ph - 2:1 roster" should be $55 an hour. It's refused, as a range that runs backward.
+25. **A loading that's denied is added.** "$45ph, no super or loading" should be $88,920, and gives
+    $111,150. "$45ph + super, loading not applicable" should be $99,590.40, as it is with "no loading".
+    It gives $124,488.
+26. **Another thing that's "included" has a plain offer refused.** "$35ph + super - uniform included" and
+    "$35ph + super (training included)" should be $77,459.20, as they are with a comma. Each is refused
+    for contradicting itself about super.
+27. **A number is misread, and not refused.**
+    - "Salary $90, 000 + super" and "$90’000 + super" should be $90,000, or refused as
+      "Salary $90,00" is. Each is taken as $90 an hour, for base pay of $177,840.
+    - "Salary 80-$90k + super" should be $80,000 to $90,000. It gives exactly $90,000.
+28. **Some other currencies are priced as Australian dollars,** though NOTES.md has them refused. "Salary
+    $90k (NZ)" and "Salary AED 90,000" each give $100,800, with the currency listed as unread.
+
+Bug 7 also has these wordings: "Salary $89,600 AUD - $112,000 AUD incl. super" and "Salary $89,600* -
+$112,000* incl. super" each start at a package of $100,352.
+
+### Known gaps that could hurt, for the owner to decide
+README.md or NOTES.md allows each of these. I saw each one.
+
+| Wording | Result |
+|-|-|
+| "$90k + super + $2k pd allowance" | The allowance is daily, and comes to $520,000. |
+| "Salary $90k + super, increasing by $5,000 per year" | Base pay starts at $5,000. |
+| "Pay $35ph + super" / "We pay $2 per hour above the award" | Base pay starts at $3,952. |
+| "Pay $35ph + super" / "Subsidised housing at $300 per week" | Base pay starts at $15,600. |
+| "$30ph car allowance $2ph" | Base pay is $3,952, and the car is $59,280. |
+| "Salary $90k + 18 weeks paid parental leave including super" | Base pay is cut to $80,357.14. |
+| "Salary: $90,000" / "Super included: No" | Super is included, so base pay is $80,357.14. |
+| "$90k + super + on-call loading" | A casual loading of $22,500 is added. |
+| "Loading Operator $35ph + super" | A casual loading of $17,290 is added. |
+| "Salary $112k comprises base and super" | Super is added again, for $125,440. |
+| "Part-time, 0.5 FTE" / "Level 1: $1,000 per week" / "Level 2: $1,100 per week" | Only level 1 is doubled, so base pay is $57,200 to $104,000. |
+| "Level 1: $35ph" / "Level 2: $40ph" / "Plus 25% casual loading" | Only level 2 gets the loading. |
+| "Weekly rates:" / "Level 1: $700" / "Level 2: $800" | They're daily, so base pay is $182,000 to $208,000. |
+| "$1,800 per week + super, 4 days per week, 40 hours per week" | It's part-time, with full-time base pay of $117,000. |
+| "$2,000 per week (full-time) + super, 0.5 FTE" | Full-time base pay is doubled, to $208,000. |
+| "Salary $90k + super, maximum security prison", "Salary $90k + super, contract up to June 2027" | The salary becomes a ceiling, and drops out of the median. |
+| "$80k + super, progressing to $90k" | It's "up to $90,000", with no lower bound. |
+| "Pay $1,500 per week accommodation included", "Salary 90000 + super + $5,000 car allowance" | No pay is found. |
+| Two advertisements with a space after the `---` between them | The batch job merges them into one range. |
