@@ -1,0 +1,36 @@
+// Prices a text in each of the calls that take one.
+
+import ../payphrase { find_phrases, standardise, standardise_advertisement }
+import ../pricing/terms { Terms }
+
+pub const usual = Terms { super_rate: 12, loading_rate: 25, hours_per_week: 38, super_cap: 30_000 }
+
+// Returns the description, which every call has to agree on.
+pub fn described(text: Str) -> Text {
+  description = standardise(text, usual).description
+  expect advertised(text) == description
+  expect find_phrases(text, usual).map(each => standardise(each, usual).description)
+    == [description]
+  description
+}
+
+pub fn advertised(text: Str) -> Text { standardise_advertisement(text, usual).description }
+
+pub fn roles(text: Str) -> Text {
+  standardise_advertisement(text, usual).figures.map(figure => "{figure.role}").join(", ")
+}
+
+// Returns a description's full-time amounts.
+pub fn amounts(description: Str) -> Text {
+  description.cut_text(" per year.").0.trim_prefix("Full-time: ")
+}
+
+pub fn package(description: Str) -> Text { amounts(description).cut_text("= package ").1 else "" }
+
+// Returns a description without its unread words.
+pub fn priced(description: Str) -> Text { description.cut_text(" Not read: ").0 }
+
+pub fn pick(choices: Str, choice: u8) -> Text {
+  all = choices.split('|').list()
+  all[choice % all.size]
+}
