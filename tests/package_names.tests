@@ -1,6 +1,6 @@
 // Checks that a package's name reaches its sum.
 
-import ./calls { advertised, amounts, described, package, roles }
+import ./calls { advertised, amounts, described, package, pick, priced, roles }
 
 const split = "base $100,000.00 + super $12,000.00 = package $112,000.00"
 
@@ -39,4 +39,60 @@ test "a stated side, another name for pay or a job's title leaves super on top" 
 
   handler = described("Package Handler $32ph")
   expect amounts(handler).starts_with("base $63,232.00 +") and package(handler) == "$70,819.84"
+}
+
+// What follows a name for pay. `style` chooses among its bounds, periods and parts.
+data Offer { thousands: Int where 40 <= it <= 500, style: [u8; 3] }
+
+fn Offer.write(self) -> Text {
+  sums = pick("LOW|LOW|up to LOW|from LOW|LOW - HIGH|between LOW and HIGH", @style[0])
+    .replace("LOW", "${@thousands},000")
+    .replace("HIGH", "${@thousands + 20}k")
+  parts = pick("|| + super| incl. 17% super| + 10% bonus| including a $9k car|, 0.6 FTE", @style[2])
+  sums + pick("| p.a.| per year", @style[1]) + parts
+}
+
+const links = "value|value of|value:|value -|valued at|is valued at|ranging|ranges|will be"
+  + "|in the range of|is in the region of|for this role is|for the position:|of this job is"
+  + "|value for this role is|on offer is|offered for this role is|is set at"
+
+test "any name for a package gives the pay that it does straight beside its sum" (
+  offer: Offer,
+  style: [u8; 2],
+) {
+  (name, short) = each(
+    (
+      "The package|Salary package|Total package|Total remuneration|Total annual salary|TRP"
+        + "|Total fixed remuneration|TOTAL FIXED REMUNERATION|Total fixed annual remuneration"
+        + "|Total fixed remuneration (TFR)|Total remuneration package",
+      "Package",
+    ),
+    ("OTE|On-target earnings", "OTE"),
+  )
+  words = "{pick(name, style[0])} {each("", pick(links, style[1]))}"
+  expect priced(described("{words} {offer.write()}")) == described("{short} {offer.write()}")
+}
+
+test "so does a heading above the sum" (offer: Offer) {
+  heading = each("Total fixed remuneration", "Total package value", "Package for this role")
+  expect described("{heading}\n{offer.write()}") == described("Package {offer.write()}")
+}
+
+test "so does a name that follows the sum and its 'FTE'" {
+  sums = each("$112,000", "Up to $112k", "$56ph")
+  expect described("{sums} {each("FTE", "(FTE)")} package") == described("{sums} package")
+}
+
+test "no linking words make a package of a salary, or of a job's pay" (
+  offer: Offer,
+  style: [u8; 2],
+) {
+  name = pick(
+    "Great package with a salary LINK|Great package: salary LINK|The package LINK a salary of"
+      + "|The package LINK base pay of|The salary LINK|Fixed remuneration LINK"
+      + "|Total base salary LINK|Home Care Package Coordinator LINK|Home Care Package role LINK"
+      + "|Aged Care Packages position LINK",
+    style[0],
+  ).replace("LINK", pick(links, style[1]))
+  expect priced(described("{name} {offer.write()}")) == described("Salary {offer.write()}")
 }
