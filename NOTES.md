@@ -52,6 +52,8 @@
 - "Not", "never", "won't be" and the like turn a side or a bound around, as in "super is not on top"
   and "not over $90k". They never turn an "up to" into a floor.
 - "$80k+" is a floor, but "$80k+ super" isn't.
+- The words that link a package's name to its sum aren't listed as unread, and a period beside that
+  name is the figure's, as in "Monthly package valued at $9,000". "$112k FTE package" is a package too.
 - Super that isn't mentioned is on top, unless the figure is called a package, a total or OTE.
   Either way the result lists it as an assumption.
 - "incl." and "+" carry on along a list. Past a comma, that's listed as an assumption.

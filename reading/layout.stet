@@ -1,11 +1,13 @@
 // Joins lines that are laid out under a heading, such as "Salary package" or "$112,000 including:".
 
+import ./items { Item }
+import ./links
 import ./tokens { Token }
 import ./words { Word }
 
 // Returns the tokens with each heading and what's under it as one sentence. A bulleted list of the
-// pay's contents gets commas between its entries. `text` is in lower case.
-pub fn join(text: [u8], all: [Token]) -> List<Token> {
+// pay's contents gets commas between its entries. `text` is the lower-case form of `original`.
+pub fn join(original: Str, text: [u8], all: [Token]) -> List<Token> {
   var joined = List<Token>(), is_in_list = false, at = 0
   while at < all.size {
     is_first = ends_with_including(text, joined)
@@ -19,7 +21,7 @@ pub fn join(text: [u8], all: [Token]) -> List<Token> {
     }
 
     if all[at].word is :stop { is_in_list = false }
-    if not parts_figure_from_name(text, all, at) { joined.push(all[at]) }
+    if not parts_figure_from_name(original, all, at) { joined.push(all[at]) }
     at += 1
   }
 
@@ -28,14 +30,15 @@ pub fn join(text: [u8], all: [Token]) -> List<Token> {
 
 // The token at `at` is a line break between a figure and a line that only names it. "Weekly pay"
 // says when the money arrives.
-fn parts_figure_from_name(text: [u8], all: [Token], at: Size) -> Bool {
+fn parts_figure_from_name(text: Str, all: [Token], at: Size) -> Bool {
   if at == 0 or all[at].word is not :stop or text[all[at].start] != '\n' { return false }
   next = all.get(at + 1)?.word else return false
   if next is not (:number(_) | :up_to | :from | :between) { return false }
 
   line = all[(all[..at].find_last_where(token => token.word is :stop) else -1) + 1..at]
+  words = line.map(token => Item { meaning: :word(token.word), start: token.start, end: token.end })
   line.any(token => token.word is :pay(_) | :base | :package | :on_target)
-    and line.all(token => is_in_name(token.word))
+    and line[..links.find_package(text, words) else line.size].all(token => is_in_name(token.word))
     and line is not [Token { word: :periodic(_), .. }, Token { word: :pay(:pay), .. }]
     and not text[all[at - 1].end..all[at].start].has('.')
 }

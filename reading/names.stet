@@ -20,7 +20,11 @@ pub fn beside(items: [Item], at: Size) -> Name {
   // As in "$90k all inclusive", which doesn't go on to say of what.
   is_inclusive = words[1] is :word(:marker(:included))
     and meaning_at(items, after + 1) is :word(:stop | :comma | :close | :plus_sign | :per(_))
-  if is_inclusive or words.has(:word(:package)) { :package } else { :plain }
+
+  // As in "$112k FTE package".
+  past_fte = after + 1 + Int(meaning_at(items, after + 1) is :word(:close))
+  is_full_time_package = words[1] is :word(:fte) and meaning_at(items, past_fte) is :word(:package)
+  if is_inclusive or is_full_time_package or words.has(:word(:package)) { :package } else { :plain }
 }
 
 fn may_be_name(item: Item) -> Bool {

@@ -90,7 +90,7 @@ fn name_for_pay(text: Str, items: [Item], at: Size) -> Sense {
   for i in start..end {
     match (items[i].meaning, spelling(text, items, i)) {
       (:word(:base), _) => return :names(:pay)
-      (_, "total") => has_total = true
+      (_, "total" | "total fixed") => has_total = true
       (_, "remuneration") => has_remuneration = true
       (:word(:package | :on_target), _) => has_package = true
       (:word(:pay(_)), _) => has_other = true
@@ -102,7 +102,7 @@ fn name_for_pay(text: Str, items: [Item], at: Size) -> Sense {
   :names(if is_package { :package } else { :pay })
 }
 
-fn is_in_name(text: Str, items: [Item], at: Int) -> Bool {
+pub fn is_in_name(text: Str, items: [Item], at: Int) -> Bool {
   meaning_at(items, at) is :word(:pay(_) | :base | :package | :on_target | :periodic(_))
     or spelling(text, items, at) == "fixed"
 }

@@ -56,7 +56,7 @@ pub fn split(original: Str) -> List<Token> {
     start = text.skip(end, blank)
   }
 
-  layout.join(text, tokens)
+  layout.join(original, text, tokens)
 }
 
 // Returns lower-case text with plain spaces, dashes and apostrophes, and every byte in its place.

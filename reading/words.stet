@@ -147,7 +147,7 @@ const vocabulary: List<(Word, Text)> = [
   (:of_which, "of which"),
   (:built_in, "built in|built into|factored in|factored into"),
   (:built_in, "rolled in|rolled into|baked in|baked into"),
-  (:package, "package|packages|pkg|total|trp|tec|tfr|total employment cost"),
+  (:package, "package|packages|pkg|total|total fixed|trp|tec|tfr|total employment cost"),
   (:on_target, "ote|on target earnings"),
   (:base, "base"),
   (:pro_rata, "pro rata|pro rated|pro rata' d|full time equivalent"),

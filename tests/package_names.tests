@@ -54,7 +54,7 @@ fn Offer.write(self) -> Text {
 
 const links = "value|value of|value:|value -|valued at|is valued at|ranging|ranges|will be"
   + "|in the range of|is in the region of|for this role is|for the position:|of this job is"
-  + "|value for this role is|on offer is|offered for this role is|is set at"
+  + "|value for this role is|on offer is|offered for this role is|is set at|=|value ="
 
 test "any name for a package gives the pay that it does straight beside its sum" (
   offer: Offer,
@@ -70,7 +70,9 @@ test "any name for a package gives the pay that it does straight beside its sum"
     ("OTE|On-target earnings", "OTE"),
   )
   words = "{pick(name, style[0])} {each("", pick(links, style[1]))}"
-  expect priced(described("{words} {offer.write()}")) == described("{short} {offer.write()}")
+  period = if words.contains("annual") { "Annual " } else { "" }
+  expect priced(described("{words} {offer.write()}"))
+    == described("{period}{short} {offer.write()}")
 }
 
 test "so does a heading above the sum" (offer: Offer) {
