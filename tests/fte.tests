@@ -1,6 +1,7 @@
 // Checks that "FTE" after a range leaves it one range.
 
-import ./calls { amounts, described, package }
+import ../payphrase { standardise }
+import ./calls { advertised, amounts, described, package, pick, usual }
 
 test "a range that's followed by 'FTE' has both its ends" {
   text = each("$80-90k FTE + super", "$80-90k EFT + super", "Salary $80k to $90k FTE")
@@ -20,4 +21,42 @@ test "a share after a dash isn't the top of a range" {
   description = described("$90k - 0.6 FTE")
   expect package(description) == "$100,800.00"
   expect description.contains("At 0.6 FTE: base $54,000.00 + super $6,480.00 = package $60,480.00")
+}
+
+// A range of money. `style` chooses among ways to write it, and the words around it.
+data Range { low: Int where 30 <= it <= 120, width: Int where 1 <= it <= 60, style: [u8; 4] }
+
+// It has MARK where "FTE" goes.
+fn Range.write(self) -> Text {
+  sums = pick(
+    "$L-Hk|$Lk-H|$Lk-$Hk|$Lk - Hk|$L,000 - $H,000|$Lk to $Hk|between $Lk and $Hk|L,000 - H,000"
+      + "|$L-Hk p.a.|$Lk pa - $Hk pa|$L-H|$L - H|$L-Hph|$L.50 to $H per hour|$Lk, up to $Hk",
+    @style[0],
+  )
+    .replace("L", "{@low}")
+    .replace("H", "{@low + @width}")
+  before = pick("Salary|Package|Base pay|Salary up to|Part-time analyst -", @style[1])
+  parts = pick("| + super| incl. super| plus 17% super + 10% bonus| dependent on skill", @style[2])
+  hours =
+    pick("|, 0.6 FTE|, pro rata|, 3 days per week| 1 day per week| 20 hours a week", @style[3])
+  "{before} {sums} MARK{parts}{hours}"
+}
+
+fn outcomes(text: Str) -> (Text, Text) {
+  (
+    standardise(text, usual).description catch refusal { "{refusal}" },
+    advertised(text) catch refusal { "{refusal}" },
+  )
+}
+
+test "any range gives the same answer before 'FTE' as before '(FTE)'" (range: Range) {
+  (text, word) = (range.write(), each("FTE", "EFT", "fte"))
+  expect outcomes(text.replace("MARK", word)) == outcomes(text.replace("MARK", "({word})"))
+}
+
+test "no share or count of staff moves an end of the pay" {
+  figure = each("$90k", "$90,000", "$45", "$45ph", "$80-90k", "Up to $90k")
+  count = each("0.6 FTE", ".5 EFT", "1.0 FTE", "1 FTE", "0.6-0.8 FTE", "12 FTE team")
+  expect amounts(described("Salary {figure} - {count}")) == amounts(described("Salary {figure}"))
+  expect amounts(described("$90k - 120 FTE staff")) == amounts(described("$90k"))
 }
