@@ -51,6 +51,9 @@
   didn't give for the pay. So does "$80k + up to 10% bonus", while "up to $80-90k" is just up to $90k.
 - "Not", "never", "won't be" and the like turn a side or a bound around, as in "super is not on top"
   and "not over $90k". They never turn an "up to" into a floor.
+- "FTE" or "EFT" after a range of money means what it does in brackets. A bare number before it isn't
+  the top of a range if it's too small, as in "$90k - 0.6 FTE", or if it comes between a spaced dash and
+  other words, as in "$90k - 120 FTE staff". In "FTE 0.6", the number is still the job's share.
 - "$80k+" is a floor, but "$80k+ super" isn't.
 - The words that link a package's name to its sum aren't listed as unread, and a period beside that
   name is the figure's, as in "Monthly package valued at $9,000". "$112k FTE package" is a package too.

@@ -196,11 +196,18 @@ fn Cursor.read_second_end(edit self, first: Number, edit period: Period?, bound:
     // The first number is only a label in "Level 5 - $90k" and "Grade 3 up to 90k".
     is_label = second.has_dollar_sign or (high > low * 3 and not @is_plain(second, second_period))
     if is_label or low > high { return none }
-  } else if next is :hours_per(_) | :days_per(_) | :fte {
+  } else if next is :hours_per(_) | :days_per(_) {
+    return none
+  } else if next is :fte and low > high and @is_plain(second, second_period) {
+    // It's a share of full time, as in "$90k - 1.0 FTE".
     return none
   }
 
-  is_counting = next is :unknown and second_period is none and not second.has_dollar_sign
+  // As in "$90k - 120 FTE staff", but not "$80k-90 FTE negotiated".
+  counts_staff =
+    next is :fte and ahead.word(ahead.at + 1) is :unknown and not @touches_previous(@at)
+  is_counting =
+    (next is :unknown or counts_staff) and second_period is none and not second.has_dollar_sign
   if is_counting and second.scale < first.scale { return none }
   if period is not none and second_period != period {
     is_something_else = is_counting or next is :kind(_) or second.scale != first.scale

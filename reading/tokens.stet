@@ -42,7 +42,8 @@ pub fn split(original: Str) -> List<Token> {
         and not leads_on(previous)
         and not carries_on(word)
         and not lookalikes.labels_phone_number(original, stop.start)
-        and not only_shortens(text, stop.start, Token { word, start, end }) {
+        and not only_shortens(text, stop.start, Token { word, start, end })
+        and not ends_period_before_fte(text, previous, stop.start, Token { word, start, end }) {
       tokens.push(stop)
       awaits_ceiling = false
     }
@@ -145,6 +146,15 @@ fn only_shortens(text: [u8], at: Size, next: Token) -> Bool {
     some(',' | '&') => spelling is not "inclusive"
     else => true
   }
+}
+
+// The full stop at `at` does in "$80-90k p.a. FTE + super". It ends the sentence too where "FTE"
+// labels a share, as in "FTE 0.6".
+fn ends_period_before_fte(text: [u8], previous: Word, at: Size, next: Token) -> Bool {
+  previous is :per(_)
+    and text[at] == '.'
+    and next.word is :fte
+    and text[text.skip(next.end, blank)..] is not ([':' | '0', ..] | ['.', '0'..='9', ..])
 }
 
 fn leads_on(word: Word) -> Bool {

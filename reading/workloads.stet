@@ -28,7 +28,10 @@ fn read_workload(text: Str, items: [Item], at: Size, speaks_of_share: Bool) -> (
 
   next = meaning_at(items, at + 1)
   match (items[at].meaning, next) {
-    (:word(:fte), :count(count)) => (:workload(try share(count)), at + 1)
+    // The number is the days' in "$80-90k FTE 1 day per week".
+    (:word(:fte), :count(count))
+      if meaning_at(items, at + 2) is not :word(:days_per(_) | :hours_per(_) | :fte) =>
+        (:workload(try share(count)), at + 1)
     (:count(count), :word(:fte)) => (:workload(try share(count)), at + 1)
     (:count(count), :word(:hours_per(period))) if is_the_jobs(text, items, at) =>
       (:workload(:hours(try HoursPerWeek.of(per_week(count, period)))), at + 1)

@@ -60,3 +60,12 @@ test "no share or count of staff moves an end of the pay" {
   expect amounts(described("Salary {figure} - {count}")) == amounts(described("Salary {figure}"))
   expect amounts(described("$90k - 120 FTE staff")) == amounts(described("$90k"))
 }
+
+test "a full stop after the range's period doesn't part it from 'FTE', unless that labels a share" {
+  expect described("$80-90k p.a. FTE + super") == described("$80-90k p.a. (FTE) + super")
+  expect described("$1,500-1,800 p.w. FTE 0.6") == described("$1,500-1,800 p.w., 0.6 FTE")
+}
+
+test "'FTE' leaves a later share to its own 'FTE'" {
+  expect described("$1,500-1,800 pw FTE 0.6 FTE") == described("$1,500-1,800 pw (FTE) 0.6 FTE")
+}
