@@ -1,6 +1,7 @@
 // Checks that base pay in brackets isn't cut by what's added to it.
 
-import ./calls { amounts, described, package }
+import ../payphrase { standardise }
+import ./calls { advertised, amounts, described, package, pick, usual }
 
 const split = "base $100,000.00 + super $12,000.00 = package $112,000.00"
 
@@ -18,4 +19,46 @@ test "so are its other parts" {
 
 test "a bracket that only lists the figure's contents has them inside" {
   expect amounts(described("$112k (base + super)")) == split
+}
+
+// A base and its parts. The bytes choose among ways to write them.
+data Offer { dollars_an_hour: Int where 25 <= it <= 200, sides: [u8?; 4], style: [u8; 2] }
+
+fn Offer.figure(self) -> Text {
+  sums = pick("$Nph|$Yk|$Y,000 p.a.|up to $Yk|from $Yk|$40-Yk|$Yk+", @style[0])
+    .replace("N", "{@dollars_an_hour}")
+    .replace("Y", "{@dollars_an_hour * 2}")
+  "{sums} {pick("base|base|base salary|Base Pay|gross base|FTE base", @style[1])}"
+}
+
+fn Offer.write(self, wordings: Str) -> Text {
+  var text = @figure()
+  for at, part in ["loading", "super", "10% bonus", "$2k pa car allowance"] {
+    if @sides[at] is some(side) { text.add(pick(wordings, side).replace("X", part)) }
+  }
+
+  text
+}
+
+const added = " + X| plus X|, X| and X| with X| excl. X| (+ X)"
+
+test "any base has the same parts in brackets as it has without them" (offer: Offer) {
+  text = offer.write("{added}| incl. X|, including X| (X included)")
+  (before, inside) = each(("Analyst", ""), ("Package", ""), ("Salary", "circa "))
+  meant = described("{before} {inside}{text}")
+  expect described("{before} ({inside}{text})") == meant
+  expect described("{before} [{inside}{text}]") == meant
+}
+
+test "nothing that's added to a base in brackets lowers it" (offer: Offer) {
+  text = "Analyst ({offer.write(added)})"
+  match standardise(text, usual).pay.full_time {
+    :exactly(end) | :up_to(end) | :from(end) => expect end.base == end.advertised
+    :between(low, high) => expect low.base == low.advertised and high.base == high.advertised
+  }
+}
+
+test "each of several bases in brackets keeps its own" {
+  expect package(advertised("Junior ($80k base + super)\nSenior ($100k base + super)"))
+    == "$89,600.00 to $112,000.00"
 }
