@@ -64,7 +64,10 @@
   before it. The list ends at the first entry that isn't a part or base pay.
 - "Extra", "additional", "inclusive" and "exclusive" give no side where they describe something that
   isn't a part, as in "extra leave". The first two give none straight after "including" either.
-- In "(base + super)" and "(incl. loading + super)", the plus sign is assumed to mean "and".
+- In "(base + super)" and "(incl. loading + super)", the plus sign is assumed to mean "and". But a
+  bracket that holds the figure with "base" straight after it, as in "($100k base + super)", changes no
+  side of the parts in it. A period, "gross", "FTE" or "max" may come between. The list ends with the
+  bracket.
 - The parts that add up to the figure are inside it, as in "Base + super = $112k".
 - In a list of the figure's contents, "salary", "wage" and "pay" mean "base". Beside the figure they
   only name it, so "$100k salary + super" has super on top.

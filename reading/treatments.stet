@@ -124,13 +124,29 @@ pub fn read_parts(text: Str, items: [Item], is_package: Bool) -> List<Part> {
       :word(:close) => lead = outside.take() else Lead {}
       :word(:stop) | :money(_) => {
         (lead, list_start) = (Lead {}, mentions.size)
-        if is_bracketed { outside = lead }
+
+        // The bracket in "($100k base + super)" holds the figure, and isn't a list of its contents.
+        if is_bracketed {
+          outside = if is_called_base(items, at) { none } else { some(lead) }
+        }
       }
       else => {}
     }
   }
 
   repeats.merge(mentions.map(((mention, _)) => mention))
+}
+
+// Says whether the figure is at `at`, with "base" straight after it or its period.
+fn is_called_base(items: [Item], at: Size) -> Bool {
+  :money(money) = items[at].meaning else return false
+
+  // The full stop in "$100k p.a. Base" is read as the end of a sentence.
+  has_full_stop = money.period is not none and items.get(at + 1)?.meaning is some(:word(:stop))
+  next = items[at + 1 + Int(has_full_stop)..].first_where(
+    item => item.meaning is not :word(:filler | :per(_) | :periodic(_) | :fte | :up_to)
+  )
+  next?.meaning is some(:word(:base))
 }
 
 // The word at `at` does in "extra leave" and "an inclusive team", but not in "additional employer
