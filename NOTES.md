@@ -19,7 +19,8 @@
    README.md gives the limits on recognising that period.
 9. An advertisement has at most one pay. Each end of it is the whole breakdown of a used figure, and
    no figure that was found goes unlisted. Rules 1, 2 and 4 hold for that pay too.
-10. If a used figure or its repeat says "up to", the advertisement's pay has no lower bound.
+10. If a used figure or its repeat says "up to", the advertisement's pay has no lower bound. Nor does a
+    ceiling become an exact pay by being split into its parts. README.md gives the limits on that.
 11. A sum that's not pay, or a penalty rate beside an ordinary one, never moves an end of the pay or
     takes one away. README.md gives the limits on recognising those.
 12. Super that the advertiser gave no number for never exceeds the cap, if one is supplied.
@@ -173,8 +174,9 @@ like. A sentence may hold several, each with its own words. These rules give the
    floor and name that any of them states, each once. A contradiction has the advertisement refused.
 5. **Restated.** A package, total or OTE is set aside if another figure remains that isn't one. Then so
    is one in brackets or after "=" that follows a remaining figure in its sentence. Its "up to" is its
-   own, and what it includes as a package is read as a larger package's contents are. If its highest
-   package exceeds the pay's by over 1%, the excess is listed as unexplained, and never added.
+   own, unless the used figure after it only splits that ceiling up. What it includes as a package is
+   read as a larger package's contents are. If its highest package exceeds the pay's by over 1%, the
+   excess is listed as unexplained, and never added.
 6. **Used.** The rest give one range, from the lowest full-time package to the highest. Ties go to the
    earlier figure, and equal ends give an exact pay. An "up to" leaves no lower bound and a floor no
    upper one, and both have the advertisement refused. Only a lone one gives a part-time range.
@@ -209,6 +211,10 @@ README.md gives the limits of the labels. These are the other details.
   sentence or there's none before it. Contents that contradict that figure have the advertisement refused.
 - A bracket may show what's inside the figure before it, as in "$112k ($100k + super)". It does if it's
   called base, or adds up to within 1% of that figure. Those parts are then assumed to be included (rule 1).
+- A figure that splits up a ceiling is still the used one, and becomes an "up to" at its own amount. It
+  may add up by its own line, or with the parts that other words give it. It may add up to the
+  ceiling's sum, or to that with what's on top of it. Its own super may be left out, as in "Up to $150k
+  OTE ($100k base + $50k commission)".
 - An excess is measured from the highest used package, even if the pay has no upper bound. There's
   none for a figure within 1% of that whose super is only assumed on top, as in "$100k + super = $112k".
 
@@ -248,8 +254,8 @@ README.md gives the rule. These are its details.
 - A figure that's refused with no cap, as too large or as less than its parts, is refused with one.
 - Penalty rates are compared, and an excess is measured, by the capped packages.
 - An advertiser may have added up with the cap or without it, so either counts for a bracket's
-  contents. Super is inside both "$380k ($350k + super)" and "$392k ($350k + super)". Likewise the
+  contents, and for whether it splits up a ceiling. Super is inside both "$380k ($350k + super)" and "$392k ($350k + super)". Likewise the
   last figure in "$350k + super = $392k" is still the package, and its excess is $12,000.
 - The cap is listed if it lowers any used figure's super, even between the ends of the pay. For a
   figure that's set aside, it's listed only if that changes an excess, what a bracket shows to be
-  inside, or which penalty rate is the lowest.
+  inside, whether it splits up a ceiling, or which penalty rate is the lowest.

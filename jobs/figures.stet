@@ -26,6 +26,8 @@ pub data Found {
   role: Role? = none,
   label: Label = Label {},
   place: Place = Place {},
+  // "Including" or the like joins it to the figure before it.
+  follows_including: Bool = false,
   // It states one side for super, and a sentence that goes with it gives the other.
   overrules_side: Bool = false,
   // It's set once the figure is known to be a rise.
@@ -208,6 +210,7 @@ fn Finder.add_figures(edit self, text: Str, sentence: [Token], sums: Figure?) {
       words: piece.words,
       label,
       place: Place { sentence: number, bracket: piece.bracket },
+      follows_including: piece.follows_including,
     })
   }
 

@@ -68,6 +68,17 @@ pub fn gather(members: [Member], terms: Terms) -> List<Group> {
   groups.values()
 }
 
+// Returns every figure in the order found, with its group's position.
+pub fn members_in_order(all: [Group]) -> List<(Size, read Member)> {
+  var in_order = List<(Size, read Member)>()
+  for group, each in all {
+    for member in each.members { in_order.push((group, member)) }
+  }
+
+  in_order.sort_by_int(each => each.1.at)
+  in_order
+}
+
 pub fn Group.is_base(self) -> Bool { @members.any(member => member.found.label.name is :base) }
 
 // "Base" wins, as it does in "Package: $80k base".

@@ -20,6 +20,8 @@ pub data Piece {
   start: Size,
   // The position of the bracket that it's in, or of the "=" that it follows.
   bracket: Size? = none,
+  // "Including" or the like joins it to the figure before it.
+  follows_including: Bool = false,
   is_stray: Bool = false,
 }
 
@@ -88,7 +90,7 @@ fn Cutter.share_out(self, sums: [Size], are_strays: [Bool]) -> List<Piece> {
   // Each open bracket has the figure that it opened in, and its position.
   var brackets = List<(Size, Size)>(), count = 0, owner = 0, previous: Size? = none
   var around = List<Size?>(), equals: Size? = none
-  var is_starting = false, host: Size? = none
+  var is_starting = false, host: Size? = none, included = Set<Size>()
   for at, item in @items {
     is_cut = cuts.get(count) == at
     var is_left_out = (is_cut or is_starting) and @is_joining(at)
@@ -116,6 +118,7 @@ fn Cutter.share_out(self, sums: [Size], are_strays: [Bool]) -> List<Piece> {
 
     is_starting = is_left_out and (is_cut or is_starting)
     if is_left_out {
+      if sentences.says_included(item.meaning) { included.add(count) }
       previous = none
     } else if previous == owner and edit runs[owner].last() is some(run) {
       run = (min(run.0, item.start), max(run.1, item.end))
@@ -132,6 +135,7 @@ fn Cutter.share_out(self, sums: [Size], are_strays: [Bool]) -> List<Piece> {
       sums: figure_sums.money_at(@items, sums[i]).figure,
       start: @items[sums[i]].start,
       bracket: around[i],
+      follows_including: included.has(i),
       is_stray: are_strays[i],
     }
   })

@@ -13,20 +13,13 @@ pub data Restatement { group: Size, of: Size, is_bracketed: Bool }
 
 // At least one group is left to be used.
 pub fn find(all: [Group]) -> List<Restatement> {
-  var in_order = List<(Size, read Member)>()
-  for group, each in all {
-    for member in each.members { in_order.push((group, member)) }
-  }
-
-  in_order.sort_by_int(each => each.1.at)
-
   has_other = all.any(group => not group.is_package())
   var is_restated = all.map(group => has_other and group.is_package())
   var found = List<Restatement>(), latest: (Size, read Member)? = none
 
   // These packages go with the next figure that remains, if that's the first or in their sentence.
   var waiting = List<(Size, Size)>()
-  for (group, member) in in_order {
+  for (group, member) in groups.members_in_order(all) {
     place = member.found.place
     is_first = all[group].members[0].at == member.at
     beside = if latest is some((of, earlier)) and earlier.found.place.sentence == place.sentence {

@@ -12,6 +12,7 @@ import ./job_pay { JobPay, Unexplained }
 import ./restating { Restatement }
 import ./rises { Start }
 import ./sides { Side }
+import ./splits
 
 pub type Role =
   // It's for referring someone, is a balance, a portfolio, turnover or revenue, or is a business's
@@ -141,7 +142,8 @@ fn price(
   claim if succeeds { jobs.are_kept_by(result, terms) }
 
   var phrases: List<Phrase?> = all.map(group => some(group.phrase(terms)))
-  var restated = List<(Text, Pay)>()
+  var restated = List<(Text, Pay)>(), split_up = List<(Phrase, Size)>()
+  split_by = splits.find(all, restatements)
   for each in restatements {
     invariant have_each_kind_once(phrases)
 
@@ -164,7 +166,15 @@ fn price(
     }
 
     phrases[each.group] = none
+    if split_by.get(each.group) is some(at) { split_up.push((own.phrase, at)) }
     restated.push((group.members[0].found.words, own))
+  }
+
+  for (package, at) in split_up {
+    invariant have_each_kind_once(phrases)
+
+    edit phrase = phrases[at] else panic("it's a used figure")
+    keep_ceiling(edit phrase, all[at].members[0].found.words, package, terms, edit is_cap_used)
   }
 
   carry_into_rises(all, edit phrases, terms)
@@ -176,6 +186,25 @@ fn price(
   }
 
   JobPay { ..job_pay.combine(used), unexplained }
+}
+
+// Makes a ceiling of a used figure that only splits up a package's ceiling. The advertiser may have
+// added it up with the cap or without it.
+fn keep_ceiling(
+  edit used: Phrase,
+  words: Str,
+  package: Phrase,
+  terms: Terms,
+  edit is_cap_used: Bool,
+) {
+  claim used.parts == old used.parts
+
+  if not splits.fills_ceiling(package, used, words, Terms { ..terms, super_cap: none }) {
+    if not splits.fills_ceiling(package, used, words, terms) { return }
+    is_cap_used = true
+  }
+
+  used.figure = :up_to(used.figure.highest())
 }
 
 // Each restated figure comes with its words.

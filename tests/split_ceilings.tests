@@ -84,3 +84,14 @@ test "two amounts in the bracket, a floor there, or a package with no ceiling ke
   expect package(advertised("Up to $112,000 package (from $100,000 + super)")) == "from $112,000.00"
   expect package(advertised("$112,000 package ($100,000 + super)")) == "$112,000.00"
 }
+
+test "1% is measured from the ceiling" {
+  expect range_of("Up to $100,000 package ({each("$99,000", "$101,000")} incl. super)") is :up_to(_)
+  expect range_of("Up to $100,000 package ({each("$98,999", "$101,001")} incl. super)")
+    is :exactly(_)
+}
+
+test "a ceiling that leaves super out is split up too" {
+  text = "Up to $150,000 OTE ($100,000 base + $50,000 commission){each("", " + super")}"
+  expect package(advertised(text)) == "up to $162,000.00"
+}
