@@ -1,8 +1,8 @@
 # Notes
 
 ## Open questions
-- Does "$392k ($350k + super)" give super a number? It's taken not to, since the $42,000 is only
-  implied. So with a cap of $30,000 the package stays $392,000, and base pay is $362,000.
+- Does the bracket in "$392k package ($350k + super)" lift the cap, as it does without "package"? There
+  the bracket is the used figure. It's taken to, since both sums are given, so the package is $392,000.
 
 ## Rules that must always hold
 1. A component that the figure includes is never added a second time.
@@ -253,6 +253,9 @@ README.md gives the rule. These are its details.
   that's passed over, or that only another figure has, doesn't lift the cap.
 - A figure that's refused with no cap, as too large or as less than its parts, is refused with one.
 - Penalty rates are compared, and an excess is measured, by the capped packages.
+- A bracket that shows super to be inside the figure before it, and adds up to within 1% only without
+  the cap, gives super a number. So "$392k ($350k + super)" is priced as it is with no cap, and so is a
+  rise from it. The supplied rate is still listed as assumed. What follows "=" counts as a bracket.
 - An advertiser may have added up with the cap or without it, so either counts for a bracket's
   contents, and for whether it splits up a ceiling. Super is inside both "$380k ($350k + super)" and "$392k ($350k + super)". Likewise the
   last figure in "$350k + super = $392k" is still the package, and its excess is $12,000.
