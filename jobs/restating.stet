@@ -1,10 +1,11 @@
 // Finds the figures that only restate the pay, and what they add to it.
 
-import ../phrase { Kind, Part, Phrase, Treatment, usual_treatment }
+import ../phrase { Kind, Part, Phrase, Treatment, has_each_kind_once, usual_treatment }
 import ../pricing/gaps
 import ../pricing/money { Amount }
 import ../pricing/pay { Pay }
 import ../pricing/terms { Terms }
+import ../reading/repeats
 import ./groups { Group, Member }
 import ./job_pay
 
@@ -68,8 +69,17 @@ pub fn contents(package: Group, restated: Pay, used: Phrase, terms: Terms) -> Li
 // Returns the parts that a bracket shows to be inside the figure before it, as it does in "$112k
 // ($100k + super)". Otherwise they'd be added to that figure a second time.
 pub fn itemised(bracket: Group, restated: Pay, used: Pay, terms: Terms) -> List<Part> {
-  (whole, end) = (job_pay.highest([used]).advertised, job_pay.highest([restated]))
-  var parts = restated.phrase.parts.list()
+  whole = job_pay.highest([used]).advertised
+  (total, inside) = add_up(bracket, restated, whole)
+  if exceeds(total, whole) or (exceeds(whole, total) and not bracket.is_base()) { return [] }
+  as_guesses(inside, :included, restated.phrase, used.phrase, terms)
+}
+
+// Adds a bracket's parts to its sum for as long as they fit in `whole`. Returns that total, and the
+// parts that are in it.
+fn add_up(bracket: Group, priced: Pay, whole: Amount) -> (Amount, List<Part>) {
+  end = job_pay.highest([priced])
+  var parts = priced.phrase.parts.list()
   if bracket.is_base() and not parts.any(part => part.kind is :superannuation) {
     parts.push(Part { kind: :superannuation, treatment: :added })
   }
@@ -86,9 +96,44 @@ pub fn itemised(bracket: Group, restated: Pay, used: Pay, terms: Terms) -> List<
     kinds.push_unique(component.kind)
   }
 
-  if exceeds(total, whole) or (exceeds(whole, total) and not bracket.is_base()) { return [] }
-  inside = parts.filter(part => part.treatment is :included or kinds.has(part.kind))
-  as_guesses(inside, :included, restated.phrase, used.phrase, terms)
+  (total, parts.filter(part => part.treatment is :included or kinds.has(part.kind)))
+}
+
+// Says whether a bracket shows super to be inside the `outer` figure, and adds up to it only
+// without the cap, as in "$392k ($350k + super)". The two sums then give super a number.
+pub fn implies_rate(bracket: Group, priced: Pay, outer: Phrase, terms: Terms) -> Bool {
+  at_rate = without_cap(priced, terms) else return false
+  is_on_top = outer.parts.any(
+    part => part.kind is :superannuation
+      and part.treatment is :added
+      and not part.is_treatment_inferred
+  )
+  whole = job_pay.highest([pay.restate(outer, terms)]).advertised
+  (total, inside) = add_up(bracket, at_rate, whole)
+  not is_on_top
+    and inside.any(part => part.kind is :superannuation)
+    and is_near(total, whole)
+    and not is_near(add_up(bracket, priced, whole).0, whole)
+}
+
+// Gives super the supplied rate as its own number, unless it has one. As a range, that's never
+// capped and is still listed as assumed.
+pub fn with_implied_rate(phrase: Phrase, terms: Terms) -> List<Part> {
+  claim if succeeds and has_each_kind_once(phrase.parts) { has_each_kind_once(result) }
+
+  if phrase.parts.any(part => part.kind is :superannuation and part.worth is not :unstated) {
+    return phrase.parts
+  }
+
+  implied = Part {
+    kind: :superannuation,
+    treatment: usual_treatment(phrase.is_package),
+    is_treatment_inferred: true,
+    worth: :percent_between(terms.super_rate, terms.super_rate),
+    words: "super",
+  }
+
+  repeats.join(phrase.parts, [implied])
 }
 
 // A sum of super or loading would take the period of `to`, so it's left out if that's another.

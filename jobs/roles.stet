@@ -142,15 +142,30 @@ fn price(
   claim if succeeds { jobs.are_kept_by(result, terms) }
 
   var phrases: List<Phrase?> = all.map(group => some(group.phrase(terms)))
-  var restated = List<(Text, Pay)>(), split_up = List<(Phrase, Size)>()
+  var restated = List<(Text, Pay)>(), split_up = List<(Phrase, Size)>(), at_own_rate = List<Size>()
   split_by = splits.find(all, restatements)
   for each in restatements {
     invariant have_each_kind_once(phrases)
 
     group = all[each.group]
-    own = pay.restate(group.phrase(terms, is_restated: true), terms)
+    var own = pay.restate(group.phrase(terms, is_restated: true), terms)
+    if split_by.get(each.group) is some(at) {
+      split_up.push((own.phrase, at))
+      bracket = all[at].members[0]
+      if bracket.found.place.bracket is not none
+          and restating.implies_rate(all[at], bracket.pay, own.phrase, terms) {
+        at_own_rate.push(at)
+        own = restating.without_cap(own, terms) else own
+      }
+    }
+
     edit phrase = phrases[each.of] else panic("it's about a used figure")
     if each.is_bracketed {
+      if restating.implies_rate(group, own, phrase, terms) {
+        at_own_rate.push(each.of)
+        own = restating.without_cap(own, terms) else own
+      }
+
       outer = all[each.of].members[0].pay
       inside = restating.itemised(group, own, outer, terms)
       if restating.without_cap(own, terms) is some(at_rate) {
@@ -166,8 +181,15 @@ fn price(
     }
 
     phrases[each.group] = none
-    if split_by.get(each.group) is some(at) { split_up.push((own.phrase, at)) }
     restated.push((group.members[0].found.words, own))
+  }
+
+  // This waits until any other number for super has reached the figure.
+  for at in at_own_rate {
+    invariant have_each_kind_once(phrases)
+
+    edit phrase = phrases[at] else panic("it's a used figure")
+    phrase.parts = restating.with_implied_rate(phrase, terms)
   }
 
   for (package, at) in split_up {

@@ -1,6 +1,6 @@
 // Checks the cap on super that's assumed.
 
-import ../payphrase { standardise, standardise_advertisement }
+import ../payphrase { Advertised, standardise, standardise_advertisement }
 import ../phrase { Period }
 import ../pricing/terms { Terms }
 
@@ -149,16 +149,53 @@ test "a bracket shows that super is inside, whether it adds up with the cap or w
   bracket = "({each("", "base ")}$350k + super)"
   expect one_pay("$380k {bracket}")
     == "base $350,000.00 + super $30,000.00 = package $380,000.00, capped"
-  expect one_pay("$392k {bracket}")
-    == "base $362,000.00 + super $30,000.00 = package $392,000.00, capped"
+  expect one_pay("$392k {bracket}") == "base $350,000.00 + super $42,000.00 = package $392,000.00"
+}
+
+test "a bracket that adds up only without the cap has its figure priced as it is with none" {
+  figure = each("$392k", "$392,000", "$395k", "Up to $392k", "$392k incl. super", "$392k package")
+  bracket =
+    each(" ($350k + super)", " ($350,000 base + super)", " (base $350k)", " = $350k + super")
+  rest = each("", ", 0.8 FTE", " | Plus a 10% bonus", " | Senior: $420k + 12% super")
+  terms = Terms { ..usual, basis: each(Period.all) }
+  text = "Salary {figure}{bracket}{rest}"
+  expect advertised(text, terms) == advertised(text, Terms { ..terms, super_cap: none })
+  expect advertised(text).contains("super at 12%")
+}
+
+test "a rise from that figure has its super, and another figure is still capped" {
+  expect one_pay("$392k ($350k + super), rising to $448k")
+    .starts_with("base $350,000.00 to $400,000.00")
+  expect one_pay("Level 1: $392k ($350k + super) | Level 2: $400k + super")
+    .ends_with("super $42,000.00 to $30,000.00 = package $392,000.00 to $430,000.00, capped")
+}
+
+test "the cap holds if the bracket adds up both ways or neither, or super is on top of the figure" {
+  text = each(
+    "$285,600 ($255k + super)",
+    "$400k ($350k base + super)",
+    "$392k ($350k)",
+    "$392k + super ($350k + super)",
+    "$392k ($350k + super) | Salary $392k + super",
+  )
+  expect one_pay(text).contains("+ super $30,000.00 =") and one_pay(text).ends_with(", capped")
+}
+
+test "a number that's stated for super outranks the bracket's" {
+  text = each(
+    "$392k incl. 10% super ($350k + super)",
+    "$392k ($350k + super) | OTE $500k incl. 10% super",
+  )
+  expect one_pay(text).starts_with("base $356,363.64 + super $35,636.36 = package $392,000.00")
 }
 
 test "its other parts are inside once, however it adds up" {
   bracket = "($350k + super + $10k car + $500 allowance)"
-  expect one_pay("$390,500 {bracket}").ends_with("package $390,500.00, capped")
-  expect one_pay("$402,500 {bracket}").ends_with("package $402,500.00, capped")
-  expect one_pay("{each("$390,500", "$402,500")} {bracket}")
-    .contains("+ super $30,000.00 + car $10,000.00 + allowance $500.00 =")
+  extras = "car $10,000.00 + allowance $500.00"
+  expect one_pay("$390,500 {bracket}")
+    == "base $350,000.00 + super $30,000.00 + {extras} = package $390,500.00, capped"
+  expect one_pay("$402,500 {bracket}")
+    == "base $350,000.00 + super $42,000.00 + {extras} = package $402,500.00"
 }
 
 test "super isn't added again to a total that the advertiser added up" {
@@ -210,6 +247,25 @@ fn Said.write(self) -> Text {
   pick("\nX|\nX| (X)| = X|, rising to X", @style[2]).replace("X", "{name} {@level.words}{parts}")
 }
 
+// Only with a cap is the rate that a bracket implies put among its figure's parts. This puts back
+// the super that such a figure has in `before`.
+fn without_implied_rates(take after: Advertised, before: Advertised) -> Advertised {
+  var result = after
+  if edit result.pay is some(job) and before.pay is some(earlier) {
+    for at in 0..job.used.size {
+      edit parts = job.used[at].phrase.parts
+      implied = parts.find_where(part => part.worth == :percent_between(12, 12)) else continue
+      _ = parts.remove(implied)
+      if earlier.used[at].phrase.parts.first_where(part => part.kind is :superannuation)
+          is some(part) {
+        parts.insert(implied, part)
+      }
+    }
+  }
+
+  result
+}
+
 test "an advertisement lists the cap once, or else has the result that it has with none" (
   figures: Figures,
   basis: Period,
@@ -218,5 +274,5 @@ test "an advertisement lists the cap once, or else has the result that it has wi
   before = standardise_advertisement(text, Terms { ..uncapped, basis }) catch _ { return }
   after = standardise_advertisement(text, Terms { ..usual, basis })
   expect after.figures == before.figures
-  expect after == before or after.description.count(cap_words) == 1
+  expect without_implied_rates(after, before) == before or after.description.count(cap_words) == 1
 }
