@@ -16,6 +16,14 @@ pub fn described(text: Str) -> Text {
 
 pub fn advertised(text: Str) -> Text { standardise_advertisement(text, usual).description }
 
+// Returns the description or the refusal, as a phrase and as an advertisement.
+pub fn outcomes(text: Str) -> (Text, Text) {
+  (
+    standardise(text, usual).description catch refusal { "{refusal}" },
+    advertised(text) catch refusal { "{refusal}" },
+  )
+}
+
 pub fn roles(text: Str) -> Text {
   standardise_advertisement(text, usual).figures.map(figure => "{figure.role}").join(", ")
 }

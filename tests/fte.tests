@@ -1,7 +1,6 @@
 // Checks that "FTE" after a range leaves it one range.
 
-import ../payphrase { standardise }
-import ./calls { advertised, amounts, described, package, pick, usual }
+import ./calls { amounts, described, outcomes, package, pick }
 
 test "a range that's followed by 'FTE' has both its ends" {
   text = each("$80-90k FTE + super", "$80-90k EFT + super", "Salary $80k to $90k FTE")
@@ -40,13 +39,6 @@ fn Range.write(self) -> Text {
   hours =
     pick("|, 0.6 FTE|, pro rata|, 3 days per week| 1 day per week| 20 hours a week", @style[3])
   "{before} {sums} MARK{parts}{hours}"
-}
-
-fn outcomes(text: Str) -> (Text, Text) {
-  (
-    standardise(text, usual).description catch refusal { "{refusal}" },
-    advertised(text) catch refusal { "{refusal}" },
-  )
 }
 
 test "any range gives the same answer before 'FTE' as before '(FTE)'" (range: Range) {

@@ -1,6 +1,8 @@
 // Checks that a loading for leave is paid only on the weeks of leave.
 
-import ./calls { advertised, amounts, described, package }
+import ../payphrase { read }
+import ../phrase { Kind }
+import ./calls { advertised, amounts, described, outcomes, package, pick, priced }
 
 fn is_on_leave(description: Str) -> Bool {
   amounts(description).starts_with("base $90,000.00 +")
@@ -39,4 +41,80 @@ test "so is one of 17.5% that's for something else" {
   description =
     described("$36ph + super + 17.5% {each("casual loading", "loading on afternoon shift")}")
   expect description.contains("+ loading $12,448.80") and package(description) == "$93,614.98"
+}
+
+// An offer with a loading. `style` chooses its figure, its other parts and the loading's place.
+data Offer { rate: Int where 1 <= it <= 50, style: [u8; 4] }
+
+fn Offer.write(self, loading: Str) -> Text {
+  figure = pick("Salary $90k|Pay $36ph|Salary up to $80-90k|Package $112,000", @style[0])
+  parts = pick("| + super| incl. 17% super| + super + 10% bonus", @style[1])
+  layout = pick(
+    " + X| plus X|, including X| (+ X)| (X included)|\nPlus X|. Our benefits include X| + X, 0.6 FTE",
+    @style[2],
+  )
+  figure + parts + layout.replace("X", loading.replace("RATE", "{@rate}%"))
+}
+
+const for_leave = "RATE NAME on annual leave|NAME on leave|RATE NAME during annual leave"
+  + "|RATE NAME paid on all annual leave|NAME of RATE on annual leave|RATE NAME (on Annual Leave)"
+  + "|RATE NAME on 4 weeks of paid leave|RATE NAME while on leave|$2 NAME on your leave"
+  + "|5 weeks annual leave plus NAME|annual leave + RATE NAME|annual leave with a RATE NAME"
+  + "|4 weeks' Annual Leave (plus NAME)|annual leave plus NAME for all staff"
+  + "|17.5% NAME|17.50% NAME|NAME of 17.5%|NAME (17.5%)|17.5% NAME for annual leave"
+
+test "any loading that's for leave is read as 'leave loading' is" (offer: Offer) {
+  text = offer.write(pick(for_leave, offer.style[3]))
+  expect outcomes(text.replace("NAME", "loading"))
+    == outcomes(text.replace("NAME", "leave loading"))
+}
+
+const for_work = "RATE NAME|NAME|17.49% NAME|RATE NAME in lieu of leave|17.5% NAME in lieu of leave"
+  + "|17.5% NAME (in lieu of annual leave)|17.5% NAME, instead of leave|17.5% NAME paid in lieu"
+  + "|17.5% NAME to cover leave|RATE NAME for annual leave|RATE NAME on top of annual leave"
+  + "|no annual leave plus RATE NAME|no annual leave + 17.5% NAME|no paid annual leave + NAME"
+  + "|no sick or annual leave with RATE NAME|in lieu of annual leave, 17.5% NAME"
+  + "|annual leave + RATE NAME in lieu of sick leave|annual leave + RATE NAME on night shift"
+  + "|17.5% NAME on afternoon shift|17.5% NAME for casuals|17.5% NAME (nights)|17.5% site NAME"
+  + "|17.5% NAME when travelling|17.5% NAME after 6pm|night shifts attract a 17.5% NAME"
+  + "|on-call NAME of 17.5%|annual leave and RATE NAME|RATE NAME, 4 weeks annual leave"
+
+test "any other is read as 'casual loading' is" (offer: Offer) {
+  text = offer.write(pick(for_work, offer.style[3]))
+  expect outcomes(text.replace("NAME", "loading"))
+    == outcomes(text.replace("NAME", "casual loading"))
+}
+
+test "a loading that's called casual is one, whatever is beside it" (offer: Offer) {
+  text = offer.write(pick(for_leave, offer.style[3])).replace("NAME", "casual loading")
+  expect not outcomes(text).0.contains("leave loading")
+}
+
+fn loadings(text: Str) -> List<Kind> {
+  read(text).parts.map(part => part.kind).filter(kind => kind.is_loading)
+}
+
+test "a loading that's mentioned twice is still one loading" {
+  (first, later, kind) = each(
+    ("loading", "The loading is 17.5%", Kind.leave_loading),
+    ("loading", "Loading: 17.5%", :leave_loading),
+    ("20% loading", "The loading is paid on annual leave", :leave_loading),
+    ("20% loading", "Our benefits include 20% loading on annual leave", :leave_loading),
+    ("17.5% loading", "Our benefits include loading", :leave_loading),
+    ("20% loading on annual leave", "Our benefits include loading", :leave_loading),
+    ("casual loading", "The loading is 17.5%", :loading),
+    ("17.5% loading", "This loading is in lieu of leave", :loading),
+  )
+  expect loadings("$90k {each("+", "incl.")} {first}. {later}") == [kind]
+}
+
+test "a job may have both loadings" {
+  casual = each("loading", "25% loading", "casual loading", "17.5% casual loading")
+  leave = each("17.5% loading on annual leave", "annual leave plus loading")
+  expect loadings("$36ph + {casual} + {leave}") == [:loading, :leave_loading]
+}
+
+test "a rate that follows the name is the loading's" {
+  expect priced(described("$90k + super + loading of 20% on annual leave"))
+    == priced(described("$90k + super + 20% leave loading"))
 }
