@@ -82,8 +82,13 @@
 - A part's sum may be given twice, once with its period and once without, even if that's a shift or
   the like. It may also be given for two periods, if they come to within 5% of each other in a
   year of 52 five-day, 38-hour weeks. The first is then the one that's priced.
-- "Casual" by itself implies no loading. A bare "loading" is a casual loading, except in
-  "loading dock", "loading and unloading" and the like.
+- "Casual" by itself implies no loading. A bare "loading" is a casual loading, unless README.md's rule
+  makes it leave loading. It's no part in "loading dock", "loading and unloading" and the like.
+- A later mention is the same loading as the one before it if it follows "the" or "this", or has the
+  same number. So it is if either has no number, and the later doesn't say what it's for. A mention that
+  doesn't say takes its kind from the others, so "incl. loading. The loading is 17.5%" has one loading.
+- A loading beside "no annual leave" is in lieu of leave, even at 17.5%. One that follows "annual leave
+  plus" isn't leave loading if it's said to be for a shift or the like.
 - A sum that's added to pay with no figure isn't the figure, as in "Competitive salary + $60k bonus",
   unless it's hourly. Nor is a number after "ID", "ref", "call" or the like, or a phone number.
 - In a single phrase, a second figure is passed over if it only restates the first, in brackets or as

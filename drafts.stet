@@ -1,6 +1,7 @@
 // Builds an advertisement's phrase from a figure's sentence and the sentences that go with it.
 
 import ./phrase { Kind, Part }
+import ./reading/loadings
 import ./reading/reader
 
 // A qualifier is kept whole. Any other sentence only names some extras. The rest of it is left out,
@@ -60,10 +61,11 @@ pub fn Draft.add_blankets(edit self, for_all: Map<Text, Blanket>) {
 // lacks.
 fn restate_for(phrase: Str, part: Part, subject: Str) -> Text? {
   verb = if part.treatment is :included { "includes" } else { "excludes" }
-  in_full = "The {subject} {verb} {part.words}"
+  words = loadings.words_alone(part)
+  in_full = "The {subject} {verb} {words}"
   if not contradicts(phrase, in_full) or not states_side(phrase, part.kind) { return in_full }
 
-  without_side = "Benefits include {part.words}"
+  without_side = "Benefits include {words}"
   if part.worth is :unstated or contradicts(phrase, without_side) { none } else { without_side }
 }
 

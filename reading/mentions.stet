@@ -4,6 +4,7 @@ import ../phrase { Figure, Kind, Sum, Worth }
 import ./items {
   Item, Meaning, Money, Suffix, has_no_ceiling, joins_no_bound, keeps_bounds, meaning_at,
 }
+import ./loadings
 import ./periods
 import ./subjects
 import ./takings
@@ -186,7 +187,9 @@ fn Joiner.read_part(self, at: Size) -> (Meaning, Size)? {
     :word(:kind(kind)) => {
       if @number_after(at) is some((number, last))
           and @meaning(number) is :percent(worth)
-          and @meaning(number + 1) is not :word(:unknown) {
+          and (@meaning(number + 1) is not :word(:unknown)
+            or (kind is :loading | :leave_loading
+              and loadings.is_on_leave(@text, @items, number + 1))) {
         return @with_percent(kind, worth, at, last)
       }
 

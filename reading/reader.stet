@@ -10,6 +10,7 @@ import ./groups
 import ./idioms
 import ./items { Item, Meaning, Money, has_up_to, have_ceilings_of, may_name_package }
 import ./links
+import ./loadings
 import ./mentions
 import ./names
 import ./packages
@@ -81,7 +82,8 @@ pub fn group(text: Str, all: [Token], figure: Figure? = none) -> List<Item> {
 
   gathered = floors.resolve(text, perks.join_sacrifices(text, quantities.gather(all)))
   joined = taxes.claim_gains(text, mentions.join(text, gathered, figure))
-  links.resolve(text, workloads.join(text, idioms.resolve(text, joined)))
+  named = loadings.resolve(text, joined)
+  links.resolve(text, workloads.join(text, idioms.resolve(text, named)))
 }
 
 // The parts are read from `sided`, which differs from `items` if the package is larger than the

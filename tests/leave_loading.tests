@@ -62,6 +62,7 @@ const for_leave = "RATE NAME on annual leave|NAME on leave|RATE NAME during annu
   + "|5 weeks annual leave plus NAME|annual leave + RATE NAME|annual leave with a RATE NAME"
   + "|4 weeks' Annual Leave (plus NAME)|annual leave plus NAME for all staff"
   + "|17.5% NAME|17.50% NAME|NAME of 17.5%|NAME (17.5%)|17.5% NAME for annual leave"
+  + "|RATE NAME on parental leave|during annual leave you get RATE NAME|on leave, RATE NAME"
 
 test "any loading that's for leave is read as 'leave loading' is" (offer: Offer) {
   text = offer.write(pick(for_leave, offer.style[3]))
@@ -78,6 +79,8 @@ const for_work = "RATE NAME|NAME|17.49% NAME|RATE NAME in lieu of leave|17.5% NA
   + "|17.5% NAME on afternoon shift|17.5% NAME for casuals|17.5% NAME (nights)|17.5% site NAME"
   + "|17.5% NAME when travelling|17.5% NAME after 6pm|night shifts attract a 17.5% NAME"
   + "|on-call NAME of 17.5%|annual leave and RATE NAME|RATE NAME, 4 weeks annual leave"
+  + "|17.5% NAME in place of leave|17.5% NAME (no annual leave)|17.5% NAME (public holidays)"
+  + "|17.5% NAME in remote areas"
 
 test "any other is read as 'casual loading' is" (offer: Offer) {
   text = offer.write(pick(for_work, offer.style[3]))
@@ -117,4 +120,14 @@ test "a job may have both loadings" {
 test "a rate that follows the name is the loading's" {
   expect priced(described("$90k + super + loading of 20% on annual leave"))
     == priced(described("$90k + super + 20% leave loading"))
+}
+
+test "a sentence about every figure gives its loading the same kind where it contradicts one" {
+  (loading, name) = each(
+    ("20% NAME on annual leave", "leave loading"),
+    ("17.5% NAME on night shift", "casual loading"),
+  )
+  text =
+    "Level 1: $80k + super\nLevel 2: $90k incl. super\nAll salaries exclude super and {loading}"
+  expect advertised(text.replace("NAME", "loading")) == advertised(text.replace("NAME", name))
 }
