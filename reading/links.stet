@@ -12,9 +12,10 @@ pub fn resolve(text: Str, take items: List<Item>) -> List<Item> {
   claim keeps_bounds(old items, result)
 
   var resolved = items
+  first = resolved.find_where(item => item.meaning is :money(_))
   for sum in 0..resolved.size {
     if resolved[sum].meaning is not :money(_) { continue }
-    name = find_package(text, resolved[..sum]) else continue
+    name = find_package(text, resolved[..sum], follows_figure: first != sum) else continue
     for at in name..sum {
       if resolved[at].meaning is :word(:unknown | :for_hours | :comma) {
         resolved[at].meaning = :word(:filler)
@@ -26,9 +27,9 @@ pub fn resolve(text: Str, take items: List<Item>) -> List<Item> {
 }
 
 // If the items end in a package's name and any words that link it, returns where the name starts.
-pub fn find_package(text: Str, items: [Item]) -> Size? {
+pub fn find_package(text: Str, items: [Item], follows_figure: Bool = false) -> Size? {
   var end = items.size
-  while end > 0 and is_link(text, items, end - 1) { end -= 1 }
+  while end > 0 and is_link(text, items, end - 1, follows_figure) { end -= 1 }
   var start = end
   while subjects.is_in_name(text, items, start - 1) { start -= 1 }
 
@@ -39,13 +40,12 @@ pub fn find_package(text: Str, items: [Item]) -> Size? {
   if is_package and not name.any(item => item.meaning is :word(:base)) { start } else { none }
 }
 
-fn is_link(text: Str, items: [Item], at: Size) -> Bool {
+fn is_link(text: Str, items: [Item], at: Size, follows_figure: Bool) -> Bool {
   match items[at].meaning {
     :word(:pay(_)) => false
     :word(:per(_) | :periodic(_)) => true
     // After another figure, "=" parts the two.
-    :word(:comma) =>
-      spelling(text, items, at) == "=" and not items.any(item => item.meaning is :money(_))
+    :word(:comma) => spelling(text, items, at) == "=" and not follows_figure
     :word(:unknown | :for_hours) => match spelling(text, items, at) {
       // Not so in a job's title, such as "Home Care Package role".
       "role" | "position" | "job" => spelling(text, items, at - 1) is "this" | "the"

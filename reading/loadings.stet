@@ -29,19 +29,22 @@ const reach = 8
 type Purpose = leave | other
 
 // One mention of a loading. `purpose` is what it says that the loading is for.
-data Mention { at: Size, worth: Worth, purpose: Purpose? }
+data Mention { at: Size, purpose: Purpose? }
+
+// One loading, with the first number that its mentions give.
+data Loading { mentions: List<Mention>, worth: Worth }
 
 // Returns the items with leave loading in place of each loading that's for leave.
 pub fn resolve(text: Str, take items: List<Item>) -> List<Item> {
   claim keeps_bounds(old items, result)
 
   var resolved = items
-  for mentions in find(text, resolved) {
-    said = mentions.filter_map(each => each.purpose).first()
-    is_usual = mentions.any(each => each.worth == :percent(usual_leave_rate))
-    for mention in mentions {
-      purpose = mention.purpose else said else if is_usual { Purpose.leave } else { :other }
-      if purpose is :leave and resolved[mention.at].meaning is :part(:loading, worth) {
+  for loading in find(text, resolved) {
+    by_rate: Purpose = if loading.worth == :percent(usual_leave_rate) { :leave } else { :other }
+    shared = loading.mentions.filter_map(each => each.purpose).first() else by_rate
+    for mention in loading.mentions {
+      if (mention.purpose else shared) is :leave
+          and resolved[mention.at].meaning is :part(_, worth) {
         resolved[mention.at].meaning = :part(:leave_loading, worth)
       }
     }
@@ -62,27 +65,29 @@ pub fn words_alone(part: Part) -> Text {
   }
 }
 
-// Returns the mentions of each loading. If two for one loading were given different kinds, it would
-// be counted twice, as in "incl. loading. The loading is 17.5%".
-fn find(text: Str, items: [Item]) -> List<List<Mention>> {
-  var all = List<List<Mention>>()
+// Gathers the mentions of each loading. If they were given different kinds, it would be counted
+// twice, as in "incl. loading. The loading is 17.5%".
+fn find(text: Str, items: [Item]) -> List<Loading> {
+  var all = List<Loading>()
   for at, item in items {
     :part(:loading, worth) = item.meaning else continue
-    mention = Mention { at, worth, purpose: purpose_of(text, items, at) }
+    mention = Mention { at, purpose: purpose_of(text, items, at) }
+    refers_back = spelling(text, items, at - 1) is "the" | "this"
     if edit all.last() is some(earlier)
-        and (spelling(text, items, at - 1) is "the" | "this" or repeats(mention, earlier)) {
-      earlier.push(mention)
+        and (refers_back or repeats(earlier.worth, worth, mention.purpose)) {
+      earlier.mentions.push(mention)
+      if earlier.worth is :unstated { earlier.worth = worth }
     } else {
-      all.push([mention])
+      all.push(Loading { mentions: [mention], worth })
     }
   }
 
   all
 }
 
-fn repeats(later: Mention, earlier: [Mention]) -> Bool {
-  worth = earlier.first_where(each => each.worth is not :unstated)?.worth
-  worth == later.worth or (later.purpose is none and (worth is none or later.worth is :unstated))
+// `purpose` is the later mention's.
+fn repeats(earlier: Worth, later: Worth, purpose: Purpose?) -> Bool {
+  if earlier is :unstated or later is :unstated { purpose is none } else { earlier == later }
 }
 
 fn purpose_of(text: Str, items: [Item], at: Size) -> Purpose? {
