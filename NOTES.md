@@ -23,8 +23,13 @@
     ceiling become an exact pay by being split into its parts. README.md gives the limits on that.
 11. A sum that's not pay, or a penalty rate beside an ordinary one, never moves an end of the pay or
     takes one away. README.md gives the limits on recognising those.
-12. Super that the advertiser gave no number for never exceeds the cap, if one is supplied.
+12. Super that the advertiser gave no number for never exceeds the cap, if one is supplied. A bracket
+    that adds up only without the cap gives it one.
 13. With no cap, or one that lowers nothing, every amount is what the rates alone give.
+14. A figure that's called a package never has super added again, unless the advertiser says that super
+    is on top. README.md gives the limits on recognising that name.
+15. A range that's followed by "FTE" stays one range, and a base in brackets is never cut by what's
+    added to it.
 
 ## Reading
 - A missing period is inferred from the figure's size: hourly below $250, daily below $900, and

@@ -1,4 +1,5 @@
 # Reviews
+Bugs 1, 6, 15, 16 and 19 have been fixed since. The others are open.
 
 ## 2027-01-09, after the cap on super (381ea0a)
 **What I tried.** I ran about 700 hand-written phrases and advertisements through a Rust caller, with
