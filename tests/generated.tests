@@ -233,6 +233,7 @@ const job_fragments = fragments
   + "|Sunday|nights|weekdays|Level 1:|or|=|refer a friend|referral|balance|portfolio|$112k|$63ph"
   + "|$500|Super is included|All rates include super|at least|minimum|\n|\n|,"
   + "|$80 billion|overtime|OT|time and a half|rising to|increasing to|\nIncluding super"
+  + "|total fixed remuneration|valued at|for this role is|$80-90k FTE|17.5% loading|on annual leave"
   + "|salary sacrifice|into super|take-home"
 
 test "any jumble of an advertisement's words gets a one-line result or a refusal" (
