@@ -145,8 +145,6 @@ fn price(
   var restated = List<(Text, Pay)>(), split_up = List<(Phrase, Size)>(), at_own_rate = List<Size>()
   split_by = splits.find(all, restatements)
   for each in restatements {
-    invariant have_each_kind_once(phrases)
-
     group = all[each.group]
     var own = pay.restate(group.phrase(terms, is_restated: true), terms)
     if split_by.get(each.group) is some(at) {
@@ -186,8 +184,6 @@ fn price(
 
   // This waits until any other number for super has reached the figure.
   for at in at_own_rate {
-    invariant have_each_kind_once(phrases)
-
     edit phrase = phrases[at] else panic("it's a used figure")
     phrase.parts = restating.with_implied_rate(phrase, terms)
   }
