@@ -1,7 +1,7 @@
 // Checks that base pay in brackets isn't cut by what's added to it.
 
 import ../payphrase { standardise }
-import ./calls { advertised, amounts, described, package, pick, usual }
+import ./calls { advertised, amounts, described, in_each_call, package, pick, usual }
 
 const split = "base $100,000.00 + super $12,000.00 = package $112,000.00"
 
@@ -45,9 +45,12 @@ const added = " + X| plus X|, X| and X| with X| excl. X| (+ X)"
 test "any base has the same parts in brackets as it has without them" (offer: Offer) {
   text = offer.write("{added}| incl. X|, including X| (X included)")
   (before, inside) = each(("Analyst", ""), ("Package", ""), ("Salary", "circa "))
-  meant = described("{before} {inside}{text}")
-  expect described("{before} ({inside}{text})") == meant
-  expect described("{before} [{inside}{text}]") == meant
+  meant = in_each_call("{before} {inside}{text}")
+  expect in_each_call("{before} ({inside}{text})") == meant
+  expect in_each_call("{before} [{inside}{text}]") == meant
+
+  // A new sentence starts at "p.a. Base", and an advertisement may leave that one out.
+  if not text.contains("p.a. Base") { expect meant.all(each => each == meant[0]) }
 }
 
 test "nothing that's added to a base in brackets lowers it" (offer: Offer) {

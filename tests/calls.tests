@@ -5,13 +5,17 @@ import ../pricing/terms { Terms }
 
 pub const usual = Terms { super_rate: 12, loading_rate: 25, hours_per_week: 38, super_cap: 30_000 }
 
+// Returns the description as a phrase, as an advertisement, and as the phrase that's found in one.
+pub fn in_each_call(text: Str) -> List<Text> {
+  [phrase] = find_phrases(text, usual) else panic("there's one figure")
+  [standardise(text, usual).description, advertised(text), standardise(phrase, usual).description]
+}
+
 // Returns the description, which every call has to agree on.
 pub fn described(text: Str) -> Text {
-  description = standardise(text, usual).description
-  expect advertised(text) == description
-  expect find_phrases(text, usual).map(each => standardise(each, usual).description)
-    == [description]
-  description
+  all = in_each_call(text)
+  expect all[1] == all[0] and all[2] == all[0]
+  all[0]
 }
 
 pub fn advertised(text: Str) -> Text { standardise_advertisement(text, usual).description }
