@@ -74,10 +74,13 @@ fn a_megabyte_of_figures_has_one_pay() {
 
 #[test]
 fn a_megabyte_of_capped_figures_has_one_pay() {
-    let figures: Vec<_> = (0..25_000)
-        .map(|n| format!("Salary ${} (${} + super)", 392_000 + n, 350_000 + n))
-        .collect();
-    let output = run(figures.join("\n").as_bytes());
-    assert_eq!(output.matches("super capped").count(), 1);
-    assert!(output.ends_with("$404499.50 per year.\n"));
+    // The second's brackets add up only without the cap, which lifts it.
+    for (total, times_listed, median) in [(380_000, 1, "$392499.50"), (392_000, 0, "$404499.50")] {
+        let figures: Vec<_> = (0..25_000)
+            .map(|n| format!("Salary ${} (${} + super)", total + n, 350_000 + n))
+            .collect();
+        let output = run(figures.join("\n").as_bytes());
+        assert_eq!(output.matches("super capped").count(), times_listed);
+        assert!(output.ends_with(&format!("{median} per year.\n")));
+    }
 }
