@@ -1,35 +1,25 @@
 # Notes
 
-## Open questions
-- Does the bracket in "$392k package ($350k + super)" lift the cap, as it does without "package"? There
-  the bracket is the used figure. It's taken to, since both sums are given, so the package is $392,000.
-
 ## Rules that must always hold
-1. A component that the figure includes is never added a second time.
+README.md gives the limits on recognising the words for each, and the wordings that are known to break one.
+
+1. A component that the figure includes is never added a second time. That covers the super in a figure
+   that's called a package, unless the advertiser says that super is on top.
 2. Base pay plus the components equals the package, to the cent.
-3. A phrase that says "up to" never gains a lower bound.
+3. An "up to" never gains a lower bound, whether it's in a phrase, or in an advertisement's used figure
+   or its repeat. Nor does a ceiling become an exact pay by being split into its parts.
 4. Every inferred period and every assumed rate is listed with the result.
 5. A phrase that can't be understood is refused with a reason, and words that were passed over are
    listed. No advertisement stops the batch.
-6. Base pay is never lowered by what something on top of it, or larger than it, includes. README.md
-   gives the limits on recognising those.
-7. A sentence about duties, leave or benefits never lowers base pay by saying "include".
-   README.md gives the limit on telling such a sentence apart.
-8. A part whose period is stated beside its name or its sum is never priced for a different period.
-   README.md gives the limits on recognising that period.
-9. An advertisement has at most one pay. Each end of it is the whole breakdown of a used figure, and
+6. Base pay is never lowered by what's added to it, even in brackets, or by what something else includes.
+   That may be a group on top of it, a larger package, duties, leave or benefits.
+7. A part whose period is stated beside its name or its sum is never priced for a different period.
+8. An advertisement has at most one pay. Each end of it is the whole breakdown of a used figure, and
    no figure that was found goes unlisted. Rules 1, 2 and 4 hold for that pay too.
-10. If a used figure or its repeat says "up to", the advertisement's pay has no lower bound. Nor does a
-    ceiling become an exact pay by being split into its parts. README.md gives the limits on that.
-11. A sum that's not pay, or a penalty rate beside an ordinary one, never moves an end of the pay or
-    takes one away. README.md gives the limits on recognising those.
-12. Super that the advertiser gave no number for never exceeds the cap, if one is supplied. A bracket
-    that adds up only without the cap gives it one.
-13. With no cap, or one that lowers nothing, every amount is what the rates alone give.
-14. A figure that's called a package never has super added again, unless the advertiser says that super
-    is on top. README.md gives the limits on recognising that name.
-15. A range that's followed by "FTE" stays one range, and a base in brackets is never cut by what's
-    added to it.
+9. A sum that's not pay, or a penalty rate beside an ordinary one, never moves an end of the pay or
+   takes one away. Nor does "FTE" after a range break it in two.
+10. Super that the advertiser gave no number for never exceeds a supplied cap, and a cap that lowers
+    nothing changes no amount. A bracket that adds up only without the cap gives super a number.
 
 ## Reading
 - A missing period is inferred from the figure's size: hourly below $250, daily below $900, and
@@ -59,7 +49,7 @@
   and "not over $90k". They never turn an "up to" into a floor.
 - "FTE" or "EFT" after a range of money means what it does in brackets. A bare number before it isn't
   the top of a range if it's too small, as in "$90k - 0.6 FTE", or if it comes between a spaced dash and
-  other words, as in "$90k - 120 FTE staff". In "FTE 0.6", the number is still the job's share.
+  other words, as in "$90k - 120 FTE staff". A number after it, as in "FTE 0.6", is the job's share.
 - "$80k+" is a floor, but "$80k+ super" isn't.
 - The words that link a package's name to its sum aren't listed as unread, and a period beside that
   name is the figure's, as in "Monthly package valued at $9,000". "$112k FTE package" is a package too.
@@ -87,8 +77,8 @@
 - A part's sum may be given twice, once with its period and once without, even if that's a shift or
   the like. It may also be given for two periods, if they come to within 5% of each other in a
   year of 52 five-day, 38-hour weeks. The first is then the one that's priced.
-- "Casual" by itself implies no loading. A bare "loading" is a casual loading, unless README.md's rule
-  makes it leave loading. It's no part in "loading dock", "loading and unloading" and the like.
+- "Casual" by itself implies no loading, and "loading" is no part in "loading dock", "loading and
+  unloading" and the like.
 - A later mention is the same loading as the one before it if it follows "the" or "this", or has the
   same number. So it is if either has no number, and the later doesn't say what it's for. A mention that
   doesn't say takes its kind from the others, so "incl. loading. The loading is 17.5%" has one loading.
@@ -99,10 +89,7 @@
 - In a single phrase, a second figure is passed over if it only restates the first, in brackets or as
   a package or OTE. Otherwise the phrase is refused.
 - "Net" isn't pay after tax in "10% bonus on net profit" and the like.
-- In a sentence that names salary packaging or salary sacrifice, "take-home", "net" or the like makes a
-  figure pay after tax only from beside it or its name for pay. Elsewhere there it's listed as unread.
-- A sum or a percentage that's sacrificed into super is that unpriced benefit's. It's neither a figure
-  nor the employer's super, and "salary sacrifice into super" with no number gives super no side.
+- "Salary sacrifice into super" with no number gives super no side.
 - Other currencies, pay after tax, pay per shift or the like, backward ranges, a part that's both
   included and added, and amounts over a trillion dollars are refused.
 - Small connecting words, and ones such as "circa" and "negotiable", aren't listed as unread.
@@ -197,7 +184,7 @@ none. A sum of super doesn't grow, so "$80k + $9,600 super, rising to $90k" has 
 
 A sentence with no figure that gives super's side reaches every used figure that states none, unless
 it follows a restated figure. So does a line that holds only that side, with or without a rate or
-brackets. The batch job counts each advertisement once.
+brackets.
 
 README.md gives the limits of the labels. These are the other details.
 - After a sentence with several figures, a sentence goes with the last, but not with a bracket that
@@ -229,18 +216,12 @@ README.md gives the limits of the labels. These are the other details.
   none for a figure within 1% of that whose super is only assumed on top, as in "$100k + super = $112k".
 
 ## Pricing
-- Sums are converted to the basis and then split. Half a cent rounds up, and base pay takes up the
-  rounding of included components.
-- Super is paid on base pay and loadings. It isn't paid on bonuses, commission or allowances here,
-  though the law often requires that.
-- Percentages other than super are of base pay, unless they're of sales or the like. Leave loading is
-  paid only on the weeks of leave.
+- Half a cent rounds up, and base pay takes up the rounding of included components.
+- Super isn't paid on bonuses, commission or allowances here, though the law often requires that.
 - Included super isn't paid again on a loading that's on top.
 - A part isn't priced if it's a ceiling, a range, over 100%, or has no number and no supplied rate.
   Nor are one-off or occasional benefits, discounts, salary packaging, or GST. README.md gives the
   exception for super's percentage. Two bounds or ranges for that allow the rates that both do.
-- Super whose percentage is a floor is priced at that floor or the supplied rate, whichever is higher,
-  and that rate is listed as assumed.
 - An extra's sum with no period, beside it or its name, is yearly beside a yearly figure, and
   otherwise isn't priced.
 - Without "pro rata", a part-time job's yearly figure is taken to be for full-time hours, and a
@@ -253,8 +234,8 @@ README.md gives the limits of the labels. These are the other details.
 
 ## The cap on super
 README.md gives the rule. These are its details.
-- Included super is capped too. The figure stays as it is, and is split as if it included a sum of
-  super that's equal to the cap. So base pay rises, and so does any percentage of it.
+- A figure whose included super is capped is split as if it included a sum of super that's equal to the
+  cap. So base pay rises, and so does any percentage of it.
 - Super is compared with the cap on the result's basis, once both are rounded to the cent. If it's
   lowered, the hours, days and weeks that converted the cap are listed too.
 - On an hourly or daily basis, a part-time job's whole cap is spread over its own hours or days. A
@@ -263,12 +244,12 @@ README.md gives the rule. These are its details.
   that's passed over, or that only another figure has, doesn't lift the cap.
 - A figure that's refused with no cap, as too large or as less than its parts, is refused with one.
 - Penalty rates are compared, and an excess is measured, by the capped packages.
-- A bracket that shows super to be inside the figure before it, and adds up to within 1% only without
-  the cap, gives super a number. So "$392k ($350k + super)" is priced as it is with no cap, and so is a
-  rise from it. The supplied rate is still listed as assumed. What follows "=" counts as a bracket.
+- A bracket lifts the cap after a package too, as in "$392k package ($350k + super)", though there the
+  bracket is the used figure. A rise from such a figure has no cap either. The supplied rate is listed as
+  assumed, and what follows "=" counts as a bracket.
 - An advertiser may have added up with the cap or without it, so either counts for a bracket's
-  contents, and for whether it splits up a ceiling. Super is inside both "$380k ($350k + super)" and "$392k ($350k + super)". Likewise the
-  last figure in "$350k + super = $392k" is still the package, and its excess is $12,000.
+  contents, and for whether it splits up a ceiling. Likewise the last figure in "$350k + super = $392k"
+  is the package, and its excess is $12,000.
 - The cap is listed if it lowers any used figure's super, even between the ends of the pay. For a
   figure that's set aside, it's listed only if that changes an excess, what a bracket shows to be
   inside, whether it splits up a ceiling, or which penalty rate is the lowest.
