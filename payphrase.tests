@@ -552,3 +552,38 @@ test "super whose percentage is a floor is priced, and its rate is listed" {
   )
   expect amounts(text) == meant and described(text).contains("super at {rate}%")
 }
+
+test "the terms say how many hours make a job's own week full-time" {
+  text = "$90k + super, 36 hours a week"
+  expect standardise(text, usual).pay.part_time is none
+  expect described(text).contains("36 hours in a full-time week")
+  expect standardise(text, Terms { ..usual, full_time_from: 38 }).description
+    .contains("At 0.9474 FTE: base $85,263.16 + super $10,231.58 = package $95,494.74")
+}
+
+test "the terms say how large a daily rate can be" {
+  capped = Terms { ..usual, super_cap: 30_000 }
+  expect standardise("$1,000 + super", capped) fails :unclear_period
+
+  result = standardise("$1,000 + super", Terms { ..capped, daily_below: 1_200 })
+  expect result.description.contains("base $260,000.00 + super $30,000.00 = package $290,000.00")
+  expect result.pay.assumptions.has(:period(:day))
+  expect result.pay.assumptions.has(:super_cap(30_000))
+}
+
+test "a refusal to price a phrase or an advertisement is put in words" {
+  expect (described("$50,000 incl. $60,000 car allowance") catch refusal { "{refusal}" })
+    == "the included parts come to more than the figure"
+
+  (text, meant) = each(
+    (
+      "Junior salary up to $80,000\nSenior salary from $100,000",
+      "one figure is a ceiling and another is a floor, so there's no bound",
+    ),
+    (
+      "Salary $90k, 0.6 FTE\nSalary $90k, 0.8 FTE",
+      "the advertisement contradicts itself about hours",
+    ),
+  )
+  expect (standardise_advertisement(text, usual).description catch refusal { "{refusal}" }) == meant
+}

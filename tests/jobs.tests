@@ -934,3 +934,40 @@ test "a business's sum doesn't take the salary with it as the top of a range" {
   expect amounts(text) == as_phrase(figure) and roles(text) == "used, not_pay"
   expect roles(each("Projects: $500k - $20m builds", "Salary $5-20m projects")) == ""
 }
+
+test "'Super is included' reaches every level of an advertisement, but only one of its phrases" {
+  text = "Level 1 salary: $89,600\nLevel 2 salary: $112,000\nSuper is included"
+  expect package(text) == "$89,600.00 to $112,000.00"
+
+  phrases = find_phrases(text, usual)
+  expect phrases == ["Level 1 salary: $89,600", "Level 2 salary: $112,000; Super is included"]
+  expect as_phrase(phrases[0]).ends_with("= package $100,352.00")
+  expect as_phrase(phrases[1]).ends_with("= package $112,000.00")
+}
+
+test "a bracket adds up to its figure if neither is over 1% more than the other" {
+  (figure, meant) = each(
+    ("$113,120", "base $101,000.00 + super $12,120.00 = package $113,120.00"),
+    ("$110,892", "base $99,010.71 + super $11,881.29 = package $110,892.00"),
+    ("$113,121", "base $113,121.00 + super $13,574.52 = package $126,695.52"),
+    ("$110,891", "base $110,891.00 + super $13,306.92 = package $124,197.92"),
+  )
+  text = "Salary {figure} ($100,000 + super)"
+  expect amounts(text) == meant and roles(text) == "used, restated"
+}
+
+test "a sum of super doesn't grow with a rise" {
+  text = "$80k + $9,600 super, rising to $90k"
+  expect amounts(text)
+    == "base $80,000.00 to $90,000.00 + super $9,600.00 = package $89,600.00 to $99,600.00"
+  expect roles(text) == "used, used"
+}
+
+test "an excess is given on the result's basis" {
+  monthly = Terms { ..usual, basis: :month }
+  expect standardise_advertisement("Base salary $80k + super\nOTE $140k", monthly).description
+    .starts_with(
+      "Full-time: base $6,666.67 + super $800.00 = package $7,466.67 per month."
+        + " Unexplained: $4,200.00 of "
+    )
+}

@@ -98,3 +98,9 @@ test "no linking words make a package of a salary, or of a job's pay" (
   ).replace("LINK", pick(links, style[1]))
   expect priced(described("{name} {offer.write()}")) == described("Salary {offer.write()}")
 }
+
+test "a period beside the name is the figure's, and the linking words aren't listed as unread" {
+  expect described("Monthly package valued at $9,000")
+    == "Full-time: base $96,428.57 + super $11,571.43 = package $108,000.00 per year."
+      + " Assumed: super at 12%; super is included."
+}

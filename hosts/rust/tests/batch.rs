@@ -30,6 +30,14 @@ fn each_advertisement_is_counted_once() {
 }
 
 #[test]
+fn lines_may_end_in_crlf_and_an_empty_advertisement_is_not_counted() {
+    let output = run(b"$80k + super\r\n---\r\n$90k + super\r\n---\r\n---\r\nUp to $200k\r\n---\r\n");
+    assert!(output.contains("Advertisements: 3, of which 0 gave no pay."));
+    assert!(output.contains("Pays: 2 bounded, 1 open-ended, 0 refused."));
+    assert!(output.ends_with("$95200.00 per year.\n"));
+}
+
+#[test]
 fn assumed_super_is_capped() {
     let output = run(b"$350,000 + super");
     assert!(output.contains("super at 12%; super capped at $30,000.00 a year."));
