@@ -8,6 +8,7 @@ import ../pricing/terms { Terms }
 import ../reading/repeats
 import ./groups { Group, Member }
 import ./job_pay
+import ./margins { exceeds, is_near }
 
 // The numbers are positions among the groups. `of` is the used figure that it's about.
 pub data Restatement { group: Size, of: Size, is_bracketed: Bool }
@@ -154,13 +155,6 @@ fn as_guesses(
       worth: if loses_sum { :unstated } else { part.worth },
     }
   })
-}
-
-// By over 1%.
-fn exceeds(amount: Amount, other: Amount) -> Bool { amount.units * 100 > other.units * 101 }
-
-fn is_near(amount: Amount, other: Amount) -> Bool {
-  not exceeds(amount, other) and not exceeds(other, amount)
 }
 
 pub fn is_capped(priced: Pay) -> Bool { priced.assumptions.any(each => each is :super_cap(_)) }

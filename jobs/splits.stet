@@ -8,6 +8,7 @@ import ../pricing/pay { Pay }
 import ../pricing/terms { Terms }
 import ./groups { Group }
 import ./job_pay
+import ./margins
 import ./restating { Restatement }
 
 // Returns the figure that splits each restated package that has one, as positions among the groups.
@@ -54,6 +55,6 @@ fn comes_to(parts: Pay, ceiling: Breakdown) -> Bool {
     .filter(each => each.kind is :superannuation and each.treatment is :added)
     .sum(each => each.amount.units)
   [end.package.units, end.package.units - super_on_top].any(total => {
-    [ceiling.advertised, ceiling.package].any(sum => (total - sum.units).abs() * 100 <= sum.units)
+    [ceiling.advertised, ceiling.package].any(sum => margins.is_near_ceiling(total, sum))
   })
 }
