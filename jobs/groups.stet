@@ -40,8 +40,9 @@ pub fn price(draft: Draft, terms: Terms, start: Start? = none) -> Pay {
 fn read(text: Str, terms: Terms, start: Start?, is_called_package: Bool) -> Phrase {
   claim if succeeds { has_each_kind_once(result.parts) }
 
-  phrase = salaries.settle(reader.read_in_full(text, is_called_package), terms)
-  if start is some(earlier) { rises.carry_over(phrase, earlier, terms) } else { phrase }
+  var phrase = salaries.settle(reader.read_in_full(text, is_called_package), terms)
+  if start is some(earlier) { rises.carry_over(edit phrase, earlier, terms) }
+  phrase
 }
 
 // Returns the phrase, ready to have its parts matched with another's.
@@ -78,6 +79,9 @@ pub fn members_in_order(all: [Group]) -> List<(Size, read Member)> {
   in_order.sort_by_int(each => each.1.at)
   in_order
 }
+
+// Returns the figure's words where it's first given.
+pub fn Group.words(self) -> Str { @members[0].found.words }
 
 pub fn Group.is_base(self) -> Bool { @members.any(member => member.found.label.name is :base) }
 

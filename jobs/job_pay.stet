@@ -5,6 +5,7 @@ import ../pricing/assumption { Assumption }
 import ../pricing/breakdown { Breakdown }
 import ../pricing/money { Amount }
 import ../pricing/pay { PartTime, Pay, PayRange }
+import ../pricing/terms { Terms }
 import ../refusal { Refusal }
 import ../rules
 import ../rules/jobs
@@ -28,6 +29,11 @@ pub data JobPay {
 
 // What a restated figure's highest package has beyond the pay's, with that figure's words.
 pub data Unexplained { words: Text, amount: Amount }
+
+// Lists the cap for something that it changed, though it may have lowered no used figure's super.
+pub fn JobPay.list_cap(edit self, terms: Terms) {
+  if terms.super_cap is some(cap) { @assumptions.push_unique(:super_cap(cap)) }
+}
 
 pub fn combine(used: [Pay]) -> JobPay {
   require not used.is_empty()

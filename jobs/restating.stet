@@ -6,6 +6,7 @@ import ../pricing/money { Amount }
 import ../pricing/pay { Pay }
 import ../pricing/terms { Terms }
 import ../reading/repeats
+import ./caps { BothWays }
 import ./groups { Group, Member }
 import ./job_pay
 import ./margins { exceeds, is_near }
@@ -102,8 +103,8 @@ fn add_up(bracket: Group, priced: Pay, whole: Amount) -> (Amount, List<Part>) {
 
 // Says whether a bracket shows super to be inside the `outer` figure, and adds up to it only
 // without the cap, as in "$392k ($350k + super)". The two sums then give super a number.
-pub fn implies_rate(bracket: Group, priced: Pay, outer: Phrase, terms: Terms) -> Bool {
-  at_rate = without_cap(priced, terms) else return false
+pub fn implies_rate(bracket: Group, priced: BothWays<Pay>, outer: Phrase, terms: Terms) -> Bool {
+  at_rate = priced.without_cap else return false
   is_on_top = outer.parts.any(
     part => part.kind is :superannuation
       and part.treatment is :added
@@ -114,7 +115,7 @@ pub fn implies_rate(bracket: Group, priced: Pay, outer: Phrase, terms: Terms) ->
   not is_on_top
     and inside.any(part => part.kind is :superannuation)
     and is_near(total, whole)
-    and not is_near(add_up(bracket, priced, whole).0, whole)
+    and not is_near(add_up(bracket, priced.with_cap, whole).0, whole)
 }
 
 // Gives super the supplied rate as its own number, unless it has one. As a range, that's never
@@ -157,22 +158,12 @@ fn as_guesses(
   })
 }
 
-pub fn is_capped(priced: Pay) -> Bool { priced.assumptions.any(each => each is :super_cap(_)) }
-
-// Returns what a figure comes to with no cap, or none if the cap doesn't lower its super. That may
-// be how the advertiser added it up.
-pub fn without_cap(priced: Pay, terms: Terms) -> Pay? {
-  if not is_capped(priced) { return none }
-  pay.restate(priced.phrase, Terms { ..terms, super_cap: none })
-}
-
-// `package` is the pay's highest, and `uncapped` is its highest with no cap. Nothing is unexplained
-// in "$100k + super = $112k", though super would be assumed to be on top of the second figure if it
-// stood alone.
-pub fn excess(restated: Pay, package: Amount, uncapped: Amount) -> Amount? {
+// `package` is the pay's highest. Nothing is unexplained in "$100k + super = $112k", though super
+// would be assumed to be on top of the second figure if it stood alone.
+pub fn excess(restated: Pay, package: BothWays<Amount>) -> Amount? {
   end = job_pay.highest([restated])
   is_the_package = restated.assumptions.has(:treatment(:superannuation, :added))
-    and (is_near(end.advertised, package) or is_near(end.advertised, uncapped))
+    and (is_near(end.advertised, package.with_cap) or is_near(end.advertised, package.uncapped()))
   own = if is_the_package { end.advertised } else { end.package }
-  if exceeds(own, package) { Amount.of(own - package) } else { none }
+  if exceeds(own, package.with_cap) { Amount.of(own - package.with_cap) } else { none }
 }

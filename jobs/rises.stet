@@ -108,12 +108,12 @@ fn takes_period(later: Phrase, earlier: Phrase) -> Bool {
 
 fn states_period(phrase: Phrase) -> Bool { (phrase.period else phrase.shared_period) is not none }
 
-// Gives the later figure the earlier's period, name, parts and hours, where it states none itself.
-pub fn carry_over(take later: Phrase, start: Start, terms: Terms) -> Phrase {
-  claim if succeeds and has_each_kind_once(later.parts) { has_each_kind_once(result.parts) }
+// Gives the later figure's `phrase` the earlier's period, name, parts and hours, where it states
+// none itself.
+pub fn carry_over(edit phrase: Phrase, start: Start, terms: Terms) {
+  claim if has_each_kind_once(old phrase.parts) { has_each_kind_once(phrase.parts) }
 
   earlier = start.phrase
-  var phrase = later
 
   // A period that's inferred for both is left to be listed for both.
   is_inferred =
@@ -142,7 +142,6 @@ pub fn carry_over(take later: Phrase, start: Start, terms: Terms) -> Phrase {
   })
 
   phrase.parts = repeats.join(phrase.parts, offered)
-  phrase
 }
 
 // Returns as much of the earlier figure's part as the later's `own` parts don't contradict.

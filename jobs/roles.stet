@@ -1,18 +1,18 @@
 // Gives each of an advertisement's figures a role, and prices those that are used.
 
-import ../phrase { Phrase, Sum, has_each_kind_once }
+import ../phrase { Sum }
 import ../pricing/pay { Pay }
 import ../pricing/terms { Terms }
-import ../reading/repeats
 import ../refusal { Refusal }
 import ../rules/jobs
+import ./caps
 import ./figures { Findings }
 import ./groups { Group, Member }
-import ./job_pay { JobPay, Unexplained }
-import ./restating { Restatement }
-import ./rises { Start }
+import ./job_pay { JobPay }
+import ./restating
+import ./rises
 import ./sides { Side }
-import ./splits
+import ./used
 
 pub type Role =
   // It's for referring someone, is a balance, a portfolio, turnover or revenue, or is a business's
@@ -77,11 +77,11 @@ pub fn assign(findings: Findings, terms: Terms) -> Outcome {
   }
 
   ordinary = readable.filter(member => roles[member.at] is not :penalty)
-  var is_cap_used = false
-  var all = if ordinary.is_empty() {
-    [lowest(readable, findings.sides, terms, edit is_cap_used)]
+  var (all, depends_on_cap) = if ordinary.is_empty() {
+    (group, differs) = lowest(readable, findings.sides, terms)
+    ([group].list(), differs)
   } else {
-    groups.gather(ordinary, terms)
+    (groups.gather(ordinary, terms), false)
   }
 
   restatements = restating.find(all)
@@ -102,156 +102,21 @@ pub fn assign(findings: Findings, terms: Terms) -> Outcome {
     group.give_side(for_used, terms)
   }
 
-  var job = price(all, restatements, terms, edit is_cap_used)
-  if is_cap_used and terms.super_cap is some(cap) { job.assumptions.push_unique(:super_cap(cap)) }
+  var job = used.price(all, restatements, terms)
+  if depends_on_cap { job.list_cap(terms) }
   if ordinary.is_empty() { job.assumptions.push(:penalty_rate) }
   Outcome { roles, pay: job }
 }
 
-// The figure that a rise starts from may have gained parts from its repeats, or from a bracket.
-fn carry_into_rises(all: [Group], edit phrases: List<Phrase?>, terms: Terms) {
-  claim if have_each_kind_once(old phrases) { have_each_kind_once(phrases) }
-
-  group_of = Map.of_pairs(
-    List
-      .filled_by(all.size, at => at)
-      .flat_map(at => all[at].members.map(member => (member.at, at)))
-  )
-  for at, group in all {
-    for start in group.members.filter_map(member => member.found.start) {
-      earlier = phrases[group_of.get(start.at) else continue] else continue
-      later = phrases[at].take() else continue
-      phrases[at] = rises.carry_over(later, Start { ..start, phrase: earlier }, terms)
-    }
-  }
-}
-
-spec fn have_each_kind_once(phrases: [Phrase?]) -> Bool {
-  every each in phrases {
-    if each is some(phrase) { has_each_kind_once(phrase.parts) }
-  }
-}
-
-// Sets `is_cap_used` if the cap changes what a restated figure gives.
-fn price(
-  all: [Group],
-  restatements: [Restatement],
-  terms: Terms,
-  edit is_cap_used: Bool,
-) -> JobPay {
-  claim if succeeds { jobs.are_kept_by(result, terms) }
-
-  var phrases: List<Phrase?> = all.map(group => some(group.phrase(terms)))
-  var restated = List<(Text, Pay)>(), split_up = List<(Phrase, Size)>(), at_own_rate = List<Size>()
-  split_by = splits.find(all, restatements)
-  for each in restatements {
-    group = all[each.group]
-    var own = pay.restate(group.phrase(terms, is_restated: true), terms)
-    if split_by.get(each.group) is some(at) {
-      split_up.push((own.phrase, at))
-      bracket = all[at].members[0]
-      if bracket.found.place.bracket is not none
-          and restating.implies_rate(all[at], bracket.pay, own.phrase, terms) {
-        at_own_rate.push(at)
-        own = restating.without_cap(own, terms) else own
-      }
-    }
-
-    edit phrase = phrases[each.of] else panic("it's about a used figure")
-    if each.is_bracketed {
-      if restating.implies_rate(group, own, phrase, terms) {
-        at_own_rate.push(each.of)
-        own = restating.without_cap(own, terms) else own
-      }
-
-      outer = all[each.of].members[0].pay
-      inside = restating.itemised(group, own, outer, terms)
-      if restating.without_cap(own, terms) is some(at_rate) {
-        phrase.parts = repeats.join(phrase.parts, restating.itemised(group, at_rate, outer, terms))
-        if repeats.join(phrase.parts, inside) != phrase.parts { is_cap_used = true }
-      }
-
-      phrase.parts = repeats.join(phrase.parts, inside)
-    }
-
-    if group.is_package() {
-      phrase.parts = repeats.join(phrase.parts, restating.contents(group, own, phrase, terms))
-    }
-
-    phrases[each.group] = none
-    restated.push((group.members[0].found.words, own))
-  }
-
-  // This waits until any other number for super has reached the figure.
-  for at in at_own_rate {
-    edit phrase = phrases[at] else panic("it's a used figure")
-    phrase.parts = restating.with_implied_rate(phrase, terms)
-  }
-
-  for (package, at) in split_up {
-    invariant have_each_kind_once(phrases)
-
-    edit phrase = phrases[at] else panic("it's a used figure")
-    keep_ceiling(edit phrase, all[at].members[0].found.words, package, terms, edit is_cap_used)
-  }
-
-  carry_into_rises(all, edit phrases, terms)
-  used = phrases.filter_map(phrase => phrase).map(phrase => pay.restate(phrase, terms))
-  unexplained = excesses(restated, used, terms)
-  if restated.any(((_, own)) => restating.is_capped(own)) {
-    at_rate = restated.map(((words, own)) => (words, restating.without_cap(own, terms) else own))
-    if excesses(at_rate, used, terms) != unexplained { is_cap_used = true }
-  }
-
-  JobPay { ..job_pay.combine(used), unexplained }
-}
-
-// Makes a ceiling of a used figure that only splits up a package's ceiling. The advertiser may have
-// added it up with the cap or without it.
-fn keep_ceiling(
-  edit used: Phrase,
-  words: Str,
-  package: Phrase,
-  terms: Terms,
-  edit is_cap_used: Bool,
-) {
-  claim used.parts == old used.parts
-
-  if not splits.fills_ceiling(package, used, words, Terms { ..terms, super_cap: none }) {
-    if not splits.fills_ceiling(package, used, words, terms) { return }
-    is_cap_used = true
-  }
-
-  used.figure = :up_to(used.figure.highest())
-}
-
-// Each restated figure comes with its words.
-fn excesses(restated: [(Text, Pay)], used: [Pay], terms: Terms) -> List<Unexplained> {
-  if restated.is_empty() { return [] }
-
-  package = job_pay.highest(used).package
-  uncapped = job_pay.highest(used.map(each => restating.without_cap(each, terms) else each)).package
-  restated.filter_map(((words, own)) => {
-    Unexplained { words, amount: try restating.excess(own, package, uncapped) }
-  })
-}
-
-// Each is compared as it would be priced if it were used. Sets `is_cap_used` if the cap changes
-// which is the lowest.
-fn lowest(
-  penalty_rates: [Member],
-  all_sides: [Side],
-  terms: Terms,
-  edit is_cap_used: Bool,
-) -> Group {
+// Each is compared as it would be priced if it were used. Also says whether the cap changes which
+// is the lowest.
+fn lowest(penalty_rates: [Member], all_sides: [Side], terms: Terms) -> (Group, Bool) {
   for_used = sides.for_used(all_sides, Set())
   var all = penalty_rates.map(member => Group { members: [member] })
   for edit group in all { group.give_side(for_used, terms) }
-  pays = all.map(group => group.members[0].pay)
-  at = position_of_lowest(pays)
-  at_rate = pays.map(each => restating.without_cap(each, terms) else each)
-  if position_of_lowest(at_rate) != at { is_cap_used = true }
-  all[at]
+  pays = caps.together(all.map(group => caps.both_ways(group.members[0].pay, terms)))
+  at = pays.map(position_of_lowest)
+  (all[at.with_cap], at.differ())
 }
 
 fn position_of_lowest(pays: [Pay]) -> Size {
