@@ -28,6 +28,11 @@ pub fn Member.period(self, terms: Terms) -> Period {
   gaps.settle_period(@pay.phrase, terms) catch _ { panic("it has been priced") }
 }
 
+// Returns its highest sum, if that's for an hour.
+pub fn Member.hourly_sum(self, terms: Terms) -> Sum? {
+  if @period(terms) is :hour { @pay.phrase.figure.highest() } else { none }
+}
+
 // A figure, and then its repeats.
 pub data Group { members: List<Member> } where not members.is_empty()
 

@@ -56,6 +56,9 @@ pub fn find(all: [Group]) -> List<Restatement> {
   found.sorted_by(each => each.group)
 }
 
+// Returns the positions of the groups that are restated.
+pub fn groups_of(all: [Restatement]) -> Set<Size> { Set.of(all.map(each => each.group)) }
+
 // Returns what a restated package includes, as parts of the `used` figure whose sides are guesses.
 pub fn contents(package: Group, restated: Pay, used: Phrase, terms: Terms) -> List<Part> {
   // An OTE is read as including a commission, which this one needn't name.

@@ -10,7 +10,6 @@ import ../reading/tokens
 import ../refusal { Refusal }
 import ./figures { Found }
 import ./groups { Member }
-import ./roles { Role }
 
 // The figure that a later one rises from. `at` is its position among those that were found, and
 // `period` is what it's priced for. `is_to_base` says that the later one is called base.
@@ -45,19 +44,14 @@ pub fn find(figure: Found, readable: [Member], terms: Terms) -> Found? {
   rise
 }
 
-// A rise is per shift, or after tax, if the figure before it is.
-pub fn shared_refusal(all: [Found], roles: [Role], at: Size) -> Refusal? {
-  :unreadable(reason) = try roles.get(at - 1) else return none
-  if all[at - 1].role is not none or all[at - 1].place.sentence != all[at].place.sentence {
-    return none
-  }
+// A rise is per shift, or after tax, if the figure before it is. That one is unreadable for this
+// `reason`.
+pub fn shares_refusal(figure: Found, before: Found, reason: Refusal) -> Bool {
+  if before.role is not none or before.place.sentence != figure.place.sentence { return false }
 
-  later = reader.read(try without_verb(all[at].words)) catch _ { return none }
-  if reason is :unsupported(_) or (reason is :other_period and later.period is none) {
-    reason
-  } else {
-    none
-  }
+  words = without_verb(figure.words) else return false
+  later = reader.read(words) catch _ { return false }
+  reason is :unsupported(_) or (reason is :other_period and later.period is none)
 }
 
 fn is_verb(word: Str) -> Bool {

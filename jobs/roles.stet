@@ -6,10 +6,10 @@ import ../pricing/terms { Terms }
 import ../refusal { Refusal }
 import ../rules/jobs
 import ./caps
-import ./figures { Findings }
+import ./figures { Findings, Found }
 import ./groups { Group, Member }
 import ./job_pay { JobPay }
-import ./restating
+import ./restating { Restatement }
 import ./rises
 import ./sides { Side }
 import ./used
@@ -31,65 +31,98 @@ pub type Role =
 // There's one role for each figure.
 pub data Outcome { roles: List<Role>, pay: JobPay? }
 
+// The roles are given in the order that they're declared in, and each figure gets the first that
+// fits.
 pub fn assign(findings: Findings, terms: Terms) -> Outcome {
   claim if succeeds and result.pay is some(job) { jobs.are_kept_by(job, terms) }
 
-  var roles = List<Role>(), readable = List<Member>(), lowest_hourly: Sum? = none
-  for at, figure in findings.figures {
-    if figure.role is some(role) {
-      roles.push(role)
-      continue
-    }
-
-    rise = rises.find(figure, readable, terms)
-    if rise is none and rises.shared_refusal(findings.figures, roles, at) is some(reason) {
-      roles.push(:unreadable(reason))
-      continue
-    }
-
-    member = Member(at, rise else figure, terms) catch reason {
-      roles.push(:unreadable(reason))
-      continue
-    }
-
-    hourly = if member.period(terms) is :hour {
-      some(member.pay.phrase.figure.highest())
-    } else {
-      none
-    }
-
-    is_higher = hourly is some(sum) and sum > (lowest_hourly else sum)
-    if not is_higher { lowest_hourly = hourly else lowest_hourly }
-
-    is_penalty = figure.label.penalty is :yes
-      or (figure.label.penalty is :if_higher and is_higher)
-      or (member.found.start is some(start) and roles[start.at] is :penalty)
-    roles.push(if is_penalty { :penalty } else { :repeated })
-    readable.push(member)
+  sifted = sift(findings.figures, terms)
+  if sifted.readable.is_empty() {
+    if sifted.first_refusal() is some(reason) { fail reason }
+    return Outcome { roles: sifted.roles_with([], []), pay: none }
   }
 
-  if readable.is_empty() {
-    for role in roles {
-      if role is :unreadable(reason) { fail reason }
-    }
-
-    return Outcome { roles, pay: none }
+  ordinary = sifted.readable.filter(member => sifted.set_aside[member.at] is none)
+  if ordinary.is_empty() {
+    return use_lowest_penalty_rate(sifted, findings.sides, terms)
   }
 
-  ordinary = readable.filter(member => roles[member.at] is not :penalty)
-  var (all, depends_on_cap) = if ordinary.is_empty() {
-    (group, differs) = lowest(readable, findings.sides, terms)
-    ([group].list(), differs)
-  } else {
-    (groups.gather(ordinary, terms), false)
-  }
-
+  var all = groups.gather(ordinary, terms)
   restatements = restating.find(all)
-  for group in all { roles[group.members[0].at] = :used }
-  for each in restatements { roles[all[each.group].members[0].at] = :restated }
+  give_sides(edit all, restatements, findings.sides, terms)
+  Outcome { roles: sifted.roles_with(all, restatements), pay: used.price(all, restatements, terms) }
+}
 
+// What's known of the figures before they're compared with one another.
+type Sifted {
+  // Each figure's role if it's not pay, unreadable or a penalty rate, or none if it's ordinary.
+  set_aside: List<Role?> = [],
+  // The ordinary figures and the penalty rates.
+  readable: List<Member> = [],
+  // The lowest hourly sum among those.
+  lowest_hourly: Sum? = none,
+}
+
+fn sift(figures: [Found], terms: Terms) -> Sifted {
+  var sifted = Sifted {}
+  for at, figure in figures {
+    role = figure.role else sifted.read(figures, at, terms)
+    sifted.set_aside.push(role)
+  }
+
+  sifted
+}
+
+// Prices the next figure by itself. Returns its role if that sets it aside.
+fn Sifted.read(edit self, figures: [Found], at: Size, terms: Terms) -> Role? {
+  rise = rises.find(figures[at], @readable, terms)
+  if rise is none
+      and @set_aside.last() is some(some(:unreadable(earlier)))
+      and rises.shares_refusal(figures[at], figures[at - 1], earlier) {
+    return :unreadable(earlier)
+  }
+
+  member = Member(at, rise else figures[at], terms) catch reason { return :unreadable(reason) }
+  hourly = member.hourly_sum(terms)
+  is_higher = hourly is some(sum) and sum > (@lowest_hourly else sum)
+  if not is_higher { @lowest_hourly = hourly else @lowest_hourly }
+
+  is_penalty = @is_penalty(member.found, is_higher)
+  @readable.push(member)
+  if is_penalty { :penalty } else { none }
+}
+
+// `is_higher` says that the figure is hourly, and follows a lower hourly one.
+fn Sifted.is_penalty(self, figure: Found, is_higher: Bool) -> Bool {
+  figure.label.penalty is :yes
+    or (figure.label.penalty is :if_higher and is_higher)
+    or (figure.start is some(start) and @set_aside[start.at] is some(:penalty))
+}
+
+fn Sifted.first_refusal(self) -> Refusal? {
+  for role in @set_aside {
+    if role is some(:unreadable(reason)) { return reason }
+  }
+
+  none
+}
+
+// Returns every figure's role, once the groups are known.
+fn Sifted.roles_with(self, all: [Group], restatements: [Restatement]) -> List<Role> {
+  restated = restating.groups_of(restatements)
+  var roles = copy @set_aside
+  for at, group in all {
+    roles[group.members[0].at] = if restated.has(at) { :restated } else { :used }
+    for repeat in group.members[1..] { roles[repeat.at] = :repeated }
+  }
+
+  roles.map(role => role else panic("each ordinary figure is in a group"))
+}
+
+// Lets each sentence that gives super's side reach the used figures.
+fn give_sides(edit all: List<Group>, restatements: [Restatement], found: [Side], terms: Terms) {
   restated = Set.of(restatements.flat_map(each => all[each.group].members.map(member => member.at)))
-  for_used = sides.for_used(findings.sides, restated)
+  for_used = sides.for_used(found, restated)
   is_one_used = all.size == restatements.size + 1
   for edit group in all {
     if restated.has(group.members[0].at) { continue }
@@ -101,22 +134,24 @@ pub fn assign(findings: Findings, terms: Terms) -> Outcome {
 
     group.give_side(for_used, terms)
   }
-
-  var job = used.price(all, restatements, terms)
-  if depends_on_cap { job.list_cap(terms) }
-  if ordinary.is_empty() { job.assumptions.push(:penalty_rate) }
-  Outcome { roles, pay: job }
 }
 
-// Each is compared as it would be priced if it were used. Also says whether the cap changes which
-// is the lowest.
-fn lowest(penalty_rates: [Member], all_sides: [Side], terms: Terms) -> (Group, Bool) {
-  for_used = sides.for_used(all_sides, Set())
-  var all = penalty_rates.map(member => Group { members: [member] })
-  for edit group in all { group.give_side(for_used, terms) }
-  pays = caps.together(all.map(group => caps.both_ways(group.members[0].pay, terms)))
-  at = pays.map(position_of_lowest)
-  (all[at.with_cap], at.differ())
+// Each rate is compared as it would be priced if it were used.
+fn use_lowest_penalty_rate(sifted: Sifted, found: [Side], terms: Terms) -> Outcome {
+  claim if succeeds and result.pay is some(job) { jobs.are_kept_by(job, terms) }
+
+  for_used = sides.for_used(found, Set())
+  var rates = sifted.readable.map(member => Group { members: [member] })
+  for edit rate in rates { rate.give_side(for_used, terms) }
+  pays = caps.together(rates.map(rate => caps.both_ways(rate.members[0].pay, terms)))
+  lowest = pays.map(position_of_lowest)
+
+  var chosen: List<Group> = [rates[lowest.with_cap]]
+  give_sides(edit chosen, [], found, terms)
+  var job = used.price(chosen, [], terms)
+  if lowest.differ() { job.list_cap(terms) }
+  job.assumptions.push(:penalty_rate)
+  Outcome { roles: sifted.roles_with(chosen, []), pay: job }
 }
 
 fn position_of_lowest(pays: [Pay]) -> Size {

@@ -15,7 +15,7 @@ import ./restating { Restatement }
 // That figure is first given straight after the package, and no other is used beside it.
 pub fn find(all: [Group], restatements: [Restatement]) -> Map<Size, Size> {
   var found = Map<Size, Size>()
-  restated = Set.of(restatements.map(each => each.group))
+  restated = restating.groups_of(restatements)
   in_order = groups.members_in_order(all)
   for at in 1..in_order.size {
     (package, earlier) = in_order[at - 1]

@@ -56,7 +56,7 @@ pub fn price(all: [Group], restatements: [Restatement], terms: Terms) -> JobPay 
 
 // A restated figure is merged with its repeats too, so that a contradiction there is refused.
 fn find_used(all: [Group], restatements: [Restatement], terms: Terms) -> AllUsed {
-  restated = Set.of(restatements.map(each => each.group))
+  restated = restating.groups_of(restatements)
   var used = Map<Size, Used>()
   for at, group in all {
     phrase = group.phrase(terms)
