@@ -1,6 +1,13 @@
 // Builds an advertisement's phrase from a figure's sentence and the sentences that go with it.
+//
+// The phrase is text, which the reader then reads again. `find_phrases` has to return text that
+// `standardise` can price with nothing else to go on. An advertisement's own figures are priced
+// from the same drafts, so there's just one set of rules for sides, repeats and contradictions.
+//
+// So where only some of a sentence counts, that's written out in one of the two wordings below.
+// They have to stay ones that the reader knows, and callers of `find_phrases` see them.
 
-import ./phrase { Kind, Part }
+import ./phrase { Kind, Part, Treatment }
 import ./reading/loadings
 import ./reading/reader
 
@@ -17,9 +24,10 @@ pub data Extras {
   inside: List<Kind>,
 }
 
-// A sentence that gives sides for every figure. `subject` says whether it's about their pay or
-// their package.
-pub data Blanket { note: Note, parts: List<Part>, subject: Text }
+// A note, with the parts that it gives sides to. It may reach several figures, as "All salaries
+// include super" and "Super is included" do. `subject` says whether it's about their pay or their
+// package.
+pub data SideNote { note: Note, parts: List<Part>, subject: Text }
 
 // A phrase that more sentences may be added to.
 pub data Draft {
@@ -30,29 +38,40 @@ pub data Draft {
   contents: List<(Kind, Text)> = [],
 }
 
+// The reader takes this to mean that the job has the parts, and leaves their sides to the rest of
+// the phrase.
+fn among_benefits(parts: Str) -> Text { "Benefits include {parts}" }
+
+// The reader takes this to give the parts a side, unless the subject is a larger package.
+fn with_side(subject: Str, side: Treatment, parts: Str) -> Text {
+  "The {subject} {if side is :included { "includes" } else { "excludes" }} {parts}"
+}
+
 pub fn Draft.add(edit self, note: Note, sentence: Str) {
   :extras(extras) = note else {
     @text.add("; {sentence}")
     return
   }
 
-  if not extras.benefits.is_empty() { @text.add("; Benefits include {extras.benefits.join(", ")}") }
+  if not extras.benefits.is_empty() { @text.add("; {among_benefits(extras.benefits.join(", "))}") }
   @packages.get_or_insert(extras.package, []).extend(extras.in_package)
   for kind in extras.inside { @contents.push((kind, sentence)) }
 }
 
 // Where a sentence contradicts the figure, its parts are taken one at a time.
-pub fn Draft.add_blankets(edit self, for_all: Map<Text, Blanket>) {
+pub fn Draft.add_side_notes(edit self, notes: Map<Text, SideNote>) {
+  if notes.is_empty() { return }
+
   own = copy @text
-  for sentence, blanket in for_all {
+  for sentence, each in notes {
     if own.contains(sentence) { continue }
-    if blanket.note is :extras(_) or not contradicts(own, sentence) {
-      @add(blanket.note, sentence)
+    if each.note is :extras(_) or not contradicts(own, sentence) {
+      @add(each.note, sentence)
       continue
     }
 
-    for part in blanket.parts {
-      if restate_for(own, part, blanket.subject) is some(said) { @add(:qualifier, said) }
+    for part in each.parts {
+      if restate_for(own, part, each.subject) is some(said) { @add(:qualifier, said) }
     }
   }
 }
@@ -60,12 +79,11 @@ pub fn Draft.add_blankets(edit self, for_all: Map<Text, Blanket>) {
 // A figure that states its own side for the part keeps it, and takes just a rate or a sum that it
 // lacks.
 fn restate_for(phrase: Str, part: Part, subject: Str) -> Text? {
-  verb = if part.treatment is :included { "includes" } else { "excludes" }
   words = loadings.words_alone(part)
-  in_full = "The {subject} {verb} {words}"
+  in_full = with_side(subject, part.treatment, words)
   if not contradicts(phrase, in_full) or not states_side(phrase, part.kind) { return in_full }
 
-  without_side = "Benefits include {words}"
+  without_side = among_benefits(words)
   if part.worth is :unstated or contradicts(phrase, without_side) { none } else { without_side }
 }
 
@@ -86,7 +104,7 @@ pub fn Draft.finish(self, is_larger: Bool = false) -> Text {
   // Only the whole phrase can say whether its package is larger than its figure.
   for package, names in @packages {
     if not names.is_empty() and (is_larger or reader.has_larger_package(phrase)) {
-      phrase.add("; The {package} includes {names.join(", ")}")
+      phrase.add("; {with_side(package, :included, names.join(", "))}")
     }
   }
 

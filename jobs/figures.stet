@@ -1,12 +1,13 @@
 // Finds each figure in an advertisement, with the sentences that go with it.
 
-import ../advertisement { blanket_of, clauses, role_of, text_of }
-import ../drafts { Blanket, Draft, Note }
+import ../advertisement { blanket_of, clauses }
+import ../drafts { Draft, Note, SideNote }
 import ../phrase { Figure }
 import ../pricing/terms { Terms }
 import ../reading/reader
 import ../reading/tokens { Token }
 import ../refusal { Refusal }
+import ../topics { Topic }
 import ./groups
 import ./labels { Label }
 import ./levels
@@ -60,14 +61,14 @@ pub fn find(text: Str, terms: Terms) -> Findings {
     edit figure = finder.found[at]
     if figure.role is not none { continue }
     figure.add_notes(finder.notes.get(at) else [])
-    if not finder.for_all.is_empty() { figure.draft.add_blankets(finder.for_all) }
+    if not finder.for_all.is_empty() { figure.draft.add_side_notes(finder.for_all) }
   }
 
   Findings { figures: finder.found, sides: finder.sides }
 }
 
 // A sentence that goes with one figure. `side` is set if it gives super's side.
-data Said { note: Note, words: Text, side: Blanket? }
+data Said { note: Note, words: Text, side: SideNote? }
 
 fn Found.add_notes(edit self, notes: [Said]) {
   own_sides = Map.of_pairs(notes.filter_map(said => (said.words, try said.side)))
@@ -78,7 +79,7 @@ fn Found.add_notes(edit self, notes: [Said]) {
     if said.side is none or not @overrules_side { @draft.add(said.note, said.words) }
   }
 
-  if @overrules_side { @draft.add_blankets(own_sides) }
+  if @overrules_side { @draft.add_side_notes(own_sides) }
 }
 
 type Finder {
@@ -93,7 +94,7 @@ type Finder {
   notes: Map<Size, List<Said>> = Map(),
   early: List<Said> = [],
   sides: List<Side> = [],
-  for_all: Map<Text, Blanket> = Map(),
+  for_all: Map<Text, SideNote> = Map(),
   // The sums in this sentence that aren't pay and aren't listed yet, with where they start.
   unlisted: Deque<(Size, Text)> = Deque(),
 }
@@ -102,7 +103,7 @@ type Finder {
 fn Finder.read(edit self, text: Str, sentence: [Token]) {
   spans = not_pay.find(text, sentence, @sums)
   if spans.is_empty() { return @read_rest(text, sentence) }
-  if not spans.any(span => span.hides_pay) and @role_of(text, sentence) is :other { return }
+  if not spans.any(span => span.hides_pay) and @topic_of(text, sentence) is :other { return }
 
   var rest = "", done = sentence[0].start
   for span in spans {
@@ -126,13 +127,13 @@ fn Finder.list_not_pay(edit self, before: Size) {
 
 fn Finder.read_rest(edit self, text: Str, sentence: [Token]) {
   if sentence.is_empty() { return }
-  words = text_of(text, sentence)
+  words = tokens.text_of(text, sentence)
   if blanket_of(text, sentence, @sums, @terms) is some(blanket) {
     @for_all[words] = blanket
     return
   }
 
-  match @role_of(text, sentence) {
+  match @topic_of(text, sentence) {
     :figure(sums) => @read_figures(text, sentence, sums)
     :note(note) => {
       said = Said { note, words, side: @note_side(text, sentence) }
@@ -145,10 +146,10 @@ fn Finder.read_rest(edit self, text: Str, sentence: [Token]) {
   }
 }
 
-fn Finder.note_side(edit self, text: Str, sentence: [Token]) -> Blanket? {
-  blanket = try sides.read(text, sentence, @sums, @terms)
-  @sides.push(Side { words: text_of(text, sentence), blanket, follows: @reached_by(sentence) })
-  blanket
+fn Finder.note_side(edit self, text: Str, sentence: [Token]) -> SideNote? {
+  note = try sides.read(text, sentence, @sums, @terms)
+  @sides.push(Side { words: tokens.text_of(text, sentence), note, follows: @reached_by(sentence) })
+  note
 }
 
 fn Finder.reached_by(self, sentence: [Token]) -> Size? {
@@ -156,12 +157,12 @@ fn Finder.reached_by(self, sentence: [Token]) -> Size? {
   if includes { @package else @latest } else { @latest }
 }
 
-fn Finder.role_of(self, text: Str, sentence: [Token]) -> advertisement.Role {
-  role = role_of(text, sentence, @sums, @terms)
-  if role is :other and sums_after_level(text, sentence) is some(sums) {
+fn Finder.topic_of(self, text: Str, sentence: [Token]) -> Topic {
+  topic = topics.find(text, sentence, @sums, @terms)
+  if topic is :other and sums_after_level(text, sentence) is some(sums) {
     :figure(sums)
   } else {
-    role
+    topic
   }
 }
 
@@ -192,7 +193,7 @@ fn Finder.read_figures(edit self, text: Str, sentence: [Token], sums: Figure?) {
 
 fn Finder.add_figures(edit self, text: Str, sentence: [Token], sums: Figure?) {
   start = (sentence.first_where(token => token.word.has_dollar_sign()) else sentence[0]).start
-  whole = Piece { words: text_of(text, sentence), sums, start }
+  whole = Piece { words: tokens.text_of(text, sentence), sums, start }
   var all = List<(Size, Figure?)>()
   number = @found.size
   for piece in pieces.split(text, sentence, @terms) else [whole] {
@@ -225,7 +226,7 @@ fn Finder.add_figures(edit self, text: Str, sentence: [Token], sums: Figure?) {
   if sides.last_lines(text, sentence) is some(lines) { _ = @note_side(text, lines) }
   for clause in clauses(text, sentence) {
     blanket = blanket_of(text, clause, @sums, @terms) else continue
-    @for_all[text_of(text, clause)] = blanket
+    @for_all[tokens.text_of(text, clause)] = blanket
   }
 }
 

@@ -1,6 +1,6 @@
 // Gathers each figure with its repeats, and prices them as one.
 
-import ../drafts { Blanket, Draft }
+import ../drafts { Draft, SideNote }
 import ../phrase { Period, Phrase, Sum, has_each_kind_once }
 import ../pricing/gaps
 import ../pricing/pay { Pay }
@@ -96,11 +96,11 @@ pub fn Group.is_package(self) -> Bool {
 }
 
 // Adds the sentences that give super's side, unless the figure or a repeat states one.
-pub fn Group.give_side(edit self, sentences: Map<Text, Blanket>, terms: Terms) {
+pub fn Group.give_side(edit self, sentences: Map<Text, SideNote>, terms: Terms) {
   if sentences.is_empty() or @members.any(member => states_super(member.pay.phrase)) { return }
 
   var found = copy @members[0].found
-  found.draft.add_blankets(sentences)
+  found.draft.add_side_notes(sentences)
   @members[0] = Member(@members[0].at, found, terms)
 }
 

@@ -1,12 +1,12 @@
 // Finds the sums that are neither pay nor a part, such as a referral fee or a business's budget.
 
-import ../advertisement
 import ../phrase { Figure }
 import ../reading/items { Item, Meaning, Money, meaning_at }
 import ../reading/quantities
 import ../reading/sentences { says_included, starts_line }
 import ../reading/subjects { is_hyphen, spelling }
 import ../reading/tokens { Token }
+import ../topics
 import ./millions
 
 // A sum's words run from `start` to `end`. A word that only joins them to the pay is at `lead`.
@@ -82,9 +82,7 @@ pub fn find(text: Str, sentence: [Token], earlier: Figure?) -> List<Span> {
 
 // A sum counts as one if other words part it from an extra's name, as in "bonus on sales of $2m".
 fn starts_of_figures(text: Str, sentence: [Token], all: [Item], earlier: Figure?) -> Set<Size> {
-  items = advertisement.group_after(text, sentence, earlier) catch _ {
-    panic("its numbers were gathered")
-  }
+  items = topics.group_after(text, sentence, earlier) catch _ { panic("its numbers were gathered") }
 
   Set.of(items.filter_map(item => match item.meaning {
     :money(_) => some(item.start)

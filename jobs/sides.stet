@@ -1,8 +1,7 @@
 // Reads a sentence such as "Super is included", which may reach several of an advertisement's
 // figures.
 
-import ../advertisement
-import ../drafts { Blanket }
+import ../drafts { SideNote }
 import ../phrase { Figure, Part }
 import ../pricing/terms { Terms }
 import ../reading/groups
@@ -12,9 +11,10 @@ import ../reading/reader
 import ../reading/sentences
 import ../reading/subjects { spelling }
 import ../reading/tokens { Token }
+import ../topics
 
 // `follows` is the position of the figure before it.
-pub data Side { words: Text, blanket: Blanket, follows: Size? }
+pub data Side { words: Text, note: SideNote, follows: Size? }
 
 fn names_super(sentence: [Token]) -> Bool {
   sentence.any(token => token.word is :kind(:superannuation))
@@ -26,10 +26,10 @@ fn gives_side(part: Part) -> Bool {
 }
 
 // Returns none unless the sentence has no figure, and gives super's side.
-pub fn read(text: Str, sentence: [Token], earlier: Figure?, terms: Terms) -> Blanket? {
+pub fn read(text: Str, sentence: [Token], earlier: Figure?, terms: Terms) -> SideNote? {
   if not names_super(sentence) { return none }
-  (blanket, _) = try advertisement.read_sides(text, sentence, earlier, terms)
-  if blanket.parts.any(gives_side) { blanket } else { none }
+  (note, _) = try topics.read_sides(text, sentence, earlier, terms)
+  if note.parts.any(gives_side) { note } else { none }
 }
 
 // Returns the lines after a figure that start afresh, though they're joined to its sentence, as
@@ -45,9 +45,7 @@ pub fn last_lines(text: Str, sentence: [Token]) -> [Token]? {
 // Returns the lines of a figure's sentence that hold only super's side, as "Plus 17% super" does.
 pub fn own_lines(text: Str, sentence: [Token]) -> List<[Token]> {
   var found = List<[Token]>(), start = 0
-  if not names_super(sentence) or not advertisement.text_of(text, sentence).has('\n') {
-    return found
-  }
+  if not names_super(sentence) or not tokens.text_of(text, sentence).has('\n') { return found }
 
   items = reader.group(text, sentence) catch _ { return found }
   for end in 1..=items.size {
@@ -110,10 +108,10 @@ fn is_about_pay(text: Str, items: [Item], start: Size) -> Bool {
 // Says whether a figure's words state a side for super, and their last line, from `start`,
 // contradicts them.
 pub fn ends_in_other_side(text: Str, sentence: [Token], start: Size) -> Bool {
-  words = advertisement.text_of(text, sentence[..start])
-  is_contradictory(advertisement.text_of(text, sentence))
+  words = tokens.text_of(text, sentence[..start])
+  is_contradictory(tokens.text_of(text, sentence))
     and drafts.states_side(words, :superannuation)
-    and is_contradictory("{words}; {advertisement.text_of(text, sentence[start..])}")
+    and is_contradictory("{words}; {tokens.text_of(text, sentence[start..])}")
 }
 
 // Says whether the words can't be read because they put super on both sides, or give it two rates.
@@ -123,24 +121,24 @@ fn is_contradictory(words: Str) -> Bool {
 }
 
 // Says whether a figure's words state one side for super, and a sentence contradicts them.
-pub fn overrules(words: Str, all: Map<Text, Blanket>) -> Bool {
+pub fn overrules(words: Str, all: Map<Text, SideNote>) -> Bool {
   if all.is_empty() or not drafts.states_side(words, :superannuation) { return false }
   all.any((sentence, _) => is_contradictory("{words}; {sentence}"))
 }
 
 // Returns the sentences that reach every used figure. A sum of super is just one figure's, so it's
 // left out of them.
-pub fn for_used(all: [Side], restated: Set<Size>) -> Map<Text, Blanket> {
-  var sentences = Map<Text, Blanket>()
+pub fn for_used(all: [Side], restated: Set<Size>) -> Map<Text, SideNote> {
+  var sentences = Map<Text, SideNote>()
   for side in all {
     if side.follows is some(figure) and restated.has(figure) { continue }
-    var words = copy side.words, blanket = copy side.blanket
-    if edit blanket.parts.first_where(gives_side) is some(part) and part.worth is :sum(_, _) {
+    var words = copy side.words, note = copy side.note
+    if edit note.parts.first_where(gives_side) is some(part) and part.worth is :sum(_, _) {
       words = words.replace(part.words, "super")
       (part.worth, part.words) = (:unstated, "super")
     }
 
-    sentences[words] = blanket
+    sentences[words] = note
   }
 
   sentences

@@ -1,11 +1,11 @@
 // Tells a sum that's only in a figure's sentence, as in "$90k + $500 gym pass", from another
 // figure. Taking it for one would give the job a range that the advertiser never offered.
 
-import ../advertisement { stands_alone, suits_its_period }
 import ../pricing/gaps
 import ../pricing/terms { Terms }
 import ../reading/items { Item, Money, meaning_at }
 import ../reading/subjects { spelling }
+import ../topics { stands_alone, suits_its_period }
 import ./figure_sums { money_at }
 import ./penalties
 

@@ -174,3 +174,6 @@ fn leads_on(word: Word) -> Bool {
 }
 
 fn carries_on(word: Word) -> Bool { word is :plus_sign | :leading(_) | :per(_) | :open | :close }
+
+// Returns the text from the first of these tokens to the last.
+pub fn text_of(text: Str, all: [Token]) -> Str { text[all[0].start..all[all.size - 1].end] }

@@ -2,7 +2,6 @@
 
 import ../payphrase { find_phrases, read, standardise, standardise_advertisement }
 import ../phrase { Kind, Period, Treatment }
-import ../pricing/breakdown { Breakdown }
 import ../pricing/pay { PayRange }
 import ../pricing/terms { Terms }
 
