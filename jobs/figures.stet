@@ -1,13 +1,21 @@
 // Finds each figure in an advertisement, with the sentences that go with it.
+//
+// It takes the same steps from walk.stet as `find_phrases` does, and differs from that in five
+// ways:
+// - A sum that isn't pay is left out of its sentence first.
+// - A sum after "Level 1:" or the like is a figure.
+// - A sentence may hold several figures, so one of them is chosen for later sentences to go with.
+// - A sentence or a line that gives super's side is also kept apart, to reach the other figures.
+// - A figure has a label, which may be on the line above it.
 
-import ../advertisement { blanket_of, clauses }
-import ../drafts { Draft, Note, SideNote }
+import ../drafts { Draft, SideNote }
 import ../phrase { Figure }
 import ../pricing/terms { Terms }
 import ../reading/reader
-import ../reading/tokens { Token }
+import ../reading/tokens { Token, text_of }
 import ../refusal { Refusal }
 import ../topics { Topic }
+import ../walk { Remark, Walk, sentences_of }
 import ./groups
 import ./labels { Label }
 import ./levels
@@ -44,7 +52,7 @@ pub data Findings { figures: List<Found>, sides: List<Side> }
 pub fn find(text: Str, terms: Terms) -> Findings {
   var finder = Finder { terms }
   all = tokens.split(text)
-  sentences = all.split_where(token => token.word is :stop).filter(each => not each.is_empty())
+  sentences = sentences_of(all)
   for at, sentence in sentences {
     count = finder.found.size
     finder.read(text, sentence)
@@ -60,23 +68,21 @@ pub fn find(text: Str, terms: Terms) -> Findings {
   for at in 0..finder.found.size {
     edit figure = finder.found[at]
     if figure.role is not none { continue }
-    figure.add_notes(finder.notes.get(at) else [])
-    if not finder.for_all.is_empty() { figure.draft.add_side_notes(finder.for_all) }
+    figure.add_remarks(finder.walk.remarks_on(at))
+    figure.draft.add_side_notes(finder.walk.blankets)
   }
 
   Findings { figures: finder.found, sides: finder.sides }
 }
 
-// A sentence that goes with one figure. `side` is set if it gives super's side.
-data Said { note: Note, words: Text, side: SideNote? }
-
-fn Found.add_notes(edit self, notes: [Said]) {
-  own_sides = Map.of_pairs(notes.filter_map(said => (said.words, try said.side)))
+// If the figure states the other side for super, it takes only what doesn't contradict that.
+fn Found.add_remarks(edit self, remarks: [Remark]) {
+  own_sides = Map.of_pairs(remarks.filter_map(each => (each.words, try each.super_side)))
   @overrules_side = sides.overrules(@words, own_sides)
 
   @draft = Draft { text: @words }
-  for said in notes {
-    if said.side is none or not @overrules_side { @draft.add(said.note, said.words) }
+  for each in remarks {
+    if each.super_side is none or not @overrules_side { @draft.add(each.note, each.words) }
   }
 
   if @overrules_side { @draft.add_side_notes(own_sides) }
@@ -84,24 +90,18 @@ fn Found.add_notes(edit self, notes: [Said]) {
 
 type Finder {
   terms: Terms,
+  walk: Walk = Walk(),
   found: List<Found> = [],
-  // The position of the figure that the next sentence would go with, and its sums.
-  latest: Size? = none,
-  sums: Figure? = none,
-  // One that says what's included goes with a package, if the last figure's sentence has one.
+  // A sentence that says what's included goes with this package, from the last figure's sentence.
   package: Size? = none,
-  // The sentences that go with each figure, by its position, and those before the first.
-  notes: Map<Size, List<Said>> = Map(),
-  early: List<Said> = [],
   sides: List<Side> = [],
-  for_all: Map<Text, SideNote> = Map(),
   // The sums in this sentence that aren't pay and aren't listed yet, with where they start.
   unlisted: Deque<(Size, Text)> = Deque(),
 }
 
 // A sum that isn't pay is blanked out, and the rest of its sentence is read without it.
 fn Finder.read(edit self, text: Str, sentence: [Token]) {
-  spans = not_pay.find(text, sentence, @sums)
+  spans = not_pay.find(text, sentence, @walk.sums)
   if spans.is_empty() { return @read_rest(text, sentence) }
   if not spans.any(span => span.hides_pay) and @topic_of(text, sentence) is :other { return }
 
@@ -126,39 +126,32 @@ fn Finder.list_not_pay(edit self, before: Size) {
 }
 
 fn Finder.read_rest(edit self, text: Str, sentence: [Token]) {
-  if sentence.is_empty() { return }
-  words = tokens.text_of(text, sentence)
-  if blanket_of(text, sentence, @sums, @terms) is some(blanket) {
-    @for_all[words] = blanket
-    return
-  }
+  if sentence.is_empty() or @walk.keep_blanket(text, sentence, @terms) { return }
 
   match @topic_of(text, sentence) {
     :figure(sums) => @read_figures(text, sentence, sums)
     :note(note) => {
-      said = Said { note, words, side: @note_side(text, sentence) }
-      match @reached_by(sentence) {
-        some(at) => @notes.get_or_insert(at, []).push(said)
-        none => @early.push(said)
-      }
+      super_side = @note_side(text, sentence)
+      remark = Remark { note, words: text_of(text, sentence), super_side }
+      @walk.keep_remark(remark, @reached_by(sentence))
     }
     :other => {}
   }
 }
 
 fn Finder.note_side(edit self, text: Str, sentence: [Token]) -> SideNote? {
-  note = try sides.read(text, sentence, @sums, @terms)
-  @sides.push(Side { words: tokens.text_of(text, sentence), note, follows: @reached_by(sentence) })
+  note = try sides.read(text, sentence, @walk.sums, @terms)
+  @sides.push(Side { words: text_of(text, sentence), note, follows: @reached_by(sentence) })
   note
 }
 
 fn Finder.reached_by(self, sentence: [Token]) -> Size? {
   includes = sentence.any(token => token.word is :leading(:included) | :marker(:included))
-  if includes { @package else @latest } else { @latest }
+  if includes { @package else @walk.latest } else { @walk.latest }
 }
 
 fn Finder.topic_of(self, text: Str, sentence: [Token]) -> Topic {
-  topic = topics.find(text, sentence, @sums, @terms)
+  topic = topics.find(text, sentence, @walk.sums, @terms)
   if topic is :other and sums_after_level(text, sentence) is some(sums) {
     :figure(sums)
   } else {
@@ -193,7 +186,7 @@ fn Finder.read_figures(edit self, text: Str, sentence: [Token], sums: Figure?) {
 
 fn Finder.add_figures(edit self, text: Str, sentence: [Token], sums: Figure?) {
   start = (sentence.first_where(token => token.word.has_dollar_sign()) else sentence[0]).start
-  whole = Piece { words: tokens.text_of(text, sentence), sums, start }
+  whole = Piece { words: text_of(text, sentence), sums, start }
   var all = List<(Size, Figure?)>()
   number = @found.size
   for piece in pieces.split(text, sentence, @terms) else [whole] {
@@ -215,19 +208,13 @@ fn Finder.add_figures(edit self, text: Str, sentence: [Token], sums: Figure?) {
     })
   }
 
-  if @latest is none {
-    first = all.first_where(((at, _)) => not @found[at].label.is_package()) else all[0]
-    @notes[first.0] = replace(edit @early, [])
-  }
-
-  (@latest, @sums) = main_figure(@found, all)
+  first = all.first_where(((at, _)) => not @found[at].label.is_package()) else all[0]
+  (main, main_sums) = main_figure(@found, all)
+  @walk.move_to(main, main_sums, first: first.0)
   @package = all.last_where(((at, _)) => @found[at].label.is_package())?.0
 
   if sides.last_lines(text, sentence) is some(lines) { _ = @note_side(text, lines) }
-  for clause in clauses(text, sentence) {
-    blanket = blanket_of(text, clause, @sums, @terms) else continue
-    @for_all[tokens.text_of(text, clause)] = blanket
-  }
+  @walk.keep_blanket_clauses(text, sentence, @terms)
 }
 
 // Returns the one of a sentence's figures that later sentences go with. That's the last, but not a
