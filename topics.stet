@@ -8,6 +8,7 @@ import ./reading/blankets
 import ./reading/items { Item, Meaning, Money, may_name_package, meaning_at }
 import ./reading/reader
 import ./reading/sentences
+import ./reading/spellings { spelling, starts_line }
 import ./reading/subjects
 import ./reading/tokens { Token }
 import ./reading/treatments
@@ -100,9 +101,9 @@ pub fn group_after(text: Str, sentence: [Token], earlier: Figure?) -> List<Item>
   is_part = match before?.meaning {
     // Not so in "Salary including super $55k".
     some(:word(:plus_sign | :leading(_) | :marker(_))) =>
-      starts_with_sum(items[at], alone, sum) or subjects.spelling(text, alone, sum - 1) == "of"
+      starts_with_sum(items[at], alone, sum) or spelling(text, alone, sum - 1) == "of"
     // Nor in "$45ph super included".
-    none if not is_described => subjects.spelling(text, items, at + 1) is "is" | "are"
+    none if not is_described => spelling(text, items, at + 1) is "is" | "are"
     else => false
   }
 
@@ -119,10 +120,10 @@ fn only_prices_part(text: Str, alone: [Item], sum: Size, figure: Figure) -> Bool
     else return alone.all(item => is_in_part(item.meaning))
 
   is_statement =
-    subjects.is_main_verb(text, alone, verb) or subjects.spelling(text, alone, verb) == "excludes"
+    subjects.is_main_verb(text, alone, verb) or spelling(text, alone, verb) == "excludes"
   is_plain_subject = List.filled_by(verb, at => at).all(at => {
     alone[at].meaning is :word(:link | :dash | :filler | :pay(_) | :package | :on_target)
-      or subjects.spelling(text, alone, at) is "this" | "it"
+      or spelling(text, alone, at) is "this" | "it"
   })
 
   verb < sum and is_statement and is_plain_subject
@@ -184,9 +185,9 @@ fn is_qualifier(items: [Item]) -> Bool {
 fn calls_pay_a_maximum(text: Str, items: [Item]) -> Bool {
   at = items.find_where(item => item.meaning is :word(:up_to)) else return false
   describes_next =
-    meaning_at(items, at + 1) is :word(:unknown) and not sentences.starts_line(text, items, at + 1)
-  if at < 3 or describes_next or subjects.spelling(text, items, at - 2) != "is" { return false }
+    meaning_at(items, at + 1) is :word(:unknown) and not starts_line(text, items, at + 1)
+  if at < 3 or describes_next or spelling(text, items, at - 2) != "is" { return false }
 
   subjects.find(text, items, at - 2) is some(:pay | :package)
-    or subjects.spelling(text, items, at - 3) is "this" | "that"
+    or spelling(text, items, at - 3) is "this" | "that"
 }

@@ -11,8 +11,7 @@ import ./topics
 // A sentence that goes with one figure. Only the search for figures looks for `super_side`.
 pub data Remark { note: Note, words: Text, super_side: SideNote? = none }
 
-// What the sentences so far have said. The caller keeps the figures, and these go by their
-// positions.
+// What the sentences so far have said. The figures are the caller's, and go by position here.
 pub type Walk {
   // The figure that the next sentence would go with, and its sums if they can be read.
   pub readonly latest: Size? = none,

@@ -8,7 +8,7 @@ import ../reading/items { Item, Money }
 import ../reading/quantities
 import ../reading/reader
 import ../reading/repeats { times_a_year }
-import ../reading/subjects { spelling }
+import ../reading/spellings { spelling }
 import ../reading/tokens { Token }
 import ./overtime
 import ./penalties
@@ -65,7 +65,7 @@ fn names_next_rate(text: Str, all: [Token], items: [Item], part: Size) -> Bool {
 // Returns the ends of a range as two sums, if the second is a penalty rate, as it is in "$35ph, up
 // to $70ph on Sundays". A range that's written "$60-70ph" or "$60 to $70ph" has one label for both.
 fn part_from_penalty(text: Str, all: [Token], items: [Item], at: Size) -> List<Item>? {
-  range = between(all, items[at].start, items[at].end)
+  range = tokens.between(all, items[at].start, items[at].end)
   joint = try range.find_last_where(token => {
     token.word is :up_to or (token.word is :to and token.end - token.start > "to".size)
   })
@@ -115,7 +115,7 @@ fn is_too_large(sum: Sum, period: Period, figure: Money, terms: Terms) -> Bool {
 
 // Returns a part's words, with its name and its sum apart.
 fn take_apart(all: [Token], part: Item) -> List<Item> {
-  quantities.gather(between(all, part.start, part.end)).map(item => match item.meaning {
+  quantities.gather(tokens.between(all, part.start, part.end)).map(item => match item.meaning {
     :word(:kind(kind)) => Item { ..item, meaning: :part(kind, :unstated) }
     else => item
   })
@@ -126,14 +126,6 @@ fn take_apart(all: [Token], part: Item) -> List<Item> {
 fn is_part_of(text: Str, all: [Token], items: [Item], at: Size, figure: Money) -> Bool {
   before = items[..at].last_where(item => item.meaning is :money(_))
   after = items[at + 1..].first_where(item => item.meaning is :money(_))
-  words = between(all, before?.end else 0, after?.start else text.size)
+  words = tokens.between(all, before?.end else 0, after?.start else text.size)
   not reader.group(text, words, figure.figure).any(item => item.meaning is :money(_))
-}
-
-fn between(all: [Token], start: Size, end: Size) -> [Token] {
-  all[
-    all.partition_point(token => token.start < start)..all.partition_point(
-      token => token.start < end
-    )
-  ]
 }

@@ -1,7 +1,6 @@
 // Finds each figure in an advertisement, with the sentences that go with it.
 //
-// It takes the same steps from walk.stet as `find_phrases` does, and differs from that in five
-// ways:
+// It shares the steps in walk.stet with `find_phrases`, and differs from that in five ways:
 // - A sum that isn't pay is left out of its sentence first.
 // - A sum after "Level 1:" or the like is a figure.
 // - A sentence may hold several figures, so one of them is chosen for later sentences to go with.

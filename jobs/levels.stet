@@ -1,12 +1,11 @@
 // Recognises a label such as "Level 1:" before a sum.
 
+import ../reading/characters { digits }
 import ../reading/items { Item }
-import ../reading/subjects { spelling }
+import ../reading/spellings { spelling }
 
 const names = "level lvl grade band step tier class classification category stage year increment "
   + "point rank option aps el hew heo vps ao rn"
-
-const digits = ascii_set("0123456789")
 
 // Other words may come between the label and a colon, as in "Grade 2 nurse: $80,000".
 pub fn has_label(text: Str, items: [Item], sum: Size) -> Bool {

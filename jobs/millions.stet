@@ -2,8 +2,7 @@
 
 import ../phrase { Sum }
 import ../reading/items { Item, Meaning, meaning_at }
-import ../reading/sentences { starts_line }
-import ../reading/subjects { spelling }
+import ../reading/spellings { spelling, starts_line }
 import ../reading/tokens { Token }
 import ./labels
 
@@ -45,8 +44,7 @@ pub fn part_from_salary(sentence: [Token], items: [Item], at: Size) -> (Size, Si
   ) is :word(:pay(:salary | :remuneration) | :base | :package | :on_target)
   if not is_named { return none }
 
-  from = sentence.partition_point(token => token.start < item.start)
-  range = sentence[from..sentence.partition_point(token => token.start < item.end)]
+  range = tokens.between(sentence, item.start, item.end)
   first = try range.find_where(token => token.word is :number(_))
   last = try range.find_last_where(token => token.word is :number(_))
   (low, high) = (units_of(range[first]), units_of(range[last]))

@@ -3,8 +3,8 @@
 import ../phrase { Figure }
 import ../reading/items { Item, Meaning, Money, meaning_at }
 import ../reading/quantities
-import ../reading/sentences { says_included, starts_line }
-import ../reading/subjects { is_hyphen, spelling }
+import ../reading/sentences { says_included }
+import ../reading/spellings { is_hyphen, is_one_of, spelling, starts_line }
 import ../reading/tokens { Token }
 import ../topics
 import ./millions
@@ -27,10 +27,6 @@ const titles = "head director manager analyst accountant officer coordinator spe
 
 // "Refer" is about a person if one of these follows, unlike in "refer to the award".
 const people = "a an - your us them someone somebody friends mates colleagues candidates and &"
-
-fn is_one_of(text: Str, items: [Item], at: Int, list: Str) -> Bool {
-  list.words().has(spelling(text, items, at))
-}
 
 fn may_be_cue(word: Str) -> Bool {
   word.first_bytes(5).equals_no_case_ascii("refer")

@@ -1,8 +1,7 @@
 // Recognises a figure that's labelled "overtime", "time and a half", "double time" or "OT".
 
 import ../reading/items { Item, meaning_at }
-import ../reading/sentences { starts_line }
-import ../reading/subjects { spelling }
+import ../reading/spellings { spelling, starts_line }
 import ../reading/words
 import ./penalties
 
@@ -10,7 +9,7 @@ import ./penalties
 pub type Name = in_full | initials
 
 // A space stands for any spaces and hyphens, as it does in reading/words.stet.
-const spellings: List<(Name, Text)> = [
+const vocabulary: List<(Name, Text)> = [
   (:in_full, "overtime"),
   (:in_full, "time and a half"),
   (:in_full, "time & a half"),
@@ -31,7 +30,7 @@ fn name_in(words_from: Str) -> (Name, Size)? {
 
   // That's room for the longest name.
   lower = words_from.first_bytes(40).lower_ascii()
-  spellings.filter_map(((name, letters)) => (name, try words.end_of(letters, lower, 0))).first()
+  vocabulary.filter_map(((name, letters)) => (name, try words.end_of(letters, lower, 0))).first()
 }
 
 pub fn name_at(text: Str, items: [Item], at: Int) -> Name? {

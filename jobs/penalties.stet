@@ -1,9 +1,9 @@
 // Recognises a figure that's labelled for weekends, public holidays, afternoons, evenings,
 // nights or overtime.
 
-import ../reading/items { Item, meaning_at }
+import ../reading/items { Item, as_words, meaning_at }
 import ../reading/sentences
-import ../reading/subjects { spelling }
+import ../reading/spellings { spelling, starts_line }
 import ../reading/tokens { Token }
 import ./overtime
 
@@ -57,11 +57,7 @@ fn penalty_for(all: [Time], name: overtime.Name?) -> Penalty {
 // "Sat" before its full stop.
 pub fn read_last_clause(text: Str, sentence: [Token]) -> Penalty {
   start = (sentence.find_last_where(token => token.word is :comma) else -1) + 1
-  items = overtime.join_names(text, sentence[start..].map(token => Item {
-    meaning: :word(token.word),
-    start: token.start,
-    end: token.end,
-  }))
+  items = overtime.join_names(text, as_words(sentence[start..]))
 
   // In "$49ph, Saturdays", the label is the earlier figure's.
   if start > 0 and spelling(text, items, items.size - 1) is not ("sat" | "sun") { return :no }
@@ -115,7 +111,7 @@ fn times_beside(text: Str, items: [Item], sum: Size, step: Int) -> List<Time> {
 // A label may end with a colon, on the line above.
 pub fn is_on_another_line(text: Str, items: [Item], at: Size, step: Int) -> Bool {
   later = if step > 0 { at } else { at + 1 }
-  sentences.starts_line(text, items, later) and (step > 0 or spelling(text, items, at) != ":")
+  starts_line(text, items, later) and (step > 0 or spelling(text, items, at) != ":")
 }
 
 // The label may lie beyond "+ super" or "incl. loading", but not "+ loading", which may be what

@@ -4,7 +4,7 @@ import ../phrase { Figure }
 import ../pricing/terms { Terms }
 import ../reading/items { Item, Meaning, meaning_at }
 import ../reading/sentences
-import ../reading/subjects { is_hyphen, spelling }
+import ../reading/spellings { is_hyphen, spelling, starts_line }
 import ../reading/tokens { Token }
 import ../reading/treatments
 import ./figure_sums
@@ -205,7 +205,7 @@ fn Cutter.cut_by_labels(self, from: Size, next: Size) -> Size {
 }
 
 fn Cutter.is_strong(self, at: Size) -> Bool {
-  if sentences.starts_line(@text, @items, at) {
+  if starts_line(@text, @items, at) {
     return not is_small(@items[at - 1].meaning) and not @leads_to_part(at)
   }
 

@@ -9,7 +9,7 @@ import ../reading/items { Item, meaning_at }
 import ../reading/packages
 import ../reading/reader
 import ../reading/sentences
-import ../reading/subjects { spelling }
+import ../reading/spellings { is_one_of }
 import ../reading/tokens { Token }
 import ../topics
 
@@ -39,7 +39,7 @@ pub fn last_lines(text: Str, sentence: [Token]) -> [Token]? {
   items = reader.group(text, sentence) catch _ { return none }
   rest = items[try items.find_last_where(item => item.meaning is :money(_))..]
   first = try rest.get((try sentences.around_figure(text, rest)).end)
-  sentence[sentence.partition_point(token => token.start < first.start)..]
+  tokens.between(sentence, first.start, text.size)
 }
 
 // Returns the lines of a figure's sentence that hold only super's side, as "Plus 17% super" does.
@@ -54,10 +54,7 @@ pub fn own_lines(text: Str, sentence: [Token]) -> List<[Token]> {
     if not ends_line { continue }
 
     if holds_only_side(text, items[start..end]) and is_about_pay(text, items[..end], start) {
-      first = sentence.partition_point(token => token.start < items[start].start)
-      found.push(
-        sentence[first..sentence.partition_point(token => token.start < items[end - 1].end)]
-      )
+      found.push(tokens.between(sentence, items[start].start, items[end - 1].end))
     }
 
     start = end
@@ -75,7 +72,7 @@ fn holds_only_side(text: Str, line: [Item]) -> Bool {
       :part(:superannuation, worth) => worth is not (:sum(_, _) | :variable)
       :word(:plus_sign | :leading(_) | :marker(_)) => true
       :word(:open | :close | :link | :filler | :dash | :comma) => true
-      else => describing_words.words().has(spelling(text, line, at))
+      else => is_one_of(text, line, at, describing_words)
     }
 
     if not is_allowed { return false }

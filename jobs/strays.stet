@@ -4,7 +4,7 @@
 import ../pricing/gaps
 import ../pricing/terms { Terms }
 import ../reading/items { Item, Money, meaning_at }
-import ../reading/subjects { spelling }
+import ../reading/spellings { spelling }
 import ../topics { stands_alone, suits_its_period }
 import ./figure_sums { money_at }
 import ./penalties

@@ -1,6 +1,7 @@
 // Recognises a sentence that speaks for every figure, as "All salaries include super" does.
 
 import ./items { Item, Meaning, meaning_at }
+import ./spellings { spelling }
 import ./subjects
 
 pub fn is_quantifier(word: Str) -> Bool {
@@ -11,7 +12,7 @@ pub fn is_quantifier(word: Str) -> Bool {
 pub fn speaks_for_all(text: Str, items: [Item]) -> Bool {
   last_side = items.find_last_where(item => gives_side(item.meaning)) else return false
   for at in 0..items.size {
-    follows_side = subjects.spelling(text, items, at - 1) is "in" | "on" | "of" | "to" | "for"
+    follows_side = spelling(text, items, at - 1) is "in" | "on" | "of" | "to" | "for"
       or meaning_at(items, at - 1) is :word(:marker(:added))
     if (at < last_side or follows_side) and names_all(text, items, at) { return true }
   }
@@ -24,13 +25,13 @@ fn gives_side(meaning: Meaning) -> Bool { meaning is :word(:plus_sign | :leading
 // Says whether "both rates", "all of our advertised salaries" or the like begins at `at`. "All
 // casual rates" may leave some figures out, and "both salary and super" isn't about figures.
 pub fn names_all(text: Str, items: [Item], at: Size) -> Bool {
-  quantifier = subjects.spelling(text, items, at)
+  quantifier = spelling(text, items, at)
   if not is_quantifier(quantifier) { return false }
 
   // More than a few words would be another clause.
   for next in at + 1..min(at + 7, items.size) {
     if subjects.is_name_for_pay(text, items, next) {
-      if quantifier == "all" or subjects.spelling(text, items, next).ends_with("s") { return true }
+      if quantifier == "all" or spelling(text, items, next).ends_with("s") { return true }
     } else if not may_describe(text, items, next) {
       return false
     }
@@ -40,7 +41,7 @@ pub fn names_all(text: Str, items: [Item], at: Size) -> Bool {
 }
 
 fn may_describe(text: Str, items: [Item], at: Size) -> Bool {
-  word = subjects.spelling(text, items, at)
+  word = spelling(text, items, at)
   items[at].meaning is :word(:periodic(_) | :filler)
     or word is "of" | "the" | "our" | "these" | "above" | "below"
     or word is "advertised" | "listed" | "quoted" | "stated"

@@ -3,6 +3,7 @@
 
 import ./items { Item, keeps_bounds }
 import ./sentences
+import ./spellings { spelling }
 import ./subjects { Subject }
 import ./treatments
 
@@ -56,7 +57,7 @@ fn start_of_clause(text: Str, items: [Item], from: Size, verb: Size) -> Size {
 fn last_separator(text: Str, items: [Item], from: Size, end: Size) -> Size? {
   for at in reverse from..end {
     if items[at].meaning is :word(:comma | :conjunction | :dash) { return at }
-    if subjects.spelling(text, items, at) == "but" { return at }
+    if spelling(text, items, at) == "but" { return at }
   }
 
   none
@@ -72,7 +73,7 @@ fn end_of_list(text: Str, items: [Item], verb: Size) -> Size {
       :word(:leading(_) | :marker(_) | :plus_sign) => return at
       :word(:open) => depth += 1
       :word(:close) => if depth == 0 { return at } else { depth -= 1 }
-      else => if subjects.spelling(text, items, at) == "but" { return at }
+      else => if spelling(text, items, at) == "but" { return at }
     }
   }
 

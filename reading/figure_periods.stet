@@ -4,7 +4,7 @@ import ../phrase { Kind, Period }
 import ../refusal { Refusal }
 import ./items { Item, Money, is_incidental, meaning_at }
 import ./periods
-import ./sentences
+import ./spellings { starts_line }
 
 // The first three are as they are in a Phrase.
 pub data Periods {
@@ -126,7 +126,7 @@ fn is_about_figure(text: Str, items: [Item], at: Size) -> Bool {
   }
 
   (at == 1 or (at == 2 and periods.in_brackets(text, items, 1) is not none))
-    and not sentences.starts_line(text, items, at)
+    and not starts_line(text, items, at)
     and meaning_at(items, at + 2) is not :word(:unknown)
 }
 

@@ -2,8 +2,7 @@
 // more super" and "minimum super of 15%".
 
 import ./items { Item, keeps_bounds, meaning_at }
-import ./sentences
-import ./subjects
+import ./spellings { spelling, starts_line }
 
 // Returns the items with a floor in place of each such percentage, and without its word.
 pub fn resolve(text: Str, take items: List<Item>) -> List<Item> {
@@ -51,8 +50,7 @@ fn is_super(items: [Item], at: Int) -> Bool {
 
 fn says_floor(text: Str, items: [Item], at: Size) -> Bool {
   meaning_at(items, at) is :word(:or_more)
-    or (meaning_at(items, at) is :word(:from)
-      and subjects.spelling(text, items, at).starts_with("min"))
+    or (meaning_at(items, at) is :word(:from) and spelling(text, items, at).starts_with("min"))
 }
 
 // The word has to end its clause, unlike in "12% super minimum age applies".
@@ -60,9 +58,7 @@ fn word_after(text: Str, items: [Item], last: Size) -> Size? {
   word = if meaning_at(items, last + 1) is :word(:open) { last + 2 } else { last + 1 }
   ends_clause =
     meaning_at(items, word + 1) is :word(:stop | :comma | :close | :plus_sign | :conjunction)
-  if says_floor(text, items, word)
-      and ends_clause
-      and not sentences.starts_line(text, items, word) {
+  if says_floor(text, items, word) and ends_clause and not starts_line(text, items, word) {
     word
   } else {
     none

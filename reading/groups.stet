@@ -3,6 +3,7 @@
 
 import ./items { Item, keeps_bounds, meaning_at }
 import ./sentences
+import ./spellings { spelling }
 import ./subjects
 import ./treatments
 
@@ -66,7 +67,7 @@ const names: List<Text> = [
 
 // The name may end a longer part, as in "$2k in allowances".
 fn is_name(text: Str, items: [Item], at: Int) -> Bool {
-  words = subjects.spelling(text, items, at)
+  words = spelling(text, items, at)
   is_part = meaning_at(items, at) is :part(_, _)
   names.has(if is_part { words.words().last() else words } else { words })
 }
@@ -78,8 +79,8 @@ pub fn has_which_include(text: Str, items: [Item], at: Int) -> Bool {
   var name = at - 1
   if meaning_at(items, name) is :word(:open) { name -= 1 }
   if meaning_at(items, name) is :word(:comma) { name -= 1 }
-  subjects.spelling(text, items, at) is "which" | "that"
-    and subjects.spelling(text, items, at + 1) == "include"
+  spelling(text, items, at) is "which" | "that"
+    and spelling(text, items, at + 1) == "include"
     and is_name(text, items, name)
 }
 
@@ -96,7 +97,7 @@ fn says_including(text: Str, items: [Item], at: Size) -> Bool {
 
   next = items[at + 1..].first_where(item => item.meaning is not :word(:link | :filler))
     else return false
-  match subjects.spelling(text, items, at) {
+  match spelling(text, items, at) {
     "inc" | "inc." | "incl" | "incl." => not subjects.is_before_container(text, items, at)
       and next.meaning is not :word(:comma | :close | :dash | :plus_sign | :conjunction | :per(_))
     "included" | "inclusive" => next.meaning is :part(_, _)

@@ -5,7 +5,7 @@ import ./blankets
 import ./groups
 import ./items { Item, keeps_bounds, meaning_at }
 import ./sentences
-import ./subjects
+import ./spellings { spelling }
 import ./treatments
 
 // Returns the items with a treatment, or a word that gives none, in place of each of those.
@@ -51,7 +51,7 @@ fn find_sum(text: Str, items: [Item]) -> (Size, Size)? {
     item => item.meaning is not :word(:link | :filler | :package | :on_target)
   )
 
-  if subjects.spelling(text, items, sign) != "=" { return none }
+  if spelling(text, items, sign) != "=" { return none }
   ((items[..sign].find_last_where(item => item.meaning is :word(:stop | :comma)) else -1) + 1, sign)
 }
 
@@ -59,7 +59,7 @@ fn find_sum(text: Str, items: [Item]) -> (Size, Size)? {
 fn is_included_extra(text: Str, items: [Item], at: Size) -> Bool {
   previous = if meaning_at(items, at - 1) is :word(:link) { at - 2 } else { at - 1 }
   sentences.says_included(meaning_at(items, previous))
-    and subjects.spelling(text, items, at) is "extra" | "additional"
+    and spelling(text, items, at) is "extra" | "additional"
     and not treatments.describes_other(text, items, at)
 }
 

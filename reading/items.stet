@@ -39,6 +39,11 @@ pub data Item {
 // The period is none if it can't be converted.
 pub data Suffix { period: Period?, after: Size }
 
+// Makes an item of each token as it stands, with no numbers gathered.
+pub fn as_words(all: [Token]) -> List<Item> {
+  all.map(token => Item { meaning: :word(token.word), start: token.start, end: token.end })
+}
+
 // The end of a phrase reads as the end of a sentence.
 pub fn meaning_at(items: [Item], at: Int) -> Meaning { items.get(at)?.meaning else :word(:stop) }
 

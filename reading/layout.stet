@@ -1,6 +1,6 @@
 // Joins lines that are laid out under a heading, such as "Salary package" or "$112,000 including:".
 
-import ./items { Item }
+import ./items { as_words }
 import ./links
 import ./tokens { Token }
 import ./words { Word }
@@ -36,7 +36,7 @@ fn parts_figure_from_name(text: Str, all: [Token], at: Size) -> Bool {
   if next is not (:number(_) | :up_to | :from | :between) { return false }
 
   line = all[(all[..at].find_last_where(token => token.word is :stop) else -1) + 1..at]
-  words = line.map(token => Item { meaning: :word(token.word), start: token.start, end: token.end })
+  words = as_words(line)
   line.any(token => token.word is :pay(_) | :base | :package | :on_target)
     and line[..links.find_package(text, words) else line.size].all(token => is_in_name(token.word))
     and line is not [Token { word: :periodic(_), .. }, Token { word: :pay(:pay), .. }]

@@ -1,7 +1,8 @@
 // Finds the words that link a package's name to its sum, as in "Package valued at $112k".
 
 import ./items { Item, is_incidental, keeps_bounds, meaning_at }
-import ./subjects { spelling }
+import ./spellings { spelling }
+import ./subjects
 
 const linking_words =
   "value valued ranging ranges in within region vicinity for this on which will "

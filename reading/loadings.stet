@@ -2,8 +2,7 @@
 
 import ../phrase { Part, Rate, Worth }
 import ./items { Item, Meaning, keeps_bounds, meaning_at }
-import ./sentences { starts_line }
-import ./subjects { spelling }
+import ./spellings { is_one_of, spelling, starts_line }
 
 // Awards give this rate for leave, and seldom for anything else.
 const usual_leave_rate: Rate = 17.5
@@ -105,7 +104,7 @@ fn purpose_of(text: Str, items: [Item], at: Size) -> Purpose? {
     return :leave
   }
 
-  names_other_work = words.any(word => is_one_of(word.trim_suffix("s"), other_work))
+  names_other_work = words.any(word => other_work.words().has(word.trim_suffix("s")))
   if names_other_work or has_other_name(text, items, at) { return :other }
   if leave is not none { return :leave }
 
@@ -113,10 +112,8 @@ fn purpose_of(text: Str, items: [Item], at: Size) -> Purpose? {
   if is_for_something and find_leave(text, items, at + 1) is none { :other } else { none }
 }
 
-fn is_one_of(word: Str, list: Str) -> Bool { list.words().has(word) }
-
 fn is_preposition(word: Str) -> Bool {
-  is_one_of(word, during) or is_one_of(word, other_prepositions)
+  during.words().has(word) or other_prepositions.words().has(word)
 }
 
 // Returns where the words around the loading at `at` start and end.
@@ -171,9 +168,7 @@ fn is_annual_leave(text: Str, items: [Item], at: Int) -> Bool {
 // Says whether words such as "paid on annual leave" begin at `from`.
 pub fn is_on_leave(text: Str, items: [Item], from: Size) -> Bool {
   leave = find_leave(text, items, from) else return false
-  List
-    .filled_by(leave - from, i => spelling(text, items, from + i))
-    .any(word => is_one_of(word, during))
+  List.filled_by(leave - from, i => from + i).any(at => is_one_of(text, items, at, during))
 }
 
 // Returns where leave is named, if only small words and prepositions lead to it.
@@ -182,7 +177,9 @@ fn find_leave(text: Str, items: [Item], from: Size) -> Size? {
     if is_leave(text, items, at) { return at }
     word = spelling(text, items, at)
     is_small = items[at].meaning is :count(_) | :word(:link | :filler | :open)
-    if not is_small and not is_preposition(word) and not is_one_of(word, small_words) { break }
+    if not is_small and not is_preposition(word) and not is_one_of(text, items, at, small_words) {
+      break
+    }
   }
 
   none
@@ -205,6 +202,6 @@ fn leave_before(text: Str, items: [Item], loading: Size) -> Size? {
 fn is_denied(text: Str, items: [Item], leave: Size) -> Bool {
   if not is_leave(text, items, leave) { return false }
   var at = leave - 1
-  while is_one_of(spelling(text, items, at), kinds_of_leave) { at -= 1 }
+  while is_one_of(text, items, at, kinds_of_leave) { at -= 1 }
   spelling(text, items, at) is "no" | "without" | "lieu" | "instead"
 }

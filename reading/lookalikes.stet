@@ -1,13 +1,10 @@
 // Finds what only looks like a period, a sum or a currency, as in "a day off", "Job ID 58231" and
 // "CAD drafter".
 
+import ./characters { blank, digits, letters }
 import ./takings
 import ./tokens { Token }
 import ./words { Word }
-
-const blank = ascii_set(" \t\r")
-const letters = ascii_set_where(c => c is 'a'..='z')
-const digits = ascii_set("0123456789")
 
 // `text` is the lower-case form of `original`, and `earlier` has the tokens before this one.
 pub fn is_one(original: Str, text: [u8], earlier: [Token], token: Token) -> Bool {

@@ -6,7 +6,7 @@ import ./items {
 }
 import ./loadings
 import ./periods
-import ./subjects
+import ./spellings { spelling }
 import ./takings
 import ./unread
 
@@ -82,7 +82,7 @@ fn Joiner.starts_job_title(self, at: Size) -> Bool {
   @meaning(at) is :word(:kind(:car))
     and @figure is none
     and not @has_seen_treatment
-    and subjects.spelling(@text, @items, at) is "car" | "vehicle"
+    and spelling(@text, @items, at) is "car" | "vehicle"
     and @meaning(at + 1) is :word(:unknown)
     and @meaning(@skip_description(at)) is :money(Money { period: some(:hour), .. })
 }
@@ -263,7 +263,7 @@ fn Joiner.skip_description(self, at: Size) -> Size {
 
 // The number in "20% discount on a car" isn't what the car is worth.
 fn Joiner.is_discount(self, at: Size) -> Bool {
-  subjects.spelling(@text, @items, at) is "discount" | "discounts" | "off"
+  spelling(@text, @items, at) is "discount" | "discounts" | "off"
 }
 
 fn is_descriptive(meaning: Meaning) -> Bool {

@@ -2,6 +2,7 @@
 
 import ./items { Item, is_incidental, meaning_at }
 import ./sentences { Sentence }
+import ./spellings { starts_line }
 
 pub type Name = plain | base | package | on_target
 
@@ -35,8 +36,7 @@ fn may_be_name(item: Item) -> Bool {
 // A "base package" is a package here, since it's then the package that has that figure.
 pub fn in_sentence(text: Str, items: [Item], own: Sentence) -> Name {
   end = end_of_figure(items, own)
-  if meaning_at(items, end) is :word(:package | :on_target)
-      and not sentences.starts_line(text, items, end) {
+  if meaning_at(items, end) is :word(:package | :on_target) and not starts_line(text, items, end) {
     return :package
   }
 

@@ -1,6 +1,7 @@
 // Reads numbers such as "80,000", "90k" and "17.5%".
 
 import ../phrase { Percent, QuotedDollars, Sum }
+import ./characters
 import ./words { Number, Scale, Word }
 
 // Reads the number that begins at `start` in lower-case text, and returns it with where it ends.
@@ -33,14 +34,12 @@ const scales: List<(Scale, Text)> = [
   (1_000_000_000, "b|bn|billion"),
 ]
 
-const digit = ascii_set("0123456789")
-
 // Government advertisements group dollars with spaces, as in "$90 000".
 fn end_of_digits(text: [u8], start: Size, allows_spaces: Bool) -> Size {
-  var end = text.skip(start, digit)
+  var end = text.skip(start, characters.digits)
   loop {
     next = if text.get(end) is some(',' | '.') { end + 1 } else { text.skip(end, " ") }
-    after = text.skip(next, digit)
+    after = text.skip(next, characters.digits)
     if after == next { return end }
 
     is_spaced = text[end] == ' '

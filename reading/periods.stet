@@ -2,8 +2,7 @@
 
 import ../phrase { Period }
 import ./items { Item, Meaning, has_no_ceiling, meaning_at }
-import ./sentences
-import ./subjects
+import ./spellings { is_hyphen, is_one_of, spelling, starts_line }
 
 // The period is none if it can't be converted, as a quarter or a shift can't. `last` is the
 // position of its last item.
@@ -27,18 +26,15 @@ const units = "quarter qtr term semester season shift night weekend sale deal le
 // As in "per company policy".
 const sources = "award agreement ea eba company policy our your"
 
-fn is_one_of(text: Str, items: [Item], at: Size, list: Str) -> Bool {
-  if meaning_at(items, at) is not :word(:unknown) { return false }
-  spelling = text[items[at].start..items[at].end]
-  list.words().any(word => word.equals_no_case_ascii(spelling))
+fn is_unknown_in(text: Str, items: [Item], at: Size, list: Str) -> Bool {
+  meaning_at(items, at) is :word(:unknown) and is_one_of(text, items, at, list)
 }
 
-pub fn is_unit(text: Str, items: [Item], at: Size) -> Bool { is_one_of(text, items, at, units) }
+pub fn is_unit(text: Str, items: [Item], at: Size) -> Bool { is_unknown_in(text, items, at, units) }
 
 // Says whether "per shift", "a night" or the like begins at `at`.
 pub fn is_other_unit(text: Str, items: [Item], at: Size) -> Bool {
-  subjects.spelling(text, items, at) is "per" | "a" | "each" | "every"
-    and is_unit(text, items, at + 1)
+  spelling(text, items, at) is "per" | "a" | "each" | "every" and is_unit(text, items, at + 1)
 }
 
 // Reads a word such as "monthly", "quarterly" or "six-monthly".
@@ -50,15 +46,15 @@ fn adjective(text: Str, items: [Item], at: Size) -> Stated? {
 
   // A plain number takes the next word with it, as in "6 monthly".
   is_count = first is :count(_)
-  if is_one_of(text, items, at, other_adjectives)
-      or (is_count and subjects.spelling(text, items, at).ends_with("ly")) {
+  if is_unknown_in(text, items, at, other_adjectives)
+      or (is_count and spelling(text, items, at).ends_with("ly")) {
     return Stated { period: none, last: at }
   }
 
-  has_hyphen = meaning_at(items, at + 1) is :word(:dash) and subjects.is_hyphen(items, at + 1)
+  has_hyphen = meaning_at(items, at + 1) is :word(:dash) and is_hyphen(items, at + 1)
   last = at + 1 + Int(has_hyphen)
   is_multiple = meaning_at(items, last) is :word(:periodic(_))
-    and (is_count or is_one_of(text, items, at, multipliers))
+    and (is_count or is_unknown_in(text, items, at, multipliers))
   if is_multiple { Stated { period: none, last } } else { none }
 }
 
@@ -67,7 +63,7 @@ fn with_unit(text: Str, items: [Item], at: Size) -> Stated? {
   claim starts_at(result, items, at)
 
   if meaning_at(items, at) is not :word(:per_other | :link | :unknown) { return none }
-  first = subjects.spelling(text, items, at)
+  first = spelling(text, items, at)
   unit = meaning_at(items, at + 1)
   if first is not ("per" | "a" | "each" | "every" | "/")
       or unit is not (:word(:unknown | :kind(:car) | :pay(_) | :place | :package)
@@ -76,8 +72,8 @@ fn with_unit(text: Str, items: [Item], at: Size) -> Stated? {
     return none
   }
 
-  is_period =
-    is_unit(text, items, at + 1) or (first == "per" and not is_one_of(text, items, at + 1, sources))
+  is_period = is_unit(text, items, at + 1)
+    or (first == "per" and not is_unknown_in(text, items, at + 1, sources))
   if not is_period { return none }
   Stated { period: none, last: at + 1 + Int(is_unit(text, items, at + 2)) }
 }
@@ -116,14 +112,14 @@ pub fn read(text: Str, items: [Item], at: Size) -> Stated? {
 
 // "Paid quarterly" and "weekly paid" only say when the money arrives.
 fn says_paid(text: Str, items: [Item], at: Int) -> Bool {
-  subjects.spelling(text, items, at) is "paid" | "payable"
+  spelling(text, items, at) is "paid" | "payable"
 }
 
 // A line that's only wrapped goes on in lower case, or with "Per". Others may begin "A day off" or
 // "weekly lunches".
 fn opens_sentence(text: Str, items: [Item], at: Size, last: Size) -> Bool {
-  if not sentences.starts_line(text, items, at) { return false }
-  if subjects.spelling(text, items, at).starts_with("per") { return false }
+  if not starts_line(text, items, at) { return false }
+  if spelling(text, items, at).starts_with("per") { return false }
   text[items[at].start] is 'A'..='Z'
     or (adjective(text, items, at) is not none and meaning_at(items, last + 1) is :word(:unknown))
 }
@@ -148,8 +144,7 @@ pub fn trailing(text: Str, items: [Item], at: Size, awaits_figure: Bool) -> Stat
 }
 
 fn names_payments(text: Str, items: [Item], at: Size) -> Bool {
-  subjects.spelling(text, items, at) is "payment" | "payments" | "payroll" | "instalments"
-    | "installments"
+  spelling(text, items, at) is "payment" | "payments" | "payroll" | "instalments" | "installments"
 }
 
 // Reads a word such as "monthly" that comes straight before a sum or a part's name. The result
@@ -188,7 +183,7 @@ fn find_name(text: Str, items: [Item], from: Size) -> Size? {
       :word(:kind(kind)) => return if count <= 1 + Int(kind is :allowance) { at } else { none }
       :word(:unknown | :place) if not names_payments(text, items, at) => count += 1
       // "On-call" is one word.
-      :word(:dash) if at > from and subjects.is_hyphen(items, at) => count -= 1
+      :word(:dash) if at > from and is_hyphen(items, at) => count -= 1
       else => return none
     }
   }

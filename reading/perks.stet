@@ -2,8 +2,7 @@
 
 import ./items { Item, Meaning, has_no_ceiling, joins_no_bound, keeps_bounds, meaning_at }
 import ./mentions
-import ./sentences
-import ./subjects { spelling }
+import ./spellings { spelling, starts_line }
 
 // A perk's name, which ends at `last`.
 data Name { is_sacrifice: Bool, last: Size }
@@ -147,7 +146,7 @@ fn find_super(text: Str, items: [Item], from: Size) -> Size? {
 
   // More than a few words would be another clause.
   for at in from..min(from + 10, items.size) {
-    if sentences.starts_line(text, items, at) and text[items[at].start] is not 'a'..='z' { break }
+    if starts_line(text, items, at) and text[items[at].start] is not 'a'..='z' { break }
     word = spelling(text, items, at)
     if word.starts_with("employer") { break }
     match items[at].meaning {

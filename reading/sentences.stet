@@ -3,6 +3,7 @@
 
 import ./exclusions
 import ./items { Item, Meaning, are_in_a_row, end_of_first, keeps_bounds, meaning_at }
+import ./spellings { spelling, starts_line }
 import ./subjects { Subject }
 import ./treatments
 
@@ -44,12 +45,6 @@ fn starts_afresh(text: Str, item: Item) -> Bool {
   text[item.start] is 'A'..='Z' and item.meaning is not :word(:plus_sign)
 }
 
-pub fn starts_line(text: Str, items: [Item], at: Size) -> Bool {
-  if at == 0 { return false }
-  gap = text.slice(items[at - 1].end, items[at].start) else return false
-  gap.has('\n') or (gap.has('.') and text[items[at].start] is 'A'..='Z')
-}
-
 // The figure's own sentence, and the figure's position.
 pub data Sentence { start: Size, figure: Size, end: Size }
 
@@ -68,7 +63,7 @@ fn starts_sentence(text: Str, items: [Item], at: Size) -> Bool {
   items[at].meaning is :word(:stop)
     or (starts_line(text, items, at)
       and starts_afresh(text, items[at])
-      and subjects.spelling(text, items, at) != "including")
+      and spelling(text, items, at) != "including")
 }
 
 // Words such as "max" and "plus" join lines into one sentence. This parts them again beside the
@@ -242,7 +237,7 @@ fn without_sides(text: Str, passage: [Item], statement: Statement) -> List<Item>
       :word(:marker(:added)) => not treatments.trails_a_part(passage, at, :added)
       :word(:leading(_) | :marker(_) | :plus_sign | :base | :pay(_)) => true
       // This comma would part the two in "17% super, which is included in your salary".
-      :word(:comma) => subjects.spelling(text, passage, at + 1) == "which"
+      :word(:comma) => spelling(text, passage, at + 1) == "which"
       else => false
     }
 

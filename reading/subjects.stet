@@ -1,6 +1,7 @@
 // Finds what does the including in a sentence such as "Duties include processing super".
 
 import ./items { Item, may_name_package, meaning_at }
+import ./spellings { is_hyphen, spelling }
 import ./treatments
 
 // Duties and leave have no more effect than anything else, but they outrank a name for pay, as in
@@ -42,12 +43,6 @@ const vocabulary: List<(Sense, Text)> = [
 const senses: Map<Text, Sense> = Map.of_pairs(
   vocabulary.flat_map(((sense, words)) => words.words().map(word => (copy word, sense)))
 )
-
-// A part's spelling leaves out a period that follows it, so "$2k in perks a year" ends in "perks".
-pub fn spelling(text: Str, items: [Item], at: Int) -> Text {
-  item = items.get(at) else return ""
-  text[item.start..item.suffix?.after else item.end].lower_ascii()
-}
 
 fn sense_of(text: Str, items: [Item], at: Size) -> Sense {
   words = spelling(text, items, at)
@@ -105,10 +100,6 @@ fn name_for_pay(text: Str, items: [Item], at: Size) -> Sense {
 pub fn is_in_name(text: Str, items: [Item], at: Int) -> Bool {
   meaning_at(items, at) is :word(:pay(_) | :base | :package | :on_target | :periodic(_))
     or spelling(text, items, at) == "fixed"
-}
-
-pub fn is_hyphen(items: [Item], at: Size) -> Bool {
-  items.get(at - 1)?.end == items[at].start and items.get(at + 1)?.start == items[at].end
 }
 
 // "And" begins another subject, except in "salary and bonus" and "pay for skills and experience".

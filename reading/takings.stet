@@ -1,8 +1,7 @@
 // Finds that a percentage is of what the business takes in, as in "2% commission on all sales".
 
 import ./items { Item, Meaning, has_no_ceiling, meaning_at }
-import ./sentences
-import ./subjects
+import ./spellings { is_one_of, spelling, starts_line }
 
 const names = "sale sales revenue revenues turnover profit profits margin margins gp ebit ebitda "
   + "billing billings fees takings bookings deal deals placement placements"
@@ -16,10 +15,6 @@ const conditions = "achieving meeting hitting reaching exceeding target targets 
 
 pub fn is_name(word: [u8]) -> Bool { names.words().any(each => each.bytes == word) }
 
-fn is_one_of(text: Str, items: [Item], at: Size, list: Str) -> Bool {
-  list.words().has(subjects.spelling(text, items, at))
-}
-
 // If words such as "paid on all new sales" begin at `from`, returns the position of the last.
 pub fn read(text: Str, items: [Item], from: Size) -> Size? {
   claim if result is some(last) { has_no_ceiling(items, from, last) }
@@ -31,7 +26,7 @@ pub fn read(text: Str, items: [Item], from: Size) -> Size? {
     meaning = items[at].meaning
     if meaning is :word(:up_to) or starts_sentence(text, items, at) { break }
 
-    word = subjects.spelling(text, items, at)
+    word = spelling(text, items, at)
     if not has_preposition {
       has_preposition = word is "on" | "of" | "per"
       leads_on = meaning is :word(:comma | :open) or is_one_of(text, items, at, verbs)
@@ -49,7 +44,7 @@ pub fn read(text: Str, items: [Item], from: Size) -> Size? {
 }
 
 fn starts_sentence(text: Str, items: [Item], at: Size) -> Bool {
-  sentences.starts_line(text, items, at) and text[items[at].start] is 'A'..='Z'
+  starts_line(text, items, at) and text[items[at].start] is 'A'..='Z'
 }
 
 fn may_describe(meaning: Meaning) -> Bool {

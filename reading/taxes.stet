@@ -5,8 +5,7 @@ import ../phrase { Sum }
 import ./items { Item, Meaning, is_incidental, keeps_bounds, meaning_at }
 import ./mentions
 import ./perks
-import ./sentences { starts_line }
-import ./subjects { spelling }
+import ./spellings { spelling, starts_line }
 
 fn is_tax_word(meaning: Meaning) -> Bool { meaning is :word(:after_tax) }
 

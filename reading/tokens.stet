@@ -1,5 +1,6 @@
 // Splits text into words, numbers and punctuation.
 
+import ./characters { blank, letters }
 import ./denials
 import ./layout
 import ./lookalikes
@@ -8,8 +9,6 @@ import ./words { Word }
 
 // `start` and `end` count bytes of the original text.
 pub data Token { word: Word, start: Size, end: Size }
-
-const blank = ascii_set(" \t\r")
 
 pub fn split(original: Str) -> List<Token> {
   text = simplify(original)
@@ -86,7 +85,6 @@ fn end_of_character(text: Str, end: Size) -> Size {
   at
 }
 
-const letters = ascii_set_where(c => c is 'a'..='z' | 'A'..='Z')
 const alphanumeric = ascii_set_where(c => c is 'a'..='z' | '0'..='9')
 
 fn read_word(text: [u8], start: Size) -> (Word, Size) {
@@ -174,6 +172,12 @@ fn leads_on(word: Word) -> Bool {
 }
 
 fn carries_on(word: Word) -> Bool { word is :plus_sign | :leading(_) | :per(_) | :open | :close }
+
+// Returns the tokens that start in this stretch of the text.
+pub fn between(all: [Token], start: Size, end: Size) -> [Token] {
+  first = all.partition_point(token => token.start < start)
+  all[first..all.partition_point(token => token.start < end)]
+}
 
 // Returns the text from the first of these tokens to the last.
 pub fn text_of(text: Str, all: [Token]) -> Str { text[all[0].start..all[all.size - 1].end] }

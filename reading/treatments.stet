@@ -4,7 +4,7 @@ import ../phrase { Kind, Part, Treatment, has_each_kind_once, usual_treatment }
 import ../refusal { Refusal }
 import ./items { Item, Meaning, meaning_at }
 import ./repeats { Mention, Name, is_stated }
-import ./subjects
+import ./spellings { spelling }
 
 // What the words so far say about the next part.
 type Lead {
@@ -157,7 +157,7 @@ pub fn describes_other(text: Str, items: [Item], at: Size) -> Bool {
 
   next =
     items[at + 1..].first_where(item => item.meaning is not :word(:unknown | :link | :filler | :to))
-  last_word = subjects.spelling(text, items, at).trim_prefix("not ")
+  last_word = spelling(text, items, at).trim_prefix("not ")
   last_word is "extra" | "additional" | "inclusive" | "exclusive"
     and next?.meaning is not some(:part(_, _))
 }

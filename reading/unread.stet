@@ -3,7 +3,7 @@
 import ../phrase { Period, Phrase }
 import ./items { Item, Meaning, meaning_at }
 import ./periods
-import ./subjects
+import ./spellings { spelling }
 import ./takings
 
 // Returns each run of such words. Small connecting words only count inside a run. `used` has the
@@ -43,7 +43,7 @@ pub fn inside_part(text: Str, items: [Item], part: Meaning) -> (Size, Size)? {
     }
 
     is_allowances_name = kind is :allowance and at + 1 == name and text[items[at].start - 1] != '.'
-    is_small = subjects.spelling(text, items, at) is "in" | "as"
+    is_small = spelling(text, items, at) is "in" | "as"
     if items[at].meaning is :word(:unknown) and not is_allowances_name and not is_small {
       run = (run?.0 else items[at].start, items[at].end)
     }

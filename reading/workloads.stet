@@ -2,8 +2,7 @@
 
 import ../phrase { DaysPerWeek, Fte, Hours, HoursPerWeek, Period, Quantity, Share, Sum, Workload }
 import ./items { Item, Meaning, joins_no_bound, keeps_bounds, meaning_at }
-import ./sentences
-import ./subjects
+import ./spellings { spelling, starts_line }
 
 // Returns the items with a workload in place of each number that gives one.
 pub fn join(text: Str, items: [Item]) -> List<Item> {
@@ -73,14 +72,12 @@ fn is_the_jobs(text: Str, items: [Item], at: Size) -> Bool {
 // As in "5 hours a week of paid overtime" and "open 7 days a week".
 fn is_for_something_else(text: Str, items: [Item], at: Size) -> Bool {
   before = if meaning_at(items, at - 1) is :word(:link) { at - 2 } else { at - 1 }
-  if subjects.spelling(text, items, before) is "overtime" | "open" | "operate" | "operates" {
-    return true
-  }
+  if spelling(text, items, before) is "overtime" | "open" | "operate" | "operates" { return true }
 
   // More than a few words would be another clause.
   for next in at + 2..min(at + 5, items.size) {
-    if sentences.starts_line(text, items, next) { break }
-    is_other = match subjects.spelling(text, items, next) {
+    if starts_line(text, items, next) { break }
+    is_other = match spelling(text, items, next) {
       "overtime" | "rdo" => true
       "off" => next == at + 2
       // Not so in "3 days a week parental leave cover".
