@@ -20,7 +20,7 @@ pub type Topic = figure(Figure?) | note(Note) | other
 pub fn find(text: Str, sentence: [Token], earlier: Figure?, terms: Terms) -> Topic {
   is_about_pay = sentence.any(token => match token.word {
     :kind(kind) => kind.goes_with_pay()
-    other => other is :pay(_) | :base | :package | :on_target | :pro_rata | :fte
+    other => other.names_pay() or other is :pro_rata | :fte
   })
 
   has_dollars = sentence.any(token => token.word.has_dollar_sign())
@@ -80,7 +80,7 @@ pub fn read_sides(
 }
 
 fn kinds_included(items: [Item]) -> List<Kind> {
-  if not items.any(item => sentences.says_included(item.meaning)) { return [] }
+  if not items.any(item => item.meaning.says_included()) { return [] }
   Kind.all.filter(kind => items.any(item => item.meaning == :part(kind, :unstated)))
 }
 
@@ -96,11 +96,10 @@ pub fn group_after(text: Str, sentence: [Token], earlier: Figure?) -> List<Item>
   at = items.find_where(item => item.end >= alone[sum].end) else panic("the sum is in a part")
   is_described =
     items[at].meaning is :part(:allowance, _) and meaning_at(items, at - 1) is :word(:unknown)
-  before =
-    items[..at - Int(is_described)].last_where(item => item.meaning is not :word(:link | :filler))
+  before = items[..at - Int(is_described)].last_where(item => not item.meaning.is_small())
   is_part = match before?.meaning {
     // Not so in "Salary including super $55k".
-    some(:word(:plus_sign | :leading(_) | :marker(_))) =>
+    some(word) if word.gives_side() =>
       starts_with_sum(items[at], alone, sum) or spelling(text, alone, sum - 1) == "of"
     // Nor in "$45ph super included".
     none if not is_described => spelling(text, items, at + 1) is "is" | "are"
@@ -169,9 +168,8 @@ pub fn suits_its_period(money: Money, terms: Terms) -> Bool {
 
 // Hours and days need "part-time" or "FTE" beside them, since they're often about something else.
 fn is_qualifier(items: [Item]) -> Bool {
-  has_treatment = items.any(
-    item => item.meaning is :word(:plus_sign | :leading(_) | :marker(_) | :benefits_include)
-  )
+  has_treatment =
+    items.any(item => item.meaning.gives_side() or item.meaning is :word(:benefits_include))
   says_part_time = items.any(item => item.meaning is :word(:part_time))
   items.any(item => match item.meaning {
     :part(kind, :unstated) => has_treatment and kind.goes_with_pay()

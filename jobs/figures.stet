@@ -145,7 +145,7 @@ fn Finder.note_side(edit self, text: Str, sentence: [Token]) -> SideNote? {
 }
 
 fn Finder.reached_by(self, sentence: [Token]) -> Size? {
-  includes = sentence.any(token => token.word is :leading(:included) | :marker(:included))
+  includes = sentence.any(token => token.word.says_included())
   if includes { @package else @walk.latest } else { @walk.latest }
 }
 

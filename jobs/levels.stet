@@ -14,7 +14,7 @@ pub fn has_label(text: Str, items: [Item], sum: Size) -> Bool {
     end = end_of_label(text, items[..sum], at) else continue
     rest = items[end..sum]
     colon = rest.find_last_where(item => text[item.start..item.end] == ":") else 0
-    if rest[colon..].all(item => item.meaning is :word(:link | :filler))
+    if rest[colon..].all(item => item.meaning.is_small())
         and not rest.any(item => item.meaning is :money(_)) {
       return true
     }

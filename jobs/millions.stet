@@ -38,11 +38,8 @@ pub fn part_from_salary(sentence: [Token], items: [Item], at: Size) -> (Size, Si
   item = items[at]
   if item.meaning is not :word(:unknown) { return none }
 
-  is_named = meaning_at(
-    items,
-    items[..at].find_last_where(each => not is_small(each.meaning)) else -1,
-  ) is :word(:pay(:salary | :remuneration) | :base | :package | :on_target)
-  if not is_named { return none }
+  before = items[..at].find_last_where(each => not is_small(each.meaning)) else -1
+  if not meaning_at(items, before).names_salary() { return none }
 
   range = tokens.between(sentence, item.start, item.end)
   first = try range.find_where(token => token.word is :number(_))
@@ -93,7 +90,7 @@ fn follows_name(text: Str, items: [Item], sum: Size) -> Bool {
 // The name is the later sum's in "Projects $5m salary $90k".
 fn precedes_name(text: Str, items: [Item], sum: Size) -> Bool {
   name = next_on_line(text, items, sum) else return false
-  next = items[name + 1..].find_where(item => item.meaning is not :word(:link | :filler)) else 0
+  next = items[name + 1..].find_where(item => not item.meaning.is_small()) else 0
   is_name(text, items, name) and not is_ordinary_sum(text, items, name + 1 + next)
 }
 
@@ -105,7 +102,7 @@ fn is_ordinary_sum(text: Str, items: [Item], at: Int) -> Bool {
 fn precedes_super(text: Str, items: [Item], sum: Size) -> Bool {
   first = next_on_line(text, items, sum) else return false
   match items[first].meaning {
-    :word(:plus_sign | :leading(_) | :marker(_)) => {
+    :word(word) if word.gives_side() => {
       // More than a few words would be another clause.
       part = items[first + 1..].first_items(4).first_where(item => {
         item.meaning is not (:percent(_) | :money(_) | :word(:link | :filler | :unknown))

@@ -3,7 +3,6 @@
 import ../phrase { Figure }
 import ../reading/items { Item, Meaning, Money, meaning_at }
 import ../reading/quantities
-import ../reading/sentences { says_included }
 import ../reading/spellings { is_hyphen, is_one_of, spelling, starts_line }
 import ../reading/tokens { Token }
 import ../topics
@@ -103,11 +102,10 @@ fn find_cue(text: Str, items: [Item], sum: Size) -> Size? {
 fn is_plainly_pay(text: Str, items: [Item], sum: Size) -> Bool {
   before = items[..sum].find_last_where(item => not is_small(item.meaning)) else -1
   is_named = [before, sum + 1].any(at => {
-    meaning_at(items, at) is :word(:pay(:salary | :remuneration) | :base | :package | :on_target)
-      and spelling(text, items, at) != "total"
+    meaning_at(items, at).names_salary() and spelling(text, items, at) != "total"
   })
 
-  has_super = meaning_at(items, sum + 1) is :word(:plus_sign | :leading(_) | :marker(_))
+  has_super = meaning_at(items, sum + 1).gives_side()
     and items[sum + 2..].first_where(item => item.meaning is not :percent(_))?.meaning
       is some(:word(:kind(:superannuation | :loading)))
   is_named or has_super or items[sum].meaning is :money(Money { period: some(:hour), .. })
@@ -281,9 +279,10 @@ fn is_in_clause(text: Str, items: [Item], at: Int) -> Bool {
 
 // Says whether there's a separator at `at`, or a line starts at `line`.
 fn ends_clause(text: Str, items: [Item], at: Int, line: Size) -> Bool {
-  meaning_at(items, at) is :word(
-    :stop | :comma | :open | :close | :dash | :conjunction | :plus_sign | :leading(_) | :marker(_)
-  ) or starts_line(text, items, line)
+  meaning = meaning_at(items, at)
+  meaning is :word(:stop | :comma | :open | :close | :dash | :conjunction)
+    or meaning.gives_side()
+    or starts_line(text, items, line)
 }
 
 // What a business's sum includes isn't in the pay, as in "a payroll of $5m including tax and
@@ -291,7 +290,9 @@ fn ends_clause(text: Str, items: [Item], at: Int, line: Size) -> Bool {
 fn end_of_contents(text: Str, items: [Item], first: Size, last: Size, follows_pay: Bool) -> Size {
   has_comma = meaning_at(items, last + 1) is :word(:comma)
   is_bracketed = meaning_at(items, last + 1) is :word(:open)
-  if not says_included(meaning_at(items, last + 1 + Int(has_comma or is_bracketed))) { return last }
+  if not meaning_at(items, last + 1 + Int(has_comma or is_bracketed)).says_included() {
+    return last
+  }
 
   // A figure before the sum keeps the list, unless that's inside the sum's own clause.
   is_in_own_clause = meaning_at(items, first - 1) is :word(:comma | :open)

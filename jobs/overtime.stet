@@ -83,8 +83,8 @@ fn label_before(text: Str, items: [Item], sum: Size) -> Size? {
   }
 
   name = try label
-  is_added = spelling(text, items, name - 1) is "with" | "paid"
-    or meaning_at(items, name - 1) is :word(:plus_sign | :leading(_) | :marker(_))
+  is_added =
+    spelling(text, items, name - 1) is "with" | "paid" or meaning_at(items, name - 1).gives_side()
   names_rate = spelling(text, items, name + 1) is "rate" | "rates"
   if says_at or (not is_offered and (names_rate or not is_added)) { name } else { none }
 }
@@ -93,7 +93,7 @@ fn label_before(text: Str, items: [Item], sum: Size) -> Size? {
 fn ends_label(text: Str, items: [Item], at: Size) -> Bool {
   match items[at].meaning {
     :word(:comma) => spelling(text, items, at) != "="
-    :word(:plus_sign | :leading(_) | :marker(_)) => not penalties.is_side_of_pay(items, at)
+    :word(word) if word.gives_side() => not penalties.is_side_of_pay(items, at)
     :word(:conjunction | :base | :package | :on_target | :pay(:salary)) | :money(_) => true
     :part(kind, _) => kind is not (:superannuation | :loading)
     else => false
@@ -113,7 +113,7 @@ fn label_after(text: Str, items: [Item], sum: Size) -> Size? {
 
     match items[at].meaning {
       :word(:open | :dash) => is_parted = true
-      :word(:plus_sign | :leading(_) | :marker(_)) if penalties.is_side_of_pay(items, at) => {}
+      :word(word) if word.gives_side() and penalties.is_side_of_pay(items, at) => {}
       :word(:up_to | :filler | :for_hours | :close) | :part(:superannuation | :loading, _) => {}
       else => if spelling(text, items, at) is not ("on" | "at") { break }
     }
@@ -128,8 +128,7 @@ fn is_whole_label(text: Str, items: [Item], name: Size, is_parted: Bool) -> Bool
   match meaning_at(items, next) {
     :word(:stop | :close) | :money(_) => true
     _ if starts_line(text, items, next) => true
-    :word(:plus_sign | :leading(_) | :marker(_)) =>
-      not is_parted or penalties.is_side_of_pay(items, next)
+    :word(word) if word.gives_side() => not is_parted or penalties.is_side_of_pay(items, next)
     :word(:comma | :open | :dash | :conjunction | :per_other) => not is_parted
     else => not is_parted and spelling(text, items, next) is "after" | "for" | "on" | "thereafter"
   }

@@ -2,7 +2,6 @@
 // nights or overtime.
 
 import ../reading/items { Item, as_words, meaning_at }
-import ../reading/sentences
 import ../reading/spellings { spelling, starts_line }
 import ../reading/tokens { Token }
 import ./overtime
@@ -94,7 +93,7 @@ fn times_beside(text: Str, items: [Item], sum: Size, step: Int) -> List<Time> {
     match items[at].meaning {
       :word(:conjunction) => if found.is_empty() { break }
       :word(:comma) => if spelling(text, items, at) != "=" { break }
-      :word(:plus_sign | :leading(_) | :marker(_)) => if not is_side_of_pay(items, at) { break }
+      :word(word) if word.gives_side() => if not is_side_of_pay(items, at) { break }
       :money(_) => break
       :part(:superannuation | :loading, _) => {}
       // The times are the part's in "$35ph weekend penalties".
@@ -118,6 +117,5 @@ pub fn is_on_another_line(text: Str, items: [Item], at: Size, step: Int) -> Bool
 // it's about.
 pub fn is_side_of_pay(items: [Item], at: Size) -> Bool {
   meaning_at(items, at + 1) is :part(:superannuation, _)
-    or (meaning_at(items, at + 1) is :part(:loading, _)
-      and sentences.says_included(items[at].meaning))
+    or (meaning_at(items, at + 1) is :part(:loading, _) and items[at].meaning.says_included())
 }

@@ -3,7 +3,6 @@
 import ../phrase { Figure }
 import ../pricing/terms { Terms }
 import ../reading/items { Item, Meaning, meaning_at }
-import ../reading/sentences
 import ../reading/spellings { is_hyphen, spelling, starts_line }
 import ../reading/tokens { Token }
 import ../reading/treatments
@@ -47,12 +46,8 @@ fn open_brackets(items: [Item]) -> Int {
     - items.count(item => item.meaning is :word(:close))
 }
 
-fn is_name(meaning: Meaning) -> Bool { meaning is :word(:pay(_) | :base | :package | :on_target) }
-
-fn is_small(meaning: Meaning) -> Bool { meaning is :word(:link | :filler) }
-
 fn describes(meaning: Meaning) -> Bool {
-  is_small(meaning) or meaning is :word(:unknown | :for_hours | :per_other)
+  meaning.is_small() or meaning is :word(:unknown | :for_hours | :per_other)
 }
 
 // These go with the figure before them, unless they're in the next one's clause.
@@ -70,7 +65,7 @@ type Cutter {
   labels_trail: Bool = false,
 }
 
-fn Cutter.is_label(self, at: Int) -> Bool { is_name(meaning_at(@items, at)) or @names_time(at) }
+fn Cutter.is_label(self, at: Int) -> Bool { meaning_at(@items, at).names_pay() or @names_time(at) }
 
 // Overtime that labels no sum is still a part.
 fn Cutter.names_time(self, at: Int) -> Bool {
@@ -118,7 +113,7 @@ fn Cutter.share_out(self, sums: [Size], are_strays: [Bool]) -> List<Piece> {
 
     is_starting = is_left_out and (is_cut or is_starting)
     if is_left_out {
-      if sentences.says_included(item.meaning) { included.add(count) }
+      if item.meaning.says_included() { included.add(count) }
       previous = none
     } else if previous == owner and edit runs[owner].last() is some(run) {
       run = (min(run.0, item.start), max(run.1, item.end))
@@ -178,7 +173,7 @@ fn Cutter.choose(self, separators: [Size], from: Size, next: Size) -> Size {
   final = separators[separators.size - 1]
   may_end_label = @items[final].meaning is :word(:dash) or spelling(@text, @items, final) == "="
   starts_with_sum =
-    @items[min(final + Int(@is_joining(final)), next)..next].all(item => is_small(item.meaning))
+    @items[min(final + Int(@is_joining(final)), next)..next].all(item => item.meaning.is_small())
   if starts_with_sum and (@labels_trail or not may_end_label) { return final }
 
   end = @end_of_details(from, final)
@@ -194,19 +189,19 @@ fn Cutter.cut_by_labels(self, from: Size, next: Size) -> Size {
   if rises.find_start(@text, @items, next) is some(at) and at >= from { return at }
   if @labels_trail {
     return from
-      + (@items[from..next].find_last_where(item => not is_small(item.meaning)) else -1)
+      + (@items[from..next].find_last_where(item => not item.meaning.is_small()) else -1)
       + 1
   }
 
   // The first name is still the earlier figure's in "$100k base salary in a package of $112k".
   start = @end_of_details(from, next)
-  end = start + (@items[start..next].find_where(item => not is_name(item.meaning)) else 0)
-  if @items[end..next].all(item => is_small(item.meaning)) { start } else { end }
+  end = start + (@items[start..next].find_where(item => not item.meaning.names_pay()) else 0)
+  if @items[end..next].all(item => item.meaning.is_small()) { start } else { end }
 }
 
 fn Cutter.is_strong(self, at: Size) -> Bool {
   if starts_line(@text, @items, at) {
-    return not is_small(@items[at - 1].meaning) and not @leads_to_part(at)
+    return not @items[at - 1].meaning.is_small() and not @leads_to_part(at)
   }
 
   // "And up to" is read with its number.
@@ -241,9 +236,9 @@ fn Cutter.ends_label(self, at: Size) -> Bool {
 fn Cutter.leads_to_part(self, at: Size) -> Bool {
   // More than a few words would be another clause.
   next = @items[at..].first_items(5).first_where(item => {
-    not is_small(item.meaning)
-      and item.meaning
-        is not :word(:comma | :conjunction | :dash | :plus_sign | :leading(_) | :marker(_))
+    not item.meaning.is_small()
+      and not item.meaning.gives_side()
+      and item.meaning is not :word(:comma | :conjunction | :dash)
   })
 
   next?.meaning is some(:part(_, _))

@@ -21,7 +21,7 @@ fn names_super(sentence: [Token]) -> Bool {
 }
 
 // "No super" is read as 0% on top, but is likely to be about just one figure.
-fn gives_side(part: Part) -> Bool {
+fn is_sided_super(part: Part) -> Bool {
   part.kind is :superannuation and not part.is_treatment_inferred and part.worth != :percent(0)
 }
 
@@ -29,7 +29,7 @@ fn gives_side(part: Part) -> Bool {
 pub fn read(text: Str, sentence: [Token], earlier: Figure?, terms: Terms) -> SideNote? {
   if not names_super(sentence) { return none }
   (note, _) = try topics.read_sides(text, sentence, earlier, terms)
-  if note.parts.any(gives_side) { note } else { none }
+  if note.parts.any(is_sided_super) { note } else { none }
 }
 
 // Returns the lines after a figure that start afresh, though they're joined to its sentence, as
@@ -70,7 +70,7 @@ fn holds_only_side(text: Str, line: [Item]) -> Bool {
   for at, item in line {
     is_allowed = match item.meaning {
       :part(:superannuation, worth) => worth is not (:sum(_, _) | :variable)
-      :word(:plus_sign | :leading(_) | :marker(_)) => true
+      :word(word) if word.gives_side() => true
       :word(:open | :close | :link | :filler | :dash | :comma) => true
       else => is_one_of(text, line, at, describing_words)
     }
@@ -83,7 +83,7 @@ fn holds_only_side(text: Str, line: [Item]) -> Bool {
 
 fn has_side(line: [Item]) -> Bool {
   line.any(item => item.meaning is :part(:superannuation, _))
-    and line.any(item => item.meaning is :word(:plus_sign | :leading(_) | :marker(_)))
+    and line.any(item => item.meaning.gives_side())
 }
 
 // The last line starts at `start`. It isn't about the pay if it ends a list from the line above, or
@@ -130,7 +130,7 @@ pub fn for_used(all: [Side], restated: Set<Size>) -> Map<Text, SideNote> {
   for side in all {
     if side.follows is some(figure) and restated.has(figure) { continue }
     var words = copy side.words, note = copy side.note
-    if edit note.parts.first_where(gives_side) is some(part) and part.worth is :sum(_, _) {
+    if edit note.parts.first_where(is_sided_super) is some(part) and part.worth is :sum(_, _) {
       words = words.replace(part.words, "super")
       (part.worth, part.words) = (:unstated, "super")
     }

@@ -17,10 +17,8 @@ pub fn find(text: Str, items: [Item], sums: [Size], terms: Terms) -> List<Bool> 
 
 fn is_stray(text: Str, items: [Item], sums: [Size], i: Size, terms: Terms) -> Bool {
   at = sums[i]
-  before = items[..at].find_last_where(item => item.meaning is not :word(:link | :filler)) else -1
-  is_named = [before, at + 1].any(each => {
-    meaning_at(items, each) is :word(:pay(_) | :base | :package | :on_target)
-  })
+  before = items[..at].find_last_where(item => not item.meaning.is_small()) else -1
+  is_named = [before, at + 1].any(each => meaning_at(items, each).names_pay())
 
   is_penalty = match penalties.read(text, items, at) {
     :yes => true

@@ -1,6 +1,6 @@
 // Recognises a sentence that speaks for every figure, as "All salaries include super" does.
 
-import ./items { Item, Meaning, meaning_at }
+import ./items { Item, meaning_at }
 import ./spellings { spelling }
 import ./subjects
 
@@ -10,7 +10,7 @@ pub fn is_quantifier(word: Str) -> Bool {
 
 // The salaries have to be the subject of a side, or else follow it, as in "included in all rates".
 pub fn speaks_for_all(text: Str, items: [Item]) -> Bool {
-  last_side = items.find_last_where(item => gives_side(item.meaning)) else return false
+  last_side = items.find_last_where(item => item.meaning.gives_side()) else return false
   for at in 0..items.size {
     follows_side = spelling(text, items, at - 1) is "in" | "on" | "of" | "to" | "for"
       or meaning_at(items, at - 1) is :word(:marker(:added))
@@ -19,8 +19,6 @@ pub fn speaks_for_all(text: Str, items: [Item]) -> Bool {
 
   false
 }
-
-fn gives_side(meaning: Meaning) -> Bool { meaning is :word(:plus_sign | :leading(_) | :marker(_)) }
 
 // Says whether "both rates", "all of our advertised salaries" or the like begins at `at`. "All
 // casual rates" may leave some figures out, and "both salary and super" isn't about figures.

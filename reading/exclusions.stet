@@ -29,7 +29,7 @@ fn without_effect(text: Str, passage: [Item], stands_alone: Bool) -> List<Size> 
 
   for verb, item in passage {
     is_exclusion = subjects.says_excludes(text, item)
-    if not is_exclusion and not sentences.says_included(item.meaning) { continue }
+    if not is_exclusion and not item.meaning.says_included() { continue }
 
     // A later verb may share an earlier one's subject, as in "includes super but excludes loading".
     start = if from == 0 { 0 } else { start_of_clause(text, passage, from, verb) }
@@ -70,7 +70,7 @@ fn end_of_list(text: Str, items: [Item], verb: Size) -> Size {
     match items[at].meaning {
       :word(:marker(side)) if treatments.trails_a_part(items, at, side) =>
         return last_separator(text, items, verb + 1, at) else at
-      :word(:leading(_) | :marker(_) | :plus_sign) => return at
+      :word(word) if word.gives_side() => return at
       :word(:open) => depth += 1
       :word(:close) => if depth == 0 { return at } else { depth -= 1 }
       else => if spelling(text, items, at) == "but" { return at }

@@ -132,8 +132,9 @@ fn is_about_figure(text: Str, items: [Item], at: Size) -> Bool {
 
 // The word at `at` does in "$850 gross weekly + super", but not in "$90k base monthly RDO".
 fn ends_figure(items: [Item], at: Size) -> Bool {
+  next = meaning_at(items, at + 1)
   items[1..at].all(item => item.meaning is :word(:filler | :base))
-    and meaning_at(items, at + 1) is :word(:plus_sign | :leading(_) | :marker(_) | :comma | :stop)
+    and (next.gives_side() or next is :word(:comma | :stop))
 }
 
 // Finds the period in "hourly rate of $45" and "pay per week: $850", but not in "2 RDOs per month -

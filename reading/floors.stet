@@ -28,13 +28,15 @@ pub fn resolve(text: Str, take items: List<Item>) -> List<Item> {
 // Returns the position of the word that makes the percentage at `at` a floor for super.
 fn find_word(text: Str, items: [Item], at: Size) -> Size? {
   name = items[..at].find_last_where(item => item.meaning is not :word(:link | :open)) else -1
-  if is_super(items, name) and not is_super(items, at + 1) {
+  if meaning_at(items, name).names_super() and not meaning_at(items, at + 1).names_super() {
     if name >= 1 and says_floor(text, items, name - 1) { return name - 1 }
     return word_after(text, items, at)
   }
 
-  if is_super(items, at + 1) { return word_after(text, items, at + 1) }
-  if meaning_at(items, name) is :word(:kind(_)) or not is_super(items, at + 2) { return none }
+  if meaning_at(items, at + 1).names_super() { return word_after(text, items, at + 1) }
+  if meaning_at(items, name) is :word(:kind(_)) or not meaning_at(items, at + 2).names_super() {
+    return none
+  }
 
   // The sign is the number's in "15%+ super", but not in "25% + super" or "25%+super".
   sign = items[at + 1]
@@ -42,10 +44,6 @@ fn find_word(text: Str, items: [Item], at: Size) -> Size? {
     and items[at].end == sign.start
     and sign.end < items[at + 2].start
   if is_numbers_sign or says_floor(text, items, at + 1) { at + 1 } else { none }
-}
-
-fn is_super(items: [Item], at: Int) -> Bool {
-  meaning_at(items, at) is :word(:kind(:superannuation))
 }
 
 fn says_floor(text: Str, items: [Item], at: Size) -> Bool {

@@ -95,8 +95,7 @@ fn says_including(text: Str, items: [Item], at: Size) -> Bool {
   if meaning_at(items, at) is :word(:leading(:included) | :benefits_include) { return true }
   if meaning_at(items, at) is not :word(:marker(:included)) { return false }
 
-  next = items[at + 1..].first_where(item => item.meaning is not :word(:link | :filler))
-    else return false
+  next = items[at + 1..].first_where(item => not item.meaning.is_small()) else return false
   match spelling(text, items, at) {
     "inc" | "inc." | "incl" | "incl." => not subjects.is_before_container(text, items, at)
       and next.meaning is not :word(:comma | :close | :dash | :plus_sign | :conjunction | :per(_))
@@ -111,12 +110,12 @@ fn side_after(items: [Item], group: Size, verb: Size) -> Item? {
   claim if result is some(side) { side.meaning is :word(:leading(_)) }
 
   before = items[..group].last_where(item => item.meaning is not :word(:link | :filler | :unknown))
-  if before?.meaning is some(:word(:plus_sign | :leading(_) | :marker(_))) { return none }
+  if before is some(word) and word.meaning.gives_side() { return none }
 
   rest = items[verb + 1..]
   at = try rest.find_where(item => item.meaning is :word(:leading(_) | :marker(_)) | :money(_))
   :word(:marker(side)) = rest[at].meaning else return none
-  last = try rest[..at].last_where(item => item.meaning is not :word(:link | :filler))
+  last = try rest[..at].last_where(item => not item.meaning.is_small())
   ends_contents = match items[verb - 1].meaning {
     :word(:open) => last.meaning is :word(:close)
     :word(:comma) => last.meaning is :word(:comma)

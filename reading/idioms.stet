@@ -4,7 +4,6 @@
 import ./blankets
 import ./groups
 import ./items { Item, keeps_bounds, meaning_at }
-import ./sentences
 import ./spellings { spelling }
 import ./treatments
 
@@ -58,13 +57,13 @@ fn find_sum(text: Str, items: [Item]) -> (Size, Size)? {
 // As in "including an additional $5k car allowance".
 fn is_included_extra(text: Str, items: [Item], at: Size) -> Bool {
   previous = if meaning_at(items, at - 1) is :word(:link) { at - 2 } else { at - 1 }
-  sentences.says_included(meaning_at(items, previous))
+  meaning_at(items, previous).says_included()
     and spelling(text, items, at) is "extra" | "additional"
     and not treatments.describes_other(text, items, at)
 }
 
 fn is_before_part(items: [Item], at: Size) -> Bool {
-  next = items[at + 1..].first_where(item => item.meaning is not :word(:link | :filler))
+  next = items[at + 1..].first_where(item => not item.meaning.is_small())
   next?.meaning is some(:part(_, _))
 }
 

@@ -47,6 +47,25 @@ pub fn as_words(all: [Token]) -> List<Item> {
 // The end of a phrase reads as the end of a sentence.
 pub fn meaning_at(items: [Item], at: Int) -> Meaning { items.get(at)?.meaning else :word(:stop) }
 
+// These four ask of an item what words.stet asks of a word.
+pub fn Meaning.gives_side(self) -> Bool { self is :word(word) and word.gives_side() }
+pub fn Meaning.says_included(self) -> Bool { self is :word(word) and word.says_included() }
+pub fn Meaning.names_pay(self) -> Bool { self is :word(word) and word.names_pay() }
+pub fn Meaning.is_small(self) -> Bool { self is :word(word) and word.is_small() }
+
+// "Pay", "rate" and "earn" don't, since other sums are spoken of in those words too.
+pub fn Meaning.names_salary(self) -> Bool {
+  self is :word(:pay(:salary | :remuneration) | :base | :package | :on_target)
+}
+
+// It's super's name, before that has been joined into a part.
+pub fn Meaning.names_super(self) -> Bool { self is :word(:kind(:superannuation)) }
+
+// An entry in a list may start straight after it.
+pub fn Meaning.leads_to_entry(self) -> Bool {
+  self is :word(:open | :dash | :link | :comma | :stop | :conjunction) or @gives_side()
+}
+
 // Words that can stand between a figure and its period or its name.
 pub fn is_incidental(meaning: Meaning) -> Bool {
   meaning

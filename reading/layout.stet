@@ -37,15 +37,14 @@ fn parts_figure_from_name(text: Str, all: [Token], at: Size) -> Bool {
 
   line = all[(all[..at].find_last_where(token => token.word is :stop) else -1) + 1..at]
   words = as_words(line)
-  line.any(token => token.word is :pay(_) | :base | :package | :on_target)
+  line.any(token => token.word.names_pay())
     and line[..links.find_package(text, words) else line.size].all(token => is_in_name(token.word))
     and line is not [Token { word: :periodic(_), .. }, Token { word: :pay(:pay), .. }]
     and not text[all[at - 1].end..all[at].start].has('.')
 }
 
 fn is_in_name(word: Word) -> Bool {
-  word is :pay(_) | :base | :package | :on_target | :per(_) | :periodic(_)
-    or word is :filler | :open | :close
+  word.names_pay() or word is :per(_) | :periodic(_) | :filler | :open | :close
 }
 
 // The figure, a name for pay or "this" has to come just before the word for "including".
@@ -59,7 +58,8 @@ fn ends_with_including(text: [u8], all: [Token]) -> Bool {
 
   subject = all[..all.size - Int(has_colon) - 1].last_where(token => token.word is not :comma)
     else return false
-  subject.word is :number(_) | :per(_) | :pay(_) | :package | :base | :on_target
+  subject.word is :number(_) | :per(_)
+    or subject.word.names_pay()
     or text[subject.start..subject.end] == "this"
 }
 

@@ -142,9 +142,8 @@ fn clause_around(text: Str, items: [Item], at: Size) -> (Size, Size) {
 }
 
 fn is_in_clause(meaning: Meaning) -> Bool {
-  meaning is not (:money(_)
-    | :part(_, _)
-    | :word(:comma | :stop | :conjunction | :plus_sign | :leading(_) | :marker(_)))
+  not meaning.gives_side()
+    and meaning is not (:money(_) | :part(_, _) | :word(:comma | :stop | :conjunction))
 }
 
 // As in "17.5% site loading" and "on-call loading of 17.5%".

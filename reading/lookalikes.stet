@@ -86,7 +86,8 @@ fn starts_entry(text: [u8], previous: Token?, token: Token) -> Bool {
 
 fn may_follow_period(word: Word) -> Bool {
   word is :stop | :comma | :dash | :open | :close | :conjunction | :filler
-    or word is :plus_sign | :leading(_) | :marker(_) | :base | :package | :pro_rata | :fte
+    or word.gives_side()
+    or word is :base | :package | :pro_rata | :fte
 }
 
 // A long run of digits is a reference or a phone number if it has a label, or starts with a zero.

@@ -26,7 +26,7 @@ pub fn join(text: Str, items: [Item], figure: Figure? = none) -> List<Item> {
 
     match meaning {
       :money(money) => joiner.figure = joiner.figure else money.figure
-      :word(:plus_sign | :leading(_) | :marker(_)) => joiner.has_seen_treatment = true
+      :word(word) if word.gives_side() => joiner.has_seen_treatment = true
       :word(:pay(_) | :base | :package) => joiner.has_seen_pay = true
       else => {}
     }

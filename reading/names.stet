@@ -60,8 +60,8 @@ fn further_back(items: [Item]) -> Name {
   }
 
   // The figure is only one of the contents in "The package includes a car and $80k".
-  is_listed = items.last_where(may_be_name)?.meaning
-    is some(:word(:conjunction | :plus_sign | :leading(_) | :marker(_)))
+  is_listed = items.last_where(may_be_name) is some(last)
+    and (last.meaning is :word(:conjunction) or last.meaning.gives_side())
   if last_package is not none and not is_listed { :package } else { :plain }
 }
 

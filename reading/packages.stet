@@ -2,7 +2,7 @@
 // "$80k base + super, package includes 10% bonus".
 
 import ./groups
-import ./items { Item, may_name_package }
+import ./items { Item, may_name_package, meaning_at }
 import ./names
 import ./sentences
 import ./subjects
@@ -77,7 +77,7 @@ fn rewrite_beside_figure(text: Str, items: [Item]) -> List<Item> {
 fn rewrite_clauses(text: Str, items: [Item]) -> List<Item> {
   var rewritten = List<Item>(), done = 0, from = 0
   for verb, item in items {
-    if verb < done or not sentences.says_included(item.meaning) { continue }
+    if verb < done or not item.meaning.says_included() { continue }
     if find_clause(text, items[from..], verb - from) is some(offset) {
       start = from + offset
       rewritten.extend(items[done..start])
@@ -113,8 +113,7 @@ fn find_clause(text: Str, items: [Item], verb: Size) -> Size? {
 fn start_of_list(items: [Item]) -> Size {
   separator = items.find_last_where(item => item.meaning is :word(:comma | :open | :dash))
   start = (separator else -1) + 1
-  is_led = separator is none
-    or items.get(start)?.meaning is some(:word(:plus_sign | :leading(_) | :marker(_)))
+  is_led = separator is none or meaning_at(items, start).gives_side()
   if not is_led { return start }
 
   start + (items[start..].find_where(item => item.meaning is :part(_, _)) else -1) + 1

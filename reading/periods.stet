@@ -1,7 +1,7 @@
 // Finds a period that stands beside a part, as in "car allowance per month" and "monthly bonus".
 
 import ../phrase { Period }
-import ./items { Item, Meaning, has_no_ceiling, meaning_at }
+import ./items { Item, has_no_ceiling, meaning_at }
 import ./spellings { is_hyphen, is_one_of, spelling, starts_line }
 
 // The period is none if it can't be converted, as a quarter or a shift can't. `last` is the
@@ -133,10 +133,10 @@ pub fn trailing(text: Str, items: [Item], at: Size, awaits_figure: Bool) -> Stat
   if meaning_at(items, stated.last + 1) is :word(:kind(_)) { return none }
 
   var next = stated.last + 1
-  while meaning_at(items, next) is :word(:link | :filler) { next += 1 }
+  while meaning_at(items, next).is_small() { next += 1 }
   describes_pay = match meaning_at(items, next) {
     :money(money) => awaits_figure and money.period is none
-    :word(:pay(_) | :base | :package | :on_target) => true
+    :word(word) if word.names_pay() => true
     else => names_payments(text, items, next)
   }
 
@@ -157,17 +157,11 @@ pub fn leading(text: Str, items: [Item], at: Size) -> Stated? {
 
   // Before a sum, it could as well be about the words before it.
   if meaning_at(items, stated.last + 1) is :money(_) {
-    return if starts_entry(meaning_at(items, at - 1)) { stated } else { none }
+    return if meaning_at(items, at - 1).leads_to_entry() { stated } else { none }
   }
 
   name = try find_name(text, items, stated.last + 1)
   Stated { ..stated, last: name - 1 }
-}
-
-fn starts_entry(previous: Meaning) -> Bool {
-  previous is :word(
-    :open | :dash | :link | :comma | :stop | :plus_sign | :conjunction | :leading(_) | :marker(_)
-  )
 }
 
 // A name may have one describing word, and an allowance two, as in "mobile phone allowance".

@@ -43,7 +43,7 @@ fn is_verb(text: Str, items: [Item], at: Int) -> Bool {
 pub fn join_sacrifices(text: Str, take items: List<Item>) -> List<Item> {
   claim keeps_bounds(old items, result)
 
-  if not items.any(item => is_super(item.meaning)) { return items }
+  if not items.any(item => item.meaning.names_super()) { return items }
 
   var joined = List<Item>(), at = 0
   while at < items.size {
@@ -56,8 +56,6 @@ pub fn join_sacrifices(text: Str, take items: List<Item>) -> List<Item> {
 
   joined
 }
-
-fn is_super(meaning: Meaning) -> Bool { meaning is :word(:kind(:superannuation)) }
 
 fn is_number(meaning: Meaning) -> Bool { meaning is :money(_) | :percent(_) }
 
@@ -124,7 +122,7 @@ fn number_with_super(text: Str, items: [Item], first: Size) -> (Meaning, Size)? 
   claim if result is some((_, last)) { has_no_ceiling(items, first, last) }
 
   (own, later) = (meaning_at(items, first), meaning_at(items, first + 2))
-  if is_super(own) and is_unknown(text, items, first + 1, "by") and is_number(later) {
+  if own.names_super() and is_unknown(text, items, first + 1, "by") and is_number(later) {
     return (later, first + 2)
   }
 

@@ -43,7 +43,7 @@ fn Cursor.skip_small_words(self, from: Size) -> Size {
   claim result >= from and @are_small(from, result)
 
   var at = from
-  while @word(at) is :link | :filler { at += 1 }
+  while @word(at).is_small() { at += 1 }
   at
 }
 

@@ -2,7 +2,7 @@
 // including.
 
 import ./exclusions
-import ./items { Item, Meaning, are_in_a_row, end_of_first, keeps_bounds, meaning_at }
+import ./items { Item, are_in_a_row, end_of_first, keeps_bounds, meaning_at }
 import ./spellings { spelling, starts_line }
 import ./subjects { Subject }
 import ./treatments
@@ -94,10 +94,6 @@ fn passages(text: Str, sentence: [Item]) -> List<(Size, Size)> {
 // One word such as "includes", at `verb`, with the words that belong to it.
 type Statement { start: Size, verb: Size, end: Size, subject: Subject }
 
-pub fn says_included(meaning: Meaning) -> Bool {
-  meaning is :word(:leading(:included) | :marker(:included))
-}
-
 spec fn covers(all: [Statement], size: Int) -> Bool {
   (all.is_empty() or start_of(all, all.size) == size) and every i, each in all {
     each.start == start_of(all, i) and each.start <= each.verb < each.end <= size
@@ -116,7 +112,7 @@ fn statements(text: Str, passage: [Item], is_package_larger: Bool) -> List<State
   for verb, item in passage {
     invariant covers(found, passage.size) and every each in found { each.verb < verb }
 
-    if not says_included(item.meaning) { continue }
+    if not item.meaning.says_included() { continue }
     from = (found.last()?.verb else -1) + 1
     var subject = subject_of(text, passage[from..], verb - from)
     if subject is some(:package) {
@@ -235,7 +231,8 @@ fn without_sides(text: Str, passage: [Item], statement: Statement) -> List<Item>
       :word(:on_target) => at < list_start or is_list_first
       _ if at < list_start => false
       :word(:marker(:added)) => not treatments.trails_a_part(passage, at, :added)
-      :word(:leading(_) | :marker(_) | :plus_sign | :base | :pay(_)) => true
+      :word(word) if word.gives_side() => true
+      :word(:base | :pay(_)) => true
       // This comma would part the two in "17% super, which is included in your salary".
       :word(:comma) => spelling(text, passage, at + 1) == "which"
       else => false

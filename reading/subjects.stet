@@ -50,7 +50,7 @@ fn sense_of(text: Str, items: [Item], at: Size) -> Sense {
   // A few items have several words, as "annual leave" does.
   listed: Sense? = senses.get(words.cut_last(' ').1 else words)
   match items[at].meaning {
-    :word(:pay(_) | :base | :package | :on_target) => name_for_pay(text, items, at)
+    :word(word) if word.names_pay() => name_for_pay(text, items, at)
     // As in "this is the maximum for the role".
     :word(:up_to) if spelling(text, items, at - 1) is "the" | "a" => :names(:pay)
     :word(:comma | :open | :close) => :clause_break
@@ -98,7 +98,8 @@ fn name_for_pay(text: Str, items: [Item], at: Size) -> Sense {
 }
 
 pub fn is_in_name(text: Str, items: [Item], at: Int) -> Bool {
-  meaning_at(items, at) is :word(:pay(_) | :base | :package | :on_target | :periodic(_))
+  meaning_at(items, at).names_pay()
+    or meaning_at(items, at) is :word(:periodic(_))
     or spelling(text, items, at) == "fixed"
 }
 

@@ -41,7 +41,7 @@ pub fn find_refused(text: Str, items: [Item]) -> Item? {
 }
 
 fn is_name(text: Str, items: [Item], at: Int) -> Bool {
-  meaning_at(items, at) is :word(:pay(_) | :base | :package | :on_target)
+  meaning_at(items, at).names_pay()
     or spelling(text, items, at) is "income" | "earnings" | "figure" | "amount" | "payment"
 }
 
@@ -95,9 +95,8 @@ fn word_after(text: Str, items: [Item], sum: Size) -> Size? {
 fn ends_clause(text: Str, items: [Item], word: Size) -> Bool {
   var next = word + 1
   while is_name(text, items, next) or spelling(text, items, next) is "of" | "tax" { next += 1 }
-  meaning_at(items, next) is :word(
-    :stop | :comma | :close | :plus_sign | :conjunction | :leading(_) | :marker(_) | :per(_)
-  )
+  after = meaning_at(items, next)
+  after is :word(:stop | :comma | :close | :conjunction | :per(_)) or after.gives_side()
 }
 
 // Returns the items with a benefit in place of each sum that only says what such a perk is worth,

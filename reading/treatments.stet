@@ -190,9 +190,7 @@ fn stands_for_base(
     else => true
   })
 
-  starts_entry = meaning_at(items, before else -1) is :word(
-    :open | :dash | :link | :comma | :stop | :plus_sign | :conjunction | :leading(_) | :marker(_)
-  )
+  starts_entry = meaning_at(items, before else -1).leads_to_entry()
   starts_entry and next is :word(:plus_sign | :conjunction | :comma)
 }
 

@@ -77,7 +77,8 @@ fn was_read(meaning: Meaning, phrase: Phrase, used: [Period?]) -> Bool {
     :word(:per(period) | :periodic(period)) => used.has(period)
     :word(:package | :on_target) => phrase.is_package
     :word(:fte | :actual) => phrase.quoted_for is not none
-    :word(:up_to | :base | :plus_sign | :leading(_) | :marker(_) | :pro_rata | :part_time) => true
+    :word(word) if word.gives_side() => true
+    :word(:up_to | :base | :pro_rata | :part_time) => true
     :word(:comma | :open | :close | :stop | :benefits_include | :group_includes) => true
     :word(_) => is_connecting(meaning)
   }

@@ -83,6 +83,17 @@ pub type Word =
 
 pub fn Word.has_dollar_sign(self) -> Bool { self is :number(number) and number.has_dollar_sign }
 
+// It puts a part inside the figure or on top of it, as "+", "including" and "excl." do.
+pub fn Word.gives_side(self) -> Bool { self is :plus_sign | :leading(_) | :marker(_) }
+
+pub fn Word.says_included(self) -> Bool { self is :leading(:included) | :marker(:included) }
+
+// As "rate", "base", "package" and "OTE" do.
+pub fn Word.names_pay(self) -> Bool { self is :pay(_) | :base | :package | :on_target }
+
+// It means nothing by itself, as with "of" and "gross".
+pub fn Word.is_small(self) -> Bool { self is :link | :filler }
+
 // Spellings are separated by "|". A space stands for any number of spaces and hyphens, so "pro
 // rata" also covers "pro-rata" and "prorata". The longest spelling that fits is the one that's
 // used.
