@@ -38,7 +38,7 @@ pub fn part_from_salary(sentence: [Token], items: [Item], at: Size) -> (Size, Si
   item = items[at]
   if item.meaning is not :word(:unknown) { return none }
 
-  before = items[..at].find_last_where(each => not is_small(each.meaning)) else -1
+  before = items[..at].find_last_where(each => not qualifies_sum(each.meaning)) else -1
   if not meaning_at(items, before).names_salary() { return none }
 
   range = tokens.between(sentence, item.start, item.end)
@@ -67,31 +67,35 @@ fn is_large(text: Str, items: [Item], at: Size) -> Bool {
   lowest >= million or says_trillion(spelling(text, items, at + 1))
 }
 
-fn is_name(text: Str, items: [Item], at: Int) -> Bool {
+// Fewer names count here than for a smaller salary, since a "package" or a "base" may be a
+// business's.
+fn makes_million_pay(text: Str, items: [Item], at: Int) -> Bool {
   meaning_at(items, at) is :word(:pay(:remuneration) | :on_target)
     or spelling(text, items, at) == "salary"
 }
 
-fn is_small(meaning: Meaning) -> Bool {
-  meaning
-    is :word(:link | :filler | :open | :up_to | :from | :to | :or_more | :per(_) | :periodic(_))
+// A small word, an opening bracket, a bound or a period belongs to the sum that it's beside.
+fn qualifies_sum(meaning: Meaning) -> Bool {
+  meaning.is_small()
+    or meaning is :word(:open | :up_to | :from | :to | :or_more | :per(_) | :periodic(_))
 }
 
 // The name is the earlier sum's in "$90k salary ($5m in sales)".
 fn follows_name(text: Str, items: [Item], sum: Size) -> Bool {
   name = items[..sum].find_last_where(item => {
-    not is_small(item.meaning) and item.meaning is not :word(:dash | :close)
+    not qualifies_sum(item.meaning) and item.meaning is not :word(:dash | :close)
   }) else return false
 
   is_parted = items[name..sum].any(item => item.meaning is :word(:dash | :open))
-  is_name(text, items, name) and not (is_parted and is_ordinary_sum(text, items, name - 1))
+  makes_million_pay(text, items, name)
+    and not (is_parted and is_ordinary_sum(text, items, name - 1))
 }
 
 // The name is the later sum's in "Projects $5m salary $90k".
 fn precedes_name(text: Str, items: [Item], sum: Size) -> Bool {
   name = next_on_line(text, items, sum) else return false
   next = items[name + 1..].find_where(item => not item.meaning.is_small()) else 0
-  is_name(text, items, name) and not is_ordinary_sum(text, items, name + 1 + next)
+  makes_million_pay(text, items, name) and not is_ordinary_sum(text, items, name + 1 + next)
 }
 
 fn is_ordinary_sum(text: Str, items: [Item], at: Int) -> Bool {
@@ -125,7 +129,7 @@ fn next_on_line(text: Str, items: [Item], after: Size) -> Size? {
       :word(:open) => is_bracketed = true
       // Not so in "$90k for projects ($5m) + super".
       :word(:close) if is_bracketed => is_bracketed = false
-      other => if not is_small(other) { return at }
+      other => if not qualifies_sum(other) { return at }
     }
   }
 

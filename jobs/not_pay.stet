@@ -100,7 +100,7 @@ fn find_cue(text: Str, items: [Item], sum: Size) -> Size? {
 
 // As in "Revenue: $90k + super" and "Refer a friend, salary $90k".
 fn is_plainly_pay(text: Str, items: [Item], sum: Size) -> Bool {
-  before = items[..sum].find_last_where(item => not is_small(item.meaning)) else -1
+  before = items[..sum].find_last_where(item => not joins_label(item.meaning)) else -1
   is_named = [before, sum + 1].any(at => {
     meaning_at(items, at).names_salary() and spelling(text, items, at) != "total"
   })
@@ -111,7 +111,8 @@ fn is_plainly_pay(text: Str, items: [Item], sum: Size) -> Bool {
   is_named or has_super or items[sum].meaning is :money(Money { period: some(:hour), .. })
 }
 
-fn is_small(meaning: Meaning) -> Bool { meaning is :word(:link | :filler | :dash | :open) }
+// These may stand between a label and its sum, as in "Turnover - $5m" and "a portfolio of $5m".
+fn joins_label(meaning: Meaning) -> Bool { meaning.is_small() or meaning is :word(:dash | :open) }
 
 fn names_holding(text: Str, items: [Item], at: Size) -> Bool {
   is_one_of(text, items, at, holdings)
@@ -137,7 +138,7 @@ fn cue_before(text: Str, items: [Item], sum: Size) -> Size? {
   // A few other words may come between them in "revenue last year of $20m".
   reach = if spelling(text, items, sum - 1) is "of" | "worth" { sum - 4 } else { sum }
   for at in reverse 0..sum {
-    if starts_line(text, items, at + 1) and not is_small(items[at].meaning) { break }
+    if starts_line(text, items, at + 1) and not joins_label(items[at].meaning) { break }
     if spelling(text, items, at) is "refer" | "referring"
         and is_one_of(text, items, at + 1, people) {
       return at
@@ -149,7 +150,7 @@ fn cue_before(text: Str, items: [Item], sum: Size) -> Size? {
     }
 
     has_reward = has_reward or is_one_of(text, items, at, rewards)
-    is_beside = is_small(items[at].meaning)
+    is_beside = joins_label(items[at].meaning)
       or is_one_of(text, items, at, rewards)
       or is_one_of(text, items, at, measures)
       or (at >= reach and items[at].meaning is :word(:unknown))
@@ -248,14 +249,20 @@ fn is_plain(items: [Item], at: Int, is_referral: Bool) -> Bool {
 // behind, they'd be read as the pay's. They stay if the clause goes on to something else.
 fn with_clause(text: Str, items: [Item], own: (Size, Size)) -> (Size, Size) {
   var (start, end) = own
-  while is_in_clause(text, items, end + 1) and not starts_line(text, items, end + 1) { end += 1 }
+  while may_describe_sum(text, items, end + 1) and not starts_line(text, items, end + 1) {
+    end += 1
+  }
+
   if items[end + 1..].first_items(3).map(item => item.meaning)
       is [:word(:open), :word(:up_to | :currency | :after_tax), :word(:close)] {
     end += 3
   }
 
   if not ends_clause(text, items, end + 1, end + 1) { return own }
-  while is_in_clause(text, items, start - 1) and not starts_line(text, items, start) { start -= 1 }
+  while may_describe_sum(text, items, start - 1) and not starts_line(text, items, start) {
+    start -= 1
+  }
+
   if ends_clause(text, items, start - 1, start) { return (start, end) }
   if is_share(meaning_at(items, start - 1)) { return (own.0, end) }
 
@@ -264,7 +271,7 @@ fn with_clause(text: Str, items: [Item], own: (Size, Size)) -> (Size, Size) {
   (start + (unknown else own.0 - start), end)
 }
 
-fn is_in_clause(text: Str, items: [Item], at: Int) -> Bool {
+fn may_describe_sum(text: Str, items: [Item], at: Int) -> Bool {
   match meaning_at(items, at) {
     :word(:up_to) =>
       meaning_at(items, at + 1) is not :word(:pay(_)) or starts_line(text, items, at + 1)

@@ -46,11 +46,15 @@ pub fn join_names(text: Str, items: [Item]) -> List<Item> {
     item = items[at]
     end = item.start + (name_in(text[item.start..])?.1 else 0)
     count = items[at..].find_where(each => each.end > end) else items.size - at
-    is_name = count > 1 and items[at + count - 1].end == end
+    has_several_words = count > 1 and items[at + count - 1].end == end
     joined.push(
-      if is_name { Item { meaning: :word(:unknown), start: item.start, end } } else { item }
+      if has_several_words {
+        Item { meaning: :word(:unknown), start: item.start, end }
+      } else {
+        item
+      }
     )
-    at += if is_name { count } else { 1 }
+    at += if has_several_words { count } else { 1 }
   }
 
   joined

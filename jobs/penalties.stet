@@ -63,13 +63,13 @@ pub fn read_last_clause(text: Str, sentence: [Token]) -> Penalty {
 
   var all = List<Time>(), name: overtime.Name? = none
   for at, item in items {
-    is_small = item.meaning is :word(:pay(_) | :conjunction | :per_other | :dash)
+    may_be_in_label = item.meaning is :word(:pay(_) | :conjunction | :per_other | :dash)
       or spelling(text, items, at) is "public" | "shift" | "shifts"
     if time_at(text, items, at) is some(time) {
       all.push(time)
     } else if overtime.name_at(text, items, at) is some(found) {
       name = found
-    } else if not is_small {
+    } else if not may_be_in_label {
       return :no
     }
   }

@@ -30,7 +30,7 @@ pub fn names_all(text: Str, items: [Item], at: Size) -> Bool {
   for next in at + 1..min(at + 7, items.size) {
     if subjects.is_name_for_pay(text, items, next) {
       if quantifier == "all" or spelling(text, items, next).ends_with("s") { return true }
-    } else if not may_describe(text, items, next) {
+    } else if not may_describe_salaries(text, items, next) {
       return false
     }
   }
@@ -38,7 +38,7 @@ pub fn names_all(text: Str, items: [Item], at: Size) -> Bool {
   false
 }
 
-fn may_describe(text: Str, items: [Item], at: Size) -> Bool {
+fn may_describe_salaries(text: Str, items: [Item], at: Size) -> Bool {
   word = spelling(text, items, at)
   items[at].meaning is :word(:periodic(_) | :filler)
     or word is "of" | "the" | "our" | "these" | "above" | "below"

@@ -8,12 +8,12 @@ const denials: List<Text> = [
 ]
 
 // These may come between a denial and what it denies, in this order.
-const small_words: List<Text> = [" yet", " be", " been"]
+const auxiliaries: List<Text> = [" yet", " be", " been"]
 
 // Returns what the words that begin at `start` in lower-case text come to, and where they end.
 pub fn read(text: [u8], start: Size) -> (Word, Size)? {
   var at = try denials.filter_map(denial => words.end_of(denial, text, start)).first()
-  for word in small_words { at = words.end_of(word, text, at) else at }
+  for word in auxiliaries { at = words.end_of(word, text, at) else at }
 
   at = text.skip(at, words.gap)
   (word, end) = try words.find(text, at)

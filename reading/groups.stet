@@ -66,7 +66,7 @@ const names: List<Text> = [
 ]
 
 // The name may end a longer part, as in "$2k in allowances".
-fn is_name(text: Str, items: [Item], at: Int) -> Bool {
+fn is_group_name(text: Str, items: [Item], at: Int) -> Bool {
   words = spelling(text, items, at)
   is_part = meaning_at(items, at) is :part(_, _)
   names.has(if is_part { words.words().last() else words } else { words })
@@ -81,12 +81,12 @@ pub fn has_which_include(text: Str, items: [Item], at: Int) -> Bool {
   if meaning_at(items, name) is :word(:comma) { name -= 1 }
   spelling(text, items, at) is "which" | "that"
     and spelling(text, items, at + 1) == "include"
-    and is_name(text, items, name)
+    and is_group_name(text, items, name)
 }
 
 // The benefits' name is a filler if their list has been marked already.
 fn names_group(text: Str, items: [Item], at: Size, verb: Size) -> Bool {
-  is_name(text, items, at)
+  is_group_name(text, items, at)
     and (items[at].meaning is :word(:filler)) == (items[verb].meaning is :word(:benefits_include))
 }
 

@@ -38,12 +38,14 @@ fn parts_figure_from_name(text: Str, all: [Token], at: Size) -> Bool {
   line = all[(all[..at].find_last_where(token => token.word is :stop) else -1) + 1..at]
   words = as_words(line)
   line.any(token => token.word.names_pay())
-    and line[..links.find_package(text, words) else line.size].all(token => is_in_name(token.word))
+    and line[..links.find_package(text, words) else line.size].all(
+      token => may_be_in_heading(token.word)
+    )
     and line is not [Token { word: :periodic(_), .. }, Token { word: :pay(:pay), .. }]
     and not text[all[at - 1].end..all[at].start].has('.')
 }
 
-fn is_in_name(word: Word) -> Bool {
+fn may_be_in_heading(word: Word) -> Bool {
   word.names_pay() or word is :per(_) | :periodic(_) | :filler | :open | :close
 }
 

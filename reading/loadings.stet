@@ -12,8 +12,9 @@ const during = "on during while whilst when"
 const other_prepositions = "for to in after before per if"
 
 // These may come between a loading and its leave, as in "paid on all your accrued leave".
-const small_words = "paid payable applies applied also all any your you take taking accrued week "
-  + "weeks days period periods recreation parental personal sick long service"
+const words_before_leave =
+  "paid payable applies applied also all any your you take taking accrued week "
+    + "weeks days period periods recreation parental personal sick long service"
 
 // These name other work that has a loading. Each may also end in "s".
 const other_work = "casual shift shiftwork afternoon evening night nightshift weekend saturday "
@@ -127,13 +128,13 @@ fn clause_around(text: Str, items: [Item], at: Size) -> (Size, Size) {
   }
 
   while start > max(at - reach, 0)
-      and is_in_clause(items[start - 1].meaning)
+      and may_describe_loading(items[start - 1].meaning)
       and not starts_line(text, items, start) {
     start -= 1
   }
 
   while end < min(at + reach, items.size)
-      and is_in_clause(items[end].meaning)
+      and may_describe_loading(items[end].meaning)
       and not starts_line(text, items, end) {
     end += 1
   }
@@ -141,7 +142,7 @@ fn clause_around(text: Str, items: [Item], at: Size) -> (Size, Size) {
   (start, end)
 }
 
-fn is_in_clause(meaning: Meaning) -> Bool {
+fn may_describe_loading(meaning: Meaning) -> Bool {
   not meaning.gives_side()
     and meaning is not (:money(_) | :part(_, _) | :word(:comma | :stop | :conjunction))
 }
@@ -175,8 +176,10 @@ fn find_leave(text: Str, items: [Item], from: Size) -> Size? {
   for at in from..min(from + reach, items.size) {
     if is_leave(text, items, at) { return at }
     word = spelling(text, items, at)
-    is_small = items[at].meaning is :count(_) | :word(:link | :filler | :open)
-    if not is_small and not is_preposition(word) and not is_one_of(text, items, at, small_words) {
+    leads_on = items[at].meaning is :count(_) | :word(:link | :filler | :open)
+    if not leads_on
+        and not is_preposition(word)
+        and not is_one_of(text, items, at, words_before_leave) {
       break
     }
   }

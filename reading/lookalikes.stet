@@ -31,7 +31,7 @@ fn is_net_takings(text: [u8], earlier: [Token], token: Token) -> Bool {
   start = text.skip(token.end, blank)
   text[token.start..token.end] == "net"
     and earlier.last_items(6).any(each => each.word is :percent(_) | :kind(:commission | :bonus))
-    and takings.is_name(text[start..text.skip(start, letters)])
+    and takings.is_word_for_takings(text[start..text.skip(start, letters)])
 }
 
 // The full stop at `at` begins a word in ".NET developer", but not in "$900 p.w.net".

@@ -66,8 +66,8 @@ fn sense_of(text: Str, items: [Item], at: Size) -> Sense {
     // As in "the salary we advertise".
     _ if words == "we" and at > 0 => :small
     :word(:unknown | :place | :business) => {
-      is_small = not words[0].is_letter() or words.ends_with("ed") or words.ends_with("ly")
-      listed else if is_small { :small } else { :names(:other) }
+      names_nothing = not words[0].is_letter() or words.ends_with("ed") or words.ends_with("ly")
+      listed else if names_nothing { :small } else { :names(:other) }
     }
     else => senses.get(words) else :small
   }

@@ -13,7 +13,7 @@ const verbs = "paid payable earned calculated based is uncapped"
 const conditions = "achieving meeting hitting reaching exceeding target targets kpi kpis goals "
   + "performance results team"
 
-pub fn is_name(word: [u8]) -> Bool { names.words().any(each => each.bytes == word) }
+pub fn is_word_for_takings(word: [u8]) -> Bool { names.words().any(each => each.bytes == word) }
 
 // If words such as "paid on all new sales" begin at `from`, returns the position of the last.
 pub fn read(text: Str, items: [Item], from: Size) -> Size? {
@@ -24,18 +24,18 @@ pub fn read(text: Str, items: [Item], from: Size) -> Size? {
   // More than a few words would be another clause.
   for at in from..min(from + 8, items.size) {
     meaning = items[at].meaning
-    if meaning is :word(:up_to) or starts_sentence(text, items, at) { break }
+    if meaning is :word(:up_to) or starts_line_with_capital(text, items, at) { break }
 
     word = spelling(text, items, at)
     if not has_preposition {
       has_preposition = word is "on" | "of" | "per"
       leads_on = meaning is :word(:comma | :open) or is_one_of(text, items, at, verbs)
       if not has_preposition and not leads_on { break }
-    } else if is_name(word) {
+    } else if is_word_for_takings(word) {
       if is_one_of(text, items, at + 1, conditions) { break }
       closes = items[from].meaning is :word(:open) and meaning_at(items, at + 1) is :word(:close)
       return at + Int(closes)
-    } else if not may_describe(meaning) or is_one_of(text, items, at, conditions) {
+    } else if not may_describe_takings(meaning) or is_one_of(text, items, at, conditions) {
       break
     }
   }
@@ -43,10 +43,10 @@ pub fn read(text: Str, items: [Item], from: Size) -> Size? {
   none
 }
 
-fn starts_sentence(text: Str, items: [Item], at: Size) -> Bool {
+fn starts_line_with_capital(text: Str, items: [Item], at: Size) -> Bool {
   starts_line(text, items, at) and text[items[at].start] is 'A'..='Z'
 }
 
-fn may_describe(meaning: Meaning) -> Bool {
+fn may_describe_takings(meaning: Meaning) -> Bool {
   meaning is :word(:unknown | :link | :filler | :periodic(_) | :package | :kind(:car))
 }

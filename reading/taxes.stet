@@ -28,8 +28,8 @@ pub fn find_refused(text: Str, items: [Item]) -> Item? {
         :money(_) => word_before(text, sentence, at) else word_after(text, sentence, at)
         // As in "This salary is after tax".
         :word(:after_tax)
-          if spelling(text, sentence, at - 1) is "is" | "are" and is_name(text, sentence, at - 2) =>
-            some(at)
+          if spelling(text, sentence, at - 1) is "is" | "are"
+            and names_income(text, sentence, at - 2) => some(at)
         else => none
       }
 
@@ -40,31 +40,32 @@ pub fn find_refused(text: Str, items: [Item]) -> Item? {
   none
 }
 
-fn is_name(text: Str, items: [Item], at: Int) -> Bool {
+fn names_income(text: Str, items: [Item], at: Int) -> Bool {
   meaning_at(items, at).names_pay()
     or spelling(text, items, at) is "income" | "earnings" | "figure" | "amount" | "payment"
 }
 
-fn is_small(text: Str, items: [Item], at: Size) -> Bool {
+// A word for after tax is still beside the figure with one of these between them.
+fn keeps_beside(text: Str, items: [Item], at: Size) -> Bool {
   is_incidental(items[at].meaning)
     or items[at].meaning is :word(:per(_) | :periodic(_))
-    or is_name(text, items, at)
+    or names_income(text, items, at)
 }
 
 // A figure with no name beside it has the last one in its clause, as in "Take-home pay with salary
 // packaging is $70,000".
 fn word_before(text: Str, items: [Item], sum: Size) -> Size? {
-  var has_name = is_name(text, items, sum + 1), is_beside = true, is_parted = false
+  var has_name = names_income(text, items, sum + 1), is_beside = true, is_parted = false
   for at in reverse 0..sum {
     meaning = items[at].meaning
     if is_tax_word(meaning) and is_beside { return at }
     if meaning is :money(_) | :word(:comma | :plus_sign) { break }
 
     is_parted = is_parted or meaning is :word(:dash)
-    if is_name(text, items, at) {
+    if names_income(text, items, at) {
       if is_parted and (has_name or not is_beside) { break }
       (has_name, is_beside, is_parted) = (true, true, false)
-    } else if not is_small(text, items, at) {
+    } else if not keeps_beside(text, items, at) {
       if has_name { break }
       is_beside = false
     }
@@ -82,19 +83,19 @@ fn word_after(text: Str, items: [Item], sum: Size) -> Size? {
     is_parted =
       is_parted or meaning is :word(:comma | :dash | :open) or starts_line(text, items, at)
     if is_tax_word(meaning) {
-      return if not is_parted or ends_clause(text, items, at) { at } else { none }
+      return if not is_parted or is_whole_clause(text, items, at) { at } else { none }
     }
 
-    if meaning is not :word(:comma) and not is_small(text, items, at) { break }
+    if meaning is not :word(:comma) and not keeps_beside(text, items, at) { break }
   }
 
   none
 }
 
 // The word may go on, as in "take-home pay" and "net of tax".
-fn ends_clause(text: Str, items: [Item], word: Size) -> Bool {
+fn is_whole_clause(text: Str, items: [Item], word: Size) -> Bool {
   var next = word + 1
-  while is_name(text, items, next) or spelling(text, items, next) is "of" | "tax" { next += 1 }
+  while names_income(text, items, next) or spelling(text, items, next) is "of" | "tax" { next += 1 }
   after = meaning_at(items, next)
   after is :word(:stop | :comma | :close | :conjunction | :per(_)) or after.gives_side()
 }

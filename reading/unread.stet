@@ -43,8 +43,8 @@ pub fn inside_part(text: Str, items: [Item], part: Meaning) -> (Size, Size)? {
     }
 
     is_allowances_name = kind is :allowance and at + 1 == name and text[items[at].start - 1] != '.'
-    is_small = spelling(text, items, at) is "in" | "as"
-    if items[at].meaning is :word(:unknown) and not is_allowances_name and not is_small {
+    is_preposition = spelling(text, items, at) is "in" | "as"
+    if items[at].meaning is :word(:unknown) and not is_allowances_name and not is_preposition {
       run = (run?.0 else items[at].start, items[at].end)
     }
 

@@ -94,13 +94,15 @@ fn is_for_something_else(text: Str, items: [Item], at: Size) -> Bool {
 
 // "2 days a week from home" and "hybrid (3 days a week)" say where the work is, and not how much.
 fn is_at_a_place(items: [Item], at: Size) -> Bool {
-  before = items[..at].last_where(item => not is_small(item.meaning))
-  after =
-    items[at + 2..].first_where(item => not is_small(item.meaning) or item.meaning is :word(:open))
+  before = items[..at].last_where(item => not may_lead_to_place(item.meaning))
+  after = items[at + 2..].first_where(
+    item => not may_lead_to_place(item.meaning) or item.meaning is :word(:open)
+  )
   before?.meaning is some(:word(:place)) or after?.meaning is some(:word(:place))
 }
 
-fn is_small(meaning: Meaning) -> Bool {
+// These may stand between some days and the place where they're worked.
+fn may_lead_to_place(meaning: Meaning) -> Bool {
   meaning is :word(:unknown | :link | :filler | :from | :for_hours | :open | :conjunction)
 }
 
