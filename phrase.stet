@@ -6,6 +6,18 @@ pub type Sum = QuotedDollars where 0 <= it <= 1_000_000_000_000
 
 pub type Period = hour | day | week | fortnight | month | year
 
+// A year of 52 five-day, 38-hour weeks, for comparing sums that are quoted for different periods:
+// two quotes for one part, a part with its figure, or a rise with its start. Nothing is priced by
+// it, so it needn't be the caller's own terms.
+pub table times_a_year(period: Period?) -> i128 {
+  some(:hour)         => 1_976
+  some(:day)          => 260
+  some(:week)         => 52
+  some(:fortnight)    => 26
+  some(:month)        => 12
+  some(:year) or none => 1
+}
+
 // A number of hours, days or weeks.
 pub type Quantity = Decimal(2)
 pub type HoursPerWeek = Quantity where 0 < it <= 168
@@ -23,8 +35,9 @@ pub type Rate = Percent where 0 <= it <= 100
 // Whether a part is already inside the advertised figure, or comes on top of it.
 pub type Treatment = included | added
 
-// What can be paid beside base pay. `loading` is a casual loading, or one with no other name. A job
-// can have several parts of one kind only if that kind can repeat.
+// What can be paid beside base pay. `loading` is a casual loading. One with no other name is that
+// too, unless it's said to be on leave, follows "annual leave plus", or is a bare 17.5%, which make
+// it `leave_loading`. A job can have several parts of one kind only if that kind can repeat.
 pub table Kind   | label: Str      | is_loading: Bool | can_repeat: Bool {
   superannuation | "super"         | false            | false
   loading        | "loading"       | true             | false

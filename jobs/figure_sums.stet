@@ -1,13 +1,12 @@
 // Tells which of a sentence's sums are figures, and which are its parts'. A single phrase goes by
 // its first figure alone, and takes any smaller number beside super or a loading for that part's.
 
-import ../phrase { Period, Sum }
+import ../phrase { Period, Sum, times_a_year }
 import ../pricing/gaps
 import ../pricing/terms { Terms }
 import ../reading/items { Item, Money }
 import ../reading/quantities
 import ../reading/reader
-import ../reading/repeats { times_a_year }
 import ../reading/spellings { spelling }
 import ../reading/tokens { Token }
 import ./overtime

@@ -8,8 +8,9 @@ import ./labels
 
 const million: Sum = 1_000_000
 
-// A smaller number may share the other end's scale, as in "$5-20m".
-const least_salary: Sum = 1_000
+// A number of this size is written in full. A smaller one may share the other end's scale, as in
+// "$5-20m".
+const least_in_full: Sum = 1_000
 
 // The reader has no such scale, and would take "$3 trillion" for $3 an hour.
 fn says_trillion(word: Str) -> Bool { word.equals_no_case_ascii("trillion") }
@@ -47,7 +48,7 @@ pub fn part_from_salary(sentence: [Token], items: [Item], at: Size) -> (Size, Si
   (low, high) = (units_of(range[first]), units_of(range[last]))
 
   // Sums that are closer in size are more likely one range, as in "$900k - $1.2m depending".
-  if not (least_salary.units <= low < million.units <= high) or high < 5 * low { return none }
+  if not (least_in_full.units <= low < million.units <= high) or high < 5 * low { return none }
   end = first + Int(range[first + 1].word is :per(_) | :periodic(_))
   (range[end].end, range[last].start)
 }

@@ -1,11 +1,11 @@
 // Reads a figure that an earlier one rises to, as in "$80k + super, rising to $90k".
 
-import ../phrase { Part, Period, Phrase, has_each_kind_once, usual_treatment }
+import ../phrase { Part, Period, Phrase, has_each_kind_once, times_a_year, usual_treatment }
 import ../pricing/gaps
 import ../pricing/terms { Terms }
 import ../reading/items { Item }
 import ../reading/reader
-import ../reading/repeats { times_a_year }
+import ../reading/repeats
 import ../reading/tokens
 import ../refusal { Refusal }
 import ./figures { Found }

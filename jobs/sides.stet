@@ -4,7 +4,7 @@
 import ../drafts { SideNote }
 import ../phrase { Figure, Part }
 import ../pricing/terms { Terms }
-import ../reading/groups
+import ../reading/extra_groups
 import ../reading/items { Item, meaning_at }
 import ../reading/packages
 import ../reading/reader
@@ -98,7 +98,7 @@ fn is_about_pay(text: Str, items: [Item], start: Size) -> Bool {
   words = items[from + earlier + 1..]
 
   sided = packages.read_as_larger(text, words)
-    else groups.resolve(text, sentences.apply_subjects(text, words))
+    else extra_groups.resolve(text, sentences.apply_subjects(text, words))
   has_side(sided.filter(item => item.start >= items[start].start))
 }
 

@@ -9,7 +9,8 @@ pub type SuperCap = Dollars where it > 0
 // What to use where a phrase is silent, and the basis to restate it on.
 pub data Terms {
   super_rate: Rate,
-  // The rate of a casual loading, or of one that's just called "loading".
+  // The rate of a casual loading. One that's just called "loading" has it too, unless it's read as
+  // leave loading, as it is in "annual leave plus loading".
   loading_rate: Rate,
   // The hours in a full-time week.
   hours_per_week: HoursPerWeek,

@@ -8,20 +8,20 @@ import ./items { Item, Meaning, are_in_a_row, end_of_first, keeps_bounds }
 pub fn set_aside(items: [Item]) -> List<Item> {
   claim keeps_bounds(items, result)
 
-  var kept = List<Item>(), said = Said {}
+  var kept = List<Item>(), earlier = Earlier {}
   all = clauses(items)
   for at, (start, end) in all {
     invariant keeps_bounds(items[..end_of_first(all, at)], kept)
 
     clause = items[start..end]
-    if said.has_figure and is_aside(clause, said) {
+    if earlier.has_figure and is_aside(clause, earlier) {
       // The figure keeps its ceiling in "$100k (max, $112k package)".
       kept.append(clause.filter(item => item.meaning is :word(:up_to)))
       first = if clause[0].meaning is :word(:open) { clause[0] } else { clause[1] }
       kept.push(Item { meaning: :word(:unknown), start: first.start, end: items[end - 1].end })
     } else {
       kept.extend(clause)
-      for item in clause { said.add(item.meaning) }
+      for item in clause { earlier.add(item.meaning) }
     }
   }
 
@@ -52,9 +52,13 @@ fn clauses(items: [Item]) -> List<(Size, Size)> {
 }
 
 // What the earlier clauses have said.
-type Said { has_figure: Bool = false, has_package: Bool = false, parts: Map<Kind, Worth> = Map() }
+type Earlier {
+  has_figure: Bool = false,
+  has_package: Bool = false,
+  parts: Map<Kind, Worth> = Map(),
+}
 
-fn Said.add(edit self, meaning: Meaning) {
+fn Earlier.add(edit self, meaning: Meaning) {
   match meaning {
     :money(_) => @has_figure = true
     :word(:package) => @has_package = true
@@ -65,7 +69,7 @@ fn Said.add(edit self, meaning: Meaning) {
 
 // A clause that tells us more about the first figure can't be dropped. Without its bracket,
 // "$100k ($89k + super)" would have super added to a figure that already includes it.
-fn Said.covers(self, meaning: Meaning) -> Bool {
+fn Earlier.covers(self, meaning: Meaning) -> Bool {
   match meaning {
     :part(:superannuation, :unstated) if @has_package => true
     :part(kind, :unstated) => @parts.has(kind)
@@ -76,11 +80,11 @@ fn Said.covers(self, meaning: Meaning) -> Bool {
   }
 }
 
-fn is_aside(clause: [Item], said: Said) -> Bool {
+fn is_aside(clause: [Item], earlier: Earlier) -> Bool {
   is_marked = clause[0].meaning is :word(:open)
     or (clause[0].meaning is :word(:comma | :stop | :dash)
       and clause.any(item => item.meaning is :word(:package | :on_target)))
   is_marked
     and clause.any(item => item.meaning is :money(_))
-    and clause.all(item => said.covers(item.meaning))
+    and clause.all(item => earlier.covers(item.meaning))
 }

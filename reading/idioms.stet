@@ -2,7 +2,7 @@
 // they stand.
 
 import ./blankets
-import ./groups
+import ./extra_groups
 import ./items { Item, keeps_bounds, meaning_at }
 import ./spellings { spelling }
 import ./treatments
@@ -24,9 +24,9 @@ pub fn resolve(text: Str, items: [Item]) -> List<Item> {
       }
       :word(:built_in) => resolved[at].meaning =
         :word(if is_part_built_in(items, at) { :marker(:included) } else { :unknown })
-      :word(:unknown) if groups.has_which_include(text, items, at) =>
+      :word(:unknown) if extra_groups.has_which_include(text, items, at) =>
         resolved[at].meaning = :word(:leading(:included))
-      :word(:leading(_)) if groups.has_which_include(text, items, at - 1) =>
+      :word(:leading(_)) if extra_groups.has_which_include(text, items, at - 1) =>
         resolved[at].meaning = :word(:filler)
       // "On top of" is about the part before it in "super is on top of all rates".
       :word(:unknown)

@@ -52,13 +52,13 @@ type Joiner {
   figure: Figure? = none,
   has_seen_treatment: Bool = false,
   has_seen_pay: Bool = false,
-  sentence: Said = :nothing,
+  sentence: SoFar = :nothing,
 }
 
 // What the sentence has said about the pay so far.
-type Said = nothing | name | figure
+type SoFar = nothing | name | figure
 
-fn Said.after(self, meaning: Meaning) -> Said {
+fn SoFar.after(self, meaning: Meaning) -> SoFar {
   match meaning {
     :word(:stop) => :nothing
     :money(_) => :figure

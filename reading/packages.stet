@@ -1,7 +1,7 @@
 // Reads what "the package" includes where that's something larger than the figure, as it is in
 // "$80k base + super, package includes 10% bonus".
 
-import ./groups
+import ./extra_groups
 import ./items { Item, may_name_package, meaning_at }
 import ./names
 import ./sentences
@@ -22,7 +22,7 @@ pub fn read_as_larger(text: Str, items: [Item]) -> List<Item>? {
   named = with_remuneration_as(:pay(if is_remuneration { :other } else { :remuneration }), items)
 
   as_larger = sentences.apply_subjects(text, mark_lists(text, named), is_package_larger: true)
-  resolved = rewrite_beside_figure(text, groups.resolve(text, as_larger))
+  resolved = rewrite_beside_figure(text, extra_groups.resolve(text, as_larger))
   if name is :base or has_super_on_top(text, resolved) { resolved } else { none }
 }
 

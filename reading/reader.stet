@@ -4,9 +4,9 @@ import ../phrase { Figure, Kind, Part, Phrase, has_each_kind_once }
 import ../refusal { Refusal }
 import ../rules/ceilings
 import ./asides
+import ./extra_groups
 import ./figure_periods
 import ./floors
-import ./groups
 import ./idioms
 import ./items { Item, Meaning, Money, has_up_to, have_ceilings_of, may_name_package }
 import ./links
@@ -46,7 +46,7 @@ pub fn read_in_full(text: Str, is_called_package: Bool = false) -> Reading {
   }
 
   grouped = asides.set_aside(group(text, all))
-  items = groups.resolve(text, sentences.apply_subjects(text, grouped))
+  items = extra_groups.resolve(text, sentences.apply_subjects(text, grouped))
   names_package = not is_called_package and grouped.any(item => may_name_package(item.meaning))
   larger = if names_package { packages.read_as_larger(text, grouped) } else { none }
   if larger is some(sided) {

@@ -1,6 +1,6 @@
 // Makes one part of what a phrase speaks of twice, as in "+ super (super is 12%)".
 
-import ../phrase { Kind, Part, Period, Treatment, Worth, has_each_kind_once }
+import ../phrase { Kind, Part, Treatment, Worth, has_each_kind_once, times_a_year }
 import ../refusal { Refusal }
 import ./items { Money }
 import ./periods
@@ -181,16 +181,6 @@ fn can_agree(first: Worth, second: Worth) -> Bool {
       are_close(a.units * times_a_year(of_a), b.units * times_a_year(of_b))
     else => first == second
   }
-}
-
-// These only tell whether two quotes are for one part, so they needn't be the caller's own terms.
-pub table times_a_year(period: Period?) -> i128 {
-  some(:hour)         => 1_976
-  some(:day)          => 260
-  some(:week)         => 52
-  some(:fortnight)    => 26
-  some(:month)        => 12
-  some(:year) or none => 1
 }
 
 // An advertiser may round a quote, as in "$5,000, or $100 a week".

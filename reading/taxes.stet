@@ -133,12 +133,12 @@ fn find_gains(text: Str, items: [Item]) -> List<Size> {
 }
 
 // A smaller sum for a year is taken to be the perk's.
-const least_salary: Sum = 20_000
+const gains_below: Sum = 20_000
 
 fn is_gain(text: Str, items: [Item], at: Size, perk: Size) -> Bool {
   :money(money) = items[at].meaning else return false
   if spelling(text, items, at - 1) is "by" | "extra" | "additional" { return true }
-  if money.figure.highest() >= least_salary { return false }
+  if money.figure.highest() >= gains_below { return false }
 
   // As in "$100 a week more" and "adds $100 a week to your take-home pay".
   next = spelling(text, items, at + 1)
