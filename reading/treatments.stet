@@ -1,10 +1,11 @@
 // Decides which parts are inside the figure, and which come on top of it.
 
-import ../phrase { Kind, Part, Treatment, has_each_kind_once, usual_treatment }
+import ../phrase { Kind, Part, Treatment, Worth, has_each_kind_once, usual_treatment }
 import ../refusal { Refusal }
-import ./items { Item, Meaning, meaning_at }
+import ./items { Item, meaning_at }
 import ./repeats { Mention, Name, is_stated }
 import ./spellings { spelling }
+import ./words { PayName }
 
 // What the words so far say about the next part.
 type Lead {
@@ -22,17 +23,6 @@ type Lead {
 const itemised = Lead { treatment: :included, is_itemising: true }
 
 fn stated(treatment: Treatment) -> Lead { Lead { treatment, is_inferred: false, is_fresh: true } }
-
-// What a group of extras includes is on the group's side, and is as sure as that is.
-fn contents_of(group: Lead, is_bracketed: Bool, is_package: Bool) -> Lead {
-  is_inside = (group.treatment else usual_treatment(is_package)) is :included
-  Lead {
-    ..group,
-    is_fresh: not group.is_inferred,
-    is_itemising: is_inside and (is_bracketed or group.is_itemising),
-    is_benefit: not is_inside,
-  }
-}
 
 // Gives the kind and the side of a part that comes straight after a word such as "incl.".
 spec fn side_given(items: [Item], at: Int) -> (Kind, Treatment)? {
@@ -56,86 +46,144 @@ pub fn read_parts(text: Str, items: [Item], is_package: Bool) -> List<Part> {
   claim if succeeds { has_each_kind_once(result) }
   claim if succeeds { keeps_given_sides(items, result) }
 
-  var mentions = List<(Mention, Lead)>(), lead = Lead {}, outside: Lead? = none
-
-  // The mentions from here on are a list that a trailing word covers, as in "car and super
-  // included".
-  var list_start = 0
+  var scan = Scan { is_package }
   for at, item in items {
     invariant if side_given(items, at) is some((_, side)) {
-      lead.treatment == side and lead.is_fresh and not lead.is_inferred
+      scan.lead.treatment == side and scan.lead.is_fresh and not scan.lead.is_inferred
     }
 
     invariant every done in 0..at {
       if side_given(items, done) is some((kind, side)) {
-        mentions.any(each => each.1.is_fresh and is_stated(each.0.part, kind, side))
+        scan.mentions.any(each => each.1.is_fresh and is_stated(each.0.part, kind, side))
       }
     }
 
-    is_bracketed = outside is not none
     is_before_part = meaning_at(items, at + 1) is :part(_, _)
-    is_base = stands_for_base(items, at, lead, is_bracketed, is_package)
-
-    // A bracket that opens partway through the benefits may be about the figure again.
-    is_among_benefits = lead.is_benefit and outside?.is_benefit != true
-    match if is_base { Meaning.word(:base) } else { item.meaning } {
+    match item.meaning {
       :part(kind, worth) => {
-        if lead.is_fresh { list_start = mentions.size }
-        part = Part {
-          kind,
-          treatment: lead.treatment else usual_treatment(is_package),
-          is_treatment_inferred: lead.is_inferred and worth != :percent(0),
-          worth,
-          words: text[item.start..item.end],
-        }
-
         name = if kind is :allowance { name_at(text, items, at) } else { Name.unnamed }
-        mentions.push((Mention { part, is_benefit: lead.is_benefit, name }, lead))
-        lead.is_fresh = false
+        scan.add_part(kind, worth, text[item.start..item.end], name)
       }
-      :word(:marker(treatment)) if trails_a_part(items, at, treatment) => {
-        apply_trailing(edit mentions[list_start..], treatment)
-        (lead, list_start) = (Lead {}, mentions.size)
-        if is_bracketed { outside = lead }
-      }
+      :word(:marker(side)) if trails_a_part(items, at, side) => scan.end_list_with(side)
       :word(:marker(_)) if not is_before_part and describes_other(text, items, at) => {}
-      :word(:leading(treatment) | :marker(treatment)) => {
-        lead = stated(treatment)
-        lead.is_itemising = is_bracketed and treatment is :included
-      }
-      :word(:but_not) if is_before_part => lead = stated(:added)
-      :word(:less) if is_before_part => lead = stated(:included)
-      :word(:plus_sign) => {
-        is_list = lead.is_itemising or (is_among_benefits and is_bracketed)
-        means_and = is_list and meaning_at(items, at - 1) is not :word(:comma)
-        if not means_and { lead = stated(:added) } else if lead.is_itemising { lead = itemised }
-      }
-      :word(:base) if is_among_benefits => {}
-      :word(:base) => if is_bracketed or is_package or lead.treatment is some(:included) {
-        lead = Lead { ..itemised, is_inferred: lead.is_inferred }
-      }
-      :word(:comma) => {
-        if lead.treatment is not none or lead.is_benefit { list_start = mentions.size }
-        lead = Lead { ..lead, is_inferred: true, is_fresh: false }
-      }
-      :word(:benefits_include) => (lead, list_start) = (Lead { is_benefit: true }, mentions.size)
-      :word(:group_includes) => lead = contents_of(lead, is_bracketed, is_package)
-      :word(:open) => outside = lead
-      :word(:close) => lead = outside.take() else Lead {}
-      :word(:stop) | :money(_) => {
-        (lead, list_start) = (Lead {}, mentions.size)
-
-        // The bracket in "($100k base + super)" holds the figure, and isn't a list of its contents.
-        if is_bracketed {
-          outside = if is_called_base(items, at) { none } else { some(lead) }
-        }
-      }
+      :word(:leading(side) | :marker(side)) => scan.lead_with(side)
+      :word(:but_not) if is_before_part => scan.lead = stated(:added)
+      :word(:less) if is_before_part => scan.lead = stated(:included)
+      :word(:plus_sign) =>
+        scan.pass_plus_sign(follows_comma: meaning_at(items, at - 1) is :word(:comma))
+      :word(:base) => scan.pass_base()
+      :word(:pay(name)) if scan.stands_for_base(name, items, at) => scan.pass_base()
+      :word(:comma) => scan.pass_comma()
+      :word(:benefits_include) => scan.start_list(Lead { is_benefit: true })
+      :word(:group_includes) => scan.start_contents_of_group()
+      :word(:open) => scan.open_bracket()
+      :word(:close) => scan.close_bracket()
+      :money(_) if is_called_base(items, at) => scan.pass_base_figure()
+      :word(:stop) | :money(_) => scan.start_afresh()
       else => {}
     }
   }
 
-  repeats.merge(mentions.map(((mention, _)) => mention))
+  repeats.merge(scan.mentions.map(((mention, _)) => mention))
 }
+
+// What has been read of a phrase so far.
+type Scan {
+  // The figure is called a package.
+  is_package: Bool,
+  // Each has the lead that it was read under.
+  mentions: List<(Mention, Lead)> = [],
+  lead: Lead = Lead {},
+  // Inside a bracket, this is the lead to go back to.
+  outside: Lead? = none,
+  // The mentions from here on are a list that a trailing word covers, as in "car and super
+  // included".
+  list_start: Size = 0,
+}
+
+fn Scan.is_bracketed(self) -> Bool { @outside is not none }
+
+// A bracket that opens partway through the benefits may be about the figure again.
+fn Scan.is_among_benefits(self) -> Bool { @lead.is_benefit and @outside?.is_benefit != true }
+
+fn Scan.add_part(edit self, kind: Kind, worth: Worth, words: Str, take name: Name) {
+  if @lead.is_fresh { @list_start = @mentions.size }
+  part = Part {
+    kind,
+    treatment: @lead.treatment else usual_treatment(@is_package),
+    is_treatment_inferred: @lead.is_inferred and worth != :percent(0),
+    worth,
+    words,
+  }
+
+  @mentions.push((Mention { part, is_benefit: @lead.is_benefit, name }, @lead))
+  @lead.is_fresh = false
+}
+
+fn Scan.start_list(edit self, lead: Lead) { (@lead, @list_start) = (lead, @mentions.size) }
+
+// No earlier word reaches past here, even once a bracket closes.
+fn Scan.start_afresh(edit self) {
+  @start_list(Lead {})
+  if @is_bracketed() { @outside = Lead {} }
+}
+
+// As in "car and super included".
+fn Scan.end_list_with(edit self, side: Treatment) {
+  apply_trailing(edit @mentions[@list_start..], side)
+  @start_afresh()
+}
+
+// As in "including car and super".
+fn Scan.lead_with(edit self, side: Treatment) {
+  @lead = Lead { ..stated(side), is_itemising: @is_bracketed() and side is :included }
+}
+
+// The sign only means "and" in a list of the figure's contents, or in a bracket among the benefits.
+fn Scan.pass_plus_sign(edit self, follows_comma: Bool) {
+  is_list = @lead.is_itemising or (@is_among_benefits() and @is_bracketed())
+  if follows_comma or not is_list {
+    @lead = stated(:added)
+  } else if @lead.is_itemising {
+    @lead = itemised
+  }
+}
+
+// "Base" starts a list of the figure's contents in "$112k (base + super)", but only names the
+// figure in "$100k base + super".
+fn Scan.pass_base(edit self) {
+  may_list_contents = @is_bracketed() or @is_package or @lead.treatment is some(:included)
+  if may_list_contents and not @is_among_benefits() {
+    @lead = Lead { ..itemised, is_inferred: @lead.is_inferred }
+  }
+}
+
+// The bracket in "($100k base + super)" holds the figure, and isn't a list of its contents.
+fn Scan.pass_base_figure(edit self) {
+  @start_list(Lead {})
+  @outside = none
+}
+
+// A side carries on past a comma, but only as a guess.
+fn Scan.pass_comma(edit self) {
+  if @lead.treatment is not none or @lead.is_benefit { @list_start = @mentions.size }
+  @lead = Lead { ..@lead, is_inferred: true, is_fresh: false }
+}
+
+// What a group of extras includes is on the group's side, and is as sure as that is.
+fn Scan.start_contents_of_group(edit self) {
+  is_inside = (@lead.treatment else usual_treatment(@is_package)) is :included
+  @lead = Lead {
+    ..@lead,
+    is_fresh: not @lead.is_inferred,
+    is_itemising: is_inside and (@is_bracketed() or @lead.is_itemising),
+    is_benefit: not is_inside,
+  }
+}
+
+fn Scan.open_bracket(edit self) { @outside = @lead }
+
+fn Scan.close_bracket(edit self) { @lead = @outside.take() else Lead {} }
 
 // Says whether the figure is at `at`, with "base" straight after it or its period.
 fn is_called_base(items: [Item], at: Size) -> Bool {
@@ -169,20 +217,13 @@ fn name_at(text: Str, items: [Item], at: Size) -> Name {
 
 // "Salary", "wage" and "pay" mean "base" as an entry in a list, as in "(salary + super)". They
 // don't as the figure's name, as in "$100k salary + super", or in "incl. holiday pay + super".
-fn stands_for_base(
-  items: [Item],
-  at: Size,
-  lead: Lead,
-  is_bracketed: Bool,
-  is_package: Bool,
-) -> Bool {
-  :word(:pay(name)) = items[at].meaning else return false
+fn Scan.stands_for_base(self, name: PayName, items: [Item], at: Size) -> Bool {
   next = meaning_at(items, at + 1)
   if name is :remuneration | :other or next is :word(:package) { return false }
 
   // Where a package's contents are plainly being listed, it may be described in any way.
-  is_included = lead.treatment is some(:included)
-  if is_package and (is_included or (is_bracketed and lead.treatment is none)) { return true }
+  is_included = @lead.treatment is some(:included)
+  if @is_package and (is_included or (@is_bracketed() and @lead.treatment is none)) { return true }
 
   before = items[..at].find_last_where(item => match item.meaning {
     :word(:filler | :periodic(:hour | :day | :year)) => false
