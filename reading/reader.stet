@@ -45,8 +45,14 @@ pub fn read_in_full(text: Str, is_called_package: Bool = false) -> Reading {
     fail Refusal.bad_number(text[token.start..token.end])
   }
 
+  // A second figure goes first, since the passes below take the first sum for the only figure.
   grouped = asides.set_aside(group(text, all))
-  items = extra_groups.resolve(text, sentences.apply_subjects(text, grouped))
+
+  // `extra_groups` has to follow `sentences`, which marks where a list of benefits starts.
+  with_subjects = sentences.apply_subjects(text, grouped)
+  items = extra_groups.resolve(text, with_subjects)
+
+  // This starts again from `grouped`, since those two took "the package" for the figure.
   names_package = not is_called_package and grouped.any(item => may_name_package(item.meaning))
   larger = if names_package { packages.read_as_larger(text, grouped) } else { none }
   if larger is some(sided) {
@@ -77,13 +83,37 @@ pub fn has_larger_package(text: Str) -> Bool {
 }
 
 // Gives each number its meaning. `figure` is the pay, if an earlier sentence has given it.
+//
+// Each pass rewrites the items that the one before it left. Its comment says what it has to follow
+// or come before.
 pub fn group(text: Str, all: [Token], figure: Figure? = none) -> List<Item> {
   claim if succeeds { have_ceilings_of(result, all) }
 
-  gathered = floors.resolve(text, perks.join_sacrifices(text, quantities.gather(all)))
-  joined = taxes.claim_gains(text, mentions.join(text, gathered, figure))
-  named = loadings.resolve(text, joined)
-  links.resolve(text, workloads.join(text, idioms.resolve(text, named)))
+  // This is first, since it makes the sums and percentages that all the others work on.
+  gathered = quantities.gather(all)
+
+  // These two need super's name and its number while they're still apart, so they come before
+  // `mentions`. The perk goes first, so that what's sacrificed isn't taken for the employer's
+  // floor.
+  with_sacrifices = perks.join_sacrifices(text, gathered)
+  with_floors = floors.resolve(text, with_sacrifices)
+
+  // This makes the parts. Every later pass looks for those, or for the numbers that none has taken.
+  with_parts = mentions.join(text, with_floors, figure)
+
+  // This comes before `idioms` and `links`, which take any sum that's left for a figure.
+  with_gains = taxes.claim_gains(text, with_parts)
+
+  // This looks for the plus sign in "annual leave + loading", which `idioms` may rewrite.
+  with_loadings = loadings.resolve(text, with_gains)
+
+  // This comes before `workloads`, which has to see that "built in" is no more than an unknown word
+  // in "2 days a week built in from home".
+  with_idioms = idioms.resolve(text, with_loadings)
+  with_workloads = workloads.join(text, with_idioms)
+
+  // This is last, since it blanks out words that other passes go by, such as the "=" in `idioms`.
+  links.resolve(text, with_workloads)
 }
 
 // The parts are read from `sided`, which differs from `items` if the package is larger than the
