@@ -2,14 +2,11 @@
 
 import ../phrase { Figure }
 import ../pricing/terms { Terms }
-import ../reading/items { Item, Meaning, meaning_at }
-import ../reading/spellings { is_hyphen, spelling, starts_line }
+import ../reading/items { Item, Meaning }
+import ../reading/spellings { spelling }
 import ../reading/tokens { Token }
-import ../reading/treatments
+import ./cuts { Cutter }
 import ./figure_sums
-import ./overtime
-import ./penalties
-import ./rises
 import ./strays
 
 pub data Piece {
@@ -29,217 +26,130 @@ pub fn split(text: Str, sentence: [Token], terms: Terms) -> List<Piece>? {
   (items, sums) = figure_sums.find(text, sentence, terms) catch _ { return none }
   if sums.size < 2 { return none }
 
-  var cutter = Cutter {
-    text,
-    items,
-    is_first_bracketed: open_brackets(items[..sums[0]]) > 0,
-    is_hourly: figure_sums.money_at(items, sums[0]).period is some(:hour),
-  }
+  cutter = Cutter(text, items, sums)
+  starts =
+    List.filled_by(sums.size, i => if i == 0 { 0 } else { cutter.find_cut(sums[i - 1], sums[i]) })
+  plan = Plan { text, items, sums, starts, are_strays: strays.find(text, items, sums, terms) }
 
-  after = sums[sums.size - 1] + 1
-  cutter.labels_trail = cutter.is_label(after + Int(spelling(text, items, after) is "on" | "for"))
-  cutter.share_out(sums, strays.find(text, items, sums, terms))
+  are_left_out = plan.find_left_out(cutter)
+  words = plan.share_out(plan.find_owners(), are_left_out)
+  brackets = plan.find_brackets()
+  List.filled_by(sums.size, i => Piece {
+    words: words[i],
+    sums: figure_sums.money_at(items, sums[i]).figure,
+    start: items[sums[i]].start,
+    bracket: plan.find_equals_sign(i) else brackets[i],
+    follows_including: plan.follows_including(i, are_left_out),
+    is_stray: plan.are_strays[i],
+  })
 }
 
-fn open_brackets(items: [Item]) -> Int {
-  items.count(item => item.meaning is :word(:open))
-    - items.count(item => item.meaning is :word(:close))
+// A sentence, and where it's to be cut. The last three have an entry for each figure.
+type Plan {
+  text: Str,
+  items: [Item],
+  // The positions of its sum, and of the cut where its words start.
+  sums: [Size],
+  starts: [Size],
+  are_strays: List<Bool>,
+}
+
+// Says which items only join two figures. Those are any joining words straight after a cut, and a
+// pair of brackets that opens at one.
+fn Plan.find_left_out(self, cutter: Cutter) -> List<Bool> {
+  var found = List<Bool>(), open_at_cut = List<Bool>(), next = 1, follows_cut = false
+  for at, item in @items {
+    is_cut = @starts.get(next) == at
+    if is_cut { (next, follows_cut) = (next + 1, true) }
+
+    is_left_out = match item.meaning {
+      :word(:open) => {
+        open_at_cut.push(is_cut)
+        is_cut
+      }
+      :word(:close) => open_at_cut.pop() else false
+      else => follows_cut and cutter.is_joining(at)
+    }
+
+    found.push(is_left_out)
+    follows_cut = follows_cut and is_left_out
+  }
+
+  found
+}
+
+// Returns the figure that each item goes with. What follows a bracket goes back to the figure that
+// came before it, and so do the parts after a stray sum.
+fn Plan.find_owners(self) -> List<Size> {
+  var owners = List<Size>(), before_brackets = List<Size>(), next = 1
+  var owner = 0, last_figure: Size? = none
+  for at, item in @items {
+    if item.meaning is :word(:open) { before_brackets.push(owner) }
+    if @starts.get(next) == at { (owner, next) = (next, next + 1) }
+    if item.meaning is :word(:close) { owner = before_brackets.pop() else owner }
+
+    if not @are_strays[owner] {
+      last_figure = owner
+    } else if at > @sums[owner] and not describes(item.meaning) {
+      owner = last_figure else owner
+    }
+
+    owners.push(owner)
+  }
+
+  owners
 }
 
 fn describes(meaning: Meaning) -> Bool {
   meaning.is_small() or meaning is :word(:unknown | :for_hours | :per_other)
 }
 
-// These go with the figure before them, unless they're in the next one's clause.
-fn is_detail(meaning: Meaning) -> Bool {
-  meaning is :part(_, _) | :workload(_) | :vague_workload
-    or meaning is :word(:pro_rata | :fte | :part_time | :up_to | :marker(_) | :per(_))
-}
-
-// `labels_trail` is true of "$35 weekdays $49 Sat", and false of "Weekdays $35 Sat $49".
-type Cutter {
-  text: Str,
-  items: [Item],
-  is_first_bracketed: Bool,
-  is_hourly: Bool,
-  labels_trail: Bool = false,
-}
-
-fn Cutter.is_label(self, at: Int) -> Bool { meaning_at(@items, at).names_pay() or @names_time(at) }
-
-// Overtime that labels no sum is still a part.
-fn Cutter.names_time(self, at: Int) -> Bool {
-  match overtime.name_at(@text, @items, at) {
-    some(:in_full) => @items[at].meaning is :word(_)
-    some(:initials) => @is_hourly
-    none => penalties.names_time(@text, @items, at)
-  }
-}
-
-// What follows a bracket goes back to the figure that came before it, and so do the parts
-// after a stray sum.
-fn Cutter.share_out(self, sums: [Size], are_strays: [Bool]) -> List<Piece> {
-  var runs = List.filled(sums.size, List<(Size, Size)>()), cuts = List<Size>()
-  for i in 1..sums.size { cuts.push(@find_cut(sums[i - 1], sums[i])) }
-
-  // Each open bracket has the figure that it opened in, and its position.
-  var brackets = List<(Size, Size)>(), count = 0, owner = 0, previous: Size? = none
-  var around = List<Size?>(), equals: Size? = none
-  var is_starting = false, host: Size? = none, included = Set<Size>()
+// Returns each figure's words. Items that follow one another keep the text that's between them.
+fn Plan.share_out(self, owners: [Size], are_left_out: [Bool]) -> List<Text> {
+  var runs = List.filled(@sums.size, List<(Size, Size)>())
   for at, item in @items {
-    is_cut = cuts.get(count) == at
-    var is_left_out = (is_cut or is_starting) and @is_joining(at)
-    if item.meaning is :word(:open) {
-      is_left_out = is_cut
-      brackets.push((owner, at))
-    }
+    if are_left_out[at] { continue }
 
-    if is_cut { (count, owner) = (count + 1, count + 1) }
-    if item.meaning is :word(:close) and brackets.pop() is some((outer, open)) {
-      (owner, is_left_out) = (outer, cuts.get(cuts.partition_point(cut => cut < open)) == open)
-    }
-
-    if not are_strays[owner] {
-      host = owner
-    } else if at > sums[owner] and not describes(item.meaning) {
-      owner = host else owner
-    }
-
-    if spelling(@text, @items, at) == "=" { equals = at }
-    if sums.get(around.size) == at {
-      is_after_equals = equals is some(sign) and count > 0 and sign >= cuts[count - 1]
-      around.push(if is_after_equals { equals } else { brackets.last()?.1 })
-    }
-
-    is_starting = is_left_out and (is_cut or is_starting)
-    if is_left_out {
-      if item.meaning.says_included() { included.add(count) }
-      previous = none
-    } else if previous == owner and edit runs[owner].last() is some(run) {
+    goes_on = at > 0 and not are_left_out[at - 1] and owners[at - 1] == owners[at]
+    if goes_on and edit runs[owners[at]].last() is some(run) {
       run = (min(run.0, item.start), max(run.1, item.end))
     } else {
-      runs[owner].push((item.start, item.end))
-      previous = owner
+      runs[owners[at]].push((item.start, item.end))
     }
   }
 
-  List.filled_by(sums.size, i => {
-    words = runs[i].map(((start, end)) => copy @text[start..end].trim_end_chars(ascii_set(", ")))
-    Piece {
-      words: words.filter(each => not each.is_empty()).join(" "),
-      sums: figure_sums.money_at(@items, sums[i]).figure,
-      start: @items[sums[i]].start,
-      bracket: around[i],
-      follows_including: included.has(i),
-      is_stray: are_strays[i],
-    }
+  runs.map(own => {
+    words = own.map(((start, end)) => copy @text[start..end].trim_end_chars(ascii_set(", ")))
+    words.filter(each => not each.is_empty()).join(" ")
   })
 }
 
-// Returns the position at which the words of the sum at `next` start.
-fn Cutter.find_cut(self, last: Size, next: Size) -> Size {
-  var strong = List<Size>(), weak = List<Size>(), open: Size? = none, depth = 0, from = last + 1
-
-  // A bracket that's closed again holds no cut, and nor does the rest of the last figure's.
-  for at in reverse last + 1..next + 1 {
-    if @items[at].meaning is :word(:close) {
-      if depth == 0 { from = at + 1 }
-      depth += 1
-    } else if @items[at].meaning is :word(:open) and depth > 0 {
-      depth -= 1
-      if depth == 0 { from = last + 1 }
-      continue
-    } else if @items[at].meaning is :word(:open) and strong.is_empty() {
-      open = at
-    }
-
-    if depth > 0 { continue }
-    if @is_strong(at) { strong.push(at) } else if @is_joining(at) { weak.push(at) }
+// Returns the position of the innermost bracket around each figure.
+fn Plan.find_brackets(self) -> List<Size?> {
+  var found = List<Size?>(), open = List<Size>()
+  for at, item in @items {
+    if item.meaning is :word(:open) { open.push(at) }
+    if item.meaning is :word(:close) { _ = open.pop() }
+    if @sums.get(found.size) == at { found.push(open.last()) }
   }
 
-  if from > last + 1 { weak.push(from) }
-  separators = (if strong.is_empty() { weak } else { strong }).reversed()
-  if open is some(at) {
-    has_label = @is_first_bracketed or @is_label(at - 1) or @items[at - 1].meaning is :count(_)
-    if not has_label or not separators.any(each => each < at) { return at }
+  found
+}
+
+// The first figure follows no other, so an "=" before it doesn't count.
+fn Plan.find_equals_sign(self, figure: Size) -> Size? {
+  if figure == 0 { return none }
+  for at in reverse @starts[figure]..@sums[figure] {
+    if spelling(@text, @items, at) == "=" { return at }
   }
 
-  if separators.is_empty() { @cut_by_labels(from, next) } else { @choose(separators, from, next) }
+  none
 }
 
-// The words between two separators go with the later figure, unless they're details of the earlier
-// one, or the later starts with its sum, as in "$35, Mon-Fri, $49 Sat".
-fn Cutter.choose(self, separators: [Size], from: Size, next: Size) -> Size {
-  final = separators[separators.size - 1]
-  may_end_label = @items[final].meaning is :word(:dash) or spelling(@text, @items, final) == "="
-  starts_with_sum =
-    @items[min(final + Int(@is_joining(final)), next)..next].all(item => item.meaning.is_small())
-  if starts_with_sum and (@labels_trail or not may_end_label) { return final }
-
-  end = @end_of_details(from, final)
-  separators.first_where(at => at >= end) else panic("the details end by the last separator")
-}
-
-fn Cutter.end_of_details(self, from: Size, end: Size) -> Size {
-  from + (@items[from..end].find_last_where(item => is_detail(item.meaning)) else -1) + 1
-}
-
-// With no separator, the figures are taken to have their labels all on the same side.
-fn Cutter.cut_by_labels(self, from: Size, next: Size) -> Size {
-  if rises.find_start(@text, @items, next) is some(at) and at >= from { return at }
-  if @labels_trail {
-    return from
-      + (@items[from..next].find_last_where(item => not item.meaning.is_small()) else -1)
-      + 1
+fn Plan.follows_including(self, figure: Size, are_left_out: [Bool]) -> Bool {
+  for at in @starts[figure]..@sums[figure] {
+    if are_left_out[at] and @items[at].meaning.says_included() { return true }
   }
 
-  // The first name is still the earlier figure's in "$100k base salary in a package of $112k".
-  start = @end_of_details(from, next)
-  end = start + (@items[start..next].find_where(item => not item.meaning.names_pay()) else 0)
-  if @items[end..next].all(item => item.meaning.is_small()) { start } else { end }
-}
-
-fn Cutter.is_strong(self, at: Size) -> Bool {
-  if starts_line(@text, @items, at) {
-    return not @items[at - 1].meaning.is_small() and not @leads_to_part(at)
-  }
-
-  // "And up to" is read with its number.
-  if @items[at].meaning is :money(_) { return spelling(@text, @items, at).starts_with("and ") }
-  @is_joining(at) and @items[at].meaning is :word(:comma | :unknown | :per_other)
-}
-
-// Such a word only joins two figures, and is left out of the words of both.
-fn Cutter.is_joining(self, at: Size) -> Bool {
-  joins = match @items[at].meaning {
-    :word(:comma | :conjunction | :plus_sign | :leading(:included)) => true
-    :word(:marker(:included)) => not treatments.trails_a_part(@items, at, :included)
-    :word(:dash) => not is_hyphen(@items, at) and not @ends_label(at)
-    // Not so in "Sat/Sun".
-    :word(:per_other) => spelling(@text, @items, at) == "/"
-      and (not is_hyphen(@items, at)
-        or meaning_at(@items, at - 1) is :money(_)
-        or meaning_at(@items, at + 1) is :money(_))
-    :word(:unknown) => spelling(@text, @items, at) is "or" | "vs" | "but"
-    else => false
-  }
-
-  joins and not @leads_to_part(at)
-}
-
-// The dash at `at` does in "Sat - $49".
-fn Cutter.ends_label(self, at: Size) -> Bool {
-  not @labels_trail and meaning_at(@items, at + 1) is :money(_) and @names_time(at - 1)
-}
-
-// The words at `at` carry on the earlier figure's list, as ", plus super" does.
-fn Cutter.leads_to_part(self, at: Size) -> Bool {
-  // More than a few words would be another clause.
-  next = @items[at..].first_items(5).first_where(item => {
-    not item.meaning.is_small()
-      and not item.meaning.gives_side()
-      and item.meaning is not :word(:comma | :conjunction | :dash)
-  })
-
-  next?.meaning is some(:part(_, _))
+  false
 }
