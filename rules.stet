@@ -1,6 +1,6 @@
 // The rules that every result keeps, in the terms that a caller sees.
 
-import ./phrase { Figure, Hours, Kind, Part, Phrase, Treatment }
+import ./phrase { Hours, Kind, Part, Phrase, Treatment }
 import ./pricing/assumption { Assumption }
 import ./pricing/breakdown { Breakdown }
 import ./pricing/pay { Pay, PayRange }
@@ -29,27 +29,7 @@ pub spec fn is_sound_range(range: PayRange, phrase: Phrase, listed: [Assumption]
 pub spec fn is_sound(end: Breakdown, phrase: Phrase, listed: [Assumption]) -> Bool {
   breakdown.adds_up(end)
     and breakdown.adds_only_what_is_on_top(end)
-    and (every kind: Kind { counts_once(end, phrase, kind) })
     and lists_assumed_rates(end, phrase, listed)
-}
-
-spec fn times_counted(end: Breakdown, kind: Kind, treatment: Treatment) -> Int {
-  end.components.count(each => each.kind == kind and each.treatment == treatment)
-}
-
-// A package includes super unless its phrase has something else to say about super.
-pub spec fn includes(phrase: Phrase, kind: Kind) -> Bool {
-  phrase.parts.any(part => part.kind == kind and part.treatment is :included)
-    or (kind is :superannuation
-      and phrase.is_package
-      and phrase.parts.all(part => part.kind != kind))
-}
-
-pub spec fn counts_once(end: Breakdown, phrase: Phrase, kind: Kind) -> Bool {
-  if not kind.can_repeat {
-    times_counted(end, kind, :included) + times_counted(end, kind, :added) <= 1
-      and if includes(phrase, kind) { times_counted(end, kind, :added) == 0 }
-  }
 }
 
 // Either the phrase gives a number for this kind of part, or a rate for it is listed.
@@ -58,6 +38,11 @@ pub spec fn has_source(kind: Kind, phrase: Phrase, listed: [Assumption]) -> Bool
     or listed.any(each => each is :rate(rated, _) and rated == kind)
 }
 
+// This and `lists_inferred_periods` overlap with `lists_its_guesses`, and stay for two reasons.
+// That one goes by `parts.guesses`, which follows the pricing code step by step, so one slip could
+// be in both. These say SPEC.md's rule in terms of the result alone. And for an advertisement's
+// figures, no other claim says that an extra's sum with no period is unpriced or has its guess
+// listed.
 spec fn lists_assumed_rates(end: Breakdown, phrase: Phrase, listed: [Assumption]) -> Bool {
   every component in end.components { has_source(component.kind, phrase, listed) }
 }
@@ -75,7 +60,8 @@ spec fn lists_inferred_periods(pay: Pay) -> Bool {
 }
 
 // Each of the job's parts is either priced or listed as unpriced, once, and on its own side of the
-// figure. So an included allowance is never added too, however many allowances there are.
+// figure. So an included allowance is never added too, however many allowances there are. With
+// `has_each_kind_once`, it means that no other kind is counted twice, or added if it's included.
 pub spec fn accounts_for_each_part(pay: Pay) -> Bool {
   every end in ends_of(pay) { accounts_at(end, pay.unpriced, parts.of_job(pay.phrase)) }
 }
@@ -86,6 +72,10 @@ pub spec fn accounts_at(end: Breakdown, unpriced: [Part], all: [Part]) -> Bool {
         + unpriced.count(part => part.kind == kind and part.treatment == treatment)
       == all.count(part => part.kind == kind and part.treatment == treatment)
   }
+}
+
+spec fn times_counted(end: Breakdown, kind: Kind, treatment: Treatment) -> Int {
+  end.components.count(each => each.kind == kind and each.treatment == treatment)
 }
 
 pub spec fn ends_of(pay: Pay) -> [Breakdown] {

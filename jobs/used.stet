@@ -47,7 +47,7 @@ pub fn price(all: [Group], restatements: [Restatement], terms: Terms) -> JobPay 
   // This comes last, since the figure that a rise starts from may have gained any of those.
   carry_into_rises(edit used, all, terms)
 
-  pays = used.map((_, figure) => pay.restate(figure.phrase, terms))
+  pays = price_each(used, terms)
   excesses = find_excesses(restated, pays, terms)
   var job = JobPay { ..job_pay.combine(pays), unexplained: excesses.with_cap }
   if excesses.differ() or used.any((_, figure) => figure.depends_on_cap) { job.list_cap(terms) }
@@ -147,6 +147,14 @@ fn carry_into_rises(edit used: AllUsed, all: [Group], terms: Terms) {
       }
     }
   }
+}
+
+fn price_each(used: AllUsed, terms: Terms) -> List<Pay> {
+  claim if succeeds { result.all(each => jobs.is_priced_as_a_phrase(each, terms)) }
+
+  var pays = List<Pay>()
+  for _, figure in used { pays.push(pay.restate(figure.phrase, terms)) }
+  pays
 }
 
 // Returns what each restated figure has beyond the `used` ones.

@@ -20,18 +20,9 @@ pub data Filled {
   assumptions: List<Assumption> = [],
 }
 
-// Each known part is one of the phrase's own, apart from super that it doesn't mention, and has its
-// value from the phrase or from a listed rate.
-pub spec fn follows_from(filled: Filled, phrase: Phrase) -> Bool {
+// Each known part has its value from the phrase or from a listed rate.
+pub spec fn has_sources(filled: Filled, phrase: Phrase) -> Bool {
   filled.known.all(each => rules.has_source(each.kind, phrase, filled.assumptions))
-    and every kind: Kind, treatment: Treatment {
-      is_implied = kind is :superannuation
-        and phrase.parts.all(part => part.kind != kind)
-        and (treatment is :included) == phrase.is_package
-      count_known(filled.known, kind, treatment)
-        <= phrase.parts.count(part => part.kind == kind and part.treatment == treatment)
-          + Int(is_implied)
-    }
 }
 
 pub spec fn count_known(known: [Known], kind: Kind, treatment: Treatment) -> Int {
@@ -71,7 +62,7 @@ pub spec fn is_filled_from(filled: Filled, phrase: Phrase, terms: Terms) -> Bool
 pub fn fill(phrase: Phrase, terms: Terms) -> Filled {
   claim if job.has_clear_period(phrase, terms) { succeeds } else { fails :unclear_period }
   claim if succeeds { is_filled_from(result, phrase, terms) }
-  claim if succeeds { follows_from(result, phrase) }
+  claim if succeeds { has_sources(result, phrase) }
   claim if succeeds and not job.is_period_given(phrase, result.period) {
     result.assumptions.has(:period(result.period))
   }
@@ -92,11 +83,6 @@ pub fn fill(phrase: Phrase, terms: Terms) -> Filled {
     invariant filled.assumptions
       == before.assumptions
         + parts[..at].flat_map(each => job.guesses_about(each, before.period, terms))
-    invariant every kind: Kind, treatment: Treatment {
-      count_known(filled.known, kind, treatment)
-        <= parts[..at].count(each => each.kind == kind and each.treatment == treatment)
-    }
-
     invariant every each in parts[..at] { has_period_noted(each, filled) }
 
     filled.add(part, terms)

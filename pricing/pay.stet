@@ -2,9 +2,7 @@
 
 part proofs/pay
 
-import ../phrase {
-  Figure, Fte, Hours, Kind, Part, Period, Phrase, Sum, Treatment, has_each_kind_once,
-}
+import ../phrase { Figure, Fte, Hours, Kind, Part, Period, Phrase, Sum, Treatment }
 import ../rules
 import ../rules/amounts
 import ../rules/conversion
@@ -46,7 +44,7 @@ pub data Pay {
 pub fn restate(phrase: Phrase, terms: Terms) -> Pay {
   claim never panics
   claim if succeeds { result.phrase == phrase }
-  claim if succeeds and has_each_kind_once(phrase.parts) { rules.are_kept_by(result) }
+  claim if succeeds { rules.are_kept_by(result) }
   claim if succeeds { rules.accounts_for_each_part(result) }
   claim if succeeds { rules.prices_all_it_can(result, terms) }
   claim if succeeds { rules.lists_its_guesses(result, terms) }

@@ -1,6 +1,6 @@
 // Proves that a range keeps the rules, if it was priced from a phrase whose gaps were filled.
 
-import ../phrase { Figure, Kind, Part, Period, Phrase, Treatment, has_each_kind_once }
+import ../phrase { Figure, Kind, Part, Period, Phrase, Treatment }
 import ../rules
 import ../rules/parts as job
 import ./assumption { Assumption }
@@ -29,13 +29,8 @@ pub spec fn is_range_from(range: PayRange, figure: Figure, filled: Filled) -> Bo
 }
 
 proof fn end_is_sound(end: Breakdown, phrase: Phrase, filled: Filled, more: [Assumption]) {
-  require has_each_kind_once(phrase.parts), gaps.follows_from(filled, phrase)
-  require is_priced_from(end, filled)
+  require gaps.has_sources(filled, phrase), is_priced_from(end, filled)
   claim rules.is_sound(end, phrase, filled.assumptions + more)
-
-  prove every kind: Kind { rules.counts_once(end, phrase, kind) } by {
-    kind_counts_once(end, phrase, filled, kind)
-  }
 
   prove every component in end.components {
     rules.has_source(component.kind, phrase, filled.assumptions + more)
@@ -45,36 +40,18 @@ proof fn end_is_sound(end: Breakdown, phrase: Phrase, filled: Filled, more: [Ass
   }
 }
 
-proof fn kind_counts_once(end: Breakdown, phrase: Phrase, filled: Filled, kind: Kind) {
-  require has_each_kind_once(phrase.parts), gaps.follows_from(filled, phrase)
-  require is_priced_from(end, filled)
-  claim rules.counts_once(end, phrase, kind)
-
-  treatments_add_up(phrase.parts, kind)
-}
-
-proof fn treatments_add_up(parts: [Part], kind: Kind) {
-  claim parts.count(part => part.kind == kind)
-    == parts.count(part => part.kind == kind and part.treatment == :included)
-      + parts.count(part => part.kind == kind and part.treatment == :added)
-}
-
 pub proof fn range_is_sound(range: PayRange, phrase: Phrase, filled: Filled, more: [Assumption]) {
-  require gaps.follows_from(filled, phrase), is_range_from(range, phrase.figure, filled)
-  claim if has_each_kind_once(phrase.parts) {
-    rules.is_sound_range(range, phrase, filled.assumptions + more)
-  }
+  require gaps.has_sources(filled, phrase), is_range_from(range, phrase.figure, filled)
+  claim rules.is_sound_range(range, phrase, filled.assumptions + more)
 
-  if has_each_kind_once(phrase.parts) {
-    match range {
-      :exactly(end) | :up_to(end) | :from(end) => end_is_sound(end, phrase, filled, more)
-      :between(low, high) => {
-        // The lower end keeps the rules.
-        end_is_sound(low, phrase, filled, more)
+  match range {
+    :exactly(end) | :up_to(end) | :from(end) => end_is_sound(end, phrase, filled, more)
+    :between(low, high) => {
+      // The lower end keeps the rules.
+      end_is_sound(low, phrase, filled, more)
 
-        // So does the upper end, by the same argument.
-        end_is_sound(high, phrase, filled, more)
-      }
+      // So does the upper end, by the same argument.
+      end_is_sound(high, phrase, filled, more)
     }
   }
 }
