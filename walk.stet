@@ -38,6 +38,7 @@ pub fn Walk.keep_blanket(edit self, text: Str, words: [Token], terms: Terms) -> 
 
 // Does that for each clause of a figure's sentence, once the walk has moved to that figure.
 pub fn Walk.keep_blanket_clauses(edit self, text: Str, sentence: [Token], terms: Terms) {
+  if not may_hold_blanket(text, sentence) { return }
   for clause in clauses(text, sentence) { _ = @keep_blanket(text, clause, terms) }
 }
 
@@ -60,9 +61,14 @@ pub fn Walk.remarks_on(self, figure: Size) -> [Remark] { @remarks.get(figure) el
 // Before the first figure, any sum that's plainly a part's is small enough to be one.
 const largest_figure: Figure = :exactly(1_000_000_000_000)
 
+// It's false of nearly every sentence, which saves reading them again.
+fn may_hold_blanket(text: Str, words: [Token]) -> Bool {
+  words.any(token => token.word is :kind(_))
+    and words.any(token => blankets.is_quantifier(text[token.start..token.end]))
+}
+
 fn blanket_of(text: Str, sentence: [Token], earlier: Figure?, terms: Terms) -> SideNote? {
-  if not sentence.any(token => token.word is :kind(_)) { return none }
-  if not sentence.any(token => blankets.is_quantifier(text[token.start..token.end])) { return none }
+  if not may_hold_blanket(text, sentence) { return none }
 
   (blanket, speaks_for_all) =
     try topics.read_sides(text, sentence, earlier else largest_figure, terms)

@@ -1,11 +1,12 @@
 // Gives each of an advertisement's figures a role, and prices those that are used.
 
 import ../phrase { Sum }
+import ../pricing/money { Amount }
 import ../pricing/pay { Pay }
 import ../pricing/terms { Terms }
 import ../refusal { Refusal }
 import ../rules/jobs
-import ./caps
+import ./caps { BothWays }
 import ./figures { Findings, Found }
 import ./groups { Group, Member }
 import ./job_pay { JobPay }
@@ -143,8 +144,8 @@ fn use_lowest_penalty_rate(sifted: Sifted, found: [Side], terms: Terms) -> Outco
   for_used = sides.for_used(found, Set())
   var rates = sifted.readable.map(member => Group { members: [member] })
   for edit rate in rates { rate.give_side(for_used, terms) }
-  pays = caps.together(rates.map(rate => caps.both_ways(rate.members[0].pay, terms)))
-  lowest = pays.map(position_of_lowest)
+  packages = rates.map(rate => lowest_package(rate.members[0].pay, terms))
+  lowest = caps.together(packages).map(position_of_lowest)
 
   var chosen: List<Group> = [rates[lowest.with_cap]]
   give_sides(edit chosen, [], found, terms)
@@ -154,7 +155,10 @@ fn use_lowest_penalty_rate(sifted: Sifted, found: [Side], terms: Terms) -> Outco
   Outcome { roles: sifted.roles_with(chosen, []), pay: job }
 }
 
-fn position_of_lowest(pays: [Pay]) -> Size {
-  pays.find_min_by(each => job_pay.lowest([each]).package.units)
-    else panic("there's a penalty rate")
+fn lowest_package(priced: Pay, terms: Terms) -> BothWays<Amount> {
+  caps.both_ways(priced, terms).map(each => job_pay.lowest([each]).package)
+}
+
+fn position_of_lowest(packages: [Amount]) -> Size {
+  packages.find_min_by(each => each.units) else panic("there's a penalty rate")
 }
