@@ -1,6 +1,5 @@
 import ./reading/reader
-
-const usual = Terms { super_rate: 12, loading_rate: 25, hours_per_week: 38 }
+import ./tests/helpers/usual_terms { usual }
 
 fn phrases(text: Str) -> List<Text> { find_phrases(text, usual) }
 

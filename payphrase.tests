@@ -1,8 +1,6 @@
-import ./pricing/assumption { Assumption }
-
-const usual = Terms { super_rate: 12, loading_rate: 25, hours_per_week: 38 }
-
-fn described(text: Str) -> Text { standardise(text, usual).description }
+import ./tests/helpers/calls { described, only_phrase }
+import ./tests/helpers/results { assumed_periods, phrase_amounts }
+import ./tests/helpers/usual_terms { capped, usual }
 
 test "a pro rata range is given for full time and for the job's own hours" {
   expect described("$80-90k + super, pro rata 0.6")
@@ -59,57 +57,47 @@ test reason {
   "USD 90k"   => "'USD' isn't Australian dollars before tax"
 }
 
-// Returns the full-time amounts of the description.
-fn amounts(text: Str) -> Text {
-  described(text).cut_text(" per year.").0.trim_prefix("Full-time: ")
-}
-
 test "salary in a list of the figure's contents is base pay" {
   text = each("$100k package (salary + super)", "$100k package inclusive of salary plus super")
-  expect amounts(text) == "base $89,285.71 + super $10,714.29 = package $100,000.00"
+  expect phrase_amounts(text) == "base $89,285.71 + super $10,714.29 = package $100,000.00"
 }
 
 test "salary as the figure's name leaves super on top" {
   text = each("$100k salary + super", "$100k salary package + super")
-  expect amounts(text) == "base $100,000.00 + super $12,000.00 = package $112,000.00"
+  expect phrase_amounts(text) == "base $100,000.00 + super $12,000.00 = package $112,000.00"
 }
 
 test "a part after 'of which' is inside the figure" {
-  expect amounts("$100k of which $10,714 is super")
+  expect phrase_amounts("$100k of which $10,714 is super")
     == "base $89,286.00 + super $10,714.00 = package $100,000.00"
 }
 
 test "a part that's built in is inside the figure" {
-  expect amounts("$45ph, 25% loading already built in")
+  expect phrase_amounts("$45ph, 25% loading already built in")
     == "base $71,136.00 + loading $17,784.00 + super $10,670.40 = package $99,590.40"
-}
-
-fn advertised(first_line: Str, second_line: Str) -> Text {
-  [phrase] = find_phrases("{first_line}\n{second_line}", usual) else panic("there's one figure")
-  phrase
 }
 
 test "benefits that include super give its rate, and not its side" {
   benefits = "Our benefits include 17% superannuation."
-  phrase = advertised("Salary $70,000", benefits)
-  expect amounts(phrase) == "base $70,000.00 + super $11,900.00 = package $81,900.00"
+  phrase = only_phrase("Salary $70,000\n{benefits}")
+  expect phrase_amounts(phrase) == "base $70,000.00 + super $11,900.00 = package $81,900.00"
   expect standardise(phrase, usual).pay.assumptions.has(:treatment(:superannuation, :added))
-  expect amounts(advertised("$70,000 incl. super", benefits))
+  expect phrase_amounts(only_phrase("$70,000 incl. super\n{benefits}"))
     == "base $59,829.06 + super $10,170.94 = package $70,000.00"
 }
 
 test "duties that include super have no effect on the pay" {
   duties = "Duties include processing superannuation, payroll tax and leave loading."
-  expect described(advertised("$85,000", duties))
+  expect described(only_phrase("$85,000\n{duties}"))
     == "Full-time: base $85,000.00 + super $10,200.00 = package $95,200.00 per year."
       + " Assumed: the figure is per year; super at 12%; super is on top."
 }
 
 test "leave that includes super doesn't contradict the pay" {
   first_line = "$120,000 - $130,000 + super"
-  phrase = advertised(first_line, "Paid parental leave including super")
+  phrase = only_phrase("{first_line}\nPaid parental leave including super")
   expect described(phrase) == described(first_line)
-  expect amounts(phrase)
+  expect phrase_amounts(phrase)
     == "base $120,000.00 to $130,000.00 + super $14,400.00 to $15,600.00"
       + " = package $134,400.00 to $145,600.00"
 }
@@ -120,15 +108,15 @@ test "a later sentence can still put super inside the figure" {
     "Super is included.",
     "This includes super.",
   )
-  expect amounts(advertised("Salary $112,000", sentence))
+  expect phrase_amounts(only_phrase("Salary $112,000\n{sentence}"))
     == "base $100,000.00 + super $12,000.00 = package $112,000.00"
 }
 
 test "a maximum term contract keeps the bounds that its pay has" {
-  expect amounts("$80,000 - $90,000 + super, 12 month maximum term contract")
+  expect phrase_amounts("$80,000 - $90,000 + super, 12 month maximum term contract")
     == "base $80,000.00 to $90,000.00 + super $9,600.00 to $10,800.00"
       + " = package $89,600.00 to $100,800.00"
-  expect amounts("Up to $90k + super, 12 month max-term contract")
+  expect phrase_amounts("Up to $90k + super, 12 month max-term contract")
     == "base up to $90,000.00 + super up to $10,800.00 = package up to $100,800.00"
 }
 
@@ -138,39 +126,38 @@ test "what benefits on top of the figure include is on top too" {
     "$70k plus benefits, including 17% super",
     "$70k + perks (incl. 17% super)",
   )
-  expect amounts(text) == "base $70,000.00 + super $11,900.00 = package $81,900.00"
-  expect amounts("Up to {text}")
+  expect phrase_amounts(text) == "base $70,000.00 + super $11,900.00 = package $81,900.00"
+  expect phrase_amounts("Up to {text}")
     == "base up to $70,000.00 + super up to $11,900.00 = package up to $81,900.00"
 }
 
 test "benefits that include a loading leave base pay whole" {
-  expect amounts("$90,000 + super, plus benefits including 17.5% leave loading")
+  expect phrase_amounts("$90,000 + super, plus benefits including 17.5% leave loading")
     == "base $90,000.00 + super $10,945.38 + leave loading $1,211.54 = package $102,156.92"
-  expect amounts("$45ph incl. loading + benefits including 12% super")
+  expect phrase_amounts("$45ph incl. loading + benefits including 12% super")
     == "base $71,136.00 + loading $17,784.00 + super $10,670.40 = package $99,590.40"
 }
 
 test "extras and incentives are groups, as benefits are" {
-  expect amounts("$90k + super + extras incl. $15k car allowance")
+  expect phrase_amounts("$90k + super + extras incl. $15k car allowance")
     == "base $90,000.00 + super $10,800.00 + car $15,000.00 = package $115,800.00"
-  expect amounts("$90k + super + incentives including 10% bonus")
+  expect phrase_amounts("$90k + super + incentives including 10% bonus")
     == "base $90,000.00 + super $10,800.00 + bonus $9,000.00 = package $109,800.00"
 }
 
 test "after anything but a group's name, the figure does the including" {
-  expect amounts("$45ph + super incl. loading")
+  expect phrase_amounts("$45ph + super incl. loading")
     == "base $71,136.00 + loading $17,784.00 + super $10,670.40 = package $99,590.40"
 
   text = each("$112k + benefits (salary includes super)", "$112k including benefits and super")
-  expect amounts(text) == "base $100,000.00 + super $12,000.00 = package $112,000.00"
+  expect phrase_amounts(text) == "base $100,000.00 + super $12,000.00 = package $112,000.00"
 }
 
 test "what a package includes doesn't cut a base salary" {
-  phrase = advertised(
-    "$80,000 base + super",
-    "Attractive salary package including $20,000 car allowance and 10% bonus",
+  phrase = only_phrase(
+    "$80,000 base + super\nAttractive salary package including $20,000 car allowance and 10% bonus"
   )
-  expect amounts(phrase)
+  expect phrase_amounts(phrase)
     == "base $80,000.00 + super $9,600.00 + car $20,000.00 + bonus $8,000.00 = package $117,600.00"
   expect standardise(phrase, usual).pay.assumptions.filter(each => each is :treatment(_, _))
     == [:treatment(:car, :added), :treatment(:bonus, :added)]
@@ -178,69 +165,66 @@ test "what a package includes doesn't cut a base salary" {
 
 test "the package is larger than a figure that's called base, or has super on top" {
   phrase = each(
-    advertised("Base salary $80,000", "The package includes super and a 10% bonus."),
+    only_phrase("Base salary $80,000\nThe package includes super and a 10% bonus."),
     "$80k base + super, package includes 10% bonus",
-    advertised("$80,000 + super", "The package includes a 10% bonus."),
+    only_phrase("$80,000 + super\nThe package includes a 10% bonus."),
   )
-  expect amounts(phrase)
+  expect phrase_amounts(phrase)
     == "base $80,000.00 + super $9,600.00 + bonus $8,000.00 = package $97,600.00"
 }
 
 test "the package is the figure otherwise, and 'this' always is" {
-  expect amounts(advertised("Salary $112,000", "The package includes super."))
+  expect phrase_amounts(only_phrase("Salary $112,000\nThe package includes super."))
     == "base $100,000.00 + super $12,000.00 = package $112,000.00"
 
   phrase = each(
-    advertised("$110,000 package + super", "The package includes a 10% bonus."),
-    advertised("$110,000 + super", "This includes a 10% bonus."),
+    only_phrase("$110,000 package + super\nThe package includes a 10% bonus."),
+    only_phrase("$110,000 + super\nThis includes a 10% bonus."),
   )
-  expect amounts(phrase)
+  expect phrase_amounts(phrase)
     == "base $100,000.00 + bonus $10,000.00 + super $12,000.00 = package $122,000.00"
-}
-
-// Returns the periods that were assumed, for the figure and for its parts.
-fn assumed_periods(text: Str) -> List<Assumption> {
-  standardise(text, usual).pay.assumptions.filter(each => each is :period(_) | :part_period(_, _))
 }
 
 test "a part's sum takes the period that's beside its name" {
   phrase = each(
     "$90k + $1,000 car allowance per month",
     "$90k + monthly car allowance of $1,000",
-    advertised("Salary $90,000 + super", "$1,000 car allowance per month"),
+    only_phrase("Salary $90,000 + super\n$1,000 car allowance per month"),
   )
   :exactly(end) = standardise(phrase, usual).pay.full_time else panic("it's one figure")
   expect end.base == 90_000 and end.package == 112_800
   expect end.components.map(part => "{part.kind.label} {part.amount}").sorted()
     == ["car 12000.00", "super 10800.00"]
-  expect assumed_periods(phrase) == [:period(:year)] and read(phrase).unread == []
+  expect assumed_periods(standardise(phrase, usual).pay) == [:period(:year)]
+    and read(phrase).unread == []
 }
 
 test "it does so inside the figure, and beside a ceiling" {
-  expect amounts("$90k incl. $1,000 car allowance per month")
+  expect phrase_amounts("$90k incl. $1,000 car allowance per month")
     == "base $78,000.00 + car $12,000.00 + super $9,360.00 = package $99,360.00"
-  expect amounts("Up to $90k + $250 car allowance pw")
+  expect phrase_amounts("Up to $90k + $250 car allowance pw")
     == "base up to $90,000.00 + car up to $13,000.00 + super up to $10,800.00"
       + " = package up to $113,800.00"
 }
 
 test "it does so beside an hourly rate" {
   text = each("$45ph + $50 travel allowance per day", "$45ph + daily travel allowance of $50")
-  expect amounts(text)
+  expect phrase_amounts(text)
     == "base $88,920.00 + allowance $13,000.00 + super $10,670.40 = package $112,590.40"
   expect standardise(text, usual).pay.assumptions.has(:days_per_week(5))
-  expect amounts("$45ph + annual bonus of $5,000")
+  expect phrase_amounts("$45ph + annual bonus of $5,000")
     == "base $88,920.00 + bonus $5,000.00 + super $10,670.40 = package $104,590.40"
 }
 
 test "a yearly figure doesn't share the period of its super" {
-  expect amounts(each("$90,000 + $900 super per month", "$90,000 pa + $900 super per month"))
+  expect phrase_amounts(each("$90,000 + $900 super per month", "$90,000 pa + $900 super per month"))
     == "base $90,000.00 + super $10,800.00 = package $100,800.00"
-  expect assumed_periods("$90,000 + $900 super per month") == [:period(:year)]
+  expect assumed_periods(standardise("$90,000 + $900 super per month", usual).pay)
+    == [:period(:year)]
 }
 
 test "a smaller figure does" {
-  expect amounts("$1,500 + $180 super per week")
+  expect phrase_amounts("$1,500 + $180 super per week")
     == "base $78,000.00 + super $9,360.00 = package $87,360.00"
 }
 
@@ -249,12 +233,12 @@ test "when the money arrives isn't a part's period" {
     "$90k + $12,000 car allowance paid fortnightly",
     "$90k + $12,000 car allowance, weekly pay",
   )
-  expect amounts(text)
+  expect phrase_amounts(text)
     == "base $90,000.00 + car $12,000.00 + super $10,800.00 = package $112,800.00"
 }
 
 test "a period beside the sum wins over one beside the name" {
-  expect amounts("$90k + annual bonus of $500 per month")
+  expect phrase_amounts("$90k + annual bonus of $500 per month")
     == "base $90,000.00 + bonus $6,000.00 + super $10,800.00 = package $106,800.00"
 }
 
@@ -267,30 +251,31 @@ test "a part that's per quarter, shift or sale isn't priced" {
 }
 
 test "an included allowance isn't added again when only one mention has its period" {
-  expect amounts("$90k incl. $100 meal allowance per shift. The meal allowance is $100")
+  expect phrase_amounts("$90k incl. $100 meal allowance per shift. The meal allowance is $100")
     == "base $90,000.00 + super $10,800.00 = package $100,800.00"
-  expect amounts("$90k incl. a travel allowance. The monthly allowance is $1,000")
+  expect phrase_amounts("$90k incl. a travel allowance. The monthly allowance is $1,000")
     == "base $78,000.00 + allowance $12,000.00 + super $9,360.00 = package $99,360.00"
 }
 
 test "'sup' means super" {
-  expect amounts(each("$112k inc sup", "$112k incl. sup."))
+  expect phrase_amounts(each("$112k inc sup", "$112k incl. sup."))
     == "base $100,000.00 + super $12,000.00 = package $112,000.00"
-  expect amounts("$100k + 17% sup") == "base $100,000.00 + super $17,000.00 = package $117,000.00"
+  expect phrase_amounts("$100k + 17% sup")
+    == "base $100,000.00 + super $17,000.00 = package $117,000.00"
 }
 
 test "a day off, a phone number or a PD allowance doesn't give the pay a period" {
   text = each(
     "$90k + super + a day off on your birthday",
-    advertised("Salary $90k + super", "Ph: 03 5550 1234"),
+    only_phrase("Salary $90k + super\nPh: 03 5550 1234"),
   )
-  expect amounts(text) == "base $90,000.00 + super $10,800.00 = package $100,800.00"
-  expect amounts("$90k + super + $2k PD allowance")
+  expect phrase_amounts(text) == "base $90,000.00 + super $10,800.00 = package $100,800.00"
+  expect phrase_amounts("$90k + super + $2k PD allowance")
     == "base $90,000.00 + super $10,800.00 + allowance $2,000.00 = package $102,800.00"
 }
 
 test "the figure takes a period that follows its name" {
-  expect amounts(each("Pay per week: $850", "$850 gross weekly + super"))
+  expect phrase_amounts(each("Pay per week: $850", "$850 gross weekly + super"))
     == "base $44,200.00 + super $5,304.00 = package $49,504.00"
 }
 
@@ -300,19 +285,19 @@ test "pay per shift is refused wherever that's said" {
 }
 
 test "'extra' and 'additional' don't undo an 'including'" {
-  expect amounts("$112k including extra leave and super")
+  expect phrase_amounts("$112k including extra leave and super")
     == "base $100,000.00 + super $12,000.00 = package $112,000.00"
-  expect amounts("$105k including an additional $5k car allowance")
+  expect phrase_amounts("$105k including an additional $5k car allowance")
     == "base $100,000.00 + car $5,000.00 + super $12,000.00 = package $117,000.00"
 }
 
 test "an inclusive team doesn't put super inside the figure" {
-  expect amounts("Salary $100k in an inclusive team with 17% super")
+  expect phrase_amounts("Salary $100k in an inclusive team with 17% super")
     == "base $100,000.00 + super $17,000.00 = package $117,000.00"
 }
 
 test "'not' turns a side around" {
-  expect amounts(each("$112,000, super is not on top", "$100,000, super won't be included"))
+  expect phrase_amounts(each("$112,000, super is not on top", "$100,000, super won't be included"))
     == "base $100,000.00 + super $12,000.00 = package $112,000.00"
 }
 
@@ -323,29 +308,29 @@ test "'not' turns a bound around" {
 
 test "a bulleted list can say what the figure includes" {
   phrase = each(
-    advertised("Salary $117,000 including:", "• $5k car allowance\n• 12% super"),
-    advertised("Salary $117,000", "This includes:\n- 12% super\n- $5k car allowance"),
+    only_phrase("Salary $117,000 including:\n• $5k car allowance\n• 12% super"),
+    only_phrase("Salary $117,000\nThis includes:\n- 12% super\n- $5k car allowance"),
   )
-  expect amounts(phrase).starts_with("base $100,000.00")
-  expect amounts(phrase).ends_with("= package $117,000.00")
+  expect phrase_amounts(phrase).starts_with("base $100,000.00")
+  expect phrase_amounts(phrase).ends_with("= package $117,000.00")
 }
 
 test "a sum of super in a later sentence isn't a second figure" {
-  expect amounts(advertised("Salary $112,000.", "This includes super ($12,000)."))
+  expect phrase_amounts(only_phrase("Salary $112,000.\nThis includes super ($12,000)."))
     == "base $100,000.00 + super $12,000.00 = package $112,000.00"
-  expect amounts(advertised("Salary $90,000", "$900 super per month"))
+  expect phrase_amounts(only_phrase("Salary $90,000\n$900 super per month"))
     == "base $90,000.00 + super $10,800.00 = package $100,800.00"
 }
 
 test "a later sentence can call the figure a maximum" {
-  expect amounts(advertised("Salary $80-90k.", "This is the maximum."))
+  expect phrase_amounts(only_phrase("Salary $80-90k.\nThis is the maximum."))
     == "base up to $90,000.00 + super up to $10,800.00 = package up to $100,800.00"
 }
 
 test "a heading on the line above names the figure" {
-  expect amounts(advertised("Salary package", "$112,000"))
+  expect phrase_amounts(only_phrase("Salary package\n$112,000"))
     == "base $100,000.00 + super $12,000.00 = package $112,000.00"
-  expect amounts(advertised("Weekly salary", "$850"))
+  expect phrase_amounts(only_phrase("Weekly salary\n$850"))
     == "base $44,200.00 + super $5,304.00 = package $49,504.00"
 }
 
@@ -366,23 +351,23 @@ test "overtime hours aren't the job's week" {
 
 test "a one-off bonus, a weekend loading or a discount isn't priced" {
   part = each("$5k welcome bonus", "50% loading on weekends", "20% discount on a vehicle")
-  expect amounts("$90k + super + {part}")
+  expect phrase_amounts("$90k + super + {part}")
     == "base $90,000.00 + super $10,800.00 = package $100,800.00"
 }
 
 test "a rate after its part isn't given to the next part" {
-  expect amounts("$100k + super 17% bonus 10%")
+  expect phrase_amounts("$100k + super 17% bonus 10%")
     == "base $100,000.00 + super $17,000.00 + bonus $10,000.00 = package $127,000.00"
 }
 
 test "an included allowance isn't added again when it's quoted for another period" {
-  expect amounts("$90k incl. $5,200 tool allowance. The tool allowance is $100 per week")
+  expect phrase_amounts("$90k incl. $5,200 tool allowance. The tool allowance is $100 per week")
     == "base $84,800.00 + allowance $5,200.00 + super $10,176.00 = package $100,176.00"
 }
 
 test "words about the work aren't read as words about the pay" {
   text = each("$100k + super, loading and unloading trucks", ".NET developer, $100k + super")
-  expect amounts(text) == "base $100,000.00 + super $12,000.00 = package $112,000.00"
+  expect phrase_amounts(text) == "base $100,000.00 + super $12,000.00 = package $112,000.00"
 }
 
 test "a share with three decimal places is read" {
@@ -394,7 +379,7 @@ test "'equivalent to' doesn't make a ceiling" {
 }
 
 test "what adds up to the figure is inside it" {
-  expect amounts("Base + super = $112k")
+  expect phrase_amounts("Base + super = $112k")
     == "base $100,000.00 + super $12,000.00 = package $112,000.00"
 }
 
@@ -405,8 +390,8 @@ test "a salary isn't multiplied by a period that stands apart from it, or by 'we
     "Salary $90,000 weekly pay",
     "$90k + $900 super, per month",
   )
-  expect amounts(text) == "base $90,000.00 + super $10,800.00 = package $100,800.00"
-  expect assumed_periods(text) == [:period(:year)]
+  expect phrase_amounts(text) == "base $90,000.00 + super $10,800.00 = package $100,800.00"
+  expect assumed_periods(standardise(text, usual).pay) == [:period(:year)]
 }
 
 test "'weekly pay' doesn't make an hourly rate weekly" {
@@ -419,42 +404,44 @@ test "a period beside a large figure, or apart from a smaller one, is the figure
     ("$750 + super per day", "$195,000.00"),
     ("Weekly pay - $1,500", "$78,000.00"),
   )
-  expect amounts(text).starts_with("base {base} ") and assumed_periods(text) == []
+  expect phrase_amounts(text).starts_with("base {base} ")
+    and assumed_periods(standardise(text, usual).pay) == []
 }
 
 test "'which include' after a group means 'including'" {
-  expect amounts("$70k + benefits which include 17% super")
+  expect phrase_amounts("$70k + benefits which include 17% super")
     == "base $70,000.00 + super $11,900.00 = package $81,900.00"
 }
 
 test "the OTE and the remuneration are larger than a base salary, as the package is" {
-  expect amounts(advertised("Base salary $90,000 + super", "The OTE includes $30,000 commission"))
-    == "base $90,000.00 + super $10,800.00 + commission $30,000.00 = package $130,800.00"
+  expect phrase_amounts(
+    only_phrase("Base salary $90,000 + super\nThe OTE includes $30,000 commission")
+  ) == "base $90,000.00 + super $10,800.00 + commission $30,000.00 = package $130,800.00"
 
-  phrase = advertised("Base salary $80,000", "The remuneration includes super and a 10% bonus")
-  expect amounts(phrase)
+  phrase = only_phrase("Base salary $80,000\nThe remuneration includes super and a 10% bonus")
+  expect phrase_amounts(phrase)
     == "base $80,000.00 + super $9,600.00 + bonus $8,000.00 = package $97,600.00"
   expect standardise(phrase, usual).pay.assumptions.filter(each => each is :treatment(_, _))
     == [:treatment(:superannuation, :added), :treatment(:bonus, :added)]
 }
 
 test "the total is the figure if the package would be" {
-  expect amounts(advertised("Salary $112,000", "The total includes super"))
+  expect phrase_amounts(only_phrase("Salary $112,000\nThe total includes super"))
     == "base $100,000.00 + super $12,000.00 = package $112,000.00"
 }
 
 test "a role that doesn't include a loading isn't given one" {
-  expect amounts(advertised("Salary $90,000 + super", "This role doesn't include loading"))
+  expect phrase_amounts(only_phrase("Salary $90,000 + super\nThis role doesn't include loading"))
     == "base $90,000.00 + super $10,800.00 = package $100,800.00"
 }
 
 test "a rate that doesn't include a loading has it on top" {
-  expect amounts("$45ph. This rate doesn't include loading")
+  expect phrase_amounts("$45ph. This rate doesn't include loading")
     == "base $88,920.00 + loading $22,230.00 + super $13,338.00 = package $124,488.00"
 }
 
 fn amounts_of_each(lines: [Str]) -> List<Text> {
-  find_phrases(lines.join("\n"), usual).map(amounts)
+  find_phrases(lines.join("\n"), usual).map(phrase_amounts)
 }
 
 test "what all the salaries include is inside each of them" {
@@ -488,12 +475,12 @@ test "super that's a ceiling or a range is priced at the nearest rate to the sup
     ("$100k + 14-17% super", "base $100,000.00 + super $14,000.00 = package $114,000.00", 14),
     ("$90k + up to 10% super", "base $90,000.00 + super $9,000.00 = package $99,000.00", 10),
   )
-  expect amounts(text) == expected
+  expect phrase_amounts(text) == expected
   expect described(text).ends_with("Assumed: the figure is per year; super at {rate}%.")
 }
 
 test "that rate is no lower bound on the pay" {
-  expect amounts("Up to $100k + up to 17% super")
+  expect phrase_amounts("Up to $100k + up to 17% super")
     == "base up to $100,000.00 + super up to $12,000.00 = package up to $112,000.00"
 }
 
@@ -506,37 +493,39 @@ test "a percentage of sales or profits isn't priced" {
 }
 
 test "any other percentage of commission or bonus is of base pay" {
-  expect amounts(each("$80k + 10% commission", "$80k + 10% bonus on base salary"))
+  expect phrase_amounts(each("$80k + 10% commission", "$80k + 10% bonus on base salary"))
     .ends_with("= package $97,600.00")
 }
 
 test "a part's period may be in brackets" {
   text = each("$90k + $1,000 car allowance (per month)", "$90k + $1,000 (per month) car allowance")
-  expect amounts(text)
+  expect phrase_amounts(text)
     == "base $90,000.00 + car $12,000.00 + super $10,800.00 = package $112,800.00"
-  expect assumed_periods(text) == [:period(:year)]
+  expect assumed_periods(standardise(text, usual).pay) == [:period(:year)]
   expect described("$80k + $500 commission (per deal)")
     .contains("package $89,600.00 per year. On top, not priced: $500 commission (per deal).")
 }
 
 test "'every week' is the figure's period" {
-  expect amounts("$850 every week") == "base $44,200.00 + super $5,304.00 = package $49,504.00"
+  expect phrase_amounts("$850 every week")
+    == "base $44,200.00 + super $5,304.00 = package $49,504.00"
 }
 
 test "an unknown word inside a part is listed as unread" {
   text = "$90k + $1,000 p.m. car allowance"
-  expect assumed_periods(text) == [:period(:year), :part_period(:car, :year)]
+  expect assumed_periods(standardise(text, usual).pay)
+    == [:period(:year), :part_period(:car, :year)]
   expect described(text).ends_with("Not read: \"p.m\".")
 }
 
 test "a job that's named after a car keeps its hourly rate" {
   text = "Car detailer $30ph"
   expect find_phrases(text, usual) == [text]
-  expect amounts(text) == "base $59,280.00 + super $7,113.60 = package $66,393.60"
+  expect phrase_amounts(text) == "base $59,280.00 + super $7,113.60 = package $66,393.60"
 }
 
 test "'up to 6 figures' is a ceiling on the figure after it" {
-  expect amounts("Up to 6 figures $100k")
+  expect phrase_amounts("Up to 6 figures $100k")
     == "base up to $100,000.00 + super up to $12,000.00 = package up to $112,000.00"
 }
 
@@ -550,7 +539,7 @@ test "super whose percentage is a floor is priced, and its rate is listed" {
       15,
     ),
   )
-  expect amounts(text) == meant and described(text).contains("super at {rate}%")
+  expect phrase_amounts(text) == meant and described(text).contains("super at {rate}%")
 }
 
 test "the terms say how many hours make a job's own week full-time" {
@@ -562,7 +551,6 @@ test "the terms say how many hours make a job's own week full-time" {
 }
 
 test "the terms say how large a daily rate can be" {
-  capped = Terms { ..usual, super_cap: 30_000 }
   expect standardise("$1,000 + super", capped) fails :unclear_period
 
   result = standardise("$1,000 + super", Terms { ..capped, daily_below: 1_200 })

@@ -1,4 +1,4 @@
-const usual = Terms { super_rate: 12, loading_rate: 25, hours_per_week: 38 }
+import ../tests/helpers/usual_terms { usual }
 
 fn inferred(figure: Figure) -> Period { fill(Phrase { figure }, usual).period }
 

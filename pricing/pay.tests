@@ -1,6 +1,5 @@
 import ../phrase { Workload }
-
-const usual = Terms { super_rate: 12, loading_rate: 25, hours_per_week: 38 }
+import ../tests/helpers/usual_terms { usual }
 
 const casual = Phrase {
   figure: :exactly(45),

@@ -1,4 +1,4 @@
-const usual = Terms { super_rate: 12, loading_rate: 25, hours_per_week: 38 }
+import ../tests/helpers/usual_terms { usual }
 
 fn full_time(terms: Terms) -> Schedule { Schedule(Phrase { figure: :exactly(1) }, :year, terms) }
 

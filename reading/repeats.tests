@@ -1,14 +1,5 @@
+import ../tests/helpers/signs { sides }
 import ./reader
-
-// Writes "+" for an added part and "=" for an included one, and "?" after a guess.
-fn sides(text: Str) -> Text {
-  described = reader.read(text).parts.map(part => {
-    sign = if part.treatment is :added { "+" } else { "=" }
-    "{sign}{part.words}{if part.is_treatment_inferred { "?" } else { "" }}"
-  })
-
-  described.join(", ")
-}
 
 test sides {
   "$90k + $5k tool allowance. The $5k tool allowance"  => "+$5k tool allowance"

@@ -1,15 +1,7 @@
+import ../tests/helpers/signs { sides }
 import ./reader
 
-// Reads a second line after a figure, and writes "+" for an added part and "=" for an included
-// one, and "?" after a guess.
-fn sides(line: Str) -> Text {
-  described = reader.read("$90k\n{line}").parts.map(part => {
-    sign = if part.treatment is :added { "+" } else { "=" }
-    "{sign}{part.words}{if part.is_treatment_inferred { "?" } else { "" }}"
-  })
-
-  described.join(", ")
-}
+fn sides_below_figure(line: Str) -> Text { sides("$90k\n{line}") }
 
 test "the pay is found among other words" {
   line = each(
@@ -34,7 +26,7 @@ test "the pay is found among other words" {
     "Salary includes training (including first aid) and super",
     "Salary includes super, and duties include leave loading",
   )
-  expect sides(line) == "=super"
+  expect sides_below_figure(line) == "=super"
 }
 
 test "the benefits are found among other words" {
@@ -49,7 +41,7 @@ test "the benefits are found among other words" {
     "Included in our benefits is 17% super",
     "Benefits include flexible hours including Fridays off, and 17% super",
   )
-  expect sides(line) == "+17% super?"
+  expect sides_below_figure(line) == "+17% super?"
 }
 
 test "a name for pay doesn't count in a sentence about something else" {
@@ -66,10 +58,10 @@ test "a name for pay doesn't count in a sentence about something else" {
     "Overtime rates include super",
     "Inclusive workplace with super",
   )
-  expect sides(line) == ""
+  expect sides_below_figure(line) == ""
 }
 
-test sides {
+test sides_below_figure {
   "Benefits and super are included"                             => "=Benefits, =super"
   "Salary and bonus include super"                              => "+bonus?, =super"
   "Salary includes super, and perks include a car"              => "=super, +car?"

@@ -1,14 +1,4 @@
-import ./reader
-
-// Writes "+" for an added part and "=" for an included one, and "?" after a guess.
-fn sides(text: Str) -> Text {
-  described = reader.read(text).parts.map(part => {
-    sign = if part.treatment is :added { "+" } else { "=" }
-    "{sign}{part.kind.label}{if part.is_treatment_inferred { "?" } else { "" }}"
-  })
-
-  described.join(" ")
-}
+import ../tests/helpers/signs { sides_by_kind }
 
 test "super can be said to be included in many ways" {
   text = each(
@@ -25,7 +15,7 @@ test "super can be said to be included in many ways" {
     "$90k incl. super. Super friendly team",
     "$90k. This includes super",
   )
-  expect sides(text) == "=super"
+  expect sides_by_kind(text) == "=super"
 }
 
 test "super can be said to be on top in many ways" {
@@ -42,10 +32,10 @@ test "super can be said to be on top in many ways" {
     "$90k + super (super is 12%)",
     "$90k package, super on top of base",
   )
-  expect sides(text) == "+super"
+  expect sides_by_kind(text) == "+super"
 }
 
-test sides {
+test sides_by_kind {
   "$45ph incl. loading + super"                => "=loading +super"
   "$45ph incl. loading and super"              => "=loading =super"
   "$45ph, loading & super included"            => "=loading =super"
@@ -82,5 +72,5 @@ test sides {
 test "a part that's both included and added, or has two rates, is refused" {
   text =
     each("$90k incl. super + super", "$90k + super included", "$90k + 12% super (super is 17%)")
-  expect sides(text) fails :contradictory(:superannuation)
+  expect sides_by_kind(text) fails :contradictory(:superannuation)
 }

@@ -2,23 +2,12 @@
 // meant for it.
 
 import ../payphrase { find_phrases, standardise }
-import ../pricing/terms { Terms }
+import ./helpers/results { summary }
+import ./helpers/usual_terms { usual }
 
-const usual = Terms { super_rate: 12, loading_rate: 25, hours_per_week: 38 }
+fn summary_of(phrase: Str) -> Text { summary(standardise(phrase, usual).pay) }
 
-// Returns base pay, the package, and the components with a "?" after each side that's assumed.
-fn priced(phrase: Str) -> Text {
-  pay = standardise(phrase, usual).pay
-  (:exactly(end) | :up_to(end)) = pay.full_time else panic("it's one figure")
-  parts = end.components.map(part => {
-    is_assumed = pay.assumptions.has(:treatment(part.kind, part.treatment))
-    "{part.kind} {part.amount} {part.treatment}{if is_assumed { "?" } else { "" }}"
-  })
-
-  "{end.base}, {parts.sorted().join(", ")}, {end.package}"
-}
-
-fn each_priced(lines: [Text]) -> List<Text> { find_phrases(lines.join("\n"), usual).map(priced) }
+fn summaries(lines: [Text]) -> List<Text> { find_phrases(lines.join("\n"), usual).map(summary_of) }
 
 const figures: List<Text> = ["Level 1 salary: $89,600", "Package up to $112k", "Casuals $55ph"]
 
@@ -47,8 +36,8 @@ test "a side for all the salaries reaches every figure, wherever it stands" {
   part = each("super", "17% super", "loading", "$5 per hour shift loading")
   words = wording.replace("NAMES", names).replace("PART", part)
   sentence = words[..1].upper_ascii() + words[1..]
-  expect each_priced(anywhere_among(figures, sentence))
-    == figures.map(figure => priced("{figure} {lead} {part}"))
+  expect summaries(anywhere_among(figures, sentence))
+    == figures.map(figure => summary_of("{figure} {lead} {part}"))
 }
 
 test "it does so from a heading, a bracket or a clause beside one of them" {
@@ -58,7 +47,7 @@ test "it does so from a heading, a bracket or a clause beside one of them" {
     ["Level 1 salary: $89,600 (both salaries include super)", "Level 2 salary: $112,000"],
     ["Level 1 salary: $89,600", "Level 2 salary: $112,000, all salaries include super"],
   )
-  expect each_priced(lines) == ["$89,600 incl. super", "$112,000 incl. super"].map(priced)
+  expect summaries(lines) == ["$89,600 incl. super", "$112,000 incl. super"].map(summary_of)
 }
 
 test "a figure keeps its own side, and takes the rest of the sentence" {
@@ -74,14 +63,14 @@ test "a figure keeps its own side, and takes the rest of the sentence" {
     (" + loading", "include loading plus 17% super", "+ loading + 17% super"),
   )
   lines: List<Text> = ["Weekdays $35ph{own}", "Saturday $45ph"]
-  expect each_priced(anywhere_among(lines, "All rates {sentence}."))
-    == [priced("$35ph {meant}"), priced("$45ph. All rates {sentence}")]
+  expect summaries(anywhere_among(lines, "All rates {sentence}."))
+    == [summary_of("$35ph {meant}"), summary_of("$45ph. All rates {sentence}")]
 }
 
 test "what all the packages include doesn't cut a base salary" {
   lines: List<Text> = ["Base salary $80k + 15% super", "Senior package $127k"]
-  expect each_priced(anywhere_among(lines, "All packages include 17% super and a 10% bonus."))
-    == ["$80k + 15% super; 10% bonus", "$127k incl. 17% super and 10% bonus"].map(priced)
+  expect summaries(anywhere_among(lines, "All packages include 17% super and a 10% bonus."))
+    == ["$80k + 15% super; 10% bonus", "$127k incl. 17% super and 10% bonus"].map(summary_of)
 }
 
 test "an extra that all the salaries include isn't added to any of them again" {
@@ -91,8 +80,8 @@ test "an extra that all the salaries include isn't added to any of them again" {
     "Salary $70k",
     "The car is worth $9k.",
   ]
-  expect each_priced(anywhere_among(lines, "All salaries include a car."))
-    == ["$90k incl. $15k car", "$70k incl. $9k car"].map(priced)
+  expect summaries(anywhere_among(lines, "All salaries include a car."))
+    == ["$90k incl. $15k car", "$70k incl. $9k car"].map(summary_of)
 }
 
 test "a figure that two such sentences disagree about is refused" {
@@ -112,6 +101,6 @@ test "any other sentence leaves an earlier figure alone" {
     "All duties include loading",
     "All rates attract a 25% loading",
   )
-  expect each_priced(["Permanent salary $90,000", "Casual rate $55ph", sentence])[0]
-    == priced("$90,000")
+  expect summaries(["Permanent salary $90,000", "Casual rate $55ph", sentence])[0]
+    == summary_of("$90,000")
 }

@@ -1,24 +1,27 @@
 // Checks that base pay in brackets isn't cut by what's added to it.
 
 import ../payphrase { standardise }
-import ./calls { advertised, amounts, described, in_each_call, package, pick, usual }
+import ./helpers/calls { advertised, agreed, in_each_call }
+import ./helpers/choices { pick }
+import ./helpers/results { amounts, package }
+import ./helpers/usual_terms { capped }
 
 const split = "base $100,000.00 + super $12,000.00 = package $112,000.00"
 
 test "super is on top of a base that's in brackets" {
   text = each("Senior Analyst ($100k base + super)", "Salary ($100,000 base + $12,000 super)")
-  expect amounts(described(text)) == split
+  expect amounts(agreed(text)) == split
 }
 
 test "so are its other parts" {
-  expect package(described("Senior Analyst ($90-100k base + super + 10% bonus)"))
+  expect package(agreed("Senior Analyst ($90-100k base + super + 10% bonus)"))
     == "$109,800.00 to $122,000.00"
-  expect amounts(described("Forklift Driver ($36ph base + loading + super)"))
+  expect amounts(agreed("Forklift Driver ($36ph base + loading + super)"))
     == "base $71,136.00 + loading $17,784.00 + super $10,670.40 = package $99,590.40"
 }
 
 test "a bracket that only lists the figure's contents has them inside" {
-  expect amounts(described("$112k (base + super)")) == split
+  expect amounts(agreed("$112k (base + super)")) == split
 }
 
 // A base and its parts. The bytes choose among ways to write them.
@@ -55,13 +58,13 @@ test "any base has the same parts in brackets as it has without them" (offer: Of
 
 test "nothing that's added to a base in brackets lowers it" (offer: Offer) {
   text = "Analyst ({offer.write(added)})"
-  match standardise(text, usual).pay.full_time {
+  match standardise(text, capped).pay.full_time {
     :exactly(end) | :up_to(end) | :from(end) => expect end.base == end.advertised
     :between(low, high) => expect low.base == low.advertised and high.base == high.advertised
   }
 }
 
 test "each of several bases in brackets keeps its own" {
-  expect package(advertised("Junior ($80k base + super)\nSenior ($100k base + super)"))
+  expect package(advertised("Junior ($80k base + super)\nSenior ($100k base + super)", capped))
     == "$89,600.00 to $112,000.00"
 }

@@ -1,23 +1,25 @@
 // Checks that "FTE" after a range leaves it one range.
 
-import ./calls { amounts, described, outcomes, package, pick }
+import ./helpers/calls { agreed, outcomes }
+import ./helpers/choices { pick }
+import ./helpers/results { amounts, package }
 
 test "a range that's followed by 'FTE' has both its ends" {
   text = each("$80-90k FTE + super", "$80-90k EFT + super", "Salary $80k to $90k FTE")
-  expect amounts(described(text))
+  expect amounts(agreed(text))
     == "base $80,000.00 to $90,000.00 + super $9,600.00 to $10,800.00"
       + " = package $89,600.00 to $100,800.00"
 }
 
 test "what's said of that range is said of both ends" {
-  expect package(described("$80,000 - $90,000 FTE incl. super")) == "$80,000.00 to $90,000.00"
-  expect described("$80-90k FTE + super, 3 days per week")
+  expect package(agreed("$80,000 - $90,000 FTE incl. super")) == "$80,000.00 to $90,000.00"
+  expect agreed("$80-90k FTE + super, 3 days per week")
     .contains("= package $53,760.00 to $60,480.00 per year. Assumed")
-  expect package(described("Up to $80-90k FTE + super")) == "up to $100,800.00"
+  expect package(agreed("Up to $80-90k FTE + super")) == "up to $100,800.00"
 }
 
 test "a share after a dash isn't the top of a range" {
-  description = described("$90k - 0.6 FTE")
+  description = agreed("$90k - 0.6 FTE")
   expect package(description) == "$100,800.00"
   expect description.contains("At 0.6 FTE: base $54,000.00 + super $6,480.00 = package $60,480.00")
 }
@@ -49,15 +51,15 @@ test "any range gives the same answer before 'FTE' as before '(FTE)'" (range: Ra
 test "no share or count of staff moves an end of the pay" {
   figure = each("$90k", "$90,000", "$45", "$45ph", "$80-90k", "Up to $90k")
   count = each("0.6 FTE", ".5 EFT", "1.0 FTE", "1 FTE", "0.6-0.8 FTE", "12 FTE team")
-  expect amounts(described("Salary {figure} - {count}")) == amounts(described("Salary {figure}"))
-  expect amounts(described("$90k - 120 FTE staff")) == amounts(described("$90k"))
+  expect amounts(agreed("Salary {figure} - {count}")) == amounts(agreed("Salary {figure}"))
+  expect amounts(agreed("$90k - 120 FTE staff")) == amounts(agreed("$90k"))
 }
 
 test "a full stop after the range's period doesn't part it from 'FTE', unless that labels a share" {
-  expect described("$80-90k p.a. FTE + super") == described("$80-90k p.a. (FTE) + super")
-  expect described("$1,500-1,800 p.w. FTE 0.6") == described("$1,500-1,800 p.w., 0.6 FTE")
+  expect agreed("$80-90k p.a. FTE + super") == agreed("$80-90k p.a. (FTE) + super")
+  expect agreed("$1,500-1,800 p.w. FTE 0.6") == agreed("$1,500-1,800 p.w., 0.6 FTE")
 }
 
 test "'FTE' leaves a later share to its own 'FTE'" {
-  expect described("$1,500-1,800 pw FTE 0.6 FTE") == described("$1,500-1,800 pw (FTE) 0.6 FTE")
+  expect agreed("$1,500-1,800 pw FTE 0.6 FTE") == agreed("$1,500-1,800 pw (FTE) 0.6 FTE")
 }

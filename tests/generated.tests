@@ -1,16 +1,11 @@
 // Tries the rules on text, which is the part that the proofs don't reach.
 
 import ../payphrase { find_phrases, read, standardise, standardise_advertisement }
-import ../phrase { Kind, Period, Treatment }
+import ../phrase { Kind, Treatment }
 import ../pricing/pay { PayRange }
 import ../pricing/terms { Terms }
-
-const usual = Terms { super_rate: 12, loading_rate: 25, hours_per_week: 38 }
-
-fn pick(choices: Str, choice: u8) -> Text {
-  all = choices.split('|').list()
-  all[choice % all.size]
-}
+import ./helpers/choices { pick }
+import ./helpers/usual_terms { usual }
 
 // What an advertiser means. The other fields choose among ways to write it.
 data Offer {

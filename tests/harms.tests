@@ -3,14 +3,8 @@
 import ../jobs/roles { Role }
 import ../payphrase { find_phrases, standardise, standardise_advertisement }
 import ../pricing/pay { PayRange }
-import ../pricing/terms { Terms }
-
-const usual = Terms { super_rate: 12, loading_rate: 25, hours_per_week: 38 }
-
-fn pick(choices: Str, choice: u8) -> Text {
-  all = choices.split('|').list()
-  all[choice % all.size]
-}
+import ./helpers/choices { pick }
+import ./helpers/usual_terms { usual }
 
 // A job's pay. `style` chooses among its bounds and parts.
 data Offer { dollars_an_hour: Int where 25 <= it <= 120, is_hourly: Bool, style: [u8; 2] }

@@ -6,8 +6,7 @@ import ../phrase { Treatment }
 import ../pricing/money { Dollars }
 import ../pricing/pay { PayRange }
 import ../pricing/terms { Terms }
-
-const usual = Terms { super_rate: 12, loading_rate: 25, hours_per_week: 38 }
+import ./helpers/usual_terms { usual }
 
 table Sort   | label: Str            | suffix: Str {
   salary     | "Salary"              | ""
@@ -30,14 +29,14 @@ table Level | words: Str | yearly: Int {
 
 type Bound = exact | also_exact | ceiling | floor
 
-data Said { sort: Sort, size: Level, bound: Bound, side: Treatment? }
+data Offered { sort: Sort, size: Level, bound: Bound, side: Treatment? }
 
-data Advertisement { figures: List<Said>, is_one_sentence: Bool, ends_with_included: Bool }
+data Advertisement { figures: List<Offered>, is_one_sentence: Bool, ends_with_included: Bool }
 
 // It's just what's inside the middle level, and more than the low level's super on either side.
 const cap = 12_000
 
-fn Said.write(self) -> Text {
+fn Offered.write(self) -> Text {
   if @sort is :unreadable | :referral { return "{@sort.label} $300{@sort.suffix}" }
   if @sort is :business { return "{@sort.label} $3m{@sort.suffix}" }
   bound = match @bound {
@@ -56,7 +55,7 @@ fn Said.write(self) -> Text {
 }
 
 // Returns the package in cents.
-fn package_of(same: [Said], given: Treatment?, has_cap: Bool) -> Int {
+fn package_of(same: [Offered], given: Treatment?, has_cap: Bool) -> Int {
   is_package = same.any(each => each.sort is :package)
   side = same.filter_map(each => each.side).first() else given
   is_included = side is some(:included) or (side is none and is_package)
@@ -69,7 +68,7 @@ fn package_of(same: [Said], given: Treatment?, has_cap: Bool) -> Int {
 data Meant { roles: List<Text>, range: (Int?, Int?)?, unexplained: List<Int> = [] }
 
 // Returns none if the advertisement is refused.
-fn meant(figures: [Said], ends_with_included: Bool, has_cap: Bool) -> Meant? {
+fn meant(figures: [Offered], ends_with_included: Bool, has_cap: Bool) -> Meant? {
   var roles = figures.map(each => match each.sort {
     :referral | :business => copy "not_pay"
     :unreadable => copy "unreadable"
@@ -122,7 +121,7 @@ fn meant(figures: [Said], ends_with_included: Bool, has_cap: Bool) -> Meant? {
   }
 }
 
-fn has_both_bounds(said: [Said]) -> Bool {
+fn has_both_bounds(said: [Offered]) -> Bool {
   said.any(each => each.bound is :ceiling) and said.any(each => each.bound is :floor)
 }
 

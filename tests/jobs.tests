@@ -1,38 +1,11 @@
 // Checks the one pay that a whole advertisement is given, and the role of each of its figures.
 
-import ../jobs/job_pay { JobPay }
+import ../jobs/job_pay
 import ../payphrase { find_phrases, standardise, standardise_advertisement }
 import ../pricing/terms { Terms }
-
-const usual = Terms { super_rate: 12, loading_rate: 25, hours_per_week: 38 }
-
-// A bar stands for a line break.
-fn described(lines: Str) -> Text {
-  standardise_advertisement(lines.replace(" | ", "\n"), usual).description
-}
-
-fn pay(lines: Str) -> JobPay {
-  standardise_advertisement(lines.replace(" | ", "\n"), usual).pay else panic("it has pay")
-}
-
-// Returns each figure's words and role.
-fn listed(lines: Str) -> List<(Text, Text)> {
-  figures = standardise_advertisement(lines.replace(" | ", "\n"), usual).figures
-  figures.map(figure => (figure.words, copy "{figure.role}".cut('(').0))
-}
-
-fn roles(lines: Str) -> Text { listed(lines).map(figure => figure.1).join(", ") }
-
-fn full_time(description: Str) -> Text {
-  description.cut_text(" per year.").0.trim_prefix("Full-time: ")
-}
-
-fn amounts(lines: Str) -> Text { full_time(described(lines)) }
-
-fn package(lines: Str) -> Text { amounts(lines).cut_text("= package ").1 else "" }
-
-// Returns the amounts of a single phrase.
-fn as_phrase(text: Str) -> Text { full_time(standardise(text, usual).description) }
+import ./helpers/calls { advertised, listed, one_pay, roles, unexplained, words_of_figures }
+import ./helpers/results { job_amounts, job_package, phrase_amounts }
+import ./helpers/usual_terms { usual }
 
 test "a lone figure is described as its phrase is" {
   text = each(
@@ -40,7 +13,7 @@ test "a lone figure is described as its phrase is" {
     "We pay up to $45ph incl. loading + car",
     "The package for this role is $90k + tool allowance",
   )
-  expect described(text) == standardise(text, usual).description
+  expect advertised(text) == standardise(text, usual).description
   expect listed("Join our team | {text} | Apply today") == [(text, "used")]
 }
 
@@ -51,19 +24,19 @@ test "an advertisement with no figure has no pay" {
 
 test "a figure that can't be priced is set aside with its reason" {
   text = "Salary $90,000 + super | On-call pay is $300 per shift"
-  expect package(text) == "$100,800.00" and roles(text) == "used, unreadable"
+  expect job_package(text) == "$100,800.00" and roles(text) == "used, unreadable"
   expect standardise_advertisement(text.replace(" | ", "\n"), usual).figures[1].role
     == :unreadable(:other_period)
 }
 
 test "if that leaves none, the advertisement is refused for the first reason" {
-  expect pay("Pay is $300 per shift" + each("", " | Salary $90-80k")) fails :other_period
-  expect pay("Salary $90-80k | Pay is $300 per shift") fails :reversed_range
+  expect one_pay("Pay is $300 per shift" + each("", " | Salary $90-80k")) fails :other_period
+  expect one_pay("Salary $90-80k | Pay is $300 per shift") fails :reversed_range
 }
 
 test "each end of the range keeps its own figure's components" {
   text = "Casual rate $55ph incl. loading | Permanent salary $90,000 + super"
-  expect described(text)
+  expect advertised(text)
     == "Full-time: base $90,000.00 + super $10,800.00 = package $100,800.00"
       + " to base $86,944.00 + loading $21,736.00 + super $13,041.60 = package $121,721.60 per year."
       + " Assumed: loading at 25%; super at 12%; super is on top; 38 hours in a full-time week;"
@@ -71,43 +44,43 @@ test "each end of the range keeps its own figure's components" {
 }
 
 test "the range runs over the ends of every figure" {
-  expect amounts("Salary $85k | Salary $80-90k | Salary $88-100k") == as_phrase("$80-100k")
+  expect job_amounts("Salary $85k | Salary $80-90k | Salary $88-100k") == phrase_amounts("$80-100k")
 }
 
 test "equal ends give an exact pay, and a tie goes to the earlier figure" {
   equal = "$98,800 per year + super | $50 per hour + super"
-  expect pay(equal).full_time is :exactly(_) and package(equal) == "$110,656.00"
+  expect one_pay(equal).full_time is :exactly(_) and job_package(equal) == "$110,656.00"
 
   (first, second) =
     each(("$98,800 pa", "$50ph incl. loading"), ("$50ph incl. loading", "$98,800 pa"))
-  expect amounts("{first} | {second}") == as_phrase(first)
-  expect amounts("{first} | {second} | Salary up to $50k") == as_phrase("up to {first}")
-  expect amounts("{first} | {second} | Salary from $150k") == as_phrase("from {first}")
+  expect job_amounts("{first} | {second}") == phrase_amounts(first)
+  expect job_amounts("{first} | {second} | Salary up to $50k") == phrase_amounts("up to {first}")
+  expect job_amounts("{first} | {second} | Salary from $150k") == phrase_amounts("from {first}")
 }
 
 test "any ceiling leaves no lower bound, and any floor no upper one" {
   (ceiling, floor) = ("Junior salary up to $80,000 + super", "Senior salary from $100,000 + super")
-  expect package("{ceiling} | Senior salary $100,000 + super") == "up to $112,000.00"
-  expect package("Junior salary $80,000 + super | {floor}") == "from $89,600.00"
-  expect pay("{ceiling} | {floor}") fails :ceiling_and_floor
+  expect job_package("{ceiling} | Senior salary $100,000 + super") == "up to $112,000.00"
+  expect job_package("Junior salary $80,000 + super | {floor}") == "from $89,600.00"
+  expect one_pay("{ceiling} | {floor}") fails :ceiling_and_floor
 }
 
 test "a figure between the ends has its assumptions, unpriced parts and unread words listed" {
   result =
-    pay("Salary $70k + car | Salary $80k + leave loading + shares, zebra | Salary $99k + car")
+    one_pay("Salary $70k + car | Salary $80k + leave loading + shares, zebra | Salary $99k + car")
   expect result.assumptions.has(:rate(:leave_loading, 17.5))
   expect result.unpriced.map(part => part.words) == ["car", "shares"] and result.unread == ["zebra"]
 }
 
 test "there's a part-time range only when one figure is used" {
-  expect pay("Salary $80k, pro rata 0.6 | Pay is $300 per shift").part_time is not none
-  expect pay("Salary $80k, pro rata 0.6 | Salary $90k, pro rata 0.6").part_time is none
+  expect one_pay("Salary $80k, pro rata 0.6 | Pay is $300 per shift").part_time is not none
+  expect one_pay("Salary $80k, pro rata 0.6 | Salary $90k, pro rata 0.6").part_time is none
 }
 
 test "a figure is found after a level, a grade or the like" {
   label = each("Level N:", "Grade N:", "Band N.5:", "APSN:", "Step N", "Year N apprentice:")
   text = "{label.replace("N", "1")} $80,000 | {label.replace("N", "2")} $90,000"
-  expect amounts(text)
+  expect job_amounts(text)
     == "base $80,000.00 to $90,000.00 + super $9,600.00 to $10,800.00"
       + " = package $89,600.00 to $100,800.00"
   expect roles(text) == "used, used"
@@ -133,7 +106,7 @@ test "a figure for weekends, public holidays or late hours is set aside" {
     "TIME rate (incl. loading) $63ph",
   ).replace("TIME", time)
   expect roles("{line} | Weekdays $35ph") == "penalty, used"
-  expect amounts("{line} | Weekdays $35ph") == as_phrase("$35ph")
+  expect job_amounts("{line} | Weekdays $35ph") == phrase_amounts("$35ph")
 }
 
 test "a figure that's only near such a word isn't" {
@@ -148,20 +121,18 @@ test "a figure that's only near such a word isn't" {
 
 test "if only penalty rates remain, the lowest is used, and that's listed" {
   text = "Sunday $63ph | Saturday $49ph"
-  expect amounts(text) == "base $96,824.00 + super $11,618.88 = package $108,442.88"
+  expect job_amounts(text) == "base $96,824.00 + super $11,618.88 = package $108,442.88"
   expect roles(text) == "penalty, used"
-  expect described(text).contains("a penalty rate was taken for the pay")
+  expect advertised(text).contains("a penalty rate was taken for the pay")
   expect roles("Pay is $300 per shift | Sunday $49ph | Saturday $49ph")
     == "unreadable, used, penalty"
-  expect not pay("{text} | Weekdays $35ph").assumptions.has(:penalty_rate)
+  expect not one_pay("{text} | Weekdays $35ph").assumptions.has(:penalty_rate)
 }
-
-fn words(lines: Str) -> List<Text> { listed(lines).map(figure => figure.0) }
 
 test "a sentence may hold several figures, which a single phrase may not" {
   line = "$35 p/h Mon-Fri, $49 Sat, $63 Sun"
   text = "{line} | All rates include loading"
-  expect amounts(text)
+  expect job_amounts(text)
     == "base $55,328.00 + loading $13,832.00 + super $8,299.20 = package $77,459.20"
   expect listed(text)
     == [("$35 p/h Mon-Fri", "used"), ("$49 Sat", "penalty"), ("$63 Sun", "penalty")]
@@ -177,7 +148,8 @@ test "each has its own words, whatever joins them" {
     ("Permanent $90k + super", "Casual $45ph incl. loading"),
     ("Junior salary $80k max", "Senior salary $90k"),
   )
-  expect words(first + each(", ", " or ", ", or ", " / ", "\n") + second) == [first, second]
+  expect words_of_figures(first + each(", ", " or ", ", or ", " / ", "\n") + second)
+    == [first, second]
 }
 
 test "a weaker separator will do, or none" {
@@ -187,10 +159,10 @@ test "a weaker separator will do, or none" {
     ("Level 1: $80,000 + super", "Level 2: $90,000 + super"),
     ("$80k base", "$90k base"),
   )
-  expect words(first + each(" and ", " ") + second) == [first, second]
+  expect words_of_figures(first + each(" and ", " ") + second) == [first, second]
 }
 
-test words {
+test words_of_figures {
   "$35ph on weekdays and up to $63ph on Sundays"   => ["$35ph on weekdays", "and up to $63ph on Sundays"]
   "$35ph on weekdays $63ph on Sundays"             => ["$35ph on weekdays", "$63ph on Sundays"]
   "$35ph, Mon-Fri, $49 Sat and Sun"                => ["$35ph, Mon-Fri", "$49 Sat and Sun"]
@@ -209,20 +181,21 @@ test words {
 
 test "a sum that's too large to be super or a loading is a figure, though it's beside one" {
   second = each(" ($50ph)", " (Sun $400 a day)", " casual $50ph", ", casual $50ph super included")
-  expect pay("Salary $100k + super{second}").used[0].full_time == pay("Salary $100k").full_time
-  expect words("$45ph, $100k + super ($50ph)") == ["$45ph", "$100k + super", "$50ph"]
+  expect one_pay("Salary $100k + super{second}").used[0].full_time
+    == one_pay("Salary $100k").full_time
+  expect words_of_figures("$45ph, $100k + super ($50ph)") == ["$45ph", "$100k + super", "$50ph"]
   expect roles("Salary $100k + super " + each("($6ph)", "($1,000 a month)", "($12k)")) == "used"
 }
 
 test "one figure of a sentence may be unreadable, and a later sentence goes with the last" {
   expect roles("Salary $90k + super, or " + each("$300 per shift", "US$60k")) == "used, unreadable"
-  expect amounts("Permanent salary $90k, casual $55ph | Loading is included")
-    == amounts("Salary $90k | Casual $55ph incl. loading")
+  expect job_amounts("Permanent salary $90k, casual $55ph | Loading is included")
+    == job_amounts("Salary $90k | Casual $55ph incl. loading")
 }
 
 test "a referral fee or a balance isn't pay, and other sentences pass over it" {
   text = "Salary $112,000 | We pay a $500 referral fee. | Super is included."
-  expect amounts(text) == "base $100,000.00 + super $12,000.00 = package $112,000.00"
+  expect job_amounts(text) == "base $100,000.00 + super $12,000.00 = package $112,000.00"
   expect listed(text) == [("Salary $112,000", "used"), ("We pay a $500 referral fee", "not_pay")]
 
   advice = "Advise clients on super balances over $500,000"
@@ -242,9 +215,10 @@ test "nor is it a part, in the figure's sentence or in another" {
   )
   figure = "Salary $90,000 + super"
   text = each("{figure} | {sum}", "{figure}, {sum}", "{figure} + {sum}", "{figure} ({sum})")
-  expect described(text) == described(figure)
-  expect listed(text).map(each => each.1) == ["used", "not_pay"] and words(text)[1] == sum
-  expect described("{sum}. {figure}") == described(figure)
+  expect advertised(text) == advertised(figure)
+  expect listed(text).map(each => each.1) == ["used", "not_pay"]
+    and words_of_figures(text)[1] == sum
+  expect advertised("{sum}. {figure}") == advertised(figure)
 }
 
 test "the rest of its sentence still counts" {
@@ -258,7 +232,7 @@ test "the rest of its sentence still counts" {
     ("Salary $90k + 2% commission on revenue over $1m", "$90k"),
     ("Earn a $500 referral fee on deals of $50k | Salary $90k", "$90k"),
   )
-  expect amounts(text) == as_phrase(meant)
+  expect job_amounts(text) == phrase_amounts(meant)
 }
 
 test "sums that aren't pay are listed in order among the figures" {
@@ -283,9 +257,9 @@ test "figures with the same sums and period are one" {
     "Salary $112,000 | Package $112,000",
     "Salary $112,000 | The package on offer is $112k per year",
   )
-  expect amounts(text) == "base $100,000.00 + super $12,000.00 = package $112,000.00"
+  expect job_amounts(text) == "base $100,000.00 + super $12,000.00 = package $112,000.00"
   expect roles(text) == "used, repeated"
-  expect pay(text).assumptions.has(:treatment(:superannuation, :included))
+  expect one_pay(text).assumptions.has(:treatment(:superannuation, :included))
     == text.lower_ascii().contains("package")
   expect roles("Salary $800 per day | Salary $800 per week | Salary $800-900 per day")
     == "used, used, used"
@@ -316,38 +290,36 @@ test "that figure has what any of them states, each once" {
     ("Salary $90k + shares", "Salary $90k + shares", "$90k + shares"),
   )
   text = each("{first} | {second}", "{second} | {first}", "{first} | {second} | {first}")
-  (merged, single) = (pay(text), standardise(meant, usual).pay)
+  (merged, single) = (one_pay(text), standardise(meant, usual).pay)
   expect (merged.full_time, merged.part_time) == (single.full_time, single.part_time)
   expect merged.unpriced == single.unpriced
   expect Set.of(merged.assumptions) == Set.of(single.assumptions)
 }
 
 test "the ticket's repeats come to its amounts" {
-  expect amounts("Developer - $150k + super | Salary of $150k + super + 10% bonus")
+  expect job_amounts("Developer - $150k + super | Salary of $150k + super + 10% bonus")
     == "base $150,000.00 + super $18,000.00 + bonus $15,000.00 = package $183,000.00"
-  expect package("Developer - $120k | We offer up to $120k + super") == "up to $134,400.00"
+  expect job_package("Developer - $120k | We offer up to $120k + super") == "up to $134,400.00"
 }
 
 test "a figure and its repeat that contradict each other have the advertisement refused" {
-  expect pay("Salary $90,000 + super | Salary $90,000 including super") fails :contradictory(
+  expect one_pay("Salary $90,000 + super | Salary $90,000 including super") fails :contradictory(
     :superannuation
   )
-  expect pay("Base salary $90k | Package $90k") fails :contradictory(:superannuation)
-  expect pay("Salary $90k + 10% bonus | Salary $90k + 5% bonus") fails :contradictory(:bonus)
-  expect pay("$90k + $2k tool allowance | $90k + $3k tool allowance") fails :contradictory(
+  expect one_pay("Base salary $90k | Package $90k") fails :contradictory(:superannuation)
+  expect one_pay("Salary $90k + 10% bonus | Salary $90k + 5% bonus") fails :contradictory(:bonus)
+  expect one_pay("$90k + $2k tool allowance | $90k + $3k tool allowance") fails :contradictory(
     :allowance
   )
-  expect pay("Salary up to $90k | Salary from $90k") fails :ceiling_and_floor
-  expect pay(
+  expect one_pay("Salary up to $90k | Salary from $90k") fails :ceiling_and_floor
+  expect one_pay(
     "Salary $90k, 0.6 FTE | Salary $90k, " + each("0.8 FTE", "4 days a week")
   ) fails :contradictory_hours
-  expect pay(
+  expect one_pay(
     "Salary $90k, 0.6 FTE | Salary $90k, " + each("3 days a week", "23 hours a week")
   ) succeeds
-  expect pay("Salary $54k pro rata | Salary $54k for 3 days a week") fails :contradictory_hours
+  expect one_pay("Salary $54k pro rata | Salary $54k for 3 days a week") fails :contradictory_hours
 }
-
-fn unexplained(lines: Str) -> List<Text> { pay(lines).unexplained.map(each => "{each.amount}") }
 
 test "a package is set aside if another figure remains" {
   (text, meant) = each(
@@ -357,7 +329,7 @@ test "a package is set aside if another figure remains" {
     ("Salary $100,000 (package $112,000) | This includes super", "used, restated"),
     ("Package $112k | Salary $100k | TRP $112k", "restated, used, repeated"),
   )
-  expect amounts(text) == "base $100,000.00 + super $12,000.00 = package $112,000.00"
+  expect job_amounts(text) == "base $100,000.00 + super $12,000.00 = package $112,000.00"
   expect roles(text) == meant and unexplained(text) == []
 }
 
@@ -369,7 +341,7 @@ test "otherwise it's used, and so is a figure that's only near the word" {
 
 test "a figure in brackets or after an equals sign restates one before it" {
   text = "$36ph + 25% loading = $45ph"
-  expect amounts(text)
+  expect job_amounts(text)
     == "base $71,136.00 + loading $17,784.00 + super $10,670.40 = package $99,590.40"
   expect roles(text) == "used, restated" and unexplained(text) == []
   expect unexplained("$100k + super " + each("= $112k", "($112k)", "($50ph)")) == []
@@ -387,8 +359,8 @@ test roles {
 test "a restated figure's ceiling or floor is its own" {
   text =
     "Salary $100k + super" + each(" | Package up to $140k", " ($140k OTE max)", " | OTE $140k+")
-  expect package(text) == "$112,000.00"
-  expect package("Salary $100k (max, $112k package)") == "up to $112,000.00"
+  expect job_package(text) == "$112,000.00"
+  expect job_package("Salary $100k (max, $112k package)") == "up to $112,000.00"
 }
 
 test "what a restated package includes is read as a larger package's contents are" {
@@ -405,7 +377,8 @@ test "what a restated package includes is read as a larger package's contents ar
     "Package $120k including {contents} | {figure}",
     "{figure} ($120k package including {contents})",
   )
-  (result, meant) = (pay(text), standardise("{figure}. The package includes {contents}", usual).pay)
+  (result, meant) =
+    (one_pay(text), standardise("{figure}. The package includes {contents}", usual).pay)
   expect result.full_time == meant.full_time and result.unpriced == meant.unpriced
   expect Set.of(result.assumptions) == Set.of(meant.assumptions)
 }
@@ -423,7 +396,7 @@ test "they go with the figure before the package, or with one in its sentence" {
     ("Salary $80k incl. $5k car | Package $89k incl. $5k car", "Salary $80k incl. $5k car"),
     ("$50ph | Package $112k incl. $12k super", "$50ph"),
   )
-  expect amounts(text) == amounts(meant)
+  expect job_amounts(text) == job_amounts(meant)
 }
 
 test "a part that a bracket shows to be inside the figure isn't added to it again" {
@@ -436,16 +409,16 @@ test "a part that a bracket shows to be inside the figure isn't added to it agai
     ("$45ph ($36 + 25% loading + super)", "$45ph incl. loading"),
     ("Salary $100k " + each("($50ph + super)", "(juniors $70k + super)"), "$100k"),
   )
-  expect amounts(text) == as_phrase(meant) and roles(text) == "used, restated"
+  expect job_amounts(text) == phrase_amounts(meant) and roles(text) == "used, restated"
 }
 
 test "a restated figure's excess of over 1% is listed, and never added" {
   text = "Base salary $80k + super | OTE $140k"
-  expect package(text) == "$89,600.00" and pay(text).unpriced == []
-  expect described(text).contains(" per year. Unexplained: $50,400.00 of \"OTE $140k\". Assumed: ")
+  expect job_package(text) == "$89,600.00" and one_pay(text).unpriced == []
+  expect advertised(text).contains(" per year. Unexplained: $50,400.00 of \"OTE $140k\". Assumed: ")
 
   range = "Package up to $140,000, including salary $100,000 - $120,000 and super"
-  expect amounts(range)
+  expect job_amounts(range)
     == "base $100,000.00 to $120,000.00 + super $12,000.00 to $14,400.00"
       + " = package $112,000.00 to $134,400.00"
   expect unexplained(range) == ["5600.00"]
@@ -462,32 +435,32 @@ test "a restated figure leaves the pay its part-time range" {
     each("$112k package ($100k + super)", "$100k + super ($112k package)") + " | Pro rata 0.6",
     "Pro rata 0.6 | $112k package ($100k + super)",
   )
-  expect package(text) == "$112,000.00"
-  expect described(text)
+  expect job_package(text) == "$112,000.00"
+  expect advertised(text)
     .contains("At 0.6 FTE: base $60,000.00 + super $7,200.00 = package $67,200.00")
 }
 
 test "a sentence that gives super's side reaches every used figure that states none" {
-  expect amounts("Weekdays $56ph | Sunday $84ph | Super is included")
+  expect job_amounts("Weekdays $56ph | Sunday $84ph | Super is included")
     == "base $98,800.00 + super $11,856.00 = package $110,656.00"
 
   var lines: List<Text> = ["Level 1: $89,600", "Level 2: $112,000", "Pay is $300 per shift"]
   lines.insert(each(0..=3), each("Super is included", "The salary is inclusive of 12% super."))
-  expect amounts(lines.join(" | ")).starts_with("base $80,000.00 to $100,000.00 + super")
+  expect job_amounts(lines.join(" | ")).starts_with("base $80,000.00 to $100,000.00 + super")
 }
 
 test "it does from a line that carries on the last figure's, and gives the others no sum" {
   sentence = each("Includes super", "Inclusive of super", "This includes $12,000 super")
-  expect amounts("Level 1: $89,600 | $50ph | Level 2: $112,000 | {sentence}")
-    == as_phrase("$89,600 - $112,000 incl. super")
+  expect job_amounts("Level 1: $89,600 | $50ph | Level 2: $112,000 | {sentence}")
+    == phrase_amounts("$89,600 - $112,000 incl. super")
 }
 
 test "a figure that states a side keeps it" {
   lines: List<Text> = ["Level 1: $80,000 + super", "Level 2: $112,000"]
   text = each(lines, lines.reversed()).join(" | ") + " | Super is included"
-  expect amounts(text) == as_phrase("$80-100k + super") and roles(text) == "used, used"
-  expect amounts("Level 1: $80,000 | Super is on top | Level 2: $112,000 | Super is included")
-    == as_phrase("$80-100k + super")
+  expect job_amounts(text) == phrase_amounts("$80-100k + super") and roles(text) == "used, used"
+  expect job_amounts("Level 1: $80,000 | Super is on top | Level 2: $112,000 | Super is included")
+    == phrase_amounts("$80-100k + super")
 }
 
 test "unless it's the only one that's used, or two such sentences disagree" {
@@ -496,17 +469,17 @@ test "unless it's the only one that's used, or two such sentences disagree" {
     "Sunday $63ph | Salary $90k + super | Super is included",
     "Level 1: $70k | Level 2: $80k | Super is on top | Level 3: $112k | Super is included",
   )
-  expect pay(text) fails :contradictory(:superannuation)
+  expect one_pay(text) fails :contradictory(:superannuation)
 }
 
 test "it reaches none if it follows a restated figure" {
   text = "Package $112k | Salary $80k | Salary $100k | " + each("OTE $140k", "Package $112k")
-  expect amounts("{text} | Super is included") == as_phrase("$80-100k + super")
+  expect job_amounts("{text} | Super is included") == phrase_amounts("$80-100k + super")
 }
 
 test "a sentence that gives no side for super reaches one figure" {
   sentence = each("Our benefits include 17% super", "Loading is included", "No super")
-  expect pay("Salary $80k | Salary $100k | {sentence}").used[0]
+  expect one_pay("Salary $80k | Salary $100k | {sentence}").used[0]
     == standardise("Salary $80k", usual).pay
 }
 
@@ -517,7 +490,8 @@ test "penalty rates are compared with super on the same side" {
 test "a sum that's only in a figure's sentence is set aside, and the figure keeps its parts" {
   sum = each(" + $500 gym pass", " + $10k", " and a $20 meal voucher", ", gym pass worth $500")
   text = "Salary $112k{sum}" + each(", super included", " | Super is included")
-  expect amounts(text) == as_phrase("$112k incl. super") and roles(text) == "used, unreadable"
+  expect job_amounts(text) == phrase_amounts("$112k incl. super")
+    and roles(text) == "used, unreadable"
   expect standardise_advertisement("$35ph + $20 per day travel", usual).figures[1].role
     == :unreadable(:stray_sum)
 }
@@ -534,22 +508,22 @@ test "a sum that could be pay is still a figure" {
 }
 
 test "a level that reads as billions isn't the pay" {
-  expect amounts("Level 2b: $35ph") == as_phrase("$35ph")
+  expect job_amounts("Level 2b: $35ph") == phrase_amounts("$35ph")
 }
 
 test "the ticket's levels take the side from their last line" {
-  expect amounts("Level 1: $89,600 | Level 2: $112,000 | Super is included")
+  expect job_amounts("Level 1: $89,600 | Level 2: $112,000 | Super is included")
     .starts_with("base $80,000.00 to $100,000.00 + super")
 }
 
 test "super whose percentage is a floor is priced as it is in a phrase" {
   text =
     each("$90k + at least 15% super", "$90k + minimum 10% super", "$115k incl. at least 15% super")
-  expect described(text) == standardise(text, usual).description
+  expect advertised(text) == standardise(text, usual).description
 }
 
 test "the description lists an excess, and what every used figure left unpriced or unread" {
-  expect described(
+  expect advertised(
     "Salary $80k pa + 12% super + car | Salary $90k pa + 12% super, zebra | OTE $120k"
   )
     == "Full-time: base $80,000.00 to $90,000.00 + super $9,600.00 to $10,800.00"
@@ -569,25 +543,26 @@ test "a label may be on the line above its figure, or have a full stop" {
 
 test "a business's sum isn't the salary" {
   text = "Salary $160,000 + super | We are a super fund with $80 billion under management"
-  expect package(text) == "$179,200.00" and roles(text) == "used, not_pay"
+  expect job_package(text) == "$179,200.00" and roles(text) == "used, not_pay"
 
   line = each(
     "Sales target of $1.2m per year",
     "Commercial projects ($5m - $20m)",
     "Projects - up to $20m",
   )
-  expect package("Salary $90,000 + super | {line}") == "$100,800.00"
+  expect job_package("Salary $90,000 + super | {line}") == "$100,800.00"
 
   budget = "Manage a budget of $2m per annum"
-  expect amounts("Salary $112,000 | {budget} | Super is included")
+  expect job_amounts("Salary $112,000 | {budget} | Super is included")
     == "base $100,000.00 + super $12,000.00 = package $112,000.00"
-  expect described("Competitive salary | {budget}") == "No pay found."
+  expect advertised("Competitive salary | {budget}") == "No pay found."
   expect listed("Competitive salary | {budget}") == [(budget, "not_pay")]
 }
 
 test "a salary of a million dollars or more is still pay" {
-  expect package(each("Chief Executive - $1.2m + super", "Salary $1,200,000")) == "$1,344,000.00"
-  expect package("Earn $800k - $1.2m per year") == "$896,000.00 to $1,344,000.00"
+  expect job_package(each("Chief Executive - $1.2m + super", "Salary $1,200,000"))
+    == "$1,344,000.00"
+  expect job_package("Earn $800k - $1.2m per year") == "$896,000.00 to $1,344,000.00"
 }
 
 test "a million is pay only beside its name, or before super's side" {
@@ -597,7 +572,7 @@ test "a million is pay only beside its name, or before super's side" {
     "CEO - X " + each("+ 17% super", "pa including super", "(incl. super)", "super included"),
     "CEO - X " + each("(per annum) plus super", "+ $30k super", "excl. superannuation"),
   ).replace("X", "$1.2m")
-  expect amounts(text) == as_phrase(text.replace(" | ", "\n")) and roles(text) == "used"
+  expect job_amounts(text) == phrase_amounts(text.replace(" | ", "\n")) and roles(text) == "used"
 }
 
 test "any other million isn't, even if it was meant as pay" {
@@ -610,8 +585,9 @@ test "any other million isn't, even if it was meant as pay" {
 
 test "a lower end under a million, or a part's sum, doesn't go by size" {
   text = each("Earn $999,999", "Earn up to $800k - $1.2m", "Salary $2m + super + $1m bonus")
-  expect amounts(text) == as_phrase(text) and roles(text) == "used"
-  expect amounts("Salary $3m | This includes $1m super") == as_phrase("$3m incl. $1m super")
+  expect job_amounts(text) == phrase_amounts(text) and roles(text) == "used"
+  expect job_amounts("Salary $3m | This includes $1m super")
+    == phrase_amounts("$3m incl. $1m super")
 }
 
 test "a business's sum takes its own words, and leaves the figure's" {
@@ -630,7 +606,7 @@ test "a business's sum takes its own words, and leaves the figure's" {
       "$112k incl. super",
     ),
   )
-  expect amounts(text) == as_phrase(meant) and unexplained(text) == []
+  expect job_amounts(text) == phrase_amounts(meant) and unexplained(text) == []
 }
 
 test "overtime isn't the top of the range" {
@@ -639,18 +615,18 @@ test "overtime isn't the top of the range" {
     "$35 per hour | " + each("Overtime rate $52.50/hr", "Overtime rates up to $70 per hour"),
     "$35ph, OT $57ph",
   )
-  expect amounts(text) == ordinary and roles(text) == "used, penalty"
+  expect job_amounts(text) == ordinary and roles(text) == "used, penalty"
 
   three = "$35/hr normal time, $49/hr time and a half, $66/hr double time"
-  expect amounts(three) == ordinary and roles(three) == "used, penalty, penalty"
+  expect job_amounts(three) == ordinary and roles(three) == "used, penalty, penalty"
 }
 
 test "an occupational therapist's salary, or a rate with overtime on offer, is ordinary pay" {
-  expect package("Junior OT $80,000 + super | Senior OT $90,000 + super")
+  expect job_package("Junior OT $80,000 + super | Senior OT $90,000 + super")
     == "$89,600.00 to $100,800.00"
 
   text = each("$35ph + overtime", "$35ph with plenty of overtime")
-  expect package(text) == "$77,459.20" and not pay(text).assumptions.has(:penalty_rate)
+  expect job_package(text) == "$77,459.20" and not one_pay(text).assumptions.has(:penalty_rate)
 }
 
 test "a figure may have its label for overtime on either side, or on the line above" {
@@ -660,7 +636,7 @@ test "a figure may have its label for overtime on either side, or on the line ab
     each("NAME $63ph", "$63ph NAME", "NAME ($63ph)", "NAME - $63ph", "$63ph (NAME)", "NAME | $63ph")
   joint = if line.contains("|") { "; " } else { each("; ", ", ") }
   text = "$35ph" + joint + line.replace("NAME", name)
-  expect amounts(text) == as_phrase("$35ph") and roles(text) == "used, penalty"
+  expect job_amounts(text) == phrase_amounts("$35ph") and roles(text) == "used, penalty"
 }
 
 test "overtime's rate may be joined to the ordinary one, or come in steps" {
@@ -674,8 +650,8 @@ test "overtime's rate may be joined to the ordinary one, or come in steps" {
     each(" and time and a half $63ph", " | Overtime rate | $63ph", " | $63ph - overtime"),
     " | Overtime rate $52ph for the first 2 hours, " + each("then $70ph", "$70ph thereafter"),
   )
-  expect amounts(text) == as_phrase("$35ph") and roles(text).starts_with("used, penalty")
-  expect pay("Overtime rate $52.50/hr").assumptions.has(:penalty_rate)
+  expect job_amounts(text) == phrase_amounts("$35ph") and roles(text).starts_with("used, penalty")
+  expect one_pay("Overtime rate $52.50/hr").assumptions.has(:penalty_rate)
 }
 
 test "overtime that's only on offer isn't a label" {
@@ -694,20 +670,20 @@ test "OT is a label only on an hourly figure after a lower hourly one" {
     each("$35ph | OT $500 per day", "$35ph, OT $90k"),
   )
   expect roles(text) == "used, used"
-  expect not pay("OT $57ph").assumptions.has(:penalty_rate)
+  expect not one_pay("OT $57ph").assumptions.has(:penalty_rate)
 }
 
 test "a sum that's read as overtime's own stays unpriced" {
   sum = each("Overtime $52.50/hr", "Overtime paid at $52.50/hr", "$52.50/hr overtime")
   text = "$35ph" + each(" | ", " + ") + sum
-  expect roles(text) == "used" and pay(text).unpriced.map(part => part.words) == [sum]
+  expect roles(text) == "used" and one_pay(text).unpriced.map(part => part.words) == [sum]
 }
 
 test "a range with one label isn't parted" {
   text =
     each("$60-70ph on Sundays", "$60 to $70ph on Sundays", "Sunday $60ph, up to $70ph at night")
   expect roles("{text} | $35ph") == "penalty, used"
-  expect amounts("$35ph, up to $40ph Sunday $63ph") == as_phrase("$35-40ph")
+  expect job_amounts("$35ph, up to $40ph Sunday $63ph") == phrase_amounts("$35-40ph")
 }
 
 test "a tax perk doesn't spoil the salary" {
@@ -723,21 +699,21 @@ test "a tax perk doesn't spoil the salary" {
     ("Salary sacrifice up to $30,000 into super", "Salary sacrifice up to $30,000 into super"),
   )
   text = "Salary $90,000 + super | {line}"
-  expect amounts(text) == "base $90,000.00 + super $10,800.00 = package $100,800.00"
-  expect pay(text).unpriced.map(part => part.words) == [perk] and roles(text) == "used"
+  expect job_amounts(text) == "base $90,000.00 + super $10,800.00 = package $100,800.00"
+  expect one_pay(text).unpriced.map(part => part.words) == [perk] and roles(text) == "used"
 }
 
 test "nor does it in the salary's own sentence" {
   text = "Salary $90,000 + super + salary packaging to increase your take-home pay"
-  expect as_phrase(text) == "base $90,000.00 + super $10,800.00 = package $100,800.00"
-  expect described(text) == standardise(text, usual).description
-  expect pay(text).unpriced.map(part => part.words) == ["salary packaging"]
+  expect phrase_amounts(text) == "base $90,000.00 + super $10,800.00 = package $100,800.00"
+  expect advertised(text) == standardise(text, usual).description
+  expect one_pay(text).unpriced.map(part => part.words) == ["salary packaging"]
 }
 
 test "pay after tax is still refused" {
   text = each("Take-home pay of $70,000 with salary packaging", "$1,200 per week take-home")
-  expect pay(text) fails :unsupported(_)
-  expect as_phrase(text) fails :unsupported(_)
+  expect one_pay(text) fails :unsupported(_)
+  expect phrase_amounts(text) fails :unsupported(_)
 }
 
 test "a word for after tax has a figure refused from beside it or its name, or with no perk named" {
@@ -753,7 +729,7 @@ test "a word for after tax has a figure refused from beside it or its name, or w
       + " to boost your take-home pay",
     "Salary US$70,000 + salary packaging to boost your take-home pay",
   )
-  expect as_phrase(text) fails :unsupported(_)
+  expect phrase_amounts(text) fails :unsupported(_)
 }
 
 test "from anywhere else in the perk's sentence, it's only listed as unread" {
@@ -766,8 +742,9 @@ test "from anywhere else in the perk's sentence, it's only listed as unread" {
     "Salary $90,000 + salary packaging of $15,900 pa plus $2,650 pa for meals, to boost take-home pay",
     "Salary $90,000 + salary sacrificing to boost your take-home pay",
   )
-  expect as_phrase(text) == as_phrase("$90,000") and amounts(text) == as_phrase(text)
-  expect pay(text).unread.any(words => words.contains("home"))
+  expect phrase_amounts(text) == phrase_amounts("$90,000")
+    and job_amounts(text) == phrase_amounts(text)
+  expect one_pay(text).unread.any(words => words.contains("home"))
 }
 
 test "a sum is sacrificed into super in any order of words" {
@@ -780,8 +757,8 @@ test "a sum is sacrificed into super in any order of words" {
     each("Put $30,000 into super", "Boost your super by $30,000") + " with salary sacrifice",
   )
   text = "Salary $112,000 including super | {perk}"
-  expect amounts(text) == as_phrase("$112,000 including super") and roles(text) == "used"
-  expect pay(text).unpriced.map(part => (part.kind, part.words.contains("0,000")))
+  expect job_amounts(text) == phrase_amounts("$112,000 including super") and roles(text) == "used"
+  expect one_pay(text).unpriced.map(part => (part.kind, part.words.contains("0,000")))
     == [(:other, true)]
 }
 
@@ -793,21 +770,21 @@ test "the employer's super is still its own beside such a perk" {
     ("$90k + salary sacrifice 17% employer contribution to super", "$90k + 17% super"),
     ("Salary sacrifice into super - $90k + 17% super", "$90k + 17% super"),
   )
-  expect as_phrase(text) == as_phrase(meant)
+  expect phrase_amounts(text) == phrase_amounts(meant)
 }
 
 test "a pay rise keeps the starting pay" {
   text = "$89,600 including super, rising to $112,000 after a year"
-  expect amounts(text)
+  expect job_amounts(text)
     == "base $80,000.00 to $100,000.00 + super $9,600.00 to $12,000.00"
       + " = package $89,600.00 to $112,000.00"
   expect roles(text) == "used, used"
-  expect package("$32 per hour increasing to $34 after probation") == "$70,819.84 to $75,246.08"
+  expect job_package("$32 per hour increasing to $34 after probation") == "$70,819.84 to $75,246.08"
 }
 
 test "a rise from a ceiling, or from no figure, has no lower bound" {
-  expect package("Up to $80,000 + super, rising to $90,000") == "up to $100,800.00"
-  expect package("Salary rising to $95,000") == "up to $106,400.00"
+  expect job_package("Up to $80,000 + super, rising to $90,000") == "up to $100,800.00"
+  expect job_package("Salary rising to $95,000") == "up to $106,400.00"
 }
 
 test "the later figure keeps what it states, and has the rest from the earlier" {
@@ -827,7 +804,7 @@ test "the later figure keeps what it states, and has the rest from the earlier" 
   text = "Salary {start} increasing to {later}".replace("Salary Package", "Package")
   expect roles(text) == "used, used"
   (found, alone) =
-    (job_pay.highest(pay(text).used), job_pay.highest([standardise(meant, usual).pay]))
+    (job_pay.highest(one_pay(text).used), job_pay.highest([standardise(meant, usual).pay]))
   expect (found.base, found.package) == (alone.base, alone.package)
 }
 
@@ -838,7 +815,7 @@ test "the earlier figure's parts may come from its repeat, a bracket or another 
     "$89,600 including super, rising to $100,000, then increasing to $112,000",
     "$89,600 to start, rising to $112,000 | Super is included",
   )
-  expect amounts(text) == as_phrase("$89,600 - $112,000 including super")
+  expect job_amounts(text) == phrase_amounts("$89,600 - $112,000 including super")
 }
 
 test "a rise that says 'up to' is still a ceiling, and has the earlier figure's parts" {
@@ -846,33 +823,33 @@ test "a rise that says 'up to' is still a ceiling, and has the earlier figure's 
     each("rising up to", "increasing to up to", "rising to a maximum of") + " $112,000",
     "rising to $112,000" + each(" max", " | Salary up to $112,000"),
   )
-  expect package("$89,600 including super, {rise}") == "up to $112,000.00"
+  expect job_package("$89,600 including super, {rise}") == "up to $112,000.00"
 }
 
 test "it's no rise without a lower figure in its sentence" {
   text = each("Salary $90k + super, rising to $80k", "Salary $80k + super. Salary rising to $90k")
-  expect package(text) == "up to $100,800.00"
-  expect package("$35ph + $5k bonus, rising to $10k") == "$77,459.20"
+  expect job_package(text) == "up to $100,800.00"
+  expect job_package("$35ph + $5k bonus, rising to $10k") == "$77,459.20"
 }
 
 test "a rise is set aside with the figure that it starts from" {
   expect roles("Sunday $60ph + super, rising to $65 | Weekdays $35ph") == "penalty, penalty, used"
-  expect amounts("$35ph, $49 Sat, rising to $37 after probation") == as_phrase("$35-37ph")
-  expect pay("Pay is $300 per shift + super, rising to $350") fails :other_period
-  expect pay("Salary $70,000 net, increasing to $80,000") fails :unsupported("net")
+  expect job_amounts("$35ph, $49 Sat, rising to $37 after probation") == phrase_amounts("$35-37ph")
+  expect one_pay("Pay is $300 per shift + super, rising to $350") fails :other_period
+  expect one_pay("Salary $70,000 net, increasing to $80,000") fails :unsupported("net")
 }
 
 test "a line about super reaches every level" {
   levels = "Level 1: $89,600 | Level 2: $112,000"
-  expect amounts("{levels} | " + each("Including super", "(super included)"))
+  expect job_amounts("{levels} | " + each("Including super", "(super included)"))
     .starts_with("base $80,000.00 to $100,000.00 + super")
-  expect amounts(
+  expect job_amounts(
     "Level B: $118,000 - $139,000 | Level C: $144,000 - $166,000 | Plus 17% superannuation"
   ).ends_with("+ super $20,060.00 to $28,220.00 = package $138,060.00 to $194,220.00")
 }
 
 test "words on a figure's own line stay that figure's" {
-  expect package(
+  expect job_package(
     "Level 1: $89,600 | Level 2: $112,000" + each(" including super", ". Including super")
   ) == "$100,352.00 to $112,000.00"
 }
@@ -889,14 +866,14 @@ test "such a line may stand among others, and have a few words that describe sup
     ),
     (each("Plus super (17%)", "(plus at least 17% super)"), "+ 17% super"),
   )
-  expect amounts("Level 1: $89,600 | Level 2: $112,000 | {lines}")
-    == as_phrase("$89,600 - $112,000 {meant}")
+  expect job_amounts("Level 1: $89,600 | Level 2: $112,000 | {lines}")
+    == phrase_amounts("$89,600 - $112,000 {meant}")
 }
 
 test "a figure that states the other side keeps it" {
-  expect amounts("Level 1: $89,600 | Level 2: $100,000 + super | Including super")
-    == as_phrase("$80-100k + super")
-  expect pay("Salary $100,000 + super | Including super") fails :contradictory(:superannuation)
+  expect job_amounts("Level 1: $89,600 | Level 2: $100,000 + super | Including super")
+    == phrase_amounts("$80-100k + super")
+  expect one_pay("Salary $100,000 + super | Including super") fails :contradictory(:superannuation)
 }
 
 test "a line that says more, or carries on the line above, reaches no other figure" {
@@ -906,43 +883,43 @@ test "a line that says more, or carries on the line above, reaches no other figu
       + " | Including 17% super",
     " including | super",
   )
-  expect pay("Salary $89,600 | Salary $112,000{ending}").used[0]
+  expect one_pay("Salary $89,600 | Salary $112,000{ending}").used[0]
     == standardise("Salary $89,600", usual).pay
 }
 
 test "a figure that's only found by such a line is still found" {
-  expect amounts("Developer $90k | Plus 17% super") == as_phrase("$90k + 17% super")
+  expect job_amounts("Developer $90k | Plus 17% super") == phrase_amounts("$90k + 17% super")
 }
 
 test "a line that only contradicts a side with no part is refused, as its phrase is" {
   figure = each("$90k + up to on top", "$90k super built in up to on top")
-  expect pay("{figure} | Super is included") fails :contradictory(:superannuation)
+  expect one_pay("{figure} | Super is included") fails :contradictory(:superannuation)
 }
 
 test "a business's sum isn't taken for the extra that it's the target of" {
   extra =
     each("commission (sales target $1.2m)", "bonus on sales of $1.2m", "car for projects of $5m")
   text = "Salary $90k + super + {extra}"
-  expect amounts(text) == as_phrase("$90k") and roles(text) == "used, not_pay"
-  expect pay(text).unpriced.size == 1
+  expect job_amounts(text) == phrase_amounts("$90k") and roles(text) == "used, not_pay"
+  expect one_pay(text).unpriced.size == 1
 }
 
 test "a business's sum doesn't take the salary with it as the top of a range" {
   figure = each("Salary $150k", "Package: $150,000", "Salary up to $150k")
   text = figure
     + each(" - $20m projects", ", up to $20m projects", " - $2m budget", ", - $80 billion fund")
-  expect amounts(text) == as_phrase(figure) and roles(text) == "used, not_pay"
+  expect job_amounts(text) == phrase_amounts(figure) and roles(text) == "used, not_pay"
   expect roles(each("Projects: $500k - $20m builds", "Salary $5-20m projects")) == ""
 }
 
 test "'Super is included' reaches every level of an advertisement, but only one of its phrases" {
   text = "Level 1 salary: $89,600\nLevel 2 salary: $112,000\nSuper is included"
-  expect package(text) == "$89,600.00 to $112,000.00"
+  expect job_package(text) == "$89,600.00 to $112,000.00"
 
   phrases = find_phrases(text, usual)
   expect phrases == ["Level 1 salary: $89,600", "Level 2 salary: $112,000; Super is included"]
-  expect as_phrase(phrases[0]).ends_with("= package $100,352.00")
-  expect as_phrase(phrases[1]).ends_with("= package $112,000.00")
+  expect phrase_amounts(phrases[0]).ends_with("= package $100,352.00")
+  expect phrase_amounts(phrases[1]).ends_with("= package $112,000.00")
 }
 
 test "a bracket adds up to its figure if neither is over 1% more than the other" {
@@ -953,12 +930,12 @@ test "a bracket adds up to its figure if neither is over 1% more than the other"
     ("$110,891", "base $110,891.00 + super $13,306.92 = package $124,197.92"),
   )
   text = "Salary {figure} ($100,000 + super)"
-  expect amounts(text) == meant and roles(text) == "used, restated"
+  expect job_amounts(text) == meant and roles(text) == "used, restated"
 }
 
 test "a sum of super doesn't grow with a rise" {
   text = "$80k + $9,600 super, rising to $90k"
-  expect amounts(text)
+  expect job_amounts(text)
     == "base $80,000.00 to $90,000.00 + super $9,600.00 = package $89,600.00 to $99,600.00"
   expect roles(text) == "used, used"
 }

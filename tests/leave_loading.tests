@@ -2,7 +2,10 @@
 
 import ../payphrase { read }
 import ../phrase { Kind }
-import ./calls { advertised, amounts, described, outcomes, package, pick, priced }
+import ./helpers/calls { advertised, agreed, outcomes }
+import ./helpers/choices { pick }
+import ./helpers/results { amounts, package, without_unread }
+import ./helpers/usual_terms { capped }
 
 fn is_on_leave(description: Str) -> Bool {
   amounts(description).starts_with("base $90,000.00 +")
@@ -18,17 +21,19 @@ test "a loading that's on leave, that follows it, or that's 17.5% is leave loadi
     "$90k + super + 5 weeks annual leave plus loading",
     "$90k + 17.5% loading",
   )
-  expect is_on_leave(described(text))
-  expect is_on_leave(advertised("Salary $90k + super\n4 weeks annual leave plus 17.5% loading"))
+  expect is_on_leave(agreed(text))
+  expect is_on_leave(
+    advertised("Salary $90k + super\n4 weeks annual leave plus 17.5% loading", capped)
+  )
 }
 
 test "it keeps its own rate" {
-  description = described("$90k + super + 20% loading on annual leave")
+  description = agreed("$90k + super + 20% loading on annual leave")
   expect description.contains("+ leave loading $1,384.62") and package(description) == "$102,350.77"
 }
 
 test "a loading that's in lieu of leave is paid on every hour" {
-  description = described(
+  description = agreed(
     each(
       "$36ph + 25% loading in lieu of annual leave",
       "$36ph + super, no annual leave + 25% loading",
@@ -39,7 +44,7 @@ test "a loading that's in lieu of leave is paid on every hour" {
 
 test "so is one of 17.5% that's for something else" {
   description =
-    described("$36ph + super + 17.5% {each("casual loading", "loading on afternoon shift")}")
+    agreed("$36ph + super + 17.5% {each("casual loading", "loading on afternoon shift")}")
   expect description.contains("+ loading $12,448.80") and package(description) == "$93,614.98"
 }
 
@@ -118,8 +123,8 @@ test "a job may have both loadings" {
 }
 
 test "a rate that follows the name is the loading's" {
-  expect priced(described("$90k + super + loading of 20% on annual leave"))
-    == priced(described("$90k + super + 20% leave loading"))
+  expect without_unread(agreed("$90k + super + loading of 20% on annual leave"))
+    == without_unread(agreed("$90k + super + 20% leave loading"))
 }
 
 test "a sentence about every figure gives its loading the same kind where it contradicts one" {
@@ -129,5 +134,6 @@ test "a sentence about every figure gives its loading the same kind where it con
   )
   text =
     "Level 1: $80k + super\nLevel 2: $90k incl. super\nAll salaries exclude super and {loading}"
-  expect advertised(text.replace("NAME", "loading")) == advertised(text.replace("NAME", name))
+  expect advertised(text.replace("NAME", "loading"), capped)
+    == advertised(text.replace("NAME", name), capped)
 }

@@ -8,6 +8,7 @@ import ../pricing/breakdown { Breakdown }
 import ../pricing/money { Dollars }
 import ../pricing/pay { Pay, PayRange }
 import ../pricing/terms { Terms }
+import ./helpers/choices { pick }
 
 type Shape = exact | range | ceiling | floor
 type Percentage = Int where 1 <= it <= 30
@@ -114,11 +115,6 @@ fn Offer.distinct_parts(self) -> List<Offered> {
 }
 
 // Writing an offer.
-
-fn pick(choices: Str, choice: u8) -> Text {
-  all = choices.split('|').list()
-  all[choice % all.size]
-}
 
 table period_words(period: Period) -> Str {
   :hour      => "ph| p/h|/hr| per hour| an hour"

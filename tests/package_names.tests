@@ -1,11 +1,14 @@
 // Checks that a package's name reaches its sum.
 
-import ./calls { advertised, amounts, described, package, pick, priced, roles }
+import ./helpers/calls { advertised, agreed, roles }
+import ./helpers/choices { pick }
+import ./helpers/results { amounts, package, without_unread }
+import ./helpers/usual_terms { capped }
 
 const split = "base $100,000.00 + super $12,000.00 = package $112,000.00"
 
 test "a package has super inside, though words come between its name and its sum" {
-  description = described(
+  description = agreed(
     each(
       "Total fixed remuneration $112,000",
       "Total package value $112,000",
@@ -21,12 +24,12 @@ test "so has a range" {
     "Package ranging from $89,600 to $112,000",
     "Salary package in the range of $89,600 - $112,000",
   )
-  expect amounts(described(text)).starts_with("base $80,000.00 to $100,000.00 +")
+  expect amounts(agreed(text)).starts_with("base $80,000.00 to $100,000.00 +")
 }
 
 test "total fixed remuneration restates a base salary" {
   text = "$100,000 base + super\nTotal fixed remuneration $112,000"
-  expect amounts(advertised(text)) == split and roles(text) == "used, restated"
+  expect amounts(advertised(text, capped)) == split and roles(text, capped) == "used, restated"
 }
 
 test "a stated side, another name for pay or a job's title leaves super on top" {
@@ -35,9 +38,9 @@ test "a stated side, another name for pay or a job's title leaves super on top" 
     "Great package with a salary of $100,000",
     "Home Care Package Coordinator $100,000 per year",
   )
-  expect amounts(described(text)) == split
+  expect amounts(agreed(text)) == split
 
-  handler = described("Package Handler $32ph")
+  handler = agreed("Package Handler $32ph")
   expect amounts(handler).starts_with("base $63,232.00 +") and package(handler) == "$70,819.84"
 }
 
@@ -71,18 +74,18 @@ test "any name for a package gives the pay that it does straight beside its sum"
   )
   words = "{pick(name, style[0])} {each("", pick(links, style[1]))}"
   period = if words.contains("annual") { "Annual " } else { "" }
-  expect priced(described("{words} {offer.write()}"))
-    == described("{period}{short} {offer.write()}")
+  expect without_unread(agreed("{words} {offer.write()}"))
+    == agreed("{period}{short} {offer.write()}")
 }
 
 test "so does a heading above the sum" (offer: Offer) {
   heading = each("Total fixed remuneration", "Total package value", "Package for this role")
-  expect described("{heading}\n{offer.write()}") == described("Package {offer.write()}")
+  expect agreed("{heading}\n{offer.write()}") == agreed("Package {offer.write()}")
 }
 
 test "so does a name that follows the sum and its 'FTE'" {
   sums = each("$112,000", "Up to $112k", "$56ph")
-  expect described("{sums} {each("FTE", "(FTE)")} package") == described("{sums} package")
+  expect agreed("{sums} {each("FTE", "(FTE)")} package") == agreed("{sums} package")
 }
 
 test "no linking words make a package of a salary, or of a job's pay" (
@@ -96,11 +99,11 @@ test "no linking words make a package of a salary, or of a job's pay" (
       + "|Aged Care Packages position LINK",
     style[0],
   ).replace("LINK", pick(links, style[1]))
-  expect priced(described("{name} {offer.write()}")) == described("Salary {offer.write()}")
+  expect without_unread(agreed("{name} {offer.write()}")) == agreed("Salary {offer.write()}")
 }
 
 test "a period beside the name is the figure's, and the linking words aren't listed as unread" {
-  expect described("Monthly package valued at $9,000")
+  expect agreed("Monthly package valued at $9,000")
     == "Full-time: base $96,428.57 + super $11,571.43 = package $108,000.00 per year."
       + " Assumed: super at 12%; super is included."
 }

@@ -3,28 +3,10 @@
 
 import ../payphrase { find_phrases, standardise }
 import ../phrase { Period, QuotedDollars }
-import ../pricing/breakdown { Breakdown }
-import ../pricing/pay { Pay }
 import ../pricing/terms { Terms }
-
-const usual = Terms { super_rate: 12, loading_rate: 25, hours_per_week: 38 }
-
-// The text has to come to the same pay whether it's given as a phrase or as an advertisement.
-fn read_either_way(text: Str, terms: Terms = usual) -> Pay {
-  if each(true, false) { return standardise(text, terms).pay }
-
-  [phrase] = find_phrases(text, terms) else panic("there's one figure")
-  standardise(phrase, terms).pay
-}
-
-fn only_end(pay: Pay) -> Breakdown {
-  :exactly(end) = pay.full_time else panic("it's one figure")
-  end
-}
-
-fn assumed_periods(pay: Pay) -> List<Text> {
-  pay.assumptions.filter(each => each is :period(_) | :part_period(_, _)).map(each => "{each}")
-}
+import ./helpers/calls { read_either_way }
+import ./helpers/results { assumed_periods, only_end }
+import ./helpers/usual_terms { usual }
 
 // PER is a period such as "per month", and OFTEN is one such as "monthly".
 fn any_wording(name: Str, per: Str, often: Str) -> Text {
@@ -65,7 +47,7 @@ test "a part is priced for its stated period, which isn't listed as assumed or u
   )
   (figure, yearly) = each(("$90k pa", 90_000), ("$45ph", 88_920))
   (lead, side) = each(("+", "added"), ("incl. a", "included"))
-  pay = read_either_way("Salary {figure} {lead} {any_wording(name, per, often)}")
+  pay = read_either_way("Salary {figure} {lead} {any_wording(name, per, often)}").pay
 
   end = only_end(pay)
   expect end.advertised.units == yearly * 100
@@ -93,7 +75,7 @@ test "a part that's for any other period is listed as unpriced, and changes no a
   figure = each("Salary $90k", "Salary $45ph")
   (lead, side) = each(("+", "added"), ("incl. a", "included"))
   wording = any_wording(name, per, often)
-  pay = read_either_way("{figure} {lead} {wording}")
+  pay = read_either_way("{figure} {lead} {wording}").pay
 
   plain = standardise(figure, usual).pay
   expect pay.full_time == plain.full_time and pay.assumptions == plain.assumptions
@@ -120,7 +102,7 @@ test "a part's period is kept in a sentence of its own" {
     ("PART included", "car allowance"),
   )
   part = any_wording(name, "per week", "weekly")
-  pay = read_either_way("Salary $90k pa; {sentence.replace("PART", part)}")
+  pay = read_either_way("Salary $90k pa; {sentence.replace("PART", part)}").pay
   expect only_end(pay).components[0].amount == 520
   expect only_end(pay).components[0].treatment is :included and assumed_periods(pay) == []
 }
@@ -142,23 +124,23 @@ test "a part that's mentioned again is still one part, for its stated period" {
     == standardise(first, usual).pay.full_time
 }
 
-type Dollars = Int where 900 <= it <= 40_000
+type WholeDollars = Int where 900 <= it <= 40_000
 
 test "a figure shares the period after its super or loading, unless it's large enough to be yearly" (
-  dollars: Dollars,
-  yearly_from: Dollars,
+  dollars: WholeDollars,
+  yearly_from: WholeDollars,
   period: Period,
 ) {
   terms = Terms { ..usual, yearly_from: QuotedDollars(yearly_from) }
   name = each("super", "loading")
   figure = each("${dollars}", "Up to ${dollars}", "${dollars} - ${dollars + 500}")
-  pay = read_either_way("{figure} + $1 {name} per {period}", terms)
+  pay = read_either_way("{figure} + $1 {name} per {period}", terms).pay
 
   is_yearly = dollars >= yearly_from
   meant = if is_yearly { Period.year } else { period }
   expect pay.full_time
     == standardise("{figure} per {meant} + $1 per {period} {name}", terms).pay.full_time
-  expect assumed_periods(pay) == if meant == period { [] } else { ["period(year)"] }
+  expect assumed_periods(pay) == if meant == period { [] } else { [:period(:year)] }
   expect pay.phrase.unread == []
 }
 
@@ -208,7 +190,7 @@ test "a period that's about something else isn't the part's" {
   )
   pay = standardise("$90k + {part}", usual).pay
   expect only_end(pay).package == 112_800
-  expect assumed_periods(pay) == ["period(year)", "part_period(car, year)"]
+  expect assumed_periods(pay) == [:period(:year), :part_period(:car, :year)]
 }
 
 test "words after the pay that only look like a period change no amount or assumption" {
@@ -228,7 +210,7 @@ test "words after the pay that only look like a period change no amount or assum
     "PA to the CEO",
     "PH rates apply",
   )
-  pay = read_either_way("{figure}{separator}{other}")
+  pay = read_either_way("{figure}{separator}{other}").pay
 
   // An "up to" that belongs to no number makes a ceiling.
   alone = standardise(if separator.contains("up to") { "{figure} max" } else { figure }, usual).pay
@@ -240,7 +222,7 @@ test "a period that stands apart is still the figure's if it describes nothing e
     + each("\n", ", ", " + super, ", " - ")
     + each("a week", "pw", "each week", "per week")
     + each("", " + super", ", Sydney", " plus super", ". Apply now", "\nApply now")
-  expect only_end(read_either_way(text)).advertised == 78_000
+  expect only_end(read_either_way(text).pay).advertised == 78_000
 }
 
 // PER is a period such as "per week". With none, this figure would be taken for a daily rate.
@@ -258,7 +240,7 @@ fn any_figure(per: Str) -> Text {
 
 test "a period in lower-case initials is the figure's, whatever follows it" {
   text = each("Pay $1,500 + super, pw depending on shifts", "Pay $300 ph. 2027 start")
-  expect assumed_periods(read_either_way(text)) == []
+  expect assumed_periods(read_either_way(text).pay) == []
 }
 
 test "a figure is priced for its stated period, wherever that stands" {
@@ -269,7 +251,7 @@ test "a figure is priced for its stated period, wherever that stands" {
     ("per month", "monthly", 12),
   )
   text = each(any_figure(per), each("Pay $850 gross {often}", "$850 base {often}"))
-  pay = read_either_way(text + each("", " + bonus", ", Sydney"))
+  pay = read_either_way(text + each("", " + bonus", ", Sydney")).pay
   expect only_end(pay).advertised.units == 850 * times * 100 and assumed_periods(pay) == []
 }
 
@@ -295,20 +277,20 @@ test "a period that belongs to something else isn't the figure's" {
     "Salary $90k + 25% loading per shift",
     "Salary $90k a term contract",
   )
-  expect only_end(read_either_way(text)).advertised == 90_000
+  expect only_end(read_either_way(text).pay).advertised == 90_000
 }
 
 test "one part that's quoted for two periods is counted once" {
   quotes = ["$15,600", "$15,600 pa", "$1,300 a month", "$600 a fortnight", "$300 pw", "$60 a day"]
   name = each("tool allowance", "car allowance", "bonus")
   first = "$90k {each("incl.", "+")} {quotes[each(0..6)]} {name}"
-  expect read_either_way("Salary {first}. The {name} is {quotes[each(0..6)]}").full_time
+  expect read_either_way("Salary {first}. The {name} is {quotes[each(0..6)]}").pay.full_time
     == standardise(first, usual).pay.full_time
 }
 
 test "a sum that comes to something else in a year is another allowance" {
   second = each("$50 per week", "$1,000 a month", "$5,000", "$5,000 pa")
-  pay = read_either_way("Salary $90k incl. $5,200 tool allowance. A tool allowance of {second}")
+  pay = read_either_way("Salary $90k incl. $5,200 tool allowance. A tool allowance of {second}").pay
   expect only_end(pay).components.count(part => part.kind is :allowance) == 2
 }
 
@@ -333,8 +315,8 @@ fn with_loose_period(figure: Str) -> (Text, Period, Text) {
 }
 
 test "only a figure that's too small to be yearly takes a period from further off" (
-  dollars: Dollars,
-  yearly_from: Dollars,
+  dollars: WholeDollars,
+  yearly_from: WholeDollars,
 ) {
   terms = Terms { ..usual, yearly_from: QuotedDollars(yearly_from) }
   (text, period, words) = with_loose_period("${dollars}")
@@ -344,15 +326,15 @@ test "only a figure that's too small to be yearly takes a period from further of
   meant = if is_yearly { Period.year } else { period }
   expect only_end(pay).advertised
     == only_end(standardise("${dollars} per {meant}", terms).pay).advertised
-  expect assumed_periods(pay) == if is_yearly { ["period(year)"] } else { [] }
+  expect assumed_periods(pay) == if is_yearly { [:period(:year)] } else { [] }
   expect pay.phrase.unread.any(run => run.contains(words)) == is_yearly
 }
 
 test "a salary keeps its bounds when it turns a period down" {
   figure = each("$90k", "$80-90k", "up to $90k", "from $80k")
-  pay = read_either_way(with_loose_period(figure).0)
+  pay = read_either_way(with_loose_period(figure).0).pay
   expect pay.phrase.figure == standardise(figure, usual).pay.phrase.figure
-  expect assumed_periods(pay) == ["period(year)"]
+  expect assumed_periods(pay) == [:period(:year)]
 }
 
 test "a large figure takes a period from beside itself or its name, whatever else is near" {
@@ -369,13 +351,13 @@ test "a period that a salary turns down goes to the sum of super or loading befo
   figure = each("$90k", "Annual salary $90k", "Up to $90k")
   part = each("+ ", "incl. ") + each("$900 super", "super of $900", "$900 shift loading")
   period = each("per month", "fortnightly")
-  pay = read_either_way("{figure} {part}{each(", ", " - ")}{period}")
+  pay = read_either_way("{figure} {part}{each(", ", " - ")}{period}").pay
   expect pay.full_time == standardise("{figure} pa {part} {period}", usual).pay.full_time
-  expect assumed_periods(pay) == ["period(year)"] and pay.phrase.unread == []
+  expect assumed_periods(pay) == [:period(:year)] and pay.phrase.unread == []
 }
 
 test "but not to a sum that has a period already" {
-  pay = read_either_way("$90k + $200 pw super, per month")
+  pay = read_either_way("$90k + $200 pw super, per month").pay
   expect only_end(pay).package == 100_400 and pay.phrase.unread == ["per month"]
 }
 
@@ -392,7 +374,7 @@ test "an hourly rate is never taken for a week's pay because the pay is weekly" 
     "$35 weekly pay + super per hour",
     "Weekly pay: $35 + super per hour",
   )
-  expect only_end(read_either_way(stated)).advertised == 69_160
+  expect only_end(read_either_way(stated).pay).advertised == 69_160
 }
 
 test "brackets around a part's period make no difference" {
@@ -426,19 +408,19 @@ test "brackets around a part's period make no difference" {
 
 test "a period in brackets may have a describing word" {
   part = each("$500 commission (per new client)", "commission (per new client): $500")
-  expect read_either_way("$80k + {part}").unpriced.map(each => each.words) == [part]
+  expect read_either_way("$80k + {part}").pay.unpriced.map(each => each.words) == [part]
 }
 
 test "other brackets give a part no period" {
   aside = each("(monthly)", "(Quarterly)", "(paid monthly)", "(per the award)", "(a day off too)")
-  pay = read_either_way("$90k + $12,000 car allowance {aside}")
+  pay = read_either_way("$90k + $12,000 car allowance {aside}").pay
   expect only_end(pay).package == 112_800
-  expect assumed_periods(pay) == ["period(year)", "part_period(car, year)"]
+  expect assumed_periods(pay) == [:period(:year), :part_period(:car, :year)]
 }
 
 test "a period in brackets doesn't cost a phrase its figure" {
   text = each("Pay $45 (per hour) car provided", "$45 + 25% loading (per shift)")
-  expect only_end(read_either_way(text)).advertised == 88_920
+  expect only_end(read_either_way(text).pay).advertised == 88_920
 }
 
 test "'every' is read as 'each' is, beside a figure or a part" {
@@ -451,7 +433,7 @@ test "'every' is read as 'each' is, beside a figure or a part" {
     "Pay $90k\nPER is different",
   )
   unit = each("hour", "day", "week", "fortnight", "month", "year")
-  found = read_either_way(text.replace("PER", "Every {unit}"))
+  found = read_either_way(text.replace("PER", "Every {unit}")).pay
   meant = standardise(text.replace("PER", "Each {unit}"), usual).pay
   expect found.full_time == meant.full_time and found.assumptions == meant.assumptions
 }

@@ -1,19 +1,10 @@
 // Checks the pay where a part's percentage isn't simply a share of base pay.
 
-import ../payphrase { find_phrases, standardise }
+import ../payphrase { standardise }
 import ../phrase { Percent }
-import ../pricing/pay { Pay }
 import ../pricing/terms { Terms }
-
-const usual = Terms { super_rate: 12, loading_rate: 25, hours_per_week: 38 }
-
-// The text has to come to the same pay whether it's given as a phrase or as an advertisement.
-fn read_either_way(text: Str, terms: Terms = usual) -> Pay {
-  if each(true, false) { return standardise(text, terms).pay }
-
-  [phrase] = find_phrases(text, terms) else panic("there's one figure")
-  standardise(phrase, terms).pay
-}
+import ./helpers/calls { read_either_way }
+import ./helpers/usual_terms { usual }
 
 type Percentage = Int where 1 <= it <= 30
 
@@ -30,7 +21,7 @@ test "super is priced at the allowed rate that's nearest to the supplied one, wh
   figure = each("Salary $90k +", "Up to $45ph incl.", "$80-90k\nOur benefits include")
   part = each("{rates} super", "super ({rates})").replace("LOW", "{low}").replace("HIGH", "{high}")
   terms = Terms { ..usual, super_rate: Percent(supplied) }
-  pay = read_either_way("{figure} {part}", terms)
+  pay = read_either_way("{figure} {part}", terms).pay
 
   allowed = List.filled_by(high - least + 1, i => least + i)
   nearest = allowed.min_by(rate => (rate - supplied).abs()) else panic("a rate is allowed")
@@ -63,7 +54,7 @@ test "a floor for super is priced at that or the supplied rate, whichever is hig
   )
   figure = each("Salary $90k +", "Up to $45ph incl.")
   terms = Terms { ..usual, super_rate: Percent(supplied) }
-  pay = read_either_way("{figure} {part.replace("N", "{floor}")}", terms)
+  pay = read_either_way("{figure} {part.replace("N", "{floor}")}", terms).pay
 
   rate = max(floor, supplied)
   expect pay.full_time == standardise("{figure} {rate}% super", terms).pay.full_time
@@ -79,7 +70,7 @@ test "a floor that's only near super's percentage leaves it exact" {
     ("10% super + bonus of 5% or more", "10% super + 5% bonus"),
     ("bonus 15%+ super", "15% bonus + super"),
   )
-  expect read_either_way("$90k + {text}").full_time
+  expect read_either_way("$90k + {text}").pay.full_time
     == standardise("$90k + {meant}", usual).pay.full_time
 }
 
@@ -88,7 +79,7 @@ test "any other part that's a bound or a range has no price" {
     each("up to 20%", "10-30%", "at least 15%") + each(" loading", " leave loading", " bonus"),
     each("up to $9,000 super", "at least $9,000 super"),
   )
-  expect read_either_way("$90k + {part}").unpriced.map(each => each.words) == [part]
+  expect read_either_way("$90k + {part}").pay.unpriced.map(each => each.words) == [part]
 }
 
 test "a percentage of what the business takes in is listed as unpriced, and changes no amount" {
@@ -108,7 +99,7 @@ test "a percentage of what the business takes in is listed as unpriced, and chan
     .replace("TAKINGS", takings)
   (lead, side) = each(("+", "added"), ("incl.", "included"))
   figure = each("Salary $80k", "Up to $45ph")
-  pay = read_either_way("{figure} {lead} {part}")
+  pay = read_either_way("{figure} {lead} {part}").pay
 
   expect pay.full_time == standardise(figure, usual).pay.full_time
   expect pay.unpriced.map(each => "{each.treatment}") == [side]
@@ -119,7 +110,7 @@ test "such a part is still one unpriced part when only one mention says what it'
     "$80k + 2% commission on sales. The commission is 2%",
     "$80k + 2% commission. The 2% commission is paid on all sales",
   )
-  pay = read_either_way(text)
+  pay = read_either_way(text).pay
   expect pay.full_time == standardise("$80k", usual).pay.full_time and pay.unpriced.size == 1
 }
 
@@ -131,6 +122,6 @@ test "a percentage is still of base pay when sales are only near it" {
     "10% bonus" + each(" on achieving sales", " based on sales targets", " on sales performance"),
     "10% bonus" + each(", Head of Sales", " - on the sales team", "\nOn Sales Street"),
   )
-  expect read_either_way("Salary $80k + {part}").full_time
+  expect read_either_way("Salary $80k + {part}").pay.full_time
     == standardise("$80k + 10% bonus", usual).pay.full_time
 }

@@ -1,19 +1,10 @@
 // Tries every combination of some ways to say one thing, and checks the pay against what was meant.
 
-import ../payphrase { Standardised, find_phrases, standardise }
+import ../payphrase { find_phrases, standardise }
 import ../pricing/terms { Terms }
-
-const usual = Terms { super_rate: 12, loading_rate: 25, hours_per_week: 38 }
-
-fn from_advertisement(text: Str) -> Standardised {
-  [phrase] = find_phrases(text, usual) else panic("there's one figure")
-  standardise(phrase, usual)
-}
-
-// The text has to come to the same pay whether it's given as a phrase or as an advertisement.
-fn read_either_way(text: Str) -> Standardised {
-  if each(false, true) { from_advertisement(text) } else { standardise(text, usual) }
-}
+import ./helpers/calls { only_phrase, read_either_way }
+import ./helpers/results { summary }
+import ./helpers/usual_terms { usual }
 
 test "a part that the figure is said to hold is inside it, and never on top" {
   figure = each("$100k", "$100k package", "Salary package of $100,000 p.a.")
@@ -180,18 +171,6 @@ test "a 'max' that's apart from the word 'term' is still a ceiling" {
   expect read_either_way(text).pay.full_time is :up_to(_)
 }
 
-// Returns base pay, the package, and the sides that are assumed for what's priced.
-fn priced(result: Standardised) -> Text {
-  (:exactly(end) | :up_to(end)) = result.pay.full_time else panic("it's one figure")
-  sides = end.components.map(part => {
-    is_assumed = result.pay.assumptions.has(:treatment(part.kind, part.treatment))
-    "{part.kind} {part.amount} {part.treatment}{if is_assumed { "?" } else { "" }}"
-  })
-
-  bound = if result.pay.full_time is :up_to(_) { "up to " } else { "" }
-  "{bound}{end.base}, {sides.sorted().join(", ")}, {end.package}"
-}
-
 test "what a group includes is priced as if it stood in the group's place" {
   place = each(
     "$100k + X",
@@ -212,7 +191,8 @@ test "what a group includes is priced as if it stood in the group's place" {
   part = each("17% super", "$15k car allowance", "gym and 10% bonus")
 
   text = place.replace("X", group + wording.replace("PART", part))
-  expect priced(read_either_way(text)) == priced(standardise(place.replace("X", part), usual))
+  expect summary(read_either_way(text).pay)
+    == summary(standardise(place.replace("X", part), usual).pay)
 }
 
 test "a group that's on top takes nothing out of base pay, however it's laid out" {
@@ -279,7 +259,11 @@ test "what a larger package includes is read as what the benefits include is" {
   is_advertisement = each(false, true)
   [pay, expected] = [subject, "Our benefits"].map(name => {
     text = "{line}\n{later.replace("SUBJECT", name)}"
-    if is_advertisement { from_advertisement(text).pay } else { standardise(text, usual).pay }
+    if is_advertisement {
+      standardise(only_phrase(text), usual).pay
+    } else {
+      standardise(text, usual).pay
+    }
   }) else panic("there are two")
 
   expect pay.full_time == expected.full_time
@@ -493,8 +477,8 @@ test "a list comes to the same pay with bullets as it does on one line" {
   )
   bullet = each("\n• ", "\n- ", "\r\n  * ", "\n\n·", "\n\u{2013} ")
   found = read_either_way("{heading}:{bullet}{entries.join(each("", ".") + bullet)}\nApply now")
-  expect priced(found).replace("?", "")
-    == priced(standardise("{heading} {entries.join(" and ")}", usual)).replace("?", "")
+  expect summary(found.pay).replace("?", "")
+    == summary(standardise("{heading} {entries.join(" and ")}", usual).pay).replace("?", "")
 }
 
 test "other bullets aren't inside the figure" {
@@ -523,7 +507,7 @@ test "a part's sum in a later sentence means the same in an advertisement as in 
     .replace("NAME", each("super", "leave loading", "car allowance"))
     .replace("SUM", each("$12,000", "$900 per month"))
   text = "Salary $112,000.\n{sentence.replace("PART", part)}"
-  expect priced(from_advertisement(text)) == priced(standardise(text, usual))
+  expect summary(standardise(only_phrase(text), usual).pay) == summary(standardise(text, usual).pay)
 }
 
 test "a figure that's called a maximum has no lower bound, in whichever sentence" {
@@ -541,7 +525,7 @@ test "an advertisement's other maximums aren't the pay's" {
     "This is a maximum term contract",
     "Call Max",
   )
-  expect from_advertisement("Salary $80-90k.\nApply now.\n{sentence}").pay.full_time
+  expect standardise(only_phrase("Salary $80-90k.\nApply now.\n{sentence}"), usual).pay.full_time
     is :between(_, _)
 }
 
@@ -573,8 +557,8 @@ test "a sum that's added to the pay is never the pay" {
   expect standardise(text + extra, usual) fails :no_figure
   expect find_phrases(text + extra, usual) == []
 
-  :exactly(end) =
-    from_advertisement("{text}{extra}. Salary $90k").pay.full_time else panic("it's one figure")
+  :exactly(end) = standardise(only_phrase("{text}{extra}. Salary $90k"), usual).pay.full_time
+    else panic("it's one figure")
   expect end.base == 90_000
 }
 
@@ -752,7 +736,11 @@ test "the OTE, the total and the remuneration include what the package would" {
   is_advertisement = each(false, true)
   [pay, expected] = [each("OTE", "total", "remuneration"), "package"].map(name => {
     named = text.replace("NAME", name)
-    if is_advertisement { from_advertisement(named).pay } else { standardise(named, usual).pay }
+    if is_advertisement {
+      standardise(only_phrase(named), usual).pay
+    } else {
+      standardise(named, usual).pay
+    }
   }) else panic("there are two")
 
   expect pay.full_time == expected.full_time
@@ -815,8 +803,8 @@ test "what the pay leaves out is on top of it" {
   verb = excludes()
   starts_line = subject.ends_with("\n")
   said = if starts_line { verb[..1].upper_ascii() + verb[1..] } else { " {verb}" }
-  expect priced(read_either_way("{line}\n{subject}{said} loading"))
-    == priced(standardise("{line} + loading", usual))
+  expect summary(read_either_way("{line}\n{subject}{said} loading").pay)
+    == summary(standardise("{line} + loading", usual).pay)
 }
 
 test "the rest of a sentence about what's left out still counts" {
@@ -828,7 +816,7 @@ test "the rest of a sentence about what's left out still counts" {
     (", but the salary includes super", "incl. super"),
   )
   found = read_either_way("Salary $112,000\nThis role {excludes()} loading{rest}")
-  expect priced(found) == priced(standardise("$112,000 {meant}", usual))
+  expect summary(found.pay) == summary(standardise("$112,000 {meant}", usual).pay)
 }
 
 test "a job's title doesn't take its hourly rate" {
