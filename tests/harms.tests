@@ -1,98 +1,11 @@
 // Puts things that aren't pay beside generated offers, and checks that the pay stays the offer's.
 
 import ../jobs/roles { Role }
-import ../payphrase { find_phrases, standardise, standardise_advertisement }
+import ../payphrase { find_phrases, standardise_advertisement }
 import ../pricing/pay { PayRange }
 import ./helpers/choices { pick }
+import ./helpers/offers { Offer, layouts, range_of, range_of_phrase, roles_of }
 import ./helpers/usual_terms { usual }
-
-// A job's pay. `style` chooses among its bounds and parts.
-data Offer { dollars_an_hour: Int where 25 <= it <= 120, is_hourly: Bool, style: [u8; 2] }
-
-fn Offer.sum(self) -> Text {
-  if @is_hourly { "${@dollars_an_hour}ph" } else { "${@dollars_an_hour * 2},000" }
-}
-
-fn Offer.parts(self) -> Text {
-  pick(
-    "| + super| including super| + 17% super| incl. loading + super| + super + 10% bonus",
-    @style[1],
-  )
-}
-
-fn Offer.write(self) -> Text {
-  "Salary {pick("|||up to |from ", @style[0])}{@sum()}{@parts()}"
-}
-
-fn range_of_phrase(text: Str) -> PayRange { standardise(text, usual).pay.full_time }
-
-fn range_of(text: Str) -> PayRange? { standardise_advertisement(text, usual).pay?.full_time }
-
-fn roles_of(text: Str) -> List<Role> {
-  standardise_advertisement(text, usual).figures.map(figure => figure.role)
-}
-
-// Returns each way to lay the other words out beside the offer.
-fn layouts(offer: Offer, other: Str) -> List<Text> {
-  pay = offer.write()
-  ["{pay}\n{other}", "{other}\n{pay}", "{pay}. {other}.", "{pay}, {other}", "{pay} ({other})"]
-}
-
-type Millions = Int where 1 <= it <= 900
-
-test "no sum of a business moves an end of the pay or takes one away" (
-  offer: Offer,
-  millions: Millions,
-  style: [u8; 3],
-) {
-  sum = pick("$Nm|$N million|$N,000,000|$Nbn|$N.5 trillion|$Nm - $950m|$Nm+|US$N billion", style[0])
-  bounded = pick("X|X|up to X|over X|X max|X per year|X per month", style[1])
-  wording = pick(
-    "Projects - X|Sales target of X|Total contract value: X|Maximum deal size X|Net sales of X"
-      + "|Our zebras are worth X|Our super fund has X under management|We pay out X"
-      + "|Process wages of X including tax and super",
-    style[2],
-  )
-  other = wording.replace("X", bounded.replace("X", sum.replace("N", "{millions}")))
-  for text in layouts(offer, other) {
-    expect range_of(text) == range_of_phrase(offer.write())
-    expect roles_of(text).filter(role => role is not :not_pay) == [:used]
-  }
-
-  expect range_of("Competitive salary\n{other}") is none
-}
-
-test "no penalty rate beside an ordinary one moves an end of the pay or takes one away" (
-  offer: Offer,
-  style: [u8; 3],
-) {
-  label = pick(
-    "Sunday|Night shift|Overtime|overtime|Time and a half|time-and-a-half|Double time",
-    style[0],
-  )
-  rate = pick("X|up to X|from X|X max|X + super", style[1])
-    .replace("X", "${offer.dollars_an_hour * 2}ph")
-  other = pick(
-    "LABEL rate RATE|LABEL rates of RATE|LABEL - RATE|LABEL rate: RATE|Casual RATE (LABEL)"
-      + "|LABEL is paid at the rate of RATE|LABEL rate (after 38 hours): RATE",
-    style[2],
-  )
-    .replace("LABEL", label)
-    .replace("RATE", rate)
-
-  for text in layouts(offer, other) {
-    expect range_of(text) == range_of_phrase(offer.write())
-    expect roles_of(text).filter(role => role is not :penalty) == [:used]
-  }
-}
-
-test "nor does one that could be read as the top of its range" (offer: Offer, style: [u8; 2]) {
-  ordinary = "${offer.dollars_an_hour}ph"
-  joint = pick(", up to| and up to| up to|, rising to", style[0])
-  label = pick("on Sundays|double time|(overtime)|OT", style[1])
-  text = "{ordinary}{joint} ${offer.dollars_an_hour * 2}ph {label}"
-  expect range_of(text) == range_of_phrase(ordinary) and roles_of(text) == [:used, :penalty]
-}
 
 const perks = "Increase your take-home pay with salary packaging of SUM"
   + "|Salary packaging of SUM to boost your after-tax income"

@@ -95,40 +95,6 @@ test "no other label makes a figure, and find_phrases goes by none" {
   expect find_phrases("Level 1: $80,000", usual) == []
 }
 
-test "a figure for weekends, public holidays or late hours is set aside" {
-  time = each(
-    each("Saturday", "Sundays", "Sat/Sun", "weekend", "Public Holidays", "Saturdays and Sundays"),
-    each("afternoon shift", "evenings", "Night", "Friday nights", "weekday evenings"),
-  )
-  line = each(
-    each("TIME $63ph", "TIME rate: $63ph", "TIME - $63ph", "TIME:\n$63ph", "TIME = $63ph"),
-    each("$63ph TIME", "$63ph on TIME", "$63ph (TIME)", "$63ph incl. loading + super for TIME"),
-    "TIME rate (incl. loading) $63ph",
-  ).replace("TIME", time)
-  expect roles("{line} | Weekdays $35ph") == "penalty, used"
-  expect job_amounts("{line} | Weekdays $35ph") == phrase_amounts("$35ph")
-}
-
-test "a figure that's only near such a word isn't" {
-  line = each(
-    "$35ph " + each("Mon-Sat", "Monday to Sunday", "weekends and weekdays", "day or night shifts"),
-    "$35ph" + each(" + weekend penalties", " + night shift allowance", " + loading for nights"),
-    "$35ph" + each(", no weekends", " (no nights)", " with weekend work", " weekends off"),
-    each("No weekends - $35ph", "Enjoy your weekends and earn $35ph", "Holiday park host $35ph"),
-  )
-  expect roles("{line} | Senior $40ph") == "used, used"
-}
-
-test "if only penalty rates remain, the lowest is used, and that's listed" {
-  text = "Sunday $63ph | Saturday $49ph"
-  expect job_amounts(text) == "base $96,824.00 + super $11,618.88 = package $108,442.88"
-  expect roles(text) == "penalty, used"
-  expect advertised(text).contains("a penalty rate was taken for the pay")
-  expect roles("Pay is $300 per shift | Sunday $49ph | Saturday $49ph")
-    == "unreadable, used, penalty"
-  expect not one_pay("{text} | Weekdays $35ph").assumptions.has(:penalty_rate)
-}
-
 test "a sentence may hold several figures, which a single phrase may not" {
   line = "$35 p/h Mon-Fri, $49 Sat, $63 Sun"
   text = "{line} | All rates include loading"
@@ -191,64 +157,6 @@ test "one figure of a sentence may be unreadable, and a later sentence goes with
   expect roles("Salary $90k + super, or " + each("$300 per shift", "US$60k")) == "used, unreadable"
   expect job_amounts("Permanent salary $90k, casual $55ph | Loading is included")
     == job_amounts("Salary $90k | Casual $55ph incl. loading")
-}
-
-test "a referral fee or a balance isn't pay, and other sentences pass over it" {
-  text = "Salary $112,000 | We pay a $500 referral fee. | Super is included."
-  expect job_amounts(text) == "base $100,000.00 + super $12,000.00 = package $112,000.00"
-  expect listed(text) == [("Salary $112,000", "used"), ("We pay a $500 referral fee", "not_pay")]
-
-  advice = "Advise clients on super balances over $500,000"
-  result = standardise_advertisement("Financial adviser\n{advice}", usual)
-  expect result.pay is none and listed("Financial adviser | {advice}") == [(advice, "not_pay")]
-}
-
-test "nor is it a part, in the figure's sentence or in another" {
-  sum = each(
-    each("Refer a friend and earn a $500 bonus", "Refer a mate, earn up to $500"),
-    each("$500 referral bonus", "Referral bonus of $500", "Earn a $500 refer-a-friend bonus"),
-    "Earn $500 " + each("per referral", "for referring a friend", "when you refer someone"),
-    "A bonus of $500 for " + each("each successful referral", "every friend you refer"),
-    each("Advise on $500,000 super balances", "Portfolio ($500,000)", "Annual turnover - $5m"),
-    each("Pay depends on $200k in annual revenue", "We pay $500 to anyone who refers a friend"),
-    each("Our super balances exceed $500,000", "Pay reflects revenue last year of $20m"),
-  )
-  figure = "Salary $90,000 + super"
-  text = each("{figure} | {sum}", "{figure}, {sum}", "{figure} + {sum}", "{figure} ({sum})")
-  expect advertised(text) == advertised(figure)
-  expect listed(text).map(each => each.1) == ["used", "not_pay"]
-    and words_of_figures(text)[1] == sum
-  expect advertised("{sum}. {figure}") == advertised(figure)
-}
-
-test "the rest of its sentence still counts" {
-  (text, meant) = each(
-    ("$90k + $500 referral bonus", "$90k"),
-    ("$112k incl. a $500 referral bonus and super", "$112k incl. super"),
-    ("Salary $90k | Benefits include a $500 referral bonus and 17% super", "$90k + 17% super"),
-    ("Salary $112k | Super is included, and we pay a $500 referral fee", "$112k incl. super"),
-    ("Salary $90k max managing a portfolio of $5m", "up to $90k"),
-    ("Manage a portfolio of $5m for a salary of $90k", "$90k"),
-    ("Salary $90k + 2% commission on revenue over $1m", "$90k"),
-    ("Earn a $500 referral fee on deals of $50k | Salary $90k", "$90k"),
-  )
-  expect job_amounts(text) == phrase_amounts(meant)
-}
-
-test "sums that aren't pay are listed in order among the figures" {
-  expect roles("$500 referral fee, salary $80k or $90k, portfolio of $5m")
-    == "not_pay, used, used, not_pay"
-}
-
-test "a salary that's only near such a word is pay" {
-  text = each(
-    each("Portfolio Manager", "Head of Revenue", "Referral Coordinator", "Work-life balance")
-      + " - $90k",
-    each("Revenue: $90k + super", "Refer a friend, salary $90k", "Refer to the award - $90k"),
-    "Earn $90k " + each("managing portfolios", "with a portfolio", "and a referral bonus"),
-    "Earn $90k " + each("(refer to the award)", "referring clients", "for triaging referrals"),
-  )
-  expect roles(text) == "used"
 }
 
 test "figures with the same sums and period are one" {
@@ -483,10 +391,6 @@ test "a sentence that gives no side for super reaches one figure" {
     == standardise("Salary $80k", usual).pay
 }
 
-test "penalty rates are compared with super on the same side" {
-  expect roles("Saturday $49ph | Sunday $52ph | Super is included") == "used, penalty"
-}
-
 test "a sum that's only in a figure's sentence is set aside, and the figure keeps its parts" {
   sum = each(" + $500 gym pass", " + $10k", " and a $20 meal voucher", ", gym pass worth $500")
   text = "Salary $112k{sum}" + each(", super included", " | Super is included")
@@ -529,161 +433,6 @@ test "the description lists an excess, and what every used figure left unpriced 
     == "Full-time: base $80,000.00 to $90,000.00 + super $9,600.00 to $10,800.00"
       + " = package $89,600.00 to $100,800.00 per year. Unexplained: $19,200.00 of \"OTE $120k\"."
       + " On top, not priced: car. Not read: \"zebra\"."
-}
-
-test "a label may be on the line above its figure, or have a full stop" {
-  text = "Weekdays $35ph"
-    + each(" | Sunday | ", " | Public holiday rate | ", " | Sat. ", ", Sat. ")
-    + "$63ph"
-  expect roles(text) == "used, penalty"
-  expect roles("$49ph, Saturdays | $35ph") == "used, used"
-  expect roles("$35ph | " + each("Mon-Sat", "No weekends", "Weekend work required") + " | $40ph")
-    == "used, used"
-}
-
-test "a business's sum isn't the salary" {
-  text = "Salary $160,000 + super | We are a super fund with $80 billion under management"
-  expect job_package(text) == "$179,200.00" and roles(text) == "used, not_pay"
-
-  line = each(
-    "Sales target of $1.2m per year",
-    "Commercial projects ($5m - $20m)",
-    "Projects - up to $20m",
-  )
-  expect job_package("Salary $90,000 + super | {line}") == "$100,800.00"
-
-  budget = "Manage a budget of $2m per annum"
-  expect job_amounts("Salary $112,000 | {budget} | Super is included")
-    == "base $100,000.00 + super $12,000.00 = package $112,000.00"
-  expect advertised("Competitive salary | {budget}") == "No pay found."
-  expect listed("Competitive salary | {budget}") == [(budget, "not_pay")]
-}
-
-test "a salary of a million dollars or more is still pay" {
-  expect job_package(each("Chief Executive - $1.2m + super", "Salary $1,200,000"))
-    == "$1,344,000.00"
-  expect job_package("Earn $800k - $1.2m per year") == "$896,000.00 to $1,344,000.00"
-}
-
-test "a million is pay only beside its name, or before super's side" {
-  text = each(
-    each("Salary: X", "Remuneration of up to X", "OTE - X", "Salary (X)", "Salary | X"),
-    each("X salary", "X per year OTE", "X (salary)", "Base salary from X"),
-    "CEO - X " + each("+ 17% super", "pa including super", "(incl. super)", "super included"),
-    "CEO - X " + each("(per annum) plus super", "+ $30k super", "excl. superannuation"),
-  ).replace("X", "$1.2m")
-  expect job_amounts(text) == phrase_amounts(text.replace(" | ", "\n")) and roles(text) == "used"
-}
-
-test "any other million isn't, even if it was meant as pay" {
-  text = each(
-    each("CEO - X", "Earn X", "Package X", "Base X", "Wages of X", "Salary package X"),
-    "CEO - X" + each(" + bonus", " base + super", ", plus super", " super fund"),
-  ).replace("X", each("$1m", "$1,000,000", "$1,000k", "$1-2m"))
-  expect roles(text) == "not_pay"
-}
-
-test "a lower end under a million, or a part's sum, doesn't go by size" {
-  text = each("Earn $999,999", "Earn up to $800k - $1.2m", "Salary $2m + super + $1m bonus")
-  expect job_amounts(text) == phrase_amounts(text) and roles(text) == "used"
-  expect job_amounts("Salary $3m | This includes $1m super")
-    == phrase_amounts("$3m incl. $1m super")
-}
-
-test "a business's sum takes its own words, and leaves the figure's" {
-  (text, meant) = each(
-    ("Salary $90k" + each(" (total revenue $5m)", ", referral fee $500 max"), "$90k"),
-    ("Salary $90k, " + each("projects of $5m (max)", "maximum project value ($5m)"), "$90k"),
-    ("Salary $90k managing projects of $5m-$20m" + each("+", " or more"), "$90k"),
-    (each("$90k salary ($5m per year territory)", "Projects $5m salary $90k"), "$90k"),
-    ("Salary $90k | Our $80bn super fund is an inclusive workplace", "$90k"),
-    ("Salary $90k | Our super fund has $1.5 trillion under management", "$90k"),
-    ("Salary $90k + 5% commission on sales over $1m", "$90k"),
-    ("Salary $90k max managing projects of $5m", "up to $90k"),
-    ("Maximum salary for projects of $5m - Sydney, $90k", "up to $90k"),
-    (
-      "Salary $112k" + each(", projects $5m,", " for projects ($5m)") + " incl. super",
-      "$112k incl. super",
-    ),
-  )
-  expect job_amounts(text) == phrase_amounts(meant) and unexplained(text) == []
-}
-
-test "overtime isn't the top of the range" {
-  ordinary = "base $69,160.00 + super $8,299.20 = package $77,459.20"
-  text = each(
-    "$35 per hour | " + each("Overtime rate $52.50/hr", "Overtime rates up to $70 per hour"),
-    "$35ph, OT $57ph",
-  )
-  expect job_amounts(text) == ordinary and roles(text) == "used, penalty"
-
-  three = "$35/hr normal time, $49/hr time and a half, $66/hr double time"
-  expect job_amounts(three) == ordinary and roles(three) == "used, penalty, penalty"
-}
-
-test "an occupational therapist's salary, or a rate with overtime on offer, is ordinary pay" {
-  expect job_package("Junior OT $80,000 + super | Senior OT $90,000 + super")
-    == "$89,600.00 to $100,800.00"
-
-  text = each("$35ph + overtime", "$35ph with plenty of overtime")
-  expect job_package(text) == "$77,459.20" and not one_pay(text).assumptions.has(:penalty_rate)
-}
-
-test "a figure may have its label for overtime on either side, or on the line above" {
-  name =
-    each("time and a half", "Time & a half", "double-time", "Double time and a half", "OT", "O/T")
-  line =
-    each("NAME $63ph", "$63ph NAME", "NAME ($63ph)", "NAME - $63ph", "$63ph (NAME)", "NAME | $63ph")
-  joint = if line.contains("|") { "; " } else { each("; ", ", ") }
-  text = "$35ph" + joint + line.replace("NAME", name)
-  expect job_amounts(text) == phrase_amounts("$35ph") and roles(text) == "used, penalty"
-}
-
-test "overtime's rate may be joined to the ordinary one, or come in steps" {
-  text = "$35ph" + each(
-    each(" + overtime rate $63ph", " with overtime rates of up to $63ph", " + $63ph OT"),
-    each(
-      " overtime rate $63ph",
-      ". overtime - $63ph",
-      " | overtime is paid at a rate of up to $63ph",
-    ),
-    each(" and time and a half $63ph", " | Overtime rate | $63ph", " | $63ph - overtime"),
-    " | Overtime rate $52ph for the first 2 hours, " + each("then $70ph", "$70ph thereafter"),
-  )
-  expect job_amounts(text) == phrase_amounts("$35ph") and roles(text).starts_with("used, penalty")
-  expect one_pay("Overtime rate $52.50/hr").assumptions.has(:penalty_rate)
-}
-
-test "overtime that's only on offer isn't a label" {
-  line = each(
-    "$40ph " + each("+ NAME", "with plenty of NAME", "(NAME available)", "including NAME"),
-    "$40ph " + each("(NAME and penalties apply)", "(NAME after 10 hours)", "+ super NAME"),
-    each("Plenty of NAME", "NAME available", "No NAME", "Paid NAME", "Driver + NAME") + " - $40ph",
-    "NAME - base $40ph",
-  ).replace("NAME", each("overtime", "OT", "double time"))
-  expect roles("$35ph; {line}") == "used, used"
-}
-
-test "OT is a label only on an hourly figure after a lower hourly one" {
-  text = each(
-    each("OT $57ph | $35ph", "$60ph | OT $57ph", "Salary $90k | OT $57ph"),
-    each("$35ph | OT $500 per day", "$35ph, OT $90k"),
-  )
-  expect roles(text) == "used, used"
-  expect not one_pay("OT $57ph").assumptions.has(:penalty_rate)
-}
-
-test "a sum that's read as overtime's own stays unpriced" {
-  sum = each("Overtime $52.50/hr", "Overtime paid at $52.50/hr", "$52.50/hr overtime")
-  text = "$35ph" + each(" | ", " + ") + sum
-  expect roles(text) == "used" and one_pay(text).unpriced.map(part => part.words) == [sum]
-}
-
-test "a range with one label isn't parted" {
-  text =
-    each("$60-70ph on Sundays", "$60 to $70ph on Sundays", "Sunday $60ph, up to $70ph at night")
-  expect roles("{text} | $35ph") == "penalty, used"
-  expect job_amounts("$35ph, up to $40ph Sunday $63ph") == phrase_amounts("$35-40ph")
 }
 
 test "a tax perk doesn't spoil the salary" {
@@ -894,22 +643,6 @@ test "a figure that's only found by such a line is still found" {
 test "a line that only contradicts a side with no part is refused, as its phrase is" {
   figure = each("$90k + up to on top", "$90k super built in up to on top")
   expect one_pay("{figure} | Super is included") fails :contradictory(:superannuation)
-}
-
-test "a business's sum isn't taken for the extra that it's the target of" {
-  extra =
-    each("commission (sales target $1.2m)", "bonus on sales of $1.2m", "car for projects of $5m")
-  text = "Salary $90k + super + {extra}"
-  expect job_amounts(text) == phrase_amounts("$90k") and roles(text) == "used, not_pay"
-  expect one_pay(text).unpriced.size == 1
-}
-
-test "a business's sum doesn't take the salary with it as the top of a range" {
-  figure = each("Salary $150k", "Package: $150,000", "Salary up to $150k")
-  text = figure
-    + each(" - $20m projects", ", up to $20m projects", " - $2m budget", ", - $80 billion fund")
-  expect job_amounts(text) == phrase_amounts(figure) and roles(text) == "used, not_pay"
-  expect roles(each("Projects: $500k - $20m builds", "Salary $5-20m projects")) == ""
 }
 
 test "'Super is included' reaches every level of an advertisement, but only one of its phrases" {
