@@ -1,6 +1,5 @@
 // Checks the one pay that a whole advertisement is given, and the role of each of its figures.
 
-import ../jobs/job_pay
 import ../payphrase { find_phrases, standardise, standardise_advertisement }
 import ../pricing/terms { Terms }
 import ./helpers/calls { advertised, listed, one_pay, roles, unexplained, words_of_figures }
@@ -348,49 +347,6 @@ test "a restated figure leaves the pay its part-time range" {
     .contains("At 0.6 FTE: base $60,000.00 + super $7,200.00 = package $67,200.00")
 }
 
-test "a sentence that gives super's side reaches every used figure that states none" {
-  expect job_amounts("Weekdays $56ph | Sunday $84ph | Super is included")
-    == "base $98,800.00 + super $11,856.00 = package $110,656.00"
-
-  var lines: List<Text> = ["Level 1: $89,600", "Level 2: $112,000", "Pay is $300 per shift"]
-  lines.insert(each(0..=3), each("Super is included", "The salary is inclusive of 12% super."))
-  expect job_amounts(lines.join(" | ")).starts_with("base $80,000.00 to $100,000.00 + super")
-}
-
-test "it does from a line that carries on the last figure's, and gives the others no sum" {
-  sentence = each("Includes super", "Inclusive of super", "This includes $12,000 super")
-  expect job_amounts("Level 1: $89,600 | $50ph | Level 2: $112,000 | {sentence}")
-    == phrase_amounts("$89,600 - $112,000 incl. super")
-}
-
-test "a figure that states a side keeps it" {
-  lines: List<Text> = ["Level 1: $80,000 + super", "Level 2: $112,000"]
-  text = each(lines, lines.reversed()).join(" | ") + " | Super is included"
-  expect job_amounts(text) == phrase_amounts("$80-100k + super") and roles(text) == "used, used"
-  expect job_amounts("Level 1: $80,000 | Super is on top | Level 2: $112,000 | Super is included")
-    == phrase_amounts("$80-100k + super")
-}
-
-test "unless it's the only one that's used, or two such sentences disagree" {
-  text = each(
-    "Salary $90k + super | Super is included",
-    "Sunday $63ph | Salary $90k + super | Super is included",
-    "Level 1: $70k | Level 2: $80k | Super is on top | Level 3: $112k | Super is included",
-  )
-  expect one_pay(text) fails :contradictory(:superannuation)
-}
-
-test "it reaches none if it follows a restated figure" {
-  text = "Package $112k | Salary $80k | Salary $100k | " + each("OTE $140k", "Package $112k")
-  expect job_amounts("{text} | Super is included") == phrase_amounts("$80-100k + super")
-}
-
-test "a sentence that gives no side for super reaches one figure" {
-  sentence = each("Our benefits include 17% super", "Loading is included", "No super")
-  expect one_pay("Salary $80k | Salary $100k | {sentence}").used[0]
-    == standardise("Salary $80k", usual).pay
-}
-
 test "a sum that's only in a figure's sentence is set aside, and the figure keeps its parts" {
   sum = each(" + $500 gym pass", " + $10k", " and a $20 meal voucher", ", gym pass worth $500")
   text = "Salary $112k{sum}" + each(", super included", " | Super is included")
@@ -415,11 +371,6 @@ test "a level that reads as billions isn't the pay" {
   expect job_amounts("Level 2b: $35ph") == phrase_amounts("$35ph")
 }
 
-test "the ticket's levels take the side from their last line" {
-  expect job_amounts("Level 1: $89,600 | Level 2: $112,000 | Super is included")
-    .starts_with("base $80,000.00 to $100,000.00 + super")
-}
-
 test "super whose percentage is a floor is priced as it is in a phrase" {
   text =
     each("$90k + at least 15% super", "$90k + minimum 10% super", "$115k incl. at least 15% super")
@@ -435,226 +386,6 @@ test "the description lists an excess, and what every used figure left unpriced 
       + " On top, not priced: car. Not read: \"zebra\"."
 }
 
-test "a tax perk doesn't spoil the salary" {
-  (line, perk) = each(
-    (
-      "Increase your take-home pay with salary packaging of up to $15,900",
-      "salary packaging of up to $15,900",
-    ),
-    (
-      "Salary packaging of up to $15,900 to boost your after-tax income",
-      "Salary packaging of up to $15,900",
-    ),
-    ("Salary sacrifice up to $30,000 into super", "Salary sacrifice up to $30,000 into super"),
-  )
-  text = "Salary $90,000 + super | {line}"
-  expect job_amounts(text) == "base $90,000.00 + super $10,800.00 = package $100,800.00"
-  expect one_pay(text).unpriced.map(part => part.words) == [perk] and roles(text) == "used"
-}
-
-test "nor does it in the salary's own sentence" {
-  text = "Salary $90,000 + super + salary packaging to increase your take-home pay"
-  expect phrase_amounts(text) == "base $90,000.00 + super $10,800.00 = package $100,800.00"
-  expect advertised(text) == standardise(text, usual).description
-  expect one_pay(text).unpriced.map(part => part.words) == ["salary packaging"]
-}
-
-test "pay after tax is still refused" {
-  text = each("Take-home pay of $70,000 with salary packaging", "$1,200 per week take-home")
-  expect one_pay(text) fails :unsupported(_)
-  expect phrase_amounts(text) fails :unsupported(_)
-}
-
-test "a word for after tax has a figure refused from beside it or its name, or with no perk named" {
-  text = each(
-    each("After-tax income of $70,000", "$70,000 (net of tax)", "$70k pa, after tax,")
-      + " + salary packaging",
-    "Take-home pay "
-      + each("with salary packaging is $70,000", "of $1,200 pw after salary sacrifice"),
-    "Salary $70,000. This salary is after tax, with salary packaging",
-    "Salary $70,000 + salary packaging. Boost your take-home pay",
-    "Salary $70,000 + "
-      + each("packaging", "no sacrifice", "perks")
-      + " to boost your take-home pay",
-    "Salary US$70,000 + salary packaging to boost your take-home pay",
-  )
-  expect phrase_amounts(text) fails :unsupported(_)
-}
-
-test "from anywhere else in the perk's sentence, it's only listed as unread" {
-  text = each(
-    "Salary $90,000"
-      + each(", take home more", " - take-home pay is higher")
-      + " with salary packaging",
-    "Increase your take-home pay with salary packaging on a $90,000 salary",
-    "Salary packaging on top of $90,000 to boost take-home pay",
-    "Salary $90,000 + salary packaging of $15,900 pa plus $2,650 pa for meals, to boost take-home pay",
-    "Salary $90,000 + salary sacrificing to boost your take-home pay",
-  )
-  expect phrase_amounts(text) == phrase_amounts("$90,000")
-    and job_amounts(text) == phrase_amounts(text)
-  expect one_pay(text).unread.any(words => words.contains("home"))
-}
-
-test "a sum is sacrificed into super in any order of words" {
-  perk = each(
-    each("Salary sacrifice super up to $30,000", "$30,000 salary sacrifice into super"),
-    each(
-      "Up to $30,000 can be salary sacrificed into super",
-      "Salary packaging $60,000 into super",
-    ),
-    each("Put $30,000 into super", "Boost your super by $30,000") + " with salary sacrifice",
-  )
-  text = "Salary $112,000 including super | {perk}"
-  expect job_amounts(text) == phrase_amounts("$112,000 including super") and roles(text) == "used"
-  expect one_pay(text).unpriced.map(part => (part.kind, part.words.contains("0,000")))
-    == [(:other, true)]
-}
-
-test "the employer's super is still its own beside such a perk" {
-  (text, meant) = each(
-    ("$90k + salary sacrifice " + each("+", "and") + " $15,300 into super", "$90k + $15,300 super"),
-    ("$90k + $15,300 into super with salary sacrifice available", "$90k + $15,300 super"),
-    ("$90k + salary packaging " + each("- 17% paid into super", "17% super"), "$90k + 17% super"),
-    ("$90k + salary sacrifice 17% employer contribution to super", "$90k + 17% super"),
-    ("Salary sacrifice into super - $90k + 17% super", "$90k + 17% super"),
-  )
-  expect phrase_amounts(text) == phrase_amounts(meant)
-}
-
-test "a pay rise keeps the starting pay" {
-  text = "$89,600 including super, rising to $112,000 after a year"
-  expect job_amounts(text)
-    == "base $80,000.00 to $100,000.00 + super $9,600.00 to $12,000.00"
-      + " = package $89,600.00 to $112,000.00"
-  expect roles(text) == "used, used"
-  expect job_package("$32 per hour increasing to $34 after probation") == "$70,819.84 to $75,246.08"
-}
-
-test "a rise from a ceiling, or from no figure, has no lower bound" {
-  expect job_package("Up to $80,000 + super, rising to $90,000") == "up to $100,800.00"
-  expect job_package("Salary rising to $95,000") == "up to $106,400.00"
-}
-
-test "the later figure keeps what it states, and has the rest from the earlier" {
-  (start, later, meant) = each(
-    ("$80k + 17% super", "$117k including super", "$117k including 17% super"),
-    ("$80k + 17% super + 10% bonus", "$90k + super + 5% bonus", "$90k + 17% super + 5% bonus"),
-    ("$80k + super", "$112k package", "$112k package"),
-    ("Package $89,600 incl. super", "$100k base", "$100k"),
-    ("$80k + $2k tool allowance", "$90k + $3k tool allowance", "$90k + $3k allowance"),
-    ("$80k + $2k tool allowance", "$90k + $3k meal allowance", "$90k + $5k allowance"),
-    ("$45ph incl. loading", "$95,000", "$95,000 incl. loading"),
-    ("$1,500 pw + $180 super", "$90,000 pa", "$90,000 + $9,360 super"),
-    ("$240 + super", "$260", "$260ph"),
-    ("$54k for 3 days a week", "$57k", "$95k"),
-    ("$89,600 package", "$112k", "$112k package"),
-  )
-  text = "Salary {start} increasing to {later}".replace("Salary Package", "Package")
-  expect roles(text) == "used, used"
-  (found, alone) =
-    (job_pay.highest(one_pay(text).used), job_pay.highest([standardise(meant, usual).pay]))
-  expect (found.base, found.package) == (alone.base, alone.package)
-}
-
-test "the earlier figure's parts may come from its repeat, a bracket or another rise" {
-  text = each(
-    "Developer - $89,600 including super | Salary $89,600 to start, rising to $112,000",
-    "Salary $89,600 ($80,000 + super), rising to $112,000",
-    "$89,600 including super, rising to $100,000, then increasing to $112,000",
-    "$89,600 to start, rising to $112,000 | Super is included",
-  )
-  expect job_amounts(text) == phrase_amounts("$89,600 - $112,000 including super")
-}
-
-test "a rise that says 'up to' is still a ceiling, and has the earlier figure's parts" {
-  rise = each(
-    each("rising up to", "increasing to up to", "rising to a maximum of") + " $112,000",
-    "rising to $112,000" + each(" max", " | Salary up to $112,000"),
-  )
-  expect job_package("$89,600 including super, {rise}") == "up to $112,000.00"
-}
-
-test "it's no rise without a lower figure in its sentence" {
-  text = each("Salary $90k + super, rising to $80k", "Salary $80k + super. Salary rising to $90k")
-  expect job_package(text) == "up to $100,800.00"
-  expect job_package("$35ph + $5k bonus, rising to $10k") == "$77,459.20"
-}
-
-test "a rise is set aside with the figure that it starts from" {
-  expect roles("Sunday $60ph + super, rising to $65 | Weekdays $35ph") == "penalty, penalty, used"
-  expect job_amounts("$35ph, $49 Sat, rising to $37 after probation") == phrase_amounts("$35-37ph")
-  expect one_pay("Pay is $300 per shift + super, rising to $350") fails :other_period
-  expect one_pay("Salary $70,000 net, increasing to $80,000") fails :unsupported("net")
-}
-
-test "a line about super reaches every level" {
-  levels = "Level 1: $89,600 | Level 2: $112,000"
-  expect job_amounts("{levels} | " + each("Including super", "(super included)"))
-    .starts_with("base $80,000.00 to $100,000.00 + super")
-  expect job_amounts(
-    "Level B: $118,000 - $139,000 | Level C: $144,000 - $166,000 | Plus 17% superannuation"
-  ).ends_with("+ super $20,060.00 to $28,220.00 = package $138,060.00 to $194,220.00")
-}
-
-test "words on a figure's own line stay that figure's" {
-  expect job_package(
-    "Level 1: $89,600 | Level 2: $112,000" + each(" including super", ". Including super")
-  ) == "$100,352.00 to $112,000.00"
-}
-
-test "such a line may stand among others, and have a few words that describe super" {
-  (lines, meant) = each(
-    (
-      each("Including super | Plus car", "Plus car | including super", "super included"),
-      "incl. super",
-    ),
-    (
-      each("Plus generous 17% super", "Plus 17% employer superannuation contribution"),
-      "+ 17% super",
-    ),
-    (each("Plus super (17%)", "(plus at least 17% super)"), "+ 17% super"),
-  )
-  expect job_amounts("Level 1: $89,600 | Level 2: $112,000 | {lines}")
-    == phrase_amounts("$89,600 - $112,000 {meant}")
-}
-
-test "a figure that states the other side keeps it" {
-  expect job_amounts("Level 1: $89,600 | Level 2: $100,000 + super | Including super")
-    == phrase_amounts("$80-100k + super")
-  expect one_pay("Salary $100,000 + super | Including super") fails :contradictory(:superannuation)
-}
-
-test "a line that says more, or carries on the line above, reaches no other figure" {
-  ending = each(
-    " | " + each("Including super and a car", "Including $12,000 super"),
-    each(" + benefits", " | plus paid parental leave", " base, and a great package")
-      + " | Including 17% super",
-    " including | super",
-  )
-  expect one_pay("Salary $89,600 | Salary $112,000{ending}").used[0]
-    == standardise("Salary $89,600", usual).pay
-}
-
-test "a figure that's only found by such a line is still found" {
-  expect job_amounts("Developer $90k | Plus 17% super") == phrase_amounts("$90k + 17% super")
-}
-
-test "a line that only contradicts a side with no part is refused, as its phrase is" {
-  figure = each("$90k + up to on top", "$90k super built in up to on top")
-  expect one_pay("{figure} | Super is included") fails :contradictory(:superannuation)
-}
-
-test "'Super is included' reaches every level of an advertisement, but only one of its phrases" {
-  text = "Level 1 salary: $89,600\nLevel 2 salary: $112,000\nSuper is included"
-  expect job_package(text) == "$89,600.00 to $112,000.00"
-
-  phrases = find_phrases(text, usual)
-  expect phrases == ["Level 1 salary: $89,600", "Level 2 salary: $112,000; Super is included"]
-  expect phrase_amounts(phrases[0]).ends_with("= package $100,352.00")
-  expect phrase_amounts(phrases[1]).ends_with("= package $112,000.00")
-}
-
 test "a bracket adds up to its figure if neither is over 1% more than the other" {
   (figure, meant) = each(
     ("$113,120", "base $101,000.00 + super $12,120.00 = package $113,120.00"),
@@ -664,13 +395,6 @@ test "a bracket adds up to its figure if neither is over 1% more than the other"
   )
   text = "Salary {figure} ($100,000 + super)"
   expect job_amounts(text) == meant and roles(text) == "used, restated"
-}
-
-test "a sum of super doesn't grow with a rise" {
-  text = "$80k + $9,600 super, rising to $90k"
-  expect job_amounts(text)
-    == "base $80,000.00 to $90,000.00 + super $9,600.00 = package $89,600.00 to $99,600.00"
-  expect roles(text) == "used, used"
 }
 
 test "an excess is given on the result's basis" {

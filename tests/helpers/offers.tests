@@ -37,3 +37,9 @@ pub fn layouts(offer: Offer, other: Str) -> List<Text> {
   pay = offer.write()
   ["{pay}\n{other}", "{other}\n{pay}", "{pay}. {other}.", "{pay}, {other}", "{pay} ({other})"]
 }
+
+// Returns none if the advertisement is refused.
+pub fn range_and_roles(text: Str) -> (PayRange?, List<Role>)? {
+  result = standardise_advertisement(text, usual) catch _ { return none }
+  (result.pay?.full_time, result.figures.map(figure => figure.role))
+}
