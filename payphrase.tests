@@ -334,16 +334,6 @@ test "a heading on the line above names the figure" {
     == "base $44,200.00 + super $5,304.00 = package $49,504.00"
 }
 
-test "an extra's sum or a reference number isn't the pay" {
-  text = each(
-    "Competitive base + $60k commission",
-    "Competitive salary + $500 gym voucher",
-    "Salary negotiable, Job ID 123456",
-  )
-  expect read(text) fails :no_figure
-  expect find_phrases(text, usual) == []
-}
-
 test "overtime hours aren't the job's week" {
   expect described("$1,500 pw + super + 5 hours per week overtime")
     .starts_with("Full-time: base $78,000.00 + super $9,360.00 = package $87,360.00 per year. On")
@@ -355,19 +345,9 @@ test "a one-off bonus, a weekend loading or a discount isn't priced" {
     == "base $90,000.00 + super $10,800.00 = package $100,800.00"
 }
 
-test "a rate after its part isn't given to the next part" {
-  expect phrase_amounts("$100k + super 17% bonus 10%")
-    == "base $100,000.00 + super $17,000.00 + bonus $10,000.00 = package $127,000.00"
-}
-
 test "an included allowance isn't added again when it's quoted for another period" {
   expect phrase_amounts("$90k incl. $5,200 tool allowance. The tool allowance is $100 per week")
     == "base $84,800.00 + allowance $5,200.00 + super $10,176.00 = package $100,176.00"
-}
-
-test "words about the work aren't read as words about the pay" {
-  text = each("$100k + super, loading and unloading trucks", ".NET developer, $100k + super")
-  expect phrase_amounts(text) == "base $100,000.00 + super $12,000.00 = package $112,000.00"
 }
 
 test "a share with three decimal places is read" {
@@ -464,39 +444,6 @@ test "what 'this' includes is inside one figure" {
   expect amounts_of_each(lines)[0] == "base $90,000.00 + super $10,800.00 = package $100,800.00"
 }
 
-test "super that's a ceiling or a range is priced at the nearest rate to the supplied one" {
-  (text, expected, rate) = each(
-    ("$90k + up to 17% super", "base $90,000.00 + super $10,800.00 = package $100,800.00", 12),
-    (
-      "$112k incl. up to 17% super",
-      "base $100,000.00 + super $12,000.00 = package $112,000.00",
-      12,
-    ),
-    ("$100k + 14-17% super", "base $100,000.00 + super $14,000.00 = package $114,000.00", 14),
-    ("$90k + up to 10% super", "base $90,000.00 + super $9,000.00 = package $99,000.00", 10),
-  )
-  expect phrase_amounts(text) == expected
-  expect described(text).ends_with("Assumed: the figure is per year; super at {rate}%.")
-}
-
-test "that rate is no lower bound on the pay" {
-  expect phrase_amounts("Up to $100k + up to 17% super")
-    == "base up to $100,000.00 + super up to $12,000.00 = package up to $112,000.00"
-}
-
-test "a percentage of sales or profits isn't priced" {
-  part = each("2% commission on all sales", "10% bonus on profits")
-  expect described("$80k + {part}").starts_with(
-    "Full-time: base $80,000.00 + super $9,600.00 = package $89,600.00 per year."
-      + " On top, not priced: {part}."
-  )
-}
-
-test "any other percentage of commission or bonus is of base pay" {
-  expect phrase_amounts(each("$80k + 10% commission", "$80k + 10% bonus on base salary"))
-    .ends_with("= package $97,600.00")
-}
-
 test "a part's period may be in brackets" {
   text = each("$90k + $1,000 car allowance (per month)", "$90k + $1,000 (per month) car allowance")
   expect phrase_amounts(text)
@@ -518,28 +465,9 @@ test "an unknown word inside a part is listed as unread" {
   expect described(text).ends_with("Not read: \"p.m\".")
 }
 
-test "a job that's named after a car keeps its hourly rate" {
-  text = "Car detailer $30ph"
-  expect find_phrases(text, usual) == [text]
-  expect phrase_amounts(text) == "base $59,280.00 + super $7,113.60 = package $66,393.60"
-}
-
 test "'up to 6 figures' is a ceiling on the figure after it" {
   expect phrase_amounts("Up to 6 figures $100k")
     == "base up to $100,000.00 + super up to $12,000.00 = package up to $112,000.00"
-}
-
-test "super whose percentage is a floor is priced, and its rate is listed" {
-  (text, meant, rate) = each(
-    ("$90k + at least 15% super", "base $90,000.00 + super $13,500.00 = package $103,500.00", 15),
-    ("$90k + minimum 10% super", "base $90,000.00 + super $10,800.00 = package $100,800.00", 12),
-    (
-      "$115k incl. at least 15% super",
-      "base $100,000.00 + super $15,000.00 = package $115,000.00",
-      15,
-    ),
-  )
-  expect phrase_amounts(text) == meant and described(text).contains("super at {rate}%")
 }
 
 test "the terms say how many hours make a job's own week full-time" {

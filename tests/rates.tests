@@ -3,7 +3,8 @@
 import ../payphrase { standardise }
 import ../phrase { Percent }
 import ../pricing/terms { Terms }
-import ./helpers/calls { read_either_way }
+import ./helpers/calls { advertised, described, read_either_way }
+import ./helpers/results { phrase_amounts }
 import ./helpers/usual_terms { usual }
 
 type Percentage = Int where 1 <= it <= 30
@@ -124,4 +125,75 @@ test "a percentage is still of base pay when sales are only near it" {
   )
   expect read_either_way("Salary $80k + {part}").pay.full_time
     == standardise("$80k + 10% bonus", usual).pay.full_time
+}
+
+test "super that's a ceiling or a range is priced at the nearest rate to the supplied one" {
+  (text, expected, rate) = each(
+    ("$90k + up to 17% super", "base $90,000.00 + super $10,800.00 = package $100,800.00", 12),
+    (
+      "$112k incl. up to 17% super",
+      "base $100,000.00 + super $12,000.00 = package $112,000.00",
+      12,
+    ),
+    ("$100k + 14-17% super", "base $100,000.00 + super $14,000.00 = package $114,000.00", 14),
+    ("$90k + up to 10% super", "base $90,000.00 + super $9,000.00 = package $99,000.00", 10),
+  )
+  expect phrase_amounts(text) == expected
+  expect described(text).ends_with("Assumed: the figure is per year; super at {rate}%.")
+}
+
+test "that rate is no lower bound on the pay" {
+  expect phrase_amounts("Up to $100k + up to 17% super")
+    == "base up to $100,000.00 + super up to $12,000.00 = package up to $112,000.00"
+}
+
+test "super whose percentage is a floor is priced, and its rate is listed" {
+  (text, meant, rate) = each(
+    ("$90k + at least 15% super", "base $90,000.00 + super $13,500.00 = package $103,500.00", 15),
+    ("$90k + minimum 10% super", "base $90,000.00 + super $10,800.00 = package $100,800.00", 12),
+    (
+      "$115k incl. at least 15% super",
+      "base $100,000.00 + super $15,000.00 = package $115,000.00",
+      15,
+    ),
+  )
+  expect phrase_amounts(text) == meant and described(text).contains("super at {rate}%")
+}
+
+test "super whose percentage is a floor is priced as it is in a phrase" {
+  text =
+    each("$90k + at least 15% super", "$90k + minimum 10% super", "$115k incl. at least 15% super")
+  expect advertised(text) == standardise(text, usual).description
+}
+
+test "a percentage of sales or profits isn't priced" {
+  part = each("2% commission on all sales", "10% bonus on profits")
+  expect described("$80k + {part}").starts_with(
+    "Full-time: base $80,000.00 + super $9,600.00 = package $89,600.00 per year."
+      + " On top, not priced: {part}."
+  )
+}
+
+test "any other percentage of commission or bonus is of base pay" {
+  expect phrase_amounts(each("$80k + 10% commission", "$80k + 10% bonus on base salary"))
+    .ends_with("= package $97,600.00")
+}
+
+test "a rate after its part isn't given to the next part" {
+  expect phrase_amounts("$100k + super 17% bonus 10%")
+    == "base $100,000.00 + super $17,000.00 + bonus $10,000.00 = package $127,000.00"
+}
+
+test "each part in a list with no commas keeps its own rate" {
+  parts = [
+    ("super", "17%"),
+    ("bonus", "10%"),
+    ("leave loading", "20%"),
+    ("commission", "5%"),
+  ].first_items(each(2..=4))
+  is_rate_first = each(false, true)
+  entries =
+    parts.map(((name, rate)) => if is_rate_first { "{rate} {name}" } else { "{name} {rate}" })
+  expect read_either_way("$100k + {entries.join(each(" ", "\n"))}").pay.full_time
+    == standardise("$100k + {entries.join(" + ")}", usual).pay.full_time
 }

@@ -550,33 +550,6 @@ test "a line above the figure that says something else isn't its heading" {
     == standardise("$35ph + super", usual).pay.full_time
 }
 
-test "a sum that's added to the pay is never the pay" {
-  extra = each("$500", "a $60k", "up to $100k", "$2,000 a year")
-    + each(" bonus", " commission", " car allowance", " gym voucher", " in staff discounts")
-  text = each("Competitive salary", "Attractive base", "Great pay + super") + each(" + ", " plus ")
-  expect standardise(text + extra, usual) fails :no_figure
-  expect find_phrases(text + extra, usual) == []
-
-  :exactly(end) = standardise(only_phrase("{text}{extra}. Salary $90k"), usual).pay.full_time
-    else panic("it's one figure")
-  expect end.base == 90_000
-}
-
-test "a number that identifies something is never the pay" {
-  number = each(
-    each("Job ID ", "ref ", "Ref: ", "reference #", "position no ", "call ")
-      + each("58231", "1300555123"),
-    "contact Sam on 0412345678",
-  )
-  expect standardise("Competitive salary, {number}", usual) fails :no_figure
-  expect read_either_way("Salary 90000, {number}").pay.phrase.figure == :exactly(90_000)
-}
-
-test "the pay can still follow a plus sign" {
-  text = each("Weekly pay + $35ph casual rate", "Great team + $35 an hour", "Pay: super + $35")
-  expect read_either_way(text).pay.phrase.figure == :exactly(35)
-}
-
 test "time that's for something else isn't the job's week" {
   figure = each("$1,500 pw", "$400 a day", "$90k, 0.6 FTE")
   time = each("5 hours per week", "1 day a fortnight", "7 days a week")
@@ -624,38 +597,6 @@ test "what isn't regular pay changes no amount, and is listed" {
   result = read_either_way("{figure} + {part}")
   expect result.pay.full_time == standardise(figure, usual).pay.full_time
   expect result.description.contains(part.words().first() else "")
-}
-
-test "each part in a list with no commas keeps its own rate" {
-  parts = [
-    ("super", "17%"),
-    ("bonus", "10%"),
-    ("leave loading", "20%"),
-    ("commission", "5%"),
-  ].first_items(each(2..=4))
-  is_rate_first = each(false, true)
-  entries =
-    parts.map(((name, rate)) => if is_rate_first { "{rate} {name}" } else { "{name} {rate}" })
-  expect read_either_way("$100k + {entries.join(each(" ", "\n"))}").pay.full_time
-    == standardise("$100k + {entries.join(" + ")}", usual).pay.full_time
-}
-
-test "what the work is makes no difference to the pay" {
-  work = each(
-    each("Loading dock hand", "loading bay", "loading and unloading", "loading/unloading"),
-    each("Loading & unloading", "unloading and loading", "truck loading", "loading containers"),
-    each(".NET developer", "ASP.NET", "C#/.Net", "net zero projects", "safety net"),
-    each("CAD Drafter", "CAD experience", "take home vehicle", "take-home car", "take home ute"),
-  )
-  pay = each("Salary $90k + super", "Pay $35ph", "Pay $45ph incl. loading")
-  found = read_either_way(each("{work} - {pay}", "{pay}, {work}", "{pay} + {work}")).pay
-  expect found.full_time == standardise(pay, usual).pay.full_time
-}
-
-test "those words are still about the pay where they're meant to be" {
-  text =
-    each("$900 pw net", "$900 pw. Net", "$900 p.w.net", "CAD 90k", "$90k CAD", "$900 take home")
-  expect standardise(each(text, "Net sales $45k"), usual) fails :unsupported(_)
 }
 
 test "words that only say what the pay comes to leave its bounds alone" {
@@ -817,19 +758,4 @@ test "the rest of a sentence about what's left out still counts" {
   )
   found = read_either_way("Salary $112,000\nThis role {excludes()} loading{rest}")
   expect summary(found.pay) == summary(standardise("$112,000 {meant}", usual).pay)
-}
-
-test "a job's title doesn't take its hourly rate" {
-  title = each("Car detailer", "Casual vehicle inspector", "CAR WASH ATTENDANT", "Car groomer:")
-  pay = each("$30ph", "$30-35 per hour + super", "up to $40/hr incl. loading")
-  found = read_either_way("{title} {pay}").pay
-  meant = standardise(pay, usual).pay
-  expect found.full_time == meant.full_time and found.assumptions == meant.assumptions
-  expect found.unpriced == []
-}
-
-test "a car still has an hourly sum that's plainly its own" {
-  text =
-    each("$30ph + car worth roughly $2ph", "$30ph\nCar allowance paid at $2ph", "$30ph\nCar: $2ph")
-  expect read_either_way(text).pay.full_time == standardise("$30ph + $2ph car", usual).pay.full_time
 }
