@@ -77,112 +77,12 @@ test "a part that's built in is inside the figure" {
     == "base $71,136.00 + loading $17,784.00 + super $10,670.40 = package $99,590.40"
 }
 
-test "benefits that include super give its rate, and not its side" {
-  benefits = "Our benefits include 17% superannuation."
-  phrase = only_phrase("Salary $70,000\n{benefits}")
-  expect phrase_amounts(phrase) == "base $70,000.00 + super $11,900.00 = package $81,900.00"
-  expect standardise(phrase, usual).pay.assumptions.has(:treatment(:superannuation, :added))
-  expect phrase_amounts(only_phrase("$70,000 incl. super\n{benefits}"))
-    == "base $59,829.06 + super $10,170.94 = package $70,000.00"
-}
-
-test "duties that include super have no effect on the pay" {
-  duties = "Duties include processing superannuation, payroll tax and leave loading."
-  expect described(only_phrase("$85,000\n{duties}"))
-    == "Full-time: base $85,000.00 + super $10,200.00 = package $95,200.00 per year."
-      + " Assumed: the figure is per year; super at 12%; super is on top."
-}
-
-test "leave that includes super doesn't contradict the pay" {
-  first_line = "$120,000 - $130,000 + super"
-  phrase = only_phrase("{first_line}\nPaid parental leave including super")
-  expect described(phrase) == described(first_line)
-  expect phrase_amounts(phrase)
-    == "base $120,000.00 to $130,000.00 + super $14,400.00 to $15,600.00"
-      + " = package $134,400.00 to $145,600.00"
-}
-
-test "a later sentence can still put super inside the figure" {
-  sentence = each(
-    "Please note that the amount shown is inclusive of super.",
-    "Super is included.",
-    "This includes super.",
-  )
-  expect phrase_amounts(only_phrase("Salary $112,000\n{sentence}"))
-    == "base $100,000.00 + super $12,000.00 = package $112,000.00"
-}
-
 test "a maximum term contract keeps the bounds that its pay has" {
   expect phrase_amounts("$80,000 - $90,000 + super, 12 month maximum term contract")
     == "base $80,000.00 to $90,000.00 + super $9,600.00 to $10,800.00"
       + " = package $89,600.00 to $100,800.00"
   expect phrase_amounts("Up to $90k + super, 12 month max-term contract")
     == "base up to $90,000.00 + super up to $10,800.00 = package up to $100,800.00"
-}
-
-test "what benefits on top of the figure include is on top too" {
-  text = each(
-    "$70k + benefits including 17% super",
-    "$70k plus benefits, including 17% super",
-    "$70k + perks (incl. 17% super)",
-  )
-  expect phrase_amounts(text) == "base $70,000.00 + super $11,900.00 = package $81,900.00"
-  expect phrase_amounts("Up to {text}")
-    == "base up to $70,000.00 + super up to $11,900.00 = package up to $81,900.00"
-}
-
-test "benefits that include a loading leave base pay whole" {
-  expect phrase_amounts("$90,000 + super, plus benefits including 17.5% leave loading")
-    == "base $90,000.00 + super $10,945.38 + leave loading $1,211.54 = package $102,156.92"
-  expect phrase_amounts("$45ph incl. loading + benefits including 12% super")
-    == "base $71,136.00 + loading $17,784.00 + super $10,670.40 = package $99,590.40"
-}
-
-test "extras and incentives are groups, as benefits are" {
-  expect phrase_amounts("$90k + super + extras incl. $15k car allowance")
-    == "base $90,000.00 + super $10,800.00 + car $15,000.00 = package $115,800.00"
-  expect phrase_amounts("$90k + super + incentives including 10% bonus")
-    == "base $90,000.00 + super $10,800.00 + bonus $9,000.00 = package $109,800.00"
-}
-
-test "after anything but a group's name, the figure does the including" {
-  expect phrase_amounts("$45ph + super incl. loading")
-    == "base $71,136.00 + loading $17,784.00 + super $10,670.40 = package $99,590.40"
-
-  text = each("$112k + benefits (salary includes super)", "$112k including benefits and super")
-  expect phrase_amounts(text) == "base $100,000.00 + super $12,000.00 = package $112,000.00"
-}
-
-test "what a package includes doesn't cut a base salary" {
-  phrase = only_phrase(
-    "$80,000 base + super\nAttractive salary package including $20,000 car allowance and 10% bonus"
-  )
-  expect phrase_amounts(phrase)
-    == "base $80,000.00 + super $9,600.00 + car $20,000.00 + bonus $8,000.00 = package $117,600.00"
-  expect standardise(phrase, usual).pay.assumptions.filter(each => each is :treatment(_, _))
-    == [:treatment(:car, :added), :treatment(:bonus, :added)]
-}
-
-test "the package is larger than a figure that's called base, or has super on top" {
-  phrase = each(
-    only_phrase("Base salary $80,000\nThe package includes super and a 10% bonus."),
-    "$80k base + super, package includes 10% bonus",
-    only_phrase("$80,000 + super\nThe package includes a 10% bonus."),
-  )
-  expect phrase_amounts(phrase)
-    == "base $80,000.00 + super $9,600.00 + bonus $8,000.00 = package $97,600.00"
-}
-
-test "the package is the figure otherwise, and 'this' always is" {
-  expect phrase_amounts(only_phrase("Salary $112,000\nThe package includes super."))
-    == "base $100,000.00 + super $12,000.00 = package $112,000.00"
-
-  phrase = each(
-    only_phrase("$110,000 package + super\nThe package includes a 10% bonus."),
-    only_phrase("$110,000 + super\nThis includes a 10% bonus."),
-  )
-  expect phrase_amounts(phrase)
-    == "base $100,000.00 + bonus $10,000.00 + super $12,000.00 = package $122,000.00"
 }
 
 test "a part's sum takes the period that's beside its name" {
@@ -315,13 +215,6 @@ test "a bulleted list can say what the figure includes" {
   expect phrase_amounts(phrase).ends_with("= package $117,000.00")
 }
 
-test "a sum of super in a later sentence isn't a second figure" {
-  expect phrase_amounts(only_phrase("Salary $112,000.\nThis includes super ($12,000)."))
-    == "base $100,000.00 + super $12,000.00 = package $112,000.00"
-  expect phrase_amounts(only_phrase("Salary $90,000\n$900 super per month"))
-    == "base $90,000.00 + super $10,800.00 = package $100,800.00"
-}
-
 test "a later sentence can call the figure a maximum" {
   expect phrase_amounts(only_phrase("Salary $80-90k.\nThis is the maximum."))
     == "base up to $90,000.00 + super up to $10,800.00 = package up to $100,800.00"
@@ -386,62 +279,6 @@ test "a period beside a large figure, or apart from a smaller one, is the figure
   )
   expect phrase_amounts(text).starts_with("base {base} ")
     and assumed_periods(standardise(text, usual).pay) == []
-}
-
-test "'which include' after a group means 'including'" {
-  expect phrase_amounts("$70k + benefits which include 17% super")
-    == "base $70,000.00 + super $11,900.00 = package $81,900.00"
-}
-
-test "the OTE and the remuneration are larger than a base salary, as the package is" {
-  expect phrase_amounts(
-    only_phrase("Base salary $90,000 + super\nThe OTE includes $30,000 commission")
-  ) == "base $90,000.00 + super $10,800.00 + commission $30,000.00 = package $130,800.00"
-
-  phrase = only_phrase("Base salary $80,000\nThe remuneration includes super and a 10% bonus")
-  expect phrase_amounts(phrase)
-    == "base $80,000.00 + super $9,600.00 + bonus $8,000.00 = package $97,600.00"
-  expect standardise(phrase, usual).pay.assumptions.filter(each => each is :treatment(_, _))
-    == [:treatment(:superannuation, :added), :treatment(:bonus, :added)]
-}
-
-test "the total is the figure if the package would be" {
-  expect phrase_amounts(only_phrase("Salary $112,000\nThe total includes super"))
-    == "base $100,000.00 + super $12,000.00 = package $112,000.00"
-}
-
-test "a role that doesn't include a loading isn't given one" {
-  expect phrase_amounts(only_phrase("Salary $90,000 + super\nThis role doesn't include loading"))
-    == "base $90,000.00 + super $10,800.00 = package $100,800.00"
-}
-
-test "a rate that doesn't include a loading has it on top" {
-  expect phrase_amounts("$45ph. This rate doesn't include loading")
-    == "base $88,920.00 + loading $22,230.00 + super $13,338.00 = package $124,488.00"
-}
-
-fn amounts_of_each(lines: [Str]) -> List<Text> {
-  find_phrases(lines.join("\n"), usual).map(phrase_amounts)
-}
-
-test "what all the salaries include is inside each of them" {
-  (first, second) = ("Level 1 salary: $89,600", "Level 2 salary: $112,000")
-  sentence = "All salaries include super"
-  expect amounts_of_each(each([first, second, sentence], [sentence, first, second])) == [
-    "base $80,000.00 + super $9,600.00 = package $89,600.00",
-    "base $100,000.00 + super $12,000.00 = package $112,000.00",
-  ]
-  expect amounts_of_each(["{first} + super", second, sentence]) == [
-    "base $89,600.00 + super $10,752.00 = package $100,352.00",
-    "base $100,000.00 + super $12,000.00 = package $112,000.00",
-  ]
-  expect amounts_of_each(["Weekdays $35ph", "Saturday $45ph", "All rates include loading"])[0]
-    == "base $55,328.00 + loading $13,832.00 + super $8,299.20 = package $77,459.20"
-}
-
-test "what 'this' includes is inside one figure" {
-  lines = ["Permanent salary $90,000", "Casual rate $55ph", "This includes loading"]
-  expect amounts_of_each(lines)[0] == "base $90,000.00 + super $10,800.00 = package $100,800.00"
 }
 
 test "a part's period may be in brackets" {

@@ -2,7 +2,7 @@
 // meant for it.
 
 import ../payphrase { find_phrases, standardise }
-import ./helpers/results { summary }
+import ./helpers/results { phrase_amounts, summary }
 import ./helpers/usual_terms { usual }
 
 fn summary_of(phrase: Str) -> Text { summary(standardise(phrase, usual).pay) }
@@ -103,4 +103,28 @@ test "any other sentence leaves an earlier figure alone" {
   )
   expect summaries(["Permanent salary $90,000", "Casual rate $55ph", sentence])[0]
     == summary_of("$90,000")
+}
+
+fn amounts_of_each(lines: [Str]) -> List<Text> {
+  find_phrases(lines.join("\n"), usual).map(phrase_amounts)
+}
+
+test "what all the salaries include is inside each of them" {
+  (first, second) = ("Level 1 salary: $89,600", "Level 2 salary: $112,000")
+  sentence = "All salaries include super"
+  expect amounts_of_each(each([first, second, sentence], [sentence, first, second])) == [
+    "base $80,000.00 + super $9,600.00 = package $89,600.00",
+    "base $100,000.00 + super $12,000.00 = package $112,000.00",
+  ]
+  expect amounts_of_each(["{first} + super", second, sentence]) == [
+    "base $89,600.00 + super $10,752.00 = package $100,352.00",
+    "base $100,000.00 + super $12,000.00 = package $112,000.00",
+  ]
+  expect amounts_of_each(["Weekdays $35ph", "Saturday $45ph", "All rates include loading"])[0]
+    == "base $55,328.00 + loading $13,832.00 + super $8,299.20 = package $77,459.20"
+}
+
+test "what 'this' includes is inside one figure" {
+  lines = ["Permanent salary $90,000", "Casual rate $55ph", "This includes loading"]
+  expect amounts_of_each(lines)[0] == "base $90,000.00 + super $10,800.00 = package $100,800.00"
 }

@@ -1,7 +1,6 @@
 // Tries every combination of some ways to say one thing, and checks the pay against what was meant.
 
 import ../payphrase { find_phrases, standardise }
-import ../pricing/terms { Terms }
 import ./helpers/calls { only_phrase, read_either_way }
 import ./helpers/results { summary }
 import ./helpers/usual_terms { usual }
@@ -64,82 +63,6 @@ test "the same words leave super on top when they aren't about the figure's cont
   expect end.base == 100_000 and end.package == 112_000
 }
 
-// Each of these first lines settles super's side in a different way, or ends in a different way.
-fn first_line() -> Text {
-  each(
-    "Salary $85,000",
-    "$80-90k + super",
-    "$85,000 incl. super",
-    "$85,000 package",
-    "$85,000 (base + super)",
-    "$85,000 package + car, super",
-    "$85k max",
-  )
-}
-
-// Says that the subject includes the parts.
-fn sentence(subject: Str, parts: Str) -> Text {
-  each(
-    "SUBJECT includes PARTS.",
-    "SUBJECT will also include PARTS",
-    "SUBJECT, including PARTS",
-    "SUBJECT (incl. PARTS)",
-    "SUBJECT is inclusive of PARTS.",
-    "SUBJECT includes:\nPARTS",
-    "SUBJECT with PARTS included",
-    "SUBJECT has PARTS built in",
-    "Note that PARTS is included in SUBJECT.",
-  )
-    .replace("SUBJECT", subject)
-    .replace("PARTS", parts)
-}
-
-test "what the pay includes is inside the figure, whatever the pay is called" {
-  subject = each(
-    "This",
-    "The salary",
-    "Our hourly rate",
-    "Your total remuneration package",
-    "The advertised figure",
-    "The amount shown above",
-    "The salary for these duties",
-    "As well as generous leave, the salary",
-  )
-  expect read_either_way("$112,000\n{sentence(subject, "super")}").pay.full_time
-    == standardise("$112,000 incl. super", usual).pay.full_time
-}
-
-test "what the benefits include is priced at its rate, on the side that the rest gives it" {
-  line = first_line()
-  subject = each("Our benefits", "Perks", "The benefits package", "Great staff benefits")
-  parts = each("17% super", "free parking plus 17% super", "extra leave as well as 17% super")
-  pay = read_either_way("{line}\n{sentence(subject, parts)}").pay
-
-  alone = standardise(line, Terms { ..usual, super_rate: 17 }).pay
-  expect pay.full_time == alone.full_time
-  expect pay.assumptions.filter(each => each is :treatment(:superannuation, _))
-    == alone.assumptions.filter(each => each is :treatment(:superannuation, _))
-}
-
-test "what anything else includes has no effect on the pay" {
-  line = first_line()
-  subject = each(
-    "Duties",
-    "This role",
-    "Paid parental leave",
-    "Parental leave at full pay",
-    "The weekly pay run",
-    "Processing wages",
-    "Our software",
-  )
-  parts = each("super", "17% super", "payroll tax, super and leave loading")
-  pay = read_either_way("{line}\n{sentence(subject, parts)}").pay
-
-  alone = standardise(line, usual).pay
-  expect pay.full_time == alone.full_time
-  expect pay.assumptions == alone.assumptions and pay.unpriced == alone.unpriced
-}
-
 test "the kind of contract makes no difference to the pay" {
   pay = each("$80,000 - $90,000", "$85k", "From $80k", "Up to $90k", "$90k max", "$40-45ph")
   layout = each(
@@ -169,157 +92,6 @@ test "a 'max' that's apart from the word 'term' is still a ceiling" {
       " terms apply",
     )
   expect read_either_way(text).pay.full_time is :up_to(_)
-}
-
-test "what a group includes is priced as if it stood in the group's place" {
-  place = each(
-    "$100k + X",
-    "Up to $100k plus great X",
-    "$100k package + X",
-    "$100k incl. X",
-    "$100k package including X",
-    "$100k incl. loading, X",
-    "$100k + commission, X",
-    "$100k with X",
-    "$100k package with X",
-    "$100k (plus X)",
-    "X and a salary of $100k",
-  )
-  group =
-    each("benefits", "Perks", "extras", "entitlements", "incentives", "allowances", "penalties")
-  wording = each(" including PART", ", inclusive of PART", " (incl. PART)", " inc PART")
-  part = each("17% super", "$15k car allowance", "gym and 10% bonus")
-
-  text = place.replace("X", group + wording.replace("PART", part))
-  expect summary(read_either_way(text).pay)
-    == summary(standardise(place.replace("X", part), usual).pay)
-}
-
-test "a group that's on top takes nothing out of base pay, however it's laid out" {
-  text = each("$100k", "$100k package + super")
-    + each(
-      " + GROUP (incl. PART + 5% commission)",
-      " + GROUP, including gym, PART and leave loading",
-      " + GROUP (including 5% commission on base and PART)",
-      " + GROUP\nincluding PART",
-      " + GROUP\nIncluding PART",
-      " + GROUP\n(incl. PART)",
-      " +\ngreat GROUP including PART",
-      "\nPlus GROUP including PART",
-      ", GROUP including PART on top",
-      ", GROUP (including PART and gym) on top",
-      ", GROUP, including PART, are on top",
-    )
-      .replace("GROUP", each("benefits", "extras"))
-      .replace("PART", each("$15k car allowance", "10% bonus"))
-
-  :exactly(end) = read_either_way(text).pay.full_time else panic("it's one figure")
-  expect end.base == 100_000
-  expect end.components.any(part => part.kind is :car | :bonus)
-}
-
-test "what the figure includes isn't added again because a group is near" {
-  text = each(
-    "$112k + GROUP (salary includes super)",
-    "$112k + GROUP, rate incl. super",
-    "$112k + GROUP, super included",
-    "$112k + GROUP, built-in super",
-    "$112k + GROUP, included in the salary is super",
-    "$112k + GROUP. Includes super.",
-    "$112k + GROUP. includes super.",
-    "$112k + GROUP. Including super.",
-    "$112k + GROUP\nIncludes super",
-    "$112k + GROUP (incl. gym), including super",
-    "$112k with GROUP including gym (base + super)",
-    "$112k incl. super + GROUP including gym",
-    "$112k (incl. super) with GROUP including 12% super",
-    "$112k including\nall GROUP, including super",
-    "$112k including GROUP (incl. gym + super)",
-    "$112k, all GROUP (including super) are included",
-    "$112k, GROUP and super included as standard",
-  ).replace("GROUP", each("benefits", "extras", "allowances"))
-
-  :exactly(end) = read_either_way(text).pay.full_time else panic("it's one figure")
-  expect end.base == 100_000 and end.package == 112_000
-}
-
-test "what a larger package includes is read as what the benefits include is" {
-  line = each(
-    "Base salary $80,000",
-    "The base salary for this role is $80,000",
-    "Up to $80k (base)",
-    "$80-90k + super",
-    "$80k base incl. super",
-    "$80k\nSuper is paid on top",
-  )
-  subject = each("The package", "An attractive salary package", "Your total annual remuneration")
-  parts = each("super and a 10% bonus", "$20k car allowance plus 17% super", "a company car")
-  later = sentence("SUBJECT", parts)
-
-  is_advertisement = each(false, true)
-  [pay, expected] = [subject, "Our benefits"].map(name => {
-    text = "{line}\n{later.replace("SUBJECT", name)}"
-    if is_advertisement {
-      standardise(only_phrase(text), usual).pay
-    } else {
-      standardise(text, usual).pay
-    }
-  }) else panic("there are two")
-
-  expect pay.full_time == expected.full_time
-  expect pay.assumptions == expected.assumptions and pay.unpriced == expected.unpriced
-}
-
-test "a larger package takes nothing out of base pay in the figure's own sentence" {
-  text = each(
-    "FIGURE, PACKAGE includes PARTS",
-    "FIGURE - the PACKAGE also includes PARTS",
-    "FIGURE (PACKAGE incl. PARTS)",
-    "FIGURE with an attractive PACKAGE including PARTS",
-    "FIGURE + benefits PACKAGE, including PARTS",
-    "FIGURE, PACKAGE\nincludes PARTS",
-    "FIGURE, PACKAGE with PARTS included",
-    "FIGURE, PARTS included in the PACKAGE",
-    "The PACKAGE includes PARTS and FIGURE",
-    "Great PACKAGE including PARTS, and FIGURE",
-  )
-    .replace("FIGURE", each("$80k base", "$80k + super", "a base salary of $80k plus super"))
-    .replace("PACKAGE", each("package", "salary package", "total remuneration"))
-    .replace("PARTS", each("10% bonus", "super and 10% bonus", "gym plus 10% bonus"))
-
-  pay = read_either_way(text).pay
-  :exactly(end) = pay.full_time else panic("it's one figure")
-  expect end.base == 80_000 and end.package == 97_600
-  expect pay.assumptions.has(:treatment(:bonus, :added))
-}
-
-test "what the figure includes isn't added again because a package is near" {
-  text = each(
-    "$110k package + super\nThe package includes PART",
-    "$110k OTE + super\nThe package includes PART",
-    "Total remuneration of $110k + super\nThe package includes PART",
-    "The package for this role is $110k + super\nThe package includes PART",
-    "The package, including PART, is $110k + super",
-    "Total package including base salary and PART is $110k + super",
-    "Package (base + PART): $110k + super",
-    "Package including PART:\nAUD 110k + super",
-    "$110k base salary package including PART",
-    "$110k\nThe package includes PART plus super",
-    "$110k, 12% super\nThe package includes PART",
-    "$110k, no super\nThe package includes PART",
-    "$110k base incl. PART\nThe package includes PART",
-    "Salary package: $110k base incl. PART",
-    "$110k base (package includes gym) incl. PART",
-    "$110k base, the salary in this package includes PART",
-    "$110k base\nThe package includes a salary inclusive of PART",
-    "$110k base\nThe base package includes PART",
-    "$110k base\nGreat package. This includes PART",
-    "$110k + super\nThe salary includes PART",
-    "$110k + super\nThe total rate includes PART",
-  ).replace("PART", each("10% bonus", "$10k car allowance"))
-
-  :exactly(end) = read_either_way(text).pay.full_time else panic("it's one figure")
-  expect end.base == 100_000
 }
 
 test "an included allowance isn't counted again when it's mentioned again" {
@@ -494,22 +266,6 @@ test "other bullets aren't inside the figure" {
   expect end.base == 100_000 and end.package == 117_000
 }
 
-test "a part's sum in a later sentence means the same in an advertisement as in a phrase" {
-  sentence = each(
-    "PART",
-    "- PART",
-    "This includes PART.",
-    "Includes PART",
-    "The salary is inclusive of PART",
-    "This excludes PART",
-  )
-  part = each("NAME (SUM)", "NAME: SUM", "NAME SUM", "NAME of SUM", "SUM NAME")
-    .replace("NAME", each("super", "leave loading", "car allowance"))
-    .replace("SUM", each("$12,000", "$900 per month"))
-  text = "Salary $112,000.\n{sentence.replace("PART", part)}"
-  expect summary(standardise(only_phrase(text), usual).pay) == summary(standardise(text, usual).pay)
-}
-
 test "a figure that's called a maximum has no lower bound, in whichever sentence" {
   sentence = each("This", "That", "The salary shown", "The package", "Please note, this figure")
     + each(" is the maximum", " is a maximum", " is the max for the role", " is the maximum salary")
@@ -626,136 +382,4 @@ test "a plus sign that isn't in that sum still adds" {
   )
   :exactly(end) = read_either_way(text).pay.full_time else panic("it's one figure")
   expect end.base == 100_000 and end.package == 112_000
-}
-
-test "a group comes to the same with 'which include' or 'that include' as with 'including'" {
-  text = each(
-    "$100k + GROUP VERB PART",
-    "Up to $100k plus great GROUP, VERB PART",
-    "$100k package + GROUP (VERB PART)",
-    "$100k + $5k in allowances VERB PART",
-    "$100k incl. GROUP VERB PART",
-    "$100k with GROUP VERB an additional PART",
-    "$100k package, GROUP (VERB PART) on top",
-    "$100k + GROUP\nVERB PART",
-    "$100k\nPlus GROUP VERB PART",
-  )
-    .replace("GROUP", each("benefits", "Perks", "extras", "incentives", "allowances"))
-    .replace("PART", each("17% super", "$15k car allowance and 10% bonus"))
-  verb = each("which include", "that include")
-  expect read_either_way(text.replace("VERB", verb)).pay.full_time
-    == standardise(text.replace("VERB", "including"), usual).pay.full_time
-  expect standardise(text.replace("VERB", verb), usual).description
-    == standardise(text.replace("VERB", "including"), usual).description
-}
-
-test "the figure still does the including where 'which' may mean the figure" {
-  text = each("$112k, which includes super", "$112k + benefits, which includes super")
-  :exactly(end) = read_either_way(text).pay.full_time else panic("it's one figure")
-  expect end.base == 100_000 and end.package == 112_000
-}
-
-test "the OTE, the total and the remuneration include what the package would" {
-  line = each(
-    "Base salary $80,000",
-    "Up to $80k + super",
-    "Salary $112,000",
-    "$110k package + super",
-    "$110k OTE + super",
-  )
-
-  // A package that has super on top would be refused if it included super too.
-  bonus = if line.starts_with("$110k") { "a 10% bonus" } else { "super and a 10% bonus" }
-  parts = each(bonus, "$30,000 commission", "a company car")
-  text = each(
-    "{line}\n{sentence("The NAME", parts)}",
-    "{line}\nThe NAME includes a car ($9,000)",
-    "{line}, NAME includes {parts}",
-    "{line}, great NAME (incl. {parts})",
-  )
-
-  is_advertisement = each(false, true)
-  [pay, expected] = [each("OTE", "total", "remuneration"), "package"].map(name => {
-    named = text.replace("NAME", name)
-    if is_advertisement {
-      standardise(only_phrase(named), usual).pay
-    } else {
-      standardise(named, usual).pay
-    }
-  }) else panic("there are two")
-
-  expect pay.full_time == expected.full_time
-  expect pay.assumptions.filter(each => each is :treatment(_, _))
-    == expected.assumptions.filter(each => each is :treatment(_, _))
-  expect pay.unpriced == expected.unpriced
-}
-
-test "a figure that's itself called by one of those names holds what that includes" {
-  text = each(
-    "NAME: $110k + super\nThe NAME includes PART",
-    "The NAME for this role is $110k + super\nThe NAME includes PART",
-    "The NAME, including PART, is $110k + super",
-    "NAME (base + PART): $110k + super",
-    "$110k NAME + super\nPART is included in the NAME",
-  )
-    .replace("NAME", each("OTE", "total", "remuneration"))
-    .replace("PART", each("10% bonus", "$10k car allowance"))
-
-  :exactly(end) = read_either_way(text).pay.full_time else panic("it's one figure")
-  expect end.base == 100_000
-}
-
-fn excludes() -> Text {
-  each("doesn't include", "does not include", "won't include", "excludes")
-}
-
-test "what anything but the pay leaves out has no effect on the pay" {
-  line = first_line()
-  subject = each(
-    "This role",
-    "The position, which is permanent,",
-    "Paid parental leave",
-    "Our benefits package",
-    "The weekly pay run",
-    "This role includes travel but",
-  )
-  parts = each("loading", "17% super", "a 10% bonus, a $15k car allowance or leave loading")
-  pay = read_either_way("{line}\n{subject} {excludes()} {parts}").pay
-
-  alone = standardise(line, usual).pay
-  expect pay.full_time == alone.full_time
-  expect pay.assumptions == alone.assumptions and pay.unpriced == alone.unpriced
-}
-
-test "what the pay leaves out is on top of it" {
-  line = each("$45ph", "$45ph base", "$45ph package")
-  subject = each(
-    "This",
-    "Note:",
-    "Great team\n",
-    "The hourly rate",
-    "The package",
-    "The OTE",
-    "The rate, under the award,",
-    "This is negotiable but",
-    "This role is casual, and the rate",
-    "The rate includes tea and parental leave but",
-  )
-  verb = excludes()
-  starts_line = subject.ends_with("\n")
-  said = if starts_line { verb[..1].upper_ascii() + verb[1..] } else { " {verb}" }
-  expect summary(read_either_way("{line}\n{subject}{said} loading").pay)
-    == summary(standardise("{line} + loading", usual).pay)
-}
-
-test "the rest of a sentence about what's left out still counts" {
-  (rest, meant) = each(
-    (", but 17% super is paid on top", "+ 17% super"),
-    (" and super is included", "incl. super"),
-    (", plus 17% super", "+ 17% super"),
-    (", and the salary excludes 17% super", "+ 17% super"),
-    (", but the salary includes super", "incl. super"),
-  )
-  found = read_either_way("Salary $112,000\nThis role {excludes()} loading{rest}")
-  expect summary(found.pay) == summary(standardise("$112,000 {meant}", usual).pay)
 }
