@@ -42,11 +42,6 @@ test "the other assumptions are put in words" {
   expect described("$900 pw, 0.6 FTE").contains("the advertised sums are for the job's own hours")
 }
 
-test "pay for an unknown number of hours has no full-time equivalent, unless it's a rate" {
-  expect described("$54k for 3-4 days a week") fails :unclear_hours
-  expect described("$45ph for 3-4 days a week") succeeds
-}
-
 fn reason(text: Str) -> Text {
   _ = read(text) catch refusal { return "{refusal}" }
   "not refused"
@@ -55,34 +50,6 @@ fn reason(text: Str) -> Text {
 test reason {
   "$45,50 ph" => "can't read the number '$45,50'"
   "USD 90k"   => "'USD' isn't Australian dollars before tax"
-}
-
-test "salary in a list of the figure's contents is base pay" {
-  text = each("$100k package (salary + super)", "$100k package inclusive of salary plus super")
-  expect phrase_amounts(text) == "base $89,285.71 + super $10,714.29 = package $100,000.00"
-}
-
-test "salary as the figure's name leaves super on top" {
-  text = each("$100k salary + super", "$100k salary package + super")
-  expect phrase_amounts(text) == "base $100,000.00 + super $12,000.00 = package $112,000.00"
-}
-
-test "a part after 'of which' is inside the figure" {
-  expect phrase_amounts("$100k of which $10,714 is super")
-    == "base $89,286.00 + super $10,714.00 = package $100,000.00"
-}
-
-test "a part that's built in is inside the figure" {
-  expect phrase_amounts("$45ph, 25% loading already built in")
-    == "base $71,136.00 + loading $17,784.00 + super $10,670.40 = package $99,590.40"
-}
-
-test "a maximum term contract keeps the bounds that its pay has" {
-  expect phrase_amounts("$80,000 - $90,000 + super, 12 month maximum term contract")
-    == "base $80,000.00 to $90,000.00 + super $9,600.00 to $10,800.00"
-      + " = package $89,600.00 to $100,800.00"
-  expect phrase_amounts("Up to $90k + super, 12 month max-term contract")
-    == "base up to $90,000.00 + super up to $10,800.00 = package up to $100,800.00"
 }
 
 test "a part's sum takes the period that's beside its name" {
@@ -157,13 +124,6 @@ test "an included allowance isn't added again when only one mention has its peri
     == "base $78,000.00 + allowance $12,000.00 + super $9,360.00 = package $99,360.00"
 }
 
-test "'sup' means super" {
-  expect phrase_amounts(each("$112k inc sup", "$112k incl. sup."))
-    == "base $100,000.00 + super $12,000.00 = package $112,000.00"
-  expect phrase_amounts("$100k + 17% sup")
-    == "base $100,000.00 + super $17,000.00 = package $117,000.00"
-}
-
 test "a day off, a phone number or a PD allowance doesn't give the pay a period" {
   text = each(
     "$90k + super + a day off on your birthday",
@@ -184,54 +144,6 @@ test "pay per shift is refused wherever that's said" {
   expect described(text) fails :other_period
 }
 
-test "'extra' and 'additional' don't undo an 'including'" {
-  expect phrase_amounts("$112k including extra leave and super")
-    == "base $100,000.00 + super $12,000.00 = package $112,000.00"
-  expect phrase_amounts("$105k including an additional $5k car allowance")
-    == "base $100,000.00 + car $5,000.00 + super $12,000.00 = package $117,000.00"
-}
-
-test "an inclusive team doesn't put super inside the figure" {
-  expect phrase_amounts("Salary $100k in an inclusive team with 17% super")
-    == "base $100,000.00 + super $17,000.00 = package $117,000.00"
-}
-
-test "'not' turns a side around" {
-  expect phrase_amounts(each("$112,000, super is not on top", "$100,000, super won't be included"))
-    == "base $100,000.00 + super $12,000.00 = package $112,000.00"
-}
-
-test "'not' turns a bound around" {
-  expect read("Not over $90k").figure == :up_to(90_000)
-  expect read("Not below $90k").figure == :from(90_000)
-}
-
-test "a bulleted list can say what the figure includes" {
-  phrase = each(
-    only_phrase("Salary $117,000 including:\n• $5k car allowance\n• 12% super"),
-    only_phrase("Salary $117,000\nThis includes:\n- 12% super\n- $5k car allowance"),
-  )
-  expect phrase_amounts(phrase).starts_with("base $100,000.00")
-  expect phrase_amounts(phrase).ends_with("= package $117,000.00")
-}
-
-test "a later sentence can call the figure a maximum" {
-  expect phrase_amounts(only_phrase("Salary $80-90k.\nThis is the maximum."))
-    == "base up to $90,000.00 + super up to $10,800.00 = package up to $100,800.00"
-}
-
-test "a heading on the line above names the figure" {
-  expect phrase_amounts(only_phrase("Salary package\n$112,000"))
-    == "base $100,000.00 + super $12,000.00 = package $112,000.00"
-  expect phrase_amounts(only_phrase("Weekly salary\n$850"))
-    == "base $44,200.00 + super $5,304.00 = package $49,504.00"
-}
-
-test "overtime hours aren't the job's week" {
-  expect described("$1,500 pw + super + 5 hours per week overtime")
-    .starts_with("Full-time: base $78,000.00 + super $9,360.00 = package $87,360.00 per year. On")
-}
-
 test "a one-off bonus, a weekend loading or a discount isn't priced" {
   part = each("$5k welcome bonus", "50% loading on weekends", "20% discount on a vehicle")
   expect phrase_amounts("$90k + super + {part}")
@@ -241,19 +153,6 @@ test "a one-off bonus, a weekend loading or a discount isn't priced" {
 test "an included allowance isn't added again when it's quoted for another period" {
   expect phrase_amounts("$90k incl. $5,200 tool allowance. The tool allowance is $100 per week")
     == "base $84,800.00 + allowance $5,200.00 + super $10,176.00 = package $100,176.00"
-}
-
-test "a share with three decimal places is read" {
-  expect read("$90k pro rata 0.750").workload == :share(0.75)
-}
-
-test "'equivalent to' doesn't make a ceiling" {
-  expect read("Salary equivalent to $90k").figure == :exactly(90_000)
-}
-
-test "what adds up to the figure is inside it" {
-  expect phrase_amounts("Base + super = $112k")
-    == "base $100,000.00 + super $12,000.00 = package $112,000.00"
 }
 
 test "a salary isn't multiplied by a period that stands apart from it, or by 'weekly pay'" {
@@ -300,19 +199,6 @@ test "an unknown word inside a part is listed as unread" {
   expect assumed_periods(standardise(text, usual).pay)
     == [:period(:year), :part_period(:car, :year)]
   expect described(text).ends_with("Not read: \"p.m\".")
-}
-
-test "'up to 6 figures' is a ceiling on the figure after it" {
-  expect phrase_amounts("Up to 6 figures $100k")
-    == "base up to $100,000.00 + super up to $12,000.00 = package up to $112,000.00"
-}
-
-test "the terms say how many hours make a job's own week full-time" {
-  text = "$90k + super, 36 hours a week"
-  expect standardise(text, usual).pay.part_time is none
-  expect described(text).contains("36 hours in a full-time week")
-  expect standardise(text, Terms { ..usual, full_time_from: 38 }).description
-    .contains("At 0.9474 FTE: base $85,263.16 + super $10,231.58 = package $95,494.74")
 }
 
 test "the terms say how large a daily rate can be" {

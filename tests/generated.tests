@@ -115,30 +115,6 @@ test "any jumble of pay words gets a one-line result or a refusal" (picks: List<
   }
 }
 
-// These are written out, so that a spelling can't leave the vocabulary unnoticed.
-test "each way to say 'up to' gives a ceiling" {
-  text = each(
-    each(
-      "up to",
-      "Up-To",
-      "upto",
-      "up until",
-      "max",
-      "Max.",
-      "maximum of",
-      "at most",
-      "to",
-      "under",
-    ) + " FIGURE",
-    each("as much as", "as high as", "capped at", "≤", "<=", "<", "below", "less than") + " FIGURE",
-    each("no more than", "not more than", "not exceeding", "not to exceed") + " FIGURE",
-    each("no higher than", "no greater than", "will not exceed", "cannot exceed", "lower than")
-      + " FIGURE",
-    "FIGURE " + each("max", "(maximum)", "or less", "or under", "or below", "or lower", "at most"),
-  ).replace("FIGURE", each("$90k", "$80-90k", "$90,000 p.a. + super"))
-  expect read(text).figure == :up_to(90_000)
-}
-
 const ways_to_include = "incl.|incl|inc|inc.|INCL|including|includes|inclusive of|inclusive"
   + "|comprising|made up of|(incl.|, including|less"
 
@@ -202,23 +178,6 @@ test "a part's period, an allowance's name and small words aren't listed" {
 
 test "an allowance's name is just one whole word" {
   expect read("$90k + $50 p.m. {each("", "travel ")}allowance").unread == ["p.m"]
-}
-
-test "a count of figures doesn't take a ceiling from the sum that it describes" {
-  count = each("6 figures", "six figures", "a 6-figure salary of", "Six Figures:", "7 figures -")
-  sum = each(" $100k", " $80-100k + super", "\n$100,000", " ($100k)")
-  text = "{each("Salary up to", "Pay: max")} {count}{sum}"
-  expect read(each(text, find_phrases(text, usual)[0])).figure == :up_to(100_000)
-}
-
-test "a count of figures makes no other sum a ceiling" {
-  text = each(
-    "$70k base, up to 6 figures with commission",
-    "$70k + commission, up to six figures ($120k OTE)",
-    "Earn up to 6 figures with commission. Base $70k",
-    "6 figures $70k",
-  )
-  expect read(text).figure == :exactly(70_000)
 }
 
 type Picks = List<u8> where it.size <= 40

@@ -1,9 +1,10 @@
 // Checks that a package's name reaches its sum.
 
-import ./helpers/calls { advertised, agreed, roles }
+import ../payphrase { standardise }
+import ./helpers/calls { advertised, agreed, only_phrase, read_either_way, roles }
 import ./helpers/choices { pick }
-import ./helpers/results { amounts, package, without_unread }
-import ./helpers/usual_terms { capped }
+import ./helpers/results { amounts, package, phrase_amounts, without_unread }
+import ./helpers/usual_terms { capped, usual }
 
 const split = "base $100,000.00 + super $12,000.00 = package $112,000.00"
 
@@ -106,4 +107,32 @@ test "a period beside the name is the figure's, and the linking words aren't lis
   expect agreed("Monthly package valued at $9,000")
     == "Full-time: base $96,428.57 + super $11,571.43 = package $108,000.00 per year."
       + " Assumed: super at 12%; super is included."
+}
+
+test "a heading on the line above names the figure" {
+  expect phrase_amounts(only_phrase("Salary package\n$112,000"))
+    == "base $100,000.00 + super $12,000.00 = package $112,000.00"
+  expect phrase_amounts(only_phrase("Weekly salary\n$850"))
+    == "base $44,200.00 + super $5,304.00 = package $49,504.00"
+}
+
+test "a heading means the same with a colon as without one" {
+  heading = each("Salary package", "TOTAL REMUNERATION", "OTE", "Weekly wage", "Pay (per month)")
+  figure = each("$850", "Up to $850 + super", "From $800", "$800-850")
+  line_break = each("\n", "\r\n\r\n")
+  found = read_either_way("{each("", "Join us!\n")}{heading}{line_break}{figure}").pay
+  meant = standardise("{heading}: {figure}", usual).pay
+  expect found.full_time == meant.full_time and found.assumptions == meant.assumptions
+}
+
+test "a line above the figure that says something else isn't its heading" {
+  line = each(
+    "Weekly pay",
+    "Monthly",
+    "Great relocation package",
+    "Salary reviewed monthly",
+    "Total package.",
+  )
+  expect read_either_way("{line}\n$35 + super").pay.full_time
+    == standardise("$35ph + super", usual).pay.full_time
 }
