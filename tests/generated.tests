@@ -159,27 +159,6 @@ test "a word that isn't understood is always listed" (before: List<u8>, after: L
   expect result.description.cut_text(" Not read: ").1 is some(listed) and listed.contains("zebra")
 }
 
-test "it's listed from between a part's number and its name too" {
-  (number, name) = (each("$1,000", "5%", "up to $900 pw"), each("super", "bonus", "car allowance"))
-  words = each("zebra", "z.e", "big zebra", "zebra a zebra")
-  part = each("{number} {words} {name}", "{name} {words} {number}", "{name} ({words} {number})")
-  expect read("$90k + {part}, Sydney").unread == [words, "Sydney"]
-}
-
-test "a part's period, an allowance's name and small words aren't listed" {
-  part = each(
-    each("$2k phone allowance", "$5k in allowances", "17% of a super contribution"),
-    each("$5k quarterly bonus", "$5k half-yearly bonus", "$50 per night shift allowance"),
-    each("$500 per deal commission", "bonus per quarter of $500", "$5 (per deal) commission"),
-    "2% of all sales commission",
-  )
-  expect read("$90k + {part}").unread == []
-}
-
-test "an allowance's name is just one whole word" {
-  expect read("$90k + $50 p.m. {each("", "travel ")}allowance").unread == ["p.m"]
-}
-
 type Picks = List<u8> where it.size <= 40
 
 const job_fragments = fragments

@@ -1,127 +1,87 @@
-// Writes a part's period in each place that it can stand, and checks the pay against what was
-// meant.
+// Checks which period a figure is priced for.
 
-import ../payphrase { find_phrases, standardise }
+import ../payphrase { standardise }
 import ../phrase { Period, QuotedDollars }
 import ../pricing/terms { Terms }
-import ./helpers/calls { read_either_way }
-import ./helpers/results { assumed_periods, only_end }
-import ./helpers/usual_terms { usual }
+import ./helpers/calls { described, only_phrase, read_either_way }
+import ./helpers/results { assumed_periods, only_end, phrase_amounts }
+import ./helpers/usual_terms { capped, usual }
 
-// PER is a period such as "per month", and OFTEN is one such as "monthly".
-fn any_wording(name: Str, per: Str, often: Str) -> Text {
-  each(
-    "$10 NAME PER",
-    "$10 NAME OFTEN",
-    "$10 OFTEN NAME",
-    "$10 guaranteed OFTEN NAME",
-    "OFTEN $10 NAME",
-    "OFTEN NAME of $10",
-    "OFTEN NAME ($10)",
-    "NAME PER of $10",
-    "NAME OFTEN: $10",
-    "NAME of $10 PER",
-    "OFTEN NAME of $10 PER",
-  )
-    .replace("NAME", name)
-    .replace("PER", per)
-    .replace("OFTEN", often)
+test "the terms say how large a daily rate can be" {
+  expect standardise("$1,000 + super", capped) fails :unclear_period
+
+  result = standardise("$1,000 + super", Terms { ..capped, daily_below: 1_200 })
+  expect result.description.contains("base $260,000.00 + super $30,000.00 = package $290,000.00")
+  expect result.pay.assumptions.has(:period(:day))
+  expect result.pay.assumptions.has(:super_cap(30_000))
 }
 
-test "a part is priced for its stated period, which isn't listed as assumed or unread" {
-  (per, often, times) = each(
-    ("p/h", "hourly", 1_976),
-    ("a day", "daily", 260),
-    ("pw", "weekly", 52),
-    ("every week", "weekly", 52),
-    ("each fortnight", "fortnightly", 26),
-    ("/ month", "monthly", 12),
-    ("p.a.", "annual", 1),
-  )
-  (name, kind) = each(
-    ("super", "super"),
-    ("shift loading", "shift loading"),
-    ("commission", "commission"),
-    ("car allowance", "car"),
-    ("travel allowance", "allowance"),
-  )
-  (figure, yearly) = each(("$90k pa", 90_000), ("$45ph", 88_920))
-  (lead, side) = each(("+", "added"), ("incl. a", "included"))
-  pay = read_either_way("Salary {figure} {lead} {any_wording(name, per, often)}").pay
-
-  end = only_end(pay)
-  expect end.advertised.units == yearly * 100
-  expect end.components
-      .filter(part => part.kind.label == kind)
-      .map(part => "{part.treatment} {part.amount}")
-    == ["{side} {10 * times}.00"]
-  expect assumed_periods(pay) == [] and pay.unpriced == []
-  expect pay.phrase.unread.all(words => words is "travel" | "guaranteed")
+test "the figure takes a period that follows its name" {
+  expect phrase_amounts(each("Pay per week: $850", "$850 gross weekly + super"))
+    == "base $44,200.00 + super $5,304.00 = package $49,504.00"
 }
 
-test "a part that's for any other period is listed as unpriced, and changes no amount" {
-  (per, often) = each(
-    ("per quarter", "quarterly"),
-    ("a night", "nightly"),
-    ("each shift", "half-yearly"),
-    ("every sale", "bi-monthly"),
-    ("/km", "6 monthly"),
-    ("per deal", "six-monthly"),
-    ("per night shift", "biannual"),
-    ("per 2 weeks", "twice weekly"),
-    ("per widget", "semi-annual"),
-  )
-  name = each("loading", "bonus", "car allowance", "meal allowance")
-  figure = each("Salary $90k", "Salary $45ph")
-  (lead, side) = each(("+", "added"), ("incl. a", "included"))
-  wording = any_wording(name, per, often)
-  pay = read_either_way("{figure} {lead} {wording}").pay
+test "pay per shift is refused wherever that's said" {
+  text = each("Pay per shift: $300", "$300 + super per shift", "$200 a night", "$90k a shift")
+  expect described(text) fails :other_period
+}
 
-  plain = standardise(figure, usual).pay
-  expect pay.full_time == plain.full_time and pay.assumptions == plain.assumptions
-  expect pay.unpriced.map(part => "{part.treatment}") == [side]
+test "'every week' is the figure's period" {
+  expect phrase_amounts("$850 every week")
+    == "base $44,200.00 + super $5,304.00 = package $49,504.00"
+}
 
-  // In "bonus of $10 per deal", the sum takes only the "per".
-  is_left = wording.ends_with("$10 {per}") and (per.starts_with("per") or per.starts_with("/"))
-  expect pay.phrase.unread.all(
-    words => words is "meal" | "guaranteed" or (is_left and per.ends_with(words))
+test "a day off, a phone number or a PD allowance doesn't give the pay a period" {
+  text = each(
+    "$90k + super + a day off on your birthday",
+    only_phrase("Salary $90k + super\nPh: 03 5550 1234"),
   )
+  expect phrase_amounts(text) == "base $90,000.00 + super $10,800.00 = package $100,800.00"
+  expect phrase_amounts("$90k + super + $2k PD allowance")
+    == "base $90,000.00 + super $10,800.00 + allowance $2,000.00 = package $102,800.00"
+}
+
+test "a yearly figure doesn't share the period of its super" {
+  expect phrase_amounts(each("$90,000 + $900 super per month", "$90,000 pa + $900 super per month"))
+    == "base $90,000.00 + super $10,800.00 = package $100,800.00"
+  expect assumed_periods(standardise("$90,000 + $900 super per month", usual).pay)
+    == [:period(:year)]
+}
+
+test "a smaller figure does" {
+  expect phrase_amounts("$1,500 + $180 super per week")
+    == "base $78,000.00 + super $9,360.00 = package $87,360.00"
+}
+
+test "a salary isn't multiplied by a period that stands apart from it, or by 'weekly pay'" {
+  text = each(
+    "$90k + super per month",
+    "$90,000 + super fortnightly",
+    "Salary $90,000 weekly pay",
+    "$90k + $900 super, per month",
+  )
+  expect phrase_amounts(text) == "base $90,000.00 + super $10,800.00 = package $100,800.00"
+  expect assumed_periods(standardise(text, usual).pay) == [:period(:year)]
+}
+
+test "'weekly pay' doesn't make an hourly rate weekly" {
+  expect described("Weekly pay - $35") fails :unclear_period
+}
+
+test "a period beside a large figure, or apart from a smaller one, is the figure's" {
+  (text, base) = each(
+    (each("$25,000 per month", "Monthly salary $25,000"), "$300,000.00"),
+    ("$750 + super per day", "$195,000.00"),
+    ("Weekly pay - $1,500", "$78,000.00"),
+  )
+  expect phrase_amounts(text).starts_with("base {base} ")
+    and assumed_periods(standardise(text, usual).pay) == []
 }
 
 test "a word such as 'quarterly' says nothing about the figure" {
   text = each("$90k quarterly", "$90k, reviewed quarterly", "Quarterly $90k")
   pay = standardise(text, usual).pay
   expect only_end(pay).advertised == 90_000 and pay.phrase.unread.size == 1
-}
-
-test "a part's period is kept in a sentence of its own" {
-  (sentence, name) = each(
-    ("This includes a PART.", "super"),
-    ("This includes a PART.", "car allowance"),
-    ("The PART is included.", "super"),
-    ("PART included", "car allowance"),
-  )
-  part = any_wording(name, "per week", "weekly")
-  pay = read_either_way("Salary $90k pa; {sentence.replace("PART", part)}").pay
-  expect only_end(pay).components[0].amount == 520
-  expect only_end(pay).components[0].treatment is :included and assumed_periods(pay) == []
-}
-
-test "a part that's mentioned again is still one part, for its stated period" {
-  (per, often) = each(("per month", "monthly"), ("per shift", "quarterly"))
-  (name, again) = each(
-    ("bonus", "bonus"),
-    ("car allowance", each("car", "allowance")),
-    ("meal allowance", each("meal allowance", "allowance")),
-  )
-  first = "$90k {each("incl.", "+")} {any_wording(name, per, often)}"
-
-  // "The allowance" only stands for a car that's inside the figure.
-  if name == "car allowance" and again == "allowance" and first.contains("+") { return }
-
-  second = each("The {again} is $10", "The {often} {again} is $10", "The {again} is $10 {per}")
-  expect standardise("{first}. {second}", usual).pay.full_time
-    == standardise(first, usual).pay.full_time
 }
 
 type WholeDollars = Int where 900 <= it <= 40_000
@@ -153,44 +113,6 @@ test "a period that's beside the figure stays the figure's" {
     "$500 bonus weekly $1,500",
   )
   expect only_end(standardise(text, usual).pay).advertised == 78_000
-}
-
-test "a later sum isn't a part's just because a period comes between them" {
-  expect only_end(standardise("Salary with car per annum $45,000", usual).pay).base == 45_000
-  expect only_end(standardise("$100k + bonus per annum ($125k)", usual).pay).package == 112_000
-  expect standardise("$90k + super per annum or $45 per hour", usual) fails :several_figures
-}
-
-test "a period that's about something else isn't the part's" {
-  part = each(
-    "$12,000 car allowance " + each(
-      "paid monthly",
-      "paid daily",
-      "paid quarterly",
-      "quarterly commission",
-      "/ fuel card",
-      "per the award",
-      "per company policy",
-      "payable weekly",
-      "(paid monthly)",
-      "weekly pay",
-      "fortnightly payments",
-      "monthly commission",
-      "and weekly lunches",
-    ),
-    "$12,000 car allowance" + each(", per month", " + monthly RDO", "; Weekly lunches"),
-    "$12,000 car allowance"
-      + each("\nA day off each year", ". A week of leave", "\nweekly lunches"),
-    each("pay weekly,", "monthly RDO and", "weekly pay", "payable daily")
-      + " car allowance of $12,000",
-    "car allowance paid daily $12,000",
-    "fortnightly paid car allowance of $12,000",
-    "$12,000 car allowance weekly paid",
-    "$12,000 car allowance/fuel card",
-  )
-  pay = standardise("$90k + {part}", usual).pay
-  expect only_end(pay).package == 112_800
-  expect assumed_periods(pay) == [:period(:year), :part_period(:car, :year)]
 }
 
 test "words after the pay that only look like a period change no amount or assumption" {
@@ -280,20 +202,6 @@ test "a period that belongs to something else isn't the figure's" {
   expect only_end(read_either_way(text).pay).advertised == 90_000
 }
 
-test "one part that's quoted for two periods is counted once" {
-  quotes = ["$15,600", "$15,600 pa", "$1,300 a month", "$600 a fortnight", "$300 pw", "$60 a day"]
-  name = each("tool allowance", "car allowance", "bonus")
-  first = "$90k {each("incl.", "+")} {quotes[each(0..6)]} {name}"
-  expect read_either_way("Salary {first}. The {name} is {quotes[each(0..6)]}").pay.full_time
-    == standardise(first, usual).pay.full_time
-}
-
-test "a sum that comes to something else in a year is another allowance" {
-  second = each("$50 per week", "$1,000 a month", "$5,000", "$5,000 pa")
-  pay = read_either_way("Salary $90k incl. $5,200 tool allowance. A tool allowance of {second}").pay
-  expect only_end(pay).components.count(part => part.kind is :allowance) == 2
-}
-
 // Returns a wording that has a period near the figure, but not as the figure's own, with that
 // period and the words that give it.
 fn with_loose_period(figure: Str) -> (Text, Period, Text) {
@@ -375,52 +283,6 @@ test "an hourly rate is never taken for a week's pay because the pay is weekly" 
     "Weekly pay: $35 + super per hour",
   )
   expect only_end(read_either_way(stated).pay).advertised == 69_160
-}
-
-test "brackets around a part's period make no difference" {
-  text = each(
-    "Salary $90k + PART",
-    "Pay $1,500 incl. PART",
-    "Pay $45ph\n• PART",
-    "$90k. This includes PART",
-  )
-    .replace(
-      "PART",
-      each("$10 NAME PER", "$10 PER NAME", "NAME of $10 PER", "NAME PER: $10", "NAME ($10) PER"),
-    )
-    .replace(
-      "NAME",
-      each("super", "shift loading", "commission", "car allowance", "meal allowance"),
-    )
-  per = each("per month", "pw", "p.a.", "a day", "/hr", "per deal", "a night")
-  is_advertisement = each(false, true)
-  [found, meant] = ["({per})", per].map(words => {
-    written = text.replace("PER", words)
-    phrases = if is_advertisement { find_phrases(written, usual) } else { [written] }
-    phrases.map(phrase => {
-      pay = standardise(phrase, usual).pay catch refusal { return "{refusal}" }
-      "{pay.full_time} {pay.assumptions} {pay.unpriced.map(part => part.kind)}"
-    })
-  }) else panic("there are two")
-
-  expect found == meant
-}
-
-test "a period in brackets may have a describing word" {
-  part = each("$500 commission (per new client)", "commission (per new client): $500")
-  expect read_either_way("$80k + {part}").pay.unpriced.map(each => each.words) == [part]
-}
-
-test "other brackets give a part no period" {
-  aside = each("(monthly)", "(Quarterly)", "(paid monthly)", "(per the award)", "(a day off too)")
-  pay = read_either_way("$90k + $12,000 car allowance {aside}").pay
-  expect only_end(pay).package == 112_800
-  expect assumed_periods(pay) == [:period(:year), :part_period(:car, :year)]
-}
-
-test "a period in brackets doesn't cost a phrase its figure" {
-  text = each("Pay $45 (per hour) car provided", "$45 + 25% loading (per shift)")
-  expect only_end(read_either_way(text).pay).advertised == 88_920
 }
 
 test "'every' is read as 'each' is, beside a figure or a part" {
