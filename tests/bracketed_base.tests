@@ -3,14 +3,12 @@
 import ../payphrase { standardise }
 import ./helpers/calls { advertised, agreed, in_each_call }
 import ./helpers/choices { pick }
-import ./helpers/results { amounts, package }
+import ./helpers/results { amounts, base_of_100k, package }
 import ./helpers/usual_terms { capped }
-
-const split = "base $100,000.00 + super $12,000.00 = package $112,000.00"
 
 test "super is on top of a base that's in brackets" {
   text = each("Senior Analyst ($100k base + super)", "Salary ($100,000 base + $12,000 super)")
-  expect amounts(agreed(text)) == split
+  expect amounts(agreed(text)) == base_of_100k
 }
 
 test "so are its other parts" {
@@ -21,7 +19,7 @@ test "so are its other parts" {
 }
 
 test "a bracket that only lists the figure's contents has them inside" {
-  expect amounts(agreed("$112k (base + super)")) == split
+  expect amounts(agreed("$112k (base + super)")) == base_of_100k
 }
 
 // A base and its parts. The bytes choose among ways to write them.

@@ -134,7 +134,7 @@ fn packages(range: PayRange) -> (Int?, Int?) {
   }
 }
 
-fn found(text: Str, has_cap: Bool) -> Meant? {
+fn actual(text: Str, has_cap: Bool) -> Meant? {
   terms = if has_cap { Terms { ..usual, super_cap: Dollars(cap) } } else { usual }
   result = standardise_advertisement(text, terms) catch _ { return none }
   Meant {
@@ -156,6 +156,6 @@ test "any advertisement's roles and range are what the rules give" (offered: Adv
   text = figures.map(each => each.write()).join(if offered.is_one_sentence { ", " } else { "\n" })
   ending = if ends_with_included { "\nSuper is included" } else { "" }
   for has_cap in [false, true] {
-    expect found(text + ending, has_cap) == meant(figures, ends_with_included, has_cap)
+    expect actual(text + ending, has_cap) == meant(figures, ends_with_included, has_cap)
   }
 }

@@ -3,10 +3,8 @@
 import ../payphrase { standardise }
 import ./helpers/calls { advertised, agreed, only_phrase, read_either_way, roles }
 import ./helpers/choices { pick }
-import ./helpers/results { amounts, package, phrase_amounts, without_unread }
+import ./helpers/results { amounts, base_of_100k, package, phrase_amounts, without_unread }
 import ./helpers/usual_terms { capped, usual }
-
-const split = "base $100,000.00 + super $12,000.00 = package $112,000.00"
 
 test "a package has super inside, though words come between its name and its sum" {
   description = agreed(
@@ -17,7 +15,7 @@ test "a package has super inside, though words come between its name and its sum
       "The package for this role is $112,000",
     )
   )
-  expect amounts(description) == split and description.contains("super is included")
+  expect amounts(description) == base_of_100k and description.contains("super is included")
 }
 
 test "so has a range" {
@@ -30,7 +28,8 @@ test "so has a range" {
 
 test "total fixed remuneration restates a base salary" {
   text = "$100,000 base + super\nTotal fixed remuneration $112,000"
-  expect amounts(advertised(text, capped)) == split and roles(text, capped) == "used, restated"
+  expect amounts(advertised(text, capped)) == base_of_100k
+    and roles(text, capped) == "used, restated"
 }
 
 test "a stated side, another name for pay or a job's title leaves super on top" {
@@ -39,7 +38,7 @@ test "a stated side, another name for pay or a job's title leaves super on top" 
     "Great package with a salary of $100,000",
     "Home Care Package Coordinator $100,000 per year",
   )
-  expect amounts(agreed(text)) == split
+  expect amounts(agreed(text)) == base_of_100k
 
   handler = agreed("Package Handler $32ph")
   expect amounts(handler).starts_with("base $63,232.00 +") and package(handler) == "$70,819.84"

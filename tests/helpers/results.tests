@@ -5,6 +5,9 @@ import ../../pricing/breakdown { Breakdown }
 import ../../pricing/pay { Pay }
 import ./calls { advertised, described }
 
+// The amounts that many wordings have to come to.
+pub const base_of_100k = "base $100,000.00 + super $12,000.00 = package $112,000.00"
+
 // Returns a description's full-time amounts.
 pub fn amounts(description: Str) -> Text {
   description.cut_text(" per year.").0.trim_prefix("Full-time: ")
