@@ -155,45 +155,16 @@ README.md gives the rule. These are its details.
   end of the sentence.
 
 ## One pay for an advertisement
-`standardise_advertisement` finds figures as `find_phrases` does, and also after "Level 1:" or the
-like. A sentence may hold several, each with its own words. These rules give the roles, in order.
-1. **Not pay.** A sum for referring someone, or that's called a balance, portfolio, turnover or
-   revenue, is neither pay nor a part. Other sentences pass over it. So it is with a figure whose sums
-   are all $1 million or more, unless it's straight beside "salary", "remuneration" or "OTE", or has
-   super's side straight after it.
-2. **Unreadable.** A figure that can't be priced is set aside with its reason. If that leaves none,
-   the advertisement is refused for the first reason.
-3. **Penalty.** A figure for Saturdays, Sundays, weekends, public holidays, afternoons, evenings or
-   nights is set aside. So is one for "overtime", "time and a half" or "double time", and an hourly
-   one for "OT" after a lower hourly one. If only those remain, the lowest is used, and that's listed
-   as assumed.
-4. **Repeated.** Figures with the same sums and period are one, which has the parts, hours, "up to",
-   floor and name that any of them states, each once. A contradiction has the advertisement refused.
-5. **Restated.** A package, total or OTE is set aside if another figure remains that isn't one. Then so
-   is one in brackets or after "=" that follows a remaining figure in its sentence. Its "up to" is its
-   own, unless the used figure after it only splits that ceiling up. What it includes as a package is
-   read as a larger package's contents are. If its highest package exceeds the pay's by over 1%, the
-   excess is listed as unexplained, and never added.
-6. **Used.** The rest give one range, from the lowest full-time package to the highest. Ties go to the
-   earlier figure, and equal ends give an exact pay. An "up to" leaves no lower bound and a floor no
-   upper one, and both have the advertisement refused. Only a lone one gives a part-time range.
-
-After a lower figure in its sentence, "rising to" or "increasing to" makes no ceiling, and neither
-figure restates the other. The later has the earlier's period, parts, name and hours, where it states
-none. A sum of super doesn't grow, so "$80k + $9,600 super, rising to $90k" has $9,600 at both ends.
-
-A sentence with no figure that gives super's side reaches every used figure that states none, unless
-it follows a restated figure. So does a line that holds only that side, with or without a rate or
-brackets.
-
-README.md gives the limits of the labels. These are the other details.
+README.md gives the roles and their limits. These are the other details.
 - After a sentence with several figures, a sentence goes with the last, but not with a bracket that
   would restate it. One that says "includes" goes with that sentence's package, if it has one.
 - A figure that states no side for super, and is reached by two sentences that disagree, has the
   advertisement refused. "No super" reaches one figure.
 - A figure that says "+ super" keeps that side before "Super is included", if other figures are used.
   If it's the only one, the advertisement is refused.
-- Penalty rates are compared after those sentences have reached them. A tie goes to the earlier.
+- Penalty rates are compared once the sentences about super's side have reached them. A tie goes to the
+  earlier.
+- A sum of super doesn't grow, so "$80k + $9,600 super, rising to $90k" has $9,600 at both ends.
 - A rise starts from the nearest figure that comes to less in a year, but not from a bracket that
   restates another. It's a penalty rate if that is. With no such figure, it's unreadable if the one
   before it is per shift, after tax or in another currency.
