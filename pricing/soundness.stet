@@ -36,7 +36,6 @@ proof fn end_is_sound(end: Breakdown, phrase: Phrase, filled: Filled, more: [Ass
     rules.has_source(component.kind, phrase, filled.assumptions + more)
   } by {
     prove gaps.count_known(filled.known, component.kind, component.treatment) > 0
-    prove rules.has_source(component.kind, phrase, filled.assumptions)
   }
 }
 
