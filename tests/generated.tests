@@ -210,12 +210,31 @@ test "no words around a used ceiling or its repeat give the pay a lower bound" (
   figure = result.figures.first_where(each => each.words.contains(ceiling)) else return
 
   // Even past the comma, a single phrase may read it as the start of something else's range, as in
-  // "up to $77k, - $90k benefits". It's then listed, and is no figure.
+  // "up to $77k, - $90k benefits". It's then listed, and is no figure. If the top of that range is
+  // a business's sum, it's left out of the listed words, and the comma goes with it.
   if result.pay is some(job) {
     listed = job.unpriced.map(part => part.words) + job.unread
     if listed.any(words => words.contains("up to $77k,")) { return }
+
+    has_business_top = ["-", "–", "to", "up to", "rising to"].any(link => {
+      ["$1.2m", "$80 billion"].any(sum => text.contains("{ceiling}, {link} {sum}"))
+    })
+
+    if has_business_top and job.unpriced.any(part => part.words.starts_with("up to $77k ")) {
+      return
+    }
   }
 
   is_repeat = figure.role is :repeated and not first.is_empty() and result.figures[0].role is :used
   if figure.role is :used or is_repeat { expect result.pay?.full_time is some(:up_to(_)) }
+}
+
+// The test above found the second of these. The first figure is the only one that's read as pay.
+test "a ceiling that's read as the start of a bonus's range is listed, and bounds no pay" {
+  (top, words) =
+    each(("$80k", "up to $77k, - $80k extras bonus"), ("$80 billion", "up to $77k  extras bonus"))
+  text = "Salary $77k\n salary up to $77k, - {top} extras bonus"
+  job = standardise_advertisement(text, usual).pay else panic("it has pay")
+  expect job.full_time == standardise("$77k", usual).pay.full_time
+  expect job.unpriced.map(part => part.words) == [words]
 }
